@@ -1,0 +1,153 @@
+// The approximate form of a tile. Red, green and blue each have a ramp of 16 levels that spans the
+// tile's values, and each pixel picks a level on each ramp. A few pixels may be inks instead, which
+// keep their exact colors and don't stretch the ramps.
+//
+// A ramp of grain g cuts 0 to 255 into cells of 2^g values, and shows each value as the middle of
+// its cell. The cells are in the same places in every tile, and each lies wholly inside one cell of
+// any coarser grain. So packing a pixel again, at the same grain or a coarser one, gives just what
+// packing its true color would have given, and rounding errors don't pile up.
+
+import masks
+import ./block { Line, Mask, Pixels, pack_nibbles, pixels_of_color, side }
+
+// At grain 4, a ramp's 16 cells cover every value.
+pub type Grain = u8 where it <= 4
+
+// Arrays of three are in the order of a color's bytes: blue, green and red.
+pub type Grains = [Grain; 3]
+
+// `first` is the value that each ramp shows for its level 0.
+pub data Ramps { first: [u8; 3], grains: Grains }
+
+const max_inks = 16
+
+// This leaves room for one ink even if only one pixel uses it.
+const shared_bytes = 66
+
+// To save space, the grains and the set of ink pixels are kept by the tile and passed in.
+pub type Gradient {
+  first: [u8; 3],
+  // Each pixel's red level, or the number of its ink.
+  nibbles: [u8; 32],
+  // From the front, a byte for each pixel that isn't ink, with its green and blue levels. From the
+  // back, 3 bytes for each ink.
+  shared: [u8; shared_bytes],
+}
+
+// The most that a value can be from the middle of its cell.
+pub fn rounding_error(grain: Grain) -> u8 { (u8(1) << grain) >> 1 }
+
+fn middle_of_cell(value: u8, grain: Grain) -> u8 {
+  ((value >> grain) << grain) | rounding_error(grain)
+}
+
+inline fn channel_of(color: u32, channel: Int) -> u8 {
+  require 0 <= channel < 3
+
+  u8.wrap(color >> (8 * channel))
+}
+
+// Returns the finest ramps that span the pixels other than inks, and are no finer than `finest`.
+pub simd fn Ramps.spanning(pixels: Pixels, inks: Mask, finest: Grains) -> Ramps {
+  // A pixel that's spanned anyway stands in for each ink, so that the loop below has no test.
+  var spanned = pixels
+  if inks != 0 and ~inks != 0 {
+    stand_in = pixels[masks.first_set_bit(~inks)]
+    for i in 0..64 {
+      spanned[i] = if (inks >> i) & 1 == 1 { stand_in } else { pixels[i] }
+    }
+  }
+
+  var ramps = Ramps { first: [0; 3], grains: finest }
+  for channel in 0..3 {
+    var low: u8 = 255, high: u8 = 0
+    for i in 0..64 {
+      low = min(low, channel_of(spanned[i], channel))
+      high = max(high, channel_of(spanned[i], channel))
+    }
+
+    var grain = finest[channel]
+    while (high >> grain) - (low >> grain) > 15 { grain += 1 }
+    ramps.grains[channel] = grain
+    ramps.first[channel] = middle_of_cell(low, grain)
+  }
+
+  ramps
+}
+
+// The answer only means something for a color that the ramps span.
+inline fn Ramps.level(self, color: u32, channel: Int) -> u8 {
+  require 0 <= channel < 3
+
+  grain = @grains[channel]
+  ((channel_of(color, channel) >> grain) -% (@first[channel] >> grain)) & 15
+}
+
+// Returns none if there's no room for the inks' colors.
+pub simd fn Gradient.of(pixels: Pixels, inks: Mask, ramps: Ramps) -> Gradient? {
+  var nibbles = [u8(0); 64], shared = [u8(0); shared_bytes]
+  for i in 0..64 {
+    nibbles[i] = ramps.level(pixels[i], 2)
+    shared[i] = (ramps.level(pixels[i], 1) << 4) | ramps.level(pixels[i], 0)
+  }
+
+  if inks != 0 {
+    var used = 0
+    for i in 0..64 {
+      shared[used] = shared[i]
+      used += Int((~inks >> i) & 1)
+    }
+
+    var left = inks
+    for ink in 0..min(max_inks, (shared_bytes - used) / 3) {
+      color = pixels[masks.first_set_bit(left)]
+      at = shared_bytes - 3 * (ink + 1)
+      shared[at..at + 3].copy_from(color.le_bytes()[..3])
+      same = left & pixels_of_color(pixels, color)
+      for i in 0..64 {
+        nibbles[i] = if (same >> i) & 1 == 1 { u8(ink) } else { nibbles[i] }
+      }
+
+      left &= ~same
+      if left == 0 { break }
+    }
+
+    if left != 0 { return none }
+  }
+
+  Gradient { first: ramps.first, nibbles: pack_nibbles(nibbles), shared }
+}
+
+pub inline fn Gradient.read_row(self, y: Line, inks: Mask, grains: Grains, edit out: [u32]) {
+  require out.size == side
+
+  nibbles = @nibbles.load_le32(4 * y)
+  row_inks = u8.wrap(inks >> (side * y))
+  var at = side * y - (inks & ((u64(1) << (side * y)) - 1)).count_ones()
+  if row_inks == 0 {
+    levels = @shared[at..at + side]
+    for x in 0..side {
+      out[x] = @ramp_color((nibbles >> (4 * x)) & 15, levels[x], grains)
+    }
+
+    return
+  }
+
+  for x in 0..side {
+    nibble = (nibbles >> (4 * x)) & 15
+    is_ink = (row_inks >> x) & 1 == 1
+    ink = @shared.load_le32(shared_bytes - 4 - 3 * Int(nibble)) >> 8
+    ramp = @ramp_color(nibble, @shared[at], grains)
+    out[x] = if is_ink { ink } else { ramp }
+    at += Int(not is_ink)
+  }
+}
+
+inline fn Gradient.ramp_color(self, red: u32, green_and_blue: u8, grains: Grains) -> u32 {
+  require red < 16
+
+  first = u32(@first[0]) | (u32(@first[1]) << 8) | (u32(@first[2]) << 16)
+  green = u32(green_and_blue >> 4)
+  blue = u32(green_and_blue & 15)
+  first + (blue << grains[0]) + (green << (8 + grains[1])) + (red << (16 + grains[2]))
+}
