@@ -1,31 +1,46 @@
-// A tile's pixels, unpacked so that they can be drawn on.
+// A tile that's been unpacked to be drawn on, and the account of its error.
+//
+// A pixel's true color is the one that a full-color buffer would hold after the same drawing.
 
-import masks
+import ./gradient { Grains, rounding_error }
+import ./pixels { Mask, Pixels, all_pixels }
 
-// A tile is a square of this many pixels on each side.
-pub const side = 8
-
-// A position along one side of a tile.
-pub type Line = Int where 0 <= it < side
-
-// A tile's colors as 0xRRGGBB, row by row from the top left.
-pub type Pixels = [u32; 64]
-
-// A set of a tile's pixels. Bit i stands for item i of its Pixels, so each byte is a row.
-pub type Mask = u64
-
-pub const all_pixels: Mask = 0xffff_ffff_ffff_ffff
-
-// The bits of a u32 that hold a color.
-pub const color_bits: u32 = 0xff_ffff
-
-pub inline fn pixels_of_color(pixels: Pixels, color: u32) -> Mask {
-  masks.bitmask_x64(i => pixels[i] == color)
+// How far a tile's pixels may be from their true colors.
+pub data Wear {
+  // No channel of any pixel is further than this from its true value.
+  error: u8 = 0,
+  // The coarsest grain that any of the pixels has been rounded to, in each channel.
+  grains: Grains = [0; 3],
+  // No true value is further than this outside the cell of the value that's shown. Rounding never
+  // moves a value out of its cell, so only blending adds to this.
+  slack: u8 = 0,
 }
 
-// Packs 64 numbers below 16 into 32 bytes, so that each row is one little-endian u32.
-pub inline fn pack_nibbles(numbers: [u8; 64]) -> [u8; 32] {
-  var packed = [u8(0); 32]
-  for i in 0..32 { packed[i] = numbers[2 * i] | (numbers[2 * i + 1] <<% 4) }
-  packed
+// The error after the pixels are rounded to these grains, which mustn't be finer than their own.
+pub fn Wear.error_after_rounding(self, grains: Grains) -> Int {
+  Int(@slack) + rounding_error(max(grains[0], max(grains[1], grains[2])))
+}
+
+pub data Block {
+  pixels: Pixels = [0; 64],
+  // The pixels that have to stay exact.
+  crisp: Mask = all_pixels,
+  // The pixels that are known to have their true colors. They include the crisp ones.
+  exact: Mask = all_pixels,
+  wear: Wear = Wear {},
+}
+
+// Records that some pixels now have their true colors, and which of those have to keep them.
+pub inline fn Block.mark_exact(edit self, drawn: Mask, crisp: Mask) {
+  @crisp = (@crisp & ~drawn) | crisp
+  @exact |= drawn
+  if @exact == all_pixels { @wear = Wear {} }
+}
+
+pub inline fn Block.fill(edit self, drawn: Mask, color: u32) {
+  for i in 0..64 {
+    @pixels[i] = if (drawn >> i) & 1 == 1 { color } else { @pixels[i] }
+  }
+
+  @mark_exact(drawn, crisp: drawn)
 }

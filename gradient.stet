@@ -8,7 +8,7 @@
 // packing its true color would have given, and rounding errors don't pile up.
 
 import masks
-import ./block { Line, Mask, Pixels, pack_nibbles, pixels_of_color, side }
+import ./pixels { Line, Mask, Pixels, pack_nibbles, pixels_of_color, side }
 
 // At grain 4, a ramp's 16 cells cover every value.
 pub type Grain = u8 where it <= 4

@@ -1,7 +1,7 @@
 // The exact form of a tile: up to 16 colors, and a 4-bit index for each pixel.
 
 import masks
-import ./block { Line, Pixels, all_pixels, color_bits, pack_nibbles, pixels_of_color, side }
+import ./pixels { Line, Pixels, all_pixels, color_bits, pack_nibbles, pixels_of_color, side }
 
 pub const max_colors = 16
 

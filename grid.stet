@@ -1,0 +1,46 @@
+// A surface's tiles and its pool, and reading pixels from them.
+
+import ./pixels { Line, side }
+import ./pool { Pool }
+import ./tile { Tile }
+
+// The tiles go row by row. Those on the right and bottom edges may hang off the surface.
+pub data Grid { width: Size, height: Size, columns: Size, tiles: List<Tile>, pool: Pool }
+
+pub fn Grid.new(width: Size, height: Size, color: u32, overflow_tiles: Size) -> Grid {
+  tiles = List.filled(tile_count(width, height), Tile.solid(color))
+  Grid { width, height, columns: width.ceil_div(side), tiles, pool: Pool(overflow_tiles) }
+}
+
+pub fn tile_count(width: Size, height: Size) -> Size {
+  width.ceil_div(side) * height.ceil_div(side)
+}
+
+pub inline fn Grid.index(self, column: Size, row: Size) -> Size { row * @columns + column }
+
+// Fills `out` with the pixels that start at (x, y).
+pub simd fn Grid.read_row(self, x: Size, y: Size, edit out: [u32]) {
+  require y < @height, x + out.size <= @width
+
+  line: Line = y % side
+  var index = @index(x / side, y / side), at = 0
+  if x % side != 0 {
+    at = min(side - x % side, out.size)
+    @read_part(index, line, x % side, edit out[..at])
+    index += 1
+  }
+
+  whole = (out.size - at) / side
+  for tile in @tiles[index..index + whole] {
+    tile.read_row(line, @pool, edit out[at..at + side])
+    at += side
+  }
+
+  if at < out.size { @read_part(index + whole, line, 0, edit out[at..]) }
+}
+
+fn Grid.read_part(self, index: Size, y: Line, x: Line, edit out: [u32]) {
+  var row = [u32(0); side]
+  @tiles[index].read_row(y, @pool, edit row)
+  out.copy_from(row[x..x + out.size])
+}

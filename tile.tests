@@ -1,0 +1,53 @@
+import bytes
+
+fn Tile.block(self, pool: Pool = Pool(0)) -> Block {
+  var block = Block {}
+  @unpack(pool, edit block)
+  block
+}
+
+// 64 grays, which are `step` apart.
+fn grays(step: u32) -> Block {
+  var block = Block { crisp: 0 }
+  for i in 0..64 { block.pixels[i] = u32(i) * step * 0x01_0101 }
+  block
+}
+
+test "a tile has the size that a surface budgets for" {
+  // Memory is measured in whole pages, which these counts fill.
+  fewer = try bytes.memory_size(List.filled(4096, Tile.solid(0)))
+  expect bytes.memory_size(List.filled(8192, Tile.solid(0))) == fewer + 4096 * tile_bytes
+}
+
+test "a tile is approximated only if that's within the limit" {
+  for (step, error) in [(1, 2), (2, 4), (4, 8)] {
+    expect Tile.compress(grays(u32(step)), u8(error))?.wear.error == u8(error)
+    expect Tile.compress(grays(u32(step)), u8(error - 1)) is none
+  }
+}
+
+test "a fill over part of a gradient is exact, and leaves the rest as it was" {
+  var block = (try Tile.compress(grays(1), 8)).block()
+  block.fill(0x0101_0101_0101_0101, 0xff_00ff)
+  expect (try Tile.compress(block, 8)).block() == block
+}
+
+test "a tile's error is forgotten when its last approximate pixel is covered" {
+  var block = (try Tile.compress(grays(4), 8)).block()
+  block.fill(all_pixels - 1, 0x12_3456)
+  expect block.wear.error == 8
+  block.fill(1, 0x65_4321)
+  expect block.wear == Wear {}
+}
+
+test "an overflow slot holds any block as it is, and can be used again" {
+  var pool = Pool(2)
+  first = Tile.overflow(grays(3), try pool.take_slot(), edit pool)
+  second = Tile.overflow(grays(4), try pool.take_slot(), edit pool)
+  expect pool.take_slot() is none
+  expect first.block(pool) == grays(3)
+
+  pool.release(try first.slot())
+  third = Tile.overflow(grays(1), try pool.take_slot(), edit pool)
+  expect second.block(pool) == grays(4) and third.block(pool) == grays(1)
+}
