@@ -44,3 +44,14 @@ pub inline fn Block.fill(edit self, drawn: Mask, color: u32) {
 
   @mark_exact(drawn, crisp: drawn)
 }
+
+// Makes the pixels that hang off the surface into copies of the first, which never does. Then they
+// add no color to the tile, and don't stretch its ramps.
+pub fn Block.pad(edit self, hidden: Mask) {
+  for i in 0..64 {
+    if (hidden >> i) & 1 == 1 { @pixels[i] = @pixels[0] }
+  }
+
+  @crisp = if @crisp & 1 == 1 { @crisp | hidden } else { @crisp & ~hidden }
+  @exact = if @exact & 1 == 1 { @exact | hidden } else { @exact & ~hidden }
+}

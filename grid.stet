@@ -1,7 +1,8 @@
 // A surface's tiles and its pool, and reading pixels from them.
 
-import ./pixels { Line, side }
+import ./pixels { Line, Mask, side }
 import ./pool { Pool }
+import ./rect { Area }
 import ./tile { Tile }
 
 // The tiles go row by row. Those on the right and bottom edges may hang off the surface.
@@ -17,6 +18,11 @@ pub fn tile_count(width: Size, height: Size) -> Size {
 }
 
 pub inline fn Grid.index(self, column: Size, row: Size) -> Size { row * @columns + column }
+
+// The pixels of a tile that are on the surface.
+pub inline fn Grid.visible(self, column: Size, row: Size) -> Mask {
+  Area { left: 0, top: 0, right: @width, bottom: @height }.mask_in(column, row)
+}
 
 // Fills `out` with the pixels that start at (x, y).
 pub simd fn Grid.read_row(self, x: Size, y: Size, edit out: [u32]) {

@@ -8,7 +8,12 @@ pub module
 import ./grid { Grid, tile_count }
 import ./pixels { color_bits, side }
 import ./pool { slot_bytes }
+import ./rect
 import ./tile { tile_bytes }
+import ./write
+
+pub type Rect = rect.Rect
+pub type OverflowFull = write.OverflowFull
 
 // A tile is a square of this many pixels on each side. The first is at the top left corner.
 pub const tile_side = side
@@ -47,6 +52,12 @@ pub fn Surface.overflow_capacity(self) -> Size { @grid.pool.size() }
 
 // How many tiles are in the overflow pool now.
 pub fn Surface.overflow_used(self) -> Size { @overflow_capacity() - @grid.pool.free }
+
+// Sets a rectangle to one color, exactly.
+pub fn Surface.fill(edit self, bounds: Rect, color: u32) fails OverflowFull {
+  area = rect.clip(bounds, @width(), @height()) else return
+  write.apply(edit @grid, area, :solid(color & color_bits), @error_limit)
+}
 
 // Decodes `out.size` pixels of row y, starting at x. They all have to be on the surface.
 pub fn Surface.read_row(self, y: Size, edit out: [u32], x: Size = 0) {

@@ -24,3 +24,68 @@ test "a screen takes at most half of 4 bytes a pixel" {
     expect 0 <= (try bytes.memory_size(surface)) - surface.memory_bytes() < 2 * 4096 + 256
   }
 }
+
+fn rect_at(x: Int, y: Int, width: Size, height: Size) -> Rect { Rect { x, y, width, height } }
+
+fn Surface.rows(self) -> List<List<u32>> {
+  List.filled_by(@height(), y => {
+    var row = List.filled(@width(), u32(0))
+    @read_row(y, edit row)
+    row
+  })
+}
+
+// Gives the top two rows of a black tile 15 other colors, which fills its palette.
+fn Surface.fill_palette(edit self, x: Int) {
+  for i in 0..15 { @fill(rect_at(x + i % 8, i / 8, 1, 1), u32(i + 1)) }
+}
+
+test "a fill is clipped, however far off the surface it reaches" {
+  var surface = Surface(3, 2)
+  for far in [Int.min_value(), -1 << 56, 3, Int.max_value()] {
+    surface.fill(rect_at(far, 0, 1 << 56, 2), 9)
+    surface.fill(rect_at(0, far, 3, 1 << 56), 9)
+  }
+
+  surface.fill(rect_at(1, 1, 0, 1), 9)
+  surface.fill(rect_at(-1 << 55, 1, 1 << 56, 1 << 56), 0xff00_0005)
+  surface.fill(rect_at(2, -7, 9, 8), 7)
+  expect surface.rows() == [[0, 0, 7], [5, 5, 5]]
+}
+
+test "a 17th solid color takes a slot, which comes back when a color is covered" {
+  var surface = Surface(8, 8, Options { overflow_tiles: 1 })
+  surface.fill_palette(0)
+  expect surface.overflow_used() == 0
+  surface.fill(rect_at(7, 7, 1, 1), 99)
+  expect surface.overflow_used() == 1 and surface.pixel(7, 7) == 99
+  surface.fill(rect_at(0, 0, 1, 1), 0)
+  expect surface.overflow_used() == 0 and surface.pixel(7, 7) == 99
+}
+
+test "a write that doesn't fit leaves even the tiles that would have" {
+  var surface = Surface(24, 8, Options { overflow_tiles: 1 })
+  surface.fill_palette(8)
+  surface.fill_palette(16)
+  before = surface
+  expect surface.fill(rect_at(0, 7, 24, 1), 99) fails OverflowFull { needed: 2, free: 1 }
+  expect surface == before
+}
+
+test "a write can use a slot that it frees in a later tile" {
+  var surface = Surface(16, 8, Options { overflow_tiles: 1 })
+  surface.fill_palette(0)
+  surface.fill_palette(8)
+  surface.fill(rect_at(15, 7, 1, 1), 50)
+  expect surface.overflow_used() == 1
+
+  // This gives the first tile a 17th color, and takes the second's away.
+  surface.fill(rect_at(7, 1, 9, 7), 99)
+  expect surface.overflow_used() == 1 and surface.pixel(7, 7) == 99 and surface.pixel(0, 0) == 1
+}
+
+test "pixels beyond the edge don't count as a color" {
+  var surface = Surface(4, 4, Options { overflow_tiles: 0, error_limit: 0 })
+  for i in 0..16 { surface.fill(rect_at(i % 4, i / 4, 1, 1), u32(i + 1)) }
+  expect surface.rows().flatten() == List.filled_by(16, i => u32(i + 1))
+}

@@ -7,7 +7,7 @@ import ./pixels { Line, all_pixels, side }
 import ./pool { Pool }
 
 // The size of a Tile, which a test measures.
-pub const tile_bytes = 115
+pub const tile_bytes = 116
 
 // A u64 as its little-endian bytes. A real one would be aligned, and would add padding to each
 // tile.
@@ -18,7 +18,13 @@ type Form =
   | gradient(Gradient)
   | overflow(slot: Unaligned, exact: Unaligned)
 
-pub type Tile { form: Form, crisp: Unaligned, pub readonly wear: Wear }
+pub type Tile {
+  form: Form,
+  crisp: Unaligned,
+  pub readonly wear: Wear,
+  // Set only during a write, on a tile that can't be redrawn until another gives up its slot.
+  pub is_waiting: Bool = false,
+}
 
 // Returns none if only an overflow slot can hold the block within the limit.
 pub fn Tile.compress(block: Block, error_limit: u8) -> Tile? {

@@ -1,0 +1,46 @@
+// Rectangles, and the tiles that they touch.
+
+import ./pixels { Mask, side }
+
+// x and y are the top left pixel. A rectangle may lie partly or wholly off the surface.
+pub data Rect { x: Int, y: Int, width: Size, height: Size }
+
+// Returns the part that's on a surface of this size, or none if there's no such part.
+pub fn clip(rect: Rect, width: Size, height: Size) -> Area? {
+  if rect.x >= width or rect.y >= height { return none }
+
+  left = max(rect.x, 0)
+  top = max(rect.y, 0)
+  right = min(rect.x + rect.width, width)
+  bottom = min(rect.y + rect.height, height)
+  if left < right and top < bottom { Area { left, top, right, bottom } } else { none }
+}
+
+// Some of a surface's pixels. `right` and `bottom` are just past them.
+pub data Area { left: Size, top: Size, right: Size, bottom: Size } where left < right, top < bottom
+
+// The columns and rows of the tiles that the area touches.
+pub fn Area.tiles(self) -> Area {
+  Area {
+    left: @left / side,
+    top: @top / side,
+    right: (@right + side - 1) / side,
+    bottom: (@bottom + side - 1) / side,
+  }
+}
+
+// How many tiles the area covers completely.
+pub fn Area.whole_tiles(self) -> Int {
+  max(@right / side - @left.ceil_div(side), 0) * max(@bottom / side - @top.ceil_div(side), 0)
+}
+
+pub fn Area.size(self) -> Int { (@right - @left) * (@bottom - @top) }
+
+// The pixels of a tile that are in the area, which has to touch it.
+pub inline fn Area.mask_in(self, column: Size, row: Size) -> Mask {
+  across = (u8(0xff) <<% max(@left - side * column, 0))
+    & (u8(0xff) >> max(side * column + side - @right, 0))
+  down = (u64(0x0101_0101_0101_0101) <<% (side * max(@top - side * row, 0)))
+    & (u64(0x0101_0101_0101_0101) >> (side * max(side * row + side - @bottom, 0)))
+  down * across
+}

@@ -1,0 +1,105 @@
+// Draws on all the tiles of an area, or on none of them.
+//
+// There's no memory for undoing a write. So if the pool might run out, the write is rehearsed
+// first, a tile at a time, to count the slots that it needs.
+
+import ./block { Block }
+import ./grid { Grid }
+import ./pixels { all_pixels }
+import ./rect { Area }
+import ./source { Source }
+import ./tile { Tile }
+
+// A write needed room for more tiles than the overflow pool had free, and so changed nothing.
+pub data OverflowFull { needed: Size, free: Size }
+
+OverflowFull is Shown {
+  fn text(self) -> Text {
+    "the write needs room for {@needed.with_noun("tile", "tiles")} in the overflow pool, which has "
+      + "room for {@free}"
+  }
+}
+
+pub fn apply(edit grid: Grid, area: Area, source: Source, error_limit: u8) fails OverflowFull {
+  write = Write { area, source, error_limit }
+  if write.tiles_at_risk() > grid.pool.free {
+    needed = write.slots_needed(grid)
+    if needed > grid.pool.free { fail OverflowFull { needed, free: grid.pool.free } }
+  }
+
+  write.commit(edit grid)
+}
+
+type Write { area: Area, source: Source, error_limit: u8 }
+
+fn Write.tiles_at_risk(self) -> Int {
+  @area.tiles().size() - if @source.always_compresses() { @area.whole_tiles() } else { 0 }
+}
+
+// How many more slots would be in use after the write.
+fn Write.slots_needed(self, grid: Grid) -> Int {
+  var block = Block {}, needed = 0
+  @each_tile((column, row) => {
+    is_safe = @source.always_compresses() and @area.mask_in(column, row) == all_pixels
+    if not is_safe and @redraw(grid, column, row, edit block) is none { needed += 1 }
+    if grid.tiles[grid.index(column, row)].slot() is not none { needed -= 1 }
+  })
+
+  needed
+}
+
+fn Write.commit(self, edit grid: Grid) {
+  var block = Block {}, has_waiting = false
+  @each_tile((column, row) => {
+    if not @try_store(edit grid, column, row, edit block) {
+      grid.tiles[grid.index(column, row)].is_waiting = true
+      has_waiting = true
+    }
+  })
+
+  if not has_waiting { return }
+
+  // Every slot that the write gives up is free by now.
+  @each_tile((column, row) => {
+    is_waiting = grid.tiles[grid.index(column, row)].is_waiting
+    if is_waiting and not @try_store(edit grid, column, row, edit block) {
+      panic("the rehearsal found a slot for every tile")
+    }
+  })
+}
+
+inline fn Write.each_tile(self, visit: fn(Size, Size)) {
+  tiles = @area.tiles()
+  for row in tiles.top..tiles.bottom {
+    for column in tiles.left..tiles.right { visit(column, row) }
+  }
+}
+
+// Replaces a tile with its redrawn self. Returns false, and leaves it alone, if it needs a slot and
+// none is free.
+fn Write.try_store(self, edit grid: Grid, column: Size, row: Size, edit block: Block) -> Bool {
+  index = grid.index(column, row)
+  held = grid.tiles[index].slot()
+  if @redraw(grid, column, row, edit block) is some(tile) {
+    if held is some(slot) { grid.pool.release(slot) }
+    grid.tiles[index] = tile
+  } else {
+    slot = held else grid.pool.take_slot() else return false
+    grid.tiles[index] = Tile.overflow(block, slot, edit grid.pool)
+  }
+
+  true
+}
+
+// Returns what a tile becomes. If it won't compress, returns none and leaves its pixels in `block`.
+fn Write.redraw(self, grid: Grid, column: Size, row: Size, edit block: Block) -> Tile? {
+  drawn = @area.mask_in(column, row)
+  hidden = ~grid.visible(column, row)
+  grid.tiles[grid.index(column, row)].unpack(grid.pool, edit block)
+
+  // Pixels that nobody can see mustn't keep the tile's error from being forgotten.
+  block.exact |= hidden
+  @source.paint(edit block, drawn)
+  if hidden != 0 { block.pad(hidden) }
+  Tile.compress(block, @error_limit)
+}
