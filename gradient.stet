@@ -13,6 +13,8 @@ import ./pixels { Line, Mask, Pixels, pack_nibbles, pixels_of_color, side }
 // At grain 4, a ramp's 16 cells cover every value.
 pub type Grain = u8 where it <= 4
 
+pub const max_rounding_error = 8
+
 // Arrays of three are in the order of a color's bytes: blue, green and red.
 pub type Grains = [Grain; 3]
 

@@ -21,7 +21,7 @@ pub inline fn Grid.index(self, column: Size, row: Size) -> Size { row * @columns
 
 // The pixels of a tile that are on the surface.
 pub inline fn Grid.visible(self, column: Size, row: Size) -> Mask {
-  Area { left: 0, top: 0, right: @width, bottom: @height }.mask_in(column, row)
+  Area { left: 0, top: 0, right: @width, bottom: @height }.part_in(column, row).mask()
 }
 
 // Fills `out` with the pixels that start at (x, y).

@@ -6,6 +6,7 @@
 pub module
 
 import ./grid { Grid, tile_count }
+import ./picture
 import ./pixels { color_bits, side }
 import ./pool { slot_bytes }
 import ./rect
@@ -13,6 +14,8 @@ import ./tile { tile_bytes }
 import ./write
 
 pub type Rect = rect.Rect
+pub type Picture = picture.Picture
+pub type BadLayout = picture.BadLayout
 pub type OverflowFull = write.OverflowFull
 
 // A tile is a square of this many pixels on each side. The first is at the top left corner.
@@ -57,6 +60,13 @@ pub fn Surface.overflow_used(self) -> Size { @overflow_capacity() - @grid.pool.f
 pub fn Surface.fill(edit self, bounds: Rect, color: u32) fails OverflowFull {
   area = rect.clip(bounds, @width(), @height()) else return
   write.apply(edit @grid, area, :solid(color & color_bits), @error_limit)
+}
+
+// Copies a picture to the surface, with its top left corner at (x, y).
+pub fn Surface.draw_picture(edit self, x: Int, y: Int, image: Picture) fails OverflowFull {
+  bounds = Rect { x, y, width: image.width, height: image.height }
+  area = rect.clip(bounds, @width(), @height()) else return
+  write.apply(edit @grid, area, :picture(image, x, y), @error_limit)
 }
 
 // Decodes `out.size` pixels of row y, starting at x. They all have to be on the surface.

@@ -1,4 +1,5 @@
 import bytes
+import random
 
 test "a new surface is its background color, up to its edges" {
   surface = Surface(19, 10, Options { background: 0xff12_3456 })
@@ -88,4 +89,72 @@ test "pixels beyond the edge don't count as a color" {
   var surface = Surface(4, 4, Options { overflow_tiles: 0, error_limit: 0 })
   for i in 0..16 { surface.fill(rect_at(i % 4, i / 4, 1, 1), u32(i + 1)) }
   expect surface.rows().flatten() == List.filled_by(16, i => u32(i + 1))
+}
+
+fn noise(size: Size, seed: Int = 1) -> List<u32> {
+  var rng = random.new(seed)
+  List.filled_by(size, _ => u32(rng.below(1 << 24)))
+}
+
+test "a picture's layout is checked against its data" {
+  pixels = noise(10)
+  expect Picture(pixels, 4, 2, stride: 6).height == 2
+  expect Picture(pixels, 4, 2, stride: 7) fails :too_little_data
+  expect Picture(pixels, 4, 2, stride: 3) fails :stride_too_small(4)
+  expect Picture(pixels, 1 << 56, 1 << 56) fails :too_little_data
+}
+
+test "part of a picture is drawn where it's put, without its top bytes" {
+  pixels: List<u32> = [1, 2, 3, 4, 0xff00_0005, 6, 7, 8, 9]
+  var surface = Surface(3, 3)
+  surface.draw_picture(1, -1, Picture(pixels[1..], 2, 3, stride: 3))
+  surface.draw_picture(Int.min_value(), Int.max_value(), Picture(pixels, 3, 3))
+  surface.draw_picture(0, 0, Picture([], 0, 3))
+  expect surface.rows() == [[0, 5, 6], [0, 8, 9], [0, 0, 0]]
+}
+
+test "noise needs no overflow at a limit of 8, and is kept exactly in overflow below that" {
+  pixels = noise(16 * 8)
+  picture = Picture(pixels, 16, 8)
+  var surface = Surface(16, 8, Options { error_limit: 8, overflow_tiles: 0 })
+  surface.draw_picture(0, 0, picture)
+  expect surface.error_at(0, 0) == 8
+
+  surface = Surface(16, 8, Options { error_limit: 7, overflow_tiles: 1 })
+  expect surface.draw_picture(0, 0, picture) fails OverflowFull { needed: 2, free: 1 }
+
+  surface = Surface(16, 8, Options { error_limit: 7, overflow_tiles: 2 })
+  surface.draw_picture(0, 0, picture)
+  expect surface.rows().flatten() == pixels and surface.error_at(0, 0) == 0
+  surface.fill(rect_at(0, 0, 16, 7), 0)
+  expect surface.overflow_used() == 0
+}
+
+test "a picture that's drawn a row at a time comes out as if it were drawn whole" {
+  pixels = List.filled_by(32 * 16, i => u32(i % 32 * 0x07_0100 + i / 32 * i / 32))
+  var whole = Surface(32, 16), by_rows = Surface(32, 16)
+  whole.draw_picture(0, 0, Picture(pixels, 32, 16))
+  for y in 0..16 { by_rows.draw_picture(0, y, Picture(pixels[32 * y..], 32, 1)) }
+  expect by_rows.rows() == whole.rows()
+}
+
+test "drawing beside a picture over and over doesn't wear it down" {
+  var surface = Surface(8, 8, Options { error_limit: 8, overflow_tiles: 0 })
+  surface.draw_picture(0, 0, Picture(noise(64), 8, 8))
+  first = surface.rows()
+  for seed in 0..300 {
+    surface.fill(rect_at(0, 0, 8, 1 + seed % 7), u32(seed))
+    surface.draw_picture(seed % 5, 0, Picture(noise(28, seed), 4, 7))
+  }
+
+  expect surface.rows()[7] == first[7] and surface.error_at(0, 0) == 8
+}
+
+test "two fills that cover a picture between them leave the tile exact" {
+  var surface = Surface(8, 8)
+  surface.draw_picture(0, 0, Picture(noise(64), 8, 8))
+  surface.fill(rect_at(0, 0, 3, 8), 0xff_ffff)
+  surface.fill(rect_at(3, 0, 5, 8), 0x01_0203)
+  expect surface.pixel(2, 0) == 0xff_ffff and surface.pixel(3, 7) == 0x01_0203
+  expect surface.error_at(0, 0) == 0
 }

@@ -36,11 +36,19 @@ pub fn Area.whole_tiles(self) -> Int {
 
 pub fn Area.size(self) -> Int { (@right - @left) * (@bottom - @top) }
 
-// The pixels of a tile that are in the area, which has to touch it.
-pub inline fn Area.mask_in(self, column: Size, row: Size) -> Mask {
-  across = (u8(0xff) <<% max(@left - side * column, 0))
-    & (u8(0xff) >> max(side * column + side - @right, 0))
-  down = (u64(0x0101_0101_0101_0101) <<% (side * max(@top - side * row, 0)))
-    & (u64(0x0101_0101_0101_0101) >> (side * max(side * row + side - @bottom, 0)))
-  down * across
+// The part of the area that's in one tile, which it has to touch.
+pub inline fn Area.part_in(self, column: Size, row: Size) -> Area {
+  Area {
+    left: max(@left, side * column),
+    top: max(@top, side * row),
+    right: min(@right, side * column + side),
+    bottom: min(@bottom, side * row + side),
+  }
+}
+
+// The pixels of an area that lies within one tile.
+pub inline fn Area.mask(self) -> Mask {
+  one_row = ((u64(1) << (@right - @left)) - 1) << (@left % side)
+  row_starts = u64(0x0101_0101_0101_0101) >> (side * (side - (@bottom - @top)))
+  (one_row * row_starts) << (side * (@top % side))
 }

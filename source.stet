@@ -1,19 +1,41 @@
 // What a write draws, and how it's painted on one tile.
 
 import ./block { Block }
-import ./pixels { Mask }
+import ./gradient { max_rounding_error }
+import ./picture { Picture }
+import ./pixels { color_bits, side }
+import ./rect { Area }
 
-pub type Source = solid(u32)
+// x and y say where on the surface the source's top left corner goes.
+pub type Source = solid(u32) | picture(Picture, x: Int, y: Int)
 
 // Whether a tile that the source covers is sure to need no overflow slot.
-pub fn Source.always_compresses(self) -> Bool {
+pub fn Source.always_compresses(self, error_limit: u8) -> Bool {
   match self {
     :solid(_) => true
+    :picture(_, _, _) => error_limit >= max_rounding_error
   }
 }
 
-pub simd fn Source.paint(self, edit block: Block, drawn: Mask) {
+// `part` is the part of the block's tile that's drawn on.
+pub simd fn Source.paint(self, edit block: Block, part: Area) {
   match self {
-    :solid(color) => block.fill(drawn, color)
+    :solid(color) => block.fill(part.mask(), color)
+    :picture(picture, x, y) => paint_picture(edit block, part, picture, x, y)
   }
+}
+
+inline fn paint_picture(edit block: Block, part: Area, picture: Picture, x: Int, y: Int) {
+  width = part.right - part.left
+  for row in part.top..part.bottom {
+    run = picture.run(part.left - x, row - y, width)
+    at = side * (row % side) + part.left % side
+    if width == side {
+      for i in 0..side { block.pixels[at + i] = run[i] & color_bits }
+    } else {
+      for i, color in run { block.pixels[at + i] = color & color_bits }
+    }
+  }
+
+  block.mark_exact(part.mask(), crisp: 0)
 }

@@ -33,14 +33,16 @@ pub fn apply(edit grid: Grid, area: Area, source: Source, error_limit: u8) fails
 type Write { area: Area, source: Source, error_limit: u8 }
 
 fn Write.tiles_at_risk(self) -> Int {
-  @area.tiles().size() - if @source.always_compresses() { @area.whole_tiles() } else { 0 }
+  @area.tiles().size()
+    - if @source.always_compresses(@error_limit) { @area.whole_tiles() } else { 0 }
 }
 
 // How many more slots would be in use after the write.
 fn Write.slots_needed(self, grid: Grid) -> Int {
   var block = Block {}, needed = 0
   @each_tile((column, row) => {
-    is_safe = @source.always_compresses() and @area.mask_in(column, row) == all_pixels
+    is_safe =
+      @source.always_compresses(@error_limit) and @area.part_in(column, row).mask() == all_pixels
     if not is_safe and @redraw(grid, column, row, edit block) is none { needed += 1 }
     if grid.tiles[grid.index(column, row)].slot() is not none { needed -= 1 }
   })
@@ -93,13 +95,12 @@ fn Write.try_store(self, edit grid: Grid, column: Size, row: Size, edit block: B
 
 // Returns what a tile becomes. If it won't compress, returns none and leaves its pixels in `block`.
 fn Write.redraw(self, grid: Grid, column: Size, row: Size, edit block: Block) -> Tile? {
-  drawn = @area.mask_in(column, row)
   hidden = ~grid.visible(column, row)
   grid.tiles[grid.index(column, row)].unpack(grid.pool, edit block)
 
   // Pixels that nobody can see mustn't keep the tile's error from being forgotten.
   block.exact |= hidden
-  @source.paint(edit block, drawn)
+  @source.paint(edit block, @area.part_in(column, row))
   if hidden != 0 { block.pad(hidden) }
   Tile.compress(block, @error_limit)
 }
