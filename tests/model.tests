@@ -1,0 +1,181 @@
+// Checks the rules in NOTES.md after each of a series of random writes, against a plain full-color
+// buffer. It uses only what the package's users can.
+
+import halfscreen { Options, OverflowFull, Picture, Rect, Surface }
+import random
+
+type Drawing = fill(u32) | picture(List<u32>)
+data Write { bounds: Rect, drawing: Drawing }
+
+// `max_error` is what the pixel is promised, whatever the surface's limit is.
+data Pixel { color: u32, max_error: Int }
+
+data Buffer { width: Size, height: Size, pixels: List<Pixel> }
+
+fn covers(bounds: Rect, x: Int, y: Int) -> Bool {
+  bounds.x <= x < bounds.x + bounds.width and bounds.y <= y < bounds.y + bounds.height
+}
+
+fn Buffer.after(self, write: Write) -> Buffer {
+  bounds = write.bounds
+  pixels = List.filled_by(@pixels.size, i => {
+    (x, y) = (i % @width, i / @width)
+    if not covers(bounds, x, y) { return @pixels[i] }
+
+    at = (y - bounds.y) * bounds.width + x - bounds.x
+    match write.drawing {
+      :fill(color) => Pixel { color, max_error: 0 }
+      :picture(colors) => Pixel { color: colors[at], max_error: 8 }
+    }
+  })
+
+  Buffer { ..self, pixels }
+}
+
+// The positions in `pixels` of each tile's pixels.
+fn Buffer.tiles(self) -> List<List<Int>> {
+  List.filled_by(@pixels.size, i => i).group_by(i => (i % @width / 8, i / @width / 8)).values()
+}
+
+fn Buffer.colors(self, tile: [Int]) -> List<u32> { tile.map(i => @pixels[i].color) }
+
+fn shown_by(surface: Surface) -> Buffer {
+  (width, height) = (surface.width(), surface.height())
+  var colors = List.filled(width * height, u32(0))
+  for y in 0..height {
+    surface.read_row(y, edit colors[y * width..y * width + width])
+  }
+
+  Buffer { width, height, pixels: colors.map(color => Pixel { color, max_error: 0 }) }
+}
+
+fn draw(edit surface: Surface, write: Write) {
+  Rect { x, y, width, height } = write.bounds
+  match write.drawing {
+    :fill(color) => surface.fill(write.bounds, color)
+    :picture(colors) => surface.draw_picture(x, y, Picture(colors, width, height))
+  }
+}
+
+fn distance(a: u32, b: u32) -> Int {
+  var most = 0
+  for unit in [1, 256, 65536] {
+    most = max(most, (Int(a) / unit % 256 - Int(b) / unit % 256).abs())
+  }
+
+  most
+}
+
+fn random_color(edit rng: random.Rng) -> u32 { u32(rng.below(1 << 24)) }
+
+// Has few colors, or many that lie in a narrow or a wide range, or those on a flat background.
+fn random_picture(edit rng: random.Rng, size: Size) -> List<u32> {
+  spread = 2 << rng.below(8)
+  low = rng.below(257 - spread) * 0x01_0101
+  colors = List.filled_by(if rng.chance(0.3) { 1 + rng.below(20) } else { 200 }, _ => {
+    u32(low + rng.below(spread) + 256 * rng.below(spread) + 65536 * rng.below(spread))
+  })
+
+  flat_share = if rng.chance(0.3) { 0.6 } else { 0.0 }
+  List.filled_by(size, _ => colors[if rng.chance(flat_share) { 0 } else { rng.below(colors.size) }])
+}
+
+fn random_bounds(edit rng: random.Rng, buffer: Buffer) -> Rect {
+  (x, y) = (rng.below(buffer.width + 3) - 3, rng.below(buffer.height + 3) - 3)
+  match rng.below(4) {
+    0 => Rect { x, y, width: 1 + rng.below(2), height: 1 + rng.below(2) }
+    1 => Rect { x: x / 8 * 8, y: y / 8 * 8, width: 8 * rng.below(4), height: 8 * rng.below(3) }
+    else => Rect { x, y, width: rng.below(24), height: rng.below(18) }
+  }
+}
+
+fn random_write(edit rng: random.Rng, buffer: Buffer) -> Write {
+  bounds = random_bounds(edit rng, buffer)
+  size = bounds.width * bounds.height
+  drawing: Drawing = match rng.below(2) {
+    0 => :fill(random_color(edit rng))
+    else => :picture(random_picture(edit rng, size))
+  }
+
+  Write { bounds, drawing }
+}
+
+fn expect_within_limits(surface: Surface, truth: Buffer) {
+  shown = shown_by(surface)
+  for i, pixel in truth.pixels {
+    reported = surface.error_at(i % truth.width, i / truth.width) else panic("it's on the surface")
+    expect distance(shown.pixels[i].color, pixel.color) <= min(pixel.max_error, Int(reported))
+    expect reported <= surface.error_limit
+  }
+}
+
+fn expect_tiles_follow_rules(before: Surface, write: Write, after: Surface) {
+  (old_shown, shown) = (shown_by(before), shown_by(after))
+  wanted = old_shown.after(write)
+  var many_colored = 0
+  for tile in shown.tiles() {
+    (x, y) = (tile[0] % shown.width, tile[0] / shown.width)
+    if not tile.any(i => covers(write.bounds, i % shown.width, i / shown.width)) {
+      expect shown.colors(tile) == old_shown.colors(tile)
+      expect after.error_at(x, y) == before.error_at(x, y)
+    }
+
+    if Set.of(wanted.colors(tile)).size <= 16 {
+      expect shown.colors(tile) == wanted.colors(tile)
+    } else {
+      many_colored += 1
+    }
+  }
+
+  expect after.overflow_used() <= many_colored
+  expect after.memory_bytes() == before.memory_bytes()
+}
+
+// Returns how many of the writes were refused.
+fn run_writes(seed: Int, error_limit: u8, overflow_tiles: Size) -> Int {
+  var rng = random.new(seed), refused = 0
+  (width, height) = (1 + rng.below(26), 1 + rng.below(18))
+  var surface = Surface(width, height, Options { error_limit, overflow_tiles })
+  var truth = shown_by(surface)
+
+  // This one has a slot for every tile, so it shows how many a write really needs.
+  var roomy = Surface(width, height, Options { error_limit, overflow_tiles: truth.tiles().size })
+  for _ in 0..30 {
+    write = random_write(edit rng, truth)
+    before = surface
+    var trial = copy roomy
+    draw(edit trial, write) catch e { panic("{e}") }
+    draw(edit surface, write) catch OverflowFull(full) {
+      expect surface == before
+      expect full.free == overflow_tiles - surface.overflow_used() and full.needed > full.free
+      expect full.needed == trial.overflow_used() - roomy.overflow_used()
+      refused += 1
+      continue
+    }
+
+    roomy = trial
+    truth = truth.after(write)
+    expect shown_by(surface) == shown_by(roomy) and surface.overflow_used() == roomy.overflow_used()
+    expect_within_limits(surface, truth)
+    expect_tiles_follow_rules(before, write, surface)
+  }
+
+  refused
+}
+
+test "every write follows the rules, at any limit and with any pool" {
+  set_time_limit(120s)
+  error_limit = u8(each(0, 1, 3, 4, 8, 12, 16, 255))
+  overflow_tiles = each(0, 1, 3)
+  var refused = 0
+  for run in 0..40 {
+    refused += run_writes(
+      1000 * Int(error_limit) + 100 * overflow_tiles + run,
+      error_limit,
+      overflow_tiles,
+    )
+  }
+
+  // Make sure that refusals are tried too.
+  if error_limit < 8 and overflow_tiles == 0 { expect refused > 0 }
+}
