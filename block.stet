@@ -2,6 +2,7 @@
 //
 // A pixel's true color is the one that a full-color buffer would hold after the same drawing.
 
+import masks
 import ./gradient { Grains, rounding_error }
 import ./pixels { Mask, Pixels, all_pixels }
 
@@ -43,6 +44,31 @@ pub inline fn Block.fill(edit self, drawn: Mask, color: u32) {
   }
 
   @mark_exact(drawn, crisp: drawn)
+}
+
+// Mixes a color into each pixel, by its coverage out of 255.
+pub inline fn Block.blend(edit self, coverage: [u8; 64], color: u32) {
+  solid = masks.bitmask_x64(i => coverage[i] == 255)
+  touched = masks.bitmask_x64(i => coverage[i] != 0)
+  for i in 0..64 { @pixels[i] = mix(@pixels[i], color, coverage[i]) }
+
+  // Mixing doesn't make a pixel's error any larger, but its true value may now be in another cell.
+  if touched & ~solid & ~@exact != 0 { @wear.slack = max(@wear.slack, @wear.error) }
+  @crisp &= ~touched
+  @mark_exact(solid, crisp: solid)
+}
+
+inline fn mix(under: u32, over: u32, coverage: u8) -> u32 {
+  var mixed: u32 = 0
+  for channel in 0..3 {
+    shift = 8 * channel
+    sum = ((over >> shift) & 255) * u32(coverage) + ((under >> shift) & 255) * u32(255 - coverage)
+
+    // This divides by 255, and rounds to the nearest.
+    mixed |= ((sum + 128 + ((sum + 128) >> 8)) >> 8) << shift
+  }
+
+  mixed
 }
 
 // Makes the pixels that hang off the surface into copies of the first, which never does. Then they

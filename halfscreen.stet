@@ -5,16 +5,19 @@
 
 pub module
 
+import ./glyph
 import ./grid { Grid, tile_count }
 import ./picture
 import ./pixels { color_bits, side }
 import ./pool { slot_bytes }
 import ./rect
+import ./source { Lettering }
 import ./tile { tile_bytes }
 import ./write
 
 pub type Rect = rect.Rect
 pub type Picture = picture.Picture
+pub type Glyph = glyph.Glyph
 pub type BadLayout = picture.BadLayout
 pub type OverflowFull = write.OverflowFull
 
@@ -67,6 +70,27 @@ pub fn Surface.draw_picture(edit self, x: Int, y: Int, image: Picture) fails Ove
   bounds = Rect { x, y, width: image.width, height: image.height }
   area = rect.clip(bounds, @width(), @height()) else return
   write.apply(edit @grid, area, :picture(image, x, y), @error_limit)
+}
+
+// Draws a glyph with its top left corner at (x, y). With a background, the rest of its rectangle is
+// filled as part of the same write. Pixels that it covers fully are exact, and stay so.
+pub fn Surface.draw_glyph(
+  edit self,
+  x: Int,
+  y: Int,
+  shape: Glyph,
+  color: u32,
+  background: u32? = none,
+) fails OverflowFull {
+  bounds = Rect { x, y, width: shape.width, height: shape.height }
+  area = rect.clip(bounds, @width(), @height()) else return
+  lettering = Lettering {
+    glyph: shape,
+    color: color & color_bits,
+    background: background.map(under => under & color_bits),
+  }
+
+  write.apply(edit @grid, area, :glyph(lettering, x, y), @error_limit)
 }
 
 // Decodes `out.size` pixels of row y, starting at x. They all have to be on the surface.

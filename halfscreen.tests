@@ -158,3 +158,60 @@ test "two fills that cover a picture between them leave the tile exact" {
   expect surface.pixel(2, 0) == 0xff_ffff and surface.pixel(3, 7) == 0x01_0203
   expect surface.error_at(0, 0) == 0
 }
+
+test "a glyph's layout is checked against its data" {
+  expect Glyph.bitmap([0, 0, 0], 9, 2) fails :too_little_data
+  expect Glyph.bitmap([0, 0, 0], 9, 2, stride: 1) fails :stride_too_small(2)
+  expect Glyph.smooth([0, 0, 0], 2, 2) fails :too_little_data
+}
+
+test "a bitmap's leftmost pixel is its top bit, and its padding isn't drawn" {
+  var surface = Surface(12, 2, Options { background: 1 })
+  bits: List<u8> = [0b1100_0001, 0b0111_1111, 0xff, 0b0010_0000, 0b1011_1111]
+  glyph = Glyph.bitmap(bits, 10, 2, stride: 3)
+  surface.draw_glyph(1, 0, glyph, 0xff00_0007)
+  expect surface.rows()[0] == [1, 7, 7, 1, 1, 1, 1, 1, 7, 1, 7, 1]
+  surface.draw_glyph(-1, 0, glyph, 8, background: 0xff00_0000)
+  expect surface.rows()[1] == [0, 8, 0, 0, 0, 0, 0, 8, 0, 7, 1, 1]
+}
+
+test "a smooth glyph is mixed with what's under it" {
+  var surface = Surface(4, 1, Options { background: 0xff_0010 })
+  surface.draw_glyph(0, 0, Glyph.smooth([0, 1, 128, 255], 4, 1), 0x00_ff20)
+  expect surface.rows() == [[0xff_0010, 0xfe_0110, 0x7f_8018, 0x00_ff20]]
+}
+
+test "bitmap text over a picture is exact, and doesn't disturb the picture" {
+  pixels = noise(64).map(color => color & 0x3f_3f3f)
+  var surface = Surface(8, 8, Options { overflow_tiles: 0 })
+  surface.draw_picture(0, 0, Picture(pixels, 8, 8))
+  var expected = surface.rows()
+  for step in 0..200 {
+    (x, y, color) = (step % 7, step % 3, u32(0xff_ffff))
+    surface.draw_glyph(x, y, Glyph.bitmap([0x80, 0x40], 2, 2), color)
+    (expected[y][x], expected[y + 1][x + 1]) = (color, color)
+  }
+
+  expect surface.rows() == expected and surface.error_at(0, 0) == 2
+}
+
+test "blending adds to the error until the tile overflows or the write is refused" {
+  haze = List.filled(64, u8(3))
+  overflow_tiles = each(0, 1)
+  var surface = Surface(8, 8, Options { error_limit: 24, overflow_tiles })
+  surface.draw_picture(0, 0, Picture(noise(64), 8, 8))
+  for error in [16, 24] {
+    surface.draw_glyph(0, 0, Glyph.smooth(haze, 8, 8), 0)
+    expect surface.error_at(0, 0) == u8(error) and surface.overflow_used() == 0
+  }
+
+  if overflow_tiles == 0 {
+    expect surface.draw_glyph(0, 0, Glyph.smooth(haze, 8, 8), 0) fails OverflowFull { .. }
+    return
+  }
+
+  for _ in 0..20 { surface.draw_glyph(0, 0, Glyph.smooth(haze, 8, 8), 0) }
+  expect surface.error_at(0, 0) == 24 and surface.overflow_used() == 1
+  surface.draw_picture(0, 0, Picture(noise(64), 8, 8))
+  expect surface.error_at(0, 0) == 8 and surface.overflow_used() == 0
+}

@@ -1,19 +1,23 @@
 // What a write draws, and how it's painted on one tile.
 
 import ./block { Block }
+import ./glyph { Glyph }
 import ./gradient { max_rounding_error }
 import ./picture { Picture }
-import ./pixels { color_bits, side }
+import ./pixels { Mask, color_bits, side }
 import ./rect { Area }
 
 // x and y say where on the surface the source's top left corner goes.
-pub type Source = solid(u32) | picture(Picture, x: Int, y: Int)
+pub type Source = solid(u32) | picture(Picture, x: Int, y: Int) | glyph(Lettering, x: Int, y: Int)
+
+pub data Lettering { glyph: Glyph, color: u32, background: u32? }
 
 // Whether a tile that the source covers is sure to need no overflow slot.
 pub fn Source.always_compresses(self, error_limit: u8) -> Bool {
   match self {
     :solid(_) => true
     :picture(_, _, _) => error_limit >= max_rounding_error
+    :glyph(_, _, _) => false
   }
 }
 
@@ -22,6 +26,7 @@ pub simd fn Source.paint(self, edit block: Block, part: Area) {
   match self {
     :solid(color) => block.fill(part.mask(), color)
     :picture(picture, x, y) => paint_picture(edit block, part, picture, x, y)
+    :glyph(lettering, x, y) => paint_glyph(edit block, part, lettering, x, y)
   }
 }
 
@@ -38,4 +43,28 @@ inline fn paint_picture(edit block: Block, part: Area, picture: Picture, x: Int,
   }
 
   block.mark_exact(part.mask(), crisp: 0)
+}
+
+inline fn paint_glyph(edit block: Block, part: Area, lettering: Lettering, x: Int, y: Int) {
+  Lettering { glyph, color, background } = lettering
+  if background is some(under) { block.fill(part.mask(), under) }
+
+  width = part.right - part.left
+  if glyph.is_smooth() {
+    var coverage = [u8(0); 64]
+    for row in part.top..part.bottom {
+      at = side * (row % side) + part.left % side
+      coverage[at..at + width].copy_from(glyph.coverage_run(part.left - x, row - y, width))
+    }
+
+    block.blend(coverage, color)
+  } else {
+    var drawn: Mask = 0
+    for row in part.top..part.bottom {
+      at = side * (row % side) + part.left % side
+      drawn |= u64(glyph.bit_run(part.left - x, row - y, width)) << at
+    }
+
+    block.fill(drawn, color)
+  }
 }

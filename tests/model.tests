@@ -1,10 +1,11 @@
 // Checks the rules in NOTES.md after each of a series of random writes, against a plain full-color
 // buffer. It uses only what the package's users can.
 
-import halfscreen { Options, OverflowFull, Picture, Rect, Surface }
+import halfscreen { Glyph, Options, OverflowFull, Picture, Rect, Surface }
 import random
 
-type Drawing = fill(u32) | picture(List<u32>)
+data Letter { coverage: List<u8>, is_smooth: Bool, color: u32, background: u32? }
+type Drawing = fill(u32) | picture(List<u32>) | glyph(Letter)
 data Write { bounds: Rect, drawing: Drawing }
 
 // `max_error` is what the pixel is promised, whatever the surface's limit is.
@@ -26,10 +27,25 @@ fn Buffer.after(self, write: Write) -> Buffer {
     match write.drawing {
       :fill(color) => Pixel { color, max_error: 0 }
       :picture(colors) => Pixel { color: colors[at], max_error: 8 }
+      :glyph(letter) => lettered(@pixels[i], letter, letter.coverage[at])
     }
   })
 
   Buffer { ..self, pixels }
+}
+
+fn lettered(pixel: Pixel, letter: Letter, coverage: Int) -> Pixel {
+  under = if letter.background is some(color) { Pixel { color, max_error: 0 } } else { pixel }
+  if coverage == 0 { return under }
+  if coverage == 255 { return Pixel { color: letter.color, max_error: 0 } }
+
+  var color = 0
+  for unit in [1, 256, 65536] {
+    (old_value, new_value) = (Int(under.color) / unit % 256, Int(letter.color) / unit % 256)
+    color += (new_value * coverage + old_value * (255 - coverage) + 127) / 255 * unit
+  }
+
+  Pixel { color: u32(color), max_error: under.max_error + 8 }
 }
 
 // The positions in `pixels` of each tile's pixels.
@@ -54,6 +70,20 @@ fn draw(edit surface: Surface, write: Write) {
   match write.drawing {
     :fill(color) => surface.fill(write.bounds, color)
     :picture(colors) => surface.draw_picture(x, y, Picture(colors, width, height))
+    :glyph(Letter { coverage, is_smooth: true, color, background }) => {
+      surface.draw_glyph(x, y, Glyph.smooth(coverage, width, height), color, background)
+    }
+    :glyph(Letter { coverage, is_smooth: false, color, background }) => {
+      stride = (width + 7) / 8
+      var bits = List.filled(stride * height, u8(0))
+      for i, value in coverage {
+        if value == 255 {
+          bits[i / width * stride + i % width / 8] |= u8(128) >> (i % width % 8)
+        }
+      }
+
+      surface.draw_glyph(x, y, Glyph.bitmap(bits, width, height), color, background)
+    }
   }
 }
 
@@ -80,6 +110,23 @@ fn random_picture(edit rng: random.Rng, size: Size) -> List<u32> {
   List.filled_by(size, _ => colors[if rng.chance(flat_share) { 0 } else { rng.below(colors.size) }])
 }
 
+fn random_letter(edit rng: random.Rng, size: Size) -> Letter {
+  is_smooth = rng.chance(0.6)
+  (density, softness) = (rng.float(), if is_smooth { rng.float() } else { 0.0 })
+  coverage = List.filled_by(size, _ => {
+    if not rng.chance(density) {
+      u8(0)
+    } else if rng.chance(softness) {
+      u8(rng.below(256))
+    } else {
+      u8(255)
+    }
+  })
+
+  background = if rng.chance(0.2) { some(random_color(edit rng)) } else { none }
+  Letter { coverage, is_smooth, color: random_color(edit rng), background }
+}
+
 fn random_bounds(edit rng: random.Rng, buffer: Buffer) -> Rect {
   (x, y) = (rng.below(buffer.width + 3) - 3, rng.below(buffer.height + 3) - 3)
   match rng.below(4) {
@@ -92,8 +139,9 @@ fn random_bounds(edit rng: random.Rng, buffer: Buffer) -> Rect {
 fn random_write(edit rng: random.Rng, buffer: Buffer) -> Write {
   bounds = random_bounds(edit rng, buffer)
   size = bounds.width * bounds.height
-  drawing: Drawing = match rng.below(2) {
+  drawing: Drawing = match rng.below(5) {
     0 => :fill(random_color(edit rng))
+    1 | 2 => :glyph(random_letter(edit rng, size))
     else => :picture(random_picture(edit rng, size))
   }
 
