@@ -22,6 +22,16 @@ pub fn Wear.error_after_rounding(self, grains: Grains) -> Int {
   Int(@slack) + rounding_error(max(grains[0], max(grains[1], grains[2])))
 }
 
+// The wear of a tile that has pixels from both.
+fn Wear.merge(self, other: Wear) -> Wear {
+  var grains = @grains
+  for channel in 0..3 {
+    grains[channel] = max(grains[channel], other.grains[channel])
+  }
+
+  Wear { error: max(@error, other.error), grains, slack: max(@slack, other.slack) }
+}
+
 pub data Block {
   pixels: Pixels = [0; 64],
   // The pixels that have to stay exact.
@@ -44,6 +54,26 @@ pub inline fn Block.fill(edit self, drawn: Mask, color: u32) {
   }
 
   @mark_exact(drawn, crisp: drawn)
+}
+
+// Copies some of another block's pixels, along with what's known of their error. Each goes `offset`
+// places further on, to a pixel that the caller has marked as exact and not crisp.
+pub inline fn Block.copy_from(edit self, other: Block, taken: Mask, offset: Int) {
+  var twice = [u32(0); 128]
+  twice[..64].copy_from(other.pixels)
+  twice[64..].copy_from(other.pixels)
+  moved = twice[(-offset) & 63..]
+  drawn = taken.rotate_left(offset)
+  for i in 0..64 {
+    @pixels[i] = if (drawn >> i) & 1 == 1 { moved[i] } else { @pixels[i] }
+  }
+
+  @crisp |= drawn & other.crisp.rotate_left(offset)
+  approximate = drawn & ~other.exact.rotate_left(offset)
+  if approximate != 0 {
+    @exact &= ~approximate
+    @wear = @wear.merge(other.wear)
+  }
 }
 
 // Mixes a color into each pixel, by its coverage out of 255.

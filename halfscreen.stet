@@ -72,6 +72,25 @@ pub fn Surface.draw_picture(edit self, x: Int, y: Int, image: Picture) fails Ove
   write.apply(edit @grid, area, :picture(image, x, y), @error_limit)
 }
 
+// Copies a rectangle of the surface so that its top left corner is at (x, y), as for scrolling. The
+// two places may overlap. A pixel whose source is off the surface is left alone.
+pub fn Surface.copy_rect(edit self, bounds: Rect, x: Int, y: Int) fails OverflowFull {
+  visible = rect.clip(bounds, @width(), @height()) else return
+
+  // A move that's too far for an Int is too far to land on the surface.
+  move_x = x.checked_sub(bounds.x) else return
+  move_y = y.checked_sub(bounds.y) else return
+  target = Rect {
+    x: visible.left.checked_add(move_x) else return,
+    y: visible.top.checked_add(move_y) else return,
+    width: visible.right - visible.left,
+    height: visible.bottom - visible.top,
+  }
+
+  area = rect.clip(target, @width(), @height()) else return
+  write.apply(edit @grid, area, :surface(move_x, move_y), @error_limit)
+}
+
 // Draws a glyph with its top left corner at (x, y). With a background, the rest of its rectangle is
 // filled as part of the same write. Pixels that it covers fully are exact, and stay so.
 pub fn Surface.draw_glyph(

@@ -215,3 +215,54 @@ test "blending adds to the error until the tile overflows or the write is refuse
   surface.draw_picture(0, 0, Picture(noise(64), 8, 8))
   expect surface.error_at(0, 0) == 8 and surface.overflow_used() == 0
 }
+
+test "a copy may overlap its source, in any direction" {
+  (x, y) = (each(-9, -8, -1, 0, 3, 8), each(-9, -8, -1, 0, 3, 8))
+  pixels = noise(27 * 21).map(color => color & 0x01_0103)
+  var surface = Surface(27, 21)
+  surface.draw_picture(0, 0, Picture(pixels, 27, 21))
+  surface.copy_rect(rect_at(0, 0, 27, 21), x, y)
+  expect surface.rows().flatten() == List.filled_by(pixels.size, i => {
+    has_source = 0 <= i % 27 - x < 27 and 0 <= i / 27 - y < 21
+    pixels[if has_source { i - 27 * y - x } else { i }]
+  })
+}
+
+test "a copy from or to far away does nothing" {
+  far = each(Int.min_value(), -1 << 56, 1 << 56, Int.max_value())
+  var surface = Surface(4, 4)
+  surface.draw_picture(0, 0, Picture(noise(16), 4, 4))
+  before = surface
+  for start in [-5, 0, 2] {
+    surface.copy_rect(rect_at(start, start, 9, 9), far, 0)
+    surface.copy_rect(rect_at(start, start, 9, 9), 0, far)
+    surface.copy_rect(rect_at(far, 0, 9, 9), start, start)
+  }
+
+  expect surface == before
+}
+
+test "scrolling a picture back and forth adds no error after the first time" {
+  var surface = Surface(32, 32, Options { error_limit: 8, overflow_tiles: 0 })
+  surface.draw_picture(0, 0, Picture(noise(32 * 32), 32, 32))
+  first = surface.rows()
+  for _ in 0..100 {
+    surface.copy_rect(rect_at(0, 0, 32, 32), 1, 3)
+    surface.copy_rect(rect_at(0, 0, 32, 32), -1, -3)
+  }
+
+  for y in 0..29 { expect surface.rows()[y][..31] == first[y][..31] }
+}
+
+test "a copy can't use a slot that it only frees later" {
+  overflow_tiles = each(1, 2)
+  var surface = Surface(24, 8, Options { overflow_tiles })
+  surface.fill_palette(8)
+  surface.fill(rect_at(15, 7, 1, 1), 99)
+  if overflow_tiles == 1 {
+    expect surface.copy_rect(rect_at(8, 0, 16, 8), 0, 0) fails OverflowFull { needed: 1, free: 0 }
+  } else {
+    surface.copy_rect(rect_at(8, 0, 16, 8), 0, 0)
+    expect surface.pixel(7, 7) == 99 and surface.overflow_used() == 1
+  }
+}

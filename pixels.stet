@@ -19,6 +19,9 @@ pub const all_pixels: Mask = 0xffff_ffff_ffff_ffff
 // The bits of a u32 that hold a color.
 pub const color_bits: u32 = 0xff_ffff
 
+// Where a point of the surface is among its tile's pixels.
+pub inline fn position(x: Size, y: Size) -> Size { side * (y % side) + x % side }
+
 pub inline fn pixels_of_color(pixels: Pixels, color: u32) -> Mask {
   masks.bitmask_x64(i => pixels[i] == color)
 }

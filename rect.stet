@@ -19,6 +19,10 @@ pub fn clip(rect: Rect, width: Size, height: Size) -> Area? {
 // Some of a surface's pixels. `right` and `bottom` are just past them.
 pub data Area { left: Size, top: Size, right: Size, bottom: Size } where left < right, top < bottom
 
+pub fn Area.moved(self, x: Int, y: Int) -> Area {
+  Area { left: @left + x, top: @top + y, right: @right + x, bottom: @bottom + y }
+}
+
 // The columns and rows of the tiles that the area touches.
 pub fn Area.tiles(self) -> Area {
   Area {

@@ -3,12 +3,17 @@
 import ./block { Block }
 import ./glyph { Glyph }
 import ./gradient { max_rounding_error }
+import ./grid { Grid }
 import ./picture { Picture }
-import ./pixels { Mask, color_bits, side }
+import ./pixels { Mask, color_bits, position, side }
 import ./rect { Area }
 
 // x and y say where on the surface the source's top left corner goes.
-pub type Source = solid(u32) | picture(Picture, x: Int, y: Int) | glyph(Lettering, x: Int, y: Int)
+pub type Source =
+  | solid(u32)
+  | picture(Picture, x: Int, y: Int)
+  | glyph(Lettering, x: Int, y: Int)
+  | surface(x: Int, y: Int)
 
 pub data Lettering { glyph: Glyph, color: u32, background: u32? }
 
@@ -17,16 +22,17 @@ pub fn Source.always_compresses(self, error_limit: u8) -> Bool {
   match self {
     :solid(_) => true
     :picture(_, _, _) => error_limit >= max_rounding_error
-    :glyph(_, _, _) => false
+    :glyph(_, _, _) | :surface(_, _) => false
   }
 }
 
 // `part` is the part of the block's tile that's drawn on.
-pub simd fn Source.paint(self, edit block: Block, part: Area) {
+pub simd fn Source.paint(self, edit block: Block, part: Area, grid: Grid) {
   match self {
     :solid(color) => block.fill(part.mask(), color)
     :picture(picture, x, y) => paint_picture(edit block, part, picture, x, y)
     :glyph(lettering, x, y) => paint_glyph(edit block, part, lettering, x, y)
+    :surface(x, y) => paint_surface(edit block, part, grid, x, y)
   }
 }
 
@@ -34,7 +40,7 @@ inline fn paint_picture(edit block: Block, part: Area, picture: Picture, x: Int,
   width = part.right - part.left
   for row in part.top..part.bottom {
     run = picture.run(part.left - x, row - y, width)
-    at = side * (row % side) + part.left % side
+    at = position(part.left, row)
     if width == side {
       for i in 0..side { block.pixels[at + i] = run[i] & color_bits }
     } else {
@@ -53,7 +59,7 @@ inline fn paint_glyph(edit block: Block, part: Area, lettering: Lettering, x: In
   if glyph.is_smooth() {
     var coverage = [u8(0); 64]
     for row in part.top..part.bottom {
-      at = side * (row % side) + part.left % side
+      at = position(part.left, row)
       coverage[at..at + width].copy_from(glyph.coverage_run(part.left - x, row - y, width))
     }
 
@@ -61,10 +67,27 @@ inline fn paint_glyph(edit block: Block, part: Area, lettering: Lettering, x: In
   } else {
     var drawn: Mask = 0
     for row in part.top..part.bottom {
-      at = side * (row % side) + part.left % side
+      at = position(part.left, row)
       drawn |= u64(glyph.bit_run(part.left - x, row - y, width)) << at
     }
 
     block.fill(drawn, color)
+  }
+}
+
+// The pixels come from up to four tiles.
+inline fn paint_surface(edit block: Block, part: Area, grid: Grid, x: Int, y: Int) {
+  block.mark_exact(part.mask(), crisp: 0)
+
+  from = part.moved(-x, -y)
+  tiles = from.tiles()
+  var other = Block {}
+  for row in tiles.top..tiles.bottom {
+    for column in tiles.left..tiles.right {
+      piece = from.part_in(column, row)
+      grid.tiles[grid.index(column, row)].unpack(grid.pool, edit other)
+      offset = position(piece.left + x, piece.top + y) - position(piece.left, piece.top)
+      block.copy_from(other, piece.mask(), offset)
+    }
   }
 }

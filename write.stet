@@ -37,17 +37,19 @@ fn Write.tiles_at_risk(self) -> Int {
     - if @source.always_compresses(@error_limit) { @area.whole_tiles() } else { 0 }
 }
 
-// How many more slots would be in use after the write.
+// How many slots have to be free. A write can normally count on those that it gives up. A copy
+// within the surface can't put a tile off until they're free, since its source may be gone by then.
 fn Write.slots_needed(self, grid: Grid) -> Int {
-  var block = Block {}, needed = 0
+  var block = Block {}, needed = 0, peak = 0
   @each_tile((column, row) => {
     is_safe =
       @source.always_compresses(@error_limit) and @area.part_in(column, row).mask() == all_pixels
     if not is_safe and @redraw(grid, column, row, edit block) is none { needed += 1 }
     if grid.tiles[grid.index(column, row)].slot() is not none { needed -= 1 }
+    peak = max(peak, needed)
   })
 
-  needed
+  if @source is :surface(_, _) { peak } else { needed }
 }
 
 fn Write.commit(self, edit grid: Grid) {
@@ -70,10 +72,16 @@ fn Write.commit(self, edit grid: Grid) {
   })
 }
 
+// A copy within the surface starts at its leading corner, so that each tile is read before it's
+// redrawn.
 inline fn Write.each_tile(self, visit: fn(Size, Size)) {
+  (leftward, upward) = if @source is :surface(x, y) { (x > 0, y > 0) } else { (false, false) }
   tiles = @area.tiles()
-  for row in tiles.top..tiles.bottom {
-    for column in tiles.left..tiles.right { visit(column, row) }
+  for down in 0..tiles.bottom - tiles.top {
+    row = if upward { tiles.bottom - 1 - down } else { tiles.top + down }
+    for across in 0..tiles.right - tiles.left {
+      visit(if leftward { tiles.right - 1 - across } else { tiles.left + across }, row)
+    }
   }
 }
 
@@ -100,7 +108,7 @@ fn Write.redraw(self, grid: Grid, column: Size, row: Size, edit block: Block) ->
 
   // Pixels that nobody can see mustn't keep the tile's error from being forgotten.
   block.exact |= hidden
-  @source.paint(edit block, @area.part_in(column, row))
+  @source.paint(edit block, @area.part_in(column, row), grid)
   if hidden != 0 { block.pad(hidden) }
   Tile.compress(block, @error_limit)
 }

@@ -5,7 +5,7 @@ import halfscreen { Glyph, Options, OverflowFull, Picture, Rect, Surface }
 import random
 
 data Letter { coverage: List<u8>, is_smooth: Bool, color: u32, background: u32? }
-type Drawing = fill(u32) | picture(List<u32>) | glyph(Letter)
+type Drawing = fill(u32) | picture(List<u32>) | glyph(Letter) | copy_of(x: Int, y: Int)
 data Write { bounds: Rect, drawing: Drawing }
 
 // `max_error` is what the pixel is promised, whatever the surface's limit is.
@@ -28,10 +28,15 @@ fn Buffer.after(self, write: Write) -> Buffer {
       :fill(color) => Pixel { color, max_error: 0 }
       :picture(colors) => Pixel { color: colors[at], max_error: 8 }
       :glyph(letter) => lettered(@pixels[i], letter, letter.coverage[at])
+      :copy_of(left, top) => @get(left + x - bounds.x, top + y - bounds.y) else @pixels[i]
     }
   })
 
   Buffer { ..self, pixels }
+}
+
+fn Buffer.get(self, x: Int, y: Int) -> Pixel? {
+  if 0 <= x < @width and 0 <= y < @height { @pixels[y * @width + x] } else { none }
 }
 
 fn lettered(pixel: Pixel, letter: Letter, coverage: Int) -> Pixel {
@@ -70,6 +75,7 @@ fn draw(edit surface: Surface, write: Write) {
   match write.drawing {
     :fill(color) => surface.fill(write.bounds, color)
     :picture(colors) => surface.draw_picture(x, y, Picture(colors, width, height))
+    :copy_of(left, top) => surface.copy_rect(Rect { x: left, y: top, width, height }, x, y)
     :glyph(Letter { coverage, is_smooth: true, color, background }) => {
       surface.draw_glyph(x, y, Glyph.smooth(coverage, width, height), color, background)
     }
@@ -139,9 +145,13 @@ fn random_bounds(edit rng: random.Rng, buffer: Buffer) -> Rect {
 fn random_write(edit rng: random.Rng, buffer: Buffer) -> Write {
   bounds = random_bounds(edit rng, buffer)
   size = bounds.width * bounds.height
-  drawing: Drawing = match rng.below(5) {
+  drawing: Drawing = match rng.below(7) {
     0 => :fill(random_color(edit rng))
     1 | 2 => :glyph(random_letter(edit rng, size))
+    3 | 4 => {
+      from = random_bounds(edit rng, buffer)
+      :copy_of(from.x, from.y)
+    }
     else => :picture(random_picture(edit rng, size))
   }
 
@@ -196,7 +206,14 @@ fn run_writes(seed: Int, error_limit: u8, overflow_tiles: Size) -> Int {
     draw(edit surface, write) catch OverflowFull(full) {
       expect surface == before
       expect full.free == overflow_tiles - surface.overflow_used() and full.needed > full.free
-      expect full.needed == trial.overflow_used() - roomy.overflow_used()
+      growth = trial.overflow_used() - roomy.overflow_used()
+      if write.drawing is :copy_of(_, _) {
+        // It may need a slot for each tile that it brings into the pool.
+        expect growth <= full.needed <= trial.overflow_used()
+      } else {
+        expect full.needed == growth
+      }
+
       refused += 1
       continue
     }
