@@ -8,7 +8,7 @@
 // packing its true color would have given, and rounding errors don't pile up.
 
 import masks
-import ./pixels { Line, Mask, Pixels, pack_nibbles, pixels_of_color, side }
+import ./pixels { Line, Mask, Pixels, Unaligned, pack_nibbles, pixels_of_color, side }
 
 // At grain 4, a ramp's 16 cells cover every value.
 pub type Grain = u8 where it <= 4
@@ -26,7 +26,10 @@ const max_inks = 16
 // This leaves room for one ink even if only one pixel uses it.
 const shared_bytes = 66
 
-// To save space, the grains and the set of ink pixels are kept by the tile and passed in.
+// A patch of this many pixels frees more bytes than its color takes.
+const min_patch_size = 4
+
+// The ramps' grains are part of the tile's wear, so they're kept there and passed in.
 pub type Gradient {
   first: [u8; 3],
   // Each pixel's red level, or the number of its ink.
@@ -34,6 +37,10 @@ pub type Gradient {
   // From the front, a byte for each pixel that isn't ink, with its green and blue levels. From the
   // back, 3 bytes for each ink.
   shared: [u8; shared_bytes],
+  // The set of pixels that are ink.
+  inks: Unaligned,
+  // The inks with lower numbers than this are those of the crisp pixels.
+  crisp_inks: u8,
 }
 
 // The most that a value can be from the middle of its cell.
@@ -49,14 +56,14 @@ inline fn channel_of(color: u32, channel: Int) -> u8 {
   u8.wrap(color >> (8 * channel))
 }
 
-// Returns the finest ramps that span the pixels other than inks, and are no finer than `finest`.
-pub simd fn Ramps.spanning(pixels: Pixels, inks: Mask, finest: Grains) -> Ramps {
-  // A pixel that's spanned anyway stands in for each ink, so that the loop below has no test.
+// Returns the finest ramps that span the pixels that aren't crisp, and are no finer than `finest`.
+pub simd fn Ramps.spanning(pixels: Pixels, crisp: Mask, finest: Grains) -> Ramps {
+  // A pixel that's spanned anyway stands in for each crisp one, so that the loop below has no test.
   var spanned = pixels
-  if inks != 0 and ~inks != 0 {
-    stand_in = pixels[masks.first_set_bit(~inks)]
+  if crisp != 0 and ~crisp != 0 {
+    stand_in = pixels[masks.first_set_bit(~crisp)]
     for i in 0..64 {
-      spanned[i] = if (inks >> i) & 1 == 1 { stand_in } else { pixels[i] }
+      spanned[i] = if (crisp >> i) & 1 == 1 { stand_in } else { pixels[i] }
     }
   }
 
@@ -85,44 +92,96 @@ inline fn Ramps.level(self, color: u32, channel: Int) -> u8 {
   ((channel_of(color, channel) >> grain) -% (@first[channel] >> grain)) & 15
 }
 
-// Returns none if there's no room for the inks' colors.
-pub simd fn Gradient.of(pixels: Pixels, inks: Mask, ramps: Ramps) -> Gradient? {
+// The inks of a gradient that's being built.
+type Inks { pixels: Mask = 0, colors: [u32; max_inks] = [0; max_inks], count: Size = 0 }
+
+inline fn Inks.add(edit self, color: u32, pixels: Mask, edit nibbles: [u8; 64]) {
+  require @count < max_inks
+
+  for i in 0..64 {
+    nibbles[i] = if (pixels >> i) & 1 == 1 { u8(@count) } else { nibbles[i] }
+  }
+
+  @pixels |= pixels
+  @colors[@count] = color
+  @count += 1
+}
+
+// The crisp pixels become inks, and the result is none if there's no room for their colors.
+//
+// So do any flat patches among the other exact pixels. Otherwise the white behind a picture's text
+// would be rounded here, and show as a gray square among the exact tiles around it.
+pub simd fn Gradient.of(pixels: Pixels, crisp: Mask, exact: Mask, ramps: Ramps) -> Gradient? {
   var nibbles = [u8(0); 64], shared = [u8(0); shared_bytes]
   for i in 0..64 {
     nibbles[i] = ramps.level(pixels[i], 2)
     shared[i] = (ramps.level(pixels[i], 1) << 4) | ramps.level(pixels[i], 0)
   }
 
-  if inks != 0 {
+  var inks = Inks {}
+  while inks.pixels != crisp {
+    if inks.count == max_inks { return none }
+    color = pixels[masks.first_set_bit(crisp & ~inks.pixels)]
+    inks.add(color, crisp & pixels_of_color(pixels, color), edit nibbles)
+  }
+
+  if 64 - crisp.count_ones() + 3 * inks.count > shared_bytes { return none }
+
+  crisp_inks = u8(inks.count)
+  var patches = if ramps.grains == [0, 0, 0] { 0 } else { exact & ~crisp & repeated(pixels) }
+  while patches != 0 and inks.count < max_inks {
+    color = pixels[masks.first_set_bit(patches)]
+    patch = exact & ~crisp & pixels_of_color(pixels, color)
+    if patch.count_ones() >= min_patch_size { inks.add(color, patch, edit nibbles) }
+    patches &= ~patch
+  }
+
+  if inks.count > 0 {
     var used = 0
     for i in 0..64 {
       shared[used] = shared[i]
-      used += Int((~inks >> i) & 1)
+      used += Int((~inks.pixels >> i) & 1)
     }
 
-    var left = inks
-    for ink in 0..min(max_inks, (shared_bytes - used) / 3) {
-      color = pixels[masks.first_set_bit(left)]
-      at = shared_bytes - 3 * (ink + 1)
+    for number, color in inks.colors[..inks.count] {
+      at = shared_bytes - 3 * (number + 1)
       shared[at..at + 3].copy_from(color.le_bytes()[..3])
-      same = left & pixels_of_color(pixels, color)
-      for i in 0..64 {
-        nibbles[i] = if (same >> i) & 1 == 1 { u8(ink) } else { nibbles[i] }
-      }
-
-      left &= ~same
-      if left == 0 { break }
     }
-
-    if left != 0 { return none }
   }
 
-  Gradient { first: ramps.first, nibbles: pack_nibbles(nibbles), shared }
+  Gradient {
+    first: ramps.first,
+    nibbles: pack_nibbles(nibbles),
+    shared,
+    inks: inks.pixels.le_bytes(),
+    crisp_inks,
+  }
 }
 
-pub inline fn Gradient.read_row(self, y: Line, inks: Mask, grains: Grains, edit out: [u32]) {
+// The pixels that have the same color as the next one.
+inline fn repeated(pixels: Pixels) -> Mask {
+  var next = [pixels[0]; 64]
+  next[..63].copy_from(pixels[1..])
+  masks.bitmask_x64(i => pixels[i] == next[i])
+}
+
+pub fn Gradient.ink_pixels(self) -> Mask { @inks.load_le64(0) }
+
+pub inline fn Gradient.crisp_pixels(self) -> Mask {
+  if @crisp_inks == 0 { return 0 }
+
+  var nibbles = [u8(0); 64]
+  for i, pair in @nibbles {
+    (nibbles[2 * i], nibbles[2 * i + 1]) = (pair & 15, pair >> 4)
+  }
+
+  @ink_pixels() & masks.bitmask_x64(i => nibbles[i] < @crisp_inks)
+}
+
+pub inline fn Gradient.read_row(self, y: Line, grains: Grains, edit out: [u32]) {
   require out.size == side
 
+  inks = @ink_pixels()
   nibbles = @nibbles.load_le32(4 * y)
   row_inks = u8.wrap(inks >> (side * y))
   var at = side * y - (inks & ((u64(1) << (side * y)) - 1)).count_ones()

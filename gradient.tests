@@ -4,10 +4,10 @@ const finest: Grains = [0, 0, 0]
 
 fn round_trip(pixels: Pixels, inks: Mask, at_least: Grains = finest) -> Pixels? {
   ramps = Ramps.spanning(pixels, inks, at_least)
-  gradient = try Gradient.of(pixels, inks, ramps)
+  gradient = try Gradient.of(pixels, inks, exact: inks, ramps)
   var out = [u32(0); 64]
   for y in 0..side {
-    gradient.read_row(y, inks, ramps.grains, edit out[side * y..side * y + side])
+    gradient.read_row(y, ramps.grains, edit out[side * y..side * y + side])
   }
 
   out

@@ -14,6 +14,10 @@ pub type Pixels = [u32; 64]
 // A set of a tile's pixels. Bit i stands for item i of its Pixels, so each byte is a row.
 pub type Mask = u64
 
+// A u64 as its little-endian bytes. A real one would be aligned, and would add padding to each
+// tile.
+pub type Unaligned = [u8; 8]
+
 pub const all_pixels: Mask = 0xffff_ffff_ffff_ffff
 
 // The bits of a u32 that hold a color.

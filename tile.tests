@@ -51,3 +51,25 @@ test "an overflow slot holds any block as it is, and can be used again" {
   third = Tile.overflow(grays(1), try pool.take_slot(), edit pool)
   expect second.block(pool) == grays(4) and third.block(pool) == grays(1)
 }
+
+test "a flat patch is kept exact while there's room, but doesn't have to be" {
+  var block = grays(4)
+  block.pixels[..16].fill(0xff_ffff)
+  block.pixels[16..32].fill(0x00_0001)
+  block = (try Tile.compress(block, 8)).block()
+  expect block.pixels[0] == 0xff_ffff and block.pixels[16] == 1 and block.crisp == 0
+
+  // One pixel of each is left, and that isn't enough to pay for two inks.
+  for i in 0..32 {
+    if i % 16 != 0 { block.pixels[i] = u32(i) * 0x08_0408 }
+  }
+
+  block = (try Tile.compress(block, 8)).block()
+  expect block.pixels[0] == 0xf8_f8f8 and block.wear.error == 8
+}
+
+test "pixels that were rounded to one color aren't mistaken for an exact patch" {
+  var block = (try Tile.compress(grays(4), 8)).block()
+  for i in 0..16 { block.pixels[i] = u32(i) * 0x10_0000 }
+  expect (try Tile.compress(block, 8)).block().exact == 0
+}
