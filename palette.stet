@@ -8,6 +8,12 @@ pub const max_colors = 16
 // Each color takes 3 bytes. The spare byte at the end lets the last be read as a u32.
 pub type Palette { colors: [u8; 3 * max_colors + 1], indexes: [u8; 32] }
 
+pub fn Palette.solid(color: u32) -> Palette {
+  var colors = [u8(0); 3 * max_colors + 1]
+  colors.store_le32(0, color)
+  Palette { colors, indexes: [0; 32] }
+}
+
 // Returns none if there are too many colors.
 pub simd fn Palette.of(pixels: Pixels) -> Palette? {
   if has_plainly_too_many_colors(pixels) { return none }

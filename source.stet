@@ -7,6 +7,7 @@ import ./grid { Grid }
 import ./picture { Picture }
 import ./pixels { Mask, color_bits, position, side }
 import ./rect { Area }
+import ./tile { Tile }
 
 // x and y say where on the surface the source's top left corner goes.
 pub type Source =
@@ -23,6 +24,23 @@ pub fn Source.always_compresses(self, error_limit: u8) -> Bool {
     :solid(_) => true
     :picture(_, _, _) => error_limit >= max_rounding_error
     :glyph(_, _, _) | :surface(_, _) => false
+  }
+}
+
+// Whether it replaces every pixel in its bounds, and doesn't look at what was there.
+pub fn Source.is_opaque(self) -> Bool {
+  if self is :glyph(lettering, _, _) { lettering.background is not none } else { true }
+}
+
+// Returns what a covered tile becomes, if that's known without painting it.
+pub inline fn Source.whole_tile(self, part: Area, grid: Grid) -> Tile? {
+  match self {
+    :solid(color) => Tile.solid(color)
+    :surface(x, y) if x % side == 0 and y % side == 0 => {
+      tile = grid.tiles[grid.index((part.left - x) / side, (part.top - y) / side)]
+      if tile.slot() is none { tile } else { none }
+    }
+    else => none
   }
 }
 

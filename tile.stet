@@ -41,7 +41,8 @@ pub fn Tile.compress(block: Block, error_limit: u8) -> Tile? {
 }
 
 pub fn Tile.solid(color: u32) -> Tile {
-  Tile.compress(Block { pixels: [color; 64] }, 0) else panic("one color fits a palette")
+  marks = Marks { crisp: all_pixels.le_bytes(), exact: all_pixels.le_bytes() }
+  Tile { form: :palette(Palette.solid(color), marks), wear: Wear {} }
 }
 
 // Puts the block in a slot that the caller has taken for it.

@@ -103,12 +103,18 @@ fn Write.try_store(self, edit grid: Grid, column: Size, row: Size, edit block: B
 
 // Returns what a tile becomes. If it won't compress, returns none and leaves its pixels in `block`.
 fn Write.redraw(self, grid: Grid, column: Size, row: Size, edit block: Block) -> Tile? {
+  part = @area.part_in(column, row)
+  is_covered = part.mask() == all_pixels
+  if is_covered and @source.whole_tile(part, grid) is some(tile) { return tile }
+
   hidden = ~grid.visible(column, row)
-  grid.tiles[grid.index(column, row)].unpack(grid.pool, edit block)
+  if not (is_covered and @source.is_opaque()) {
+    grid.tiles[grid.index(column, row)].unpack(grid.pool, edit block)
+  }
 
   // Pixels that nobody can see mustn't keep the tile's error from being forgotten.
   block.exact |= hidden
-  @source.paint(edit block, @area.part_in(column, row), grid)
+  @source.paint(edit block, part, grid)
   if hidden != 0 { block.pad(hidden) }
   Tile.compress(block, @error_limit)
 }
