@@ -16,17 +16,18 @@ pub fn Palette.solid(color: u32) -> Palette {
 
 // Returns none if there are too many colors.
 pub simd fn Palette.of(pixels: Pixels) -> Palette? {
-  if has_plainly_too_many_colors(pixels) { return none }
-
   var colors = [u8(0); 3 * max_colors + 1], indexes = [u8(0); 64], left = all_pixels
   for index in 0..max_colors {
+    if index == 3 and has_plainly_too_many_colors(pixels) { return none }
+
     color = pixels[masks.first_set_bit(left)]
     colors.store_le32(3 * index, color)
+    same = pixels_of_color(pixels, color)
     for i in 0..64 {
-      indexes[i] = if pixels[i] == color { u8(index) } else { indexes[i] }
+      indexes[i] = if (same >> i) & 1 == 1 { u8(index) } else { indexes[i] }
     }
 
-    left &= ~pixels_of_color(pixels, color)
+    left &= ~same
     if left == 0 { return Palette { colors, indexes: pack_nibbles(indexes) } }
   }
 
@@ -44,7 +45,20 @@ pub inline fn Palette.read_row(self, y: Line, edit out: [u32]) {
   require out.size == side
 
   indexes = @indexes.load_le32(4 * y)
-  for x in 0..side {
-    out[x] = @colors.load_le32(3 * Int((indexes >> (4 * x)) & 15)) & color_bits
+
+  // Most rows of most screens are plain, or are text in one color.
+  if indexes & 0xeeee_eeee == 0 {
+    (first, second) = (@color(0), @color(1))
+    for x in 0..side {
+      out[x] = if indexes & (u32(1) << (4 * x)) == 0 { first } else { second }
+    }
+  } else {
+    for x in 0..side { out[x] = @color((indexes >> (4 * x)) & 15) }
   }
+}
+
+inline fn Palette.color(self, index: u32) -> u32 {
+  require index < max_colors
+
+  @colors.load_le32(3 * Int(index)) & color_bits
 }
