@@ -120,6 +120,8 @@ pub simd fn Gradient.of(pixels: Pixels, crisp: Mask, exact: Mask, ramps: Ramps) 
 
   var inks = Inks {}
   while inks.pixels != crisp {
+    decreases max_inks - inks.count
+
     if inks.count == max_inks { return none }
     color = pixels[masks.first_set_bit(crisp & ~inks.pixels)]
     inks.add(color, crisp & pixels_of_color(pixels, color), edit nibbles)

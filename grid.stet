@@ -7,6 +7,7 @@ import ./tile { Tile }
 
 // The tiles go row by row. Those on the right and bottom edges may hang off the surface.
 pub data Grid { width: Size, height: Size, columns: Size, tiles: List<Tile>, pool: Pool }
+  where width <= side * columns
 
 pub fn Grid.new(width: Size, height: Size, color: u32, overflow_tiles: Size) -> Grid {
   tiles = List.filled(tile_count(width, height), Tile.solid(color))
@@ -49,4 +50,33 @@ fn Grid.read_part(self, index: Size, y: Line, x: Line, edit out: [u32]) {
   var row = [u32(0); side]
   @tiles[index].read_row(y, @pool, edit row)
   out.copy_from(row[x..x + out.size])
+}
+
+// Whether each tile with no pixel between these edges is stored just as it was before.
+pub spec fn Grid.is_same_outside(
+  self,
+  before: Grid,
+  left: Int,
+  top: Int,
+  right: Int,
+  bottom: Int,
+) -> Bool {
+  @columns == before.columns and @tiles.size == before.tiles.size and every i in 0..@tiles.size {
+    identical(@tiles[i], before.tiles[i]) or touches(i, @columns, left, top, right, bottom)
+  }
+}
+
+pub spec fn touches(
+  index: Int,
+  columns: Int,
+  left: Int,
+  top: Int,
+  right: Int,
+  bottom: Int,
+) -> Bool {
+  columns > 0
+    and left < side * (index % columns) + side
+    and side * (index % columns) < right
+    and top < side * (index / columns) + side
+    and side * (index / columns) < bottom
 }

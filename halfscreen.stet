@@ -61,12 +61,20 @@ pub fn Surface.overflow_used(self) -> Size { @overflow_capacity() - @grid.pool.f
 
 // Sets a rectangle to one color, exactly.
 pub fn Surface.fill(edit self, bounds: Rect, color: u32) fails OverflowFull {
+  claim never allocates
+  claim if fails { identical(self, old self) }
+  claim @is_same_outside(old self, bounds.x, bounds.y, bounds.width, bounds.height)
+
   area = rect.clip(bounds, @width(), @height()) else return
   write.apply(edit @grid, area, :solid(color & color_bits), @error_limit)
 }
 
 // Copies a picture to the surface, with its top left corner at (x, y).
 pub fn Surface.draw_picture(edit self, x: Int, y: Int, image: Picture) fails OverflowFull {
+  claim never allocates
+  claim if fails { identical(self, old self) }
+  claim @is_same_outside(old self, x, y, image.width, image.height)
+
   bounds = Rect { x, y, width: image.width, height: image.height }
   area = rect.clip(bounds, @width(), @height()) else return
   write.apply(edit @grid, area, :picture(image, x, y), @error_limit)
@@ -75,6 +83,10 @@ pub fn Surface.draw_picture(edit self, x: Int, y: Int, image: Picture) fails Ove
 // Copies a rectangle of the surface so that its top left corner is at (x, y), as for scrolling. The
 // two places may overlap. A pixel whose source is off the surface is left alone.
 pub fn Surface.copy_rect(edit self, bounds: Rect, x: Int, y: Int) fails OverflowFull {
+  claim never allocates
+  claim if fails { identical(self, old self) }
+  claim @is_same_outside(old self, x, y, bounds.width, bounds.height)
+
   visible = rect.clip(bounds, @width(), @height()) else return
 
   // A move that's too far for an Int is too far to land on the surface.
@@ -101,6 +113,10 @@ pub fn Surface.draw_glyph(
   color: u32,
   background: u32? = none,
 ) fails OverflowFull {
+  claim never allocates
+  claim if fails { identical(self, old self) }
+  claim @is_same_outside(old self, x, y, shape.width, shape.height)
+
   bounds = Rect { x, y, width: shape.width, height: shape.height }
   area = rect.clip(bounds, @width(), @height()) else return
   lettering = Lettering {
@@ -115,12 +131,15 @@ pub fn Surface.draw_glyph(
 // Decodes `out.size` pixels of row y, starting at x. They all have to be on the surface.
 pub fn Surface.read_row(self, y: Size, edit out: [u32], x: Size = 0) {
   require y < @height(), x + out.size <= @width()
+  claim never allocates
 
   @grid.read_row(x, y, edit out)
 }
 
 // Returns none for a point that's off the surface. To read many pixels, `read_row` is much faster.
 pub fn Surface.pixel(self, x: Int, y: Int) -> u32? {
+  claim never allocates
+
   if not @has_point(x, y) { return none }
 
   var out = [u32(0); 1]
@@ -137,3 +156,15 @@ pub fn Surface.error_at(self, x: Int, y: Int) -> u8? {
 }
 
 fn Surface.has_point(self, x: Int, y: Int) -> Bool { 0 <= x < @width() and 0 <= y < @height() }
+
+// Whether each tile that the rectangle doesn't touch is stored just as it was before.
+spec fn Surface.is_same_outside(
+  self,
+  before: Surface,
+  x: Int,
+  y: Int,
+  width: Int,
+  height: Int,
+) -> Bool {
+  @grid.is_same_outside(before.grid, x, y, x + width, y + height)
+}

@@ -5,7 +5,7 @@
 
 import ./block { Block }
 import ./grid { Grid }
-import ./pixels { all_pixels }
+import ./pixels { all_pixels, side }
 import ./rect { Area }
 import ./source { Source }
 import ./tile { Tile }
@@ -21,6 +21,10 @@ OverflowFull is Shown {
 }
 
 pub fn apply(edit grid: Grid, area: Area, source: Source, error_limit: u8) fails OverflowFull {
+  proved require area.right <= side * grid.columns
+  claim if fails { identical(grid, old grid) }
+  claim grid.is_same_outside(old grid, area.left, area.top, area.right, area.bottom)
+
   write = Write { area, source, error_limit }
   if write.tiles_at_risk() > grid.pool.free {
     needed = write.slots_needed(grid)
@@ -53,8 +57,13 @@ fn Write.slots_needed(self, grid: Grid) -> Int {
 }
 
 fn Write.commit(self, edit grid: Grid) {
+  proved require @area.right <= side * grid.columns
+  claim grid.is_same_outside(old grid, @area.left, @area.top, @area.right, @area.bottom)
+
   var block = Block {}, has_waiting = false
   @each_tile((column, row) => {
+    invariant grid.is_same_outside(old grid, @area.left, @area.top, @area.right, @area.bottom)
+
     if not @try_store(edit grid, column, row, edit block) {
       grid.tiles[grid.index(column, row)].is_waiting = true
       has_waiting = true
@@ -65,6 +74,8 @@ fn Write.commit(self, edit grid: Grid) {
 
   // Every slot that the write gives up is free by now.
   @each_tile((column, row) => {
+    invariant grid.is_same_outside(old grid, @area.left, @area.top, @area.right, @area.bottom)
+
     is_waiting = grid.tiles[grid.index(column, row)].is_waiting
     if is_waiting and not @try_store(edit grid, column, row, edit block) {
       panic("the rehearsal found a slot for every tile")
@@ -88,6 +99,11 @@ inline fn Write.each_tile(self, visit: fn(Size, Size)) {
 // Replaces a tile with its redrawn self. Returns false, and leaves it alone, if it needs a slot and
 // none is free.
 fn Write.try_store(self, edit grid: Grid, column: Size, row: Size, edit block: Block) -> Bool {
+  claim grid.columns == old grid.columns and grid.tiles.size == old grid.tiles.size
+  claim every i in 0..grid.tiles.size {
+    i == row * grid.columns + column or identical(grid.tiles[i], (old grid).tiles[i])
+  }
+
   index = grid.index(column, row)
   held = grid.tiles[index].slot()
   if @redraw(grid, column, row, edit block) is some(tile) {
