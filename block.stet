@@ -104,6 +104,8 @@ inline fn mix(under: u32, over: u32, coverage: u8) -> u32 {
 // Makes the pixels that hang off the surface into copies of the first, which never does. Then they
 // add no color to the tile, and don't stretch its ramps.
 pub fn Block.pad(edit self, hidden: Mask) {
+  claim @wear == old @wear
+
   for i in 0..64 {
     if (hidden >> i) & 1 == 1 { @pixels[i] = @pixels[0] }
   }

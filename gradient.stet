@@ -47,7 +47,15 @@ pub type Gradient {
 pub fn rounding_error(grain: Grain) -> u8 { (u8(1) << grain) >> 1 }
 
 fn middle_of_cell(value: u8, grain: Grain) -> u8 {
+  claim (Int(result) - value).abs() <= rounding_error(grain) <= max_rounding_error
+
   ((value >> grain) << grain) | rounding_error(grain)
+}
+
+// However often a value is rounded, only the coarsest grain matters.
+pub proof fn rounding_again_adds_no_error(value: u8, first: Grain, second: Grain) {
+  require first <= second
+  claim middle_of_cell(middle_of_cell(value, first), second) == middle_of_cell(value, second)
 }
 
 inline fn channel_of(color: u32, channel: Int) -> u8 {

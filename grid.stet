@@ -80,3 +80,7 @@ pub spec fn touches(
     and top < side * (index / columns) + side
     and side * (index / columns) < bottom
 }
+
+pub spec fn Grid.is_within(self, error_limit: u8) -> Bool {
+  every tile in @tiles { tile.wear.error <= error_limit }
+}

@@ -36,6 +36,7 @@ pub data Options {
 }
 
 pub type Surface { grid: Grid, pub readonly error_limit: u8 }
+  claim @grid.is_within(@error_limit)
 
 // Allocates all the memory that the surface will ever use.
 pub fn Surface.new(width: Size, height: Size, options: Options = Options {}) -> Surface {
@@ -150,6 +151,9 @@ pub fn Surface.pixel(self, x: Int, y: Int) -> u32? {
 // Returns the accumulated error of the tile that has this point. No red, green or blue value in the
 // tile is further than that from its true value, so 0 means that the tile is exact.
 pub fn Surface.error_at(self, x: Int, y: Int) -> u8? {
+  claim never allocates
+  claim if result is some(error) { error <= @error_limit }
+
   if not @has_point(x, y) { return none }
 
   @grid.tiles[@grid.index(x / side, y / side)].wear.error

@@ -34,6 +34,10 @@ pub fn Source.is_opaque(self) -> Bool {
 
 // Returns what a covered tile becomes, if that's known without painting it.
 pub inline fn Source.whole_tile(self, part: Area, grid: Grid) -> Tile? {
+  claim every limit: u8 {
+    if grid.is_within(limit) and result is some(tile) { tile.wear.error <= limit }
+  }
+
   match self {
     :solid(color) => Tile.solid(color)
     :surface(x, y) if x % side == 0 and y % side == 0 => {
@@ -46,6 +50,10 @@ pub inline fn Source.whole_tile(self, part: Area, grid: Grid) -> Tile? {
 
 // `part` is the part of the block's tile that's drawn on.
 pub simd fn Source.paint(self, edit block: Block, part: Area, grid: Grid) {
+  claim every limit: u8 {
+    if grid.is_within(limit) and old block.wear.error <= limit { block.wear.error <= limit }
+  }
+
   match self {
     :solid(color) => block.fill(part.mask(), color)
     :picture(picture, x, y) => paint_picture(edit block, part, picture, x, y)

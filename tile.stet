@@ -27,6 +27,8 @@ pub type Tile {
 
 // Returns none if only an overflow slot can hold the block within the limit.
 pub fn Tile.compress(block: Block, error_limit: u8) -> Tile? {
+  claim if result is some(tile) { tile.wear.error <= max(error_limit, block.wear.error) }
+
   if Palette.of(block.pixels) is some(palette) {
     return Tile { form: :palette(palette, Marks.of(block)), wear: block.wear }
   }
@@ -67,6 +69,8 @@ pub inline fn Tile.read_row(self, y: Line, pool: Pool, edit out: [u32]) {
 }
 
 pub simd fn Tile.unpack(self, pool: Pool, edit block: Block) {
+  claim block.wear == @wear
+
   for y in 0..side {
     @read_row(y, pool, edit block.pixels[side * y..side * y + side])
   }

@@ -3,7 +3,7 @@
 // There's no memory for undoing a write. So if the pool might run out, the write is rehearsed
 // first, a tile at a time, to count the slots that it needs.
 
-import ./block { Block }
+import ./block { Block, Wear }
 import ./grid { Grid }
 import ./pixels { all_pixels, side }
 import ./rect { Area }
@@ -22,6 +22,8 @@ OverflowFull is Shown {
 
 pub fn apply(edit grid: Grid, area: Area, source: Source, error_limit: u8) fails OverflowFull {
   proved require area.right <= side * grid.columns
+  proved require grid.is_within(error_limit)
+  claim grid.is_within(error_limit)
   claim if fails { identical(grid, old grid) }
   claim grid.is_same_outside(old grid, area.left, area.top, area.right, area.bottom)
 
@@ -58,10 +60,13 @@ fn Write.slots_needed(self, grid: Grid) -> Int {
 
 fn Write.commit(self, edit grid: Grid) {
   proved require @area.right <= side * grid.columns
+  proved require grid.is_within(@error_limit)
+  claim grid.is_within(@error_limit)
   claim grid.is_same_outside(old grid, @area.left, @area.top, @area.right, @area.bottom)
 
   var block = Block {}, has_waiting = false
   @each_tile((column, row) => {
+    invariant grid.is_within(@error_limit)
     invariant grid.is_same_outside(old grid, @area.left, @area.top, @area.right, @area.bottom)
 
     if not @try_store(edit grid, column, row, edit block) {
@@ -74,6 +79,7 @@ fn Write.commit(self, edit grid: Grid) {
 
   // Every slot that the write gives up is free by now.
   @each_tile((column, row) => {
+    invariant grid.is_within(@error_limit)
     invariant grid.is_same_outside(old grid, @area.left, @area.top, @area.right, @area.bottom)
 
     is_waiting = grid.tiles[grid.index(column, row)].is_waiting
@@ -99,6 +105,8 @@ inline fn Write.each_tile(self, visit: fn(Size, Size)) {
 // Replaces a tile with its redrawn self. Returns false, and leaves it alone, if it needs a slot and
 // none is free.
 fn Write.try_store(self, edit grid: Grid, column: Size, row: Size, edit block: Block) -> Bool {
+  proved require grid.is_within(@error_limit)
+  claim grid.is_within(@error_limit)
   claim grid.columns == old grid.columns and grid.tiles.size == old grid.tiles.size
   claim every i in 0..grid.tiles.size {
     i == row * grid.columns + column or identical(grid.tiles[i], (old grid).tiles[i])
@@ -119,12 +127,22 @@ fn Write.try_store(self, edit grid: Grid, column: Size, row: Size, edit block: B
 
 // Returns what a tile becomes. If it won't compress, returns none and leaves its pixels in `block`.
 fn Write.redraw(self, grid: Grid, column: Size, row: Size, edit block: Block) -> Tile? {
+  claim if grid.is_within(@error_limit) {
+    if result is some(tile) {
+      tile.wear.error <= @error_limit
+    } else {
+      block.wear.error <= @error_limit
+    }
+  }
+
   part = @area.part_in(column, row)
   is_covered = part.mask() == all_pixels
   if is_covered and @source.whole_tile(part, grid) is some(tile) { return tile }
 
   hidden = ~grid.visible(column, row)
-  if not (is_covered and @source.is_opaque()) {
+  if is_covered and @source.is_opaque() {
+    block.wear = Wear {}
+  } else {
     grid.tiles[grid.index(column, row)].unpack(grid.pool, edit block)
   }
 
