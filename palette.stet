@@ -16,8 +16,19 @@ pub fn Palette.solid(color: u32) -> Palette {
 
 // Returns none if there are too many colors.
 pub simd fn Palette.of(pixels: Pixels) -> Palette? {
+  claim if result is some(palette) {
+    every i in 0..64 { palette.pixel(i) == pixels[i] & color_bits }
+  }
+
   var colors = [u8(0); 3 * max_colors + 1], indexes = [u8(0); 64], left = all_pixels
   for index in 0..max_colors {
+    invariant every i in 0..64 {
+      (left >> i) & 1 == 1
+        or (indexes[i] < index and stored_color(colors, indexes[i]) == pixels[i] & color_bits)
+    }
+
+    invariant every i in 0..64 { indexes[i] < 16 }
+
     if index == 3 and has_plainly_too_many_colors(pixels) { return none }
 
     color = pixels[masks.first_set_bit(left)]
@@ -43,6 +54,7 @@ inline fn has_plainly_too_many_colors(pixels: Pixels) -> Bool {
 
 pub inline fn Palette.read_row(self, y: Line, edit out: [u32]) {
   require out.size == side
+  claim every x in 0..side { out[x] == @pixel(side * y + x) }
 
   indexes = @indexes.load_le32(4 * y)
 
@@ -61,4 +73,14 @@ inline fn Palette.color(self, index: u32) -> u32 {
   require index < max_colors
 
   @colors.load_le32(3 * Int(index)) & color_bits
+}
+
+// The format, which the claims above are written in terms of.
+pub spec fn Palette.pixel(self, i: Int) -> Int {
+  pair = Int(@indexes[i / 2])
+  stored_color(@colors, if i % 2 == 0 { pair % 16 } else { pair / 16 })
+}
+
+spec fn stored_color(colors: [u8], index: Int) -> Int {
+  Int(colors[3 * index]) + 256 * Int(colors[3 * index + 1]) + 65536 * Int(colors[3 * index + 2])
 }
