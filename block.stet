@@ -15,21 +15,50 @@ pub data Wear {
   // No true value is further than this outside the cell of the value that's shown. Rounding never
   // moves a value out of its cell, so only blending adds to this.
   slack: u8 = 0,
+  // Only pixels in these zones have any slack. Without this, letters that are side by side would
+  // count as if they had been blended on top of each other.
+  slack_zones: Zones = [0; 2],
+}
+
+// A bit for each column of a tile's top half, and of its bottom half.
+type Zones = [u8; 2]
+
+inline fn zones_of(pixels: Mask) -> Zones {
+  pairs = pixels | (pixels >> 8)
+  halves = pairs | (pairs >> 16)
+  [u8.wrap(halves), u8.wrap(halves >> 32)]
+}
+
+// Gives some pixels this much slack.
+inline fn Wear.loosen(edit self, pixels: Mask, slack: u8) {
+  @slack = max(@slack, slack)
+  for half, columns in zones_of(pixels) { @slack_zones[half] |= columns }
+}
+
+// The most that any of these pixels can be from its true color.
+inline fn Wear.error_of(self, pixels: Mask) -> u8 {
+  [top, bottom] = zones_of(pixels)
+  has_slack = (top & @slack_zones[0]) | (bottom & @slack_zones[1]) != 0
+  if has_slack { @error } else { min(@error, worst_rounding_error(@grains)) }
+}
+
+fn worst_rounding_error(grains: Grains) -> u8 {
+  rounding_error(max(grains[0], max(grains[1], grains[2])))
 }
 
 // The error after the pixels are rounded to these grains, which mustn't be finer than their own.
 pub fn Wear.error_after_rounding(self, grains: Grains) -> Int {
-  Int(@slack) + rounding_error(max(grains[0], max(grains[1], grains[2])))
+  Int(@slack) + worst_rounding_error(grains)
 }
 
-// The wear of a tile that has pixels from both.
-fn Wear.merge(self, other: Wear) -> Wear {
-  var grains = @grains
+// Accounts for approximate pixels that were copied from a tile with the other wear.
+inline fn Wear.take_on(edit self, other: Wear, pixels: Mask) {
+  @error = max(@error, other.error)
   for channel in 0..3 {
-    grains[channel] = max(grains[channel], other.grains[channel])
+    @grains[channel] = max(@grains[channel], other.grains[channel])
   }
 
-  Wear { error: max(@error, other.error), grains, slack: max(@slack, other.slack) }
+  if other.slack > 0 { @loosen(pixels, other.slack) }
 }
 
 pub data Block {
@@ -72,7 +101,7 @@ pub inline fn Block.copy_from(edit self, other: Block, taken: Mask, offset: Int)
   approximate = drawn & ~other.exact.rotate_left(offset)
   if approximate != 0 {
     @exact &= ~approximate
-    @wear = @wear.merge(other.wear)
+    @wear.take_on(other.wear, approximate)
   }
 }
 
@@ -83,7 +112,8 @@ pub inline fn Block.blend(edit self, coverage: [u8; 64], color: u32) {
   for i in 0..64 { @pixels[i] = mix(@pixels[i], color, coverage[i]) }
 
   // Mixing doesn't make a pixel's error any larger, but its true value may now be in another cell.
-  if touched & ~solid & ~@exact != 0 { @wear.slack = max(@wear.slack, @wear.error) }
+  approximate = touched & ~solid & ~@exact
+  if approximate != 0 { @wear.loosen(approximate, @wear.error_of(approximate)) }
   @crisp &= ~touched
   @mark_exact(solid, crisp: solid)
 }

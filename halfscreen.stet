@@ -31,7 +31,7 @@ pub data Options {
   // more, any picture fits without overflow. At 0, nothing is ever approximated.
   error_limit: u8 = 16,
   // How many tiles the overflow pool holds. By default it gets what the tiles leave of 2 bytes for
-  // each pixel, which is enough for about one tile in 18.
+  // each pixel, which is enough for about one tile in 22.
   overflow_tiles: Size? = none,
 }
 

@@ -19,7 +19,7 @@ test "a screen takes at most half of 4 bytes a pixel" {
   for (width, height) in [(640, 480), (800, 600), (1024, 768), (1366, 768), (1440, 900)] {
     surface = Surface(width, height)
     expect surface.memory_bytes() <= 2 * width * height
-    expect surface.overflow_capacity() >= width * height / 64 / 20
+    expect surface.overflow_capacity() >= width * height / 64 / 23
 
     // The allocator rounds each of the two lists up to a whole page.
     expect 0 <= (try bytes.memory_size(surface)) - surface.memory_bytes() < 2 * 4096 + 256
@@ -265,4 +265,17 @@ test "a copy can't use a slot that it only frees later" {
     surface.copy_rect(rect_at(8, 0, 16, 8), 0, 0)
     expect surface.pixel(7, 7) == 99 and surface.overflow_used() == 1
   }
+}
+
+test "a page of smooth text on a photograph needs no overflow" {
+  var surface = Surface(80, 80, Options { overflow_tiles: 100 })
+  surface.draw_picture(0, 0, Picture(noise(80 * 80), 80, 80))
+  coverage = noise(5 * 7).map(color => u8(1 + color % 254))
+  for y in 0..80 by 10 {
+    for x in 0..80 by 5 {
+      surface.draw_glyph(x, y, Glyph.smooth(coverage, 5, 7), 0xff_ffff)
+    }
+  }
+
+  expect surface.overflow_used() == 0
 }

@@ -7,7 +7,7 @@ import ./pixels { Line, Unaligned, all_pixels, side }
 import ./pool { Pool }
 
 // The size of a Tile, which a test measures.
-pub const tile_bytes = 117
+pub const tile_bytes = 119
 
 type Form = palette(Palette, Marks) | gradient(Gradient) | overflow(slot: Unaligned, Marks)
 
@@ -38,7 +38,7 @@ pub fn Tile.compress(block: Block, error_limit: u8) -> Tile? {
   if error > error_limit { return none }
 
   gradient = try Gradient.of(block.pixels, block.crisp, block.exact, ramps)
-  wear = Wear { error: u8(error), grains: ramps.grains, slack: block.wear.slack }
+  wear = Wear { ..block.wear, error: u8(error), grains: ramps.grains }
   Tile { form: :gradient(gradient), wear }
 }
 

@@ -244,3 +244,36 @@ test "every write follows the rules, at any limit and with any pool" {
   // Make sure that refusals are tried too.
   if error_limit < 8 and overflow_tiles == 0 { expect refused > 0 }
 }
+
+// Faint glyphs barely change a pixel, so rounding keeps undoing them and the real error climbs as
+// fast as it can. The writes above seldom come near the reported error.
+test "the reported error keeps up with faint glyphs that are drawn and moved about" (seed: u32) {
+  var rng = random.new(seed)
+  var surface = Surface(16, 8, Options { error_limit: u8(each(16, 40, 255)), overflow_tiles: 2 })
+  var truth = shown_by(surface)
+  for step in 0..25 {
+    bounds = Rect {
+      x: rng.below(12),
+      y: rng.below(6),
+      width: 1 + rng.below(5),
+      height: 1 + rng.below(5),
+    }
+
+    coverage = List.filled(bounds.width * bounds.height, u8(7))
+    write = if step == 0 {
+      photo = List.filled_by(16 * 8, _ => random_color(edit rng))
+      Write { bounds: Rect { x: 0, y: 0, width: 16, height: 8 }, drawing: :picture(photo) }
+    } else if rng.chance(0.2) {
+      Write { bounds, drawing: :copy_of(rng.below(12), rng.below(6)) }
+    } else {
+      Write {
+        bounds,
+        drawing: :glyph(Letter { coverage, is_smooth: true, color: 0, background: none }),
+      }
+    }
+
+    draw(edit surface, write)
+    truth = truth.after(write)
+    expect_within_limits(surface, truth)
+  }
+}
