@@ -279,3 +279,25 @@ test "a page of smooth text on a photograph needs no overflow" {
 
   expect surface.overflow_used() == 0
 }
+
+test "a smooth glyph's shades are rounded, while its solid pixels and its background stay exact" {
+  var surface = Surface(8, 8, Options { background: 0xff_ffff, overflow_tiles: 0 })
+  surface.draw_glyph(0, 0, Glyph.smooth(List.filled_by(32, i => u8(5 * i)), 4, 8), 0)
+
+  // Two exact colors need four pixels between them to fit in a gradient, and this leaves two.
+  var coverage = List.filled_by(32, i => u8(255 - 8 * i))
+  expect surface.draw_glyph(4, 0, Glyph.smooth(coverage, 4, 8), 0) fails OverflowFull { .. }
+
+  coverage[..3].fill(255)
+  surface.draw_glyph(4, 0, Glyph.smooth(coverage, 4, 8), 0)
+  expect surface.pixel(0, 0) == 0xff_ffff and surface.pixel(4, 0) == 0
+  expect surface.error_at(0, 0) == 8
+}
+
+test "a tile that hangs off the edge is exact once its visible part is covered" {
+  var surface = Surface(5, 7)
+  surface.draw_picture(0, 0, Picture(noise(35), 5, 7))
+  expect surface.error_at(0, 0) == 8
+  surface.fill(rect_at(0, 0, 5, 7), 1)
+  expect surface.error_at(0, 0) == 0
+}

@@ -73,3 +73,13 @@ test "pixels that were rounded to one color aren't mistaken for an exact patch" 
   for i in 0..16 { block.pixels[i] = u32(i) * 0x10_0000 }
   expect (try Tile.compress(block, 8)).block().exact == 0
 }
+
+test "a gradient tells crisp pixels from patches, and patches from rounded pixels of their color" {
+  var block = (try Tile.compress(grays(4), 8)).block()
+  block.pixels[..4].fill(block.pixels[63])
+  block.mark_exact(0x0f, crisp: 0)
+  block.fill(0xf0, 0x12_3456)
+  for i in 8..32 { block.pixels[i] = u32(i) * 0x08_0000 }
+  block = (try Tile.compress(block, 8)).block()
+  expect block.crisp == 0xf0 and block.exact == 0xff
+}
