@@ -15,3 +15,14 @@
 5. A write that fails changes nothing, and a write fails only for lack of overflow space.
 6. Fills and solid text stay exact, whatever is drawn beside them.
 7. Overflow space comes back as soon as its tile can do without it.
+
+## Other rules
+- "Half" holds for screens of the usual sizes. Tiles on the right and bottom edges are stored whole, so a small surface whose sides aren't multiples of 8 can take more than half, and then gets no pool by default.
+- A tile of more than 16 colors has room for one fill or solid text color, and for one more for about every 3 pixels that they cover, up to 16. With more than that, it needs overflow space at any error limit.
+- A write can use the overflow slots that it frees, in whichever tiles. `copy_rect` is the exception: it needs a slot to be free at the moment that it reaches the tile.
+- `copy_rect` leaves a pixel alone if its source is off the surface.
+- Moving a tile to the pool stops its error from growing, and doesn't undo it. A tile's recorded error goes back to 0 when none of its approximate pixels is left.
+- While a tile has approximate pixels, its ramps get no finer. So a picture that replaces another a row at a time may come out coarser than it would after a fill, though still within 8.
+- A picture's pixels in a palette or the pool are exact for now. A later write to the tile may round them, within the limit.
+- Smooth glyphs are blended on the stored values, with no gamma correction, and rounded to the nearest.
+- A picture or a glyph whose data is too short, or whose stride is less than a row, is refused with `BadLayout`.
