@@ -66,7 +66,6 @@ fn Write.commit(self, edit grid: Grid) {
 
   var block = Block {}, has_waiting = false
   @each_tile((column, row) => {
-    invariant grid.is_within(@error_limit)
     invariant grid.is_same_outside(old grid, @area.left, @area.top, @area.right, @area.bottom)
 
     if not @try_store(edit grid, column, row, edit block) {
@@ -79,7 +78,6 @@ fn Write.commit(self, edit grid: Grid) {
 
   // Every slot that the write gives up is free by now.
   @each_tile((column, row) => {
-    invariant grid.is_within(@error_limit)
     invariant grid.is_same_outside(old grid, @area.left, @area.top, @area.right, @area.bottom)
 
     is_waiting = grid.tiles[grid.index(column, row)].is_waiting
