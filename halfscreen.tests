@@ -298,6 +298,9 @@ test "a tile that hangs off the edge is exact once its visible part is covered" 
   var surface = Surface(5, 7)
   surface.draw_picture(0, 0, Picture(noise(35), 5, 7))
   expect surface.error_at(0, 0) == 8
+
+  // This makes the first pixel approximate, and with it the hidden ones that are copies of it.
+  if each(false, true) { surface.copy_rect(rect_at(1, 1, 4, 6), 0, 0) }
   surface.fill(rect_at(0, 0, 5, 7), 1)
   expect surface.error_at(0, 0) == 0
 }
