@@ -140,10 +140,12 @@ pub simd fn Gradient.of(pixels: Pixels, crisp: Mask, exact: Mask, ramps: Ramps) 
   crisp_inks = u8(inks.count)
   var patches = if ramps.grains == [0, 0, 0] { 0 } else { exact & ~crisp & repeated(pixels) }
   while patches != 0 and inks.count < max_inks {
+    decreases patches
+
     color = pixels[masks.first_set_bit(patches)]
     patch = exact & ~crisp & pixels_of_color(pixels, color)
     if patch.count_ones() >= min_patch_size { inks.add(color, patch, edit nibbles) }
-    patches &= ~patch
+    patches = masks.clear_first_set_bit(patches) & ~patch
   }
 
   if inks.count > 0 {
