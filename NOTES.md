@@ -21,7 +21,7 @@
 - A tile of more than 16 colors has room for one fill or solid text color, and for one more for about every 3 pixels that they cover, up to 16. With more than that, it needs overflow space at any error limit.
 - A write can use the overflow slots that it frees, in whichever tiles. `copy_rect` is the exception: it needs a slot to be free at the moment that it reaches the tile.
 - `copy_rect` leaves a pixel alone if its source is off the surface.
-- Moving a tile to the pool stops its error from growing, and doesn't undo it. A tile's recorded error goes back to 0 when none of its approximate pixels is left.
+- A tile in the pool isn't rounded, but it keeps the error that it had. A tile's recorded error goes back to 0 when none of its approximate pixels is left.
 - While a tile has approximate pixels, its ramps get no finer. So a picture that replaces another a row at a time may come out coarser than it would after a fill, though still within 8.
 - A picture's pixels in a palette or the pool are exact for now. A later write to the tile may round them, within the limit.
 - Smooth glyphs are blended on the stored values, with no gamma correction, and rounded to the nearest.

@@ -75,6 +75,8 @@ pub spec fn touches(
   bottom: Int,
 ) -> Bool {
   columns > 0
+    and left < right
+    and top < bottom
     and left < side * (index % columns) + side
     and side * (index % columns) < right
     and top < side * (index / columns) + side

@@ -28,7 +28,7 @@ pub data Options {
   // The color that the surface starts as.
   background: u32 = 0,
   // The most that a pixel's red, green or blue may ever be from its true value, out of 255. At 8 or
-  // more, any picture fits without overflow. At 0, nothing is ever approximated.
+  // more, a tile that a picture covers needs no overflow. At 0, nothing is ever approximated.
   error_limit: u8 = 16,
   // How many tiles the overflow pool holds. By default it gets what the tiles leave of 2 bytes for
   // each pixel, which is enough for about one tile in 22.
