@@ -1,5 +1,10 @@
+import arrays
 import bytes
 import random
+import ./block { Block }
+import ./tests/model
+import ./tests/plain { PlainPixel, PlainSurface, PlainTile, PlainWear }
+import ./tests/scenes { Scene }
 
 test "a new surface is its background color, up to its edges" {
   surface = Surface(19, 10, Options { background: 0xff12_3456 })
@@ -303,4 +308,83 @@ test "a tile that hangs off the edge is exact once its visible part is covered" 
   if each(false, true) { surface.copy_rect(rect_at(1, 1, 4, 6), 0, 0) }
   surface.fill(rect_at(0, 0, 5, 7), 1)
   expect surface.error_at(0, 0) == 0
+}
+
+// All that's known about a tile, including what only later writes would show.
+fn Surface.plain_tile(self, column: Size, row: Size) -> PlainTile {
+  tile = @grid.tiles[@grid.index(column, row)]
+  var block = Block {}
+  tile.unpack(@grid.pool, edit block)
+  pixels: [PlainPixel; 64] = arrays.filled_by(i => PlainPixel {
+    color: block.pixels[i],
+    is_crisp: (block.crisp >> i) & 1 == 1,
+    is_exact: (block.exact >> i) & 1 == 1,
+  })
+
+  wear = PlainWear {
+    error: block.wear.error,
+    grains: arrays.map(block.wear.grains, grain => Int(grain)),
+    slack: block.wear.slack,
+    zones: Int(block.wear.slack_zones[0]) + 256 * Int(block.wear.slack_zones[1]),
+  }
+
+  PlainTile { pixels, wear, is_overflow: tile.slot() is not none }
+}
+
+fn expect_same(surface: Surface, plain: PlainSurface, edit rng: random.Rng) {
+  expect surface.overflow_capacity() - surface.overflow_used() == plain.free
+  for y in 0..plain.height by 8 {
+    for x in 0..plain.width by 8 {
+      expect surface.plain_tile(x / 8, y / 8) == plain.tile_at(x, y)
+      expect surface.error_at(x, y) == u8(plain.tile_at(x, y).wear.error)
+    }
+  }
+
+  for y in 0..plain.height {
+    left = if rng.chance(0.5) { 0 } else { rng.below(plain.width) }
+    right = plain.width - if rng.chance(0.5) { 0 } else { rng.below(plain.width - left) }
+    var row = List.filled(right - left, u32(0))
+    surface.read_row(y, edit row, left)
+    expect row == List.filled_by(row.size, i => {
+      plain.tile_at(left + i, y).pixels[y % 8 * 8 + (left + i) % 8].color
+    })
+
+    expect surface.pixel(left, y) == row[0]
+  }
+}
+
+fn compare_with_plain(seed: Int, error_limit: u8, overflow_tiles: Size) {
+  var rng = random.new(seed)
+  scene = Scene(edit rng)
+  var surface = Surface(scene.width, scene.height, Options { error_limit, overflow_tiles })
+  var plain = PlainSurface(scene.width, scene.height, error_limit, overflow_tiles)
+  for _ in 0..30 {
+    write = scene.next_write(edit rng)
+    if plain.draw(write) is some(needed) {
+      expect model.draw(edit surface, write) fails OverflowFull { needed: wanted, free }
+        and wanted == needed
+        and free == plain.free
+    } else {
+      model.draw(edit surface, write)
+    }
+
+    expect_same(surface, plain, edit rng)
+  }
+}
+
+test "every answer is the plain version's, at any limit and with any pool" {
+  set_time_limit(120s)
+  (error_limit, overflow_tiles) = (u8(each(0, 4, 8, 16, 40)), each(0, 2, 12, 100))
+  for run in 0..6 {
+    compare_with_plain(
+      10_000 * Int(error_limit) + 10 * overflow_tiles + run,
+      error_limit,
+      overflow_tiles,
+    )
+  }
+}
+
+test "every answer is the plain version's, in generated scenes" (seed: u32, slots: u8) {
+  set_time_limit(120s)
+  compare_with_plain(seed, if seed % 3 == 0 { u8(seed % 29) } else { 16 }, slots % 40)
 }

@@ -4,9 +4,9 @@
 import halfscreen { Glyph, Options, OverflowFull, Picture, Rect, Surface }
 import random
 
-data Letter { coverage: List<u8>, is_smooth: Bool, color: u32, background: u32? }
-type Drawing = fill(u32) | picture(List<u32>) | glyph(Letter) | copy_of(x: Int, y: Int)
-data Write { bounds: Rect, drawing: Drawing }
+pub data Letter { coverage: List<u8>, is_smooth: Bool, color: u32, background: u32? }
+pub type Drawing = fill(u32) | picture(List<u32>) | glyph(Letter) | copy_of(x: Int, y: Int)
+pub data Write { bounds: Rect, drawing: Drawing }
 
 // `max_error` is what the pixel is promised, whatever the surface's limit is.
 data Pixel { color: u32, max_error: Int }
@@ -70,7 +70,7 @@ fn shown_by(surface: Surface) -> Buffer {
   Buffer { width, height, pixels: colors.map(color => Pixel { color, max_error: 0 }) }
 }
 
-fn draw(edit surface: Surface, write: Write) {
+pub fn draw(edit surface: Surface, write: Write) {
   Rect { x, y, width, height } = write.bounds
   match write.drawing {
     :fill(color) => surface.fill(write.bounds, color)
@@ -102,10 +102,10 @@ fn distance(a: u32, b: u32) -> Int {
   most
 }
 
-fn random_color(edit rng: random.Rng) -> u32 { u32(rng.below(1 << 24)) }
+pub fn random_color(edit rng: random.Rng) -> u32 { u32(rng.below(1 << 24)) }
 
 // Has few colors, or many that lie in a narrow or a wide range, or those on a flat background.
-fn random_picture(edit rng: random.Rng, size: Size) -> List<u32> {
+pub fn random_picture(edit rng: random.Rng, size: Size) -> List<u32> {
   spread = 2 << rng.below(8)
   low = rng.below(257 - spread) * 0x01_0101
   colors = List.filled_by(if rng.chance(0.3) { 1 + rng.below(20) } else { 200 }, _ => {
@@ -116,7 +116,7 @@ fn random_picture(edit rng: random.Rng, size: Size) -> List<u32> {
   List.filled_by(size, _ => colors[if rng.chance(flat_share) { 0 } else { rng.below(colors.size) }])
 }
 
-fn random_letter(edit rng: random.Rng, size: Size) -> Letter {
+pub fn random_letter(edit rng: random.Rng, size: Size) -> Letter {
   is_smooth = rng.chance(0.6)
   (density, softness) = (rng.float(), if is_smooth { rng.float() } else { 0.0 })
   coverage = List.filled_by(size, _ => {
