@@ -4,7 +4,7 @@
 
 import masks
 import ./gradient { Grains, rounding_error }
-import ./pixels { Mask, Pixels, all_pixels }
+import ./pixels { Mask, Pixels, Plane, all_pixels, channel_of, has }
 
 // How far a tile's pixels may be from their true colors.
 pub data Wear {
@@ -62,7 +62,7 @@ inline fn Wear.take_on(edit self, other: Wear, pixels: Mask) {
 }
 
 pub data Block {
-  pixels: Pixels = [0; 64],
+  pixels: Pixels = [[0; 64]; 3],
   // The pixels that have to stay exact.
   crisp: Mask = all_pixels,
   // The pixels that are known to have their true colors. They include the crisp ones.
@@ -78,23 +78,37 @@ pub inline fn Block.mark_exact(edit self, drawn: Mask, crisp: Mask) {
 }
 
 pub inline fn Block.fill(edit self, drawn: Mask, color: u32) {
-  for i in 0..64 {
-    @pixels[i] = if (drawn >> i) & 1 == 1 { color } else { @pixels[i] }
+  for channel in 0..3 {
+    value = channel_of(color, channel)
+    for i in 0..64 {
+      @pixels[channel][i] = if has(drawn, i) { value } else { @pixels[channel][i] }
+    }
   }
 
   @mark_exact(drawn, crisp: drawn)
 }
 
+// Replaces some of the pixels with those in the same places of a picture.
+pub inline fn Block.overlay(edit self, drawn: Mask, pixels: Pixels) {
+  for channel in 0..3 {
+    for i in 0..64 {
+      @pixels[channel][i] = if has(drawn, i) { pixels[channel][i] } else { @pixels[channel][i] }
+    }
+  }
+
+  @mark_exact(drawn, crisp: 0)
+}
+
 // Copies some of another block's pixels, along with what's known of their error. Each goes `offset`
 // places further on, to a pixel that the caller has marked as exact and not crisp.
 pub inline fn Block.copy_from(edit self, other: Block, taken: Mask, offset: Int) {
-  var twice = [u32(0); 128]
-  twice[..64].copy_from(other.pixels)
-  twice[64..].copy_from(other.pixels)
-  moved = twice[(-offset) & 63..]
   drawn = taken.rotate_left(offset)
-  for i in 0..64 {
-    @pixels[i] = if (drawn >> i) & 1 == 1 { moved[i] } else { @pixels[i] }
+  for channel in 0..3 {
+    plane = other.pixels[channel]
+    for i in 0..64 {
+      moved = plane[(u8(i) -% u8.wrap(offset)) & 63]
+      @pixels[channel][i] = if has(drawn, i) { moved } else { @pixels[channel][i] }
+    }
   }
 
   @crisp |= drawn & other.crisp.rotate_left(offset)
@@ -106,10 +120,12 @@ pub inline fn Block.copy_from(edit self, other: Block, taken: Mask, offset: Int)
 }
 
 // Mixes a color into each pixel, by its coverage out of 255.
-pub inline fn Block.blend(edit self, coverage: [u8; 64], color: u32) {
+pub inline fn Block.blend(edit self, coverage: Plane, color: u32) {
   solid = masks.bitmask_x64(i => coverage[i] == 255)
   touched = masks.bitmask_x64(i => coverage[i] != 0)
-  for i in 0..64 { @pixels[i] = mix(@pixels[i], color, coverage[i]) }
+  for channel in 0..3 {
+    @pixels[channel] = mix(@pixels[channel], channel_of(color, channel), coverage)
+  }
 
   // Mixing doesn't make a pixel's error any larger, but its true value may now be in another cell.
   approximate = touched & ~solid & ~@exact
@@ -118,26 +134,36 @@ pub inline fn Block.blend(edit self, coverage: [u8; 64], color: u32) {
   @mark_exact(solid, crisp: solid)
 }
 
-inline fn mix(under: u32, over: u32, coverage: u8) -> u32 {
-  var mixed: u32 = 0
-  for channel in 0..3 {
-    shift = 8 * channel
-    sum = ((over >> shift) & 255) * u32(coverage) + ((under >> shift) & 255) * u32(255 - coverage)
-
-    // This divides by 255, and rounds to the nearest.
-    mixed |= ((sum + 128 + ((sum + 128) >> 8)) >> 8) << shift
+// Mixes two pixels at a time, which keeps each pair in one 16-bit lane of a vector.
+inline fn mix(under: Plane, over: u8, coverage: Plane) -> Plane {
+  var mixed = [u8(0); 64]
+  for k in 0..32 {
+    (values, shares) = (under.load_le16(2 * k), coverage.load_le16(2 * k))
+    even = mix_one(values & 255, over, shares & 255)
+    odd = mix_one(values >> 8, over, shares >> 8)
+    mixed.store_le16(2 * k, even | (odd << 8))
   }
 
   mixed
 }
 
+inline fn mix_one(under: u16, over: u16, share: u16) -> u16 {
+  require under <= 255, over <= 255, share <= 255
+
+  // This divides by 255, and rounds to the nearest.
+  u16((u32(over * share + under * (255 - share) + 128) * 257) >> 16)
+}
+
 // Makes the pixels that hang off the surface into copies of the first, which never does. Then they
 // add no color to the tile, and don't stretch its ramps.
-pub fn Block.pad(edit self, hidden: Mask) {
+pub inline fn Block.pad(edit self, hidden: Mask) {
   claim @wear == old @wear
 
-  for i in 0..64 {
-    if (hidden >> i) & 1 == 1 { @pixels[i] = @pixels[0] }
+  for channel in 0..3 {
+    first = @pixels[channel][0]
+    for i in 0..64 {
+      @pixels[channel][i] = if has(hidden, i) { first } else { @pixels[channel][i] }
+    }
   }
 
   @crisp = if @crisp & 1 == 1 { @crisp | hidden } else { @crisp & ~hidden }

@@ -1,10 +1,11 @@
 test "mixing rounds to the nearest value" {
   for coverage in 0..=255 {
     for over in 0..=255 {
-      for under in [0, 1, 127, 254, 255] {
-        nearest = (over * coverage + under * (255 - coverage) + 127) / 255
-        mixed = mix(u32(under * 0x01_0101), u32(over * 0x01_0101), u8(coverage))
-        expect mixed == nearest * 0x01_0101
+      var under = [u8(0); 64]
+      under[..6].copy_from([0, 1, 127, 254, 255, u8(over)])
+      mixed = mix(under, u8(over), [u8(coverage); 64])
+      for i in 0..6 {
+        expect mixed[i] == (over * coverage + Int(under[i]) * (255 - coverage) + 127) / 255
       }
     }
   }

@@ -8,7 +8,7 @@
 // packing its true color would have given, and rounding errors don't pile up.
 
 import masks
-import ./pixels { Line, Mask, Pixels, Unaligned, pack_nibbles, pixels_of_color, side }
+import ./pixels { Line, Mask, Colors, Unaligned, channel_of, pack_nibbles, pixels_of_color, side }
 
 // At grain 4, a ramp's 16 cells cover every value.
 pub type Grain = u8 where it <= 4
@@ -58,14 +58,8 @@ pub proof fn rounding_again_adds_no_error(value: u8, first: Grain, second: Grain
   claim middle_of_cell(middle_of_cell(value, first), second) == middle_of_cell(value, second)
 }
 
-inline fn channel_of(color: u32, channel: Int) -> u8 {
-  require 0 <= channel < 3
-
-  u8.wrap(color >> (8 * channel))
-}
-
 // Returns the finest ramps that span the pixels that aren't crisp, and are no finer than `finest`.
-pub simd fn Ramps.spanning(pixels: Pixels, crisp: Mask, finest: Grains) -> Ramps {
+pub simd fn Ramps.spanning(pixels: Colors, crisp: Mask, finest: Grains) -> Ramps {
   // A pixel that's spanned anyway stands in for each crisp one, so that the loop below has no test.
   var spanned = pixels
   if crisp != 0 and ~crisp != 0 {
@@ -119,7 +113,7 @@ inline fn Inks.add(edit self, color: u32, pixels: Mask, edit nibbles: [u8; 64]) 
 //
 // So do any flat patches among the other exact pixels. Otherwise the white behind a picture's text
 // would be rounded here, and show as a gray square among the exact tiles around it.
-pub simd fn Gradient.of(pixels: Pixels, crisp: Mask, exact: Mask, ramps: Ramps) -> Gradient? {
+pub simd fn Gradient.of(pixels: Colors, crisp: Mask, exact: Mask, ramps: Ramps) -> Gradient? {
   var nibbles = [u8(0); 64], shared = [u8(0); shared_bytes]
   for i in 0..64 {
     nibbles[i] = ramps.level(pixels[i], 2)
@@ -171,7 +165,7 @@ pub simd fn Gradient.of(pixels: Pixels, crisp: Mask, exact: Mask, ramps: Ramps) 
 }
 
 // The pixels that have the same color as the next one.
-inline fn repeated(pixels: Pixels) -> Mask {
+inline fn repeated(pixels: Colors) -> Mask {
   var next = [pixels[0]; 64]
   next[..63].copy_from(pixels[1..])
   masks.bitmask_x64(i => pixels[i] == next[i])

@@ -2,7 +2,7 @@ import random
 
 const finest: Grains = [0, 0, 0]
 
-fn round_trip(pixels: Pixels, inks: Mask, at_least: Grains = finest) -> Pixels? {
+fn round_trip(pixels: Colors, inks: Mask, at_least: Grains = finest) -> Colors? {
   ramps = Ramps.spanning(pixels, inks, at_least)
   gradient = try Gradient.of(pixels, inks, exact: inks, ramps)
   var out = [u32(0); 64]
@@ -14,7 +14,7 @@ fn round_trip(pixels: Pixels, inks: Mask, at_least: Grains = finest) -> Pixels? 
 }
 
 // Each channel gets a range of its own, which is as often narrow as wide.
-fn noise(edit rng: random.Rng) -> Pixels {
+fn noise(edit rng: random.Rng) -> Colors {
   var pixels = [u32(0); 64]
   for shift in [0, 8, 16] {
     width = 1 + rng.below(1 << rng.below(9))
@@ -26,7 +26,7 @@ fn noise(edit rng: random.Rng) -> Pixels {
 }
 
 // The format, in plain arithmetic.
-fn plain_round_trip(pixels: Pixels, inks: Mask) -> Pixels {
+fn plain_round_trip(pixels: Colors, inks: Mask) -> Colors {
   var out = [u32(0); 64]
   for unit in [1, 256, 65536] {
     values = pixels.map(pixel => Int(pixel) / unit % 256)

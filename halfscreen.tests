@@ -2,6 +2,7 @@ import arrays
 import bytes
 import random
 import ./block { Block }
+import ./pixels { colors_of }
 import ./tests/model
 import ./tests/plain { PlainPixel, PlainSurface, PlainTile, PlainWear }
 import ./tests/scenes { Scene }
@@ -315,8 +316,9 @@ fn Surface.plain_tile(self, column: Size, row: Size) -> PlainTile {
   tile = @grid.tiles[@grid.index(column, row)]
   var block = Block {}
   tile.unpack(@grid.pool, edit block)
+  colors = colors_of(block.pixels)
   pixels: [PlainPixel; 64] = arrays.filled_by(i => PlainPixel {
-    color: block.pixels[i],
+    color: colors[i],
     is_crisp: (block.crisp >> i) & 1 == 1,
     is_exact: (block.exact >> i) & 1 == 1,
   })

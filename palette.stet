@@ -1,7 +1,7 @@
 // The exact form of a tile: up to 16 colors, and a 4-bit index for each pixel.
 
 import masks
-import ./pixels { Line, Pixels, all_pixels, color_bits, pack_nibbles, pixels_of_color, side }
+import ./pixels { Line, Colors, all_pixels, color_bits, pack_nibbles, pixels_of_color, side }
 
 pub const max_colors = 16
 
@@ -15,7 +15,7 @@ pub fn Palette.solid(color: u32) -> Palette {
 }
 
 // Returns none if there are too many colors.
-pub simd fn Palette.of(pixels: Pixels) -> Palette? {
+pub simd fn Palette.of(pixels: Colors) -> Palette? {
   claim if result is some(palette) {
     every i in 0..64 { palette.pixel(i) == pixels[i] & color_bits }
   }
@@ -46,7 +46,7 @@ pub simd fn Palette.of(pixels: Pixels) -> Palette? {
 }
 
 // Spares most tiles of a photograph the search. Pixels with different hashes have different colors.
-inline fn has_plainly_too_many_colors(pixels: Pixels) -> Bool {
+inline fn has_plainly_too_many_colors(pixels: Colors) -> Bool {
   var hashes: u32 = 0
   for i in 0..64 { hashes |= u32(1) << Int((pixels[i] *% 0x9e37_79b1) >> 27) }
   hashes.count_ones() > max_colors

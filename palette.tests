@@ -1,6 +1,6 @@
 import random
 
-fn Palette.pixels(self) -> Pixels {
+fn Palette.pixels(self) -> Colors {
   var pixels = [u32(0); 64]
   for y in 0..side { @read_row(y, edit pixels[side * y..side * y + side]) }
   pixels

@@ -9,9 +9,18 @@ pub const side = 8
 pub type Line = Int where 0 <= it < side
 
 // A tile's colors as 0xRRGGBB, row by row from the top left.
-pub type Pixels = [u32; 64]
+pub type Colors = [u32; 64]
 
-// A set of a tile's pixels. Bit i stands for item i of its Pixels, so each byte is a row.
+// A byte for each pixel, in the same order. It fits in one or two vectors.
+pub type Plane = [u8; 64]
+
+// The blue, green and red values, in the order of a color's bytes.
+pub type Pixels = [Plane; 3]
+
+// A Plane as little-endian numbers, so that each is a row.
+pub type Words = [u64; 8]
+
+// A set of a tile's pixels. Bit i stands for item i of a Plane, so each byte is a row.
 pub type Mask = u64
 
 // A u64 as its little-endian bytes. A real one would be aligned, and would add padding to each
@@ -26,7 +35,7 @@ pub const color_bits: u32 = 0xff_ffff
 // Where a point of the surface is among its tile's pixels.
 pub inline fn position(x: Size, y: Size) -> Size { side * (y % side) + x % side }
 
-pub inline fn pixels_of_color(pixels: Pixels, color: u32) -> Mask {
+pub inline fn pixels_of_color(pixels: Colors, color: u32) -> Mask {
   masks.bitmask_x64(i => pixels[i] == color)
 }
 
@@ -35,4 +44,43 @@ pub inline fn pack_nibbles(numbers: [u8; 64]) -> [u8; 32] {
   var packed = [u8(0); 32]
   for i in 0..32 { packed[i] = numbers[2 * i] | (numbers[2 * i + 1] <<% 4) }
   packed
+}
+
+pub inline fn has(mask: Mask, i: masks.Lane64) -> Bool { (mask >> i) & 1 == 1 }
+
+pub inline fn channel_of(color: u32, channel: Int) -> u8 {
+  require 0 <= channel < 3
+
+  u8.wrap(color >> (8 * channel))
+}
+
+pub inline fn planes_of(colors: Colors) -> Pixels {
+  var pixels = [[u8(0); 64]; 3]
+  for channel in 0..3 {
+    for i in 0..64 { pixels[channel][i] = channel_of(colors[i], channel) }
+  }
+
+  pixels
+}
+
+pub inline fn colors_of(pixels: Pixels) -> Colors {
+  var colors = [u32(0); 64]
+  for i in 0..64 {
+    colors[i] = u32(pixels[0][i]) | (u32(pixels[1][i]) << 8) | (u32(pixels[2][i]) << 16)
+  }
+
+  colors
+}
+
+// This and `plane_of` take no instructions. They only change the size of a vector's lanes.
+pub inline fn words_of(plane: Plane) -> Words {
+  var words = [u64(0); 8]
+  for k in 0..8 { words[k] = plane.load_le64(8 * k) }
+  words
+}
+
+pub inline fn plane_of(words: Words) -> Plane {
+  var plane = [u8(0); 64]
+  for k in 0..8 { plane.store_le64(8 * k, words[k]) }
+  plane
 }

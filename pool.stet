@@ -31,12 +31,9 @@ pub fn Pool.release(edit self, slot: Size) {
   @free += 1
 }
 
-pub simd fn Pool.store(edit self, slot: Size, pixels: Pixels) {
-  edit bytes = @slots[slot]
-  for channel in 0..3 {
-    for i in 0..64 {
-      bytes[64 * channel + i] = u8.wrap(pixels[i] >> (8 * channel))
-    }
+pub fn Pool.store(edit self, slot: Size, pixels: Pixels) {
+  for channel, plane in pixels {
+    @slots[slot][64 * channel..64 * channel + 64].copy_from(plane)
   }
 }
 

@@ -5,7 +5,7 @@ import ./glyph { Glyph }
 import ./gradient { max_rounding_error }
 import ./grid { Grid }
 import ./picture { Picture }
-import ./pixels { Mask, color_bits, position, side }
+import ./pixels { Mask, planes_of, position, side }
 import ./rect { Area }
 import ./tile { Tile }
 
@@ -64,17 +64,18 @@ pub simd fn Source.paint(self, edit block: Block, part: Area, grid: Grid) {
 
 inline fn paint_picture(edit block: Block, part: Area, picture: Picture, x: Int, y: Int) {
   width = part.right - part.left
+  var colors = [u32(0); 64]
   for row in part.top..part.bottom {
     run = picture.run(part.left - x, row - y, width)
     at = position(part.left, row)
     if width == side {
-      for i in 0..side { block.pixels[at + i] = run[i] & color_bits }
+      for i in 0..side { colors[at + i] = run[i] }
     } else {
-      for i, color in run { block.pixels[at + i] = color & color_bits }
+      colors[at..at + width].copy_from(run)
     }
   }
 
-  block.mark_exact(part.mask(), crisp: 0)
+  block.overlay(part.mask(), planes_of(colors))
 }
 
 inline fn paint_glyph(edit block: Block, part: Area, lettering: Lettering, x: Int, y: Int) {

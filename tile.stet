@@ -3,7 +3,7 @@
 import ./block { Block, Wear }
 import ./gradient { Gradient, Ramps }
 import ./palette { Palette }
-import ./pixels { Line, Unaligned, all_pixels, side }
+import ./pixels { Line, Unaligned, all_pixels, colors_of, planes_of, side }
 import ./pool { Pool }
 
 // The size of a Tile, which a test measures.
@@ -26,18 +26,19 @@ pub type Tile {
 }
 
 // Returns none if only an overflow slot can hold the block within the limit.
-pub fn Tile.compress(block: Block, error_limit: u8) -> Tile? {
+pub simd fn Tile.compress(block: Block, error_limit: u8) -> Tile? {
   claim if result is some(tile) { tile.wear.error <= max(error_limit, block.wear.error) }
 
-  if Palette.of(block.pixels) is some(palette) {
+  colors = colors_of(block.pixels)
+  if Palette.of(colors) is some(palette) {
     return Tile { form: :palette(palette, Marks.of(block)), wear: block.wear }
   }
 
-  ramps = Ramps.spanning(block.pixels, block.crisp, finest: block.wear.grains)
+  ramps = Ramps.spanning(colors, block.crisp, finest: block.wear.grains)
   error = block.wear.error_after_rounding(ramps.grains)
   if error > error_limit { return none }
 
-  gradient = try Gradient.of(block.pixels, block.crisp, block.exact, ramps)
+  gradient = try Gradient.of(colors, block.crisp, block.exact, ramps)
   wear = Wear { ..block.wear, error: u8(error), grains: ramps.grains }
   Tile { form: :gradient(gradient), wear }
 }
@@ -71,10 +72,9 @@ pub inline fn Tile.read_row(self, y: Line, pool: Pool, edit out: [u32]) {
 pub simd fn Tile.unpack(self, pool: Pool, edit block: Block) {
   claim block.wear == @wear
 
-  for y in 0..side {
-    @read_row(y, pool, edit block.pixels[side * y..side * y + side])
-  }
-
+  var colors = [u32(0); 64]
+  for y in 0..side { @read_row(y, pool, edit colors[side * y..side * y + side]) }
+  block.pixels = planes_of(colors)
   block.wear = @wear
   match @form {
     :palette(_, marks) | :overflow(_, marks) => {

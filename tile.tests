@@ -6,10 +6,17 @@ fn Tile.block(self, pool: Pool = Pool(0)) -> Block {
   block
 }
 
+fn Block.color(self, i: Int) -> u32 { colors_of(@pixels)[i] }
+
+// Changes some pixels, and nothing that's recorded about them.
+fn Block.set(edit self, from: Size, to: Size, color: u32) {
+  for channel in 0..3 { @pixels[channel][from..to].fill(color.le_bytes()[channel]) }
+}
+
 // 64 grays, which are `step` apart.
 fn grays(step: u32) -> Block {
   var block = Block { crisp: 0 }
-  for i in 0..64 { block.pixels[i] = u32(i) * step * 0x01_0101 }
+  for i in 0..64 { block.set(i, i + 1, u32(i) * step * 0x01_0101) }
   block
 }
 
@@ -54,32 +61,32 @@ test "an overflow slot holds any block as it is, and can be used again" {
 
 test "a flat patch is kept exact while there's room, but doesn't have to be" {
   var block = grays(4)
-  block.pixels[..16].fill(0xff_ffff)
-  block.pixels[16..32].fill(0x00_0001)
+  block.set(0, 16, 0xff_ffff)
+  block.set(16, 32, 0x00_0001)
   block = (try Tile.compress(block, 8)).block()
-  expect block.pixels[0] == 0xff_ffff and block.pixels[16] == 1 and block.crisp == 0
+  expect block.color(0) == 0xff_ffff and block.color(16) == 1 and block.crisp == 0
 
   // One pixel of each is left, and that isn't enough to pay for two inks.
   for i in 0..32 {
-    if i % 16 != 0 { block.pixels[i] = u32(i) * 0x08_0408 }
+    if i % 16 != 0 { block.set(i, i + 1, u32(i) * 0x08_0408) }
   }
 
   block = (try Tile.compress(block, 8)).block()
-  expect block.pixels[0] == 0xf8_f8f8 and block.wear.error == 8
+  expect block.color(0) == 0xf8_f8f8 and block.wear.error == 8
 }
 
 test "pixels that were rounded to one color aren't mistaken for an exact patch" {
   var block = (try Tile.compress(grays(4), 8)).block()
-  for i in 0..16 { block.pixels[i] = u32(i) * 0x10_0000 }
+  for i in 0..16 { block.set(i, i + 1, u32(i) * 0x10_0000) }
   expect (try Tile.compress(block, 8)).block().exact == 0
 }
 
 test "a gradient tells crisp pixels from patches, and patches from rounded pixels of their color" {
   var block = (try Tile.compress(grays(4), 8)).block()
-  block.pixels[..4].fill(block.pixels[63])
+  block.set(0, 4, block.color(63))
   block.mark_exact(0x0f, crisp: 0)
   block.fill(0xf0, 0x12_3456)
-  for i in 8..32 { block.pixels[i] = u32(i) * 0x08_0000 }
+  for i in 8..32 { block.set(i, i + 1, u32(i) * 0x08_0000) }
   block = (try Tile.compress(block, 8)).block()
   expect block.crisp == 0xf0 and block.exact == 0xff
 }

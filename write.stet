@@ -124,7 +124,7 @@ fn Write.try_store(self, edit grid: Grid, column: Size, row: Size, edit block: B
 }
 
 // Returns what a tile becomes. If it won't compress, returns none and leaves its pixels in `block`.
-fn Write.redraw(self, grid: Grid, column: Size, row: Size, edit block: Block) -> Tile? {
+simd fn Write.redraw(self, grid: Grid, column: Size, row: Size, edit block: Block) -> Tile? {
   claim if grid.is_within(@error_limit) {
     if result is some(tile) {
       tile.wear.error <= @error_limit
