@@ -8,7 +8,11 @@
 // packing its true color would have given, and rounding errors don't pile up.
 
 import masks
-import ./pixels { Line, Mask, Colors, Unaligned, channel_of, pack_nibbles, pixels_of_color, side }
+import ./inks { Inks, max_inks }
+import ./pixels {
+  Line, Mask, Nibbles, Pixels, Plane, Unaligned, Words, has, pack_nibbles, pixels_like, plane_of,
+  repeated, side, unpack_nibbles, words_of,
+}
 
 // At grain 4, a ramp's 16 cells cover every value.
 pub type Grain = u8 where it <= 4
@@ -21,8 +25,6 @@ pub type Grains = [Grain; 3]
 // `first` is the value that each ramp shows for its level 0.
 pub data Ramps { first: [u8; 3], grains: Grains }
 
-const max_inks = 16
-
 // This leaves room for one ink even if only one pixel uses it.
 const shared_bytes = 66
 
@@ -33,7 +35,7 @@ const min_patch_size = 4
 pub type Gradient {
   first: [u8; 3],
   // Each pixel's red level, or the number of its ink.
-  nibbles: [u8; 32],
+  nibbles: Nibbles,
   // From the front, a byte for each pixel that isn't ink, with its green and blue levels. From the
   // back, 3 bytes for each ink.
   shared: [u8; shared_bytes],
@@ -59,26 +61,33 @@ pub proof fn rounding_again_adds_no_error(value: u8, first: Grain, second: Grain
 }
 
 // Returns the finest ramps that span the pixels that aren't crisp, and are no finer than `finest`.
-pub simd fn Ramps.spanning(pixels: Colors, crisp: Mask, finest: Grains) -> Ramps {
-  // A pixel that's spanned anyway stands in for each crisp one, so that the loop below has no test.
-  var spanned = pixels
-  if crisp != 0 and ~crisp != 0 {
-    stand_in = pixels[masks.first_set_bit(~crisp)]
+pub inline fn Ramps.spanning(pixels: Pixels, crisp: Mask, finest: Grains) -> Ramps {
+  // The highest value is the complement of the lowest of the complements.
+  var pairs = [[u64(0); 8]; 3]
+  for channel in 0..3 {
+    var values = [u8(0); 64], complements = [u8(0); 64]
     for i in 0..64 {
-      spanned[i] = if (crisp >> i) & 1 == 1 { stand_in } else { pixels[i] }
+      values[i] = if has(crisp, i) { 255 } else { pixels[channel][i] }
+      complements[i] = if has(crisp, i) { 255 } else { ~pixels[channel][i] }
     }
+
+    pairs[channel] = fold(words_of(values), words_of(complements), 1)
   }
+
+  var lowest = fold(fold(pairs[0], pairs[1], 2), fold(pairs[2], pairs[2], 2), 4)
+  for step in 0..3 {
+    var shifted = copy lowest
+    for k in 0..8 { shifted[k] >>= 32 >> step }
+    lowest = lower_bytes(lowest, shifted)
+  }
+
+  var ends = [u8(0); 8]
+  for k in 0..8 { ends[k] = u8.wrap(lowest[k]) }
 
   var ramps = Ramps { first: [0; 3], grains: finest }
   for channel in 0..3 {
-    var low: u8 = 255, high: u8 = 0
-    for i in 0..64 {
-      low = min(low, channel_of(spanned[i], channel))
-      high = max(high, channel_of(spanned[i], channel))
-    }
-
-    var grain = finest[channel]
-    while (high >> grain) - (low >> grain) > 15 { grain += 1 }
+    (low, high) = (ends[2 * channel], ~ends[2 * channel + 1])
+    grain = max(finest[channel], grain_spanning(low, high))
     ramps.grains[channel] = grain
     ramps.first[channel] = middle_of_cell(low, grain)
   }
@@ -86,60 +95,79 @@ pub simd fn Ramps.spanning(pixels: Colors, crisp: Mask, finest: Grains) -> Ramps
   ramps
 }
 
-// The answer only means something for a color that the ramps span.
-inline fn Ramps.level(self, color: u32, channel: Int) -> u8 {
+// Six searches for a lowest value share their steps. This halves the words of each of two, and puts
+// what's left of them side by side, in runs of `run` words.
+inline fn fold(first: Words, second: Words, run: Int) -> Words {
+  require run is 1 | 2 | 4
+
+  var near = [u64(0); 8], far = [u64(0); 8]
+  for k in 0..8 {
+    near[k] = if k & run == 0 { first[k] } else { second[k] }
+  }
+
+  for k in 0..8 {
+    far[k] = if k & run == 0 { first[k ^ run] } else { second[k ^ run] }
+  }
+
+  lower_bytes(near, far)
+}
+
+inline fn lower_bytes(first: Words, second: Words) -> Words {
+  var lower = plane_of(first)
+  other = plane_of(second)
+  for i in 0..64 { lower[i] = min(lower[i], other[i]) }
+  words_of(lower)
+}
+
+// The finest grain at which 16 cells reach from one value to the other.
+inline fn grain_spanning(low: u8, high: u8) -> Grain {
+  claim Int(high >> result) - (low >> result) <= 15
+  claim result == 0 or Int(high >> (result - 1)) - (low >> (result - 1)) > 15
+
+  at_least = u8(8 - (high.saturating_sub(low) >> 4).leading_zeros())
+  at_least + u8(Int(high >> at_least) - Int(low >> at_least) > 15)
+}
+
+// The answer only means something for the values that the ramp spans.
+inline fn Ramps.levels(self, pixels: Pixels, channel: Int) -> Plane {
   require 0 <= channel < 3
 
   grain = @grains[channel]
-  ((channel_of(color, channel) >> grain) -% (@first[channel] >> grain)) & 15
+  start = @first[channel] -% rounding_error(grain)
+  var levels = [u8(0); 64]
+  for i in 0..64 { levels[i] = pixels[channel][i] -% start }
+  var words = words_of(levels)
+  for k in 0..8 { words[k] = (words[k] >> grain) & 0x0f0f_0f0f_0f0f_0f0f }
+  plane_of(words)
 }
 
-// The inks of a gradient that's being built.
-type Inks { pixels: Mask = 0, colors: [u32; max_inks] = [0; max_inks], count: Size = 0 }
-
-inline fn Inks.add(edit self, color: u32, pixels: Mask, edit nibbles: [u8; 64]) {
-  require @count < max_inks
-
-  for i in 0..64 {
-    nibbles[i] = if (pixels >> i) & 1 == 1 { u8(@count) } else { nibbles[i] }
-  }
-
-  @pixels |= pixels
-  @colors[@count] = color
-  @count += 1
+// Whether a gradient has room for this many inks, given how many pixels they cover.
+pub inline fn has_room_for(inks: Size, ink_pixels: Size) -> Bool {
+  64 - ink_pixels + 3 * inks <= shared_bytes
 }
 
-// The crisp pixels become inks, and the result is none if there's no room for their colors.
+// `crisp_inks` are those of the crisp pixels, and there has to be room for them.
 //
-// So do any flat patches among the other exact pixels. Otherwise the white behind a picture's text
-// would be rounded here, and show as a gray square among the exact tiles around it.
-pub simd fn Gradient.of(pixels: Colors, crisp: Mask, exact: Mask, ramps: Ramps) -> Gradient? {
-  var nibbles = [u8(0); 64], shared = [u8(0); shared_bytes]
-  for i in 0..64 {
-    nibbles[i] = ramps.level(pixels[i], 2)
-    shared[i] = (ramps.level(pixels[i], 1) << 4) | ramps.level(pixels[i], 0)
-  }
-
-  var inks = Inks {}
-  while inks.pixels != crisp {
-    decreases max_inks - inks.count
-
-    if inks.count == max_inks { return none }
-    color = pixels[masks.first_set_bit(crisp & ~inks.pixels)]
-    inks.add(color, crisp & pixels_of_color(pixels, color), edit nibbles)
-  }
-
-  if 64 - crisp.count_ones() + 3 * inks.count > shared_bytes { return none }
-
-  crisp_inks = u8(inks.count)
-  var patches = if ramps.grains == [0, 0, 0] { 0 } else { exact & ~crisp & repeated(pixels) }
+// Any flat patches among the other exact pixels become inks too. Otherwise the white behind a
+// picture's text would be rounded here, and show as a gray square among the exact tiles around it.
+pub inline fn Gradient.of(pixels: Pixels, crisp_inks: Inks, exact: Mask, ramps: Ramps) -> Gradient {
+  var inks = crisp_inks
+  loose = exact & ~inks.pixels
+  var patches = if ramps.grains == [0, 0, 0] { 0 } else { loose & repeated(pixels) }
   while patches != 0 and inks.count < max_inks {
     decreases patches
 
-    color = pixels[masks.first_set_bit(patches)]
-    patch = exact & ~crisp & pixels_of_color(pixels, color)
-    if patch.count_ones() >= min_patch_size { inks.add(color, patch, edit nibbles) }
+    place = masks.first_set_bit(patches)
+    patch = loose & pixels_like(pixels, place)
+    if patch.count_ones() >= min_patch_size { inks.add(place, patch) }
     patches = masks.clear_first_set_bit(patches) & ~patch
+  }
+
+  (blue, green, red) = (ramps.levels(pixels, 0), ramps.levels(pixels, 1), ramps.levels(pixels, 2))
+  var nibbles = [u8(0); 64], shared = [u8(0); shared_bytes]
+  for i in 0..64 {
+    nibbles[i] = if has(inks.pixels, i) { inks.numbers[i] } else { red[i] }
+    shared[i] = (green[i] <<% 4) | blue[i]
   }
 
   if inks.count > 0 {
@@ -149,9 +177,9 @@ pub simd fn Gradient.of(pixels: Colors, crisp: Mask, exact: Mask, ramps: Ramps) 
       used += Int((~inks.pixels >> i) & 1)
     }
 
-    for number, color in inks.colors[..inks.count] {
+    for number, place in inks.places[..inks.count] {
       at = shared_bytes - 3 * (number + 1)
-      shared[at..at + 3].copy_from(color.le_bytes()[..3])
+      for channel in 0..3 { shared[at + channel] = pixels[channel][place] }
     }
   }
 
@@ -160,15 +188,8 @@ pub simd fn Gradient.of(pixels: Colors, crisp: Mask, exact: Mask, ramps: Ramps) 
     nibbles: pack_nibbles(nibbles),
     shared,
     inks: inks.pixels.le_bytes(),
-    crisp_inks,
+    crisp_inks: u8(crisp_inks.count),
   }
-}
-
-// The pixels that have the same color as the next one.
-inline fn repeated(pixels: Colors) -> Mask {
-  var next = [pixels[0]; 64]
-  next[..63].copy_from(pixels[1..])
-  masks.bitmask_x64(i => pixels[i] == next[i])
 }
 
 pub fn Gradient.ink_pixels(self) -> Mask { @inks.load_le64(0) }
@@ -176,11 +197,7 @@ pub fn Gradient.ink_pixels(self) -> Mask { @inks.load_le64(0) }
 pub inline fn Gradient.crisp_pixels(self) -> Mask {
   if @crisp_inks == 0 { return 0 }
 
-  var nibbles = [u8(0); 64]
-  for i, pair in @nibbles {
-    (nibbles[2 * i], nibbles[2 * i + 1]) = (pair & 15, pair >> 4)
-  }
-
+  nibbles = unpack_nibbles(@nibbles)
   @ink_pixels() & masks.bitmask_x64(i => nibbles[i] < @crisp_inks)
 }
 
@@ -188,20 +205,20 @@ pub inline fn Gradient.read_row(self, y: Line, grains: Grains, edit out: [u32]) 
   require out.size == side
 
   inks = @ink_pixels()
-  nibbles = @nibbles.load_le32(4 * y)
+  nibbles = @nibbles.load_le64(side * (y % 4)) >> (y & 4)
   row_inks = u8.wrap(inks >> (side * y))
   var at = side * y - (inks & ((u64(1) << (side * y)) - 1)).count_ones()
   if row_inks == 0 {
     levels = @shared[at..at + side]
     for x in 0..side {
-      out[x] = @ramp_color((nibbles >> (4 * x)) & 15, levels[x], grains)
+      out[x] = @ramp_color(u32((nibbles >> (8 * x)) & 15), levels[x], grains)
     }
 
     return
   }
 
   for x in 0..side {
-    nibble = (nibbles >> (4 * x)) & 15
+    nibble = u32((nibbles >> (8 * x)) & 15)
     is_ink = (row_inks >> x) & 1 == 1
     ink = @shared.load_le32(shared_bytes - 4 - 3 * Int(nibble)) >> 8
     ramp = @ramp_color(nibble, @shared[at], grains)

@@ -1,10 +1,17 @@
 import random
+import ./inks { Groups }
+import ./pixels { Colors, planes_of }
 
 const finest: Grains = [0, 0, 0]
 
 fn round_trip(pixels: Colors, inks: Mask, at_least: Grains = finest) -> Colors? {
-  ramps = Ramps.spanning(pixels, inks, at_least)
-  gradient = try Gradient.of(pixels, inks, exact: inks, ramps)
+  var found = Inks {}, groups = Groups {}
+  planes = planes_of(pixels)
+  if not found.add_crisp(planes, inks, edit groups) { return none }
+  if not has_room_for(found.count, inks.count_ones()) { return none }
+
+  ramps = Ramps.spanning(planes, inks, at_least)
+  gradient = Gradient.of(planes, found, exact: inks, ramps)
   var out = [u32(0); 64]
   for y in 0..side {
     gradient.read_row(y, ramps.grains, edit out[side * y..side * y + side])
@@ -62,7 +69,7 @@ test "inks are exact, and other pixels go to the middles of the finest cells" (s
 test "packing twice is no worse than packing once" (seed: u32, coarser: Grains) {
   var rng = random.new(seed)
   pixels = noise(edit rng)
-  grains = Ramps.spanning(pixels, 0, coarser).grains
+  grains = Ramps.spanning(planes_of(pixels), 0, coarser).grains
   expect round_trip(try round_trip(pixels, 0), 0, grains) == round_trip(pixels, 0, grains)
 }
 

@@ -1,86 +1,134 @@
 // The exact form of a tile: up to 16 colors, and a 4-bit index for each pixel.
 
 import masks
-import ./pixels { Line, Colors, all_pixels, color_bits, pack_nibbles, pixels_of_color, side }
+import ./inks { Groups, no_leader }
+import ./pixels {
+  Line, Mask, Nibbles, Pixels, Plane, pack_nibbles, pixels_like, repeated, side, unpack_nibbles,
+}
 
 pub const max_colors = 16
 
-// Each color takes 3 bytes. The spare byte at the end lets the last be read as a u32.
-pub type Palette { colors: [u8; 3 * max_colors + 1], indexes: [u8; 32] }
+// `tables` has the colors' blue, green and red values.
+pub data Palette { tables: [[u8; max_colors]; 3], indexes: Nibbles }
 
 pub fn Palette.solid(color: u32) -> Palette {
-  var colors = [u8(0); 3 * max_colors + 1]
-  colors.store_le32(0, color)
-  Palette { colors, indexes: [0; 32] }
+  var tables = [[u8(0); max_colors]; 3]
+  for channel in 0..3 { tables[channel][0] = color.le_bytes()[channel] }
+  Palette { tables, indexes: [0; 32] }
 }
 
-// Returns none if there are too many colors.
-pub simd fn Palette.of(pixels: Colors) -> Palette? {
-  claim if result is some(palette) {
-    every i in 0..64 { palette.pixel(i) == pixels[i] & color_bits }
+// Looking for one color after another would wait each time to learn which pixels are left. So the
+// search tries this many pixels at once, though some may turn out to have the same color.
+const batch_size = 8
+
+// Returns none if there are too many colors. `found` has those that are already known.
+pub inline fn Palette.of(pixels: Pixels, found: Groups) -> Palette? {
+  // Every color is at the end of some run of equal pixels.
+  var groups = found, candidates = found.left & (~repeated(pixels) | (u64(1) << 63))
+  if candidates.count_ones() > 2 * max_colors and has_plainly_too_many_colors(pixels) {
+    return none
   }
 
-  var colors = [u8(0); 3 * max_colors + 1], indexes = [u8(0); 64], left = all_pixels
-  for index in 0..max_colors {
-    invariant every i in 0..64 {
-      (left >> i) & 1 == 1
-        or (indexes[i] < index and stored_color(colors, indexes[i]) == pixels[i] & color_bits)
+  while candidates != 0 {
+    decreases candidates
+
+    // If the candidates run out, the first pixel takes over its group, which does no harm.
+    for _ in 0..batch_size {
+      place = candidates.trailing_zeros() % 64
+      groups.lead(place, pixels_like(pixels, place))
+      candidates &= candidates -% 1
     }
 
-    invariant every i in 0..64 { indexes[i] < 16 }
-
-    if index == 3 and has_plainly_too_many_colors(pixels) { return none }
-
-    color = pixels[masks.first_set_bit(left)]
-    colors.store_le32(3 * index, color)
-    same = pixels_of_color(pixels, color)
-    for i in 0..64 {
-      indexes[i] = if (same >> i) & 1 == 1 { u8(index) } else { indexes[i] }
-    }
-
-    left &= ~same
-    if left == 0 { return Palette { colors, indexes: pack_nibbles(indexes) } }
+    groups.heads = masks.bitmask_x64(i => groups.leaders[i] == u8(i))
+    if groups.heads.count_ones() > max_colors { return none }
+    candidates &= masks.bitmask_x64(i => groups.leaders[i] == no_leader)
   }
 
-  none
+  Palette {
+    tables: tables_of(pixels, groups.heads),
+    indexes: pack_nibbles(ranks(groups.leaders, groups.heads)),
+  }
 }
 
 // Spares most tiles of a photograph the search. Pixels with different hashes have different colors.
-inline fn has_plainly_too_many_colors(pixels: Colors) -> Bool {
-  var hashes: u32 = 0
-  for i in 0..64 { hashes |= u32(1) << Int((pixels[i] *% 0x9e37_79b1) >> 27) }
-  hashes.count_ones() > max_colors
+inline fn has_plainly_too_many_colors(pixels: Pixels) -> Bool {
+  var hashes = [u8(0); 64]
+  for i in 0..64 {
+    sum = pixels[0][i] +% pixels[1][i].rotate_left(3) +% pixels[2][i].rotate_left(6)
+    hashes[i] = sum +% (sum >> 3)
+  }
+
+  var seen: u32 = 0
+  for k in 0..16 {
+    four = hashes.load_le32(4 * k)
+    seen |= hash_bit(four) | hash_bit(four >> 8) | hash_bit(four >> 16) | hash_bit(four >> 24)
+  }
+
+  seen.count_ones() > max_colors
+}
+
+inline fn hash_bit(hash: u32) -> u32 { u32(1).rotate_left(Int(hash & 31)) }
+
+// The colors of the first 16 pixels in a set.
+inline fn tables_of(pixels: Pixels, heads: Mask) -> [[u8; max_colors]; 3] {
+  var places = [u8(0); max_colors], left = heads
+  for half in 0..2 {
+    var eight: u64 = 0
+    for k in 0..8 {
+      eight |= u64(left.trailing_zeros()) << (8 * k)
+      left &= left -% 1
+    }
+
+    places.store_le64(8 * half, eight)
+  }
+
+  var tables = [[u8(0); max_colors]; 3]
+  for channel in 0..3 {
+    plane = pixels[channel]
+    for k in 0..max_colors { tables[channel][k] = plane[places[k] % 64] }
+  }
+
+  tables
+}
+
+// For each pixel, how many heads come before its leader.
+inline fn ranks(leaders: Plane, heads: Mask) -> Plane {
+  pairs = heads -% ((heads >> 1) & 0x5555_5555_5555_5555)
+  fours = (pairs & 0x3333_3333_3333_3333) +% ((pairs >> 2) & 0x3333_3333_3333_3333)
+  in_each_row = (fours +% (fours >> 4)) & 0x0f0f_0f0f_0f0f_0f0f
+
+  // The first 8 bytes are the rows of heads, and the rest count those in the rows above.
+  var rows = [u8(0); 16]
+  rows.store_le64(0, heads)
+  rows.store_le64(8, in_each_row *% 0x0101_0101_0101_0100)
+
+  to_the_left: [u8; 8] = [0, 1, 3, 7, 15, 31, 63, 127]
+  var counts = [u8(0); 64]
+  for i in 0..64 {
+    row = (leaders[i] >> 3) & 7
+    counts[i] = rows[8 + row] +% u8((rows[row] & to_the_left[leaders[i] & 7]).count_ones())
+  }
+
+  counts
+}
+
+pub inline fn Palette.pixels(self) -> Pixels {
+  indexes = unpack_nibbles(@indexes)
+  var decoded = [[u8(0); 64]; 3]
+  for channel in 0..3 {
+    values = @tables[channel]
+    for i in 0..64 { decoded[channel][i] = values[indexes[i] & 15] }
+  }
+
+  decoded
 }
 
 pub inline fn Palette.read_row(self, y: Line, edit out: [u32]) {
   require out.size == side
-  claim every x in 0..side { out[x] == @pixel(side * y + x) }
 
-  indexes = @indexes.load_le32(4 * y)
-
-  // Most rows of most screens are plain, or are text in one color.
-  if indexes & 0xeeee_eeee == 0 {
-    (first, second) = (@color(0), @color(1))
-    for x in 0..side {
-      out[x] = if indexes & (u32(1) << (4 * x)) == 0 { first } else { second }
-    }
-  } else {
-    for x in 0..side { out[x] = @color((indexes >> (4 * x)) & 15) }
+  (blue, green, red) = (@tables[0], @tables[1], @tables[2])
+  for x in 0..side {
+    index = (@indexes[side * (y % 4) + x] >> (y & 4)) & 15
+    out[x] = u32(blue[index]) | (u32(green[index]) << 8) | (u32(red[index]) << 16)
   }
-}
-
-inline fn Palette.color(self, index: u32) -> u32 {
-  require index < max_colors
-
-  @colors.load_le32(3 * Int(index)) & color_bits
-}
-
-// The format, which the claims above are written in terms of.
-pub spec fn Palette.pixel(self, i: Int) -> Int {
-  pair = Int(@indexes[i / 2])
-  stored_color(@colors, if i % 2 == 0 { pair % 16 } else { pair / 16 })
-}
-
-spec fn stored_color(colors: [u8], index: Int) -> Int {
-  Int(colors[3 * index]) + 256 * Int(colors[3 * index + 1]) + 65536 * Int(colors[3 * index + 2])
 }

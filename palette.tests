@@ -1,9 +1,11 @@
 import random
+import ./inks { Inks }
+import ./pixels { Colors, all_pixels, colors_of, planes_of }
 
-fn Palette.pixels(self) -> Colors {
-  var pixels = [u32(0); 64]
-  for y in 0..side { @read_row(y, edit pixels[side * y..side * y + side]) }
-  pixels
+fn round_trip(colors: Colors, crisp: Mask) -> Colors? {
+  var inks = Inks {}, groups = Groups {}
+  if not inks.add_crisp(planes_of(colors), crisp, edit groups) { return none }
+  colors_of((try Palette.of(planes_of(colors), groups)).pixels())
 }
 
 test "a tile fits exactly when it has at most 16 colors, and reads back the same" (seed: u32) {
@@ -20,12 +22,14 @@ test "a tile fits exactly when it has at most 16 colors, and reads back the same
 
     rng.shuffle(edit pixels)
 
-    expect Palette.of(pixels)?.pixels() == if count <= 16 { some(pixels) } else { none }
+    for crisp in [0, rng.next() & rng.next() & rng.next(), all_pixels] {
+      expect round_trip(pixels, crisp) == if count <= 16 { some(pixels) } else { none }
+    }
   }
 }
 
 test "black and white can be a palette's first and last colors" {
   var pixels = [u32(0); 64]
   for i in 0..64 { pixels[i] = u32(i / 4) * 0x11_1111 }
-  expect Palette.of(pixels)?.pixels() == pixels
+  expect round_trip(pixels, 0) == pixels
 }

@@ -35,15 +35,37 @@ pub const color_bits: u32 = 0xff_ffff
 // Where a point of the surface is among its tile's pixels.
 pub inline fn position(x: Size, y: Size) -> Size { side * (y % side) + x % side }
 
-pub inline fn pixels_of_color(pixels: Colors, color: u32) -> Mask {
-  masks.bitmask_x64(i => pixels[i] == color)
+// The pixels that have the same color as the one at this place.
+pub inline fn pixels_like(pixels: Pixels, place: masks.Lane64) -> Mask {
+  (blue, green, red) = (pixels[0][place], pixels[1][place], pixels[2][place])
+  masks.bitmask_x64(i => (pixels[0][i] == blue) & (pixels[1][i] == green) & (pixels[2][i] == red))
 }
 
-// Packs 64 numbers below 16 into 32 bytes, so that each row is one little-endian u32.
-pub inline fn pack_nibbles(numbers: [u8; 64]) -> [u8; 32] {
+// The pixels that have the same color as the next one. The first comes after the last.
+pub inline fn repeated(pixels: Pixels) -> Mask {
+  var changes = [u8(0); 64]
+  for channel in 0..3 {
+    plane = pixels[channel]
+    for i in 0..64 { changes[i] |= plane[i] ^ plane[(i + 1) % 64] }
+  }
+
+  masks.bitmask_x64(i => changes[i] == 0)
+}
+
+// A number below 16 for each pixel. The top half of the tile is in the low bits of the bytes.
+pub type Nibbles = [u8; 32]
+
+pub inline fn pack_nibbles(numbers: Plane) -> Nibbles {
   var packed = [u8(0); 32]
-  for i in 0..32 { packed[i] = numbers[2 * i] | (numbers[2 * i + 1] <<% 4) }
+  for i in 0..32 { packed[i] = numbers[i] | (numbers[32 + i] <<% 4) }
   packed
+}
+
+pub inline fn unpack_nibbles(packed: Nibbles) -> Plane {
+  var numbers = [u8(0); 64]
+  for i in 0..32 { numbers[i] = packed[i] & 15 }
+  for i in 0..32 { numbers[32 + i] = packed[i] >> 4 }
+  numbers
 }
 
 pub inline fn has(mask: Mask, i: masks.Lane64) -> Bool { (mask >> i) & 1 == 1 }

@@ -1,9 +1,10 @@
 // A tile as it's stored, and the choice among its forms.
 
 import ./block { Block, Wear }
-import ./gradient { Gradient, Ramps }
+import ./gradient { Gradient, Ramps, has_room_for }
+import ./inks { Groups, Inks }
 import ./palette { Palette }
-import ./pixels { Line, Unaligned, all_pixels, colors_of, planes_of, side }
+import ./pixels { Line, Unaligned, all_pixels, planes_of, side }
 import ./pool { Pool }
 
 // The size of a Tile, which a test measures.
@@ -28,19 +29,25 @@ pub type Tile {
 // Returns none if only an overflow slot can hold the block within the limit.
 pub simd fn Tile.compress(block: Block, error_limit: u8) -> Tile? {
   claim if result is some(tile) { tile.wear.error <= max(error_limit, block.wear.error) }
+  tested claim if result is some(tile) and tile.form is :palette(palette, _) {
+    palette.pixels() == block.pixels
+  }
 
-  colors = colors_of(block.pixels)
-  if Palette.of(colors) is some(palette) {
+  var inks = Inks {}, groups = Groups {}
+  if not inks.add_crisp(block.pixels, block.crisp, edit groups) { return none }
+
+  if Palette.of(block.pixels, groups) is some(palette) {
     return Tile { form: :palette(palette, Marks.of(block)), wear: block.wear }
   }
 
-  ramps = Ramps.spanning(colors, block.crisp, finest: block.wear.grains)
+  if not has_room_for(inks.count, block.crisp.count_ones()) { return none }
+
+  ramps = Ramps.spanning(block.pixels, block.crisp, finest: block.wear.grains)
   error = block.wear.error_after_rounding(ramps.grains)
   if error > error_limit { return none }
 
-  gradient = try Gradient.of(colors, block.crisp, block.exact, ramps)
   wear = Wear { ..block.wear, error: u8(error), grains: ramps.grains }
-  Tile { form: :gradient(gradient), wear }
+  Tile { form: :gradient(Gradient.of(block.pixels, inks, block.exact, ramps)), wear }
 }
 
 pub fn Tile.solid(color: u32) -> Tile {

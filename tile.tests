@@ -1,4 +1,5 @@
 import bytes
+import ./pixels { colors_of }
 
 fn Tile.block(self, pool: Pool = Pool(0)) -> Block {
   var block = Block {}
