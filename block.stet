@@ -17,28 +17,27 @@ pub data Wear {
   slack: u8 = 0,
   // Only pixels in these zones have any slack. Without this, letters that are side by side would
   // count as if they had been blended on top of each other.
-  slack_zones: Zones = [0; 2],
+  slack_zones: Zones = 0,
 }
 
 // A bit for each column of a tile's top half, and of its bottom half.
-type Zones = [u8; 2]
+pub type Zones = u16
 
 inline fn zones_of(pixels: Mask) -> Zones {
   pairs = pixels | (pixels >> 8)
   halves = pairs | (pairs >> 16)
-  [u8.wrap(halves), u8.wrap(halves >> 32)]
+  u16((halves & 0xff) | ((halves >> 24) & 0xff00))
 }
 
 // Gives some pixels this much slack.
 inline fn Wear.loosen(edit self, pixels: Mask, slack: u8) {
   @slack = max(@slack, slack)
-  for half, columns in zones_of(pixels) { @slack_zones[half] |= columns }
+  @slack_zones |= zones_of(pixels)
 }
 
 // The most that any of these pixels can be from its true color.
 inline fn Wear.error_of(self, pixels: Mask) -> u8 {
-  [top, bottom] = zones_of(pixels)
-  has_slack = (top & @slack_zones[0]) | (bottom & @slack_zones[1]) != 0
+  has_slack = zones_of(pixels) & @slack_zones != 0
   if has_slack { @error } else { min(@error, worst_rounding_error(@grains)) }
 }
 
@@ -68,6 +67,10 @@ pub data Block {
   // The pixels that are known to have their true colors. They include the crisp ones.
   exact: Mask = all_pixels,
   wear: Wear = Wear {},
+}
+
+pub inline fn Block.first_color(self) -> u32 {
+  u32(@pixels[0][0]) | (u32(@pixels[1][0]) << 8) | (u32(@pixels[2][0]) << 16)
 }
 
 // Records that some pixels now have their true colors, and which of those have to keep them.

@@ -7,11 +7,9 @@
 // any coarser grain. So packing a pixel again, at the same grain or a coarser one, gives just what
 // packing its true color would have given, and rounding errors don't pile up.
 
-import masks
-import ./inks { Inks, max_inks }
+import ./inks { Inks }
 import ./pixels {
-  Line, Mask, Nibbles, Pixels, Plane, Unaligned, Words, has, pack_nibbles, pixels_like, plane_of,
-  repeated, side, unpack_nibbles, words_of,
+  Mask, Nibbles, Pixels, Plane, Words, has, pack_nibbles, plane_of, unpack_nibbles, words_of,
 }
 
 // At grain 4, a ramp's 16 cells cover every value.
@@ -25,24 +23,17 @@ pub type Grains = [Grain; 3]
 // `first` is the value that each ramp shows for its level 0.
 pub data Ramps { first: [u8; 3], grains: Grains }
 
-// This leaves room for one ink even if only one pixel uses it.
-const shared_bytes = 66
+// A gradient's table has room for this many inks. One with more is packed by crowded.stet.
+pub const table_inks = 3
 
-// A patch of this many pixels frees more bytes than its color takes.
-const min_patch_size = 4
-
-// The ramps' grains are part of the tile's wear, so they're kept there and passed in.
-pub type Gradient {
-  first: [u8; 3],
-  // Each pixel's red level, or the number of its ink.
-  nibbles: Nibbles,
-  // From the front, a byte for each pixel that isn't ink, with its green and blue levels. From the
-  // back, 3 bytes for each ink.
-  shared: [u8; shared_bytes],
+pub data Gradient {
+  // Each pixel's blue, green and red levels. In their place, an ink pixel has the low and high
+  // halves of its blue value, and the number of its ink.
+  levels: [Nibbles; 3],
   // The set of pixels that are ink.
-  inks: Unaligned,
-  // The inks with lower numbers than this are those of the crisp pixels.
-  crisp_inks: u8,
+  inks: Mask,
+  // From the lowest byte, each ink's green value, and then each one's red value.
+  table: u64,
 }
 
 // The most that a value can be from the middle of its cell.
@@ -129,7 +120,7 @@ inline fn grain_spanning(low: u8, high: u8) -> Grain {
 }
 
 // The answer only means something for the values that the ramp spans.
-inline fn Ramps.levels(self, pixels: Pixels, channel: Int) -> Plane {
+pub inline fn Ramps.levels(self, pixels: Pixels, channel: Int) -> Plane {
   require 0 <= channel < 3
 
   grain = @grains[channel]
@@ -141,97 +132,52 @@ inline fn Ramps.levels(self, pixels: Pixels, channel: Int) -> Plane {
   plane_of(words)
 }
 
-// Whether a gradient has room for this many inks, given how many pixels they cover.
-pub inline fn has_room_for(inks: Size, ink_pixels: Size) -> Bool {
-  64 - ink_pixels + 3 * inks <= shared_bytes
+pub inline fn Ramps.first_color(self) -> u32 {
+  u32(@first[0]) | (u32(@first[1]) << 8) | (u32(@first[2]) << 16)
 }
 
-// `crisp_inks` are those of the crisp pixels, and there has to be room for them.
-//
-// Any flat patches among the other exact pixels become inks too. Otherwise the white behind a
-// picture's text would be rounded here, and show as a gray square among the exact tiles around it.
-pub inline fn Gradient.of(pixels: Pixels, crisp_inks: Inks, exact: Mask, ramps: Ramps) -> Gradient {
-  var inks = crisp_inks
-  loose = exact & ~inks.pixels
-  var patches = if ramps.grains == [0, 0, 0] { 0 } else { loose & repeated(pixels) }
-  while patches != 0 and inks.count < max_inks {
-    decreases patches
+pub inline fn Gradient.of(pixels: Pixels, inks: Inks, ramps: Ramps) -> Gradient {
+  require inks.count <= table_inks
 
-    place = masks.first_set_bit(patches)
-    patch = loose & pixels_like(pixels, place)
-    if patch.count_ones() >= min_patch_size { inks.add(place, patch) }
-    patches = masks.clear_first_set_bit(patches) & ~patch
-  }
-
-  (blue, green, red) = (ramps.levels(pixels, 0), ramps.levels(pixels, 1), ramps.levels(pixels, 2))
-  var nibbles = [u8(0); 64], shared = [u8(0); shared_bytes]
+  var levels = [ramps.levels(pixels, 0), ramps.levels(pixels, 1), ramps.levels(pixels, 2)]
   for i in 0..64 {
-    nibbles[i] = if has(inks.pixels, i) { inks.numbers[i] } else { red[i] }
-    shared[i] = (green[i] <<% 4) | blue[i]
+    is_ink = has(inks.pixels, i)
+    levels[0][i] = if is_ink { pixels[0][i] & 15 } else { levels[0][i] }
+    levels[1][i] = if is_ink { pixels[0][i] >> 4 } else { levels[1][i] }
+    levels[2][i] = if is_ink { inks.numbers[i] } else { levels[2][i] }
   }
 
-  if inks.count > 0 {
-    var used = 0
-    for i in 0..64 {
-      shared[used] = shared[i]
-      used += Int((~inks.pixels >> i) & 1)
-    }
-
-    for number, place in inks.places[..inks.count] {
-      at = shared_bytes - 3 * (number + 1)
-      for channel in 0..3 { shared[at + channel] = pixels[channel][place] }
-    }
+  var table: u64 = 0
+  for number in 0..table_inks {
+    place = inks.places[number]
+    table |= (u64(pixels[1][place]) | (u64(pixels[2][place]) << (8 * table_inks))) << (8 * number)
   }
 
   Gradient {
-    first: ramps.first,
-    nibbles: pack_nibbles(nibbles),
-    shared,
-    inks: inks.pixels.le_bytes(),
-    crisp_inks: u8(crisp_inks.count),
+    levels: [pack_nibbles(levels[0]), pack_nibbles(levels[1]), pack_nibbles(levels[2])],
+    inks: inks.pixels,
+    table,
   }
 }
 
-pub fn Gradient.ink_pixels(self) -> Mask { @inks.load_le64(0) }
-
-pub inline fn Gradient.crisp_pixels(self) -> Mask {
-  if @crisp_inks == 0 { return 0 }
-
-  nibbles = unpack_nibbles(@nibbles)
-  @ink_pixels() & masks.bitmask_x64(i => nibbles[i] < @crisp_inks)
-}
-
-pub inline fn Gradient.read_row(self, y: Line, grains: Grains, edit out: [u32]) {
-  require out.size == side
-
-  inks = @ink_pixels()
-  nibbles = @nibbles.load_le64(side * (y % 4)) >> (y & 4)
-  row_inks = u8.wrap(inks >> (side * y))
-  var at = side * y - (inks & ((u64(1) << (side * y)) - 1)).count_ones()
-  if row_inks == 0 {
-    levels = @shared[at..at + side]
-    for x in 0..side {
-      out[x] = @ramp_color(u32((nibbles >> (8 * x)) & 15), levels[x], grains)
-    }
-
-    return
+pub inline fn Gradient.pixels(self, ramps: Ramps) -> Pixels {
+  levels = [unpack_nibbles(@levels[0]), unpack_nibbles(@levels[1]), unpack_nibbles(@levels[2])]
+  var pixels = levels
+  for channel in 0..3 {
+    var words = words_of(levels[channel])
+    for k in 0..8 { words[k] = words[k] <<% ramps.grains[channel] }
+    steps = plane_of(words)
+    for i in 0..64 { pixels[channel][i] = ramps.first[channel] +% steps[i] }
   }
 
-  for x in 0..side {
-    nibble = u32((nibbles >> (8 * x)) & 15)
-    is_ink = (row_inks >> x) & 1 == 1
-    ink = @shared.load_le32(shared_bytes - 4 - 3 * Int(nibble)) >> 8
-    ramp = @ramp_color(nibble, @shared[at], grains)
-    out[x] = if is_ink { ink } else { ramp }
-    at += Int(not is_ink)
+  var tables = [u8(0); 16]
+  tables.store_le64(0, @table)
+  for i in 0..64 {
+    (is_ink, number) = (has(@inks, i), levels[2][i] & 3)
+    pixels[0][i] = if is_ink { levels[0][i] | (levels[1][i] <<% 4) } else { pixels[0][i] }
+    pixels[1][i] = if is_ink { tables[number] } else { pixels[1][i] }
+    pixels[2][i] = if is_ink { tables[table_inks + number] } else { pixels[2][i] }
   }
-}
 
-inline fn Gradient.ramp_color(self, red: u32, green_and_blue: u8, grains: Grains) -> u32 {
-  require red < 16
-
-  first = u32(@first[0]) | (u32(@first[1]) << 8) | (u32(@first[2]) << 16)
-  green = u32(green_and_blue >> 4)
-  blue = u32(green_and_blue & 15)
-  first + (blue << grains[0]) + (green << (8 + grains[1])) + (red << (16 + grains[2]))
+  pixels
 }

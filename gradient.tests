@@ -1,6 +1,7 @@
 import random
+import ./crowded
 import ./inks { Groups }
-import ./pixels { Colors, planes_of }
+import ./pixels { Colors, colors_of, planes_of, side }
 
 const finest: Grains = [0, 0, 0]
 
@@ -8,13 +9,17 @@ fn round_trip(pixels: Colors, inks: Mask, at_least: Grains = finest) -> Colors? 
   var found = Inks {}, groups = Groups {}
   planes = planes_of(pixels)
   if not found.add_crisp(planes, inks, edit groups) { return none }
-  if not has_room_for(found.count, inks.count_ones()) { return none }
+  if not crowded.has_room_for(found.count, inks.count_ones()) { return none }
 
   ramps = Ramps.spanning(planes, inks, at_least)
-  gradient = Gradient.of(planes, found, exact: inks, ramps)
+  if found.count <= table_inks {
+    return colors_of(Gradient.of(planes, found, ramps).pixels(ramps))
+  }
+
+  gradient = crowded.pack(planes, found, found.count, ramps)
   var out = [u32(0); 64]
   for y in 0..side {
-    gradient.read_row(y, ramps.grains, edit out[side * y..side * y + side])
+    crowded.read_row(gradient, ramps, y, edit out[side * y..side * y + side])
   }
 
   out

@@ -1,55 +1,104 @@
 // A surface's tiles and its pool, and reading pixels from them.
 
-import ./pixels { Line, Mask, side }
+import ./band { Band, form_at, margin_after, margin_before, span, tile_bytes }
+import ./block { Block }
+import ./form
+import ./pixels { Line, Mask, colors_of, side }
 import ./pool { Pool }
 import ./rect { Area }
+import ./strip { Strip, strip_tiles }
 import ./tile { Tile }
 
-// The tiles go row by row. Those on the right and bottom edges may hang off the surface.
-pub data Grid { width: Size, height: Size, columns: Size, tiles: List<Tile>, pool: Pool }
-  where width <= side * columns
+// `bytes` has a band for each row of tiles. Those on the right and bottom edges may hang off the
+// surface.
+pub data Grid { width: Size, height: Size, columns: Size, rows: Size, bytes: List<u8>, pool: Pool }
+  where width <= side * columns, height <= side * rows
 
 pub fn Grid.new(width: Size, height: Size, color: u32, overflow_tiles: Size) -> Grid {
-  tiles = List.filled(tile_count(width, height), Tile.solid(color))
-  Grid { width, height, columns: width.ceil_div(side), tiles, pool: Pool(overflow_tiles) }
+  (columns, rows) = (width.ceil_div(side), height.ceil_div(side))
+  bytes = List.filled(margin_before + tile_bytes * columns * rows + margin_after, u8(0))
+  var grid = Grid { width, height, columns, rows, bytes, pool: Pool(overflow_tiles) }
+  for index in 0..columns * rows {
+    grid.set(index % columns, index / columns, Tile.solid(color))
+  }
+
+  grid
 }
 
 pub fn tile_count(width: Size, height: Size) -> Size {
   width.ceil_div(side) * height.ceil_div(side)
 }
 
-pub inline fn Grid.index(self, column: Size, row: Size) -> Size { row * @columns + column }
+pub inline fn Grid.band(self, row: Size) -> Band {
+  start = tile_bytes * @columns * row
+  Band { bytes: @bytes[start..start + span(@columns)], columns: @columns }
+}
+
+pub inline fn Grid.tile(self, column: Size, row: Size) -> Tile { @band(row).tile(column) }
+
+pub inline fn Grid.set(edit self, column: Size, row: Size, tile: Tile) {
+  start = tile_bytes * @columns * row
+  band.store(edit @bytes[start..start + span(@columns)], @columns, column, tile)
+}
+
+pub fn Grid.mark_waiting(edit self, column: Size, row: Size) {
+  at = tile_bytes * @columns * row + form_at(@columns, column)
+  @bytes.store_le16(at, @bytes.load_le16(at) | form.waiting_flag)
+}
 
 // The pixels of a tile that are on the surface.
 pub inline fn Grid.visible(self, column: Size, row: Size) -> Mask {
   Area { left: 0, top: 0, right: @width, bottom: @height }.part_in(column, row).mask()
 }
 
+const strip_width = side * strip_tiles
+
 // Fills `out` with the pixels that start at (x, y).
 pub simd fn Grid.read_row(self, x: Size, y: Size, edit out: [u32]) {
   require y < @height, x + out.size <= @width
 
+  tiles = @band(y / side)
   line: Line = y % side
-  var index = @index(x / side, y / side), at = 0
+  var at: Size = 0
   if x % side != 0 {
-    at = min(side - x % side, out.size)
-    @read_part(index, line, x % side, edit out[..at])
-    index += 1
+    at = min(strip_width - x % side, out.size)
+    @read_part(tiles, x, line, edit out[..at])
   }
 
-  whole = (out.size - at) / side
-  for tile in @tiles[index..index + whole] {
-    tile.read_row(line, @pool, edit out[at..at + side])
-    at += side
+  while at + strip_width <= out.size {
+    strip = Strip { band: tiles, column: (x + at) / side }
+    @read_strip(strip, line, strip_tiles, edit out[at..at + strip_width])
+    at += strip_width
   }
 
-  if at < out.size { @read_part(index + whole, line, 0, edit out[at..]) }
+  if at < out.size { @read_part(tiles, x + at, line, edit out[at..]) }
 }
 
-fn Grid.read_part(self, index: Size, y: Line, x: Line, edit out: [u32]) {
-  var row = [u32(0); side]
-  @tiles[index].read_row(y, @pool, edit row)
-  out.copy_from(row[x..x + out.size])
+// Reads some pixels that one strip holds.
+simd fn Grid.read_part(self, tiles: Band, x: Size, y: Line, edit out: [u32]) {
+  var row = [u32(0); strip_width]
+  end = x % side + out.size
+  @read_strip(Strip { band: tiles, column: x / side }, y, end.ceil_div(side), edit row)
+  out.copy_from(row[x % side..end])
+}
+
+// Only the first `count` tiles are sure to be right.
+inline fn Grid.read_strip(self, strip: Strip, y: Line, count: Size, edit out: [u32]) {
+  require out.size == strip_width
+
+  kinds = strip.kinds()
+  colors = colors_of(strip.row(y, kinds))
+  for i in 0..strip_width { out[i] = colors[i] }
+  if kinds & form.apart_flag != 0 { @read_apart(strip, y, edit out[..side * count]) }
+}
+
+simd fn Grid.read_apart(self, strip: Strip, y: Line, edit out: [u32]) {
+  for k in 0..out.size / side {
+    if strip.band.form(strip.column + k) & form.apart_flag == 0 { continue }
+
+    tile = strip.band.tile(strip.column + k)
+    tile.read_row_apart(y, @pool, edit out[side * k..side * k + side])
+  }
 }
 
 // Whether each tile with no pixel between these edges is stored just as it was before.
@@ -61,28 +110,25 @@ pub spec fn Grid.is_same_outside(
   right: Int,
   bottom: Int,
 ) -> Bool {
-  @columns == before.columns and @tiles.size == before.tiles.size and every i in 0..@tiles.size {
-    identical(@tiles[i], before.tiles[i]) or touches(i, @columns, left, top, right, bottom)
+  @columns == before.columns and @rows == before.rows and every row in 0..@rows {
+    every column in 0..@columns {
+      touches(column, row, left, top, right, bottom)
+        or @tile(column, row) == before.tile(column, row)
+    }
   }
 }
 
-pub spec fn touches(
-  index: Int,
-  columns: Int,
-  left: Int,
-  top: Int,
-  right: Int,
-  bottom: Int,
-) -> Bool {
-  columns > 0
-    and left < right
+pub spec fn touches(column: Int, row: Int, left: Int, top: Int, right: Int, bottom: Int) -> Bool {
+  left < right
     and top < bottom
-    and left < side * (index % columns) + side
-    and side * (index % columns) < right
-    and top < side * (index / columns) + side
-    and side * (index / columns) < bottom
+    and left < side * column + side
+    and side * column < right
+    and top < side * row + side
+    and side * row < bottom
 }
 
 pub spec fn Grid.is_within(self, error_limit: u8) -> Bool {
-  every tile in @tiles { tile.wear.error <= error_limit }
+  every row in 0..@rows {
+    every column in 0..@columns { @tile(column, row).wear().error <= error_limit }
+  }
 }

@@ -5,6 +5,7 @@
 
 pub module
 
+import ./band { tile_bytes }
 import ./glyph
 import ./grid { Grid, tile_count }
 import ./picture
@@ -12,7 +13,6 @@ import ./pixels { color_bits, side }
 import ./pool { slot_bytes }
 import ./rect
 import ./source { Lettering }
-import ./tile { tile_bytes }
 import ./write
 
 pub type Rect = rect.Rect
@@ -30,20 +30,26 @@ pub data Options {
   // The most that a pixel's red, green or blue may ever be from its true value, out of 255. At 8 or
   // more, a tile that a picture covers needs no overflow. At 0, nothing is ever approximated.
   error_limit: u8 = 16,
-  // How many tiles the overflow pool holds. By default it gets what the tiles leave of 2 bytes for
-  // each pixel, which is enough for about one tile in 22.
+  // How many tiles the overflow pool holds. By default it has room for about one tile in 22, which
+  // keeps the surface within 2 bytes for each pixel.
   overflow_tiles: Size? = none,
 }
 
 pub type Surface { grid: Grid, pub readonly error_limit: u8 }
-  claim @grid.is_within(@error_limit)
+  tested claim @grid.is_within(@error_limit)
 
 // Allocates all the memory that the surface will ever use.
 pub fn Surface.new(width: Size, height: Size, options: Options = Options {}) -> Surface {
-  spare_bytes = 2 * width * height - tile_count(width, height) * tile_bytes
-  overflow_tiles = options.overflow_tiles else (max(spare_bytes, 0) / slot_bytes)
+  overflow_tiles = options.overflow_tiles else default_overflow_tiles(width, height)
   grid = Grid(width, height, options.background & color_bits, overflow_tiles)
   Surface { grid, error_limit: options.error_limit }
+}
+
+// The pool gets what the tiles leave of 2 bytes for each pixel. The sizes here are allowances, and
+// the real ones are smaller. They stay fixed so that the layout doesn't decide which writes fail.
+fn default_overflow_tiles(width: Size, height: Size) -> Size {
+  (tile_allowance, slot_allowance) = (119, 192)
+  max(2 * width * height - tile_count(width, height) * tile_allowance, 0) / slot_allowance
 }
 
 pub fn Surface.width(self) -> Size { @grid.width }
@@ -51,7 +57,7 @@ pub fn Surface.height(self) -> Size { @grid.height }
 
 // The bytes that the tiles and the pool take.
 pub fn Surface.memory_bytes(self) -> Size {
-  @grid.tiles.size * tile_bytes + @overflow_capacity() * slot_bytes
+  @grid.columns * @grid.rows * tile_bytes + @overflow_capacity() * slot_bytes
 }
 
 // How many tiles the overflow pool can hold.
@@ -64,7 +70,7 @@ pub fn Surface.overflow_used(self) -> Size { @overflow_capacity() - @grid.pool.f
 pub fn Surface.fill(edit self, bounds: Rect, color: u32) fails OverflowFull {
   claim never allocates
   claim if fails { identical(self, old self) }
-  claim @is_same_outside(old self, bounds.x, bounds.y, bounds.width, bounds.height)
+  tested claim @is_same_outside(old self, bounds.x, bounds.y, bounds.width, bounds.height)
 
   area = rect.clip(bounds, @width(), @height()) else return
   write.apply(edit @grid, area, :solid(color & color_bits), @error_limit)
@@ -74,7 +80,7 @@ pub fn Surface.fill(edit self, bounds: Rect, color: u32) fails OverflowFull {
 pub fn Surface.draw_picture(edit self, x: Int, y: Int, image: Picture) fails OverflowFull {
   claim never allocates
   claim if fails { identical(self, old self) }
-  claim @is_same_outside(old self, x, y, image.width, image.height)
+  tested claim @is_same_outside(old self, x, y, image.width, image.height)
 
   bounds = Rect { x, y, width: image.width, height: image.height }
   area = rect.clip(bounds, @width(), @height()) else return
@@ -86,7 +92,7 @@ pub fn Surface.draw_picture(edit self, x: Int, y: Int, image: Picture) fails Ove
 pub fn Surface.copy_rect(edit self, bounds: Rect, x: Int, y: Int) fails OverflowFull {
   claim never allocates
   claim if fails { identical(self, old self) }
-  claim @is_same_outside(old self, x, y, bounds.width, bounds.height)
+  tested claim @is_same_outside(old self, x, y, bounds.width, bounds.height)
 
   visible = rect.clip(bounds, @width(), @height()) else return
 
@@ -116,7 +122,7 @@ pub fn Surface.draw_glyph(
 ) fails OverflowFull {
   claim never allocates
   claim if fails { identical(self, old self) }
-  claim @is_same_outside(old self, x, y, shape.width, shape.height)
+  tested claim @is_same_outside(old self, x, y, shape.width, shape.height)
 
   bounds = Rect { x, y, width: shape.width, height: shape.height }
   area = rect.clip(bounds, @width(), @height()) else return
@@ -152,11 +158,11 @@ pub fn Surface.pixel(self, x: Int, y: Int) -> u32? {
 // tile is further than that from its true value, so 0 means that the tile is exact.
 pub fn Surface.error_at(self, x: Int, y: Int) -> u8? {
   claim never allocates
-  claim if result is some(error) { error <= @error_limit }
+  tested claim if result is some(error) { error <= @error_limit }
 
   if not @has_point(x, y) { return none }
 
-  @grid.tiles[@grid.index(x / side, y / side)].wear.error
+  @grid.tile(x / side, y / side).wear().error
 }
 
 fn Surface.has_point(self, x: Int, y: Int) -> Bool { 0 <= x < @width() and 0 <= y < @height() }

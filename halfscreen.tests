@@ -313,7 +313,7 @@ test "a tile that hangs off the edge is exact once its visible part is covered" 
 
 // All that's known about a tile, including what only later writes would show.
 fn Surface.plain_tile(self, column: Size, row: Size) -> PlainTile {
-  tile = @grid.tiles[@grid.index(column, row)]
+  tile = @grid.tile(column, row)
   var block = Block {}
   tile.unpack(@grid.pool, edit block)
   colors = colors_of(block.pixels)
@@ -327,7 +327,7 @@ fn Surface.plain_tile(self, column: Size, row: Size) -> PlainTile {
     error: block.wear.error,
     grains: arrays.map(block.wear.grains, grain => Int(grain)),
     slack: block.wear.slack,
-    zones: Int(block.wear.slack_zones[0]) + 256 * Int(block.wear.slack_zones[1]),
+    zones: block.wear.slack_zones,
   }
 
   PlainTile { pixels, wear, is_overflow: tile.slot() is not none }

@@ -1,12 +1,17 @@
 // The colors that a tile has to keep exactly, whichever form it takes.
 
 import masks { Lane64 }
-import ./pixels { Mask, Pixels, Plane, all_pixels, has, pixels_like }
+import ./pixels { Mask, Pixels, Plane, all_pixels, has, pixels_like, repeated }
 
 pub const max_inks = 16
 
+// A patch of this many pixels frees more bytes than its color takes.
+const min_patch_size = 4
+
 // In `leaders`, this marks a pixel whose color hasn't been found yet.
 pub const no_leader: u8 = 255
+
+pub type Place = u8 where it < 64
 
 pub data Inks {
   count: Size = 0,
@@ -15,7 +20,7 @@ pub data Inks {
   // The number of each of those pixels' inks.
   numbers: Plane = [0; 64],
   // A pixel that has each ink's color.
-  places: [u8; max_inks] = [0; max_inks],
+  places: [Place; max_inks] = [0; max_inks],
 }
 
 // Groups a tile's pixels by color. One pixel of each color leads the others.
@@ -47,7 +52,22 @@ pub inline fn Inks.add_crisp(edit self, pixels: Pixels, crisp: Mask, edit groups
   true
 }
 
-pub inline fn Inks.add(edit self, place: Lane64, pixels: Mask) {
+// Makes inks of the flat patches among the other exact pixels. Otherwise the white behind a
+// picture's text would be rounded, and show as a gray square among the exact tiles around it.
+pub inline fn Inks.add_patches(edit self, pixels: Pixels, exact: Mask) {
+  loose = exact & ~@pixels
+  var patches = loose & repeated(pixels)
+  while patches != 0 and @count < max_inks {
+    decreases patches
+
+    place = masks.first_set_bit(patches)
+    patch = loose & pixels_like(pixels, place)
+    if patch.count_ones() >= min_patch_size { @add(place, patch) }
+    patches = masks.clear_first_set_bit(patches) & ~patch
+  }
+}
+
+inline fn Inks.add(edit self, place: Lane64, pixels: Mask) {
   require @count < max_inks
 
   for i in 0..64 {

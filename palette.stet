@@ -3,19 +3,13 @@
 import masks
 import ./inks { Groups, no_leader }
 import ./pixels {
-  Line, Mask, Nibbles, Pixels, Plane, pack_nibbles, pixels_like, repeated, side, unpack_nibbles,
+  Mask, Nibbles, Pixels, Plane, pack_nibbles, pixels_like, repeated, unpack_nibbles,
 }
 
 pub const max_colors = 16
 
 // `tables` has the colors' blue, green and red values.
 pub data Palette { tables: [[u8; max_colors]; 3], indexes: Nibbles }
-
-pub fn Palette.solid(color: u32) -> Palette {
-  var tables = [[u8(0); max_colors]; 3]
-  for channel in 0..3 { tables[channel][0] = color.le_bytes()[channel] }
-  Palette { tables, indexes: [0; 32] }
-}
 
 // Looking for one color after another would wait each time to learn which pixels are left. So the
 // search tries this many pixels at once, though some may turn out to have the same color.
@@ -121,14 +115,4 @@ pub inline fn Palette.pixels(self) -> Pixels {
   }
 
   decoded
-}
-
-pub inline fn Palette.read_row(self, y: Line, edit out: [u32]) {
-  require out.size == side
-
-  (blue, green, red) = (@tables[0], @tables[1], @tables[2])
-  for x in 0..side {
-    index = (@indexes[side * (y % 4) + x] >> (y & 4)) & 15
-    out[x] = u32(blue[index]) | (u32(green[index]) << 8) | (u32(red[index]) << 16)
-  }
 }

@@ -23,10 +23,6 @@ pub type Words = [u64; 8]
 // A set of a tile's pixels. Bit i stands for item i of a Plane, so each byte is a row.
 pub type Mask = u64
 
-// A u64 as its little-endian bytes. A real one would be aligned, and would add padding to each
-// tile.
-pub type Unaligned = [u8; 8]
-
 pub const all_pixels: Mask = 0xffff_ffff_ffff_ffff
 
 // The bits of a u32 that hold a color.

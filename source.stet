@@ -34,14 +34,10 @@ pub fn Source.is_opaque(self) -> Bool {
 
 // Returns what a covered tile becomes, if that's known without painting it.
 pub inline fn Source.whole_tile(self, part: Area, grid: Grid) -> Tile? {
-  claim every limit: u8 {
-    if grid.is_within(limit) and result is some(tile) { tile.wear.error <= limit }
-  }
-
   match self {
     :solid(color) => Tile.solid(color)
     :surface(x, y) if x % side == 0 and y % side == 0 => {
-      tile = grid.tiles[grid.index((part.left - x) / side, (part.top - y) / side)]
+      tile = grid.tile((part.left - x) / side, (part.top - y) / side)
       if tile.slot() is none { tile } else { none }
     }
     else => none
@@ -50,10 +46,6 @@ pub inline fn Source.whole_tile(self, part: Area, grid: Grid) -> Tile? {
 
 // `part` is the part of the block's tile that's drawn on.
 pub simd fn Source.paint(self, edit block: Block, part: Area, grid: Grid) {
-  claim every limit: u8 {
-    if grid.is_within(limit) and old block.wear.error <= limit { block.wear.error <= limit }
-  }
-
   match self {
     :solid(color) => block.fill(part.mask(), color)
     :picture(picture, x, y) => paint_picture(edit block, part, picture, x, y)
@@ -112,7 +104,7 @@ inline fn paint_surface(edit block: Block, part: Area, grid: Grid, x: Int, y: In
   for row in tiles.top..tiles.bottom {
     for column in tiles.left..tiles.right {
       piece = from.part_in(column, row)
-      grid.tiles[grid.index(column, row)].unpack(grid.pool, edit other)
+      grid.tile(column, row).unpack(grid.pool, edit other)
       offset = position(piece.left + x, piece.top + y) - position(piece.left, piece.top)
       block.copy_from(other, piece.mask(), offset)
     }

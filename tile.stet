@@ -1,96 +1,203 @@
 // A tile as it's stored, and the choice among its forms.
 
+import masks
 import ./block { Block, Wear }
-import ./gradient { Gradient, Ramps, has_room_for }
+import ./crowded
+import ./form { Form, kind_bits }
+import ./gradient { Gradient, Grains, Ramps, table_inks }
 import ./inks { Groups, Inks }
 import ./palette { Palette }
-import ./pixels { Line, Unaligned, all_pixels, planes_of, side }
+import ./pixels {
+  Line, Mask, Nibbles, Pixels, all_pixels, channel_of, planes_of, side, unpack_nibbles,
+}
 import ./pool { Pool }
 
-// The size of a Tile, which a test measures.
-pub const tile_bytes = 119
-
-type Form = palette(Palette, Marks) | gradient(Gradient) | overflow(slot: Unaligned, Marks)
-
-// A block's two sets of pixels. A gradient needs none, since its inks say the same.
-type Marks { crisp: Unaligned, exact: Unaligned }
-
-fn Marks.of(block: Block) -> Marks {
-  Marks { crisp: block.crisp.le_bytes(), exact: block.exact.le_bytes() }
-}
-
-pub type Tile {
+// What the fields hold depends on the kind that's in `form`. A solid tile uses only the last two.
+pub data Tile {
+  // A gradient's levels. A palette has its blue, green and red tables, the set of exact pixels, a
+  // spare word and its indexes. An overflow tile has that set too, and its slot in the spare word.
+  body: [Nibbles; 3] = [[0; 32]; 3],
+  // A gradient's ink pixels, and otherwise the crisp ones.
+  marks: Mask = 0,
+  // A gradient's table of inks. The top two bytes are the zones of the tile's slack.
+  extra: u64 = 0,
+  // A solid tile's color, or the first color of a gradient's ramps. Other tiles have their error
+  // and the number of their crisp colors. The top byte is the slack.
+  base: u32,
   form: Form,
-  pub readonly wear: Wear,
-  // Set only during a write, on a tile that can't be redrawn until another gives up its slot.
-  pub is_waiting: Bool = false,
 }
+
+pub inline fn Tile.solid(color: u32) -> Tile { Tile { base: color, form: form.solid } }
 
 // Returns none if only an overflow slot can hold the block within the limit.
-pub simd fn Tile.compress(block: Block, error_limit: u8) -> Tile? {
-  claim if result is some(tile) { tile.wear.error <= max(error_limit, block.wear.error) }
-  tested claim if result is some(tile) and tile.form is :palette(palette, _) {
-    palette.pixels() == block.pixels
+pub inline fn Tile.compress(block: Block, error_limit: u8) -> Tile? {
+  tested claim if result is some(tile) { tile.wear().error <= max(error_limit, block.wear.error) }
+  tested claim if result is some(tile) and tile.kind() == form.palette {
+    tile.palette().pixels() == block.pixels
   }
 
   var inks = Inks {}, groups = Groups {}
   if not inks.add_crisp(block.pixels, block.crisp, edit groups) { return none }
+  if block.crisp == all_pixels and inks.count == 1 { return Tile.solid(block.first_color()) }
 
   if Palette.of(block.pixels, groups) is some(palette) {
-    return Tile { form: :palette(palette, Marks.of(block)), wear: block.wear }
+    var tile = Tile.exact(form.palette, block, inks.count)
+    tile.body[0][..16].copy_from(palette.tables[0])
+    tile.body[0][16..].copy_from(palette.tables[1])
+    tile.body[1][..16].copy_from(palette.tables[2])
+    tile.body[2] = palette.indexes
+    return tile
   }
 
-  if not has_room_for(inks.count, block.crisp.count_ones()) { return none }
+  crisp_inks = inks.count
+  if not crowded.has_room_for(crisp_inks, block.crisp.count_ones()) { return none }
 
   ramps = Ramps.spanning(block.pixels, block.crisp, finest: block.wear.grains)
-  error = block.wear.error_after_rounding(ramps.grains)
-  if error > error_limit { return none }
+  if block.wear.error_after_rounding(ramps.grains) > error_limit { return none }
+  if ramps.grains != [0, 0, 0] { inks.add_patches(block.pixels, block.exact) }
 
-  wear = Wear { ..block.wear, error: u8(error), grains: ramps.grains }
-  Tile { form: :gradient(Gradient.of(block.pixels, inks, block.exact, ramps)), wear }
-}
+  if inks.count > table_inks {
+    gradient = crowded.pack(block.pixels, inks, crisp_inks, ramps)
+    return Tile.rounded(form.of(form.crowded, ramps.grains), gradient, ramps, block.wear)
+  }
 
-pub fn Tile.solid(color: u32) -> Tile {
-  marks = Marks { crisp: all_pixels.le_bytes(), exact: all_pixels.le_bytes() }
-  Tile { form: :palette(Palette.solid(color), marks), wear: Wear {} }
+  kind = if inks.count > crisp_inks {
+    form.patched
+  } else if inks.count > 0 {
+    form.inked
+  } else {
+    form.smooth
+  }
+
+  gradient = Gradient.of(block.pixels, inks, ramps)
+  Tile.rounded(form.of(kind, ramps.grains, crisp_inks), gradient, ramps, block.wear)
 }
 
 // Puts the block in a slot that the caller has taken for it.
 pub fn Tile.overflow(block: Block, slot: Size, edit pool: Pool) -> Tile {
   pool.store(slot, block.pixels)
-  Tile { form: :overflow(u64(slot).le_bytes(), Marks.of(block)), wear: block.wear }
+  var tile = Tile.exact(form.overflow, block, crisp_colors: 64)
+  tile.body[1].store_le64(24, u64(slot))
+  tile
 }
 
-// The overflow slot that the tile holds.
-pub fn Tile.slot(self) -> Size? {
-  if @form is :overflow(slot, _) { Int(slot.load_le64(0)) } else { none }
-}
-
-pub inline fn Tile.read_row(self, y: Line, pool: Pool, edit out: [u32]) {
-  require out.size == side
-
-  match @form {
-    :palette(palette, _) => palette.read_row(y, edit out)
-    :gradient(gradient) => gradient.read_row(y, @wear.grains, edit out)
-    :overflow(slot, _) => pool.read_row(Int(slot.load_le64(0)), y, edit out)
+// All of a palette or an overflow tile but its pixels.
+inline fn Tile.exact(kind: Form, block: Block, crisp_colors: Size) -> Tile {
+  var body = [[u8(0); 32]; 3]
+  body[1].store_le64(16, block.exact)
+  Tile {
+    body,
+    marks: block.crisp,
+    extra: u64(block.wear.slack_zones) << 48,
+    base: u32(block.wear.error) | (u32(crisp_colors) << 8) | (u32(block.wear.slack) << 24),
+    form: form.of(kind, block.wear.grains),
   }
 }
 
-pub simd fn Tile.unpack(self, pool: Pool, edit block: Block) {
-  claim block.wear == @wear
+inline fn Tile.rounded(stored_as: Form, gradient: Gradient, ramps: Ramps, wear: Wear) -> Tile {
+  Tile {
+    body: gradient.levels,
+    marks: gradient.inks,
+    extra: gradient.table | (u64(wear.slack_zones) << 48),
+    base: ramps.first_color() | (u32(wear.slack) << 24),
+    form: stored_as,
+  }
+}
 
+pub inline fn Tile.kind(self) -> Form { @form & kind_bits }
+
+// The overflow slot that the tile holds.
+pub inline fn Tile.slot(self) -> Size? {
+  if @kind() == form.overflow { Int(@body[1].load_le64(24)) } else { none }
+}
+
+pub inline fn Tile.wear(self) -> Wear {
+  if @kind() == form.solid { return Wear {} }
+
+  wear = Wear { grains: @grains(), slack: u8(@base >> 24), slack_zones: u16(@extra >> 48) }
+  is_rounded = @form & form.palette_flag == 0
+  Wear {
+    ..wear,
+    error: if is_rounded { u8(wear.error_after_rounding(wear.grains)) } else { u8.wrap(@base) },
+  }
+}
+
+inline fn Tile.grains(self) -> Grains {
+  [u8(form.grain(@form, 0)), u8(form.grain(@form, 1)), u8(form.grain(@form, 2))]
+}
+
+inline fn Tile.ramps(self) -> Ramps {
+  Ramps {
+    first: [channel_of(@base, 0), channel_of(@base, 1), channel_of(@base, 2)],
+    grains: @grains(),
+  }
+}
+
+inline fn Tile.gradient(self) -> Gradient {
+  Gradient { levels: @body, inks: @marks, table: @extra }
+}
+
+inline fn Tile.palette(self) -> Palette {
+  var tables = [[u8(0); 16]; 3]
+  tables[0].copy_from(@body[0][..16])
+  tables[1].copy_from(@body[0][16..])
+  tables[2].copy_from(@body[1][..16])
+  Palette { tables, indexes: @body[2] }
+}
+
+// The crisp pixels of a patched or crowded gradient, whose crisp inks have the lowest numbers.
+pub inline fn Tile.crisp_ink_pixels(self) -> Mask {
+  is_crowded = @kind() == form.crowded
+  count = if is_crowded { crowded.crisp_inks(@gradient()) } else { u8(form.crisp_inks(@form)) }
+  numbers = unpack_nibbles(@body[2])
+  @marks & masks.bitmask_x64(i => numbers[i] < count)
+}
+
+pub inline fn Tile.unpack(self, pool: Pool, edit block: Block) {
+  tested claim block.wear == @wear()
+
+  kind = @kind()
+  block.wear = @wear()
+  if kind == form.solid {
+    for channel in 0..3 { block.pixels[channel] = [channel_of(@base, channel); 64] }
+    (block.crisp, block.exact) = (all_pixels, all_pixels)
+    return
+  }
+
+  if kind & form.apart_flag != 0 {
+    @unpack_apart(pool, edit block.pixels)
+  } else if kind == form.palette {
+    block.pixels = @palette().pixels()
+  } else {
+    block.pixels = @gradient().pixels(@ramps())
+  }
+
+  block.crisp = if kind & form.patched == form.patched { @crisp_ink_pixels() } else { @marks }
+  block.exact = if kind & form.palette_flag != 0 {
+    @body[1].load_le64(16)
+  } else if block.wear.error == 0 {
+    all_pixels
+  } else {
+    @marks
+  }
+}
+
+simd fn Tile.unpack_apart(self, pool: Pool, edit pixels: Pixels) {
   var colors = [u32(0); 64]
-  for y in 0..side { @read_row(y, pool, edit colors[side * y..side * y + side]) }
-  block.pixels = planes_of(colors)
-  block.wear = @wear
-  match @form {
-    :palette(_, marks) | :overflow(_, marks) => {
-      block.crisp = marks.crisp.load_le64(0)
-      block.exact = marks.exact.load_le64(0)
-    }
-    :gradient(gradient) => {
-      block.crisp = gradient.crisp_pixels()
-      block.exact = if @wear.error == 0 { all_pixels } else { gradient.ink_pixels() }
-    }
+  for y in 0..side {
+    @read_row_apart(y, pool, edit colors[side * y..side * y + side])
+  }
+
+  pixels = planes_of(colors)
+}
+
+// Reads from a crowded gradient or an overflow tile.
+pub inline fn Tile.read_row_apart(self, y: Line, pool: Pool, edit out: [u32]) {
+  require out.size == side
+
+  if @slot() is some(slot) {
+    pool.read_row(slot, y, edit out)
+  } else {
+    crowded.read_row(@gradient(), @ramps(), y, edit out)
   }
 }

@@ -1,4 +1,3 @@
-import bytes
 import ./pixels { colors_of }
 
 fn Tile.block(self, pool: Pool = Pool(0)) -> Block {
@@ -21,15 +20,9 @@ fn grays(step: u32) -> Block {
   block
 }
 
-test "a tile has the size that a surface budgets for" {
-  // Memory is measured in whole pages, which these counts fill.
-  fewer = try bytes.memory_size(List.filled(4096, Tile.solid(0)))
-  expect bytes.memory_size(List.filled(8192, Tile.solid(0))) == fewer + 4096 * tile_bytes
-}
-
 test "a tile is approximated only if that's within the limit" {
   for (step, error) in [(1, 2), (2, 4), (4, 8)] {
-    expect Tile.compress(grays(u32(step)), u8(error))?.wear.error == u8(error)
+    expect Tile.compress(grays(u32(step)), u8(error))?.wear().error == u8(error)
     expect Tile.compress(grays(u32(step)), u8(error - 1)) is none
   }
 }

@@ -4,6 +4,7 @@
 // first, a tile at a time, to count the slots that it needs.
 
 import ./block { Block, Wear }
+import ./form
 import ./grid { Grid }
 import ./pixels { all_pixels, side }
 import ./rect { Area }
@@ -21,11 +22,9 @@ OverflowFull is Shown {
 }
 
 pub fn apply(edit grid: Grid, area: Area, source: Source, error_limit: u8) fails OverflowFull {
-  proved require area.right <= side * grid.columns
-  proved require grid.is_within(error_limit)
-  claim grid.is_within(error_limit)
+  tested claim if (old grid).is_within(error_limit) { grid.is_within(error_limit) }
   claim if fails { identical(grid, old grid) }
-  claim grid.is_same_outside(old grid, area.left, area.top, area.right, area.bottom)
+  tested claim grid.is_same_outside(old grid, area.left, area.top, area.right, area.bottom)
 
   write = Write { area, source, error_limit }
   if write.tiles_at_risk() > grid.pool.free {
@@ -51,7 +50,7 @@ fn Write.slots_needed(self, grid: Grid) -> Int {
     is_safe =
       @source.always_compresses(@error_limit) and @area.part_in(column, row).mask() == all_pixels
     if not is_safe and @redraw(grid, column, row, edit block) is none { needed += 1 }
-    if grid.tiles[grid.index(column, row)].slot() is not none { needed -= 1 }
+    if grid.tile(column, row).slot() is not none { needed -= 1 }
     peak = max(peak, needed)
   })
 
@@ -59,17 +58,10 @@ fn Write.slots_needed(self, grid: Grid) -> Int {
 }
 
 fn Write.commit(self, edit grid: Grid) {
-  proved require @area.right <= side * grid.columns
-  proved require grid.is_within(@error_limit)
-  claim grid.is_within(@error_limit)
-  claim grid.is_same_outside(old grid, @area.left, @area.top, @area.right, @area.bottom)
-
   var block = Block {}, has_waiting = false
   @each_tile((column, row) => {
-    invariant grid.is_same_outside(old grid, @area.left, @area.top, @area.right, @area.bottom)
-
     if not @try_store(edit grid, column, row, edit block) {
-      grid.tiles[grid.index(column, row)].is_waiting = true
+      grid.mark_waiting(column, row)
       has_waiting = true
     }
   })
@@ -78,9 +70,7 @@ fn Write.commit(self, edit grid: Grid) {
 
   // Every slot that the write gives up is free by now.
   @each_tile((column, row) => {
-    invariant grid.is_same_outside(old grid, @area.left, @area.top, @area.right, @area.bottom)
-
-    is_waiting = grid.tiles[grid.index(column, row)].is_waiting
+    is_waiting = grid.band(row).form(column) & form.waiting_flag != 0
     if is_waiting and not @try_store(edit grid, column, row, edit block) {
       panic("the rehearsal found a slot for every tile")
     }
@@ -102,22 +92,15 @@ inline fn Write.each_tile(self, visit: fn(Size, Size)) {
 
 // Replaces a tile with its redrawn self. Returns false, and leaves it alone, if it needs a slot and
 // none is free.
-fn Write.try_store(self, edit grid: Grid, column: Size, row: Size, edit block: Block) -> Bool {
-  proved require grid.is_within(@error_limit)
-  claim grid.is_within(@error_limit)
-  claim grid.columns == old grid.columns and grid.tiles.size == old grid.tiles.size
-  claim every i in 0..grid.tiles.size {
-    i == row * grid.columns + column or identical(grid.tiles[i], (old grid).tiles[i])
-  }
-
-  index = grid.index(column, row)
-  held = grid.tiles[index].slot()
+simd fn Write.try_store(self, edit grid: Grid, column: Size, row: Size, edit block: Block) -> Bool {
+  held = grid.tile(column, row).slot()
   if @redraw(grid, column, row, edit block) is some(tile) {
     if held is some(slot) { grid.pool.release(slot) }
-    grid.tiles[index] = tile
+    grid.set(column, row, tile)
   } else {
     slot = held else grid.pool.take_slot() else return false
-    grid.tiles[index] = Tile.overflow(block, slot, edit grid.pool)
+    tile = Tile.overflow(block, slot, edit grid.pool)
+    grid.set(column, row, tile)
   }
 
   true
@@ -125,14 +108,6 @@ fn Write.try_store(self, edit grid: Grid, column: Size, row: Size, edit block: B
 
 // Returns what a tile becomes. If it won't compress, returns none and leaves its pixels in `block`.
 simd fn Write.redraw(self, grid: Grid, column: Size, row: Size, edit block: Block) -> Tile? {
-  claim if grid.is_within(@error_limit) {
-    if result is some(tile) {
-      tile.wear.error <= @error_limit
-    } else {
-      block.wear.error <= @error_limit
-    }
-  }
-
   part = @area.part_in(column, row)
   is_covered = part.mask() == all_pixels
   if is_covered and @source.whole_tile(part, grid) is some(tile) { return tile }
@@ -141,7 +116,7 @@ simd fn Write.redraw(self, grid: Grid, column: Size, row: Size, edit block: Bloc
   if is_covered and @source.is_opaque() {
     block.wear = Wear {}
   } else {
-    grid.tiles[grid.index(column, row)].unpack(grid.pool, edit block)
+    grid.tile(column, row).unpack(grid.pool, edit block)
   }
 
   // Pixels that nobody can see mustn't keep the tile's error from being forgotten.

@@ -1,0 +1,59 @@
+// The 16 bits that say how a tile is stored.
+//
+// From the lowest, 4 bits are its kind, 2 count a gradient's crisp inks, 1 says that it's waiting,
+// and 3 for each channel are the grains of its wear.
+
+import ./gradient { Grains }
+
+pub type Form = u16
+
+// A kind is a set of these flags, so that one test tells what a whole strip of tiles needs.
+pub const ramps_flag: Form = 1
+pub const inks_flag: Form = 2
+pub const palette_flag: Form = 4
+
+// The tile has to be decoded apart from its neighbors.
+pub const apart_flag: Form = 8
+
+// All its pixels are crisp, and have one color.
+pub const solid: Form = 0
+
+// A gradient with no inks.
+pub const smooth: Form = ramps_flag
+
+// A gradient with a few inks, which are all crisp. Its flag implies ramps.
+pub const inked: Form = inks_flag
+
+// A gradient with a few inks, of which some are flat patches.
+pub const patched: Form = ramps_flag | inks_flag
+pub const palette: Form = palette_flag
+
+// A gradient with more than a few inks.
+pub const crowded: Form = apart_flag | patched
+
+// It has a palette's flag since it records the same things about its pixels.
+pub const overflow: Form = apart_flag | palette_flag
+
+pub const kind_bits: Form = 15
+
+// Set only during a write, on a tile that can't be redrawn until another gives up its slot.
+pub const waiting_flag: Form = 64
+
+pub inline fn of(kind: Form, grains: Grains, crisp_inks: Size = 0) -> Form {
+  require crisp_inks <= 3
+
+  kind
+    | (u16(crisp_inks) << 4)
+    | (u16(grains[0]) << 7)
+    | (u16(grains[1]) << 10)
+    | (u16(grains[2]) << 13)
+}
+
+// These take a form that's been widened, so that they also work on a strip's vector of them.
+pub inline fn crisp_inks(form: u64) -> u64 { (form >> 4) & 3 }
+
+pub inline fn grain(form: u64, channel: Int) -> u64 {
+  require 0 <= channel < 3
+
+  (form >> (7 + 3 * channel)) & 7
+}
