@@ -5,7 +5,7 @@
 // all their second words, and so on, and then their bases and their forms. One vector can then load
 // the same word from a strip of 8 tiles.
 
-import ./form { Form }
+import ./form { Form, kind_bits }
 import ./pixels { Plane }
 import ./tile { Tile }
 
@@ -43,6 +43,21 @@ pub inline fn Band.form(self, column: Size) -> Form {
   require column < @columns
 
   @bytes.load_le16(form_at(@columns, column))
+}
+
+pub inline fn Band.is_overflow(self, column: Size) -> Bool {
+  require column < @columns
+
+  @form(column) & kind_bits == form.overflow
+}
+
+// All the flags that any tile in a run has.
+pub inline fn Band.kinds(self, left: Size, right: Size) -> Form {
+  require right <= @columns
+
+  var flags: Form = 0
+  for column in left..right { flags |= @form(column) }
+  flags & kind_bits
 }
 
 pub inline fn Band.word(self, word: Word, column: Size) -> u64 {

@@ -1,6 +1,9 @@
 // A surface's tiles and its pool, and reading pixels from them.
 
-import ./band { Band, form_at, margin_after, margin_before, span, tile_bytes }
+import hint
+import ./band {
+  Band, base_at, form_at, margin_after, margin_before, span, tile_bytes, tile_words, word_at,
+}
 import ./block { Block }
 import ./form
 import ./pixels { Line, Mask, colors_of, side }
@@ -11,17 +14,22 @@ import ./tile { Tile }
 
 // `bytes` has a band for each row of tiles. Those on the right and bottom edges may hang off the
 // surface.
-pub data Grid { width: Size, height: Size, columns: Size, rows: Size, bytes: List<u8>, pool: Pool }
-  where width <= side * columns, height <= side * rows
+pub data Grid {
+  width: Size,
+  height: Size,
+  columns: Size,
+  rows: Size,
+  bytes: List<u8>,
+  pool: Pool,
+  // Whether any tile has its waiting flag set, which is only so during a write.
+  has_waiting: Bool = false,
+} where width <= side * columns, height <= side * rows
 
 pub fn Grid.new(width: Size, height: Size, color: u32, overflow_tiles: Size) -> Grid {
   (columns, rows) = (width.ceil_div(side), height.ceil_div(side))
   bytes = List.filled(margin_before + tile_bytes * columns * rows + margin_after, u8(0))
   var grid = Grid { width, height, columns, rows, bytes, pool: Pool(overflow_tiles) }
-  for index in 0..columns * rows {
-    grid.set(index % columns, index / columns, Tile.solid(color))
-  }
-
+  for row in 0..rows { grid.fill_tiles(0, columns, row, color) }
   grid
 }
 
@@ -29,26 +37,110 @@ pub fn tile_count(width: Size, height: Size) -> Size {
   width.ceil_div(side) * height.ceil_div(side)
 }
 
+// Where a band's margin starts.
+inline fn Grid.start(self, row: Size) -> Size { tile_bytes * @columns * row }
+
 pub inline fn Grid.band(self, row: Size) -> Band {
-  start = tile_bytes * @columns * row
+  start = @start(row)
   Band { bytes: @bytes[start..start + span(@columns)], columns: @columns }
 }
 
 pub inline fn Grid.tile(self, column: Size, row: Size) -> Tile { @band(row).tile(column) }
 
-pub inline fn Grid.set(edit self, column: Size, row: Size, tile: Tile) {
-  start = tile_bytes * @columns * row
+// The pixels of a tile that are off the surface.
+pub inline fn Grid.hidden(self, column: Size, row: Size) -> Mask {
+  if column < @width / side and row < @height / side { return 0 }
+  ~Area { left: 0, top: 0, right: @width, bottom: @height }.part_in(column, row).mask()
+}
+
+// Stores a block as a tile. If that needs a slot and none is free, the tile is marked as waiting.
+pub simd fn Grid.put(edit self, column: Size, row: Size, block: Block, error_limit: u8) {
+  hint.no_inline()
+  if Tile.compress(block, error_limit) is some(tile) {
+    @replace(column, row, tile)
+  } else {
+    @put_in_pool(column, row, block)
+  }
+}
+
+fn Grid.put_in_pool(edit self, column: Size, row: Size, block: Block) {
+  if (@tile(column, row).slot() else @pool.take_slot()) is some(slot) {
+    tile = Tile.overflow(block, slot, edit @pool)
+    @set(column, row, tile)
+  } else {
+    at = @start(row) + form_at(@columns, column)
+    @bytes.store_le16(at, @bytes.load_le16(at) | form.waiting_flag)
+    @has_waiting = true
+  }
+}
+
+// The new tile mustn't be in the pool.
+pub inline fn Grid.replace(edit self, column: Size, row: Size, tile: Tile) {
+  if @band(row).is_overflow(column) { @release_slots(column, column + 1, row) }
+  @set(column, row, tile)
+}
+
+inline fn Grid.set(edit self, column: Size, row: Size, tile: Tile) {
+  start = @start(row)
   band.store(edit @bytes[start..start + span(@columns)], @columns, column, tile)
 }
 
-pub fn Grid.mark_waiting(edit self, column: Size, row: Size) {
-  at = tile_bytes * @columns * row + form_at(@columns, column)
-  @bytes.store_le16(at, @bytes.load_le16(at) | form.waiting_flag)
+// The caller has to replace the tiles.
+fn Grid.release_slots(edit self, left: Size, right: Size, row: Size) {
+  for column in left..right {
+    if @band(row).is_overflow(column) and @tile(column, row).slot() is some(slot) {
+      @pool.release(slot)
+    }
+  }
 }
 
-// The pixels of a tile that are on the surface.
-pub inline fn Grid.visible(self, column: Size, row: Size) -> Mask {
-  Area { left: 0, top: 0, right: @width, bottom: @height }.part_in(column, row).mask()
+// Makes a run of tiles solid.
+pub simd fn Grid.fill_tiles(edit self, left: Size, right: Size, row: Size, color: u32) {
+  require left <= right <= @columns
+
+  if @band(row).kinds(left, right) & form.apart_flag != 0 { @release_slots(left, right, row) }
+
+  start = @start(row)
+  edit bases = @bytes[start + base_at(@columns, left)..start + base_at(@columns, right)]
+  for k in 0..bases.size / 4 { bases.store_le32(4 * k, color) }
+  edit forms = @bytes[start + form_at(@columns, left)..start + form_at(@columns, right)]
+  for k in 0..forms.size / 2 { forms.store_le16(2 * k, form.solid) }
+}
+
+// Replaces a run of tiles with those that are `across` and `down` tiles before them, just as
+// they're stored. Returns false, and does nothing, if either run may have a tile in the pool.
+pub simd fn Grid.try_copy_tiles(
+  edit self,
+  left: Size,
+  right: Size,
+  row: Size,
+  across: Int,
+  down: Int,
+) -> Bool {
+  require left <= right <= @columns
+
+  kinds = @band(row - down).kinds(left - across, right - across)
+  if (kinds | @band(row).kinds(left, right)) & form.apart_flag != 0 { return false }
+
+  (from, to, count) = (@start(row - down), @start(row), right - left)
+  @bytes.copy_items(
+    from + form_at(@columns, left - across),
+    to + form_at(@columns, left),
+    2 * count,
+  )
+  @bytes.copy_items(
+    from + base_at(@columns, left - across),
+    to + base_at(@columns, left),
+    4 * count,
+  )
+  if kinds == form.solid { return true }
+
+  for word in 0..tile_words {
+    source = from + word_at(@columns, word, left - across)
+    @bytes.copy_items(source, to + word_at(@columns, word, left), 8 * count)
+  }
+
+  true
 }
 
 const strip_width = side * strip_tiles

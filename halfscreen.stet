@@ -64,7 +64,7 @@ pub fn Surface.memory_bytes(self) -> Size {
 pub fn Surface.overflow_capacity(self) -> Size { @grid.pool.size() }
 
 // How many tiles are in the overflow pool now.
-pub fn Surface.overflow_used(self) -> Size { @overflow_capacity() - @grid.pool.free }
+pub fn Surface.overflow_used(self) -> Size { @grid.pool.used() }
 
 // Sets a rectangle to one color, exactly.
 pub fn Surface.fill(edit self, bounds: Rect, color: u32) fails OverflowFull {

@@ -16,6 +16,8 @@ pub fn Pool.new(size: Size) -> Pool {
 
 pub fn Pool.size(self) -> Size { @slots.size }
 
+pub fn Pool.used(self) -> Size { @slots.size - @free }
+
 pub fn Pool.take_slot(edit self) -> Size? {
   if @free == 0 { return none }
 

@@ -33,9 +33,11 @@ pub fn Area.tiles(self) -> Area {
   }
 }
 
-// How many tiles the area covers completely.
-pub fn Area.whole_tiles(self) -> Int {
-  max(@right / side - @left.ceil_div(side), 0) * max(@bottom / side - @top.ceil_div(side), 0)
+// The columns and rows of the tiles that the area covers completely.
+pub fn Area.whole_tiles(self) -> Area? {
+  (left, top) = (@left.ceil_div(side), @top.ceil_div(side))
+  (right, bottom) = (@right / side, @bottom / side)
+  if left < right and top < bottom { Area { left, top, right, bottom } } else { none }
 }
 
 pub fn Area.size(self) -> Int { (@right - @left) * (@bottom - @top) }

@@ -1,11 +1,11 @@
 // What a write draws, and how it's painted on one tile.
 
-import ./block { Block }
+import ./block { Block, Wear }
 import ./glyph { Glyph }
 import ./gradient { max_rounding_error }
 import ./grid { Grid }
 import ./picture { Picture }
-import ./pixels { Mask, planes_of, position, side }
+import ./pixels { Mask, all_pixels, planes_of, position, side }
 import ./rect { Area }
 import ./tile { Tile }
 
@@ -27,31 +27,50 @@ pub fn Source.always_compresses(self, error_limit: u8) -> Bool {
   }
 }
 
+pub fn Source.moves_whole_tiles(self) -> Bool {
+  self is :surface(x, y) and x % side == 0 and y % side == 0
+}
+
+// Whether to go through the tiles leftward, and whether upward. A copy within the surface starts at
+// its leading corner, so that each tile is read before it's redrawn.
+pub fn Source.direction(self) -> (Bool, Bool) {
+  if self is :surface(x, y) { (x > 0, y > 0) } else { (false, false) }
+}
+
+// Returns the tile that a covered one becomes, if it can be copied just as it's stored.
+pub inline fn Source.whole_tile(self, column: Size, row: Size, grid: Grid) -> Tile? {
+  :surface(x, y) = self else return none
+  if not @moves_whole_tiles() { return none }
+
+  tile = grid.tile(column - x / side, row - y / side)
+  if tile.slot() is none { tile } else { none }
+}
+
 // Whether it replaces every pixel in its bounds, and doesn't look at what was there.
-pub fn Source.is_opaque(self) -> Bool {
+fn Source.is_opaque(self) -> Bool {
   if self is :glyph(lettering, _, _) { lettering.background is not none } else { true }
 }
 
-// Returns what a covered tile becomes, if that's known without painting it.
-pub inline fn Source.whole_tile(self, part: Area, grid: Grid) -> Tile? {
-  match self {
-    :solid(color) => Tile.solid(color)
-    :surface(x, y) if x % side == 0 and y % side == 0 => {
-      tile = grid.tile((part.left - x) / side, (part.top - y) / side)
-      if tile.slot() is none { tile } else { none }
-    }
-    else => none
+// Sets `block` to what a tile shows once this part of it has been drawn on.
+pub inline fn Source.redraw(self, part: Area, grid: Grid, edit block: Block) {
+  (column, row) = (part.left / side, part.top / side)
+  if part.mask() == all_pixels and @is_opaque() {
+    block.wear = Wear {}
+  } else {
+    grid.tile(column, row).unpack(grid.pool, edit block)
   }
-}
 
-// `part` is the part of the block's tile that's drawn on.
-pub simd fn Source.paint(self, edit block: Block, part: Area, grid: Grid) {
+  // Pixels that nobody can see mustn't keep the tile's error from being forgotten.
+  hidden = grid.hidden(column, row)
+  block.exact |= hidden
   match self {
     :solid(color) => block.fill(part.mask(), color)
     :picture(picture, x, y) => paint_picture(edit block, part, picture, x, y)
     :glyph(lettering, x, y) => paint_glyph(edit block, part, lettering, x, y)
     :surface(x, y) => paint_surface(edit block, part, grid, x, y)
   }
+
+  if hidden != 0 { block.pad(hidden) }
 }
 
 inline fn paint_picture(edit block: Block, part: Area, picture: Picture, x: Int, y: Int) {

@@ -3,7 +3,7 @@
 // There's no memory for undoing a write. So if the pool might run out, the write is rehearsed
 // first, a tile at a time, to count the slots that it needs.
 
-import ./block { Block, Wear }
+import ./block { Block }
 import ./form
 import ./grid { Grid }
 import ./pixels { all_pixels, side }
@@ -27,101 +27,129 @@ pub fn apply(edit grid: Grid, area: Area, source: Source, error_limit: u8) fails
   tested claim grid.is_same_outside(old grid, area.left, area.top, area.right, area.bottom)
 
   write = Write { area, source, error_limit }
-  if write.tiles_at_risk() > grid.pool.free {
+  if area.tiles().size() > grid.pool.free and write.tiles_at_risk(grid) > grid.pool.free {
     needed = write.slots_needed(grid)
     if needed > grid.pool.free { fail OverflowFull { needed, free: grid.pool.free } }
   }
 
   write.commit(edit grid)
+  if grid.has_waiting { write.finish_waiting(edit grid) }
 }
 
 type Write { area: Area, source: Source, error_limit: u8 }
 
-fn Write.tiles_at_risk(self) -> Int {
-  @area.tiles().size()
-    - if @source.always_compresses(@error_limit) { @area.whole_tiles() } else { 0 }
+// At least as many as the tiles that will be in the pool after the write, among those it touches.
+fn Write.tiles_at_risk(self, grid: Grid) -> Int {
+  (touched, covered) = (@area.tiles().size(), @area.whole_tiles()?.size() else 0)
+  if @source.always_compresses(@error_limit) { return touched - covered }
+  if @source.moves_whole_tiles() { return touched - covered + grid.pool.used() }
+  touched
 }
 
 // How many slots have to be free. A write can normally count on those that it gives up. A copy
 // within the surface can't put a tile off until they're free, since its source may be gone by then.
-fn Write.slots_needed(self, grid: Grid) -> Int {
+simd fn Write.slots_needed(self, grid: Grid) -> Int {
   var block = Block {}, needed = 0, peak = 0
-  @each_tile((column, row) => {
-    is_safe =
-      @source.always_compresses(@error_limit) and @area.part_in(column, row).mask() == all_pixels
-    if not is_safe and @redraw(grid, column, row, edit block) is none { needed += 1 }
-    if grid.tile(column, row).slot() is not none { needed -= 1 }
-    peak = max(peak, needed)
+  (leftward, upward) = @source.direction()
+  tiles = @area.tiles()
+  in_order(tiles.top, tiles.bottom, upward, row => {
+    in_order(tiles.left, tiles.right, leftward, column => {
+      needed += Int(@overflows(grid, column, row, edit block))
+      needed -= Int(grid.band(row).is_overflow(column))
+      peak = max(peak, needed)
+    })
   })
 
   if @source is :surface(_, _) { peak } else { needed }
 }
 
-fn Write.commit(self, edit grid: Grid) {
-  var block = Block {}, has_waiting = false
-  @each_tile((column, row) => {
-    if not @try_store(edit grid, column, row, edit block) {
-      grid.mark_waiting(column, row)
-      has_waiting = true
-    }
-  })
-
-  if not has_waiting { return }
-
-  // Every slot that the write gives up is free by now.
-  @each_tile((column, row) => {
-    is_waiting = grid.band(row).form(column) & form.waiting_flag != 0
-    if is_waiting and not @try_store(edit grid, column, row, edit block) {
-      panic("the rehearsal found a slot for every tile")
-    }
-  })
-}
-
-// A copy within the surface starts at its leading corner, so that each tile is read before it's
-// redrawn.
-inline fn Write.each_tile(self, visit: fn(Size, Size)) {
-  (leftward, upward) = if @source is :surface(x, y) { (x > 0, y > 0) } else { (false, false) }
-  tiles = @area.tiles()
-  for down in 0..tiles.bottom - tiles.top {
-    row = if upward { tiles.bottom - 1 - down } else { tiles.top + down }
-    for across in 0..tiles.right - tiles.left {
-      visit(if leftward { tiles.right - 1 - across } else { tiles.left + across }, row)
-    }
-  }
-}
-
-// Replaces a tile with its redrawn self. Returns false, and leaves it alone, if it needs a slot and
-// none is free.
-simd fn Write.try_store(self, edit grid: Grid, column: Size, row: Size, edit block: Block) -> Bool {
-  held = grid.tile(column, row).slot()
-  if @redraw(grid, column, row, edit block) is some(tile) {
-    if held is some(slot) { grid.pool.release(slot) }
-    grid.set(column, row, tile)
-  } else {
-    slot = held else grid.pool.take_slot() else return false
-    tile = Tile.overflow(block, slot, edit grid.pool)
-    grid.set(column, row, tile)
-  }
-
-  true
-}
-
-// Returns what a tile becomes. If it won't compress, returns none and leaves its pixels in `block`.
-simd fn Write.redraw(self, grid: Grid, column: Size, row: Size, edit block: Block) -> Tile? {
+inline fn Write.overflows(self, grid: Grid, column: Size, row: Size, edit block: Block) -> Bool {
   part = @area.part_in(column, row)
-  is_covered = part.mask() == all_pixels
-  if is_covered and @source.whole_tile(part, grid) is some(tile) { return tile }
-
-  hidden = ~grid.visible(column, row)
-  if is_covered and @source.is_opaque() {
-    block.wear = Wear {}
-  } else {
-    grid.tile(column, row).unpack(grid.pool, edit block)
+  if part.mask() == all_pixels {
+    if @source.always_compresses(@error_limit) { return false }
+    if @source.whole_tile(column, row, grid) is not none { return false }
   }
 
-  // Pixels that nobody can see mustn't keep the tile's error from being forgotten.
-  block.exact |= hidden
-  @source.paint(edit block, part, grid)
-  if hidden != 0 { block.pad(hidden) }
-  Tile.compress(block, @error_limit)
+  @source.redraw(part, grid, edit block)
+  Tile.compress(block, @error_limit) is none
+}
+
+inline fn in_order(start: Size, end: Size, is_reversed: Bool, visit: fn(Size)) {
+  for i in start..end {
+    visit(if is_reversed { start + (end - 1 - i) } else { i })
+  }
+}
+
+// Fills and copies have faster ways with the tiles that they cover than with those at their edges.
+fn Write.commit(self, edit grid: Grid) {
+  tiles = @area.tiles()
+  covered = if @source is :solid(_) | :surface(_, _) { @area.whole_tiles() } else { none }
+  inner =
+    covered else return @redraw_tiles(edit grid, tiles.left, tiles.right, tiles.top, tiles.bottom)
+
+  (leftward, upward) = @source.direction()
+  before = (tiles.left, inner.left)
+  after = (inner.right, tiles.right)
+  leading = if leftward { after } else { before }
+  trailing = if leftward { before } else { after }
+  in_order(tiles.top, tiles.bottom, upward, row => {
+    if not (inner.top <= row < inner.bottom) {
+      return @redraw_tiles(edit grid, tiles.left, tiles.right, row, row + 1)
+    }
+
+    @redraw_tiles(edit grid, leading.0, leading.1, row, row + 1)
+    @cover_tiles(edit grid, inner.left, inner.right, row)
+    @redraw_tiles(edit grid, trailing.0, trailing.1, row, row + 1)
+  })
+}
+
+fn Write.cover_tiles(self, edit grid: Grid, left: Size, right: Size, row: Size) {
+  match @source {
+    :solid(color) => grid.fill_tiles(left, right, row, color)
+    :surface(x, y) if @source.moves_whole_tiles() => {
+      if grid.try_copy_tiles(left, right, row, x / side, y / side) { return }
+
+      in_order(left, right, x > 0, column => {
+        if @source.whole_tile(column, row, grid) is some(tile) {
+          grid.replace(column, row, tile)
+        } else {
+          @redraw_tiles(edit grid, column, column + 1, row, row + 1)
+        }
+      })
+    }
+    else => @redraw_tiles(edit grid, left, right, row, row + 1)
+  }
+}
+
+simd fn Write.redraw_tiles(
+  self,
+  edit grid: Grid,
+  left: Size,
+  right: Size,
+  top: Size,
+  bottom: Size,
+) {
+  var block = Block {}
+  (leftward, upward) = @source.direction()
+  in_order(top, bottom, upward, row => {
+    in_order(left, right, leftward, column => {
+      @source.redraw(@area.part_in(column, row), grid, edit block)
+      grid.put(column, row, block, @error_limit)
+    })
+  })
+}
+
+// Every slot that the write gives up is free by now.
+fn Write.finish_waiting(self, edit grid: Grid) {
+  grid.has_waiting = false
+  tiles = @area.tiles()
+  for row in tiles.top..tiles.bottom {
+    for column in tiles.left..tiles.right {
+      if grid.band(row).form(column) & form.waiting_flag != 0 {
+        @redraw_tiles(edit grid, column, column + 1, row, row + 1)
+      }
+    }
+  }
+
+  if grid.has_waiting { panic("the rehearsal found a slot for every tile") }
 }
