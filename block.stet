@@ -23,7 +23,7 @@ pub data Wear {
 // A bit for each column of a tile's top half, and of its bottom half.
 pub type Zones = u16
 
-inline fn zones_of(pixels: Mask) -> Zones {
+pub inline fn zones_of(pixels: Mask) -> Zones {
   pairs = pixels | (pixels >> 8)
   halves = pairs | (pairs >> 16)
   u16((halves & 0xff) | ((halves >> 24) & 0xff00))

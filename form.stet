@@ -57,3 +57,8 @@ pub inline fn grain(form: u64, channel: Int) -> u64 {
 
   (form >> (7 + 3 * channel)) & 7
 }
+
+// Whether a strip can't tell all about the tile. It may be patched, crowded or in the pool.
+pub inline fn is_irregular(form: u64) -> Bool {
+  (form & apart_flag != 0) | (form & patched == patched)
+}

@@ -1,10 +1,10 @@
 // Decodes 8 tiles that are side by side, a row of 64 pixels at a time. Each tile is one word of a
 // vector, so the tiles' kinds only choose values, and cause no branches.
 
-import ./band { Band, base_at, extra_word, form_at, marks_word }
+import ./band { Band, base_at, exact_word, extra_word, form_at, marks_word }
 import ./form { Form, kind_bits }
 import ./gradient { table_inks }
-import ./pixels { Line, Pixels, Plane, Words, plane_of, words_of }
+import ./pixels { Line, Pixels, Plane, Words, all_pixels, plane_of, words_of }
 
 pub const strip_tiles = 8
 
@@ -34,6 +34,68 @@ pub inline fn Strip.bases(self) -> Words {
 }
 
 pub inline fn Strip.words(self, word: band.Word) -> Plane { @band.words(word, @column) }
+
+// This and the next few are junk for an irregular tile, unless they say otherwise.
+pub inline fn Strip.crisp(self) -> Words {
+  var crisp = words_of(@words(marks_word))
+  forms = @forms()
+  for k in 0..8 {
+    crisp[k] = if forms[k] & kind_bits == form.solid { all_pixels } else { crisp[k] }
+  }
+
+  crisp
+}
+
+// How many colors the crisp pixels have. For an irregular tile, it's more than any form holds.
+pub inline fn Strip.crisp_colors(self) -> Words {
+  (forms, bases) = (@forms(), @bases())
+  var counts = [u64(0); 8]
+  for k in 0..8 {
+    counts[k] = if form.is_irregular(forms[k]) {
+      64
+    } else if forms[k] & form.palette_flag != 0 {
+      (bases[k] >> 8) & 255
+    } else if forms[k] & kind_bits == form.solid {
+      1
+    } else {
+      form.crisp_inks(forms[k])
+    }
+  }
+
+  counts
+}
+
+pub inline fn Strip.slack(self) -> Words {
+  var slack = @bases()
+  for k in 0..8 { slack[k] >>= 24 }
+  slack
+}
+
+// From the lowest byte, a tile's three grains, its error and its slack.
+pub inline fn Strip.wear(self) -> Words {
+  (forms, bases, slack) = (@forms(), @bases(), @slack())
+  var wear = [u64(0); 8]
+  for k in 0..8 {
+    (blue, green, red) = (form.grain(forms[k], 0), form.grain(forms[k], 1), form.grain(forms[k], 2))
+    rounded = slack[k] +% ((u64(1) << max(blue, max(green, red))) >> 1)
+    error = (if forms[k] & form.palette_flag != 0 { bases[k] } else { rounded }) & 255
+    wear[k] = blue | (green << 8) | (red << 16) | (error << 24) | (slack[k] <<% 32)
+  }
+
+  wear
+}
+
+// The pixels that aren't known to be exact. A tile with no wear has none.
+pub inline fn Strip.approximate(self, wear: Words) -> Words {
+  (forms, exact, inks) = (@forms(), words_of(@words(exact_word)), words_of(@words(marks_word)))
+  var approximate = [u64(0); 8]
+  for k in 0..8 {
+    known = if forms[k] & form.palette_flag != 0 { exact[k] } else { inks[k] }
+    approximate[k] = if wear[k] != 0 { ~known } else { 0 }
+  }
+
+  approximate
+}
 
 // The pixels of a tile that has to be decoded apart are junk.
 pub inline fn Strip.row(self, y: Line, kinds: Form) -> Pixels {

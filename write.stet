@@ -8,6 +8,7 @@ import ./form
 import ./grid { Grid }
 import ./pixels { all_pixels, side }
 import ./rect { Area }
+import ./shift { Batch, Origin }
 import ./source { Source }
 import ./tile { Tile }
 
@@ -43,7 +44,16 @@ fn Write.tiles_at_risk(self, grid: Grid) -> Int {
   (touched, covered) = (@area.tiles().size(), @area.whole_tiles()?.size() else 0)
   if @source.always_compresses(@error_limit) { return touched - covered }
   if @source.moves_whole_tiles() { return touched - covered + grid.pool.used() }
-  touched
+
+  :surface(x, y) = @source else return touched
+  inner = @area.whole_tiles() else return touched
+  var count = touched - covered
+  for row in inner.top..inner.bottom {
+    origin = Origin(inner.left, row, x, y)
+    count += shift.tiles_at_risk(grid, origin, inner.right - inner.left, @error_limit)
+  }
+
+  count
 }
 
 // How many slots have to be free. A write can normally count on those that it gives up. A copy
@@ -82,11 +92,32 @@ inline fn in_order(start: Size, end: Size, is_reversed: Bool, visit: fn(Size)) {
 
 // Fills and copies have faster ways with the tiles that they cover than with those at their edges.
 fn Write.commit(self, edit grid: Grid) {
-  tiles = @area.tiles()
-  covered = if @source is :solid(_) | :surface(_, _) { @area.whole_tiles() } else { none }
-  inner =
-    covered else return @redraw_tiles(edit grid, tiles.left, tiles.right, tiles.top, tiles.bottom)
+  match @source {
+    :solid(color) => @each_run(
+      edit grid,
+      (edit target, left, right, row) => target.fill_tiles(left, right, row, color),
+    )
+    :surface(x, y) if @source.moves_whole_tiles() => {
+      @each_run(
+        edit grid,
+        (edit target, left, right, row) => @copy_tiles(edit target, left, right, row, x, y),
+      )
+    }
+    :surface(x, y) => {
+      var batch = Batch()
+      @each_run(edit grid, (edit target, left, right, row) => {
+        @shift_tiles(edit target, left, right, row, x, y, edit batch)
+      })
+    }
+    else => @redraw_all(edit grid)
+  }
+}
 
+// Redraws the tiles at the area's edges, and passes on each row's run of covered tiles between
+// them.
+inline fn Write.each_run(self, edit grid: Grid, cover: fn(edit Grid, Size, Size, Size)) {
+  tiles = @area.tiles()
+  inner = @area.whole_tiles() else return @redraw_all(edit grid)
   (leftward, upward) = @source.direction()
   before = (tiles.left, inner.left)
   after = (inner.right, tiles.right)
@@ -98,27 +129,55 @@ fn Write.commit(self, edit grid: Grid) {
     }
 
     @redraw_tiles(edit grid, leading.0, leading.1, row, row + 1)
-    @cover_tiles(edit grid, inner.left, inner.right, row)
+    cover(edit grid, inner.left, inner.right, row)
     @redraw_tiles(edit grid, trailing.0, trailing.1, row, row + 1)
   })
 }
 
-fn Write.cover_tiles(self, edit grid: Grid, left: Size, right: Size, row: Size) {
-  match @source {
-    :solid(color) => grid.fill_tiles(left, right, row, color)
-    :surface(x, y) if @source.moves_whole_tiles() => {
-      if grid.try_copy_tiles(left, right, row, x / side, y / side) { return }
+fn Write.copy_tiles(self, edit grid: Grid, left: Size, right: Size, row: Size, x: Int, y: Int) {
+  if grid.try_copy_tiles(left, right, row, x / side, y / side) { return }
 
-      in_order(left, right, x > 0, column => {
-        if @source.whole_tile(column, row, grid) is some(tile) {
-          grid.replace(column, row, tile)
-        } else {
-          @redraw_tiles(edit grid, column, column + 1, row, row + 1)
-        }
-      })
+  in_order(left, right, x > 0, column => {
+    if @source.whole_tile(column, row, grid) is some(tile) {
+      grid.replace(column, row, tile)
+    } else {
+      @redraw_tiles(edit grid, column, column + 1, row, row + 1)
     }
-    else => @redraw_tiles(edit grid, left, right, row, row + 1)
-  }
+  })
+}
+
+simd fn Write.shift_tiles(
+  self,
+  edit grid: Grid,
+  left: Size,
+  right: Size,
+  row: Size,
+  x: Int,
+  y: Int,
+  edit batch: Batch,
+) {
+  var block = Block {}
+  step = shift.tiles_per_strip(x)
+  in_order(0, (right - left).ceil_div(step), x > 0, number => {
+    first = left + step * number
+    count = min(step, right - first)
+    batch.load(grid, Origin(first, row, x, y), count)
+    in_order(0, count, x > 0, lane => {
+      if batch.solid_color(lane) is some(color) {
+        grid.replace(first + lane, row, Tile.solid(color))
+      } else if batch.is_irregular(lane) {
+        @redraw_tiles(edit grid, first + lane, first + lane + 1, row, row + 1)
+      } else {
+        batch.unpack(lane, edit block)
+        grid.put(first + lane, row, block, @error_limit)
+      }
+    })
+  })
+}
+
+fn Write.redraw_all(self, edit grid: Grid) {
+  tiles = @area.tiles()
+  @redraw_tiles(edit grid, tiles.left, tiles.right, tiles.top, tiles.bottom)
 }
 
 simd fn Write.redraw_tiles(

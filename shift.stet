@@ -1,0 +1,267 @@
+// Copies within the surface by part of a tile, a strip of tiles at a time.
+//
+// Each new tile is made of pieces of up to four old ones. The pieces come from two strips, one
+// above the other, and from a lane and the next one in each.
+
+import hint
+import ./block { Block, Wear, zones_of }
+import ./form
+import ./gradient { max_rounding_error }
+import ./grid { Grid }
+import ./inks { max_inks }
+import ./pixels { Line, Mask, Pixels, Words, all_pixels, plane_of, side, words_of }
+import ./strip { Strip, strip_tiles }
+
+// Where the pixels of some new tiles come from.
+pub data Origin {
+  // The old tile that has the first new one's first pixel.
+  column: Size,
+  row: Size,
+  // Where that pixel is in it.
+  x: Line,
+  y: Line,
+}
+
+// For the tiles from (column, row) on, when everything moves by `across` and `down` pixels.
+pub inline fn Origin.new(column: Size, row: Size, across: Int, down: Int) -> Origin {
+  x: Size = side * column - across
+  y: Size = side * row - down
+  Origin { column: x / side, row: y / side, x: x % side, y: y % side }
+}
+
+// How many new tiles one strip of old ones makes.
+pub fn tiles_per_strip(across: Int) -> Size { strip_tiles - Int(across % side != 0) }
+
+inline fn Origin.upper(self, grid: Grid) -> Strip {
+  Strip { band: grid.band(@row), column: @column }
+}
+
+inline fn Origin.lower(self, grid: Grid) -> Strip {
+  Strip { band: grid.band(@row + Int(@y != 0)), column: @column }
+}
+
+// The pixels that are taken from the upper tiles, and from those on the left.
+inline fn Origin.upper_rows(self) -> Mask { all_pixels <<% (side * @y) }
+inline fn Origin.left_columns(self) -> Mask { u64(u8(0xff) <<% @x) * 0x0101_0101_0101_0101 }
+
+// Each new tile's word from the old tile on its right, if it has any part of that one.
+inline fn Origin.right(self, words: Words) -> Words {
+  var next = [u64(0); 8]
+  for k in 0..8 { next[k] = words[(k + 1) % 8] }
+  if @x == 0 { words } else { next }
+}
+
+// Moves sets of the old tiles' pixels to the new tiles.
+inline fn Origin.moved(self, upper: Words, lower: Words) -> Words {
+  (rows, columns) = (@upper_rows(), @left_columns())
+  var sets = [u64(0); 8]
+  for k in 0..8 {
+    sets[k] = ((upper[k] & rows) | (lower[k] & ~rows)).rotate_right(side * @y)
+  }
+
+  right = @right(sets)
+  for k in 0..8 {
+    sets[k] = ((sets[k] & columns) >> @x) | ((right[k] & ~columns) <<% (side - @x))
+  }
+
+  sets
+}
+
+// For each new tile, the highest of each byte among the old tiles that it's made from.
+inline fn Origin.highest(self, upper: Words, lower: Words) -> Words {
+  both = higher_bytes(upper, lower)
+  higher_bytes(both, @right(both))
+}
+
+inline fn higher_bytes(first: Words, second: Words) -> Words {
+  var higher = plane_of(first)
+  other = plane_of(second)
+  for i in 0..64 { higher[i] = max(higher[i], other[i]) }
+  words_of(higher)
+}
+
+// At least as many as the new tiles in a run that will need overflow slots. It's found from what's
+// recorded about the old tiles, without decoding them.
+pub simd fn tiles_at_risk(grid: Grid, first: Origin, count: Size, error_limit: u8) -> Size {
+  step = strip_tiles - Int(first.x != 0)
+  var risks = [u64(0); 8], done: Size = 0
+  while done < count {
+    decreases count - done
+
+    origin = Origin { ..first, column: first.column + done }
+    (upper, lower) = (origin.upper(grid), origin.lower(grid))
+    crisp = origin.moved(upper.crisp(), lower.crisp())
+    slack = origin.highest(upper.slack(), lower.slack())
+    var colors = upper.crisp_colors()
+    below = lower.crisp_colors()
+    for k in 0..8 {
+      colors[k] = colors[k] +% if origin.y != 0 { below[k] } else { 0 }
+    }
+
+    right = origin.right(colors)
+
+    lanes = u64(min(step, count - done))
+    for k in 0..8 {
+      inks = colors[k] +% if origin.x != 0 { right[k] } else { 0 }
+      pixels = u64(crisp[k].count_ones())
+      has_room = (inks <= max_inks) & (3 *% min(inks, pixels) <= pixels +% 2)
+      is_close = (pixels == 64) | (slack[k] +% max_rounding_error <= u64(error_limit))
+      risks[k] = risks[k] +% if has_room & is_close { 0 } else if u64(k) < lanes { 1 } else { 0 }
+    }
+
+    done += step
+  }
+
+  Int(risks.sum())
+}
+
+// The new tiles that a pair of strips makes. This is large, so one is reused for a whole write.
+pub type Batch {
+  // The old tiles' pixels, moved up but not yet across.
+  pixels: [Pixels; strip_tiles + 1] = [[[0; 64]; 3]; strip_tiles + 1],
+  // Rows of 64 pixels, as they're decoded.
+  rows: [Pixels; side] = [[[0; 64]; 3]; side],
+  x: Line = 0,
+  crisp: Words = [0; 8],
+  exact: Words = [0; 8],
+  wear: Words = [0; 8],
+  zones: Words = [0; 8],
+  // A solid color, `mixed` or `irregular`.
+  contents: Words = [0; 8],
+}
+
+pub fn Batch.new() -> Batch { Batch {} }
+
+const mixed: u64 = 1 << 32
+const irregular: u64 = 1 << 33
+
+pub type Lane = Int where 0 <= it < strip_tiles
+
+// Reads the old tiles for the first `count` new ones.
+pub simd fn Batch.load(edit self, grid: Grid, origin: Origin, count: Size) {
+  hint.no_inline()
+  (upper, lower) = (origin.upper(grid), origin.lower(grid))
+  @sort_out(origin, upper, lower)
+  var needed: u64 = 0
+  for contents in @contents[..count] { needed |= contents }
+  if needed & mixed == 0 { return }
+
+  @load_records(origin, upper, lower)
+  for half in 0..2 {
+    strip = if half == 0 { upper } else { lower }
+    kinds = strip.kinds()
+    (start, end) = if half == 0 { (origin.y, side) } else { (0, origin.y) }
+    for y in start..end { @rows[(y - origin.y) & 7] = strip.row(y, kinds) }
+  }
+
+  for channel in 0..3 {
+    var words = [[u64(0); 8]; 8]
+    for y in 0..8 { words[y] = words_of(@rows[y][channel]) }
+    words = transposed(words)
+    for k in 0..8 { @pixels[k][channel] = plane_of(words[k]) }
+  }
+
+  @x = origin.x
+}
+
+inline fn Batch.sort_out(edit self, origin: Origin, upper: Strip, lower: Strip) {
+  (above, below) = (contents_of(upper), contents_of(lower))
+  var both = [u64(0); 8]
+  for k in 0..8 { both[k] = joined(above[k], below[k]) }
+  right = origin.right(both)
+  for k in 0..8 { @contents[k] = joined(both[k], right[k]) }
+}
+
+inline fn contents_of(strip: Strip) -> Words {
+  var contents = strip.bases()
+  forms = strip.forms()
+  for k in 0..8 {
+    contents[k] = if form.is_irregular(forms[k]) {
+      irregular
+    } else if forms[k] & form.kind_bits != form.solid {
+      mixed
+    } else {
+      contents[k]
+    }
+  }
+
+  contents
+}
+
+inline fn joined(first: u64, second: u64) -> u64 {
+  if first == second { first } else { max(max(first, second), mixed) }
+}
+
+inline fn Batch.load_records(edit self, origin: Origin, upper: Strip, lower: Strip) {
+  @crisp = origin.moved(upper.crisp(), lower.crisp())
+
+  (wear_above, wear_below) = (upper.wear(), lower.wear())
+  (above, below) = (upper.approximate(wear_above), lower.approximate(wear_below))
+  approximate = origin.moved(above, below)
+  for k in 0..8 { @exact[k] = ~approximate[k] }
+
+  // A new tile takes on the wear of each old one that it gets an approximate pixel from.
+  (rows, columns) = (origin.upper_rows(), origin.left_columns())
+  left = higher_bytes(
+    where_any(wear_above, above, rows & columns),
+    where_any(wear_below, below, ~rows & columns),
+  )
+
+  right = higher_bytes(
+    where_any(wear_above, above, rows & ~columns),
+    where_any(wear_below, below, ~rows & ~columns),
+  )
+
+  @wear = higher_bytes(left, origin.right(right))
+  loose = origin.moved(where_any(above, upper.slack(), 255), where_any(below, lower.slack(), 255))
+  for k in 0..8 { @zones[k] = zones_of(loose[k]) }
+}
+
+// Keeps the values in the lanes where `keys` has any of the bits.
+inline fn where_any(values: Words, keys: Words, bits: u64) -> Words {
+  var kept = [u64(0); 8]
+  for k in 0..8 {
+    kept[k] = if keys[k] & bits != 0 { values[k] } else { 0 }
+  }
+
+  kept
+}
+
+// Turns 8 rows of 8 tiles into 8 tiles of 8 rows.
+inline fn transposed(rows: [Words; 8]) -> [Words; 8] { swapped(swapped(swapped(rows, 1), 2), 4) }
+
+inline fn swapped(rows: [Words; 8], run: Int) -> [Words; 8] {
+  require run is 1 | 2 | 4
+
+  var out = [[u64(0); 8]; 8]
+  for y in 0..8 {
+    for k in 0..8 {
+      out[y][k] = if y & run == k & run { rows[y][k] } else { rows[y ^ run][k ^ run] }
+    }
+  }
+
+  out
+}
+
+// Whether a new tile comes partly from one that strips don't decode.
+pub inline fn Batch.is_irregular(self, lane: Lane) -> Bool { @contents[lane] == irregular }
+
+pub inline fn Batch.solid_color(self, lane: Lane) -> u32? { u32.of(@contents[lane]) }
+
+// For a new tile that's neither irregular nor solid.
+pub inline fn Batch.unpack(self, lane: Lane, edit block: Block) {
+  kept = all_pixels <<% (8 * @x)
+  for channel in 0..3 {
+    var words = words_of(@pixels[lane][channel])
+    right = words_of(@pixels[lane + 1][channel])
+    for y in 0..8 {
+      words[y] = ((words[y] & kept) | (right[y] & ~kept)).rotate_right(8 * @x)
+    }
+
+    block.pixels[channel] = plane_of(words)
+  }
+
+  (block.crisp, block.exact) = (@crisp[lane], @exact[lane])
+  [blue, green, red, error, slack, ..] = @wear[lane].le_bytes()
+  block.wear = Wear { error, grains: [blue, green, red], slack, slack_zones: u16(@zones[lane]) }
+}
