@@ -9,7 +9,8 @@
 
 import ./inks { Inks }
 import ./pixels {
-  Mask, Nibbles, Pixels, Plane, Words, has, pack_nibbles, plane_of, unpack_nibbles, words_of,
+  Mask, Nibbles, Pixels, Plane, Words, color_bits, has, pack_nibbles, plane_of, unpack_nibbles,
+  words_of,
 }
 
 // At grain 4, a ramp's 16 cells cover every value.
@@ -72,12 +73,13 @@ pub inline fn Ramps.spanning(pixels: Pixels, crisp: Mask, finest: Grains) -> Ram
     lowest = lower_bytes(lowest, shifted)
   }
 
-  var ends = [u8(0); 8]
-  for k in 0..8 { ends[k] = u8.wrap(lowest[k]) }
+  var bytes = [u8(0); 16]
+  for k in 0..8 { bytes[k] = u8.wrap(lowest[k]) }
+  ends = bytes.load_le64(0) ^ 0xff00_ff00_ff00
 
   var ramps = Ramps { first: [0; 3], grains: finest }
   for channel in 0..3 {
-    (low, high) = (ends[2 * channel], ~ends[2 * channel + 1])
+    (low, high) = (u8.wrap(ends >> (16 * channel)), u8.wrap(ends >> (16 * channel + 8)))
     grain = max(finest[channel], grain_spanning(low, high))
     ramps.grains[channel] = grain
     ramps.first[channel] = middle_of_cell(low, grain)
@@ -115,8 +117,8 @@ inline fn grain_spanning(low: u8, high: u8) -> Grain {
   claim Int(high >> result) - (low >> result) <= 15
   claim result == 0 or Int(high >> (result - 1)) - (low >> (result - 1)) > 15
 
-  at_least = u8(8 - (high.saturating_sub(low) >> 4).leading_zeros())
-  at_least + u8(Int(high >> at_least) - Int(low >> at_least) > 15)
+  at_least = (u64(max(Int(high) - Int(low), 0)) >> 4).bit_width()
+  u8(at_least + Int((Int(high) >> at_least) - (Int(low) >> at_least) > 15))
 }
 
 // The answer only means something for the values that the ramp spans.
@@ -147,12 +149,9 @@ pub inline fn Gradient.of(pixels: Pixels, inks: Inks, ramps: Ramps) -> Gradient 
     levels[2][i] = if is_ink { inks.numbers[i] } else { levels[2][i] }
   }
 
-  var table: u64 = 0
-  for number in 0..table_inks {
-    place = inks.places[number]
-    table |= (u64(pixels[1][place]) | (u64(pixels[2][place]) << (8 * table_inks))) << (8 * number)
-  }
-
+  colors = inks.colors(pixels)
+  table =
+    u64(colors[1].load_le32(0) & color_bits) | (u64(colors[2].load_le32(0) & color_bits) << 24)
   Gradient {
     levels: [pack_nibbles(levels[0]), pack_nibbles(levels[1]), pack_nibbles(levels[2])],
     inks: inks.pixels,

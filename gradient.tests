@@ -1,14 +1,12 @@
 import random
 import ./crowded
-import ./inks { Groups }
 import ./pixels { Colors, colors_of, planes_of, side }
 
 const finest: Grains = [0, 0, 0]
 
 fn round_trip(pixels: Colors, inks: Mask, at_least: Grains = finest) -> Colors? {
-  var found = Inks {}, groups = Groups {}
   planes = planes_of(pixels)
-  if not found.add_crisp(planes, inks, edit groups) { return none }
+  found = Inks { ..try Inks.of_crisp(planes, inks), pixels: inks }
   if not crowded.has_room_for(found.count, inks.count_ones()) { return none }
 
   ramps = Ramps.spanning(planes, inks, at_least)

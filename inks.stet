@@ -1,17 +1,12 @@
 // The colors that a tile has to keep exactly, whichever form it takes.
 
 import masks { Lane64 }
-import ./pixels { Mask, Pixels, Plane, all_pixels, has, pixels_like, repeated }
+import ./pixels { Mask, Pixels, Plane, Tables, colors_at, has, pixels_like, repeated }
 
 pub const max_inks = 16
 
 // A patch of this many pixels frees more bytes than its color takes.
 const min_patch_size = 4
-
-// In `leaders`, this marks a pixel whose color hasn't been found yet.
-pub const no_leader: u8 = 255
-
-pub type Place = u8 where it < 64
 
 pub data Inks {
   count: Size = 0,
@@ -19,37 +14,35 @@ pub data Inks {
   pixels: Mask = 0,
   // The number of each of those pixels' inks.
   numbers: Plane = [0; 64],
-  // A pixel that has each ink's color.
-  places: [Place; max_inks] = [0; max_inks],
+  // Where there's a pixel of each ink's color. The rest are 0.
+  places: [u8; max_inks] = [0; max_inks],
 }
 
-// Groups a tile's pixels by color. One pixel of each color leads the others.
-pub data Groups {
-  // The position of each pixel's leader.
-  leaders: Plane = [no_leader; 64],
-  // The leaders themselves.
-  heads: Mask = 0,
-  // The pixels that have no leader yet.
-  left: Mask = all_pixels,
-}
+// Makes an ink of each color that a crisp pixel has, for all the pixels of that color. Returns none
+// if there are too many.
+pub inline fn Inks.of_crisp(pixels: Pixels, crisp: Mask) -> Inks? {
+  var inks = Inks {}
+  if crisp == 0 { return inks }
 
-// Makes an ink of each color that a crisp pixel has, and groups all the pixels of those colors.
-// Returns false if there are too many.
-pub inline fn Inks.add_crisp(edit self, pixels: Pixels, crisp: Mask, edit groups: Groups) -> Bool {
-  while crisp & groups.left != 0 {
-    decreases max_inks - @count
+  first = masks.first_set_bit(crisp)
+  inks.add(first, pixels_like(pixels, first))
 
-    if @count >= max_inks { return false }
-    place = masks.first_set_bit(crisp & groups.left)
-    same = pixels_like(pixels, place)
-    @add(place, same)
-    groups.lead(place, same)
-    groups.heads |= u64(1) << place
-    groups.left &= ~same
+  // One color is about as likely as two, so a branch would often be mispredicted. With only one,
+  // this adds an ink that has no pixels, and then takes it back.
+  left = crisp & ~inks.pixels
+  second = left.trailing_zeros() % 64
+  inks.add(second, pixels_like(pixels, second) & (0 -% u64(left != 0)))
+  inks.count -= Int(left == 0)
+
+  while crisp & ~inks.pixels != 0 {
+    decreases max_inks - inks.count
+
+    if inks.count >= max_inks { return none }
+    place = masks.first_set_bit(crisp & ~inks.pixels)
+    inks.add(place, pixels_like(pixels, place))
   }
 
-  @pixels = crisp
-  true
+  inks
 }
 
 // Makes inks of the flat patches among the other exact pixels. Otherwise the white behind a
@@ -70,17 +63,17 @@ pub inline fn Inks.add_patches(edit self, pixels: Pixels, exact: Mask) {
 inline fn Inks.add(edit self, place: Lane64, pixels: Mask) {
   require @count < max_inks
 
+  number = u8(@count)
   for i in 0..64 {
-    @numbers[i] = if has(pixels, i) { u8(@count) } else { @numbers[i] }
+    @numbers[i] = if has(pixels, i) { number } else { @numbers[i] }
   }
 
-  @places[@count] = u8(place)
+  for k in 0..max_inks {
+    @places[k] = if u8(k) == number { u8(place) } else { @places[k] }
+  }
+
   @pixels |= pixels
   @count += 1
 }
 
-pub inline fn Groups.lead(edit self, place: Lane64, same: Mask) {
-  for i in 0..64 {
-    @leaders[i] = if has(same, i) { u8(place) } else { @leaders[i] }
-  }
-}
+pub inline fn Inks.colors(self, pixels: Pixels) -> Tables { colors_at(pixels, @places) }

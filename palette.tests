@@ -1,11 +1,9 @@
 import random
-import ./inks { Inks }
 import ./pixels { Colors, all_pixels, colors_of, planes_of }
 
 fn round_trip(colors: Colors, crisp: Mask) -> Colors? {
-  var inks = Inks {}, groups = Groups {}
-  if not inks.add_crisp(planes_of(colors), crisp, edit groups) { return none }
-  colors_of((try Palette.of(planes_of(colors), groups)).pixels())
+  pixels = planes_of(colors)
+  colors_of((try Palette.of(pixels, crisp, try Inks.of_crisp(pixels, crisp))).pixels())
 }
 
 test "a tile fits exactly when it has at most 16 colors, and reads back the same" (seed: u32) {
@@ -22,7 +20,7 @@ test "a tile fits exactly when it has at most 16 colors, and reads back the same
 
     rng.shuffle(edit pixels)
 
-    for crisp in [0, rng.next() & rng.next() & rng.next(), all_pixels] {
+    for crisp in [0, rng.next() & rng.next() & rng.next(), rng.next() | rng.next(), all_pixels] {
       expect round_trip(pixels, crisp) == if count <= 16 { some(pixels) } else { none }
     }
   }

@@ -34,7 +34,20 @@ pub inline fn position(x: Size, y: Size) -> Size { side * (y % side) + x % side 
 // The pixels that have the same color as the one at this place.
 pub inline fn pixels_like(pixels: Pixels, place: masks.Lane64) -> Mask {
   (blue, green, red) = (pixels[0][place], pixels[1][place], pixels[2][place])
-  masks.bitmask_x64(i => (pixels[0][i] == blue) & (pixels[1][i] == green) & (pixels[2][i] == red))
+  masks.bitmask_x64(i => (pixels[0][i] ^ blue) | (pixels[1][i] ^ green) | (pixels[2][i] ^ red) == 0)
+}
+
+// The blue, green and red values of 16 colors.
+pub type Tables = [[u8; 16]; 3]
+
+pub inline fn colors_at(pixels: Pixels, places: [u8; 16]) -> Tables {
+  var tables = [[u8(0); 16]; 3]
+  for channel in 0..3 {
+    plane = pixels[channel]
+    for k in 0..16 { tables[channel][k] = plane[places[k] % 64] }
+  }
+
+  tables
 }
 
 // The pixels that have the same color as the next one. The first comes after the last.

@@ -5,7 +5,7 @@ import ./block { Block, Wear }
 import ./crowded
 import ./form { Form, kind_bits }
 import ./gradient { Gradient, Grains, Ramps, table_inks }
-import ./inks { Groups, Inks }
+import ./inks { Inks }
 import ./palette { Palette }
 import ./pixels {
   Line, Mask, Nibbles, Pixels, all_pixels, channel_of, planes_of, side, unpack_nibbles,
@@ -36,25 +36,22 @@ pub inline fn Tile.compress(block: Block, error_limit: u8) -> Tile? {
     tile.palette().pixels() == block.pixels
   }
 
-  var inks = Inks {}, groups = Groups {}
-  if not inks.add_crisp(block.pixels, block.crisp, edit groups) { return none }
+  var inks = try Inks.of_crisp(block.pixels, block.crisp)
   if block.crisp == all_pixels and inks.count == 1 { return Tile.solid(block.first_color()) }
 
-  if Palette.of(block.pixels, groups) is some(palette) {
-    var tile = Tile.exact(form.palette, block, inks.count)
-    tile.body[0][..16].copy_from(palette.tables[0])
-    tile.body[0][16..].copy_from(palette.tables[1])
-    tile.body[1][..16].copy_from(palette.tables[2])
-    tile.body[2] = palette.indexes
-    return tile
+  if Palette.of(block.pixels, block.crisp, inks) is some(palette) {
+    return Tile.holding(palette, block, inks.count)
   }
 
   crisp_inks = inks.count
+  inks.pixels = block.crisp
   if not crowded.has_room_for(crisp_inks, block.crisp.count_ones()) { return none }
 
   ramps = Ramps.spanning(block.pixels, block.crisp, finest: block.wear.grains)
   if block.wear.error_after_rounding(ramps.grains) > error_limit { return none }
-  if ramps.grains != [0, 0, 0] { inks.add_patches(block.pixels, block.exact) }
+  if ramps.grains[0] | ramps.grains[1] | ramps.grains[2] != 0 {
+    inks.add_patches(block.pixels, block.exact)
+  }
 
   if inks.count > table_inks {
     gradient = crowded.pack(block.pixels, inks, crisp_inks, ramps)
@@ -76,21 +73,28 @@ pub inline fn Tile.compress(block: Block, error_limit: u8) -> Tile? {
 // Puts the block in a slot that the caller has taken for it.
 pub fn Tile.overflow(block: Block, slot: Size, edit pool: Pool) -> Tile {
   pool.store(slot, block.pixels)
-  var tile = Tile.exact(form.overflow, block, crisp_colors: 64)
+  var tile = Tile.holding(Palette { tables: [[0; 16]; 3], indexes: [0; 32] }, block, 0)
+  tile.form |= form.overflow
   tile.body[1].store_le64(24, u64(slot))
   tile
 }
 
-// All of a palette or an overflow tile but its pixels.
-inline fn Tile.exact(kind: Form, block: Block, crisp_colors: Size) -> Tile {
-  var body = [[u8(0); 32]; 3]
-  body[1].store_le64(16, block.exact)
+inline fn Tile.holding(palette: Palette, block: Block, crisp_colors: Size) -> Tile {
+  var body = [palette.indexes; 3]
+  for half in 0..2 {
+    for k in 0..2 {
+      body[0].store_le64(16 * half + 8 * k, palette.tables[half].load_le64(8 * k))
+    }
+  }
+
+  words = [palette.tables[2].load_le64(0), palette.tables[2].load_le64(8), block.exact, 0]
+  for k in 0..4 { body[1].store_le64(8 * k, words[k]) }
   Tile {
     body,
     marks: block.crisp,
     extra: u64(block.wear.slack_zones) << 48,
     base: u32(block.wear.error) | (u32(crisp_colors) << 8) | (u32(block.wear.slack) << 24),
-    form: form.of(kind, block.wear.grains),
+    form: form.of(form.palette, block.wear.grains),
   }
 }
 
