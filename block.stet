@@ -2,7 +2,6 @@
 //
 // A pixel's true color is the one that a full-color buffer would hold after the same drawing.
 
-import masks
 import ./gradient { Grains, rounding_error }
 import ./pixels { Mask, Pixels, Plane, all_pixels, channel_of, has }
 
@@ -122,28 +121,26 @@ pub inline fn Block.copy_from(edit self, other: Block, taken: Mask, offset: Int)
   }
 }
 
-// Mixes a color into each pixel, by its coverage out of 255.
-pub inline fn Block.blend(edit self, coverage: Plane, color: u32) {
-  solid = masks.bitmask_x64(i => coverage[i] == 255)
-  touched = masks.bitmask_x64(i => coverage[i] != 0)
+// Mixes a color into some pixels, by their coverage out of 255. The others' coverage has to be 0.
+pub inline fn Block.blend(edit self, shaded: Mask, coverage: Plane, color: u32) {
   for channel in 0..3 {
-    @pixels[channel] = mix(@pixels[channel], channel_of(color, channel), coverage)
+    @pixels[channel] = mix(@pixels[channel], [channel_of(color, channel); 64], coverage)
   }
 
   // Mixing doesn't make a pixel's error any larger, but its true value may now be in another cell.
-  approximate = touched & ~solid & ~@exact
+  approximate = shaded & ~@exact
   if approximate != 0 { @wear.loosen(approximate, @wear.error_of(approximate)) }
-  @crisp &= ~touched
-  @mark_exact(solid, crisp: solid)
+  @crisp &= ~shaded
 }
 
 // Mixes two pixels at a time, which keeps each pair in one 16-bit lane of a vector.
-inline fn mix(under: Plane, over: u8, coverage: Plane) -> Plane {
+pub inline fn mix(under: Plane, over: Plane, coverage: Plane) -> Plane {
   var mixed = [u8(0); 64]
   for k in 0..32 {
-    (values, shares) = (under.load_le16(2 * k), coverage.load_le16(2 * k))
-    even = mix_one(values & 255, over, shares & 255)
-    odd = mix_one(values >> 8, over, shares >> 8)
+    (below, above, shares) =
+      (under.load_le16(2 * k), over.load_le16(2 * k), coverage.load_le16(2 * k))
+    even = mix_one(below & 255, above & 255, shares & 255)
+    odd = mix_one(below >> 8, above >> 8, shares >> 8)
     mixed.store_le16(2 * k, even | (odd << 8))
   }
 

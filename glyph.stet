@@ -1,7 +1,7 @@
 // The shapes of characters, as a font or a rasterizer gives them.
 
-import ./picture { BadLayout, check_layout }
-import ./pixels { side }
+import ./picture { BadLayout, RowStarts, check_layout, nearest_safe, row_starts, turned }
+import ./pixels { Mask, Plane, plane_of, side }
 
 type Depth = one_bit | eight_bits
 
@@ -33,16 +33,41 @@ pub fn Glyph.smooth(coverage: [u8], width: Size, height: Size, stride: Size? = n
 
 internal fn Glyph.is_smooth(self) -> Bool { @depth is :eight_bits }
 
-// Returns a few of a bitmap's pixels, with the leftmost in the lowest bit.
-internal inline fn Glyph.bit_run(self, x: Size, y: Size, size: Size) -> u8 {
-  require 1 <= size <= side
-
-  start = y * @stride
-  both = (u16(@bytes[start + x / 8]) << 8) | u16(@bytes[start + (x + size - 1) / 8])
-  u8((both <<% (x % 8)) >> 8).reverse_bits() & (u8(0xff) >> (side - size))
+internal inline fn Glyph.row_starts(self, top: Int) -> RowStarts {
+  row_starts(top, @height, @stride)
 }
 
-internal inline fn Glyph.coverage_run(self, x: Size, y: Size, size: Size) -> [u8] {
-  start = y * @stride + x
-  @bytes[start..start + size]
+// The square of a bitmap's 8 by 8 pixels whose left edge is at x. Those that are off it are junk.
+internal inline fn Glyph.bits(self, starts: RowStarts, x: Int) -> Mask {
+  require -side < x < @width
+
+  (first, last) = (max(x, 0) / 8, min(x + side - 1, @width - 1) / 8)
+  var left: u64 = 0, right: u64 = 0
+  for y in 0..side {
+    left = (left <<% 8) | u64(@bytes[starts[y] + first])
+    right = (right <<% 8) | u64(@bytes[starts[y] + last])
+  }
+
+  // The top row is in the top byte, with its leftmost pixel in the top bit.
+  from_left = u64(u8(0xff) >> (x & 7)) * 0x0101_0101_0101_0101
+  (((left & from_left) <<% (x & 7)) | ((right & ~from_left) >> (8 - (x & 7)))).reverse_bits()
+}
+
+// The same for a smooth glyph.
+internal inline fn Glyph.coverage(self, starts: RowStarts, x: Int) -> Plane {
+  from = nearest_safe(x, starts, @bytes.size) else return @small_coverage(starts, x)
+  var rows = [u64(0); side]
+  for y in 0..side { rows[y] = @bytes.load_le64(starts[y] + from) }
+  turned(plane_of(rows), from - x)
+}
+
+fn Glyph.small_coverage(self, starts: RowStarts, x: Int) -> Plane {
+  var coverage = [u8(0); 64]
+  for y in 0..side {
+    for i in max(-x, 0)..min(@width - x, side) {
+      coverage[side * y + i] = @bytes[starts[y] + x + i]
+    }
+  }
+
+  coverage
 }

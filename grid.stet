@@ -4,7 +4,7 @@ import hint
 import ./band {
   Band, base_at, form_at, margin_after, margin_before, span, tile_bytes, tile_words, word_at,
 }
-import ./block { Block }
+import ./block { Block, Wear }
 import ./form
 import ./pixels { Line, Mask, colors_of, side }
 import ./pool { Pool }
@@ -50,7 +50,26 @@ pub inline fn Grid.tile(self, column: Size, row: Size) -> Tile { @band(row).tile
 // The pixels of a tile that are off the surface.
 pub inline fn Grid.hidden(self, column: Size, row: Size) -> Mask {
   if column < @width / side and row < @height / side { return 0 }
-  ~Area { left: 0, top: 0, right: @width, bottom: @height }.part_in(column, row).mask()
+  ~Area { left: 0, top: 0, right: @width, bottom: @height }.mask_in(column, row)
+}
+
+// Sets `block` to what a tile shows once `paint` has drawn on it. If that replaces every pixel,
+// the tile isn't read.
+pub inline fn Grid.redraw(
+  self,
+  column: Size,
+  row: Size,
+  is_replaced: Bool,
+  edit block: Block,
+  paint: fn(edit Block),
+) {
+  if is_replaced { block.wear = Wear {} } else { @tile(column, row).unpack(@pool, edit block) }
+
+  // Pixels that nobody can see mustn't keep the tile's error from being forgotten.
+  hidden = @hidden(column, row)
+  block.exact |= hidden
+  paint(edit block)
+  if hidden != 0 { block.pad(hidden) }
 }
 
 // Stores a block as a tile. If that needs a slot and none is free, the tile is marked as waiting.

@@ -1,5 +1,7 @@
 // Pictures in the caller's memory.
 
+import ./pixels { Colors, Pixels, Plane, plane_of, planes_of, side, words_of }
+
 // A picture or a glyph was described as larger than its data, or as having rows that overlap.
 pub type BadLayout = stride_too_small(needed: Size) | too_little_data
 
@@ -35,7 +37,57 @@ pub fn Picture.new(pixels: [u32], width: Size, height: Size, stride: Size? = non
   Picture { pixels, width, height, stride: stride else width }
 }
 
-internal inline fn Picture.run(self, x: Size, y: Size, size: Size) -> [u32] {
-  start = y * @stride + x
-  @pixels[start..start + size]
+// Where each of a band's 8 rows starts in some data. A row that's above or below the data has the
+// start of the nearest one that isn't.
+pub type RowStarts = [Int; side]
+
+// `top` is the row of the data that the band starts at, which may be above its first.
+pub inline fn row_starts(top: Int, height: Size, stride: Size) -> RowStarts {
+  require -side < top < height
+
+  var starts = [0; side]
+  for y in 0..side { starts[y] = max(min(top + y, height - 1), 0) * stride }
+  starts
+}
+
+// Loading 8 items from x in each row could run off either end of the data. This returns the nearest
+// x that doesn't, if there is one. What's loaded there has all the items of the rows that were
+// wanted, and only has to be turned.
+pub inline fn nearest_safe(x: Int, starts: RowStarts, data_size: Size) -> Int? {
+  (least, most) = (-starts[0], data_size - side - starts[side - 1])
+  if least <= most { max(min(x, most), least) } else { none }
+}
+
+// Moves each row's bytes `count` places to the right, and around.
+pub inline fn turned(plane: Plane, count: Int) -> Plane {
+  var rows = words_of(plane)
+  for y in 0..side { rows[y] = rows[y].rotate_left(8 * (count & 7)) }
+  plane_of(rows)
+}
+
+internal inline fn Picture.row_starts(self, top: Int) -> RowStarts {
+  row_starts(top, @height, @stride)
+}
+
+// The square of 8 by 8 pixels whose left edge is at x. Those that are off the picture are junk.
+internal inline fn Picture.square(self, starts: RowStarts, x: Int) -> Pixels {
+  from = nearest_safe(x, starts, @pixels.size) else return planes_of(@small_square(starts, x))
+  var colors = [u32(0); 64]
+  for y in 0..side {
+    run = @pixels[starts[y] + from..starts[y] + from + side]
+    for i in 0..side { colors[side * y + i] = run[i] }
+  }
+
+  var planes = planes_of(colors)
+  for channel in 0..3 { planes[channel] = turned(planes[channel], from - x) }
+  planes
+}
+
+fn Picture.small_square(self, starts: RowStarts, x: Int) -> Colors {
+  var colors = [u32(0); 64]
+  for y in 0..side {
+    for i in max(-x, 0)..min(@width - x, side) { colors[side * y + i] = @pixels[starts[y] + x + i] }
+  }
+
+  colors
 }

@@ -28,9 +28,6 @@ pub const all_pixels: Mask = 0xffff_ffff_ffff_ffff
 // The bits of a u32 that hold a color.
 pub const color_bits: u32 = 0xff_ffff
 
-// Where a point of the surface is among its tile's pixels.
-pub inline fn position(x: Size, y: Size) -> Size { side * (y % side) + x % side }
-
 // The pixels that have the same color as the one at this place.
 pub inline fn pixels_like(pixels: Pixels, place: masks.Lane64) -> Mask {
   (blue, green, red) = (pixels[0][place], pixels[1][place], pixels[2][place])

@@ -1,6 +1,6 @@
 // Rectangles, and the tiles that they touch.
 
-import ./pixels { Mask, side }
+import ./pixels { Mask, all_pixels, side }
 
 // x and y are the top left pixel. A rectangle may lie partly or wholly off the surface.
 pub data Rect { x: Int, y: Int, width: Size, height: Size }
@@ -52,9 +52,12 @@ pub inline fn Area.part_in(self, column: Size, row: Size) -> Area {
   }
 }
 
-// The pixels of an area that lies within one tile.
-pub inline fn Area.mask(self) -> Mask {
-  one_row = ((u64(1) << (@right - @left)) - 1) << (@left % side)
-  row_starts = u64(0x0101_0101_0101_0101) >> (side * (side - (@bottom - @top)))
-  (one_row * row_starts) << (side * (@top % side))
+// The pixels of a tile that are in the area, which has to touch it.
+pub inline fn Area.mask_in(self, column: Size, row: Size) -> Mask {
+  (before, after) = (max(@left - side * column, 0), max(side * column + side - @right, 0))
+  (above, below) = (max(@top - side * row, 0), max(side * row + side - @bottom, 0))
+  one_row = (u8(0xff) <<% before) & (u8(0xff) >> after)
+  (u64(one_row) * 0x0101_0101_0101_0101)
+    & (all_pixels <<% (side * above))
+    & (all_pixels >> (side * below))
 }

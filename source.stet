@@ -1,12 +1,13 @@
 // What a write draws, and how it's painted on one tile.
 
-import ./block { Block, Wear }
+import ./block { Block }
 import ./glyph { Glyph }
 import ./gradient { max_rounding_error }
 import ./grid { Grid }
-import ./picture { Picture }
-import ./pixels { Mask, all_pixels, planes_of, position, side }
+import ./picture { Picture, RowStarts }
+import ./pixels { Mask, all_pixels, side }
 import ./rect { Area }
+import ./stroke { Stroke }
 import ./tile { Tile }
 
 // x and y say where on the surface the source's top left corner goes.
@@ -46,86 +47,64 @@ pub inline fn Source.whole_tile(self, column: Size, row: Size, grid: Grid) -> Ti
   if tile.slot() is none { tile } else { none }
 }
 
-// Whether it replaces every pixel in its bounds, and doesn't look at what was there.
-fn Source.is_opaque(self) -> Bool {
-  if self is :glyph(lettering, _, _) { lettering.background is not none } else { true }
+// Sets `block` to what a tile shows once the source has been drawn on it, within an area.
+pub simd fn Source.redraw(
+  self,
+  area: Area,
+  column: Size,
+  row: Size,
+  grid: Grid,
+  edit block: Block,
+) {
+  part = area.mask_in(column, row)
+  is_opaque = if self is :glyph(lettering, _, _) { lettering.background is not none } else { true }
+  grid.redraw(column, row, is_opaque and part == all_pixels, edit block, (edit drawn) => {
+    match self {
+      :solid(color) => drawn.fill(part, color)
+      :picture(image, x, y) => {
+        drawn.overlay(part, image.square(image.row_starts(side * row - y), side * column - x))
+      }
+      :glyph(lettering, x, y) => {
+        starts = lettering.glyph.row_starts(side * row - y)
+        lettering.stroke(starts, side * column - x, part).paint(edit drawn)
+      }
+      :surface(x, y) => paint_surface(edit drawn, area, column, row, grid, x, y)
+    }
+  })
 }
 
-// Sets `block` to what a tile shows once this part of it has been drawn on.
-pub inline fn Source.redraw(self, part: Area, grid: Grid, edit block: Block) {
-  (column, row) = (part.left / side, part.top / side)
-  if part.mask() == all_pixels and @is_opaque() {
-    block.wear = Wear {}
+// What the glyph does to the tile whose left edge is at x in it.
+pub inline fn Lettering.stroke(self, starts: RowStarts, x: Int, part: Mask) -> Stroke {
+  var stroke = if @glyph.is_smooth() {
+    Stroke.smooth(@glyph.coverage(starts, x), part, @color)
   } else {
-    grid.tile(column, row).unpack(grid.pool, edit block)
+    Stroke { solid: part & @glyph.bits(starts, x), color: @color }
   }
 
-  // Pixels that nobody can see mustn't keep the tile's error from being forgotten.
-  hidden = grid.hidden(column, row)
-  block.exact |= hidden
-  match self {
-    :solid(color) => block.fill(part.mask(), color)
-    :picture(picture, x, y) => paint_picture(edit block, part, picture, x, y)
-    :glyph(lettering, x, y) => paint_glyph(edit block, part, lettering, x, y)
-    :surface(x, y) => paint_surface(edit block, part, grid, x, y)
-  }
-
-  if hidden != 0 { block.pad(hidden) }
-}
-
-inline fn paint_picture(edit block: Block, part: Area, picture: Picture, x: Int, y: Int) {
-  width = part.right - part.left
-  var colors = [u32(0); 64]
-  for row in part.top..part.bottom {
-    run = picture.run(part.left - x, row - y, width)
-    at = position(part.left, row)
-    if width == side {
-      for i in 0..side { colors[at + i] = run[i] }
-    } else {
-      colors[at..at + width].copy_from(run)
-    }
-  }
-
-  block.overlay(part.mask(), planes_of(colors))
-}
-
-inline fn paint_glyph(edit block: Block, part: Area, lettering: Lettering, x: Int, y: Int) {
-  Lettering { glyph, color, background } = lettering
-  if background is some(under) { block.fill(part.mask(), under) }
-
-  width = part.right - part.left
-  if glyph.is_smooth() {
-    var coverage = [u8(0); 64]
-    for row in part.top..part.bottom {
-      at = position(part.left, row)
-      coverage[at..at + width].copy_from(glyph.coverage_run(part.left - x, row - y, width))
-    }
-
-    block.blend(coverage, color)
-  } else {
-    var drawn: Mask = 0
-    for row in part.top..part.bottom {
-      at = position(part.left, row)
-      drawn |= u64(glyph.bit_run(part.left - x, row - y, width)) << at
-    }
-
-    block.fill(drawn, color)
-  }
+  if @background is some(under) { (stroke.background, stroke.under) = (part, under) }
+  stroke
 }
 
 // The pixels come from up to four tiles.
-inline fn paint_surface(edit block: Block, part: Area, grid: Grid, x: Int, y: Int) {
-  block.mark_exact(part.mask(), crisp: 0)
+inline fn paint_surface(
+  edit block: Block,
+  area: Area,
+  column: Size,
+  row: Size,
+  grid: Grid,
+  x: Int,
+  y: Int,
+) {
+  block.mark_exact(area.mask_in(column, row), crisp: 0)
 
-  from = part.moved(-x, -y)
+  from = area.part_in(column, row).moved(-x, -y)
   tiles = from.tiles()
   var other = Block {}
-  for row in tiles.top..tiles.bottom {
-    for column in tiles.left..tiles.right {
-      piece = from.part_in(column, row)
-      grid.tile(column, row).unpack(grid.pool, edit other)
-      offset = position(piece.left + x, piece.top + y) - position(piece.left, piece.top)
-      block.copy_from(other, piece.mask(), offset)
+  for old_row in tiles.top..tiles.bottom {
+    for old_column in tiles.left..tiles.right {
+      grid.tile(old_column, old_row).unpack(grid.pool, edit other)
+      offset = side * (y + side * (old_row - row)) + x + side * (old_column - column)
+      block.copy_from(other, from.mask_in(old_column, old_row), offset)
     }
   }
 }

@@ -3,13 +3,15 @@
 // There's no memory for undoing a write. So if the pool might run out, the write is rehearsed
 // first, a tile at a time, to count the slots that it needs.
 
+import hint
 import ./block { Block }
 import ./form
 import ./grid { Grid }
 import ./pixels { all_pixels, side }
 import ./rect { Area }
 import ./shift { Batch, Origin }
-import ./source { Source }
+import ./source { Lettering, Source }
+import ./stroke { Stroke }
 import ./tile { Tile }
 
 // A write needed room for more tiles than the overflow pool had free, and so changed nothing.
@@ -74,13 +76,12 @@ simd fn Write.slots_needed(self, grid: Grid) -> Int {
 }
 
 inline fn Write.overflows(self, grid: Grid, column: Size, row: Size, edit block: Block) -> Bool {
-  part = @area.part_in(column, row)
-  if part.mask() == all_pixels {
+  if @area.mask_in(column, row) == all_pixels {
     if @source.always_compresses(@error_limit) { return false }
     if @source.whole_tile(column, row, grid) is not none { return false }
   }
 
-  @source.redraw(part, grid, edit block)
+  @source.redraw(@area, column, row, grid, edit block)
   Tile.compress(block, @error_limit) is none
 }
 
@@ -109,8 +110,27 @@ fn Write.commit(self, edit grid: Grid) {
         @shift_tiles(edit target, left, right, row, x, y, edit batch)
       })
     }
-    else => @redraw_all(edit grid)
+    :glyph(lettering, x, y) => @draw_glyph(edit grid, lettering, x, y)
+    :picture(_, _, _) => @redraw_all(edit grid)
   }
+}
+
+simd fn Write.draw_glyph(self, edit grid: Grid, lettering: Lettering, x: Int, y: Int) {
+  tiles = @area.tiles()
+  for row in tiles.top..tiles.bottom {
+    starts = lettering.glyph.row_starts(side * row - y)
+    for column in tiles.left..tiles.right {
+      stroke = lettering.stroke(starts, side * column - x, @area.mask_in(column, row))
+      @repaint(edit grid, column, row, stroke)
+    }
+  }
+}
+
+simd fn Write.repaint(self, edit grid: Grid, column: Size, row: Size, stroke: Stroke) {
+  hint.no_inline()
+  var block = Block {}
+  grid.redraw(column, row, false, edit block, (edit drawn) => stroke.paint(edit drawn))
+  grid.put(column, row, block, @error_limit)
 }
 
 // Redraws the tiles at the area's edges, and passes on each row's run of covered tiles between
@@ -192,7 +212,7 @@ simd fn Write.redraw_tiles(
   (leftward, upward) = @source.direction()
   in_order(top, bottom, upward, row => {
     in_order(left, right, leftward, column => {
-      @source.redraw(@area.part_in(column, row), grid, edit block)
+      @source.redraw(@area, column, row, grid, edit block)
       grid.put(column, row, block, @error_limit)
     })
   })
