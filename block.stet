@@ -121,10 +121,15 @@ pub inline fn Block.copy_from(edit self, other: Block, taken: Mask, offset: Int)
   }
 }
 
-// Mixes a color into some pixels, by their coverage out of 255. The others' coverage has to be 0.
+// Mixes a color into some pixels, by their coverage out of 255.
 pub inline fn Block.blend(edit self, shaded: Mask, coverage: Plane, color: u32) {
+  var shares = [u8(0); 64]
+  for i in 0..64 {
+    shares[i] = if has(shaded, i) { coverage[i] } else { 0 }
+  }
+
   for channel in 0..3 {
-    @pixels[channel] = mix(@pixels[channel], [channel_of(color, channel); 64], coverage)
+    @pixels[channel] = mix(@pixels[channel], [channel_of(color, channel); 64], shares)
   }
 
   // Mixing doesn't make a pixel's error any larger, but its true value may now be in another cell.

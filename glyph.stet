@@ -37,7 +37,8 @@ internal inline fn Glyph.row_starts(self, top: Int) -> RowStarts {
   row_starts(top, @height, @stride)
 }
 
-// The square of a bitmap's 8 by 8 pixels whose left edge is at x. Those that are off it are junk.
+// The square of a bitmap's 8 by 8 pixels whose left edge is at x. Those that are off it are junk,
+// but a glyph that's no wider than a tile wraps around, and so has the same square 8 pixels later.
 internal inline fn Glyph.bits(self, starts: RowStarts, x: Int) -> Mask {
   require -side < x < @width
 
@@ -55,18 +56,19 @@ internal inline fn Glyph.bits(self, starts: RowStarts, x: Int) -> Mask {
 
 // The same for a smooth glyph.
 internal inline fn Glyph.coverage(self, starts: RowStarts, x: Int) -> Plane {
-  from = nearest_safe(x, starts, @bytes.size) else return @small_coverage(starts, x)
+  inside = max(min(x, @width - side), 0)
+  from = nearest_safe(inside, starts, @bytes.size)
+    else return turned(@small_coverage(starts, inside), inside - x)
   var rows = [u64(0); side]
   for y in 0..side { rows[y] = @bytes.load_le64(starts[y] + from) }
   turned(plane_of(rows), from - x)
 }
 
-fn Glyph.small_coverage(self, starts: RowStarts, x: Int) -> Plane {
+fn Glyph.small_coverage(self, starts: RowStarts, x: Size) -> Plane {
   var coverage = [u8(0); 64]
+  width = min(@width, side)
   for y in 0..side {
-    for i in max(-x, 0)..min(@width - x, side) {
-      coverage[side * y + i] = @bytes[starts[y] + x + i]
-    }
+    coverage[side * y..side * y + width].copy_from(@bytes[starts[y] + x..starts[y] + x + width])
   }
 
   coverage

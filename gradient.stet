@@ -150,8 +150,7 @@ pub inline fn Gradient.of(pixels: Pixels, inks: Inks, ramps: Ramps) -> Gradient 
   }
 
   colors = inks.colors(pixels)
-  table =
-    u64(colors[1].load_le32(0) & color_bits) | (u64(colors[2].load_le32(0) & color_bits) << 24)
+  table = u64(colors.load_le32(16) & color_bits) | (u64(colors.load_le32(32) & color_bits) << 24)
   Gradient {
     levels: [pack_nibbles(levels[0]), pack_nibbles(levels[1]), pack_nibbles(levels[2])],
     inks: inks.pixels,

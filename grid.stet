@@ -10,6 +10,7 @@ import ./pixels { Line, Mask, colors_of, side }
 import ./pool { Pool }
 import ./rect { Area }
 import ./strip { Strip, strip_tiles }
+import ./stroke { Stroke }
 import ./tile { Tile }
 
 // `bytes` has a band for each row of tiles. Those on the right and bottom edges may hang off the
@@ -23,7 +24,10 @@ pub data Grid {
   pool: Pool,
   // Whether any tile has its waiting flag set, which is only so during a write.
   has_waiting: Bool = false,
-} where width <= side * columns, height <= side * rows
+}
+  where width <= side * columns,
+    height <= side * rows,
+    bytes.size == margin_before + tile_bytes * columns * rows + margin_after
 
 pub fn Grid.new(width: Size, height: Size, color: u32, overflow_tiles: Size) -> Grid {
   (columns, rows) = (width.ceil_div(side), height.ceil_div(side))
@@ -38,7 +42,12 @@ pub fn tile_count(width: Size, height: Size) -> Size {
 }
 
 // Where a band's margin starts.
-inline fn Grid.start(self, row: Size) -> Size { tile_bytes * @columns * row }
+inline fn Grid.start(self, row: Size) -> Size {
+  require row < @rows
+  claim result + span(@columns) <= @bytes.size
+
+  tile_bytes * @columns * row
+}
 
 pub inline fn Grid.band(self, row: Size) -> Band {
   start = @start(row)
@@ -70,6 +79,24 @@ pub inline fn Grid.redraw(
   block.exact |= hidden
   paint(edit block)
   if hidden != 0 { block.pad(hidden) }
+}
+
+pub inline fn Grid.paint(edit self, column: Size, row: Size, stroke: Stroke, error_limit: u8) {
+  tile = @tile(column, row)
+  if tile.hides(stroke) { return }
+
+  if @hidden(column, row) == 0 and tile.painted(stroke) is some(painted) {
+    @set(column, row, painted)
+  } else {
+    @repaint(column, row, stroke, error_limit)
+  }
+}
+
+simd fn Grid.repaint(edit self, column: Size, row: Size, stroke: Stroke, error_limit: u8) {
+  hint.no_inline()
+  var block = Block {}
+  @redraw(column, row, false, edit block, (edit drawn) => stroke.paint(edit drawn))
+  @put(column, row, block, error_limit)
 }
 
 // Stores a block as a tile. If that needs a slot and none is free, the tile is marked as waiting.

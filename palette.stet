@@ -1,16 +1,17 @@
 // The exact form of a tile: up to 16 colors, and a 4-bit index for each pixel.
 
 import masks
+import ./block { mix }
 import ./inks { Inks }
 import ./pixels {
-  Mask, Nibbles, Pixels, Plane, Tables, colors_at, has, pack_nibbles, pixels_like, plane_of,
-  repeated, unpack_nibbles, words_of,
+  Mask, Pixels, Plane, Tables, colors_at, has, pixels_like, plane_of, repeated, tables_of, words_of,
 }
 
 pub const max_colors = 16
 
-// A color may be in the tables more than once.
-pub data Palette { tables: Tables, indexes: Nibbles }
+// The tables start with the shades, which are for pixels that aren't crisp, and end with the inks.
+// A color may be there twice, or be one that's been drawn over, so the counts are upper bounds.
+pub data Palette { tables: Tables, indexes: Plane, shades: u8, inks: u8 }
 
 // Returns none if there are too many colors. `inks` are those of the crisp pixels.
 pub inline fn Palette.of(pixels: Pixels, crisp: Mask, inks: Inks) -> Palette? {
@@ -44,7 +45,12 @@ inline fn Palette.holding(pixels: Pixels, inks: Inks, heads: Mask, indexes: Plan
     numbers[i] = if has(inks.pixels, i) { inks.numbers[i] ^ 15 } else { numbers[i] }
   }
 
-  Palette { tables: colors_at(pixels, places), indexes: pack_nibbles(numbers) }
+  Palette {
+    tables: colors_at(pixels, places),
+    indexes: numbers,
+    shades: u8(heads.count_ones()),
+    inks: u8(inks.count),
+  }
 }
 
 // Looking for one color after another would wait each time to learn which pixels are left. So the
@@ -56,7 +62,7 @@ const no_leader: u8 = 255
 // Gives all the pixels of each candidate's color the position of one of them, their leader.
 inline fn leaders_of(pixels: Pixels, candidates: Mask) -> Plane {
   var leaders = [no_leader; 64], left = candidates
-  loop {
+  while left != 0 {
     decreases left
 
     // If the candidates run out, the first pixel leads its color, which does no harm.
@@ -73,9 +79,9 @@ inline fn leaders_of(pixels: Pixels, candidates: Mask) -> Plane {
     if left.count_ones() > 2 * batch_size {
       left &= masks.bitmask_x64(i => leaders[i] == no_leader)
     }
-
-    if left == 0 { return leaders }
   }
+
+  leaders
 }
 
 // Spares most tiles of a photograph the search. Pixels with different hashes have different colors.
@@ -140,12 +146,61 @@ inline fn ranks(set: Mask) -> Plane {
 }
 
 pub inline fn Palette.pixels(self) -> Pixels {
-  indexes = unpack_nibbles(@indexes)
   var decoded = [[u8(0); 64]; 3]
   for channel in 0..3 {
-    values = @tables[channel]
-    for i in 0..64 { decoded[channel][i] = values[indexes[i] & 15] }
+    var values = [u8(0); max_colors]
+    for k in 0..max_colors { values[k] = @tables[16 * channel + k] }
+    for i in 0..64 { decoded[channel][i] = values[@indexes[i] & 15] }
   }
 
   decoded
+}
+
+pub inline fn Palette.room(self) -> Int { max_colors - Int(@shades) - Int(@inks) }
+
+// Gives some pixels a crisp color. Unless there are none, there has to be room for one more.
+pub inline fn Palette.fill(edit self, drawn: Mask, color: u32) {
+  wanted = tables_of(color)
+  equal = masks.bitmask_x64(i => @tables[i] == wanted[i])
+  found = equal & (equal >> 16) & (equal >> 32) & 0xffff & (u64(0xffff_0000) >> @inks)
+  is_new = (found == 0) & (drawn != 0)
+  @inks += u8(is_new)
+
+  index = if is_new { max_colors - Int(@inks) } else { found.trailing_zeros() }
+  entry = (u64(is_new) * 0x0001_0001_0001) <<% (index & 15)
+  for i in 0..64 {
+    @tables[i] = if has(entry, i) { wanted[i] } else { @tables[i] }
+  }
+
+  for i in 0..64 {
+    @indexes[i] = if has(drawn, i) { u8.wrap(index) } else { @indexes[i] }
+  }
+}
+
+// Mixes a color into some pixels. Each gets a shade of its own, so there has to be room for them.
+pub inline fn Palette.blend(edit self, shaded: Mask, coverage: Plane, color: u32) {
+  places = places_of(shaded)
+  var moved = [u8(0); max_colors], shares = [u8(0); max_colors], sources = [u8(0); max_colors]
+  for k in 0..max_colors { moved[k] = places[(u8(k) -% @shades) & 15] }
+  for k in 0..max_colors { shares[k] = coverage[moved[k] % 64] }
+  for k in 0..max_colors { sources[k] = @indexes[moved[k] % 64] }
+
+  // Each channel has its own quarter of the vector, so one mix does all three.
+  var under = [u8(0); 64], all_shares = [u8(0); 64]
+  for i in 0..64 { under[i] = @tables[(i & 48) + Int(sources[i % 16] & 15)] }
+  for i in 0..64 { all_shares[i] = shares[i % 16] }
+  mixed = mix(under, tables_of(color), all_shares)
+
+  count = u8(shaded.count_ones())
+  entries = (((u64(1) << count) - 1) <<% @shades) *% 0x0001_0001_0001
+  numbers = ranks(shaded)
+  for i in 0..64 {
+    @tables[i] = if has(entries, i) { mixed[i] } else { @tables[i] }
+  }
+
+  for i in 0..64 {
+    @indexes[i] = if has(shaded, i) { @shades +% numbers[i] } else { @indexes[i] }
+  }
+
+  @shades += count
 }

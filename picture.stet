@@ -45,8 +45,13 @@ pub type RowStarts = [Int; side]
 pub inline fn row_starts(top: Int, height: Size, stride: Size) -> RowStarts {
   require -side < top < height
 
+  first: Size = max(top, 0) * stride
+  last: Size = (height - 1) * stride
   var starts = [0; side]
-  for y in 0..side { starts[y] = max(min(top + y, height - 1), 0) * stride }
+  for y in 0..side {
+    starts[y] = min(first + max(y + min(top, 0), 0) * stride, last)
+  }
+
   starts
 }
 

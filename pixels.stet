@@ -34,14 +34,21 @@ pub inline fn pixels_like(pixels: Pixels, place: masks.Lane64) -> Mask {
   masks.bitmask_x64(i => (pixels[0][i] ^ blue) | (pixels[1][i] ^ green) | (pixels[2][i] ^ red) == 0)
 }
 
-// The blue, green and red values of 16 colors.
-pub type Tables = [[u8; 16]; 3]
+// 16 colors, as their blue values, then their green and their red ones. The rest is junk.
+pub type Tables = [u8; 64]
+
+pub inline fn tables_of(color: u32) -> Tables {
+  bytes = plane_of([u64(color); 8])
+  var tables = [u8(0); 64]
+  for i in 0..64 { tables[i] = bytes[(i & 48) + i / 16] }
+  tables
+}
 
 pub inline fn colors_at(pixels: Pixels, places: [u8; 16]) -> Tables {
-  var tables = [[u8(0); 16]; 3]
+  var tables = [u8(0); 64]
   for channel in 0..3 {
     plane = pixels[channel]
-    for k in 0..16 { tables[channel][k] = plane[places[k] % 64] }
+    for k in 0..16 { tables[16 * channel + k] = plane[places[k] % 64] }
   }
 
   tables

@@ -5,7 +5,7 @@ import ./glyph { Glyph }
 import ./gradient { max_rounding_error }
 import ./grid { Grid }
 import ./picture { Picture, RowStarts }
-import ./pixels { Mask, all_pixels, side }
+import ./pixels { all_pixels, side }
 import ./rect { Area }
 import ./stroke { Stroke }
 import ./tile { Tile }
@@ -66,22 +66,22 @@ pub simd fn Source.redraw(
       }
       :glyph(lettering, x, y) => {
         starts = lettering.glyph.row_starts(side * row - y)
-        lettering.stroke(starts, side * column - x, part).paint(edit drawn)
+        lettering.stroke(starts, side * column - x).within(part).paint(edit drawn)
       }
       :surface(x, y) => paint_surface(edit drawn, area, column, row, grid, x, y)
     }
   })
 }
 
-// What the glyph does to the tile whose left edge is at x in it.
-pub inline fn Lettering.stroke(self, starts: RowStarts, x: Int, part: Mask) -> Stroke {
+// What the glyph does to the tile whose left edge is at x in it. It has junk beyond the glyph.
+pub inline fn Lettering.stroke(self, starts: RowStarts, x: Int) -> Stroke {
   var stroke = if @glyph.is_smooth() {
-    Stroke.smooth(@glyph.coverage(starts, x), part, @color)
+    Stroke.smooth(@glyph.coverage(starts, x), @color)
   } else {
-    Stroke { solid: part & @glyph.bits(starts, x), color: @color }
+    Stroke { solid: @glyph.bits(starts, x), color: @color }
   }
 
-  if @background is some(under) { (stroke.background, stroke.under) = (part, under) }
+  if @background is some(under) { (stroke.background, stroke.under) = (all_pixels, under) }
   stroke
 }
 

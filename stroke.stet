@@ -2,7 +2,7 @@
 
 import masks
 import ./block { Block }
-import ./pixels { Mask, Plane, has }
+import ./pixels { Mask, Plane }
 
 pub data Stroke {
   // These pixels are filled with `under` first.
@@ -11,24 +11,22 @@ pub data Stroke {
   // These get `color`.
   solid: Mask,
   color: u32,
-  // These are mixed with it, by their coverage. The other pixels' coverage is 0.
+  // These are mixed with it, by their coverage.
   shaded: Mask = 0,
   coverage: Plane = [0; 64],
 }
 
-// Only the pixels in `part` are drawn.
-pub inline fn Stroke.smooth(coverage: Plane, part: Mask, color: u32) -> Stroke {
-  var shades = [u8(0); 64]
-  for i in 0..64 {
-    shades[i] = if has(part, i) & (coverage[i] != 255) { coverage[i] } else { 0 }
-  }
-
+pub inline fn Stroke.smooth(coverage: Plane, color: u32) -> Stroke {
   Stroke {
-    solid: part & masks.bitmask_x64(i => coverage[i] == 255),
+    solid: masks.bitmask_x64(i => coverage[i] == 255),
     color,
-    shaded: part & masks.bitmask_x64(i => coverage[i] +% 1 > 1),
-    coverage: shades,
+    shaded: masks.bitmask_x64(i => coverage[i] +% 1 > 1),
+    coverage,
   }
+}
+
+pub inline fn Stroke.within(self, part: Mask) -> Stroke {
+  Stroke { ..self, background: @background & part, solid: @solid & part, shaded: @shaded & part }
 }
 
 pub inline fn Stroke.paint(self, edit block: Block) {

@@ -8,9 +8,11 @@ import ./gradient { Gradient, Grains, Ramps, table_inks }
 import ./inks { Inks }
 import ./palette { Palette }
 import ./pixels {
-  Line, Mask, Nibbles, Pixels, all_pixels, channel_of, planes_of, side, unpack_nibbles,
+  Line, Mask, Nibbles, Pixels, all_pixels, channel_of, pack_nibbles, planes_of, side, tables_of,
+  unpack_nibbles, words_of,
 }
 import ./pool { Pool }
+import ./stroke { Stroke }
 
 // What the fields hold depends on the kind that's in `form`. A solid tile uses only the last two.
 pub data Tile {
@@ -21,8 +23,8 @@ pub data Tile {
   marks: Mask = 0,
   // A gradient's table of inks. The top two bytes are the zones of the tile's slack.
   extra: u64 = 0,
-  // A solid tile's color, or the first color of a gradient's ramps. Other tiles have their error
-  // and the number of their crisp colors. The top byte is the slack.
+  // A solid tile's color, or the first color of a gradient's ramps. Other tiles have their error,
+  // and a palette then counts its inks and its shades. The top byte is the slack.
   base: u32,
   form: Form,
 }
@@ -40,7 +42,7 @@ pub inline fn Tile.compress(block: Block, error_limit: u8) -> Tile? {
   if block.crisp == all_pixels and inks.count == 1 { return Tile.solid(block.first_color()) }
 
   if Palette.of(block.pixels, block.crisp, inks) is some(palette) {
-    return Tile.holding(palette, block, inks.count)
+    return Tile.holding(palette, block.crisp, block.exact, block.wear)
   }
 
   crisp_inks = inks.count
@@ -73,28 +75,32 @@ pub inline fn Tile.compress(block: Block, error_limit: u8) -> Tile? {
 // Puts the block in a slot that the caller has taken for it.
 pub fn Tile.overflow(block: Block, slot: Size, edit pool: Pool) -> Tile {
   pool.store(slot, block.pixels)
-  var tile = Tile.holding(Palette { tables: [[0; 16]; 3], indexes: [0; 32] }, block, 0)
+  empty = Palette { tables: [0; 64], indexes: [0; 64], shades: 0, inks: 0 }
+  var tile = Tile.holding(empty, block.crisp, block.exact, block.wear)
   tile.form |= form.overflow
   tile.body[1].store_le64(24, u64(slot))
   tile
 }
 
-inline fn Tile.holding(palette: Palette, block: Block, crisp_colors: Size) -> Tile {
-  var body = [palette.indexes; 3]
-  for half in 0..2 {
-    for k in 0..2 {
-      body[0].store_le64(16 * half + 8 * k, palette.tables[half].load_le64(8 * k))
-    }
+inline fn Tile.holding(palette: Palette, crisp: Mask, exact: Mask, wear: Wear) -> Tile {
+  var words = words_of(palette.tables), body = [pack_nibbles(palette.indexes); 3]
+  for k in 0..8 {
+    words[k] = if k == 6 { exact } else { words[k] }
   }
 
-  words = [palette.tables[2].load_le64(0), palette.tables[2].load_le64(8), block.exact, 0]
-  for k in 0..4 { body[1].store_le64(8 * k, words[k]) }
+  for half in 0..2 {
+    for k in 0..4 { body[half].store_le64(8 * k, words[4 * half + k]) }
+  }
+
   Tile {
     body,
-    marks: block.crisp,
-    extra: u64(block.wear.slack_zones) << 48,
-    base: u32(block.wear.error) | (u32(crisp_colors) << 8) | (u32(block.wear.slack) << 24),
-    form: form.of(form.palette, block.wear.grains),
+    marks: crisp,
+    extra: u64(wear.slack_zones) << 48,
+    base: u32(wear.error)
+      | (u32(palette.inks) << 8)
+      | (u32(palette.shades) << 16)
+      | (u32(wear.slack) << 24),
+    form: form.of(form.palette, wear.grains),
   }
 }
 
@@ -142,11 +148,52 @@ inline fn Tile.gradient(self) -> Gradient {
 }
 
 inline fn Tile.palette(self) -> Palette {
-  var tables = [[u8(0); 16]; 3]
-  tables[0].copy_from(@body[0][..16])
-  tables[1].copy_from(@body[0][16..])
-  tables[2].copy_from(@body[1][..16])
-  Palette { tables, indexes: @body[2] }
+  var tables = [u8(0); 64]
+  for half in 0..2 {
+    for i in 0..32 { tables[32 * half + i] = @body[half][i] }
+  }
+
+  Palette {
+    tables,
+    indexes: unpack_nibbles(@body[2]),
+    inks: u8.wrap(@base >> 8),
+    shades: u8.wrap(@base >> 16),
+  }
+}
+
+// Whether the tile is solid, and the stroke wouldn't change it.
+pub inline fn Tile.hides(self, stroke: Stroke) -> Bool {
+  (@form == form.solid)
+    & (stroke.shaded == 0)
+    & ((stroke.solid == 0) | (stroke.color == @base))
+    & ((stroke.background == 0) | (stroke.under == @base))
+}
+
+// Draws on an exact tile by adding to its palette, which is much quicker than unpacking it and
+// searching for its colors again. Returns none if it isn't exact, or there may not be room.
+pub inline fn Tile.painted(self, stroke: Stroke) -> Tile? {
+  // A palette with no grains has no wear.
+  if @form & ~form.palette != 0 { return none }
+
+  is_solid = @form == form.solid
+  var palette = @palette()
+  plain = tables_of(@base)
+  for i in 0..64 {
+    palette.tables[i] = if is_solid { plain[i] } else { palette.tables[i] }
+    palette.indexes[i] |= if is_solid { 15 } else { 0 }
+  }
+
+  palette.shades = if is_solid { 0 } else { palette.shades }
+  palette.inks = if is_solid { 1 } else { palette.inks }
+  needed = stroke.shaded.count_ones() + Int(stroke.solid != 0) + Int(stroke.background != 0)
+  if needed > palette.room() { return none }
+
+  if stroke.background != 0 { palette.fill(stroke.background, stroke.under) }
+  palette.fill(stroke.solid, stroke.color)
+  if stroke.shaded != 0 { palette.blend(stroke.shaded, stroke.coverage, stroke.color) }
+
+  crisp = if is_solid { all_pixels } else { @marks | stroke.background }
+  Tile.holding(palette, (crisp & ~stroke.shaded) | stroke.solid, all_pixels, Wear {})
 }
 
 // The crisp pixels of a patched or crowded gradient, whose crisp inks have the lowest numbers.

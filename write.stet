@@ -3,7 +3,6 @@
 // There's no memory for undoing a write. So if the pool might run out, the write is rehearsed
 // first, a tile at a time, to count the slots that it needs.
 
-import hint
 import ./block { Block }
 import ./form
 import ./grid { Grid }
@@ -119,18 +118,23 @@ simd fn Write.draw_glyph(self, edit grid: Grid, lettering: Lettering, x: Int, y:
   tiles = @area.tiles()
   for row in tiles.top..tiles.bottom {
     starts = lettering.glyph.row_starts(side * row - y)
+    var stroke = Stroke { solid: 0, color: 0 }
     for column in tiles.left..tiles.right {
-      stroke = lettering.stroke(starts, side * column - x, @area.mask_in(column, row))
-      @repaint(edit grid, column, row, stroke)
+      if column == tiles.left or lettering.glyph.width > side {
+        stroke = lettering.stroke(starts, side * column - x)
+      }
+
+      grid.paint(column, row, stroke.within(@area.mask_in(column, row)), @error_limit)
     }
   }
 }
 
-simd fn Write.repaint(self, edit grid: Grid, column: Size, row: Size, stroke: Stroke) {
-  hint.no_inline()
-  var block = Block {}
-  grid.redraw(column, row, false, edit block, (edit drawn) => stroke.paint(edit drawn))
-  grid.put(column, row, block, @error_limit)
+simd fn Write.fill_parts(self, edit grid: Grid, tiles: Area, color: u32) {
+  for row in tiles.top..tiles.bottom {
+    for column in tiles.left..tiles.right {
+      grid.paint(column, row, Stroke { solid: @area.mask_in(column, row), color }, @error_limit)
+    }
+  }
 }
 
 // Redraws the tiles at the area's edges, and passes on each row's run of covered tiles between
@@ -200,14 +204,12 @@ fn Write.redraw_all(self, edit grid: Grid) {
   @redraw_tiles(edit grid, tiles.left, tiles.right, tiles.top, tiles.bottom)
 }
 
-simd fn Write.redraw_tiles(
-  self,
-  edit grid: Grid,
-  left: Size,
-  right: Size,
-  top: Size,
-  bottom: Size,
-) {
+fn Write.redraw_tiles(self, edit grid: Grid, left: Size, right: Size, top: Size, bottom: Size) {
+  if left == right { return }
+  if @source is :solid(color) {
+    return @fill_parts(edit grid, Area { left, top, right, bottom }, color)
+  }
+
   var block = Block {}
   (leftward, upward) = @source.direction()
   in_order(top, bottom, upward, row => {
