@@ -62,3 +62,10 @@ pub inline fn grain(form: u64, channel: Int) -> u64 {
 pub inline fn is_irregular(form: u64) -> Bool {
   (form & apart_flag != 0) | (form & patched == patched)
 }
+
+// The bits that say that a channel has this grain.
+pub inline fn with_grain(grain: u64, channel: Int) -> u64 {
+  require 0 <= channel < 3
+
+  grain <<% (7 + 3 * channel)
+}

@@ -9,8 +9,8 @@
 
 import ./inks { Inks }
 import ./pixels {
-  Mask, Nibbles, Pixels, Plane, Words, color_bits, has, pack_nibbles, plane_of, unpack_nibbles,
-  words_of,
+  Mask, Nibbles, Pixels, Plane, Words, color_bits, has, lower_bytes, shifted, pack_nibbles,
+  plane_of, unpack_nibbles, words_of,
 }
 
 // At grain 4, a ramp's 16 cells cover every value.
@@ -67,11 +67,7 @@ pub inline fn Ramps.spanning(pixels: Pixels, crisp: Mask, finest: Grains) -> Ram
   }
 
   var lowest = fold(fold(pairs[0], pairs[1], 2), fold(pairs[2], pairs[2], 2), 4)
-  for step in 0..3 {
-    var shifted = copy lowest
-    for k in 0..8 { shifted[k] >>= 32 >> step }
-    lowest = lower_bytes(lowest, shifted)
-  }
+  for step in 0..3 { lowest = lower_bytes(lowest, shifted(lowest, 32 >> step)) }
 
   var bytes = [u8(0); 16]
   for k in 0..8 { bytes[k] = u8.wrap(lowest[k]) }
@@ -103,13 +99,6 @@ inline fn fold(first: Words, second: Words, run: Int) -> Words {
   }
 
   lower_bytes(near, far)
-}
-
-inline fn lower_bytes(first: Words, second: Words) -> Words {
-  var lower = plane_of(first)
-  other = plane_of(second)
-  for i in 0..64 { lower[i] = min(lower[i], other[i]) }
-  words_of(lower)
 }
 
 // The finest grain at which 16 cells reach from one value to the other.

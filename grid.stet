@@ -9,7 +9,8 @@ import ./form
 import ./pixels { Line, Mask, colors_of, side }
 import ./pool { Pool }
 import ./rect { Area }
-import ./strip { Strip, strip_tiles }
+import ./smooth { Worn }
+import ./strip { Lanes, Rows, Strip, lanes_where, strip_tiles }
 import ./stroke { Stroke }
 import ./tile { Tile }
 
@@ -138,6 +139,38 @@ fn Grid.release_slots(edit self, left: Size, right: Size, row: Size) {
       @pool.release(slot)
     }
   }
+}
+
+// Stores some of a strip's tiles, which have no crisp pixels or flat patches, if they plainly
+// become gradients. Returns the ones that it stored.
+pub simd fn Grid.put_smooth(
+  edit self,
+  column: Size,
+  row: Size,
+  rows: Rows,
+  lanes: Lanes,
+  worn: Worn,
+  error_limit: u8,
+) -> Lanes {
+  hint.no_inline()
+
+  // A tile in the pool is left to `put`, which gives its slot back.
+  forms = Strip { band: @band(row), column }.forms()
+  unpooled = lanes & lanes_where(k => forms[k] & form.kind_bits != form.overflow)
+
+  chosen = smooth.many_colored(rows, unpooled)
+  if chosen == 0 { return 0 }
+
+  start = @start(row)
+  smooth.store(
+    edit @bytes[start..start + span(@columns)],
+    @columns,
+    column,
+    rows,
+    chosen,
+    worn,
+    error_limit,
+  )
 }
 
 // Makes a run of tiles solid.

@@ -84,8 +84,16 @@ inline fn leaders_of(pixels: Pixels, candidates: Mask) -> Plane {
   leaders
 }
 
-// Spares most tiles of a photograph the search. Pixels with different hashes have different colors.
+// Spares most tiles of a photograph the search.
 inline fn has_plainly_too_many_colors(pixels: Pixels) -> Bool {
+  bits = hash_bits(pixels)
+  var seen: u32 = 0
+  for k in 0..16 { seen |= bits[k] }
+  seen.count_ones() > max_colors
+}
+
+// For each 4 pixels, the set of their hashes. Pixels with different hashes have different colors.
+pub inline fn hash_bits(pixels: Pixels) -> [u32; 16] {
   var hashes = [u8(0); 64]
   for i in 0..64 {
     sum = pixels[0][i] +% pixels[1][i].rotate_left(3) +% pixels[2][i].rotate_left(6)
@@ -98,9 +106,7 @@ inline fn has_plainly_too_many_colors(pixels: Pixels) -> Bool {
     for k in 0..16 { bits[k] |= hash_bit(hashes.load_le32(4 * k) >> (8 * byte)) }
   }
 
-  var seen: u32 = 0
-  for k in 0..16 { seen |= bits[k] }
-  seen.count_ones() > max_colors
+  bits
 }
 
 inline fn hash_bit(hash: u32) -> u32 { u32(1).rotate_left(Int(hash & 31)) }

@@ -96,3 +96,19 @@ fn Picture.small_square(self, starts: RowStarts, x: Int) -> Colors {
 
   colors
 }
+
+// Loads the 8 rows of 64 pixels whose top left corner is at (x, y). Those that are off the
+// picture's right edge are junk. Returns false if the data ends too soon for that.
+internal inline fn Picture.load_strip(self, x: Size, y: Size, edit rows: [Pixels; side]) -> Bool {
+  start = y * @stride + x
+  if start + (side - 1) * @stride + 64 > @pixels.size { return false }
+
+  for row in 0..side {
+    run = @pixels[start + row * @stride..start + row * @stride + 64]
+    var colors = [u32(0); 64]
+    for i in 0..64 { colors[i] = run[i] }
+    rows[row] = planes_of(colors)
+  }
+
+  true
+}

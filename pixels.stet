@@ -119,3 +119,25 @@ pub inline fn plane_of(words: Words) -> Plane {
   for k in 0..8 { plane.store_le64(8 * k, words[k]) }
   plane
 }
+
+pub inline fn lower_bytes(first: Words, second: Words) -> Words {
+  var lower = plane_of(first)
+  other = plane_of(second)
+  for i in 0..64 { lower[i] = min(lower[i], other[i]) }
+  words_of(lower)
+}
+
+pub inline fn higher_bytes(first: Words, second: Words) -> Words {
+  var higher = plane_of(first)
+  other = plane_of(second)
+  for i in 0..64 { higher[i] = max(higher[i], other[i]) }
+  words_of(higher)
+}
+
+pub inline fn shifted(words: Words, bits: Int) -> Words {
+  require 0 <= bits < 64
+
+  var moved = [u64(0); 8]
+  for k in 0..8 { moved[k] = words[k] >> bits }
+  moved
+}

@@ -9,8 +9,9 @@ import ./form
 import ./gradient { max_rounding_error }
 import ./grid { Grid }
 import ./inks { max_inks }
-import ./pixels { Line, Mask, Pixels, Words, all_pixels, plane_of, side, words_of }
-import ./strip { Strip, strip_tiles }
+import ./pixels { Line, Mask, Pixels, Words, all_pixels, higher_bytes, plane_of, side, words_of }
+import ./smooth { Worn }
+import ./strip { Lane, Lanes, Rows, Strip, first_lanes, lanes_where, strip_tiles }
 
 // Where the pixels of some new tiles come from.
 pub data Origin {
@@ -46,9 +47,13 @@ inline fn Origin.left_columns(self) -> Mask { u64(u8(0xff) <<% @x) * 0x0101_0101
 
 // Each new tile's word from the old tile on its right, if it has any part of that one.
 inline fn Origin.right(self, words: Words) -> Words {
+  if @x == 0 { words } else { next_lanes(words) }
+}
+
+inline fn next_lanes(words: Words) -> Words {
   var next = [u64(0); 8]
   for k in 0..8 { next[k] = words[(k + 1) % 8] }
-  if @x == 0 { words } else { next }
+  next
 }
 
 // Moves sets of the old tiles' pixels to the new tiles.
@@ -71,13 +76,6 @@ inline fn Origin.moved(self, upper: Words, lower: Words) -> Words {
 inline fn Origin.highest(self, upper: Words, lower: Words) -> Words {
   both = higher_bytes(upper, lower)
   higher_bytes(both, @right(both))
-}
-
-inline fn higher_bytes(first: Words, second: Words) -> Words {
-  var higher = plane_of(first)
-  other = plane_of(second)
-  for i in 0..64 { higher[i] = max(higher[i], other[i]) }
-  words_of(higher)
 }
 
 // At least as many as the new tiles in a run that will need overflow slots. It's found from what's
@@ -117,15 +115,13 @@ pub simd fn tiles_at_risk(grid: Grid, first: Origin, count: Size, error_limit: u
 
 // The new tiles that a pair of strips makes. This is large, so one is reused for a whole write.
 pub type Batch {
-  // The old tiles' pixels, moved up but not yet across.
-  pixels: [Pixels; strip_tiles + 1] = [[[0; 64]; 3]; strip_tiles + 1],
-  // Rows of 64 pixels, as they're decoded.
-  rows: [Pixels; side] = [[[0; 64]; 3]; side],
-  x: Line = 0,
+  pub readonly rows: Rows = [[[0; 64]; 3]; side],
+  // The same pixels, tile by tile.
+  pixels: [Pixels; strip_tiles] = [[[0; 64]; 3]; strip_tiles],
   crisp: Words = [0; 8],
   exact: Words = [0; 8],
-  wear: Words = [0; 8],
-  zones: Words = [0; 8],
+  pub readonly worn: Worn = Worn {},
+  is_all_solid: Bool = false,
   // A solid color, `mixed` or `irregular`.
   contents: Words = [0; 8],
 }
@@ -135,24 +131,51 @@ pub fn Batch.new() -> Batch { Batch {} }
 const mixed: u64 = 1 << 32
 const irregular: u64 = 1 << 33
 
-pub type Lane = Int where 0 <= it < strip_tiles
-
 // Reads the old tiles for the first `count` new ones.
 pub simd fn Batch.load(edit self, grid: Grid, origin: Origin, count: Size) {
   hint.no_inline()
   (upper, lower) = (origin.upper(grid), origin.lower(grid))
   @sort_out(origin, upper, lower)
-  var needed: u64 = 0
-  for contents in @contents[..count] { needed |= contents }
-  if needed & mixed == 0 { return }
+  @is_all_solid = first_lanes(count) & lanes_where(k => @contents[k] >= mixed) == 0
+  if @is_all_solid { return }
 
   @load_records(origin, upper, lower)
   for half in 0..2 {
-    strip = if half == 0 { upper } else { lower }
-    kinds = strip.kinds()
+    tiles = if half == 0 { upper } else { lower }
+    kinds = tiles.kinds()
     (start, end) = if half == 0 { (origin.y, side) } else { (0, origin.y) }
-    for y in start..end { @rows[(y - origin.y) & 7] = strip.row(y, kinds) }
+    for y in start..end {
+      @rows[(y - origin.y) & 7] = origin.moved_across(tiles.row(y, kinds))
+    }
   }
+}
+
+inline fn Origin.moved_across(self, row: Pixels) -> Pixels {
+  kept = all_pixels <<% (8 * @x)
+  var moved = row
+  for channel in 0..3 {
+    var words = words_of(row[channel])
+    right = next_lanes(words)
+    for k in 0..8 {
+      words[k] = ((words[k] & kept) | (right[k] & ~kept)).rotate_right(8 * @x)
+    }
+
+    moved[channel] = plane_of(words)
+  }
+
+  moved
+}
+
+// The new tiles that have only approximate pixels, if they can be stored out of turn. That isn't so
+// if any tile is irregular, since its old tiles will be read again.
+pub inline fn Batch.rounded_lanes(self, count: Size) -> Lanes {
+  lanes = first_lanes(count)
+  if @is_all_solid or lanes & lanes_where(k => @contents[k] == irregular) != 0 { return 0 }
+  lanes & lanes_where(k => @exact[k] == 0)
+}
+
+pub inline fn Batch.split_into_tiles(edit self) {
+  if @is_all_solid { return }
 
   for channel in 0..3 {
     var words = [[u64(0); 8]; 8]
@@ -160,8 +183,6 @@ pub simd fn Batch.load(edit self, grid: Grid, origin: Origin, count: Size) {
     words = transposed(words)
     for k in 0..8 { @pixels[k][channel] = plane_of(words[k]) }
   }
-
-  @x = origin.x
 }
 
 inline fn Batch.sort_out(edit self, origin: Origin, upper: Strip, lower: Strip) {
@@ -212,9 +233,9 @@ inline fn Batch.load_records(edit self, origin: Origin, upper: Strip, lower: Str
     where_any(wear_below, below, ~rows & ~columns),
   )
 
-  @wear = higher_bytes(left, origin.right(right))
+  @worn.wear = higher_bytes(left, origin.right(right))
   loose = origin.moved(where_any(above, upper.slack(), 255), where_any(below, lower.slack(), 255))
-  for k in 0..8 { @zones[k] = zones_of(loose[k]) }
+  for k in 0..8 { @worn.zones[k] = zones_of(loose[k]) }
 }
 
 // Keeps the values in the lanes where `keys` has any of the bits.
@@ -248,20 +269,15 @@ pub inline fn Batch.is_irregular(self, lane: Lane) -> Bool { @contents[lane] == 
 
 pub inline fn Batch.solid_color(self, lane: Lane) -> u32? { u32.of(@contents[lane]) }
 
-// For a new tile that's neither irregular nor solid.
+// For a new tile that's neither irregular nor solid, once the batch has been split.
 pub inline fn Batch.unpack(self, lane: Lane, edit block: Block) {
-  kept = all_pixels <<% (8 * @x)
-  for channel in 0..3 {
-    var words = words_of(@pixels[lane][channel])
-    right = words_of(@pixels[lane + 1][channel])
-    for y in 0..8 {
-      words[y] = ((words[y] & kept) | (right[y] & ~kept)).rotate_right(8 * @x)
-    }
-
-    block.pixels[channel] = plane_of(words)
-  }
-
+  block.pixels = @pixels[lane]
   (block.crisp, block.exact) = (@crisp[lane], @exact[lane])
-  [blue, green, red, error, slack, ..] = @wear[lane].le_bytes()
-  block.wear = Wear { error, grains: [blue, green, red], slack, slack_zones: u16(@zones[lane]) }
+  [blue, green, red, error, slack, ..] = @worn.wear[lane].le_bytes()
+  block.wear = Wear {
+    error,
+    grains: [blue, green, red],
+    slack,
+    slack_zones: u16(@worn.zones[lane]),
+  }
 }

@@ -4,9 +4,33 @@
 import ./band { Band, base_at, exact_word, extra_word, form_at, marks_word }
 import ./form { Form, kind_bits }
 import ./gradient { table_inks }
-import ./pixels { Line, Pixels, Plane, Words, all_pixels, plane_of, words_of }
+import ./pixels { Line, Pixels, Plane, Words, all_pixels, plane_of, side, words_of }
 
 pub const strip_tiles = 8
+
+// A strip's pixels, as 8 rows of 64.
+pub type Rows = [Pixels; side]
+
+// One of a strip's tiles, and a set of them.
+pub type Lane = Int where 0 <= it < strip_tiles
+pub type Lanes = u8
+
+pub inline fn has_lane(lanes: Lanes, lane: Lane) -> Bool { (lanes >> lane) & 1 == 1 }
+
+pub inline fn first_lanes(count: Size) -> Lanes {
+  require count <= strip_tiles
+
+  u8((1 << count) - 1)
+}
+
+pub inline fn lanes_where(is_in: fn(Lane) -> Bool) -> Lanes {
+  var lanes: u64 = 0
+  for k in 0..8 {
+    lanes |= if is_in(k) { u64(1) << k } else { 0 }
+  }
+
+  u8.wrap(lanes)
+}
 
 // The strip's first tile is in this column of the band. Tiles that are off the band decode to junk.
 pub data Strip { band: Band, column: Int } where -1 <= column < band.columns

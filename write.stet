@@ -6,9 +6,12 @@
 import ./block { Block }
 import ./form
 import ./grid { Grid }
+import ./picture { Picture }
 import ./pixels { all_pixels, side }
 import ./rect { Area }
 import ./shift { Batch, Origin }
+import ./smooth { Worn }
+import ./strip { Rows, has_lane, strip_tiles }
 import ./source { Lettering, Source }
 import ./stroke { Stroke }
 import ./tile { Tile }
@@ -110,7 +113,11 @@ fn Write.commit(self, edit grid: Grid) {
       })
     }
     :glyph(lettering, x, y) => @draw_glyph(edit grid, lettering, x, y)
-    :picture(_, _, _) => @redraw_all(edit grid)
+    :picture(image, x, y) => {
+      @each_run(edit grid, (edit target, left, right, row) => {
+        @cover_with_picture(edit target, left, right, row, image, x, y)
+      })
+    }
   }
 }
 
@@ -158,6 +165,36 @@ inline fn Write.each_run(self, edit grid: Grid, cover: fn(edit Grid, Size, Size,
   })
 }
 
+simd fn Write.cover_with_picture(
+  self,
+  edit grid: Grid,
+  left: Size,
+  right: Size,
+  row: Size,
+  image: Picture,
+  x: Int,
+  y: Int,
+) {
+  var rows: Rows = [[[0; 64]; 3]; side]
+  for first in left..right by strip_tiles {
+    var lanes = strip.first_lanes(min(strip_tiles, right - first))
+    if image.load_strip(side * first - x, side * row - y, edit rows) {
+      unpatched = lanes & ~smooth.with_repeats(rows)
+      if unpatched != 0 {
+        lanes &= ~grid.put_smooth(first, row, rows, unpatched, Worn {}, @error_limit)
+      }
+    }
+
+    while lanes != 0 {
+      decreases lanes
+
+      column = first + lanes.trailing_zeros()
+      @redraw_tiles(edit grid, column, column + 1, row, row + 1)
+      lanes &= lanes - 1
+    }
+  }
+}
+
 fn Write.copy_tiles(self, edit grid: Grid, left: Size, right: Size, row: Size, x: Int, y: Int) {
   if grid.try_copy_tiles(left, right, row, x / side, y / side) { return }
 
@@ -186,7 +223,17 @@ simd fn Write.shift_tiles(
     first = left + step * number
     count = min(step, right - first)
     batch.load(grid, Origin(first, row, x, y), count)
+    var done = batch.rounded_lanes(count)
+    if done != 0 {
+      done = grid.put_smooth(first, row, batch.rows, done, batch.worn, @error_limit)
+    }
+
+    if done == strip.first_lanes(count) { return }
+
+    batch.split_into_tiles()
     in_order(0, count, x > 0, lane => {
+      if has_lane(done, lane) { return }
+
       if batch.solid_color(lane) is some(color) {
         grid.replace(first + lane, row, Tile.solid(color))
       } else if batch.is_irregular(lane) {

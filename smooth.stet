@@ -1,0 +1,171 @@
+// Stores a strip of a photograph as gradients with no inks, 8 tiles at once.
+//
+// This gives each tile what `Tile.compress` would. It takes only the tiles for which that's quick
+// to tell, and leaves the others to the caller.
+
+import ./band { base_at, extra_word, form_at, marks_word, span, word_at }
+import ./form
+import ./palette { hash_bits, max_colors }
+import ./pixels { Plane, Words, higher_bytes, lower_bytes, plane_of, shifted, side, words_of }
+import ./strip { Lanes, Rows, has_lane, lanes_where }
+
+// Which of the tiles plainly have too many colors for a palette.
+pub inline fn many_colored(rows: Rows, lanes: Lanes) -> Lanes {
+  var seen = [u32(0); 16], found: Lanes = 0
+
+  // Half of a tile is usually enough to tell.
+  for half in 0..2 {
+    for y in 0..4 {
+      bits = hash_bits(rows[2 * y + half])
+      for k in 0..16 { seen[k] |= bits[k] }
+    }
+
+    var both = [u8(0); 64]
+    for k in 0..16 { both.store_le32(4 * k, seen[k] | seen[k ^ 1]) }
+    sets = words_of(both)
+    found = lanes & lanes_where(k => sets[k].count_ones() > 2 * max_colors)
+    if found == lanes { break }
+  }
+
+  found
+}
+
+// Which of the tiles have a pixel of the same color as the next, and so may have a flat patch.
+pub inline fn with_repeats(rows: Rows) -> Lanes {
+  var least = [u8(255); 64]
+  for y in 0..side {
+    var changes = [u64(0); 8]
+    for channel in 0..3 {
+      (row, below) = (words_of(rows[y][channel]), words_of(rows[(y + 1) % side][channel]))
+      for k in 0..8 { changes[k] |= row[k] ^ ((row[k] >> 8) | (below[k] <<% 56)) }
+    }
+
+    least = plane_of(lower_bytes(words_of(least), changes))
+  }
+
+  var zeros = [u8(0); 64]
+  for i in 0..64 { zeros[i] = u8(least[i] == 0) }
+  words = words_of(zeros)
+  lanes_where(k => words[k] != 0)
+}
+
+// The tiles' wear before they're rounded, as `Strip.wear` gives it, and the zones of their slack.
+pub data Worn { wear: Words = [0; 8], zones: Words = [0; 8] }
+
+// Stores some of the tiles in a band, from `column` on. Each has to have too many colors for a
+// palette, and no crisp pixels or flat patches. Returns those that were within the limit.
+pub inline fn store(
+  edit bytes: [u8],
+  columns: Size,
+  column: Size,
+  rows: Rows,
+  lanes: Lanes,
+  worn: Worn,
+  error_limit: u8,
+) -> Lanes {
+  require bytes.size == span(columns), column < columns
+
+  var grains = [[u64(0); 8]; 3], starts = [[u64(0); 8]; 3]
+  var bases = [u64(0); 8], forms = [u64(form.smooth); 8], coarsest = [u64(0); 8]
+  for channel in 0..3 {
+    (low, high) = ends(rows, channel)
+    for k in 0..8 {
+      grain = max((worn.wear[k] >> (8 * channel)) & 7, grain_spanning(low[k], high[k]))
+      grains[channel][k] = grain
+      starts[channel][k] = (low[k] >> grain) << grain
+      bases[k] |= (starts[channel][k] | ((u64(1) << grain) >> 1)) << (8 * channel)
+      forms[k] |= form.with_grain(grain, channel)
+      coarsest[k] = max(coarsest[k], grain)
+    }
+  }
+
+  var slack = [u64(0); 8], extras = [u64(0); 8]
+  for k in 0..8 {
+    slack[k] = (worn.wear[k] >> 32) & 255
+    bases[k] |= slack[k] << 24
+    extras[k] = worn.zones[k] <<% 48
+  }
+
+  stored =
+    lanes & lanes_where(k => slack[k] + ((u64(1) << (coarsest[k] & 7)) >> 1) <= u64(error_limit))
+  for channel in 0..3 {
+    for y in 0..4 {
+      var pairs = levels(rows[y][channel], starts[channel], grains[channel])
+      lower = levels(rows[y + 4][channel], starts[channel], grains[channel])
+      for k in 0..8 { pairs[k] |= lower[k] <<% 4 }
+      store_words(edit bytes, word_at(columns, 4 * channel + y, column), pairs, stored)
+    }
+  }
+
+  store_words(edit bytes, word_at(columns, marks_word, column), [0; 8], stored)
+  store_words(edit bytes, word_at(columns, extra_word, column), extras, stored)
+  edit old_bases = bytes[base_at(columns, column)..base_at(columns, column) + 32]
+  for k in 0..8 {
+    old_bases.store_le32(
+      4 * k,
+      if has_lane(stored, k) { u32.wrap(bases[k]) } else { old_bases.load_le32(4 * k) },
+    )
+  }
+
+  edit old_forms = bytes[form_at(columns, column)..form_at(columns, column) + 16]
+  for k in 0..8 {
+    old_forms.store_le16(
+      2 * k,
+      if has_lane(stored, k) { u16.wrap(forms[k]) } else { old_forms.load_le16(2 * k) },
+    )
+  }
+
+  stored
+}
+
+// Each tile's lowest and highest value.
+inline fn ends(rows: Rows, channel: Int) -> (Words, Words) {
+  require 0 <= channel < 3
+
+  var low = words_of(rows[0][channel]), high = words_of(rows[0][channel])
+  for y in 1..side {
+    low = lower_bytes(low, words_of(rows[y][channel]))
+    high = higher_bytes(high, words_of(rows[y][channel]))
+  }
+
+  for step in 0..3 {
+    low = lower_bytes(low, shifted(low, 32 >> step))
+    high = higher_bytes(high, shifted(high, 32 >> step))
+  }
+
+  for k in 0..8 { (low[k], high[k]) = (low[k] & 255, high[k] & 255) }
+  (low, high)
+}
+
+// It's the number of grains at which 16 cells don't reach from one value to the other.
+inline fn grain_spanning(low: u64, high: u64) -> u64 {
+  require low <= 255
+
+  var grain: u64 = 0
+  for finer in 0..4 { grain += u64((high >> finer) > (low >> finer) + 15) }
+  grain
+}
+
+inline fn levels(row: Plane, starts: Words, grains: Words) -> Words {
+  start_bytes = plane_of(starts)
+  var steps = [u8(0); 64]
+  for i in 0..64 { steps[i] = row[i] -% start_bytes[i / 8 * 8] }
+  var words = words_of(steps)
+  for k in 0..8 {
+    words[k] = (words[k] >> (grains[k] & 7)) & 0x0f0f_0f0f_0f0f_0f0f
+  }
+
+  words
+}
+
+inline fn store_words(edit bytes: [u8], at: Size, words: Words, lanes: Lanes) {
+  require at + 64 <= bytes.size
+
+  var merged = [u64(0); 8]
+  for k in 0..8 { merged[k] = bytes.load_le64(at + 8 * k) }
+  for k in 0..8 {
+    merged[k] = if has_lane(lanes, k) { words[k] } else { merged[k] }
+  }
+
+  for k in 0..8 { bytes.store_le64(at + 8 * k, merged[k]) }
+}
