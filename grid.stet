@@ -1,4 +1,4 @@
-// A surface's tiles and its pool, and reading pixels from them.
+// A surface's tiles and its pool, and the ways that tiles are replaced.
 
 import hint
 import ./band {
@@ -6,11 +6,11 @@ import ./band {
 }
 import ./block { Block, Wear }
 import ./form
-import ./pixels { Line, Mask, colors_of, side }
+import ./pixels { Mask, side }
 import ./pool { Pool }
 import ./rect { Area }
 import ./smooth { Worn }
-import ./strip { Lanes, Rows, Strip, lanes_where, strip_tiles }
+import ./strip { Lanes, Rows, Strip, lanes_where }
 import ./stroke { Stroke }
 import ./tile { Tile }
 
@@ -220,56 +220,6 @@ pub simd fn Grid.try_copy_tiles(
   }
 
   true
-}
-
-const strip_width = side * strip_tiles
-
-// Fills `out` with the pixels that start at (x, y).
-pub simd fn Grid.read_row(self, x: Size, y: Size, edit out: [u32]) {
-  require y < @height, x + out.size <= @width
-
-  tiles = @band(y / side)
-  line: Line = y % side
-  var at: Size = 0
-  if x % side != 0 {
-    at = min(strip_width - x % side, out.size)
-    @read_part(tiles, x, line, edit out[..at])
-  }
-
-  while at + strip_width <= out.size {
-    strip = Strip { band: tiles, column: (x + at) / side }
-    @read_strip(strip, line, strip_tiles, edit out[at..at + strip_width])
-    at += strip_width
-  }
-
-  if at < out.size { @read_part(tiles, x + at, line, edit out[at..]) }
-}
-
-// Reads some pixels that one strip holds.
-simd fn Grid.read_part(self, tiles: Band, x: Size, y: Line, edit out: [u32]) {
-  var row = [u32(0); strip_width]
-  end = x % side + out.size
-  @read_strip(Strip { band: tiles, column: x / side }, y, end.ceil_div(side), edit row)
-  out.copy_from(row[x % side..end])
-}
-
-// Only the first `count` tiles are sure to be right.
-inline fn Grid.read_strip(self, strip: Strip, y: Line, count: Size, edit out: [u32]) {
-  require out.size == strip_width
-
-  kinds = strip.kinds()
-  colors = colors_of(strip.row(y, kinds))
-  for i in 0..strip_width { out[i] = colors[i] }
-  if kinds & form.apart_flag != 0 { @read_apart(strip, y, edit out[..side * count]) }
-}
-
-simd fn Grid.read_apart(self, strip: Strip, y: Line, edit out: [u32]) {
-  for k in 0..out.size / side {
-    if strip.band.form(strip.column + k) & form.apart_flag == 0 { continue }
-
-    tile = strip.band.tile(strip.column + k)
-    tile.read_row_apart(y, @pool, edit out[side * k..side * k + side])
-  }
 }
 
 // Whether each tile with no pixel between these edges is stored just as it was before.

@@ -6,6 +6,7 @@
 pub module
 
 import ./band { tile_bytes }
+import ./display
 import ./glyph
 import ./grid { Grid, tile_count }
 import ./picture
@@ -140,7 +141,7 @@ pub fn Surface.read_row(self, y: Size, edit out: [u32], x: Size = 0) {
   require y < @height(), x + out.size <= @width()
   claim never allocates
 
-  @grid.read_row(x, y, edit out)
+  display.read_row(@grid, x, y, edit out)
 }
 
 // Returns none for a point that's off the surface. To read many pixels, `read_row` is much faster.

@@ -4,7 +4,9 @@
 import ./band { Band, base_at, exact_word, extra_word, form_at, marks_word }
 import ./form { Form, kind_bits }
 import ./gradient { table_inks }
-import ./pixels { Line, Pixels, Plane, Words, all_pixels, plane_of, side, words_of }
+import ./pixels {
+  Colors, Line, Pixels, Plane, Words, all_pixels, plane_of, shifted, side, words_of,
+}
 
 pub const strip_tiles = 8
 
@@ -35,12 +37,18 @@ pub inline fn lanes_where(is_in: fn(Lane) -> Bool) -> Lanes {
 // The strip's first tile is in this column of the band. Tiles that are off the band decode to junk.
 pub data Strip { band: Band, column: Int } where -1 <= column < band.columns
 
-// All the flags that any of the tiles has.
-pub inline fn Strip.kinds(self) -> Form {
+// The flags that any of some tiles has. They're kept as four forms, which is how they're loaded.
+pub data Kinds { forms: u64 = 0 }
+
+pub inline fn Kinds.has(self, flags: Form) -> Bool {
+  @forms & (u64(flags) * 0x0001_0001_0001_0001) != 0
+}
+
+pub inline fn Kinds.union(self, other: Kinds) -> Kinds { Kinds { forms: @forms | other.forms } }
+
+pub inline fn Strip.kinds(self) -> Kinds {
   at = form_at(@band.columns, @column)
-  four = @band.bytes.load_le64(at) | @band.bytes.load_le64(at + 8)
-  two = four | (four >> 32)
-  u16.wrap(two | (two >> 16)) & kind_bits
+  Kinds { forms: @band.bytes.load_le64(at) | @band.bytes.load_le64(at + 8) }
 }
 
 pub inline fn Strip.forms(self) -> Words {
@@ -122,102 +130,141 @@ pub inline fn Strip.approximate(self, wear: Words) -> Words {
 }
 
 // The pixels of a tile that has to be decoded apart are junk.
-pub inline fn Strip.row(self, y: Line, kinds: Form) -> Pixels {
+pub inline fn Strip.row(self, y: Line, kinds: Kinds) -> Pixels {
+  var pixels = @gradient_row(y, kinds)
+  if kinds.has(form.palette_flag) { @paint_palettes(edit pixels, y) }
+  pixels
+}
+
+// The same, as colors.
+pub inline fn Strip.colors(self, y: Line, kinds: Kinds) -> Colors {
+  var pixels = @gradient_row(y, kinds)
+
+  // Each branch deals its own pixels, or the compiler would merge that with the interleaving, and
+  // take half as many instructions again.
+  if kinds.has(form.palette_flag) {
+    @paint_palettes(edit pixels, y)
+    pixels = dealt(pixels)
+  } else {
+    pixels = dealt(pixels)
+  }
+
+  interleaved(pixels)
+}
+
+// Any row of a strip whose tiles are all solid.
+pub inline fn Strip.solid_colors(self) -> Colors {
+  at = base_at(@band.columns, @column)
+  var bases = [u32(0); 8], colors = [u32(0); 64]
+  for k in 0..8 { bases[k] = @band.bytes.load_le32(at + 4 * k) }
+  for i in 0..64 { colors[i] = bases[i / 8] }
+  colors
+}
+
+// Vectors interleave bytes only within each 16 of them. So this first deals out the pixels in
+// fours, like cards, to the places where `interleaved` needs them.
+inline fn dealt(pixels: Pixels) -> Pixels {
+  var planes = [[u8(0); 64]; 3]
+  for channel in 0..3 {
+    for k in 0..16 {
+      planes[channel].store_le32(4 * k, pixels[channel].load_le32(16 * (k % 4) + 4 * (k / 4)))
+    }
+  }
+
+  planes
+}
+
+inline fn interleaved(planes: Pixels) -> Colors {
+  var colors = [u32(0); 64]
+  for i in 0..64 {
+    at = i % 16 / 4 * 16 + i / 16 * 4 + i % 4
+    colors[i] = u32(planes[0][at]) | (u32(planes[1][at]) << 8) | (u32(planes[2][at]) << 16)
+  }
+
+  colors
+}
+
+// This is right for solid tiles and gradients.
+inline fn Strip.gradient_row(self, y: Line, kinds: Kinds) -> Pixels {
   (forms, bases) = (@forms(), plane_of(@bases()))
   var pixels = [[u8(0); 64]; 3]
   for channel in 0..3 {
     for i in 0..64 { pixels[channel][i] = bases[i / 8 * 8 + channel] }
   }
 
-  if kinds & (form.ramps_flag | form.inks_flag) != 0 {
-    var levels = [[u64(0); 8]; 3]
-    for channel in 0..3 {
-      levels[channel] = @nibbles(channel, y, where_flagged(forms, form.ramps_flag | form.inks_flag))
-      var words = [u64(0); 8]
-      for k in 0..8 {
-        words[k] = levels[channel][k] <<% form.grain(forms[k], channel)
-      }
+  gradient_flags = form.ramps_flag | form.inks_flag
+  if not kinds.has(gradient_flags) { return pixels }
 
-      steps = plane_of(words)
-      for i in 0..64 { pixels[channel][i] = pixels[channel][i] +% steps[i] }
+  var levels = [[u64(0); 8]; 3]
+  for channel in 0..3 {
+    var words = @nibbles(channel, y)
+    for k in 0..8 {
+      levels[channel][k] = if forms[k] & gradient_flags != 0 { words[k] } else { 0 }
     }
 
-    if kinds & form.inks_flag != 0 { @paint_inks(edit pixels, y, forms, levels) }
+    for k in 0..8 {
+      words[k] = levels[channel][k] <<% form.grain(forms[k], channel)
+    }
+
+    steps = plane_of(words)
+    for i in 0..64 { pixels[channel][i] = pixels[channel][i] +% steps[i] }
   }
 
-  if kinds & form.palette_flag != 0 { @paint_palettes(edit pixels, y, forms) }
+  if kinds.has(form.inks_flag) { @paint_inks(edit pixels, y, levels) }
   pixels
 }
 
-// All ones for the tiles that have any of the flags, and zeros for the rest.
-inline fn where_flagged(forms: Words, flags: Form) -> Words {
-  var words = [u64(0); 8]
-  for k in 0..8 {
-    words[k] = if forms[k] & flags != 0 { ~u64(0) } else { 0 }
-  }
-
-  words
-}
-
-// A row of one channel's nibbles, for the chosen tiles.
-inline fn Strip.nibbles(self, channel: Int, y: Line, chosen: Words) -> Words {
+// A row of one channel's nibbles.
+inline fn Strip.nibbles(self, channel: Int, y: Line) -> Words {
   require 0 <= channel < 3
 
   var words = words_of(@words(4 * channel + y % 4))
-  for k in 0..8 {
-    words[k] = (words[k] >> (y & 4)) & chosen[k] & 0x0f0f_0f0f_0f0f_0f0f
-  }
-
+  for k in 0..8 { words[k] = (words[k] >> (y & 4)) & 0x0f0f_0f0f_0f0f_0f0f }
   words
 }
 
-inline fn Strip.paint_inks(self, edit pixels: Pixels, y: Line, forms: Words, levels: [Words; 3]) {
+inline fn Strip.paint_inks(self, edit pixels: Pixels, y: Line, levels: [Words; 3]) {
   var marks = words_of(@words(marks_word)), blue = [u64(0); 8]
+  forms = @forms()
   for k in 0..8 {
     marks[k] = if forms[k] & form.inks_flag != 0 { marks[k] >> (8 * y) } else { 0 }
     blue[k] = levels[0][k] | (levels[1][k] <<% 4)
   }
 
-  (rows, blues, numbers) = (plane_of(marks), plane_of(blue), plane_of(levels[2]))
-  tables = @words(extra_word)
-  (greens, reds) = (look_up(tables, numbers, 0), look_up(tables, numbers, table_inks))
+  (rows, blues) = (plane_of(marks), plane_of(blue))
+  places = places_in_word(plane_of(levels[2]))
+  greens = @words(extra_word)
+  reds = plane_of(shifted(words_of(greens), 8 * table_inks))
   for i in 0..64 {
     is_ink = rows[i / 8 * 8] & (u8(1) << (i % 8)) != 0
     pixels[0][i] = if is_ink { blues[i] } else { pixels[0][i] }
-    pixels[1][i] = if is_ink { greens[i] } else { pixels[1][i] }
-    pixels[2][i] = if is_ink { reds[i] } else { pixels[2][i] }
+    pixels[1][i] = if is_ink { greens[(i & 48) + Int(places[i] & 15)] } else { pixels[1][i] }
+    pixels[2][i] = if is_ink { reds[(i & 48) + Int(places[i] & 15)] } else { pixels[2][i] }
   }
 }
 
-inline fn Strip.paint_palettes(self, edit pixels: Pixels, y: Line, forms: Words) {
-  indexes = plane_of(@nibbles(2, y, [~u64(0); 8]))
-  var places = [u8(0); 64]
-  for i in 0..64 { places[i] = indexes[i] & 7 }
-
+inline fn Strip.paint_palettes(self, edit pixels: Pixels, y: Line) {
+  (indexes, forms) = (plane_of(@nibbles(2, y)), plane_of(@forms()))
+  places = places_in_word(indexes)
   for channel in 0..3 {
-    var values = look_up(@words(2 * channel), places, 0)
-    upper = look_up(@words(2 * channel + 1), places, 0)
+    (lower, upper) = (@words(2 * channel), @words(2 * channel + 1))
     for i in 0..64 {
-      values[i] = if indexes[i] & 8 != 0 { upper[i] } else { values[i] }
+      is_palette = forms[i / 8 * 8] & u8(form.palette_flag) != 0
+      at = (i & 48) + Int(places[i] & 15)
+      pixels[channel][i] = if is_palette { lower[at] } else { pixels[channel][i] }
+      pixels[channel][i] = if is_palette & (indexes[i] & 8 != 0) {
+        upper[at]
+      } else {
+        pixels[channel][i]
+      }
     }
-
-    var words = words_of(pixels[channel])
-    found = words_of(values)
-    for k in 0..8 {
-      words[k] = if forms[k] & form.palette_flag != 0 { found[k] } else { words[k] }
-    }
-
-    pixels[channel] = plane_of(words)
   }
 }
 
-// Each pixel takes a byte from its own tile's word. A place past the word's end gives junk. The
-// index is written so that it plainly stays within 16 bytes, which makes this one instruction.
-inline fn look_up(tables: Plane, places: Plane, first: u8) -> Plane {
-  var found = [u8(0); 64]
-  for i in 0..64 {
-    found[i] = tables[(i & 48) + Int((places[i] +% (u8(i & 8) +% first)) & 15)]
-  }
-
-  found
+// For each pixel, where in 16 bytes to find the byte of its own tile's word that has its number. A
+// lookup that plainly stays within each 16 bytes is one instruction.
+inline fn places_in_word(numbers: Plane) -> Plane {
+  var places = [u8(0); 64]
+  for i in 0..64 { places[i] = (numbers[i] & 7) +% u8.wrap(i & 8) }
+  places
 }
