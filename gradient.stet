@@ -123,6 +123,8 @@ pub inline fn Ramps.levels(self, pixels: Pixels, channel: Int) -> Plane {
   plane_of(words)
 }
 
+pub inline fn Ramps.is_rounded(self) -> Bool { @grains[0] | @grains[1] | @grains[2] != 0 }
+
 pub inline fn Ramps.first_color(self) -> u32 {
   u32(@first[0]) | (u32(@first[1]) << 8) | (u32(@first[2]) << 16)
 }

@@ -111,23 +111,24 @@ pub inline fn hash_bits(pixels: Pixels) -> [u32; 16] {
 
 inline fn hash_bit(hash: u32) -> u32 { u32(1).rotate_left(Int(hash & 31)) }
 
-// The positions of the first 16 pixels in a set. Past its end they're 64.
+// The positions of the first 16 pixels in a set. Past its end they're 0 or 64.
 inline fn places_of(set: Mask) -> [u8; max_colors] {
-  // The halves are built in different ways, or the compiler would pair them up in a slow vector.
-  var left = set, low: u64 = 0, high: u64 = 0
-  for k in 0..8 {
-    low |= u64(left.trailing_zeros()) << (8 * k)
-    left &= left -% 1
-  }
-
-  for _ in 0..8 {
-    high = (high | u64(left.trailing_zeros())).rotate_right(8)
-    left &= left -% 1
-  }
-
-  var places = [u8(0); max_colors]
+  var left = set, places = [u8(0); max_colors]
+  low = next_places(edit left)
+  high = if left != 0 { next_places(edit left) } else { 0 }
   places.store_le64(0, low)
   places.store_le64(8, high)
+  places
+}
+
+// Takes 8 pixels out of a set, and returns a byte for the position of each.
+inline fn next_places(edit set: Mask) -> u64 {
+  var places: u64 = 0
+  for k in 0..8 {
+    places |= u64(set.trailing_zeros()) << (8 * k)
+    set &= set -% 1
+  }
+
   places
 }
 

@@ -3,13 +3,14 @@
 // Each new tile is made of pieces of up to four old ones. The pieces come from two strips, one
 // above the other, and from a lane and the next one in each.
 
-import hint
 import ./block { Block, Wear, zones_of }
 import ./form
 import ./gradient { max_rounding_error }
 import ./grid { Grid }
 import ./inks { max_inks }
-import ./pixels { Line, Mask, Pixels, Words, all_pixels, higher_bytes, plane_of, side, words_of }
+import ./pixels {
+  Line, Mask, Pixels, Plane, Words, all_pixels, higher_bytes, plane_of, side, words_of,
+}
 import ./smooth { Worn }
 import ./strip { Lane, Lanes, Rows, Strip, first_lanes, lanes_where, strip_tiles }
 
@@ -132,8 +133,7 @@ const mixed: u64 = 1 << 32
 const irregular: u64 = 1 << 33
 
 // Reads the old tiles for the first `count` new ones.
-pub simd fn Batch.load(edit self, grid: Grid, origin: Origin, count: Size) {
-  hint.no_inline()
+pub inline fn Batch.load(edit self, grid: Grid, origin: Origin, count: Size) {
   (upper, lower) = (origin.upper(grid), origin.lower(grid))
   @sort_out(origin, upper, lower)
   @is_all_solid = first_lanes(count) & lanes_where(k => @contents[k] >= mixed) == 0
@@ -145,25 +145,22 @@ pub simd fn Batch.load(edit self, grid: Grid, origin: Origin, count: Size) {
     kinds = tiles.kinds()
     (start, end) = if half == 0 { (origin.y, side) } else { (0, origin.y) }
     for y in start..end {
-      @rows[(y - origin.y) & 7] = origin.moved_across(tiles.row(y, kinds))
+      row = tiles.row(y, kinds)
+      edit moved = @rows[(y - origin.y) & 7]
+      for channel in 0..3 { moved[channel] = origin.moved_across(row[channel]) }
     }
   }
 }
 
-inline fn Origin.moved_across(self, row: Pixels) -> Pixels {
+inline fn Origin.moved_across(self, row: Plane) -> Plane {
   kept = all_pixels <<% (8 * @x)
-  var moved = row
-  for channel in 0..3 {
-    var words = words_of(row[channel])
-    right = next_lanes(words)
-    for k in 0..8 {
-      words[k] = ((words[k] & kept) | (right[k] & ~kept)).rotate_right(8 * @x)
-    }
-
-    moved[channel] = plane_of(words)
+  var words = words_of(row)
+  right = next_lanes(words)
+  for k in 0..8 {
+    words[k] = ((words[k] & kept) | (right[k] & ~kept)).rotate_right(8 * @x)
   }
 
-  moved
+  plane_of(words)
 }
 
 // The new tiles that have only approximate pixels, if they can be stored out of turn. That isn't so

@@ -51,14 +51,9 @@ pub inline fn Tile.compress(block: Block, error_limit: u8) -> Tile? {
 
   ramps = Ramps.spanning(block.pixels, block.crisp, finest: block.wear.grains)
   if block.wear.error_after_rounding(ramps.grains) > error_limit { return none }
-  if ramps.grains[0] | ramps.grains[1] | ramps.grains[2] != 0 {
-    inks.add_patches(block.pixels, block.exact)
-  }
+  if ramps.is_rounded() { inks.add_patches(block.pixels, block.exact) }
 
-  if inks.count > table_inks {
-    gradient = crowded.pack(block.pixels, inks, crisp_inks, ramps)
-    return Tile.rounded(form.of(form.crowded, ramps.grains), gradient, ramps, block.wear)
-  }
+  if inks.count > table_inks { return Tile.crowded(block) }
 
   kind = if inks.count > crisp_inks {
     form.patched
@@ -70,6 +65,17 @@ pub inline fn Tile.compress(block: Block, error_limit: u8) -> Tile? {
 
   gradient = Gradient.of(block.pixels, inks, ramps)
   Tile.rounded(form.of(kind, ramps.grains, crisp_inks), gradient, ramps, block.wear)
+}
+
+// This works out the inks and the ramps again, since passing them would keep them out of registers.
+simd fn Tile.crowded(block: Block) -> Tile {
+  var inks = Inks.of_crisp(block.pixels, block.crisp) else panic("the caller found room for them")
+  crisp_inks = inks.count
+  inks.pixels = block.crisp
+  ramps = Ramps.spanning(block.pixels, block.crisp, finest: block.wear.grains)
+  if ramps.is_rounded() { inks.add_patches(block.pixels, block.exact) }
+  gradient = crowded.pack(block.pixels, inks, crisp_inks, ramps)
+  Tile.rounded(form.of(form.crowded, ramps.grains), gradient, ramps, block.wear)
 }
 
 // Puts the block in a slot that the caller has taken for it.

@@ -3,6 +3,7 @@
 // There's no memory for undoing a write. So if the pool might run out, the write is rehearsed
 // first, a tile at a time, to count the slots that it needs.
 
+import hint
 import ./block { Block }
 import ./form
 import ./grid { Grid }
@@ -106,12 +107,7 @@ fn Write.commit(self, edit grid: Grid) {
         (edit target, left, right, row) => @copy_tiles(edit target, left, right, row, x, y),
       )
     }
-    :surface(x, y) => {
-      var batch = Batch()
-      @each_run(edit grid, (edit target, left, right, row) => {
-        @shift_tiles(edit target, left, right, row, x, y, edit batch)
-      })
-    }
+    :surface(x, y) => @shift(edit grid, x, y)
     :glyph(lettering, x, y) => @draw_glyph(edit grid, lettering, x, y)
     :picture(image, x, y) => {
       @each_run(edit grid, (edit target, left, right, row) => {
@@ -204,6 +200,15 @@ fn Write.copy_tiles(self, edit grid: Grid, left: Size, right: Size, row: Size, x
     } else {
       @redraw_tiles(edit grid, column, column + 1, row, row + 1)
     }
+  })
+}
+
+fn Write.shift(self, edit grid: Grid, x: Int, y: Int) {
+  // The batch would otherwise be on the stack of every write.
+  hint.no_inline()
+  var batch = Batch()
+  @each_run(edit grid, (edit target, left, right, row) => {
+    @shift_tiles(edit target, left, right, row, x, y, edit batch)
   })
 }
 
