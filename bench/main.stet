@@ -1,6 +1,6 @@
 // Times each kind of call on a 1920 by 1080 screen, and prints the best of several rounds.
 
-import halfscreen { Glyph, Picture, Rect, Surface }
+import halfscreen { Glyph, Options, Picture, Rect, Surface }
 import random
 
 const width = 1920
@@ -70,6 +70,70 @@ fn main() {
     for y in 0..height {
       row.copy_from(photo[y * width..y * width + width])
       checksum = checksum +% row[y]
+    }
+  })
+
+  if checksum == 1 { Console.print("") }
+  time_odd_work(photo, coverage)
+}
+
+// Work that the usual shortcuts miss.
+fn time_odd_work(photo: [u32], coverage: [u8]) {
+  everything = Rect { x: 0, y: 0, width, height }
+  var screen = Surface(width, height, Options { error_limit: 0, overflow_tiles: 40_000 })
+  time(
+    "draw a photograph into the pool",
+    () => screen.draw_picture(0, 0, Picture(photo, width, height)),
+  )
+  time_reading("read from the pool", screen)
+  time("scroll in the pool", () => screen.copy_rect(everything, 1, -1))
+
+  screen = Surface(width, height, Options { overflow_tiles: 0 })
+  time("draw a photograph a row at a time", () => {
+    for y in 0..height {
+      screen.draw_picture(0, y, Picture(photo[y * width..], width, 1))
+    }
+  })
+
+  time("scroll it with no pool", () => screen.copy_rect(everything, 1, -1))
+  bands = List.filled_by(
+    width * height,
+    i => u32(i % width / 8 + 0x01_0100 * (i % width % 8 + i / width / 5)),
+  )
+  time(
+    "draw soft bands of few colors",
+    () => screen.draw_picture(0, 0, Picture(bands, width, height)),
+  )
+
+  // Each row of a tile is half flat, so every tile has 8 inks.
+  patches = List.filled_by(width * height, i => photo[if i % 8 < 4 { i - i % 8 } else { i }])
+  time(
+    "draw flat patches in noise",
+    () => screen.draw_picture(0, 0, Picture(patches, width, height)),
+  )
+  time_reading("read them", screen)
+
+  var checksum: u32 = 0
+  screen.draw_picture(0, 0, Picture(photo, width, height))
+  time("read 100,000 single pixels", () => {
+    for i in 0..100_000 {
+      checksum = checksum +% (screen.pixel(i % width, i % height) else 0)
+    }
+  })
+
+  time("plot 100,000 single pixels", () => {
+    for i in 0..100_000 {
+      screen.fill(Rect { x: i % width, y: i % height, width: 1, height: 1 }, 5)
+    }
+  })
+
+  time("draw on 10,000 surfaces of 5 by 7", () => {
+    for i in 0..10_000 {
+      var tiny = Surface(5, 7), row = [u32(0); 5]
+      tiny.draw_glyph(0, 0, Glyph.smooth(coverage[i % 50..i % 50 + 15], 3, 5), 0xff_ffff)
+      tiny.copy_rect(everything, 1, 1)
+      for y in 0..7 { tiny.read_row(y, edit row) }
+      checksum = checksum +% row[2]
     }
   })
 
