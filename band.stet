@@ -9,8 +9,6 @@ import ./form { Form, kind_bits }
 import ./pixels { Plane }
 import ./tile { Tile }
 
-// The part of the body that has a palette's set of exact pixels.
-pub const exact_word = 6
 pub const marks_word = 12
 pub const extra_word = 13
 pub const tile_words = 14

@@ -6,7 +6,7 @@
 
 import ./gradient { Gradient, Ramps }
 import ./inks { Inks }
-import ./pixels { Line, Pixels, Plane, has, pack_nibbles, side }
+import ./pixels { Line, Pixels, has, pack_nibbles, planes_of, side }
 
 // This leaves room for one ink even if only one pixel uses it.
 const shared_bytes = 66
@@ -66,4 +66,13 @@ pub inline fn read_row(gradient: Gradient, ramps: Ramps, y: Line, edit out: [u32
     out[x] = if is_ink { ink } else { ramp }
     at += Int(not is_ink)
   }
+}
+
+pub simd fn unpack(gradient: Gradient, ramps: Ramps, edit pixels: Pixels) {
+  var colors = [u32(0); 64]
+  for y in 0..side {
+    read_row(gradient, ramps, y, edit colors[side * y..side * y + side])
+  }
+
+  pixels = planes_of(colors)
 }

@@ -4,7 +4,8 @@ import ./band { Band }
 import ./form
 import ./grid { Grid }
 import ./pixels { Line, side }
-import ./strip { Kinds, Strip, first_lanes, lanes_where, strip_tiles }
+import ./strip { Kinds, Strip, strip_tiles }
+import ./tile { overflow_row, slot_word }
 
 const strip_width = side * strip_tiles
 
@@ -35,6 +36,26 @@ pub simd fn read_row(grid: Grid, x: Size, y: Size, edit out: [u32]) {
   if done < out.size { read_part(grid, tiles, x + done, line, edit out[done..]) }
 }
 
+pub simd fn pixel(grid: Grid, x: Size, y: Size) -> u32 {
+  require x < grid.width, y < grid.height
+
+  tiles = grid.band(y / side)
+  strip = Strip { band: tiles, column: x / side }
+  if tiles.form(strip.column) & form.apart_flag != 0 {
+    var row = [u32(0); side]
+    read_apart(grid, tiles, strip.column, y % side, edit row)
+    return row[x % side]
+  }
+
+  planes = strip.row(y % side, Kinds { forms: tiles.form(strip.column) })
+  var color: u32 = 0
+  for channel in 0..3 {
+    color |= u32(u8.wrap(planes[channel].load_le64(0) >> (8 * (x % side)))) << (8 * channel)
+  }
+
+  color
+}
+
 // Reads some pixels that one strip holds.
 simd fn read_part(grid: Grid, tiles: Band, x: Size, y: Line, edit out: [u32]) {
   var row = [u32(0); strip_width]
@@ -59,18 +80,30 @@ inline fn read_strip(strip: Strip, y: Line, edit out: [u32]) -> Kinds {
 simd fn read_apart(grid: Grid, tiles: Band, first: Size, y: Line, edit out: [u32]) {
   count = out.size / side
   for start in 0..count by strip_tiles {
-    strip = Strip { band: tiles, column: first + start }
-    if not strip.kinds().has(form.apart_flag) { continue }
+    if not Strip { band: tiles, column: first + start }.kinds().has(form.apart_flag) { continue }
 
-    forms = strip.forms()
-    var lanes = first_lanes(min(count - start, strip_tiles))
-      & lanes_where(k => forms[k] & form.apart_flag != 0)
-    while lanes != 0 {
-      decreases lanes
+    for k in start..min(start + strip_tiles, count) {
+      if tiles.form(first + k) & form.apart_flag == 0 { continue }
 
-      k = start + lanes.trailing_zeros()
-      tiles.tile(first + k).read_row_apart(y, grid.pool, edit out[side * k..side * k + side])
-      lanes &= lanes - 1
+      edit colors = out[side * k..side * k + side]
+      if tiles.is_overflow(first + k) {
+        read_overflow(grid, tiles, first + k, y, edit colors)
+      } else {
+        tiles.tile(first + k).read_crowded_row(y, edit colors)
+      }
     }
   }
+}
+
+inline fn read_overflow(grid: Grid, tiles: Band, column: Size, y: Line, edit out: [u32]) {
+  require out.size == side
+
+  spilled = grid.pool.words(Int(tiles.word(slot_word, column)))
+  var colors = [u32(0); side]
+  for channel in 0..3 {
+    values = overflow_row(channel, y, spilled, word => tiles.word(word, column)).le_bytes()
+    for x in 0..side { colors[x] |= u32(values[x]) << (8 * channel) }
+  }
+
+  for x in 0..side { out[x] = colors[x] }
 }

@@ -110,7 +110,7 @@ pub simd fn Grid.put(edit self, column: Size, row: Size, block: Block, error_lim
   }
 }
 
-fn Grid.put_in_pool(edit self, column: Size, row: Size, block: Block) {
+simd fn Grid.put_in_pool(edit self, column: Size, row: Size, block: Block) {
   if (@tile(column, row).slot() else @pool.take_slot()) is some(slot) {
     tile = Tile.overflow(block, slot, edit @pool)
     @set(column, row, tile)

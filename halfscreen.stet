@@ -148,11 +148,7 @@ pub fn Surface.read_row(self, y: Size, edit out: [u32], x: Size = 0) {
 pub fn Surface.pixel(self, x: Int, y: Int) -> u32? {
   claim never allocates
 
-  if not @has_point(x, y) { return none }
-
-  var out = [u32(0); 1]
-  @read_row(y, edit out, x)
-  out[0]
+  if @has_point(x, y) { display.pixel(@grid, x, y) } else { none }
 }
 
 // Returns the accumulated error of the tile that has this point. No red, green or blue value in the

@@ -88,6 +88,8 @@ pub inline fn store(
 
   stored =
     lanes & lanes_where(k => slack[k] + ((u64(1) << (coarsest[k] & 7)) >> 1) <= u64(error_limit))
+  if stored == 0 { return 0 }
+
   for channel in 0..3 {
     for y in 0..4 {
       var pairs = levels(rows[y][channel], starts[channel], grains[channel])

@@ -1,12 +1,13 @@
 // Decodes 8 tiles that are side by side, a row of 64 pixels at a time. Each tile is one word of a
 // vector, so the tiles' kinds only choose values, and cause no branches.
 
-import ./band { Band, base_at, exact_word, extra_word, form_at, marks_word }
+import ./band { Band, base_at, extra_word, form_at, marks_word }
 import ./form { Form, kind_bits }
 import ./gradient { table_inks }
 import ./pixels {
   Colors, Line, Pixels, Plane, Words, all_pixels, plane_of, shifted, side, words_of,
 }
+import ./tile { exact_word }
 
 pub const strip_tiles = 8
 

@@ -8,16 +8,17 @@ import ./gradient { Gradient, Grains, Ramps, table_inks }
 import ./inks { Inks }
 import ./palette { Palette }
 import ./pixels {
-  Line, Mask, Nibbles, Pixels, all_pixels, channel_of, pack_nibbles, planes_of, side, tables_of,
+  Line, Mask, Nibbles, Pixels, all_pixels, channel_of, pack_nibbles, plane_of, side, tables_of,
   unpack_nibbles, words_of,
 }
-import ./pool { Pool }
+import ./pool { Pool, Slot, slot_words }
 import ./stroke { Stroke }
 
 // What the fields hold depends on the kind that's in `form`. A solid tile uses only the last two.
 pub data Tile {
   // A gradient's levels. A palette has its blue, green and red tables, the set of exact pixels, a
-  // spare word and its indexes. An overflow tile has that set too, and its slot in the spare word.
+  // spare word and its indexes. An overflow tile has that set too, its slot in the spare word, and
+  // some of its pixels in the rest.
   body: [Nibbles; 3] = [[0; 32]; 3],
   // A gradient's ink pixels, and otherwise the crisp ones.
   marks: Mask = 0,
@@ -78,20 +79,60 @@ simd fn Tile.crowded(block: Block) -> Tile {
   Tile.rounded(form.of(form.crowded, ramps.grains), gradient, ramps, block.wear)
 }
 
+// The words of a tile's body that aren't for pixels, in a palette or an overflow tile.
+pub const exact_word = 6
+pub const slot_word = 7
+
 // Puts the block in a slot that the caller has taken for it.
-pub fn Tile.overflow(block: Block, slot: Size, edit pool: Pool) -> Tile {
-  pool.store(slot, block.pixels)
+pub inline fn Tile.overflow(block: Block, slot: Size, edit pool: Pool) -> Tile {
   empty = Palette { tables: [0; 64], indexes: [0; 64], shades: 0, inks: 0 }
   var tile = Tile.holding(empty, block.crisp, block.exact, block.wear)
   tile.form |= form.overflow
-  tile.body[1].store_le64(24, u64(slot))
+  tile.set_word(slot_word, u64(slot))
+
+  edit spilled = pool.words(slot)
+  for channel in 0..3 {
+    for y in 0..side {
+      (number, word) = (side * channel + y, block.pixels[channel].load_le64(side * y))
+      if number < slot_words {
+        spilled[number] = word
+      } else {
+        tile.set_word(kept_in(number), word)
+      }
+    }
+  }
+
   tile
+}
+
+// An overflow tile's rows are numbered through its three planes. Its slot has the first of them,
+// and this is the word of its body that has one of the others.
+inline fn kept_in(number: Int) -> BodyWord {
+  require slot_words <= number < 3 * side
+
+  number - slot_words + if number - slot_words < exact_word { 0 } else { 2 }
+}
+
+// A row of one of an overflow tile's planes. `body` loads one of its words.
+pub inline fn overflow_row(channel: Int, y: Line, spilled: Slot, body: fn(BodyWord) -> u64) -> u64 {
+  require 0 <= channel < 3
+
+  number = side * channel + y
+  if number < slot_words { spilled[number] } else { body(kept_in(number)) }
+}
+
+pub type BodyWord = Int where 0 <= it < 12
+
+inline fn Tile.word(self, word: BodyWord) -> u64 { @body[word / 4].load_le64(8 * (word % 4)) }
+
+inline fn Tile.set_word(edit self, word: BodyWord, value: u64) {
+  @body[word / 4].store_le64(8 * (word % 4), value)
 }
 
 inline fn Tile.holding(palette: Palette, crisp: Mask, exact: Mask, wear: Wear) -> Tile {
   var words = words_of(palette.tables), body = [pack_nibbles(palette.indexes); 3]
   for k in 0..8 {
-    words[k] = if k == 6 { exact } else { words[k] }
+    words[k] = if k == exact_word { exact } else { words[k] }
   }
 
   for half in 0..2 {
@@ -124,7 +165,7 @@ pub inline fn Tile.kind(self) -> Form { @form & kind_bits }
 
 // The overflow slot that the tile holds.
 pub inline fn Tile.slot(self) -> Size? {
-  if @kind() == form.overflow { Int(@body[1].load_le64(24)) } else { none }
+  if @kind() == form.overflow { Int(@word(slot_word)) } else { none }
 }
 
 pub inline fn Tile.wear(self) -> Wear {
@@ -231,7 +272,7 @@ pub inline fn Tile.unpack(self, pool: Pool, edit block: Block) {
 
   block.crisp = if kind & form.patched == form.patched { @crisp_ink_pixels() } else { @marks }
   block.exact = if kind & form.palette_flag != 0 {
-    @body[1].load_le64(16)
+    @word(exact_word)
   } else if block.wear.error == 0 {
     all_pixels
   } else {
@@ -239,22 +280,20 @@ pub inline fn Tile.unpack(self, pool: Pool, edit block: Block) {
   }
 }
 
-simd fn Tile.unpack_apart(self, pool: Pool, edit pixels: Pixels) {
-  var colors = [u32(0); 64]
-  for y in 0..side {
-    @read_row_apart(y, pool, edit colors[side * y..side * y + side])
-  }
+inline fn Tile.unpack_apart(self, pool: Pool, edit pixels: Pixels) {
+  slot = @slot() else return crowded.unpack(@gradient(), @ramps(), edit pixels)
+  for channel in 0..3 {
+    var rows = [u64(0); 8]
+    for y in 0..side {
+      rows[y] = overflow_row(channel, y, pool.words(slot), word => @word(word))
+    }
 
-  pixels = planes_of(colors)
+    pixels[channel] = plane_of(rows)
+  }
 }
 
-// Reads from a crowded gradient or an overflow tile.
-pub inline fn Tile.read_row_apart(self, y: Line, pool: Pool, edit out: [u32]) {
+pub inline fn Tile.read_crowded_row(self, y: Line, edit out: [u32]) {
   require out.size == side
 
-  if @slot() is some(slot) {
-    pool.read_row(slot, y, edit out)
-  } else {
-    crowded.read_row(@gradient(), @ramps(), y, edit out)
-  }
+  crowded.read_row(@gradient(), @ramps(), y, edit out)
 }
