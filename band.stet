@@ -59,6 +59,16 @@ pub inline fn Band.kinds(self, left: Size, right: Size) -> Form {
   flags & kind_bits
 }
 
+pub simd fn Band.count_overflow(self, left: Size, right: Size) -> Size {
+  require left <= right <= @columns
+
+  if @kinds(left, right) & form.apart_flag == 0 { return 0 }
+
+  var count = 0
+  for column in left..right { count += Int(@is_overflow(column)) }
+  count
+}
+
 pub inline fn Band.word(self, word: Word, column: Size) -> u64 {
   require column < @columns
 

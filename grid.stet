@@ -8,7 +8,7 @@ import ./block { Block, Wear }
 import ./form
 import ./pixels { Mask, side }
 import ./pool { Pool }
-import ./rect { Area }
+import ./rect { Area, Run }
 import ./smooth { Worn }
 import ./strip { Lanes, Rows, Strip, lanes_where }
 import ./stroke { Stroke }
@@ -34,7 +34,7 @@ pub fn Grid.new(width: Size, height: Size, color: u32, overflow_tiles: Size) -> 
   (columns, rows) = (width.ceil_div(side), height.ceil_div(side))
   bytes = List.filled(margin_before + tile_bytes * columns * rows + margin_after, u8(0))
   var grid = Grid { width, height, columns, rows, bytes, pool: Pool(overflow_tiles) }
-  for row in 0..rows { grid.fill_tiles(0, columns, row, color) }
+  for row in 0..rows { grid.fill_tiles(Run { row, left: 0, right: columns }, color) }
   grid
 }
 
@@ -174,9 +174,10 @@ pub simd fn Grid.put_smooth(
 }
 
 // Makes a run of tiles solid.
-pub simd fn Grid.fill_tiles(edit self, left: Size, right: Size, row: Size, color: u32) {
-  require left <= right <= @columns
+pub simd fn Grid.fill_tiles(edit self, run: Run, color: u32) {
+  require run.right <= @columns
 
+  Run { row, left, right } = run
   if @band(row).kinds(left, right) & form.apart_flag != 0 { @release_slots(left, right, row) }
 
   start = @start(row)
@@ -188,16 +189,10 @@ pub simd fn Grid.fill_tiles(edit self, left: Size, right: Size, row: Size, color
 
 // Replaces a run of tiles with those that are `across` and `down` tiles before them, just as
 // they're stored. Returns false, and does nothing, if either run may have a tile in the pool.
-pub simd fn Grid.try_copy_tiles(
-  edit self,
-  left: Size,
-  right: Size,
-  row: Size,
-  across: Int,
-  down: Int,
-) -> Bool {
-  require left <= right <= @columns
+pub simd fn Grid.try_copy_tiles(edit self, run: Run, across: Int, down: Int) -> Bool {
+  require run.right <= @columns
 
+  Run { row, left, right } = run
   kinds = @band(row - down).kinds(left - across, right - across)
   if (kinds | @band(row).kinds(left, right)) & form.apart_flag != 0 { return false }
 

@@ -61,3 +61,11 @@ pub inline fn Area.mask_in(self, column: Size, row: Size) -> Mask {
     & (all_pixels <<% (side * above))
     & (all_pixels >> (side * below))
 }
+
+// Some tiles that are side by side. `right` is the column just past them.
+pub data Run { row: Size, left: Size, right: Size } where left <= right
+
+pub fn Run.size(self) -> Size { @right - @left }
+
+// One row of an area of tiles.
+pub fn Area.run(self, row: Size) -> Run { Run { row, left: @left, right: @right } }

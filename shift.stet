@@ -32,7 +32,7 @@ pub inline fn Origin.new(column: Size, row: Size, across: Int, down: Int) -> Ori
 }
 
 // How many new tiles one strip of old ones makes.
-pub fn tiles_per_strip(across: Int) -> Size { strip_tiles - Int(across % side != 0) }
+pub inline fn Origin.tiles_per_strip(self) -> Size { strip_tiles - Int(@x != 0) }
 
 inline fn Origin.upper(self, grid: Grid) -> Strip {
   Strip { band: grid.band(@row), column: @column }
@@ -82,7 +82,7 @@ inline fn Origin.highest(self, upper: Words, lower: Words) -> Words {
 // At least as many as the new tiles in a run that will need overflow slots. It's found from what's
 // recorded about the old tiles, without decoding them.
 pub simd fn tiles_at_risk(grid: Grid, first: Origin, count: Size, error_limit: u8) -> Size {
-  step = strip_tiles - Int(first.x != 0)
+  step = first.tiles_per_strip()
   var risks = [u64(0); 8], done: Size = 0
   while done < count {
     decreases count - done

@@ -2,7 +2,6 @@
 
 import ./block { Block }
 import ./glyph { Glyph }
-import ./gradient { max_rounding_error }
 import ./grid { Grid }
 import ./picture { Picture, RowStarts }
 import ./pixels { all_pixels, side }
@@ -18,15 +17,6 @@ pub type Source =
   | surface(x: Int, y: Int)
 
 pub data Lettering { glyph: Glyph, color: u32, background: u32? }
-
-// Whether a tile that the source covers is sure to need no overflow slot.
-pub fn Source.always_compresses(self, error_limit: u8) -> Bool {
-  match self {
-    :solid(_) => true
-    :picture(_, _, _) => error_limit >= max_rounding_error
-    :glyph(_, _, _) | :surface(_, _) => false
-  }
-}
 
 pub fn Source.moves_whole_tiles(self) -> Bool {
   self is :surface(x, y) and x % side == 0 and y % side == 0

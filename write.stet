@@ -1,19 +1,17 @@
 // Draws on all the tiles of an area, or on none of them.
-//
-// There's no memory for undoing a write. So if the pool might run out, the write is rehearsed
-// first, a tile at a time, to count the slots that it needs.
 
 import hint
 import ./block { Block }
 import ./form
 import ./grid { Grid }
 import ./picture { Picture }
-import ./pixels { all_pixels, side }
-import ./rect { Area }
+import ./pixels { side }
+import ./rect { Area, Run }
+import ./rehearsal
 import ./shift { Batch, Origin }
 import ./smooth { Worn }
-import ./strip { Rows, has_lane, strip_tiles }
 import ./source { Lettering, Source }
+import ./strip { Rows, first_lanes, has_lane, strip_tiles }
 import ./stroke { Stroke }
 import ./tile { Tile }
 
@@ -27,93 +25,77 @@ OverflowFull is Shown {
   }
 }
 
+pub data Write { area: Area, source: Source, error_limit: u8 }
+
 pub fn apply(edit grid: Grid, area: Area, source: Source, error_limit: u8) fails OverflowFull {
   tested claim if (old grid).is_within(error_limit) { grid.is_within(error_limit) }
   claim if fails { identical(grid, old grid) }
   tested claim grid.is_same_outside(old grid, area.left, area.top, area.right, area.bottom)
 
   write = Write { area, source, error_limit }
-  if area.tiles().size() > grid.pool.free and write.tiles_at_risk(grid) > grid.pool.free {
-    needed = write.slots_needed(grid)
-    if needed > grid.pool.free { fail OverflowFull { needed, free: grid.pool.free } }
+  if rehearsal.shortage(write, grid) is some(needed) {
+    fail OverflowFull { needed, free: grid.pool.free }
   }
 
-  write.commit(edit grid)
+  match source {
+    :solid(color) => write.each_run(edit grid, (edit target, run) => target.fill_tiles(run, color))
+    :picture(image, x, y) => {
+      write.each_run(edit grid, (edit target, run) => write.cover(edit target, run, image, x, y))
+    }
+    :glyph(lettering, x, y) => write.draw_glyph(edit grid, lettering, x, y)
+    :surface(x, y) if source.moves_whole_tiles() => {
+      write.each_run(edit grid, (edit target, run) => write.copy_tiles(edit target, run, x, y))
+    }
+    :surface(x, y) => write.shift(edit grid, x, y)
+  }
+
   if grid.has_waiting { write.finish_waiting(edit grid) }
 }
 
-type Write { area: Area, source: Source, error_limit: u8 }
-
-// At least as many as the tiles that will be in the pool after the write, among those it touches.
-fn Write.tiles_at_risk(self, grid: Grid) -> Int {
-  (touched, covered) = (@area.tiles().size(), @area.whole_tiles()?.size() else 0)
-  if @source.always_compresses(@error_limit) { return touched - covered }
-  if @source.moves_whole_tiles() { return touched - covered + grid.pool.used() }
-
-  :surface(x, y) = @source else return touched
-  inner = @area.whole_tiles() else return touched
-  var count = touched - covered
-  for row in inner.top..inner.bottom {
-    origin = Origin(inner.left, row, x, y)
-    count += shift.tiles_at_risk(grid, origin, inner.right - inner.left, @error_limit)
-  }
-
-  count
-}
-
-// How many slots have to be free. A write can normally count on those that it gives up. A copy
-// within the surface can't put a tile off until they're free, since its source may be gone by then.
-simd fn Write.slots_needed(self, grid: Grid) -> Int {
-  var block = Block {}, needed = 0, peak = 0
-  (leftward, upward) = @source.direction()
-  tiles = @area.tiles()
-  in_order(tiles.top, tiles.bottom, upward, row => {
-    in_order(tiles.left, tiles.right, leftward, column => {
-      needed += Int(@overflows(grid, column, row, edit block))
-      needed -= Int(grid.band(row).is_overflow(column))
-      peak = max(peak, needed)
-    })
-  })
-
-  if @source is :surface(_, _) { peak } else { needed }
-}
-
-inline fn Write.overflows(self, grid: Grid, column: Size, row: Size, edit block: Block) -> Bool {
-  if @area.mask_in(column, row) == all_pixels {
-    if @source.always_compresses(@error_limit) { return false }
-    if @source.whole_tile(column, row, grid) is not none { return false }
-  }
-
-  @source.redraw(@area, column, row, grid, edit block)
-  Tile.compress(block, @error_limit) is none
-}
-
-inline fn in_order(start: Size, end: Size, is_reversed: Bool, visit: fn(Size)) {
+pub inline fn in_order(start: Size, end: Size, is_reversed: Bool, visit: fn(Size)) {
   for i in start..end {
     visit(if is_reversed { start + (end - 1 - i) } else { i })
   }
 }
 
-// Fills and copies have faster ways with the tiles that they cover than with those at their edges.
-fn Write.commit(self, edit grid: Grid) {
-  match @source {
-    :solid(color) => @each_run(
-      edit grid,
-      (edit target, left, right, row) => target.fill_tiles(left, right, row, color),
-    )
-    :surface(x, y) if @source.moves_whole_tiles() => {
-      @each_run(
-        edit grid,
-        (edit target, left, right, row) => @copy_tiles(edit target, left, right, row, x, y),
-      )
+// Redraws the tiles at the area's edges, and leaves each row's run of covered tiles to `cover`,
+// which has a faster way with them.
+inline fn Write.each_run(self, edit grid: Grid, cover: fn(edit Grid, Run)) {
+  (tiles, covered) = (@area.tiles(), @area.whole_tiles())
+  (leftward, upward) = @source.direction()
+  in_order(tiles.top, tiles.bottom, upward, row => {
+    if covered is some(inner) and inner.top <= row < inner.bottom {
+      before = Run { row, left: tiles.left, right: inner.left }
+      after = Run { row, left: inner.right, right: tiles.right }
+      @redraw(edit grid, if leftward { after } else { before })
+      cover(edit grid, inner.run(row))
+      @redraw(edit grid, if leftward { before } else { after })
+    } else {
+      @redraw(edit grid, tiles.run(row))
     }
-    :surface(x, y) => @shift(edit grid, x, y)
-    :glyph(lettering, x, y) => @draw_glyph(edit grid, lettering, x, y)
-    :picture(image, x, y) => {
-      @each_run(edit grid, (edit target, left, right, row) => {
-        @cover_with_picture(edit target, left, right, row, image, x, y)
-      })
-    }
+  })
+}
+
+// This works for any tiles that the write touches, one at a time.
+fn Write.redraw(self, edit grid: Grid, run: Run) {
+  if run.size() == 0 { return }
+  if @source is :solid(color) { return @fill_parts(edit grid, run, color) }
+
+  var block = Block {}
+  in_order(run.left, run.right, @source.direction().0, column => {
+    @source.redraw(@area, column, run.row, grid, edit block)
+    grid.put(column, run.row, block, @error_limit)
+  })
+}
+
+fn Write.redraw_one(self, edit grid: Grid, column: Size, row: Size) {
+  @redraw(edit grid, Run { row, left: column, right: column + 1 })
+}
+
+simd fn Write.fill_parts(self, edit grid: Grid, run: Run, color: u32) {
+  for column in run.left..run.right {
+    stroke = Stroke { solid: @area.mask_in(column, run.row), color }
+    grid.paint(column, run.row, stroke, @error_limit)
   }
 }
 
@@ -123,6 +105,7 @@ simd fn Write.draw_glyph(self, edit grid: Grid, lettering: Lettering, x: Int, y:
     starts = lettering.glyph.row_starts(side * row - y)
     var stroke = Stroke { solid: 0, color: 0 }
     for column in tiles.left..tiles.right {
+      // A narrow glyph's first stroke wraps around, and so serves for the next tile too.
       if column == tiles.left or lettering.glyph.width > side {
         stroke = lettering.stroke(starts, side * column - x)
       }
@@ -132,73 +115,34 @@ simd fn Write.draw_glyph(self, edit grid: Grid, lettering: Lettering, x: Int, y:
   }
 }
 
-simd fn Write.fill_parts(self, edit grid: Grid, tiles: Area, color: u32) {
-  for row in tiles.top..tiles.bottom {
-    for column in tiles.left..tiles.right {
-      grid.paint(column, row, Stroke { solid: @area.mask_in(column, row), color }, @error_limit)
-    }
-  }
-}
-
-// Redraws the tiles at the area's edges, and passes on each row's run of covered tiles between
-// them.
-inline fn Write.each_run(self, edit grid: Grid, cover: fn(edit Grid, Size, Size, Size)) {
-  tiles = @area.tiles()
-  inner = @area.whole_tiles() else return @redraw_all(edit grid)
-  (leftward, upward) = @source.direction()
-  before = (tiles.left, inner.left)
-  after = (inner.right, tiles.right)
-  leading = if leftward { after } else { before }
-  trailing = if leftward { before } else { after }
-  in_order(tiles.top, tiles.bottom, upward, row => {
-    if not (inner.top <= row < inner.bottom) {
-      return @redraw_tiles(edit grid, tiles.left, tiles.right, row, row + 1)
-    }
-
-    @redraw_tiles(edit grid, leading.0, leading.1, row, row + 1)
-    cover(edit grid, inner.left, inner.right, row)
-    @redraw_tiles(edit grid, trailing.0, trailing.1, row, row + 1)
-  })
-}
-
-simd fn Write.cover_with_picture(
-  self,
-  edit grid: Grid,
-  left: Size,
-  right: Size,
-  row: Size,
-  image: Picture,
-  x: Int,
-  y: Int,
-) {
+simd fn Write.cover(self, edit grid: Grid, run: Run, image: Picture, x: Int, y: Int) {
   var rows: Rows = [[[0; 64]; 3]; side]
-  for first in left..right by strip_tiles {
-    var lanes = strip.first_lanes(min(strip_tiles, right - first))
-    if image.load_strip(side * first - x, side * row - y, edit rows) {
+  for first in run.left..run.right by strip_tiles {
+    var lanes = first_lanes(min(strip_tiles, run.right - first))
+    if image.load_strip(side * first - x, side * run.row - y, edit rows) {
       unpatched = lanes & ~smooth.with_repeats(rows)
       if unpatched != 0 {
-        lanes &= ~grid.put_smooth(first, row, rows, unpatched, Worn {}, @error_limit)
+        lanes &= ~grid.put_smooth(first, run.row, rows, unpatched, Worn {}, @error_limit)
       }
     }
 
     while lanes != 0 {
       decreases lanes
 
-      column = first + lanes.trailing_zeros()
-      @redraw_tiles(edit grid, column, column + 1, row, row + 1)
+      @redraw_one(edit grid, first + lanes.trailing_zeros(), run.row)
       lanes &= lanes - 1
     }
   }
 }
 
-fn Write.copy_tiles(self, edit grid: Grid, left: Size, right: Size, row: Size, x: Int, y: Int) {
-  if grid.try_copy_tiles(left, right, row, x / side, y / side) { return }
+fn Write.copy_tiles(self, edit grid: Grid, run: Run, x: Int, y: Int) {
+  if grid.try_copy_tiles(run, x / side, y / side) { return }
 
-  in_order(left, right, x > 0, column => {
-    if @source.whole_tile(column, row, grid) is some(tile) {
-      grid.replace(column, row, tile)
+  in_order(run.left, run.right, x > 0, column => {
+    if @source.whole_tile(column, run.row, grid) is some(tile) {
+      grid.replace(column, run.row, tile)
     } else {
-      @redraw_tiles(edit grid, column, column + 1, row, row + 1)
+      @redraw_one(edit grid, column, run.row)
     }
   })
 }
@@ -207,67 +151,35 @@ fn Write.shift(self, edit grid: Grid, x: Int, y: Int) {
   // The batch would otherwise be on the stack of every write.
   hint.no_inline()
   var batch = Batch()
-  @each_run(edit grid, (edit target, left, right, row) => {
-    @shift_tiles(edit target, left, right, row, x, y, edit batch)
-  })
+  @each_run(edit grid, (edit target, run) => @shift_tiles(edit target, run, x, y, edit batch))
 }
 
-simd fn Write.shift_tiles(
-  self,
-  edit grid: Grid,
-  left: Size,
-  right: Size,
-  row: Size,
-  x: Int,
-  y: Int,
-  edit batch: Batch,
-) {
+simd fn Write.shift_tiles(self, edit grid: Grid, run: Run, x: Int, y: Int, edit batch: Batch) {
   var block = Block {}
-  step = shift.tiles_per_strip(x)
-  in_order(0, (right - left).ceil_div(step), x > 0, number => {
-    first = left + step * number
-    count = min(step, right - first)
-    batch.load(grid, Origin(first, row, x, y), count)
+  step = Origin(run.left, run.row, x, y).tiles_per_strip()
+  in_order(0, run.size().ceil_div(step), x > 0, number => {
+    first = run.left + step * number
+    count = min(step, run.right - first)
+    batch.load(grid, Origin(first, run.row, x, y), count)
     var done = batch.rounded_lanes(count)
     if done != 0 {
-      done = grid.put_smooth(first, row, batch.rows, done, batch.worn, @error_limit)
+      done = grid.put_smooth(first, run.row, batch.rows, done, batch.worn, @error_limit)
     }
 
-    if done == strip.first_lanes(count) { return }
+    if done == first_lanes(count) { return }
 
     batch.split_into_tiles()
     in_order(0, count, x > 0, lane => {
       if has_lane(done, lane) { return }
 
       if batch.solid_color(lane) is some(color) {
-        grid.replace(first + lane, row, Tile.solid(color))
+        grid.replace(first + lane, run.row, Tile.solid(color))
       } else if batch.is_irregular(lane) {
-        @redraw_tiles(edit grid, first + lane, first + lane + 1, row, row + 1)
+        @redraw_one(edit grid, first + lane, run.row)
       } else {
         batch.unpack(lane, edit block)
-        grid.put(first + lane, row, block, @error_limit)
+        grid.put(first + lane, run.row, block, @error_limit)
       }
-    })
-  })
-}
-
-fn Write.redraw_all(self, edit grid: Grid) {
-  tiles = @area.tiles()
-  @redraw_tiles(edit grid, tiles.left, tiles.right, tiles.top, tiles.bottom)
-}
-
-fn Write.redraw_tiles(self, edit grid: Grid, left: Size, right: Size, top: Size, bottom: Size) {
-  if left == right { return }
-  if @source is :solid(color) {
-    return @fill_parts(edit grid, Area { left, top, right, bottom }, color)
-  }
-
-  var block = Block {}
-  (leftward, upward) = @source.direction()
-  in_order(top, bottom, upward, row => {
-    in_order(left, right, leftward, column => {
-      @source.redraw(@area, column, row, grid, edit block)
-      grid.put(column, row, block, @error_limit)
     })
   })
 }
@@ -279,7 +191,7 @@ fn Write.finish_waiting(self, edit grid: Grid) {
   for row in tiles.top..tiles.bottom {
     for column in tiles.left..tiles.right {
       if grid.band(row).form(column) & form.waiting_flag != 0 {
-        @redraw_tiles(edit grid, column, column + 1, row, row + 1)
+        @redraw_one(edit grid, column, row)
       }
     }
   }
