@@ -19,13 +19,15 @@ pub data Wear {
   slack_zones: Zones = 0,
 }
 
-// A bit for each column of a tile's top half, and of its bottom half.
-pub type Zones = u16
+// A bit for each column of a tile's top half, and of its bottom half. They're kept as the set of
+// the last pixel in each.
+pub type Zones = Mask
+
+pub const all_zones: Zones = 0xff00_0000_ff00_0000
 
 pub inline fn zones_of(pixels: Mask) -> Zones {
-  pairs = pixels | (pixels >> 8)
-  halves = pairs | (pairs >> 16)
-  u16((halves & 0xff) | ((halves >> 24) & 0xff00))
+  pairs = pixels | (pixels <<% 8)
+  (pairs | (pairs <<% 16)) & all_zones
 }
 
 // Gives some pixels this much slack.

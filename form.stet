@@ -39,18 +39,15 @@ pub const kind_bits: Form = 15
 // Set only during a write, on a tile that can't be redrawn until another gives up its slot.
 pub const waiting_flag: Form = 64
 
-pub inline fn of(kind: Form, grains: Grains, crisp_inks: Size = 0) -> Form {
-  require crisp_inks <= 3
+// `count` is the number of crisp inks, less the one that an inked gradient is sure to have.
+pub inline fn of(kind: Form, grains: Grains, count: Size = 0) -> Form {
+  require count <= 3
 
-  kind
-    | (u16(crisp_inks) << 4)
-    | (u16(grains[0]) << 7)
-    | (u16(grains[1]) << 10)
-    | (u16(grains[2]) << 13)
+  kind | (u16(count) << 4) | (u16(grains[0]) << 7) | (u16(grains[1]) << 10) | (u16(grains[2]) << 13)
 }
 
 // These take a form that's been widened, so that they also work on a strip's vector of them.
-pub inline fn crisp_inks(form: u64) -> u64 { (form >> 4) & 3 }
+pub inline fn crisp_inks(form: u64) -> u64 { ((form >> 4) & 3) + u64(form & kind_bits == inked) }
 
 pub inline fn grain(form: u64, channel: Int) -> u64 {
   require 0 <= channel < 3

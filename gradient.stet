@@ -9,8 +9,8 @@
 
 import ./inks { Inks }
 import ./pixels {
-  Mask, Nibbles, Pixels, Plane, Words, color_bits, has, lower_bytes, shifted, pack_nibbles,
-  plane_of, unpack_nibbles, words_of,
+  Mask, Nibbles, Pixels, Plane, Words, has, lower_bytes, shifted, pack_nibbles, plane_of,
+  unpack_nibbles, words_of,
 }
 
 // At grain 4, a ramp's 16 cells cover every value.
@@ -25,7 +25,7 @@ pub type Grains = [Grain; 3]
 pub data Ramps { first: [u8; 3], grains: Grains }
 
 // A gradient's table has room for this many inks. One with more is packed by crowded.stet.
-pub const table_inks = 3
+pub const table_inks = 4
 
 pub data Gradient {
   // Each pixel's blue, green and red levels. In their place, an ink pixel has the low and high
@@ -141,7 +141,7 @@ pub inline fn Gradient.of(pixels: Pixels, inks: Inks, ramps: Ramps) -> Gradient 
   }
 
   colors = inks.colors(pixels)
-  table = u64(colors.load_le32(16) & color_bits) | (u64(colors.load_le32(32) & color_bits) << 24)
+  table = u64(colors.load_le32(16)) | (u64(colors.load_le32(32)) << 32)
   Gradient {
     levels: [pack_nibbles(levels[0]), pack_nibbles(levels[1]), pack_nibbles(levels[2])],
     inks: inks.pixels,

@@ -327,7 +327,7 @@ fn Surface.plain_tile(self, column: Size, row: Size) -> PlainTile {
     error: block.wear.error,
     grains: arrays.map(block.wear.grains, grain => Int(grain)),
     slack: block.wear.slack,
-    zones: block.wear.slack_zones,
+    zones: Int((block.wear.slack_zones >> 24) & 0xff) + 256 * Int(block.wear.slack_zones >> 56),
   }
 
   PlainTile { pixels, wear, is_overflow: tile.slot() is not none }

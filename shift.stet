@@ -271,10 +271,5 @@ pub inline fn Batch.unpack(self, lane: Lane, edit block: Block) {
   block.pixels = @pixels[lane]
   (block.crisp, block.exact) = (@crisp[lane], @exact[lane])
   [blue, green, red, error, slack, ..] = @worn.wear[lane].le_bytes()
-  block.wear = Wear {
-    error,
-    grains: [blue, green, red],
-    slack,
-    slack_zones: u16(@worn.zones[lane]),
-  }
+  block.wear = Wear { error, grains: [blue, green, red], slack, slack_zones: @worn.zones[lane] }
 }

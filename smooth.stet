@@ -79,11 +79,10 @@ pub inline fn store(
     }
   }
 
-  var slack = [u64(0); 8], extras = [u64(0); 8]
+  var slack = [u64(0); 8]
   for k in 0..8 {
     slack[k] = (worn.wear[k] >> 32) & 255
     bases[k] |= slack[k] << 24
-    extras[k] = worn.zones[k] <<% 48
   }
 
   stored =
@@ -100,7 +99,7 @@ pub inline fn store(
   }
 
   store_words(edit bytes, word_at(columns, marks_word, column), [0; 8], stored)
-  store_words(edit bytes, word_at(columns, extra_word, column), extras, stored)
+  store_words(edit bytes, word_at(columns, extra_word, column), worn.zones, stored)
   edit old_bases = bytes[base_at(columns, column)..base_at(columns, column) + 32]
   for k in 0..8 {
     old_bases.store_le32(

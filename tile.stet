@@ -1,7 +1,7 @@
 // A tile as it's stored, and the choice among its forms.
 
 import masks
-import ./block { Block, Wear }
+import ./block { Block, Wear, all_zones }
 import ./crowded
 import ./form { Form, kind_bits }
 import ./gradient { Gradient, Grains, Ramps, table_inks }
@@ -22,7 +22,7 @@ pub data Tile {
   body: [Nibbles; 3] = [[0; 32]; 3],
   // A gradient's ink pixels, and otherwise the crisp ones.
   marks: Mask = 0,
-  // A gradient's table of inks. The top two bytes are the zones of the tile's slack.
+  // A gradient's table of inks. If the tile has any slack, its zones take the last ink's bytes.
   extra: u64 = 0,
   // A solid tile's color, or the first color of a gradient's ramps. Other tiles have their error,
   // and a palette then counts its inks and its shades. The top byte is the slack.
@@ -54,7 +54,7 @@ pub inline fn Tile.compress(block: Block, error_limit: u8) -> Tile? {
   if block.wear.error_after_rounding(ramps.grains) > error_limit { return none }
   if ramps.is_rounded() { inks.add_patches(block.pixels, block.exact) }
 
-  if inks.count > table_inks { return Tile.crowded(block) }
+  if inks.count > table_inks - Int(block.wear.slack > 0) { return Tile.crowded(block) }
 
   kind = if inks.count > crisp_inks {
     form.patched
@@ -65,7 +65,12 @@ pub inline fn Tile.compress(block: Block, error_limit: u8) -> Tile? {
   }
 
   gradient = Gradient.of(block.pixels, inks, ramps)
-  Tile.rounded(form.of(kind, ramps.grains, crisp_inks), gradient, ramps, block.wear)
+  Tile.rounded(
+    form.of(kind, ramps.grains, crisp_inks - Int(kind == form.inked)),
+    gradient,
+    ramps,
+    block.wear,
+  )
 }
 
 // This works out the inks and the ramps again, since passing them would keep them out of registers.
@@ -142,7 +147,7 @@ inline fn Tile.holding(palette: Palette, crisp: Mask, exact: Mask, wear: Wear) -
   Tile {
     body,
     marks: crisp,
-    extra: u64(wear.slack_zones) << 48,
+    extra: wear.slack_zones,
     base: u32(wear.error)
       | (u32(palette.inks) << 8)
       | (u32(palette.shades) << 16)
@@ -155,7 +160,11 @@ inline fn Tile.rounded(stored_as: Form, gradient: Gradient, ramps: Ramps, wear: 
   Tile {
     body: gradient.levels,
     marks: gradient.inks,
-    extra: gradient.table | (u64(wear.slack_zones) << 48),
+    extra: if wear.slack > 0 {
+      (gradient.table & ~all_zones) | wear.slack_zones
+    } else {
+      gradient.table
+    },
     base: ramps.first_color() | (u32(wear.slack) << 24),
     form: stored_as,
   }
@@ -171,7 +180,13 @@ pub inline fn Tile.slot(self) -> Size? {
 pub inline fn Tile.wear(self) -> Wear {
   if @kind() == form.solid { return Wear {} }
 
-  wear = Wear { grains: @grains(), slack: u8(@base >> 24), slack_zones: u16(@extra >> 48) }
+  slack = u8(@base >> 24)
+  wear = Wear {
+    grains: @grains(),
+    slack,
+    slack_zones: if slack > 0 { @extra & all_zones } else { 0 },
+  }
+
   is_rounded = @form & form.palette_flag == 0
   Wear {
     ..wear,
