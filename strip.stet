@@ -177,9 +177,12 @@ inline fn dealt(pixels: Pixels) -> Pixels {
 
 inline fn interleaved(planes: Pixels) -> Colors {
   var colors = [u32(0); 64]
-  for i in 0..64 {
-    at = i % 16 / 4 * 16 + i / 16 * 4 + i % 4
-    colors[i] = u32(planes[0][at]) | (u32(planes[1][at]) << 8) | (u32(planes[2][at]) << 16)
+  for quarter in 0..4 {
+    for i in 0..16 {
+      at = i / 4 * 16 + 4 * quarter + i % 4
+      colors[16 * quarter + i] =
+        u32(planes[0][at]) | (u32(planes[1][at]) << 8) | (u32(planes[2][at]) << 16)
+    }
   }
 
   colors
