@@ -32,8 +32,12 @@ pub data Grid {
 
 pub fn Grid.new(width: Size, height: Size, color: u32, overflow_tiles: Size) -> Grid {
   (columns, rows) = (width.ceil_div(side), height.ceil_div(side))
-  bytes = List.filled(margin_before + tile_bytes * columns * rows + margin_after, u8(0))
+
+  // The system may put off finding pages for zeros until they're drawn on, which is too late.
+  bytes = List.filled(margin_before + tile_bytes * columns * rows + margin_after, u8(0x80))
   var grid = Grid { width, height, columns, rows, bytes, pool: Pool(overflow_tiles) }
+  if columns == 0 { return grid }
+
   for row in 0..rows { grid.fill_tiles(Run { row, left: 0, right: columns }, color) }
   grid
 }

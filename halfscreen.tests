@@ -21,6 +21,16 @@ test "a new surface is its background color, up to its edges" {
   }
 }
 
+test "a surface with no pixels can be drawn on, however long it is" {
+  (width, height) = each((0, 0), (0, 1 << 56), (1 << 56, 0))
+  var surface = Surface(width, height)
+  surface.fill(rect_at(0, 0, 9, 9), 1)
+  surface.copy_rect(rect_at(0, 0, 9, 9), 1, 1)
+  var row: List<u32> = []
+  if height > 0 { surface.read_row(height - 1, edit row) }
+  expect surface.memory_bytes() == 0 and surface.pixel(0, 0) is none
+}
+
 test "a screen takes at most half of 4 bytes a pixel" {
   for (width, height) in [(640, 480), (800, 600), (1024, 768), (1366, 768), (1440, 900)] {
     surface = Surface(width, height)
@@ -179,6 +189,51 @@ test "a bitmap's leftmost pixel is its top bit, and its padding isn't drawn" {
   expect surface.rows()[0] == [1, 7, 7, 1, 1, 1, 1, 1, 7, 1, 7, 1]
   surface.draw_glyph(-1, 0, glyph, 8, background: 0xff00_0000)
   expect surface.rows()[1] == [0, 8, 0, 0, 0, 0, 0, 8, 0, 7, 1, 1]
+}
+
+// Rows of noise that are `gap` items apart. Only the gaps and the top bytes change with `gap`.
+fn noise_with_gaps(width: Size, height: Size, gap: Size) -> List<u32> {
+  stride = width + gap
+  (shown, junk) = (noise(width * height), noise(stride * height, seed: gap + 2))
+  List.filled_by(stride * height - gap, i => {
+    if i % stride >= width { return junk[i] }
+    shown[i / stride * width + i % stride] | (junk[i] <<% 24)
+  })
+}
+
+// What a surface shows after each of a picture, a smooth glyph and a bitmap.
+fn drawn_with_gaps(bounds: Rect, gap: Size) -> List<List<List<u32>>> {
+  Rect { x, y, width, height } = bounds
+  row_bytes = width.ceil_div(8)
+  pixels = noise_with_gaps(width, height, gap)
+  bits = noise_with_gaps(row_bytes, height, gap).map(item => u8.wrap(item))
+  coverage = pixels.map(item => u8.wrap(item >> 8))
+  var surface = Surface(90, 24, Options { overflow_tiles: 36 })
+  surface.draw_picture(x, y, Picture(pixels, width, height, stride: width + gap))
+  first = surface.rows()
+  surface.draw_glyph(x, y, Glyph.smooth(coverage, width, height, stride: width + gap), 0xff)
+  second = surface.rows()
+  surface.draw_glyph(x, y, Glyph.bitmap(bits, width, height, stride: row_bytes + gap), 0xff00)
+  [first, second, surface.rows()]
+}
+
+test "what's between the rows of a picture or a glyph makes no difference" {
+  set_time_limit(120s)
+  (width, height) = each((1, 1), (1, 9), (3, 2), (7, 10), (8, 8), (9, 1), (20, 17), (80, 16))
+  for (x, y) in [(0, 0), (5, 3), (-2, -1), (8, 15)] {
+    bounds = rect_at(x, y, width, height)
+    expect drawn_with_gaps(bounds, 1) == drawn_with_gaps(bounds, 0)
+    expect drawn_with_gaps(bounds, 70) == drawn_with_gaps(bounds, 0)
+  }
+}
+
+test "a single row may have any stride" {
+  stride = Size.largest()
+  var surface = Surface(3, 1)
+  surface.draw_picture(0, 0, Picture([1, 2, 3], 3, 1, stride))
+  surface.draw_glyph(1, 0, Glyph.smooth([255], 1, 1, stride), 7)
+  surface.draw_glyph(2, 0, Glyph.bitmap([0x80], 1, 1, stride), 8)
+  expect surface.rows() == [[1, 7, 8]]
 }
 
 test "a smooth glyph is mixed with what's under it" {
