@@ -267,7 +267,7 @@ pub inline fn Tile.crisp_ink_pixels(self) -> Mask {
 }
 
 pub inline fn Tile.unpack(self, pool: Pool, edit block: Block) {
-  tested claim block.wear == @wear()
+  claim block.wear == @wear()
 
   kind = @kind()
   block.wear = @wear()
