@@ -3,7 +3,7 @@ import bytes
 import random
 import ./block { Block }
 import ./pixels { colors_of }
-import ./tests/model
+import ./tests/model { Letter, Write }
 import ./tests/plain { PlainPixel, PlainSurface, PlainTile, PlainWear }
 import ./tests/scenes { Scene }
 
@@ -410,14 +410,14 @@ fn expect_same(surface: Surface, plain: PlainSurface, edit rng: random.Rng) {
   }
 }
 
-fn compare_with_plain(seed: Int, error_limit: u8, overflow_tiles: Size) {
-  var rng = random.new(seed)
-  scene = Scene(edit rng)
-  var surface = Surface(scene.width, scene.height, Options { error_limit, overflow_tiles })
-  var plain = PlainSurface(scene.width, scene.height, error_limit, overflow_tiles)
-  for _ in 0..30 {
-    write = scene.next_write(edit rng)
+// Returns how many of the writes were refused.
+fn compare_writes(width: Size, height: Size, error_limit: u8, slots: Size, writes: [Write]) -> Int {
+  var surface = Surface(width, height, Options { error_limit, overflow_tiles: slots })
+  var plain = PlainSurface(width, height, error_limit, slots)
+  var rng = random.new(width * height), refused = 0
+  for write in writes {
     if plain.draw(write) is some(needed) {
+      refused += 1
       expect model.draw(edit surface, write) fails OverflowFull { needed: wanted, free }
         and wanted == needed
         and free == plain.free
@@ -427,6 +427,15 @@ fn compare_with_plain(seed: Int, error_limit: u8, overflow_tiles: Size) {
 
     expect_same(surface, plain, edit rng)
   }
+
+  refused
+}
+
+fn compare_with_plain(seed: Int, error_limit: u8, overflow_tiles: Size) {
+  var rng = random.new(seed)
+  scene = Scene(edit rng)
+  writes = List.filled_by(30, _ => scene.next_write(edit rng))
+  _ = compare_writes(scene.width, scene.height, error_limit, overflow_tiles, writes)
 }
 
 test "every answer is the plain version's, at any limit and with any pool" {
@@ -444,4 +453,49 @@ test "every answer is the plain version's, at any limit and with any pool" {
 test "every answer is the plain version's, in generated scenes" (seed: u32, slots: u8) {
   set_time_limit(120s)
   compare_with_plain(seed, if seed % 3 == 0 { u8(seed % 29) } else { 16 }, slots % 40)
+}
+
+fn photo_at(x: Int, width: Size, pixels: List<u32>) -> Write {
+  Write { bounds: rect_at(x, 0, width, 8), drawing: :picture(pixels) }
+}
+
+fn dot_at(x: Int, y: Int, color: u32) -> Write {
+  Write { bounds: rect_at(x, y, 1, 1), drawing: :fill(color) }
+}
+
+// Blends onto one pixel of the first tile's right half.
+fn smudge() -> Write {
+  letter = Letter { coverage: [9], is_smooth: true, color: 0, background: none }
+  Write { bounds: rect_at(5, 5, 1, 1), drawing: :glyph(letter) }
+}
+
+// Makes the third tile from the first one's right half and the second one's left half.
+fn splice() -> Write {
+  Write { bounds: rect_at(16, 0, 8, 8), drawing: :copy_of(4, 0) }
+}
+
+test "a copy is refused if two tiles that each fit make one that doesn't" {
+  many_colors = List.filled_by(16, i => dot_at(4 + i % 8, i / 8, u32(i + 1)))
+  two_specks: List<Write> = [photo_at(0, 16, noise(128)), dot_at(7, 0, 1), dot_at(8, 0, 2)]
+  faint = noise(64).map(color => color & 0x1f_1f1f)
+  slack_beside_noise: List<Write> = [photo_at(0, 8, faint), smudge(), photo_at(8, 8, noise(64))]
+  var writes: List<Write> = each(many_colors, two_specks, slack_beside_noise)
+  expect compare_writes(24, 8, 8, 0, writes) == 0
+  writes.push(splice())
+  expect compare_writes(24, 8, 8, 0, writes) == 1
+}
+
+test "a copy of a photograph remembers where it was blended on" {
+  expect compare_writes(24, 8, 16, 0, [photo_at(0, 16, noise(128)), smudge(), splice()]) == 0
+}
+
+test "a wide picture keeps a tile of 16 colors exact, though no two neighbors are alike" {
+  pixels = List.filled_by(64 * 8, i => u32(8 * (i % 8 + i / 64 % 2 * 8)))
+  expect compare_writes(64, 8, 16, 0, [photo_at(0, 64, pixels)]) == 0
+}
+
+test "a wide picture keeps a flat patch whose only run goes from one row to the next" {
+  var pixels = noise(64 * 8)
+  for (x, y) in [(7, 0), (0, 1), (3, 3), (5, 5)] { pixels[64 * y + x] = 0xff_ffff }
+  expect compare_writes(64, 8, 16, 0, [photo_at(0, 64, pixels)]) == 0
 }

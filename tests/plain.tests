@@ -1,7 +1,7 @@
 // The surface, written as plainly as can be, with nothing packed and no shortcuts. The real one has
 // to give just the same answers. This shares no code with it, and has to stay that way.
 
-import ./model { Drawing, Letter, Write }
+import ./model { Letter, Write }
 
 pub data PlainPixel { color: u32, is_crisp: Bool, is_exact: Bool }
 
