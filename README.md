@@ -44,38 +44,54 @@ Colors are 0xRRGGBB, and a top byte is ignored. Drawing is clipped to the surfac
 A write that needs more overflow space than is free fails with `OverflowFull`, and changes nothing. To get space back, cover the troublesome tiles with a fill or a picture.
 
 ## How it's stored
-Each tile of 8 by 8 pixels takes 119 bytes, and uses the first of these forms that it fits.
+Each tile of 8 by 8 pixels takes 118 bytes, and uses the first of these forms that it fits.
 
 | Form | What it holds |
 |-|-|
+| Solid | One color. |
 | Palette | Up to 16 colors, exactly. |
 | Gradient | A ramp of 16 levels for each of red, green and blue, fitted to the tile. Fills, solid text and flat patches keep their exact colors beside the ramps. |
-| Overflow | The pixels as they are, in a pool that by default has room for about one tile in 22. The slot is given back by the first write after which the tile fits another form. |
+| Overflow | The pixels as they are, with 112 bytes of them in a pool that by default has room for about one tile in 22. The slot is given back by the first write after which the tile fits another form. |
 
 A gradient rounds a value by at most 8 out of 255, and by 0 to 2 where a picture is smooth. Rounding it again doesn't add to that. Error only accumulates when a smooth glyph is blended onto pixels that are already approximate, by up to 8 each time.
 
 So with the default limit, a photograph fits, and so does a layer of smooth text on it. The pool is for smooth glyphs that pile up, and for tiles with too many exact colors. Plotting a photograph with one-pixel fills would soon use it up, so use `draw_picture`, ideally in bands of 8 rows.
 
-## Speed
-bench/ times a 1920 by 1080 screen. These are the best times on one core of a recent Xeon with AVX2, so expect an old computer to take several times as long.
+A row of tiles is stored word by word, and not tile by tile, so that one vector decodes a row of pixels from 8 tiles at once. band.stet has the layout.
 
-| Work | Time |
-|-|-|
-| Read every row | 0.5 ms for text, 1 ms for a photograph, 4 ms for text all over one |
-| Fill the screen | 0.5 ms |
-| Draw a photograph | 4 ms |
-| Draw an 8 by 16 glyph | 0.5 µs for a bitmap, 2 µs if it's smooth or on a photograph |
-| Scroll the screen | 0.7 ms by a multiple of 8 pixels, 7 ms otherwise |
+## Speed
+These are the best times on one core of a recent EPYC, so expect an old computer to take several times as long. The program picks its instructions when it starts.
+
+bench/main.stet times each call on a 1920 by 1080 screen.
+
+| Work | With AVX-512 | With AVX2 |
+|-|-|-|
+| Read every row of text, or of a photograph | 0.1 to 0.2 ms | 0.25 to 0.4 ms |
+| Read every row, if all the tiles are in the pool | 0.9 ms | 1 ms |
+| Read every row, if each tile has 8 flat patches in noise | 2.8 ms | 2.9 ms |
+| Fill the screen | 0.01 ms | 0.01 ms |
+| Draw a photograph | 0.5 ms | 1 ms |
+| Draw an 8 by 16 bitmap glyph | 0.15 µs | 0.17 µs |
+| The same, if it's smooth or on a photograph | 0.3 to 0.4 µs | 0.45 µs |
+| Scroll text by a multiple of 8 pixels | 0.07 ms | 0.07 ms |
+| Scroll text by any other distance | 1 ms | 1.6 ms |
+
+bench/desktop/main.stet runs a busy desktop of 1366 by 768, and reads every row after each frame. A round of 100 frames takes 32 ms with AVX-512, 49 ms with AVX2, and 260 ms with only SSE4. To run 100 rounds, use `stet build bench/desktop/main.stet -o tmp/desktop && tmp/desktop 100`.
 
 ## What's proved
 - Drawing, `read_row`, `pixel` and `error_at` never allocate memory.
-- A write that fails changes nothing.
-- A write leaves the 119 bytes of every tile outside its bounds as they were. That it also leaves their overflow slots alone is only tested.
-- The error that's recorded for a tile never passes the limit. That the real error is within the recorded one is only tested.
-- A palette's rows decode to the pixels that it was made from. That every tile of 16 colors or fewer gets a palette is only tested.
-- Rounding moves a value by at most 8, and rounding it again on a ramp that's no finer gives what rounding it once there would. That a gradient stores the rounded values is only tested.
+- A write that fails with `OverflowFull` changes nothing. That every other write finds the slots that it needs is checked on every call.
+- Rounding a value to a ramp's level moves it by at most 8, and rounding it again on a ramp that's no finer gives what rounding it once there would. That a gradient stores and shows those rounded values is only tested.
 
 ## What's only tested
-tests/model.tests makes random writes to a surface and to a plain full-color buffer, with many limits and pool sizes. Besides the points above, it checks that each call draws the right pixels, that fills and solid text stay exact, that a write is refused only if the pool lacks room, and that tiles with few colors give their slots back.
+These are stated as claims, which the tests check as they run.
+
+- A write leaves the 118 bytes of every tile outside its bounds as they were.
+- The error that's recorded for a tile never passes the limit.
+- A palette that's made from a tile's pixels decodes to them.
+
+tests/model.tests makes random writes to a surface and to a plain full-color buffer, with many limits and pool sizes. It checks that each call draws the right pixels and no others, that the real error is within the recorded one, that tiles of 16 colors or fewer are exact, that fills and solid text stay exact, that a write is refused only if the pool lacks room, and that tiles with few colors give their slots back.
+
+tests/plain.tests is the whole surface again, with nothing packed and no shortcuts. After each write of many generated scenes, the two have to agree on every pixel, every tile's error, the free slots and any refusal.
 
 Indexes and arithmetic that aren't proved safe are checked at run time. Asking `read_row` for pixels that are off the surface panics.
