@@ -1,6 +1,5 @@
 // A surface's tiles and its pool, and the ways that tiles are replaced.
 
-import hint
 import ./band {
   Band, base_at, form_at, margin_after, margin_before, span, tile_bytes, tile_words, word_at,
 }
@@ -98,7 +97,6 @@ pub inline fn Grid.paint(edit self, column: Size, row: Size, stroke: Stroke, err
 }
 
 simd fn Grid.repaint(edit self, column: Size, row: Size, stroke: Stroke, error_limit: u8) {
-  hint.no_inline()
   var block = Block {}
   @redraw(column, row, false, edit block, (edit drawn) => stroke.paint(edit drawn))
   @put(column, row, block, error_limit)
@@ -106,7 +104,6 @@ simd fn Grid.repaint(edit self, column: Size, row: Size, stroke: Stroke, error_l
 
 // Stores a block as a tile. If that needs a slot and none is free, the tile is marked as waiting.
 pub simd fn Grid.put(edit self, column: Size, row: Size, block: Block, error_limit: u8) {
-  hint.no_inline()
   if Tile.compress(block, error_limit) is some(tile) {
     @replace(column, row, tile)
   } else {
@@ -156,8 +153,6 @@ pub simd fn Grid.put_smooth(
   worn: Worn,
   error_limit: u8,
 ) -> Lanes {
-  hint.no_inline()
-
   // A tile in the pool is left to `put`, which gives its slot back.
   forms = Strip { band: @band(row), column }.forms()
   unpooled = lanes & lanes_where(k => forms[k] & form.kind_bits != form.overflow)

@@ -1,4 +1,3 @@
-import arrays
 import bytes
 import random
 import ./block { Block }
@@ -372,15 +371,19 @@ fn Surface.plain_tile(self, column: Size, row: Size) -> PlainTile {
   var block = Block {}
   tile.unpack(@grid.pool, edit block)
   colors = colors_of(block.pixels)
-  pixels: [PlainPixel; 64] = arrays.filled_by(i => PlainPixel {
-    color: colors[i],
-    is_crisp: (block.crisp >> i) & 1 == 1,
-    is_exact: (block.exact >> i) & 1 == 1,
-  })
+  var pixels = [PlainPixel { color: 0, is_crisp: false, is_exact: false }; 64]
+  for i in 0..64 {
+    pixels[i] = PlainPixel {
+      color: colors[i],
+      is_crisp: (block.crisp >> i) & 1 == 1,
+      is_exact: (block.exact >> i) & 1 == 1,
+    }
+  }
 
+  [blue, green, red] = block.wear.grains
   wear = PlainWear {
     error: block.wear.error,
-    grains: arrays.map(block.wear.grains, grain => Int(grain)),
+    grains: [blue, green, red],
     slack: block.wear.slack,
     zones: Int((block.wear.slack_zones >> 24) & 0xff) + 256 * Int(block.wear.slack_zones >> 56),
   }

@@ -1,6 +1,5 @@
 // Draws on all the tiles of an area, or on none of them.
 
-import hint
 import ./block { Block }
 import ./form
 import ./grid { Grid }
@@ -148,8 +147,6 @@ fn Write.copy_tiles(self, edit grid: Grid, run: Run, x: Int, y: Int) {
 }
 
 fn Write.shift(self, edit grid: Grid, x: Int, y: Int) {
-  // The batch would otherwise be on the stack of every write.
-  hint.no_inline()
   var batch = Batch()
   @each_run(edit grid, (edit target, run) => @shift_tiles(edit target, run, x, y, edit batch))
 }
