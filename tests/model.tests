@@ -3,6 +3,7 @@
 
 import halfscreen { Glyph, Options, OverflowFull, Picture, Rect, Surface }
 import random
+import ./scenes { Scene }
 
 pub data Letter { coverage: List<u8>, is_smooth: Bool, color: u32, background: u32? }
 pub type Drawing = fill(u32) | picture(List<u32>) | glyph(Letter) | copy_of(x: Int, y: Int)
@@ -133,8 +134,8 @@ pub fn random_letter(edit rng: random.Rng, size: Size) -> Letter {
   Letter { coverage, is_smooth, color: random_color(edit rng), background }
 }
 
-fn random_bounds(edit rng: random.Rng, buffer: Buffer) -> Rect {
-  (x, y) = (rng.below(buffer.width + 3) - 3, rng.below(buffer.height + 3) - 3)
+fn random_bounds(edit rng: random.Rng, width: Size, height: Size) -> Rect {
+  (x, y) = (rng.below(width + 3) - 3, rng.below(height + 3) - 3)
   match rng.below(4) {
     0 => Rect { x, y, width: 1 + rng.below(2), height: 1 + rng.below(2) }
     1 => Rect { x: x / 8 * 8, y: y / 8 * 8, width: 8 * rng.below(4), height: 8 * rng.below(3) }
@@ -142,14 +143,14 @@ fn random_bounds(edit rng: random.Rng, buffer: Buffer) -> Rect {
   }
 }
 
-fn random_write(edit rng: random.Rng, buffer: Buffer) -> Write {
-  bounds = random_bounds(edit rng, buffer)
+fn random_write(edit rng: random.Rng, width: Size, height: Size) -> Write {
+  bounds = random_bounds(edit rng, width, height)
   size = bounds.width * bounds.height
   drawing: Drawing = match rng.below(7) {
     0 => :fill(random_color(edit rng))
     1 | 2 => :glyph(random_letter(edit rng, size))
     3 | 4 => {
-      from = random_bounds(edit rng, buffer)
+      from = random_bounds(edit rng, width, height)
       :copy_of(from.x, from.y)
     }
     else => :picture(random_picture(edit rng, size))
@@ -190,16 +191,19 @@ fn expect_tiles_follow_rules(before: Surface, write: Write, after: Surface) {
 }
 
 // Returns how many of the writes were refused.
-fn run_writes(seed: Int, error_limit: u8, overflow_tiles: Size) -> Int {
-  var rng = random.new(seed), refused = 0
-  (width, height) = (1 + rng.below(26), 1 + rng.below(18))
+fn check_writes(
+  width: Size,
+  height: Size,
+  error_limit: u8,
+  overflow_tiles: Size,
+  writes: [Write],
+) -> Int {
   var surface = Surface(width, height, Options { error_limit, overflow_tiles })
-  var truth = shown_by(surface)
+  var truth = shown_by(surface), refused = 0
 
   // This one has a slot for every tile, so it shows how many a write really needs.
   var roomy = Surface(width, height, Options { error_limit, overflow_tiles: truth.tiles().size })
-  for _ in 0..30 {
-    write = random_write(edit rng, truth)
+  for write in writes {
     before = surface
     var trial = copy roomy
     draw(edit trial, write) catch e { panic("{e}") }
@@ -228,6 +232,13 @@ fn run_writes(seed: Int, error_limit: u8, overflow_tiles: Size) -> Int {
   refused
 }
 
+fn run_writes(seed: Int, error_limit: u8, overflow_tiles: Size) -> Int {
+  var rng = random.new(seed)
+  (width, height) = (1 + rng.below(26), 1 + rng.below(18))
+  writes = List.filled_by(30, _ => random_write(edit rng, width, height))
+  check_writes(width, height, error_limit, overflow_tiles, writes)
+}
+
 test "every write follows the rules, at any limit and with any pool" {
   set_time_limit(120s)
   error_limit = u8(each(0, 1, 3, 4, 8, 12, 16, 255))
@@ -243,6 +254,18 @@ test "every write follows the rules, at any limit and with any pool" {
 
   // Make sure that refusals are tried too.
   if error_limit < 8 and overflow_tiles == 0 { expect refused > 0 }
+}
+
+// A strip is 64 pixels wide, and these surfaces have room for one or two and part of another.
+test "every write follows the rules on a surface that's wider than a strip" {
+  set_time_limit(120s)
+  (error_limit, overflow_tiles) = (u8(each(0, 4, 8, 16, 40)), each(0, 5, 60))
+  for run in 0..4 {
+    var rng = random.new(1000 * Int(error_limit) + 10 * overflow_tiles + run)
+    scene = Scene { ..Scene(edit rng), width: 73 + rng.below(80), height: 9 + rng.below(16) }
+    writes = List.filled_by(25, _ => scene.next_write(edit rng))
+    _ = check_writes(scene.width, scene.height, error_limit, overflow_tiles, writes)
+  }
 }
 
 // Faint glyphs barely change a pixel, so rounding keeps undoing them and the real error climbs as
@@ -276,4 +299,42 @@ test "the reported error keeps up with faint glyphs that are drawn and moved abo
     truth = truth.after(write)
     expect_within_limits(surface, truth)
   }
+}
+
+// Its contrast changes from tile to tile, so that neighbors are rounded to different grains.
+fn uneven_photo(edit rng: random.Rng, width: Size, height: Size) -> Write {
+  spreads = List.filled_by(width.ceil_div(8) * height.ceil_div(8), _ => 16 << rng.below(5))
+  pixels = List.filled_by(width * height, i => {
+    spread = spreads[i / width / 8 * width.ceil_div(8) + i % width / 8]
+    0xff_ffff - (random_color(edit rng) & (u32(spread - 1) * 0x01_0101))
+  })
+
+  Write { bounds: Rect { x: 0, y: 0, width, height }, drawing: :picture(pixels) }
+}
+
+// A scroll by part of a tile works out the error of 8 tiles at once, in a way of its own.
+test "the reported error keeps up with faint glyphs on a wide photograph that scrolls" (seed: u32) {
+  set_time_limit(120s)
+  var rng = random.new(seed)
+  (width, height) = (73 + rng.below(16), 24)
+  var writes: List<Write> = [uneven_photo(edit rng, width, height)]
+  for _ in 0..5 {
+    for _ in 0..1 + rng.below(3) {
+      bounds = Rect {
+        x: rng.below(width / 2),
+        y: rng.below(height),
+        width: 1 + rng.below(width),
+        height: 1 + rng.below(12),
+      }
+
+      coverage = List.filled(bounds.width * bounds.height, u8(1 + rng.below(9)))
+      letter = Letter { coverage, is_smooth: true, color: 0, background: none }
+      writes.push(Write { bounds, drawing: :glyph(letter) })
+    }
+
+    scroll: Drawing = :copy_of(rng.below(19) - 9, rng.below(9) - 4)
+    writes.push(Write { bounds: Rect { x: 0, y: 0, width, height }, drawing: scroll })
+  }
+
+  _ = check_writes(width, height, u8([12, 16, 40, 255][rng.below(4)]), rng.below(34), writes)
 }
