@@ -5,6 +5,8 @@
 // all their second words, and so on, and then their bases and their forms. One vector can then load
 // the same word from a strip of 8 tiles.
 
+part proofs/band
+
 import ./form { Form, kind_bits }
 import ./pixels { Plane }
 import ./tile { Tile }
@@ -44,6 +46,12 @@ pub inline fn Band.form(self, column: Size) -> Form {
   @bytes.load_le16(form_at(@columns, column))
 }
 
+pub inline fn Band.base(self, column: Size) -> u32 {
+  require column < @columns
+
+  @bytes.load_le32(base_at(@columns, column))
+}
+
 pub inline fn Band.is_overflow(self, column: Size) -> Bool {
   require column < @columns
 
@@ -53,9 +61,15 @@ pub inline fn Band.is_overflow(self, column: Size) -> Bool {
 // All the flags that any tile in a run has.
 pub inline fn Band.kinds(self, left: Size, right: Size) -> Form {
   require right <= @columns
+  claim every column in left..right { @form(column) & kind_bits & ~result == 0 }
 
   var flags: Form = 0
-  for column in left..right { flags |= @form(column) }
+  for column in left..right {
+    invariant every seen in left..column { @form(seen) & ~flags == 0 }
+
+    flags |= @form(column)
+  }
+
   flags & kind_bits
 }
 
@@ -78,6 +92,8 @@ pub inline fn Band.word(self, word: Word, column: Size) -> u64 {
 // The words that a solid tile doesn't use are whatever was there before.
 pub inline fn Band.tile(self, column: Size) -> Tile {
   require column < @columns
+  claim never panics
+  claim @holds(column, result)
 
   var body = [[u8(0); 32]; 3]
   for channel in 0..3 {
@@ -90,7 +106,7 @@ pub inline fn Band.tile(self, column: Size) -> Tile {
     body,
     marks: @word(marks_word, column),
     extra: @word(extra_word, column),
-    base: @bytes.load_le32(base_at(@columns, column)),
+    base: @base(column),
     form: @form(column),
   }
 }
@@ -107,20 +123,111 @@ pub inline fn Band.words(self, word: Word, column: Int) -> Plane {
 
 pub inline fn store(edit bytes: [u8], columns: Size, column: Size, tile: Tile) {
   require bytes.size == span(columns), column < columns
+  spec before = Band { bytes: old bytes, columns }
+  claim Band { bytes, columns }.tile(column).is_like(tile)
+  claim Band { bytes, columns }.is_same_outside(before, column, column + 1)
 
   bytes.store_le16(form_at(columns, column), tile.form)
   bytes.store_le32(base_at(columns, column), tile.base)
-  if tile.kind() == form.solid { return }
+  spec begun = Band { bytes, columns }
+  prove begun.has_words_of(before)
+  if tile.kind() == form.solid {
+    proof only_changed(begun, before, column, column + 1)
+    return
+  }
 
   for channel in 0..3 {
+    invariant Band { bytes, columns }.has_body_of(tile, column, 4 * channel, begun)
+
     for k in 0..4 {
-      bytes.store_le64(
-        word_at(columns, 4 * channel + k, column),
-        tile.body[channel].load_le64(8 * k),
-      )
+      invariant Band { bytes, columns }.has_body_of(tile, column, 4 * channel + k, begun)
+
+      store_word(edit bytes, columns, 4 * channel + k, column, tile.body[channel].load_le64(8 * k))
     }
   }
 
-  bytes.store_le64(word_at(columns, marks_word, column), tile.marks)
-  bytes.store_le64(word_at(columns, extra_word, column), tile.extra)
+  store_word(edit bytes, columns, marks_word, column, tile.marks)
+  store_word(edit bytes, columns, extra_word, column, tile.extra)
+  proof holds_one_tile(Band { bytes, columns }, column, tile)
+  proof only_changed(Band { bytes, columns }, before, column, column + 1)
+}
+
+inline fn store_word(edit bytes: [u8], columns: Size, word: Word, column: Size, value: u64) {
+  proved require bytes.size == span(columns), column < columns
+  spec before = Band { bytes: old bytes, columns }
+  claim Band { bytes, columns }.has_heads_of(before)
+  claim every number in 0..tile_words {
+    every other in 0..columns {
+      Band { bytes, columns }.word(number, other)
+        == if number == word and other == column { value } else { before.word(number, other) }
+    }
+  } by {
+    cases word
+  }
+
+  bytes.store_le64(word_at(columns, word, column), value)
+}
+
+pub inline fn mark_waiting(edit bytes: [u8], columns: Size, column: Size) {
+  require bytes.size == span(columns), column < columns
+  spec before = Band { bytes: old bytes, columns }
+  claim Band { bytes, columns }.tile(column) == before.tile(column).waiting()
+  claim Band { bytes, columns }.is_same_outside(before, column, column + 1)
+
+  at = form_at(columns, column)
+  bytes.store_le16(at, bytes.load_le16(at) | form.waiting_flag)
+  proof holds_one_tile(Band { bytes, columns }, column, before.tile(column).waiting())
+  proof only_changed(Band { bytes, columns }, before, column, column + 1)
+}
+
+// Makes a run of tiles solid.
+pub inline fn fill(edit bytes: [u8], columns: Size, left: Size, right: Size, color: u32) {
+  require bytes.size == span(columns), left <= right <= columns
+  spec before = Band { bytes: old bytes, columns }
+  claim every column in left..right {
+    Band { bytes, columns }.tile(column).is_like(Tile.solid(color))
+  }
+
+  claim Band { bytes, columns }.is_same_outside(before, left, right)
+
+  edit bases = bytes[base_at(columns, left)..base_at(columns, right)]
+  for k in 0..bases.size / 4 {
+    invariant every done in 0..k { bases.load_le32(4 * done) == color }
+
+    bases.store_le32(4 * k, color)
+  }
+
+  prove every column in left..right { Band { bytes, columns }.base(column) == color }
+  edit forms = bytes[form_at(columns, left)..form_at(columns, right)]
+  for k in 0..forms.size / 2 {
+    invariant every done in 0..k { forms.load_le16(2 * done) == form.solid }
+
+    forms.store_le16(2 * k, form.solid)
+  }
+
+  proof only_changed(Band { bytes, columns }, before, left, right)
+}
+
+// Whether the tile's fields are in their places.
+pub spec fn Band.holds(self, column: Size, tile: Tile) -> Bool {
+  require column < @columns
+
+  tile.form == @form(column)
+    and tile.base == @base(column)
+    and tile.marks == @word(marks_word, column)
+    and tile.extra == @word(extra_word, column)
+    and every word in 0..12 { tile.word(word) == @word(word, column) }
+}
+
+// Whether the margins, and the tiles that aren't from `left` up to `right`, are as they were.
+pub spec fn Band.is_same_outside(self, before: Band, left: Int, right: Int) -> Bool {
+  @columns == before.columns and @has_margins_of(before) and every column in 0..@columns {
+    left <= column < right or @tile(column) == before.tile(column)
+  }
+}
+
+pub spec fn Band.has_margins_of(self, other: Band) -> Bool {
+  @bytes.size == other.bytes.size and every i in 0..@bytes.size {
+    margin_before <= i < @bytes.size - margin_after or @bytes[i] == other.bytes[i]
+  }
 }

@@ -1,5 +1,7 @@
 // A surface's tiles and its pool, and the ways that tiles are replaced.
 
+part proofs/grid
+
 import ./band {
   Band, base_at, form_at, margin_after, margin_before, span, tile_bytes, tile_words, word_at,
 }
@@ -54,11 +56,18 @@ inline fn Grid.start(self, row: Size) -> Size {
 }
 
 pub inline fn Grid.band(self, row: Size) -> Band {
+  claim row < @rows and result.columns == @columns
+  claim every column in 0..@columns { result.tile(column) == @tile_at(column, row) }
+
   start = @start(row)
   Band { bytes: @bytes[start..start + span(@columns)], columns: @columns }
 }
 
-pub inline fn Grid.tile(self, column: Size, row: Size) -> Tile { @band(row).tile(column) }
+pub inline fn Grid.tile(self, column: Size, row: Size) -> Tile {
+  claim @has_tile(column, row) and result == @tile_at(column, row)
+
+  @band(row).tile(column)
+}
 
 // The pixels of a tile that are off the surface.
 pub inline fn Grid.hidden(self, column: Size, row: Size) -> Mask {
@@ -116,10 +125,20 @@ simd fn Grid.put_in_pool(edit self, column: Size, row: Size, block: Block) {
     tile = Tile.overflow(block, slot, edit @pool)
     @set(column, row, tile)
   } else {
-    at = @start(row) + form_at(@columns, column)
-    @bytes.store_le16(at, @bytes.load_le16(at) | form.waiting_flag)
-    @has_waiting = true
+    @mark_waiting(column, row)
   }
+}
+
+inline fn Grid.mark_waiting(edit self, column: Size, row: Size) {
+  proved require @has_tile(column, row)
+  claim @tile_at(column, row) == (old self).tile_at(column, row).waiting()
+  claim @has_tiles_of(old self, row, column, column + 1) and identical(@pool, old @pool)
+  claim @has_waiting
+
+  start = @start(row)
+  band.mark_waiting(edit @bytes[start..start + span(@columns)], @columns, column)
+  @has_waiting = true
+  proof only_band_changed(self, old self, row, column, column + 1)
 }
 
 // The new tile mustn't be in the pool.
@@ -129,8 +148,12 @@ pub inline fn Grid.replace(edit self, column: Size, row: Size, tile: Tile) {
 }
 
 inline fn Grid.set(edit self, column: Size, row: Size, tile: Tile) {
+  claim @tile_at(column, row).is_like(tile)
+  claim @has_tiles_of(old self, row, column, column + 1) and identical(@pool, old @pool)
+
   start = @start(row)
   band.store(edit @bytes[start..start + span(@columns)], @columns, column, tile)
+  proof only_band_changed(self, old self, row, column, column + 1)
 }
 
 // The caller has to replace the tiles.
@@ -175,21 +198,29 @@ pub simd fn Grid.put_smooth(
 // Makes a run of tiles solid.
 pub simd fn Grid.fill_tiles(edit self, run: Run, color: u32) {
   require run.right <= @columns
+  claim every column in run.left..run.right { @tile_at(column, run.row).is_like(Tile.solid(color)) }
+  claim @has_tiles_of(old self, run.row, run.left, run.right)
 
   Run { row, left, right } = run
   if @band(row).kinds(left, right) & form.apart_flag != 0 { @release_slots(left, right, row) }
 
   start = @start(row)
-  edit bases = @bytes[start + base_at(@columns, left)..start + base_at(@columns, right)]
-  for k in 0..bases.size / 4 { bases.store_le32(4 * k, color) }
-  edit forms = @bytes[start + form_at(@columns, left)..start + form_at(@columns, right)]
-  for k in 0..forms.size / 2 { forms.store_le16(2 * k, form.solid) }
+  spec before = self
+  band.fill(edit @bytes[start..start + span(@columns)], @columns, left, right, color)
+  proof only_band_changed(self, before, row, left, right)
 }
 
 // Replaces a run of tiles with those that are `across` and `down` tiles before them, just as
 // they're stored. Returns false, and does nothing, if either run may have a tile in the pool.
 pub simd fn Grid.try_copy_tiles(edit self, run: Run, across: Int, down: Int) -> Bool {
   require run.right <= @columns
+  claim if result {
+    @has_tiles_of(old self, run.row, run.left, run.right) and every column in run.left..run.right {
+      @tile_at(column, run.row).is_like((old self).tile_at(column - across, run.row - down))
+    }
+  } else {
+    identical(self, old self)
+  }
 
   Run { row, left, right } = run
   kinds = @band(row - down).kinds(left - across, right - across)
@@ -206,14 +237,59 @@ pub simd fn Grid.try_copy_tiles(edit self, run: Run, across: Int, down: Int) -> 
     to + base_at(@columns, left),
     4 * count,
   )
-  if kinds == form.solid { return true }
-
-  for word in 0..tile_words {
-    source = from + word_at(@columns, word, left - across)
-    @bytes.copy_items(source, to + word_at(@columns, word, left), 8 * count)
+  proof copied_heads(self, old self, run, across, down)
+  if kinds == form.solid {
+    proof copied_tiles(self, old self, run, across, down, 0)
+    return true
   }
 
+  for word in 0..tile_words {
+    invariant @is_copied(old self, run, across, down, word)
+
+    spec before = self
+    source = from + word_at(@columns, word, left - across)
+    @bytes.copy_items(source, to + word_at(@columns, word, left), 8 * count)
+    proof copied_word(self, before, old self, run, across, down, word)
+  }
+
+  proof copied_tiles(self, old self, run, across, down, tile_words)
   true
+}
+
+pub spec fn Grid.has_tile(self, column: Int, row: Int) -> Bool {
+  0 <= column < @columns and 0 <= row < @rows
+}
+
+pub spec fn Grid.tile_at(self, column: Int, row: Int) -> Tile {
+  tile_in(@bytes, @columns, column, row)
+}
+
+spec fn tile_in(bytes: [u8], columns: Size, column: Int, row: Int) -> Tile {
+  opaque
+
+  start = tile_bytes * columns * row
+  if not (0 <= column < columns and 0 <= start and start + span(columns) <= bytes.size) {
+    return Tile.solid(0)
+  }
+
+  Band { bytes: bytes[start..start + span(columns)], columns }.tile(column)
+}
+
+pub spec fn Grid.has_shape_of(self, other: Grid) -> Bool {
+  @width == other.width
+    and @height == other.height
+    and @columns == other.columns
+    and @rows == other.rows
+}
+
+// Whether every tile is as it was, apart from those from `left` up to `right` in one row.
+spec fn Grid.has_tiles_of(self, before: Grid, changed: Int, left: Int, right: Int) -> Bool {
+  @has_shape_of(before) and every row in 0..@rows {
+    every column in 0..@columns {
+      row == changed and left <= column < right
+        or @tile_at(column, row) == before.tile_at(column, row)
+    }
+  }
 }
 
 // Whether each tile with no pixel between these edges is stored just as it was before.

@@ -128,7 +128,7 @@ pub inline fn overflow_row(channel: Int, y: Line, spilled: Slot, body: fn(BodyWo
 
 pub type BodyWord = Int where 0 <= it < 12
 
-inline fn Tile.word(self, word: BodyWord) -> u64 { @body[word / 4].load_le64(8 * (word % 4)) }
+pub inline fn Tile.word(self, word: BodyWord) -> u64 { @body[word / 4].load_le64(8 * (word % 4)) }
 
 inline fn Tile.set_word(edit self, word: BodyWord, value: u64) {
   @body[word / 4].store_le64(8 * (word % 4), value)
@@ -171,6 +171,13 @@ inline fn Tile.rounded(stored_as: Form, gradient: Gradient, ramps: Ramps, wear: 
 }
 
 pub inline fn Tile.kind(self) -> Form { @form & kind_bits }
+
+// Whether they're the same, apart from the words that a solid tile doesn't use.
+pub spec fn Tile.is_like(self, other: Tile) -> Bool {
+  @form == other.form and @base == other.base and (@kind() == form.solid or self == other)
+}
+
+pub spec fn Tile.waiting(self) -> Tile { Tile { ..self, form: @form | form.waiting_flag } }
 
 // The overflow slot that the tile holds.
 pub inline fn Tile.slot(self) -> Size? {
