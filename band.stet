@@ -8,7 +8,8 @@
 part proofs/band
 
 import ./form { Form, kind_bits }
-import ./pixels { Plane }
+import ./pixels { Plane, Words }
+import ./strip { Lanes, has_lane }
 import ./tile { Tile }
 
 pub const marks_word = 12
@@ -206,6 +207,141 @@ pub inline fn fill(edit bytes: [u8], columns: Size, left: Size, right: Size, col
   }
 
   proof only_changed(Band { bytes, columns }, before, left, right)
+}
+
+// This and the next two store a field of some of a strip's tiles. They store the whole strip, and
+// put back what the other lanes had, even if that's past the band's end.
+pub inline fn store_words(
+  edit bytes: [u8],
+  columns: Size,
+  word: Word,
+  first: Size,
+  words: Words,
+  lanes: Lanes,
+) {
+  spec before = Band { bytes: old bytes, columns }
+  proved require bytes.size == span(columns), first < columns, fits(lanes, first, columns)
+  claim Band { bytes, columns }.has_heads_of(before)
+  claim every number in 0..tile_words {
+    every column in 0..columns {
+      is_stored = number == word and is_in(lanes, first, column)
+      Band { bytes, columns }.word(number, column)
+        == if is_stored { words[column - first] } else { before.word(number, column) }
+    }
+  } by {
+    cases word
+  }
+
+  merge_words(edit bytes, word_at(columns, word, first), words, lanes)
+}
+
+inline fn merge_words(edit bytes: [u8], at: Size, words: Words, lanes: Lanes) {
+  require at + 64 <= bytes.size
+  claim every k in 0..8 {
+    not has_lane(lanes, k) or bytes.load_le64(at + 8 * k) == words[k]
+  }
+
+  claim every i in 0..bytes.size {
+    at <= i and is_in(lanes, 0, (i - at) / 8) or bytes[i] == (old bytes)[i]
+  }
+
+  var merged = [u64(0); 8]
+  for k in 0..8 { merged[k] = bytes.load_le64(at + 8 * k) }
+  for k in 0..8 {
+    merged[k] = if has_lane(lanes, k) { words[k] } else { merged[k] }
+  }
+
+  for k in 0..8 { bytes.store_le64(at + 8 * k, merged[k]) }
+}
+
+pub inline fn store_bases(
+  edit bytes: [u8],
+  columns: Size,
+  first: Size,
+  bases: Words,
+  lanes: Lanes,
+) {
+  spec before = Band { bytes: old bytes, columns }
+  proved require bytes.size == span(columns), first < columns, fits(lanes, first, columns)
+  claim Band { bytes, columns }.has_margins_of(before)
+    and Band { bytes, columns }.has_words_of(before)
+  claim every column in 0..columns {
+    Band { bytes, columns }.form(column) == before.form(column)
+      and Band { bytes, columns }.base(column)
+        == if is_in(lanes, first, column) {
+          u32.wrap(bases[column - first])
+        } else {
+          before.base(column)
+        }
+  }
+
+  merge_bases(edit bytes[base_at(columns, first)..base_at(columns, first) + 32], bases, lanes)
+}
+
+inline fn merge_bases(edit bytes: [u8], bases: Words, lanes: Lanes) {
+  proved require bytes.size == 32
+  claim every k in 0..8 {
+    not has_lane(lanes, k) or bytes.load_le32(4 * k) == u32.wrap(bases[k])
+  }
+
+  claim every i in 0..32 { has_lane(lanes, i / 4) or bytes[i] == (old bytes)[i] }
+
+  for k in 0..8 {
+    bytes.store_le32(
+      4 * k,
+      if has_lane(lanes, k) { u32.wrap(bases[k]) } else { bytes.load_le32(4 * k) },
+    )
+  }
+}
+
+pub inline fn store_forms(
+  edit bytes: [u8],
+  columns: Size,
+  first: Size,
+  forms: Words,
+  lanes: Lanes,
+) {
+  spec before = Band { bytes: old bytes, columns }
+  proved require bytes.size == span(columns), first < columns, fits(lanes, first, columns)
+  claim Band { bytes, columns }.has_margins_of(before)
+    and Band { bytes, columns }.has_words_of(before)
+  claim every column in 0..columns {
+    Band { bytes, columns }.base(column) == before.base(column)
+      and Band { bytes, columns }.form(column)
+        == if is_in(lanes, first, column) {
+          u16.wrap(forms[column - first])
+        } else {
+          before.form(column)
+        }
+  }
+
+  merge_forms(edit bytes[form_at(columns, first)..form_at(columns, first) + 16], forms, lanes)
+}
+
+inline fn merge_forms(edit bytes: [u8], forms: Words, lanes: Lanes) {
+  proved require bytes.size == 16
+  claim every k in 0..8 {
+    not has_lane(lanes, k) or bytes.load_le16(2 * k) == u16.wrap(forms[k])
+  }
+
+  claim every i in 0..16 { has_lane(lanes, i / 2) or bytes[i] == (old bytes)[i] }
+
+  for k in 0..8 {
+    bytes.store_le16(
+      2 * k,
+      if has_lane(lanes, k) { u16.wrap(forms[k]) } else { bytes.load_le16(2 * k) },
+    )
+  }
+}
+
+// Whether a column is one of these lanes of the strip that starts at `first`.
+pub spec fn is_in(lanes: Lanes, first: Int, column: Int) -> Bool {
+  first <= column < first + 8 and has_lane(lanes, column - first)
+}
+
+// Whether all the lanes come before the column `end`.
+pub spec fn fits(lanes: Lanes, first: Int, end: Int) -> Bool {
+  every k in 0..8 { not has_lane(lanes, k) or first + k < end }
 }
 
 // Whether the tile's fields are in their places.

@@ -176,6 +176,13 @@ pub simd fn Grid.put_smooth(
   worn: Worn,
   error_limit: u8,
 ) -> Lanes {
+  proved require band.fits(lanes, column, @columns)
+  claim result & ~lanes == 0
+  claim @has_tiles_of(old self, row, column, column + 8) and identical(@pool, old @pool)
+  claim every other in 0..@columns {
+    band.is_in(result, column, other) or @tile_at(other, row) == (old self).tile_at(other, row)
+  }
+
   // A tile in the pool is left to `put`, which gives its slot back.
   forms = Strip { band: @band(row), column }.forms()
   unpooled = lanes & lanes_where(k => forms[k] & form.kind_bits != form.overflow)
@@ -184,7 +191,7 @@ pub simd fn Grid.put_smooth(
   if chosen == 0 { return 0 }
 
   start = @start(row)
-  smooth.store(
+  stored = smooth.store(
     edit @bytes[start..start + span(@columns)],
     @columns,
     column,
@@ -193,6 +200,9 @@ pub simd fn Grid.put_smooth(
     worn,
     error_limit,
   )
+
+  proof only_band_changed(self, old self, row, column, column + 8)
+  stored
 }
 
 // Makes a run of tiles solid.

@@ -166,6 +166,8 @@ inline fn Origin.moved_across(self, row: Plane) -> Plane {
 // The new tiles that have only approximate pixels, if they can be stored out of turn. That isn't so
 // if any tile is irregular, since its old tiles will be read again.
 pub inline fn Batch.rounded_lanes(self, count: Size) -> Lanes {
+  claim every k in 0..8 { not strip.has_lane(result, k) or k < count }
+
   lanes = first_lanes(count)
   if @is_all_solid or lanes & lanes_where(k => @contents[k] == irregular) != 0 { return 0 }
   lanes & lanes_where(k => @exact[k] == 0)

@@ -3,14 +3,16 @@
 // This gives each tile what `Tile.compress` would. It takes only the tiles for which that's quick
 // to tell, and leaves the others to the caller.
 
-import ./band { base_at, extra_word, form_at, marks_word, span, word_at }
+import ./band { Band, extra_word, marks_word, span }
 import ./form
 import ./palette { hash_bits, max_colors }
 import ./pixels { Plane, Words, higher_bytes, lower_bytes, plane_of, shifted, side, words_of }
-import ./strip { Lanes, Rows, has_lane, lanes_where }
+import ./strip { Lanes, Rows, lanes_where }
 
 // Which of the tiles plainly have too many colors for a palette.
 pub inline fn many_colored(rows: Rows, lanes: Lanes) -> Lanes {
+  claim result & ~lanes == 0
+
   var seen = [u32(0); 16], found: Lanes = 0
 
   // Half of a tile is usually enough to tell.
@@ -64,13 +66,37 @@ pub inline fn store(
   error_limit: u8,
 ) -> Lanes {
   require bytes.size == span(columns), column < columns
+  spec before = Band { bytes: old bytes, columns }
+  proved require band.fits(lanes, column, columns)
+  claim result & ~lanes == 0
+  claim Band { bytes, columns }.has_margins_of(before)
+  claim every other in 0..columns {
+    band.is_in(result, column, other) or Band { bytes, columns }.tile(other) == before.tile(other)
+  }
 
+  fit = Fit.of(rows, worn.wear)
+  stored = lanes & lanes_where(k => fit.errors[k] <= u64(error_limit))
+  if stored == 0 { return 0 }
+
+  store_levels(edit bytes, columns, column, rows, fit, stored)
+  band.store_words(edit bytes, columns, marks_word, column, [0; 8], stored)
+  band.store_words(edit bytes, columns, extra_word, column, worn.zones, stored)
+  band.store_bases(edit bytes, columns, column, fit.bases, stored)
+  band.store_forms(edit bytes, columns, column, fit.forms, stored)
+  proof band.only_lanes_changed(Band { bytes, columns }, before, column, stored)
+  stored
+}
+
+// The ramps that are fitted to each tile, and what it records about them.
+data Fit { grains: [Words; 3], starts: [Words; 3], bases: Words, forms: Words, errors: Words }
+
+inline fn Fit.of(rows: Rows, wear: Words) -> Fit {
   var grains = [[u64(0); 8]; 3], starts = [[u64(0); 8]; 3]
   var bases = [u64(0); 8], forms = [u64(form.smooth); 8], coarsest = [u64(0); 8]
   for channel in 0..3 {
     (low, high) = ends(rows, channel)
     for k in 0..8 {
-      grain = max((worn.wear[k] >> (8 * channel)) & 7, grain_spanning(low[k], high[k]))
+      grain = max((wear[k] >> (8 * channel)) & 7, grain_spanning(low[k], high[k]))
       grains[channel][k] = grain
       starts[channel][k] = (low[k] >> grain) << grain
       bases[k] |= (starts[channel][k] | ((u64(1) << grain) >> 1)) << (8 * channel)
@@ -79,44 +105,86 @@ pub inline fn store(
     }
   }
 
-  var slack = [u64(0); 8]
+  var errors = [u64(0); 8]
   for k in 0..8 {
-    slack[k] = (worn.wear[k] >> 32) & 255
-    bases[k] |= slack[k] << 24
+    slack = (wear[k] >> 32) & 255
+    bases[k] |= slack << 24
+    errors[k] = slack + ((u64(1) << (coarsest[k] & 7)) >> 1)
   }
 
-  stored =
-    lanes & lanes_where(k => slack[k] + ((u64(1) << (coarsest[k] & 7)) >> 1) <= u64(error_limit))
-  if stored == 0 { return 0 }
+  Fit { grains, starts, bases, forms, errors }
+}
+
+// One word of each tile's body, which has the levels of a row in its top half and one in its
+// bottom.
+inline fn Fit.pairs(self, rows: Rows, channel: Int, y: Int) -> Words {
+  require 0 <= channel < 3, 0 <= y < 4
+
+  var pairs = levels(rows[y][channel], @starts[channel], @grains[channel])
+  lower = levels(rows[y + 4][channel], @starts[channel], @grains[channel])
+  for k in 0..8 { pairs[k] |= lower[k] <<% 4 }
+  pairs
+}
+
+inline fn store_levels(
+  edit bytes: [u8],
+  columns: Size,
+  column: Size,
+  rows: Rows,
+  fit: Fit,
+  lanes: Lanes,
+) {
+  proved require bytes.size == span(columns), column < columns, band.fits(lanes, column, columns)
+  spec before = Band { bytes: old bytes, columns }
+  claim has_levels(Band { bytes, columns }, before, column, rows, fit, lanes, 12)
 
   for channel in 0..3 {
+    invariant has_levels(Band { bytes, columns }, before, column, rows, fit, lanes, 4 * channel)
+
     for y in 0..4 {
-      var pairs = levels(rows[y][channel], starts[channel], grains[channel])
-      lower = levels(rows[y + 4][channel], starts[channel], grains[channel])
-      for k in 0..8 { pairs[k] |= lower[k] <<% 4 }
-      store_words(edit bytes, word_at(columns, 4 * channel + y, column), pairs, stored)
+      invariant has_levels(
+        Band { bytes, columns },
+        before,
+        column,
+        rows,
+        fit,
+        lanes,
+        4 * channel + y,
+      )
+
+      band.store_words(
+        edit bytes,
+        columns,
+        4 * channel + y,
+        column,
+        fit.pairs(rows, channel, y),
+        lanes,
+      )
     }
   }
+}
 
-  store_words(edit bytes, word_at(columns, marks_word, column), [0; 8], stored)
-  store_words(edit bytes, word_at(columns, extra_word, column), worn.zones, stored)
-  edit old_bases = bytes[base_at(columns, column)..base_at(columns, column) + 32]
-  for k in 0..8 {
-    old_bases.store_le32(
-      4 * k,
-      if has_lane(stored, k) { u32.wrap(bases[k]) } else { old_bases.load_le32(4 * k) },
-    )
+// Whether the first `count` words of the lanes' tiles have been stored, and nothing else has
+// changed.
+spec fn has_levels(
+  now: Band,
+  before: Band,
+  first: Int,
+  rows: Rows,
+  fit: Fit,
+  lanes: Lanes,
+  count: Int,
+) -> Bool {
+  now.has_heads_of(before) and every word in 0..band.tile_words {
+    every column in 0..now.columns {
+      now.word(word, column)
+        == if word < min(count, 12) and band.is_in(lanes, first, column) {
+          fit.pairs(rows, word / 4, word % 4)[column - first]
+        } else {
+          before.word(word, column)
+        }
+    }
   }
-
-  edit old_forms = bytes[form_at(columns, column)..form_at(columns, column) + 16]
-  for k in 0..8 {
-    old_forms.store_le16(
-      2 * k,
-      if has_lane(stored, k) { u16.wrap(forms[k]) } else { old_forms.load_le16(2 * k) },
-    )
-  }
-
-  stored
 }
 
 // Each tile's lowest and highest value.
@@ -157,16 +225,4 @@ inline fn levels(row: Plane, starts: Words, grains: Words) -> Words {
   }
 
   words
-}
-
-inline fn store_words(edit bytes: [u8], at: Size, words: Words, lanes: Lanes) {
-  require at + 64 <= bytes.size
-
-  var merged = [u64(0); 8]
-  for k in 0..8 { merged[k] = bytes.load_le64(at + 8 * k) }
-  for k in 0..8 {
-    merged[k] = if has_lane(lanes, k) { words[k] } else { merged[k] }
-  }
-
-  for k in 0..8 { bytes.store_le64(at + 8 * k, merged[k]) }
 }

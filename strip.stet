@@ -20,13 +20,21 @@ pub type Lanes = u8
 
 pub inline fn has_lane(lanes: Lanes, lane: Lane) -> Bool { (lanes >> lane) & 1 == 1 }
 
+pub proof fn fewer_lanes(lanes: Lanes, fewer: Lanes) {
+  require fewer & ~lanes == 0
+  claim every k in 0..8 { not has_lane(fewer, k) or has_lane(lanes, k) }
+}
+
 pub inline fn first_lanes(count: Size) -> Lanes {
   require count <= strip_tiles
+  claim every k in 0..8 { has_lane(result, k) == (k < count) }
 
   u8((1 << count) - 1)
 }
 
 pub inline fn lanes_where(is_in: fn(Lane) -> Bool) -> Lanes {
+  claim every k in 0..8 { has_lane(result, k) == is_in(k) }
+
   var lanes: u64 = 0
   for k in 0..8 {
     lanes |= if is_in(k) { u64(1) << k } else { 0 }

@@ -115,11 +115,14 @@ simd fn Write.draw_glyph(self, edit grid: Grid, lettering: Lettering, x: Int, y:
 }
 
 simd fn Write.cover(self, edit grid: Grid, run: Run, image: Picture, x: Int, y: Int) {
+  require run.right <= grid.columns
+
   var rows: Rows = [[[0; 64]; 3]; side]
   for first in run.left..run.right by strip_tiles {
     var lanes = first_lanes(min(strip_tiles, run.right - first))
     if image.load_strip(side * first - x, side * run.row - y, edit rows) {
       unpatched = lanes & ~smooth.with_repeats(rows)
+      proof strip.fewer_lanes(lanes, unpatched)
       if unpatched != 0 {
         lanes &= ~grid.put_smooth(first, run.row, rows, unpatched, Worn {}, @error_limit)
       }
@@ -152,6 +155,8 @@ fn Write.shift(self, edit grid: Grid, x: Int, y: Int) {
 }
 
 simd fn Write.shift_tiles(self, edit grid: Grid, run: Run, x: Int, y: Int, edit batch: Batch) {
+  require run.right <= grid.columns
+
   var block = Block {}
   step = Origin(run.left, run.row, x, y).tiles_per_strip()
   in_order(0, run.size().ceil_div(step), x > 0, number => {

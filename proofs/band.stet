@@ -95,3 +95,16 @@ spec fn Band.has_body_of(self, tile: Tile, stored: Int, count: Int, before: Band
     }
   }
 }
+
+pub proof fn only_lanes_changed(after: Band, before: Band, first: Int, lanes: Lanes) {
+  require after.columns == before.columns
+  require every column in 0..after.columns {
+    is_in(lanes, first, column) or after.has_fields_of(column, before, column)
+  }
+
+  claim every column in 0..after.columns {
+    if not is_in(lanes, first, column) { after.tile(column) == before.tile(column) }
+  } by {
+    same_tile(after, column, before, column)
+  }
+}
