@@ -1,6 +1,6 @@
 // A surface's tiles and its pool, and the ways that tiles are replaced.
 
-part proofs/grid
+part proofs/grid, proofs/slots
 
 import ./band {
   Band, base_at, form_at, margin_after, margin_before, span, tile_bytes, tile_words, word_at,
@@ -8,7 +8,7 @@ import ./band {
 import ./block { Block, Wear }
 import ./form
 import ./pixels { Mask, side }
-import ./pool { Pool }
+import ./pool { Pool, Slot }
 import ./rect { Area, Run }
 import ./smooth { Worn }
 import ./strip { Lanes, Rows, Strip, lanes_where }
@@ -32,14 +32,36 @@ pub data Grid {
     bytes.size == margin_before + tile_bytes * columns * rows + margin_after
 
 pub fn Grid.new(width: Size, height: Size, color: u32, overflow_tiles: Size) -> Grid {
+  claim result.has_sound_pool()
+  claim result.width == width and result.height == height
+  claim every row in 0..result.rows {
+    every column in 0..result.columns { result.tile_at(column, row).is_like(Tile.solid(color)) }
+  }
+
   (columns, rows) = (width.ceil_div(side), height.ceil_div(side))
 
   // The system may put off finding pages for zeros until they're drawn on, which is too late.
   bytes = List.filled(margin_before + tile_bytes * columns * rows + margin_after, u8(0x80))
   var grid = Grid { width, height, columns, rows, bytes, pool: Pool(overflow_tiles) }
-  if columns == 0 { return grid }
+  if columns == 0 {
+    proof all_free(grid)
+    return grid
+  }
 
-  for row in 0..rows { grid.fill_tiles(Run { row, left: 0, right: columns }, color) }
+  for row in 0..rows {
+    invariant grid.rows == rows
+      and grid.columns == columns
+      and grid.width == width
+      and grid.height == height
+    invariant every slot in 0..grid.pool.size() { grid.pool.is_free(slot) }
+    invariant every done in 0..row {
+      every column in 0..columns { grid.tile_at(column, done).is_like(Tile.solid(color)) }
+    }
+
+    grid.set_solid(Run { row, left: 0, right: columns }, color)
+  }
+
+  proof all_free(grid)
   grid
 }
 
@@ -95,17 +117,24 @@ pub inline fn Grid.redraw(
 }
 
 pub inline fn Grid.paint(edit self, column: Size, row: Size, stroke: Stroke, error_limit: u8) {
+  proved require @has_sound_pool()
+  claim @has_sound_pool() and @is_same_beside(old self, row, column, column + 1)
+
   tile = @tile(column, row)
   if tile.hides(stroke) { return }
 
   if @hidden(column, row) == 0 and tile.painted(stroke) is some(painted) {
     @set(column, row, painted)
+    proof no_slot_moved(self, old self, row, column, column + 1)
   } else {
     @repaint(column, row, stroke, error_limit)
   }
 }
 
 simd fn Grid.repaint(edit self, column: Size, row: Size, stroke: Stroke, error_limit: u8) {
+  proved require @has_sound_pool()
+  claim @has_sound_pool() and @is_same_beside(old self, row, column, column + 1)
+
   var block = Block {}
   @redraw(column, row, false, edit block, (edit drawn) => stroke.paint(edit drawn))
   @put(column, row, block, error_limit)
@@ -113,6 +142,9 @@ simd fn Grid.repaint(edit self, column: Size, row: Size, stroke: Stroke, error_l
 
 // Stores a block as a tile. If that needs a slot and none is free, the tile is marked as waiting.
 pub simd fn Grid.put(edit self, column: Size, row: Size, block: Block, error_limit: u8) {
+  proved require @has_sound_pool()
+  claim @has_sound_pool() and @is_same_beside(old self, row, column, column + 1)
+
   if Tile.compress(block, error_limit) is some(tile) {
     @replace(column, row, tile)
   } else {
@@ -121,11 +153,17 @@ pub simd fn Grid.put(edit self, column: Size, row: Size, block: Block, error_lim
 }
 
 simd fn Grid.put_in_pool(edit self, column: Size, row: Size, block: Block) {
+  proved require @has_sound_pool()
+  claim @has_sound_pool() and @is_same_beside(old self, row, column, column + 1)
+
+  proof slot_is_held(self, column, row)
   if (@tile(column, row).slot() else @pool.take_slot()) is some(slot) {
     tile = Tile.overflow(block, slot, edit @pool)
     @set(column, row, tile)
+    proof slot_taken(self, old self, column, row, slot)
   } else {
     @mark_waiting(column, row)
+    proof no_slot_moved(self, old self, row, column, column + 1)
   }
 }
 
@@ -141,13 +179,19 @@ inline fn Grid.mark_waiting(edit self, column: Size, row: Size) {
   proof only_band_changed(self, old self, row, column, column + 1)
 }
 
-// The new tile mustn't be in the pool.
 pub inline fn Grid.replace(edit self, column: Size, row: Size, tile: Tile) {
+  proved require @has_sound_pool(), tile.kind() != form.overflow
+  claim @has_sound_pool() and @is_same_beside(old self, row, column, column + 1)
+  claim @tile_at(column, row).is_like(tile)
+
   if @band(row).is_overflow(column) { @release_slots(column, column + 1, row) }
+  prove @has_taken_back(old self, row, column, column + 1)
   @set(column, row, tile)
+  proof slots_given_back(self, old self, row, column, column + 1)
 }
 
 inline fn Grid.set(edit self, column: Size, row: Size, tile: Tile) {
+  claim @has_tile(column, row)
   claim @tile_at(column, row).is_like(tile)
   claim @has_tiles_of(old self, row, column, column + 1) and identical(@pool, old @pool)
 
@@ -158,8 +202,14 @@ inline fn Grid.set(edit self, column: Size, row: Size, tile: Tile) {
 
 // The caller has to replace the tiles.
 fn Grid.release_slots(edit self, left: Size, right: Size, row: Size) {
+  proved require @has_sound_pool()
+  claim @has_taken_back(old self, row, left, right)
+
   for column in left..right {
+    invariant @has_taken_back(old self, row, left, column)
+
     if @band(row).is_overflow(column) and @tile(column, row).slot() is some(slot) {
+      proof slot_is_held(old self, column, row)
       @pool.release(slot)
     }
   }
@@ -177,10 +227,11 @@ pub simd fn Grid.put_smooth(
   error_limit: u8,
 ) -> Lanes {
   proved require band.fits(lanes, column, @columns)
+  proved require @has_sound_pool()
   claim result & ~lanes == 0
-  claim @has_tiles_of(old self, row, column, column + 8) and identical(@pool, old @pool)
+  claim @has_sound_pool() and @is_same_beside(old self, row, column, column + 8)
   claim every other in 0..@columns {
-    band.is_in(result, column, other) or @tile_at(other, row) == (old self).tile_at(other, row)
+    band.is_in(result, column, other) or @stored(other, row) == (old self).stored(other, row)
   }
 
   // A tile in the pool is left to `put`, which gives its slot back.
@@ -202,31 +253,44 @@ pub simd fn Grid.put_smooth(
   )
 
   proof only_band_changed(self, old self, row, column, column + 8)
+  proof strip.fewer_lanes(unpooled, stored)
+  proof no_slot_moved(self, old self, row, column, column + 8)
   stored
 }
 
 // Makes a run of tiles solid.
 pub simd fn Grid.fill_tiles(edit self, run: Run, color: u32) {
   require run.right <= @columns
+  proved require @has_sound_pool()
+  claim @has_sound_pool() and @is_same_beside(old self, run.row, run.left, run.right)
   claim every column in run.left..run.right { @tile_at(column, run.row).is_like(Tile.solid(color)) }
-  claim @has_tiles_of(old self, run.row, run.left, run.right)
 
   Run { row, left, right } = run
   if @band(row).kinds(left, right) & form.apart_flag != 0 { @release_slots(left, right, row) }
+  prove @has_taken_back(old self, row, left, right)
+  @set_solid(run, color)
+  proof slots_given_back(self, old self, row, left, right)
+}
 
-  start = @start(row)
-  spec before = self
-  band.fill(edit @bytes[start..start + span(@columns)], @columns, left, right, color)
-  proof only_band_changed(self, before, row, left, right)
+inline fn Grid.set_solid(edit self, run: Run, color: u32) {
+  claim @has_tiles_of(old self, run.row, run.left, run.right)
+  claim every column in run.left..run.right { @tile_at(column, run.row).is_like(Tile.solid(color)) }
+
+  start = @start(run.row)
+  band.fill(edit @bytes[start..start + span(@columns)], @columns, run.left, run.right, color)
+  proof only_band_changed(self, old self, run.row, run.left, run.right)
 }
 
 // Replaces a run of tiles with those that are `across` and `down` tiles before them, just as
 // they're stored. Returns false, and does nothing, if either run may have a tile in the pool.
 pub simd fn Grid.try_copy_tiles(edit self, run: Run, across: Int, down: Int) -> Bool {
   require run.right <= @columns
+  proved require @has_sound_pool()
+  claim @has_sound_pool() and @is_same_beside(old self, run.row, run.left, run.right)
   claim if result {
-    @has_tiles_of(old self, run.row, run.left, run.right) and every column in run.left..run.right {
+    every column in run.left..run.right {
       @tile_at(column, run.row).is_like((old self).tile_at(column - across, run.row - down))
+        and @tile_at(column, run.row).kind() != form.overflow
     }
   } else {
     identical(self, old self)
@@ -235,6 +299,11 @@ pub simd fn Grid.try_copy_tiles(edit self, run: Run, across: Int, down: Int) -> 
   Run { row, left, right } = run
   kinds = @band(row - down).kinds(left - across, right - across)
   if (kinds | @band(row).kinds(left, right)) & form.apart_flag != 0 { return false }
+
+  prove every column in left..right {
+    @tile_at(column, row).kind() != form.overflow
+      and @tile_at(column - across, row - down).kind() != form.overflow
+  }
 
   (from, to, count) = (@start(row - down), @start(row), right - left)
   @bytes.copy_items(
@@ -250,6 +319,7 @@ pub simd fn Grid.try_copy_tiles(edit self, run: Run, across: Int, down: Int) -> 
   proof copied_heads(self, old self, run, across, down)
   if kinds == form.solid {
     proof copied_tiles(self, old self, run, across, down, 0)
+    proof no_slot_moved(self, old self, row, left, right)
     return true
   }
 
@@ -263,6 +333,7 @@ pub simd fn Grid.try_copy_tiles(edit self, run: Run, across: Int, down: Int) -> 
   }
 
   proof copied_tiles(self, old self, run, across, down, tile_words)
+  proof no_slot_moved(self, old self, row, left, right)
   true
 }
 
@@ -293,13 +364,61 @@ pub spec fn Grid.has_shape_of(self, other: Grid) -> Bool {
 }
 
 // Whether every tile is as it was, apart from those from `left` up to `right` in one row.
-spec fn Grid.has_tiles_of(self, before: Grid, changed: Int, left: Int, right: Int) -> Bool {
+pub spec fn Grid.has_tiles_of(self, before: Grid, changed: Int, left: Int, right: Int) -> Bool {
   @has_shape_of(before) and every row in 0..@rows {
     every column in 0..@columns {
       row == changed and left <= column < right
         or @tile_at(column, row) == before.tile_at(column, row)
     }
   }
+}
+
+// All that's kept for a tile. `spilled` is what's in its slot, or zeros if it has none.
+pub spec data Stored { tile: Tile, spilled: Slot }
+
+pub spec fn Grid.stored(self, column: Int, row: Int) -> Stored {
+  Stored { tile: @tile_at(column, row), spilled: @pool.contents(@slot_at(column, row)) }
+}
+
+pub spec fn Grid.slot_at(self, column: Int, row: Int) -> Int { @tile_at(column, row).slot_number() }
+
+// Whether no two tiles share a slot, and the free slots are just those that no tile holds.
+pub spec fn Grid.has_sound_pool(self) -> Bool {
+  opaque
+
+  (every row in 0..@rows {
+    every column in 0..@columns {
+      @slot_at(column, row) < @pool.size() and @is_only_holder(column, row)
+    }
+  }) and every slot in 0..@pool.size() { @pool.is_free(slot) != @is_held(slot) }
+}
+
+pub spec fn Grid.is_only_holder(self, column: Int, row: Int) -> Bool {
+  @slot_at(column, row) < 0 or every other_row in 0..@rows {
+    every other in 0..@columns {
+      @slot_at(other, other_row) != @slot_at(column, row) or other == column and other_row == row
+    }
+  }
+}
+
+pub spec fn Grid.is_held(self, slot: Int) -> Bool {
+  any row in 0..@rows {
+    any column in 0..@columns { @slot_at(column, row) == slot }
+  }
+}
+
+// Whether every tile is stored as it was, apart from those from `left` up to `right` in one row.
+pub spec fn Grid.is_same_beside(self, before: Grid, changed: Int, left: Int, right: Int) -> Bool {
+  @has_shape_of(before) and every row in 0..@rows {
+    every column in 0..@columns {
+      row == changed and left <= column < right
+        or @stored(column, row) == before.stored(column, row)
+    }
+  }
+}
+
+pub spec fn Grid.has_changed_only(self, before: Grid, run: Run) -> Bool {
+  @has_sound_pool() and @is_same_beside(before, run.row, run.left, run.right)
 }
 
 // Whether each tile with no pixel between these edges is stored just as it was before.
@@ -311,10 +430,10 @@ pub spec fn Grid.is_same_outside(
   right: Int,
   bottom: Int,
 ) -> Bool {
-  @columns == before.columns and @rows == before.rows and every row in 0..@rows {
+  @has_shape_of(before) and every row in 0..@rows {
     every column in 0..@columns {
       touches(column, row, left, top, right, bottom)
-        or @tile(column, row) == before.tile(column, row)
+        or @stored(column, row) == before.stored(column, row)
     }
   }
 }

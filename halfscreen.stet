@@ -38,6 +38,8 @@ pub data Options {
 
 pub type Surface { grid: Grid, pub readonly error_limit: u8 }
   tested claim @grid.is_within(@error_limit)
+  // No two tiles share a slot, and the free slots are just those that no tile holds.
+  claim @grid.has_sound_pool()
 
 // Allocates all the memory that the surface will ever use.
 pub fn Surface.new(width: Size, height: Size, options: Options = Options {}) -> Surface {
@@ -65,13 +67,19 @@ pub fn Surface.memory_bytes(self) -> Size {
 pub fn Surface.overflow_capacity(self) -> Size { @grid.pool.size() }
 
 // How many tiles are in the overflow pool now.
-pub fn Surface.overflow_used(self) -> Size { @grid.pool.used() }
+pub fn Surface.overflow_used(self) -> Size {
+  claim result == range_list(0, @overflow_capacity()).count(slot => @grid.is_held(slot)) by {
+    grid.used_is_the_count(@grid)
+  }
+
+  @grid.pool.used()
+}
 
 // Sets a rectangle to one color, exactly.
 pub fn Surface.fill(edit self, bounds: Rect, color: u32) fails OverflowFull {
   claim never allocates
   claim if fails { identical(self, old self) }
-  tested claim @is_same_outside(old self, bounds.x, bounds.y, bounds.width, bounds.height)
+  claim @is_same_outside(old self, bounds.x, bounds.y, bounds.width, bounds.height)
 
   area = rect.clip(bounds, @width(), @height()) else return
   write.apply(edit @grid, area, :solid(color & color_bits), @error_limit)
@@ -81,7 +89,7 @@ pub fn Surface.fill(edit self, bounds: Rect, color: u32) fails OverflowFull {
 pub fn Surface.draw_picture(edit self, x: Int, y: Int, image: Picture) fails OverflowFull {
   claim never allocates
   claim if fails { identical(self, old self) }
-  tested claim @is_same_outside(old self, x, y, image.width, image.height)
+  claim @is_same_outside(old self, x, y, image.width, image.height)
 
   bounds = Rect { x, y, width: image.width, height: image.height }
   area = rect.clip(bounds, @width(), @height()) else return
@@ -93,7 +101,7 @@ pub fn Surface.draw_picture(edit self, x: Int, y: Int, image: Picture) fails Ove
 pub fn Surface.copy_rect(edit self, bounds: Rect, x: Int, y: Int) fails OverflowFull {
   claim never allocates
   claim if fails { identical(self, old self) }
-  tested claim @is_same_outside(old self, x, y, bounds.width, bounds.height)
+  claim @is_same_outside(old self, x, y, bounds.width, bounds.height)
 
   visible = rect.clip(bounds, @width(), @height()) else return
 
@@ -123,7 +131,7 @@ pub fn Surface.draw_glyph(
 ) fails OverflowFull {
   claim never allocates
   claim if fails { identical(self, old self) }
-  tested claim @is_same_outside(old self, x, y, shape.width, shape.height)
+  claim @is_same_outside(old self, x, y, shape.width, shape.height)
 
   bounds = Rect { x, y, width: shape.width, height: shape.height }
   area = rect.clip(bounds, @width(), @height()) else return
@@ -164,7 +172,8 @@ pub fn Surface.error_at(self, x: Int, y: Int) -> u8? {
 
 fn Surface.has_point(self, x: Int, y: Int) -> Bool { 0 <= x < @width() and 0 <= y < @height() }
 
-// Whether each tile that the rectangle doesn't touch is stored just as it was before.
+// Whether each tile that the rectangle doesn't touch is stored just as it was before, in its own
+// bytes and in its slot.
 spec fn Surface.is_same_outside(
   self,
   before: Surface,

@@ -114,7 +114,7 @@ pub simd fn tiles_at_risk(grid: Grid, first: Origin, count: Size, error_limit: u
   Int(risks.sum())
 }
 
-// The new tiles that a pair of strips makes. This is large, so one is reused for a whole write.
+// The new tiles that a pair of strips makes. This is large, so one is reused for a whole run.
 pub type Batch {
   pub readonly rows: Rows = [[[0; 64]; 3]; side],
   // The same pixels, tile by tile.

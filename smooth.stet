@@ -66,6 +66,11 @@ pub inline fn store(
   error_limit: u8,
 ) -> Lanes {
   require bytes.size == span(columns), column < columns
+  claim every other in 0..columns {
+    not band.is_in(result, column, other)
+      or Band { bytes, columns }.form(other) & form.kind_bits == form.smooth
+  }
+
   spec before = Band { bytes: old bytes, columns }
   proved require band.fits(lanes, column, columns)
   claim result & ~lanes == 0
@@ -91,6 +96,8 @@ pub inline fn store(
 data Fit { grains: [Words; 3], starts: [Words; 3], bases: Words, forms: Words, errors: Words }
 
 inline fn Fit.of(rows: Rows, wear: Words) -> Fit {
+  claim every k in 0..8 { result.forms[k] & 15 == form.smooth }
+
   var grains = [[u64(0); 8]; 3], starts = [[u64(0); 8]; 3]
   var bases = [u64(0); 8], forms = [u64(form.smooth); 8], coarsest = [u64(0); 8]
   for channel in 0..3 {

@@ -30,6 +30,8 @@ pub fn Source.direction(self) -> (Bool, Bool) {
 
 // Returns the tile that a covered one becomes, if it can be copied just as it's stored.
 pub inline fn Source.whole_tile(self, column: Size, row: Size, grid: Grid) -> Tile? {
+  claim if result is some(tile) { tile.slot_number() < 0 }
+
   :surface(x, y) = self else return none
   if not @moves_whole_tiles() { return none }
 

@@ -61,6 +61,10 @@ pub inline fn Strip.kinds(self) -> Kinds {
 }
 
 pub inline fn Strip.forms(self) -> Words {
+  claim every k in 0..8 {
+    not (0 <= @column + k < @band.columns) or result[k] == @band.form(@column + k)
+  }
+
   at = form_at(@band.columns, @column)
   var forms = [u64(0); 8]
   for k in 0..8 { forms[k] = @band.bytes.load_le16(at + 2 * k) }

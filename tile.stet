@@ -34,6 +34,7 @@ pub inline fn Tile.solid(color: u32) -> Tile { Tile { base: color, form: form.so
 
 // Returns none if only an overflow slot can hold the block within the limit.
 pub inline fn Tile.compress(block: Block, error_limit: u8) -> Tile? {
+  claim if result is some(tile) { tile.kind() != form.overflow }
   tested claim if result is some(tile) { tile.wear().error <= max(error_limit, block.wear.error) }
   tested claim if result is some(tile) and tile.kind() == form.palette {
     tile.palette().pixels() == block.pixels
@@ -75,6 +76,8 @@ pub inline fn Tile.compress(block: Block, error_limit: u8) -> Tile? {
 
 // This works out the inks and the ramps again, since passing them would keep them out of registers.
 simd fn Tile.crowded(block: Block) -> Tile {
+  claim result.kind() == form.crowded
+
   var inks = Inks.of_crisp(block.pixels, block.crisp) else panic("the caller found room for them")
   crisp_inks = inks.count
   inks.pixels = block.crisp
@@ -90,12 +93,17 @@ pub const slot_word = 7
 
 // Puts the block in a slot that the caller has taken for it.
 pub inline fn Tile.overflow(block: Block, slot: Size, edit pool: Pool) -> Tile {
+  proved require not pool.is_free(slot)
+  claim result.slot_number() == slot
+  claim pool.has_slots_of(old pool, slot) and pool.free == old pool.free
+  claim every other in 0..pool.size() { pool.is_free(other) == (old pool).is_free(other) }
+
   empty = Palette { tables: [0; 64], indexes: [0; 64], shades: 0, inks: 0 }
   var tile = Tile.holding(empty, block.crisp, block.exact, block.wear)
   tile.form |= form.overflow
   tile.set_word(slot_word, u64(slot))
 
-  edit spilled = pool.words(slot)
+  var spilled = [u64(0); slot_words]
   for channel in 0..3 {
     for y in 0..side {
       (number, word) = (side * channel + y, block.pixels[channel].load_le64(side * y))
@@ -107,6 +115,7 @@ pub inline fn Tile.overflow(block: Block, slot: Size, edit pool: Pool) -> Tile {
     }
   }
 
+  pool.store(slot, spilled)
   tile
 }
 
@@ -135,6 +144,8 @@ inline fn Tile.set_word(edit self, word: BodyWord, value: u64) {
 }
 
 inline fn Tile.holding(palette: Palette, crisp: Mask, exact: Mask, wear: Wear) -> Tile {
+  claim result.kind() == form.palette
+
   var words = words_of(palette.tables), body = [pack_nibbles(palette.indexes); 3]
   for k in 0..8 {
     words[k] = if k == exact_word { exact } else { words[k] }
@@ -182,6 +193,11 @@ pub spec fn Tile.waiting(self) -> Tile { Tile { ..self, form: @form | form.waiti
 // The overflow slot that the tile holds.
 pub inline fn Tile.slot(self) -> Size? {
   if @kind() == form.overflow { Int(@word(slot_word)) } else { none }
+}
+
+// The same for claims, with -1 for none.
+pub spec fn Tile.slot_number(self) -> Int {
+  if @kind() == form.overflow { @word(slot_word) } else { -1 }
 }
 
 pub inline fn Tile.wear(self) -> Wear {
@@ -241,6 +257,8 @@ pub inline fn Tile.hides(self, stroke: Stroke) -> Bool {
 // Draws on an exact tile by adding to its palette, which is much quicker than unpacking it and
 // searching for its colors again. Returns none if it isn't exact, or there may not be room.
 pub inline fn Tile.painted(self, stroke: Stroke) -> Tile? {
+  claim if result is some(tile) { tile.kind() == form.palette and @kind() != form.overflow }
+
   // A palette with no grains has no wear.
   if @form & ~form.palette != 0 { return none }
 

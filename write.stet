@@ -1,8 +1,9 @@
 // Draws on all the tiles of an area, or on none of them.
 
+import ./band
 import ./block { Block }
 import ./form
-import ./grid { Grid }
+import ./grid { Grid, no_slot_moved }
 import ./picture { Picture }
 import ./pixels { side }
 import ./rect { Area, Run }
@@ -27,25 +28,21 @@ OverflowFull is Shown {
 pub data Write { area: Area, source: Source, error_limit: u8 }
 
 pub fn apply(edit grid: Grid, area: Area, source: Source, error_limit: u8) fails OverflowFull {
+  proved require grid.has_sound_pool()
   tested claim if (old grid).is_within(error_limit) { grid.is_within(error_limit) }
   claim if fails { identical(grid, old grid) }
-  tested claim grid.is_same_outside(old grid, area.left, area.top, area.right, area.bottom)
+  claim grid.has_sound_pool()
+  claim grid.is_same_outside(old grid, area.left, area.top, area.right, area.bottom)
 
   write = Write { area, source, error_limit }
   if rehearsal.shortage(write, grid) is some(needed) {
     fail OverflowFull { needed, free: grid.pool.free }
   }
 
-  match source {
-    :solid(color) => write.each_run(edit grid, (edit target, run) => target.fill_tiles(run, color))
-    :picture(image, x, y) => {
-      write.each_run(edit grid, (edit target, run) => write.cover(edit target, run, image, x, y))
-    }
-    :glyph(lettering, x, y) => write.draw_glyph(edit grid, lettering, x, y)
-    :surface(x, y) if source.moves_whole_tiles() => {
-      write.each_run(edit grid, (edit target, run) => write.copy_tiles(edit target, run, x, y))
-    }
-    :surface(x, y) => write.shift(edit grid, x, y)
+  if source is :glyph(lettering, x, y) {
+    write.draw_glyph(edit grid, lettering, x, y)
+  } else {
+    write.draw_rows(edit grid)
   }
 
   if grid.has_waiting { write.finish_waiting(edit grid) }
@@ -57,53 +54,106 @@ pub inline fn in_order(start: Size, end: Size, is_reversed: Bool, visit: fn(Size
   }
 }
 
-// Redraws the tiles at the area's edges, and leaves each row's run of covered tiles to `cover`,
-// which has a faster way with them.
-inline fn Write.each_run(self, edit grid: Grid, cover: fn(edit Grid, Run)) {
-  (tiles, covered) = (@area.tiles(), @area.whole_tiles())
-  (leftward, upward) = @source.direction()
-  in_order(tiles.top, tiles.bottom, upward, row => {
-    if covered is some(inner) and inner.top <= row < inner.bottom {
-      before = Run { row, left: tiles.left, right: inner.left }
-      after = Run { row, left: inner.right, right: tiles.right }
-      @redraw(edit grid, if leftward { after } else { before })
-      cover(edit grid, inner.run(row))
-      @redraw(edit grid, if leftward { before } else { after })
-    } else {
-      @redraw(edit grid, tiles.run(row))
-    }
+// Whether the pool is sound, and no tile has changed unless the write touches it.
+spec fn Write.is_confined(self, grid: Grid, before: Grid) -> Bool {
+  grid.has_sound_pool()
+    and grid.is_same_outside(before, @area.left, @area.top, @area.right, @area.bottom)
+}
+
+inline fn Write.draw_rows(self, edit grid: Grid) {
+  proved require grid.has_sound_pool()
+  claim @is_confined(grid, old grid)
+
+  tiles = @area.tiles()
+  in_order(tiles.top, tiles.bottom, @source.direction().1, row => {
+    invariant @is_confined(grid, old grid)
+
+    @draw_row(edit grid, tiles.run(row))
   })
+}
+
+// Redraws the tiles at the area's edges, and leaves those that it covers to a faster way.
+inline fn Write.draw_row(self, edit grid: Grid, run: Run) {
+  proved require grid.has_sound_pool(),
+    run.left == @area.tiles().left,
+    run.right == @area.tiles().right
+  claim grid.has_changed_only(old grid, run)
+
+  row = run.row
+  if @area.whole_tiles() is some(inner) and inner.top <= row < inner.bottom {
+    before = Run { row, left: run.left, right: inner.left }
+    after = Run { row, left: inner.right, right: run.right }
+    leftward = @source.direction().0
+    @redraw(edit grid, if leftward { after } else { before })
+    @cover(edit grid, inner.run(row))
+    @redraw(edit grid, if leftward { before } else { after })
+  } else {
+    @redraw(edit grid, run)
+  }
+}
+
+inline fn Write.cover(self, edit grid: Grid, run: Run) {
+  proved require grid.has_sound_pool()
+  claim grid.has_changed_only(old grid, run)
+
+  match @source {
+    :solid(color) => grid.fill_tiles(run, color)
+    :picture(image, x, y) => @cover_with_picture(edit grid, run, image, x, y)
+    :glyph(_, _, _) => @redraw(edit grid, run)
+    :surface(x, y) if @source.moves_whole_tiles() => @copy_tiles(edit grid, run, x, y)
+    :surface(x, y) => @shift_tiles(edit grid, run, x, y)
+  }
 }
 
 // This works for any tiles that the write touches, one at a time.
 fn Write.redraw(self, edit grid: Grid, run: Run) {
+  proved require grid.has_sound_pool()
+  claim grid.has_changed_only(old grid, run)
+
   if run.size() == 0 { return }
   if @source is :solid(color) { return @fill_parts(edit grid, run, color) }
 
   var block = Block {}
   in_order(run.left, run.right, @source.direction().0, column => {
+    invariant grid.has_changed_only(old grid, run)
+
     @source.redraw(@area, column, run.row, grid, edit block)
     grid.put(column, run.row, block, @error_limit)
   })
 }
 
 fn Write.redraw_one(self, edit grid: Grid, column: Size, row: Size) {
+  proved require grid.has_sound_pool()
+  claim grid.has_sound_pool() and grid.is_same_beside(old grid, row, column, column + 1)
+
   @redraw(edit grid, Run { row, left: column, right: column + 1 })
 }
 
 simd fn Write.fill_parts(self, edit grid: Grid, run: Run, color: u32) {
+  proved require grid.has_sound_pool()
+  claim grid.has_changed_only(old grid, run)
+
   for column in run.left..run.right {
+    invariant grid.has_changed_only(old grid, run)
+
     stroke = Stroke { solid: @area.mask_in(column, run.row), color }
     grid.paint(column, run.row, stroke, @error_limit)
   }
 }
 
 simd fn Write.draw_glyph(self, edit grid: Grid, lettering: Lettering, x: Int, y: Int) {
+  proved require grid.has_sound_pool()
+  claim @is_confined(grid, old grid)
+
   tiles = @area.tiles()
   for row in tiles.top..tiles.bottom {
+    invariant @is_confined(grid, old grid)
+
     starts = lettering.glyph.row_starts(side * row - y)
     var stroke = Stroke { solid: 0, color: 0 }
     for column in tiles.left..tiles.right {
+      invariant @is_confined(grid, old grid)
+
       // A narrow glyph's first stroke wraps around, and so serves for the next tile too.
       if column == tiles.left or lettering.glyph.width > side {
         stroke = lettering.stroke(starts, side * column - x)
@@ -114,11 +164,15 @@ simd fn Write.draw_glyph(self, edit grid: Grid, lettering: Lettering, x: Int, y:
   }
 }
 
-simd fn Write.cover(self, edit grid: Grid, run: Run, image: Picture, x: Int, y: Int) {
+simd fn Write.cover_with_picture(self, edit grid: Grid, run: Run, image: Picture, x: Int, y: Int) {
   require run.right <= grid.columns
+  proved require grid.has_sound_pool()
+  claim grid.has_changed_only(old grid, run)
 
   var rows: Rows = [[[0; 64]; 3]; side]
   for first in run.left..run.right by strip_tiles {
+    invariant grid.has_changed_only(old grid, run)
+
     var lanes = first_lanes(min(strip_tiles, run.right - first))
     if image.load_strip(side * first - x, side * run.row - y, edit rows) {
       unpatched = lanes & ~smooth.with_repeats(rows)
@@ -130,6 +184,7 @@ simd fn Write.cover(self, edit grid: Grid, run: Run, image: Picture, x: Int, y: 
 
     while lanes != 0 {
       decreases lanes
+      invariant grid.has_changed_only(old grid, run) and band.fits(lanes, first, run.right)
 
       @redraw_one(edit grid, first + lanes.trailing_zeros(), run.row)
       lanes &= lanes - 1
@@ -138,9 +193,14 @@ simd fn Write.cover(self, edit grid: Grid, run: Run, image: Picture, x: Int, y: 
 }
 
 fn Write.copy_tiles(self, edit grid: Grid, run: Run, x: Int, y: Int) {
+  proved require grid.has_sound_pool()
+  claim grid.has_changed_only(old grid, run)
+
   if grid.try_copy_tiles(run, x / side, y / side) { return }
 
   in_order(run.left, run.right, x > 0, column => {
+    invariant grid.has_changed_only(old grid, run)
+
     if @source.whole_tile(column, run.row, grid) is some(tile) {
       grid.replace(column, run.row, tile)
     } else {
@@ -149,17 +209,16 @@ fn Write.copy_tiles(self, edit grid: Grid, run: Run, x: Int, y: Int) {
   })
 }
 
-fn Write.shift(self, edit grid: Grid, x: Int, y: Int) {
-  var batch = Batch()
-  @each_run(edit grid, (edit target, run) => @shift_tiles(edit target, run, x, y, edit batch))
-}
-
-simd fn Write.shift_tiles(self, edit grid: Grid, run: Run, x: Int, y: Int, edit batch: Batch) {
+simd fn Write.shift_tiles(self, edit grid: Grid, run: Run, x: Int, y: Int) {
   require run.right <= grid.columns
+  proved require grid.has_sound_pool()
+  claim grid.has_changed_only(old grid, run)
 
-  var block = Block {}
+  var batch = Batch(), block = Block {}
   step = Origin(run.left, run.row, x, y).tiles_per_strip()
   in_order(0, run.size().ceil_div(step), x > 0, number => {
+    invariant grid.has_changed_only(old grid, run)
+
     first = run.left + step * number
     count = min(step, run.right - first)
     batch.load(grid, Origin(first, run.row, x, y), count)
@@ -172,6 +231,8 @@ simd fn Write.shift_tiles(self, edit grid: Grid, run: Run, x: Int, y: Int, edit 
 
     batch.split_into_tiles()
     in_order(0, count, x > 0, lane => {
+      invariant grid.has_changed_only(old grid, run)
+
       if has_lane(done, lane) { return }
 
       if batch.solid_color(lane) is some(color) {
@@ -188,10 +249,18 @@ simd fn Write.shift_tiles(self, edit grid: Grid, run: Run, x: Int, y: Int, edit 
 
 // Every slot that the write gives up is free by now.
 fn Write.finish_waiting(self, edit grid: Grid) {
+  proved require grid.has_sound_pool()
+  claim @is_confined(grid, old grid)
+
   grid.has_waiting = false
+  proof no_slot_moved(grid, old grid, 0, 0, 0)
   tiles = @area.tiles()
   for row in tiles.top..tiles.bottom {
+    invariant @is_confined(grid, old grid)
+
     for column in tiles.left..tiles.right {
+      invariant @is_confined(grid, old grid)
+
       if grid.band(row).form(column) & form.waiting_flag != 0 {
         @redraw_one(edit grid, column, row)
       }

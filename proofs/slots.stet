@@ -1,0 +1,86 @@
+// That each way of replacing tiles keeps the pool sound, and leaves the other tiles' slots alone.
+
+part of grid
+
+proof fn all_free(grid: Grid) {
+  require every slot in 0..grid.pool.size() { grid.pool.is_free(slot) }
+  require every row in 0..grid.rows {
+    every column in 0..grid.columns { grid.slot_at(column, row) < 0 }
+  }
+
+  claim grid.has_sound_pool()
+
+  unfold grid.has_sound_pool()
+}
+
+pub proof fn slot_is_held(grid: Grid, column: Int, row: Int) {
+  require grid.has_sound_pool()
+
+  spec slot = grid.slot_at(column, row)
+  claim if grid.has_tile(column, row) and slot >= 0 {
+    slot < grid.pool.size() and not grid.pool.is_free(slot) and grid.is_only_holder(column, row)
+  }
+
+  unfold grid.has_sound_pool()
+}
+
+// Whether the pool has been given the slots of some tiles in one row, and is otherwise as it was.
+spec fn Grid.has_taken_back(self, before: Grid, row: Int, left: Int, right: Int) -> Bool {
+  @pool.size() == before.pool.size() and every slot in 0..@pool.size() {
+    was_theirs = any column in left..right {
+      before.has_tile(column, row) and before.slot_at(column, row) == slot
+    }
+
+    @pool.is_free(slot) == (before.pool.is_free(slot) or was_theirs)
+      and (was_theirs or @pool.contents(slot) == before.pool.contents(slot))
+  }
+}
+
+proof fn slots_given_back(after: Grid, before: Grid, changed: Int, left: Int, right: Int) {
+  require before.has_sound_pool(), after.has_tiles_of(before, changed, left, right)
+  require after.has_taken_back(before, changed, left, right)
+  require every column in left..right { after.slot_at(column, changed) < 0 }
+  claim after.has_sound_pool() and after.is_same_beside(before, changed, left, right)
+
+  unfold before.has_sound_pool()
+  unfold after.has_sound_pool()
+}
+
+pub proof fn no_slot_moved(after: Grid, before: Grid, changed: Int, left: Int, right: Int) {
+  require before.has_sound_pool(), after.has_tiles_of(before, changed, left, right)
+  require identical(after.pool, before.pool)
+  require every column in 0..after.columns {
+    after.slot_at(column, changed) == before.slot_at(column, changed)
+  }
+
+  claim after.has_sound_pool() and after.is_same_beside(before, changed, left, right)
+
+  unfold before.has_sound_pool()
+  unfold after.has_sound_pool()
+}
+
+// The tile kept its slot, or had none and took a free one.
+proof fn slot_taken(after: Grid, before: Grid, column: Int, row: Int, slot: Int) {
+  require before.has_sound_pool(), before.has_tile(column, row)
+  require after.has_tiles_of(before, row, column, column + 1), after.slot_at(column, row) == slot
+  require 0 <= slot < before.pool.size(), after.pool.has_slots_of(before.pool, slot)
+  require before.slot_at(column, row) == slot
+    or before.slot_at(column, row) < 0 and before.pool.is_free(slot)
+  require every other in 0..after.pool.size() {
+    after.pool.is_free(other) == (before.pool.is_free(other) and other != slot)
+  }
+
+  claim after.has_sound_pool() and after.is_same_beside(before, row, column, column + 1)
+
+  unfold before.has_sound_pool()
+  unfold after.has_sound_pool()
+}
+
+pub proof fn used_is_the_count(grid: Grid) {
+  require grid.has_sound_pool()
+  claim grid.pool.size() - grid.pool.free
+    == range_list(0, grid.pool.size()).count(slot => grid.is_held(slot))
+
+  unfold grid.has_sound_pool()
+  pool.free_is_the_count(grid.pool)
+}
