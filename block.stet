@@ -76,12 +76,16 @@ pub inline fn Block.first_color(self) -> u32 {
 
 // Records that some pixels now have their true colors, and which of those have to keep them.
 pub inline fn Block.mark_exact(edit self, drawn: Mask, crisp: Mask) {
+  claim @wear.error <= old @wear.error
+
   @crisp = (@crisp & ~drawn) | crisp
   @exact |= drawn
   if @exact == all_pixels { @wear = Wear {} }
 }
 
 pub inline fn Block.fill(edit self, drawn: Mask, color: u32) {
+  claim @wear.error <= old @wear.error
+
   for channel in 0..3 {
     value = channel_of(color, channel)
     for i in 0..64 {
@@ -94,6 +98,8 @@ pub inline fn Block.fill(edit self, drawn: Mask, color: u32) {
 
 // Replaces some of the pixels with those in the same places of a picture.
 pub inline fn Block.overlay(edit self, drawn: Mask, pixels: Pixels) {
+  claim @wear.error <= old @wear.error
+
   for channel in 0..3 {
     for i in 0..64 {
       @pixels[channel][i] = if has(drawn, i) { pixels[channel][i] } else { @pixels[channel][i] }
@@ -106,6 +112,8 @@ pub inline fn Block.overlay(edit self, drawn: Mask, pixels: Pixels) {
 // Copies some of another block's pixels, along with what's known of their error. Each goes `offset`
 // places further on, to a pixel that the caller has marked as exact and not crisp.
 pub inline fn Block.copy_from(edit self, other: Block, taken: Mask, offset: Int) {
+  claim @wear.error <= max(old @wear.error, other.wear.error)
+
   drawn = taken.rotate_left(offset)
   for channel in 0..3 {
     plane = other.pixels[channel]
@@ -125,6 +133,8 @@ pub inline fn Block.copy_from(edit self, other: Block, taken: Mask, offset: Int)
 
 // Mixes a color into some pixels, by their coverage out of 255.
 pub inline fn Block.blend(edit self, shaded: Mask, coverage: Plane, color: u32) {
+  claim @wear.error == old @wear.error
+
   var shares = [u8(0); 64]
   for i in 0..64 {
     shares[i] = if has(shaded, i) { coverage[i] } else { 0 }

@@ -54,6 +54,8 @@ pub proof fn rounding_again_adds_no_error(value: u8, first: Grain, second: Grain
 
 // Returns the finest ramps that span the pixels that aren't crisp, and are no finer than `finest`.
 pub inline fn Ramps.spanning(pixels: Pixels, crisp: Mask, finest: Grains) -> Ramps {
+  claim every channel in 0..3 { result.grains[channel] >= finest[channel] }
+
   // The highest value is the complement of the lowest of the complements.
   var pairs = [[u64(0); 8]; 3]
   for channel in 0..3 {

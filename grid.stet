@@ -13,7 +13,7 @@ import ./rect { Area, Run }
 import ./smooth { Worn }
 import ./strip { Lanes, Rows, Strip, lanes_where }
 import ./stroke { Stroke }
-import ./tile { Tile }
+import ./tile { Tile, like_is_within }
 
 // `bytes` has a band for each row of tiles. Those on the right and bottom edges may hang off the
 // surface.
@@ -118,6 +118,7 @@ pub inline fn Grid.redraw(
 
 pub inline fn Grid.paint(edit self, column: Size, row: Size, stroke: Stroke, error_limit: u8) {
   proved require @has_sound_pool()
+  claim if (old self).is_within(error_limit) { @tile_at(column, row).is_within(error_limit) }
   claim @has_sound_pool() and @is_same_beside(old self, row, column, column + 1)
 
   tile = @tile(column, row)
@@ -133,6 +134,7 @@ pub inline fn Grid.paint(edit self, column: Size, row: Size, stroke: Stroke, err
 
 simd fn Grid.repaint(edit self, column: Size, row: Size, stroke: Stroke, error_limit: u8) {
   proved require @has_sound_pool()
+  claim if (old self).is_within(error_limit) { @tile_at(column, row).is_within(error_limit) }
   claim @has_sound_pool() and @is_same_beside(old self, row, column, column + 1)
 
   var block = Block {}
@@ -143,17 +145,27 @@ simd fn Grid.repaint(edit self, column: Size, row: Size, stroke: Stroke, error_l
 // Stores a block as a tile. If that needs a slot and none is free, the tile is marked as waiting.
 pub simd fn Grid.put(edit self, column: Size, row: Size, block: Block, error_limit: u8) {
   proved require @has_sound_pool()
+  claim if (old self).is_within(error_limit) and block.wear.error <= error_limit {
+    @tile_at(column, row).is_within(error_limit)
+  }
+
   claim @has_sound_pool() and @is_same_beside(old self, row, column, column + 1)
 
   if Tile.compress(block, error_limit) is some(tile) {
     @replace(column, row, tile)
   } else {
     @put_in_pool(column, row, block)
+    proof if @tile_at(column, row) == (old self).tile_at(column, row).waiting() {
+      like_is_within(@tile_at(column, row), (old self).tile_at(column, row), error_limit)
+    }
   }
 }
 
 simd fn Grid.put_in_pool(edit self, column: Size, row: Size, block: Block) {
   proved require @has_sound_pool()
+  claim @has_tile(column, row)
+  claim @tile_at(column, row) == (old self).tile_at(column, row).waiting()
+    or @tile_at(column, row).is_valid() and @tile_at(column, row).error() == block.wear.error
   claim @has_sound_pool() and @is_same_beside(old self, row, column, column + 1)
 
   proof slot_is_held(self, column, row)
@@ -228,6 +240,10 @@ pub simd fn Grid.put_smooth(
 ) -> Lanes {
   proved require band.fits(lanes, column, @columns)
   proved require @has_sound_pool()
+  claim every other in 0..@columns {
+    not band.is_in(result, column, other) or @tile_at(other, row).is_within(error_limit)
+  }
+
   claim result & ~lanes == 0
   claim @has_sound_pool() and @is_same_beside(old self, row, column, column + 8)
   claim every other in 0..@columns {
@@ -417,10 +433,6 @@ pub spec fn Grid.is_same_beside(self, before: Grid, changed: Int, left: Int, rig
   }
 }
 
-pub spec fn Grid.has_changed_only(self, before: Grid, run: Run) -> Bool {
-  @has_sound_pool() and @is_same_beside(before, run.row, run.left, run.right)
-}
-
 // Whether each tile with no pixel between these edges is stored just as it was before.
 pub spec fn Grid.is_same_outside(
   self,
@@ -449,6 +461,6 @@ pub spec fn touches(column: Int, row: Int, left: Int, top: Int, right: Int, bott
 
 pub spec fn Grid.is_within(self, error_limit: u8) -> Bool {
   every row in 0..@rows {
-    every column in 0..@columns { @tile(column, row).wear().error <= error_limit }
+    every column in 0..@columns { @tile_at(column, row).is_within(error_limit) }
   }
 }

@@ -37,7 +37,7 @@ pub data Options {
 }
 
 pub type Surface { grid: Grid, pub readonly error_limit: u8 }
-  tested claim @grid.is_within(@error_limit)
+  claim @grid.is_within(@error_limit)
   // No two tiles share a slot, and the free slots are just those that no tile holds.
   claim @grid.has_sound_pool()
 
@@ -163,7 +163,7 @@ pub fn Surface.pixel(self, x: Int, y: Int) -> u32? {
 // tile is further than that from its true value, so 0 means that the tile is exact.
 pub fn Surface.error_at(self, x: Int, y: Int) -> u8? {
   claim never allocates
-  tested claim if result is some(error) { error <= @error_limit }
+  claim if result is some(error) { error <= @error_limit }
 
   if not @has_point(x, y) { return none }
 

@@ -107,20 +107,41 @@ pub inline fn colors_of(pixels: Pixels) -> Colors {
   colors
 }
 
+pub spec fn byte_of(word: u64, number: Int) -> u8 {
+  require 0 <= number < 8
+
+  u8.wrap(word >> (8 * number))
+}
+
 // This and `plane_of` take no instructions. They only change the size of a vector's lanes.
 pub inline fn words_of(plane: Plane) -> Words {
+  claim every k in 0..8 { result[k] == plane.load_le64(8 * k) }
+  claim every k in 0..8 {
+    every x in 0..8 { byte_of(result[k], x) == plane[8 * k + x] }
+  }
+
   var words = [u64(0); 8]
   for k in 0..8 { words[k] = plane.load_le64(8 * k) }
   words
 }
 
 pub inline fn plane_of(words: Words) -> Plane {
+  claim every k in 0..8 {
+    every x in 0..8 { result[8 * k + x] == byte_of(words[k], x) }
+  }
+
   var plane = [u8(0); 64]
   for k in 0..8 { plane.store_le64(8 * k, words[k]) }
   plane
 }
 
 pub inline fn lower_bytes(first: Words, second: Words) -> Words {
+  claim every k in 0..8 {
+    every x in 0..8 {
+      byte_of(result[k], x) == min(byte_of(first[k], x), byte_of(second[k], x))
+    }
+  }
+
   var lower = plane_of(first)
   other = plane_of(second)
   for i in 0..64 { lower[i] = min(lower[i], other[i]) }
@@ -128,6 +149,12 @@ pub inline fn lower_bytes(first: Words, second: Words) -> Words {
 }
 
 pub inline fn higher_bytes(first: Words, second: Words) -> Words {
+  claim every k in 0..8 {
+    every x in 0..8 {
+      byte_of(result[k], x) == max(byte_of(first[k], x), byte_of(second[k], x))
+    }
+  }
+
   var higher = plane_of(first)
   other = plane_of(second)
   for i in 0..64 { higher[i] = max(higher[i], other[i]) }
@@ -136,6 +163,7 @@ pub inline fn higher_bytes(first: Words, second: Words) -> Words {
 
 pub inline fn shifted(words: Words, bits: Int) -> Words {
   require 0 <= bits < 64
+  claim every k in 0..8 { result[k] == words[k] >> bits }
 
   var moved = [u64(0); 8]
   for k in 0..8 { moved[k] = words[k] >> bits }

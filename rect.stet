@@ -19,6 +19,18 @@ pub fn clip(rect: Rect, width: Size, height: Size) -> Area? {
 // Some of a surface's pixels. `right` and `bottom` are just past them.
 pub data Area { left: Size, top: Size, right: Size, bottom: Size } where left < right, top < bottom
 
+pub spec fn Area.is_inside(self, x: Int, y: Int, width: Int, height: Int) -> Bool {
+  x <= @left and @right <= x + width and y <= @top and @bottom <= y + height
+}
+
+// Whether the area covers all of each tile in a run.
+pub spec fn Area.covers(self, run: Run) -> Bool {
+  @left <= side * run.left
+    and side * run.right <= @right
+    and @top <= side * run.row
+    and side * run.row + side <= @bottom
+}
+
 pub fn Area.moved(self, x: Int, y: Int) -> Area {
   Area { left: @left + x, top: @top + y, right: @right + x, bottom: @bottom + y }
 }

@@ -9,7 +9,8 @@ import ./gradient { max_rounding_error }
 import ./grid { Grid }
 import ./inks { max_inks }
 import ./pixels {
-  Line, Mask, Pixels, Plane, Words, all_pixels, higher_bytes, plane_of, side, words_of,
+  Line, Mask, Pixels, Plane, Words, all_pixels, byte_of, color_bits, higher_bytes, plane_of, side,
+  words_of,
 }
 import ./smooth { Worn }
 import ./strip { Lane, Lanes, Rows, Strip, first_lanes, lanes_where, strip_tiles }
@@ -34,11 +35,30 @@ pub inline fn Origin.new(column: Size, row: Size, across: Int, down: Int) -> Ori
 // How many new tiles one strip of old ones makes.
 pub inline fn Origin.tiles_per_strip(self) -> Size { strip_tiles - Int(@x != 0) }
 
+// Whether one strip makes this many new tiles, and the old ones that they come from all exist.
+pub spec fn Origin.has_sources(self, grid: Grid, count: Int) -> Bool {
+  0 <= count <= @tiles_per_strip()
+    and @column + count + Int(@x != 0) <= grid.columns
+    and @row + Int(@y != 0) < grid.rows
+}
+
+// Whether the strip is of the grid's tiles from (column, row) on.
+spec fn shows(strip: Strip, grid: Grid, column: Int, row: Int) -> Bool {
+  strip.column == column and strip.band.columns == grid.columns and every k in 0..8 {
+    not strip.has(k)
+      or grid.has_tile(column + k, row) and strip.tile(k) == grid.tile_at(column + k, row)
+  }
+}
+
 inline fn Origin.upper(self, grid: Grid) -> Strip {
+  claim shows(result, grid, @column, @row)
+
   Strip { band: grid.band(@row), column: @column }
 }
 
 inline fn Origin.lower(self, grid: Grid) -> Strip {
+  claim shows(result, grid, @column, @row + Int(@y != 0))
+
   Strip { band: grid.band(@row + Int(@y != 0)), column: @column }
 }
 
@@ -52,6 +72,8 @@ inline fn Origin.right(self, words: Words) -> Words {
 }
 
 inline fn next_lanes(words: Words) -> Words {
+  claim every k in 0..8 { result[k] == words[(k + 1) % 8] }
+
   var next = [u64(0); 8]
   for k in 0..8 { next[k] = words[(k + 1) % 8] }
   next
@@ -122,9 +144,9 @@ pub type Batch {
   crisp: Words = [0; 8],
   exact: Words = [0; 8],
   pub readonly worn: Worn = Worn {},
-  is_all_solid: Bool = false,
+  pub readonly is_all_solid: Bool = false,
   // A solid color, `mixed` or `irregular`.
-  contents: Words = [0; 8],
+  pub readonly contents: Words = [0; 8],
 }
 
 pub fn Batch.new() -> Batch { Batch {} }
@@ -134,8 +156,27 @@ const irregular: u64 = 1 << 33
 
 // Reads the old tiles for the first `count` new ones.
 pub inline fn Batch.load(edit self, grid: Grid, origin: Origin, count: Size) {
+  claim every limit: u8 {
+    if origin.has_sources(grid, count) and grid.is_within(limit) {
+      every k in 0..count {
+        (@is_all_solid or byte_of(@worn.wear[k], 3) <= limit)
+          and (@contents[k] >= mixed or @contents[k] <= color_bits)
+      }
+    }
+  }
+
+  claim every k in 0..count { not @is_all_solid or @contents[k] < mixed }
+
   (upper, lower) = (origin.upper(grid), origin.lower(grid))
   @sort_out(origin, upper, lower)
+  prove every limit: u8 {
+    every k in 0..8 {
+      not grid.is_within(limit)
+        or not upper.has(k)
+        or upper.tile(k).is_within(limit) and lower.tile(k).is_within(limit)
+    }
+  }
+
   @is_all_solid = first_lanes(count) & lanes_where(k => @contents[k] >= mixed) == 0
   if @is_all_solid { return }
 
@@ -185,6 +226,12 @@ pub inline fn Batch.split_into_tiles(edit self) {
 }
 
 inline fn Batch.sort_out(edit self, origin: Origin, upper: Strip, lower: Strip) {
+  claim every k in 0..origin.tiles_per_strip() {
+    @contents[k] >= mixed
+      or not upper.has(k)
+      or upper.tile(k).kind() == form.solid and @contents[k] == upper.tile(k).base
+  }
+
   (above, below) = (contents_of(upper), contents_of(lower))
   var both = [u64(0); 8]
   for k in 0..8 { both[k] = joined(above[k], below[k]) }
@@ -193,6 +240,18 @@ inline fn Batch.sort_out(edit self, origin: Origin, upper: Strip, lower: Strip) 
 }
 
 inline fn contents_of(strip: Strip) -> Words {
+  claim every k in 0..8 {
+    not strip.has(k)
+      or result[k]
+        == if form.is_irregular(strip.tile(k).form) {
+          irregular
+        } else if strip.tile(k).kind() != form.solid {
+          mixed
+        } else {
+          u64(strip.tile(k).base)
+        }
+  }
+
   var contents = strip.bases()
   forms = strip.forms()
   for k in 0..8 {
@@ -213,6 +272,15 @@ inline fn joined(first: u64, second: u64) -> u64 {
 }
 
 inline fn Batch.load_records(edit self, origin: Origin, upper: Strip, lower: Strip) {
+  claim every k in 0..origin.tiles_per_strip() {
+    right = k + Int(origin.x != 0)
+    not (upper.has(k) and upper.has(right) and lower.has(k) and lower.has(right))
+      or byte_of(@worn.wear[k], 3) <= max(
+        max(upper.tile(k).error(), lower.tile(k).error()),
+        max(upper.tile(right).error(), lower.tile(right).error()),
+      )
+  }
+
   @crisp = origin.moved(upper.crisp(), lower.crisp())
 
   (wear_above, wear_below) = (upper.wear(), lower.wear())
@@ -239,6 +307,10 @@ inline fn Batch.load_records(edit self, origin: Origin, upper: Strip, lower: Str
 
 // Keeps the values in the lanes where `keys` has any of the bits.
 inline fn where_any(values: Words, keys: Words, bits: u64) -> Words {
+  claim every k in 0..8 {
+    result[k] == if keys[k] & bits != 0 { values[k] } else { 0 }
+  }
+
   var kept = [u64(0); 8]
   for k in 0..8 {
     kept[k] = if keys[k] & bits != 0 { values[k] } else { 0 }
@@ -270,6 +342,8 @@ pub inline fn Batch.solid_color(self, lane: Lane) -> u32? { u32.of(@contents[lan
 
 // For a new tile that's neither irregular nor solid, once the batch has been split.
 pub inline fn Batch.unpack(self, lane: Lane, edit block: Block) {
+  claim block.wear.error == byte_of(@worn.wear[lane], 3)
+
   block.pixels = @pixels[lane]
   (block.crisp, block.exact) = (@crisp[lane], @exact[lane])
   [blue, green, red, error, slack, ..] = @worn.wear[lane].le_bytes()

@@ -7,7 +7,8 @@ import ./band { Band, extra_word, marks_word, span }
 import ./form
 import ./palette { hash_bits, max_colors }
 import ./pixels { Plane, Words, higher_bytes, lower_bytes, plane_of, shifted, side, words_of }
-import ./strip { Lanes, Rows, lanes_where }
+import ./strip { Lane, Lanes, Rows, lanes_where }
+import ./tile { Tile }
 
 // Which of the tiles plainly have too many colors for a palette.
 pub inline fn many_colored(rows: Rows, lanes: Lanes) -> Lanes {
@@ -68,6 +69,11 @@ pub inline fn store(
   require bytes.size == span(columns), column < columns
   claim every other in 0..columns {
     not band.is_in(result, column, other)
+      or Band { bytes, columns }.tile(other).is_within(error_limit)
+  }
+
+  claim every other in 0..columns {
+    not band.is_in(result, column, other)
       or Band { bytes, columns }.form(other) & form.kind_bits == form.smooth
   }
 
@@ -96,30 +102,56 @@ pub inline fn store(
 data Fit { grains: [Words; 3], starts: [Words; 3], bases: Words, forms: Words, errors: Words }
 
 inline fn Fit.of(rows: Rows, wear: Words) -> Fit {
+  claim every k in 0..8 {
+    result.errors[k]
+      == Tile { base: u32.wrap(result.bases[k]), form: u16.wrap(result.forms[k]) }.error()
+  }
+
   claim every k in 0..8 { result.forms[k] & 15 == form.smooth }
 
   var grains = [[u64(0); 8]; 3], starts = [[u64(0); 8]; 3]
-  var bases = [u64(0); 8], forms = [u64(form.smooth); 8], coarsest = [u64(0); 8]
   for channel in 0..3 {
     (low, high) = ends(rows, channel)
     for k in 0..8 {
       grain = max((wear[k] >> (8 * channel)) & 7, grain_spanning(low[k], high[k]))
       grains[channel][k] = grain
       starts[channel][k] = (low[k] >> grain) << grain
-      bases[k] |= (starts[channel][k] | ((u64(1) << grain) >> 1)) << (8 * channel)
-      forms[k] |= form.with_grain(grain, channel)
-      coarsest[k] = max(coarsest[k], grain)
     }
   }
 
-  var errors = [u64(0); 8]
+  var bases = [u64(0); 8], forms = [u64(0); 8], errors = [u64(0); 8]
   for k in 0..8 {
-    slack = (wear[k] >> 32) & 255
-    bases[k] |= slack << 24
-    errors[k] = slack + ((u64(1) << (coarsest[k] & 7)) >> 1)
+    invariant every done in 0..k {
+      records(grains, starts, wear, done) == (bases[done], forms[done], errors[done])
+    }
+
+    (bases[k], forms[k], errors[k]) = records(grains, starts, wear, k)
   }
 
   Fit { grains, starts, bases, forms, errors }
+}
+
+// One tile's base, form and error.
+inline fn records(
+  grains: [Words; 3],
+  starts: [Words; 3],
+  wear: Words,
+  lane: Lane,
+) -> (u64, u64, u64) {
+  claim never panics
+  claim result.1 & 15 == form.smooth
+  claim result.2 == Tile { base: u32.wrap(result.0), form: u16.wrap(result.1) }.error()
+
+  slack = (wear[lane] >> 32) & 255
+  var base = slack << 24, stored_as = u64(form.smooth), coarsest: u64 = 0
+  for channel in 0..3 {
+    grain = grains[channel][lane] & 7
+    base |= ((starts[channel][lane] & 255) | ((u64(1) << grain) >> 1)) << (8 * channel)
+    stored_as |= form.with_grain(grain, channel)
+    coarsest = max(coarsest, grain)
+  }
+
+  (base, stored_as, slack + ((u64(1) << coarsest) >> 1))
 }
 
 // One word of each tile's body, which has the levels of a row in its top half and one in its

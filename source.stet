@@ -4,7 +4,7 @@ import ./block { Block }
 import ./glyph { Glyph }
 import ./grid { Grid }
 import ./picture { Picture, RowStarts }
-import ./pixels { all_pixels, side }
+import ./pixels { all_pixels, color_bits, side }
 import ./rect { Area }
 import ./stroke { Stroke }
 import ./tile { Tile }
@@ -18,6 +18,18 @@ pub type Source =
 
 pub data Lettering { glyph: Glyph, color: u32, background: u32? }
 
+// Whether the area is on a surface of this size, and the source has something for all of it.
+pub spec fn Source.fits(self, area: Area, width: Int, height: Int) -> Bool {
+  area.is_inside(0, 0, width, height) and match self {
+    :solid(color) => color <= color_bits
+    :picture(image, x, y) => area.is_inside(x, y, image.width, image.height)
+    :glyph(lettering, x, y) => area.is_inside(x, y, lettering.glyph.width, lettering.glyph.height)
+      and lettering.color <= color_bits
+      and (lettering.background else 0) <= color_bits
+    :surface(x, y) => area.is_inside(x, y, width, height)
+  }
+}
+
 pub fn Source.moves_whole_tiles(self) -> Bool {
   self is :surface(x, y) and x % side == 0 and y % side == 0
 }
@@ -30,7 +42,12 @@ pub fn Source.direction(self) -> (Bool, Bool) {
 
 // Returns the tile that a covered one becomes, if it can be copied just as it's stored.
 pub inline fn Source.whole_tile(self, column: Size, row: Size, grid: Grid) -> Tile? {
-  claim if result is some(tile) { tile.slot_number() < 0 }
+  claim if result is some(tile) {
+    tile.slot_number() < 0
+      and self is :surface(x, y)
+      and grid.has_tile(column - x / side, row - y / side)
+      and tile == grid.tile_at(column - x / side, row - y / side)
+  }
 
   :surface(x, y) = self else return none
   if not @moves_whole_tiles() { return none }
@@ -48,6 +65,10 @@ pub simd fn Source.redraw(
   grid: Grid,
   edit block: Block,
 ) {
+  claim every limit: u8 {
+    if grid.is_within(limit) { block.wear.error <= limit }
+  }
+
   part = area.mask_in(column, row)
   is_opaque = if self is :glyph(lettering, _, _) { lettering.background is not none } else { true }
   grid.redraw(column, row, is_opaque and part == all_pixels, edit block, (edit drawn) => {
@@ -87,13 +108,25 @@ inline fn paint_surface(
   x: Int,
   y: Int,
 ) {
+  claim every limit: u8 {
+    if grid.is_within(limit) { block.wear.error <= max(limit, old block.wear.error) }
+  }
+
   block.mark_exact(area.mask_in(column, row), crisp: 0)
 
   from = area.part_in(column, row).moved(-x, -y)
   tiles = from.tiles()
   var other = Block {}
   for old_row in tiles.top..tiles.bottom {
+    invariant every limit: u8 {
+      if grid.is_within(limit) { block.wear.error <= max(limit, old block.wear.error) }
+    }
+
     for old_column in tiles.left..tiles.right {
+      invariant every limit: u8 {
+        if grid.is_within(limit) { block.wear.error <= max(limit, old block.wear.error) }
+      }
+
       grid.tile(old_column, old_row).unpack(grid.pool, edit other)
       offset = side * (y + side * (old_row - row)) + x + side * (old_column - column)
       block.copy_from(other, from.mask_in(old_column, old_row), offset)

@@ -5,9 +5,9 @@ import ./band { Band, base_at, extra_word, form_at, marks_word }
 import ./form { Form, kind_bits }
 import ./gradient { table_inks }
 import ./pixels {
-  Colors, Line, Pixels, Plane, Words, all_pixels, plane_of, shifted, side, words_of,
+  Colors, Line, Pixels, Plane, Words, all_pixels, byte_of, plane_of, shifted, side, words_of,
 }
-import ./tile { exact_word }
+import ./tile { Tile, exact_word }
 
 pub const strip_tiles = 8
 
@@ -46,6 +46,12 @@ pub inline fn lanes_where(is_in: fn(Lane) -> Bool) -> Lanes {
 // The strip's first tile is in this column of the band. Tiles that are off the band decode to junk.
 pub data Strip { band: Band, column: Int } where -1 <= column < band.columns
 
+pub spec fn Strip.has(self, lane: Int) -> Bool { 0 <= @column + lane < @band.columns }
+
+pub spec fn Strip.tile(self, lane: Int) -> Tile {
+  if @has(lane) { @band.tile(@column + lane) } else { Tile.solid(0) }
+}
+
 // The flags that any of some tiles has. They're kept as four forms, which is how they're loaded.
 pub data Kinds { forms: u64 = 0 }
 
@@ -61,9 +67,7 @@ pub inline fn Strip.kinds(self) -> Kinds {
 }
 
 pub inline fn Strip.forms(self) -> Words {
-  claim every k in 0..8 {
-    not (0 <= @column + k < @band.columns) or result[k] == @band.form(@column + k)
-  }
+  claim every k in 0..8 { not @has(k) or result[k] == @tile(k).form }
 
   at = form_at(@band.columns, @column)
   var forms = [u64(0); 8]
@@ -72,6 +76,8 @@ pub inline fn Strip.forms(self) -> Words {
 }
 
 pub inline fn Strip.bases(self) -> Words {
+  claim every k in 0..8 { not @has(k) or result[k] == @tile(k).base }
+
   at = base_at(@band.columns, @column)
   var bases = [u64(0); 8]
   for k in 0..8 { bases[k] = @band.bytes.load_le32(at + 4 * k) }
@@ -111,6 +117,8 @@ pub inline fn Strip.crisp_colors(self) -> Words {
 }
 
 pub inline fn Strip.slack(self) -> Words {
+  claim every k in 0..8 { not @has(k) or result[k] == @tile(k).slack() }
+
   var slack = @bases()
   for k in 0..8 { slack[k] >>= 24 }
   slack
@@ -118,6 +126,8 @@ pub inline fn Strip.slack(self) -> Words {
 
 // From the lowest byte, a tile's three grains, its error and its slack.
 pub inline fn Strip.wear(self) -> Words {
+  claim every k in 0..8 { not @has(k) or byte_of(result[k], 3) <= @tile(k).error() }
+
   (forms, bases, slack) = (@forms(), @bases(), @slack())
   var wear = [u64(0); 8]
   for k in 0..8 {

@@ -30,6 +30,8 @@ pub inline fn Stroke.within(self, part: Mask) -> Stroke {
 }
 
 pub inline fn Stroke.paint(self, edit block: Block) {
+  claim block.wear.error <= old block.wear.error
+
   if @background != 0 { block.fill(@background, @under) }
   if @shaded != 0 { block.blend(@shaded, @coverage, @color) }
   block.fill(@solid, @color)

@@ -1,5 +1,7 @@
 // A tile as it's stored, and the choice among its forms.
 
+part meaning
+
 import masks
 import ./block { Block, Wear, all_zones }
 import ./crowded
@@ -8,8 +10,8 @@ import ./gradient { Gradient, Grains, Ramps, table_inks }
 import ./inks { Inks }
 import ./palette { Palette }
 import ./pixels {
-  Line, Mask, Nibbles, Pixels, all_pixels, channel_of, pack_nibbles, plane_of, side, tables_of,
-  unpack_nibbles, words_of,
+  Line, Mask, Nibbles, Pixels, all_pixels, channel_of, color_bits, pack_nibbles, plane_of, side,
+  tables_of, unpack_nibbles, words_of,
 }
 import ./pool { Pool, Slot, slot_words }
 import ./stroke { Stroke }
@@ -35,7 +37,10 @@ pub inline fn Tile.solid(color: u32) -> Tile { Tile { base: color, form: form.so
 // Returns none if only an overflow slot can hold the block within the limit.
 pub inline fn Tile.compress(block: Block, error_limit: u8) -> Tile? {
   claim if result is some(tile) { tile.kind() != form.overflow }
-  tested claim if result is some(tile) { tile.wear().error <= max(error_limit, block.wear.error) }
+  claim if result is some(tile) {
+    tile.is_valid() and tile.error() <= max(error_limit, block.wear.error)
+  }
+
   tested claim if result is some(tile) and tile.kind() == form.palette {
     tile.palette().pixels() == block.pixels
   }
@@ -76,6 +81,10 @@ pub inline fn Tile.compress(block: Block, error_limit: u8) -> Tile? {
 
 // This works out the inks and the ramps again, since passing them would keep them out of registers.
 simd fn Tile.crowded(block: Block) -> Tile {
+  claim result.is_valid()
+    and result.error() == block.wear.error_after_rounding(
+      Ramps.spanning(block.pixels, block.crisp, block.wear.grains).grains
+    )
   claim result.kind() == form.crowded
 
   var inks = Inks.of_crisp(block.pixels, block.crisp) else panic("the caller found room for them")
@@ -94,6 +103,7 @@ pub const slot_word = 7
 // Puts the block in a slot that the caller has taken for it.
 pub inline fn Tile.overflow(block: Block, slot: Size, edit pool: Pool) -> Tile {
   proved require not pool.is_free(slot)
+  claim result.is_valid() and result.error() == block.wear.error
   claim result.slot_number() == slot
   claim pool.has_slots_of(old pool, slot) and pool.free == old pool.free
   claim every other in 0..pool.size() { pool.is_free(other) == (old pool).is_free(other) }
@@ -144,6 +154,7 @@ inline fn Tile.set_word(edit self, word: BodyWord, value: u64) {
 }
 
 inline fn Tile.holding(palette: Palette, crisp: Mask, exact: Mask, wear: Wear) -> Tile {
+  claim result.error() == wear.error
   claim result.kind() == form.palette
 
   var words = words_of(palette.tables), body = [pack_nibbles(palette.indexes); 3]
@@ -201,6 +212,8 @@ pub spec fn Tile.slot_number(self) -> Int {
 }
 
 pub inline fn Tile.wear(self) -> Wear {
+  claim result == @recorded_wear()
+
   if @kind() == form.solid { return Wear {} }
 
   slack = u8(@base >> 24)
@@ -257,6 +270,7 @@ pub inline fn Tile.hides(self, stroke: Stroke) -> Bool {
 // Draws on an exact tile by adding to its palette, which is much quicker than unpacking it and
 // searching for its colors again. Returns none if it isn't exact, or there may not be room.
 pub inline fn Tile.painted(self, stroke: Stroke) -> Tile? {
+  claim if result is some(tile) { tile.is_valid() and tile.error() == 0 }
   claim if result is some(tile) { tile.kind() == form.palette and @kind() != form.overflow }
 
   // A palette with no grains has no wear.
@@ -292,7 +306,7 @@ pub inline fn Tile.crisp_ink_pixels(self) -> Mask {
 }
 
 pub inline fn Tile.unpack(self, pool: Pool, edit block: Block) {
-  claim block.wear == @wear()
+  claim block.wear == @recorded_wear()
 
   kind = @kind()
   block.wear = @wear()

@@ -28,8 +28,8 @@ OverflowFull is Shown {
 pub data Write { area: Area, source: Source, error_limit: u8 }
 
 pub fn apply(edit grid: Grid, area: Area, source: Source, error_limit: u8) fails OverflowFull {
-  proved require grid.has_sound_pool()
-  tested claim if (old grid).is_within(error_limit) { grid.is_within(error_limit) }
+  proved require Write { area, source, error_limit }.suits(grid)
+  claim grid.is_within(error_limit)
   claim if fails { identical(grid, old grid) }
   claim grid.has_sound_pool()
   claim grid.is_same_outside(old grid, area.left, area.top, area.right, area.bottom)
@@ -54,14 +54,20 @@ pub inline fn in_order(start: Size, end: Size, is_reversed: Bool, visit: fn(Size
   }
 }
 
-// Whether the pool is sound, and no tile has changed unless the write touches it.
-spec fn Write.is_confined(self, grid: Grid, before: Grid) -> Bool {
+// Whether the grid keeps its rules, and has all the pixels that the write draws or copies.
+pub spec fn Write.suits(self, grid: Grid) -> Bool {
   grid.has_sound_pool()
-    and grid.is_same_outside(before, @area.left, @area.top, @area.right, @area.bottom)
+    and grid.is_within(@error_limit)
+    and @source.fits(@area, grid.width, grid.height)
+}
+
+// Whether the grid keeps its rules, and no tile has changed unless the write touches it.
+spec fn Write.is_confined(self, grid: Grid, before: Grid) -> Bool {
+  @suits(grid) and grid.is_same_outside(before, @area.left, @area.top, @area.right, @area.bottom)
 }
 
 inline fn Write.draw_rows(self, edit grid: Grid) {
-  proved require grid.has_sound_pool()
+  proved require @suits(grid)
   claim @is_confined(grid, old grid)
 
   tiles = @area.tiles()
@@ -74,10 +80,8 @@ inline fn Write.draw_rows(self, edit grid: Grid) {
 
 // Redraws the tiles at the area's edges, and leaves those that it covers to a faster way.
 inline fn Write.draw_row(self, edit grid: Grid, run: Run) {
-  proved require grid.has_sound_pool(),
-    run.left == @area.tiles().left,
-    run.right == @area.tiles().right
-  claim grid.has_changed_only(old grid, run)
+  proved require @suits(grid), run.left == @area.tiles().left, run.right == @area.tiles().right
+  claim @suits(grid) and grid.is_same_beside(old grid, run.row, run.left, run.right)
 
   row = run.row
   if @area.whole_tiles() is some(inner) and inner.top <= row < inner.bottom {
@@ -93,8 +97,9 @@ inline fn Write.draw_row(self, edit grid: Grid, run: Run) {
 }
 
 inline fn Write.cover(self, edit grid: Grid, run: Run) {
-  proved require grid.has_sound_pool()
-  claim grid.has_changed_only(old grid, run)
+  proved require @suits(grid)
+  proved require @area.covers(run)
+  claim @suits(grid) and grid.is_same_beside(old grid, run.row, run.left, run.right)
 
   match @source {
     :solid(color) => grid.fill_tiles(run, color)
@@ -107,15 +112,15 @@ inline fn Write.cover(self, edit grid: Grid, run: Run) {
 
 // This works for any tiles that the write touches, one at a time.
 fn Write.redraw(self, edit grid: Grid, run: Run) {
-  proved require grid.has_sound_pool()
-  claim grid.has_changed_only(old grid, run)
+  proved require @suits(grid)
+  claim @suits(grid) and grid.is_same_beside(old grid, run.row, run.left, run.right)
 
   if run.size() == 0 { return }
   if @source is :solid(color) { return @fill_parts(edit grid, run, color) }
 
   var block = Block {}
   in_order(run.left, run.right, @source.direction().0, column => {
-    invariant grid.has_changed_only(old grid, run)
+    invariant @suits(grid) and grid.is_same_beside(old grid, run.row, run.left, run.right)
 
     @source.redraw(@area, column, run.row, grid, edit block)
     grid.put(column, run.row, block, @error_limit)
@@ -123,18 +128,18 @@ fn Write.redraw(self, edit grid: Grid, run: Run) {
 }
 
 fn Write.redraw_one(self, edit grid: Grid, column: Size, row: Size) {
-  proved require grid.has_sound_pool()
-  claim grid.has_sound_pool() and grid.is_same_beside(old grid, row, column, column + 1)
+  proved require @suits(grid)
+  claim @suits(grid) and grid.is_same_beside(old grid, row, column, column + 1)
 
   @redraw(edit grid, Run { row, left: column, right: column + 1 })
 }
 
 simd fn Write.fill_parts(self, edit grid: Grid, run: Run, color: u32) {
-  proved require grid.has_sound_pool()
-  claim grid.has_changed_only(old grid, run)
+  proved require @suits(grid)
+  claim @suits(grid) and grid.is_same_beside(old grid, run.row, run.left, run.right)
 
   for column in run.left..run.right {
-    invariant grid.has_changed_only(old grid, run)
+    invariant @suits(grid) and grid.is_same_beside(old grid, run.row, run.left, run.right)
 
     stroke = Stroke { solid: @area.mask_in(column, run.row), color }
     grid.paint(column, run.row, stroke, @error_limit)
@@ -142,7 +147,7 @@ simd fn Write.fill_parts(self, edit grid: Grid, run: Run, color: u32) {
 }
 
 simd fn Write.draw_glyph(self, edit grid: Grid, lettering: Lettering, x: Int, y: Int) {
-  proved require grid.has_sound_pool()
+  proved require @suits(grid)
   claim @is_confined(grid, old grid)
 
   tiles = @area.tiles()
@@ -166,12 +171,12 @@ simd fn Write.draw_glyph(self, edit grid: Grid, lettering: Lettering, x: Int, y:
 
 simd fn Write.cover_with_picture(self, edit grid: Grid, run: Run, image: Picture, x: Int, y: Int) {
   require run.right <= grid.columns
-  proved require grid.has_sound_pool()
-  claim grid.has_changed_only(old grid, run)
+  proved require @suits(grid)
+  claim @suits(grid) and grid.is_same_beside(old grid, run.row, run.left, run.right)
 
   var rows: Rows = [[[0; 64]; 3]; side]
   for first in run.left..run.right by strip_tiles {
-    invariant grid.has_changed_only(old grid, run)
+    invariant @suits(grid) and grid.is_same_beside(old grid, run.row, run.left, run.right)
 
     var lanes = first_lanes(min(strip_tiles, run.right - first))
     if image.load_strip(side * first - x, side * run.row - y, edit rows) {
@@ -184,7 +189,9 @@ simd fn Write.cover_with_picture(self, edit grid: Grid, run: Run, image: Picture
 
     while lanes != 0 {
       decreases lanes
-      invariant grid.has_changed_only(old grid, run) and band.fits(lanes, first, run.right)
+      invariant @suits(grid)
+        and grid.is_same_beside(old grid, run.row, run.left, run.right)
+        and band.fits(lanes, first, run.right)
 
       @redraw_one(edit grid, first + lanes.trailing_zeros(), run.row)
       lanes &= lanes - 1
@@ -193,13 +200,17 @@ simd fn Write.cover_with_picture(self, edit grid: Grid, run: Run, image: Picture
 }
 
 fn Write.copy_tiles(self, edit grid: Grid, run: Run, x: Int, y: Int) {
-  proved require grid.has_sound_pool()
-  claim grid.has_changed_only(old grid, run)
+  proved require @suits(grid)
+  proved require @area.covers(run),
+    @source is :surface(across, down) and across == x and down == y,
+    x % side == 0,
+    y % side == 0
+  claim @suits(grid) and grid.is_same_beside(old grid, run.row, run.left, run.right)
 
   if grid.try_copy_tiles(run, x / side, y / side) { return }
 
   in_order(run.left, run.right, x > 0, column => {
-    invariant grid.has_changed_only(old grid, run)
+    invariant @suits(grid) and grid.is_same_beside(old grid, run.row, run.left, run.right)
 
     if @source.whole_tile(column, run.row, grid) is some(tile) {
       grid.replace(column, run.row, tile)
@@ -211,13 +222,14 @@ fn Write.copy_tiles(self, edit grid: Grid, run: Run, x: Int, y: Int) {
 
 simd fn Write.shift_tiles(self, edit grid: Grid, run: Run, x: Int, y: Int) {
   require run.right <= grid.columns
-  proved require grid.has_sound_pool()
-  claim grid.has_changed_only(old grid, run)
+  proved require @suits(grid)
+  proved require @area.covers(run), @source is :surface(across, down) and across == x and down == y
+  claim @suits(grid) and grid.is_same_beside(old grid, run.row, run.left, run.right)
 
   var batch = Batch(), block = Block {}
   step = Origin(run.left, run.row, x, y).tiles_per_strip()
   in_order(0, run.size().ceil_div(step), x > 0, number => {
-    invariant grid.has_changed_only(old grid, run)
+    invariant @suits(grid) and grid.is_same_beside(old grid, run.row, run.left, run.right)
 
     first = run.left + step * number
     count = min(step, run.right - first)
@@ -231,7 +243,7 @@ simd fn Write.shift_tiles(self, edit grid: Grid, run: Run, x: Int, y: Int) {
 
     batch.split_into_tiles()
     in_order(0, count, x > 0, lane => {
-      invariant grid.has_changed_only(old grid, run)
+      invariant @suits(grid) and grid.is_same_beside(old grid, run.row, run.left, run.right)
 
       if has_lane(done, lane) { return }
 
@@ -249,7 +261,7 @@ simd fn Write.shift_tiles(self, edit grid: Grid, run: Run, x: Int, y: Int) {
 
 // Every slot that the write gives up is free by now.
 fn Write.finish_waiting(self, edit grid: Grid) {
-  proved require grid.has_sound_pool()
+  proved require @suits(grid)
   claim @is_confined(grid, old grid)
 
   grid.has_waiting = false
