@@ -1,7 +1,10 @@
 // The colors that a tile has to keep exactly, whichever form it takes.
 
 import masks { Lane64 }
-import ./pixels { Mask, Pixels, Plane, Tables, colors_at, has, pixels_like, repeated }
+import ./pixels {
+  Mask, Pixels, Plane, Tables, color_at, colors_at, has, has_few_colors, has_many_colors,
+  pixels_like, repeated,
+}
 
 pub const max_inks = 16
 
@@ -18,9 +21,37 @@ pub data Inks {
   places: [u8; max_inks] = [0; max_inks],
 }
 
+// Whether each ink pixel has the color of its ink.
+pub spec fn Inks.are_true_to(self, pixels: Pixels) -> Bool {
+  @count <= max_inks
+    and (every k in 0..max_inks {
+      @places[k] < if k < @count { 64 } else { 1 }
+    })
+    and every i in 0..64 {
+      not has(@pixels, i)
+        or @numbers[i] < @count and color_at(pixels, @places[@numbers[i]]) == color_at(pixels, i)
+    }
+}
+
+// Whether the inks are different colors of crisp pixels, and each has all the pixels of its color.
+pub spec fn Inks.are_among(self, pixels: Pixels, crisp: Mask) -> Bool {
+  @are_true_to(pixels) and every k in 0..@count {
+    color = color_at(pixels, @places[k])
+    has(crisp, @places[k])
+      and (every j in 0..k { color_at(pixels, @places[j]) != color })
+      and every i in 0..64 { color_at(pixels, i) != color or has(@pixels, i) }
+  }
+}
+
 // Makes an ink of each color that a crisp pixel has, for all the pixels of that color. Returns none
 // if there are too many.
 pub inline fn Inks.of_crisp(pixels: Pixels, crisp: Mask) -> Inks? {
+  claim if result is some(inks) {
+    inks.are_among(pixels, crisp) and crisp & ~inks.pixels == 0
+  } else {
+    crisp != 0 and not has_few_colors(pixels)
+  }
+
   var inks = Inks {}
   if crisp == 0 { return inks }
 
@@ -36,8 +67,13 @@ pub inline fn Inks.of_crisp(pixels: Pixels, crisp: Mask) -> Inks? {
 
   while crisp & ~inks.pixels != 0 {
     decreases max_inks - inks.count
+    invariant inks.are_among(pixels, crisp)
 
-    if inks.count >= max_inks { return none }
+    if inks.count >= max_inks {
+      proof one_ink_too_many(inks, pixels, crisp, masks.first_set_bit(crisp & ~inks.pixels))
+      return none
+    }
+
     place = masks.first_set_bit(crisp & ~inks.pixels)
     inks.add(place, pixels_like(pixels, place))
   }
@@ -62,6 +98,14 @@ pub inline fn Inks.add_patches(edit self, pixels: Pixels, exact: Mask) {
 
 inline fn Inks.add(edit self, place: Lane64, pixels: Mask) {
   require @count < max_inks
+  claim @count == old @count + 1 and @pixels == old @pixels | pixels
+  claim every i in 0..64 {
+    @numbers[i] == if has(pixels, i) { old @count } else { (old @numbers)[i] }
+  }
+
+  claim every k in 0..max_inks {
+    @places[k] == if k == old @count { place } else { (old @places)[k] }
+  }
 
   number = u8(@count)
   for i in 0..64 {
@@ -77,3 +121,10 @@ inline fn Inks.add(edit self, place: Lane64, pixels: Mask) {
 }
 
 pub inline fn Inks.colors(self, pixels: Pixels) -> Tables { colors_at(pixels, @places) }
+
+proof fn one_ink_too_many(inks: Inks, pixels: Pixels, crisp: Mask, place: Lane64) {
+  require inks.are_among(pixels, crisp), inks.count == max_inks, not has(inks.pixels, place)
+  claim not has_few_colors(pixels)
+
+  has_many_colors(pixels, inks.places.map(at => Int(at)) + [place])
+}

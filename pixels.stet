@@ -1,5 +1,7 @@
 // The pixels of one tile, and sets of them.
 
+part proofs/pixels
+
 import masks
 
 // A tile is a square of this many pixels on each side.
@@ -28,8 +30,37 @@ pub const all_pixels: Mask = 0xffff_ffff_ffff_ffff
 // The bits of a u32 that hold a color.
 pub const color_bits: u32 = 0xff_ffff
 
+pub spec fn color_at(pixels: Pixels, i: Int) -> Int {
+  require 0 <= i < 64
+
+  pixels[0][i] + 256 * pixels[1][i] + 65536 * pixels[2][i]
+}
+
+// Whether some 16 colors are enough for all the pixels.
+pub spec fn has_few_colors(pixels: Pixels) -> Bool {
+  opaque
+
+  any colors: [Int; 16] {
+    every i in 0..64 { colors.has(color_at(pixels, i)) }
+  }
+}
+
+// How many of a set's pixels come before this one.
+pub spec fn rank(set: Mask, i: Int) -> Int {
+  opaque
+
+  require 0 <= i <= 64
+  claim 0 <= result <= i
+
+  if i == 0 { 0 } else { rank(set, i - 1) + Int(has(set, i - 1)) }
+}
+
 // The pixels that have the same color as the one at this place.
 pub inline fn pixels_like(pixels: Pixels, place: masks.Lane64) -> Mask {
+  claim every i in 0..64 {
+    has(result, i) == (color_at(pixels, i) == color_at(pixels, place))
+  }
+
   (blue, green, red) = (pixels[0][place], pixels[1][place], pixels[2][place])
   masks.bitmask_x64(i => (pixels[0][i] ^ blue) | (pixels[1][i] ^ green) | (pixels[2][i] ^ red) == 0)
 }
@@ -38,6 +69,10 @@ pub inline fn pixels_like(pixels: Pixels, place: masks.Lane64) -> Mask {
 pub type Tables = [u8; 64]
 
 pub inline fn tables_of(color: u32) -> Tables {
+  claim every channel in 0..3 {
+    every k in 0..16 { result[16 * channel + k] == channel_of(color, channel) }
+  }
+
   bytes = plane_of([u64(color); 8])
   var tables = [u8(0); 64]
   for i in 0..64 { tables[i] = bytes[(i & 48) + i / 16] }
@@ -45,6 +80,10 @@ pub inline fn tables_of(color: u32) -> Tables {
 }
 
 pub inline fn colors_at(pixels: Pixels, places: [u8; 16]) -> Tables {
+  claim every channel in 0..3 {
+    every k in 0..16 { result[16 * channel + k] == pixels[channel][places[k] % 64] }
+  }
+
   var tables = [u8(0); 64]
   for channel in 0..3 {
     plane = pixels[channel]
@@ -56,6 +95,10 @@ pub inline fn colors_at(pixels: Pixels, places: [u8; 16]) -> Tables {
 
 // The pixels that have the same color as the next one. The first comes after the last.
 pub inline fn repeated(pixels: Pixels) -> Mask {
+  claim every i in 0..64 {
+    has(result, i) == (color_at(pixels, i) == color_at(pixels, (i + 1) % 64))
+  }
+
   var changes = [u8(0); 64]
   for channel in 0..3 {
     plane = pixels[channel]
@@ -68,13 +111,25 @@ pub inline fn repeated(pixels: Pixels) -> Mask {
 // A number below 16 for each pixel. The top half of the tile is in the low bits of the bytes.
 pub type Nibbles = [u8; 32]
 
+pub spec fn nibble_of(packed: Nibbles, i: Int) -> u8 {
+  require 0 <= i < 64
+
+  if i < 32 { packed[i] % 16 } else { packed[i - 32] / 16 }
+}
+
 pub inline fn pack_nibbles(numbers: Plane) -> Nibbles {
+  claim if every i in 0..64 { numbers[i] < 16 } {
+    every i in 0..64 { nibble_of(result, i) == numbers[i] }
+  }
+
   var packed = [u8(0); 32]
   for i in 0..32 { packed[i] = numbers[i] | (numbers[32 + i] <<% 4) }
   packed
 }
 
 pub inline fn unpack_nibbles(packed: Nibbles) -> Plane {
+  claim every i in 0..64 { result[i] == nibble_of(packed, i) }
+
   var numbers = [u8(0); 64]
   for i in 0..32 { numbers[i] = packed[i] & 15 }
   for i in 0..32 { numbers[32 + i] = packed[i] >> 4 }
