@@ -17,6 +17,14 @@ pub spec fn Tile.error(self) -> Int {
   @slack() + (1 << max(@grain(0), max(@grain(1), @grain(2)))) / 2
 }
 
+// Whether the tile's body and its counts are a palette's.
+spec fn Tile.holds(self, palette: Palette) -> Bool {
+  palette.inks == u8.wrap(@base >> 8)
+    and palette.shades == u8.wrap(@base >> 16)
+    and (every k in 0..48 { palette.tables[k] == @body[k / 32][k % 32] })
+    and every i in 0..64 { palette.indexes[i] == nibble_of(@body[2], i) }
+}
+
 // The limits only make this total. A valid tile is within them.
 pub spec fn Tile.recorded_wear(self) -> Wear {
   opaque

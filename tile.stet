@@ -10,8 +10,8 @@ import ./gradient { Gradient, Grains, Ramps, table_inks }
 import ./inks { Inks }
 import ./palette { Palette }
 import ./pixels {
-  Line, Mask, Nibbles, Pixels, all_pixels, channel_of, color_bits, pack_nibbles, plane_of, side,
-  tables_of, unpack_nibbles, words_of,
+  Line, Mask, Nibbles, Pixels, all_pixels, channel_of, color_bits, has_few_colors, nibble_of,
+  pack_nibbles, plane_of, side, tables_of, unpack_nibbles, words_of,
 }
 import ./pool { Pool, Slot, slot_words }
 import ./stroke { Stroke }
@@ -41,8 +41,12 @@ pub inline fn Tile.compress(block: Block, error_limit: u8) -> Tile? {
     tile.is_valid() and tile.error() <= max(error_limit, block.wear.error)
   }
 
-  tested claim if result is some(tile) and tile.kind() == form.palette {
+  claim if result is some(tile) and tile.kind() == form.palette {
     tile.palette().pixels() == block.pixels
+  }
+
+  claim if has_few_colors(block.pixels) {
+    result is some(tile) and (tile.kind() == form.solid or tile.kind() == form.palette)
   }
 
   var inks = try Inks.of_crisp(block.pixels, block.crisp)
@@ -154,6 +158,7 @@ inline fn Tile.set_word(edit self, word: BodyWord, value: u64) {
 }
 
 inline fn Tile.holding(palette: Palette, crisp: Mask, exact: Mask, wear: Wear) -> Tile {
+  claim if every i in 0..64 { palette.indexes[i] < 16 } { result.holds(palette) }
   claim result.error() == wear.error
   claim result.kind() == form.palette
 
@@ -246,6 +251,8 @@ inline fn Tile.gradient(self) -> Gradient {
 }
 
 inline fn Tile.palette(self) -> Palette {
+  claim @holds(result)
+
   var tables = [u8(0); 64]
   for half in 0..2 {
     for i in 0..32 { tables[32 * half + i] = @body[half][i] }
