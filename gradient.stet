@@ -7,10 +7,12 @@
 // any coarser grain. So packing a pixel again, at the same grain or a coarser one, gives just what
 // packing its true color would have given, and rounding errors don't pile up.
 
+part proofs/gradient
+
 import ./inks { Inks }
 import ./pixels {
-  Mask, Nibbles, Pixels, Plane, Words, has, lower_bytes, shifted, pack_nibbles, plane_of,
-  unpack_nibbles, words_of,
+  Mask, Nibbles, Pixels, Plane, Words, byte_of, has, lower_bytes, lowest_bytes, nibble_of,
+  pack_nibbles, plane_of, unpack_nibbles, words_of,
 }
 
 // At grain 4, a ramp's 16 cells cover every value.
@@ -40,7 +42,7 @@ pub data Gradient {
 // The most that a value can be from the middle of its cell.
 pub fn rounding_error(grain: Grain) -> u8 { (u8(1) << grain) >> 1 }
 
-fn middle_of_cell(value: u8, grain: Grain) -> u8 {
+pub fn middle_of_cell(value: u8, grain: Grain) -> u8 {
   claim (Int(result) - value).abs() <= rounding_error(grain) <= max_rounding_error
 
   ((value >> grain) << grain) | rounding_error(grain)
@@ -52,13 +54,47 @@ pub proof fn rounding_again_adds_no_error(value: u8, first: Grain, second: Grain
   claim middle_of_cell(middle_of_cell(value, first), second) == middle_of_cell(value, second)
 }
 
+// Whether a ramp starts in the middle of a cell, and one of its 16 cells has this value.
+pub spec fn spans(first: u8, grain: Grain, value: u8) -> Bool {
+  first == middle_of_cell(first, grain) and 0 <= Int(value >> grain) - (first >> grain) <= 15
+}
+
+pub spec fn Ramps.span(self, pixels: Pixels, inks: Mask) -> Bool {
+  every channel in 0..3 {
+    every i in 0..64 {
+      has(inks, i) or spans(@first[channel], @grains[channel], pixels[channel][i])
+    }
+  }
+}
+
+// What a ramp shows for a level.
+pub spec fn Ramps.value(self, channel: Int, level: u8) -> Int {
+  require 0 <= channel < 3
+
+  @first[channel] + (Int(level) << @grains[channel])
+}
+
+// What a gradient is to show for a pixel.
+pub spec fn rounded(pixels: Pixels, inks: Mask, grains: Grains, channel: Int, i: Int) -> u8 {
+  require 0 <= channel < 3, 0 <= i < 64
+
+  if has(inks, i) {
+    pixels[channel][i]
+  } else {
+    middle_of_cell(pixels[channel][i], grains[channel])
+  }
+}
+
 // Returns the finest ramps that span the pixels that aren't crisp, and are no finer than `finest`.
 pub inline fn Ramps.spanning(pixels: Pixels, crisp: Mask, finest: Grains) -> Ramps {
+  claim result.span(pixels, crisp)
   claim every channel in 0..3 { result.grains[channel] >= finest[channel] }
 
   // The highest value is the complement of the lowest of the complements.
   var pairs = [[u64(0); 8]; 3]
   for channel in 0..3 {
+    invariant every done in 0..channel { has_ends(pairs[done], pixels[done], crisp) }
+
     var values = [u8(0); 64], complements = [u8(0); 64]
     for i in 0..64 {
       values[i] = if has(crisp, i) { 255 } else { pixels[channel][i] }
@@ -66,21 +102,49 @@ pub inline fn Ramps.spanning(pixels: Pixels, crisp: Mask, finest: Grains) -> Ram
     }
 
     pairs[channel] = fold(words_of(values), words_of(complements), 1)
+    prove every i in 0..64 {
+      byte_of(words_of(values)[i / 8], i % 8) == values[i]
+        and byte_of(words_of(complements)[i / 8], i % 8) == complements[i]
+    }
   }
 
   var lowest = fold(fold(pairs[0], pairs[1], 2), fold(pairs[2], pairs[2], 2), 4)
-  for step in 0..3 { lowest = lower_bytes(lowest, shifted(lowest, 32 >> step)) }
+  proof folded_ends(pairs, pixels, crisp)
+  lowest = lowest_bytes(lowest)
 
   var bytes = [u8(0); 16]
   for k in 0..8 { bytes[k] = u8.wrap(lowest[k]) }
   ends = bytes.load_le64(0) ^ 0xff00_ff00_ff00
 
+  prove every k in 0..6 {
+    byte_of(ends, k) == if k % 2 == 0 { bytes[k] } else { ~bytes[k] }
+  } by {
+    cases k
+  }
+
+  prove every channel in 0..3 {
+    every i in 0..64 {
+      has(crisp, i)
+        or byte_of(ends, 2 * channel) <= pixels[channel][i] <= byte_of(ends, 2 * channel + 1)
+    }
+  } by {
+    cases channel
+  }
+
   var ramps = Ramps { first: [0; 3], grains: finest }
   for channel in 0..3 {
+    invariant every done in 0..channel {
+      ramps.grains[done] >= finest[done] and every i in 0..64 {
+        has(crisp, i) or spans(ramps.first[done], ramps.grains[done], pixels[done][i])
+      }
+    }
+
     (low, high) = (u8.wrap(ends >> (16 * channel)), u8.wrap(ends >> (16 * channel + 8)))
     grain = max(finest[channel], grain_spanning(low, high))
     ramps.grains[channel] = grain
     ramps.first[channel] = middle_of_cell(low, grain)
+    prove low == byte_of(ends, 2 * channel) and high == byte_of(ends, 2 * channel + 1)
+    proof spans_between(low, high, grain_spanning(low, high), grain)
   }
 
   ramps
@@ -90,6 +154,12 @@ pub inline fn Ramps.spanning(pixels: Pixels, crisp: Mask, finest: Grains) -> Ram
 // what's left of them side by side, in runs of `run` words.
 inline fn fold(first: Words, second: Words, run: Int) -> Words {
   require run is 1 | 2 | 4
+  claim every k in 0..8 {
+    every x in 0..8 {
+      words = if k & run == 0 { first } else { second }
+      byte_of(result[k], x) == min(byte_of(words[k], x), byte_of(words[k ^ run], x))
+    }
+  }
 
   var near = [u64(0); 8], far = [u64(0); 8]
   for k in 0..8 {
@@ -115,6 +185,11 @@ inline fn grain_spanning(low: u8, high: u8) -> Grain {
 // The answer only means something for the values that the ramp spans.
 pub inline fn Ramps.levels(self, pixels: Pixels, channel: Int) -> Plane {
   require 0 <= channel < 3
+  claim every i in 0..64 {
+    result[i] < 16
+      and (not spans(@first[channel], @grains[channel], pixels[channel][i])
+        or @value(channel, result[i]) == middle_of_cell(pixels[channel][i], @grains[channel]))
+  }
 
   grain = @grains[channel]
   start = @first[channel] -% rounding_error(grain)
@@ -122,6 +197,18 @@ pub inline fn Ramps.levels(self, pixels: Pixels, channel: Int) -> Plane {
   for i in 0..64 { levels[i] = pixels[channel][i] -% start }
   var words = words_of(levels)
   for k in 0..8 { words[k] = (words[k] >> grain) & 0x0f0f_0f0f_0f0f_0f0f }
+  prove every k in 0..8 {
+    every x in 0..8 { byte_of(words[k], x) == (levels[8 * k + x] >> grain) & 15 }
+  } by {
+    shifted_down(words_of(levels)[k], grain)
+  }
+
+  prove every i in 0..64 {
+    plane_of(words)[i] == level_of(@first[channel], grain, pixels[channel][i])
+  } by {
+    prove plane_of(words)[8 * (i / 8) + i % 8] == byte_of(words[i / 8], i % 8)
+  }
+
   plane_of(words)
 }
 
@@ -133,9 +220,33 @@ pub inline fn Ramps.first_color(self) -> u32 {
 
 pub inline fn Gradient.of(pixels: Pixels, inks: Inks, ramps: Ramps) -> Gradient {
   require inks.count <= table_inks
+  proved require inks.are_true_to(pixels), ramps.span(pixels, inks.pixels)
+  claim result.inks == inks.pixels
+  claim every i in 0..64 {
+    not has(inks.pixels, i) or nibble_of(result.levels[2], i) == inks.numbers[i]
+  }
+
+  claim every channel in 0..3 {
+    every i in 0..64 {
+      result.value(ramps, channel, i) == rounded(pixels, inks.pixels, ramps.grains, channel, i)
+    }
+  }
 
   var levels = [ramps.levels(pixels, 0), ramps.levels(pixels, 1), ramps.levels(pixels, 2)]
   for i in 0..64 {
+    invariant every j in 0..64 {
+      every channel in 0..3 {
+        levels[channel][j]
+          == if j < i and has(inks.pixels, j) {
+            ink_nibble(pixels, inks, channel, j)
+          } else {
+            ramps.levels(pixels, channel)[j]
+          }
+      }
+    } by {
+      cases channel
+    }
+
     is_ink = has(inks.pixels, i)
     levels[0][i] = if is_ink { pixels[0][i] & 15 } else { levels[0][i] }
     levels[1][i] = if is_ink { pixels[0][i] >> 4 } else { levels[1][i] }
@@ -144,26 +255,97 @@ pub inline fn Gradient.of(pixels: Pixels, inks: Inks, ramps: Ramps) -> Gradient 
 
   colors = inks.colors(pixels)
   table = u64(colors.load_le32(16)) | (u64(colors.load_le32(32)) << 32)
-  Gradient {
+  prove every k in 0..4 {
+    byte_of(table, k) == colors[16 + k] and byte_of(table, 4 + k) == colors[32 + k]
+  } by {
+    cases k
+  }
+
+  prove every channel in 0..3 {
+    every i in 0..64 { levels[channel][i] < 16 }
+  }
+
+  gradient = Gradient {
     levels: [pack_nibbles(levels[0]), pack_nibbles(levels[1]), pack_nibbles(levels[2])],
     inks: inks.pixels,
     table,
   }
+
+  prove every channel in 0..3 {
+    every i in 0..64 { nibble_of(gradient.levels[channel], i) == levels[channel][i] }
+  } by {
+    cases channel
+  }
+
+  prove every channel in 0..3 {
+    every i in 0..64 {
+      gradient.value(ramps, channel, i) == rounded(pixels, inks.pixels, ramps.grains, channel, i)
+    }
+  } by {
+    levels_give_values(gradient, pixels, inks, ramps, channel, i)
+  }
+
+  gradient
+}
+
+pub spec fn Gradient.value(self, ramps: Ramps, channel: Int, i: Int) -> u8 {
+  require 0 <= channel < 3, 0 <= i < 64
+
+  if not has(@inks, i) {
+    return u8.wrap(ramps.value(channel, nibble_of(@levels[channel], i)))
+  }
+
+  if channel == 0 {
+    return nibble_of(@levels[0], i) + 16 * nibble_of(@levels[1], i)
+  }
+
+  byte_of(@table, table_inks * (channel - 1) + nibble_of(@levels[2], i) % table_inks)
 }
 
 pub inline fn Gradient.pixels(self, ramps: Ramps) -> Pixels {
+  claim every channel in 0..3 {
+    every i in 0..64 { result[channel][i] == @value(ramps, channel, i) }
+  }
+
   levels = [unpack_nibbles(@levels[0]), unpack_nibbles(@levels[1]), unpack_nibbles(@levels[2])]
   var pixels = levels
   for channel in 0..3 {
+    invariant every done in 0..channel {
+      every i in 0..64 {
+        pixels[done][i] == u8.wrap(ramps.value(done, levels[done][i]))
+      }
+    }
+
     var words = words_of(levels[channel])
     for k in 0..8 { words[k] = words[k] <<% ramps.grains[channel] }
     steps = plane_of(words)
+    prove every i in 0..64 { steps[i] == Int(levels[channel][i]) << ramps.grains[channel] } by {
+      prove steps[8 * (i / 8) + i % 8] == byte_of(words[i / 8], i % 8)
+      shifted_up(words_of(levels[channel])[i / 8], ramps.grains[channel])
+    }
+
     for i in 0..64 { pixels[channel][i] = ramps.first[channel] +% steps[i] }
   }
 
   var tables = [u8(0); 16]
   tables.store_le64(0, @table)
+  prove every k in 0..8 { tables[k] == byte_of(@table, k) }
+  spec ramped = pixels
+  prove every channel in 0..3 {
+    every i in 0..64 { levels[channel][i] == nibble_of(@levels[channel], i) }
+  } by {
+    cases channel
+  }
+
   for i in 0..64 {
+    invariant every channel in 0..3 {
+      every j in 0..64 {
+        pixels[channel][j] == if j < i { @value(ramps, channel, j) } else { ramped[channel][j] }
+      }
+    } by {
+      cases channel
+    }
+
     (is_ink, number) = (has(@inks, i), levels[2][i] & 3)
     pixels[0][i] = if is_ink { levels[0][i] | (levels[1][i] <<% 4) } else { pixels[0][i] }
     pixels[1][i] = if is_ink { tables[number] } else { pixels[1][i] }

@@ -43,6 +43,17 @@ pub spec fn Inks.are_among(self, pixels: Pixels, crisp: Mask) -> Bool {
   }
 }
 
+// Whether the only change is that some of these pixels have new inks.
+pub spec fn Inks.extend(self, before: Inks, allowed: Mask) -> Bool {
+  @count >= before.count and every i in 0..64 {
+    if has(before.pixels, i) {
+      has(@pixels, i) and @numbers[i] == before.numbers[i]
+    } else {
+      not has(@pixels, i) or has(allowed, i) and @numbers[i] >= before.count
+    }
+  }
+}
+
 // Makes an ink of each color that a crisp pixel has, for all the pixels of that color. Returns none
 // if there are too many.
 pub inline fn Inks.of_crisp(pixels: Pixels, crisp: Mask) -> Inks? {
@@ -84,10 +95,14 @@ pub inline fn Inks.of_crisp(pixels: Pixels, crisp: Mask) -> Inks? {
 // Makes inks of the flat patches among the other exact pixels. Otherwise the white behind a
 // picture's text would be rounded, and show as a gray square among the exact tiles around it.
 pub inline fn Inks.add_patches(edit self, pixels: Pixels, exact: Mask) {
+  proved require @are_true_to(pixels)
+  claim @are_true_to(pixels) and @extend(old self, exact)
+
   loose = exact & ~@pixels
   var patches = loose & repeated(pixels)
   while patches != 0 and @count < max_inks {
     decreases patches
+    invariant @are_true_to(pixels) and @extend(old self, exact)
 
     place = masks.first_set_bit(patches)
     patch = loose & pixels_like(pixels, place)

@@ -145,6 +145,10 @@ pub inline fn channel_of(color: u32, channel: Int) -> u8 {
 }
 
 pub inline fn planes_of(colors: Colors) -> Pixels {
+  claim every channel in 0..3 {
+    every i in 0..64 { result[channel][i] == channel_of(colors[i], channel) }
+  }
+
   var pixels = [[u8(0); 64]; 3]
   for channel in 0..3 {
     for i in 0..64 { pixels[channel][i] = channel_of(colors[i], channel) }
@@ -214,6 +218,33 @@ pub inline fn higher_bytes(first: Words, second: Words) -> Words {
   other = plane_of(second)
   for i in 0..64 { higher[i] = max(higher[i], other[i]) }
   words_of(higher)
+}
+
+// Puts each word's lowest value in its first byte.
+pub inline fn lowest_bytes(words: Words) -> Words {
+  claim every k in 0..8 {
+    every x in 0..8 { byte_of(result[k], 0) <= byte_of(words[k], x) }
+  } by {
+    cases x
+  }
+
+  var lowest = words
+  lowest = lower_bytes(lowest, shifted(lowest, 32))
+  prove every k in 0..8 {
+    every x in 0..4 {
+      byte_of(lowest[k], x) == min(byte_of(words[k], x), byte_of(words[k], x + 4))
+    }
+  }
+
+  spec halves = lowest
+  lowest = lower_bytes(lowest, shifted(lowest, 16))
+  prove every k in 0..8 {
+    every x in 0..2 {
+      byte_of(lowest[k], x) == min(byte_of(halves[k], x), byte_of(halves[k], x + 2))
+    }
+  }
+
+  lower_bytes(lowest, shifted(lowest, 8))
 }
 
 pub inline fn shifted(words: Words, bits: Int) -> Words {
