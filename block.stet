@@ -2,7 +2,7 @@
 //
 // A pixel's true color is the one that a full-color buffer would hold after the same drawing.
 
-import ./gradient { Grains, rounding_error }
+import ./gradient { Grains, Ramps, rounding_error }
 import ./pixels { Mask, Pixels, Plane, all_pixels, channel_of, has }
 
 // How far a tile's pixels may be from their true colors.
@@ -28,6 +28,13 @@ pub const all_zones: Zones = 0xff00_0000_ff00_0000
 pub inline fn zones_of(pixels: Mask) -> Zones {
   pairs = pixels | (pixels <<% 8)
   (pairs | (pairs <<% 16)) & all_zones
+}
+
+pub spec fn Wear.is_valid(self) -> Bool { @slack_zones & ~all_zones == 0 }
+
+// A tile has no room for zones unless it has slack, and they make no difference then.
+pub spec fn Wear.trimmed(self) -> Wear {
+  if @slack > 0 { self } else { Wear { ..self, slack_zones: 0 } }
 }
 
 // Gives some pixels this much slack.
@@ -70,13 +77,16 @@ pub data Block {
   wear: Wear = Wear {},
 }
 
+// The finest ramps that the block may be rounded to.
+pub inline fn Block.ramps(self) -> Ramps { Ramps.spanning(@pixels, @crisp, finest: @wear.grains) }
+
 pub inline fn Block.first_color(self) -> u32 {
   u32(@pixels[0][0]) | (u32(@pixels[1][0]) << 8) | (u32(@pixels[2][0]) << 16)
 }
 
 // Records that some pixels now have their true colors, and which of those have to keep them.
 pub inline fn Block.mark_exact(edit self, drawn: Mask, crisp: Mask) {
-  claim @wear.error <= old @wear.error
+  claim @wear == old @wear or @wear == Wear {}
 
   @crisp = (@crisp & ~drawn) | crisp
   @exact |= drawn
@@ -84,7 +94,7 @@ pub inline fn Block.mark_exact(edit self, drawn: Mask, crisp: Mask) {
 }
 
 pub inline fn Block.fill(edit self, drawn: Mask, color: u32) {
-  claim @wear.error <= old @wear.error
+  claim @wear == old @wear or @wear == Wear {}
 
   for channel in 0..3 {
     value = channel_of(color, channel)
@@ -98,7 +108,7 @@ pub inline fn Block.fill(edit self, drawn: Mask, color: u32) {
 
 // Replaces some of the pixels with those in the same places of a picture.
 pub inline fn Block.overlay(edit self, drawn: Mask, pixels: Pixels) {
-  claim @wear.error <= old @wear.error
+  claim @wear == old @wear or @wear == Wear {}
 
   for channel in 0..3 {
     for i in 0..64 {
@@ -113,6 +123,7 @@ pub inline fn Block.overlay(edit self, drawn: Mask, pixels: Pixels) {
 // places further on, to a pixel that the caller has marked as exact and not crisp.
 pub inline fn Block.copy_from(edit self, other: Block, taken: Mask, offset: Int) {
   claim @wear.error <= max(old @wear.error, other.wear.error)
+  claim not (old @wear).is_valid() or @wear.is_valid()
 
   drawn = taken.rotate_left(offset)
   for channel in 0..3 {
@@ -133,7 +144,7 @@ pub inline fn Block.copy_from(edit self, other: Block, taken: Mask, offset: Int)
 
 // Mixes a color into some pixels, by their coverage out of 255.
 pub inline fn Block.blend(edit self, shaded: Mask, coverage: Plane, color: u32) {
-  claim @wear.error == old @wear.error
+  claim @wear.error == old @wear.error and (not (old @wear).is_valid() or @wear.is_valid())
 
   var shares = [u8(0); 64]
   for i in 0..64 {
@@ -150,14 +161,27 @@ pub inline fn Block.blend(edit self, shaded: Mask, coverage: Plane, color: u32) 
   @crisp &= ~shaded
 }
 
+// A share out of 255 of one value over another, to the nearest.
+pub spec fn mixture(under: u8, over: u8, share: u8) -> u8 {
+  opaque
+
+  u8((over * share + under * (255 - share) + 127) / 255)
+}
+
 // Mixes two pixels at a time, which keeps each pair in one 16-bit lane of a vector.
 pub inline fn mix(under: Plane, over: Plane, coverage: Plane) -> Plane {
+  claim every i in 0..64 { result[i] == mixture(under[i], over[i], coverage[i]) }
+
   var mixed = [u8(0); 64]
   for k in 0..32 {
+    invariant every i in 0..2 * k { mixed[i] == mixture(under[i], over[i], coverage[i]) }
+
     (below, above, shares) =
       (under.load_le16(2 * k), over.load_le16(2 * k), coverage.load_le16(2 * k))
     even = mix_one(below & 255, above & 255, shares & 255)
     odd = mix_one(below >> 8, above >> 8, shares >> 8)
+    prove even == mixture(under[2 * k], over[2 * k], coverage[2 * k])
+    prove odd == mixture(under[2 * k + 1], over[2 * k + 1], coverage[2 * k + 1])
     mixed.store_le16(2 * k, even | (odd << 8))
   }
 
@@ -166,6 +190,7 @@ pub inline fn mix(under: Plane, over: Plane, coverage: Plane) -> Plane {
 
 inline fn mix_one(under: u16, over: u16, share: u16) -> u16 {
   require under <= 255, over <= 255, share <= 255
+  claim result == mixture(u8(under), u8(over), u8(share))
 
   // This divides by 255, and rounds to the nearest.
   u16((u32(over * share + under * (255 - share) + 128) * 257) >> 16)

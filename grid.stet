@@ -117,8 +117,8 @@ pub inline fn Grid.redraw(
 }
 
 pub inline fn Grid.paint(edit self, column: Size, row: Size, stroke: Stroke, error_limit: u8) {
-  proved require @has_sound_pool()
-  claim if (old self).is_within(error_limit) { @tile_at(column, row).is_within(error_limit) }
+  proved require @has_sound_pool(), @is_within(error_limit), stroke.is_valid()
+  claim @tile_at(column, row).is_within(error_limit)
   claim @has_sound_pool() and @is_same_beside(old self, row, column, column + 1)
 
   tile = @tile(column, row)
@@ -145,6 +145,7 @@ simd fn Grid.repaint(edit self, column: Size, row: Size, stroke: Stroke, error_l
 // Stores a block as a tile. If that needs a slot and none is free, the tile is marked as waiting.
 pub simd fn Grid.put(edit self, column: Size, row: Size, block: Block, error_limit: u8) {
   proved require @has_sound_pool()
+  proved require block.wear.is_valid()
   claim if (old self).is_within(error_limit) and block.wear.error <= error_limit {
     @tile_at(column, row).is_within(error_limit)
   }
@@ -163,6 +164,7 @@ pub simd fn Grid.put(edit self, column: Size, row: Size, block: Block, error_lim
 
 simd fn Grid.put_in_pool(edit self, column: Size, row: Size, block: Block) {
   proved require @has_sound_pool()
+  proved require block.wear.is_valid()
   claim @has_tile(column, row)
   claim @tile_at(column, row) == (old self).tile_at(column, row).waiting()
     or @tile_at(column, row).is_valid() and @tile_at(column, row).error() == block.wear.error

@@ -29,6 +29,8 @@ spec fn Tile.holds(self, palette: Palette) -> Bool {
 pub spec fn Tile.recorded_wear(self) -> Wear {
   opaque
 
+  claim result.is_valid() and result == result.trimmed()
+
   if @kind() == form.solid { return Wear {} }
   Wear {
     error: u8(min(@error(), 255)),
@@ -38,11 +40,119 @@ pub spec fn Tile.recorded_wear(self) -> Wear {
   }
 }
 
+spec fn Tile.recorded_ramps(self) -> Ramps {
+  Ramps {
+    first: [channel_of(@base, 0), channel_of(@base, 1), channel_of(@base, 2)],
+    grains: @recorded_wear().grains,
+  }
+}
+
+// What the tile shows in one channel of a pixel. `spilled` is what's in its slot, if it has one.
+pub spec fn Tile.value(self, spilled: Slot, channel: Int, i: Int) -> u8 {
+  opaque
+
+  require 0 <= channel < 3, 0 <= i < 64
+
+  kind = @kind()
+  if kind == form.solid { return channel_of(@base, channel) }
+  if kind == form.palette { return @palette().value(channel, i) }
+  if kind == form.overflow {
+    return byte_of(@overflow_word(spilled, side * channel + i / side), i % side)
+  }
+
+  if kind == form.crowded {
+    return u8.wrap(crowded.value(@gradient(), @recorded_ramps(), channel, i))
+  }
+
+  @gradient().value(@recorded_ramps(), channel, i)
+}
+
+spec fn Tile.overflow_word(self, spilled: Slot, number: Int) -> u64 {
+  require 0 <= number < 3 * side
+
+  if number < slot_words { spilled[number] } else { @word(kept_in(number)) }
+}
+
+pub spec fn Tile.is_crisp(self, i: Int) -> Bool {
+  opaque
+
+  require 0 <= i < 64
+
+  number = nibble_of(@body[2], i)
+  if @kind() == form.solid { return true }
+  if @kind() == form.patched { return has(@marks, i) and number < form.crisp_inks(@form) }
+  if @kind() == form.crowded {
+    return has(@marks, i) and number < crowded.crisp_inks(@gradient())
+  }
+
+  has(@marks, i)
+}
+
+pub spec fn Tile.is_exact(self, i: Int) -> Bool {
+  opaque
+
+  require 0 <= i < 64
+
+  if @form & form.palette_flag != 0 { return has(@word(exact_word), i) }
+  @kind() == form.solid or @error() == 0 or has(@marks, i)
+}
+
+pub spec fn Tile.has_pixels(self, spilled: Slot, pixels: Pixels) -> Bool {
+  every channel in 0..3 {
+    every i in 0..64 { @value(spilled, channel, i) == pixels[channel][i] }
+  }
+}
+
+// Whether the tile has just this block's pixels, and all that's known about them.
+pub spec fn Tile.shows(self, spilled: Slot, block: Block) -> Bool {
+  @has_pixels(spilled, block.pixels)
+    and @recorded_wear() == block.wear.trimmed()
+    and every i in 0..64 {
+      @is_crisp(i) == has(block.crisp, i) and @is_exact(i) == has(block.exact, i)
+    }
+}
+
+// Whether the tile is a gradient that keeps its marked pixels exactly, and shows each other value
+// as the middle of its cell.
+pub spec fn Tile.rounds(self, block: Block) -> Bool {
+  wear = @recorded_wear()
+  @kind() != form.solid
+    and @form & form.palette_flag == 0
+    and wear == Wear { ..block.wear.trimmed(), grains: wear.grains, error: wear.error }
+    and wear.error == block.wear.error_after_rounding(wear.grains)
+    and (every channel in 0..3 {
+      wear.grains[channel] >= block.wear.grains[channel] and every i in 0..64 {
+        @value(no_slot, channel, i) == rounded(block.pixels, @marks, wear.grains, channel, i)
+      }
+    })
+    and every i in 0..64 {
+      @is_crisp(i) == has(block.crisp, i)
+        and @is_exact(i) == (has(@marks, i) or wear.error == 0)
+        and if has(@marks, i) {
+          has(block.crisp, i) or has(block.exact, i)
+        } else {
+          not has(block.crisp, i)
+        }
+    }
+}
+
 // What holds of every tile in a grid.
 pub spec fn Tile.is_valid(self) -> Bool {
   opaque
 
-  @kind() != form.solid or @form & ~form.waiting_flag == 0 and @base <= color_bits
+  kind = @kind()
+  if kind == form.solid {
+    return @form & ~form.waiting_flag == 0 and @base <= color_bits
+  }
+
+  if kind == form.palette { return @palette().is_valid(@marks) }
+  if kind == form.smooth { return @marks == 0 }
+  if kind == form.crowded { return crowded.is_valid(@gradient(), @recorded_ramps()) }
+  if kind == form.overflow { return true }
+
+  inks = if kind == form.inked { Int(form.crisp_inks(@form)) } else { table_inks }
+  (kind == form.inked or kind == form.patched)
+    and every i in 0..64 { not has(@marks, i) or nibble_of(@body[2], i) < inks }
 }
 
 pub spec fn Tile.is_within(self, error_limit: u8) -> Bool {
@@ -54,15 +164,13 @@ pub spec fn Tile.is_within(self, error_limit: u8) -> Bool {
   @is_valid() and @error() <= error_limit
 }
 
-pub proof fn solid_is_within(tile: Tile, error_limit: u8) {
-  about tile.is_within(error_limit)
-  claim if tile.form == form.solid and tile.base <= color_bits { tile.is_within(error_limit) }
-}
-
-pub proof fn like_is_within(tile: Tile, other: Tile, error_limit: u8) {
-  about tile.is_like(other), tile.is_within(error_limit)
-
-  require tile.is_like(other) or tile == other.waiting()
-
-  claim tile.is_within(error_limit) == other.is_within(error_limit)
+// Whether the tile is exact, and shows what a stroke makes of another that has no slot.
+pub spec fn Tile.is_painting_of(self, before: Tile, stroke: Stroke) -> Bool {
+  @recorded_wear() == Wear {} and every i in 0..64 {
+    @is_exact(i)
+      and @is_crisp(i) == stroke.is_crisp(i, before.is_crisp(i))
+      and every channel in 0..3 {
+        @value(no_slot, channel, i) == stroke.value(channel, i, before.value(no_slot, channel, i))
+      }
+  }
 }

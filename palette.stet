@@ -3,12 +3,12 @@
 part proofs/palette
 
 import masks
-import ./block { mix }
+import ./block { mix, mixture }
 import ./inks { Inks }
 import ./pixels {
-  Mask, Pixels, Plane, Tables, byte_of, color_at, colors_at, has, has_few_colors, has_many_colors,
-  members, rank, rank_counts_bits, ranks_are_below_count, pixels_like, plane_of, repeated,
-  tables_of, words_of,
+  Mask, Pixels, Plane, Tables, byte_of, channel_of, color_at, colors_at, has, has_few_colors,
+  has_many_colors, members, rank, rank_counts_bits, ranks_are_below_count, pixels_like, plane_of,
+  repeated, tables_of, words_of,
 }
 
 pub const max_colors = 16
@@ -315,6 +315,21 @@ pub inline fn Palette.room(self) -> Int { max_colors - Int(@shades) - Int(@inks)
 
 // Gives some pixels a crisp color. Unless there are none, there has to be room for one more.
 pub inline fn Palette.fill(edit self, drawn: Mask, color: u32) {
+  proved require @is_valid(0), drawn == 0 or @room() > 0
+  claim @is_valid(0)
+    and @shades == old @shades
+    and old @inks <= @inks <= old @inks + Int(drawn != 0)
+  claim every i in 0..64 {
+    if has(drawn, i) { @indexes[i] >= max_colors - @inks } else { @indexes[i] == (old @indexes)[i] }
+  }
+
+  claim every channel in 0..3 {
+    every i in 0..64 {
+      @value(channel, i)
+        == if has(drawn, i) { channel_of(color, channel) } else { (old self).value(channel, i) }
+    }
+  }
+
   wanted = tables_of(color)
   equal = masks.bitmask_x64(i => @tables[i] == wanted[i])
   found = equal & (equal >> 16) & (equal >> 32) & 0xffff & (u64(0xffff_0000) >> @inks)
@@ -323,8 +338,23 @@ pub inline fn Palette.fill(edit self, drawn: Mask, color: u32) {
 
   index = if is_new { max_colors - Int(@inks) } else { found.trailing_zeros() }
   entry = (u64(is_new) * 0x0001_0001_0001) <<% (index & 15)
+  proof found_among_inks(equal, old @inks)
+  proof one_entry(is_new, index & 15)
   for i in 0..64 {
     @tables[i] = if has(entry, i) { wanted[i] } else { @tables[i] }
+  }
+
+  prove drawn == 0
+      or max_colors - @inks <= index < max_colors and every channel in 0..3 {
+        @tables[16 * channel + index] == channel_of(color, channel)
+      } by {
+    cases is_new
+  }
+
+  prove every channel in 0..3 {
+    every k in 0..16 {
+      is_new and k == index or @tables[16 * channel + k] == (old @tables)[16 * channel + k]
+    }
   }
 
   for i in 0..64 {
@@ -334,27 +364,68 @@ pub inline fn Palette.fill(edit self, drawn: Mask, color: u32) {
 
 // Mixes a color into some pixels. Each gets a shade of its own, so there has to be room for them.
 pub inline fn Palette.blend(edit self, shaded: Mask, coverage: Plane, color: u32) {
+  proved require @is_valid(0), shaded.count_ones() <= @room()
+  claim @is_valid(0) and @inks == old @inks
+  claim every i in 0..64 { has(shaded, i) or @indexes[i] == (old @indexes)[i] }
+  claim every channel in 0..3 {
+    every i in 0..64 {
+      under = (old self).value(channel, i)
+      @value(channel, i)
+        == if has(shaded, i) {
+          mixture(under, channel_of(color, channel), coverage[i])
+        } else {
+          under
+        }
+    }
+  }
+
   places = places_of(shaded)
   var moved = [u8(0); max_colors], shares = [u8(0); max_colors], sources = [u8(0); max_colors]
   for k in 0..max_colors { moved[k] = places[(u8(k) -% @shades) & 15] }
   for k in 0..max_colors { shares[k] = coverage[moved[k] % 64] }
   for k in 0..max_colors { sources[k] = @indexes[moved[k] % 64] }
+  proof ranks_find_members(shaded)
+  prove every i in 0..64 { not has(shaded, i) or moved[@shades + rank(shaded, i)] == i }
 
   // Each channel has its own quarter of the vector, so one mix does all three.
   var under = [u8(0); 64], all_shares = [u8(0); 64]
   for i in 0..64 { under[i] = @tables[(i & 48) + Int(sources[i % 16] & 15)] }
   for i in 0..64 { all_shares[i] = shares[i % 16] }
   mixed = mix(under, tables_of(color), all_shares)
+  prove every channel in 0..3 {
+    every k in 0..16 {
+      under[16 * channel + k] == @value(channel, moved[k] % 64)
+        and all_shares[16 * channel + k] == coverage[moved[k] % 64]
+    }
+  } by {
+    cases channel
+  }
 
   count = u8(shaded.count_ones())
   entries = (((u64(1) << count) - 1) <<% @shades) *% 0x0001_0001_0001
   numbers = ranks(shaded)
+  proof new_entries(@shades, count)
   for i in 0..64 {
     @tables[i] = if has(entries, i) { mixed[i] } else { @tables[i] }
   }
 
   for i in 0..64 {
     @indexes[i] = if has(shaded, i) { @shades +% numbers[i] } else { @indexes[i] }
+  }
+
+  prove every channel in 0..3 {
+    every k in 0..16 {
+      @tables[16 * channel + k]
+        == if @shades <= k < @shades + count {
+          mixed[16 * channel + k]
+        } else {
+          (old @tables)[16 * channel + k]
+        }
+    }
+  }
+
+  prove every i in 0..64 {
+    not has(shaded, i) or @indexes[i] == @shades + rank(shaded, i)
   }
 
   @shades += count

@@ -9,6 +9,9 @@ pub const slot_bytes = 8 * slot_words
 // A free slot begins with the number of the next free one.
 pub type Slot = [u64; slot_words]
 
+// What claims take to be in the slot of a tile that has none.
+pub const no_slot: Slot = [0; slot_words]
+
 pub type Pool { slots: List<Slot>, first_free: Size, pub readonly free: Size }
   // The list of free slots is as long as `free` says, and has none twice.
   claim is_free_list(@slots, @first_free, @free)
@@ -69,19 +72,28 @@ pub fn Pool.release(edit self, slot: Size) {
 
 pub inline fn Pool.words(self, slot: Size) -> read Slot { @slots[slot] }
 
-pub inline fn Pool.store(edit self, slot: Size, words: Slot) {
+pub inline fn Pool.store(edit self, slot: Size, number: Size, word: u64) {
   proved require not @is_free(slot)
-  claim @has_slots_of(old self, slot) and @contents(slot) == words and @free == old @free
-  claim every other in 0..@size() { @is_free(other) == (old self).is_free(other) }
+  claim @has_only_filled(old self, slot)
+  claim every k in 0..slot_words {
+    @contents(slot)[k] == if k == number { word } else { (old self).contents(slot)[k] }
+  }
 
-  @slots[slot] = words
+  @slots[slot][number] = word
   proof chain_ignores(old @slots, @slots, slot, @first_free, @free)
+}
+
+// Whether nothing has changed but what's in one slot.
+pub spec fn Pool.has_only_filled(self, before: Pool, slot: Int) -> Bool {
+  @has_slots_of(before, slot)
+    and @free == before.free
+    and every other in 0..@size() { @is_free(other) == before.is_free(other) }
 }
 
 pub spec fn Pool.is_free(self, slot: Int) -> Bool { is_in_chain(@slots, @first_free, @free, slot) }
 
 pub spec fn Pool.contents(self, slot: Int) -> Slot {
-  if 0 <= slot < @slots.size { @slots[slot] } else { [0; slot_words] }
+  if 0 <= slot < @slots.size { @slots[slot] } else { no_slot }
 }
 
 pub spec fn Pool.has_slots_of(self, before: Pool, changed: Int) -> Bool {

@@ -3,7 +3,7 @@
 // Each new tile is made of pieces of up to four old ones. The pieces come from two strips, one
 // above the other, and from a lane and the next one in each.
 
-import ./block { Block, Wear, zones_of }
+import ./block { Block, Wear, all_zones, zones_of }
 import ./form
 import ./gradient { max_rounding_error }
 import ./grid { Grid }
@@ -156,6 +156,7 @@ const irregular: u64 = 1 << 33
 
 // Reads the old tiles for the first `count` new ones.
 pub inline fn Batch.load(edit self, grid: Grid, origin: Origin, count: Size) {
+  claim @is_all_solid or every k in 0..8 { @worn.zones[k] & ~all_zones == 0 }
   claim every limit: u8 {
     if origin.has_sources(grid, count) and grid.is_within(limit) {
       every k in 0..count {
@@ -272,6 +273,7 @@ inline fn joined(first: u64, second: u64) -> u64 {
 }
 
 inline fn Batch.load_records(edit self, origin: Origin, upper: Strip, lower: Strip) {
+  claim every k in 0..8 { @worn.zones[k] & ~all_zones == 0 }
   claim every k in 0..origin.tiles_per_strip() {
     right = k + Int(origin.x != 0)
     not (upper.has(k) and upper.has(right) and lower.has(k) and lower.has(right))
@@ -342,6 +344,7 @@ pub inline fn Batch.solid_color(self, lane: Lane) -> u32? { u32.of(@contents[lan
 
 // For a new tile that's neither irregular nor solid, once the batch has been split.
 pub inline fn Batch.unpack(self, lane: Lane, edit block: Block) {
+  claim block.wear.slack_zones == @worn.zones[lane]
   claim block.wear.error == byte_of(@worn.wear[lane], 3)
 
   block.pixels = @pixels[lane]

@@ -65,6 +65,7 @@ pub simd fn Source.redraw(
   grid: Grid,
   edit block: Block,
 ) {
+  claim block.wear.is_valid()
   claim every limit: u8 {
     if grid.is_within(limit) { block.wear.error <= limit }
   }
@@ -88,6 +89,8 @@ pub simd fn Source.redraw(
 
 // What the glyph does to the tile whose left edge is at x in it. It has junk beyond the glyph.
 pub inline fn Lettering.stroke(self, starts: RowStarts, x: Int) -> Stroke {
+  claim result.is_valid()
+
   var stroke = if @glyph.is_smooth() {
     Stroke.smooth(@glyph.coverage(starts, x), @color)
   } else {
@@ -108,6 +111,7 @@ inline fn paint_surface(
   x: Int,
   y: Int,
 ) {
+  claim not (old block.wear).is_valid() or block.wear.is_valid()
   claim every limit: u8 {
     if grid.is_within(limit) { block.wear.error <= max(limit, old block.wear.error) }
   }
@@ -118,11 +122,13 @@ inline fn paint_surface(
   tiles = from.tiles()
   var other = Block {}
   for old_row in tiles.top..tiles.bottom {
+    invariant not (old block.wear).is_valid() or block.wear.is_valid()
     invariant every limit: u8 {
       if grid.is_within(limit) { block.wear.error <= max(limit, old block.wear.error) }
     }
 
     for old_column in tiles.left..tiles.right {
+      invariant not (old block.wear).is_valid() or block.wear.is_valid()
       invariant every limit: u8 {
         if grid.is_within(limit) { block.wear.error <= max(limit, old block.wear.error) }
       }

@@ -1,19 +1,19 @@
 // A tile as it's stored, and the choice among its forms.
 
-part meaning
+part meaning, proofs/tile
 
 import masks
 import ./block { Block, Wear, all_zones }
 import ./crowded
 import ./form { Form, kind_bits }
-import ./gradient { Gradient, Grains, Ramps, table_inks }
+import ./gradient { Gradient, Grains, Ramps, rounded, table_inks }
 import ./inks { Inks }
 import ./palette { Palette }
 import ./pixels {
-  Line, Mask, Nibbles, Pixels, all_pixels, channel_of, color_bits, has_few_colors, nibble_of,
-  pack_nibbles, plane_of, side, tables_of, unpack_nibbles, words_of,
+  Line, Mask, Nibbles, Pixels, all_pixels, byte_of, same_pixels, channel_of, has, color_bits,
+  has_few_colors, nibble_of, pack_nibbles, plane_of, side, tables_of, unpack_nibbles, words_of,
 }
-import ./pool { Pool, Slot, slot_words }
+import ./pool { Pool, Slot, no_slot, slot_words }
 import ./stroke { Stroke }
 
 // What the fields hold depends on the kind that's in `form`. A solid tile uses only the last two.
@@ -36,13 +36,22 @@ pub inline fn Tile.solid(color: u32) -> Tile { Tile { base: color, form: form.so
 
 // Returns none if only an overflow slot can hold the block within the limit.
 pub inline fn Tile.compress(block: Block, error_limit: u8) -> Tile? {
-  claim if result is some(tile) { tile.kind() != form.overflow }
+  proved require block.wear.is_valid()
   claim if result is some(tile) {
-    tile.is_valid() and tile.error() <= max(error_limit, block.wear.error)
+    tile.is_valid()
+      and tile.kind() != form.overflow
+      and tile.form & form.waiting_flag == 0
+      and tile.error() <= max(error_limit, block.wear.error)
   }
 
-  claim if result is some(tile) and tile.kind() == form.palette {
-    tile.palette().pixels() == block.pixels
+  claim if result is some(tile) {
+    if tile.kind() == form.solid {
+      tile.has_pixels(no_slot, block.pixels) and block.crisp == all_pixels
+    } else if tile.kind() == form.palette {
+      tile.shows(no_slot, block)
+    } else {
+      tile.rounds(block)
+    }
   }
 
   claim if has_few_colors(block.pixels) {
@@ -50,9 +59,13 @@ pub inline fn Tile.compress(block: Block, error_limit: u8) -> Tile? {
   }
 
   var inks = try Inks.of_crisp(block.pixels, block.crisp)
-  if block.crisp == all_pixels and inks.count == 1 { return Tile.solid(block.first_color()) }
+  if block.crisp == all_pixels and inks.count == 1 {
+    proof solid_has_pixels(block, inks)
+    return Tile.solid(block.first_color())
+  }
 
   if Palette.of(block.pixels, block.crisp, inks) is some(palette) {
+    proof palette_shows(palette, block)
     return Tile.holding(palette, block.crisp, block.exact, block.wear)
   }
 
@@ -60,7 +73,7 @@ pub inline fn Tile.compress(block: Block, error_limit: u8) -> Tile? {
   inks.pixels = block.crisp
   if not crowded.has_room_for(crisp_inks, block.crisp.count_ones()) { return none }
 
-  ramps = Ramps.spanning(block.pixels, block.crisp, finest: block.wear.grains)
+  ramps = block.ramps()
   if block.wear.error_after_rounding(ramps.grains) > error_limit { return none }
   if ramps.is_rounded() { inks.add_patches(block.pixels, block.exact) }
 
@@ -75,28 +88,25 @@ pub inline fn Tile.compress(block: Block, error_limit: u8) -> Tile? {
   }
 
   gradient = Gradient.of(block.pixels, inks, ramps)
-  Tile.rounded(
-    form.of(kind, ramps.grains, crisp_inks - Int(kind == form.inked)),
-    gradient,
-    ramps,
-    block.wear,
-  )
+  stored_as = form.of(kind, ramps.grains, crisp_inks - Int(kind == form.inked))
+  proof gradient_rounds(block, inks, crisp_inks, ramps, kind, gradient)
+  Tile.rounded(stored_as, gradient, ramps, block.wear)
 }
 
 // This works out the inks and the ramps again, since passing them would keep them out of registers.
 simd fn Tile.crowded(block: Block) -> Tile {
-  claim result.is_valid()
-    and result.error() == block.wear.error_after_rounding(
-      Ramps.spanning(block.pixels, block.crisp, block.wear.grains).grains
-    )
-  claim result.kind() == form.crowded
+  proved require block.wear.is_valid(), block.wear.error_after_rounding(block.ramps().grains) <= 255
+  claim result.is_valid() and result.kind() == form.crowded and result.form & form.waiting_flag == 0
+  claim result.rounds(block)
+    and result.error() == block.wear.error_after_rounding(block.ramps().grains)
 
   var inks = Inks.of_crisp(block.pixels, block.crisp) else panic("the caller found room for them")
   crisp_inks = inks.count
   inks.pixels = block.crisp
-  ramps = Ramps.spanning(block.pixels, block.crisp, finest: block.wear.grains)
+  ramps = block.ramps()
   if ramps.is_rounded() { inks.add_patches(block.pixels, block.exact) }
   gradient = crowded.pack(block.pixels, inks, crisp_inks, ramps)
+  proof crowded_rounds(block, inks, crisp_inks, ramps, gradient)
   Tile.rounded(form.of(form.crowded, ramps.grains), gradient, ramps, block.wear)
 }
 
@@ -107,29 +117,37 @@ pub const slot_word = 7
 // Puts the block in a slot that the caller has taken for it.
 pub inline fn Tile.overflow(block: Block, slot: Size, edit pool: Pool) -> Tile {
   proved require not pool.is_free(slot)
+  proved require block.wear.is_valid()
+  proved require slot < pool.size()
+  claim result.shows(pool.contents(slot), block) and result.form & form.waiting_flag == 0
   claim result.is_valid() and result.error() == block.wear.error
   claim result.slot_number() == slot
-  claim pool.has_slots_of(old pool, slot) and pool.free == old pool.free
-  claim every other in 0..pool.size() { pool.is_free(other) == (old pool).is_free(other) }
+  claim pool.has_only_filled(old pool, slot)
 
   empty = Palette { tables: [0; 64], indexes: [0; 64], shades: 0, inks: 0 }
   var tile = Tile.holding(empty, block.crisp, block.exact, block.wear)
   tile.form |= form.overflow
   tile.set_word(slot_word, u64(slot))
 
-  var spilled = [u64(0); slot_words]
+  spec begun = tile
   for channel in 0..3 {
+    invariant tile.has_rows_of(pool.contents(slot), block, side * channel, begun)
+      and pool.has_only_filled(old pool, slot)
+
     for y in 0..side {
+      invariant tile.has_rows_of(pool.contents(slot), block, side * channel + y, begun)
+        and pool.has_only_filled(old pool, slot)
+
       (number, word) = (side * channel + y, block.pixels[channel].load_le64(side * y))
       if number < slot_words {
-        spilled[number] = word
+        pool.store(slot, number, word)
       } else {
         tile.set_word(kept_in(number), word)
       }
     }
   }
 
-  pool.store(slot, spilled)
+  proof overflow_shows(tile, pool.contents(slot), block, begun)
   tile
 }
 
@@ -154,10 +172,21 @@ pub type BodyWord = Int where 0 <= it < 12
 pub inline fn Tile.word(self, word: BodyWord) -> u64 { @body[word / 4].load_le64(8 * (word % 4)) }
 
 inline fn Tile.set_word(edit self, word: BodyWord, value: u64) {
+  claim self == Tile { ..old self, body: @body }
+  claim every other in 0..12 {
+    @word(other) == if other == word { value } else { (old self).word(other) }
+  } by {
+    cases word
+  }
+
   @body[word / 4].store_le64(8 * (word % 4), value)
 }
 
 inline fn Tile.holding(palette: Palette, crisp: Mask, exact: Mask, wear: Wear) -> Tile {
+  claim result.form == form.of(form.palette, wear.grains)
+    and result.marks == crisp
+    and result.word(exact_word) == exact
+  claim result.extra == wear.slack_zones and result.slack() == wear.slack
   claim if every i in 0..64 { palette.indexes[i] < 16 } { result.holds(palette) }
   claim result.error() == wear.error
   claim result.kind() == form.palette
@@ -240,6 +269,8 @@ inline fn Tile.grains(self) -> Grains {
 }
 
 inline fn Tile.ramps(self) -> Ramps {
+  claim @kind() == form.solid or result == @recorded_ramps()
+
   Ramps {
     first: [channel_of(@base, 0), channel_of(@base, 1), channel_of(@base, 2)],
     grains: @grains(),
@@ -251,6 +282,7 @@ inline fn Tile.gradient(self) -> Gradient {
 }
 
 inline fn Tile.palette(self) -> Palette {
+  claim never panics
   claim @holds(result)
 
   var tables = [u8(0); 64]
@@ -277,8 +309,15 @@ pub inline fn Tile.hides(self, stroke: Stroke) -> Bool {
 // Draws on an exact tile by adding to its palette, which is much quicker than unpacking it and
 // searching for its colors again. Returns none if it isn't exact, or there may not be room.
 pub inline fn Tile.painted(self, stroke: Stroke) -> Tile? {
-  claim if result is some(tile) { tile.is_valid() and tile.error() == 0 }
-  claim if result is some(tile) { tile.kind() == form.palette and @kind() != form.overflow }
+  proved require @is_valid(), stroke.is_valid()
+  claim if result is some(tile) {
+    @form & ~form.palette == 0
+      and tile.form == form.palette
+      and tile.is_valid()
+      and tile.error() == 0
+  }
+
+  claim if result is some(tile) { tile.is_painting_of(self, stroke) }
 
   // A palette with no grains has no wear.
   if @form & ~form.palette != 0 { return none }
@@ -287,12 +326,20 @@ pub inline fn Tile.painted(self, stroke: Stroke) -> Tile? {
   var palette = @palette()
   plain = tables_of(@base)
   for i in 0..64 {
+    invariant palette.shades == @palette().shades and palette.inks == @palette().inks
+    invariant every j in 0..64 {
+      is_done = is_solid and j < i
+      palette.tables[j] == (if is_done { plain[j] } else { @palette().tables[j] })
+        and palette.indexes[j] == if is_done { 15 } else { @palette().indexes[j] }
+    }
+
     palette.tables[i] = if is_solid { plain[i] } else { palette.tables[i] }
     palette.indexes[i] |= if is_solid { 15 } else { 0 }
   }
 
   palette.shades = if is_solid { 0 } else { palette.shades }
   palette.inks = if is_solid { 1 } else { palette.inks }
+  proof starts_as_it_shows(self, palette)
   needed = stroke.shaded.count_ones() + Int(stroke.solid != 0) + Int(stroke.background != 0)
   if needed > palette.room() { return none }
 
@@ -301,11 +348,30 @@ pub inline fn Tile.painted(self, stroke: Stroke) -> Tile? {
   if stroke.shaded != 0 { palette.blend(stroke.shaded, stroke.coverage, stroke.color) }
 
   crisp = if is_solid { all_pixels } else { @marks | stroke.background }
+  prove every i in 0..64 {
+    has((crisp & ~stroke.shaded) | stroke.solid, i) == stroke.is_crisp(i, @is_crisp(i))
+  }
+
+  prove every channel in 0..3 {
+    every i in 0..64 {
+      palette.value(channel, i) == stroke.value(channel, i, @value(no_slot, channel, i))
+    }
+  }
+
+  proof palette_shows(palette, Block {
+    pixels: palette.pixels(),
+    crisp: (crisp & ~stroke.shaded) | stroke.solid,
+  })
+
   Tile.holding(palette, (crisp & ~stroke.shaded) | stroke.solid, all_pixels, Wear {})
 }
 
 // The crisp pixels of a patched or crowded gradient, whose crisp inks have the lowest numbers.
 pub inline fn Tile.crisp_ink_pixels(self) -> Mask {
+  claim if @kind() == form.patched or @kind() == form.crowded {
+    every i in 0..64 { has(result, i) == @is_crisp(i) }
+  }
+
   is_crowded = @kind() == form.crowded
   count = if is_crowded { crowded.crisp_inks(@gradient()) } else { u8(form.crisp_inks(@form)) }
   numbers = unpack_nibbles(@body[2])
@@ -313,7 +379,8 @@ pub inline fn Tile.crisp_ink_pixels(self) -> Mask {
 }
 
 pub inline fn Tile.unpack(self, pool: Pool, edit block: Block) {
-  claim block.wear == @recorded_wear()
+  claim if @is_valid() { @shows(pool.contents(@slot_number()), block) }
+  claim block.wear == @recorded_wear() and block.wear.is_valid()
 
   kind = @kind()
   block.wear = @wear()
@@ -342,14 +409,31 @@ pub inline fn Tile.unpack(self, pool: Pool, edit block: Block) {
 }
 
 inline fn Tile.unpack_apart(self, pool: Pool, edit pixels: Pixels) {
+  claim if @is_valid() and @kind() & form.apart_flag != 0 {
+    @has_pixels(pool.contents(@slot_number()), pixels)
+  }
+
   slot = @slot() else return crowded.unpack(@gradient(), @ramps(), edit pixels)
   for channel in 0..3 {
+    invariant every done in 0..channel {
+      every i in 0..64 { pixels[done][i] == @value(pool.contents(slot), done, i) }
+    }
+
     var rows = [u64(0); 8]
     for y in 0..side {
+      invariant every done in 0..y {
+        rows[done] == @overflow_word(pool.contents(slot), side * channel + done)
+      }
+
       rows[y] = overflow_row(channel, y, pool.words(slot), word => @word(word))
     }
 
     pixels[channel] = plane_of(rows)
+    prove every i in 0..64 {
+      pixels[channel][i] == @value(pool.contents(slot), channel, i)
+    } by {
+      prove pixels[channel][8 * (i / 8) + i % 8] == byte_of(rows[i / 8], i % 8)
+    }
   }
 }
 

@@ -157,7 +157,7 @@ simd fn Write.draw_glyph(self, edit grid: Grid, lettering: Lettering, x: Int, y:
     starts = lettering.glyph.row_starts(side * row - y)
     var stroke = Stroke { solid: 0, color: 0 }
     for column in tiles.left..tiles.right {
-      invariant @is_confined(grid, old grid)
+      invariant @is_confined(grid, old grid) and stroke.is_valid()
 
       // A narrow glyph's first stroke wraps around, and so serves for the next tile too.
       if column == tiles.left or lettering.glyph.width > side {

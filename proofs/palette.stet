@@ -264,3 +264,42 @@ spec fn place_of_hash(pixels: Pixels, hash: Int, last: Int) -> Int {
     place_of_hash(pixels, hash, last - 1)
   }
 }
+
+proof fn found_among_inks(equal: Mask, inks: u8) {
+  require inks <= max_colors
+
+  spec found = equal & (equal >> 16) & (equal >> 32) & 0xffff & (u64(0xffff_0000) >> inks)
+  spec k = found.trailing_zeros()
+  claim found == 0
+    or max_colors - inks <= k < max_colors
+      and has(equal, k)
+      and has(equal, 16 + k)
+      and has(equal, 32 + k)
+
+  prove found == 0 or k < 16 and has(found, k)
+  prove every j in 0..16 {
+    not has(found, j)
+      or max_colors - inks <= j and has(equal, j) and has(equal, 16 + j) and has(equal, 32 + j)
+  } by {
+    cases j
+  }
+}
+
+proof fn one_entry(is_new: Bool, index: Int) {
+  require 0 <= index < 16
+  claim every channel in 0..3 {
+    every k in 0..16 {
+      has((u64(is_new) * 0x0001_0001_0001) <<% index, 16 * channel + k) == (is_new and k == index)
+    }
+  } by bits
+}
+
+proof fn new_entries(first: u8, count: u8) {
+  require first + count <= max_colors
+  claim every channel in 0..3 {
+    every k in 0..16 {
+      has((((u64(1) << count) - 1) <<% first) *% 0x0001_0001_0001, 16 * channel + k)
+        == (first <= k < first + count)
+    }
+  } by bits
+}

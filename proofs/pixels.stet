@@ -64,3 +64,8 @@ pub proof fn has_many_colors(pixels: Pixels, places: [Int]) {
     pigeonhole(found, color => color, colors)
   }
 }
+
+pub proof fn same_pixels(a: Mask, b: Mask) {
+  require every i in 0..64 { has(a, i) == has(b, i) }
+  claim a == b by bits
+}

@@ -1,0 +1,337 @@
+// That each of a tile's forms means the block that it was made from.
+
+part of tile
+
+proof fn solid_has_pixels(block: Block, inks: Inks) {
+  require inks.are_true_to(block.pixels), inks.count == 1, all_pixels & ~inks.pixels == 0
+  claim Tile.solid(block.first_color()).has_pixels(no_slot, block.pixels)
+  claim Tile.solid(block.first_color()).is_valid()
+
+  prove every i in 0..64 { has(inks.pixels, i) }
+  prove every channel in 0..3 {
+    channel_of(block.first_color(), channel) == block.pixels[channel][0]
+  } by {
+    cases channel
+  }
+
+  prove every channel in 0..3 {
+    every i in 0..64 { block.pixels[channel][i] == block.pixels[channel][0] }
+  } by {
+    cases channel
+  }
+}
+
+proof fn same_palette(tile: Tile, palette: Palette, crisp: Mask) {
+  require tile.holds(palette), palette.is_valid(crisp)
+  claim tile.palette().is_valid(crisp)
+  claim every channel in 0..3 {
+    every i in 0..64 {
+      tile.palette().value(channel, i) == palette.value(channel, i)
+    }
+  }
+}
+
+proof fn palette_shows(palette: Palette, block: Block) {
+  require palette.shows(block.pixels), palette.is_valid(block.crisp), block.wear.is_valid()
+
+  spec tile = Tile.holding(palette, block.crisp, block.exact, block.wear)
+  claim tile.is_valid() and tile.shows(no_slot, block)
+
+  same_palette(tile, palette, block.crisp)
+  form_has_grains(tile, form.palette, block.wear.grains, 0)
+  unfold tile.is_valid()
+  unfold tile.recorded_wear()
+}
+
+proof fn form_has_grains(tile: Tile, kind: Form, grains: Grains, count: Size) {
+  require kind <= kind_bits, count <= 3, tile.form == form.of(kind, grains, count)
+  claim tile.kind() == kind and tile.form & form.waiting_flag == 0
+  claim form.crisp_inks(tile.form) == count + Int(kind == form.inked)
+  claim tile.grain(0) == grains[0] and tile.grain(1) == grains[1] and tile.grain(2) == grains[2]
+}
+
+// Whether the inks are those of the crisp pixels, which come first, and of some exact ones.
+spec fn are_inks_of(inks: Inks, crisp_inks: Int, block: Block) -> Bool {
+  crisp_inks <= inks.count and every i in 0..64 {
+    if has(block.crisp, i) {
+      has(inks.pixels, i) and inks.numbers[i] < crisp_inks
+    } else {
+      not has(inks.pixels, i) or has(block.exact, i) and crisp_inks <= inks.numbers[i] < inks.count
+    }
+  }
+}
+
+proof fn rounded_records(gradient: Gradient, ramps: Ramps, wear: Wear, kind: Form, count: Size) {
+  require wear.is_valid(), wear.error_after_rounding(ramps.grains) <= 255
+  require 0 < kind <= kind_bits, kind & form.palette_flag == 0, count <= 3
+
+  spec tile = Tile.rounded(form.of(kind, ramps.grains, count), gradient, ramps, wear)
+  claim tile.kind() == kind and tile.form & (form.waiting_flag | form.palette_flag) == 0
+  claim tile.error() == wear.error_after_rounding(ramps.grains)
+  claim tile.recorded_wear() == Wear {
+    ..wear.trimmed(),
+    grains: ramps.grains,
+    error: u8(wear.error_after_rounding(ramps.grains)),
+  }
+
+  claim tile.recorded_ramps() == ramps
+  claim every k in 0..8 {
+    byte_of(tile.extra, k) == byte_of(gradient.table, k) or wear.slack > 0 and k % 4 == 3
+  } by {
+    cases k
+  }
+
+  form_has_grains(tile, kind, ramps.grains, count)
+  prove tile.slack() == wear.slack
+  prove channel_of(tile.base, 0) == ramps.first[0],
+    channel_of(tile.base, 1) == ramps.first[1],
+    channel_of(tile.base, 2) == ramps.first[2]
+  prove wear.slack == 0 or tile.extra & all_zones == wear.slack_zones
+  unfold tile.recorded_wear()
+}
+
+proof fn gradient_rounds(
+  block: Block,
+  inks: Inks,
+  crisp_inks: Size,
+  ramps: Ramps,
+  kind: Form,
+  gradient: Gradient,
+) {
+  require block.wear.is_valid(), block.wear.error_after_rounding(ramps.grains) <= 255
+  require every channel in 0..3 { ramps.grains[channel] >= block.wear.grains[channel] }
+  require are_inks_of(inks, crisp_inks, block), inks.count <= table_inks - Int(block.wear.slack > 0)
+  require kind
+    == if inks.count > crisp_inks {
+      form.patched
+    } else if inks.count > 0 {
+      form.inked
+    } else {
+      form.smooth
+    }
+
+  require gradient.inks == inks.pixels
+  require every i in 0..64 {
+    not has(inks.pixels, i) or nibble_of(gradient.levels[2], i) == inks.numbers[i]
+  }
+
+  require every channel in 0..3 {
+    every i in 0..64 {
+      gradient.value(ramps, channel, i)
+        == rounded(block.pixels, inks.pixels, ramps.grains, channel, i)
+    }
+  }
+
+  spec count = crisp_inks - Int(kind == form.inked)
+  spec tile = Tile.rounded(form.of(kind, ramps.grains, count), gradient, ramps, block.wear)
+  claim tile.is_valid() and tile.rounds(block)
+  claim tile.kind() == kind and tile.form & form.waiting_flag == 0
+  claim tile.error() == block.wear.error_after_rounding(ramps.grains)
+
+  rounded_records(gradient, ramps, block.wear, kind, count)
+  form_has_grains(tile, kind, ramps.grains, count)
+  prove every channel in 0..3 {
+    every i in 0..64 {
+      tile.value(no_slot, channel, i) == gradient.value(ramps, channel, i)
+    }
+  } by {
+    cases channel
+  }
+
+  prove every i in 0..64 { tile.is_crisp(i) == has(block.crisp, i) }
+  prove every i in 0..64 {
+    tile.is_exact(i) == (has(tile.marks, i) or tile.error() == 0)
+  }
+
+  if kind == form.smooth { same_pixels(inks.pixels, 0) }
+  unfold tile.is_valid()
+}
+
+proof fn crowded_rounds(
+  block: Block,
+  inks: Inks,
+  crisp_inks: Size,
+  ramps: Ramps,
+  gradient: Gradient,
+) {
+  require block.wear.is_valid(), block.wear.error_after_rounding(ramps.grains) <= 255
+  require every channel in 0..3 { ramps.grains[channel] >= block.wear.grains[channel] }
+  require are_inks_of(inks, crisp_inks, block), crisp_inks <= 16
+  require gradient.inks == inks.pixels, gradient.table >> 16 == crisp_inks
+  require every i in 0..64 {
+    not has(inks.pixels, i) or nibble_of(gradient.levels[2], i) == inks.numbers[i]
+  }
+
+  require every channel in 0..3 {
+    every i in 0..64 {
+      crowded.value(gradient, ramps, channel, i)
+        == rounded(block.pixels, inks.pixels, ramps.grains, channel, i)
+    }
+  }
+
+  spec tile = Tile.rounded(form.of(form.crowded, ramps.grains), gradient, ramps, block.wear)
+  claim tile.is_valid() and tile.rounds(block)
+  claim tile.kind() == form.crowded and tile.form & form.waiting_flag == 0
+  claim tile.error() == block.wear.error_after_rounding(ramps.grains)
+
+  rounded_records(gradient, ramps, block.wear, form.crowded, 0)
+  form_has_grains(tile, form.crowded, ramps.grains, 0)
+  prove byte_of(tile.extra, 2) == crisp_inks
+  prove every channel in 0..3 {
+    every i in 0..64 {
+      crowded.value(tile.gradient(), ramps, channel, i)
+        == crowded.value(gradient, ramps, channel, i)
+    }
+  }
+
+  prove every channel in 0..3 {
+    every i in 0..64 {
+      tile.value(no_slot, channel, i) == crowded.value(gradient, ramps, channel, i)
+    }
+  }
+
+  prove every i in 0..64 { tile.is_crisp(i) == has(block.crisp, i) }
+  prove every i in 0..64 {
+    tile.is_exact(i) == (has(tile.marks, i) or tile.error() == 0)
+  }
+
+  unfold tile.is_valid()
+}
+
+// Whether an overflow tile has a block's first `count` rows, and the rest of what it began with.
+spec fn Tile.has_rows_of(self, spilled: Slot, block: Block, count: Int, begun: Tile) -> Bool {
+  self == Tile { ..begun, body: @body }
+    and @word(exact_word) == begun.word(exact_word)
+    and @word(slot_word) == begun.word(slot_word)
+    and every number in 0..min(count, 3 * side) {
+      @overflow_word(spilled, number) == words_of(block.pixels[number / side])[number % side]
+    }
+}
+
+proof fn overflow_shows(tile: Tile, spilled: Slot, block: Block, begun: Tile) {
+  require tile.has_rows_of(spilled, block, 3 * side, begun), block.wear.is_valid()
+  require begun.form == form.of(form.overflow, block.wear.grains),
+    begun.marks == block.crisp,
+    begun.word(exact_word) == block.exact
+  require begun.extra == block.wear.slack_zones,
+    begun.slack() == block.wear.slack,
+    begun.base & 255 == block.wear.error
+  claim tile.is_valid() and tile.shows(spilled, block)
+  claim tile.kind() == form.overflow
+    and tile.form & form.waiting_flag == 0
+    and tile.error() == block.wear.error
+
+  form_has_grains(tile, form.overflow, block.wear.grains, 0)
+  prove every channel in 0..3 {
+    every i in 0..64 { tile.value(spilled, channel, i) == block.pixels[channel][i] }
+  } by {
+    prove tile.overflow_word(spilled, side * channel + i / side)
+      == words_of(block.pixels[channel])[i / side]
+    prove byte_of(words_of(block.pixels[channel])[i / 8], i % 8)
+      == block.pixels[channel][8 * (i / 8) + i % 8]
+  }
+
+  unfold tile.is_valid()
+  unfold tile.recorded_wear()
+}
+
+// Neither the waiting flag nor a solid tile's spare words mean anything.
+pub proof fn like_means_the_same(tile: Tile, other: Tile, spilled: Slot) {
+  require tile.is_like(other) or tile == other.waiting()
+  claim tile.is_valid() == other.is_valid() and tile.error() == other.error()
+  claim tile.recorded_wear() == other.recorded_wear() and tile.slot_number() == other.slot_number()
+  claim every channel in 0..3 {
+    every i in 0..64 {
+      tile.value(spilled, channel, i) == other.value(spilled, channel, i)
+    }
+  }
+
+  claim every i in 0..64 {
+    tile.is_crisp(i) == other.is_crisp(i) and tile.is_exact(i) == other.is_exact(i)
+  }
+
+  prove tile.kind() == other.kind() and form.crisp_inks(tile.form) == form.crisp_inks(other.form)
+  prove tile.grain(0) == other.grain(0),
+    tile.grain(1) == other.grain(1),
+    tile.grain(2) == other.grain(2)
+  prove tile.error() == other.error()
+
+  unfold tile.recorded_wear()
+  unfold other.recorded_wear()
+  prove tile.recorded_wear() == other.recorded_wear()
+  if tile.kind() != form.solid { same_body_same_palette(tile, other) }
+  unfold tile.is_valid()
+  unfold other.is_valid()
+}
+
+proof fn same_body_same_palette(tile: Tile, other: Tile) {
+  require tile.body == other.body, tile.base == other.base
+  claim tile.palette().is_valid(other.marks) == other.palette().is_valid(other.marks)
+  claim every channel in 0..3 {
+    every i in 0..64 {
+      tile.palette().value(channel, i) == other.palette().value(channel, i)
+    }
+  }
+}
+
+pub proof fn solid_is_within(tile: Tile, error_limit: u8) {
+  about tile.is_within(error_limit)
+  claim if tile.form == form.solid and tile.base <= color_bits { tile.is_within(error_limit) }
+}
+
+pub proof fn like_is_within(tile: Tile, other: Tile, error_limit: u8) {
+  about tile.is_like(other), tile.is_within(error_limit)
+
+  require tile.is_like(other) or tile == other.waiting()
+
+  claim tile.is_within(error_limit) == other.is_within(error_limit)
+
+  like_means_the_same(tile, other, no_slot)
+}
+
+proof fn starts_as_it_shows(tile: Tile, palette: Palette) {
+  require tile.is_valid(), tile.form & ~form.palette == 0
+  require if tile.form == form.solid {
+    palette.shades == 0 and palette.inks == 1 and every i in 0..64 {
+      palette.tables[i] == tables_of(tile.base)[i] and palette.indexes[i] == 15
+    }
+  } else {
+    tile.holds(palette)
+  }
+
+  claim palette.is_valid(if tile.form == form.solid { all_pixels } else { tile.marks })
+  claim every channel in 0..3 {
+    every i in 0..64 { palette.value(channel, i) == tile.value(no_slot, channel, i) }
+  }
+
+  claim every i in 0..64 {
+    tile.is_crisp(i) == (tile.form == form.solid or has(tile.marks, i))
+  }
+
+  unfold tile.is_valid()
+  if tile.form == form.palette {
+    prove tile.holds(tile.palette())
+    prove palette.is_valid(tile.marks)
+    same_palette(tile, palette, tile.marks)
+  } else {
+    prove every channel in 0..3 {
+      palette.tables[16 * channel + 15] == channel_of(tile.base, channel)
+    } by {
+      prove palette.tables[16 * channel + 15] == tables_of(tile.base)[16 * channel + 15]
+    }
+
+    prove every channel in 0..3 {
+      every i in 0..64 {
+        tile.value(no_slot, channel, i) == channel_of(tile.base, channel)
+      }
+    } by {
+      unfold tile.value(no_slot, channel, i)
+    }
+
+    prove every channel in 0..3 {
+      every i in 0..64 {
+        palette.value(channel, i) == palette.tables[16 * channel + 15]
+      }
+    }
+  }
+}
