@@ -115,6 +115,9 @@ pub inline fn Band.tile(self, column: Size) -> Tile {
 // One word from each of 8 tiles.
 pub inline fn Band.words(self, word: Word, column: Int) -> Plane {
   require -1 <= column < @columns
+  claim every k in 0..8 {
+    not (0 <= column + k < @columns) or result.load_le64(8 * k) == @word(word, column + k)
+  }
 
   at = word_at(@columns, word, column)
   var plane = [u8(0); 64]

@@ -9,6 +9,10 @@ pub spec fn Tile.grain(self, channel: Int) -> Int {
   (@form >> (7 + 3 * channel)) & 7
 }
 
+pub spec fn Tile.has_fine_grains(self) -> Bool {
+  @grain(0) <= 4 and @grain(1) <= 4 and @grain(2) <= 4
+}
+
 pub spec fn Tile.slack(self) -> Int { @base >> 24 }
 
 // The error that's recorded for the tile.
@@ -65,6 +69,12 @@ pub spec fn Tile.value(self, spilled: Slot, channel: Int, i: Int) -> u8 {
   }
 
   @gradient().value(@recorded_ramps(), channel, i)
+}
+
+pub spec fn Tile.color(self, spilled: Slot, i: Int) -> Int {
+  require 0 <= i < 64
+
+  @value(spilled, 0, i) + 256 * @value(spilled, 1, i) + 65536 * @value(spilled, 2, i)
 }
 
 spec fn Tile.overflow_word(self, spilled: Slot, number: Int) -> u64 {

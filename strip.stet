@@ -1,12 +1,16 @@
 // Decodes 8 tiles that are side by side, a row of 64 pixels at a time. Each tile is one word of a
 // vector, so the tiles' kinds only choose values, and cause no branches.
 
+part proofs/strip
+
 import ./band { Band, base_at, extra_word, form_at, marks_word }
 import ./form { Form, kind_bits }
-import ./gradient { table_inks }
+import ./gradient { shifted_up, table_inks }
 import ./pixels {
-  Colors, Line, Pixels, Plane, Words, all_pixels, byte_of, plane_of, shifted, side, words_of,
+  Colors, Line, Pixels, Plane, Words, all_pixels, byte_of, channel_of, color_at, has, nibble_of,
+  plane_of, shifted, side, words_of,
 }
+import ./pool { no_slot }
 import ./tile { Tile, exact_word }
 
 pub const strip_tiles = 8
@@ -61,7 +65,37 @@ pub inline fn Kinds.has(self, flags: Form) -> Bool {
 
 pub inline fn Kinds.union(self, other: Kinds) -> Kinds { Kinds { forms: @forms | other.forms } }
 
+// Whether they include each of a form's flags.
+pub spec fn Kinds.cover(self, stored_as: Form) -> Bool {
+  (stored_as & form.ramps_flag == 0 or @has(form.ramps_flag))
+    and (stored_as & form.inks_flag == 0 or @has(form.inks_flag))
+    and (stored_as & form.palette_flag == 0 or @has(form.palette_flag))
+    and (stored_as & form.apart_flag == 0 or @has(form.apart_flag))
+}
+
+// Whether a lane has a tile that `row` decodes, when it's given these kinds.
+pub spec fn Strip.decodes(self, lane: Int, kinds: Kinds) -> Bool {
+  @has(lane)
+    and @tile(lane).is_valid()
+    and @tile(lane).has_fine_grains()
+    and @tile(lane).form & form.apart_flag == 0
+    and kinds.cover(@tile(lane).form)
+}
+
+// Whether a lane of some pixels is one row of its tile.
+pub spec fn Strip.has_row(self, pixels: Pixels, lane: Lane, y: Line) -> Bool {
+  every channel in 0..3 {
+    every x in 0..side {
+      pixels[channel][side * lane + x] == @tile(lane).value(no_slot, channel, side * y + x)
+    }
+  }
+}
+
 pub inline fn Strip.kinds(self) -> Kinds {
+  claim every k in 0..8 { not @has(k) or result.cover(@tile(k).form) } by {
+    kinds_cover(self, result, k)
+  }
+
   at = form_at(@band.columns, @column)
   Kinds { forms: @band.bytes.load_le64(at) | @band.bytes.load_le64(at + 8) }
 }
@@ -84,7 +118,22 @@ pub inline fn Strip.bases(self) -> Words {
   bases
 }
 
-pub inline fn Strip.words(self, word: band.Word) -> Plane { @band.words(word, @column) }
+pub inline fn Strip.words(self, word: band.Word) -> Plane {
+  claim every k in 0..8 {
+    if @has(k) {
+      words_of(result)[k]
+        == if word == marks_word {
+          @tile(k).marks
+        } else if word == extra_word {
+          @tile(k).extra
+        } else {
+          @tile(k).word(word)
+        }
+    }
+  }
+
+  @band.words(word, @column)
+}
 
 // This and the next few are junk for an irregular tile, unless they say otherwise.
 pub inline fn Strip.crisp(self) -> Words {
@@ -154,6 +203,8 @@ pub inline fn Strip.approximate(self, wear: Words) -> Words {
 
 // The pixels of a tile that has to be decoded apart are junk.
 pub inline fn Strip.row(self, y: Line, kinds: Kinds) -> Pixels {
+  claim every k in 0..8 { not @decodes(k, kinds) or @has_row(result, k, y) }
+
   var pixels = @gradient_row(y, kinds)
   if kinds.has(form.palette_flag) { @paint_palettes(edit pixels, y) }
   pixels
@@ -161,22 +212,37 @@ pub inline fn Strip.row(self, y: Line, kinds: Kinds) -> Pixels {
 
 // The same, as colors.
 pub inline fn Strip.colors(self, y: Line, kinds: Kinds) -> Colors {
+  claim every k in 0..8 {
+    not @decodes(k, kinds) or every x in 0..side {
+      result[side * k + x] == @tile(k).color(no_slot, side * y + x)
+    }
+  }
+
   var pixels = @gradient_row(y, kinds)
+  spec var row = pixels
 
   // Each branch deals its own pixels, or the compiler would merge that with the interleaving, and
   // take half as many instructions again.
   if kinds.has(form.palette_flag) {
     @paint_palettes(edit pixels, y)
+    spec row = pixels
     pixels = dealt(pixels)
   } else {
     pixels = dealt(pixels)
   }
+
+  prove every k in 0..8 { not @decodes(k, kinds) or @has_row(row, k, y) }
+  proof dealing_is_undone(row)
 
   interleaved(pixels)
 }
 
 // Any row of a strip whose tiles are all solid.
 pub inline fn Strip.solid_colors(self) -> Colors {
+  claim every k in 0..8 {
+    not @has(k) or every x in 0..side { result[side * k + x] == @tile(k).base }
+  }
+
   at = base_at(@band.columns, @column)
   var bases = [u32(0); 8], colors = [u32(0); 64]
   for k in 0..8 { bases[k] = @band.bytes.load_le32(at + 4 * k) }
@@ -187,9 +253,23 @@ pub inline fn Strip.solid_colors(self) -> Colors {
 // Vectors interleave bytes only within each 16 of them. So this first deals out the pixels in
 // fours, like cards, to the places where `interleaved` needs them.
 inline fn dealt(pixels: Pixels) -> Pixels {
+  claim every channel in 0..3 {
+    every i in 0..64 { result[channel][i] == pixels[channel][dealt_from(i)] }
+  }
+
   var planes = [[u8(0); 64]; 3]
   for channel in 0..3 {
+    invariant every done in 0..channel {
+      every i in 0..64 { planes[done][i] == pixels[done][dealt_from(i)] }
+    }
+
     for k in 0..16 {
+      invariant every done in 0..channel {
+        every i in 0..64 { planes[done][i] == pixels[done][dealt_from(i)] }
+      }
+
+      invariant every i in 0..4 * k { planes[channel][i] == pixels[channel][dealt_from(i)] }
+
       planes[channel].store_le32(4 * k, pixels[channel].load_le32(16 * (k % 4) + 4 * (k / 4)))
     }
   }
@@ -198,9 +278,17 @@ inline fn dealt(pixels: Pixels) -> Pixels {
 }
 
 inline fn interleaved(planes: Pixels) -> Colors {
+  claim every i in 0..64 { result[i] == color_at(planes, dealt_from(i)) }
+
   var colors = [u32(0); 64]
   for quarter in 0..4 {
+    invariant every done in 0..16 * quarter { colors[done] == color_at(planes, dealt_from(done)) }
+
     for i in 0..16 {
+      invariant every done in 0..16 * quarter + i {
+        colors[done] == color_at(planes, dealt_from(done))
+      }
+
       at = i / 4 * 16 + 4 * quarter + i % 4
       colors[16 * quarter + i] =
         u32(planes[0][at]) | (u32(planes[1][at]) << 8) | (u32(planes[2][at]) << 16)
@@ -212,28 +300,50 @@ inline fn interleaved(planes: Pixels) -> Colors {
 
 // This is right for solid tiles and gradients.
 inline fn Strip.gradient_row(self, y: Line, kinds: Kinds) -> Pixels {
+  claim every k in 0..8 {
+    not @decodes(k, kinds) or @tile(k).kind() == form.palette or @has_row(result, k, y)
+  } by {
+    gradient_has_row(self, result, k, y, kinds)
+  }
+
   (forms, bases) = (@forms(), plane_of(@bases()))
   var pixels = [[u8(0); 64]; 3]
   for channel in 0..3 {
+    invariant every done in 0..channel { @has_firsts(pixels[done], done) }
+
     for i in 0..64 { pixels[channel][i] = bases[i / 8 * 8 + channel] }
   }
 
   gradient_flags = form.ramps_flag | form.inks_flag
-  if not kinds.has(gradient_flags) { return pixels }
+  if not kinds.has(gradient_flags) {
+    proof only_firsts(self, pixels, y, kinds)
+    return pixels
+  }
 
   var levels = [[u64(0); 8]; 3]
   for channel in 0..3 {
+    invariant every other in 0..3 {
+      if other < channel {
+        @has_levels(levels[other], other, y) and @has_ramps(pixels[other], other, y)
+      } else {
+        @has_firsts(pixels[other], other)
+      }
+    }
+
     var words = @nibbles(channel, y)
     for k in 0..8 {
       levels[channel][k] = if forms[k] & gradient_flags != 0 { words[k] } else { 0 }
     }
 
+    prove @has_levels(levels[channel], channel, y)
     for k in 0..8 {
       words[k] = levels[channel][k] <<% form.grain(forms[k], channel)
     }
 
     steps = plane_of(words)
+    spec firsts = pixels[channel]
     for i in 0..64 { pixels[channel][i] = pixels[channel][i] +% steps[i] }
+    proof ramps_add_up(self, firsts, levels[channel], words, pixels[channel], channel, y)
   }
 
   if kinds.has(form.inks_flag) { @paint_inks(edit pixels, y, levels) }
@@ -243,6 +353,15 @@ inline fn Strip.gradient_row(self, y: Line, kinds: Kinds) -> Pixels {
 // A row of one channel's nibbles.
 inline fn Strip.nibbles(self, channel: Int, y: Line) -> Words {
   require 0 <= channel < 3
+  claim every k in 0..8 {
+    if @has(k) {
+      every x in 0..side {
+        byte_of(result[k], x) == nibble_of(@tile(k).body[channel], side * y + x)
+      }
+    }
+  } by {
+    row_of_nibbles(@tile(k), channel, y)
+  }
 
   var words = words_of(@words(4 * channel + y % 4))
   for k in 0..8 { words[k] = (words[k] >> (y & 4)) & 0x0f0f_0f0f_0f0f_0f0f }
@@ -250,6 +369,22 @@ inline fn Strip.nibbles(self, channel: Int, y: Line) -> Words {
 }
 
 inline fn Strip.paint_inks(self, edit pixels: Pixels, y: Line, levels: [Words; 3]) {
+  proved require every channel in 0..3 { @has_levels(levels[channel], channel, y) }
+  claim every channel in 0..3 {
+    every k in 0..8 {
+      not @has(k) or every x in 0..side {
+        pixels[channel][side * k + x]
+          == if @is_ink(k, side * y + x) {
+            ink_value(@tile(k), channel, side * y + x)
+          } else {
+            (old pixels)[channel][side * k + x]
+          }
+      }
+    }
+  } by {
+    cases channel
+  }
+
   var marks = words_of(@words(marks_word)), blue = [u64(0); 8]
   forms = @forms()
   for k in 0..8 {
@@ -262,19 +397,66 @@ inline fn Strip.paint_inks(self, edit pixels: Pixels, y: Line, levels: [Words; 3
   greens = @words(extra_word)
   reds = plane_of(shifted(words_of(greens), 8 * table_inks))
   for i in 0..64 {
+    invariant every j in 0..64 {
+      is_done = j < i and rows[j / 8 * 8] & (u8(1) << (j % 8)) != 0
+      at = (j & 48) + Int(places[j] & 15)
+      pixels[0][j] == (if is_done { blues[j] } else { (old pixels)[0][j] })
+        and pixels[1][j] == (if is_done { greens[at] } else { (old pixels)[1][j] })
+        and pixels[2][j] == if is_done { reds[at] } else { (old pixels)[2][j] }
+    }
+
     is_ink = rows[i / 8 * 8] & (u8(1) << (i % 8)) != 0
     pixels[0][i] = if is_ink { blues[i] } else { pixels[0][i] }
     pixels[1][i] = if is_ink { greens[(i & 48) + Int(places[i] & 15)] } else { pixels[1][i] }
     pixels[2][i] = if is_ink { reds[(i & 48) + Int(places[i] & 15)] } else { pixels[2][i] }
   }
+
+  prove every k in 0..8 {
+    every x in 0..side {
+      if @has(k) {
+        i = side * k + x
+        at = (i & 48) + Int(places[i] & 15)
+        (rows[i / 8 * 8] & (u8(1) << (i % 8)) != 0) == @is_ink(k, side * y + x)
+          and (not @is_ink(k, side * y + x)
+            or blues[i] == ink_value(@tile(k), 0, side * y + x)
+              and greens[at] == ink_value(@tile(k), 1, side * y + x)
+              and reds[at] == ink_value(@tile(k), 2, side * y + x))
+      }
+    }
+  } by {
+    inks_looked_up(self, levels, marks, blue, k, x, y)
+  }
 }
 
 inline fn Strip.paint_palettes(self, edit pixels: Pixels, y: Line) {
+  claim every channel in 0..3 {
+    @has_palettes(pixels[channel], (old pixels)[channel], channel, y)
+  }
+
   (indexes, forms) = (plane_of(@nibbles(2, y)), plane_of(@forms()))
   places = places_in_word(indexes)
   for channel in 0..3 {
+    invariant every other in 0..3 {
+      if other < channel {
+        @has_palettes(pixels[other], (old pixels)[other], other, y)
+      } else {
+        pixels[other] == (old pixels)[other]
+      }
+    }
+
     (lower, upper) = (@words(2 * channel), @words(2 * channel + 1))
+    spec before = pixels
     for i in 0..64 {
+      invariant every other in 0..3 { other == channel or pixels[other] == before[other] }
+      invariant every j in 0..64 {
+        pixels[channel][j]
+          == if j < i and forms[j / 8 * 8] & 4 != 0 {
+            looked_up(lower, upper, indexes, j)
+          } else {
+            before[channel][j]
+          }
+      }
+
       is_palette = forms[i / 8 * 8] & u8(form.palette_flag) != 0
       at = (i & 48) + Int(places[i] & 15)
       pixels[channel][i] = if is_palette { lower[at] } else { pixels[channel][i] }
@@ -284,12 +466,16 @@ inline fn Strip.paint_palettes(self, edit pixels: Pixels, y: Line) {
         pixels[channel][i]
       }
     }
+
+    proof palettes_looked_up(self, pixels[channel], before[channel], channel, y)
   }
 }
 
 // For each pixel, where in 16 bytes to find the byte of its own tile's word that has its number. A
 // lookup that plainly stays within each 16 bytes is one instruction.
 inline fn places_in_word(numbers: Plane) -> Plane {
+  claim every i in 0..64 { (i & 48) + Int(result[i] & 15) == i / 8 * 8 + numbers[i] % 8 }
+
   var places = [u8(0); 64]
   for i in 0..64 { places[i] = (numbers[i] & 7) +% u8.wrap(i & 8) }
   places

@@ -414,6 +414,7 @@ inline fn Tile.unpack_apart(self, pool: Pool, edit pixels: Pixels) {
   }
 
   slot = @slot() else return crowded.unpack(@gradient(), @ramps(), edit pixels)
+  spilled = pool.words(slot)
   for channel in 0..3 {
     invariant every done in 0..channel {
       every i in 0..64 { pixels[done][i] == @value(pool.contents(slot), done, i) }
@@ -425,7 +426,7 @@ inline fn Tile.unpack_apart(self, pool: Pool, edit pixels: Pixels) {
         rows[done] == @overflow_word(pool.contents(slot), side * channel + done)
       }
 
-      rows[y] = overflow_row(channel, y, pool.words(slot), word => @word(word))
+      rows[y] = overflow_row(channel, y, spilled, word => @word(word))
     }
 
     pixels[channel] = plane_of(rows)
