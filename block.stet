@@ -2,7 +2,9 @@
 //
 // A pixel's true color is the one that a full-color buffer would hold after the same drawing.
 
+import ./dot { Dot, Sample }
 import ./gradient { Grains, Ramps, rounding_error }
+import ./tile { needs_slot }
 import ./pixels { Mask, Pixels, Plane, all_pixels, channel_of, has }
 
 // How far a tile's pixels may be from their true colors.
@@ -75,6 +77,20 @@ pub data Block {
   // The pixels that are known to have their true colors. They include the crisp ones.
   exact: Mask = all_pixels,
   wear: Wear = Wear {},
+}
+
+pub spec fn Block.dot(self, channel: Int, i: Int) -> Dot {
+  require 0 <= channel < 3, 0 <= i < 64
+
+  shown = Sample { value: @pixels[channel][i], is_crisp: has(@crisp, i) }
+  Dot.of(shown, has(@exact, i), @wear, channel, i)
+}
+
+// Whether no form of tile holds the block within the limit.
+pub spec fn Block.needs_slot(self, error_limit: u8) -> Bool {
+  opaque
+
+  needs_slot(@pixels, @crisp, @wear.grains, @wear.slack, error_limit)
 }
 
 // The finest ramps that the block may be rounded to.

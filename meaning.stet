@@ -107,6 +107,16 @@ pub spec fn Tile.is_exact(self, i: Int) -> Bool {
   @kind() == form.solid or @error() == 0 or has(@marks, i)
 }
 
+pub spec fn Tile.dot(self, spilled: Slot, channel: Int, i: Int) -> Dot {
+  opaque
+
+  require 0 <= channel < 3, 0 <= i < 64
+  claim result.shown.value == @value(spilled, channel, i) and result.error == @recorded_wear().error
+
+  shown = Sample { value: @value(spilled, channel, i), is_crisp: @is_crisp(i) }
+  Dot.of(shown, @is_exact(i), @recorded_wear(), channel, i)
+}
+
 pub spec fn Tile.has_pixels(self, spilled: Slot, pixels: Pixels) -> Bool {
   every channel in 0..3 {
     every i in 0..64 { @value(spilled, channel, i) == pixels[channel][i] }
@@ -172,6 +182,36 @@ pub spec fn Tile.is_within(self, error_limit: u8) -> Bool {
   claim not result or @kind() != form.solid or @base <= color_bits
 
   @is_valid() and @error() <= error_limit
+}
+
+// Whether the tile is the block in one of its forms.
+pub spec fn Tile.packs(self, spilled: Slot, block: Block) -> Bool {
+  if @kind() == form.solid {
+    @has_pixels(spilled, block.pixels) and block.crisp == all_pixels
+  } else if @form & form.palette_flag != 0 {
+    @shows(spilled, block)
+  } else {
+    spilled == no_slot and @rounds(block)
+  }
+}
+
+// Whether there are too many colors for a palette, and too many inks or too much error for a
+// gradient.
+pub spec fn needs_slot(
+  pixels: Pixels,
+  crisp: Mask,
+  grains: Grains,
+  slack: u8,
+  error_limit: u8,
+) -> Bool {
+  inks = Inks.of_crisp(pixels, crisp) else return true
+  if crisp == all_pixels and inks.count == 1 or Palette.of(pixels, crisp, inks) is not none {
+    return false
+  }
+
+  not crowded.has_room_for(inks.count, crisp.count_ones())
+    or Wear { slack }.error_after_rounding(Ramps.spanning(pixels, crisp, grains).grains)
+      > error_limit
 }
 
 // Whether the tile is exact, and shows what a stroke makes of another that has no slot.

@@ -5,6 +5,7 @@ part meaning, proofs/tile
 import masks
 import ./block { Block, Wear, all_zones }
 import ./crowded
+import ./dot { Dot, Sample }
 import ./form { Form, kind_bits }
 import ./gradient { Gradient, Grains, Ramps, rounded, table_inks }
 import ./inks { Inks }
@@ -44,16 +45,8 @@ pub inline fn Tile.compress(block: Block, error_limit: u8) -> Tile? {
       and tile.error() <= max(error_limit, block.wear.error)
   }
 
-  claim if result is some(tile) {
-    if tile.kind() == form.solid {
-      tile.has_pixels(no_slot, block.pixels) and block.crisp == all_pixels
-    } else if tile.kind() == form.palette {
-      tile.shows(no_slot, block)
-    } else {
-      tile.rounds(block)
-    }
-  }
-
+  claim if result is some(tile) { tile.packs(no_slot, block) }
+  claim (result is none) == block.needs_slot(error_limit)
   claim if has_few_colors(block.pixels) {
     result is some(tile) and (tile.kind() == form.solid or tile.kind() == form.palette)
   }

@@ -1,0 +1,178 @@
+// What the record of a tile's error promises about one channel of one pixel. This is only for
+// claims.
+//
+// The surface doesn't know a pixel's true value. So a Dot is all that it does know, and `allows`
+// says which true values that leaves. Drawing is right if the true value is never ruled out.
+
+import ./block { Wear, mixture }
+import ./gradient { Grain, middle_of_cell, rounding_error }
+import ./pixels { has }
+
+// One channel of one pixel of a full-color buffer. It's crisp if a fill or solid text drew it.
+pub spec data Sample { value: u8, is_crisp: Bool }
+
+// What a write does to a Sample. It puts `under` in its place, if there is one, and then covers a
+// share of it, out of 255, with `over`.
+pub spec data Change { under: Sample? = none, over: u8 = 0, share: u8 = 0 }
+
+pub spec fn Change.on(self, before: Sample) -> Sample {
+  under = @under else before
+  if @share == 0 { return under }
+  if @share == 255 { return Sample { value: @over, is_crisp: true } }
+  Sample { value: mixture(under.value, @over, @share), is_crisp: false }
+}
+
+// The last five fields are from its tile's Wear. It's loose if it's in one of the zones of slack.
+pub spec data Dot {
+  shown: Sample,
+  is_exact: Bool = true,
+  error: u8 = 0,
+  grain: Grain = 0,
+  coarsest: Grain = 0,
+  slack: u8 = 0,
+  is_loose: Bool = false,
+} where grain <= coarsest
+
+pub spec fn Dot.of(shown: Sample, is_exact: Bool, wear: Wear, channel: Int, i: Int) -> Dot {
+  require 0 <= channel < 3, 0 <= i < 64
+
+  Dot {
+    shown,
+    is_exact,
+    error: wear.error,
+    grain: wear.grains[channel],
+    coarsest: max(wear.grains[0], max(wear.grains[1], wear.grains[2])),
+    slack: wear.slack,
+    is_loose: has(wear.slack_zones, zone_of(i)),
+  }
+}
+
+pub spec fn zone_of(i: Int) -> Int { i / 32 * 32 + 24 + i % 8 }
+
+pub spec fn Dot.allows(self, truth: Sample) -> Bool {
+  opaque
+
+  claim not result or (Int(truth.value) - @shown.value).abs() <= @error
+  claim not result or not truth.is_crisp or truth.value == @shown.value
+  claim truth != @shown or result by { cases @grain }
+
+  if truth.is_crisp and not @shown.is_crisp { return false }
+  if @is_exact or @shown.is_crisp { return truth.value == @shown.value }
+
+  distance = (Int(truth.value) - @shown.value).abs()
+  cell = (@shown.value >> @grain) << @grain
+  slack = if @is_loose { @slack } else { 0 }
+  distance <= @error
+    and cell - slack <= truth.value < cell + (1 << @grain) + slack
+    and (slack > 0 or distance <= rounding_error(@grain))
+}
+
+// Only rounding makes a pixel approximate.
+pub spec fn Dot.is_valid(self) -> Bool { @is_exact or @coarsest > 0 }
+
+// Whether this allows all that the other does.
+pub spec fn Dot.covers(self, other: Dot) -> Bool {
+  opaque
+
+  every truth: Sample { not other.allows(truth) or @allows(truth) }
+}
+
+// Whether this shows what the other does, with at least its wear.
+pub spec fn Dot.bears(self, other: Dot) -> Bool {
+  @shown == other.shown
+    and @is_exact == other.is_exact
+    and (other.is_exact
+      or @error >= other.error
+        and @grain >= other.grain
+        and @coarsest >= other.coarsest
+        and @slack >= other.slack
+        and (@is_loose or not other.is_loose))
+}
+
+// What's known after a change, until the tile is packed again.
+pub spec fn Dot.after(self, change: Change) -> Dot {
+  shown = change.on(@shown)
+  if change.under is not none or change.share == 255 { return Dot { shown } }
+  if change.share == 0 or @is_exact { return Dot { ..self, shown } }
+
+  error = if @is_loose { @error } else { min(@error, rounding_error(@coarsest)) }
+  Dot { ..self, shown, slack: max(@slack, error), is_loose: true }
+}
+
+// Whether this is what rounding makes of the other.
+pub spec fn Dot.rounds(self, other: Dot) -> Bool {
+  @shown.value == middle_of_cell(other.shown.value, @grain)
+    and not other.shown.is_crisp
+    and not @shown.is_crisp
+    and @grain >= other.grain
+    and @slack == other.slack
+    and (@is_loose or not other.is_loose or @slack == 0)
+    and @error == @slack + rounding_error(@coarsest)
+    and (not @is_exact or @error == 0)
+}
+
+pub proof fn change_keeps_the_truth(dot: Dot, change: Change, truth: Sample) {
+  require dot.allows(truth)
+  claim dot.after(change).allows(change.on(truth))
+
+  mixing_brings_closer(dot.shown.value, truth.value, change.over, change.share)
+  unfold dot.allows(truth)
+  unfold dot.after(change).allows(change.on(truth))
+  prove rounding_error(dot.grain) <= rounding_error(dot.coarsest)
+  is_in_its_cell(change.on(dot.shown).value, dot.grain)
+}
+
+proof fn is_in_its_cell(value: u8, grain: Grain) {
+  claim (value >> grain) << grain <= value < ((value >> grain) << grain) + (1 << grain) by {
+    cases grain
+  }
+}
+
+proof fn mixing_brings_closer(a: u8, b: u8, over: u8, share: u8) {
+  claim (Int(mixture(a, over, share)) - mixture(b, over, share)).abs() <= (Int(a) - b).abs()
+
+  unfold mixture(a, over, share)
+  unfold mixture(b, over, share)
+  prove (Int(a) * (255 - share) - b * (255 - share)).abs() <= 255 * (Int(a) - b).abs() by {
+    cases a < b
+  }
+}
+
+pub proof fn more_wear_keeps_the_truth(dot: Dot, other: Dot) {
+  require dot.shown == other.shown
+  require other.is_exact
+    or other.shown.is_crisp
+    or not dot.is_exact
+      and dot.error >= other.error
+      and dot.grain >= other.grain
+      and dot.slack >= other.slack
+      and (dot.is_loose or not other.is_loose or other.slack == 0)
+  claim dot.covers(other)
+
+  prove every truth: Sample {
+    if other.allows(truth) { dot.allows(truth) }
+  } by {
+    unfold other.allows(truth)
+    unfold dot.allows(truth)
+    cases dot.grain, other.grain
+  }
+}
+
+pub proof fn rounding_keeps_the_truth(dot: Dot, other: Dot) {
+  require dot.rounds(other)
+  claim dot.covers(other)
+
+  prove rounding_error(dot.grain) <= rounding_error(dot.coarsest)
+  prove every truth: Sample {
+    if other.allows(truth) { dot.allows(truth) }
+  } by {
+    unfold other.allows(truth)
+    unfold dot.allows(truth)
+    cases dot.grain, other.grain
+  }
+}
+
+pub proof fn covering_is_transitive(a: Dot, b: Dot, c: Dot) {
+  require a.covers(b), b.covers(c)
+  claim a.covers(c)
+}

@@ -1,0 +1,204 @@
+// What a tile ought to become, before it's packed. This is only for claims.
+//
+// A write has several ways to draw a tile. Each is proved to keep the same Sketch, which is how
+// they agree with each other, and with the rehearsal.
+
+import ./block { Block }
+import ./dot {
+  Dot, Sample, covering_is_transitive, more_wear_keeps_the_truth, rounding_keeps_the_truth,
+}
+import ./form
+import ./pixels { color_at, has, has_few_colors, side }
+import ./pool { Slot, no_slot }
+import ./tile { Tile }
+
+// It has the 64 dots of each channel. The surface ends `width` and `height` pixels from its corner.
+pub spec data Sketch { dots: [Dot], width: Int, height: Int }
+
+pub spec fn Sketch.of(width: Int, height: Int, dot_at: fn(Int, Int) -> Dot) -> Sketch {
+  Sketch { dots: range_list(0, 192).map(n => dot_at(n / 64, n % 64)), width, height }
+}
+
+pub spec fn Sketch.at(self, channel: Int, i: Int) -> Dot {
+  opaque
+
+  @dots.get(64 * channel + i) else Dot { shown: Sample { value: 0, is_crisp: false } }
+}
+
+pub spec fn Sketch.has(self, i: Int) -> Bool { i % side < @width and i / side < @height }
+
+pub spec fn Sketch.is_valid(self) -> Bool {
+  @has(0) and every channel in 0..3 {
+    every i in 0..64 { not @has(i) or @at(channel, i).is_valid() }
+  }
+}
+
+pub spec fn Sketch.color(self, i: Int) -> Int {
+  @at(0, i).shown.value + 256 * @at(1, i).shown.value + 65536 * @at(2, i).shown.value
+}
+
+pub spec fn Sketch.has_few_colors(self) -> Bool {
+  opaque
+
+  any colors: [Int; 16] {
+    every i in 0..64 { not @has(i) or colors.has(@color(i)) }
+  }
+}
+
+// Whether the block has each of the dots that's on the surface.
+pub spec fn Sketch.is_borne_by(self, block: Block) -> Bool {
+  every channel in 0..3 {
+    every i in 0..64 { not @has(i) or block.dot(channel, i).bears(@at(channel, i)) }
+  }
+}
+
+// Whether the block has no more slack, and no coarser grains, than some approximate dot has.
+pub spec fn Sketch.accounts_for(self, block: Block) -> Bool {
+  (block.wear.slack == 0 or any i in 0..64 {
+    @has(i) and not @at(0, i).is_exact and block.wear.slack <= @at(0, i).slack
+  })
+    and every channel in 0..3 {
+      grain = block.wear.grains[channel]
+      grain == 0 or any i in 0..64 {
+        @has(i) and not @at(channel, i).is_exact and grain <= @at(channel, i).grain
+      }
+    }
+}
+
+// Whether the block is the sketch. That settles all that decides how it's packed.
+pub spec fn Sketch.is_drawn_in(self, block: Block) -> Bool {
+  opaque
+
+  @is_borne_by(block) and @accounts_for(block) and every i in 0..64 {
+    @has(i)
+      or color_at(block.pixels, i) == color_at(block.pixels, 0)
+        and has(block.crisp, i) == has(block.crisp, 0)
+  }
+}
+
+pub spec fn Sketch.needs_slot(self, error_limit: u8) -> Bool {
+  opaque
+
+  any block: Block { @is_drawn_in(block) and block.needs_slot(error_limit) }
+}
+
+// Whether a stored tile allows every true value that the sketch does, is exact if the sketch has
+// few colors, and is only in the pool if it has to be.
+pub spec fn Sketch.is_kept_by(self, tile: Tile, spilled: Slot, error_limit: u8) -> Bool {
+  opaque
+
+  tile.form & form.waiting_flag == 0
+    and (every channel in 0..3 {
+      every i in 0..64 {
+        dot = tile.dot(spilled, channel, i)
+        not @has(i) or dot.covers(@at(channel, i)) and dot.is_valid()
+      }
+    })
+    and (not @has_few_colors() or tile.kind() != form.overflow and @is_shown_by(tile, spilled))
+    and (tile.kind() != form.overflow or @needs_slot(error_limit))
+}
+
+pub spec fn Sketch.is_shown_by(self, tile: Tile, spilled: Slot) -> Bool {
+  every channel in 0..3 {
+    every i in 0..64 {
+      not @has(i) or tile.value(spilled, channel, i) == @at(channel, i).shown.value
+    }
+  }
+}
+
+proof fn few_colors_are_drawn(sketch: Sketch, block: Block) {
+  require sketch.has(0), sketch.is_drawn_in(block)
+  claim not sketch.has_few_colors() or has_few_colors(block.pixels)
+
+  unfold sketch.is_drawn_in(block)
+  prove every i in 0..64 {
+    color_at(block.pixels, i) == sketch.color(if sketch.has(i) { i } else { 0 })
+  }
+
+  unfold sketch.has_few_colors()
+  unfold has_few_colors(block.pixels)
+}
+
+// Each form of a tile allows all that its block did.
+pub proof fn packing_keeps_the_truth(
+  tile: Tile,
+  spilled: Slot,
+  block: Block,
+  channel: Int,
+  i: Int,
+) {
+  require 0 <= channel < 3, 0 <= i < 64, tile.packs(spilled, block)
+  claim tile.dot(spilled, channel, i).covers(block.dot(channel, i))
+
+  unfold tile.dot(spilled, channel, i)
+  if tile.kind() != form.solid and tile.form & form.palette_flag == 0 and not has(tile.marks, i) {
+    rounding_keeps_the_truth(tile.dot(spilled, channel, i), block.dot(channel, i))
+  } else {
+    more_wear_keeps_the_truth(tile.dot(spilled, channel, i), block.dot(channel, i))
+  }
+}
+
+pub proof fn packing_keeps_the_sketch(
+  sketch: Sketch,
+  block: Block,
+  tile: Tile,
+  spilled: Slot,
+  error_limit: u8,
+) {
+  require sketch.is_valid(), sketch.is_drawn_in(block)
+  require tile.packs(spilled, block), tile.form & form.waiting_flag == 0
+  require not has_few_colors(block.pixels)
+    or tile.kind() == form.solid
+    or tile.kind() == form.palette
+  require tile.kind() != form.overflow or block.needs_slot(error_limit)
+  claim sketch.is_kept_by(tile, spilled, error_limit)
+
+  few_colors_are_drawn(sketch, block)
+  unfold sketch.is_drawn_in(block)
+  prove every channel in 0..3 {
+    every i in 0..64 {
+      if sketch.has(i) { tile.dot(spilled, channel, i).covers(sketch.at(channel, i)) }
+    }
+  } by {
+    packing_keeps_the_truth(tile, spilled, block, channel, i)
+    more_wear_keeps_the_truth(block.dot(channel, i), sketch.at(channel, i))
+    covering_is_transitive(
+      tile.dot(spilled, channel, i),
+      block.dot(channel, i),
+      sketch.at(channel, i),
+    )
+  }
+
+  prove block.wear.slack == 0 or block.dot(0, 0).coarsest > 0
+  prove every channel in 0..3 {
+    every i in 0..64 {
+      if sketch.has(i) { tile.dot(spilled, channel, i).is_valid() }
+    }
+  } by {
+    unfold tile.dot(spilled, channel, i)
+  }
+
+  unfold sketch.is_kept_by(tile, spilled, error_limit)
+}
+
+// A shortcut needn't go through a block, if it stores a tile that has the sketch's dots.
+pub proof fn bearing_keeps_the_sketch(sketch: Sketch, tile: Tile, error_limit: u8) {
+  require sketch.is_valid(), tile.kind() != form.overflow, tile.form & form.waiting_flag == 0
+  require every channel in 0..3 {
+    every i in 0..64 {
+      not sketch.has(i) or tile.dot(no_slot, channel, i).bears(sketch.at(channel, i))
+    }
+  }
+
+  claim sketch.is_kept_by(tile, no_slot, error_limit)
+
+  prove every channel in 0..3 {
+    every i in 0..64 {
+      if sketch.has(i) { tile.dot(no_slot, channel, i).covers(sketch.at(channel, i)) }
+    }
+  } by {
+    more_wear_keeps_the_truth(tile.dot(no_slot, channel, i), sketch.at(channel, i))
+  }
+
+  unfold sketch.is_kept_by(tile, no_slot, error_limit)
+}
