@@ -1,12 +1,22 @@
 // Rectangles, and the tiles that they touch.
 
-import ./pixels { Mask, all_pixels, side }
+import ./pixels { Mask, all_pixels, has, side }
 
 // x and y are the top left pixel. A rectangle may lie partly or wholly off the surface.
 pub data Rect { x: Int, y: Int, width: Size, height: Size }
 
 // Returns the part that's on a surface of this size, or none if there's no such part.
 pub fn clip(rect: Rect, width: Size, height: Size) -> Area? {
+  claim if result is some(area) {
+    area.left == max(rect.x, 0)
+      and area.top == max(rect.y, 0)
+      and area.right == min(rect.x + rect.width, width)
+      and area.bottom == min(rect.y + rect.height, height)
+  } else {
+    max(rect.x, 0) >= min(rect.x + rect.width, width)
+      or max(rect.y, 0) >= min(rect.y + rect.height, height)
+  }
+
   if rect.x >= width or rect.y >= height { return none }
 
   left = max(rect.x, 0)
@@ -18,6 +28,15 @@ pub fn clip(rect: Rect, width: Size, height: Size) -> Area? {
 
 // Some of a surface's pixels. `right` and `bottom` are just past them.
 pub data Area { left: Size, top: Size, right: Size, bottom: Size } where left < right, top < bottom
+
+pub spec fn Area.has(self, x: Int, y: Int) -> Bool { @left <= x < @right and @top <= y < @bottom }
+
+pub spec fn Area.touches(self, column: Int, row: Int) -> Bool {
+  @left < side * column + side
+    and side * column < @right
+    and @top < side * row + side
+    and side * row < @bottom
+}
 
 pub spec fn Area.is_inside(self, x: Int, y: Int, width: Int, height: Int) -> Bool {
   x <= @left and @right <= x + width and y <= @top and @bottom <= y + height
@@ -66,8 +85,13 @@ pub inline fn Area.part_in(self, column: Size, row: Size) -> Area {
 
 // The pixels of a tile that are in the area, which has to touch it.
 pub inline fn Area.mask_in(self, column: Size, row: Size) -> Mask {
+  claim not @touches(column, row) or every i in 0..64 {
+    has(result, i) == @has(side * column + i % side, side * row + i / side)
+  }
+
   (before, after) = (max(@left - side * column, 0), max(side * column + side - @right, 0))
   (above, below) = (max(@top - side * row, 0), max(side * row + side - @bottom, 0))
+  proof trimmed_square(before, after, above, below)
   one_row = (u8(0xff) <<% before) & (u8(0xff) >> after)
   (u64(one_row) * 0x0101_0101_0101_0101)
     & (all_pixels <<% (side * above))
@@ -81,3 +105,15 @@ pub fn Run.size(self) -> Size { @right - @left }
 
 // One row of an area of tiles.
 pub fn Area.run(self, row: Size) -> Run { Run { row, left: @left, right: @right } }
+
+proof fn trimmed_square(before: Int, after: Int, above: Int, below: Int) {
+  claim if 0 <= before < side and 0 <= after < side and 0 <= above < side and 0 <= below < side {
+    one_row = (u8(0xff) <<% before) & (u8(0xff) >> after)
+    square = (u64(one_row) * 0x0101_0101_0101_0101)
+      & (all_pixels <<% (side * above))
+      & (all_pixels >> (side * below))
+    every i in 0..64 {
+      has(square, i) == (before <= i % side < side - after and above <= i / side < side - below)
+    }
+  } by bits
+}

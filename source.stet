@@ -76,7 +76,7 @@ pub simd fn Source.redraw(
     match self {
       :solid(color) => drawn.fill(part, color)
       :picture(image, x, y) => {
-        drawn.overlay(part, image.square(image.row_starts(side * row - y), side * column - x))
+        drawn.overlay(part, image.square(side * column - x, side * row - y))
       }
       :glyph(lettering, x, y) => {
         starts = lettering.glyph.row_starts(side * row - y)
