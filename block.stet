@@ -2,10 +2,11 @@
 //
 // A pixel's true color is the one that a full-color buffer would hold after the same drawing.
 
-import ./dot { Dot, Sample }
+import ./dot { Dot, Sample, zone_of }
 import ./gradient { Grains, Ramps, rounding_error }
+import ./sketch { Sketch, padding_finishes }
 import ./tile { needs_slot }
-import ./pixels { Mask, Pixels, Plane, all_pixels, channel_of, has }
+import ./pixels { Mask, Pixels, Plane, all_pixels, channel_of, has, is_empty_or_has_first, rotated }
 
 // How far a tile's pixels may be from their true colors.
 pub data Wear {
@@ -28,6 +29,14 @@ pub type Zones = Mask
 pub const all_zones: Zones = 0xff00_0000_ff00_0000
 
 pub inline fn zones_of(pixels: Mask) -> Zones {
+  claim result & ~all_zones == 0
+  claim every i in 0..64 { not has(pixels, i) or has(result, zone_of(i)) }
+  claim every zone in 0..64 {
+    not has(result, zone) or any i in 0..64 { has(pixels, i) and zone_of(i) == zone }
+  } by {
+    zone_has_pixel(pixels, zone)
+  }
+
   pairs = pixels | (pixels <<% 8)
   (pairs | (pairs <<% 16)) & all_zones
 }
@@ -39,8 +48,37 @@ pub spec fn Wear.trimmed(self) -> Wear {
   if @slack > 0 { self } else { Wear { ..self, slack_zones: 0 } }
 }
 
+// The most that one pixel can be from its true color.
+pub spec fn Wear.error_at(self, i: Int) -> u8 {
+  require 0 <= i < 64
+
+  if has(@slack_zones, zone_of(i)) { @error } else { min(@error, worst_rounding_error(@grains)) }
+}
+
+// Whether these pixels have been given as much slack as they had error, and no more.
+pub spec fn Wear.is_loosened(self, before: Wear, pixels: Mask) -> Bool {
+  @slack >= before.slack
+    and (@slack == before.slack
+      or any i in 0..64 { has(pixels, i) and @slack == before.error_at(i) })
+    and every i in 0..64 {
+      if has(pixels, i) {
+        @slack >= before.error_at(i) and has(@slack_zones, zone_of(i))
+      } else {
+        has(@slack_zones, zone_of(i)) or not has(before.slack_zones, zone_of(i))
+      }
+    }
+}
+
 // Gives some pixels this much slack.
 inline fn Wear.loosen(edit self, pixels: Mask, slack: u8) {
+  claim self == Wear {
+    ..old self,
+    slack: max(old @slack, slack),
+    slack_zones: old @slack_zones | zones_of(pixels),
+  }
+
+  claim not (old self).is_valid() or @is_valid()
+
   @slack = max(@slack, slack)
   @slack_zones |= zones_of(pixels)
 }
@@ -100,9 +138,15 @@ pub inline fn Block.first_color(self) -> u32 {
   u32(@pixels[0][0]) | (u32(@pixels[1][0]) << 8) | (u32(@pixels[2][0]) << 16)
 }
 
+pub spec fn Block.has_marked(self, before: Block, drawn: Mask, crisp: Mask) -> Bool {
+  @crisp == (before.crisp & ~drawn) | crisp
+    and @exact == before.exact | drawn
+    and @wear == if @exact == all_pixels { Wear {} } else { before.wear }
+}
+
 // Records that some pixels now have their true colors, and which of those have to keep them.
 pub inline fn Block.mark_exact(edit self, drawn: Mask, crisp: Mask) {
-  claim @wear == old @wear or @wear == Wear {}
+  claim @has_marked(old self, drawn, crisp) and @pixels == old @pixels
 
   @crisp = (@crisp & ~drawn) | crisp
   @exact |= drawn
@@ -110,7 +154,13 @@ pub inline fn Block.mark_exact(edit self, drawn: Mask, crisp: Mask) {
 }
 
 pub inline fn Block.fill(edit self, drawn: Mask, color: u32) {
-  claim @wear == old @wear or @wear == Wear {}
+  claim @has_marked(old self, drawn, drawn)
+  claim every channel in 0..3 {
+    every i in 0..64 {
+      @pixels[channel][i]
+        == if has(drawn, i) { channel_of(color, channel) } else { (old @pixels)[channel][i] }
+    }
+  }
 
   for channel in 0..3 {
     value = channel_of(color, channel)
@@ -124,7 +174,13 @@ pub inline fn Block.fill(edit self, drawn: Mask, color: u32) {
 
 // Replaces some of the pixels with those in the same places of a picture.
 pub inline fn Block.overlay(edit self, drawn: Mask, pixels: Pixels) {
-  claim @wear == old @wear or @wear == Wear {}
+  claim @has_marked(old self, drawn, 0)
+  claim every channel in 0..3 {
+    every i in 0..64 {
+      @pixels[channel][i]
+        == if has(drawn, i) { pixels[channel][i] } else { (old @pixels)[channel][i] }
+    }
+  }
 
   for channel in 0..3 {
     for i in 0..64 {
@@ -135,16 +191,65 @@ pub inline fn Block.overlay(edit self, drawn: Mask, pixels: Pixels) {
   @mark_exact(drawn, crisp: 0)
 }
 
+// Whether what's known about the pixels was copied along with them.
+pub spec fn Block.has_records_of(
+  self,
+  before: Block,
+  other: Block,
+  taken: Mask,
+  offset: Int,
+) -> Bool {
+  (every i in 0..64 {
+    from = (i - offset) & 63
+    is_approximate = has(taken, from) and not has(other.exact, from)
+    has(@crisp, i) == (has(before.crisp, i) or has(taken, from) and has(other.crisp, from))
+      and has(@exact, i) == (has(before.exact, i) and not is_approximate)
+      and (has(@wear.slack_zones, zone_of(i))
+        or not has(before.wear.slack_zones, zone_of(i))
+          and not (is_approximate and other.wear.slack > 0))
+  })
+    and if any i in 0..64 {
+      has(taken, (i - offset) & 63) and not has(other.exact, (i - offset) & 63)
+    } {
+      @wear.error == max(before.wear.error, other.wear.error)
+        and @wear.slack == max(before.wear.slack, other.wear.slack)
+        and every channel in 0..3 {
+          @wear.grains[channel] == max(before.wear.grains[channel], other.wear.grains[channel])
+        }
+    } else {
+      @wear == before.wear
+    }
+}
+
 // Copies some of another block's pixels, along with what's known of their error. Each goes `offset`
 // places further on, to a pixel that the caller has marked as exact and not crisp.
 pub inline fn Block.copy_from(edit self, other: Block, taken: Mask, offset: Int) {
+  claim every channel in 0..3 {
+    every i in 0..64 {
+      @pixels[channel][i]
+        == if has(taken, (i - offset) & 63) {
+          other.pixels[channel][(i - offset) & 63]
+        } else {
+          (old @pixels)[channel][i]
+        }
+    }
+  }
+
+  claim @has_records_of(old self, other, taken, offset)
   claim @wear.error <= max(old @wear.error, other.wear.error)
   claim not (old @wear).is_valid() or @wear.is_valid()
 
   drawn = taken.rotate_left(offset)
+  proof {
+    rotated(taken, offset)
+    rotated(other.crisp, offset)
+    rotated(other.exact, offset)
+  }
+
   for channel in 0..3 {
     plane = other.pixels[channel]
     for i in 0..64 {
+      prove (u8(i) -% u8.wrap(offset)) & 63 == (i - offset) & 63
       moved = plane[(u8(i) -% u8.wrap(offset)) & 63]
       @pixels[channel][i] = if has(drawn, i) { moved } else { @pixels[channel][i] }
     }
@@ -152,6 +257,7 @@ pub inline fn Block.copy_from(edit self, other: Block, taken: Mask, offset: Int)
 
   @crisp |= drawn & other.crisp.rotate_left(offset)
   approximate = drawn & ~other.exact.rotate_left(offset)
+  proof is_empty_or_has_first(approximate)
   if approximate != 0 {
     @exact &= ~approximate
     @wear.take_on(other.wear, approximate)
@@ -160,6 +266,20 @@ pub inline fn Block.copy_from(edit self, other: Block, taken: Mask, offset: Int)
 
 // Mixes a color into some pixels, by their coverage out of 255.
 pub inline fn Block.blend(edit self, shaded: Mask, coverage: Plane, color: u32) {
+  claim every channel in 0..3 {
+    every i in 0..64 {
+      under = (old @pixels)[channel][i]
+      @pixels[channel][i]
+        == if has(shaded, i) {
+          mixture(under, channel_of(color, channel), coverage[i])
+        } else {
+          under
+        }
+    }
+  }
+
+  claim @crisp == old @crisp & ~shaded and @exact == old @exact and @wear.grains == old @wear.grains
+  claim @wear.is_loosened(old @wear, shaded & ~@exact)
   claim @wear.error == old @wear.error and (not (old @wear).is_valid() or @wear.is_valid())
 
   var shares = [u8(0); 64]
@@ -168,11 +288,22 @@ pub inline fn Block.blend(edit self, shaded: Mask, coverage: Plane, color: u32) 
   }
 
   for channel in 0..3 {
+    invariant every other in 0..3 {
+      @pixels[other]
+        == if other < channel {
+          mix((old @pixels)[other], [channel_of(color, other); 64], shares)
+        } else {
+          (old @pixels)[other]
+        }
+    }
+
     @pixels[channel] = mix(@pixels[channel], [channel_of(color, channel); 64], shares)
   }
 
   // Mixing doesn't make a pixel's error any larger, but its true value may now be in another cell.
   approximate = shaded & ~@exact
+  proof is_empty_or_has_first(approximate)
+  proof is_empty_or_has_first(zones_of(approximate) & @wear.slack_zones)
   if approximate != 0 { @wear.loosen(approximate, @wear.error_of(approximate)) }
   @crisp &= ~shaded
 }
@@ -180,6 +311,8 @@ pub inline fn Block.blend(edit self, shaded: Mask, coverage: Plane, color: u32) 
 // A share out of 255 of one value over another, to the nearest.
 pub spec fn mixture(under: u8, over: u8, share: u8) -> u8 {
   opaque
+
+  claim share != 0 or result == under
 
   u8((over * share + under * (255 - share) + 127) / 255)
 }
@@ -216,6 +349,13 @@ inline fn mix_one(under: u16, over: u16, share: u16) -> u16 {
 // add no color to the tile, and don't stretch its ramps.
 pub inline fn Block.pad(edit self, hidden: Mask) {
   claim @wear == old @wear
+  claim every sketch: Sketch {
+    if sketch.hides(hidden) and sketch.is_painted_in(old self) { sketch.is_drawn_in(self) }
+  } by {
+    padding_finishes(sketch, old self, self, hidden)
+  }
+
+  if hidden == 0 { return }
 
   for channel in 0..3 {
     first = @pixels[channel][0]
@@ -226,4 +366,18 @@ pub inline fn Block.pad(edit self, hidden: Mask) {
 
   @crisp = if @crisp & 1 == 1 { @crisp | hidden } else { @crisp & ~hidden }
   @exact = if @exact & 1 == 1 { @exact | hidden } else { @exact & ~hidden }
+}
+
+proof fn zone_has_pixel(pixels: Mask, zone: Int) {
+  require 0 <= zone < 64
+
+  spec pairs = pixels | (pixels <<% 8)
+  claim not has((pairs | (pairs <<% 16)) & all_zones, zone)
+      or zone % 32 >= 24
+        and (has(pixels, zone)
+          or has(pixels, zone - 8)
+          or has(pixels, zone - 16)
+          or has(pixels, zone - 24)) by {
+    cases zone
+  }
 }

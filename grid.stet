@@ -1,19 +1,21 @@
 // A surface's tiles and its pool, and the ways that tiles are replaced.
 
-part proofs/grid, proofs/slots
+part proofs/grid, proofs/slots, proofs/strokes
 
 import ./band {
   Band, base_at, form_at, margin_after, margin_before, span, tile_bytes, tile_words, word_at,
 }
 import ./block { Block, Wear }
+import ./dot { Dot }
 import ./form
-import ./pixels { Mask, side }
-import ./pool { Pool, Slot }
+import ./pixels { Mask, has, has_few_colors, side }
+import ./pool { Pool, Slot, no_slot }
 import ./rect { Area, Run }
+import ./sketch { Sketch, bearing_keeps_the_sketch, packing_keeps_the_sketch }
 import ./smooth { Worn }
 import ./strip { Lanes, Rows, Strip, lanes_where }
 import ./stroke { Stroke }
-import ./tile { Tile, like_is_within }
+import ./tile { Tile, like_is_within, like_packs_the_same, solid_has_dots }
 
 // `bytes` has a band for each row of tiles. Those on the right and bottom edges may hang off the
 // surface.
@@ -93,6 +95,9 @@ pub inline fn Grid.tile(self, column: Size, row: Size) -> Tile {
 
 // The pixels of a tile that are off the surface.
 pub inline fn Grid.hidden(self, column: Size, row: Size) -> Mask {
+  claim not @is_visible(column, row, 0)
+    or every i in 0..64 { has(result, i) != @is_visible(column, row, i) }
+
   if column < @width / side and row < @height / side { return 0 }
   ~Area { left: 0, top: 0, right: @width, bottom: @height }.mask_in(column, row)
 }
@@ -107,26 +112,57 @@ pub inline fn Grid.redraw(
   edit block: Block,
   paint: fn(edit Block),
 ) {
+  hidden = @hidden(column, row)
+  @begin(column, row, is_replaced, hidden, edit block)
+  paint(edit block)
+  block.pad(hidden)
+}
+
+inline fn Grid.begin(
+  self,
+  column: Size,
+  row: Size,
+  is_replaced: Bool,
+  hidden: Mask,
+  edit block: Block,
+) {
+  claim block.wear == if is_replaced { Wear {} } else { @tile_at(column, row).recorded_wear() }
+  claim is_replaced or @has_tile(column, row)
+  claim every i in 0..64 { not has(hidden, i) or has(block.exact, i) }
+  claim is_replaced or not @tile_at(column, row).is_valid() or every channel in 0..3 {
+    every i in 0..64 {
+      has(hidden, i) or block.dot(channel, i) == @tile_dot(column, row, channel, i)
+    }
+  }
+
   if is_replaced { block.wear = Wear {} } else { @tile(column, row).unpack(@pool, edit block) }
 
   // Pixels that nobody can see mustn't keep the tile's error from being forgotten.
-  hidden = @hidden(column, row)
   block.exact |= hidden
-  paint(edit block)
-  if hidden != 0 { block.pad(hidden) }
 }
 
 pub inline fn Grid.paint(edit self, column: Size, row: Size, stroke: Stroke, error_limit: u8) {
   proved require @has_sound_pool(), @is_within(error_limit), stroke.is_valid()
+  claim every sketch: Sketch {
+    if sketch.is_valid() and (old self).is_stroked(column, row, stroke, sketch) {
+      @has_drawn(old self, column, row, sketch, error_limit)
+    }
+  }
+
+  claim @has_waiting or not old @has_waiting
   claim @tile_at(column, row).is_within(error_limit)
   claim @has_sound_pool() and @is_same_beside(old self, row, column, column + 1)
 
   tile = @tile(column, row)
-  if tile.hides(stroke) { return }
+  if tile.hides(stroke) {
+    proof hidden_stroke_is_drawn(self, column, row, stroke, error_limit)
+    return
+  }
 
   if @hidden(column, row) == 0 and tile.painted(stroke) is some(painted) {
     @set(column, row, painted)
     proof no_slot_moved(self, old self, row, column, column + 1)
+    proof painted_stroke_is_drawn(self, old self, column, row, stroke, error_limit)
   } else {
     @repaint(column, row, stroke, error_limit)
   }
@@ -134,6 +170,14 @@ pub inline fn Grid.paint(edit self, column: Size, row: Size, stroke: Stroke, err
 
 simd fn Grid.repaint(edit self, column: Size, row: Size, stroke: Stroke, error_limit: u8) {
   proved require @has_sound_pool()
+  proved require @is_within(error_limit)
+  claim every sketch: Sketch {
+    if sketch.is_valid() and (old self).is_stroked(column, row, stroke, sketch) {
+      @has_drawn(old self, column, row, sketch, error_limit)
+    }
+  }
+
+  claim @has_waiting or not old @has_waiting
   claim if (old self).is_within(error_limit) { @tile_at(column, row).is_within(error_limit) }
   claim @has_sound_pool() and @is_same_beside(old self, row, column, column + 1)
 
@@ -146,6 +190,15 @@ simd fn Grid.repaint(edit self, column: Size, row: Size, stroke: Stroke, error_l
 pub simd fn Grid.put(edit self, column: Size, row: Size, block: Block, error_limit: u8) {
   proved require @has_sound_pool()
   proved require block.wear.is_valid()
+  claim every sketch: Sketch {
+    if sketch.is_valid() and sketch.is_drawn_in(block) {
+      @has_drawn(old self, column, row, sketch, error_limit)
+    }
+  } by {
+    packed_block_is_drawn(self, old self, column, row, block, sketch, error_limit)
+  }
+
+  claim @has_waiting or not old @has_waiting
   claim if (old self).is_within(error_limit) and block.wear.error <= error_limit {
     @tile_at(column, row).is_within(error_limit)
   }
@@ -154,6 +207,7 @@ pub simd fn Grid.put(edit self, column: Size, row: Size, block: Block, error_lim
 
   if Tile.compress(block, error_limit) is some(tile) {
     @replace(column, row, tile)
+    proof like_packs_the_same(@tile_at(column, row), tile, block)
   } else {
     @put_in_pool(column, row, block)
     proof if @tile_at(column, row) == (old self).tile_at(column, row).waiting() {
@@ -165,6 +219,11 @@ pub simd fn Grid.put(edit self, column: Size, row: Size, block: Block, error_lim
 simd fn Grid.put_in_pool(edit self, column: Size, row: Size, block: Block) {
   proved require @has_sound_pool()
   proved require block.wear.is_valid()
+  claim @is_waiting(old self, column, row) and old @pool.free == 0
+    or @tile_at(column, row).kind() == form.overflow
+      and @tile_at(column, row).shows(@stored(column, row).spilled, block)
+      and @tile_at(column, row).form & form.waiting_flag == 0
+  claim @has_waiting or not old @has_waiting
   claim @has_tile(column, row)
   claim @tile_at(column, row) == (old self).tile_at(column, row).waiting()
     or @tile_at(column, row).is_valid() and @tile_at(column, row).error() == block.wear.error
@@ -399,6 +458,63 @@ pub spec fn Grid.stored(self, column: Int, row: Int) -> Stored {
 }
 
 pub spec fn Grid.slot_at(self, column: Int, row: Int) -> Int { @tile_at(column, row).slot_number() }
+
+pub spec fn Grid.tile_dot(self, column: Int, row: Int, channel: Int, i: Int) -> Dot {
+  require 0 <= channel < 3, 0 <= i < 64
+
+  @stored(column, row).tile.dot(@stored(column, row).spilled, channel, i)
+}
+
+// What's known about one channel of the pixel at (x, y).
+pub spec fn Grid.dot(self, channel: Int, x: Int, y: Int) -> Dot {
+  require 0 <= channel < 3
+
+  @tile_dot(x / side, y / side, channel, side * (y & 7) + (x & 7))
+}
+
+pub spec fn Grid.is_visible(self, column: Int, row: Int, i: Int) -> Bool {
+  side * column + i % side < @width and side * row + i / side < @height
+}
+
+// Whether the sketch is the size of what's on the surface of a tile.
+pub spec fn Grid.frames(self, column: Int, row: Int, sketch: Sketch) -> Bool {
+  sketch.width == @width - side * column and sketch.height == @height - side * row
+}
+
+pub spec fn Grid.is_stroked(self, column: Int, row: Int, stroke: Stroke, sketch: Sketch) -> Bool {
+  @frames(column, row, sketch) and stroke.is_valid() and every channel in 0..3 {
+    every i in 0..64 {
+      not sketch.has(i)
+        or @tile_dot(column, row, channel, i).is_valid()
+          and sketch.at(channel, i)
+            == @tile_dot(column, row, channel, i).after(stroke.change(channel, i))
+    }
+  }
+}
+
+pub spec fn Grid.keeps(self, column: Int, row: Int, sketch: Sketch, error_limit: u8) -> Bool {
+  sketch.is_kept_by(@stored(column, row).tile, @stored(column, row).spilled, error_limit)
+}
+
+// Whether a tile has been left as it was, to be drawn once there's a slot for it.
+pub spec fn Grid.is_waiting(self, before: Grid, column: Int, row: Int) -> Bool {
+  @has_waiting
+    and before.slot_at(column, row) < 0
+    and @tile_at(column, row) == before.tile_at(column, row).waiting()
+}
+
+// Whether a tile keeps its sketch, or else is waiting because it needed a slot and none was free.
+pub spec fn Grid.has_drawn(
+  self,
+  before: Grid,
+  column: Int,
+  row: Int,
+  sketch: Sketch,
+  error_limit: u8,
+) -> Bool {
+  @keeps(column, row, sketch, error_limit)
+    or @is_waiting(before, column, row) and before.pool.free == 0 and sketch.needs_slot(error_limit)
+}
 
 // Whether no two tiles share a slot, and the free slots are just those that no tile holds.
 pub spec fn Grid.has_sound_pool(self) -> Bool {

@@ -8,7 +8,7 @@ import ./dot {
   Dot, Sample, covering_is_transitive, more_wear_keeps_the_truth, rounding_keeps_the_truth,
 }
 import ./form
-import ./pixels { color_at, has, has_few_colors, side }
+import ./pixels { Mask, color_at, has, has_few_colors, side }
 import ./pool { Slot, no_slot }
 import ./tile { Tile }
 
@@ -65,11 +65,21 @@ pub spec fn Sketch.accounts_for(self, block: Block) -> Bool {
     }
 }
 
+pub spec fn Sketch.is_painted_in(self, block: Block) -> Bool {
+  opaque
+
+  @is_borne_by(block) and @accounts_for(block)
+}
+
+pub spec fn Sketch.hides(self, hidden: Mask) -> Bool {
+  @has(0) and every i in 0..64 { has(hidden, i) != @has(i) }
+}
+
 // Whether the block is the sketch. That settles all that decides how it's packed.
 pub spec fn Sketch.is_drawn_in(self, block: Block) -> Bool {
   opaque
 
-  @is_borne_by(block) and @accounts_for(block) and every i in 0..64 {
+  @is_painted_in(block) and every i in 0..64 {
     @has(i)
       or color_at(block.pixels, i) == color_at(block.pixels, 0)
         and has(block.crisp, i) == has(block.crisp, 0)
@@ -106,11 +116,34 @@ pub spec fn Sketch.is_shown_by(self, tile: Tile, spilled: Slot) -> Bool {
   }
 }
 
+pub proof fn padding_finishes(sketch: Sketch, painted: Block, padded: Block, hidden: Mask) {
+  require sketch.hides(hidden), sketch.is_painted_in(painted), padded.wear == painted.wear
+  require every i in 0..64 {
+    from = if has(hidden, i) { 0 } else { i }
+    has(padded.crisp, i) == has(painted.crisp, from)
+      and has(padded.exact, i) == has(painted.exact, from)
+      and every channel in 0..3 { padded.pixels[channel][i] == painted.pixels[channel][from] }
+  }
+
+  claim sketch.is_drawn_in(padded)
+
+  prove every channel in 0..3 {
+    every i in 0..64 {
+      not sketch.has(i) or padded.dot(channel, i) == painted.dot(channel, i)
+    }
+  }
+
+  unfold sketch.is_painted_in(painted)
+  unfold sketch.is_painted_in(padded)
+  unfold sketch.is_drawn_in(padded)
+}
+
 proof fn few_colors_are_drawn(sketch: Sketch, block: Block) {
   require sketch.has(0), sketch.is_drawn_in(block)
   claim not sketch.has_few_colors() or has_few_colors(block.pixels)
 
   unfold sketch.is_drawn_in(block)
+  unfold sketch.is_painted_in(block)
   prove every i in 0..64 {
     color_at(block.pixels, i) == sketch.color(if sketch.has(i) { i } else { 0 })
   }
@@ -155,6 +188,7 @@ pub proof fn packing_keeps_the_sketch(
 
   few_colors_are_drawn(sketch, block)
   unfold sketch.is_drawn_in(block)
+  unfold sketch.is_painted_in(block)
   prove every channel in 0..3 {
     every i in 0..64 {
       if sketch.has(i) { tile.dot(spilled, channel, i).covers(sketch.at(channel, i)) }

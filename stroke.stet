@@ -1,8 +1,10 @@
 // What a fill or a glyph does to one tile.
 
 import masks
-import ./block { Block, mixture }
-import ./pixels { Mask, Plane, channel_of, has }
+import ./block { Block, Wear, mixture }
+import ./dot { Change, Sample }
+import ./pixels { Mask, Plane, all_pixels, channel_of, has, is_empty_or_has_first }
+import ./sketch { Sketch }
 
 pub data Stroke {
   // These pixels are filled with `under` first.
@@ -19,6 +21,33 @@ pub data Stroke {
 pub spec fn Stroke.is_valid(self) -> Bool {
   every i in 0..64 {
     not has(@shaded, i) or not has(@solid, i) and 0 < @coverage[i] < 255
+  }
+}
+
+pub spec fn Stroke.change(self, channel: Int, i: Int) -> Change {
+  require 0 <= channel < 3, 0 <= i < 64
+
+  Change {
+    under: if has(@background, i) {
+      Sample { value: channel_of(@under, channel), is_crisp: true }
+    } else {
+      none
+    },
+    over: channel_of(@color, channel),
+    share: if has(@solid, i) { 255 } else if has(@shaded, i) { @coverage[i] } else { 0 },
+  }
+}
+
+// Whether the sketch is what the stroke makes of a block whose hidden pixels count as exact.
+pub spec fn Stroke.turns(self, block: Block, sketch: Sketch) -> Bool {
+  @is_valid() and every i in 0..64 {
+    if sketch.has(i) {
+      every channel in 0..3 {
+        sketch.at(channel, i) == block.dot(channel, i).after(@change(channel, i))
+      }
+    } else {
+      has(block.exact, i)
+    }
   }
 }
 
@@ -63,10 +92,71 @@ pub inline fn Stroke.within(self, part: Mask) -> Stroke {
 }
 
 pub inline fn Stroke.paint(self, edit block: Block) {
+  claim every sketch: Sketch {
+    if @turns(old block, sketch) { sketch.is_painted_in(block) }
+  } by {
+    stroke_paints(self, old block, block, sketch)
+  }
+
   claim block.wear.error <= old block.wear.error
   claim not (old block.wear).is_valid() or block.wear.is_valid()
+
+  proof {
+    is_empty_or_has_first(@background)
+    is_empty_or_has_first(@shaded)
+  }
 
   if @background != 0 { block.fill(@background, @under) }
   if @shaded != 0 { block.blend(@shaded, @coverage, @color) }
   block.fill(@solid, @color)
+}
+
+proof fn stroke_paints(stroke: Stroke, before: Block, after: Block, sketch: Sketch) {
+  require stroke.turns(before, sketch)
+  require every i in 0..64 {
+    has(after.crisp, i) == stroke.is_crisp(i, has(before.crisp, i)) and every channel in 0..3 {
+      after.pixels[channel][i] == stroke.value(channel, i, before.pixels[channel][i])
+    }
+  }
+
+  require after.exact == before.exact | stroke.background | stroke.solid
+  require if after.exact == all_pixels {
+    after.wear == Wear {}
+  } else {
+    after.wear.error == before.wear.error
+      and after.wear.grains == before.wear.grains
+      and after.wear.is_loosened(before.wear, stroke.shaded & ~(before.exact | stroke.background))
+  }
+
+  claim sketch.is_painted_in(after)
+
+  is_empty_or_has_first(~after.exact)
+  prove every i in 0..64 {
+    has(after.exact, i)
+      == (has(before.exact, i) or has(stroke.background, i) or has(stroke.solid, i))
+  }
+
+  prove every channel in 0..3 {
+    every i in 0..64 {
+      if sketch.has(i) { after.dot(channel, i).bears(sketch.at(channel, i)) }
+    }
+  } by {
+    cases has(stroke.solid, i), has(stroke.shaded, i), has(stroke.background, i)
+  }
+
+  prove every channel in 0..3 {
+    every i in 0..64 {
+      if not has(after.exact, i) {
+        dot = sketch.at(channel, i)
+        sketch.has(i)
+          and not dot.is_exact
+          and dot.grain == after.wear.grains[channel]
+          and dot.slack >= before.wear.slack
+          and (not has(stroke.shaded, i) or dot.slack >= before.wear.error_at(i))
+      }
+    }
+  }
+
+  prove sketch.accounts_for(after)
+  unfold sketch.is_painted_in(after)
 }

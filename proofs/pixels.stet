@@ -69,3 +69,27 @@ pub proof fn same_pixels(a: Mask, b: Mask) {
   require every i in 0..64 { has(a, i) == has(b, i) }
   claim a == b by bits
 }
+
+pub proof fn is_empty_or_has_first(set: Mask) {
+  claim if set == 0 {
+    every i in 0..64 { not has(set, i) }
+  } else {
+    set.trailing_zeros() < 64 and has(set, set.trailing_zeros())
+  }
+}
+
+pub proof fn rotated(set: Mask, count: Int) {
+  claim every i in 0..64 { has(set.rotate_left(count), i) == has(set, (i - count) & 63) }
+
+  prove set.rotate_left(count) == set.rotate_left(count & 63)
+
+  rotated_within(set, count & 63)
+  prove every i in 0..64 { (i - count) & 63 == (i - (count & 63)) & 63 }
+}
+
+proof fn rotated_within(set: Mask, count: Int) {
+  require 0 <= count < 64
+  claim every i in 0..64 { has(set.rotate_left(count), i) == has(set, (i - count) & 63) } by {
+    cases count
+  }
+}

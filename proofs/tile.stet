@@ -335,3 +335,36 @@ proof fn starts_as_it_shows(tile: Tile, palette: Palette) {
     }
   }
 }
+
+pub proof fn like_has_the_same_dots(tile: Tile, other: Tile, spilled: Slot) {
+  require tile.is_like(other) or tile == other.waiting()
+  claim every channel in 0..3 {
+    every i in 0..64 {
+      tile.dot(spilled, channel, i) == other.dot(spilled, channel, i)
+    }
+  } by {
+    like_means_the_same(tile, other, spilled)
+    unfold tile.dot(spilled, channel, i)
+    unfold other.dot(spilled, channel, i)
+  }
+}
+
+pub proof fn like_packs_the_same(tile: Tile, other: Tile, block: Block) {
+  require tile.is_like(other), other.packs(no_slot, block)
+  claim tile.packs(no_slot, block)
+
+  like_means_the_same(tile, other, no_slot)
+}
+
+pub proof fn solid_has_dots(tile: Tile, spilled: Slot) {
+  require tile.kind() == form.solid
+  claim every channel in 0..3 {
+    every i in 0..64 {
+      tile.dot(spilled, channel, i)
+        == Dot { shown: Sample { value: channel_of(tile.base, channel), is_crisp: true } }
+    }
+  } by {
+    unfold tile.dot(spilled, channel, i)
+    unfold tile.recorded_wear()
+  }
+}
