@@ -67,8 +67,8 @@ pub spec fn Dot.allows(self, truth: Sample) -> Bool {
     and (slack > 0 or distance <= rounding_error(@grain))
 }
 
-// Only rounding makes a pixel approximate.
-pub spec fn Dot.is_valid(self) -> Bool { @is_exact or @coarsest > 0 }
+// Only rounding makes a pixel approximate, and a crisp one never is.
+pub spec fn Dot.is_valid(self) -> Bool { @is_exact or @coarsest > 0 and not @shown.is_crisp }
 
 // Whether this allows all that the other does.
 pub spec fn Dot.covers(self, other: Dot) -> Bool {

@@ -13,7 +13,7 @@ import ./pool { Pool, Slot, no_slot }
 import ./rect { Area, Run }
 import ./sketch { Sketch, bearing_keeps_the_sketch, packing_keeps_the_sketch }
 import ./smooth { Worn }
-import ./strip { Lanes, Rows, Strip, lanes_where }
+import ./strip { Lanes, Rows, Strip, has_lane, lane_of, lanes_where }
 import ./stroke { Stroke }
 import ./tile { Tile, like_is_within, like_packs_the_same, solid_has_dots }
 
@@ -301,6 +301,15 @@ pub simd fn Grid.put_smooth(
 ) -> Lanes {
   proved require band.fits(lanes, column, @columns)
   proved require @has_sound_pool()
+  proved require every k in 0..8 { not has_lane(lanes, k) or worn.is_valid(k) }
+  claim every k in 0..8 {
+    not has_lane(result, k)
+      or smooth.is_rounding_of(@tile_at(column + k, row), rows, worn, k)
+        and not has_few_colors(lane_of(rows, k))
+        and (old self).slot_at(column + k, row) < 0
+  }
+
+  claim @has_waiting == old @has_waiting
   claim every other in 0..@columns {
     not band.is_in(result, column, other) or @tile_at(other, row).is_within(error_limit)
   }

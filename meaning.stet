@@ -44,7 +44,7 @@ pub spec fn Tile.recorded_wear(self) -> Wear {
   }
 }
 
-spec fn Tile.recorded_ramps(self) -> Ramps {
+pub spec fn Tile.recorded_ramps(self) -> Ramps {
   Ramps {
     first: [channel_of(@base, 0), channel_of(@base, 1), channel_of(@base, 2)],
     grains: @recorded_wear().grains,
@@ -160,11 +160,14 @@ pub spec fn Tile.rounds(self, block: Block) -> Bool {
 pub spec fn Tile.is_valid(self) -> Bool {
   opaque
 
+  claim not result or @has_fine_grains() and @error() <= 255
+
   kind = @kind()
   if kind == form.solid {
     return @form & ~form.waiting_flag == 0 and @base <= color_bits
   }
 
+  if not @has_fine_grains() or @error() > 255 { return false }
   if kind == form.palette { return @palette().is_valid(@marks) }
   if kind == form.smooth { return @marks == 0 }
   if kind == form.crowded { return crowded.is_valid(@gradient(), @recorded_ramps()) }

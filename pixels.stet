@@ -247,6 +247,33 @@ pub inline fn lowest_bytes(words: Words) -> Words {
   lower_bytes(lowest, shifted(lowest, 8))
 }
 
+// Puts each word's highest value in its first byte.
+pub inline fn highest_bytes(words: Words) -> Words {
+  claim every k in 0..8 {
+    every x in 0..8 { byte_of(result[k], 0) >= byte_of(words[k], x) }
+  } by {
+    cases x
+  }
+
+  var highest = words
+  highest = higher_bytes(highest, shifted(highest, 32))
+  prove every k in 0..8 {
+    every x in 0..4 {
+      byte_of(highest[k], x) == max(byte_of(words[k], x), byte_of(words[k], x + 4))
+    }
+  }
+
+  spec halves = highest
+  highest = higher_bytes(highest, shifted(highest, 16))
+  prove every k in 0..8 {
+    every x in 0..2 {
+      byte_of(highest[k], x) == max(byte_of(halves[k], x), byte_of(halves[k], x + 2))
+    }
+  }
+
+  higher_bytes(highest, shifted(highest, 8))
+}
+
 pub inline fn shifted(words: Words, bits: Int) -> Words {
   require 0 <= bits < 64
   claim every k in 0..8 { result[k] == words[k] >> bits }

@@ -50,6 +50,10 @@ spec fn shows(strip: Strip, grid: Grid, column: Int, row: Int) -> Bool {
   }
 }
 
+spec fn is_sound(strip: Strip, lane: Int) -> Bool {
+  strip.has(lane) and strip.tile(lane).is_valid()
+}
+
 inline fn Origin.upper(self, grid: Grid) -> Strip {
   claim shows(result, grid, @column, @row)
 
@@ -160,7 +164,7 @@ pub inline fn Batch.load(edit self, grid: Grid, origin: Origin, count: Size) {
   claim every limit: u8 {
     if origin.has_sources(grid, count) and grid.is_within(limit) {
       every k in 0..count {
-        (@is_all_solid or byte_of(@worn.wear[k], 3) <= limit)
+        (@is_all_solid or @worn.is_valid(k) and byte_of(@worn.wear[k], 3) <= limit)
           and (@contents[k] >= mixed or @contents[k] <= color_bits)
       }
     }
@@ -208,7 +212,9 @@ inline fn Origin.moved_across(self, row: Plane) -> Plane {
 // The new tiles that have only approximate pixels, if they can be stored out of turn. That isn't so
 // if any tile is irregular, since its old tiles will be read again.
 pub inline fn Batch.rounded_lanes(self, count: Size) -> Lanes {
-  claim every k in 0..8 { not strip.has_lane(result, k) or k < count }
+  claim every k in 0..8 {
+    not strip.has_lane(result, k) or k < count and not @is_all_solid
+  }
 
   lanes = first_lanes(count)
   if @is_all_solid or lanes & lanes_where(k => @contents[k] == irregular) != 0 { return 0 }
@@ -276,11 +282,15 @@ inline fn Batch.load_records(edit self, origin: Origin, upper: Strip, lower: Str
   claim every k in 0..8 { @worn.zones[k] & ~all_zones == 0 }
   claim every k in 0..origin.tiles_per_strip() {
     right = k + Int(origin.x != 0)
-    not (upper.has(k) and upper.has(right) and lower.has(k) and lower.has(right))
-      or byte_of(@worn.wear[k], 3) <= max(
-        max(upper.tile(k).error(), lower.tile(k).error()),
-        max(upper.tile(right).error(), lower.tile(right).error()),
-      )
+    not (is_sound(upper, k)
+        and is_sound(upper, right)
+        and is_sound(lower, k)
+        and is_sound(lower, right))
+      or @worn.is_valid(k)
+        and byte_of(@worn.wear[k], 3) <= max(
+          max(upper.tile(k).error(), lower.tile(k).error()),
+          max(upper.tile(right).error(), lower.tile(right).error()),
+        )
   }
 
   @crisp = origin.moved(upper.crisp(), lower.crisp())

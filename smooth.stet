@@ -3,29 +3,65 @@
 // This gives each tile what `Tile.compress` would. It takes only the tiles for which that's quick
 // to tell, and leaves the others to the caller.
 
+part proofs/smooth
+
 import ./band { Band, extra_word, marks_word, span }
+import ./block { Block, Wear, all_zones }
 import ./form
-import ./palette { hash_bits, max_colors }
-import ./pixels { Plane, Words, higher_bytes, lower_bytes, plane_of, shifted, side, words_of }
-import ./strip { Lane, Lanes, Rows, lanes_where }
+import ./gradient { Grain, middle_of_cell, shifted_down }
+import ./palette { are_hashes, hash_bits, many_hashes, max_colors }
+import ./pixels {
+  Pixels, Plane, Words, byte_of, channel_of, color_at, has_few_colors, higher_bytes, highest_bytes,
+  lower_bytes, lowest_bytes, nibble_of, plane_of, side, words_of,
+}
+import ./pool { no_slot }
+import ./strip { Lane, Lanes, Rows, has_lane, lane_of, lanes_where }
 import ./tile { Tile }
 
 // Which of the tiles plainly have too many colors for a palette.
 pub inline fn many_colored(rows: Rows, lanes: Lanes) -> Lanes {
+  claim every k in 0..8 {
+    not has_lane(result, k) or not has_few_colors(lane_of(rows, k))
+  }
+
   claim result & ~lanes == 0
 
   var seen = [u32(0); 16], found: Lanes = 0
 
   // Half of a tile is usually enough to tell.
   for half in 0..2 {
+    invariant every k in 0..16 { are_hashes(seen[k], lane_of(rows, k / 2)) }
+    invariant found & ~lanes == 0
+    invariant every k in 0..8 {
+      not has_lane(found, k) or not has_few_colors(lane_of(rows, k))
+    }
+
     for y in 0..4 {
+      invariant every k in 0..16 { are_hashes(seen[k], lane_of(rows, k / 2)) }
+
       bits = hash_bits(rows[2 * y + half])
+      spec before = seen
       for k in 0..16 { seen[k] |= bits[k] }
+      prove every k in 0..16 { are_hashes(seen[k], lane_of(rows, k / 2)) } by {
+        more_hashes(before[k], rows, 2 * y + half, k)
+      }
     }
 
     var both = [u8(0); 64]
-    for k in 0..16 { both.store_le32(4 * k, seen[k] | seen[k ^ 1]) }
+    for k in 0..16 {
+      invariant every done in 0..k { both.load_le32(4 * done) == seen[done] | seen[done ^ 1] }
+
+      both.store_le32(4 * k, seen[k] | seen[k ^ 1])
+    }
+
     sets = words_of(both)
+    prove every k in 0..8 {
+      sets[k].count_ones() <= 2 * max_colors or not has_few_colors(lane_of(rows, k))
+    } by {
+      pair_is_doubled(both, seen, k)
+      doubled_hashes(sets[k], seen[2 * k], seen[2 * k + 1], lane_of(rows, k))
+    }
+
     found = lanes & lanes_where(k => sets[k].count_ones() > 2 * max_colors)
     if found == lanes { break }
   }
@@ -55,6 +91,28 @@ pub inline fn with_repeats(rows: Rows) -> Lanes {
 // The tiles' wear before they're rounded, as `Strip.wear` gives it, and the zones of their slack.
 pub data Worn { wear: Words = [0; 8], zones: Words = [0; 8] }
 
+pub spec fn Worn.is_valid(self, lane: Lane) -> Bool {
+  @zones[lane] & ~all_zones == 0 and every channel in 0..3 { byte_of(@wear[lane], channel) <= 4 }
+}
+
+pub spec fn Worn.at(self, lane: Lane) -> Wear {
+  word = @wear[lane]
+  Wear {
+    error: byte_of(word, 3),
+    grains: [min(byte_of(word, 0), 4), min(byte_of(word, 1), 4), min(byte_of(word, 2), 4)],
+    slack: byte_of(word, 4),
+    slack_zones: @zones[lane],
+  }
+}
+
+// Whether a tile is a gradient with no inks, which shows each of a lane's values as the middle of
+// its cell.
+pub spec fn is_rounding_of(tile: Tile, rows: Rows, worn: Worn, lane: Lane) -> Bool {
+  tile.form & (form.kind_bits | form.waiting_flag) == form.smooth
+    and tile.marks == 0
+    and tile.rounds(Block { pixels: lane_of(rows, lane), crisp: 0, wear: worn.at(lane) })
+}
+
 // Stores some of the tiles in a band, from `column` on. Each has to have too many colors for a
 // palette, and no crisp pixels or flat patches. Returns those that were within the limit.
 pub inline fn store(
@@ -67,6 +125,12 @@ pub inline fn store(
   error_limit: u8,
 ) -> Lanes {
   require bytes.size == span(columns), column < columns
+  proved require every k in 0..8 { not has_lane(lanes, k) or worn.is_valid(k) }
+  claim every other in 0..columns {
+    not band.is_in(result, column, other)
+      or is_rounding_of(Band { bytes, columns }.tile(other), rows, worn, other - column)
+  }
+
   claim every other in 0..columns {
     not band.is_in(result, column, other)
       or Band { bytes, columns }.tile(other).is_within(error_limit)
@@ -90,11 +154,59 @@ pub inline fn store(
   if stored == 0 { return 0 }
 
   store_levels(edit bytes, columns, column, rows, fit, stored)
+  spec leveled = Band { bytes, columns }
   band.store_words(edit bytes, columns, marks_word, column, [0; 8], stored)
   band.store_words(edit bytes, columns, extra_word, column, worn.zones, stored)
+  spec worded = Band { bytes, columns }
+  prove every other in 0..columns {
+    not band.is_in(stored, column, other)
+      or worded.word(marks_word, other) == 0
+        and worded.word(extra_word, other) == worn.zones[other - column]
+  }
+
+  prove every other in 0..columns {
+    every word in 0..12 { worded.word(word, other) == leveled.word(word, other) }
+  }
+
   band.store_bases(edit bytes, columns, column, fit.bases, stored)
   band.store_forms(edit bytes, columns, column, fit.forms, stored)
+  prove Band { bytes, columns }.has_words_of(worded)
   proof band.only_lanes_changed(Band { bytes, columns }, before, column, stored)
+  prove every other in 0..columns {
+    if band.is_in(stored, column, other) {
+      is_stored(Band { bytes, columns }.tile(other), fit, rows, worn, other - column)
+    }
+  } by {
+    lane_is_stored(
+      Band { bytes, columns },
+      worded,
+      leveled,
+      before,
+      column,
+      other,
+      rows,
+      fit,
+      worn,
+      stored,
+    )
+  }
+
+  prove every other in 0..columns {
+    if band.is_in(stored, column, other) {
+      tile = Band { bytes, columns }.tile(other)
+      is_rounding_of(tile, rows, worn, other - column) and tile.is_within(error_limit)
+    }
+  } by {
+    fitted_tile_rounds(
+      Band { bytes, columns }.tile(other),
+      fit,
+      rows,
+      worn,
+      other - column,
+      error_limit,
+    )
+  }
+
   stored
 }
 
@@ -103,19 +215,32 @@ data Fit { grains: [Words; 3], starts: [Words; 3], bases: Words, forms: Words, e
 
 inline fn Fit.of(rows: Rows, wear: Words) -> Fit {
   claim every k in 0..8 {
-    result.errors[k]
-      == Tile { base: u32.wrap(result.bases[k]), form: u16.wrap(result.forms[k]) }.error()
+    (result.bases[k], result.forms[k], result.errors[k])
+      == records(result.grains, result.starts, wear, k)
   }
 
-  claim every k in 0..8 { result.forms[k] & 15 == form.smooth }
+  claim every channel in 0..3 {
+    are_fitted(result.grains[channel], result.starts[channel], rows, wear, channel, 8)
+  }
 
   var grains = [[u64(0); 8]; 3], starts = [[u64(0); 8]; 3]
   for channel in 0..3 {
+    invariant every done in 0..channel {
+      are_fitted(grains[done], starts[done], rows, wear, done, 8)
+    }
+
     (low, high) = ends(rows, channel)
     for k in 0..8 {
+      invariant every done in 0..channel {
+        are_fitted(grains[done], starts[done], rows, wear, done, 8)
+      }
+
+      invariant are_fitted(grains[channel], starts[channel], rows, wear, channel, k)
+
       grain = max((wear[k] >> (8 * channel)) & 7, grain_spanning(low[k], high[k]))
       grains[channel][k] = grain
       starts[channel][k] = (low[k] >> grain) << grain
+      proof ramp_is_fitted(low[k], high[k], grain, rows, wear[k], channel, k)
     }
   }
 
@@ -138,6 +263,13 @@ inline fn records(
   wear: Words,
   lane: Lane,
 ) -> (u64, u64, u64) {
+  claim are_recorded(
+    Tile { base: u32.wrap(result.0), form: u16.wrap(result.1) },
+    grains,
+    starts,
+    wear,
+    lane,
+  )
   claim never panics
   claim result.1 & 15 == form.smooth
   claim result.2 == Tile { base: u32.wrap(result.0), form: u16.wrap(result.1) }.error()
@@ -158,6 +290,18 @@ inline fn records(
 // bottom.
 inline fn Fit.pairs(self, rows: Rows, channel: Int, y: Int) -> Words {
   require 0 <= channel < 3, 0 <= y < 4
+  claim every k in 0..8 {
+    @grains[channel][k] > 4 or every x in 0..side {
+      byte_of(result[k], x)
+        == level(rows[y][channel][side * k + x], @starts[channel][k], @grains[channel][k])
+          + 16 * level(rows[y + 4][channel][side * k + x], @starts[channel][k], @grains[channel][k])
+    }
+  } by {
+    strip.joined_nibbles(
+      levels(rows[y][channel], @starts[channel], @grains[channel])[k],
+      levels(rows[y + 4][channel], @starts[channel], @grains[channel])[k],
+    )
+  }
 
   var pairs = levels(rows[y][channel], @starts[channel], @grains[channel])
   lower = levels(rows[y + 4][channel], @starts[channel], @grains[channel])
@@ -229,18 +373,27 @@ spec fn has_levels(
 // Each tile's lowest and highest value.
 inline fn ends(rows: Rows, channel: Int) -> (Words, Words) {
   require 0 <= channel < 3
+  claim every k in 0..8 {
+    result.0[k] <= 255
+      and result.1[k] <= 255
+      and are_between(rows, channel, k, result.0[k], result.1[k])
+  }
 
   var low = words_of(rows[0][channel]), high = words_of(rows[0][channel])
   for y in 1..side {
+    invariant every done in 0..y {
+      every k in 0..8 {
+        every x in 0..side {
+          byte_of(low[k], x) <= rows[done][channel][side * k + x] <= byte_of(high[k], x)
+        }
+      }
+    }
+
     low = lower_bytes(low, words_of(rows[y][channel]))
     high = higher_bytes(high, words_of(rows[y][channel]))
   }
 
-  for step in 0..3 {
-    low = lower_bytes(low, shifted(low, 32 >> step))
-    high = higher_bytes(high, shifted(high, 32 >> step))
-  }
-
+  (low, high) = (lowest_bytes(low), highest_bytes(high))
   for k in 0..8 { (low[k], high[k]) = (low[k] & 255, high[k] & 255) }
   (low, high)
 }
@@ -248,6 +401,7 @@ inline fn ends(rows: Rows, channel: Int) -> (Words, Words) {
 // It's the number of grains at which 16 cells don't reach from one value to the other.
 inline fn grain_spanning(low: u64, high: u64) -> u64 {
   require low <= 255
+  claim result <= 4 and (high > 255 or (high >> result) <= (low >> result) + 15)
 
   var grain: u64 = 0
   for finer in 0..4 { grain += u64((high >> finer) > (low >> finer) + 15) }
@@ -255,12 +409,32 @@ inline fn grain_spanning(low: u64, high: u64) -> u64 {
 }
 
 inline fn levels(row: Plane, starts: Words, grains: Words) -> Words {
+  claim every k in 0..8 {
+    grains[k] > 4 or every x in 0..side {
+      byte_of(result[k], x) == level(row[side * k + x], starts[k], grains[k])
+    }
+  }
+
   start_bytes = plane_of(starts)
   var steps = [u8(0); 64]
   for i in 0..64 { steps[i] = row[i] -% start_bytes[i / 8 * 8] }
   var words = words_of(steps)
   for k in 0..8 {
     words[k] = (words[k] >> (grains[k] & 7)) & 0x0f0f_0f0f_0f0f_0f0f
+  }
+
+  prove every k in 0..8 {
+    if grains[k] <= 4 {
+      every x in 0..side {
+        byte_of(words[k], x) == (steps[side * k + x] >> grains[k]) & 15
+      }
+    }
+  } by {
+    shifted_down(words_of(steps)[k], u8(grains[k]))
+  }
+
+  prove every k in 0..8 { start_bytes[8 * k] == u8.wrap(starts[k]) } by {
+    prove start_bytes[8 * k + 0] == byte_of(starts[k], 0)
   }
 
   words

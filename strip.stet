@@ -18,6 +18,37 @@ pub const strip_tiles = 8
 // A strip's pixels, as 8 rows of 64.
 pub type Rows = [Pixels; side]
 
+// One tile's pixels.
+pub spec fn lane_of(rows: Rows, lane: Lane) -> Pixels {
+  opaque
+
+  claim every channel in 0..3 {
+    every i in 0..64 {
+      result[channel][i] == rows[i / side][channel][side * lane + i % side]
+    }
+  }
+
+  [plane_in(rows, lane, 0), plane_in(rows, lane, 1), plane_in(rows, lane, 2)]
+}
+
+spec fn plane_in(rows: Rows, lane: Lane, channel: Int) -> Plane {
+  opaque
+
+  require 0 <= channel < 3
+  claim every i in 0..64 { result[i] == rows[i / side][channel][side * lane + i % side] }
+
+  var plane = [u8(0); 64]
+  for i in 0..64 {
+    invariant every done in 0..i {
+      plane[done] == rows[done / side][channel][side * lane + done % side]
+    }
+
+    plane[i] = rows[i / side][channel][side * lane + i % side]
+  }
+
+  plane
+}
+
 // One of a strip's tiles, and a set of them.
 pub type Lane = Int where 0 <= it < strip_tiles
 pub type Lanes = u8
@@ -77,7 +108,6 @@ pub spec fn Kinds.cover(self, stored_as: Form) -> Bool {
 pub spec fn Strip.decodes(self, lane: Int, kinds: Kinds) -> Bool {
   @has(lane)
     and @tile(lane).is_valid()
-    and @tile(lane).has_fine_grains()
     and @tile(lane).form & form.apart_flag == 0
     and kinds.cover(@tile(lane).form)
 }
@@ -173,9 +203,18 @@ pub inline fn Strip.slack(self) -> Words {
   slack
 }
 
+pub spec fn is_wear_of(word: u64, tile: Tile) -> Bool {
+  byte_of(word, 3) == tile.error()
+    and byte_of(word, 4) == tile.slack()
+    and word >> 40 == 0
+    and every channel in 0..3 { byte_of(word, channel) == tile.grain(channel) }
+}
+
 // From the lowest byte, a tile's three grains, its error and its slack.
 pub inline fn Strip.wear(self) -> Words {
-  claim every k in 0..8 { not @has(k) or byte_of(result[k], 3) <= @tile(k).error() }
+  claim every k in 0..8 {
+    not @has(k) or not @tile(k).is_valid() or is_wear_of(result[k], @tile(k))
+  }
 
   (forms, bases, slack) = (@forms(), @bases(), @slack())
   var wear = [u64(0); 8]

@@ -144,7 +144,7 @@ proof fn row_of_marks(marks: u64, y: Line) {
   }
 }
 
-proof fn joined_nibbles(low: u64, high: u64) {
+pub proof fn joined_nibbles(low: u64, high: u64) {
   require every x in 0..8 { byte_of(low, x) < 16 and byte_of(high, x) < 16 }
   claim every x in 0..8 {
     byte_of(low | (high <<% 4), x) == byte_of(low, x) + 16 * byte_of(high, x)
