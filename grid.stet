@@ -481,6 +481,17 @@ pub spec fn Grid.dot(self, channel: Int, x: Int, y: Int) -> Dot {
   @tile_dot(x / side, y / side, channel, side * (y & 7) + (x & 7))
 }
 
+// The color that's shown at (x, y).
+pub spec fn Grid.color(self, x: Int, y: Int) -> Int {
+  @dot(0, x, y).shown.value + 256 * @dot(1, x, y).shown.value + 65536 * @dot(2, x, y).shown.value
+}
+
+pub spec fn Grid.has_valid_tiles(self) -> Bool {
+  every row in 0..@rows {
+    every column in 0..@columns { @tile_at(column, row).is_valid() }
+  }
+}
+
 pub spec fn Grid.is_visible(self, column: Int, row: Int, i: Int) -> Bool {
   side * column + i % side < @width and side * row + i / side < @height
 }

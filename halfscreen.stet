@@ -148,6 +148,7 @@ pub fn Surface.draw_glyph(
 pub fn Surface.read_row(self, y: Size, edit out: [u32], x: Size = 0) {
   require y < @height(), x + out.size <= @width()
   claim never allocates
+  claim every i in 0..out.size { out[i] == @grid.color(x + i, y) }
 
   display.read_row(@grid, x, y, edit out)
 }
@@ -155,6 +156,11 @@ pub fn Surface.read_row(self, y: Size, edit out: [u32], x: Size = 0) {
 // Returns none for a point that's off the surface. To read many pixels, `read_row` is much faster.
 pub fn Surface.pixel(self, x: Int, y: Int) -> u32? {
   claim never allocates
+  claim if result is some(color) {
+    @has_point(x, y) and color == @grid.color(x, y)
+  } else {
+    not @has_point(x, y)
+  }
 
   if @has_point(x, y) { display.pixel(@grid, x, y) } else { none }
 }

@@ -94,7 +94,11 @@ pub inline fn Kinds.has(self, flags: Form) -> Bool {
   @forms & (u64(flags) * 0x0001_0001_0001_0001) != 0
 }
 
-pub inline fn Kinds.union(self, other: Kinds) -> Kinds { Kinds { forms: @forms | other.forms } }
+pub inline fn Kinds.union(self, other: Kinds) -> Kinds {
+  claim result.has(form.apart_flag) == (@has(form.apart_flag) or other.has(form.apart_flag))
+
+  Kinds { forms: @forms | other.forms }
+}
 
 // Whether they include each of a form's flags.
 pub spec fn Kinds.cover(self, stored_as: Form) -> Bool {

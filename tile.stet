@@ -433,6 +433,8 @@ inline fn Tile.unpack_apart(self, pool: Pool, edit pixels: Pixels) {
 
 pub inline fn Tile.read_crowded_row(self, y: Line, edit out: [u32]) {
   require out.size == side
+  proved require @is_valid(), @form & form.apart_flag != 0, @kind() != form.overflow
+  claim every x in 0..side { out[x] == @color(no_slot, side * y + x) }
 
   crowded.read_row(@gradient(), @ramps(), y, edit out)
 }
