@@ -42,6 +42,12 @@ pub spec fn Area.is_inside(self, x: Int, y: Int, width: Int, height: Int) -> Boo
   x <= @left and @right <= x + width and y <= @top and @bottom <= y + height
 }
 
+// Whether the area touches each tile in a run.
+pub spec fn Area.reaches(self, run: Run) -> Bool {
+  tiles = @tiles()
+  tiles.left <= run.left and run.right <= tiles.right and tiles.top <= run.row < tiles.bottom
+}
+
 // Whether the area covers all of each tile in a run.
 pub spec fn Area.covers(self, run: Run) -> Bool {
   @left <= side * run.left

@@ -14,6 +14,8 @@ import ./write { Write, in_order }
 
 // Returns how many slots have to be free, if that's more than are.
 pub fn shortage(write: Write, grid: Grid) -> Size? {
+  proved require write.suits(grid)
+
   free = grid.pool.free
   unpooled = grid.columns * grid.rows - grid.pool.used()
   if min(write.area.tiles().size(), unpooled) <= free { return none }
@@ -51,6 +53,8 @@ fn covered_at_risk(write: Write, grid: Grid, run: Run) -> Size {
 // A write can normally count on the slots that it gives up. A copy within the surface can't put a
 // tile off until they're free, since its source may be gone by then.
 fn slots_needed(write: Write, grid: Grid) -> Int {
+  proved require write.suits(grid)
+
   var block = Block {}, needed = 0, peak = 0
   (leftward, upward) = write.source.direction()
   tiles = write.area.tiles()
@@ -75,6 +79,8 @@ fn safe_run(write: Write, grid: Grid, row: Size) -> Run? {
 }
 
 simd fn overflows(write: Write, grid: Grid, column: Size, row: Size, edit block: Block) -> Bool {
+  proved require write.suits(grid), write.area.touches(column, row)
+
   is_covered = write.area.mask_in(column, row) == all_pixels
   if is_covered and write.source.whole_tile(column, row, grid) is not none { return false }
 

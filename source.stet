@@ -1,11 +1,15 @@
 // What a write draws, and how it's painted on one tile.
 
-import ./block { Block }
+part proofs/source
+
+import ./block { Block, Wear }
+import ./dot { Change, Dot, Sample }
 import ./glyph { Glyph }
 import ./grid { Grid }
 import ./picture { Picture, RowStarts }
-import ./pixels { all_pixels, color_bits, side }
+import ./pixels { Mask, all_pixels, channel_of, color_bits, has, is_empty_or_has_first, side }
 import ./rect { Area }
+import ./sketch { Sketch }
 import ./stroke { Stroke }
 import ./tile { Tile }
 
@@ -27,6 +31,61 @@ pub spec fn Source.fits(self, area: Area, width: Int, height: Int) -> Bool {
       and lettering.color <= color_bits
       and (lettering.background else 0) <= color_bits
     :surface(x, y) => area.is_inside(x, y, width, height)
+  }
+}
+
+// What the source does to one channel of a pixel that it's drawn on. A copy only moves pixels.
+pub spec fn Source.change(self, channel: Int, x: Int, y: Int) -> Change {
+  require 0 <= channel < 3
+
+  match self {
+    :solid(color) => Change { over: channel_of(color, channel), share: 255 }
+    :picture(image, left, top) => Change {
+      under: Sample { value: image.value(channel, x - left, y - top), is_crisp: false },
+    }
+    :glyph(lettering, left, top) => lettering.change(channel, x - left, y - top)
+    :surface(_, _) => Change {}
+  }
+}
+
+pub spec fn Lettering.change(self, channel: Int, x: Int, y: Int) -> Change {
+  require 0 <= channel < 3
+
+  Change {
+    under: if @background is some(color) {
+      Sample { value: channel_of(color, channel), is_crisp: true }
+    } else {
+      none
+    },
+    over: channel_of(@color, channel),
+    share: @glyph.share(x, y),
+  }
+}
+
+// What's known about one channel of a pixel once the source has been drawn within an area.
+pub spec fn Source.dot(self, area: Area, grid: Grid, channel: Int, x: Int, y: Int) -> Dot {
+  require 0 <= channel < 3
+
+  if not area.has(x, y) { return grid.dot(channel, x, y) }
+  if self is :surface(across, down) { return grid.dot(channel, x - across, y - down) }
+  grid.dot(channel, x, y).after(@change(channel, x, y))
+}
+
+// Whether the sketch is what the source makes of a tile.
+pub spec fn Source.sketches(
+  self,
+  area: Area,
+  column: Int,
+  row: Int,
+  grid: Grid,
+  sketch: Sketch,
+) -> Bool {
+  grid.frames(column, row, sketch) and every channel in 0..3 {
+    every i in 0..64 {
+      not sketch.has(i)
+        or sketch.at(channel, i)
+          == @dot(area, grid, channel, side * column + i % side, side * row + i / side)
+    }
   }
 }
 
@@ -65,6 +124,13 @@ pub simd fn Source.redraw(
   grid: Grid,
   edit block: Block,
 ) {
+  proved require @fits(area, grid.width, grid.height),
+    area.touches(column, row),
+    grid.has_valid_tiles()
+  claim every sketch: Sketch {
+    if @sketches(area, column, row, grid, sketch) { sketch.is_drawn_in(block) }
+  }
+
   claim block.wear.is_valid()
   claim every limit: u8 {
     if grid.is_within(limit) { block.wear.error <= limit }
@@ -73,22 +139,74 @@ pub simd fn Source.redraw(
   part = area.mask_in(column, row)
   is_opaque = if self is :glyph(lettering, _, _) { lettering.background is not none } else { true }
   grid.redraw(column, row, is_opaque and part == all_pixels, edit block, (edit drawn) => {
-    match self {
-      :solid(color) => drawn.fill(part, color)
-      :picture(image, x, y) => {
-        drawn.overlay(part, image.square(side * column - x, side * row - y))
-      }
-      :glyph(lettering, x, y) => {
-        starts = lettering.glyph.row_starts(side * row - y)
-        lettering.stroke(starts, side * column - x).within(part).paint(edit drawn)
-      }
-      :surface(x, y) => paint_surface(edit drawn, area, column, row, grid, x, y)
-    }
+    @paint(area, column, row, grid, part, edit drawn)
   })
+}
+
+inline fn Source.paint(
+  self,
+  area: Area,
+  column: Size,
+  row: Size,
+  grid: Grid,
+  part: Mask,
+  edit block: Block,
+) {
+  proved require @fits(area, grid.width, grid.height),
+    area.touches(column, row),
+    grid.has_valid_tiles()
+  proved require part == area.mask_in(column, row), @starts_from(block, area, column, row, grid)
+  claim not (old block.wear).is_valid() or block.wear.is_valid()
+  claim every limit: u8 {
+    if grid.is_within(limit) { block.wear.error <= max(limit, old block.wear.error) }
+  }
+
+  claim every sketch: Sketch {
+    if @sketches(area, column, row, grid, sketch) { sketch.is_painted_in(block) }
+  }
+
+  match self {
+    :solid(color) => {
+      block.fill(part, color)
+      proof covering_paints(self, area, column, row, grid, part, old block, block)
+    }
+    :picture(image, x, y) => {
+      block.overlay(part, image.square(side * column - x, side * row - y))
+      proof covering_paints(self, area, column, row, grid, part, old block, block)
+    }
+    :glyph(lettering, x, y) => {
+      stroke = lettering.stroke(lettering.glyph.row_starts(side * row - y), side * column - x)
+      proof lettering_turns(lettering, x, y, area, column, row, grid, stroke, old block)
+      stroke.within(part).paint(edit block)
+    }
+    :surface(x, y) => paint_surface(edit block, area, column, row, grid, x, y)
+  }
+}
+
+// Whether the stroke draws the glyph's square at (left, top), as far as that's on the glyph.
+pub spec fn Lettering.is_drawn_by(self, stroke: Stroke, left: Int, top: Int) -> Bool {
+  opaque
+
+  every channel in 0..3 {
+    every i in 0..64 {
+      (x, y) = (left + i % side, top + i / side)
+      not (0 <= x < @glyph.width and 0 <= y < @glyph.height)
+        or stroke.change(channel, i) == @change(channel, x, y)
+    }
+  }
 }
 
 // What the glyph does to the tile whose left edge is at x in it. It has junk beyond the glyph.
 pub inline fn Lettering.stroke(self, starts: RowStarts, x: Int) -> Stroke {
+  claim every top in -side..@glyph.height {
+    if @glyph.has_starts(starts, top) and @glyph.has_rows(starts) and -side < x < @glyph.width {
+      @is_drawn_by(result, x, top)
+        and (@glyph.width > side or x + side >= @glyph.width or @is_drawn_by(result, x + side, top))
+    }
+  } by {
+    square_is_drawn(self, result, starts, x, top)
+  }
+
   claim result.is_valid()
 
   var stroke = if @glyph.is_smooth() {
@@ -111,6 +229,15 @@ inline fn paint_surface(
   x: Int,
   y: Int,
 ) {
+  spec source = Source.surface(x, y)
+  proved require source.fits(area, grid.width, grid.height),
+    area.touches(column, row),
+    grid.has_valid_tiles()
+  proved require source.starts_from(block, area, column, row, grid)
+  claim every sketch: Sketch {
+    if source.sketches(area, column, row, grid, sketch) { sketch.is_painted_in(block) }
+  }
+
   claim not (old block.wear).is_valid() or block.wear.is_valid()
   claim every limit: u8 {
     if grid.is_within(limit) { block.wear.error <= max(limit, old block.wear.error) }
@@ -121,13 +248,17 @@ inline fn paint_surface(
   from = area.part_in(column, row).moved(-x, -y)
   tiles = from.tiles()
   var other = Block {}
+  spec move = Move { area, column, row, x, y }
+  proof copy_begins(move, grid, old block, block)
   for old_row in tiles.top..tiles.bottom {
+    invariant move.has_copied(grid, block, old_row, tiles.left)
     invariant not (old block.wear).is_valid() or block.wear.is_valid()
     invariant every limit: u8 {
       if grid.is_within(limit) { block.wear.error <= max(limit, old block.wear.error) }
     }
 
     for old_column in tiles.left..tiles.right {
+      invariant move.has_copied(grid, block, old_row, old_column)
       invariant not (old block.wear).is_valid() or block.wear.is_valid()
       invariant every limit: u8 {
         if grid.is_within(limit) { block.wear.error <= max(limit, old block.wear.error) }
@@ -135,7 +266,13 @@ inline fn paint_surface(
 
       grid.tile(old_column, old_row).unpack(grid.pool, edit other)
       offset = side * (y + side * (old_row - row)) + x + side * (old_column - column)
+      spec before = block
       block.copy_from(other, from.mask_in(old_column, old_row), offset)
+      proof piece_is_copied(move, grid, before, block, other, from, old_column, old_row, offset)
     }
+
+    proof row_is_copied(move, grid, block, from, old_row)
   }
+
+  proof copy_ends(move, grid, block, from)
 }

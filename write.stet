@@ -81,6 +81,7 @@ inline fn Write.draw_rows(self, edit grid: Grid) {
 // Redraws the tiles at the area's edges, and leaves those that it covers to a faster way.
 inline fn Write.draw_row(self, edit grid: Grid, run: Run) {
   proved require @suits(grid), run.left == @area.tiles().left, run.right == @area.tiles().right
+  proved require @area.reaches(run)
   claim @suits(grid) and grid.is_same_beside(old grid, run.row, run.left, run.right)
 
   row = run.row
@@ -99,6 +100,7 @@ inline fn Write.draw_row(self, edit grid: Grid, run: Run) {
 inline fn Write.cover(self, edit grid: Grid, run: Run) {
   proved require @suits(grid)
   proved require @area.covers(run)
+  proved require @area.reaches(run)
   claim @suits(grid) and grid.is_same_beside(old grid, run.row, run.left, run.right)
 
   match @source {
@@ -113,6 +115,7 @@ inline fn Write.cover(self, edit grid: Grid, run: Run) {
 // This works for any tiles that the write touches, one at a time.
 fn Write.redraw(self, edit grid: Grid, run: Run) {
   proved require @suits(grid)
+  proved require @area.reaches(run)
   claim @suits(grid) and grid.is_same_beside(old grid, run.row, run.left, run.right)
 
   if run.size() == 0 { return }
@@ -129,6 +132,7 @@ fn Write.redraw(self, edit grid: Grid, run: Run) {
 
 fn Write.redraw_one(self, edit grid: Grid, column: Size, row: Size) {
   proved require @suits(grid)
+  proved require @area.touches(column, row)
   claim @suits(grid) and grid.is_same_beside(old grid, row, column, column + 1)
 
   @redraw(edit grid, Run { row, left: column, right: column + 1 })
@@ -136,6 +140,7 @@ fn Write.redraw_one(self, edit grid: Grid, column: Size, row: Size) {
 
 simd fn Write.fill_parts(self, edit grid: Grid, run: Run, color: u32) {
   proved require @suits(grid)
+  proved require @area.reaches(run)
   claim @suits(grid) and grid.is_same_beside(old grid, run.row, run.left, run.right)
 
   for column in run.left..run.right {
@@ -172,6 +177,7 @@ simd fn Write.draw_glyph(self, edit grid: Grid, lettering: Lettering, x: Int, y:
 simd fn Write.cover_with_picture(self, edit grid: Grid, run: Run, image: Picture, x: Int, y: Int) {
   require run.right <= grid.columns
   proved require @suits(grid)
+  proved require @area.reaches(run)
   claim @suits(grid) and grid.is_same_beside(old grid, run.row, run.left, run.right)
 
   var rows: Rows = [[[0; 64]; 3]; side]
@@ -205,6 +211,7 @@ fn Write.copy_tiles(self, edit grid: Grid, run: Run, x: Int, y: Int) {
     @source is :surface(across, down) and across == x and down == y,
     x % side == 0,
     y % side == 0
+  proved require @area.reaches(run)
   claim @suits(grid) and grid.is_same_beside(old grid, run.row, run.left, run.right)
 
   if grid.try_copy_tiles(run, x / side, y / side) { return }
@@ -224,6 +231,7 @@ simd fn Write.shift_tiles(self, edit grid: Grid, run: Run, x: Int, y: Int) {
   require run.right <= grid.columns
   proved require @suits(grid)
   proved require @area.covers(run), @source is :surface(across, down) and across == x and down == y
+  proved require @area.reaches(run)
   claim @suits(grid) and grid.is_same_beside(old grid, run.row, run.left, run.right)
 
   var batch = Batch(), block = Block {}
