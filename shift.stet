@@ -3,17 +3,26 @@
 // Each new tile is made of pieces of up to four old ones. The pieces come from two strips, one
 // above the other, and from a lane and the next one in each.
 
+part proofs/shift
+
 import ./block { Block, Wear, all_zones, zones_of }
+import ./dot { Dot, Sample, zone_of }
 import ./form
 import ./gradient { max_rounding_error }
 import ./grid { Grid }
 import ./inks { max_inks }
 import ./pixels {
-  Line, Mask, Pixels, Plane, Words, all_pixels, byte_of, color_bits, higher_bytes, plane_of, side,
-  words_of,
+  Line, Mask, Pixels, Plane, Words, all_pixels, byte_of, channel_of, color_bits, has,
+  is_empty_or_has_first, higher_bytes, plane_of, side, words_of,
 }
+import ./pool { no_slot }
+import ./sketch { Sketch }
 import ./smooth { Worn }
-import ./strip { Lane, Lanes, Rows, Strip, first_lanes, lanes_where, strip_tiles }
+import ./strip {
+  Lane, Lanes, Rows, Strip, first_lanes, has_lane, is_approximate, lane_of, lanes_where,
+  strip_tiles, wear_byte,
+}
+import ./tile { Tile, solid_has_dots }
 
 // Where the pixels of some new tiles come from.
 pub data Origin {
@@ -40,6 +49,16 @@ pub spec fn Origin.has_sources(self, grid: Grid, count: Int) -> Bool {
   0 <= count <= @tiles_per_strip()
     and @column + count + Int(@x != 0) <= grid.columns
     and @row + Int(@y != 0) < grid.rows
+}
+
+// Whether the sketch is of the pixels that one of the new tiles comes from.
+pub spec fn Origin.sketches(self, grid: Grid, lane: Int, sketch: Sketch) -> Bool {
+  sketch.width >= side and sketch.height >= side and sketch.is_valid() and every channel in 0..3 {
+    every i in 0..64 {
+      sketch.at(channel, i)
+        == grid.dot(channel, side * (@column + lane) + @x + i % side, side * @row + @y + i / side)
+    }
+  }
 }
 
 // Whether the strip is of the grid's tiles from (column, row) on.
@@ -85,15 +104,44 @@ inline fn next_lanes(words: Words) -> Words {
 
 // Moves sets of the old tiles' pixels to the new tiles.
 inline fn Origin.moved(self, upper: Words, lower: Words) -> Words {
+  claim every k in 0..@tiles_per_strip() {
+    every i in 0..64 {
+      has(result[k], i) == has(@pick(upper, lower, k, i), @place(i))
+    }
+  }
+
   (rows, columns) = (@upper_rows(), @left_columns())
   var sets = [u64(0); 8]
   for k in 0..8 {
     sets[k] = ((upper[k] & rows) | (lower[k] & ~rows)).rotate_right(side * @y)
   }
 
+  spec raised = sets
+  prove every k in 0..8 {
+    every i in 0..64 {
+      has(raised[k], i) == has(if @is_lower(i) { lower[k] } else { upper[k] }, (i + side * @y) % 64)
+    }
+  } by {
+    moved_up(upper[k], lower[k], @y)
+  }
+
   right = @right(sets)
   for k in 0..8 {
     sets[k] = ((sets[k] & columns) >> @x) | ((right[k] & ~columns) <<% (side - @x))
+  }
+
+  prove every k in 0..8 {
+    every i in 0..64 {
+      has(sets[k], i)
+        == has(if @is_right(i) { right[k] } else { raised[k] }, i / side * side + (i + @x) % side)
+    }
+  } by {
+    moved_left(raised[k], right[k], @x)
+  }
+
+  prove every i in 0..64 {
+    j = i / side * side + (i + @x) % side
+    @is_lower(j) == @is_lower(i) and (j + side * @y) % 64 == @place(i)
   }
 
   sets
@@ -160,6 +208,18 @@ const irregular: u64 = 1 << 33
 
 // Reads the old tiles for the first `count` new ones.
 pub inline fn Batch.load(edit self, grid: Grid, origin: Origin, count: Size) {
+  claim every k in 0..count {
+    every sketch: Sketch {
+      if origin.has_sources(grid, count)
+          and grid.has_valid_tiles()
+          and origin.sketches(grid, k, sketch) {
+        @has_sketch(k, sketch)
+      }
+    }
+  } by {
+    lane_has_sketch(self, grid, origin, count, k, sketch)
+  }
+
   claim @is_all_solid or every k in 0..8 { @worn.zones[k] & ~all_zones == 0 }
   claim every limit: u8 {
     if origin.has_sources(grid, count) and grid.is_within(limit) {
@@ -186,24 +246,79 @@ pub inline fn Batch.load(edit self, grid: Grid, origin: Origin, count: Size) {
   if @is_all_solid { return }
 
   @load_records(origin, upper, lower)
+  @load_rows(origin, upper, lower)
+}
+
+// Whether a lane is irregular, or else has the sketch as a solid color or as a block.
+pub spec fn Batch.has_sketch(self, lane: Lane, sketch: Sketch) -> Bool {
+  if @is_irregular(lane) { return true }
+
+  (@is_all_solid or sketch.is_drawn_in(@block(lane)))
+    and (@contents[lane] >= mixed or every channel in 0..3 {
+      every i in 0..64 {
+        sketch.at(channel, i) == Dot {
+          shown: Sample { value: channel_of(u32.wrap(@contents[lane]), channel), is_crisp: true },
+        }
+      }
+    })
+}
+
+pub spec fn Batch.block(self, lane: Lane) -> Block {
+  Block {
+    pixels: lane_of(@rows, lane),
+    crisp: @crisp[lane],
+    exact: @exact[lane],
+    wear: @worn.at(lane),
+  }
+}
+
+pub spec fn Batch.is_split(self) -> Bool {
+  every k in 0..8 { @pixels[k] == lane_of(@rows, k) }
+}
+
+inline fn Batch.load_rows(edit self, origin: Origin, upper: Strip, lower: Strip) {
+  claim every y in 0..side { origin.has_row(@rows[y], upper, lower, y) }
+
   for half in 0..2 {
+    invariant every y in 0..side {
+      Int(origin.y + y >= side) >= half or origin.has_row(@rows[y], upper, lower, y)
+    }
+
     tiles = if half == 0 { upper } else { lower }
     kinds = tiles.kinds()
     (start, end) = if half == 0 { (origin.y, side) } else { (0, origin.y) }
     for y in start..end {
+      invariant every done in 0..side {
+        origin.y + done >= side * half + y or origin.has_row(@rows[done], upper, lower, done)
+      }
+
       row = tiles.row(y, kinds)
       edit moved = @rows[(y - origin.y) & 7]
       for channel in 0..3 { moved[channel] = origin.moved_across(row[channel]) }
+      proof row_is_moved(origin, upper, lower, (y - origin.y) & 7, row, moved)
     }
   }
 }
 
 inline fn Origin.moved_across(self, row: Plane) -> Plane {
+  claim every k in 0..@tiles_per_strip() {
+    every x in 0..side { result[side * k + x] == row[side * k + x + @x] }
+  }
+
   kept = all_pixels <<% (8 * @x)
   var words = words_of(row)
   right = next_lanes(words)
   for k in 0..8 {
     words[k] = ((words[k] & kept) | (right[k] & ~kept)).rotate_right(8 * @x)
+  }
+
+  prove every k in 0..8 {
+    every x in 0..side {
+      byte_of(words[k], x)
+        == byte_of(if x + @x < side { words_of(row)[k] } else { right[k] }, (x + @x) % side)
+    }
+  } by {
+    moved_bytes(words_of(row)[k], right[k], @x)
   }
 
   plane_of(words)
@@ -212,9 +327,9 @@ inline fn Origin.moved_across(self, row: Plane) -> Plane {
 // The new tiles that have only approximate pixels, if they can be stored out of turn. That isn't so
 // if any tile is irregular, since its old tiles will be read again.
 pub inline fn Batch.rounded_lanes(self, count: Size) -> Lanes {
-  claim every k in 0..8 {
-    not strip.has_lane(result, k) or k < count and not @is_all_solid
-  }
+  claim every k in 0..8 { not has_lane(result, k) or @block(k).exact == 0 }
+  claim result == 0 or every k in 0..min(count, 8) { not @is_irregular(k) }
+  claim every k in 0..8 { not has_lane(result, k) or k < count and not @is_all_solid }
 
   lanes = first_lanes(count)
   if @is_all_solid or lanes & lanes_where(k => @contents[k] == irregular) != 0 { return 0 }
@@ -222,13 +337,32 @@ pub inline fn Batch.rounded_lanes(self, count: Size) -> Lanes {
 }
 
 pub inline fn Batch.split_into_tiles(edit self) {
+  claim @is_all_solid or @is_split() by { lanes_are_split(self) }
+  claim every k in 0..8 { @block(k) == (old self).block(k) }
+
   if @is_all_solid { return }
 
   for channel in 0..3 {
+    invariant every done in 0..channel {
+      every k in 0..8 { is_plane_of(@pixels[k][done], @rows, k, done) }
+    }
+
     var words = [[u64(0); 8]; 8]
     for y in 0..8 { words[y] = words_of(@rows[y][channel]) }
     words = transposed(words)
-    for k in 0..8 { @pixels[k][channel] = plane_of(words[k]) }
+    prove every k in 0..8 {
+      every y in 0..side { words[k][y] == words_of(@rows[y][channel])[k] }
+    }
+
+    for k in 0..8 {
+      invariant every done in 0..channel {
+        every lane in 0..8 { is_plane_of(@pixels[lane][done], @rows, lane, done) }
+      }
+
+      invariant every lane in 0..k { is_plane_of(@pixels[lane][channel], @rows, lane, channel) }
+
+      @pixels[k][channel] = plane_of(words[k])
+    }
   }
 }
 
@@ -237,6 +371,16 @@ inline fn Batch.sort_out(edit self, origin: Origin, upper: Strip, lower: Strip) 
     @contents[k] >= mixed
       or not upper.has(k)
       or upper.tile(k).kind() == form.solid and @contents[k] == upper.tile(k).base
+  }
+
+  claim every k in 0..origin.tiles_per_strip() {
+    every i in 0..64 {
+      tile = origin.source(upper, lower, k, i)
+      not origin.strip(upper, lower, i).has(origin.lane(k, i))
+        or @contents[k] == irregular
+        or not form.is_irregular(tile.form)
+          and (@contents[k] >= mixed or tile.kind() == form.solid and tile.base == @contents[k])
+    }
   }
 
   (above, below) = (contents_of(upper), contents_of(lower))
@@ -279,6 +423,10 @@ inline fn joined(first: u64, second: u64) -> u64 {
 }
 
 inline fn Batch.load_records(edit self, origin: Origin, upper: Strip, lower: Strip) {
+  claim every k in 0..origin.tiles_per_strip() {
+    not origin.is_regular(upper, lower, k) or @has_records(origin, upper, lower, k)
+  }
+
   claim every k in 0..8 { @worn.zones[k] & ~all_zones == 0 }
   claim every k in 0..origin.tiles_per_strip() {
     right = k + Int(origin.x != 0)
@@ -300,8 +448,52 @@ inline fn Batch.load_records(edit self, origin: Origin, upper: Strip, lower: Str
   approximate = origin.moved(above, below)
   for k in 0..8 { @exact[k] = ~approximate[k] }
 
-  // A new tile takes on the wear of each old one that it gets an approximate pixel from.
-  (rows, columns) = (origin.upper_rows(), origin.left_columns())
+  @worn.wear = origin.worst(wear_above, wear_below, above, below)
+  loose = origin.moved(where_any(above, upper.slack(), 255), where_any(below, lower.slack(), 255))
+  for k in 0..8 { @worn.zones[k] = zones_of(loose[k]) }
+  prove every k in 0..origin.tiles_per_strip() {
+    if origin.is_regular(upper, lower, k) { @has_records(origin, upper, lower, k) }
+  } by {
+    records_are_moved(self, origin, upper, lower, k)
+  }
+}
+
+// A new tile takes on the wear of each old one that it gets an approximate pixel from.
+inline fn Origin.worst(
+  self,
+  wear_above: Words,
+  wear_below: Words,
+  above: Words,
+  below: Words,
+) -> Words {
+  claim every k in 0..@tiles_per_strip() {
+    every number in 0..8 {
+      right = k + Int(@x != 0)
+      byte_of(result[k], number) <= max(
+        max(byte_of(wear_above[k], number), byte_of(wear_below[k], number)),
+        max(byte_of(wear_above[right], number), byte_of(wear_below[right], number)),
+      )
+    }
+  }
+
+  claim every k in 0..@tiles_per_strip() {
+    every number in 0..8 {
+      @is_worst(byte_of(result[k], number), number, k, wear_above, wear_below, above, below)
+    }
+  } by {
+    worst_of_pieces(
+      self,
+      byte_of(result[k], number),
+      number,
+      k,
+      wear_above,
+      wear_below,
+      above,
+      below,
+    )
+  }
+
+  (rows, columns) = (@upper_rows(), @left_columns())
   left = higher_bytes(
     where_any(wear_above, above, rows & columns),
     where_any(wear_below, below, ~rows & columns),
@@ -312,9 +504,7 @@ inline fn Batch.load_records(edit self, origin: Origin, upper: Strip, lower: Str
     where_any(wear_below, below, ~rows & ~columns),
   )
 
-  @worn.wear = higher_bytes(left, origin.right(right))
-  loose = origin.moved(where_any(above, upper.slack(), 255), where_any(below, lower.slack(), 255))
-  for k in 0..8 { @worn.zones[k] = zones_of(loose[k]) }
+  higher_bytes(left, @right(right))
 }
 
 // Keeps the values in the lanes where `keys` has any of the bits.
@@ -332,10 +522,23 @@ inline fn where_any(values: Words, keys: Words, bits: u64) -> Words {
 }
 
 // Turns 8 rows of 8 tiles into 8 tiles of 8 rows.
-inline fn transposed(rows: [Words; 8]) -> [Words; 8] { swapped(swapped(swapped(rows, 1), 2), 4) }
+inline fn transposed(rows: [Words; 8]) -> [Words; 8] {
+  claim every y in 0..8 {
+    every k in 0..8 { result[k][y] == rows[y][k] }
+  } by {
+    cases y, k
+  }
+
+  swapped(swapped(swapped(rows, 1), 2), 4)
+}
 
 inline fn swapped(rows: [Words; 8], run: Int) -> [Words; 8] {
   require run is 1 | 2 | 4
+  claim every y in 0..8 {
+    every k in 0..8 {
+      result[y][k] == if y & run == k & run { rows[y][k] } else { rows[y ^ run][k ^ run] }
+    }
+  }
 
   var out = [[u64(0); 8]; 8]
   for y in 0..8 {
@@ -356,6 +559,7 @@ pub inline fn Batch.solid_color(self, lane: Lane) -> u32? { u32.of(@contents[lan
 pub inline fn Batch.unpack(self, lane: Lane, edit block: Block) {
   claim block.wear.slack_zones == @worn.zones[lane]
   claim block.wear.error == byte_of(@worn.wear[lane], 3)
+  claim not @is_split() or block == @block(lane)
 
   block.pixels = @pixels[lane]
   (block.crisp, block.exact) = (@crisp[lane], @exact[lane])

@@ -87,6 +87,10 @@ pub spec fn Strip.tile(self, lane: Int) -> Tile {
   if @has(lane) { @band.tile(@column + lane) } else { Tile.solid(0) }
 }
 
+pub spec fn Strip.is_regular(self, lane: Int) -> Bool {
+  @has(lane) and @tile(lane).is_valid() and not form.is_irregular(@tile(lane).form)
+}
+
 // The flags that any of some tiles has. They're kept as four forms, which is how they're loaded.
 pub data Kinds { forms: u64 = 0 }
 
@@ -171,6 +175,10 @@ pub inline fn Strip.words(self, word: band.Word) -> Plane {
 
 // This and the next few are junk for an irregular tile, unless they say otherwise.
 pub inline fn Strip.crisp(self) -> Words {
+  claim every k in 0..8 {
+    not @is_regular(k) or every i in 0..64 { has(result[k], i) == @tile(k).is_crisp(i) }
+  }
+
   var crisp = words_of(@words(marks_word))
   forms = @forms()
   for k in 0..8 {
@@ -208,10 +216,26 @@ pub inline fn Strip.slack(self) -> Words {
 }
 
 pub spec fn is_wear_of(word: u64, tile: Tile) -> Bool {
-  byte_of(word, 3) == tile.error()
-    and byte_of(word, 4) == tile.slack()
-    and word >> 40 == 0
-    and every channel in 0..3 { byte_of(word, channel) == tile.grain(channel) }
+  word >> 40 == 0 and every number in 0..5 { byte_of(word, number) == wear_byte(tile, number) }
+}
+
+pub spec fn wear_byte(tile: Tile, number: Int) -> Int {
+  if 0 <= number < 3 {
+    tile.grain(number)
+  } else if number == 3 {
+    tile.error()
+  } else {
+    tile.slack()
+  }
+}
+
+pub spec fn is_approximate(tile: Tile, i: Int) -> Bool {
+  opaque
+
+  require 0 <= i < 64
+
+  not tile.is_exact(i)
+    and (tile.error() > 0 or tile.slack() > 0 or tile.grain(0) + tile.grain(1) + tile.grain(2) > 0)
 }
 
 // From the lowest byte, a tile's three grains, its error and its slack.
@@ -234,6 +258,15 @@ pub inline fn Strip.wear(self) -> Words {
 
 // The pixels that aren't known to be exact. A tile with no wear has none.
 pub inline fn Strip.approximate(self, wear: Words) -> Words {
+  proved require wear == @wear()
+  claim every k in 0..8 {
+    if @is_regular(k) {
+      every i in 0..64 { has(result[k], i) == is_approximate(@tile(k), i) }
+    }
+  } by {
+    approximate_pixels(@tile(k), wear[k], result[k])
+  }
+
   (forms, exact, inks) = (@forms(), words_of(@words(exact_word)), words_of(@words(marks_word)))
   var approximate = [u64(0); 8]
   for k in 0..8 {

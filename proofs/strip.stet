@@ -321,3 +321,31 @@ proof fn palettes_looked_up(strip: Strip, plane: Plane, before: Plane, channel: 
     prove upper[8 * k + index % 8] == byte_of(words_of(upper)[k], index % 8)
   }
 }
+
+proof fn approximate_pixels(tile: Tile, wear: u64, pixels: u64) {
+  require tile.is_valid(), is_wear_of(wear, tile)
+  require pixels
+    == if wear == 0 {
+      0
+    } else if tile.form & form.palette_flag != 0 {
+      ~tile.word(exact_word)
+    } else {
+      ~tile.marks
+    }
+
+  claim every i in 0..64 { has(pixels, i) == is_approximate(tile, i) } by {
+    unfold tile.is_valid()
+    prove byte_of(wear, 0) == tile.grain(0),
+      byte_of(wear, 1) == tile.grain(1),
+      byte_of(wear, 2) == tile.grain(2)
+    prove byte_of(wear, 3) == tile.error(), byte_of(wear, 4) == tile.slack()
+    prove (wear == 0)
+      == (tile.error() == 0
+        and tile.slack() == 0
+        and tile.grain(0) + tile.grain(1) + tile.grain(2) == 0)
+    prove tile.form & form.palette_flag != 0 or (wear == 0) == (tile.error() == 0)
+    prove tile.kind() != form.solid or wear == 0
+    unfold tile.is_exact(i)
+    unfold is_approximate(tile, i)
+  }
+}

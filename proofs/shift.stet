@@ -1,0 +1,573 @@
+// That each lane of a batch has the pixels that it's copied from, and their records.
+
+part of shift
+
+// Where a new tile's pixel comes from: which strip, which lane, and which pixel of that tile.
+spec fn Origin.is_lower(self, i: Int) -> Bool { @y + i / side >= side }
+spec fn Origin.is_right(self, i: Int) -> Bool { @x + i % side >= side }
+spec fn Origin.lane(self, k: Int, i: Int) -> Int { k + Int(@is_right(i)) }
+spec fn Origin.place(self, i: Int) -> Int { side * ((@y + i / side) & 7) + ((@x + i % side) & 7) }
+
+spec fn Origin.strip(self, upper: Strip, lower: Strip, i: Int) -> Strip {
+  if @is_lower(i) { lower } else { upper }
+}
+
+spec fn Origin.source(self, upper: Strip, lower: Strip, k: Int, i: Int) -> Tile {
+  @strip(upper, lower, i).tile(@lane(k, i))
+}
+
+spec fn Origin.pick(self, upper: Words, lower: Words, k: Int, i: Int) -> u64 {
+  if @is_lower(i) { lower[@lane(k, i) & 7] } else { upper[@lane(k, i) & 7] }
+}
+
+spec fn Origin.is_regular(self, upper: Strip, lower: Strip, k: Int) -> Bool {
+  every i in 0..64 { @strip(upper, lower, i).is_regular(@lane(k, i)) }
+}
+
+proof fn moved_up(upper: Mask, lower: Mask, y: Line) {
+  spec rows = all_pixels <<% (side * y)
+  claim every i in 0..64 {
+    has(((upper & rows) | (lower & ~rows)).rotate_right(side * y), i)
+      == has(if y + i / side >= side { lower } else { upper }, (i + side * y) % 64)
+  } by {
+    cases y
+  }
+}
+
+proof fn moved_left(left: Mask, right: Mask, x: Line) {
+  spec columns = u64(u8(0xff) <<% x) * 0x0101_0101_0101_0101
+  claim every i in 0..64 {
+    has(((left & columns) >> x) | ((right & ~columns) <<% (side - x)), i)
+      == has(if x + i % side >= side { right } else { left }, i / side * side + (i + x) % side)
+  } by {
+    cases x
+  }
+}
+
+proof fn moved_bytes(left: u64, right: u64, by_bytes: Line) {
+  spec kept = all_pixels <<% (8 * by_bytes)
+  claim every x in 0..side {
+    byte_of(((left & kept) | (right & ~kept)).rotate_right(8 * by_bytes), x)
+      == byte_of(if x + by_bytes < side { left } else { right }, (x + by_bytes) % side)
+  } by {
+    cases by_bytes, x
+  }
+}
+
+// Whether one row of the new tiles has the values that it comes from, where a strip decodes those.
+spec fn Origin.has_row(self, row: Pixels, upper: Strip, lower: Strip, y: Line) -> Bool {
+  opaque
+
+  every k in 0..@tiles_per_strip() {
+    every channel in 0..3 {
+      every x in 0..side {
+        i = side * y + x
+        not @strip(upper, lower, i).is_regular(@lane(k, i))
+          or row[channel][side * k + x]
+            == @source(upper, lower, k, i).value(no_slot, channel, @place(i))
+      }
+    }
+  }
+}
+
+proof fn row_is_moved(
+  origin: Origin,
+  upper: Strip,
+  lower: Strip,
+  y: Line,
+  row: Pixels,
+  moved: Pixels,
+) {
+  spec tiles = if origin.y + y >= side { lower } else { upper }
+
+  require every k in 0..8 {
+    not tiles.is_regular(k) or tiles.has_row(row, k, (origin.y + y) % side)
+  }
+
+  require every channel in 0..3 { moved[channel] == origin.moved_across(row[channel]) }
+
+  claim origin.has_row(moved, upper, lower, y)
+
+  prove every k in 0..origin.tiles_per_strip() {
+    every channel in 0..3 {
+      every x in 0..side {
+        if tiles.is_regular(origin.lane(k, side * y + x)) {
+          moved[channel][side * k + x] == tiles.tile(origin.lane(k, side * y + x))
+            .value(no_slot, channel, origin.place(side * y + x))
+        }
+      }
+    }
+  } by {
+    spec (lane, at) = (origin.lane(k, side * y + x), (origin.x + x) % side)
+    prove moved[channel][side * k + x] == row[channel][side * lane + at]
+    prove origin.place(side * y + x) == side * ((origin.y + y) % side) + at
+    prove tiles.has_row(row, lane, (origin.y + y) % side)
+  }
+
+  unfold origin.has_row(moved, upper, lower, y)
+}
+
+spec fn is_plane_of(plane: Plane, rows: Rows, lane: Lane, channel: Int) -> Bool {
+  require 0 <= channel < 3
+
+  every y in 0..side {
+    every x in 0..side { plane[side * y + x] == rows[y][channel][side * lane + x] }
+  }
+}
+
+proof fn lanes_are_split(batch: Batch) {
+  require batch.is_all_solid or every channel in 0..3 {
+    every k in 0..8 {
+      is_plane_of(batch.pixels[k][channel], batch.rows, k, channel)
+    }
+  }
+
+  claim batch.is_all_solid or batch.is_split()
+
+  if not batch.is_all_solid {
+    prove every k in 0..8 { batch.pixels[k] == lane_of(batch.rows, k) } by {
+      prove every channel in 0..3 {
+        batch.pixels[k][channel] == lane_of(batch.rows, k)[channel]
+      } by {
+        prove every i in 0..64 {
+          batch.pixels[k][channel][i] == lane_of(batch.rows, k)[channel][i]
+        } by {
+          prove batch.pixels[k][channel][side * (i / side) + i % side]
+            == batch.rows[i / side][channel][side * k + i % side]
+        }
+      }
+    }
+  }
+}
+
+// Whether a value is the highest of one byte of the wear that a lane's approximate pixels come
+// with.
+spec fn Origin.is_worst(
+  self,
+  value: u8,
+  number: Int,
+  k: Int,
+  wear_above: Words,
+  wear_below: Words,
+  above: Words,
+  below: Words,
+) -> Bool {
+  opaque
+
+  require 0 <= number < 8
+
+  (every i in 0..64 {
+    not has(@pick(above, below, k, i), @place(i))
+      or value >= byte_of(@pick(wear_above, wear_below, k, i), number)
+  })
+    and (value == 0 or any i in 0..64 {
+      has(@pick(above, below, k, i), @place(i))
+        and value == byte_of(@pick(wear_above, wear_below, k, i), number)
+    })
+}
+
+// The pixels that are taken from one of the four old tiles.
+spec fn Origin.piece(self, is_lower: Bool, is_right: Bool) -> Mask {
+  (if is_lower { ~@upper_rows() } else { @upper_rows() })
+    & if is_right { ~@left_columns() } else { @left_columns() }
+}
+
+proof fn piece_has_pixels(origin: Origin, is_lower: Bool, is_right: Bool, set: Mask) {
+  claim (set & origin.piece(is_lower, is_right) != 0) == any i in 0..64 {
+    origin.is_lower(i) == is_lower and origin.is_right(i) == is_right and has(set, origin.place(i))
+  }
+
+  spec taken = set & origin.piece(is_lower, is_right)
+  edges(origin.x, origin.y)
+  prove every j in 0..64 {
+    has(taken, j)
+      == (has(set, j) and (j / side < origin.y) == is_lower and (j % side < origin.x) == is_right)
+  }
+
+  is_empty_or_has_first(taken)
+  if taken != 0 {
+    spec j = taken.trailing_zeros()
+    spec i = side * ((j / side - origin.y) & 7) + ((j % side - origin.x) & 7)
+    prove origin.place(i) == j and origin.is_lower(i) == is_lower and origin.is_right(i) == is_right
+  } else {
+    prove every i in 0..64 {
+      origin.is_lower(i) == (origin.place(i) / side < origin.y)
+        and origin.is_right(i) == (origin.place(i) % side < origin.x)
+    }
+
+    prove every i in 0..64 { not has(taken, origin.place(i)) }
+  }
+}
+
+proof fn edges(x: Line, y: Line) {
+  claim every j in 0..64 { has(all_pixels <<% (side * y), j) == (j / side >= y) } by { cases y }
+  claim every j in 0..64 {
+    has(u64(u8(0xff) <<% x) * 0x0101_0101_0101_0101, j) == (j % side >= x)
+  } by {
+    cases x
+  }
+}
+
+spec fn Origin.worn_piece(
+  self,
+  is_lower: Bool,
+  is_right: Bool,
+  number: Int,
+  wear: u64,
+  set: Mask,
+) -> u8 {
+  require 0 <= number < 8
+
+  if set & @piece(is_lower, is_right) != 0 { byte_of(wear, number) } else { 0 }
+}
+
+proof fn worst_of_pieces(
+  origin: Origin,
+  value: u8,
+  number: Int,
+  k: Int,
+  wear_above: Words,
+  wear_below: Words,
+  above: Words,
+  below: Words,
+) {
+  require 0 <= number < 8, 0 <= k < origin.tiles_per_strip()
+
+  spec right = k + Int(origin.x != 0)
+
+  require value == max(
+    max(
+      origin.worn_piece(false, false, number, wear_above[k], above[k]),
+      origin.worn_piece(true, false, number, wear_below[k], below[k]),
+    ),
+    max(
+      origin.worn_piece(false, true, number, wear_above[right], above[right]),
+      origin.worn_piece(true, true, number, wear_below[right], below[right]),
+    ),
+  )
+
+  claim origin.is_worst(value, number, k, wear_above, wear_below, above, below)
+
+  piece_has_pixels(origin, false, false, above[k])
+  piece_has_pixels(origin, true, false, below[k])
+  piece_has_pixels(origin, false, true, above[right])
+  piece_has_pixels(origin, true, true, below[right])
+  prove every i in 0..64 {
+    origin.lane(k, i) & 7 == if origin.is_right(i) { right } else { k }
+  }
+
+  unfold origin.is_worst(value, number, k, wear_above, wear_below, above, below)
+}
+
+// Whether a lane's records are those of the pixels that it comes from.
+spec fn Batch.has_records(self, origin: Origin, upper: Strip, lower: Strip, k: Lane) -> Bool {
+  are_records(@crisp[k], @exact[k], @worn.wear[k], @worn.zones[k], origin, upper, lower, k)
+}
+
+spec fn are_records(
+  crisp: Mask,
+  exact: Mask,
+  wear: u64,
+  zones: Mask,
+  origin: Origin,
+  upper: Strip,
+  lower: Strip,
+  k: Lane,
+) -> Bool {
+  opaque
+
+  (every i in 0..64 {
+    tile = origin.source(upper, lower, k, i)
+    has(crisp, i) == tile.is_crisp(origin.place(i))
+      and has(exact, i) != is_approximate(tile, origin.place(i))
+      and (has(exact, i)
+        or (tile.slack() == 0 or has(zones, zone_of(i)))
+          and every number in 0..5 { byte_of(wear, number) >= wear_byte(tile, number) })
+  })
+    and every number in 0..5 {
+      byte_of(wear, number) == 0 or any i in 0..64 {
+        not has(exact, i)
+          and byte_of(wear, number) == wear_byte(origin.source(upper, lower, k, i), number)
+      }
+    }
+}
+
+proof fn records_are_moved(batch: Batch, origin: Origin, upper: Strip, lower: Strip, k: Lane) {
+  spec (above, below) = (upper.approximate(upper.wear()), lower.approximate(lower.wear()))
+  spec (loose_above, loose_below) =
+    (where_any(above, upper.slack(), 255), where_any(below, lower.slack(), 255))
+
+  require k < origin.tiles_per_strip(), origin.is_regular(upper, lower, k)
+  require batch.crisp[k] == origin.moved(upper.crisp(), lower.crisp())[k],
+    batch.exact[k] == ~origin.moved(above, below)[k]
+  require batch.worn.wear[k] == origin.worst(upper.wear(), lower.wear(), above, below)[k]
+  require batch.worn.zones[k] == zones_of(origin.moved(loose_above, loose_below)[k])
+
+  claim batch.has_records(origin, upper, lower, k)
+
+  prove every i in 0..64 {
+    origin.lane(k, i) & 7 == origin.lane(k, i)
+      and origin.strip(upper, lower, i).is_regular(origin.lane(k, i))
+  }
+
+  prove every i in 0..64 {
+    has(batch.crisp[k], i) == origin.source(upper, lower, k, i).is_crisp(origin.place(i))
+  } by {
+    cases origin.is_lower(i)
+  }
+
+  prove every i in 0..64 {
+    has(batch.exact[k], i) != has(origin.pick(above, below, k, i), origin.place(i))
+  }
+
+  prove every i in 0..64 {
+    has(batch.exact[k], i) != is_approximate(origin.source(upper, lower, k, i), origin.place(i))
+  } by {
+    cases origin.is_lower(i)
+  }
+
+  prove every i in 0..64 {
+    every number in 0..5 {
+      byte_of(origin.pick(upper.wear(), lower.wear(), k, i), number)
+        == wear_byte(origin.source(upper, lower, k, i), number)
+    }
+  } by {
+    cases origin.is_lower(i)
+  }
+
+  prove every i in 0..64 {
+    has(batch.exact[k], i)
+      or origin.source(upper, lower, k, i).slack() == 0
+      or has(origin.moved(loose_above, loose_below)[k], i)
+  } by {
+    cases origin.is_lower(i)
+  }
+
+  prove every number in 0..5 {
+    worst = byte_of(batch.worn.wear[k], number)
+    (every i in 0..64 {
+      has(batch.exact[k], i) or worst >= wear_byte(origin.source(upper, lower, k, i), number)
+    })
+      and (worst == 0 or any i in 0..64 {
+        not has(batch.exact[k], i) and worst == wear_byte(origin.source(upper, lower, k, i), number)
+      })
+  } by {
+    prove origin.is_worst(
+      byte_of(batch.worn.wear[k], number),
+      number,
+      k,
+      upper.wear(),
+      lower.wear(),
+      above,
+      below,
+    )
+    unfold origin.is_worst(
+      byte_of(batch.worn.wear[k], number),
+      number,
+      k,
+      upper.wear(),
+      lower.wear(),
+      above,
+      below,
+    )
+  }
+
+  unfold are_records(
+    batch.crisp[k],
+    batch.exact[k],
+    batch.worn.wear[k],
+    batch.worn.zones[k],
+    origin,
+    upper,
+    lower,
+    k,
+  )
+}
+
+proof fn source_is_in_grid(grid: Grid, origin: Origin, count: Size, k: Lane, i: Int) {
+  require origin.has_sources(grid, count), grid.has_valid_tiles(), k < count, 0 <= i < 64
+
+  spec (upper, lower) = (origin.upper(grid), origin.lower(grid))
+  spec tile = origin.source(upper, lower, k, i)
+  spec (x, y) =
+    (side * (origin.column + k) + origin.x + i % side, side * origin.row + origin.y + i / side)
+  claim origin.strip(upper, lower, i).has(origin.lane(k, i)) and tile.is_valid()
+  claim form.is_irregular(tile.form) or every channel in 0..3 {
+    grid.dot(channel, x, y) == tile.dot(no_slot, channel, origin.place(i))
+  }
+
+  prove x / side == origin.column + origin.lane(k, i)
+    and y / side == origin.row + Int(origin.is_lower(i))
+  prove side * (y & 7) + (x & 7) == origin.place(i)
+  prove tile == grid.tile_at(x / side, y / side)
+  prove form.is_irregular(tile.form) or tile.slot_number() < 0
+}
+
+// A valid tile's dot, in the terms that a strip has.
+proof fn dot_has_wear(tile: Tile, channel: Int, i: Int) {
+  require 0 <= channel < 3, 0 <= i < 64, tile.is_valid(), tile.dot(no_slot, channel, i).is_valid()
+
+  spec dot = tile.dot(no_slot, channel, i)
+  claim dot.shown.is_crisp == tile.is_crisp(i) and dot.is_exact != is_approximate(tile, i)
+  claim dot.is_exact
+      or dot.error == tile.error()
+        and dot.slack == tile.slack()
+        and dot.grain == tile.grain(channel)
+        and dot.coarsest == max(tile.grain(0), max(tile.grain(1), tile.grain(2)))
+        and (tile.slack() > 0 or not dot.is_loose) by {
+    cases channel
+  }
+
+  unfold tile.dot(no_slot, channel, i)
+  unfold tile.recorded_wear()
+  unfold tile.is_exact(i)
+  unfold is_approximate(tile, i)
+}
+
+proof fn lane_has_sketch(
+  batch: Batch,
+  grid: Grid,
+  origin: Origin,
+  count: Size,
+  k: Lane,
+  sketch: Sketch,
+) {
+  require origin.has_sources(grid, count),
+    grid.has_valid_tiles(),
+    k < count,
+    origin.sketches(grid, k, sketch)
+
+  spec (upper, lower) = (origin.upper(grid), origin.lower(grid))
+
+  require every i in 0..64 {
+    tile = origin.source(upper, lower, k, i)
+    not origin.strip(upper, lower, i).has(origin.lane(k, i))
+      or batch.contents[k] == irregular
+      or not form.is_irregular(tile.form)
+        and (batch.contents[k] >= mixed
+          or tile.kind() == form.solid and tile.base == batch.contents[k])
+  }
+
+  require batch.is_all_solid
+    or every y in 0..side { origin.has_row(batch.rows[y], upper, lower, y) }
+  require batch.is_all_solid
+    or not origin.is_regular(upper, lower, k)
+    or batch.has_records(origin, upper, lower, k)
+
+  claim batch.has_sketch(k, sketch)
+
+  if not batch.is_irregular(k) {
+    prove every i in 0..64 {
+      origin.strip(upper, lower, i).is_regular(origin.lane(k, i)) and every channel in 0..3 {
+        sketch.at(channel, i)
+          == origin.source(upper, lower, k, i).dot(no_slot, channel, origin.place(i))
+      }
+    } by {
+      source_is_in_grid(grid, origin, count, k, i)
+    }
+
+    if batch.contents[k] < mixed {
+      prove every channel in 0..3 {
+        every i in 0..64 {
+          sketch.at(channel, i) == Dot {
+            shown: Sample {
+              value: channel_of(u32.wrap(batch.contents[k]), channel),
+              is_crisp: true,
+            },
+          }
+        }
+      } by {
+        solid_has_dots(origin.source(upper, lower, k, i), no_slot)
+      }
+    }
+
+    if not batch.is_all_solid { block_has_sketch(batch, origin, upper, lower, k, sketch) }
+  }
+}
+
+proof fn block_has_sketch(
+  batch: Batch,
+  origin: Origin,
+  upper: Strip,
+  lower: Strip,
+  k: Lane,
+  sketch: Sketch,
+) {
+  require k < origin.tiles_per_strip(),
+    origin.is_regular(upper, lower, k),
+    batch.has_records(origin, upper, lower, k)
+  require every y in 0..side { origin.has_row(batch.rows[y], upper, lower, y) }
+  require sketch.width >= side, sketch.height >= side, sketch.is_valid()
+  require every channel in 0..3 {
+    every i in 0..64 {
+      sketch.at(channel, i)
+        == origin.source(upper, lower, k, i).dot(no_slot, channel, origin.place(i))
+    }
+  }
+
+  claim sketch.is_drawn_in(batch.block(k))
+
+  spec block = batch.block(k)
+  spec wear = batch.worn.wear[k]
+  prove every i in 0..64 {
+    sketch.has(i) and origin.source(upper, lower, k, i).is_valid()
+  } by {
+    prove origin.strip(upper, lower, i).is_regular(origin.lane(k, i))
+  }
+
+  prove every channel in 0..3 {
+    every i in 0..64 {
+      block.pixels[channel][i] == sketch.at(channel, i).shown.value
+    }
+  } by {
+    prove origin.has_row(batch.rows[i / side], upper, lower, i / side)
+    unfold origin.has_row(batch.rows[i / side], upper, lower, i / side)
+    prove side * (i / side) + i % side == i
+    prove origin.strip(upper, lower, side * (i / side) + i % side)
+      .is_regular(origin.lane(k, side * (i / side) + i % side))
+  }
+
+  unfold are_records(
+    batch.crisp[k],
+    batch.exact[k],
+    wear,
+    batch.worn.zones[k],
+    origin,
+    upper,
+    lower,
+    k,
+  )
+  prove every channel in 0..3 { block.wear.grains[channel] == min(byte_of(wear, channel), 4) } by {
+    cases channel
+  }
+
+  prove every channel in 0..3 {
+    every i in 0..64 { block.dot(channel, i).bears(sketch.at(channel, i)) }
+  } by {
+    spec tile = origin.source(upper, lower, k, i)
+    dot_has_wear(tile, channel, origin.place(i))
+    prove has(block.exact, i)
+      or byte_of(wear, 0) >= wear_byte(tile, 0)
+        and byte_of(wear, 1) >= wear_byte(tile, 1)
+        and byte_of(wear, 2) >= wear_byte(tile, 2)
+        and byte_of(wear, 3) >= wear_byte(tile, 3)
+        and byte_of(wear, 4) >= wear_byte(tile, 4)
+        and byte_of(wear, channel) >= wear_byte(tile, channel)
+  }
+
+  prove every channel in 0..3 {
+    every i in 0..64 {
+      tile = origin.source(upper, lower, k, i)
+      has(block.exact, i)
+        or not sketch.at(channel, i).is_exact
+          and sketch.at(channel, i).slack == wear_byte(tile, 4)
+          and sketch.at(channel, i).grain == wear_byte(tile, channel)
+    }
+  } by {
+    dot_has_wear(origin.source(upper, lower, k, i), channel, origin.place(i))
+  }
+
+  prove sketch.accounts_for(block)
+  unfold sketch.is_painted_in(block)
+  unfold sketch.is_drawn_in(block)
+}
