@@ -15,6 +15,7 @@ import ./sketch { Sketch, bearing_keeps_the_sketch, packing_keeps_the_sketch }
 import ./smooth { Worn }
 import ./strip { Lanes, Rows, Strip, has_lane, lane_of, lanes_where }
 import ./stroke { Stroke }
+import ./tally { tally, tally_row }
 import ./tile { Tile, like_is_within, like_packs_the_same, solid_has_dots }
 
 // `bytes` has a band for each row of tiles. Those on the right and bottom edges may hang off the
@@ -559,6 +560,11 @@ pub spec fn Grid.is_held(self, slot: Int) -> Bool {
   any row in 0..@rows {
     any column in 0..@columns { @slot_at(column, row) == slot }
   }
+}
+
+// How many tiles are in the pool.
+pub spec fn Grid.pooled(self) -> Int {
+  tally(@columns, @rows, (column, row) => @slot_at(column, row) >= 0)
 }
 
 // Whether every tile is stored as it was, apart from those from `left` up to `right` in one row.

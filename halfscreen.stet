@@ -68,9 +68,7 @@ pub fn Surface.overflow_capacity(self) -> Size { @grid.pool.size() }
 
 // How many tiles are in the overflow pool now.
 pub fn Surface.overflow_used(self) -> Size {
-  claim result == range_list(0, @overflow_capacity()).count(slot => @grid.is_held(slot)) by {
-    grid.used_is_the_count(@grid)
-  }
+  claim result == @grid.pooled() by { grid.used_counts_tiles(@grid) }
 
   @grid.pool.used()
 }

@@ -76,11 +76,87 @@ proof fn slot_taken(after: Grid, before: Grid, column: Int, row: Int, slot: Int)
   unfold after.has_sound_pool()
 }
 
-pub proof fn used_is_the_count(grid: Grid) {
+proof fn used_is_the_count(grid: Grid) {
   require grid.has_sound_pool()
   claim grid.pool.size() - grid.pool.free
     == range_list(0, grid.pool.size()).count(slot => grid.is_held(slot))
 
   unfold grid.has_sound_pool()
   pool.free_is_the_count(grid.pool)
+}
+
+// Whether a slot belongs to a tile that comes before this one.
+spec fn Grid.is_held_before(self, slot: Int, end: Int, end_row: Int) -> Bool {
+  any row in 0..@rows {
+    any column in 0..@columns {
+      @slot_at(column, row) == slot and (row < end_row or row == end_row and column < end)
+    }
+  }
+}
+
+spec fn Grid.held_before(self, end: Int, end_row: Int) -> Int {
+  range_list(0, @pool.size()).count(slot => @is_held_before(slot, end, end_row))
+}
+
+proof fn row_holds_slots(grid: Grid, end: Int, row: Int) {
+  require grid.has_sound_pool(), 0 <= end <= grid.columns, 0 <= row < grid.rows
+  decreases end
+  claim grid.held_before(end, row)
+    == grid.held_before(0, row) + tally_row(end, row, (column, at) => grid.slot_at(column, at) >= 0)
+
+  if end > 0 {
+    row_holds_slots(grid, end - 1, row)
+    slot_is_held(grid, end - 1, row)
+    spec (slots, taken) = (range_list(0, grid.pool.size()), grid.slot_at(end - 1, row))
+    prove every slot in 0..grid.pool.size() {
+      grid.is_held_before(slot, end, row)
+        == (grid.is_held_before(slot, end - 1, row) or slot == taken)
+    }
+
+    if taken >= 0 {
+      prove not grid.is_held_before(taken, end - 1, row)
+      count_differs_at(
+        slots,
+        taken,
+        slot => grid.is_held_before(slot, end, row),
+        slot => grid.is_held_before(slot, end - 1, row),
+      )
+    } else {
+      count_same(
+        slots,
+        slot => grid.is_held_before(slot, end, row),
+        slot => grid.is_held_before(slot, end - 1, row),
+      )
+    }
+  }
+}
+
+proof fn rows_hold_slots(grid: Grid, rows: Int) {
+  require grid.has_sound_pool(), 0 <= rows <= grid.rows
+  decreases rows
+  claim grid.held_before(0, rows)
+    == tally(grid.columns, rows, (column, row) => grid.slot_at(column, row) >= 0)
+
+  if rows > 0 {
+    rows_hold_slots(grid, rows - 1)
+    row_holds_slots(grid, grid.columns, rows - 1)
+    count_same(
+      range_list(0, grid.pool.size()),
+      slot => grid.is_held_before(slot, 0, rows),
+      slot => grid.is_held_before(slot, grid.columns, rows - 1),
+    )
+  }
+}
+
+pub proof fn used_counts_tiles(grid: Grid) {
+  require grid.has_sound_pool()
+  claim grid.pool.size() - grid.pool.free == grid.pooled()
+
+  used_is_the_count(grid)
+  rows_hold_slots(grid, grid.rows)
+  count_same(
+    range_list(0, grid.pool.size()),
+    slot => grid.is_held(slot),
+    slot => grid.is_held_before(slot, 0, grid.rows),
+  )
 }
