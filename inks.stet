@@ -2,8 +2,8 @@
 
 import masks { Lane64 }
 import ./pixels {
-  Mask, Pixels, Plane, Tables, color_at, colors_at, has, has_few_colors, has_many_colors,
-  pixels_like, repeated,
+  Mask, Pixels, Plane, Tables, color_at, colors_at, has, has_few_colors, has_many_colors, members,
+  rank, rank_counts_bits, pixels_like, repeated,
 }
 
 pub const max_inks = 16
@@ -54,9 +54,22 @@ pub spec fn Inks.extend(self, before: Inks, allowed: Mask) -> Bool {
   }
 }
 
+// Some colors, which needn't differ.
+pub spec data Swatch { colors: [Int] }
+
+pub spec fn Swatch.has_all(self, pixels: Pixels, set: Mask) -> Bool {
+  opaque
+
+  every i in 0..64 { not has(set, i) or @colors.has(color_at(pixels, i)) }
+}
+
 // Makes an ink of each color that a crisp pixel has, for all the pixels of that color. Returns none
 // if there are too many.
 pub inline fn Inks.of_crisp(pixels: Pixels, crisp: Mask) -> Inks? {
+  claim result is not none or every swatch: Swatch {
+    not swatch.has_all(pixels, crisp) or swatch.colors.size > max_inks
+  }
+
   claim if result is some(inks) {
     inks.are_among(pixels, crisp) and crisp & ~inks.pixels == 0
   } else {
@@ -138,8 +151,48 @@ inline fn Inks.add(edit self, place: Lane64, pixels: Mask) {
 pub inline fn Inks.colors(self, pixels: Pixels) -> Tables { colors_at(pixels, @places) }
 
 proof fn one_ink_too_many(inks: Inks, pixels: Pixels, crisp: Mask, place: Lane64) {
-  require inks.are_among(pixels, crisp), inks.count == max_inks, not has(inks.pixels, place)
-  claim not has_few_colors(pixels)
+  require inks.are_among(pixels, crisp),
+    inks.count == max_inks,
+    not has(inks.pixels, place),
+    has(crisp, place)
 
-  has_many_colors(pixels, inks.places.map(at => Int(at)) + [place])
+  spec places = inks.places.map(at => Int(at)) + [place]
+  claim not has_few_colors(pixels)
+  claim every swatch: Swatch {
+    if swatch.has_all(pixels, crisp) { swatch.colors.size > max_inks }
+  } by {
+    swatch_is_as_large(swatch, pixels, crisp, places)
+  }
+
+  has_many_colors(pixels, places)
+}
+
+proof fn swatch_is_as_large(swatch: Swatch, pixels: Pixels, set: Mask, places: [Int]) {
+  require swatch.has_all(pixels, set),
+    every k in 0..places.size { 0 <= places[k] < 64 and has(set, places[k]) }
+  require every k in 0..places.size {
+    every j in 0..k { color_at(pixels, places[j]) != color_at(pixels, places[k]) }
+  }
+
+  claim places.size <= swatch.colors.size
+
+  unfold swatch.has_all(pixels, set)
+  pigeonhole(places.map(place => color_at(pixels, place % 64)), color => color, swatch.colors)
+}
+
+// There are no more inks than crisp pixels, or than colors in a swatch that has all of those.
+pub proof fn inks_are_few(inks: Inks, pixels: Pixels, crisp: Mask, swatch: Swatch) {
+  require inks.are_among(pixels, crisp), swatch.has_all(pixels, crisp)
+  claim inks.count <= swatch.colors.size and inks.count <= crisp.count_ones()
+
+  spec places = inks.places[..inks.count].map(at => Int(at))
+  swatch_is_as_large(swatch, pixels, crisp, places)
+  spec all = Swatch { colors: members(crisp, 64).map(place => color_at(pixels, place & 63)) }
+  rank_counts_bits(crisp, 64)
+  prove every i in 0..64 {
+    not has(crisp, i) or all.colors[rank(crisp, i)] == color_at(pixels, i)
+  }
+
+  unfold all.has_all(pixels, crisp)
+  swatch_is_as_large(all, pixels, crisp, places)
 }

@@ -156,6 +156,28 @@ pub spec fn Tile.rounds(self, block: Block) -> Bool {
     }
 }
 
+// A gradient keeps the blue of an ink in each of its pixels.
+spec fn Tile.has_one_blue_per_ink(self) -> Bool {
+  every i in 0..64 {
+    every j in 0..64 {
+      not (has(@marks, i) and has(@marks, j) and nibble_of(@body[2], i) == nibble_of(@body[2], j))
+        or nibble_of(@body[0], i) == nibble_of(@body[0], j)
+          and nibble_of(@body[1], i) == nibble_of(@body[1], j)
+    }
+  }
+}
+
+// The most colors that a regular tile's crisp pixels can have.
+pub spec fn Tile.crisp_colors(self) -> Int {
+  if @kind() == form.solid {
+    1
+  } else if @kind() == form.palette {
+    (@base >> 8) & 255
+  } else {
+    form.crisp_inks(@form)
+  }
+}
+
 // What holds of every tile in a grid.
 pub spec fn Tile.is_valid(self) -> Bool {
   opaque
@@ -175,6 +197,7 @@ pub spec fn Tile.is_valid(self) -> Bool {
 
   inks = if kind == form.inked { Int(form.crisp_inks(@form)) } else { table_inks }
   (kind == form.inked or kind == form.patched)
+    and (kind != form.inked or @has_one_blue_per_ink())
     and every i in 0..64 { not has(@marks, i) or nibble_of(@body[2], i) < inks }
 }
 

@@ -6,9 +6,9 @@ import masks
 import ./block { mix, mixture }
 import ./inks { Inks }
 import ./pixels {
-  Mask, Pixels, Plane, Tables, byte_of, channel_of, color_at, colors_at, has, has_few_colors,
-  has_many_colors, members, rank, rank_counts_bits, ranks_are_below_count, pixels_like, plane_of,
-  repeated, tables_of, words_of,
+  Mask, Pixels, Plane, Tables, all_pixels, byte_of, channel_of, color_at, colors_at, has,
+  has_few_colors, has_many_colors, is_empty_or_has_first, members, rank, rank_counts_bits,
+  ranks_are_below_count, pixels_like, plane_of, repeated, tables_of, words_of,
 }
 
 pub const max_colors = 16
@@ -39,6 +39,7 @@ pub spec fn Palette.is_valid(self, crisp: Mask) -> Bool {
 // Returns none if there are too many colors. `inks` are those of the crisp pixels.
 pub inline fn Palette.of(pixels: Pixels, crisp: Mask, inks: Inks) -> Palette? {
   proved require inks.are_among(pixels, crisp), crisp & ~inks.pixels == 0
+  claim result is not none or crisp != all_pixels
   claim if result is some(palette) { palette.shows(pixels) and palette.is_valid(crisp) }
   claim result is not none or not has_few_colors(pixels)
 
@@ -63,6 +64,7 @@ pub inline fn Palette.of(pixels: Pixels, crisp: Mask, inks: Inks) -> Palette? {
 
   proof heads_lead_the_rest(pixels, crisp, inks, candidates, leaders, heads)
   if heads.count_ones() + inks.count > max_colors {
+    proof is_empty_or_has_first(heads)
     proof too_many_heads(pixels, crisp, inks, heads)
     return none
   }

@@ -27,6 +27,8 @@ pub fn shortage(write: Write, grid: Grid) -> Size? {
 
 // At least as many as the tiles that the write will leave in the pool, among those that it touches.
 fn tiles_at_risk(write: Write, grid: Grid) -> Int {
+  proved require write.suits(grid)
+
   touched = write.area.tiles().size()
   covered = write.area.whole_tiles() else return touched
   var count = touched - covered.size()
@@ -36,6 +38,8 @@ fn tiles_at_risk(write: Write, grid: Grid) -> Int {
 
 // The same for a run of tiles that the write covers.
 fn covered_at_risk(write: Write, grid: Grid, run: Run) -> Size {
+  proved require write.suits(grid), write.area.covers(run), run.size() > 0
+
   match write.source {
     :solid(_) => 0
     :picture(_, _, _) if write.error_limit >= max_rounding_error => 0
@@ -73,6 +77,8 @@ fn slots_needed(write: Write, grid: Grid) -> Int {
 
 // A row's covered tiles, if none of them can need a slot.
 fn safe_run(write: Write, grid: Grid, row: Size) -> Run? {
+  proved require write.suits(grid)
+
   covered = try write.area.whole_tiles()
   if not (covered.top <= row < covered.bottom) { return none }
   if covered_at_risk(write, grid, covered.run(row)) == 0 { covered.run(row) } else { none }

@@ -8,9 +8,11 @@ import ./dot {
   Dot, Sample, covering_is_transitive, more_wear_keeps_the_truth, rounding_keeps_the_truth,
 }
 import ./form
-import ./pixels { Mask, color_at, has, has_few_colors, side }
+import ./gradient { max_rounding_error }
+import ./inks { Swatch }
+import ./pixels { Mask, color_at, has, has_few_colors, same_pixels, side }
 import ./pool { Slot, no_slot }
-import ./tile { Tile }
+import ./tile { Tile, few_colors_need_no_slot, few_inks_need_no_slot }
 
 // It has the 64 dots of each channel. The surface ends `width` and `height` pixels from its corner.
 pub spec data Sketch { dots: [Dot], width: Int, height: Int }
@@ -235,4 +237,104 @@ pub proof fn bearing_keeps_the_sketch(sketch: Sketch, tile: Tile, error_limit: u
   }
 
   unfold sketch.is_kept_by(tile, no_slot, error_limit)
+}
+
+// All the blocks that are drawn from one sketch are packed alike.
+pub proof fn one_block_decides(sketch: Sketch, block: Block, error_limit: u8) {
+  require sketch.has(0), sketch.is_drawn_in(block)
+  claim sketch.needs_slot(error_limit) == block.needs_slot(error_limit)
+
+  prove every other: Block {
+    if sketch.is_drawn_in(other) {
+      other.needs_slot(error_limit) == block.needs_slot(error_limit)
+    }
+  } by {
+    same_block(sketch, block, other)
+    unfold block.needs_slot(error_limit)
+    unfold other.needs_slot(error_limit)
+  }
+
+  unfold sketch.needs_slot(error_limit)
+}
+
+proof fn same_block(sketch: Sketch, a: Block, b: Block) {
+  require sketch.has(0), sketch.is_drawn_in(a), sketch.is_drawn_in(b)
+  claim a.pixels == b.pixels
+    and a.crisp == b.crisp
+    and a.wear.grains == b.wear.grains
+    and a.wear.slack == b.wear.slack
+
+  block_is_sketch(sketch, a)
+  block_is_sketch(sketch, b)
+  prove every channel in 0..3 { a.pixels[channel] == b.pixels[channel] } by {
+    prove every i in 0..64 { a.pixels[channel][i] == b.pixels[channel][i] }
+  }
+
+  same_pixels(a.crisp, b.crisp)
+  prove every channel in 0..3 { a.wear.grains[channel] == b.wear.grains[channel] }
+}
+
+pub proof fn block_is_sketch(sketch: Sketch, block: Block) {
+  require sketch.has(0), sketch.is_drawn_in(block)
+  claim sketch.is_borne_by(block) and sketch.accounts_for(block)
+  claim every channel in 0..3 {
+    every i in 0..64 {
+      shown = sketch.at(channel, if sketch.has(i) { i } else { 0 }).shown
+      block.pixels[channel][i] == shown.value and has(block.crisp, i) == shown.is_crisp
+    }
+  } by {
+    cases channel
+  }
+
+  unfold sketch.is_drawn_in(block)
+  unfold sketch.is_painted_in(block)
+}
+
+pub proof fn few_colors_fit(sketch: Sketch, error_limit: u8) {
+  require sketch.has(0), sketch.has_few_colors()
+  claim not sketch.needs_slot(error_limit)
+
+  prove every block: Block {
+    if sketch.is_drawn_in(block) { not block.needs_slot(error_limit) }
+  } by {
+    few_colors_are_drawn(sketch, block)
+    few_colors_need_no_slot(block, error_limit)
+  }
+
+  unfold sketch.needs_slot(error_limit)
+}
+
+// A sketch fits a tile if its crisp pixels have few enough colors, and it has little enough slack.
+pub proof fn few_inks_fit(sketch: Sketch, crisp: Mask, swatch: Swatch, error_limit: u8) {
+  spec pixels = crisp.count_ones()
+
+  require sketch.width >= side, sketch.height >= side
+  require every i in 0..64 {
+    sketch.at(0, i).shown.is_crisp == has(crisp, i)
+      and (not has(crisp, i) or swatch.colors.has(sketch.color(i)))
+  }
+
+  require swatch.colors.size <= 16, 3 * min(swatch.colors.size, pixels) <= pixels + 2
+  require pixels == 64
+    or every i in 0..64 { sketch.at(0, i).slack + max_rounding_error <= error_limit }
+
+  claim not sketch.needs_slot(error_limit)
+
+  prove every block: Block {
+    if sketch.is_drawn_in(block) { not block.needs_slot(error_limit) }
+  } by {
+    block_is_sketch(sketch, block)
+    prove every i in 0..64 {
+      sketch.has(i)
+        and has(block.crisp, i) == has(crisp, i)
+        and color_at(block.pixels, i) == sketch.color(i)
+    }
+
+    same_pixels(block.crisp, crisp)
+    unfold swatch.has_all(block.pixels, block.crisp)
+    prove pixels == 64 or sketch.at(0, 0).slack + max_rounding_error <= error_limit
+    few_inks_need_no_slot(block, swatch, error_limit)
+  }
+
+  unfold sketch.needs_slot(error_limit)
 }

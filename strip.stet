@@ -190,6 +190,14 @@ pub inline fn Strip.crisp(self) -> Words {
 
 // How many colors the crisp pixels have. For an irregular tile, it's more than any form holds.
 pub inline fn Strip.crisp_colors(self) -> Words {
+  claim every k in 0..8 {
+    not @has(k)
+      or not @tile(k).is_valid()
+      or result[k] == if @is_regular(k) { @tile(k).crisp_colors() } else { 64 }
+  } by {
+    unfold @tile(k).is_valid()
+  }
+
   (forms, bases) = (@forms(), @bases())
   var counts = [u64(0); 8]
   for k in 0..8 {

@@ -7,8 +7,8 @@ import ./block { Block, Wear, all_zones }
 import ./crowded
 import ./dot { Dot, Sample }
 import ./form { Form, kind_bits }
-import ./gradient { Gradient, Grains, Ramps, rounded, table_inks }
-import ./inks { Inks }
+import ./gradient { Gradient, Grains, Ramps, max_rounding_error, rounded, table_inks }
+import ./inks { Inks, Swatch, inks_are_few }
 import ./palette { Palette }
 import ./pixels {
   Line, Mask, Nibbles, Pixels, all_pixels, byte_of, same_pixels, channel_of, has, color_bits,

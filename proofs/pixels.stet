@@ -41,6 +41,10 @@ pub spec fn members(set: Mask, end: Int) -> [Int] {
 
   require 0 <= end <= 64
   claim result.size == rank(set, end)
+  claim every i in 0..end {
+    not has(set, i) or rank(set, i) < result.size and result[rank(set, i)] == i
+  }
+
   claim every k in 0..result.size {
     0 <= result[k] < end and has(set, result[k]) and rank(set, result[k]) == k
   }

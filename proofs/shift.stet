@@ -435,7 +435,8 @@ proof fn lane_has_sketch(
   require origin.has_sources(grid, count),
     grid.has_valid_tiles(),
     k < count,
-    origin.sketches(grid, k, sketch)
+    origin.sketches(grid, k, sketch),
+    sketch.is_valid()
 
   spec (upper, lower) = (origin.upper(grid), origin.lower(grid))
 

@@ -110,6 +110,7 @@ proof fn gradient_rounds(
       form.smooth
     }
 
+  require inks.are_true_to(block.pixels)
   require gradient.inks == inks.pixels
   require every i in 0..64 {
     not has(inks.pixels, i) or nibble_of(gradient.levels[2], i) == inks.numbers[i]
@@ -143,6 +144,15 @@ proof fn gradient_rounds(
     tile.is_exact(i) == (has(tile.marks, i) or tile.error() == 0)
   }
 
+  prove every i in 0..64 {
+    not has(tile.marks, i)
+      or nibble_of(tile.body[0], i) + 16 * nibble_of(tile.body[1], i)
+        == block.pixels[0][inks.places[inks.numbers[i]]]
+  } by {
+    prove gradient.value(ramps, 0, i) == rounded(block.pixels, inks.pixels, ramps.grains, 0, i)
+  }
+
+  prove tile.has_one_blue_per_ink()
   if kind == form.smooth { same_pixels(inks.pixels, 0) }
   unfold tile.is_valid()
 }
@@ -367,4 +377,99 @@ pub proof fn solid_has_dots(tile: Tile, spilled: Slot) {
     unfold tile.dot(spilled, channel, i)
     unfold tile.recorded_wear()
   }
+}
+
+// The last pixel up to this one that has an ink, or else the first.
+spec fn Tile.place_of_ink(self, number: Int, last: Int) -> Int {
+  opaque
+
+  require 0 <= last < 64
+  claim 0 <= result < 64
+  claim has(@marks, result) and nibble_of(@body[2], result) == number
+    or every i in 0..last + 1 { not has(@marks, i) or nibble_of(@body[2], i) != number }
+
+  if last == 0 or has(@marks, last) and nibble_of(@body[2], last) == number {
+    last
+  } else {
+    @place_of_ink(number, last - 1)
+  }
+}
+
+spec fn Tile.ink_color(self, number: Int) -> Int {
+  opaque
+
+  if @kind() != form.palette { return @color(no_slot, @place_of_ink(number, 63)) }
+  (tables, entry) = (@palette().tables, (15 - number) & 15)
+  tables[entry] + 256 * tables[16 + entry] + 65536 * tables[32 + entry]
+}
+
+pub spec fn Tile.ink_colors(self) -> [Int] {
+  opaque
+
+  claim result.size == @crisp_colors()
+    and every number in 0..result.size { result[number] == @ink_color(number) }
+
+  range_list(0, @crisp_colors()).map(number => @ink_color(number))
+}
+
+pub proof fn crisp_pixel_has_an_ink(tile: Tile, i: Int) {
+  require 0 <= i < 64, tile.is_valid(), not form.is_irregular(tile.form), tile.is_crisp(i)
+  claim tile.ink_colors().has(tile.color(no_slot, i))
+
+  unfold tile.is_valid()
+  unfold tile.is_crisp(i)
+  spec index = Int(nibble_of(tile.body[2], i))
+  spec number = if tile.kind() == form.solid {
+    0
+  } else if tile.kind() == form.palette {
+    15 - index
+  } else {
+    index
+  }
+
+  prove 0 <= number < tile.crisp_colors()
+  unfold tile.ink_color(number)
+  spec j = tile.place_of_ink(number, 63)
+  if tile.kind() == form.palette {
+    prove every channel in 0..3 {
+      tile.value(no_slot, channel, i) == tile.palette().tables[16 * channel + index]
+    } by {
+      unfold tile.value(no_slot, channel, i)
+    }
+  } else {
+    prove every channel in 0..3 {
+      tile.value(no_slot, channel, i) == tile.value(no_slot, channel, j)
+    } by {
+      unfold tile.value(no_slot, channel, i)
+      unfold tile.value(no_slot, channel, j)
+    }
+  }
+
+  prove tile.ink_colors()[number] == tile.color(no_slot, i)
+}
+
+pub proof fn few_colors_need_no_slot(block: Block, error_limit: u8) {
+  require has_few_colors(block.pixels)
+  claim not block.needs_slot(error_limit)
+
+  unfold block.needs_slot(error_limit)
+}
+
+// This is the reckoning that a rehearsal makes without decoding a tile.
+pub proof fn few_inks_need_no_slot(block: Block, swatch: Swatch, error_limit: u8) {
+  spec pixels = block.crisp.count_ones()
+
+  require swatch.has_all(block.pixels, block.crisp),
+    swatch.colors.size <= 16,
+    3 * min(swatch.colors.size, pixels) <= pixels + 2
+  require pixels == 64 or block.wear.slack + max_rounding_error <= error_limit
+
+  claim not block.needs_slot(error_limit)
+
+  if Inks.of_crisp(block.pixels, block.crisp) is some(inks) {
+    inks_are_few(inks, block.pixels, block.crisp, swatch)
+  }
+
+  prove pixels != 64 or block.crisp == all_pixels by bits
+  unfold block.needs_slot(error_limit)
 }
