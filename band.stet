@@ -76,12 +76,26 @@ pub inline fn Band.kinds(self, left: Size, right: Size) -> Form {
 
 pub simd fn Band.count_overflow(self, left: Size, right: Size) -> Size {
   require left <= right <= @columns
+  claim result == @pooled(left, right)
 
   if @kinds(left, right) & form.apart_flag == 0 { return 0 }
 
   var count = 0
-  for column in left..right { count += Int(@is_overflow(column)) }
+  for column in left..right {
+    invariant count == @pooled(left, column)
+
+    count += Int(@is_overflow(column))
+  }
+
   count
+}
+
+pub spec fn Band.pooled(self, left: Size, right: Size) -> Int {
+  require left <= right <= @columns
+  decreases right
+  claim result == 0 or any column in left..right { @is_overflow(column) }
+
+  if left == right { 0 } else { @pooled(left, right - 1) + Int(@is_overflow(right - 1)) }
 }
 
 pub inline fn Band.word(self, word: Word, column: Size) -> u64 {

@@ -56,6 +56,10 @@ pub spec fn Area.covers(self, run: Run) -> Bool {
     and side * run.row + side <= @bottom
 }
 
+pub fn Area.covers_tile(self, column: Int, row: Int) -> Bool {
+  @left.ceil_div(side) <= column < @right / side and @top.ceil_div(side) <= row < @bottom / side
+}
+
 pub fn Area.moved(self, x: Int, y: Int) -> Area {
   Area { left: @left + x, top: @top + y, right: @right + x, bottom: @bottom + y }
 }
@@ -70,11 +74,10 @@ pub fn Area.tiles(self) -> Area {
   }
 }
 
-// The columns and rows of the tiles that the area covers completely.
-pub fn Area.whole_tiles(self) -> Area? {
-  (left, top) = (@left.ceil_div(side), @top.ceil_div(side))
-  (right, bottom) = (@right / side, @bottom / side)
-  if left < right and top < bottom { Area { left, top, right, bottom } } else { none }
+// The tiles of a row that the area covers completely.
+pub fn Area.covered_in(self, row: Size) -> Run? {
+  left = @left.ceil_div(side)
+  if @covers_tile(left, row) { Run { row, left, right: @right / side } } else { none }
 }
 
 pub fn Area.size(self) -> Int { (@right - @left) * (@bottom - @top) }

@@ -3,19 +3,31 @@
 // There's no memory for undoing a write. So if the pool might run out, the write is rehearsed
 // first, a tile at a time, to count the slots that it needs.
 
+part proofs/rehearsal
+
 import ./block { Block }
+import ./dot { Dot }
+import ./form
 import ./gradient { max_rounding_error }
-import ./grid { Grid }
-import ./pixels { all_pixels }
+import ./grid { Grid, used_counts_tiles }
+import ./inks { Swatch }
+import ./pixels { all_pixels, color_bits, has, side }
 import ./rect { Run }
 import ./shift { Origin }
+import ./sketch { Sketch, few_colors_fit, few_inks_fit, one_block_decides }
+import ./tally {
+  row_between, rows_between, tally, tally_is_at_most_all, tally_differs, tally_of_union, tally_row,
+}
 import ./tile { Tile }
-import ./write { Write, in_order }
+import ./write { Write, in_turn }
 
 // Returns how many slots have to be free, if that's more than are.
 pub fn shortage(write: Write, grid: Grid) -> Size? {
-  proved require write.suits(grid)
+  proved require write.starts_on(grid)
+  claim (result is none) == write.fits_in(grid.pool.size())
+  claim result is none or needy(write) > 0
 
+  proof demand_is_bounded(write, grid)
   free = grid.pool.free
   unpooled = grid.columns * grid.rows - grid.pool.used()
   if min(write.area.tiles().size(), unpooled) <= free { return none }
@@ -27,28 +39,44 @@ pub fn shortage(write: Write, grid: Grid) -> Size? {
 
 // At least as many as the tiles that the write will leave in the pool, among those that it touches.
 fn tiles_at_risk(write: Write, grid: Grid) -> Int {
-  proved require write.suits(grid)
+  proved require write.starts_on(grid)
+  claim result >= needy(write)
 
-  touched = write.area.tiles().size()
-  covered = write.area.whole_tiles() else return touched
-  var count = touched - covered.size()
-  for row in covered.top..covered.bottom { count += covered_at_risk(write, grid, covered.run(row)) }
+  tiles = write.area.tiles()
+  proof only_touched_are_needy(write, grid)
+  var count = 0
+  for row in tiles.top..tiles.bottom {
+    invariant count >= needy_above(write, row)
+
+    count += tiles.run(row).size()
+    if write.area.covered_in(row) is some(run) {
+      count += covered_at_risk(write, grid, run) - run.size()
+      proof row_is_needy(write, grid, run)
+    } else {
+      proof row_is_needy(write, grid, Run { row, left: tiles.left, right: tiles.left })
+    }
+  }
+
   count
 }
 
 // The same for a run of tiles that the write covers.
 fn covered_at_risk(write: Write, grid: Grid, run: Run) -> Size {
-  proved require write.suits(grid), write.area.covers(run), run.size() > 0
+  proved require write.starts_on(grid), write.area.covers(run), run.size() > 0
+  claim result >= needy_in(write, run.row, run.left, run.right)
 
+  proof covered_are_needy(write, grid, run)
   match write.source {
     :solid(_) => 0
     :picture(_, _, _) if write.error_limit >= max_rounding_error => 0
     :picture(_, _, _) | :glyph(_, _, _) => run.size()
     :surface(x, y) if write.source.moves_whole_tiles() => {
       origin = Origin(run.left, run.row, x, y)
+      proof moved_are_needy(write, grid, run, x, y, run.size())
       grid.band(origin.row).count_overflow(origin.column, origin.column + run.size())
     }
     :surface(x, y) => {
+      proof shifted_are_needy(write, grid, run, x, y, run.size())
       shift.tiles_at_risk(grid, Origin(run.left, run.row, x, y), run.size(), write.error_limit)
     }
   }
@@ -57,39 +85,63 @@ fn covered_at_risk(write: Write, grid: Grid, run: Run) -> Size {
 // A write can normally count on the slots that it gives up. A copy within the surface can't put a
 // tile off until they're free, since its source may be gone by then.
 fn slots_needed(write: Write, grid: Grid) -> Int {
-  proved require write.suits(grid)
+  proved require write.starts_on(grid)
+  claim every spare: Size { write.fits_in(grid.pooled() + spare) == (result <= spare) }
 
   var block = Block {}, needed = 0, peak = 0
   (leftward, upward) = write.source.direction()
   tiles = write.area.tiles()
-  in_order(tiles.top, tiles.bottom, upward, row => {
-    safe = safe_run(write, grid, row)
-    in_order(tiles.left, tiles.right, leftward, column => {
-      is_safe = safe is some(run) and run.left <= column < run.right
-      needed += Int(not is_safe and overflows(write, grid, column, row, edit block))
-      needed -= Int(grid.band(row).is_overflow(column))
-      peak = max(peak, needed)
-    })
-  })
+  proof demand_begins(write, grid)
+  for rows in 0..tiles.bottom - tiles.top {
+    invariant is_rehearsed(
+      write,
+      write.edge_after(tiles.run(0), 0),
+      write.row_after(rows),
+      needed,
+      peak,
+    )
 
+    run = tiles.run(in_turn(tiles.top, tiles.bottom, upward, rows))
+    safe = safe_run(write, grid, run.row)
+    for count in 0..run.size() {
+      invariant is_rehearsed(write, write.edge_after(run, count), run.row, needed, peak)
+
+      column = in_turn(run.left, run.right, leftward, count)
+      is_safe = safe is some(part) and part.left <= column < part.right
+      spec (last_needed, last_peak) = (needed, peak)
+      needed += Int(not is_safe and overflows(write, grid, column, run.row, edit block))
+      needed -= Int(grid.band(run.row).is_overflow(column))
+      peak = max(peak, needed)
+      proof tile_is_rehearsed(write, grid, column, run.row, last_needed, last_peak)
+    }
+
+    proof row_is_rehearsed(write, rows, needed, peak)
+  }
+
+  proof demand_ends(write, needed, peak)
   if write.source is :surface(_, _) { peak } else { needed }
 }
 
 // A row's covered tiles, if none of them can need a slot.
 fn safe_run(write: Write, grid: Grid, row: Size) -> Run? {
-  proved require write.suits(grid)
+  proved require write.starts_on(grid)
+  claim if result is some(run) {
+    every column in run.left..run.right { not write.needs_slot(column, row) }
+  }
 
-  covered = try write.area.whole_tiles()
-  if not (covered.top <= row < covered.bottom) { return none }
-  if covered_at_risk(write, grid, covered.run(row)) == 0 { covered.run(row) } else { none }
+  run = try write.area.covered_in(row)
+  proof row_between(run.left, run.right, row, (column, at) => write.needs_slot(column, at))
+  if covered_at_risk(write, grid, run) == 0 { run } else { none }
 }
 
 simd fn overflows(write: Write, grid: Grid, column: Size, row: Size, edit block: Block) -> Bool {
-  proved require write.suits(grid), write.area.touches(column, row)
+  proved require write.starts_on(grid), write.area.touches(column, row)
+  claim result == write.needs_slot(column, row)
 
-  is_covered = write.area.mask_in(column, row) == all_pixels
+  is_covered = write.area.covers_tile(column, row)
   if is_covered and write.source.whole_tile(column, row, grid) is not none { return false }
 
   write.source.redraw(write.area, column, row, grid, edit block)
+  proof one_block_decides(write.sketch(column, row), block, write.error_limit)
   Tile.compress(block, write.error_limit) is none
 }

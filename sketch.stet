@@ -18,6 +18,12 @@ import ./tile { Tile, few_colors_need_no_slot, few_inks_need_no_slot }
 pub spec data Sketch { dots: [Dot], width: Int, height: Int }
 
 pub spec fn Sketch.of(width: Int, height: Int, dot_at: fn(Int, Int) -> Dot) -> Sketch {
+  claim every channel in 0..3 {
+    every i in 0..64 { result.at(channel, i) == dot_at(channel, i) }
+  } by {
+    unfold result.at(channel, i)
+  }
+
   Sketch { dots: range_list(0, 192).map(n => dot_at(n / 64, n % 64)), width, height }
 }
 

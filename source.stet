@@ -89,6 +89,10 @@ pub spec fn Source.sketches(
   }
 }
 
+pub spec fn Source.is_move(self, x: Int, y: Int) -> Bool {
+  self is :surface(across, down) and across == x and down == y
+}
+
 pub fn Source.moves_whole_tiles(self) -> Bool {
   self is :surface(x, y) and x % side == 0 and y % side == 0
 }
@@ -107,6 +111,11 @@ pub inline fn Source.whole_tile(self, column: Size, row: Size, grid: Grid) -> Ti
       and grid.has_tile(column - x / side, row - y / side)
       and tile == grid.tile_at(column - x / side, row - y / side)
   }
+
+  claim (result is not none)
+    == (@moves_whole_tiles()
+      and self is :surface(x, y)
+      and grid.slot_at(column - x / side, row - y / side) < 0)
 
   :surface(x, y) = self else return none
   if not @moves_whole_tiles() { return none }

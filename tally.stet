@@ -113,3 +113,51 @@ pub proof fn tally_is_at_most_all(columns: Int, rows: Int, is_in: fn(Int, Int) -
 
   if rows > 0 { tally_is_at_most_all(columns, rows - 1, is_in) }
 }
+
+// Two tests that agree on all tiles but one.
+pub proof fn tally_differs(
+  columns: Int,
+  rows: Int,
+  first: fn(Int, Int) -> Bool,
+  second: fn(Int, Int) -> Bool,
+  at: Int,
+  at_row: Int,
+) {
+  require every row in 0..rows {
+    every column in 0..columns {
+      column == at and row == at_row or first(column, row) == second(column, row)
+    }
+  }
+
+  spec is_inside = 0 <= at < columns and 0 <= at_row < rows
+  claim tally(columns, rows, first) - Int(is_inside and first(at, at_row))
+    == tally(columns, rows, second) - Int(is_inside and second(at, at_row))
+
+  tally_is_less(columns, rows, first, second, at, at_row)
+  tally_is_less(columns, rows, second, first, at, at_row)
+}
+
+pub proof fn row_between(left: Int, right: Int, row: Int, is_in: fn(Int, Int) -> Bool) {
+  require 0 <= left <= right
+  decreases right
+
+  spec count = tally_row(right, row, is_in) - tally_row(left, row, is_in)
+  claim 0 <= count <= right - left
+  claim (count == 0) == every column in left..right { not is_in(column, row) }
+
+  if left < right { row_between(left, right - 1, row, is_in) }
+}
+
+pub proof fn rows_between(
+  columns: Int,
+  top: Int,
+  bottom: Int,
+  most: Int,
+  is_in: fn(Int, Int) -> Bool,
+) {
+  require 0 <= top <= bottom, every row in top..bottom { tally_row(columns, row, is_in) <= most }
+  decreases bottom
+  claim tally(columns, bottom, is_in) - tally(columns, top, is_in) <= most * (bottom - top)
+
+  if top < bottom { rows_between(columns, top, bottom - 1, most, is_in) }
+}

@@ -1,5 +1,7 @@
 // Draws on all the tiles of an area, or on none of them.
 
+part plan
+
 import ./band
 import ./block { Block }
 import ./form
@@ -9,10 +11,12 @@ import ./pixels { side }
 import ./rect { Area, Run }
 import ./rehearsal
 import ./shift { Batch, Origin }
+import ./sketch { Sketch }
 import ./smooth { Worn }
 import ./source { Lettering, Source }
 import ./strip { Rows, first_lanes, has_lane, strip_tiles }
 import ./stroke { Stroke }
+import ./tally { tally }
 import ./tile { Tile }
 
 // A write needed room for more tiles than the overflow pool had free, and so changed nothing.
@@ -25,16 +29,24 @@ OverflowFull is Shown {
   }
 }
 
-pub data Write { area: Area, source: Source, error_limit: u8 }
+// `before` is the grid as the write found it.
+pub type Write {
+  pub area: Area,
+  pub source: Source,
+  pub error_limit: u8,
+  pub before: ProofOnly<Grid>,
+}
 
 pub fn apply(edit grid: Grid, area: Area, source: Source, error_limit: u8) fails OverflowFull {
-  proved require Write { area, source, error_limit }.suits(grid)
+  proved require grid.has_sound_pool(),
+    grid.is_within(error_limit),
+    source.fits(area, grid.width, grid.height)
   claim grid.is_within(error_limit)
   claim if fails { identical(grid, old grid) }
   claim grid.has_sound_pool()
   claim grid.is_same_outside(old grid, area.left, area.top, area.right, area.bottom)
 
-  write = Write { area, source, error_limit }
+  write = Write { area, source, error_limit, before: proof_only(grid) }
   if rehearsal.shortage(write, grid) is some(needed) {
     fail OverflowFull { needed, free: grid.pool.free }
   }
@@ -48,7 +60,14 @@ pub fn apply(edit grid: Grid, area: Area, source: Source, error_limit: u8) fails
   if grid.has_waiting { write.finish_waiting(edit grid) }
 }
 
-pub inline fn in_order(start: Size, end: Size, is_reversed: Bool, visit: fn(Size)) {
+// The number from `start` up to `end` that comes after `count` others.
+pub inline fn in_turn(start: Size, end: Size, is_reversed: Bool, count: Size) -> Size {
+  if is_reversed { end - 1 - count } else { start + count }
+}
+
+pub spec fn Write.starts_on(self, grid: Grid) -> Bool { identical(@before, grid) and @suits(grid) }
+
+inline fn in_order(start: Size, end: Size, is_reversed: Bool, visit: fn(Size)) {
   for i in start..end {
     visit(if is_reversed { start + (end - 1 - i) } else { i })
   }
@@ -85,12 +104,12 @@ inline fn Write.draw_row(self, edit grid: Grid, run: Run) {
   claim @suits(grid) and grid.is_same_beside(old grid, run.row, run.left, run.right)
 
   row = run.row
-  if @area.whole_tiles() is some(inner) and inner.top <= row < inner.bottom {
+  if @area.covered_in(row) is some(inner) {
     before = Run { row, left: run.left, right: inner.left }
     after = Run { row, left: inner.right, right: run.right }
     leftward = @source.direction().0
     @redraw(edit grid, if leftward { after } else { before })
-    @cover(edit grid, inner.run(row))
+    @cover(edit grid, inner)
     @redraw(edit grid, if leftward { before } else { after })
   } else {
     @redraw(edit grid, run)
