@@ -36,6 +36,7 @@ pub data Grid {
 
 pub fn Grid.new(width: Size, height: Size, color: u32, overflow_tiles: Size) -> Grid {
   claim result.has_sound_pool()
+  claim result.is_settled() by { solid_is_settled(result) }
   claim result.width == width and result.height == height
   claim every row in 0..result.rows {
     every column in 0..result.columns { result.tile_at(column, row).is_like(Tile.solid(color)) }
@@ -150,7 +151,7 @@ pub inline fn Grid.paint(edit self, column: Size, row: Size, stroke: Stroke, err
     }
   }
 
-  claim @has_waiting or not old @has_waiting
+  claim @has_waiting == old @has_waiting or @is_waiting(old self, column, row)
   claim @tile_at(column, row).is_within(error_limit)
   claim @has_sound_pool() and @is_same_beside(old self, row, column, column + 1)
 
@@ -178,7 +179,7 @@ simd fn Grid.repaint(edit self, column: Size, row: Size, stroke: Stroke, error_l
     }
   }
 
-  claim @has_waiting or not old @has_waiting
+  claim @has_waiting == old @has_waiting or @is_waiting(old self, column, row)
   claim if (old self).is_within(error_limit) { @tile_at(column, row).is_within(error_limit) }
   claim @has_sound_pool() and @is_same_beside(old self, row, column, column + 1)
 
@@ -199,7 +200,7 @@ pub simd fn Grid.put(edit self, column: Size, row: Size, block: Block, error_lim
     packed_block_is_drawn(self, old self, column, row, block, sketch, error_limit)
   }
 
-  claim @has_waiting or not old @has_waiting
+  claim @has_waiting == old @has_waiting or @is_waiting(old self, column, row)
   claim if (old self).is_within(error_limit) and block.wear.error <= error_limit {
     @tile_at(column, row).is_within(error_limit)
   }
@@ -224,7 +225,7 @@ simd fn Grid.put_in_pool(edit self, column: Size, row: Size, block: Block) {
     or @tile_at(column, row).kind() == form.overflow
       and @tile_at(column, row).shows(@stored(column, row).spilled, block)
       and @tile_at(column, row).form & form.waiting_flag == 0
-  claim @has_waiting or not old @has_waiting
+  claim @has_waiting == old @has_waiting or @is_waiting(old self, column, row)
   claim @has_tile(column, row)
   claim @tile_at(column, row) == (old self).tile_at(column, row).waiting()
     or @tile_at(column, row).is_valid() and @tile_at(column, row).error() == block.wear.error
@@ -448,6 +449,7 @@ pub spec fn Grid.has_shape_of(self, other: Grid) -> Bool {
     and @height == other.height
     and @columns == other.columns
     and @rows == other.rows
+    and @pool.size() == other.pool.size()
 }
 
 // Whether every tile is as it was, apart from those from `left` up to `right` in one row.
@@ -490,6 +492,23 @@ pub spec fn Grid.color(self, x: Int, y: Int) -> Int {
 pub spec fn Grid.has_valid_tiles(self) -> Bool {
   every row in 0..@rows {
     every column in 0..@columns { @tile_at(column, row).is_valid() }
+  }
+}
+
+// What holds between writes: no tile is waiting, and only rounding has made pixels approximate.
+pub spec fn Grid.is_settled(self) -> Bool {
+  opaque
+
+  every row in 0..@rows {
+    every column in 0..@columns { @is_settled_at(column, row) }
+  }
+}
+
+pub spec fn Grid.is_settled_at(self, column: Int, row: Int) -> Bool {
+  @tile_at(column, row).form & form.waiting_flag == 0 and every channel in 0..3 {
+    every i in 0..64 {
+      not @is_visible(column, row, i) or @tile_dot(column, row, channel, i).is_valid()
+    }
   }
 }
 

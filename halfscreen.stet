@@ -40,6 +40,7 @@ pub type Surface { grid: Grid, pub readonly error_limit: u8 }
   claim @grid.is_within(@error_limit)
   // No two tiles share a slot, and the free slots are just those that no tile holds.
   claim @grid.has_sound_pool()
+  claim @grid.is_settled()
 
 // Allocates all the memory that the surface will ever use.
 pub fn Surface.new(width: Size, height: Size, options: Options = Options {}) -> Surface {

@@ -80,6 +80,7 @@ pub fn Area.covered_in(self, row: Size) -> Run? {
   if @covers_tile(left, row) { Run { row, left, right: @right / side } } else { none }
 }
 
+pub fn Area.height(self) -> Size { @bottom - @top }
 pub fn Area.size(self) -> Int { (@right - @left) * (@bottom - @top) }
 
 // The part of the area that's in one tile, which it has to touch.

@@ -92,7 +92,7 @@ fn slots_needed(write: Write, grid: Grid) -> Int {
   (leftward, upward) = write.source.direction()
   tiles = write.area.tiles()
   proof demand_begins(write, grid)
-  for rows in 0..tiles.bottom - tiles.top {
+  for rows in 0..tiles.height() {
     invariant is_rehearsed(
       write,
       write.edge_after(tiles.run(0), 0),

@@ -105,6 +105,9 @@ pub spec fn Sketch.needs_slot(self, error_limit: u8) -> Bool {
 pub spec fn Sketch.is_kept_by(self, tile: Tile, spilled: Slot, error_limit: u8) -> Bool {
   opaque
 
+  claim not result or tile.form & form.waiting_flag == 0
+  claim not result or tile.kind() != form.overflow or @needs_slot(error_limit)
+
   tile.form & form.waiting_flag == 0
     and (every channel in 0..3 {
       every i in 0..64 {

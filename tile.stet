@@ -226,7 +226,11 @@ pub spec fn Tile.is_like(self, other: Tile) -> Bool {
   @form == other.form and @base == other.base and (@kind() == form.solid or self == other)
 }
 
-pub spec fn Tile.waiting(self) -> Tile { Tile { ..self, form: @form | form.waiting_flag } }
+pub spec fn Tile.waiting(self) -> Tile {
+  claim result.form & form.waiting_flag != 0 and result.slot_number() == @slot_number()
+
+  Tile { ..self, form: @form | form.waiting_flag }
+}
 
 // The overflow slot that the tile holds.
 pub inline fn Tile.slot(self) -> Size? {

@@ -1,23 +1,25 @@
 // Draws on all the tiles of an area, or on none of them.
 
-part plan
+part plan, proofs/write
 
 import ./band
 import ./block { Block }
+import ./dot { Dot, Sample }
 import ./form
-import ./grid { Grid, no_slot_moved }
+import ./grid { Grid, no_slot_moved, used_counts_tiles }
 import ./picture { Picture }
-import ./pixels { side }
+import ./pixels { all_pixels, channel_of, color_bits, has, has_few_colors, same_pixels, side }
+import ./pool { no_slot }
 import ./rect { Area, Run }
 import ./rehearsal
 import ./shift { Batch, Origin }
-import ./sketch { Sketch }
+import ./sketch { Sketch, bearing_keeps_the_sketch, block_is_sketch, packing_keeps_the_sketch }
 import ./smooth { Worn }
-import ./source { Lettering, Source }
-import ./strip { Rows, first_lanes, has_lane, strip_tiles }
+import ./source { Lettering, Source, dots_of_tile, lettering_changes }
+import ./strip { Lane, Lanes, Rows, first_lanes, has_lane, lane_of, strip_tiles }
 import ./stroke { Stroke }
-import ./tally { tally }
-import ./tile { Tile }
+import ./tally { tally, tally_is_less }
+import ./tile { Tile, like_has_the_same_dots, solid_has_dots }
 
 // A write needed room for more tiles than the overflow pool had free, and so changed nothing.
 pub data OverflowFull { needed: Size, free: Size }
@@ -38,19 +40,21 @@ pub type Write {
 }
 
 pub fn apply(edit grid: Grid, area: Area, source: Source, error_limit: u8) fails OverflowFull {
-  proved require grid.has_sound_pool(),
-    grid.is_within(error_limit),
-    source.fits(area, grid.width, grid.height)
-  claim grid.is_within(error_limit)
+  proved require grid.has_sound_pool(), grid.is_within(error_limit), grid.is_settled()
+  proved require source.fits(area, grid.width, grid.height)
+  claim grid.has_sound_pool() and grid.is_within(error_limit) and grid.is_settled()
   claim if fails { identical(grid, old grid) }
-  claim grid.has_sound_pool()
   claim grid.is_same_outside(old grid, area.left, area.top, area.right, area.bottom)
+
+  spec plan = Write { area, source, error_limit, before: proof_only(old grid) }
+  claim if fails { not plan.fits_in(grid.pool.size()) } else { plan.has_finished(grid) }
 
   write = Write { area, source, error_limit, before: proof_only(grid) }
   if rehearsal.shortage(write, grid) is some(needed) {
     fail OverflowFull { needed, free: grid.pool.free }
   }
 
+  proof unfold write.is_cleared()
   if source is :glyph(lettering, x, y) {
     write.draw_glyph(edit grid, lettering, x, y)
   } else {
@@ -58,6 +62,7 @@ pub fn apply(edit grid: Grid, area: Area, source: Source, error_limit: u8) fails
   }
 
   if grid.has_waiting { write.finish_waiting(edit grid) }
+  proof finishing_settles(write, grid)
 }
 
 // The number from `start` up to `end` that comes after `count` others.
@@ -65,43 +70,22 @@ pub inline fn in_turn(start: Size, end: Size, is_reversed: Bool, count: Size) ->
   if is_reversed { end - 1 - count } else { start + count }
 }
 
-pub spec fn Write.starts_on(self, grid: Grid) -> Bool { identical(@before, grid) and @suits(grid) }
-
-inline fn in_order(start: Size, end: Size, is_reversed: Bool, visit: fn(Size)) {
-  for i in start..end {
-    visit(if is_reversed { start + (end - 1 - i) } else { i })
-  }
-}
-
-// Whether the grid keeps its rules, and has all the pixels that the write draws or copies.
-pub spec fn Write.suits(self, grid: Grid) -> Bool {
-  grid.has_sound_pool()
-    and grid.is_within(@error_limit)
-    and @source.fits(@area, grid.width, grid.height)
-}
-
-// Whether the grid keeps its rules, and no tile has changed unless the write touches it.
-spec fn Write.is_confined(self, grid: Grid, before: Grid) -> Bool {
-  @suits(grid) and grid.is_same_outside(before, @area.left, @area.top, @area.right, @area.bottom)
-}
-
 inline fn Write.draw_rows(self, edit grid: Grid) {
-  proved require @suits(grid)
-  claim @is_confined(grid, old grid)
+  proved require @has_drawn_rows(grid, 0)
+  claim @has_drawn_rows(grid, @area.tiles().height())
 
   tiles = @area.tiles()
-  in_order(tiles.top, tiles.bottom, @source.direction().1, row => {
-    invariant @is_confined(grid, old grid)
+  for count in 0..tiles.height() {
+    invariant @has_drawn_rows(grid, count)
 
-    @draw_row(edit grid, tiles.run(row))
-  })
+    @draw_row(edit grid, tiles.run(in_turn(tiles.top, tiles.bottom, @source.direction().1, count)))
+  }
 }
 
 // Redraws the tiles at the area's edges, and leaves those that it covers to a faster way.
 inline fn Write.draw_row(self, edit grid: Grid, run: Run) {
-  proved require @suits(grid), run.left == @area.tiles().left, run.right == @area.tiles().right
-  proved require @area.reaches(run)
-  claim @suits(grid) and grid.is_same_beside(old grid, run.row, run.left, run.right)
+  proved require @is_ready_for(grid, run), run == @area.tiles().run(run.row)
+  claim @has_drawn(grid, run, run.size())
 
   row = run.row
   if @area.covered_in(row) is some(inner) {
@@ -117,13 +101,14 @@ inline fn Write.draw_row(self, edit grid: Grid, run: Run) {
 }
 
 inline fn Write.cover(self, edit grid: Grid, run: Run) {
-  proved require @suits(grid)
-  proved require @area.covers(run)
-  proved require @area.reaches(run)
-  claim @suits(grid) and grid.is_same_beside(old grid, run.row, run.left, run.right)
+  proved require @is_ready_for(grid, run), @area.covers(run), run.size() > 0
+  claim @has_drawn(grid, run, run.size())
 
   match @source {
-    :solid(color) => grid.fill_tiles(run, color)
+    :solid(color) => {
+      grid.fill_tiles(run, color)
+      proof filled_tiles_are_finished(self, grid, run, color)
+    }
     :picture(image, x, y) => @cover_with_picture(edit grid, run, image, x, y)
     :glyph(_, _, _) => @redraw(edit grid, run)
     :surface(x, y) if @source.moves_whole_tiles() => @copy_tiles(edit grid, run, x, y)
@@ -133,178 +118,260 @@ inline fn Write.cover(self, edit grid: Grid, run: Run) {
 
 // This works for any tiles that the write touches, one at a time.
 fn Write.redraw(self, edit grid: Grid, run: Run) {
-  proved require @suits(grid)
-  proved require @area.reaches(run)
-  claim @suits(grid) and grid.is_same_beside(old grid, run.row, run.left, run.right)
+  proved require @is_ready_for(grid, run)
+  proved require every column in run.left..run.right { not @moves_whole(column, run.row) }
+  claim @has_drawn(grid, run, run.size())
 
   if run.size() == 0 { return }
   if @source is :solid(color) { return @fill_parts(edit grid, run, color) }
 
   var block = Block {}
-  in_order(run.left, run.right, @source.direction().0, column => {
-    invariant @suits(grid) and grid.is_same_beside(old grid, run.row, run.left, run.right)
+  for count in 0..run.size() {
+    invariant @has_drawn(grid, run, count)
 
-    @source.redraw(@area, column, run.row, grid, edit block)
-    grid.put(column, run.row, block, @error_limit)
-  })
+    column = in_turn(run.left, run.right, @source.direction().0, count)
+    proof tile_is_next(self, grid, @place(run, count), column)
+    @redraw_in(edit block, edit grid, column, run.row)
+  }
 }
 
 fn Write.redraw_one(self, edit grid: Grid, column: Size, row: Size) {
-  proved require @suits(grid)
-  proved require @area.touches(column, row)
-  claim @suits(grid) and grid.is_same_beside(old grid, row, column, column + 1)
+  proved require @can_draw(grid, column, row)
+  claim @has_put(grid, old grid, column, row)
 
-  @redraw(edit grid, Run { row, left: column, right: column + 1 })
+  var block = Block {}
+  @redraw_in(edit block, edit grid, column, row)
+}
+
+inline fn Write.redraw_in(self, edit block: Block, edit grid: Grid, column: Size, row: Size) {
+  proved require @can_draw(grid, column, row)
+  claim @has_put(grid, old grid, column, row)
+
+  @source.redraw(@area, column, row, grid, edit block)
+  grid.put(column, row, block, @error_limit)
 }
 
 simd fn Write.fill_parts(self, edit grid: Grid, run: Run, color: u32) {
-  proved require @suits(grid)
-  proved require @area.reaches(run)
-  claim @suits(grid) and grid.is_same_beside(old grid, run.row, run.left, run.right)
+  proved require @is_ready_for(grid, run), @source is :solid(filled) and filled == color
+  claim @has_drawn(grid, run, run.size())
 
   for column in run.left..run.right {
-    invariant @suits(grid) and grid.is_same_beside(old grid, run.row, run.left, run.right)
+    invariant @has_drawn(grid, run, column - run.left)
 
     stroke = Stroke { solid: @area.mask_in(column, run.row), color }
+    proof fill_is_stroked(self, grid, column, run.row, stroke)
     grid.paint(column, run.row, stroke, @error_limit)
   }
 }
 
 simd fn Write.draw_glyph(self, edit grid: Grid, lettering: Lettering, x: Int, y: Int) {
-  proved require @suits(grid)
-  claim @is_confined(grid, old grid)
+  proved require @has_drawn_rows(grid, 0), identical(@source, :glyph(lettering, x, y))
+  claim @has_drawn_rows(grid, @area.tiles().height())
 
   tiles = @area.tiles()
   for row in tiles.top..tiles.bottom {
-    invariant @is_confined(grid, old grid)
+    invariant @has_drawn_rows(grid, row - tiles.top)
 
     starts = lettering.glyph.row_starts(side * row - y)
     var stroke = Stroke { solid: 0, color: 0 }
     for column in tiles.left..tiles.right {
-      invariant @is_confined(grid, old grid) and stroke.is_valid()
+      invariant @has_drawn(grid, tiles.run(row), column - tiles.left) and stroke.is_valid()
+      invariant if tiles.left < column < tiles.right and lettering.glyph.width <= side {
+        lettering.is_drawn_by(stroke, side * column - x, side * row - y)
+      }
 
       // A narrow glyph's first stroke wraps around, and so serves for the next tile too.
       if column == tiles.left or lettering.glyph.width > side {
         stroke = lettering.stroke(starts, side * column - x)
       }
 
+      proof glyph_is_stroked(self, grid, column, row, lettering, x, y, stroke)
+      spec last = grid
       grid.paint(column, row, stroke.within(@area.mask_in(column, row)), @error_limit)
+      proof tile_is_done(self, grid, last, Place { row, edge: column }, column)
     }
   }
 }
 
 simd fn Write.cover_with_picture(self, edit grid: Grid, run: Run, image: Picture, x: Int, y: Int) {
   require run.right <= grid.columns
-  proved require @suits(grid)
-  proved require @area.reaches(run)
-  claim @suits(grid) and grid.is_same_beside(old grid, run.row, run.left, run.right)
+  proved require @is_ready_for(grid, run), @area.covers(run)
+  proved require identical(@source, :picture(image, x, y))
+  claim @has_drawn(grid, run, run.size())
 
   var rows: Rows = [[[0; 64]; 3]; side]
-  for first in run.left..run.right by strip_tiles {
-    invariant @suits(grid) and grid.is_same_beside(old grid, run.row, run.left, run.right)
+  for number in 0..run.size().ceil_div(strip_tiles) {
+    invariant @has_drawn(grid, run, min(strip_tiles * number, run.size()))
 
-    var lanes = first_lanes(min(strip_tiles, run.right - first))
+    first = run.left + strip_tiles * number
+    all = first_lanes(min(strip_tiles, run.right - first))
+    var lanes = all
     if image.load_strip(side * first - x, side * run.row - y, edit rows) {
       unpatched = lanes & ~smooth.with_repeats(rows)
       proof strip.fewer_lanes(lanes, unpatched)
       if unpatched != 0 {
-        lanes &= ~grid.put_smooth(first, run.row, rows, unpatched, Worn {}, @error_limit)
+        done = grid.put_smooth(first, run.row, rows, unpatched, Worn {}, @error_limit)
+        proof smooth_picture_is_finished(self, grid, run, first, image, x, y, rows, done)
+        lanes &= ~done
       }
     }
 
     while lanes != 0 {
       decreases lanes
-      invariant @suits(grid)
-        and grid.is_same_beside(old grid, run.row, run.left, run.right)
-        and band.fits(lanes, first, run.right)
+      invariant lanes & ~all == 0
+      invariant @has_reached(grid, Place { row: run.row, edge: first, first, lanes: all & ~lanes })
 
-      @redraw_one(edit grid, first + lanes.trailing_zeros(), run.row)
+      column = first + lanes.trailing_zeros()
+      proof lowest_lane(all, lanes)
+      proof tile_is_next(
+        self,
+        grid,
+        Place { row: run.row, edge: first, first, lanes: all & ~lanes },
+        column,
+      )
+      @redraw_one(edit grid, column, run.row)
       lanes &= lanes - 1
     }
   }
 }
 
 fn Write.copy_tiles(self, edit grid: Grid, run: Run, x: Int, y: Int) {
-  proved require @suits(grid)
-  proved require @area.covers(run),
-    @source is :surface(across, down) and across == x and down == y,
-    x % side == 0,
-    y % side == 0
-  proved require @area.reaches(run)
-  claim @suits(grid) and grid.is_same_beside(old grid, run.row, run.left, run.right)
+  proved require @is_ready_for(grid, run), @area.covers(run)
+  proved require @source.is_move(x, y), @source.moves_whole_tiles()
+  claim @has_drawn(grid, run, run.size())
 
-  if grid.try_copy_tiles(run, x / side, y / side) { return }
+  if grid.try_copy_tiles(run, x / side, y / side) {
+    proof moved_tiles_are_finished(self, grid, old grid, run, x, y)
+    return
+  }
 
-  in_order(run.left, run.right, x > 0, column => {
-    invariant @suits(grid) and grid.is_same_beside(old grid, run.row, run.left, run.right)
+  for count in 0..run.size() {
+    invariant @has_drawn(grid, run, count)
 
+    column = in_turn(run.left, run.right, x > 0, count)
+    spec last = grid
     if @source.whole_tile(column, run.row, grid) is some(tile) {
       grid.replace(column, run.row, tile)
+      proof moved_tiles_are_finished(
+        self,
+        grid,
+        last,
+        Run { row: run.row, left: column, right: column + 1 },
+        x,
+        y,
+      )
     } else {
+      proof tile_is_next(self, grid, @place(run, count), column)
       @redraw_one(edit grid, column, run.row)
     }
-  })
+  }
 }
 
 simd fn Write.shift_tiles(self, edit grid: Grid, run: Run, x: Int, y: Int) {
   require run.right <= grid.columns
-  proved require @suits(grid)
-  proved require @area.covers(run), @source is :surface(across, down) and across == x and down == y
-  proved require @area.reaches(run)
-  claim @suits(grid) and grid.is_same_beside(old grid, run.row, run.left, run.right)
+  proved require @is_ready_for(grid, run), @area.covers(run), run.size() > 0
+  proved require @source.is_move(x, y), not @source.moves_whole_tiles()
+  claim @has_drawn(grid, run, run.size())
 
   var batch = Batch(), block = Block {}
   step = Origin(run.left, run.row, x, y).tiles_per_strip()
-  in_order(0, run.size().ceil_div(step), x > 0, number => {
-    invariant @suits(grid) and grid.is_same_beside(old grid, run.row, run.left, run.right)
-
-    first = run.left + step * number
-    count = min(step, run.right - first)
-    batch.load(grid, Origin(first, run.row, x, y), count)
-    var done = batch.rounded_lanes(count)
-    if done != 0 {
-      done = grid.put_smooth(first, run.row, batch.rows, done, batch.worn, @error_limit)
-    }
-
-    if done == first_lanes(count) { return }
-
-    batch.split_into_tiles()
-    in_order(0, count, x > 0, lane => {
-      invariant @suits(grid) and grid.is_same_beside(old grid, run.row, run.left, run.right)
-
-      if has_lane(done, lane) { return }
-
-      if batch.solid_color(lane) is some(color) {
-        grid.replace(first + lane, run.row, Tile.solid(color))
-      } else if batch.is_irregular(lane) {
-        @redraw_one(edit grid, first + lane, run.row)
+  strips = run.size().ceil_div(step)
+  for count in 0..strips {
+    invariant @has_drawn(
+      grid,
+      run,
+      if x > 0 {
+        max(run.size() - step * (strips - count), 0)
       } else {
-        batch.unpack(lane, edit block)
-        grid.put(first + lane, run.row, block, @error_limit)
-      }
-    })
-  })
+        min(step * count, run.size())
+      },
+    )
+
+    left = run.left + step * in_turn(0, strips, x > 0, count)
+    part = Run { row: run.row, left, right: min(left + step, run.right) }
+    @shift_strip(edit grid, part, x, y, edit batch, edit block)
+  }
 }
 
-// Every slot that the write gives up is free by now.
+inline fn Write.shift_strip(
+  self,
+  edit grid: Grid,
+  run: Run,
+  x: Int,
+  y: Int,
+  edit batch: Batch,
+  edit block: Block,
+) {
+  proved require @is_ready_for(grid, run), @area.covers(run)
+  proved require @source.is_move(x, y), not @source.moves_whole_tiles()
+  proved require 0 < run.size() <= Origin(run.left, run.row, x, y).tiles_per_strip()
+  claim @has_drawn(grid, run, run.size())
+
+  (first, row, size) = (run.left, run.row, run.size())
+  batch.load(grid, Origin(first, row, x, y), size)
+  proof strip_is_next(self, grid, run, x, y)
+  prove @is_loaded(batch, run)
+  var done = batch.rounded_lanes(size)
+  if done != 0 {
+    spec lanes = done
+    done = grid.put_smooth(first, row, batch.rows, done, batch.worn, @error_limit)
+    proof strip.fewer_lanes(lanes, done)
+    proof smooth_batch_is_finished(self, grid, run, batch, done)
+  }
+
+  proof lanes_are_done(self, grid, old grid, run, done)
+  if done == first_lanes(size) { return }
+
+  batch.split_into_tiles()
+  for count in 0..size {
+    invariant @has_reached(grid, Place { ..@place(run, count), first, lanes: done })
+
+    lane = in_turn(0, size, x > 0, count)
+    if has_lane(done, lane) { continue }
+
+    spec (last, place) = (grid, Place { ..@place(run, count), first, lanes: done })
+    proof tile_is_next(self, grid, place, first + lane)
+    if batch.solid_color(lane) is some(color) {
+      grid.replace(first + lane, row, Tile.solid(color))
+      proof solid_is_finished(self, grid, first + lane, row, color)
+    } else if batch.is_irregular(lane) {
+      @redraw_one(edit grid, first + lane, row)
+    } else {
+      batch.unpack(lane, edit block)
+      prove @sketch(first + lane, row).is_drawn_in(block)
+      grid.put(first + lane, row, block, @error_limit)
+    }
+
+    prove @has_put(grid, last, first + lane, row)
+    proof tile_is_done(self, grid, last, place, first + lane)
+  }
+}
+
+// Every slot that the write gives up is free by now, so no tile has to wait again.
 fn Write.finish_waiting(self, edit grid: Grid) {
-  proved require @suits(grid)
-  claim @is_confined(grid, old grid)
+  proved require @has_drawn_rows(grid, @area.tiles().height())
+  claim @has_finished(grid) and not grid.has_waiting
 
   grid.has_waiting = false
   proof no_slot_moved(grid, old grid, 0, 0, 0)
   tiles = @area.tiles()
   for row in tiles.top..tiles.bottom {
-    invariant @is_confined(grid, old grid)
+    invariant @has_finished_before(grid, tiles.left, row) and not grid.has_waiting
 
     for column in tiles.left..tiles.right {
-      invariant @is_confined(grid, old grid)
+      invariant @has_finished_before(grid, column, row) and not grid.has_waiting
+
+      prove (grid.band(row).form(column) & form.waiting_flag == 0)
+          == @is_finished(grid, column, row) by {
+        prove grid.band(row).form(column) == grid.band(row).tile(column).form
+      }
 
       if grid.band(row).form(column) & form.waiting_flag != 0 {
+        proof waiting_tile_has_a_slot(self, grid, column, row)
+        spec last = grid
         @redraw_one(edit grid, column, row)
+        proof waiting_tile_is_done(self, grid, last, column, row)
       }
     }
   }
-
-  if grid.has_waiting { panic("the rehearsal found a slot for every tile") }
 }

@@ -261,7 +261,7 @@ proof fn row_is_rehearsed(write: Write, rows: Int, needed: Int, peak: Int) {
 
 proof fn demand_ends(write: Write, needed: Int, peak: Int) {
   spec tiles = write.area.tiles()
-  spec (edge, at) = (write.edge_after(tiles.run(0), 0), write.row_after(tiles.bottom - tiles.top))
+  spec (edge, at) = (write.edge_after(tiles.run(0), 0), write.row_after(tiles.height()))
 
   require is_rehearsed(write, edge, at, needed, peak)
 

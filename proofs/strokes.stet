@@ -104,3 +104,19 @@ proof fn painting_bears(tile: Tile, before: Tile, stroke: Stroke, channel: Int, 
   unfold before.dot(no_slot, channel, i)
   unfold tile.dot(no_slot, channel, i)
 }
+
+proof fn solid_is_settled(grid: Grid) {
+  require every row in 0..grid.rows {
+    every column in 0..grid.columns { grid.tile_at(column, row).form == form.solid }
+  }
+
+  claim grid.is_settled()
+
+  prove every row in 0..grid.rows {
+    every column in 0..grid.columns { grid.is_settled_at(column, row) }
+  } by {
+    solid_has_dots(grid.tile_at(column, row), no_slot)
+  }
+
+  unfold grid.is_settled()
+}
