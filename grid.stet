@@ -10,7 +10,8 @@ import ./dot { Dot }
 import ./form
 import ./pixels { Mask, has, has_few_colors, side }
 import ./pool { Pool, Slot, no_slot }
-import ./rect { Area, Run }
+import ./rect { Area, Run, touches }
+import ./screen { Screen }
 import ./sketch { Sketch, bearing_keeps_the_sketch, packing_keeps_the_sketch }
 import ./smooth { Worn }
 import ./strip { Lanes, Rows, Strip, has_lane, lane_of, lanes_where }
@@ -489,6 +490,35 @@ pub spec fn Grid.color(self, x: Int, y: Int) -> Int {
   @dot(0, x, y).shown.value + 256 * @dot(1, x, y).shown.value + 65536 * @dot(2, x, y).shown.value
 }
 
+pub spec fn Grid.has_point(self, x: Int, y: Int) -> Bool { 0 <= x < @width and 0 <= y < @height }
+
+pub spec fn Grid.is_size_of(self, screen: Screen) -> Bool {
+  @width == screen.width and @height == screen.height
+}
+
+// All that's shown.
+pub spec fn Grid.screen(self) -> Screen {
+  Screen.of(@width, @height, (channel, x, y) => @dot(channel % 3, x, y).shown)
+}
+
+// Whether the tiles' records allow each of these true values.
+pub spec fn Grid.stands_for(self, truth: Screen) -> Bool {
+  @is_size_of(truth) and every channel in 0..3 {
+    every y in 0..@height {
+      every x in 0..@width { @dot(channel, x, y).allows(truth.at(channel, x, y)) }
+    }
+  }
+}
+
+// Whether each tile shows just the pixels that are wanted, if those have at most 16 colors.
+pub spec fn Grid.shows_few_colors_of(self, wanted: Screen) -> Bool {
+  every y in 0..@height {
+    every x in 0..@width {
+      not wanted.has_few_colors(x / side, y / side) or @color(x, y) == wanted.color(x, y)
+    }
+  }
+}
+
 pub spec fn Grid.has_valid_tiles(self) -> Bool {
   every row in 0..@rows {
     every column in 0..@columns { @tile_at(column, row).is_valid() }
@@ -611,15 +641,6 @@ pub spec fn Grid.is_same_outside(
         or @stored(column, row) == before.stored(column, row)
     }
   }
-}
-
-pub spec fn touches(column: Int, row: Int, left: Int, top: Int, right: Int, bottom: Int) -> Bool {
-  left < right
-    and top < bottom
-    and left < side * column + side
-    and side * column < right
-    and top < side * row + side
-    and side * row < bottom
 }
 
 pub spec fn Grid.is_within(self, error_limit: u8) -> Bool {

@@ -5,16 +5,20 @@
 
 pub module
 
+part proofs/calls
+
 import ./band { tile_bytes }
 import ./display
 import ./glyph
 import ./grid { Grid, tile_count }
 import ./picture
-import ./pixels { color_bits, side }
-import ./pool { slot_bytes }
-import ./rect
-import ./source { Lettering }
-import ./write
+import ./pixels { channel_of, color_bits, side }
+import ./pool { no_slot, slot_bytes }
+import ./rect { Area }
+import ./screen { Screen }
+import ./source { Lettering, Source }
+import ./tile { Tile, solid_has_dots }
+import ./write { is_drawing }
 
 pub type Rect = rect.Rect
 pub type Picture = picture.Picture
@@ -44,6 +48,12 @@ pub type Surface { grid: Grid, pub readonly error_limit: u8 }
 
 // Allocates all the memory that the surface will ever use.
 pub fn Surface.new(width: Size, height: Size, options: Options = Options {}) -> Surface {
+  claim result.grid.stands_for(Screen.blank(width, height, options.background)) by {
+    new_grid_is_blank(result.grid, options.background)
+  }
+
+  claim result.error_limit == options.error_limit
+
   overflow_tiles = options.overflow_tiles else default_overflow_tiles(width, height)
   grid = Grid(width, height, options.background & color_bits, overflow_tiles)
   Surface { grid, error_limit: options.error_limit }
@@ -79,8 +89,18 @@ pub fn Surface.fill(edit self, bounds: Rect, color: u32) fails OverflowFull {
   claim never allocates
   claim if fails { identical(self, old self) }
   claim @is_same_outside(old self, bounds.x, bounds.y, bounds.width, bounds.height)
+  claim every truth: Screen {
+    if succeeds and (old @grid).stands_for(truth) { @grid.stands_for(truth.filled(bounds, color)) }
+  }
+
+  spec wanted = (old @grid).screen().filled(bounds, color)
+  claim if succeeds { @grid.shows_few_colors_of(wanted) }
+  claim if fails {
+    wanted.has_many_colors_in(bounds.x, bounds.y, bounds.x + bounds.width, bounds.y + bounds.height)
+  }
 
   area = rect.clip(bounds, @width(), @height()) else return
+  proof fill_is_drawing(@grid, bounds, color, area)
   write.apply(edit @grid, area, :solid(color & color_bits), @error_limit)
 }
 
@@ -89,9 +109,21 @@ pub fn Surface.draw_picture(edit self, x: Int, y: Int, image: Picture) fails Ove
   claim never allocates
   claim if fails { identical(self, old self) }
   claim @is_same_outside(old self, x, y, image.width, image.height)
+  claim every truth: Screen {
+    if succeeds and (old @grid).stands_for(truth) {
+      @grid.stands_for(truth.with_picture(x, y, image))
+    }
+  }
+
+  spec wanted = (old @grid).screen().with_picture(x, y, image)
+  claim if succeeds { @grid.shows_few_colors_of(wanted) }
+  claim if fails {
+    wanted.has_many_colors_in(x, y, x + image.width, y + image.height)
+  }
 
   bounds = Rect { x, y, width: image.width, height: image.height }
   area = rect.clip(bounds, @width(), @height()) else return
+  proof picture_is_drawing(@grid, x, y, image, area)
   write.apply(edit @grid, area, :picture(image, x, y), @error_limit)
 }
 
@@ -101,6 +133,17 @@ pub fn Surface.copy_rect(edit self, bounds: Rect, x: Int, y: Int) fails Overflow
   claim never allocates
   claim if fails { identical(self, old self) }
   claim @is_same_outside(old self, x, y, bounds.width, bounds.height)
+  claim every truth: Screen {
+    if succeeds and (old @grid).stands_for(truth) {
+      @grid.stands_for(truth.with_copy(bounds, x, y))
+    }
+  }
+
+  spec wanted = (old @grid).screen().with_copy(bounds, x, y)
+  claim if succeeds { @grid.shows_few_colors_of(wanted) }
+  claim if fails {
+    wanted.has_many_colors_in(x, y, x + bounds.width, y + bounds.height)
+  }
 
   visible = rect.clip(bounds, @width(), @height()) else return
 
@@ -115,6 +158,7 @@ pub fn Surface.copy_rect(edit self, bounds: Rect, x: Int, y: Int) fails Overflow
   }
 
   area = rect.clip(target, @width(), @height()) else return
+  proof copy_is_drawing(@grid, bounds, x, y, area, :surface(move_x, move_y))
   write.apply(edit @grid, area, :surface(move_x, move_y), @error_limit)
 }
 
@@ -131,6 +175,17 @@ pub fn Surface.draw_glyph(
   claim never allocates
   claim if fails { identical(self, old self) }
   claim @is_same_outside(old self, x, y, shape.width, shape.height)
+  claim every truth: Screen {
+    if succeeds and (old @grid).stands_for(truth) {
+      @grid.stands_for(truth.with_glyph(x, y, shape, color, background))
+    }
+  }
+
+  spec wanted = (old @grid).screen().with_glyph(x, y, shape, color, background)
+  claim if succeeds { @grid.shows_few_colors_of(wanted) }
+  claim if fails {
+    wanted.has_many_colors_in(x, y, x + shape.width, y + shape.height)
+  }
 
   bounds = Rect { x, y, width: shape.width, height: shape.height }
   area = rect.clip(bounds, @width(), @height()) else return
@@ -140,6 +195,7 @@ pub fn Surface.draw_glyph(
     background: background.map(under => under & color_bits),
   }
 
+  proof glyph_is_drawing(@grid, x, y, color, background, area, lettering)
   write.apply(edit @grid, area, :glyph(lettering, x, y), @error_limit)
 }
 
@@ -168,7 +224,17 @@ pub fn Surface.pixel(self, x: Int, y: Int) -> u32? {
 // tile is further than that from its true value, so 0 means that the tile is exact.
 pub fn Surface.error_at(self, x: Int, y: Int) -> u8? {
   claim never allocates
+  claim (result is none) == not @has_point(x, y)
   claim if result is some(error) { error <= @error_limit }
+  claim every truth: Screen {
+    if @grid.stands_for(truth) and result is some(error) {
+      every channel in 0..3 {
+        sample = truth.at(channel, x, y)
+        (Int(@grid.dot(channel, x, y).shown.value) - sample.value).abs()
+          <= if sample.is_crisp { 0 } else { error }
+      }
+    }
+  }
 
   if not @has_point(x, y) { return none }
 

@@ -40,6 +40,12 @@ pub spec fn Write.needs_slot(self, column: Int, row: Int) -> Bool {
     and @sketch(column, row).needs_slot(@error_limit)
 }
 
+pub spec fn Write.needs_a_slot(self) -> Bool {
+  any row in 0..@before.rows {
+    any column in 0..@before.columns { @needs_slot(column, row) }
+  }
+}
+
 // Whether a tile's turn is over, once the write has come to the left edge of a column in some row.
 pub spec fn Write.has_passed(self, edge: Int, at_row: Int, column: Int, row: Int) -> Bool {
   (leftward, upward) = @source.direction()

@@ -5,13 +5,24 @@ import ./pixels { Mask, all_pixels, has, side }
 // x and y are the top left pixel. A rectangle may lie partly or wholly off the surface.
 pub data Rect { x: Int, y: Int, width: Size, height: Size }
 
+pub spec fn Rect.has(self, x: Int, y: Int) -> Bool {
+  @x <= x < @x + @width and @y <= y < @y + @height
+}
+
+// Whether a tile has a pixel between these edges.
+pub spec fn touches(column: Int, row: Int, left: Int, top: Int, right: Int, bottom: Int) -> Bool {
+  left < right
+    and top < bottom
+    and left < side * column + side
+    and side * column < right
+    and top < side * row + side
+    and side * row < bottom
+}
+
 // Returns the part that's on a surface of this size, or none if there's no such part.
 pub fn clip(rect: Rect, width: Size, height: Size) -> Area? {
   claim if result is some(area) {
-    area.left == max(rect.x, 0)
-      and area.top == max(rect.y, 0)
-      and area.right == min(rect.x + rect.width, width)
-      and area.bottom == min(rect.y + rect.height, height)
+    area.is_clipped(rect.x, rect.y, rect.width, rect.height, width, height)
   } else {
     max(rect.x, 0) >= min(rect.x + rect.width, width)
       or max(rect.y, 0) >= min(rect.y + rect.height, height)
@@ -30,6 +41,22 @@ pub fn clip(rect: Rect, width: Size, height: Size) -> Area? {
 pub data Area { left: Size, top: Size, right: Size, bottom: Size } where left < right, top < bottom
 
 pub spec fn Area.has(self, x: Int, y: Int) -> Bool { @left <= x < @right and @top <= y < @bottom }
+
+// Whether this is the part of a rectangle that's on a surface.
+pub spec fn Area.is_clipped(
+  self,
+  x: Int,
+  y: Int,
+  width: Int,
+  height: Int,
+  right: Int,
+  bottom: Int,
+) -> Bool {
+  @left == max(x, 0)
+    and @top == max(y, 0)
+    and @right == min(x + width, right)
+    and @bottom == min(y + height, bottom)
+}
 
 pub spec fn Area.touches(self, column: Int, row: Int) -> Bool {
   @left < side * column + side

@@ -25,7 +25,7 @@ import ./write { Write, in_turn }
 pub fn shortage(write: Write, grid: Grid) -> Size? {
   proved require write.starts_on(grid)
   claim (result is none) == write.fits_in(grid.pool.size())
-  claim result is none or needy(write) > 0
+  claim result is none or write.needs_a_slot() by { some_tile_is_needy(write) }
 
   proof demand_is_bounded(write, grid)
   free = grid.pool.free

@@ -1,10 +1,10 @@
 // Draws on all the tiles of an area, or on none of them.
 
-part plan, proofs/write
+part plan, proofs/screen, proofs/write
 
 import ./band
 import ./block { Block }
-import ./dot { Dot, Sample }
+import ./dot { Dot, Sample, change_keeps_the_truth }
 import ./form
 import ./grid { Grid, no_slot_moved, used_counts_tiles }
 import ./picture { Picture }
@@ -12,8 +12,11 @@ import ./pixels { all_pixels, channel_of, color_bits, has, has_few_colors, same_
 import ./pool { no_slot }
 import ./rect { Area, Run }
 import ./rehearsal
+import ./screen { Screen }
 import ./shift { Batch, Origin }
-import ./sketch { Sketch, bearing_keeps_the_sketch, block_is_sketch, packing_keeps_the_sketch }
+import ./sketch {
+  Sketch, bearing_keeps_the_sketch, block_is_sketch, few_colors_fit, packing_keeps_the_sketch,
+}
 import ./smooth { Worn }
 import ./source { Lettering, Source, dots_of_tile, lettering_changes }
 import ./strip { Lane, Lanes, Rows, first_lanes, has_lane, lane_of, strip_tiles }
@@ -32,12 +35,7 @@ OverflowFull is Shown {
 }
 
 // `before` is the grid as the write found it.
-pub type Write {
-  pub area: Area,
-  pub source: Source,
-  pub error_limit: u8,
-  pub before: ProofOnly<Grid>,
-}
+pub data Write { area: Area, source: Source, error_limit: u8, before: ProofOnly<Grid> }
 
 pub fn apply(edit grid: Grid, area: Area, source: Source, error_limit: u8) fails OverflowFull {
   proved require grid.has_sound_pool(), grid.is_within(error_limit), grid.is_settled()
@@ -48,6 +46,31 @@ pub fn apply(edit grid: Grid, area: Area, source: Source, error_limit: u8) fails
 
   spec plan = Write { area, source, error_limit, before: proof_only(old grid) }
   claim if fails { not plan.fits_in(grid.pool.size()) } else { plan.has_finished(grid) }
+  claim every before: Screen {
+    every after: Screen {
+      if succeeds and (old grid).stands_for(before) and is_drawing(after, before, area, source) {
+        grid.stands_for(after)
+      }
+    }
+  } by {
+    write_keeps_the_truth(plan, grid, before, after)
+  }
+
+  claim every wanted: Screen {
+    if succeeds and is_drawing(wanted, (old grid).screen(), area, source) {
+      grid.shows_few_colors_of(wanted)
+    }
+  } by {
+    write_keeps_few_colors(plan, grid, wanted)
+  }
+
+  claim every wanted: Screen {
+    if fails and is_drawing(wanted, (old grid).screen(), area, source) {
+      wanted.has_many_colors_in(area.left, area.top, area.right, area.bottom)
+    }
+  } by {
+    refusal_has_many_colors(plan, wanted)
+  }
 
   write = Write { area, source, error_limit, before: proof_only(grid) }
   if rehearsal.shortage(write, grid) is some(needed) {

@@ -14,6 +14,19 @@ spec fn needy_in(write: Write, row: Int, left: Int, right: Int) -> Int {
     - tally_row(left, row, (column, at) => write.needs_slot(column, at))
 }
 
+proof fn some_tile_is_needy(write: Write) {
+  claim needy(write) <= 0 or write.needs_a_slot()
+
+  spec (columns, rows) = (write.before.columns, write.before.rows)
+  if not write.needs_a_slot() {
+    prove every row in 0..rows { needy_in(write, row, 0, columns) == 0 } by {
+      row_between(0, columns, row, (column, at) => write.needs_slot(column, at))
+    }
+
+    rows_between(columns, 0, rows, 0, (column, row) => write.needs_slot(column, row))
+  }
+}
+
 proof fn row_is_needy(write: Write, grid: Grid, run: Run) {
   spec tiles = write.area.tiles()
 

@@ -1,0 +1,100 @@
+// That each call asks the write for just what it should do to a full-color buffer.
+
+part of halfscreen
+
+proof fn fill_is_drawing(grid: Grid, bounds: Rect, color: u32, area: Area) {
+  require area.is_clipped(bounds.x, bounds.y, bounds.width, bounds.height, grid.width, grid.height)
+  claim every screen: Screen {
+    if grid.is_size_of(screen) {
+      is_drawing(screen.filled(bounds, color), screen, area, :solid(color & color_bits))
+    }
+  } by {
+    top_byte_is_no_channel(color)
+    unfold is_drawing(screen.filled(bounds, color), screen, area, :solid(color & color_bits))
+  }
+}
+
+proof fn picture_is_drawing(grid: Grid, x: Int, y: Int, image: Picture, area: Area) {
+  require area.is_clipped(x, y, image.width, image.height, grid.width, grid.height)
+  claim every screen: Screen {
+    if grid.is_size_of(screen) {
+      is_drawing(screen.with_picture(x, y, image), screen, area, :picture(image, x, y))
+    }
+  } by {
+    unfold is_drawing(screen.with_picture(x, y, image), screen, area, :picture(image, x, y))
+  }
+}
+
+proof fn copy_is_drawing(grid: Grid, bounds: Rect, x: Int, y: Int, area: Area, source: Source) {
+  require source.is_move(x - bounds.x, y - bounds.y)
+  require every column: Int {
+    every row: Int {
+      (from_x, from_y) = (column - x + bounds.x, row - y + bounds.y)
+      area.has(column, row)
+        == (bounds.has(from_x, from_y)
+          and grid.has_point(from_x, from_y)
+          and grid.has_point(column, row))
+    }
+  }
+
+  claim every screen: Screen {
+    if grid.is_size_of(screen) {
+      is_drawing(screen.with_copy(bounds, x, y), screen, area, source)
+    }
+  } by {
+    unfold is_drawing(screen.with_copy(bounds, x, y), screen, area, source)
+  }
+}
+
+proof fn glyph_is_drawing(
+  grid: Grid,
+  x: Int,
+  y: Int,
+  color: u32,
+  background: u32?,
+  area: Area,
+  lettering: Lettering,
+) {
+  spec (shape, source) = (lettering.glyph, Source.glyph(lettering, x, y))
+
+  require area.is_clipped(x, y, shape.width, shape.height, grid.width, grid.height)
+  require lettering.color == color & color_bits
+  require lettering.background == background.map(under => under & color_bits)
+
+  claim every screen: Screen {
+    if grid.is_size_of(screen) {
+      is_drawing(screen.with_glyph(x, y, shape, color, background), screen, area, source)
+    }
+  } by {
+    top_byte_is_no_channel(color)
+    top_byte_is_no_channel(background else 0)
+    unfold is_drawing(screen.with_glyph(x, y, shape, color, background), screen, area, source)
+  }
+}
+
+proof fn top_byte_is_no_channel(color: u32) {
+  claim every channel in 0..3 {
+    channel_of(color & color_bits, channel) == channel_of(color, channel)
+  }
+}
+
+proof fn new_grid_is_blank(grid: Grid, color: u32) {
+  require every row in 0..grid.rows {
+    every column in 0..grid.columns {
+      grid.tile_at(column, row).is_like(Tile.solid(color & color_bits))
+    }
+  }
+
+  spec blank = Screen.blank(grid.width, grid.height, color)
+  claim grid.stands_for(blank)
+
+  top_byte_is_no_channel(color)
+  prove every channel in 0..3 {
+    every y in 0..grid.height {
+      every x in 0..grid.width { grid.dot(channel, x, y).allows(blank.at(channel, x, y)) }
+    }
+  } by {
+    solid_has_dots(grid.tile_at(x / side, y / side), no_slot)
+    prove grid.dot(channel, x, y).shown == blank.at(channel, x, y)
+  }
+}
