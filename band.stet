@@ -65,11 +65,7 @@ pub inline fn Band.kinds(self, left: Size, right: Size) -> Form {
   claim every column in left..right { @form(column) & kind_bits & ~result == 0 }
 
   var flags: Form = 0
-  for column in left..right {
-    invariant every seen in left..column { @form(seen) & ~flags == 0 }
-
-    flags |= @form(column)
-  }
+  for column in left..right { flags |= @form(column) }
 
   flags & kind_bits
 }
@@ -81,11 +77,7 @@ pub simd fn Band.count_overflow(self, left: Size, right: Size) -> Size {
   if @kinds(left, right) & form.apart_flag == 0 { return 0 }
 
   var count = 0
-  for column in left..right {
-    invariant count == @pooled(left, column)
-
-    count += Int(@is_overflow(column))
-  }
+  for column in left..right { count += Int(@is_overflow(column)) }
 
   count
 }
@@ -149,10 +141,7 @@ pub inline fn store(edit bytes: [u8], columns: Size, column: Size, tile: Tile) {
   bytes.store_le32(base_at(columns, column), tile.base)
   spec begun = Band { bytes, columns }
   prove begun.has_words_of(before)
-  if tile.kind() == form.solid {
-    proof only_changed(begun, before, column, column + 1)
-    return
-  }
+  if tile.kind() == form.solid { return }
 
   for channel in 0..3 {
     invariant Band { bytes, columns }.has_body_of(tile, column, 4 * channel, begun)
@@ -179,8 +168,6 @@ inline fn store_word(edit bytes: [u8], columns: Size, word: Word, column: Size, 
       Band { bytes, columns }.word(number, other)
         == if number == word and other == column { value } else { before.word(number, other) }
     }
-  } by {
-    cases word
   }
 
   bytes.store_le64(word_at(columns, word, column), value)
@@ -215,7 +202,6 @@ pub inline fn fill(edit bytes: [u8], columns: Size, left: Size, right: Size, col
     bases.store_le32(4 * k, color)
   }
 
-  prove every column in left..right { Band { bytes, columns }.base(column) == color }
   edit forms = bytes[form_at(columns, left)..form_at(columns, right)]
   for k in 0..forms.size / 2 {
     invariant every done in 0..k { forms.load_le16(2 * done) == form.solid }
@@ -245,8 +231,6 @@ pub inline fn store_words(
       Band { bytes, columns }.word(number, column)
         == if is_stored { words[column - first] } else { before.word(number, column) }
     }
-  } by {
-    cases word
   }
 
   merge_words(edit bytes, word_at(columns, word, first), words, lanes)

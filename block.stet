@@ -33,8 +33,6 @@ pub inline fn zones_of(pixels: Mask) -> Zones {
   claim every i in 0..64 { not has(pixels, i) or has(result, zone_of(i)) }
   claim every zone in 0..64 {
     not has(result, zone) or any i in 0..64 { has(pixels, i) and zone_of(i) == zone }
-  } by {
-    zone_has_pixel(pixels, zone)
   }
 
   pairs = pixels | (pixels <<% 8)
@@ -249,7 +247,6 @@ pub inline fn Block.copy_from(edit self, other: Block, taken: Mask, offset: Int)
   for channel in 0..3 {
     plane = other.pixels[channel]
     for i in 0..64 {
-      prove (u8(i) -% u8.wrap(offset)) & 63 == (i - offset) & 63
       moved = plane[(u8(i) -% u8.wrap(offset)) & 63]
       @pixels[channel][i] = if has(drawn, i) { moved } else { @pixels[channel][i] }
     }
@@ -257,7 +254,6 @@ pub inline fn Block.copy_from(edit self, other: Block, taken: Mask, offset: Int)
 
   @crisp |= drawn & other.crisp.rotate_left(offset)
   approximate = drawn & ~other.exact.rotate_left(offset)
-  proof is_empty_or_has_first(approximate)
   if approximate != 0 {
     @exact &= ~approximate
     @wear.take_on(other.wear, approximate)
@@ -288,15 +284,6 @@ pub inline fn Block.blend(edit self, shaded: Mask, coverage: Plane, color: u32) 
   }
 
   for channel in 0..3 {
-    invariant every other in 0..3 {
-      @pixels[other]
-        == if other < channel {
-          mix((old @pixels)[other], [channel_of(color, other); 64], shares)
-        } else {
-          (old @pixels)[other]
-        }
-    }
-
     @pixels[channel] = mix(@pixels[channel], [channel_of(color, channel); 64], shares)
   }
 
@@ -366,18 +353,4 @@ pub inline fn Block.pad(edit self, hidden: Mask) {
 
   @crisp = if @crisp & 1 == 1 { @crisp | hidden } else { @crisp & ~hidden }
   @exact = if @exact & 1 == 1 { @exact | hidden } else { @exact & ~hidden }
-}
-
-proof fn zone_has_pixel(pixels: Mask, zone: Int) {
-  require 0 <= zone < 64
-
-  spec pairs = pixels | (pixels <<% 8)
-  claim not has((pairs | (pairs <<% 16)) & all_zones, zone)
-      or zone % 32 >= 24
-        and (has(pixels, zone)
-          or has(pixels, zone - 8)
-          or has(pixels, zone - 16)
-          or has(pixels, zone - 24)) by {
-    cases zone
-  }
 }

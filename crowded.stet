@@ -91,9 +91,7 @@ pub simd fn pack(pixels: Pixels, inks: Inks, crisp_inks: Size, ramps: Ramps) -> 
   }
 
   proof rank_counts_bits(inks.pixels, 64)
-  spec packed = shared
   for number, place in inks.places[..inks.count] {
-    invariant every j in 0..used { shared[j] == packed[j] }
     invariant every done in 0..number {
       every channel in 0..3 {
         shared[shared_bytes - 3 * (done + 1) + channel] == pixels[channel][inks.places[done]]
@@ -109,21 +107,9 @@ pub simd fn pack(pixels: Pixels, inks: Inks, crisp_inks: Size, ramps: Ramps) -> 
   levels[1].copy_from(shared[32..64])
   table = u64(shared.load_le16(64)) | (u64(crisp_inks) << 16)
   gradient = Gradient { levels, inks: inks.pixels, table }
-  prove every at in 0..shared_bytes { shared_byte(gradient, at) == shared[at] } by { cases at / 32 }
+  prove every at in 0..shared_bytes { shared_byte(gradient, at) == shared[at] }
   prove every i in 0..64 {
     nibble_of(gradient.levels[2], i) == if has(inks.pixels, i) { inks.numbers[i] } else { red[i] }
-  }
-
-  prove every i in 0..64 {
-    has(inks.pixels, i) or shared_byte(gradient, i - rank(inks.pixels, i)) == pairs[i]
-  }
-
-  prove every i in 0..64 {
-    every channel in 0..3 {
-      not has(inks.pixels, i)
-        or shared_byte(gradient, shared_bytes - 3 * (inks.numbers[i] + 1) + channel)
-          == pixels[channel][inks.places[inks.numbers[i]]]
-    }
   }
 
   prove every channel in 0..3 {
@@ -151,11 +137,9 @@ pub inline fn read_row(gradient: Gradient, ramps: Ramps, y: Line, edit out: [u32
   nibbles = gradient.levels[2].load_le64(side * (y % 4)) >> (y & 4)
   var at = side * y - (gradient.inks & ((u64(1) << (side * y)) - 1)).count_ones()
   proof rank_counts_bits(gradient.inks, side * y)
-  prove every k in 0..shared_bytes { shared[k] == shared_byte(gradient, k) } by { cases k / 32 }
+  prove every k in 0..shared_bytes { shared[k] == shared_byte(gradient, k) }
   prove every x in 0..side {
     (nibbles >> (8 * x)) & 15 == nibble_of(gradient.levels[2], side * y + x)
-  } by {
-    cases y, x
   }
 
   for x in 0..side {
@@ -215,8 +199,5 @@ proof fn bytes_give_values(
       and nibble == ramps.levels(pixels, 2)[i]
   }
 
-  claim value(gradient, ramps, channel, i)
-      == rounded(pixels, inks.pixels, ramps.grains, channel, i) by {
-    cases channel, has(inks.pixels, i)
-  }
+  claim value(gradient, ramps, channel, i) == rounded(pixels, inks.pixels, ramps.grains, channel, i)
 }

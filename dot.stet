@@ -115,17 +115,9 @@ pub proof fn change_keeps_the_truth(dot: Dot, change: Change, truth: Sample) {
   require dot.allows(truth)
   claim dot.after(change).allows(change.on(truth))
 
+  // Blending brings the shown value no further from the true one, but may leave that outside the
+  // new value's cell. That's why the dot's error becomes its slack.
   mixing_brings_closer(dot.shown.value, truth.value, change.over, change.share)
-  unfold dot.allows(truth)
-  unfold dot.after(change).allows(change.on(truth))
-  prove rounding_error(dot.grain) <= rounding_error(dot.coarsest)
-  is_in_its_cell(change.on(dot.shown).value, dot.grain)
-}
-
-proof fn is_in_its_cell(value: u8, grain: Grain) {
-  claim (value >> grain) << grain <= value < ((value >> grain) << grain) + (1 << grain) by {
-    cases grain
-  }
 }
 
 proof fn mixing_brings_closer(a: u8, b: u8, over: u8, share: u8) {
@@ -148,28 +140,11 @@ pub proof fn more_wear_keeps_the_truth(dot: Dot, other: Dot) {
       and dot.slack >= other.slack
       and (dot.is_loose or not other.is_loose or other.slack == 0)
   claim dot.covers(other)
-
-  prove every truth: Sample {
-    if other.allows(truth) { dot.allows(truth) }
-  } by {
-    unfold other.allows(truth)
-    unfold dot.allows(truth)
-    cases dot.grain, other.grain
-  }
 }
 
 pub proof fn rounding_keeps_the_truth(dot: Dot, other: Dot) {
   require dot.rounds(other)
   claim dot.covers(other)
-
-  prove rounding_error(dot.grain) <= rounding_error(dot.coarsest)
-  prove every truth: Sample {
-    if other.allows(truth) { dot.allows(truth) }
-  } by {
-    unfold other.allows(truth)
-    unfold dot.allows(truth)
-    cases dot.grain, other.grain
-  }
 }
 
 pub proof fn covering_is_transitive(a: Dot, b: Dot, c: Dot) {

@@ -71,7 +71,7 @@ internal fn Glyph.is_smooth(self) -> Bool { @depth is :eight_bits }
 
 internal inline fn Glyph.row_starts(self, top: Int) -> RowStarts {
   claim @has_starts(result, top)
-  claim if @height > 0 { @has_rows(result) } by { rows_are_inside(result, top, @height, @stride) }
+  claim if @height > 0 { @has_rows(result) }
 
   row_starts(top, @height, @stride)
 }
@@ -94,8 +94,6 @@ internal inline fn Glyph.bits(self, starts: RowStarts, x: Int) -> Mask {
     invariant every done in 0..y {
       byte_of(left, y - 1 - done) == @bytes.get(starts[done] + first)
         and byte_of(right, y - 1 - done) == @bytes.get(starts[done] + last)
-    } by {
-      cases y
     }
 
     left = (left <<% 8) | u64(@bytes[starts[y] + first])
@@ -146,12 +144,6 @@ fn Glyph.small_coverage(self, starts: RowStarts, x: Size) -> Plane {
   var coverage = [u8(0); 64]
   width = min(@width, side)
   for y in 0..side {
-    invariant every done in 0..y {
-      every i in 0..width {
-        coverage[side * done + i] == @bytes.get(starts[done] + x + i)
-      }
-    }
-
     coverage[side * y..side * y + width].copy_from(@bytes[starts[y] + x..starts[y] + x + width])
   }
 

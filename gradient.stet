@@ -143,7 +143,6 @@ pub inline fn Ramps.spanning(pixels: Pixels, crisp: Mask, finest: Grains) -> Ram
     grain = max(finest[channel], grain_spanning(low, high))
     ramps.grains[channel] = grain
     ramps.first[channel] = middle_of_cell(low, grain)
-    prove low == byte_of(ends, 2 * channel) and high == byte_of(ends, 2 * channel + 1)
     proof spans_between(low, high, grain_spanning(low, high), grain)
   }
 
@@ -243,8 +242,6 @@ pub inline fn Gradient.of(pixels: Pixels, inks: Inks, ramps: Ramps) -> Gradient 
             ramps.levels(pixels, channel)[j]
           }
       }
-    } by {
-      cases channel
     }
 
     is_ink = has(inks.pixels, i)
@@ -257,8 +254,6 @@ pub inline fn Gradient.of(pixels: Pixels, inks: Inks, ramps: Ramps) -> Gradient 
   table = u64(colors.load_le32(16)) | (u64(colors.load_le32(32)) << 32)
   prove every k in 0..4 {
     byte_of(table, k) == colors[16 + k] and byte_of(table, 4 + k) == colors[32 + k]
-  } by {
-    cases k
   }
 
   prove every channel in 0..3 {
@@ -269,12 +264,6 @@ pub inline fn Gradient.of(pixels: Pixels, inks: Inks, ramps: Ramps) -> Gradient 
     levels: [pack_nibbles(levels[0]), pack_nibbles(levels[1]), pack_nibbles(levels[2])],
     inks: inks.pixels,
     table,
-  }
-
-  prove every channel in 0..3 {
-    every i in 0..64 { nibble_of(gradient.levels[channel], i) == levels[channel][i] }
-  } by {
-    cases channel
   }
 
   prove every channel in 0..3 {
@@ -331,19 +320,12 @@ pub inline fn Gradient.pixels(self, ramps: Ramps) -> Pixels {
   tables.store_le64(0, @table)
   prove every k in 0..8 { tables[k] == byte_of(@table, k) }
   spec ramped = pixels
-  prove every channel in 0..3 {
-    every i in 0..64 { levels[channel][i] == nibble_of(@levels[channel], i) }
-  } by {
-    cases channel
-  }
 
   for i in 0..64 {
     invariant every channel in 0..3 {
       every j in 0..64 {
         pixels[channel][j] == if j < i { @value(ramps, channel, j) } else { ramped[channel][j] }
       }
-    } by {
-      cases channel
     }
 
     (is_ink, number) = (has(@inks, i), levels[2][i] & 3)

@@ -48,25 +48,10 @@ pub fn Grid.new(width: Size, height: Size, color: u32, overflow_tiles: Size) -> 
   // The system may put off finding pages for zeros until they're drawn on, which is too late.
   bytes = List.filled(margin_before + tile_bytes * columns * rows + margin_after, u8(0x80))
   var grid = Grid { width, height, columns, rows, bytes, pool: Pool(overflow_tiles) }
-  if columns == 0 {
-    proof all_free(grid)
-    return grid
-  }
+  if columns == 0 { return grid }
 
-  for row in 0..rows {
-    invariant grid.rows == rows
-      and grid.columns == columns
-      and grid.width == width
-      and grid.height == height
-    invariant every slot in 0..grid.pool.size() { grid.pool.is_free(slot) }
-    invariant every done in 0..row {
-      every column in 0..columns { grid.tile_at(column, done).is_like(Tile.solid(color)) }
-    }
+  for row in 0..rows { grid.set_solid(Run { row, left: 0, right: columns }, color) }
 
-    grid.set_solid(Run { row, left: 0, right: columns }, color)
-  }
-
-  proof all_free(grid)
   grid
 }
 
@@ -232,7 +217,6 @@ simd fn Grid.put_in_pool(edit self, column: Size, row: Size, block: Block) {
     or @tile_at(column, row).is_valid() and @tile_at(column, row).error() == block.wear.error
   claim @has_sound_pool() and @is_same_beside(old self, row, column, column + 1)
 
-  proof slot_is_held(self, column, row)
   if (@tile(column, row).slot() else @pool.take_slot()) is some(slot) {
     tile = Tile.overflow(block, slot, edit @pool)
     @set(column, row, tile)
@@ -261,7 +245,6 @@ pub inline fn Grid.replace(edit self, column: Size, row: Size, tile: Tile) {
   claim @tile_at(column, row).is_like(tile)
 
   if @band(row).is_overflow(column) { @release_slots(column, column + 1, row) }
-  prove @has_taken_back(old self, row, column, column + 1)
   @set(column, row, tile)
   proof slots_given_back(self, old self, row, column, column + 1)
 }
@@ -285,6 +268,7 @@ fn Grid.release_slots(edit self, left: Size, right: Size, row: Size) {
     invariant @has_taken_back(old self, row, left, column)
 
     if @band(row).is_overflow(column) and @tile(column, row).slot() is some(slot) {
+      // No other tile holds the slot, so it hasn't been given back already.
       proof slot_is_held(old self, column, row)
       @pool.release(slot)
     }
@@ -356,7 +340,6 @@ pub simd fn Grid.fill_tiles(edit self, run: Run, color: u32) {
 
   Run { row, left, right } = run
   if @band(row).kinds(left, right) & form.apart_flag != 0 { @release_slots(left, right, row) }
-  prove @has_taken_back(old self, row, left, right)
   @set_solid(run, color)
   proof slots_given_back(self, old self, row, left, right)
 }
@@ -413,8 +396,6 @@ pub simd fn Grid.try_copy_tiles(edit self, run: Run, across: Int, down: Int) -> 
   }
 
   for word in 0..tile_words {
-    invariant @is_copied(old self, run, across, down, word)
-
     spec before = self
     source = from + word_at(@columns, word, left - across)
     @bytes.copy_items(source, to + word_at(@columns, word, left), 8 * count)

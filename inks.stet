@@ -176,7 +176,6 @@ proof fn swatch_is_as_large(swatch: Swatch, pixels: Pixels, set: Mask, places: [
 
   claim places.size <= swatch.colors.size
 
-  unfold swatch.has_all(pixels, set)
   pigeonhole(places.map(place => color_at(pixels, place % 64)), color => color, swatch.colors)
 }
 
@@ -189,10 +188,6 @@ pub proof fn inks_are_few(inks: Inks, pixels: Pixels, crisp: Mask, swatch: Swatc
   swatch_is_as_large(swatch, pixels, crisp, places)
   spec all = Swatch { colors: members(crisp, 64).map(place => color_at(pixels, place & 63)) }
   rank_counts_bits(crisp, 64)
-  prove every i in 0..64 {
-    not has(crisp, i) or all.colors[rank(crisp, i)] == color_at(pixels, i)
-  }
 
-  unfold all.has_all(pixels, crisp)
   swatch_is_as_large(all, pixels, crisp, places)
 }

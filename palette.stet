@@ -128,14 +128,9 @@ inline fn leaders_of(pixels: Pixels, candidates: Mask) -> Plane {
   var leaders = [no_leader; 64], left = candidates
   while left != 0 {
     decreases left
-    invariant are_leaders(leaders, pixels)
-    invariant every i in 0..64 {
-      not has(candidates, i) or has(left, i) or leaders[i] != no_leader
-    }
 
     // If the candidates run out, the first pixel leads its color, which does no harm.
     for _ in 0..batch_size {
-      invariant are_leaders(leaders, pixels)
       invariant every i in 0..64 {
         not has(candidates, i) or has(left, i) or leaders[i] != no_leader
       }
@@ -163,11 +158,7 @@ inline fn has_plainly_too_many_colors(pixels: Pixels) -> Bool {
 
   bits = hash_bits(pixels)
   var seen: u32 = 0
-  for k in 0..16 {
-    invariant are_hashes(seen, pixels)
-
-    seen |= bits[k]
-  }
+  for k in 0..16 { seen |= bits[k] }
 
   proof many_hashes(seen, pixels)
   seen.count_ones() > max_colors
@@ -187,9 +178,7 @@ pub inline fn hash_bits(pixels: Pixels) -> [u32; 16] {
     hashes[i] = sum +% (sum >> 3)
   }
 
-  prove every i in 0..64 { hashes[i] % 32 == hash_of(color_at(pixels, i)) } by {
-    hash_of_pixel(pixels, i)
-  }
+  prove every i in 0..64 { hashes[i] % 32 == hash_of(color_at(pixels, i)) }
 
   var bits = [u32(0); 16]
   for k in 0..16 { bits[k] = hash_bit(hashes.load_le32(4 * k)) }
@@ -232,9 +221,7 @@ inline fn places_of(set: Mask) -> [u8; max_colors] {
 
   var left = set, places = [u8(0); max_colors]
   low = next_places(edit left)
-  prove every k in 0..8 { without_first(left, k) == without_first(set, 8 + k) } by {
-    drop_more(set, 8, k)
-  }
+  prove every k in 0..8 { without_first(left, k) == without_first(set, 8 + k) }
 
   prove every k in 0..8 { without_first(0, k) == 0 }
   high = if left != 0 { next_places(edit left) } else { 0 }
@@ -250,11 +237,6 @@ inline fn next_places(edit set: Mask) -> u64 {
 
   var places: u64 = 0
   for k in 0..8 {
-    invariant set == without_first(old set, k)
-    invariant every j in 0..8 {
-      byte_of(places, j) == if j < k { nth(old set, j) } else { 0 }
-    }
-
     places |= u64(set.trailing_zeros()) << (8 * k)
     set &= set -% 1
   }
@@ -292,9 +274,7 @@ inline fn ranks(set: Mask) -> Plane {
 
   prove every y in 0..8 { above[8 * y] == rank(set, 8 * y) } by { rank_counts_bits(set, 8 * y) }
   var counts = plane_of(sums)
-  prove every i in 0..64 { counts[i] == rank(set, i + 1) - rank(set, i / 8 * 8) } by {
-    prove counts[8 * (i / 8) + i % 8] == byte_of(sums[i / 8], i % 8)
-  }
+  prove every i in 0..64 { counts[i] == rank(set, i + 1) - rank(set, i / 8 * 8) }
 
   for i in 0..64 { counts[i] = counts[i] -% ones[i] +% above[i / 8 * 8] }
   counts
@@ -347,11 +327,8 @@ pub inline fn Palette.fill(edit self, drawn: Mask, color: u32) {
   }
 
   prove drawn == 0
-      or max_colors - @inks <= index < max_colors and every channel in 0..3 {
-        @tables[16 * channel + index] == channel_of(color, channel)
-      } by {
-    cases is_new
-  }
+    or max_colors - @inks <= index < max_colors
+      and every channel in 0..3 { @tables[16 * channel + index] == channel_of(color, channel) }
 
   prove every channel in 0..3 {
     every k in 0..16 {
@@ -399,8 +376,6 @@ pub inline fn Palette.blend(edit self, shaded: Mask, coverage: Plane, color: u32
       under[16 * channel + k] == @value(channel, moved[k] % 64)
         and all_shares[16 * channel + k] == coverage[moved[k] % 64]
     }
-  } by {
-    cases channel
   }
 
   count = u8(shaded.count_ones())

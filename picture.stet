@@ -124,8 +124,6 @@ proof fn turned_bytes(word: u64, count: Int) {
   require 0 <= count < 8
   claim every x in 0..8 {
     byte_of(word.rotate_left(8 * count), x) == byte_of(word, (x - count) & 7)
-  } by {
-    cases count, x
   }
 }
 
@@ -186,14 +184,7 @@ fn Picture.small_square(self, starts: RowStarts, x: Int) -> Colors {
 
   var colors = [u32(0); 64]
   for y in 0..side {
-    invariant every done in 0..y { @has_run(colors, starts, x, done, side) }
-
-    for i in max(-x, 0)..min(@width - x, side) {
-      invariant @has_run(colors, starts, x, y, i)
-        and every done in 0..y { @has_run(colors, starts, x, done, side) }
-
-      colors[side * y + i] = @pixels[starts[y] + x + i]
-    }
+    for i in max(-x, 0)..min(@width - x, side) { colors[side * y + i] = @pixels[starts[y] + x + i] }
   }
 
   colors
@@ -208,8 +199,6 @@ internal inline fn Picture.load_strip(self, x: Size, y: Size, edit rows: [Pixels
   if start + (side - 1) * @stride + 64 > @pixels.size { return false }
 
   for row in 0..side {
-    invariant every done in 0..row { @has_row(rows[done], x, y + done) }
-
     run = @pixels[start + row * @stride..start + row * @stride + 64]
     var colors = [u32(0); 64]
     for i in 0..64 { colors[i] = run[i] }
@@ -264,6 +253,5 @@ proof fn square_is_loaded(image: Picture, square: Pixels, x: Int, top: Int, star
   } by {
     prove square[channel][side * (i / side) + i % side]
       == channel_of(image.pixels.get(starts[i / side] + x + i % side) else 0, channel)
-    unfold image.value(channel, x + i % side, top + i / side)
   }
 }

@@ -224,25 +224,12 @@ pub inline fn higher_bytes(first: Words, second: Words) -> Words {
 pub inline fn lowest_bytes(words: Words) -> Words {
   claim every k in 0..8 {
     every x in 0..8 { byte_of(result[k], 0) <= byte_of(words[k], x) }
-  } by {
-    cases x
   }
 
   var lowest = words
   lowest = lower_bytes(lowest, shifted(lowest, 32))
-  prove every k in 0..8 {
-    every x in 0..4 {
-      byte_of(lowest[k], x) == min(byte_of(words[k], x), byte_of(words[k], x + 4))
-    }
-  }
 
-  spec halves = lowest
   lowest = lower_bytes(lowest, shifted(lowest, 16))
-  prove every k in 0..8 {
-    every x in 0..2 {
-      byte_of(lowest[k], x) == min(byte_of(halves[k], x), byte_of(halves[k], x + 2))
-    }
-  }
 
   lower_bytes(lowest, shifted(lowest, 8))
 }
@@ -251,25 +238,12 @@ pub inline fn lowest_bytes(words: Words) -> Words {
 pub inline fn highest_bytes(words: Words) -> Words {
   claim every k in 0..8 {
     every x in 0..8 { byte_of(result[k], 0) >= byte_of(words[k], x) }
-  } by {
-    cases x
   }
 
   var highest = words
   highest = higher_bytes(highest, shifted(highest, 32))
-  prove every k in 0..8 {
-    every x in 0..4 {
-      byte_of(highest[k], x) == max(byte_of(words[k], x), byte_of(words[k], x + 4))
-    }
-  }
 
-  spec halves = highest
   highest = higher_bytes(highest, shifted(highest, 16))
-  prove every k in 0..8 {
-    every x in 0..2 {
-      byte_of(highest[k], x) == max(byte_of(halves[k], x), byte_of(halves[k], x + 2))
-    }
-  }
 
   higher_bytes(highest, shifted(highest, 8))
 }

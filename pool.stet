@@ -20,11 +20,7 @@ pub fn Pool.new(size: Size) -> Pool {
   claim result.size() == size and every slot in 0..size { result.is_free(slot) }
 
   var slots = List.filled(size, [u64(0); slot_words])
-  for number in 0..size {
-    invariant slots.size == size and every done in 0..number { slots[done][0] == done + 1 }
-
-    slots[number][0] = u64(number + 1)
-  }
+  for number in 0..size { slots[number][0] = u64(number + 1) }
 
   proof linked_in_order(slots, 0)
   Pool { slots, first_free: 0, free: size }
@@ -50,7 +46,6 @@ pub fn Pool.take_slot(edit self) -> Size? {
   if @free == 0 { return none }
 
   slot = @first_free
-  proof first_is_taken(@slots, slot, @free)
   @first_free = Int(@slots[slot][0])
   @free -= 1
   slot
@@ -65,7 +60,6 @@ pub fn Pool.release(edit self, slot: Size) {
 
   @slots[slot][0] = u64(@first_free)
   proof chain_ignores(old @slots, @slots, slot, @first_free, @free)
-  proof put_in_front(@slots, slot, @free)
   @first_free = slot
   @free += 1
 }

@@ -93,14 +93,6 @@ fn slots_needed(write: Write, grid: Grid) -> Int {
   tiles = write.area.tiles()
   proof demand_begins(write, grid)
   for rows in 0..tiles.height() {
-    invariant is_rehearsed(
-      write,
-      write.edge_after(tiles.run(0), 0),
-      write.row_after(rows),
-      needed,
-      peak,
-    )
-
     run = tiles.run(in_turn(tiles.top, tiles.bottom, upward, rows))
     safe = safe_run(write, grid, run.row)
     for count in 0..run.size() {

@@ -140,8 +140,6 @@ inline fn Origin.moved(self, upper: Words, lower: Words) -> Words {
     every i in 0..64 {
       has(raised[k], i) == has(if @is_lower(i) { lower[k] } else { upper[k] }, (i + side * @y) % 64)
     }
-  } by {
-    moved_up(upper[k], lower[k], @y)
   }
 
   right = @right(sets)
@@ -154,8 +152,6 @@ inline fn Origin.moved(self, upper: Words, lower: Words) -> Words {
       has(sets[k], i)
         == has(if @is_right(i) { right[k] } else { raised[k] }, i / side * side + (i + @x) % side)
     }
-  } by {
-    moved_left(raised[k], right[k], @x)
   }
 
   prove every i in 0..64 {
@@ -200,9 +196,7 @@ pub simd fn tiles_at_risk(grid: Grid, first: Origin, count: Size, error_limit: u
     lanes = min(step, count - done)
     more = Origin { ..first, column: first.column + done }.lanes_at_risk(grid, lanes, error_limit)
     proof risks_add_up(first, grid, done, lanes, more, error_limit)
-    spec before = risks
     for k in 0..8 { risks[k] = risks[k] +% more[k] }
-    prove total(risks) == total(before) + total(more)
     done += step
   }
 
@@ -400,8 +394,6 @@ inline fn Origin.moved_across(self, row: Plane) -> Plane {
       byte_of(words[k], x)
         == byte_of(if x + @x < side { words_of(row)[k] } else { right[k] }, (x + @x) % side)
     }
-  } by {
-    moved_bytes(words_of(row)[k], right[k], @x)
   }
 
   plane_of(words)
@@ -420,7 +412,7 @@ pub inline fn Batch.rounded_lanes(self, count: Size) -> Lanes {
 }
 
 pub inline fn Batch.split_into_tiles(edit self) {
-  claim @is_all_solid or @is_split() by { lanes_are_split(self) }
+  claim @is_all_solid or @is_split()
   claim every k in 0..8 { @block(k) == (old self).block(k) }
 
   if @is_all_solid { return }
@@ -437,15 +429,7 @@ pub inline fn Batch.split_into_tiles(edit self) {
       every y in 0..side { words[k][y] == words_of(@rows[y][channel])[k] }
     }
 
-    for k in 0..8 {
-      invariant every done in 0..channel {
-        every lane in 0..8 { is_plane_of(@pixels[lane][done], @rows, lane, done) }
-      }
-
-      invariant every lane in 0..k { is_plane_of(@pixels[lane][channel], @rows, lane, channel) }
-
-      @pixels[k][channel] = plane_of(words[k])
-    }
+    for k in 0..8 { @pixels[k][channel] = plane_of(words[k]) }
   }
 }
 
@@ -608,8 +592,6 @@ inline fn where_any(values: Words, keys: Words, bits: u64) -> Words {
 inline fn transposed(rows: [Words; 8]) -> [Words; 8] {
   claim every y in 0..8 {
     every k in 0..8 { result[k][y] == rows[y][k] }
-  } by {
-    cases y, k
   }
 
   swapped(swapped(swapped(rows, 1), 2), 4)

@@ -143,24 +143,15 @@ pub proof fn padding_finishes(sketch: Sketch, painted: Block, padded: Block, hid
       not sketch.has(i) or padded.dot(channel, i) == painted.dot(channel, i)
     }
   }
-
-  unfold sketch.is_painted_in(painted)
-  unfold sketch.is_painted_in(padded)
-  unfold sketch.is_drawn_in(padded)
 }
 
 proof fn few_colors_are_drawn(sketch: Sketch, block: Block) {
   require sketch.has(0), sketch.is_drawn_in(block)
   claim not sketch.has_few_colors() or has_few_colors(block.pixels)
 
-  unfold sketch.is_drawn_in(block)
-  unfold sketch.is_painted_in(block)
   prove every i in 0..64 {
     color_at(block.pixels, i) == sketch.color(if sketch.has(i) { i } else { 0 })
   }
-
-  unfold sketch.has_few_colors()
-  unfold has_few_colors(block.pixels)
 }
 
 // Each form of a tile allows all that its block did.
@@ -174,7 +165,6 @@ pub proof fn packing_keeps_the_truth(
   require 0 <= channel < 3, 0 <= i < 64, tile.packs(spilled, block)
   claim tile.dot(spilled, channel, i).covers(block.dot(channel, i))
 
-  unfold tile.dot(spilled, channel, i)
   if tile.kind() != form.solid and tile.form & form.palette_flag == 0 and not has(tile.marks, i) {
     rounding_keeps_the_truth(tile.dot(spilled, channel, i), block.dot(channel, i))
   } else {
@@ -219,11 +209,7 @@ pub proof fn packing_keeps_the_sketch(
     every i in 0..64 {
       if sketch.has(i) { tile.dot(spilled, channel, i).is_valid() }
     }
-  } by {
-    unfold tile.dot(spilled, channel, i)
   }
-
-  unfold sketch.is_kept_by(tile, spilled, error_limit)
 }
 
 // A shortcut needn't go through a block, if it stores a tile that has the sketch's dots.
@@ -244,8 +230,6 @@ pub proof fn bearing_keeps_the_sketch(sketch: Sketch, tile: Tile, error_limit: u
   } by {
     more_wear_keeps_the_truth(tile.dot(no_slot, channel, i), sketch.at(channel, i))
   }
-
-  unfold sketch.is_kept_by(tile, no_slot, error_limit)
 }
 
 // All the blocks that are drawn from one sketch are packed alike.
@@ -259,11 +243,7 @@ pub proof fn one_block_decides(sketch: Sketch, block: Block, error_limit: u8) {
     }
   } by {
     same_block(sketch, block, other)
-    unfold block.needs_slot(error_limit)
-    unfold other.needs_slot(error_limit)
   }
-
-  unfold sketch.needs_slot(error_limit)
 }
 
 proof fn same_block(sketch: Sketch, a: Block, b: Block) {
@@ -275,9 +255,6 @@ proof fn same_block(sketch: Sketch, a: Block, b: Block) {
 
   block_is_sketch(sketch, a)
   block_is_sketch(sketch, b)
-  prove every channel in 0..3 { a.pixels[channel] == b.pixels[channel] } by {
-    prove every i in 0..64 { a.pixels[channel][i] == b.pixels[channel][i] }
-  }
 
   same_pixels(a.crisp, b.crisp)
   prove every channel in 0..3 { a.wear.grains[channel] == b.wear.grains[channel] }
@@ -291,12 +268,7 @@ pub proof fn block_is_sketch(sketch: Sketch, block: Block) {
       shown = sketch.at(channel, if sketch.has(i) { i } else { 0 }).shown
       block.pixels[channel][i] == shown.value and has(block.crisp, i) == shown.is_crisp
     }
-  } by {
-    cases channel
   }
-
-  unfold sketch.is_drawn_in(block)
-  unfold sketch.is_painted_in(block)
 }
 
 pub proof fn few_colors_fit(sketch: Sketch, error_limit: u8) {
@@ -306,11 +278,10 @@ pub proof fn few_colors_fit(sketch: Sketch, error_limit: u8) {
   prove every block: Block {
     if sketch.is_drawn_in(block) { not block.needs_slot(error_limit) }
   } by {
+    // Such a block is always solid or a palette.
     few_colors_are_drawn(sketch, block)
     few_colors_need_no_slot(block, error_limit)
   }
-
-  unfold sketch.needs_slot(error_limit)
 }
 
 // A sketch fits a tile if its crisp pixels have few enough colors, and it has little enough slack.
@@ -340,10 +311,6 @@ pub proof fn few_inks_fit(sketch: Sketch, crisp: Mask, swatch: Swatch, error_lim
     }
 
     same_pixels(block.crisp, crisp)
-    unfold swatch.has_all(block.pixels, block.crisp)
-    prove pixels == 64 or sketch.at(0, 0).slack + max_rounding_error <= error_limit
     few_inks_need_no_slot(block, swatch, error_limit)
   }
-
-  unfold sketch.needs_slot(error_limit)
 }

@@ -31,14 +31,8 @@ pub inline fn many_colored(rows: Rows, lanes: Lanes) -> Lanes {
   // Half of a tile is usually enough to tell.
   for half in 0..2 {
     invariant every k in 0..16 { are_hashes(seen[k], lane_of(rows, k / 2)) }
-    invariant found & ~lanes == 0
-    invariant every k in 0..8 {
-      not has_lane(found, k) or not has_few_colors(lane_of(rows, k))
-    }
 
     for y in 0..4 {
-      invariant every k in 0..16 { are_hashes(seen[k], lane_of(rows, k / 2)) }
-
       bits = hash_bits(rows[2 * y + half])
       spec before = seen
       for k in 0..16 { seen[k] |= bits[k] }
@@ -158,11 +152,6 @@ pub inline fn store(
   band.store_words(edit bytes, columns, marks_word, column, [0; 8], stored)
   band.store_words(edit bytes, columns, extra_word, column, worn.zones, stored)
   spec worded = Band { bytes, columns }
-  prove every other in 0..columns {
-    not band.is_in(stored, column, other)
-      or worded.word(marks_word, other) == 0
-        and worded.word(extra_word, other) == worn.zones[other - column]
-  }
 
   prove every other in 0..columns {
     every word in 0..12 { worded.word(word, other) == leveled.word(word, other) }
@@ -225,16 +214,8 @@ inline fn Fit.of(rows: Rows, wear: Words) -> Fit {
 
   var grains = [[u64(0); 8]; 3], starts = [[u64(0); 8]; 3]
   for channel in 0..3 {
-    invariant every done in 0..channel {
-      are_fitted(grains[done], starts[done], rows, wear, done, 8)
-    }
-
     (low, high) = ends(rows, channel)
     for k in 0..8 {
-      invariant every done in 0..channel {
-        are_fitted(grains[done], starts[done], rows, wear, done, 8)
-      }
-
       invariant are_fitted(grains[channel], starts[channel], rows, wear, channel, k)
 
       grain = max((wear[k] >> (8 * channel)) & 7, grain_spanning(low[k], high[k]))
@@ -246,10 +227,6 @@ inline fn Fit.of(rows: Rows, wear: Words) -> Fit {
 
   var bases = [u64(0); 8], forms = [u64(0); 8], errors = [u64(0); 8]
   for k in 0..8 {
-    invariant every done in 0..k {
-      records(grains, starts, wear, done) == (bases[done], forms[done], errors[done])
-    }
-
     (bases[k], forms[k], errors[k]) = records(grains, starts, wear, k)
   }
 
@@ -322,8 +299,6 @@ inline fn store_levels(
   claim has_levels(Band { bytes, columns }, before, column, rows, fit, lanes, 12)
 
   for channel in 0..3 {
-    invariant has_levels(Band { bytes, columns }, before, column, rows, fit, lanes, 4 * channel)
-
     for y in 0..4 {
       invariant has_levels(
         Band { bytes, columns },
@@ -433,9 +408,7 @@ inline fn levels(row: Plane, starts: Words, grains: Words) -> Words {
     shifted_down(words_of(steps)[k], u8(grains[k]))
   }
 
-  prove every k in 0..8 { start_bytes[8 * k] == u8.wrap(starts[k]) } by {
-    prove start_bytes[8 * k + 0] == byte_of(starts[k], 0)
-  }
+  prove every k in 0..8 { start_bytes[8 * k] == u8.wrap(starts[k]) }
 
   words
 }

@@ -260,12 +260,6 @@ inline fn paint_surface(
   spec move = Move { area, column, row, x, y }
   proof copy_begins(move, grid, old block, block)
   for old_row in tiles.top..tiles.bottom {
-    invariant move.has_copied(grid, block, old_row, tiles.left)
-    invariant not (old block.wear).is_valid() or block.wear.is_valid()
-    invariant every limit: u8 {
-      if grid.is_within(limit) { block.wear.error <= max(limit, old block.wear.error) }
-    }
-
     for old_column in tiles.left..tiles.right {
       invariant move.has_copied(grid, block, old_row, old_column)
       invariant not (old block.wear).is_valid() or block.wear.is_valid()

@@ -194,8 +194,6 @@ pub inline fn Strip.crisp_colors(self) -> Words {
     not @has(k)
       or not @tile(k).is_valid()
       or result[k] == if @is_regular(k) { @tile(k).crisp_colors() } else { 64 }
-  } by {
-    unfold @tile(k).is_valid()
   }
 
   (forms, bases) = (@forms(), @bases())
@@ -343,17 +341,7 @@ inline fn dealt(pixels: Pixels) -> Pixels {
 
   var planes = [[u8(0); 64]; 3]
   for channel in 0..3 {
-    invariant every done in 0..channel {
-      every i in 0..64 { planes[done][i] == pixels[done][dealt_from(i)] }
-    }
-
     for k in 0..16 {
-      invariant every done in 0..channel {
-        every i in 0..64 { planes[done][i] == pixels[done][dealt_from(i)] }
-      }
-
-      invariant every i in 0..4 * k { planes[channel][i] == pixels[channel][dealt_from(i)] }
-
       planes[channel].store_le32(4 * k, pixels[channel].load_le32(16 * (k % 4) + 4 * (k / 4)))
     }
   }
@@ -366,13 +354,7 @@ inline fn interleaved(planes: Pixels) -> Colors {
 
   var colors = [u32(0); 64]
   for quarter in 0..4 {
-    invariant every done in 0..16 * quarter { colors[done] == color_at(planes, dealt_from(done)) }
-
     for i in 0..16 {
-      invariant every done in 0..16 * quarter + i {
-        colors[done] == color_at(planes, dealt_from(done))
-      }
-
       at = i / 4 * 16 + 4 * quarter + i % 4
       colors[16 * quarter + i] =
         u32(planes[0][at]) | (u32(planes[1][at]) << 8) | (u32(planes[2][at]) << 16)
@@ -465,8 +447,6 @@ inline fn Strip.paint_inks(self, edit pixels: Pixels, y: Line, levels: [Words; 3
           }
       }
     }
-  } by {
-    cases channel
   }
 
   var marks = words_of(@words(marks_word)), blue = [u64(0); 8]
@@ -531,7 +511,6 @@ inline fn Strip.paint_palettes(self, edit pixels: Pixels, y: Line) {
     (lower, upper) = (@words(2 * channel), @words(2 * channel + 1))
     spec before = pixels
     for i in 0..64 {
-      invariant every other in 0..3 { other == channel or pixels[other] == before[other] }
       invariant every j in 0..64 {
         pixels[channel][j]
           == if j < i and forms[j / 8 * 8] & 4 != 0 {

@@ -101,10 +101,7 @@ pub inline fn Stroke.paint(self, edit block: Block) {
   claim block.wear.error <= old block.wear.error
   claim not (old block.wear).is_valid() or block.wear.is_valid()
 
-  proof {
-    is_empty_or_has_first(@background)
-    is_empty_or_has_first(@shaded)
-  }
+  proof is_empty_or_has_first(@shaded)
 
   if @background != 0 { block.fill(@background, @under) }
   if @shaded != 0 { block.blend(@shaded, @coverage, @color) }

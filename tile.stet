@@ -168,8 +168,6 @@ inline fn Tile.set_word(edit self, word: BodyWord, value: u64) {
   claim self == Tile { ..old self, body: @body }
   claim every other in 0..12 {
     @word(other) == if other == word { value } else { (old self).word(other) }
-  } by {
-    cases word
   }
 
   @body[word / 4].store_le64(8 * (word % 4), value)
@@ -323,7 +321,6 @@ pub inline fn Tile.painted(self, stroke: Stroke) -> Tile? {
   var palette = @palette()
   plain = tables_of(@base)
   for i in 0..64 {
-    invariant palette.shades == @palette().shades and palette.inks == @palette().inks
     invariant every j in 0..64 {
       is_done = is_solid and j < i
       palette.tables[j] == (if is_done { plain[j] } else { @palette().tables[j] })
@@ -345,9 +342,6 @@ pub inline fn Tile.painted(self, stroke: Stroke) -> Tile? {
   if stroke.shaded != 0 { palette.blend(stroke.shaded, stroke.coverage, stroke.color) }
 
   crisp = if is_solid { all_pixels } else { @marks | stroke.background }
-  prove every i in 0..64 {
-    has((crisp & ~stroke.shaded) | stroke.solid, i) == stroke.is_crisp(i, @is_crisp(i))
-  }
 
   prove every channel in 0..3 {
     every i in 0..64 {

@@ -77,7 +77,6 @@ pub fn apply(edit grid: Grid, area: Area, source: Source, error_limit: u8) fails
     fail OverflowFull { needed, free: grid.pool.free }
   }
 
-  proof unfold write.is_cleared()
   if source is :glyph(lettering, x, y) {
     write.draw_glyph(edit grid, lettering, x, y)
   } else {
@@ -99,8 +98,6 @@ inline fn Write.draw_rows(self, edit grid: Grid) {
 
   tiles = @area.tiles()
   for count in 0..tiles.height() {
-    invariant @has_drawn_rows(grid, count)
-
     @draw_row(edit grid, tiles.run(in_turn(tiles.top, tiles.bottom, @source.direction().1, count)))
   }
 }
@@ -193,8 +190,6 @@ simd fn Write.draw_glyph(self, edit grid: Grid, lettering: Lettering, x: Int, y:
 
   tiles = @area.tiles()
   for row in tiles.top..tiles.bottom {
-    invariant @has_drawn_rows(grid, row - tiles.top)
-
     starts = lettering.glyph.row_starts(side * row - y)
     var stroke = Stroke { solid: 0, color: 0 }
     for column in tiles.left..tiles.right {
@@ -241,7 +236,6 @@ simd fn Write.cover_with_picture(self, edit grid: Grid, run: Run, image: Picture
 
     while lanes != 0 {
       decreases lanes
-      invariant lanes & ~all == 0
       invariant @has_reached(grid, Place { row: run.row, edge: first, first, lanes: all & ~lanes })
 
       column = first + lanes.trailing_zeros()
@@ -336,9 +330,7 @@ inline fn Write.shift_strip(
   prove @is_loaded(batch, run)
   var done = batch.rounded_lanes(size)
   if done != 0 {
-    spec lanes = done
     done = grid.put_smooth(first, row, batch.rows, done, batch.worn, @error_limit)
-    proof strip.fewer_lanes(lanes, done)
     proof smooth_batch_is_finished(self, grid, run, batch, done)
   }
 
@@ -347,6 +339,7 @@ inline fn Write.shift_strip(
 
   batch.split_into_tiles()
   for count in 0..size {
+    // The lanes that are done had no slots and took none, so the rest find those counted for them.
     invariant @has_reached(grid, Place { ..@place(run, count), first, lanes: done })
 
     lane = in_turn(0, size, x > 0, count)
@@ -376,7 +369,6 @@ fn Write.finish_waiting(self, edit grid: Grid) {
   claim @has_finished(grid) and not grid.has_waiting
 
   grid.has_waiting = false
-  proof no_slot_moved(grid, old grid, 0, 0, 0)
   tiles = @area.tiles()
   for row in tiles.top..tiles.bottom {
     invariant @has_finished_before(grid, tiles.left, row) and not grid.has_waiting

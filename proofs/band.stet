@@ -13,11 +13,6 @@ pub spec fn Band.has_fields_of(self, column: Size, other: Band, other_column: Si
 proof fn same_words(a: [u8; 32], b: [u8; 32]) {
   require every k in 0..4 { a.load_le64(8 * k) == b.load_le64(8 * k) }
   claim a == b
-
-  loads_same(a, 0, b, 0)
-  loads_same(a, 8, b, 8)
-  loads_same(a, 16, b, 16)
-  loads_same(a, 24, b, 24)
 }
 
 proof fn same_body(a: Tile, b: Tile) {
@@ -25,12 +20,6 @@ proof fn same_body(a: Tile, b: Tile) {
   claim a.body == b.body
 
   prove every channel in 0..3 { a.body[channel] == b.body[channel] } by {
-    prove every k in 0..4 {
-      a.body[channel].load_le64(8 * k) == b.body[channel].load_le64(8 * k)
-    } by {
-      prove a.word(4 * channel + k) == b.word(4 * channel + k)
-    }
-
     same_words(a.body[channel], b.body[channel])
   }
 }

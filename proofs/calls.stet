@@ -10,7 +10,6 @@ proof fn fill_is_drawing(grid: Grid, bounds: Rect, color: u32, area: Area) {
     }
   } by {
     top_byte_is_no_channel(color)
-    unfold is_drawing(screen.filled(bounds, color), screen, area, :solid(color & color_bits))
   }
 }
 
@@ -20,8 +19,6 @@ proof fn picture_is_drawing(grid: Grid, x: Int, y: Int, image: Picture, area: Ar
     if grid.is_size_of(screen) {
       is_drawing(screen.with_picture(x, y, image), screen, area, :picture(image, x, y))
     }
-  } by {
-    unfold is_drawing(screen.with_picture(x, y, image), screen, area, :picture(image, x, y))
   }
 }
 
@@ -41,8 +38,6 @@ proof fn copy_is_drawing(grid: Grid, bounds: Rect, x: Int, y: Int, area: Area, s
     if grid.is_size_of(screen) {
       is_drawing(screen.with_copy(bounds, x, y), screen, area, source)
     }
-  } by {
-    unfold is_drawing(screen.with_copy(bounds, x, y), screen, area, source)
   }
 }
 
@@ -68,7 +63,6 @@ proof fn glyph_is_drawing(
   } by {
     top_byte_is_no_channel(color)
     top_byte_is_no_channel(background else 0)
-    unfold is_drawing(screen.with_glyph(x, y, shape, color, background), screen, area, source)
   }
 }
 
@@ -95,6 +89,5 @@ proof fn new_grid_is_blank(grid: Grid, color: u32) {
     }
   } by {
     solid_has_dots(grid.tile_at(x / side, y / side), no_slot)
-    prove grid.dot(channel, x, y).shown == blank.at(channel, x, y)
   }
 }

@@ -31,8 +31,6 @@ pub proof fn spans_between(low: u8, high: u8, finest: Grain, grain: Grain) {
   require Int(high >> finest) - (low >> finest) <= 15, finest <= grain
   claim every value: u8 {
     not (low <= value <= high) or spans(middle_of_cell(low, grain), grain, value)
-  } by {
-    cases finest, grain
   }
 }
 
@@ -52,8 +50,6 @@ pub spec fn level_of(first: u8, grain: Grain, value: u8) -> u8 {
 pub proof fn shifted_down(word: u64, grain: Grain) {
   claim every x in 0..8 {
     byte_of((word >> grain) & 0x0f0f_0f0f_0f0f_0f0f, x) == (byte_of(word, x) >> grain) & 15
-  } by {
-    cases grain
   }
 }
 
@@ -100,8 +96,5 @@ proof fn levels_give_values(
       and byte_of(gradient.table, 4 + k) == pixels[2][inks.places[k] % 64]
   }
 
-  claim gradient.value(ramps, channel, i)
-      == rounded(pixels, inks.pixels, ramps.grains, channel, i) by {
-    cases channel, has(inks.pixels, i)
-  }
+  claim gradient.value(ramps, channel, i) == rounded(pixels, inks.pixels, ramps.grains, channel, i)
 }

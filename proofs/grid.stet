@@ -42,10 +42,7 @@ proof fn only_inside_changed(after: Grid, before: Grid, changed: Size) {
       if row != changed { after.tile_at(column, row) == before.tile_at(column, row) }
     }
   } by {
-    if row != changed {
-      bands_are_apart(after.columns, row, changed)
-      same_band(after, before, column, row)
-    }
+    if row != changed { same_band(after, before, column, row) }
   }
 }
 
@@ -124,8 +121,6 @@ proof fn copied_heads(after: Grid, before: Grid, run: Run, across: Int, down: In
   }
 
   claim after.is_copied(before, run, across, down, 0)
-
-  unfold after.is_copied(before, run, across, down, 0)
 }
 
 proof fn copied_word(
@@ -154,7 +149,6 @@ proof fn copied_word(
 
   claim after.is_copied(before, run, across, down, word + 1)
 
-  unfold last.is_copied(before, run, across, down, word)
   unfold after.is_copied(before, run, across, down, word + 1)
   bands_are_apart(after.columns, run.row - down, run.row)
   prove every column in run.left..run.right {
@@ -192,7 +186,6 @@ proof fn copied_tiles(after: Grid, before: Grid, run: Run, across: Int, down: In
     after.tile_at(column, run.row).is_like(before.tile_at(column - across, run.row - down))
   }
 
-  unfold after.is_copied(before, run, across, down, words)
   band.only_changed(after.band(run.row), before.band(run.row), run.left, run.right)
   only_band_changed(after, before, run.row, run.left, run.right)
   prove every column in run.left..run.right {

@@ -38,11 +38,9 @@ proof fn drop_one(set: Mask, i: Int) {
 
   spec left = (set >> i) <<% i
   claim (if has(set, i) { left & (left -% 1) } else { left })
-      == if i == 63 { 0 } else { (set >> (i + 1)) <<% (i + 1) } by {
-    cases i
-  }
+    == if i == 63 { 0 } else { (set >> (i + 1)) <<% (i + 1) }
 
-  claim not has(set, i) or left.trailing_zeros() == i by { cases i }
+  claim not has(set, i) or left.trailing_zeros() == i
 }
 
 proof fn ranks_find_members(set: Mask) {
@@ -116,9 +114,6 @@ proof fn running_totals(set: Mask, y: Int, row: u64) {
 
   only_ones(row)
   totals_of_ones(row)
-  prove every x in 0..8 {
-    rank(set, 8 * y + x + 1) == rank(set, 8 * y + x) + byte_of(row, x)
-  }
 }
 
 // Whether pixels of one color have one leader, which has that color too, or else none.
@@ -167,7 +162,6 @@ proof fn heads_lead_the_rest(
     if not has(inks.pixels, i) { leaders[i] < 64 and has(heads, leaders[i]) }
   } by {
     prove not has(inks.pixels, end_of_run(pixels, i))
-    prove has(candidates, end_of_run(pixels, i))
   }
 }
 
@@ -194,19 +188,6 @@ pub spec fn hash_of(color: Int) -> Int {
   (sum +% (sum >> 3)) % 32
 }
 
-proof fn hash_of_pixel(pixels: Pixels, i: Int) {
-  require 0 <= i < 64
-
-  spec sum = pixels[0][i] +% pixels[1][i].rotate_left(3) +% pixels[2][i].rotate_left(6)
-  claim hash_of(color_at(pixels, i)) == (sum +% (sum >> 3)) % 32
-
-  spec color = color_at(pixels, i)
-  prove u8.wrap(color) == pixels[0][i],
-    u8.wrap(color / 256) == pixels[1][i],
-    u8.wrap(color / 65536) == pixels[2][i]
-  unfold hash_of(color)
-}
-
 // The set of the first `count` of four hashes.
 spec fn set_of(hashes: u32, count: Int) -> u32 {
   hash_bit(hashes)
@@ -224,7 +205,6 @@ proof fn set_of_four(hashes: Plane, k: Int, bit: Int) {
 
   spec four = hashes.load_le32(4 * k)
   prove four % 32 == hashes[4 * k] % 32, (four >> 8) % 32 == hashes[4 * k + 1] % 32
-  prove (four >> 16) % 32 == hashes[4 * k + 2] % 32, (four >> 24) % 32 == hashes[4 * k + 3] % 32
 }
 
 // Whether each bit that's set is some pixel's hash.
@@ -275,14 +255,6 @@ proof fn found_among_inks(equal: Mask, inks: u8) {
       and has(equal, k)
       and has(equal, 16 + k)
       and has(equal, 32 + k)
-
-  prove found == 0 or k < 16 and has(found, k)
-  prove every j in 0..16 {
-    not has(found, j)
-      or max_colors - inks <= j and has(equal, j) and has(equal, 16 + j) and has(equal, 32 + j)
-  } by {
-    cases j
-  }
 }
 
 proof fn one_entry(is_new: Bool, index: Int) {

@@ -5,9 +5,7 @@ part of pixels
 proof fn one_more_bit(set: Mask, i: Int) {
   require 0 <= i < 64
   claim (set & ~(all_pixels <<% i <<% 1)).count_ones()
-      == (set & ~(all_pixels <<% i)).count_ones() + Int(has(set, i)) by {
-    cases i
-  }
+    == (set & ~(all_pixels <<% i)).count_ones() + Int(has(set, i))
 }
 
 pub proof fn rank_counts_bits(set: Mask, i: Int) {
@@ -31,7 +29,6 @@ pub proof fn rank_grows(set: Mask, end: Int) {
 pub proof fn ranks_are_below_count(set: Mask) {
   claim every i in 0..64 { rank(set, i) + Int(has(set, i)) <= set.count_ones() }
 
-  rank_grows(set, 64)
   rank_counts_bits(set, 64)
 }
 
@@ -84,16 +81,4 @@ pub proof fn is_empty_or_has_first(set: Mask) {
 
 pub proof fn rotated(set: Mask, count: Int) {
   claim every i in 0..64 { has(set.rotate_left(count), i) == has(set, (i - count) & 63) }
-
-  prove set.rotate_left(count) == set.rotate_left(count & 63)
-
-  rotated_within(set, count & 63)
-  prove every i in 0..64 { (i - count) & 63 == (i - (count & 63)) & 63 }
-}
-
-proof fn rotated_within(set: Mask, count: Int) {
-  require 0 <= count < 64
-  claim every i in 0..64 { has(set.rotate_left(count), i) == has(set, (i - count) & 63) } by {
-    cases count
-  }
 }

@@ -35,26 +35,6 @@ proof fn linked_in_order(slots: [Slot], first: Int) {
   if first < slots.size { linked_in_order(slots, first + 1) }
 }
 
-proof fn first_is_taken(slots: [Slot], first: Int, count: Int) {
-  require count > 0, is_free_list(slots, first, count)
-  claim 0 <= first < slots.size and is_in_chain(slots, first, count, first)
-  claim is_free_list(slots, slots[first][0], count - 1)
-  claim every slot in 0..slots.size {
-    is_in_chain(slots, slots[first][0], count - 1, slot)
-      == (is_in_chain(slots, first, count, slot) and slot != first)
-  }
-}
-
-proof fn put_in_front(slots: [Slot], first: Int, count: Int) {
-  require 0 <= first < slots.size, count >= 0, is_free_list(slots, slots[first][0], count)
-  require not is_in_chain(slots, slots[first][0], count, first)
-  claim is_free_list(slots, first, count + 1)
-  claim every slot in 0..slots.size {
-    is_in_chain(slots, first, count + 1, slot)
-      == (is_in_chain(slots, slots[first][0], count, slot) or slot == first)
-  }
-}
-
 // What's in a slot that isn't in the chain makes no difference to it.
 proof fn chain_ignores(before: [Slot], after: [Slot], changed: Int, first: Int, count: Int) {
   require after.size == before.size, not is_in_chain(before, first, count, changed)
@@ -76,7 +56,6 @@ proof fn chain_count(slots: [Slot], first: Int, count: Int) {
   claim count == range_list(0, slots.size).count(slot => is_in_chain(slots, first, count, slot))
 
   if count > 0 {
-    first_is_taken(slots, first, count)
     chain_count(slots, slots[first][0], count - 1)
     count_differs_at(
       range_list(0, slots.size),

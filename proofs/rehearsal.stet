@@ -14,18 +14,7 @@ spec fn needy_in(write: Write, row: Int, left: Int, right: Int) -> Int {
     - tally_row(left, row, (column, at) => write.needs_slot(column, at))
 }
 
-proof fn some_tile_is_needy(write: Write) {
-  claim needy(write) <= 0 or write.needs_a_slot()
-
-  spec (columns, rows) = (write.before.columns, write.before.rows)
-  if not write.needs_a_slot() {
-    prove every row in 0..rows { needy_in(write, row, 0, columns) == 0 } by {
-      row_between(0, columns, row, (column, at) => write.needs_slot(column, at))
-    }
-
-    rows_between(columns, 0, rows, 0, (column, row) => write.needs_slot(column, row))
-  }
-}
+proof fn some_tile_is_needy(write: Write) { claim needy(write) <= 0 or write.needs_a_slot() }
 
 proof fn row_is_needy(write: Write, grid: Grid, run: Run) {
   spec tiles = write.area.tiles()
@@ -38,7 +27,6 @@ proof fn row_is_needy(write: Write, grid: Grid, run: Run) {
   row_between(0, tiles.left, run.row, (column, row) => write.needs_slot(column, row))
   row_between(tiles.left, run.left, run.row, (column, row) => write.needs_slot(column, row))
   row_between(run.right, tiles.right, run.row, (column, row) => write.needs_slot(column, row))
-  row_between(tiles.right, grid.columns, run.row, (column, row) => write.needs_slot(column, row))
 }
 
 proof fn only_touched_are_needy(write: Write, grid: Grid) {
@@ -53,22 +41,13 @@ proof fn only_touched_are_needy(write: Write, grid: Grid) {
       <= if tiles.top <= row < tiles.bottom { tiles.right - tiles.left } else { 0 }
   } by {
     row_is_needy(write, grid, Run { row, left: tiles.left, right: tiles.left })
-    row_between(0, grid.columns, row, (column, at) => write.needs_slot(column, at))
   }
 
-  rows_between(grid.columns, 0, tiles.top, 0, (column, row) => write.needs_slot(column, row))
   rows_between(
     grid.columns,
     tiles.top,
     tiles.bottom,
     tiles.right - tiles.left,
-    (column, row) => write.needs_slot(column, row),
-  )
-  rows_between(
-    grid.columns,
-    tiles.bottom,
-    grid.rows,
-    0,
     (column, row) => write.needs_slot(column, row),
   )
 }
@@ -93,7 +72,6 @@ proof fn one_demand_is_bounded(write: Write, grid: Grid, edge: Int, at: Int) {
   require write.starts_on(grid)
   claim write.demand(edge, at) <= min(grid.columns * grid.rows, grid.pooled() + needy(write))
 
-  unfold write.demand(edge, at)
   tally_is_at_most_all(
     grid.columns,
     grid.rows,
@@ -125,8 +103,6 @@ proof fn covered_are_needy(write: Write, grid: Grid, run: Run) {
       pictured_tile_fits(write, grid, column, run.row)
     }
   }
-
-  row_between(run.left, run.right, run.row, (column, row) => write.needs_slot(column, row))
 }
 
 proof fn filled_tile_fits(write: Write, grid: Grid, column: Int, row: Int, color: u32) {
@@ -136,7 +112,6 @@ proof fn filled_tile_fits(write: Write, grid: Grid, column: Int, row: Int, color
 
   spec sketch = write.sketch(column, row)
   prove every i in 0..64 { sketch.has(i) and [Int(color); 16].has(sketch.color(i)) }
-  unfold sketch.has_few_colors()
   few_colors_fit(sketch, write.error_limit)
 }
 
@@ -172,7 +147,6 @@ proof fn shifted_are_needy(write: Write, grid: Grid, run: Run, x: Int, y: Int, c
   if count > 0 {
     shifted_are_needy(write, grid, run, x, y, count - 1)
     prove origin.sketches(grid, count - 1, write.sketch(run.left + count - 1, run.row))
-    unfold origin.is_at_risk(grid, count - 1, write.error_limit)
   }
 }
 
@@ -202,7 +176,6 @@ proof fn demand_begins(write: Write, grid: Grid) {
   spec (edge, at) = (write.edge_after(write.area.tiles().run(0), 0), write.row_after(0))
   claim is_rehearsed(write, edge, at, 0, 0)
 
-  unfold write.demand(edge, at)
   tally_differs(
     grid.columns,
     grid.rows,
@@ -211,8 +184,6 @@ proof fn demand_begins(write: Write, grid: Grid) {
     -1,
     -1,
   )
-
-  unfold is_rehearsed(write, edge, at, 0, 0)
 }
 
 // The demand at two edges, between which at most one tile has its turn.
@@ -228,8 +199,6 @@ proof fn demand_differs(write: Write, edge: Int, at: Int, next: Int, next_at: In
   claim write.demand(edge, at) - Int(is_tile and write.holds_slot(edge, at, tile, at))
     == write.demand(next, next_at) - Int(is_tile and write.holds_slot(next, next_at, tile, at))
 
-  unfold write.demand(edge, at)
-  unfold write.demand(next, next_at)
   tally_differs(
     write.before.columns,
     write.before.rows,
@@ -255,8 +224,6 @@ proof fn tile_is_rehearsed(
   claim is_rehearsed(write, write.far_edge(column), row, next, max(peak, next))
 
   demand_differs(write, write.near_edge(column), row, write.far_edge(column), row, column)
-  unfold is_rehearsed(write, write.near_edge(column), row, needed, peak)
-  unfold is_rehearsed(write, write.far_edge(column), row, next, max(peak, next))
 }
 
 proof fn row_is_rehearsed(write: Write, rows: Int, needed: Int, peak: Int) {
@@ -268,8 +235,6 @@ proof fn row_is_rehearsed(write: Write, rows: Int, needed: Int, peak: Int) {
   claim is_rehearsed(write, start, write.row_after(rows + 1), needed, peak)
 
   demand_differs(write, end, write.row_after(rows), start, write.row_after(rows + 1), -1)
-  unfold is_rehearsed(write, end, write.row_after(rows), needed, peak)
-  unfold is_rehearsed(write, start, write.row_after(rows + 1), needed, peak)
 }
 
 proof fn demand_ends(write: Write, needed: Int, peak: Int) {
@@ -284,5 +249,4 @@ proof fn demand_ends(write: Write, needed: Int, peak: Int) {
   }
 
   demand_differs(write, edge, at, 0, at, -1)
-  unfold is_rehearsed(write, edge, at, needed, peak)
 }

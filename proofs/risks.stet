@@ -33,12 +33,6 @@ proof fn first_risks_add_up(
 
   if lanes > 0 {
     first_risks_add_up(first, grid, done, lanes - 1, more, error_limit)
-    prove every sketch: Sketch {
-      first.sketches(grid, done + lanes - 1, sketch) == origin.sketches(grid, lanes - 1, sketch)
-    }
-
-    unfold first.is_at_risk(grid, done + lanes - 1, error_limit)
-    unfold origin.is_at_risk(grid, lanes - 1, error_limit)
   }
 }
 
@@ -61,10 +55,7 @@ proof fn risks_add_up(
     <= first.risks(grid, done, error_limit) + total(more)
 
   first_risks_add_up(first, grid, done, lanes, more, error_limit)
-  prove total_of_first(more, lanes) <= total(more) by {
-    cases lanes
-    unfold total_of_first(more, lanes) 9
-  }
+  prove total_of_first(more, lanes) <= total(more) by { unfold total_of_first(more, lanes) 9 }
 }
 
 // The crisp colors of the old tiles that a new one is made from.
@@ -95,8 +86,6 @@ proof fn inks_are_counted(origin: Origin, grid: Grid, count: Size, k: Lane) {
     upper.crisp_colors()[right] <= 255,
     lower.crisp_colors()[k] <= 255,
     lower.crisp_colors()[right] <= 255
-  prove upper.is_regular(k) and upper.is_regular(right)
-  prove origin.y == 0 or lower.is_regular(k) and lower.is_regular(right)
 }
 
 proof fn slack_is_bounded(origin: Origin, grid: Grid, count: Size, k: Lane) {
@@ -151,8 +140,6 @@ proof fn lane_is_safe(origin: Origin, grid: Grid, count: Size, k: Lane, error_li
 
     few_inks_fit(sketch, crisp, swatch, error_limit)
   }
-
-  unfold origin.is_at_risk(grid, k, error_limit)
 }
 
 proof fn pixel_is_counted(
@@ -185,9 +172,7 @@ proof fn pixel_is_counted(
     sketch.at(channel, i) == tile.dot(no_slot, channel, origin.place(i))
   }
 
-  prove sketch.color(i) == tile.color(no_slot, origin.place(i))
-  prove has(crisp, i) == tile.is_crisp(origin.place(i)) by { cases origin.is_lower(i) }
+  prove has(crisp, i) == tile.is_crisp(origin.place(i))
   unfold tile.dot(no_slot, 0, origin.place(i))
-  unfold tile.recorded_wear()
   if has(crisp, i) { crisp_pixel_has_an_ink(tile, origin.place(i)) }
 }

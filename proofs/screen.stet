@@ -47,7 +47,6 @@ proof fn write_keeps_the_truth(write: Write, grid: Grid, before: Screen, after: 
   require is_drawing(after, before, write.area, write.source)
   claim grid.stands_for(after)
 
-  unfold is_drawing(after, before, write.area, write.source)
   prove every channel in 0..3 {
     every y in 0..grid.height {
       every x in 0..grid.width { grid.dot(channel, x, y).allows(after.at(channel, x, y)) }
@@ -62,7 +61,6 @@ proof fn write_keeps_the_truth(write: Write, grid: Grid, before: Screen, after: 
 
     prove wanted.allows(after.at(channel, x, y))
     pixel_follows_the_plan(write, grid, channel, x, y)
-    unfold grid.dot(channel, x, y).covers(wanted)
   }
 }
 
@@ -92,9 +90,6 @@ proof fn few_colors_are_sketched(write: Write, wanted: Screen, column: Size, row
     wanted_pixel(write, wanted, 1, x, y)
     wanted_pixel(write, wanted, 2, x, y)
   }
-
-  unfold wanted.has_few_colors(column, row)
-  unfold sketch.has_few_colors()
 }
 
 proof fn write_keeps_few_colors(write: Write, grid: Grid, wanted: Screen) {
@@ -124,7 +119,6 @@ proof fn refusal_has_many_colors(write: Write, wanted: Screen) {
     write.area.left, write.area.top, write.area.right, write.area.bottom,
   )
 
-  wanted_pixel(write, wanted, 0, 0, 0)
   prove every row in 0..write.before.rows {
     every column in 0..write.before.columns {
       if write.area.touches(column, row) and wanted.has_few_colors(column, row) {

@@ -24,36 +24,6 @@ spec fn Origin.is_regular(self, upper: Strip, lower: Strip, k: Int) -> Bool {
   every i in 0..64 { @strip(upper, lower, i).is_regular(@lane(k, i)) }
 }
 
-proof fn moved_up(upper: Mask, lower: Mask, y: Line) {
-  spec rows = all_pixels <<% (side * y)
-  claim every i in 0..64 {
-    has(((upper & rows) | (lower & ~rows)).rotate_right(side * y), i)
-      == has(if y + i / side >= side { lower } else { upper }, (i + side * y) % 64)
-  } by {
-    cases y
-  }
-}
-
-proof fn moved_left(left: Mask, right: Mask, x: Line) {
-  spec columns = u64(u8(0xff) <<% x) * 0x0101_0101_0101_0101
-  claim every i in 0..64 {
-    has(((left & columns) >> x) | ((right & ~columns) <<% (side - x)), i)
-      == has(if x + i % side >= side { right } else { left }, i / side * side + (i + x) % side)
-  } by {
-    cases x
-  }
-}
-
-proof fn moved_bytes(left: u64, right: u64, by_bytes: Line) {
-  spec kept = all_pixels <<% (8 * by_bytes)
-  claim every x in 0..side {
-    byte_of(((left & kept) | (right & ~kept)).rotate_right(8 * by_bytes), x)
-      == byte_of(if x + by_bytes < side { left } else { right }, (x + by_bytes) % side)
-  } by {
-    cases by_bytes, x
-  }
-}
-
 // Whether one row of the new tiles has the values that it comes from, where a strip decodes those.
 spec fn Origin.has_row(self, row: Pixels, upper: Strip, lower: Strip, y: Line) -> Bool {
   opaque
@@ -87,24 +57,6 @@ proof fn row_is_moved(
   require every channel in 0..3 { moved[channel] == origin.moved_across(row[channel]) }
 
   claim origin.has_row(moved, upper, lower, y)
-
-  prove every k in 0..origin.tiles_per_strip() {
-    every channel in 0..3 {
-      every x in 0..side {
-        if tiles.is_regular(origin.lane(k, side * y + x)) {
-          moved[channel][side * k + x] == tiles.tile(origin.lane(k, side * y + x))
-            .value(no_slot, channel, origin.place(side * y + x))
-        }
-      }
-    }
-  } by {
-    spec (lane, at) = (origin.lane(k, side * y + x), (origin.x + x) % side)
-    prove moved[channel][side * k + x] == row[channel][side * lane + at]
-    prove origin.place(side * y + x) == side * ((origin.y + y) % side) + at
-    prove tiles.has_row(row, lane, (origin.y + y) % side)
-  }
-
-  unfold origin.has_row(moved, upper, lower, y)
 }
 
 spec fn is_plane_of(plane: Plane, rows: Rows, lane: Lane, channel: Int) -> Bool {
@@ -112,31 +64,6 @@ spec fn is_plane_of(plane: Plane, rows: Rows, lane: Lane, channel: Int) -> Bool 
 
   every y in 0..side {
     every x in 0..side { plane[side * y + x] == rows[y][channel][side * lane + x] }
-  }
-}
-
-proof fn lanes_are_split(batch: Batch) {
-  require batch.is_all_solid or every channel in 0..3 {
-    every k in 0..8 {
-      is_plane_of(batch.pixels[k][channel], batch.rows, k, channel)
-    }
-  }
-
-  claim batch.is_all_solid or batch.is_split()
-
-  if not batch.is_all_solid {
-    prove every k in 0..8 { batch.pixels[k] == lane_of(batch.rows, k) } by {
-      prove every channel in 0..3 {
-        batch.pixels[k][channel] == lane_of(batch.rows, k)[channel]
-      } by {
-        prove every i in 0..64 {
-          batch.pixels[k][channel][i] == lane_of(batch.rows, k)[channel][i]
-        } by {
-          prove batch.pixels[k][channel][side * (i / side) + i % side]
-            == batch.rows[i / side][channel][side * k + i % side]
-        }
-      }
-    }
   }
 }
 
@@ -178,33 +105,15 @@ proof fn piece_has_pixels(origin: Origin, is_lower: Bool, is_right: Bool, set: M
   }
 
   spec taken = set & origin.piece(is_lower, is_right)
-  edges(origin.x, origin.y)
   prove every j in 0..64 {
     has(taken, j)
       == (has(set, j) and (j / side < origin.y) == is_lower and (j % side < origin.x) == is_right)
   }
 
-  is_empty_or_has_first(taken)
   if taken != 0 {
     spec j = taken.trailing_zeros()
     spec i = side * ((j / side - origin.y) & 7) + ((j % side - origin.x) & 7)
     prove origin.place(i) == j and origin.is_lower(i) == is_lower and origin.is_right(i) == is_right
-  } else {
-    prove every i in 0..64 {
-      origin.is_lower(i) == (origin.place(i) / side < origin.y)
-        and origin.is_right(i) == (origin.place(i) % side < origin.x)
-    }
-
-    prove every i in 0..64 { not has(taken, origin.place(i)) }
-  }
-}
-
-proof fn edges(x: Line, y: Line) {
-  claim every j in 0..64 { has(all_pixels <<% (side * y), j) == (j / side >= y) } by { cases y }
-  claim every j in 0..64 {
-    has(u64(u8(0xff) <<% x) * 0x0101_0101_0101_0101, j) == (j % side >= x)
-  } by {
-    cases x
   }
 }
 
@@ -255,8 +164,6 @@ proof fn worst_of_pieces(
   prove every i in 0..64 {
     origin.lane(k, i) & 7 == if origin.is_right(i) { right } else { k }
   }
-
-  unfold origin.is_worst(value, number, k, wear_above, wear_below, above, below)
 }
 
 // Whether a lane's records are those of the pixels that it comes from.
@@ -312,8 +219,6 @@ proof fn records_are_moved(batch: Batch, origin: Origin, upper: Strip, lower: St
 
   prove every i in 0..64 {
     has(batch.crisp[k], i) == origin.source(upper, lower, k, i).is_crisp(origin.place(i))
-  } by {
-    cases origin.is_lower(i)
   }
 
   prove every i in 0..64 {
@@ -322,8 +227,6 @@ proof fn records_are_moved(batch: Batch, origin: Origin, upper: Strip, lower: St
 
   prove every i in 0..64 {
     has(batch.exact[k], i) != is_approximate(origin.source(upper, lower, k, i), origin.place(i))
-  } by {
-    cases origin.is_lower(i)
   }
 
   prove every i in 0..64 {
@@ -331,16 +234,12 @@ proof fn records_are_moved(batch: Batch, origin: Origin, upper: Strip, lower: St
       byte_of(origin.pick(upper.wear(), lower.wear(), k, i), number)
         == wear_byte(origin.source(upper, lower, k, i), number)
     }
-  } by {
-    cases origin.is_lower(i)
   }
 
   prove every i in 0..64 {
     has(batch.exact[k], i)
       or origin.source(upper, lower, k, i).slack() == 0
       or has(origin.moved(loose_above, loose_below)[k], i)
-  } by {
-    cases origin.is_lower(i)
   }
 
   prove every number in 0..5 {
@@ -353,15 +252,6 @@ proof fn records_are_moved(batch: Batch, origin: Origin, upper: Strip, lower: St
       })
   } by {
     prove origin.is_worst(
-      byte_of(batch.worn.wear[k], number),
-      number,
-      k,
-      upper.wear(),
-      lower.wear(),
-      above,
-      below,
-    )
-    unfold origin.is_worst(
       byte_of(batch.worn.wear[k], number),
       number,
       k,
@@ -395,12 +285,6 @@ proof fn source_is_in_grid(grid: Grid, origin: Origin, count: Size, k: Lane, i: 
   claim form.is_irregular(tile.form) or every channel in 0..3 {
     grid.dot(channel, x, y) == tile.dot(no_slot, channel, origin.place(i))
   }
-
-  prove x / side == origin.column + origin.lane(k, i)
-    and y / side == origin.row + Int(origin.is_lower(i))
-  prove side * (y & 7) + (x & 7) == origin.place(i)
-  prove tile == grid.tile_at(x / side, y / side)
-  prove form.is_irregular(tile.form) or tile.slot_number() < 0
 }
 
 // A valid tile's dot, in the terms that a strip has.
@@ -410,18 +294,11 @@ proof fn dot_has_wear(tile: Tile, channel: Int, i: Int) {
   spec dot = tile.dot(no_slot, channel, i)
   claim dot.shown.is_crisp == tile.is_crisp(i) and dot.is_exact != is_approximate(tile, i)
   claim dot.is_exact
-      or dot.error == tile.error()
-        and dot.slack == tile.slack()
-        and dot.grain == tile.grain(channel)
-        and dot.coarsest == max(tile.grain(0), max(tile.grain(1), tile.grain(2)))
-        and (tile.slack() > 0 or not dot.is_loose) by {
-    cases channel
-  }
-
-  unfold tile.dot(no_slot, channel, i)
-  unfold tile.recorded_wear()
-  unfold tile.is_exact(i)
-  unfold is_approximate(tile, i)
+    or dot.error == tile.error()
+      and dot.slack == tile.slack()
+      and dot.grain == tile.grain(channel)
+      and dot.coarsest == max(tile.grain(0), max(tile.grain(1), tile.grain(2)))
+      and (tile.slack() > 0 or not dot.is_loose)
 }
 
 proof fn lane_has_sketch(
@@ -512,8 +389,6 @@ proof fn block_has_sketch(
   spec wear = batch.worn.wear[k]
   prove every i in 0..64 {
     sketch.has(i) and origin.source(upper, lower, k, i).is_valid()
-  } by {
-    prove origin.strip(upper, lower, i).is_regular(origin.lane(k, i))
   }
 
   prove every channel in 0..3 {
@@ -522,10 +397,6 @@ proof fn block_has_sketch(
     }
   } by {
     prove origin.has_row(batch.rows[i / side], upper, lower, i / side)
-    unfold origin.has_row(batch.rows[i / side], upper, lower, i / side)
-    prove side * (i / side) + i % side == i
-    prove origin.strip(upper, lower, side * (i / side) + i % side)
-      .is_regular(origin.lane(k, side * (i / side) + i % side))
   }
 
   unfold are_records(
@@ -538,22 +409,13 @@ proof fn block_has_sketch(
     lower,
     k,
   )
-  prove every channel in 0..3 { block.wear.grains[channel] == min(byte_of(wear, channel), 4) } by {
-    cases channel
-  }
+  prove every channel in 0..3 { block.wear.grains[channel] == min(byte_of(wear, channel), 4) }
 
   prove every channel in 0..3 {
     every i in 0..64 { block.dot(channel, i).bears(sketch.at(channel, i)) }
   } by {
     spec tile = origin.source(upper, lower, k, i)
     dot_has_wear(tile, channel, origin.place(i))
-    prove has(block.exact, i)
-      or byte_of(wear, 0) >= wear_byte(tile, 0)
-        and byte_of(wear, 1) >= wear_byte(tile, 1)
-        and byte_of(wear, 2) >= wear_byte(tile, 2)
-        and byte_of(wear, 3) >= wear_byte(tile, 3)
-        and byte_of(wear, 4) >= wear_byte(tile, 4)
-        and byte_of(wear, channel) >= wear_byte(tile, channel)
   }
 
   prove every channel in 0..3 {
@@ -569,6 +431,4 @@ proof fn block_has_sketch(
   }
 
   prove sketch.accounts_for(block)
-  unfold sketch.is_painted_in(block)
-  unfold sketch.is_drawn_in(block)
 }

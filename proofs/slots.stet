@@ -2,17 +2,6 @@
 
 part of grid
 
-proof fn all_free(grid: Grid) {
-  require every slot in 0..grid.pool.size() { grid.pool.is_free(slot) }
-  require every row in 0..grid.rows {
-    every column in 0..grid.columns { grid.slot_at(column, row) < 0 }
-  }
-
-  claim grid.has_sound_pool()
-
-  unfold grid.has_sound_pool()
-}
-
 pub proof fn slot_is_held(grid: Grid, column: Int, row: Int) {
   require grid.has_sound_pool()
 
@@ -20,8 +9,6 @@ pub proof fn slot_is_held(grid: Grid, column: Int, row: Int) {
   claim if grid.has_tile(column, row) and slot >= 0 {
     slot < grid.pool.size() and not grid.pool.is_free(slot) and grid.is_only_holder(column, row)
   }
-
-  unfold grid.has_sound_pool()
 }
 
 // Whether the pool has been given the slots of some tiles in one row, and is otherwise as it was.
@@ -43,7 +30,6 @@ proof fn slots_given_back(after: Grid, before: Grid, changed: Int, left: Int, ri
   claim after.has_sound_pool() and after.is_same_beside(before, changed, left, right)
 
   unfold before.has_sound_pool()
-  unfold after.has_sound_pool()
 }
 
 pub proof fn no_slot_moved(after: Grid, before: Grid, changed: Int, left: Int, right: Int) {
@@ -56,7 +42,6 @@ pub proof fn no_slot_moved(after: Grid, before: Grid, changed: Int, left: Int, r
   claim after.has_sound_pool() and after.is_same_beside(before, changed, left, right)
 
   unfold before.has_sound_pool()
-  unfold after.has_sound_pool()
 }
 
 // The tile kept its slot, or had none and took a free one.
@@ -71,9 +56,6 @@ proof fn slot_taken(after: Grid, before: Grid, column: Int, row: Int, slot: Int)
   }
 
   claim after.has_sound_pool() and after.is_same_beside(before, row, column, column + 1)
-
-  unfold before.has_sound_pool()
-  unfold after.has_sound_pool()
 }
 
 proof fn used_is_the_count(grid: Grid) {
@@ -81,7 +63,6 @@ proof fn used_is_the_count(grid: Grid) {
   claim grid.pool.size() - grid.pool.free
     == range_list(0, grid.pool.size()).count(slot => grid.is_held(slot))
 
-  unfold grid.has_sound_pool()
   pool.free_is_the_count(grid.pool)
 }
 
@@ -106,7 +87,6 @@ proof fn row_holds_slots(grid: Grid, end: Int, row: Int) {
 
   if end > 0 {
     row_holds_slots(grid, end - 1, row)
-    slot_is_held(grid, end - 1, row)
     spec (slots, taken) = (range_list(0, grid.pool.size()), grid.slot_at(end - 1, row))
     prove every slot in 0..grid.pool.size() {
       grid.is_held_before(slot, end, row)
@@ -114,16 +94,9 @@ proof fn row_holds_slots(grid: Grid, end: Int, row: Int) {
     }
 
     if taken >= 0 {
-      prove not grid.is_held_before(taken, end - 1, row)
       count_differs_at(
         slots,
         taken,
-        slot => grid.is_held_before(slot, end, row),
-        slot => grid.is_held_before(slot, end - 1, row),
-      )
-    } else {
-      count_same(
-        slots,
         slot => grid.is_held_before(slot, end, row),
         slot => grid.is_held_before(slot, end - 1, row),
       )
@@ -140,11 +113,6 @@ proof fn rows_hold_slots(grid: Grid, rows: Int) {
   if rows > 0 {
     rows_hold_slots(grid, rows - 1)
     row_holds_slots(grid, grid.columns, rows - 1)
-    count_same(
-      range_list(0, grid.pool.size()),
-      slot => grid.is_held_before(slot, 0, rows),
-      slot => grid.is_held_before(slot, grid.columns, rows - 1),
-    )
   }
 }
 

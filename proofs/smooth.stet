@@ -16,10 +16,7 @@ proof fn pair_is_doubled(both: Plane, seen: [u32; 16], k: Lane) {
   claim u32.wrap(both.load_le64(8 * k)) == seen[2 * k] | seen[2 * k + 1]
   claim both.load_le64(8 * k) >> 32 == seen[2 * k] | seen[2 * k + 1]
 
-  prove (2 * k) ^ 1 == 2 * k + 1 and (2 * k + 1) ^ 1 == 2 * k by { cases k }
-  prove both.load_le32(4 * (2 * k)) == seen[2 * k] | seen[2 * k + 1]
-  prove both.load_le32(4 * (2 * k + 1)) == seen[2 * k + 1] | seen[2 * k]
-  prove both.load_le64(8 * k) == both.load_le32(8 * k) + (Int(both.load_le32(8 * k + 4)) << 32)
+  prove (2 * k) ^ 1 == 2 * k + 1 and (2 * k + 1) ^ 1 == 2 * k
 }
 
 proof fn doubled_hashes(both: u64, left: u32, right: u32, pixels: Pixels) {
@@ -88,11 +85,7 @@ proof fn level_is_right(low: u8, high: u8, finest: Grain, grain: Grain, value: u
 
   spec start = u64((low >> grain) << grain)
   claim first_of(start, grain) + (Int(level(value, start, grain)) << grain)
-      == middle_of_cell(value, grain) by {
-    cases finest, grain
-  }
-
-  unfold level(value, start, grain)
+    == middle_of_cell(value, grain)
 }
 
 proof fn ramp_is_fitted(
@@ -110,7 +103,6 @@ proof fn ramp_is_fitted(
 
   spec start = (low >> grain) << grain
   if byte_of(wear, channel) <= 4 {
-    prove (wear >> (8 * channel)) & 7 == byte_of(wear, channel)
     prove every y in 0..side {
       every x in 0..side {
         value = rows[y][channel][side * lane + x]
@@ -127,8 +119,6 @@ proof fn ramp_is_fitted(
       )
     }
   }
-
-  unfold is_fitted(grain, start, rows, wear, channel, lane)
 }
 
 spec fn are_recorded(
@@ -179,6 +169,7 @@ proof fn lane_is_stored(
   claim is_stored(now.tile(column), fit, rows, worn, column - first)
 
   prove every word in 0..band.tile_words { now.word(word, column) == worded.word(word, column) }
+
   prove now.word(marks_word, column) == 0 by {
     prove now.word(marks_word, column) == worded.word(marks_word, column)
   }

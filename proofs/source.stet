@@ -32,9 +32,6 @@ pub proof fn dots_of_tile(grid: Grid, column: Size, row: Size) {
       grid.dot(channel, side * column + i % side, side * row + i / side)
         == grid.tile_dot(column, row, channel, i)
     }
-  } by {
-    prove (side * column + i % side) / side == column and (side * row + i / side) / side == row
-    prove side * ((side * row + i / side) & 7) + ((side * column + i % side) & 7) == i
   }
 }
 
@@ -125,12 +122,7 @@ proof fn square_is_drawn(
     column = glyph.column_at(x, i % side)
     not (0 <= column < glyph.width and 0 <= top + i / side < glyph.height)
       or stroke.change(0, i).share == glyph.share(column, top + i / side)
-  } by {
-    prove stroke.change(0, i) == stroke.change(0, side * (i / side) + i % side)
   }
-
-  unfold lettering.is_drawn_by(stroke, x, top)
-  unfold lettering.is_drawn_by(stroke, x + side, top)
 }
 
 // A glyph's stroke, cut to the area, does to each dot what the glyph should.
@@ -272,9 +264,6 @@ proof fn copy_begins(move: Move, grid: Grid, before: Block, after: Block) {
   claim move.has_copied(grid, after, top / side, left / side)
 
   is_empty_or_has_first(~after.exact)
-  prove every i in 0..64 {
-    not move.draws(i) or not move.is_done(i, top / side, left / side)
-  }
 
   prove every channel in 0..3 {
     every i in 0..64 {
@@ -289,7 +278,6 @@ proof fn copy_begins(move: Move, grid: Grid, before: Block, after: Block) {
   }
 
   prove move.accounts_for(grid, after.wear)
-  unfold move.has_copied(grid, after, top / side, left / side)
 }
 
 proof fn piece_is_taken(move: Move, from: Area, column: Size, row: Size, offset: Int, i: Int) {
@@ -302,17 +290,6 @@ proof fn piece_is_taken(move: Move, from: Area, column: Size, row: Size, offset:
     == (move.draws(i) and move.from_x(i) / side == column and move.from_y(i) / side == row)
   claim not from.has(side * column + j % side, side * row + j / side)
     or j == side * (move.from_y(i) & 7) + (move.from_x(i) & 7)
-
-  if from.has(side * column + j % side, side * row + j / side) {
-    spec (x, y) = (
-      side * (column - move.column) + j % side + move.x,
-      side * (row - move.row) + j / side + move.y,
-    )
-    prove 0 <= x < side and 0 <= y < side and side * y + x == j + offset
-    prove i == side * y + x
-  } else if move.draws(i) and move.from_x(i) / side == column and move.from_y(i) / side == row {
-    prove i - offset == side * (move.from_y(i) - side * row) + move.from_x(i) - side * column
-  }
 }
 
 proof fn piece_is_copied(
@@ -354,8 +331,6 @@ proof fn piece_is_copied(
   prove every i in 0..64 {
     has(taken, (i - offset) & 63)
       == (move.draws(i) and move.is_done(i, row, column + 1) and not move.is_done(i, row, column))
-  } by {
-    piece_is_taken(move, from, column, row, offset, i)
   }
 
   prove every channel in 0..3 {
@@ -366,12 +341,8 @@ proof fn piece_is_copied(
     }
   } by {
     piece_is_taken(move, from, column, row, offset, i)
-    unfold move.dot(grid, channel, i)
-    unfold grid.tile_at(column, row)
-      .dot(grid.stored(column, row).spilled, channel, (i - offset) & 63)
   }
 
-  unfold move.has_copied(grid, before, row, column)
   prove every channel in 0..3 {
     every i in 0..64 {
       if has(taken, (i - offset) & 63) {
@@ -389,20 +360,11 @@ proof fn piece_is_copied(
   }
 
   prove move.accounts_for(grid, after.wear)
-  unfold move.has_copied(grid, after, row, column + 1)
 }
 
 proof fn row_is_copied(move: Move, grid: Grid, block: Block, from: Area, row: Size) {
   require move.takes(from), move.has_copied(grid, block, row, from.tiles().right)
   claim move.has_copied(grid, block, row + 1, from.tiles().left)
-
-  prove every i in 0..64 {
-    not move.draws(i)
-      or move.is_done(i, row, from.tiles().right) == move.is_done(i, row + 1, from.tiles().left)
-  }
-
-  unfold move.has_copied(grid, block, row, from.tiles().right)
-  unfold move.has_copied(grid, block, row + 1, from.tiles().left)
 }
 
 proof fn copy_ends(move: Move, grid: Grid, block: Block, from: Area) {
@@ -412,18 +374,10 @@ proof fn copy_ends(move: Move, grid: Grid, block: Block, from: Area) {
       sketch.is_painted_in(block)
     }
   } by {
-    dots_of_tile(grid, move.column, move.row)
     prove every channel in 0..3 {
       every i in 0..64 {
         not sketch.has(i) or sketch.at(channel, i) == move.dot(grid, channel, i)
       }
     }
-
-    prove every i in 0..64 {
-      not move.draws(i) or move.is_done(i, from.tiles().bottom, from.tiles().left)
-    }
-
-    unfold move.has_copied(grid, block, from.tiles().bottom, from.tiles().left)
-    unfold sketch.is_painted_in(block)
   }
 }

@@ -11,9 +11,7 @@ proof fn kinds_cover(strip: Strip, kinds: Kinds, k: Lane) {
 
   if strip.has(k) {
     spec (low, high) = (strip.band.bytes.load_le64(at), strip.band.bytes.load_le64(at + 8))
-    prove strip.tile(k).form == u16.wrap((if k < 4 { low } else { high }) >> (16 * (k % 4))) by {
-      cases k
-    }
+    prove strip.tile(k).form == u16.wrap((if k < 4 { low } else { high }) >> (16 * (k % 4)))
 
     union_covers(low, high, k % 4)
   }
@@ -21,17 +19,15 @@ proof fn kinds_cover(strip: Strip, kinds: Kinds, k: Lane) {
 
 proof fn union_covers(low: u64, high: u64, k: Int) {
   require 0 <= k < 4
-  claim Kinds { forms: low | high }.cover(u16.wrap(low >> (16 * k))) by { cases k }
-  claim Kinds { forms: low | high }.cover(u16.wrap(high >> (16 * k))) by { cases k }
+  claim Kinds { forms: low | high }.cover(u16.wrap(low >> (16 * k)))
+  claim Kinds { forms: low | high }.cover(u16.wrap(high >> (16 * k)))
 }
 
 // The pixel that `dealt` puts in this place. It's also the place that it puts this pixel in.
 spec fn dealt_from(i: Int) -> Int { i / 4 % 4 * 16 + i / 16 * 4 + i % 4 }
 
 proof fn dealing_is_undone(row: Pixels) {
-  claim every i in 0..64 { interleaved(dealt(row))[i] == color_at(row, i) } by {
-    prove dealt_from(dealt_from(i)) == i by { cases i }
-  }
+  claim every i in 0..64 { interleaved(dealt(row))[i] == color_at(row, i) }
 }
 
 proof fn row_of_nibbles(tile: Tile, channel: Int, y: Line) {
@@ -43,8 +39,6 @@ proof fn row_of_nibbles(tile: Tile, channel: Int, y: Line) {
       == nibble_of(tile.body[channel], side * y + x)
   }
 
-  gradient.shifted_down(word, u8(y & 4))
-  prove word == tile.body[channel].load_le64(8 * (y % 4))
   prove every x in 0..side { byte_of(word, x) == tile.body[channel][8 * (y % 4) + x] }
 }
 
@@ -136,14 +130,6 @@ proof fn ramps_add_up(
   }
 }
 
-proof fn row_of_marks(marks: u64, y: Line) {
-  claim every x in 0..side {
-    (byte_of(marks >> (8 * y), 0) & (u8(1) << x) != 0) == has(marks, side * y + x)
-  } by {
-    cases y, x
-  }
-}
-
 pub proof fn joined_nibbles(low: u64, high: u64) {
   require every x in 0..8 { byte_of(low, x) < 16 and byte_of(high, x) < 16 }
   claim every x in 0..8 {
@@ -177,14 +163,11 @@ proof fn inks_looked_up(
     or plane_of(shifted(words_of(greens), 8 * table_inks))[at] == ink_value(tile, 2, i)
 
   prove place / 8 == k and place % 8 == x
-  prove plane_of(marks)[8 * k] == byte_of(marks[k], 0)
-  row_of_marks(tile.marks, y)
   prove strip.has_levels(levels[0], 0, y),
     strip.has_levels(levels[1], 1, y),
     strip.has_levels(levels[2], 2, y)
   joined_nibbles(levels[0][k], levels[1][k])
   spec number = byte_of(levels[2][k], x) % 8
-  prove plane_of(levels[2])[place] == byte_of(levels[2][k], x)
   prove at == 8 * k + number
   prove greens[at] == byte_of(words_of(greens)[k], number)
 }
@@ -247,12 +230,7 @@ proof fn gradient_value(tile: Tile, channel: Int, i: Int) {
     cases channel
   }
 
-  unfold tile.is_valid()
-  unfold tile.recorded_wear()
-  unfold tile.value(no_slot, channel, i)
-  prove every k in 0..4 { byte_of(tile.extra >> 32, k) == byte_of(tile.extra, 4 + k) } by {
-    cases k
-  }
+  prove every k in 0..4 { byte_of(tile.extra >> 32, k) == byte_of(tile.extra, 4 + k) }
 }
 
 spec fn looked_up(lower: Plane, upper: Plane, indexes: Plane, i: Int) -> u8 {
@@ -279,12 +257,7 @@ proof fn palette_value(tile: Tile, channel: Int, i: Int) {
   require 0 <= channel < 3, 0 <= i < 64, tile.kind() == form.palette
 
   spec index = nibble_of(tile.body[2], i)
-  claim tile.value(no_slot, channel, i)
-      == byte_of(tile.word(2 * channel + index / 8), index % 8) by {
-    cases channel, index / 8
-  }
-
-  unfold tile.value(no_slot, channel, i)
+  claim tile.value(no_slot, channel, i) == byte_of(tile.word(2 * channel + index / 8), index % 8)
 }
 
 proof fn palettes_looked_up(strip: Strip, plane: Plane, before: Plane, channel: Int, y: Line) {
@@ -302,8 +275,6 @@ proof fn palettes_looked_up(strip: Strip, plane: Plane, before: Plane, channel: 
 
   prove every k in 0..8 {
     not strip.has(k) or (forms[8 * k] & 4 != 0) == (strip.tile(k).form & form.palette_flag != 0)
-  } by {
-    prove forms[8 * k] == byte_of(strip.forms()[k], 0)
   }
 
   prove every k in 0..8 {
@@ -315,10 +286,6 @@ proof fn palettes_looked_up(strip: Strip, plane: Plane, before: Plane, channel: 
     }
   } by {
     palette_value(strip.tile(k), channel, side * y + x)
-    spec index = nibble_of(strip.tile(k).body[2], side * y + x)
-    prove indexes[8 * k + x] == index
-    prove lower[8 * k + index % 8] == byte_of(words_of(lower)[k], index % 8)
-    prove upper[8 * k + index % 8] == byte_of(words_of(upper)[k], index % 8)
   }
 }
 
@@ -346,6 +313,5 @@ proof fn approximate_pixels(tile: Tile, wear: u64, pixels: u64) {
     prove tile.form & form.palette_flag != 0 or (wear == 0) == (tile.error() == 0)
     prove tile.kind() != form.solid or wear == 0
     unfold tile.is_exact(i)
-    unfold is_approximate(tile, i)
   }
 }

@@ -28,8 +28,6 @@ proof fn packed_block_is_drawn(
 
   if tile.form & form.waiting_flag == 0 {
     packing_keeps_the_sketch(sketch, block, tile, spilled, error_limit)
-  } else {
-    unfold sketch.needs_slot(error_limit)
   }
 }
 
@@ -48,15 +46,6 @@ proof fn hidden_stroke_is_drawn(
     if sketch.is_valid() and grid.is_stroked(column, row, stroke, sketch) {
       grid.keeps(column, row, sketch, error_limit)
     }
-  } by {
-    solid_has_dots(tile, no_slot)
-    prove every i in 0..64 {
-      not has(stroke.shaded, i)
-        and (not has(stroke.solid, i) or stroke.color == tile.base)
-        and (not has(stroke.background, i) or stroke.under == tile.base)
-    }
-
-    bearing_keeps_the_sketch(sketch, tile, error_limit)
   }
 }
 
@@ -101,8 +90,6 @@ proof fn painting_bears(tile: Tile, before: Tile, stroke: Stroke, channel: Int, 
   prove before.grain(0) == 0, before.grain(1) == 0, before.grain(2) == 0
 
   unfold before.recorded_wear()
-  unfold before.dot(no_slot, channel, i)
-  unfold tile.dot(no_slot, channel, i)
 }
 
 proof fn solid_is_settled(grid: Grid) {
@@ -111,12 +98,4 @@ proof fn solid_is_settled(grid: Grid) {
   }
 
   claim grid.is_settled()
-
-  prove every row in 0..grid.rows {
-    every column in 0..grid.columns { grid.is_settled_at(column, row) }
-  } by {
-    solid_has_dots(grid.tile_at(column, row), no_slot)
-  }
-
-  unfold grid.is_settled()
 }

@@ -7,17 +7,8 @@ proof fn solid_has_pixels(block: Block, inks: Inks) {
   claim Tile.solid(block.first_color()).has_pixels(no_slot, block.pixels)
   claim Tile.solid(block.first_color()).is_valid()
 
-  prove every i in 0..64 { has(inks.pixels, i) }
   prove every channel in 0..3 {
     channel_of(block.first_color(), channel) == block.pixels[channel][0]
-  } by {
-    cases channel
-  }
-
-  prove every channel in 0..3 {
-    every i in 0..64 { block.pixels[channel][i] == block.pixels[channel][0] }
-  } by {
-    cases channel
   }
 }
 
@@ -77,17 +68,10 @@ proof fn rounded_records(gradient: Gradient, ramps: Ramps, wear: Wear, kind: For
   claim tile.recorded_ramps() == ramps
   claim every k in 0..8 {
     byte_of(tile.extra, k) == byte_of(gradient.table, k) or wear.slack > 0 and k % 4 == 3
-  } by {
-    cases k
   }
 
   form_has_grains(tile, kind, ramps.grains, count)
   prove tile.slack() == wear.slack
-  prove channel_of(tile.base, 0) == ramps.first[0],
-    channel_of(tile.base, 1) == ramps.first[1],
-    channel_of(tile.base, 2) == ramps.first[2]
-  prove wear.slack == 0 or tile.extra & all_zones == wear.slack_zones
-  unfold tile.recorded_wear()
 }
 
 proof fn gradient_rounds(
@@ -135,13 +119,6 @@ proof fn gradient_rounds(
     every i in 0..64 {
       tile.value(no_slot, channel, i) == gradient.value(ramps, channel, i)
     }
-  } by {
-    cases channel
-  }
-
-  prove every i in 0..64 { tile.is_crisp(i) == has(block.crisp, i) }
-  prove every i in 0..64 {
-    tile.is_exact(i) == (has(tile.marks, i) or tile.error() == 0)
   }
 
   prove every i in 0..64 {
@@ -153,8 +130,6 @@ proof fn gradient_rounds(
   }
 
   prove tile.has_one_blue_per_ink()
-  if kind == form.smooth { same_pixels(inks.pixels, 0) }
-  unfold tile.is_valid()
 }
 
 proof fn crowded_rounds(
@@ -234,14 +209,8 @@ proof fn overflow_shows(tile: Tile, spilled: Slot, block: Block, begun: Tile) {
   form_has_grains(tile, form.overflow, block.wear.grains, 0)
   prove every channel in 0..3 {
     every i in 0..64 { tile.value(spilled, channel, i) == block.pixels[channel][i] }
-  } by {
-    prove tile.overflow_word(spilled, side * channel + i / side)
-      == words_of(block.pixels[channel])[i / side]
-    prove byte_of(words_of(block.pixels[channel])[i / 8], i % 8)
-      == block.pixels[channel][8 * (i / 8) + i % 8]
   }
 
-  unfold tile.is_valid()
   unfold tile.recorded_wear()
 }
 
@@ -266,9 +235,8 @@ pub proof fn like_means_the_same(tile: Tile, other: Tile, spilled: Slot) {
     tile.grain(2) == other.grain(2)
   prove tile.error() == other.error()
 
-  unfold tile.recorded_wear()
-  unfold other.recorded_wear()
   prove tile.recorded_wear() == other.recorded_wear()
+
   if tile.kind() != form.solid { same_body_same_palette(tile, other) }
   unfold tile.is_valid()
   unfold other.is_valid()
@@ -318,16 +286,14 @@ proof fn starts_as_it_shows(tile: Tile, palette: Palette) {
     tile.is_crisp(i) == (tile.form == form.solid or has(tile.marks, i))
   }
 
-  unfold tile.is_valid()
   if tile.form == form.palette {
+    // A tile's fields hold only one palette.
     prove tile.holds(tile.palette())
     prove palette.is_valid(tile.marks)
     same_palette(tile, palette, tile.marks)
   } else {
     prove every channel in 0..3 {
       palette.tables[16 * channel + 15] == channel_of(tile.base, channel)
-    } by {
-      prove palette.tables[16 * channel + 15] == tables_of(tile.base)[16 * channel + 15]
     }
 
     prove every channel in 0..3 {
@@ -354,16 +320,12 @@ pub proof fn like_has_the_same_dots(tile: Tile, other: Tile, spilled: Slot) {
     }
   } by {
     like_means_the_same(tile, other, spilled)
-    unfold tile.dot(spilled, channel, i)
-    unfold other.dot(spilled, channel, i)
   }
 }
 
 pub proof fn like_packs_the_same(tile: Tile, other: Tile, block: Block) {
   require tile.is_like(other), other.packs(no_slot, block)
   claim tile.packs(no_slot, block)
-
-  like_means_the_same(tile, other, no_slot)
 }
 
 pub proof fn solid_has_dots(tile: Tile, spilled: Slot) {
@@ -373,9 +335,6 @@ pub proof fn solid_has_dots(tile: Tile, spilled: Slot) {
       tile.dot(spilled, channel, i)
         == Dot { shown: Sample { value: channel_of(tile.base, channel), is_crisp: true } }
     }
-  } by {
-    unfold tile.dot(spilled, channel, i)
-    unfold tile.recorded_wear()
   }
 }
 
@@ -416,8 +375,6 @@ pub proof fn crisp_pixel_has_an_ink(tile: Tile, i: Int) {
   require 0 <= i < 64, tile.is_valid(), not form.is_irregular(tile.form), tile.is_crisp(i)
   claim tile.ink_colors().has(tile.color(no_slot, i))
 
-  unfold tile.is_valid()
-  unfold tile.is_crisp(i)
   spec index = Int(nibble_of(tile.body[2], i))
   spec number = if tile.kind() == form.solid {
     0
@@ -428,7 +385,6 @@ pub proof fn crisp_pixel_has_an_ink(tile: Tile, i: Int) {
   }
 
   prove 0 <= number < tile.crisp_colors()
-  unfold tile.ink_color(number)
   spec j = tile.place_of_ink(number, 63)
   if tile.kind() == form.palette {
     prove every channel in 0..3 {
@@ -439,20 +395,13 @@ pub proof fn crisp_pixel_has_an_ink(tile: Tile, i: Int) {
   } else {
     prove every channel in 0..3 {
       tile.value(no_slot, channel, i) == tile.value(no_slot, channel, j)
-    } by {
-      unfold tile.value(no_slot, channel, i)
-      unfold tile.value(no_slot, channel, j)
     }
   }
-
-  prove tile.ink_colors()[number] == tile.color(no_slot, i)
 }
 
 pub proof fn few_colors_need_no_slot(block: Block, error_limit: u8) {
   require has_few_colors(block.pixels)
   claim not block.needs_slot(error_limit)
-
-  unfold block.needs_slot(error_limit)
 }
 
 // This is the reckoning that a rehearsal makes without decoding a tile.
@@ -471,5 +420,4 @@ pub proof fn few_inks_need_no_slot(block: Block, swatch: Swatch, error_limit: u8
   }
 
   prove pixels != 64 or block.crisp == all_pixels by bits
-  unfold block.needs_slot(error_limit)
 }

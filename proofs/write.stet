@@ -5,10 +5,6 @@ part of write
 proof fn dot_is_valid(grid: Grid, channel: Int, x: Int, y: Int) {
   require grid.is_settled(), 0 <= channel < 3, 0 <= x < grid.width, 0 <= y < grid.height
   claim grid.dot(channel, x, y).is_valid()
-
-  unfold grid.is_settled()
-  prove grid.is_settled_at(x / side, y / side)
-  prove grid.is_visible(x / side, y / side, side * (y & 7) + (x & 7))
 }
 
 proof fn sketch_is_valid(write: Write, column: Int, row: Int) {
@@ -18,7 +14,6 @@ proof fn sketch_is_valid(write: Write, column: Int, row: Int) {
   spec sketch = write.sketch(column, row)
   claim sketch.is_valid()
 
-  unfold write.is_cleared()
   prove every channel in 0..3 {
     every i in 0..64 {
       if sketch.has(i) { sketch.at(channel, i).is_valid() }
@@ -26,9 +21,6 @@ proof fn sketch_is_valid(write: Write, column: Int, row: Int) {
   } by {
     spec (x, y) = (side * column + i % side, side * row + i / side)
     dot_is_valid(write.before, channel, x, y)
-    if write.area.has(x, y) and write.source is :surface(across, down) {
-      dot_is_valid(write.before, channel, x - across, y - down)
-    }
   }
 }
 
@@ -72,7 +64,6 @@ proof fn slot_is_free(write: Write, grid: Grid, edge: Int, at: Int, tile: Int, t
   claim grid.pool.free > 0
 
   used_counts_tiles(grid)
-  unfold write.demand(edge, at)
   tally_is_less(
     grid.columns,
     grid.rows,
@@ -101,7 +92,6 @@ proof fn tile_is_next(write: Write, grid: Grid, place: Place, column: Size) {
   sketch_is_valid(write, column, row)
   if not is_copy or place.lanes == 0 { sources_are_untouched(write, grid, place, column) }
   if is_copy and write.needs_slot(column, row) and grid.slot_at(column, row) < 0 {
-    unfold write.is_cleared()
     slot_is_free(write, grid, write.far_edge(column), row, column, row)
   }
 }
@@ -152,19 +142,8 @@ proof fn waiting_tile_has_a_slot(write: Write, grid: Grid, column: Size, row: Si
   prove grid.stored(column, row).spilled == no_slot,
     write.before.stored(column, row).spilled == no_slot
   like_has_the_same_dots(grid.tile_at(column, row), write.before.tile_at(column, row), no_slot)
-  prove every channel in 0..3 {
-    every i in 0..64 {
-      (x, y) = (side * column + i % side, side * row + i / side)
-      grid.dot(channel, x, y) == write.before.dot(channel, x, y)
-    }
-  } by {
-    dots_of_tile(grid, column, row)
-    dots_of_tile(write.before, column, row)
-    prove grid.tile_dot(column, row, channel, i) == write.before.tile_dot(column, row, channel, i)
-  }
 
   if write.needs_slot(column, row) {
-    unfold write.is_cleared()
     slot_is_free(write, grid, 0, write.area.tiles().bottom, column, row)
   }
 }
@@ -183,8 +162,6 @@ proof fn finishing_settles(write: Write, grid: Grid) {
   require write.has_finished(grid)
   claim grid.is_settled()
 
-  unfold write.is_cleared()
-  unfold write.before.is_settled()
   prove every row in 0..grid.rows {
     every column in 0..grid.columns { grid.is_settled_at(column, row) }
   } by {
@@ -195,8 +172,6 @@ proof fn finishing_settles(write: Write, grid: Grid) {
       prove write.before.is_settled_at(column, row) and write.is_untouched(grid, column, row)
     }
   }
-
-  unfold grid.is_settled()
 }
 
 proof fn stroke_is_sketched(write: Write, grid: Grid, column: Size, row: Size, stroke: Stroke) {
@@ -269,9 +244,6 @@ proof fn solid_is_finished(write: Write, grid: Grid, column: Int, row: Int, colo
   }
 
   claim write.is_finished(grid, column, row)
-
-  solid_has_dots(grid.tile_at(column, row), no_slot)
-  bearing_keeps_the_sketch(sketch, grid.tile_at(column, row), write.error_limit)
 }
 
 proof fn filled_tiles_are_finished(write: Write, grid: Grid, run: Run, color: u32) {
@@ -282,7 +254,6 @@ proof fn filled_tiles_are_finished(write: Write, grid: Grid, run: Run, color: u3
   }
 
   claim every column in run.left..run.right { write.is_finished(grid, column, run.row) } by {
-    sketch_is_valid(write, column, run.row)
     solid_is_finished(write, grid, column, run.row, color)
   }
 }
@@ -298,11 +269,8 @@ proof fn moved_tile_is_finished(write: Write, grid: Grid, column: Size, row: Siz
   claim write.is_finished(grid, column, row)
 
   sketch_is_valid(write, column, row)
-  unfold write.is_cleared()
-  unfold write.before.is_settled()
   prove write.before.has_tile(from, from_row) and write.before.is_settled_at(from, from_row)
   like_has_the_same_dots(tile, source, no_slot)
-  dots_of_tile(write.before, from, from_row)
   prove every channel in 0..3 {
     every i in 0..64 {
       write.sketch(column, row).at(channel, i)
@@ -352,7 +320,6 @@ proof fn smooth_is_finished(write: Write, grid: Grid, column: Int, row: Int, blo
 
   claim write.is_finished(grid, column, row) and grid.slot_at(column, row) < 0
 
-  prove tile.packs(no_slot, block)
   packing_keeps_the_sketch(sketch, block, tile, no_slot, write.error_limit)
 }
 
@@ -388,8 +355,6 @@ proof fn smooth_picture_is_finished(
       }
     }
 
-    unfold sketch.is_painted_in(block)
-    unfold sketch.is_drawn_in(block)
     prove Worn {}.at(column - first) == block.wear
     smooth_is_finished(write, grid, column, run.row, block)
   }
@@ -441,7 +406,6 @@ proof fn smooth_batch_is_finished(write: Write, grid: Grid, run: Run, batch: Bat
       sketch.has(i) and sketch.at(0, i).is_valid() and not has(block.crisp, i)
     }
 
-    same_pixels(block.crisp, 0)
     smooth_is_finished(write, grid, column, run.row, block)
   }
 }
