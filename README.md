@@ -79,19 +79,32 @@ bench/main.stet times each call on a 1920 by 1080 screen.
 bench/desktop/main.stet runs a busy desktop of 1366 by 768, and reads every row after each frame. A round of 100 frames takes 32 ms with AVX-512, 49 ms with AVX2, and 260 ms with only SSE4. To run 100 rounds, use `stet build bench/desktop/main.stet -o tmp/desktop && tmp/desktop 100`.
 
 ## What's proved
+These hold for a surface of any size, with any limit and pool, after any series of calls, and through all the shortcuts. A pixel's *true color* is the one that a plain full-color buffer would hold after the same calls. screen.stet says what each call does to such a buffer.
+
+**Pixels**
+- No red, green or blue value that `read_row` or `pixel` gives is further from its true value than `error_at` says, and that never passes the limit.
+- A pixel that a fill, solid text or a background drew is exact until it's drawn over, wherever it's copied and whatever is drawn beside it.
+- If a tile would show 16 colors or fewer after a write, it shows just those pixels.
+- A palette reads back the pixels that it was made from, as a whole tile or by rows, and so does one that's added to in place.
+- A gradient stores and shows its inks exactly, and each other value as the rounding rule says. So does a strip that's rounded all at once. That rule moves a value by at most 8, and rounding it again on a ramp that's no finer gives what rounding it once there would.
+
+**Other tiles and the pool**
+- A write leaves each tile outside its bounds as it was stored, both in its own bytes and in its slot.
+- No two tiles share a slot, the free slots are just those that no tile holds, and `overflow_used` is the number of tiles in the pool.
+- A write that fails with `OverflowFull` changes nothing. The rehearsal counts every slot that any other write takes, so that one draws all of its tiles.
+- A write isn't refused unless a tile that it touches would show more than 16 colors.
 - Drawing, `read_row`, `pixel` and `error_at` never allocate memory.
-- A write that fails with `OverflowFull` changes nothing. That every other write finds the slots that it needs is checked on every call.
-- Rounding a value to a ramp's level moves it by at most 8, and rounding it again on a ramp that's no finer gives what rounding it once there would. That a gradient stores and shows those rounded values is only tested.
+
+### Where the proofs stop
+- They're about calls that return. It isn't proved that a call never panics, or that it ends. Indexes and arithmetic that aren't proved safe are checked at run time. Asking `read_row` for pixels that are off the surface panics.
+- They bound the error from above. That `error_at` is no higher than it has to be, so that a photograph is within 8 and a tile's error goes back to 0, is only tested.
+- It's proved that a write is refused only if the pool is too small for the tiles that need slots, and that a tile that it draws stays in the pool only if it needs to. But beyond 16 colors, the claims take "needs a slot" from the code's own tests for each form. That those tests are no stricter than NOTES.md says is only tested.
+
+The claims about the calls are in halfscreen.stet. Beneath them, meaning.stet says what a tile's bytes mean, dot.stet what its record promises about a pixel, sketch.stet what one tile ought to become, and plan.stet what a whole write ought to do. Those files, screen.stet, tally.stet and proofs/ are only for claims, and add nothing to a build.
 
 ## What's only tested
-These are stated as claims, which the tests check as they run.
+halfscreen.tests checks that a screen takes at most 2 bytes a pixel, and that a picture or a glyph with a bad layout is refused.
 
-- A write leaves the 118 bytes of every tile outside its bounds as they were.
-- The error that's recorded for a tile never passes the limit.
-- A palette that's made from a tile's pixels decodes to them.
-
-tests/model.tests makes random writes to a surface and to a plain full-color buffer, with many limits and pool sizes. It checks that each call draws the right pixels and no others, that the real error is within the recorded one, that tiles of 16 colors or fewer are exact, that fills and solid text stay exact, that a write is refused only if the pool lacks room, and that tiles with few colors give their slots back.
+tests/model.tests makes random writes to a surface and to a plain full-color buffer, with many limits and pool sizes, and on surfaces that are narrower and wider than a strip. It checks the rules in NOTES.md through the public calls alone, and its buffer shares nothing with screen.stet. That includes what isn't proved: that no call panics, and that a picture is within 8.
 
 tests/plain.tests is the whole surface again, with nothing packed and no shortcuts. After each write of many generated scenes, the two have to agree on every pixel, every tile's error, the free slots and any refusal.
-
-Indexes and arithmetic that aren't proved safe are checked at run time. Asking `read_row` for pixels that are off the surface panics.
