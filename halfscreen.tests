@@ -340,6 +340,15 @@ test "a page of smooth text on a photograph needs no overflow" {
   expect surface.overflow_used() == 0
 }
 
+test "smooth glyphs that are one above the other don't count as piled up" {
+  var surface = Surface(8, 8, Options { overflow_tiles: 0 })
+  surface.draw_picture(0, 0, Picture(noise(64), 8, 8))
+  height = each(1, 2)
+  haze = List.filled(8 * height, u8(3))
+  for y in 0..8 by height { surface.draw_glyph(0, y, Glyph.smooth(haze, 8, height), 0) }
+  expect surface.error_at(0, 0) == 16
+}
+
 test "a smooth glyph's shades are rounded, while its solid pixels and its background stay exact" {
   var surface = Surface(8, 8, Options { background: 0xff_ffff, overflow_tiles: 0 })
   surface.draw_glyph(0, 0, Glyph.smooth(List.filled_by(32, i => u8(5 * i)), 4, 8), 0)
