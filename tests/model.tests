@@ -338,3 +338,31 @@ test "the reported error keeps up with faint glyphs on a wide photograph that sc
 
   _ = check_writes(width, height, u8([12, 16, 40, 255][rng.below(4)]), rng.below(34), writes)
 }
+
+// A smooth glyph that leaves out the pixels that already have a layer of one on a picture.
+fn first_layer(edit rng: random.Rng, truth: Buffer, bounds: Rect, color: u32) -> Drawing {
+  coverage = List.filled_by(bounds.width * bounds.height, i => {
+    under = truth.get(bounds.x + i % bounds.width, bounds.y + i / bounds.width)
+    if (under?.max_error else 0) > 8 or rng.chance(0.6) { u8(0) } else { u8(rng.below(256)) }
+  })
+
+  :glyph(Letter { coverage, is_smooth: true, color, background: none })
+}
+
+// There's only one exact color, so nothing but its error could send a tile to the pool.
+test "a photograph with one layer of smooth text never needs the pool" (seed: u32) {
+  set_time_limit(120s)
+  var rng = random.new(seed)
+  (width, height) = (1 + rng.below(if rng.chance(0.8) { 24 } else { 90 }), 1 + rng.below(24))
+  color = random_color(edit rng)
+  var writes: List<Write> = [uneven_photo(edit rng, width, height)]
+  var truth = shown_by(Surface(width, height)).after(writes[0])
+  for _ in 0..12 {
+    bounds = random_bounds(edit rng, width, height)
+    write = Write { bounds, drawing: first_layer(edit rng, truth, bounds, color) }
+    truth = truth.after(write)
+    writes.push(write)
+  }
+
+  expect check_writes(width, height, Options {}.error_limit, 0, writes) == 0
+}
