@@ -44,7 +44,7 @@ Colors are 0xRRGGBB, and a top byte is ignored. Drawing is clipped to the surfac
 A write that needs more overflow space than is free fails with `OverflowFull`, and changes nothing. To get space back, cover the troublesome tiles with a fill or a picture.
 
 ## How it's stored
-Each tile of 8 by 8 pixels takes 118 bytes, and uses the first of these forms that it fits.
+Each tile of 8 by 8 pixels takes 122 bytes, and uses the first of these forms that it fits.
 
 | Form | What it holds |
 |-|-|

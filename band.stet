@@ -2,8 +2,8 @@
 //
 // A display reads one row of pixels from many tiles. So a tile's bytes aren't kept together. Its
 // body, marks and extra are cut into 14 words, and the band has all its tiles' first words, then
-// all their second words, and so on, and then their bases and their forms. One vector can then load
-// the same word from a strip of 8 tiles.
+// all their second words, and so on, and then their spares, their bases and their forms. One vector
+// can then load the same word from a strip of 8 tiles.
 
 part proofs/band
 
@@ -15,7 +15,7 @@ import ./tile { Tile }
 pub const marks_word = 12
 pub const extra_word = 13
 pub const tile_words = 14
-pub const tile_bytes = 8 * tile_words + 4 + 2
+pub const tile_bytes = 8 * tile_words + 4 + 4 + 2
 
 pub type Word = Int where 0 <= it < tile_words
 
@@ -31,12 +31,16 @@ pub inline fn word_at(columns: Size, word: Word, column: Int) -> Int {
   margin_before + 8 * (word * columns + column)
 }
 
-pub inline fn base_at(columns: Size, column: Int) -> Int {
+pub inline fn spare_at(columns: Size, column: Int) -> Int {
   margin_before + 8 * tile_words * columns + 4 * column
 }
 
+pub inline fn base_at(columns: Size, column: Int) -> Int {
+  margin_before + (8 * tile_words + 4) * columns + 4 * column
+}
+
 pub inline fn form_at(columns: Size, column: Int) -> Int {
-  margin_before + (8 * tile_words + 4) * columns + 2 * column
+  margin_before + (8 * tile_words + 8) * columns + 2 * column
 }
 
 pub data Band { bytes: [u8], columns: Size } where bytes.size == span(columns)
@@ -51,6 +55,12 @@ pub inline fn Band.base(self, column: Size) -> u32 {
   require column < @columns
 
   @bytes.load_le32(base_at(@columns, column))
+}
+
+pub inline fn Band.spare(self, column: Size) -> u32 {
+  require column < @columns
+
+  @bytes.load_le32(spare_at(@columns, column))
 }
 
 pub inline fn Band.is_overflow(self, column: Size) -> Bool {
@@ -113,6 +123,7 @@ pub inline fn Band.tile(self, column: Size) -> Tile {
     body,
     marks: @word(marks_word, column),
     extra: @word(extra_word, column),
+    spare: @spare(column),
     base: @base(column),
     form: @form(column),
   }
@@ -139,6 +150,7 @@ pub inline fn store(edit bytes: [u8], columns: Size, column: Size, tile: Tile) {
 
   bytes.store_le16(form_at(columns, column), tile.form)
   bytes.store_le32(base_at(columns, column), tile.base)
+  bytes.store_le32(spare_at(columns, column), tile.spare)
   spec begun = Band { bytes, columns }
   prove begun.has_words_of(before)
   if tile.kind() == form.solid { return }
@@ -212,7 +224,7 @@ pub inline fn fill(edit bytes: [u8], columns: Size, left: Size, right: Size, col
   proof only_changed(Band { bytes, columns }, before, left, right)
 }
 
-// This and the next two store a field of some of a strip's tiles. They store the whole strip, and
+// This and the next three store a field of some of a strip's tiles. They store the whole strip, and
 // put back what the other lanes had, even if that's past the band's end.
 pub inline fn store_words(
   edit bytes: [u8],
@@ -255,6 +267,31 @@ inline fn merge_words(edit bytes: [u8], at: Size, words: Words, lanes: Lanes) {
   for k in 0..8 { bytes.store_le64(at + 8 * k, merged[k]) }
 }
 
+pub inline fn store_spares(
+  edit bytes: [u8],
+  columns: Size,
+  first: Size,
+  spares: Words,
+  lanes: Lanes,
+) {
+  spec before = Band { bytes: old bytes, columns }
+  proved require bytes.size == span(columns), first < columns, fits(lanes, first, columns)
+  claim Band { bytes, columns }.has_margins_of(before)
+    and Band { bytes, columns }.has_words_of(before)
+  claim every column in 0..columns {
+    Band { bytes, columns }.form(column) == before.form(column)
+      and Band { bytes, columns }.base(column) == before.base(column)
+      and Band { bytes, columns }.spare(column)
+        == if is_in(lanes, first, column) {
+          u32.wrap(spares[column - first])
+        } else {
+          before.spare(column)
+        }
+  }
+
+  merge_halves(edit bytes[spare_at(columns, first)..spare_at(columns, first) + 32], spares, lanes)
+}
+
 pub inline fn store_bases(
   edit bytes: [u8],
   columns: Size,
@@ -268,6 +305,7 @@ pub inline fn store_bases(
     and Band { bytes, columns }.has_words_of(before)
   claim every column in 0..columns {
     Band { bytes, columns }.form(column) == before.form(column)
+      and Band { bytes, columns }.spare(column) == before.spare(column)
       and Band { bytes, columns }.base(column)
         == if is_in(lanes, first, column) {
           u32.wrap(bases[column - first])
@@ -276,13 +314,13 @@ pub inline fn store_bases(
         }
   }
 
-  merge_bases(edit bytes[base_at(columns, first)..base_at(columns, first) + 32], bases, lanes)
+  merge_halves(edit bytes[base_at(columns, first)..base_at(columns, first) + 32], bases, lanes)
 }
 
-inline fn merge_bases(edit bytes: [u8], bases: Words, lanes: Lanes) {
+inline fn merge_halves(edit bytes: [u8], halves: Words, lanes: Lanes) {
   proved require bytes.size == 32
   claim every k in 0..8 {
-    not has_lane(lanes, k) or bytes.load_le32(4 * k) == u32.wrap(bases[k])
+    not has_lane(lanes, k) or bytes.load_le32(4 * k) == u32.wrap(halves[k])
   }
 
   claim every i in 0..32 { has_lane(lanes, i / 4) or bytes[i] == (old bytes)[i] }
@@ -290,7 +328,7 @@ inline fn merge_bases(edit bytes: [u8], bases: Words, lanes: Lanes) {
   for k in 0..8 {
     bytes.store_le32(
       4 * k,
-      if has_lane(lanes, k) { u32.wrap(bases[k]) } else { bytes.load_le32(4 * k) },
+      if has_lane(lanes, k) { u32.wrap(halves[k]) } else { bytes.load_le32(4 * k) },
     )
   }
 }
@@ -308,6 +346,7 @@ pub inline fn store_forms(
     and Band { bytes, columns }.has_words_of(before)
   claim every column in 0..columns {
     Band { bytes, columns }.base(column) == before.base(column)
+      and Band { bytes, columns }.spare(column) == before.spare(column)
       and Band { bytes, columns }.form(column)
         == if is_in(lanes, first, column) {
           u16.wrap(forms[column - first])
@@ -351,6 +390,7 @@ pub spec fn Band.holds(self, column: Size, tile: Tile) -> Bool {
 
   tile.form == @form(column)
     and tile.base == @base(column)
+    and tile.spare == @spare(column)
     and tile.marks == @word(marks_word, column)
     and tile.extra == @word(extra_word, column)
     and every word in 0..12 { tile.word(word) == @word(word, column) }

@@ -2,7 +2,7 @@
 //
 // A pixel's true color is the one that a full-color buffer would hold after the same drawing.
 
-import ./dot { Dot, Sample, zone_of }
+import ./dot { Dot, Sample }
 import ./gradient { Grains, Ramps, rounding_error }
 import ./sketch { Sketch, padding_finishes }
 import ./tile { needs_slot }
@@ -17,40 +17,21 @@ pub data Wear {
   // No true value is further than this outside the cell of the value that's shown. Rounding never
   // moves a value out of its cell, so only blending adds to this.
   slack: u8 = 0,
-  // Only pixels in these zones have any slack. Without this, letters that are side by side would
-  // count as if they had been blended on top of each other.
-  slack_zones: Zones = 0,
+  // The pixels that have slack. Without this, letters that are side by side would count as if they
+  // had been blended on top of each other.
+  loose: Mask = 0,
 }
 
-// A bit for each column of a tile's top half, and of its bottom half. They're kept as the set of
-// the last pixel in each.
-pub type Zones = Mask
-
-pub const all_zones: Zones = 0xff00_0000_ff00_0000
-
-pub inline fn zones_of(pixels: Mask) -> Zones {
-  claim result & ~all_zones == 0
-  claim every i in 0..64 { not has(pixels, i) or has(result, zone_of(i)) }
-  claim every zone in 0..64 {
-    not has(result, zone) or any i in 0..64 { has(pixels, i) and zone_of(i) == zone }
-  }
-
-  pairs = pixels | (pixels <<% 8)
-  (pairs | (pairs <<% 16)) & all_zones
-}
-
-pub spec fn Wear.is_valid(self) -> Bool { @slack_zones & ~all_zones == 0 }
-
-// A tile has no room for zones unless it has slack, and they make no difference then.
+// A tile has no room to say which pixels are loose unless it has slack, and none is then.
 pub spec fn Wear.trimmed(self) -> Wear {
-  if @slack > 0 { self } else { Wear { ..self, slack_zones: 0 } }
+  if @slack > 0 { self } else { Wear { ..self, loose: 0 } }
 }
 
 // The most that one pixel can be from its true color.
 pub spec fn Wear.error_at(self, i: Int) -> u8 {
   require 0 <= i < 64
 
-  if has(@slack_zones, zone_of(i)) { @error } else { min(@error, worst_rounding_error(@grains)) }
+  if has(@loose, i) { @error } else { min(@error, worst_rounding_error(@grains)) }
 }
 
 // Whether these pixels have been given as much slack as they had error, and no more.
@@ -60,31 +41,22 @@ pub spec fn Wear.is_loosened(self, before: Wear, pixels: Mask) -> Bool {
       or any i in 0..64 { has(pixels, i) and @slack == before.error_at(i) })
     and every i in 0..64 {
       if has(pixels, i) {
-        @slack >= before.error_at(i) and has(@slack_zones, zone_of(i))
+        @slack >= before.error_at(i) and has(@loose, i)
       } else {
-        has(@slack_zones, zone_of(i)) or not has(before.slack_zones, zone_of(i))
+        has(@loose, i) == has(before.loose, i)
       }
     }
 }
 
 // Gives some pixels this much slack.
 inline fn Wear.loosen(edit self, pixels: Mask, slack: u8) {
-  claim self == Wear {
-    ..old self,
-    slack: max(old @slack, slack),
-    slack_zones: old @slack_zones | zones_of(pixels),
-  }
-
-  claim not (old self).is_valid() or @is_valid()
-
   @slack = max(@slack, slack)
-  @slack_zones |= zones_of(pixels)
+  @loose |= pixels
 }
 
 // The most that any of these pixels can be from its true color.
 inline fn Wear.error_of(self, pixels: Mask) -> u8 {
-  has_slack = zones_of(pixels) & @slack_zones != 0
-  if has_slack { @error } else { min(@error, worst_rounding_error(@grains)) }
+  if pixels & @loose != 0 { @error } else { min(@error, worst_rounding_error(@grains)) }
 }
 
 fn worst_rounding_error(grains: Grains) -> u8 {
@@ -202,9 +174,8 @@ pub spec fn Block.has_records_of(
     is_approximate = has(taken, from) and not has(other.exact, from)
     has(@crisp, i) == (has(before.crisp, i) or has(taken, from) and has(other.crisp, from))
       and has(@exact, i) == (has(before.exact, i) and not is_approximate)
-      and (has(@wear.slack_zones, zone_of(i))
-        or not has(before.wear.slack_zones, zone_of(i))
-          and not (is_approximate and other.wear.slack > 0))
+      and has(@wear.loose, i)
+        == (has(before.wear.loose, i) or is_approximate and other.wear.slack > 0)
   })
     and if any i in 0..64 {
       has(taken, (i - offset) & 63) and not has(other.exact, (i - offset) & 63)
@@ -235,7 +206,6 @@ pub inline fn Block.copy_from(edit self, other: Block, taken: Mask, offset: Int)
 
   claim @has_records_of(old self, other, taken, offset)
   claim @wear.error <= max(old @wear.error, other.wear.error)
-  claim not (old @wear).is_valid() or @wear.is_valid()
 
   drawn = taken.rotate_left(offset)
   proof {
@@ -276,7 +246,7 @@ pub inline fn Block.blend(edit self, shaded: Mask, coverage: Plane, color: u32) 
 
   claim @crisp == old @crisp & ~shaded and @exact == old @exact and @wear.grains == old @wear.grains
   claim @wear.is_loosened(old @wear, shaded & ~@exact)
-  claim @wear.error == old @wear.error and (not (old @wear).is_valid() or @wear.is_valid())
+  claim @wear.error == old @wear.error
 
   var shares = [u8(0); 64]
   for i in 0..64 {
@@ -290,7 +260,7 @@ pub inline fn Block.blend(edit self, shaded: Mask, coverage: Plane, color: u32) 
   // Mixing doesn't make a pixel's error any larger, but its true value may now be in another cell.
   approximate = shaded & ~@exact
   proof is_empty_or_has_first(approximate)
-  proof is_empty_or_has_first(zones_of(approximate) & @wear.slack_zones)
+  proof is_empty_or_has_first(approximate & @wear.loose)
   if approximate != 0 { @wear.loosen(approximate, @wear.error_of(approximate)) }
   @crisp &= ~shaded
 }

@@ -2,7 +2,7 @@
 //
 // Its red nibbles are as usual. The blue and green ones, and the first two bytes of the table, are
 // one run of shared bytes. From the front, each pixel that isn't ink has a byte for its green and
-// blue levels. From the back, each ink has 3 bytes. The table's third byte counts the crisp inks.
+// blue levels. From the back, each ink has 3 bytes. The table's fifth byte counts the crisp inks.
 
 import ./gradient { Gradient, Ramps, rounded }
 import ./inks { Inks }
@@ -57,7 +57,7 @@ pub spec fn is_valid(gradient: Gradient, ramps: Ramps) -> Bool {
 pub simd fn pack(pixels: Pixels, inks: Inks, crisp_inks: Size, ramps: Ramps) -> Gradient {
   require has_room_for(inks.count, inks.pixels.count_ones())
   proved require inks.are_true_to(pixels), ramps.span(pixels, inks.pixels), crisp_inks <= inks.count
-  claim result.inks == inks.pixels and result.table >> 16 == crisp_inks
+  claim result.inks == inks.pixels and result.table >> 32 == crisp_inks
   claim every i in 0..64 {
     not has(inks.pixels, i) or nibble_of(result.levels[2], i) == inks.numbers[i]
   }
@@ -105,7 +105,7 @@ pub simd fn pack(pixels: Pixels, inks: Inks, crisp_inks: Size, ramps: Ramps) -> 
   var levels = [pack_nibbles(nibbles); 3]
   levels[0].copy_from(shared[..32])
   levels[1].copy_from(shared[32..64])
-  table = u64(shared.load_le16(64)) | (u64(crisp_inks) << 16)
+  table = u64(shared.load_le16(64)) | (u64(crisp_inks) << 32)
   gradient = Gradient { levels, inks: inks.pixels, table }
   prove every at in 0..shared_bytes { shared_byte(gradient, at) == shared[at] }
   prove every i in 0..64 {
@@ -123,7 +123,7 @@ pub simd fn pack(pixels: Pixels, inks: Inks, crisp_inks: Size, ramps: Ramps) -> 
   gradient
 }
 
-pub inline fn crisp_inks(gradient: Gradient) -> u8 { u8.wrap(gradient.table >> 16) }
+pub inline fn crisp_inks(gradient: Gradient) -> u8 { u8.wrap(gradient.table >> 32) }
 
 pub inline fn read_row(gradient: Gradient, ramps: Ramps, y: Line, edit out: [u32]) {
   require out.size == side

@@ -22,7 +22,7 @@ pub spec fn Change.on(self, before: Sample) -> Sample {
   Sample { value: mixture(under.value, @over, @share), is_crisp: false }
 }
 
-// The last five fields are from its tile's Wear. It's loose if it's in one of the zones of slack.
+// The last five fields are from its tile's Wear. Only a loose dot has the slack.
 pub spec data Dot {
   shown: Sample,
   is_exact: Bool = true,
@@ -43,11 +43,9 @@ pub spec fn Dot.of(shown: Sample, is_exact: Bool, wear: Wear, channel: Int, i: I
     grain: wear.grains[channel],
     coarsest: max(wear.grains[0], max(wear.grains[1], wear.grains[2])),
     slack: wear.slack,
-    is_loose: has(wear.slack_zones, zone_of(i)),
+    is_loose: has(wear.loose, i),
   }
 }
-
-pub spec fn zone_of(i: Int) -> Int { i / 32 * 32 + 24 + i % 8 }
 
 pub spec fn Dot.allows(self, truth: Sample) -> Bool {
   opaque

@@ -3,7 +3,8 @@
 part proofs/grid, proofs/slots, proofs/strokes
 
 import ./band {
-  Band, base_at, form_at, margin_after, margin_before, span, tile_bytes, tile_words, word_at,
+  Band, base_at, form_at, margin_after, margin_before, span, spare_at, tile_bytes, tile_words,
+  word_at,
 }
 import ./block { Block, Wear }
 import ./dot { Dot }
@@ -177,7 +178,6 @@ simd fn Grid.repaint(edit self, column: Size, row: Size, stroke: Stroke, error_l
 // Stores a block as a tile. If that needs a slot and none is free, the tile is marked as waiting.
 pub simd fn Grid.put(edit self, column: Size, row: Size, block: Block, error_limit: u8) {
   proved require @has_sound_pool()
-  proved require block.wear.is_valid()
   claim every sketch: Sketch {
     if sketch.is_valid() and sketch.is_drawn_in(block) {
       @has_drawn(old self, column, row, sketch, error_limit)
@@ -206,7 +206,6 @@ pub simd fn Grid.put(edit self, column: Size, row: Size, block: Block, error_lim
 
 simd fn Grid.put_in_pool(edit self, column: Size, row: Size, block: Block) {
   proved require @has_sound_pool()
-  proved require block.wear.is_valid()
   claim @is_waiting(old self, column, row) and old @pool.free == 0
     or @tile_at(column, row).kind() == form.overflow
       and @tile_at(column, row).shows(@stored(column, row).spilled, block)
@@ -386,6 +385,11 @@ pub simd fn Grid.try_copy_tiles(edit self, run: Run, across: Int, down: Int) -> 
   @bytes.copy_items(
     from + base_at(@columns, left - across),
     to + base_at(@columns, left),
+    4 * count,
+  )
+  @bytes.copy_items(
+    from + spare_at(@columns, left - across),
+    to + spare_at(@columns, left),
     4 * count,
   )
   proof copied_heads(self, old self, run, across, down)

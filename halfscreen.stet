@@ -59,11 +59,16 @@ pub fn Surface.new(width: Size, height: Size, options: Options = Options {}) -> 
   Surface { grid, error_limit: options.error_limit }
 }
 
-// The pool gets what the tiles leave of 2 bytes for each pixel. The sizes here are allowances, and
-// the real ones are smaller. They stay fixed so that the layout doesn't decide which writes fail.
+// The pool never takes a surface past 2 bytes for each pixel. Within that, it's sized by fixed
+// allowances, so that on a screen of a usual size the layout doesn't decide which writes fail.
 fn default_overflow_tiles(width: Size, height: Size) -> Size {
+  claim result == 0
+    or tile_count(width, height) * tile_bytes + result * slot_bytes <= 2 * width * height
+
+  (budget, tiles) = (2 * width * height, tile_count(width, height))
   (tile_allowance, slot_allowance) = (119, 192)
-  max(2 * width * height - tile_count(width, height) * tile_allowance, 0) / slot_allowance
+  allowed = (budget - tiles * tile_allowance) / slot_allowance
+  max(min(allowed, (budget - tiles * tile_bytes) / slot_bytes), 0)
 }
 
 pub fn Surface.width(self) -> Size { @grid.width }

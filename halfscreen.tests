@@ -394,7 +394,7 @@ fn Surface.plain_tile(self, column: Size, row: Size) -> PlainTile {
     error: block.wear.error,
     grains: [blue, green, red],
     slack: block.wear.slack,
-    zones: Int((block.wear.slack_zones >> 24) & 0xff) + 256 * Int(block.wear.slack_zones >> 56),
+    loose: block.wear.loose,
   }
 
   PlainTile { pixels, wear, is_overflow: tile.slot() is not none }

@@ -33,14 +33,14 @@ spec fn Tile.holds(self, palette: Palette) -> Bool {
 pub spec fn Tile.recorded_wear(self) -> Wear {
   opaque
 
-  claim result.is_valid() and result == result.trimmed()
+  claim result == result.trimmed()
 
   if @kind() == form.solid { return Wear {} }
   Wear {
     error: u8(min(@error(), 255)),
     grains: [u8(min(@grain(0), 4)), u8(min(@grain(1), 4)), u8(min(@grain(2), 4))],
     slack: u8(@slack()),
-    slack_zones: if @slack() > 0 { @extra & all_zones } else { 0 },
+    loose: if @slack() > 0 { loose_in(@extra, @spare) } else { 0 },
   }
 }
 

@@ -5,8 +5,8 @@
 
 part proofs/risks, proofs/shift
 
-import ./block { Block, Wear, all_zones, zones_of }
-import ./dot { Dot, Sample, zone_of }
+import ./block { Block, Wear }
+import ./dot { Dot, Sample }
 import ./form
 import ./gradient { max_rounding_error }
 import ./grid { Grid }
@@ -297,7 +297,6 @@ pub inline fn Batch.load(edit self, grid: Grid, origin: Origin, count: Size) {
     lane_has_sketch(self, grid, origin, count, k, sketch)
   }
 
-  claim @is_all_solid or every k in 0..8 { @worn.zones[k] & ~all_zones == 0 }
   claim every limit: u8 {
     if origin.has_sources(grid, count) and grid.is_within(limit) {
       every k in 0..count {
@@ -494,7 +493,6 @@ inline fn Batch.load_records(edit self, origin: Origin, upper: Strip, lower: Str
     not origin.is_regular(upper, lower, k) or @has_records(origin, upper, lower, k)
   }
 
-  claim every k in 0..8 { @worn.zones[k] & ~all_zones == 0 }
   claim every k in 0..origin.tiles_per_strip() {
     right = k + Int(origin.x != 0)
     not (is_sound(upper, k)
@@ -516,8 +514,8 @@ inline fn Batch.load_records(edit self, origin: Origin, upper: Strip, lower: Str
   for k in 0..8 { @exact[k] = ~approximate[k] }
 
   @worn.wear = origin.worst(wear_above, wear_below, above, below)
-  loose = origin.moved(where_any(above, upper.slack(), 255), where_any(below, lower.slack(), 255))
-  for k in 0..8 { @worn.zones[k] = zones_of(loose[k]) }
+  @worn.loose =
+    origin.moved(where_any(above, upper.slack(), 255), where_any(below, lower.slack(), 255))
   prove every k in 0..origin.tiles_per_strip() {
     if origin.is_regular(upper, lower, k) { @has_records(origin, upper, lower, k) }
   } by {
@@ -622,12 +620,11 @@ pub inline fn Batch.solid_color(self, lane: Lane) -> u32? { u32.of(@contents[lan
 
 // For a new tile that's neither irregular nor solid, once the batch has been split.
 pub inline fn Batch.unpack(self, lane: Lane, edit block: Block) {
-  claim block.wear.slack_zones == @worn.zones[lane]
   claim block.wear.error == byte_of(@worn.wear[lane], 3)
   claim not @is_split() or block == @block(lane)
 
   block.pixels = @pixels[lane]
   (block.crisp, block.exact) = (@crisp[lane], @exact[lane])
   [blue, green, red, error, slack, ..] = @worn.wear[lane].le_bytes()
-  block.wear = Wear { error, grains: [blue, green, red], slack, slack_zones: @worn.zones[lane] }
+  block.wear = Wear { error, grains: [blue, green, red], slack, loose: @worn.loose[lane] }
 }

@@ -6,7 +6,7 @@
 part proofs/smooth
 
 import ./band { Band, extra_word, marks_word, span }
-import ./block { Block, Wear, all_zones }
+import ./block { Block, Wear }
 import ./form
 import ./gradient { Grain, middle_of_cell, shifted_down }
 import ./palette { are_hashes, hash_bits, many_hashes, max_colors }
@@ -16,7 +16,7 @@ import ./pixels {
 }
 import ./pool { no_slot }
 import ./strip { Lane, Lanes, Rows, has_lane, lane_of, lanes_where }
-import ./tile { Tile }
+import ./tile { Tile, spare_for }
 
 // Which of the tiles plainly have too many colors for a palette.
 pub inline fn many_colored(rows: Rows, lanes: Lanes) -> Lanes {
@@ -82,11 +82,11 @@ pub inline fn with_repeats(rows: Rows) -> Lanes {
   lanes_where(k => words[k] != 0)
 }
 
-// The tiles' wear before they're rounded, as `Strip.wear` gives it, and the zones of their slack.
-pub data Worn { wear: Words = [0; 8], zones: Words = [0; 8] }
+// The tiles' wear before they're rounded, as `Strip.wear` gives it, and their loose pixels.
+pub data Worn { wear: Words = [0; 8], loose: Words = [0; 8] }
 
 pub spec fn Worn.is_valid(self, lane: Lane) -> Bool {
-  @zones[lane] & ~all_zones == 0 and every channel in 0..3 { byte_of(@wear[lane], channel) <= 4 }
+  every channel in 0..3 { byte_of(@wear[lane], channel) <= 4 }
 }
 
 pub spec fn Worn.at(self, lane: Lane) -> Wear {
@@ -95,7 +95,7 @@ pub spec fn Worn.at(self, lane: Lane) -> Wear {
     error: byte_of(word, 3),
     grains: [min(byte_of(word, 0), 4), min(byte_of(word, 1), 4), min(byte_of(word, 2), 4)],
     slack: byte_of(word, 4),
-    slack_zones: @zones[lane],
+    loose: @loose[lane],
   }
 }
 
@@ -150,13 +150,16 @@ pub inline fn store(
   store_levels(edit bytes, columns, column, rows, fit, stored)
   spec leveled = Band { bytes, columns }
   band.store_words(edit bytes, columns, marks_word, column, [0; 8], stored)
-  band.store_words(edit bytes, columns, extra_word, column, worn.zones, stored)
+  band.store_words(edit bytes, columns, extra_word, column, worn.loose, stored)
   spec worded = Band { bytes, columns }
 
   prove every other in 0..columns {
     every word in 0..12 { worded.word(word, other) == leveled.word(word, other) }
   }
 
+  var spares = [u64(0); 8]
+  for k in 0..8 { spares[k] = spare_for(worn.loose[k]) }
+  band.store_spares(edit bytes, columns, column, spares, stored)
   band.store_bases(edit bytes, columns, column, fit.bases, stored)
   band.store_forms(edit bytes, columns, column, fit.forms, stored)
   prove Band { bytes, columns }.has_words_of(worded)

@@ -140,7 +140,6 @@ pub simd fn Source.redraw(
     if @sketches(area, column, row, grid, sketch) { sketch.is_drawn_in(block) }
   }
 
-  claim block.wear.is_valid()
   claim every limit: u8 {
     if grid.is_within(limit) { block.wear.error <= limit }
   }
@@ -165,7 +164,6 @@ inline fn Source.paint(
     area.touches(column, row),
     grid.has_valid_tiles()
   proved require part == area.mask_in(column, row), @starts_from(block, area, column, row, grid)
-  claim not (old block.wear).is_valid() or block.wear.is_valid()
   claim every limit: u8 {
     if grid.is_within(limit) { block.wear.error <= max(limit, old block.wear.error) }
   }
@@ -247,7 +245,6 @@ inline fn paint_surface(
     if source.sketches(area, column, row, grid, sketch) { sketch.is_painted_in(block) }
   }
 
-  claim not (old block.wear).is_valid() or block.wear.is_valid()
   claim every limit: u8 {
     if grid.is_within(limit) { block.wear.error <= max(limit, old block.wear.error) }
   }
@@ -262,7 +259,6 @@ inline fn paint_surface(
   for old_row in tiles.top..tiles.bottom {
     for old_column in tiles.left..tiles.right {
       invariant move.has_copied(grid, block, old_row, old_column)
-      invariant not (old block.wear).is_valid() or block.wear.is_valid()
       invariant every limit: u8 {
         if grid.is_within(limit) { block.wear.error <= max(limit, old block.wear.error) }
       }

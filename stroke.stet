@@ -99,7 +99,6 @@ pub inline fn Stroke.paint(self, edit block: Block) {
   }
 
   claim block.wear.error <= old block.wear.error
-  claim not (old block.wear).is_valid() or block.wear.is_valid()
 
   proof is_empty_or_has_first(@shaded)
 

@@ -3,7 +3,7 @@
 part meaning, proofs/tile
 
 import masks
-import ./block { Block, Wear, all_zones }
+import ./block { Block, Wear }
 import ./crowded
 import ./dot { Dot, Sample }
 import ./form { Form, kind_bits }
@@ -19,25 +19,41 @@ import ./stroke { Stroke }
 
 // What the fields hold depends on the kind that's in `form`. A solid tile uses only the last two.
 pub data Tile {
-  // A gradient's levels. A palette has its blue, green and red tables, the set of exact pixels, a
-  // spare word and its indexes. An overflow tile has that set too, its slot in the spare word, and
-  // some of its pixels in the rest.
+  // A gradient's levels. A palette has its blue, green and red tables, the set of exact pixels, an
+  // unused word and its indexes. An overflow tile has that set too, its slot in that word, and some
+  // of its pixels in the rest.
   body: [Nibbles; 3] = [[0; 32]; 3],
   // A gradient's ink pixels, and otherwise the crisp ones.
   marks: Mask = 0,
-  // A gradient's table of inks. If the tile has any slack, its zones take the last ink's bytes.
+  // A gradient's table of inks. If the tile has any slack, the last two inks' bytes and `spare`
+  // hold the set of loose pixels.
   extra: u64 = 0,
+  spare: u32 = 0,
   // A solid tile's color, or the first color of a gradient's ramps. Other tiles have their error,
   // and a palette then counts its inks and its shades. The top byte is the slack.
   base: u32,
   form: Form,
 }
 
+// The rows of the loose pixels that are kept in `extra`, each in its own place.
+const loose_in_extra: Mask = 0xffff_0000_ffff_0000
+
+// The other four rows.
+pub inline fn spare_for(loose: Mask) -> u32 {
+  u32.wrap((loose & 0xffff) | ((loose >> 16) & 0xffff_0000))
+}
+
+pub inline fn loose_in(extra: u64, spare: u64) -> Mask {
+  (extra & loose_in_extra) | (spare & 0xffff) | ((spare & 0xffff_0000) << 16)
+}
+
+// How many inks a gradient's table has room for.
+inline fn table_room(wear: Wear) -> Size { table_inks - 2 * Int(wear.slack > 0) }
+
 pub inline fn Tile.solid(color: u32) -> Tile { Tile { base: color, form: form.solid } }
 
 // Returns none if only an overflow slot can hold the block within the limit.
 pub inline fn Tile.compress(block: Block, error_limit: u8) -> Tile? {
-  proved require block.wear.is_valid()
   claim if result is some(tile) {
     tile.is_valid()
       and tile.kind() != form.overflow
@@ -70,7 +86,7 @@ pub inline fn Tile.compress(block: Block, error_limit: u8) -> Tile? {
   if block.wear.error_after_rounding(ramps.grains) > error_limit { return none }
   if ramps.is_rounded() { inks.add_patches(block.pixels, block.exact) }
 
-  if inks.count > table_inks - Int(block.wear.slack > 0) { return Tile.crowded(block) }
+  if inks.count > table_room(block.wear) { return Tile.crowded(block) }
 
   kind = if inks.count > crisp_inks {
     form.patched
@@ -88,7 +104,7 @@ pub inline fn Tile.compress(block: Block, error_limit: u8) -> Tile? {
 
 // This works out the inks and the ramps again, since passing them would keep them out of registers.
 simd fn Tile.crowded(block: Block) -> Tile {
-  proved require block.wear.is_valid(), block.wear.error_after_rounding(block.ramps().grains) <= 255
+  proved require block.wear.error_after_rounding(block.ramps().grains) <= 255
   claim result.is_valid() and result.kind() == form.crowded and result.form & form.waiting_flag == 0
   claim result.rounds(block)
     and result.error() == block.wear.error_after_rounding(block.ramps().grains)
@@ -110,7 +126,6 @@ pub const slot_word = 7
 // Puts the block in a slot that the caller has taken for it.
 pub inline fn Tile.overflow(block: Block, slot: Size, edit pool: Pool) -> Tile {
   proved require not pool.is_free(slot)
-  proved require block.wear.is_valid()
   proved require slot < pool.size()
   claim result.shows(pool.contents(slot), block) and result.form & form.waiting_flag == 0
   claim result.is_valid() and result.error() == block.wear.error
@@ -177,7 +192,7 @@ inline fn Tile.holding(palette: Palette, crisp: Mask, exact: Mask, wear: Wear) -
   claim result.form == form.of(form.palette, wear.grains)
     and result.marks == crisp
     and result.word(exact_word) == exact
-  claim result.extra == wear.slack_zones and result.slack() == wear.slack
+  claim loose_in(result.extra, result.spare) == wear.loose and result.slack() == wear.slack
   claim if every i in 0..64 { palette.indexes[i] < 16 } { result.holds(palette) }
   claim result.error() == wear.error
   claim result.kind() == form.palette
@@ -194,7 +209,8 @@ inline fn Tile.holding(palette: Palette, crisp: Mask, exact: Mask, wear: Wear) -
   Tile {
     body,
     marks: crisp,
-    extra: wear.slack_zones,
+    extra: wear.loose,
+    spare: spare_for(wear.loose),
     base: u32(wear.error)
       | (u32(palette.inks) << 8)
       | (u32(palette.shades) << 16)
@@ -208,10 +224,11 @@ inline fn Tile.rounded(stored_as: Form, gradient: Gradient, ramps: Ramps, wear: 
     body: gradient.levels,
     marks: gradient.inks,
     extra: if wear.slack > 0 {
-      (gradient.table & ~all_zones) | wear.slack_zones
+      (gradient.table & ~loose_in_extra) | (wear.loose & loose_in_extra)
     } else {
       gradient.table
     },
+    spare: spare_for(wear.loose),
     base: ramps.first_color() | (u32(wear.slack) << 24),
     form: stored_as,
   }
@@ -249,7 +266,7 @@ pub inline fn Tile.wear(self) -> Wear {
   wear = Wear {
     grains: @grains(),
     slack,
-    slack_zones: if slack > 0 { @extra & all_zones } else { 0 },
+    loose: if slack > 0 { loose_in(@extra, @spare) } else { 0 },
   }
 
   is_rounded = @form & form.palette_flag == 0
@@ -371,7 +388,7 @@ pub inline fn Tile.crisp_ink_pixels(self) -> Mask {
 
 pub inline fn Tile.unpack(self, pool: Pool, edit block: Block) {
   claim if @is_valid() { @shows(pool.contents(@slot_number()), block) }
-  claim block.wear == @recorded_wear() and block.wear.is_valid()
+  claim block.wear == @recorded_wear()
 
   kind = @kind()
   block.wear = @wear()

@@ -7,6 +7,7 @@ pub spec fn Band.has_fields_of(self, column: Size, other: Band, other_column: Si
 
   @form(column) == other.form(other_column)
     and @base(column) == other.base(other_column)
+    and @spare(column) == other.spare(other_column)
     and every word in 0..tile_words { @word(word, column) == other.word(word, other_column) }
 }
 
@@ -71,7 +72,9 @@ pub spec fn Band.has_words_of(self, other: Band) -> Bool {
 // Whether all but the tiles' words is the same.
 pub spec fn Band.has_heads_of(self, other: Band) -> Bool {
   @columns == other.columns and @has_margins_of(other) and every column in 0..@columns {
-    @form(column) == other.form(column) and @base(column) == other.base(column)
+    @form(column) == other.form(column)
+      and @base(column) == other.base(column)
+      and @spare(column) == other.spare(column)
   }
 }
 

@@ -70,7 +70,7 @@ spec fn Grid.can_copy(self, run: Run, across: Int, down: Int) -> Bool {
     and run.right - across <= @columns
 }
 
-// Whether a run has its source's forms, bases and first `words` words, and nothing else has
+// Whether a run has its source's forms, bases, spares and first `words` words, and nothing else has
 // changed.
 spec fn Grid.is_copied(self, before: Grid, run: Run, across: Int, down: Int, words: Int) -> Bool {
   opaque
@@ -87,8 +87,11 @@ spec fn Grid.is_copied(self, before: Grid, run: Run, across: Int, down: Int, wor
       if run.left <= column < run.right {
         now.form(column) == source.form(column - across)
           and now.base(column) == source.base(column - across)
+          and now.spare(column) == source.spare(column - across)
       } else {
-        now.form(column) == target.form(column) and now.base(column) == target.base(column)
+        now.form(column) == target.form(column)
+          and now.base(column) == target.base(column)
+          and now.spare(column) == target.spare(column)
       }
     })
     and every word in 0..tile_words {
@@ -113,11 +116,12 @@ proof fn copied_heads(after: Grid, before: Grid, run: Run, across: Int, down: In
     after.bytes[i]
       == if form_at(columns, run.left) <= i - to < form_at(columns, run.right) {
         before.bytes[i + moved - 2 * across]
-      } else if base_at(columns, run.left) <= i - to < base_at(columns, run.right) {
-        before.bytes[i + moved - 4 * across]
-      } else {
-        before.bytes[i]
-      }
+      } else if base_at(columns, run.left) <= i - to < base_at(columns, run.right)
+          or spare_at(columns, run.left) <= i - to < spare_at(columns, run.right) {
+            before.bytes[i + moved - 4 * across]
+          } else {
+            before.bytes[i]
+          }
   }
 
   claim after.is_copied(before, run, across, down, 0)

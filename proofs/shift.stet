@@ -168,14 +168,14 @@ proof fn worst_of_pieces(
 
 // Whether a lane's records are those of the pixels that it comes from.
 spec fn Batch.has_records(self, origin: Origin, upper: Strip, lower: Strip, k: Lane) -> Bool {
-  are_records(@crisp[k], @exact[k], @worn.wear[k], @worn.zones[k], origin, upper, lower, k)
+  are_records(@crisp[k], @exact[k], @worn.wear[k], @worn.loose[k], origin, upper, lower, k)
 }
 
 spec fn are_records(
   crisp: Mask,
   exact: Mask,
   wear: u64,
-  zones: Mask,
+  loose: Mask,
   origin: Origin,
   upper: Strip,
   lower: Strip,
@@ -188,7 +188,7 @@ spec fn are_records(
     has(crisp, i) == tile.is_crisp(origin.place(i))
       and has(exact, i) != is_approximate(tile, origin.place(i))
       and (has(exact, i)
-        or (tile.slack() == 0 or has(zones, zone_of(i)))
+        or (tile.slack() == 0 or has(loose, i))
           and every number in 0..5 { byte_of(wear, number) >= wear_byte(tile, number) })
   })
     and every number in 0..5 {
@@ -208,7 +208,7 @@ proof fn records_are_moved(batch: Batch, origin: Origin, upper: Strip, lower: St
   require batch.crisp[k] == origin.moved(upper.crisp(), lower.crisp())[k],
     batch.exact[k] == ~origin.moved(above, below)[k]
   require batch.worn.wear[k] == origin.worst(upper.wear(), lower.wear(), above, below)[k]
-  require batch.worn.zones[k] == zones_of(origin.moved(loose_above, loose_below)[k])
+  require batch.worn.loose[k] == origin.moved(loose_above, loose_below)[k]
 
   claim batch.has_records(origin, upper, lower, k)
 
@@ -266,7 +266,7 @@ proof fn records_are_moved(batch: Batch, origin: Origin, upper: Strip, lower: St
     batch.crisp[k],
     batch.exact[k],
     batch.worn.wear[k],
-    batch.worn.zones[k],
+    batch.worn.loose[k],
     origin,
     upper,
     lower,
@@ -403,7 +403,7 @@ proof fn block_has_sketch(
     batch.crisp[k],
     batch.exact[k],
     wear,
-    batch.worn.zones[k],
+    batch.worn.loose[k],
     origin,
     upper,
     lower,

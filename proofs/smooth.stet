@@ -140,7 +140,8 @@ spec fn is_stored(tile: Tile, fit: Fit, rows: Rows, worn: Worn, lane: Lane) -> B
   tile.base == u32.wrap(fit.bases[lane])
     and tile.form == u16.wrap(fit.forms[lane])
     and tile.marks == 0
-    and tile.extra == worn.zones[lane]
+    and tile.extra == worn.loose[lane]
+    and tile.spare == spare_for(worn.loose[lane])
     and every word in 0..12 { tile.word(word) == fit.pairs(rows, word / 4, word % 4)[lane] }
 }
 
@@ -163,8 +164,9 @@ proof fn lane_is_stored(
   require has_levels(leveled, before, first, rows, fit, lanes, 12)
   require every word in 0..12 { worded.word(word, column) == leveled.word(word, column) }
   require worded.word(marks_word, column) == 0,
-    worded.word(extra_word, column) == worn.zones[column - first]
-  require now.base(column) == u32.wrap(fit.bases[column - first]),
+    worded.word(extra_word, column) == worn.loose[column - first]
+  require now.spare(column) == spare_for(worn.loose[column - first]),
+    now.base(column) == u32.wrap(fit.bases[column - first]),
     now.form(column) == u16.wrap(fit.forms[column - first])
   claim is_stored(now.tile(column), fit, rows, worn, column - first)
 

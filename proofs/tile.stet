@@ -23,7 +23,7 @@ proof fn same_palette(tile: Tile, palette: Palette, crisp: Mask) {
 }
 
 proof fn palette_shows(palette: Palette, block: Block) {
-  require palette.shows(block.pixels), palette.is_valid(block.crisp), block.wear.is_valid()
+  require palette.shows(block.pixels), palette.is_valid(block.crisp)
 
   spec tile = Tile.holding(palette, block.crisp, block.exact, block.wear)
   claim tile.is_valid() and tile.shows(no_slot, block)
@@ -53,7 +53,7 @@ spec fn are_inks_of(inks: Inks, crisp_inks: Int, block: Block) -> Bool {
 }
 
 proof fn rounded_records(gradient: Gradient, ramps: Ramps, wear: Wear, kind: Form, count: Size) {
-  require wear.is_valid(), wear.error_after_rounding(ramps.grains) <= 255
+  require wear.error_after_rounding(ramps.grains) <= 255
   require 0 < kind <= kind_bits, kind & form.palette_flag == 0, count <= 3
 
   spec tile = Tile.rounded(form.of(kind, ramps.grains, count), gradient, ramps, wear)
@@ -67,7 +67,7 @@ proof fn rounded_records(gradient: Gradient, ramps: Ramps, wear: Wear, kind: For
 
   claim tile.recorded_ramps() == ramps
   claim every k in 0..8 {
-    byte_of(tile.extra, k) == byte_of(gradient.table, k) or wear.slack > 0 and k % 4 == 3
+    byte_of(tile.extra, k) == byte_of(gradient.table, k) or wear.slack > 0 and k % 4 >= 2
   }
 
   form_has_grains(tile, kind, ramps.grains, count)
@@ -82,9 +82,9 @@ proof fn gradient_rounds(
   kind: Form,
   gradient: Gradient,
 ) {
-  require block.wear.is_valid(), block.wear.error_after_rounding(ramps.grains) <= 255
+  require block.wear.error_after_rounding(ramps.grains) <= 255
   require every channel in 0..3 { ramps.grains[channel] >= block.wear.grains[channel] }
-  require are_inks_of(inks, crisp_inks, block), inks.count <= table_inks - Int(block.wear.slack > 0)
+  require are_inks_of(inks, crisp_inks, block), inks.count <= table_room(block.wear)
   require kind
     == if inks.count > crisp_inks {
       form.patched
@@ -139,10 +139,10 @@ proof fn crowded_rounds(
   ramps: Ramps,
   gradient: Gradient,
 ) {
-  require block.wear.is_valid(), block.wear.error_after_rounding(ramps.grains) <= 255
+  require block.wear.error_after_rounding(ramps.grains) <= 255
   require every channel in 0..3 { ramps.grains[channel] >= block.wear.grains[channel] }
   require are_inks_of(inks, crisp_inks, block), crisp_inks <= 16
-  require gradient.inks == inks.pixels, gradient.table >> 16 == crisp_inks
+  require gradient.inks == inks.pixels, gradient.table >> 32 == crisp_inks
   require every i in 0..64 {
     not has(inks.pixels, i) or nibble_of(gradient.levels[2], i) == inks.numbers[i]
   }
@@ -161,7 +161,7 @@ proof fn crowded_rounds(
 
   rounded_records(gradient, ramps, block.wear, form.crowded, 0)
   form_has_grains(tile, form.crowded, ramps.grains, 0)
-  prove byte_of(tile.extra, 2) == crisp_inks
+  prove byte_of(tile.extra, 4) == crisp_inks
   prove every channel in 0..3 {
     every i in 0..64 {
       crowded.value(tile.gradient(), ramps, channel, i)
@@ -194,11 +194,11 @@ spec fn Tile.has_rows_of(self, spilled: Slot, block: Block, count: Int, begun: T
 }
 
 proof fn overflow_shows(tile: Tile, spilled: Slot, block: Block, begun: Tile) {
-  require tile.has_rows_of(spilled, block, 3 * side, begun), block.wear.is_valid()
+  require tile.has_rows_of(spilled, block, 3 * side, begun)
   require begun.form == form.of(form.overflow, block.wear.grains),
     begun.marks == block.crisp,
     begun.word(exact_word) == block.exact
-  require begun.extra == block.wear.slack_zones,
+  require loose_in(begun.extra, begun.spare) == block.wear.loose,
     begun.slack() == block.wear.slack,
     begun.base & 255 == block.wear.error
   claim tile.is_valid() and tile.shows(spilled, block)
@@ -214,7 +214,7 @@ proof fn overflow_shows(tile: Tile, spilled: Slot, block: Block, begun: Tile) {
   unfold tile.recorded_wear()
 }
 
-// Neither the waiting flag nor a solid tile's spare words mean anything.
+// Neither the waiting flag nor a solid tile's unused words mean anything.
 pub proof fn like_means_the_same(tile: Tile, other: Tile, spilled: Slot) {
   require tile.is_like(other) or tile == other.waiting()
   claim tile.is_valid() == other.is_valid() and tile.error() == other.error()

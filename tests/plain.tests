@@ -5,8 +5,8 @@ import ./model { Letter, Write }
 
 pub data PlainPixel { color: u32, is_crisp: Bool, is_exact: Bool }
 
-// These mean what the fields of block.stet's Wear do. A zone is a column of one half of the tile.
-pub data PlainWear { error: Int = 0, grains: [Int; 3] = [0; 3], slack: Int = 0, zones: Int = 0 }
+// These mean what the fields of block.stet's Wear do.
+pub data PlainWear { error: Int = 0, grains: [Int; 3] = [0; 3], slack: Int = 0, loose: u64 = 0 }
 
 pub data PlainTile { pixels: [PlainPixel; 64], wear: PlainWear, is_overflow: Bool = false }
 
@@ -56,7 +56,7 @@ pub fn PlainSurface.draw(edit self, write: Write) -> Int? {
 }
 
 fn solid(color: u32) -> PlainPixel { PlainPixel { color, is_crisp: true, is_exact: true } }
-fn zone_of(i: Int) -> Int { 1 << (i / 32 * 8 + i % 8) }
+fn bit(i: Int) -> u64 { u64(1) << i }
 fn value_of(color: u32, channel: Int) -> Int { Int(color >> (8 * channel)) % 256 }
 fn PlainWear.rounding(self) -> Int { (1 << (@grains.max() else 0)) / 2 }
 fn PlainSurface.has(self, x: Int, y: Int) -> Bool { 0 <= x < @width and 0 <= y < @height }
@@ -111,7 +111,7 @@ fn PlainTile.cover(edit self, drawn: [Int], pixel_for: fn(Int) -> PlainPixel) {
 fn PlainTile.blend(edit self, drawn: [Int], coverage: [u8], letter: Letter) {
   if letter.background is some(under) { @cover(drawn, _ => solid(under)) }
 
-  var loosened = 0, covered = List<Int>()
+  var loosened: u64 = 0, covered = List<Int>()
   for n, i in drawn {
     share = Int(coverage[n])
     if share == 255 { covered.push(i) }
@@ -124,18 +124,18 @@ fn PlainTile.blend(edit self, drawn: [Int], coverage: [u8], letter: Letter) {
     }
 
     @pixels[i] = PlainPixel { ..@pixels[i], color: u32(color), is_crisp: false }
-    if not @pixels[i].is_exact { loosened |= zone_of(i) }
+    if not @pixels[i].is_exact { loosened |= bit(i) }
   }
 
   if loosened != 0 {
-    error = if loosened & @wear.zones != 0 {
+    error = if loosened & @wear.loose != 0 {
       @wear.error
     } else {
       min(@wear.error, @wear.rounding())
     }
 
     @wear.slack = max(@wear.slack, error)
-    @wear.zones |= loosened
+    @wear.loose |= loosened
   }
 
   @cover(covered, _ => solid(letter.color))
@@ -156,7 +156,7 @@ fn PlainTile.copy_in(edit self, drawn: [Int], surface: PlainSurface, left: Int, 
       @wear.grains[channel] = max(@wear.grains[channel], grain)
     }
 
-    if source.wear.slack > 0 { @wear.zones |= zone_of(i) }
+    if source.wear.slack > 0 { @wear.loose |= bit(i) }
   }
 }
 
