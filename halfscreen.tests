@@ -349,6 +349,32 @@ test "smooth glyphs that are one above the other don't count as piled up" {
   expect surface.error_at(0, 0) == 16
 }
 
+test "a letter on a photograph can be rubbed out and drawn again, any number of times" {
+  pixels = noise(64)
+  var surface = Surface(8, 8, Options { overflow_tiles: 0 })
+  surface.draw_picture(0, 0, Picture(pixels, 8, 8))
+  for _ in 0..20 {
+    surface.draw_glyph(0, 0, Glyph.smooth(List.filled(35, u8(100)), 5, 7), 0xff_ffff)
+    surface.draw_picture(0, 0, Picture(pixels, 5, 7, stride: 8))
+  }
+
+  expect surface.error_at(0, 0) == 8
+}
+
+test "a slot comes back when the glyphs that piled up are drawn over" {
+  var surface = Surface(8, 8, Options { overflow_tiles: 1 })
+  surface.draw_picture(0, 0, Picture(noise(64), 8, 8))
+  for _ in 0..2 { surface.draw_glyph(3, 3, Glyph.smooth([100], 1, 1), 0) }
+  expect surface.overflow_used() == 1
+  match each(0..3) {
+    0 => surface.fill(rect_at(3, 3, 1, 1), 0)
+    1 => surface.draw_picture(3, 3, Picture([0], 1, 1))
+    else => surface.draw_glyph(3, 3, Glyph.smooth([255, 100], 2, 1), 0)
+  }
+
+  expect surface.overflow_used() == 0
+}
+
 test "a smooth glyph's shades are rounded, while its solid pixels and its background stay exact" {
   var surface = Surface(8, 8, Options { background: 0xff_ffff, overflow_tiles: 0 })
   surface.draw_glyph(0, 0, Glyph.smooth(List.filled_by(32, i => u8(5 * i)), 4, 8), 0)
