@@ -357,9 +357,15 @@ test "a photograph with one layer of smooth text never needs the pool" (seed: u3
   color = random_color(edit rng)
   var writes: List<Write> = [uneven_photo(edit rng, width, height)]
   var truth = shown_by(Surface(width, height)).after(writes[0])
-  for _ in 0..12 {
+  for _ in 0..20 {
     bounds = random_bounds(edit rng, width, height)
-    write = Write { bounds, drawing: first_layer(edit rng, truth, bounds, color) }
+    drawing: Drawing = match rng.below(6) {
+      0 => :fill(color)
+      1 | 2 => :picture(random_picture(edit rng, bounds.width * bounds.height))
+      else => first_layer(edit rng, truth, bounds, color)
+    }
+
+    write = Write { bounds, drawing }
     truth = truth.after(write)
     writes.push(write)
   }
