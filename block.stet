@@ -48,6 +48,19 @@ pub spec fn Wear.is_loosened(self, before: Wear, pixels: Mask) -> Bool {
     }
 }
 
+// What's left of the wear when only these pixels are still approximate.
+pub inline fn Wear.within(self, approximate: Mask) -> Wear {
+  if approximate == 0 { return Wear {} }
+
+  loose = @loose & approximate
+  Wear {
+    error: @error_of(approximate),
+    grains: @grains,
+    slack: if loose != 0 { @slack } else { 0 },
+    loose,
+  }
+}
+
 // Gives some pixels this much slack.
 inline fn Wear.loosen(edit self, pixels: Mask, slack: u8) {
   @slack = max(@slack, slack)
@@ -111,7 +124,7 @@ pub inline fn Block.first_color(self) -> u32 {
 pub spec fn Block.has_marked(self, before: Block, drawn: Mask, crisp: Mask) -> Bool {
   @crisp == (before.crisp & ~drawn) | crisp
     and @exact == before.exact | drawn
-    and @wear == if @exact == all_pixels { Wear {} } else { before.wear }
+    and @wear == before.wear.within(~@exact)
 }
 
 // Records that some pixels now have their true colors, and which of those have to keep them.
@@ -120,7 +133,7 @@ pub inline fn Block.mark_exact(edit self, drawn: Mask, crisp: Mask) {
 
   @crisp = (@crisp & ~drawn) | crisp
   @exact |= drawn
-  if @exact == all_pixels { @wear = Wear {} }
+  @wear = @wear.within(~@exact)
 }
 
 pub inline fn Block.fill(edit self, drawn: Mask, color: u32) {

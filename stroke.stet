@@ -103,8 +103,10 @@ pub inline fn Stroke.paint(self, edit block: Block) {
   proof is_empty_or_has_first(@shaded)
 
   if @background != 0 { block.fill(@background, @under) }
-  if @shaded != 0 { block.blend(@shaded, @coverage, @color) }
+
+  // This comes before the blending, so that the slack of the pixels that it covers isn't passed on.
   block.fill(@solid, @color)
+  if @shaded != 0 { block.blend(@shaded, @coverage, @color) }
 }
 
 proof fn stroke_paints(stroke: Stroke, before: Block, after: Block, sketch: Sketch) {

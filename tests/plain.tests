@@ -105,16 +105,25 @@ fn PlainSurface.redrawn(self, left: Int, top: Int, write: Write) -> PlainTile? {
 
 fn PlainTile.cover(edit self, drawn: [Int], pixel_for: fn(Int) -> PlainPixel) {
   for n, i in drawn { @pixels[i] = pixel_for(n) }
+  for i in drawn { @wear.loose &= ~bit(i) }
+  if @wear.loose == 0 {
+    @wear = PlainWear { error: @wear.rounding(), grains: @wear.grains }
+  }
+
   if @pixels.all(pixel => pixel.is_exact) { @wear = PlainWear {} }
 }
 
 fn PlainTile.blend(edit self, drawn: [Int], coverage: [u8], letter: Letter) {
   if letter.background is some(under) { @cover(drawn, _ => solid(under)) }
 
-  var loosened: u64 = 0, covered = List<Int>()
+  var covered = List<Int>(), loosened: u64 = 0
+  for n, i in drawn {
+    if coverage[n] == 255 { covered.push(i) }
+  }
+
+  @cover(covered, _ => solid(letter.color))
   for n, i in drawn {
     share = Int(coverage[n])
-    if share == 255 { covered.push(i) }
     if share is 0 | 255 { continue }
 
     var color = 0
@@ -137,8 +146,6 @@ fn PlainTile.blend(edit self, drawn: [Int], coverage: [u8], letter: Letter) {
     @wear.slack = max(@wear.slack, error)
     @wear.loose |= loosened
   }
-
-  @cover(covered, _ => solid(letter.color))
 }
 
 // The tile's first pixel comes from (left, top).
