@@ -375,6 +375,30 @@ test "a slot comes back when the glyphs that piled up are drawn over" {
   expect surface.overflow_used() == 0
 }
 
+test "smooth text on a photograph can scroll, with new lines coming in" {
+  (width, height, line) = (each(8, 80), 32, 13)
+  var surface = Surface(width, height, Options { overflow_tiles: 0 })
+  coverage = List.filled(width * 10, u8(100))
+  for seed in 0..10 {
+    surface.copy_rect(rect_at(0, line, width, height), 0, 0)
+    surface.draw_picture(0, height - line, Picture(noise(width * line, seed), width, line))
+    surface.draw_glyph(0, height - line, Glyph.smooth(coverage, width, 10), 0xff_ffff)
+    expect surface.error_at(0, height - line) == 16
+  }
+}
+
+test "glyphs that piled up take one slot as they scroll, and none once they're gone" {
+  var surface = Surface(32, 32, Options { overflow_tiles: 16 })
+  surface.draw_picture(0, 0, Picture(noise(32 * 32), 32, 32))
+  for _ in 0..2 { surface.draw_glyph(20, 20, Glyph.smooth([100], 1, 1), 0) }
+  for _ in 0..=20 {
+    expect surface.overflow_used() == 1
+    surface.copy_rect(rect_at(0, 0, 32, 32), -1, -1)
+  }
+
+  expect surface.overflow_used() == 0
+}
+
 test "a smooth glyph's shades are rounded, while its solid pixels and its background stay exact" {
   var surface = Surface(8, 8, Options { background: 0xff_ffff, overflow_tiles: 0 })
   surface.draw_glyph(0, 0, Glyph.smooth(List.filled_by(32, i => u8(5 * i)), 4, 8), 0)
