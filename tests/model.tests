@@ -166,6 +166,13 @@ fn expect_within_limits(surface: Surface, truth: Buffer) {
     expect distance(shown.pixels[i].color, pixel.color) <= min(pixel.max_error, Int(reported))
     expect reported <= surface.error_limit
   }
+
+  // A tile's error is down to its own pixels, and not to any that it once had or was beside.
+  for tile in truth.tiles() {
+    most = tile.map(i => truth.pixels[i].max_error).max() else panic("a tile has pixels")
+    reported = surface.error_at(tile[0] % truth.width, tile[0] / truth.width)
+    if most <= 8 { expect (try reported) <= most }
+  }
 }
 
 fn expect_tiles_follow_rules(before: Surface, write: Write, after: Surface) {
@@ -359,9 +366,10 @@ test "a photograph with one layer of smooth text never needs the pool" (seed: u3
   var truth = shown_by(Surface(width, height)).after(writes[0])
   for _ in 0..20 {
     bounds = random_bounds(edit rng, width, height)
-    drawing: Drawing = match rng.below(6) {
+    drawing: Drawing = match rng.below(8) {
       0 => :fill(color)
       1 | 2 => :picture(random_picture(edit rng, bounds.width * bounds.height))
+      3 | 4 => :copy_of(bounds.x + rng.below(19) - 9, bounds.y + rng.below(19) - 9)
       else => first_layer(edit rng, truth, bounds, color)
     }
 
