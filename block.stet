@@ -81,14 +81,19 @@ pub fn Wear.error_after_rounding(self, grains: Grains) -> Int {
   Int(@slack) + worst_rounding_error(grains)
 }
 
-// Accounts for approximate pixels that were copied from a tile with the other wear.
-inline fn Wear.take_on(edit self, other: Wear, pixels: Mask) {
+// Accounts for some more pixels, which have the other wear.
+inline fn Wear.take_on(edit self, other: Wear) {
   @error = max(@error, other.error)
   for channel in 0..3 {
     @grains[channel] = max(@grains[channel], other.grains[channel])
   }
 
-  if other.slack > 0 { @loosen(pixels, other.slack) }
+  @loosen(other.loose, other.slack)
+}
+
+// The wear of pixels that have each been moved `offset` places further on.
+inline fn Wear.moved(self, offset: Int) -> Wear {
+  Wear { ..self, loose: @loose.rotate_left(offset) }
 }
 
 pub data Block {
@@ -188,7 +193,7 @@ pub spec fn Block.has_records_of(
     has(@crisp, i) == (has(before.crisp, i) or has(taken, from) and has(other.crisp, from))
       and has(@exact, i) == (has(before.exact, i) and not is_approximate)
       and has(@wear.loose, i)
-        == (has(before.wear.loose, i) or is_approximate and other.wear.slack > 0)
+        == (has(before.wear.loose, i) or is_approximate and has(other.wear.loose, from))
   })
     and if any i in 0..64 {
       has(taken, (i - offset) & 63) and not has(other.exact, (i - offset) & 63)
@@ -239,7 +244,7 @@ pub inline fn Block.copy_from(edit self, other: Block, taken: Mask, offset: Int)
   approximate = drawn & ~other.exact.rotate_left(offset)
   if approximate != 0 {
     @exact &= ~approximate
-    @wear.take_on(other.wear, approximate)
+    @wear.take_on(other.wear.moved(offset).within(approximate))
   }
 }
 

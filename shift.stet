@@ -20,7 +20,7 @@ import ./sketch { Sketch, few_inks_fit }
 import ./smooth { Worn }
 import ./strip {
   Lane, Lanes, Rows, Strip, first_lanes, has_lane, is_approximate, lane_of, lanes_where,
-  strip_tiles, wear_byte,
+  strip_tiles, wear_byte, without_slack,
 }
 import ./tile { Tile, crisp_pixel_has_an_ink, solid_has_dots }
 
@@ -513,9 +513,13 @@ inline fn Batch.load_records(edit self, origin: Origin, upper: Strip, lower: Str
   approximate = origin.moved(above, below)
   for k in 0..8 { @exact[k] = ~approximate[k] }
 
-  @worn.wear = origin.worst(wear_above, wear_below, above, below)
-  @worn.loose =
-    origin.moved(where_any(above, upper.slack(), 255), where_any(below, lower.slack(), 255))
+  (loose_above, loose_below) = (upper.loose(above), lower.loose(below))
+  @worn.loose = origin.moved(loose_above, loose_below)
+  @worn.wear = higher_bytes(
+    origin.worst(without_slack(wear_above), without_slack(wear_below), above, below),
+    origin.worst(wear_above, wear_below, loose_above, loose_below),
+  )
+
   prove every k in 0..origin.tiles_per_strip() {
     if origin.is_regular(upper, lower, k) { @has_records(origin, upper, lower, k) }
   } by {
@@ -523,7 +527,7 @@ inline fn Batch.load_records(edit self, origin: Origin, upper: Strip, lower: Str
   }
 }
 
-// A new tile takes on the wear of each old one that it gets an approximate pixel from.
+// A new tile takes on the wear of each old one that gives it any of the pixels `above` or `below`.
 inline fn Origin.worst(
   self,
   wear_above: Words,

@@ -3,7 +3,7 @@
 
 part proofs/strip
 
-import ./band { Band, base_at, extra_word, form_at, marks_word }
+import ./band { Band, base_at, extra_word, form_at, marks_word, spare_at }
 import ./form { Form, kind_bits }
 import ./gradient { shifted_up, table_inks }
 import ./pixels {
@@ -11,7 +11,7 @@ import ./pixels {
   plane_of, shifted, side, words_of,
 }
 import ./pool { no_slot }
-import ./tile { Tile, exact_word }
+import ./tile { Tile, exact_word, loose_in }
 
 pub const strip_tiles = 8
 
@@ -156,6 +156,15 @@ pub inline fn Strip.bases(self) -> Words {
   bases
 }
 
+inline fn Strip.spares(self) -> Words {
+  claim every k in 0..8 { not @has(k) or result[k] == @tile(k).spare }
+
+  at = spare_at(@band.columns, @column)
+  var spares = [u64(0); 8]
+  for k in 0..8 { spares[k] = @band.bytes.load_le32(at + 4 * k) }
+  spares
+}
+
 pub inline fn Strip.words(self, word: band.Word) -> Plane {
   claim every k in 0..8 {
     if @has(k) {
@@ -262,6 +271,18 @@ pub inline fn Strip.wear(self) -> Words {
   wear
 }
 
+// The wear of the pixels that aren't loose. They have no slack, and no error but their rounding's.
+pub inline fn without_slack(wear: Words) -> Words {
+  var tight = wear
+  for k in 0..8 {
+    coarsest = max(wear[k] & 7, max((wear[k] >> 8) & 7, (wear[k] >> 16) & 7))
+    error = min((wear[k] >> 24) & 255, (u64(1) << coarsest) >> 1)
+    tight[k] = (wear[k] & 0xff_ffff) | (error << 24)
+  }
+
+  tight
+}
+
 // The pixels that aren't known to be exact. A tile with no wear has none.
 pub inline fn Strip.approximate(self, wear: Words) -> Words {
   proved require wear == @wear()
@@ -281,6 +302,21 @@ pub inline fn Strip.approximate(self, wear: Words) -> Words {
   }
 
   approximate
+}
+
+// Which of the tiles' approximate pixels are loose.
+pub inline fn Strip.loose(self, approximate: Words) -> Words {
+  claim every k in 0..8 {
+    not @has(k) or result[k] == approximate[k] & @tile(k).recorded_wear().loose
+  }
+
+  (extras, spares, slack) = (words_of(@words(extra_word)), @spares(), @slack())
+  var loose = approximate
+  for k in 0..8 {
+    loose[k] &= if slack[k] > 0 { loose_in(extras[k], spares[k]) } else { 0 }
+  }
+
+  loose
 }
 
 // The pixels of a tile that has to be decoded apart are junk.

@@ -157,13 +157,16 @@ fn PlainTile.copy_in(edit self, drawn: [Int], surface: PlainSurface, left: Int, 
     @pixels[i] = source.pixels[y % 8 * 8 + x % 8]
     if @pixels[i].is_exact { continue }
 
-    @wear.error = max(@wear.error, source.wear.error)
-    @wear.slack = max(@wear.slack, source.wear.slack)
+    @wear.error = max(@wear.error, source.wear.rounding())
     for channel, grain in source.wear.grains {
       @wear.grains[channel] = max(@wear.grains[channel], grain)
     }
 
-    if source.wear.slack > 0 { @wear.loose |= bit(i) }
+    if source.wear.loose & bit(y % 8 * 8 + x % 8) != 0 {
+      @wear.error = max(@wear.error, source.wear.error)
+      @wear.slack = max(@wear.slack, source.wear.slack)
+      @wear.loose |= bit(i)
+    }
   }
 }
 
