@@ -224,7 +224,7 @@ pub inline fn fill(edit bytes: [u8], columns: Size, left: Size, right: Size, col
   proof only_changed(Band { bytes, columns }, before, left, right)
 }
 
-// This and the next three store a field of some of a strip's tiles. They store the whole strip, and
+// This and `store_heads` store fields of some of a strip's tiles. They store the whole strip, and
 // put back what the other lanes had, even if that's past the band's end.
 pub inline fn store_words(
   edit bytes: [u8],
@@ -267,11 +267,13 @@ inline fn merge_words(edit bytes: [u8], at: Size, words: Words, lanes: Lanes) {
   for k in 0..8 { bytes.store_le64(at + 8 * k, merged[k]) }
 }
 
-pub inline fn store_spares(
+pub inline fn store_heads(
   edit bytes: [u8],
   columns: Size,
   first: Size,
   spares: Words,
+  bases: Words,
+  forms: Words,
   lanes: Lanes,
 ) {
   spec before = Band { bytes: old bytes, columns }
@@ -279,42 +281,21 @@ pub inline fn store_spares(
   claim Band { bytes, columns }.has_margins_of(before)
     and Band { bytes, columns }.has_words_of(before)
   claim every column in 0..columns {
-    Band { bytes, columns }.form(column) == before.form(column)
-      and Band { bytes, columns }.base(column) == before.base(column)
-      and Band { bytes, columns }.spare(column)
-        == if is_in(lanes, first, column) {
-          u32.wrap(spares[column - first])
-        } else {
-          before.spare(column)
-        }
+    now = Band { bytes, columns }
+    if is_in(lanes, first, column) {
+      now.spare(column) == u32.wrap(spares[column - first])
+        and now.base(column) == u32.wrap(bases[column - first])
+        and now.form(column) == u16.wrap(forms[column - first])
+    } else {
+      now.spare(column) == before.spare(column)
+        and now.base(column) == before.base(column)
+        and now.form(column) == before.form(column)
+    }
   }
 
   merge_halves(edit bytes[spare_at(columns, first)..spare_at(columns, first) + 32], spares, lanes)
-}
-
-pub inline fn store_bases(
-  edit bytes: [u8],
-  columns: Size,
-  first: Size,
-  bases: Words,
-  lanes: Lanes,
-) {
-  spec before = Band { bytes: old bytes, columns }
-  proved require bytes.size == span(columns), first < columns, fits(lanes, first, columns)
-  claim Band { bytes, columns }.has_margins_of(before)
-    and Band { bytes, columns }.has_words_of(before)
-  claim every column in 0..columns {
-    Band { bytes, columns }.form(column) == before.form(column)
-      and Band { bytes, columns }.spare(column) == before.spare(column)
-      and Band { bytes, columns }.base(column)
-        == if is_in(lanes, first, column) {
-          u32.wrap(bases[column - first])
-        } else {
-          before.base(column)
-        }
-  }
-
   merge_halves(edit bytes[base_at(columns, first)..base_at(columns, first) + 32], bases, lanes)
+  merge_forms(edit bytes[form_at(columns, first)..form_at(columns, first) + 16], forms, lanes)
 }
 
 inline fn merge_halves(edit bytes: [u8], halves: Words, lanes: Lanes) {
@@ -331,31 +312,6 @@ inline fn merge_halves(edit bytes: [u8], halves: Words, lanes: Lanes) {
       if has_lane(lanes, k) { u32.wrap(halves[k]) } else { bytes.load_le32(4 * k) },
     )
   }
-}
-
-pub inline fn store_forms(
-  edit bytes: [u8],
-  columns: Size,
-  first: Size,
-  forms: Words,
-  lanes: Lanes,
-) {
-  spec before = Band { bytes: old bytes, columns }
-  proved require bytes.size == span(columns), first < columns, fits(lanes, first, columns)
-  claim Band { bytes, columns }.has_margins_of(before)
-    and Band { bytes, columns }.has_words_of(before)
-  claim every column in 0..columns {
-    Band { bytes, columns }.base(column) == before.base(column)
-      and Band { bytes, columns }.spare(column) == before.spare(column)
-      and Band { bytes, columns }.form(column)
-        == if is_in(lanes, first, column) {
-          u16.wrap(forms[column - first])
-        } else {
-          before.form(column)
-        }
-  }
-
-  merge_forms(edit bytes[form_at(columns, first)..form_at(columns, first) + 16], forms, lanes)
 }
 
 inline fn merge_forms(edit bytes: [u8], forms: Words, lanes: Lanes) {

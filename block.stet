@@ -34,6 +34,27 @@ pub spec fn Wear.error_at(self, i: Int) -> u8 {
   if has(@loose, i) { @error } else { min(@error, worst_rounding_error(@grains)) }
 }
 
+pub spec fn Wear.slack_at(self, i: Int) -> u8 {
+  require 0 <= i < 64
+
+  if has(@loose, i) { @slack } else { 0 }
+}
+
+// Whether this is what's left of another wear when only these pixels are still approximate. Each
+// keeps what it had, and no slack outlasts the last pixel that had it.
+pub spec fn Wear.is_left_of(self, before: Wear, approximate: Mask) -> Bool {
+  @error <= before.error
+    and (every i in 0..64 {
+      has(@loose, i) == (has(approximate, i) and has(before.loose, i))
+        and (not has(approximate, i)
+          or @error_at(i) == before.error_at(i)
+            and @slack_at(i) == before.slack_at(i)
+            and @grains == before.grains)
+    })
+    and (@slack == 0 or @slack == before.slack and any i in 0..64 { has(@loose, i) })
+    and (self == Wear {} or any i in 0..64 { has(approximate, i) })
+}
+
 // Whether these pixels have been given as much slack as they had error, and no more.
 pub spec fn Wear.is_loosened(self, before: Wear, pixels: Mask) -> Bool {
   @slack >= before.slack
@@ -50,6 +71,10 @@ pub spec fn Wear.is_loosened(self, before: Wear, pixels: Mask) -> Bool {
 
 // What's left of the wear when only these pixels are still approximate.
 pub inline fn Wear.within(self, approximate: Mask) -> Wear {
+  claim result.is_left_of(self, approximate)
+
+  proof is_empty_or_has_first(approximate)
+  proof is_empty_or_has_first(@loose & approximate)
   if approximate == 0 { return Wear {} }
 
   loose = @loose & approximate
@@ -83,6 +108,15 @@ pub fn Wear.error_after_rounding(self, grains: Grains) -> Int {
 
 // Accounts for some more pixels, which have the other wear.
 inline fn Wear.take_on(edit self, other: Wear) {
+  claim @error == max(old @error, other.error) and @slack == max(old @slack, other.slack)
+  claim every i in 0..64 {
+    has(@loose, i) == (has(old @loose, i) or has(other.loose, i))
+  }
+
+  claim every channel in 0..3 {
+    @grains[channel] == max((old @grains)[channel], other.grains[channel])
+  }
+
   @error = max(@error, other.error)
   for channel in 0..3 {
     @grains[channel] = max(@grains[channel], other.grains[channel])
@@ -93,6 +127,10 @@ inline fn Wear.take_on(edit self, other: Wear) {
 
 // The wear of pixels that have each been moved `offset` places further on.
 inline fn Wear.moved(self, offset: Int) -> Wear {
+  claim every i in 0..64 { has(result.loose, i) == has(@loose, (i - offset) & 63) } by {
+    rotated(@loose, offset)
+  }
+
   Wear { ..self, loose: @loose.rotate_left(offset) }
 }
 
@@ -129,7 +167,7 @@ pub inline fn Block.first_color(self) -> u32 {
 pub spec fn Block.has_marked(self, before: Block, drawn: Mask, crisp: Mask) -> Bool {
   @crisp == (before.crisp & ~drawn) | crisp
     and @exact == before.exact | drawn
-    and @wear == before.wear.within(~@exact)
+    and @wear.is_left_of(before.wear, ~@exact)
 }
 
 // Records that some pixels now have their true colors, and which of those have to keep them.
@@ -179,7 +217,7 @@ pub inline fn Block.overlay(edit self, drawn: Mask, pixels: Pixels) {
   @mark_exact(drawn, crisp: 0)
 }
 
-// Whether what's known about the pixels was copied along with them.
+// Whether what's known about the pixels was copied along with them, and no other slack was.
 pub spec fn Block.has_records_of(
   self,
   before: Block,
@@ -194,15 +232,21 @@ pub spec fn Block.has_records_of(
       and has(@exact, i) == (has(before.exact, i) and not is_approximate)
       and has(@wear.loose, i)
         == (has(before.wear.loose, i) or is_approximate and has(other.wear.loose, from))
+      and (not is_approximate
+        or @wear.error >= other.wear.error_at(from) and @wear.slack >= other.wear.slack_at(from))
   })
+    and @wear.error >= before.wear.error
+    and @wear.slack >= before.wear.slack
+    and (@wear.slack == before.wear.slack or any i in 0..64 {
+      from = (i - offset) & 63
+      has(taken, from) and not has(other.exact, from) and @wear.slack == other.wear.slack_at(from)
+    })
     and if any i in 0..64 {
       has(taken, (i - offset) & 63) and not has(other.exact, (i - offset) & 63)
     } {
-      @wear.error == max(before.wear.error, other.wear.error)
-        and @wear.slack == max(before.wear.slack, other.wear.slack)
-        and every channel in 0..3 {
-          @wear.grains[channel] == max(before.wear.grains[channel], other.wear.grains[channel])
-        }
+      every channel in 0..3 {
+        @wear.grains[channel] == max(before.wear.grains[channel], other.wear.grains[channel])
+      }
     } else {
       @wear == before.wear
     }
@@ -226,12 +270,7 @@ pub inline fn Block.copy_from(edit self, other: Block, taken: Mask, offset: Int)
   claim @wear.error <= max(old @wear.error, other.wear.error)
 
   drawn = taken.rotate_left(offset)
-  proof {
-    rotated(taken, offset)
-    rotated(other.crisp, offset)
-    rotated(other.exact, offset)
-  }
-
+  proof rotated(taken, offset)
   for channel in 0..3 {
     plane = other.pixels[channel]
     for i in 0..64 {
@@ -240,11 +279,54 @@ pub inline fn Block.copy_from(edit self, other: Block, taken: Mask, offset: Int)
     }
   }
 
-  @crisp |= drawn & other.crisp.rotate_left(offset)
+  @copy_records(other, taken, offset)
+}
+
+// Slack comes along only with the loose pixels that are taken.
+inline fn Block.copy_records(edit self, other: Block, taken: Mask, offset: Int) {
+  claim @pixels == old @pixels and @has_records_of(old self, other, taken, offset)
+  claim @wear.error <= max(old @wear.error, other.wear.error)
+
+  drawn = taken.rotate_left(offset)
   approximate = drawn & ~other.exact.rotate_left(offset)
+  proof {
+    rotated(taken, offset)
+    rotated(other.crisp, offset)
+    rotated(other.exact, offset)
+    is_empty_or_has_first(approximate)
+  }
+
+  prove every i in 0..64 {
+    has(approximate, i)
+      == (has(taken, (i - offset) & 63) and not has(other.exact, (i - offset) & 63))
+  }
+
+  @crisp |= drawn & other.crisp.rotate_left(offset)
+  @exact &= ~approximate
   if approximate != 0 {
-    @exact &= ~approximate
-    @wear.take_on(other.wear.moved(offset).within(approximate))
+    brought = other.wear.moved(offset).within(approximate)
+    prove every i in 0..64 {
+      from = (i - offset) & 63
+      has(brought.loose, i) == (has(approximate, i) and has(other.wear.loose, from))
+        and (not has(approximate, i)
+          or brought.error >= other.wear.error_at(from)
+            and brought.slack >= other.wear.slack_at(from))
+    }
+
+    prove brought.slack == 0 or any i in 0..64 {
+      has(approximate, i) and brought.slack == other.wear.slack_at((i - offset) & 63)
+    }
+
+    prove brought.grains == other.wear.grains
+    spec first = approximate.trailing_zeros()
+    prove has(taken, (first - offset) & 63) and not has(other.exact, (first - offset) & 63)
+    @wear.take_on(brought)
+  }
+
+  prove every i in 0..64 {
+    from = (i - offset) & 63
+    has(@crisp, i) == (has(old @crisp, i) or has(taken, from) and has(other.crisp, from))
+      and has(@exact, i) == (has(old @exact, i) and not has(approximate, i))
   }
 }
 

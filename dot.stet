@@ -6,7 +6,6 @@
 
 import ./block { Wear, mixture }
 import ./gradient { Grain, middle_of_cell, rounding_error }
-import ./pixels { has }
 
 // One channel of one pixel of a full-color buffer. It's crisp if a fill or solid text drew it.
 pub spec data Sample { value: u8, is_crisp: Bool }
@@ -22,7 +21,7 @@ pub spec fn Change.on(self, before: Sample) -> Sample {
   Sample { value: mixture(under.value, @over, @share), is_crisp: false }
 }
 
-// The last five fields are from its tile's Wear. Only a loose dot has the slack.
+// The last four fields are what its tile's Wear says of it.
 pub spec data Dot {
   shown: Sample,
   is_exact: Bool = true,
@@ -30,7 +29,6 @@ pub spec data Dot {
   grain: Grain = 0,
   coarsest: Grain = 0,
   slack: u8 = 0,
-  is_loose: Bool = false,
 } where grain <= coarsest
 
 pub spec fn Dot.of(shown: Sample, is_exact: Bool, wear: Wear, channel: Int, i: Int) -> Dot {
@@ -39,11 +37,10 @@ pub spec fn Dot.of(shown: Sample, is_exact: Bool, wear: Wear, channel: Int, i: I
   Dot {
     shown,
     is_exact,
-    error: wear.error,
+    error: wear.error_at(i),
     grain: wear.grains[channel],
     coarsest: max(wear.grains[0], max(wear.grains[1], wear.grains[2])),
-    slack: wear.slack,
-    is_loose: has(wear.loose, i),
+    slack: wear.slack_at(i),
   }
 }
 
@@ -59,10 +56,9 @@ pub spec fn Dot.allows(self, truth: Sample) -> Bool {
 
   distance = (Int(truth.value) - @shown.value).abs()
   cell = (@shown.value >> @grain) << @grain
-  slack = if @is_loose { @slack } else { 0 }
   distance <= @error
-    and cell - slack <= truth.value < cell + (1 << @grain) + slack
-    and (slack > 0 or distance <= rounding_error(@grain))
+    and cell - @slack <= truth.value < cell + (1 << @grain) + @slack
+    and (@slack > 0 or distance <= rounding_error(@grain))
 }
 
 // Only rounding makes a pixel approximate, and a crisp one never is.
@@ -83,8 +79,7 @@ pub spec fn Dot.bears(self, other: Dot) -> Bool {
       or @error >= other.error
         and @grain >= other.grain
         and @coarsest >= other.coarsest
-        and @slack >= other.slack
-        and (@is_loose or not other.is_loose))
+        and @slack >= other.slack)
 }
 
 // What's known after a change, until the tile is packed again.
@@ -93,8 +88,7 @@ pub spec fn Dot.after(self, change: Change) -> Dot {
   if change.under is not none or change.share == 255 { return Dot { shown } }
   if change.share == 0 or @is_exact { return Dot { ..self, shown } }
 
-  error = if @is_loose { @error } else { min(@error, rounding_error(@coarsest)) }
-  Dot { ..self, shown, slack: max(@slack, error), is_loose: true }
+  Dot { ..self, shown, slack: max(@slack, @error) }
 }
 
 // Whether this is what rounding makes of the other.
@@ -104,7 +98,6 @@ pub spec fn Dot.rounds(self, other: Dot) -> Bool {
     and not @shown.is_crisp
     and @grain >= other.grain
     and @slack == other.slack
-    and (@is_loose or not other.is_loose or @slack == 0)
     and @error == @slack + rounding_error(@coarsest)
     and (not @is_exact or @error == 0)
 }
@@ -133,10 +126,10 @@ pub proof fn more_wear_keeps_the_truth(dot: Dot, other: Dot) {
   require other.is_exact
     or other.shown.is_crisp
     or not dot.is_exact
-      and dot.error >= other.error
+      and (dot.error >= other.error
+        or other.slack == 0 and dot.error >= rounding_error(other.grain))
       and dot.grain >= other.grain
       and dot.slack >= other.slack
-      and (dot.is_loose or not other.is_loose or other.slack == 0)
   claim dot.covers(other)
 }
 

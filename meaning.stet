@@ -111,7 +111,7 @@ pub spec fn Tile.dot(self, spilled: Slot, channel: Int, i: Int) -> Dot {
   opaque
 
   require 0 <= channel < 3, 0 <= i < 64
-  claim result.shown.value == @value(spilled, channel, i) and result.error == @recorded_wear().error
+  claim result.shown.value == @value(spilled, channel, i) and result.error <= @recorded_wear().error
 
   shown = Sample { value: @value(spilled, channel, i), is_crisp: @is_crisp(i) }
   Dot.of(shown, @is_exact(i), @recorded_wear(), channel, i)

@@ -20,7 +20,7 @@ import ./sketch { Sketch, few_inks_fit }
 import ./smooth { Worn }
 import ./strip {
   Lane, Lanes, Rows, Strip, first_lanes, has_lane, is_approximate, lane_of, lanes_where,
-  strip_tiles, wear_byte, without_slack,
+  strip_tiles, tight_byte, wear_byte,
 }
 import ./tile { Tile, crisp_pixel_has_an_ink, solid_has_dots }
 
@@ -516,7 +516,7 @@ inline fn Batch.load_records(edit self, origin: Origin, upper: Strip, lower: Str
   (loose_above, loose_below) = (upper.loose(above), lower.loose(below))
   @worn.loose = origin.moved(loose_above, loose_below)
   @worn.wear = higher_bytes(
-    origin.worst(without_slack(wear_above), without_slack(wear_below), above, below),
+    origin.worst(upper.tight_wear(wear_above), lower.tight_wear(wear_below), above, below),
     origin.worst(wear_above, wear_below, loose_above, loose_below),
   )
 

@@ -99,6 +99,14 @@ pub spec fn Worn.at(self, lane: Lane) -> Wear {
   }
 }
 
+inline fn Worn.spares(self) -> Words {
+  claim every k in 0..8 { result[k] == spare_for(@loose[k]) }
+
+  var spares = [u64(0); 8]
+  for k in 0..8 { spares[k] = spare_for(@loose[k]) }
+  spares
+}
+
 // Whether a tile is a gradient with no inks, which shows each of a lane's values as the middle of
 // its cell.
 pub spec fn is_rounding_of(tile: Tile, rows: Rows, worn: Worn, lane: Lane) -> Bool {
@@ -157,12 +165,14 @@ pub inline fn store(
     every word in 0..12 { worded.word(word, other) == leveled.word(word, other) }
   }
 
-  var spares = [u64(0); 8]
-  for k in 0..8 { spares[k] = spare_for(worn.loose[k]) }
-  band.store_spares(edit bytes, columns, column, spares, stored)
-  band.store_bases(edit bytes, columns, column, fit.bases, stored)
-  band.store_forms(edit bytes, columns, column, fit.forms, stored)
+  band.store_heads(edit bytes, columns, column, worn.spares(), fit.bases, fit.forms, stored)
   prove Band { bytes, columns }.has_words_of(worded)
+  prove every other in 0..columns {
+    every word in 0..band.tile_words {
+      band.is_in(stored, column, other) or worded.word(word, other) == before.word(word, other)
+    }
+  }
+
   proof band.only_lanes_changed(Band { bytes, columns }, before, column, stored)
   prove every other in 0..columns {
     if band.is_in(stored, column, other) {

@@ -7,8 +7,8 @@ import ./band { Band, base_at, extra_word, form_at, marks_word, spare_at }
 import ./form { Form, kind_bits }
 import ./gradient { shifted_up, table_inks }
 import ./pixels {
-  Colors, Line, Pixels, Plane, Words, all_pixels, byte_of, channel_of, color_at, has, nibble_of,
-  plane_of, shifted, side, words_of,
+  Colors, Line, Mask, Pixels, Plane, Words, all_pixels, byte_of, channel_of, color_at, has,
+  nibble_of, plane_of, shifted, side, words_of,
 }
 import ./pool { no_slot }
 import ./tile { Tile, exact_word, loose_in }
@@ -244,6 +244,17 @@ pub spec fn wear_byte(tile: Tile, number: Int) -> Int {
   }
 }
 
+// The same for a pixel that isn't loose.
+pub spec fn tight_byte(tile: Tile, number: Int) -> Int {
+  if 0 <= number < 3 {
+    tile.grain(number)
+  } else if number == 3 {
+    min(tile.error(), (1 << max(tile.grain(0), max(tile.grain(1), tile.grain(2)))) / 2)
+  } else {
+    0
+  }
+}
+
 pub spec fn is_approximate(tile: Tile, i: Int) -> Bool {
   opaque
 
@@ -272,15 +283,25 @@ pub inline fn Strip.wear(self) -> Words {
 }
 
 // The wear of the pixels that aren't loose. They have no slack, and no error but their rounding's.
-pub inline fn without_slack(wear: Words) -> Words {
-  var tight = wear
-  for k in 0..8 {
-    coarsest = max(wear[k] & 7, max((wear[k] >> 8) & 7, (wear[k] >> 16) & 7))
-    error = min((wear[k] >> 24) & 255, (u64(1) << coarsest) >> 1)
-    tight[k] = (wear[k] & 0xff_ffff) | (error << 24)
+pub inline fn Strip.tight_wear(self, wear: Words) -> Words {
+  proved require wear == @wear()
+  claim every k in 0..8 {
+    if @has(k) and @tile(k).is_valid() {
+      every number in 0..5 { byte_of(result[k], number) == tight_byte(@tile(k), number) }
+    }
+  } by {
+    slack_is_dropped(@tile(k), wear[k])
   }
 
+  var tight = wear
+  for k in 0..8 { tight[k] = without_slack(wear[k]) }
   tight
+}
+
+inline fn without_slack(wear: u64) -> u64 {
+  coarsest = max(wear & 7, max((wear >> 8) & 7, (wear >> 16) & 7))
+  error = min((wear >> 24) & 255, (u64(1) << coarsest) >> 1)
+  (wear & 0xff_ffff) | (error << 24)
 }
 
 // The pixels that aren't known to be exact. A tile with no wear has none.
@@ -307,16 +328,26 @@ pub inline fn Strip.approximate(self, wear: Words) -> Words {
 // Which of the tiles' approximate pixels are loose.
 pub inline fn Strip.loose(self, approximate: Words) -> Words {
   claim every k in 0..8 {
-    not @has(k) or result[k] == approximate[k] & @tile(k).recorded_wear().loose
+    if @is_regular(k) { result[k] == approximate[k] & @tile(k).recorded_wear().loose }
   }
 
   (extras, spares, slack) = (words_of(@words(extra_word)), @spares(), @slack())
-  var loose = approximate
+  var loose = [u64(0); 8]
   for k in 0..8 {
-    loose[k] &= if slack[k] > 0 { loose_in(extras[k], spares[k]) } else { 0 }
+    loose[k] = loose_among(approximate[k], extras[k], spares[k], slack[k])
+  }
+
+  prove every k in 0..8 {
+    if @is_regular(k) { loose[k] == approximate[k] & @tile(k).recorded_wear().loose }
+  } by {
+    loose_is_recorded(@tile(k), approximate[k])
   }
 
   loose
+}
+
+inline fn loose_among(pixels: Mask, extra: u64, spare: u64, slack: u64) -> Mask {
+  if slack > 0 { pixels & loose_in(extra, spare) } else { 0 }
 }
 
 // The pixels of a tile that has to be decoded apart are junk.

@@ -94,8 +94,6 @@ pub inline fn Stroke.within(self, part: Mask) -> Stroke {
 pub inline fn Stroke.paint(self, edit block: Block) {
   claim every sketch: Sketch {
     if @turns(old block, sketch) { sketch.is_painted_in(block) }
-  } by {
-    stroke_paints(self, old block, block, sketch)
   }
 
   claim block.wear.error <= old block.wear.error
@@ -106,10 +104,18 @@ pub inline fn Stroke.paint(self, edit block: Block) {
 
   // This comes before the blending, so that the slack of the pixels that it covers isn't passed on.
   block.fill(@solid, @color)
+  spec filled = block.wear
+  prove filled.is_left_of(old block.wear, ~block.exact)
   if @shaded != 0 { block.blend(@shaded, @coverage, @color) }
+  prove every sketch: Sketch {
+    if @turns(old block, sketch) { sketch.is_painted_in(block) }
+  } by {
+    stroke_paints(self, old block, filled, block, sketch)
+  }
 }
 
-proof fn stroke_paints(stroke: Stroke, before: Block, after: Block, sketch: Sketch) {
+// `filled` is the wear once the background and the solid pixels are drawn.
+proof fn stroke_paints(stroke: Stroke, before: Block, filled: Wear, after: Block, sketch: Sketch) {
   require stroke.turns(before, sketch)
   require every i in 0..64 {
     has(after.crisp, i) == stroke.is_crisp(i, has(before.crisp, i)) and every channel in 0..3 {
@@ -118,17 +124,13 @@ proof fn stroke_paints(stroke: Stroke, before: Block, after: Block, sketch: Sket
   }
 
   require after.exact == before.exact | stroke.background | stroke.solid
-  require if after.exact == all_pixels {
-    after.wear == Wear {}
-  } else {
-    after.wear.error == before.wear.error
-      and after.wear.grains == before.wear.grains
-      and after.wear.is_loosened(before.wear, stroke.shaded & ~(before.exact | stroke.background))
-  }
+  require filled.is_left_of(before.wear, ~after.exact)
+  require after.wear.error == filled.error,
+    after.wear.grains == filled.grains,
+    after.wear.is_loosened(filled, stroke.shaded & ~after.exact)
 
   claim sketch.is_painted_in(after)
 
-  is_empty_or_has_first(~after.exact)
   prove every i in 0..64 {
     has(after.exact, i)
       == (has(before.exact, i) or has(stroke.background, i) or has(stroke.solid, i))
@@ -149,12 +151,13 @@ proof fn stroke_paints(stroke: Stroke, before: Block, after: Block, sketch: Sket
         sketch.has(i)
           and not dot.is_exact
           and dot.grain == after.wear.grains[channel]
-          and dot.slack >= before.wear.slack
-          and (not has(stroke.shaded, i) or dot.slack >= before.wear.error_at(i))
+          and dot.slack >= filled.slack_at(i)
+          and (not has(stroke.shaded, i) or dot.slack >= filled.error_at(i))
       }
     }
   }
 
   prove sketch.accounts_for(after)
+
   unfold sketch.is_painted_in(after)
 }

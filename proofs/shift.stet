@@ -184,31 +184,44 @@ spec fn are_records(
   opaque
 
   (every i in 0..64 {
-    tile = origin.source(upper, lower, k, i)
-    has(crisp, i) == tile.is_crisp(origin.place(i))
-      and has(exact, i) != is_approximate(tile, origin.place(i))
-      and (has(exact, i)
-        or (tile.slack() == 0 or has(loose, i))
-          and every number in 0..5 { byte_of(wear, number) >= wear_byte(tile, number) })
+    (tile, place) = (origin.source(upper, lower, k, i), origin.place(i))
+    has(crisp, i) == tile.is_crisp(place)
+      and has(exact, i) != is_approximate(tile, place)
+      and has(loose, i) == (not has(exact, i) and has(tile.recorded_wear().loose, place))
+      and (has(exact, i) or every number in 0..5 {
+        byte_of(wear, number) >= own_byte(tile, has(loose, i), number)
+      })
   })
     and every number in 0..5 {
       byte_of(wear, number) == 0 or any i in 0..64 {
         not has(exact, i)
-          and byte_of(wear, number) == wear_byte(origin.source(upper, lower, k, i), number)
+          and byte_of(wear, number)
+            <= own_byte(origin.source(upper, lower, k, i), has(loose, i), number)
       }
     }
 }
 
+// One byte of the wear that an approximate pixel takes with it.
+spec fn own_byte(tile: Tile, is_loose: Bool, number: Int) -> Int {
+  if is_loose { wear_byte(tile, number) } else { tight_byte(tile, number) }
+}
+
 proof fn records_are_moved(batch: Batch, origin: Origin, upper: Strip, lower: Strip, k: Lane) {
   spec (above, below) = (upper.approximate(upper.wear()), lower.approximate(lower.wear()))
-  spec (loose_above, loose_below) =
-    (where_any(above, upper.slack(), 255), where_any(below, lower.slack(), 255))
+  spec (loose_above, loose_below) = (upper.loose(above), lower.loose(below))
+  spec (tight_above, tight_below) = (upper.tight_wear(upper.wear()), lower.tight_wear(lower.wear()))
+  spec tight = origin.worst(tight_above, tight_below, above, below)[k]
+  spec worn = origin.worst(upper.wear(), lower.wear(), loose_above, loose_below)[k]
+  spec (exact, loose, wear) = (batch.exact[k], batch.worn.loose[k], batch.worn.wear[k])
 
   require k < origin.tiles_per_strip(), origin.is_regular(upper, lower, k)
   require batch.crisp[k] == origin.moved(upper.crisp(), lower.crisp())[k],
-    batch.exact[k] == ~origin.moved(above, below)[k]
-  require batch.worn.wear[k] == origin.worst(upper.wear(), lower.wear(), above, below)[k]
-  require batch.worn.loose[k] == origin.moved(loose_above, loose_below)[k]
+    exact == ~origin.moved(above, below)[k]
+  require every number in 0..5 {
+    byte_of(wear, number) == max(byte_of(tight, number), byte_of(worn, number))
+  }
+
+  require loose == origin.moved(loose_above, loose_below)[k]
 
   claim batch.has_records(origin, upper, lower, k)
 
@@ -222,11 +235,26 @@ proof fn records_are_moved(batch: Batch, origin: Origin, upper: Strip, lower: St
   }
 
   prove every i in 0..64 {
-    has(batch.exact[k], i) != has(origin.pick(above, below, k, i), origin.place(i))
+    has(exact, i) != has(origin.pick(above, below, k, i), origin.place(i))
   }
 
   prove every i in 0..64 {
-    has(batch.exact[k], i) != is_approximate(origin.source(upper, lower, k, i), origin.place(i))
+    has(exact, i) != is_approximate(origin.source(upper, lower, k, i), origin.place(i))
+  }
+
+  prove every i in 0..64 {
+    has(loose, i) == has(origin.pick(loose_above, loose_below, k, i), origin.place(i))
+  }
+
+  prove every i in 0..64 {
+    origin.pick(loose_above, loose_below, k, i)
+      == origin.pick(above, below, k, i) & origin.source(upper, lower, k, i).recorded_wear().loose
+  }
+
+  prove every i in 0..64 {
+    has(loose, i)
+      == (not has(exact, i)
+        and has(origin.source(upper, lower, k, i).recorded_wear().loose, origin.place(i)))
   }
 
   prove every i in 0..64 {
@@ -237,41 +265,35 @@ proof fn records_are_moved(batch: Batch, origin: Origin, upper: Strip, lower: St
   }
 
   prove every i in 0..64 {
-    has(batch.exact[k], i)
-      or origin.source(upper, lower, k, i).slack() == 0
-      or has(origin.moved(loose_above, loose_below)[k], i)
+    every number in 0..5 {
+      byte_of(origin.pick(tight_above, tight_below, k, i), number)
+        == tight_byte(origin.source(upper, lower, k, i), number)
+    }
   }
 
   prove every number in 0..5 {
-    worst = byte_of(batch.worn.wear[k], number)
+    worst = byte_of(wear, number)
     (every i in 0..64 {
-      has(batch.exact[k], i) or worst >= wear_byte(origin.source(upper, lower, k, i), number)
+      has(exact, i) or worst >= own_byte(origin.source(upper, lower, k, i), has(loose, i), number)
     })
       and (worst == 0 or any i in 0..64 {
-        not has(batch.exact[k], i) and worst == wear_byte(origin.source(upper, lower, k, i), number)
+        not has(exact, i)
+          and worst <= own_byte(origin.source(upper, lower, k, i), has(loose, i), number)
       })
   } by {
+    prove origin.is_worst(byte_of(tight, number), number, k, tight_above, tight_below, above, below)
     prove origin.is_worst(
-      byte_of(batch.worn.wear[k], number),
+      byte_of(worn, number),
       number,
       k,
       upper.wear(),
       lower.wear(),
-      above,
-      below,
+      loose_above,
+      loose_below,
     )
   }
 
-  unfold are_records(
-    batch.crisp[k],
-    batch.exact[k],
-    batch.worn.wear[k],
-    batch.worn.loose[k],
-    origin,
-    upper,
-    lower,
-    k,
-  )
+  unfold are_records(batch.crisp[k], exact, wear, loose, origin, upper, lower, k)
 }
 
 proof fn source_is_in_grid(grid: Grid, origin: Origin, count: Size, k: Lane, i: Int) {
@@ -294,11 +316,10 @@ proof fn dot_has_wear(tile: Tile, channel: Int, i: Int) {
   spec dot = tile.dot(no_slot, channel, i)
   claim dot.shown.is_crisp == tile.is_crisp(i) and dot.is_exact != is_approximate(tile, i)
   claim dot.is_exact
-    or dot.error == tile.error()
-      and dot.slack == tile.slack()
+    or dot.error == own_byte(tile, has(tile.recorded_wear().loose, i), 3)
+      and dot.slack == own_byte(tile, has(tile.recorded_wear().loose, i), 4)
       and dot.grain == tile.grain(channel)
       and dot.coarsest == max(tile.grain(0), max(tile.grain(1), tile.grain(2)))
-      and (tile.slack() > 0 or not dot.is_loose)
 }
 
 proof fn lane_has_sketch(
@@ -423,7 +444,7 @@ proof fn block_has_sketch(
       tile = origin.source(upper, lower, k, i)
       has(block.exact, i)
         or not sketch.at(channel, i).is_exact
-          and sketch.at(channel, i).slack == wear_byte(tile, 4)
+          and sketch.at(channel, i).slack == own_byte(tile, has(block.wear.loose, i), 4)
           and sketch.at(channel, i).grain == wear_byte(tile, channel)
     }
   } by {

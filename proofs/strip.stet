@@ -315,3 +315,18 @@ proof fn approximate_pixels(tile: Tile, wear: u64, pixels: u64) {
     unfold tile.is_exact(i)
   }
 }
+
+proof fn slack_is_dropped(tile: Tile, wear: u64) {
+  require is_wear_of(wear, tile)
+  claim every number in 0..5 {
+    byte_of(without_slack(wear), number) == tight_byte(tile, number)
+  } by {
+    cases number
+  }
+}
+
+proof fn loose_is_recorded(tile: Tile, pixels: Mask) {
+  require tile.is_valid()
+  claim loose_among(pixels, tile.extra, tile.spare, u64(tile.slack()))
+    == pixels & tile.recorded_wear().loose
+}
