@@ -54,6 +54,14 @@ internal spec fn Glyph.has_rows(self, starts: RowStarts) -> Bool {
 // the bytes from one row's start to the next, and by default is the fewest that hold a row.
 pub fn Glyph.bitmap(bits: [u8], width: Size, height: Size, stride: Size? = none) -> Glyph
     fails BadLayout {
+  claim if succeeds { result.width == width and result.height == height }
+  claim every y in 0..height {
+    every x in 0..width {
+      byte = bits.get(y * (stride else width.ceil_div(8)) + x / 8) else 0
+      if succeeds { result.share(x, y) == 255 * ((byte >> (7 - x % 8)) & 1) }
+    }
+  }
+
   row_size = width.ceil_div(8)
   check_layout(bits.size, row_size, height, stride else row_size)
   Glyph { bytes: bits, depth: :one_bit, width, height, stride: stride else row_size }
@@ -63,6 +71,14 @@ pub fn Glyph.bitmap(bits: [u8], width: Size, height: Size, stride: Size? = none)
 // 255. `stride` is the width by default.
 pub fn Glyph.smooth(coverage: [u8], width: Size, height: Size, stride: Size? = none) -> Glyph
     fails BadLayout {
+  claim if succeeds {
+    result.width == width and result.height == height and every y in 0..height {
+      every x in 0..width {
+        result.share(x, y) == coverage.get(y * (stride else width) + x)
+      }
+    }
+  }
+
   check_layout(coverage.size, width, height, stride else width)
   Glyph { bytes: coverage, depth: :eight_bits, width, height, stride: stride else width }
 }

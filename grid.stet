@@ -39,7 +39,8 @@ pub data Grid {
 pub fn Grid.new(width: Size, height: Size, color: u32, overflow_tiles: Size) -> Grid {
   claim result.has_sound_pool()
   claim result.is_settled() by { solid_is_settled(result) }
-  claim result.width == width and result.height == height
+  claim result.width == width and result.height == height and result.pool.size() == overflow_tiles
+  claim result.columns * result.rows == tile_count(width, height)
   claim every row in 0..result.rows {
     every column in 0..result.columns { result.tile_at(column, row).is_like(Tile.solid(color)) }
   }

@@ -45,6 +45,7 @@ pub type Surface { grid: Grid, pub readonly error_limit: u8 }
   // No two tiles share a slot, and the free slots are just those that no tile holds.
   claim @grid.has_sound_pool()
   claim @grid.is_settled()
+  claim every pub method { @error_limit == old @error_limit }
 
 // Allocates all the memory that the surface will ever use.
 pub fn Surface.new(width: Size, height: Size, options: Options = Options {}) -> Surface {
@@ -53,6 +54,11 @@ pub fn Surface.new(width: Size, height: Size, options: Options = Options {}) -> 
   }
 
   claim result.error_limit == options.error_limit
+  claim if options.overflow_tiles is some(asked) {
+    result.overflow_capacity() == asked
+  } else {
+    result.overflow_capacity() == 0 or result.memory_bytes() <= 2 * width * height
+  }
 
   overflow_tiles = options.overflow_tiles else default_overflow_tiles(width, height)
   grid = Grid(width, height, options.background & color_bits, overflow_tiles)
