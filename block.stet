@@ -73,7 +73,6 @@ pub spec fn Wear.is_loosened(self, before: Wear, pixels: Mask) -> Bool {
 pub inline fn Wear.within(self, approximate: Mask) -> Wear {
   claim result.is_left_of(self, approximate)
 
-  proof is_empty_or_has_first(approximate)
   proof is_empty_or_has_first(@loose & approximate)
   if approximate == 0 { return Wear {} }
 
@@ -127,9 +126,7 @@ inline fn Wear.take_on(edit self, other: Wear) {
 
 // The wear of pixels that have each been moved `offset` places further on.
 inline fn Wear.moved(self, offset: Int) -> Wear {
-  claim every i in 0..64 { has(result.loose, i) == has(@loose, (i - offset) & 63) } by {
-    rotated(@loose, offset)
-  }
+  claim every i in 0..64 { has(result.loose, i) == has(@loose, (i - offset) & 63) }
 
   Wear { ..self, loose: @loose.rotate_left(offset) }
 }
@@ -318,15 +315,11 @@ inline fn Block.copy_records(edit self, other: Block, taken: Mask, offset: Int) 
     }
 
     prove brought.grains == other.wear.grains
-    spec first = approximate.trailing_zeros()
-    prove has(taken, (first - offset) & 63) and not has(other.exact, (first - offset) & 63)
-    @wear.take_on(brought)
-  }
 
-  prove every i in 0..64 {
-    from = (i - offset) & 63
-    has(@crisp, i) == (has(old @crisp, i) or has(taken, from) and has(other.crisp, from))
-      and has(@exact, i) == (has(old @exact, i) and not has(approximate, i))
+    // So at least one approximate pixel was taken.
+    prove has(taken, (approximate.trailing_zeros() - offset) & 63)
+      and not has(other.exact, (approximate.trailing_zeros() - offset) & 63)
+    @wear.take_on(brought)
   }
 }
 
@@ -359,7 +352,6 @@ pub inline fn Block.blend(edit self, shaded: Mask, coverage: Plane, color: u32) 
 
   // Mixing doesn't make a pixel's error any larger, but its true value may now be in another cell.
   approximate = shaded & ~@exact
-  proof is_empty_or_has_first(approximate)
   proof is_empty_or_has_first(approximate & @wear.loose)
   if approximate != 0 { @wear.loosen(approximate, @wear.error_of(approximate)) }
   @crisp &= ~shaded

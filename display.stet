@@ -18,8 +18,6 @@ pub simd fn read_row(grid: Grid, x: Size, y: Size, edit out: [u32]) {
 
   tiles = grid.band(y / side)
   line: Line = y % side
-  prove are_valid(tiles)
-  prove every at in 0..grid.width { shown(grid, tiles, at, line) == grid.color(at, y) }
   lead = min(-x & (side - 1), out.size)
   if lead > 0 { read_part(grid, tiles, x, line, edit out[..lead]) }
 
@@ -102,7 +100,6 @@ simd fn read_part(grid: Grid, tiles: Band, x: Size, y: Line, edit out: [u32]) {
     read_apart(grid, tiles, x / side, y, edit row[..end.round_up(side)])
   }
 
-  prove every i in 0..end { row[i] == shown(grid, tiles, side * (x / side) + i, y) }
   out.copy_from(row[x % side..end])
 }
 
@@ -132,7 +129,6 @@ inline fn read_strip(strip: Strip, y: Line, edit out: [u32]) -> Kinds {
   }
 
   for i in 0..strip_width { out[i] = colors[i] }
-  prove every i in 0..strip_width { out[i] == colors[side * (i / side) + i % side] }
   kinds
 }
 
@@ -173,16 +169,13 @@ inline fn read_overflow(grid: Grid, tiles: Band, column: Size, y: Line, edit out
   spilled = grid.pool.words(Int(tiles.word(slot_word, column)))
   var colors = [u32(0); side]
   spec tile = tiles.tile(column)
-  prove spilled == grid.pool.contents(tile.slot_number())
   for channel in 0..3 {
     invariant every x in 0..side {
       colors[x] == first_channels(tile, spilled, side * y + x, channel)
     }
 
     values = overflow_row(channel, y, spilled, word => tiles.word(word, column)).le_bytes()
-    prove every x in 0..side { values[x] == tile.value(spilled, channel, side * y + x) } by {
-      unfold tile.value(spilled, channel, side * y + x)
-    }
+    prove every x in 0..side { values[x] == tile.value(spilled, channel, side * y + x) }
 
     for x in 0..side { colors[x] |= u32(values[x]) << (8 * channel) }
   }
@@ -243,7 +236,4 @@ proof fn is_plain_color(tile: Tile, kinds: Kinds) {
     not kinds.has(form.inks_flag),
     not kinds.has(form.palette_flag),
     not kinds.has(form.apart_flag)
-  prove tile.kind() == form.solid
-
-  unfold tile.is_valid()
 }

@@ -113,12 +113,6 @@ pub proof fn change_keeps_the_truth(dot: Dot, change: Change, truth: Sample) {
 
 proof fn mixing_brings_closer(a: u8, b: u8, over: u8, share: u8) {
   claim (Int(mixture(a, over, share)) - mixture(b, over, share)).abs() <= (Int(a) - b).abs()
-
-  unfold mixture(a, over, share)
-  unfold mixture(b, over, share)
-  prove (Int(a) * (255 - share) - b * (255 - share)).abs() <= 255 * (Int(a) - b).abs() by {
-    cases a < b
-  }
 }
 
 pub proof fn more_wear_keeps_the_truth(dot: Dot, other: Dot) {

@@ -118,8 +118,6 @@ pub inline fn Ramps.spanning(pixels: Pixels, crisp: Mask, finest: Grains) -> Ram
 
   prove every k in 0..6 {
     byte_of(ends, k) == if k % 2 == 0 { bytes[k] } else { ~bytes[k] }
-  } by {
-    cases k
   }
 
   prove every channel in 0..3 {
@@ -127,8 +125,6 @@ pub inline fn Ramps.spanning(pixels: Pixels, crisp: Mask, finest: Grains) -> Ram
       has(crisp, i)
         or byte_of(ends, 2 * channel) <= pixels[channel][i] <= byte_of(ends, 2 * channel + 1)
     }
-  } by {
-    cases channel
   }
 
   var ramps = Ramps { first: [0; 3], grains: finest }

@@ -265,6 +265,7 @@ fn Grid.release_slots(edit self, left: Size, right: Size, row: Size) {
   claim @has_taken_back(old self, row, left, right)
 
   for column in left..right {
+    // The slots of the tiles before this one are free again.
     invariant @has_taken_back(old self, row, left, column)
 
     if @band(row).is_overflow(column) and @tile(column, row).slot() is some(slot) {

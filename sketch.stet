@@ -189,7 +189,6 @@ pub proof fn packing_keeps_the_sketch(
 
   few_colors_are_drawn(sketch, block)
   unfold sketch.is_drawn_in(block)
-  unfold sketch.is_painted_in(block)
   prove every channel in 0..3 {
     every i in 0..64 {
       if sketch.has(i) { tile.dot(spilled, channel, i).covers(sketch.at(channel, i)) }
@@ -278,8 +277,9 @@ pub proof fn few_colors_fit(sketch: Sketch, error_limit: u8) {
   prove every block: Block {
     if sketch.is_drawn_in(block) { not block.needs_slot(error_limit) }
   } by {
-    // Such a block is always solid or a palette.
     few_colors_are_drawn(sketch, block)
+
+    // Such a block is always solid or a palette.
     few_colors_need_no_slot(block, error_limit)
   }
 }

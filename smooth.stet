@@ -166,7 +166,6 @@ pub inline fn store(
   }
 
   band.store_heads(edit bytes, columns, column, worn.spares(), fit.bases, fit.forms, stored)
-  prove Band { bytes, columns }.has_words_of(worded)
   prove every other in 0..columns {
     every word in 0..band.tile_words {
       band.is_in(stored, column, other) or worded.word(word, other) == before.word(word, other)

@@ -98,8 +98,6 @@ pub inline fn Stroke.paint(self, edit block: Block) {
 
   claim block.wear.error <= old block.wear.error
 
-  proof is_empty_or_has_first(@shaded)
-
   if @background != 0 { block.fill(@background, @under) }
 
   // This comes before the blending, so that the slack of the pixels that it covers isn't passed on.

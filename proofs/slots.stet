@@ -28,8 +28,6 @@ proof fn slots_given_back(after: Grid, before: Grid, changed: Int, left: Int, ri
   require after.has_taken_back(before, changed, left, right)
   require every column in left..right { after.slot_at(column, changed) < 0 }
   claim after.has_sound_pool() and after.is_same_beside(before, changed, left, right)
-
-  unfold before.has_sound_pool()
 }
 
 pub proof fn no_slot_moved(after: Grid, before: Grid, changed: Int, left: Int, right: Int) {

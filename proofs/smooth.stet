@@ -172,9 +172,7 @@ proof fn lane_is_stored(
 
   prove every word in 0..band.tile_words { now.word(word, column) == worded.word(word, column) }
 
-  prove now.word(marks_word, column) == 0 by {
-    prove now.word(marks_word, column) == worded.word(marks_word, column)
-  }
+  prove now.word(marks_word, column) == 0
 
   prove now.word(extra_word, column) == worded.word(extra_word, column)
 }

@@ -38,8 +38,6 @@ proof fn row_of_nibbles(tile: Tile, channel: Int, y: Line) {
     byte_of((word >> (y & 4)) & 0x0f0f_0f0f_0f0f_0f0f, x)
       == nibble_of(tile.body[channel], side * y + x)
   }
-
-  prove every x in 0..side { byte_of(word, x) == tile.body[channel][8 * (y % 4) + x] }
 }
 
 spec fn level_of(tile: Tile, channel: Int, i: Int) -> u8 {
@@ -162,14 +160,12 @@ proof fn inks_looked_up(
   claim not strip.is_ink(k, i)
     or plane_of(shifted(words_of(greens), 8 * table_inks))[at] == ink_value(tile, 2, i)
 
-  prove place / 8 == k and place % 8 == x
   prove strip.has_levels(levels[0], 0, y),
     strip.has_levels(levels[1], 1, y),
     strip.has_levels(levels[2], 2, y)
   joined_nibbles(levels[0][k], levels[1][k])
   spec number = byte_of(levels[2][k], x) % 8
   prove at == 8 * k + number
-  prove greens[at] == byte_of(words_of(greens)[k], number)
 }
 
 proof fn only_firsts(strip: Strip, pixels: Pixels, y: Line, kinds: Kinds) {
@@ -312,6 +308,8 @@ proof fn approximate_pixels(tile: Tile, wear: u64, pixels: u64) {
         and tile.grain(0) + tile.grain(1) + tile.grain(2) == 0)
     prove tile.form & form.palette_flag != 0 or (wear == 0) == (tile.error() == 0)
     prove tile.kind() != form.solid or wear == 0
+
+    // Those are the cases that decide whether a pixel is exact.
     unfold tile.is_exact(i)
   }
 }
@@ -320,8 +318,6 @@ proof fn slack_is_dropped(tile: Tile, wear: u64) {
   require is_wear_of(wear, tile)
   claim every number in 0..5 {
     byte_of(without_slack(wear), number) == tight_byte(tile, number)
-  } by {
-    cases number
   }
 }
 

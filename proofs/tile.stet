@@ -30,8 +30,6 @@ proof fn palette_shows(palette: Palette, block: Block) {
 
   same_palette(tile, palette, block.crisp)
   form_has_grains(tile, form.palette, block.wear.grains, 0)
-  unfold tile.is_valid()
-  unfold tile.recorded_wear()
 }
 
 proof fn form_has_grains(tile: Tile, kind: Form, grains: Grains, count: Size) {
@@ -210,8 +208,6 @@ proof fn overflow_shows(tile: Tile, spilled: Slot, block: Block, begun: Tile) {
   prove every channel in 0..3 {
     every i in 0..64 { tile.value(spilled, channel, i) == block.pixels[channel][i] }
   }
-
-  unfold tile.recorded_wear()
 }
 
 // Neither the waiting flag nor a solid tile's unused words mean anything.
@@ -239,7 +235,6 @@ pub proof fn like_means_the_same(tile: Tile, other: Tile, spilled: Slot) {
 
   if tile.kind() != form.solid { same_body_same_palette(tile, other) }
   unfold tile.is_valid()
-  unfold other.is_valid()
 }
 
 proof fn same_body_same_palette(tile: Tile, other: Tile) {
@@ -289,8 +284,6 @@ proof fn starts_as_it_shows(tile: Tile, palette: Palette) {
   if tile.form == form.palette {
     // A tile's fields hold only one palette.
     prove tile.holds(tile.palette())
-    prove palette.is_valid(tile.marks)
-    same_palette(tile, palette, tile.marks)
   } else {
     prove every channel in 0..3 {
       palette.tables[16 * channel + 15] == channel_of(tile.base, channel)
@@ -300,8 +293,6 @@ proof fn starts_as_it_shows(tile: Tile, palette: Palette) {
       every i in 0..64 {
         tile.value(no_slot, channel, i) == channel_of(tile.base, channel)
       }
-    } by {
-      unfold tile.value(no_slot, channel, i)
     }
 
     prove every channel in 0..3 {
@@ -386,13 +377,7 @@ pub proof fn crisp_pixel_has_an_ink(tile: Tile, i: Int) {
 
   prove 0 <= number < tile.crisp_colors()
   spec j = tile.place_of_ink(number, 63)
-  if tile.kind() == form.palette {
-    prove every channel in 0..3 {
-      tile.value(no_slot, channel, i) == tile.palette().tables[16 * channel + index]
-    } by {
-      unfold tile.value(no_slot, channel, i)
-    }
-  } else {
+  if tile.kind() != form.palette {
     prove every channel in 0..3 {
       tile.value(no_slot, channel, i) == tile.value(no_slot, channel, j)
     }
