@@ -1,8 +1,10 @@
 # Notes
 
 ## Open questions about the spec
+- **May scrolling make a picture coarser?** It does, though never past 8 or the error limit. A tile has one grain for each channel, and passes it on with any approximate pixel that's copied from it. So one sharp speck in a smooth 640 by 480 picture takes every tile from an error of 1 to 8, after 50 diagonal trips back and forth by a pixel. Stopping that would take a grain for each pixel, which doesn't fit in half the memory, or else pool space for pictures that now need none.
+- **Should letters that overlap fit on a photograph?** At the default limit, a pixel of a busy photograph that's blended twice needs the pool. A page of such letters can fill it. A default of 24 would allow two layers, and more error.
 - **Half of what?** A full-color buffer is taken to have 4 bytes a pixel, as screens do.
-- **How few colors is "few enough"?** 16, in a tile of 8 by 8 pixels. The count is of what the tile would show after the write. A pixel that was approximated earlier and isn't redrawn can't get its true color back, even if the tile has few colors by then.
+- **How few colors is "few enough"?** 16, in a tile of 8 by 8 pixels. The count is of what the tile would show after the write. A pixel that was approximated earlier and isn't redrawn can't get its true color back, even if the tile has few colors by then. So a two-color picture that replaces a photograph a row at a time can be out by 8, unless its colors come in runs.
 - **What is error?** The largest difference, in red, green or blue (0 to 255), between a pixel and what a full-color buffer would hold after the same calls. The limit is on that, and not on an average.
 - **How crisp is "crisp text"?** Exact. Fills and fully covered glyph pixels are allowed no error at all, so a write that can't keep them exact needs overflow space, just as one that would pass the limit does.
 - **Is a "picture copy" from memory or from the screen?** Both are offered.
@@ -17,11 +19,12 @@
 7. Overflow space comes back as soon as its tile can do without it.
 
 ## Other rules
-- "Half" holds for screens of the usual sizes. Tiles on the right and bottom edges are stored whole, so a small surface whose sides aren't multiples of 8 can take more than half, and then gets no pool by default.
+- "Half" holds for screens of the usual sizes. Tiles on the right and bottom edges are stored whole, so a small surface whose sides aren't multiples of 8 can take more than half, and then gets no pool by default. One that's only just within half gets a smaller pool.
 - A tile of more than 16 colors has room for one fill or solid text color, and for one more for about every 3 pixels that they cover, up to 16. With more than that, it needs overflow space at any error limit.
-- A write can use the overflow slots that it frees, in whichever tiles. `copy_rect` is the exception: it needs a slot to be free at the moment that it reaches the tile.
+- A write can use the overflow slots that it frees, in whichever tiles. `copy_rect` is the exception: it needs a slot to be free at the moment that it reaches the tile. So a scroll can be refused though it would leave the pool no fuller.
 - `copy_rect` leaves a pixel alone if its source is off the surface.
-- A tile in the pool isn't rounded, but it keeps the error that it had. A tile's recorded error goes back to 0 when none of its approximate pixels is left.
+- A tile in the pool isn't rounded, but it keeps the error that it had. A tile's recorded error goes back to 8 or less when none of the pixels that were blended while approximate is left, and to 0 when no approximate pixel is.
+- The pixels of a tile that were blended while approximate all count as having the error of the worst of them, and take that with them when they're copied. So a tile can stay in the pool after the glyphs that piled up are gone, until the other smooth text in it is too.
 - While a tile has approximate pixels, its ramps get no finer. So a picture that replaces another a row at a time may come out coarser than it would after a fill, though still within 8.
 - A picture's pixels in a palette or the pool are exact for now. A later write to the tile may round them, within the limit.
 - Smooth glyphs are blended on the stored values, with no gamma correction, and rounded to the nearest.

@@ -1,5 +1,5 @@
 # halfscreen
-A writable screen that stays compressed, for computers with too little memory for a full-color buffer. It takes 2 bytes a pixel in place of 4, and never grows. Fills and solid text are exact, photographs are close, and drawing again and again doesn't wear down the pixels nearby.
+A writable screen that stays compressed, for computers with too little memory for a full-color buffer. It takes 2 bytes a pixel in place of 4, and never grows. Fills and solid text are exact, photographs are close, and no amount of drawing wears a pixel down past a limit that you set.
 
 Add it to a program with `stet add PATH/TO/THIS/FOLDER local/halfscreen`.
 
@@ -53,9 +53,9 @@ Each tile of 8 by 8 pixels takes 122 bytes, and uses the first of these forms th
 | Gradient | A ramp of 16 levels for each of red, green and blue, fitted to the tile. Fills, solid text and flat patches keep their exact colors beside the ramps. |
 | Overflow | The pixels as they are, with 112 bytes of them in a pool that by default has room for about one tile in 22. The slot is given back by the first write after which the tile fits another form. |
 
-A gradient rounds a value by at most 8 out of 255, and by 0 to 2 where a picture is smooth. Rounding it again doesn't add to that. Error only accumulates when a smooth glyph is blended onto pixels that are already approximate, by up to 8 each time.
+A gradient rounds a value by at most 8 out of 255, and by 0 to 2 where a picture is smooth. Rounding it again never takes that past 8, but a tile is rounded as coarsely as its coarsest part. So scrolling by part of a tile, many times over, can bring the smooth parts of a picture to 8 as well. Scrolling by multiples of 8 avoids that. Error only goes past 8 when a smooth glyph is blended onto pixels that are already approximate, by up to 8 each time.
 
-So with the default limit, a photograph fits, and so does a layer of smooth text on it. The pool is for smooth glyphs that pile up, and for tiles with too many exact colors. Plotting a photograph with one-pixel fills would soon use it up, so use `draw_picture`, ideally in bands of 8 rows.
+So with the default limit, a photograph fits, and so does a layer of smooth text on it, however often that's scrolled, or rubbed out and drawn again. The pool is for smooth glyphs that pile up, and for tiles with too many exact colors. Letters whose edges overlap count as piled up, so draw those as one glyph for the whole line, or use a limit of 24. Plotting a photograph with one-pixel fills would soon use it up, so use `draw_picture`, ideally in bands of 8 rows.
 
 A row of tiles is stored word by word, and not tile by tile, so that one vector decodes a row of pixels from 8 tiles at once. band.stet has the layout.
 
@@ -79,7 +79,7 @@ bench/main.stet times each call on a 1920 by 1080 screen.
 bench/desktop/main.stet runs a busy desktop of 1366 by 768, and reads every row after each frame. A round of 100 frames takes 32 ms with AVX-512, 49 ms with AVX2, and 260 ms with only SSE4. To run 100 rounds, use `stet build bench/desktop/main.stet -o tmp/desktop && tmp/desktop 100`.
 
 ## What's proved
-These hold for a surface of any size, with any limit and pool, after any series of calls, and through all the shortcuts. A pixel's *true color* is the one that a plain full-color buffer would hold after the same calls. screen.stet says what each call does to such a buffer.
+These hold for a surface of any size, with any limit and pool, after any series of calls, and through all the shortcuts. A pixel's *true color* is the one that a plain full-color buffer would hold after the same calls. screen.stet says what each call does to such a buffer. A picture or a glyph is read from your data just as its layout says.
 
 **Pixels**
 - No red, green or blue value that `read_row` or `pixel` gives is further from its true value than `error_at` says, and that never passes the limit.
@@ -93,18 +93,19 @@ These hold for a surface of any size, with any limit and pool, after any series 
 - No two tiles share a slot, the free slots are just those that no tile holds, and `overflow_used` is the number of tiles in the pool.
 - A write that fails with `OverflowFull` changes nothing. The rehearsal counts every slot that any other write takes, so that one draws all of its tiles.
 - A write isn't refused unless a tile that it touches would show more than 16 colors.
+- The pool has the size that you ask for. The default one never takes `memory_bytes` past 2 bytes a pixel.
 - Drawing, `read_row`, `pixel` and `error_at` never allocate memory.
 
 ### Where the proofs stop
 - They're about calls that return. It isn't proved that a call never panics, or that it ends. Indexes and arithmetic that aren't proved safe are checked at run time. Asking `read_row` for pixels that are off the surface panics.
-- They bound the error from above. That `error_at` is no higher than it has to be, so that a photograph is within 8 and a tile's error goes back to 0, is only tested.
+- They bound the error from above. It's only tested that a photograph is within 8, that one layer of smooth text on it needs no pool, and that `error_at` comes down again when pixels are drawn over or scrolled away.
 - It's proved that a write is refused only if the pool is too small for the tiles that need slots, and that a tile that it draws stays in the pool only if it needs to. But beyond 16 colors, the claims take "needs a slot" from the code's own tests for each form. That those tests are no stricter than NOTES.md says is only tested.
 
 The claims about the calls are in halfscreen.stet. Beneath them, meaning.stet says what a tile's bytes mean, dot.stet what its record promises about a pixel, sketch.stet what one tile ought to become, and plan.stet what a whole write ought to do. Those files, screen.stet, tally.stet and proofs/ are only for claims, and add nothing to a build.
 
 ## What's only tested
-halfscreen.tests checks that a screen takes at most 2 bytes a pixel, and that a picture or a glyph with a bad layout is refused.
+halfscreen.tests checks that screens of the usual sizes take at most 2 bytes a pixel, that `memory_bytes` is what's allocated, and that a picture or a glyph with a bad layout is refused.
 
-tests/model.tests makes random writes to a surface and to a plain full-color buffer, with many limits and pool sizes, and on surfaces that are narrower and wider than a strip. It checks the rules in NOTES.md through the public calls alone, and its buffer shares nothing with screen.stet. That includes what isn't proved: that no call panics, and that a picture is within 8.
+tests/model.tests makes random writes to a surface and to a plain full-color buffer, with many limits and pool sizes, and on surfaces that are narrower and wider than a strip. It checks the rules in NOTES.md through the public calls alone, and its buffer shares nothing with screen.stet. That includes what isn't proved: that no call panics, that a picture is within 8, and that one layer of smooth text fits on it.
 
 tests/plain.tests is the whole surface again, with nothing packed and no shortcuts. After each write of many generated scenes, the two have to agree on every pixel, every tile's error, the free slots and any refusal.

@@ -302,7 +302,7 @@ test "a copy from or to far away does nothing" {
   expect surface == before
 }
 
-test "scrolling a picture back and forth adds no error after the first time" {
+test "scrolling noise back and forth adds no error after the first time" {
   var surface = Surface(32, 32, Options { error_limit: 8, overflow_tiles: 0 })
   surface.draw_picture(0, 0, Picture(noise(32 * 32), 32, 32))
   first = surface.rows()
