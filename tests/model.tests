@@ -94,7 +94,7 @@ pub fn draw(edit surface: Surface, write: Write) {
   }
 }
 
-fn distance(a: u32, b: u32) -> Int {
+pub fn distance(a: u32, b: u32) -> Int {
   var most = 0
   for unit in [1, 256, 65536] {
     most = max(most, (Int(a) / unit % 256 - Int(b) / unit % 256).abs())
