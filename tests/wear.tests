@@ -1,7 +1,8 @@
 // However often a picture is copied, a sharp detail wears down only the pixels near it.
 
 import halfscreen { Options, Picture, Rect, Surface }
-import ./model { distance }
+import random
+import ./model { Drawing, Write, distance, draw, random_color, random_letter, random_picture }
 
 // A pixel is far from something if it's more than this from it, across or down.
 const reach = 16
@@ -78,4 +79,114 @@ test "a smooth picture with a speck stays smooth as it's scrolled back and forth
       }
     }
   }
+}
+
+// `color` is none unless a picture drew the pixel. It's sheltered for as long as it has had only
+// smooth picture within reach.
+data Pixel { color: u32?, is_sheltered: Bool }
+
+data Buffer { width: Size, height: Size, pixels: List<Pixel> }
+
+// The write and its source have to be on the buffer.
+fn Buffer.draw(edit self, write: Write) {
+  (bounds, before) = (write.bounds, copy @pixels)
+  for at in 0..bounds.width * bounds.height {
+    (x, y) = (at % bounds.width, at / bounds.width)
+    @pixels[(bounds.y + y) * @width + bounds.x + x] = match write.drawing {
+      :picture(colors) => Pixel { color: colors[at], is_sheltered: true }
+      :copy_of(left, top) => before[(top + y) * @width + left + x]
+      else => Pixel { color: none, is_sheltered: false }
+    }
+  }
+
+  for y in 0..@height {
+    for x in 0..@width {
+      if x + 1 < @width { @look_at_pair(x, y, x + 1, y) }
+      if y + 1 < @height { @look_at_pair(x, y, x, y + 1) }
+    }
+  }
+}
+
+// Unless two neighbors are smooth picture, no pixel that has both within reach is sheltered.
+fn Buffer.look_at_pair(edit self, left: Int, top: Int, right: Int, bottom: Int) {
+  (first, second) = (@pixels[top * @width + left].color, @pixels[bottom * @width + right].color)
+  if first is none and second is none { return }
+  if first is some(a) and second is some(b) and distance(a, b) <= 1 { return }
+
+  for y in max(bottom - reach, 0)..min(top + reach + 1, @height) {
+    for x in max(right - reach, 0)..min(left + reach + 1, @width) {
+      @pixels[y * @width + x].is_sheltered = false
+    }
+  }
+}
+
+// Its steps are mostly one way, so that some tiles span as many values as a smooth one can.
+fn random_walk(edit rng: random.Rng, size: Size) -> List<Int> {
+  var steps = List.filled(size, 0), step = rng.below(3) - 1
+  for i in 1..size {
+    if rng.chance(0.1) { step = rng.below(3) - 1 }
+    steps[i] = steps[i - 1] + step
+  }
+
+  steps
+}
+
+fn smooth_picture(edit rng: random.Rng, width: Size, height: Size) -> List<u32> {
+  var pixels = List.filled(width * height, u32(0))
+  for shift in [0, 8, 16] {
+    (start, across, down) =
+      (rng.below(256), random_walk(edit rng, width), random_walk(edit rng, height))
+    for i, edit pixel in pixels {
+      pixel |= u32((start + across[i % width] + down[i / width]).clamp(0, 255)) << shift
+    }
+  }
+
+  pixels
+}
+
+// Anything small, near the window's left edge.
+fn random_detail(edit rng: random.Rng, window: Rect) -> Write {
+  (width, height) = (1 + rng.below(6), 1 + rng.below(6))
+  (x, y) = (window.x + rng.below(24), window.y + rng.below(window.height - height))
+  drawing: Drawing = match rng.below(6) {
+    0 => :fill(random_color(edit rng))
+    1 => :glyph(random_letter(edit rng, width * height))
+    2 => :copy_of(window.x + rng.below(window.width - width), y)
+    else => :picture(random_picture(edit rng, width * height))
+  }
+
+  Write { bounds: Rect { x, y, width, height }, drawing }
+}
+
+test "a pixel that has only had smooth picture near it stays within 2" (seed: u32) {
+  set_time_limit(120s)
+  var rng = random.new(seed)
+  (width, height, error_limit) = (112, 56, u8([3, 4, 8, 24][rng.below(4)]))
+  var surface = Surface(width, height, Options { error_limit, overflow_tiles: width * height / 64 })
+  blank = Pixel { color: none, is_sheltered: false }
+  var truth = Buffer { width, height, pixels: List.filled(width * height, blank) }
+  var window = Rect { x: 0, y: 0, width: 88, height: 44 }
+  for step in 0..25 {
+    write = if step == 0 {
+      Write { bounds: window, drawing: :picture(smooth_picture(edit rng, 88, 44)) }
+    } else if step == 1 or rng.chance(0.15) {
+      random_detail(edit rng, window)
+    } else {
+      from: Drawing = :copy_of(window.x, window.y)
+      (window.x, window.y) = (rng.below(width - 88 + 1), rng.below(height - 44 + 1))
+      Write { bounds: window, drawing: from }
+    }
+
+    draw(edit surface, write)
+    truth.draw(write)
+    for y in 0..height {
+      for x, color in row_of(surface, y) {
+        pixel = truth.pixels[y * width + x]
+        if pixel.is_sheltered { expect distance(color, try pixel.color) <= 2 }
+      }
+    }
+  }
+
+  // Make sure that the rule had pixels to judge all along.
+  expect truth.pixels.any(pixel => pixel.is_sheltered)
 }
