@@ -1,7 +1,7 @@
 # Notes
 
 ## Open questions about the spec
-- **May scrolling make a picture coarser?** It does, though never past 8 or the error limit. A tile has one grain for each channel, and passes it on with any approximate pixel that's copied from it. So one sharp speck in a smooth 640 by 480 picture takes every tile from an error of 1 to 8, after 50 diagonal trips back and forth by a pixel. Stopping that would take a grain for each pixel, which doesn't fit in half the memory, or else pool space for pictures that now need none.
+- **May a sharp detail wear down a busy picture far from it?** It can, though never past 8 or the limit. That a detail wears down only the pixels near it is taken to be about smooth pictures, as rule 8 says. A part where any 8 by 8 pixels span at most 48 values stays within 4. A busier picture can reach 8 all over if it's scrolled many times by part of a tile. Stopping that would take a grain for each pixel, which doesn't fit in half the memory.
 - **Should letters that overlap fit on a photograph?** At the default limit, a pixel of a busy photograph that's blended twice needs the pool. A page of such letters can fill it. A default of 24 would allow two layers, and more error.
 - **Half of what?** A full-color buffer is taken to have 4 bytes a pixel, as screens do.
 - **How few colors is "few enough"?** 16, in a tile of 8 by 8 pixels. The count is of what the tile would show after the write. A pixel that was approximated earlier and isn't redrawn can't get its true color back, even if the tile has few colors by then. So a two-color picture that replaces a photograph a row at a time can be out by 8, unless its colors come in runs.
@@ -17,6 +17,7 @@
 5. A write that fails changes nothing, and a write fails only for lack of overflow space.
 6. Fills and solid text stay exact, whatever is drawn beside them.
 7. Overflow space comes back as soon as its tile can do without it.
+8. However often a picture is scrolled or dragged, a sharp detail wears down only the pixels near it. A picture is *smooth* where neighboring pixels differ by at most 1 in each of red, green and blue. A picture's pixel that has only ever had smooth picture within 16 pixels of it, across and down, stays within 2 of its true color, and that takes no overflow space.
 
 ## Other rules
 - "Half" holds for screens of the usual sizes. Tiles on the right and bottom edges are stored whole, so a small surface whose sides aren't multiples of 8 can take more than half, and then gets no pool by default. One that's only just within half gets a smaller pool.
@@ -25,7 +26,7 @@
 - `copy_rect` leaves a pixel alone if its source is off the surface.
 - A tile in the pool isn't rounded, but it keeps the error that it had. A tile's recorded error goes back to 8 or less when none of the pixels that were blended while approximate is left, and to 0 when no approximate pixel is.
 - The pixels of a tile that were blended while approximate all count as having the error of the worst of them, and take that with them when they're copied. So a tile can stay in the pool after the glyphs that piled up are gone, until the other smooth text in it is too.
-- While a tile has approximate pixels, its ramps get no finer. So a picture that replaces another a row at a time may come out coarser than it would after a fill, though still within 8.
+- A picture that replaces another a row at a time may come out coarser than it would after a fill, though still within 8.
 - A picture's pixels in a palette or the pool are exact for now. A later write to the tile may round them, within the limit.
 - Smooth glyphs are blended on the stored values, with no gamma correction, and rounded to the nearest.
 - A picture or a glyph whose data is too short, or whose stride is less than a row, is refused with `BadLayout`.

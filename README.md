@@ -53,7 +53,9 @@ Each tile of 8 by 8 pixels takes 122 bytes, and uses the first of these forms th
 | Gradient | A ramp of 16 levels for each of red, green and blue, fitted to the tile. Fills, solid text and flat patches keep their exact colors beside the ramps. |
 | Overflow | The pixels as they are, with 112 bytes of them in a pool that by default has room for about one tile in 22. The slot is given back by the first write after which the tile fits another form. |
 
-A gradient rounds a value by at most 8 out of 255, and by 0 to 2 where a picture is smooth. Rounding it again never takes that past 8, but a tile is rounded as coarsely as its coarsest part. So scrolling by part of a tile, many times over, can bring the smooth parts of a picture to 8 as well. Scrolling by multiples of 8 avoids that. Error only goes past 8 when a smooth glyph is blended onto pixels that are already approximate, by up to 8 each time.
+A gradient rounds a value by at most 8 out of 255, and by 0 to 2 where a picture is smooth. Rounding it again never takes that past 8. Error only goes past 8 when a smooth glyph is blended onto pixels that are already approximate, by up to 8 each time.
+
+However often a picture is scrolled or dragged, a sharp detail doesn't wear down the smooth parts that are far from it. *Smooth* means that neighboring pixels differ by at most 1 in each of red, green and blue. A pixel that has only ever had smooth picture within 16 pixels of it, across and down, stays within 2 of its true color. `error_at` may still report up to 8 for it, since copies pass a tile's record on to its neighbors, and smooth text that's drawn there counts from that. A picture's other pixels can reach 8 when they're copied by part of a tile.
 
 So with the default limit, a photograph fits, and so does a layer of smooth text on it, however often that's scrolled, or rubbed out and drawn again. The pool is for smooth glyphs that pile up, and for tiles with too many exact colors. Letters whose edges overlap count as piled up, so draw those as one glyph for the whole line, or use a limit of 24. Plotting a photograph with one-pixel fills would soon use it up, so use `draw_picture`, ideally in bands of 8 rows.
 
@@ -86,7 +88,7 @@ These hold for a surface of any size, with any limit and pool, after any series 
 - A pixel that a fill, solid text or a background drew is exact until it's drawn over, wherever it's copied and whatever is drawn beside it.
 - If a tile would show 16 colors or fewer after a write, it shows just those pixels.
 - A palette reads back the pixels that it was made from, as a whole tile or by rows, and so does one that's added to in place.
-- A gradient stores and shows its inks exactly, and each other value as the rounding rule says. So does a strip that's rounded all at once. That rule moves a value by at most 8, and rounding it again on a ramp that's no finer gives what rounding it once there would.
+- A gradient stores and shows its inks exactly, and each other value as the rounding rule says. So does a strip that's rounded all at once. That rule moves a value by at most 8. Rounding it again to the middle of a cell that's no finer than the tile's record gives what rounding it once there would.
 
 **Other tiles and the pool**
 - A write leaves each tile outside its bounds as it was stored, both in its own bytes and in its slot.
@@ -98,7 +100,7 @@ These hold for a surface of any size, with any limit and pool, after any series 
 
 ### Where the proofs stop
 - They're about calls that return. It isn't proved that a call never panics, or that it ends. Indexes and arithmetic that aren't proved safe are checked at run time. Asking `read_row` for pixels that are off the surface panics.
-- They bound the error from above. It's only tested that a photograph is within 8, that one layer of smooth text on it needs no pool, and that `error_at` comes down again when pixels are drawn over or scrolled away.
+- They bound the error from above. It's only tested that a photograph is within 8, that the smooth parts of a picture stay within 2, that one layer of smooth text on it needs no pool, and that `error_at` comes down again when pixels are drawn over or scrolled away.
 - It's proved that a write is refused only if the pool is too small for the tiles that need slots, and that a tile that it draws stays in the pool only if it needs to. But beyond 16 colors, the claims take "needs a slot" from the code's own tests for each form. That those tests are no stricter than NOTES.md says is only tested.
 
 The claims about the calls are in halfscreen.stet. Beneath them, meaning.stet says what a tile's bytes mean, dot.stet what its record promises about a pixel, sketch.stet what one tile ought to become, and plan.stet what a whole write ought to do. Those files, screen.stet, tally.stet and proofs/ are only for claims, and add nothing to a build.
@@ -107,5 +109,7 @@ The claims about the calls are in halfscreen.stet. Beneath them, meaning.stet sa
 halfscreen.tests checks that screens of the usual sizes take at most 2 bytes a pixel, that `memory_bytes` is what's allocated, and that a picture or a glyph with a bad layout is refused.
 
 tests/model.tests makes random writes to a surface and to a plain full-color buffer, with many limits and pool sizes, and on surfaces that are narrower and wider than a strip. It checks the rules in NOTES.md through the public calls alone, and its buffer shares nothing with screen.stet. That includes what isn't proved: that no call panics, that a picture is within 8, and that one layer of smooth text fits on it.
+
+tests/wear.tests moves smooth pictures that have sharp details on them, and checks each pixel that has only had smooth picture near it.
 
 tests/plain.tests is the whole surface again, with nothing packed and no shortcuts. After each write of many generated scenes, the two have to agree on every pixel, every tile's error, the free slots and any refusal.

@@ -155,7 +155,7 @@ pub spec fn Block.needs_slot(self, error_limit: u8) -> Bool {
 }
 
 // The finest ramps that the block may be rounded to.
-pub inline fn Block.ramps(self) -> Ramps { Ramps.spanning(@pixels, @crisp, finest: @wear.grains) }
+pub inline fn Block.ramps(self) -> Ramps { Ramps.spanning(@pixels, @crisp, worn: @wear.grains) }
 
 pub inline fn Block.first_color(self) -> u32 {
   u32(@pixels[0][0]) | (u32(@pixels[1][0]) << 8) | (u32(@pixels[2][0]) << 16)

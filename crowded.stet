@@ -64,7 +64,7 @@ pub simd fn pack(pixels: Pixels, inks: Inks, crisp_inks: Size, ramps: Ramps) -> 
 
   claim every channel in 0..3 {
     every i in 0..64 {
-      value(result, ramps, channel, i) == rounded(pixels, inks.pixels, ramps.grains, channel, i)
+      value(result, ramps, channel, i) == rounded(pixels, inks.pixels, ramps.scales, channel, i)
     }
   }
 
@@ -114,7 +114,7 @@ pub simd fn pack(pixels: Pixels, inks: Inks, crisp_inks: Size, ramps: Ramps) -> 
 
   prove every channel in 0..3 {
     every i in 0..64 {
-      value(gradient, ramps, channel, i) == rounded(pixels, inks.pixels, ramps.grains, channel, i)
+      value(gradient, ramps, channel, i) == rounded(pixels, inks.pixels, ramps.scales, channel, i)
     }
   } by {
     bytes_give_values(gradient, pixels, inks, ramps, channel, i)
@@ -150,9 +150,9 @@ pub inline fn read_row(gradient: Gradient, ramps: Ramps, y: Line, edit out: [u32
     is_ink = has(gradient.inks, side * y + x)
     ink = shared.load_le32(shared_bytes - 4 - 3 * Int(nibble)) >> 8
     ramp = ramps.first_color()
-      + (u32(shared[at] & 15) << ramps.grains[0])
-      + (u32(shared[at] >> 4) << (8 + ramps.grains[1]))
-      + (nibble << (16 + ramps.grains[2]))
+      + (u32(shared[at] & 15) << ramps.pitch(0))
+      + (u32(shared[at] >> 4) << (8 + ramps.pitch(1)))
+      + (nibble << (16 + ramps.pitch(2)))
     out[x] = if is_ink { ink } else { ramp }
     at += Int(not is_ink)
   }
@@ -199,5 +199,5 @@ proof fn bytes_give_values(
       and nibble == ramps.levels(pixels, 2)[i]
   }
 
-  claim value(gradient, ramps, channel, i) == rounded(pixels, inks.pixels, ramps.grains, channel, i)
+  claim value(gradient, ramps, channel, i) == rounded(pixels, inks.pixels, ramps.scales, channel, i)
 }

@@ -5,7 +5,7 @@
 // says which true values that leaves. Drawing is right if the true value is never ruled out.
 
 import ./block { Wear, mixture }
-import ./gradient { Grain, middle_of_cell, rounding_error }
+import ./gradient { Grain, Scale, grain_of, middle_of_cell, on_scale, rounding_error }
 
 // One channel of one pixel of a full-color buffer. It's crisp if a fill or solid text drew it.
 pub spec data Sample { value: u8, is_crisp: Bool }
@@ -54,10 +54,17 @@ pub spec fn Dot.allows(self, truth: Sample) -> Bool {
   if truth.is_crisp and not @shown.is_crisp { return false }
   if @is_exact or @shown.is_crisp { return truth.value == @shown.value }
 
+  // The middle of a cell stands for all of it, and any other value only for its own half.
+  bits = if @shown.value == middle_of_cell(@shown.value, @grain) {
+    @grain
+  } else {
+    max(@grain, 1) - 1
+  }
+
+  start = (@shown.value >> bits) << bits
   distance = (Int(truth.value) - @shown.value).abs()
-  cell = (@shown.value >> @grain) << @grain
   distance <= @error
-    and cell - @slack <= truth.value < cell + (1 << @grain) + @slack
+    and start - @slack <= truth.value < start + (1 << bits) + @slack
     and (@slack > 0 or distance <= rounding_error(@grain))
 }
 
@@ -91,9 +98,10 @@ pub spec fn Dot.after(self, change: Change) -> Dot {
   Dot { ..self, shown, slack: max(@slack, @error) }
 }
 
-// Whether this is what rounding makes of the other.
-pub spec fn Dot.rounds(self, other: Dot) -> Bool {
-  @shown.value == middle_of_cell(other.shown.value, @grain)
+// Whether this is what rounding to a scale makes of the other.
+pub spec fn Dot.rounds(self, other: Dot, scale: Scale) -> Bool {
+  @shown.value == on_scale(other.shown.value, scale)
+    and @grain == grain_of(scale)
     and not other.shown.is_crisp
     and not @shown.is_crisp
     and @grain >= other.grain
@@ -127,8 +135,8 @@ pub proof fn more_wear_keeps_the_truth(dot: Dot, other: Dot) {
   claim dot.covers(other)
 }
 
-pub proof fn rounding_keeps_the_truth(dot: Dot, other: Dot) {
-  require dot.rounds(other)
+pub proof fn rounding_keeps_the_truth(dot: Dot, other: Dot, scale: Scale) {
+  require dot.rounds(other, scale)
   claim dot.covers(other)
 }
 

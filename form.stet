@@ -1,9 +1,9 @@
 // The 16 bits that say how a tile is stored.
 //
 // From the lowest, 4 bits are its kind, 2 count a gradient's crisp inks, 1 says that it's waiting,
-// and 3 for each channel are the grains of its wear.
+// and 3 for each channel are its scale. That gives the grain of its wear, and a gradient's pitch.
 
-import ./gradient { Grains }
+import ./gradient { Scales }
 
 pub type Form = u16
 
@@ -40,16 +40,16 @@ pub const kind_bits: Form = 15
 pub const waiting_flag: Form = 64
 
 // `count` is the number of crisp inks, less the one that an inked gradient is sure to have.
-pub inline fn of(kind: Form, grains: Grains, count: Size = 0) -> Form {
+pub inline fn of(kind: Form, scales: Scales, count: Size = 0) -> Form {
   require count <= 3
 
-  kind | (u16(count) << 4) | (u16(grains[0]) << 7) | (u16(grains[1]) << 10) | (u16(grains[2]) << 13)
+  kind | (u16(count) << 4) | (u16(scales[0]) << 7) | (u16(scales[1]) << 10) | (u16(scales[2]) << 13)
 }
 
 // These take a form that's been widened, so that they also work on a strip's vector of them.
 pub inline fn crisp_inks(form: u64) -> u64 { ((form >> 4) & 3) + u64(form & kind_bits == inked) }
 
-pub inline fn grain(form: u64, channel: Int) -> u64 {
+pub inline fn scale(form: u64, channel: Int) -> u64 {
   require 0 <= channel < 3
 
   (form >> (7 + 3 * channel)) & 7
@@ -60,9 +60,9 @@ pub inline fn is_irregular(form: u64) -> Bool {
   (form & apart_flag != 0) | (form & patched == patched)
 }
 
-// The bits that say that a channel has this grain.
-pub inline fn with_grain(grain: u64, channel: Int) -> u64 {
+// The bits that say that a channel has this scale.
+pub inline fn with_scale(scale: u64, channel: Int) -> u64 {
   require 0 <= channel < 3
 
-  grain <<% (7 + 3 * channel)
+  scale <<% (7 + 3 * channel)
 }

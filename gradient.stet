@@ -6,6 +6,13 @@
 // its cell. The cells are in the same places in every tile, and each lies wholly inside one cell of
 // any coarser grain. So packing a pixel again, at the same grain or a coarser one, gives just what
 // packing its true color would have given, and rounding errors don't pile up.
+//
+// A tile's grain can't go down while it has pixels that were rounded, and copies pass it on from
+// tile to tile. So where the values are close together, a ramp cuts its cells finer than its grain,
+// and shows each value as the start of its smaller cell. The middles of the coarse cells are among
+// those starts, so what was rounded coarsely stays put, and the pixels beside it keep their detail.
+// Rounding never takes a value out of its cell of 16, and a smooth tile's values lie in at most two
+// of those. So cells of 2 always span such a tile, however coarse some of its pixels are.
 
 part proofs/gradient
 
@@ -23,8 +30,17 @@ pub const max_rounding_error = 8
 // Arrays of three are in the order of a color's bytes: blue, green and red.
 pub type Grains = [Grain; 3]
 
+// A ramp's grain and its pitch, in 3 bits. Its levels are 2^pitch apart. Up to 4, the scale is both
+// of those, and the other three scales have a finer pitch.
+//
+//   scale  0 1 2 3 4 5 6 7
+//   grain  0 1 2 3 4 3 4 4
+//   pitch  0 1 2 3 4 1 1 2
+pub type Scale = u8 where it <= 7
+pub type Scales = [Scale; 3]
+
 // `first` is the value that each ramp shows for its level 0.
-pub data Ramps { first: [u8; 3], grains: Grains }
+pub data Ramps { first: [u8; 3], scales: Scales }
 
 // A gradient's table has room for this many inks. One with more is packed by crowded.stet.
 pub const table_inks = 4
@@ -42,27 +58,69 @@ pub data Gradient {
 // The most that a value can be from the middle of its cell.
 pub fn rounding_error(grain: Grain) -> u8 { (u8(1) << grain) >> 1 }
 
-pub fn middle_of_cell(value: u8, grain: Grain) -> u8 {
+pub spec fn middle_of_cell(value: u8, grain: Grain) -> u8 {
   claim (Int(result) - value).abs() <= rounding_error(grain) <= max_rounding_error
 
   ((value >> grain) << grain) | rounding_error(grain)
 }
 
-// However often a value is rounded, only the coarsest grain matters.
-pub proof fn rounding_again_adds_no_error(value: u8, first: Grain, second: Grain) {
-  require first <= second
-  claim middle_of_cell(middle_of_cell(value, first), second) == middle_of_cell(value, second)
+// This and the next three take numbers that have been widened, so that they also work on a strip's
+// vector of them.
+pub inline fn grain_of(scale: u64) -> u64 {
+  claim result <= 4
+
+  (u64(0x4434_3210) >> (4 * (scale & 7))) & 7
 }
 
-// Whether a ramp starts in the middle of a cell, and one of its 16 cells has this value.
-pub spec fn spans(first: u8, grain: Grain, value: u8) -> Bool {
-  first == middle_of_cell(first, grain) and 0 <= Int(value >> grain) - (first >> grain) <= 15
+pub inline fn pitch_of(scale: u64) -> u64 {
+  claim result <= 4
+
+  (u64(0x2114_3210) >> (4 * (scale & 7))) & 7
+}
+
+// How far into its cell a ramp shows a value.
+pub inline fn offset_of(scale: u64) -> u64 { (u64(0x8_4210) >> (4 * (scale & 7))) & 15 }
+
+// The scale for values that 16 cells of the grain `needed` span, in a tile that has been rounded to
+// the grain `worn`. A finer pitch is at least 1, and two less than the grain, since 3 bits have no
+// room for the others and they would be hardly any closer.
+pub inline fn scale_for(needed: u64, worn: u64) -> u64 {
+  require needed <= 7, worn <= 7
+  claim needed > 4
+    or worn > 4
+    or result <= 7 and grain_of(result) == max(needed, worn) and pitch_of(result) >= needed
+
+  pitch = max(needed, 1)
+  if pitch + 2 <= worn { worn + pitch + 1 } else { max(needed, worn) }
+}
+
+// The scales of a tile that has no ramps, and only has to record its grains.
+pub inline fn scales_of(grains: Grains) -> Scales { [grains[0], grains[1], grains[2]] }
+
+// What a ramp shows for a value.
+pub inline fn on_scale(value: u8, scale: Scale) -> u8 {
+  claim (Int(result) - value).abs() <= rounding_error(u8(grain_of(scale))) <= max_rounding_error
+  claim scale > 4 or result == middle_of_cell(value, scale)
+
+  ((value >> pitch_of(scale)) << pitch_of(scale)) | u8(offset_of(scale))
+}
+
+// Rounding a value to the middle of its cell leaves no trace of how it was rounded before.
+pub proof fn rounding_again_adds_no_error(value: u8, first: Scale, second: Grain) {
+  require grain_of(first) <= second
+  claim on_scale(on_scale(value, first), second) == on_scale(value, second)
+}
+
+// Whether a ramp starts on its scale, and one of its 16 cells has this value.
+pub spec fn spans(first: u8, scale: Scale, value: u8) -> Bool {
+  pitch = pitch_of(scale)
+  first == on_scale(first, scale) and 0 <= Int(value >> pitch) - (first >> pitch) <= 15
 }
 
 pub spec fn Ramps.span(self, pixels: Pixels, inks: Mask) -> Bool {
   every channel in 0..3 {
     every i in 0..64 {
-      has(inks, i) or spans(@first[channel], @grains[channel], pixels[channel][i])
+      has(inks, i) or spans(@first[channel], @scales[channel], pixels[channel][i])
     }
   }
 }
@@ -71,24 +129,20 @@ pub spec fn Ramps.span(self, pixels: Pixels, inks: Mask) -> Bool {
 pub spec fn Ramps.value(self, channel: Int, level: u8) -> Int {
   require 0 <= channel < 3
 
-  @first[channel] + (Int(level) << @grains[channel])
+  @first[channel] + (Int(level) << pitch_of(@scales[channel]))
 }
 
 // What a gradient is to show for a pixel.
-pub spec fn rounded(pixels: Pixels, inks: Mask, grains: Grains, channel: Int, i: Int) -> u8 {
+pub spec fn rounded(pixels: Pixels, inks: Mask, scales: Scales, channel: Int, i: Int) -> u8 {
   require 0 <= channel < 3, 0 <= i < 64
 
-  if has(inks, i) {
-    pixels[channel][i]
-  } else {
-    middle_of_cell(pixels[channel][i], grains[channel])
-  }
+  if has(inks, i) { pixels[channel][i] } else { on_scale(pixels[channel][i], scales[channel]) }
 }
 
-// Returns the finest ramps that span the pixels that aren't crisp, and are no finer than `finest`.
-pub inline fn Ramps.spanning(pixels: Pixels, crisp: Mask, finest: Grains) -> Ramps {
+// Returns the finest ramps that span the pixels that aren't crisp, with grains of at least `worn`.
+pub inline fn Ramps.spanning(pixels: Pixels, crisp: Mask, worn: Grains) -> Ramps {
   claim result.span(pixels, crisp)
-  claim every channel in 0..3 { result.grains[channel] >= finest[channel] }
+  claim every channel in 0..3 { result.grains()[channel] >= worn[channel] }
 
   // The highest value is the complement of the lowest of the complements.
   var pairs = [[u64(0); 8]; 3]
@@ -127,19 +181,19 @@ pub inline fn Ramps.spanning(pixels: Pixels, crisp: Mask, finest: Grains) -> Ram
     }
   }
 
-  var ramps = Ramps { first: [0; 3], grains: finest }
+  var ramps = Ramps { first: [0; 3], scales: [0; 3] }
   for channel in 0..3 {
     invariant every done in 0..channel {
-      ramps.grains[done] >= finest[done] and every i in 0..64 {
-        has(crisp, i) or spans(ramps.first[done], ramps.grains[done], pixels[done][i])
+      grain_of(ramps.scales[done]) >= worn[done] and every i in 0..64 {
+        has(crisp, i) or spans(ramps.first[done], ramps.scales[done], pixels[done][i])
       }
     }
 
     (low, high) = (u8.wrap(ends >> (16 * channel)), u8.wrap(ends >> (16 * channel + 8)))
-    grain = max(finest[channel], grain_spanning(low, high))
-    ramps.grains[channel] = grain
-    ramps.first[channel] = middle_of_cell(low, grain)
-    proof spans_between(low, high, grain_spanning(low, high), grain)
+    scale = u8(scale_for(grain_spanning(low, high), worn[channel]))
+    ramps.scales[channel] = scale
+    ramps.first[channel] = on_scale(low, scale)
+    proof spans_between(low, high, grain_spanning(low, high), scale)
   }
 
   ramps
@@ -182,24 +236,24 @@ pub inline fn Ramps.levels(self, pixels: Pixels, channel: Int) -> Plane {
   require 0 <= channel < 3
   claim every i in 0..64 {
     result[i] < 16
-      and (not spans(@first[channel], @grains[channel], pixels[channel][i])
-        or @value(channel, result[i]) == middle_of_cell(pixels[channel][i], @grains[channel]))
+      and (not spans(@first[channel], @scales[channel], pixels[channel][i])
+        or @value(channel, result[i]) == on_scale(pixels[channel][i], @scales[channel]))
   }
 
-  grain = @grains[channel]
-  start = @first[channel] -% rounding_error(grain)
+  pitch = @pitch(channel)
+  start = @first[channel] -% u8(offset_of(@scales[channel]))
   var levels = [u8(0); 64]
   for i in 0..64 { levels[i] = pixels[channel][i] -% start }
   var words = words_of(levels)
-  for k in 0..8 { words[k] = (words[k] >> grain) & 0x0f0f_0f0f_0f0f_0f0f }
+  for k in 0..8 { words[k] = (words[k] >> pitch) & 0x0f0f_0f0f_0f0f_0f0f }
   prove every k in 0..8 {
-    every x in 0..8 { byte_of(words[k], x) == (levels[8 * k + x] >> grain) & 15 }
+    every x in 0..8 { byte_of(words[k], x) == (levels[8 * k + x] >> pitch) & 15 }
   } by {
-    shifted_down(words_of(levels)[k], grain)
+    shifted_down(words_of(levels)[k], pitch)
   }
 
   prove every i in 0..64 {
-    plane_of(words)[i] == level_of(@first[channel], grain, pixels[channel][i])
+    plane_of(words)[i] == level_of(@first[channel], @scales[channel], pixels[channel][i])
   } by {
     prove plane_of(words)[8 * (i / 8) + i % 8] == byte_of(words[i / 8], i % 8)
   }
@@ -207,7 +261,17 @@ pub inline fn Ramps.levels(self, pixels: Pixels, channel: Int) -> Plane {
   plane_of(words)
 }
 
-pub inline fn Ramps.is_rounded(self) -> Bool { @grains[0] | @grains[1] | @grains[2] != 0 }
+pub inline fn Ramps.grains(self) -> Grains {
+  [u8(grain_of(@scales[0])), u8(grain_of(@scales[1])), u8(grain_of(@scales[2]))]
+}
+
+pub inline fn Ramps.pitch(self, channel: Int) -> Grain {
+  require 0 <= channel < 3
+
+  u8(pitch_of(@scales[channel]))
+}
+
+pub inline fn Ramps.is_rounded(self) -> Bool { @scales[0] | @scales[1] | @scales[2] != 0 }
 
 pub inline fn Ramps.first_color(self) -> u32 {
   u32(@first[0]) | (u32(@first[1]) << 8) | (u32(@first[2]) << 16)
@@ -223,7 +287,7 @@ pub inline fn Gradient.of(pixels: Pixels, inks: Inks, ramps: Ramps) -> Gradient 
 
   claim every channel in 0..3 {
     every i in 0..64 {
-      result.value(ramps, channel, i) == rounded(pixels, inks.pixels, ramps.grains, channel, i)
+      result.value(ramps, channel, i) == rounded(pixels, inks.pixels, ramps.scales, channel, i)
     }
   }
 
@@ -264,7 +328,7 @@ pub inline fn Gradient.of(pixels: Pixels, inks: Inks, ramps: Ramps) -> Gradient 
 
   prove every channel in 0..3 {
     every i in 0..64 {
-      gradient.value(ramps, channel, i) == rounded(pixels, inks.pixels, ramps.grains, channel, i)
+      gradient.value(ramps, channel, i) == rounded(pixels, inks.pixels, ramps.scales, channel, i)
     }
   } by {
     levels_give_values(gradient, pixels, inks, ramps, channel, i)
@@ -302,11 +366,11 @@ pub inline fn Gradient.pixels(self, ramps: Ramps) -> Pixels {
     }
 
     var words = words_of(levels[channel])
-    for k in 0..8 { words[k] = words[k] <<% ramps.grains[channel] }
+    for k in 0..8 { words[k] = words[k] <<% ramps.pitch(channel) }
     steps = plane_of(words)
-    prove every i in 0..64 { steps[i] == Int(levels[channel][i]) << ramps.grains[channel] } by {
+    prove every i in 0..64 { steps[i] == Int(levels[channel][i]) << ramps.pitch(channel) } by {
       prove steps[8 * (i / 8) + i % 8] == byte_of(words[i / 8], i % 8)
-      shifted_up(words_of(levels[channel])[i / 8], ramps.grains[channel])
+      shifted_up(words_of(levels[channel])[i / 8], ramps.pitch(channel))
     }
 
     for i in 0..64 { pixels[channel][i] = ramps.first[channel] +% steps[i] }

@@ -72,7 +72,7 @@ test "inks are exact, and other pixels go to the middles of the finest cells" (s
 test "packing twice is no worse than packing once" (seed: u32, coarser: Grains) {
   var rng = random.new(seed)
   pixels = noise(edit rng)
-  grains = Ramps.spanning(planes_of(pixels), 0, coarser).grains
+  grains = Ramps.spanning(planes_of(pixels), 0, coarser).grains()
   expect round_trip(try round_trip(pixels, 0), 0, grains) == round_trip(pixels, 0, grains)
 }
 

@@ -3,14 +3,23 @@
 
 part of tile
 
-pub spec fn Tile.grain(self, channel: Int) -> Int {
+pub spec fn Tile.scale(self, channel: Int) -> Scale {
   require 0 <= channel < 3
 
-  (@form >> (7 + 3 * channel)) & 7
+  u8((@form >> (7 + 3 * channel)) & 7)
 }
 
-pub spec fn Tile.has_fine_grains(self) -> Bool {
-  @grain(0) <= 4 and @grain(1) <= 4 and @grain(2) <= 4
+pub spec fn Tile.grain(self, channel: Int) -> Int {
+  require 0 <= channel < 3
+  claim 0 <= result <= 4
+
+  Int(grain_of(@scale(channel)))
+}
+
+pub spec fn Tile.pitch(self, channel: Int) -> Int {
+  require 0 <= channel < 3
+
+  Int(pitch_of(@scale(channel)))
 }
 
 pub spec fn Tile.slack(self) -> Int { @base >> 24 }
@@ -29,7 +38,7 @@ spec fn Tile.holds(self, palette: Palette) -> Bool {
     and every i in 0..64 { palette.indexes[i] == nibble_of(@body[2], i) }
 }
 
-// The limits only make this total. A valid tile is within them.
+// The limit only makes this total. A valid tile is within it.
 pub spec fn Tile.recorded_wear(self) -> Wear {
   opaque
 
@@ -38,7 +47,7 @@ pub spec fn Tile.recorded_wear(self) -> Wear {
   if @kind() == form.solid { return Wear {} }
   Wear {
     error: u8(min(@error(), 255)),
-    grains: [u8(min(@grain(0), 4)), u8(min(@grain(1), 4)), u8(min(@grain(2), 4))],
+    grains: [u8(@grain(0)), u8(@grain(1)), u8(@grain(2))],
     slack: u8(@slack()),
     loose: if @slack() > 0 { loose_in(@extra, @spare) } else { 0 },
   }
@@ -47,7 +56,7 @@ pub spec fn Tile.recorded_wear(self) -> Wear {
 pub spec fn Tile.recorded_ramps(self) -> Ramps {
   Ramps {
     first: [channel_of(@base, 0), channel_of(@base, 1), channel_of(@base, 2)],
-    grains: @recorded_wear().grains,
+    scales: [@scale(0), @scale(1), @scale(2)],
   }
 }
 
@@ -132,8 +141,8 @@ pub spec fn Tile.shows(self, spilled: Slot, block: Block) -> Bool {
     }
 }
 
-// Whether the tile is a gradient that keeps its marked pixels exactly, and shows each other value
-// as the middle of its cell.
+// Whether the tile is a gradient that keeps its marked pixels exactly, and rounds each other value
+// to its scale.
 pub spec fn Tile.rounds(self, block: Block) -> Bool {
   wear = @recorded_wear()
   @kind() != form.solid
@@ -142,7 +151,8 @@ pub spec fn Tile.rounds(self, block: Block) -> Bool {
     and wear.error == block.wear.error_after_rounding(wear.grains)
     and (every channel in 0..3 {
       wear.grains[channel] >= block.wear.grains[channel] and every i in 0..64 {
-        @value(no_slot, channel, i) == rounded(block.pixels, @marks, wear.grains, channel, i)
+        @value(no_slot, channel, i)
+          == rounded(block.pixels, @marks, @recorded_ramps().scales, channel, i)
       }
     })
     and every i in 0..64 {
@@ -182,14 +192,14 @@ pub spec fn Tile.crisp_colors(self) -> Int {
 pub spec fn Tile.is_valid(self) -> Bool {
   opaque
 
-  claim not result or @has_fine_grains() and @error() <= 255
+  claim not result or @error() <= 255
 
   kind = @kind()
   if kind == form.solid {
     return @form & ~form.waiting_flag == 0 and @base <= color_bits
   }
 
-  if not @has_fine_grains() or @error() > 255 { return false }
+  if @error() > 255 { return false }
   if kind == form.palette { return @palette().is_valid(@marks) }
   if kind == form.smooth { return @marks == 0 }
   if kind == form.crowded { return crowded.is_valid(@gradient(), @recorded_ramps()) }
@@ -236,7 +246,7 @@ pub spec fn needs_slot(
   }
 
   not crowded.has_room_for(inks.count, crisp.count_ones())
-    or Wear { slack }.error_after_rounding(Ramps.spanning(pixels, crisp, grains).grains)
+    or Wear { slack }.error_after_rounding(Ramps.spanning(pixels, crisp, grains).grains())
       > error_limit
 }
 

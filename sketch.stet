@@ -166,7 +166,11 @@ pub proof fn packing_keeps_the_truth(
   claim tile.dot(spilled, channel, i).covers(block.dot(channel, i))
 
   if tile.kind() != form.solid and tile.form & form.palette_flag == 0 and not has(tile.marks, i) {
-    rounding_keeps_the_truth(tile.dot(spilled, channel, i), block.dot(channel, i))
+    rounding_keeps_the_truth(
+      tile.dot(spilled, channel, i),
+      block.dot(channel, i),
+      tile.scale(channel),
+    )
   } else {
     more_wear_keeps_the_truth(tile.dot(spilled, channel, i), block.dot(channel, i))
   }

@@ -8,7 +8,7 @@ part proofs/smooth
 import ./band { Band, extra_word, marks_word, span }
 import ./block { Block, Wear }
 import ./form
-import ./gradient { Grain, middle_of_cell, shifted_down }
+import ./gradient { Grain, Scale, grain_of, offset_of, on_scale, pitch_of, scale_for, shifted_down }
 import ./palette { are_hashes, hash_bits, many_hashes, max_colors }
 import ./pixels {
   Pixels, Plane, Words, byte_of, channel_of, color_at, has_few_colors, higher_bytes, highest_bytes,
@@ -107,8 +107,7 @@ inline fn Worn.spares(self) -> Words {
   spares
 }
 
-// Whether a tile is a gradient with no inks, which shows each of a lane's values as the middle of
-// its cell.
+// Whether a tile is a gradient with no inks, which rounds each of a lane's values to its scale.
 pub spec fn is_rounding_of(tile: Tile, rows: Rows, worn: Worn, lane: Lane) -> Bool {
   tile.form & (form.kind_bits | form.waiting_flag) == form.smooth
     and tile.marks == 0
@@ -212,49 +211,49 @@ pub inline fn store(
 }
 
 // The ramps that are fitted to each tile, and what it records about them.
-data Fit { grains: [Words; 3], starts: [Words; 3], bases: Words, forms: Words, errors: Words }
+data Fit { scales: [Words; 3], starts: [Words; 3], bases: Words, forms: Words, errors: Words }
 
 inline fn Fit.of(rows: Rows, wear: Words) -> Fit {
   claim every k in 0..8 {
     (result.bases[k], result.forms[k], result.errors[k])
-      == records(result.grains, result.starts, wear, k)
+      == records(result.scales, result.starts, wear, k)
   }
 
   claim every channel in 0..3 {
-    are_fitted(result.grains[channel], result.starts[channel], rows, wear, channel, 8)
+    are_fitted(result.scales[channel], result.starts[channel], rows, wear, channel, 8)
   }
 
-  var grains = [[u64(0); 8]; 3], starts = [[u64(0); 8]; 3]
+  var scales = [[u64(0); 8]; 3], starts = [[u64(0); 8]; 3]
   for channel in 0..3 {
     (low, high) = ends(rows, channel)
     for k in 0..8 {
-      invariant are_fitted(grains[channel], starts[channel], rows, wear, channel, k)
+      invariant are_fitted(scales[channel], starts[channel], rows, wear, channel, k)
 
-      grain = max((wear[k] >> (8 * channel)) & 7, grain_spanning(low[k], high[k]))
-      grains[channel][k] = grain
-      starts[channel][k] = (low[k] >> grain) << grain
-      proof ramp_is_fitted(low[k], high[k], grain, rows, wear[k], channel, k)
+      scale = scale_for(grain_spanning(low[k], high[k]), (wear[k] >> (8 * channel)) & 7)
+      scales[channel][k] = scale
+      starts[channel][k] = (low[k] >> pitch_of(scale)) << pitch_of(scale)
+      proof ramp_is_fitted(low[k], high[k], scale, rows, wear[k], channel, k)
     }
   }
 
   var bases = [u64(0); 8], forms = [u64(0); 8], errors = [u64(0); 8]
   for k in 0..8 {
-    (bases[k], forms[k], errors[k]) = records(grains, starts, wear, k)
+    (bases[k], forms[k], errors[k]) = records(scales, starts, wear, k)
   }
 
-  Fit { grains, starts, bases, forms, errors }
+  Fit { scales, starts, bases, forms, errors }
 }
 
 // One tile's base, form and error.
 inline fn records(
-  grains: [Words; 3],
+  scales: [Words; 3],
   starts: [Words; 3],
   wear: Words,
   lane: Lane,
 ) -> (u64, u64, u64) {
   claim are_recorded(
     Tile { base: u32.wrap(result.0), form: u16.wrap(result.1) },
-    grains,
+    scales,
     starts,
     wear,
     lane,
@@ -266,10 +265,10 @@ inline fn records(
   slack = (wear[lane] >> 32) & 255
   var base = slack << 24, stored_as = u64(form.smooth), coarsest: u64 = 0
   for channel in 0..3 {
-    grain = grains[channel][lane] & 7
-    base |= ((starts[channel][lane] & 255) | ((u64(1) << grain) >> 1)) << (8 * channel)
-    stored_as |= form.with_grain(grain, channel)
-    coarsest = max(coarsest, grain)
+    scale = scales[channel][lane] & 7
+    base |= ((starts[channel][lane] & 255) | offset_of(scale)) << (8 * channel)
+    stored_as |= form.with_scale(scale, channel)
+    coarsest = max(coarsest, grain_of(scale))
   }
 
   (base, stored_as, slack + ((u64(1) << coarsest) >> 1))
@@ -280,20 +279,20 @@ inline fn records(
 inline fn Fit.pairs(self, rows: Rows, channel: Int, y: Int) -> Words {
   require 0 <= channel < 3, 0 <= y < 4
   claim every k in 0..8 {
-    @grains[channel][k] > 4 or every x in 0..side {
+    every x in 0..side {
       byte_of(result[k], x)
-        == level(rows[y][channel][side * k + x], @starts[channel][k], @grains[channel][k])
-          + 16 * level(rows[y + 4][channel][side * k + x], @starts[channel][k], @grains[channel][k])
+        == level(rows[y][channel][side * k + x], @starts[channel][k], @scales[channel][k])
+          + 16 * level(rows[y + 4][channel][side * k + x], @starts[channel][k], @scales[channel][k])
     }
   } by {
     strip.joined_nibbles(
-      levels(rows[y][channel], @starts[channel], @grains[channel])[k],
-      levels(rows[y + 4][channel], @starts[channel], @grains[channel])[k],
+      levels(rows[y][channel], @starts[channel], @scales[channel])[k],
+      levels(rows[y + 4][channel], @starts[channel], @scales[channel])[k],
     )
   }
 
-  var pairs = levels(rows[y][channel], @starts[channel], @grains[channel])
-  lower = levels(rows[y + 4][channel], @starts[channel], @grains[channel])
+  var pairs = levels(rows[y][channel], @starts[channel], @scales[channel])
+  lower = levels(rows[y + 4][channel], @starts[channel], @scales[channel])
   for k in 0..8 { pairs[k] |= lower[k] <<% 4 }
   pairs
 }
@@ -395,10 +394,10 @@ inline fn grain_spanning(low: u64, high: u64) -> u64 {
   grain
 }
 
-inline fn levels(row: Plane, starts: Words, grains: Words) -> Words {
+inline fn levels(row: Plane, starts: Words, scales: Words) -> Words {
   claim every k in 0..8 {
-    grains[k] > 4 or every x in 0..side {
-      byte_of(result[k], x) == level(row[side * k + x], starts[k], grains[k])
+    every x in 0..side {
+      byte_of(result[k], x) == level(row[side * k + x], starts[k], scales[k])
     }
   }
 
@@ -407,17 +406,15 @@ inline fn levels(row: Plane, starts: Words, grains: Words) -> Words {
   for i in 0..64 { steps[i] = row[i] -% start_bytes[i / 8 * 8] }
   var words = words_of(steps)
   for k in 0..8 {
-    words[k] = (words[k] >> (grains[k] & 7)) & 0x0f0f_0f0f_0f0f_0f0f
+    words[k] = (words[k] >> pitch_of(scales[k])) & 0x0f0f_0f0f_0f0f_0f0f
   }
 
   prove every k in 0..8 {
-    if grains[k] <= 4 {
-      every x in 0..side {
-        byte_of(words[k], x) == (steps[side * k + x] >> grains[k]) & 15
-      }
+    every x in 0..side {
+      byte_of(words[k], x) == (steps[side * k + x] >> pitch_of(scales[k])) & 15
     }
   } by {
-    shifted_down(words_of(steps)[k], u8(grains[k]))
+    shifted_down(words_of(steps)[k], u8(pitch_of(scales[k])))
   }
 
   prove every k in 0..8 { start_bytes[8 * k] == u8.wrap(starts[k]) }

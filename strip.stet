@@ -5,7 +5,7 @@ part proofs/strip
 
 import ./band { Band, base_at, extra_word, form_at, marks_word, spare_at }
 import ./form { Form, kind_bits }
-import ./gradient { shifted_up, table_inks }
+import ./gradient { grain_of, pitch_of, shifted_up, table_inks }
 import ./pixels {
   Colors, Line, Mask, Pixels, Plane, Words, all_pixels, byte_of, channel_of, color_at, has,
   nibble_of, plane_of, shifted, side, words_of,
@@ -273,7 +273,9 @@ pub inline fn Strip.wear(self) -> Words {
   (forms, bases, slack) = (@forms(), @bases(), @slack())
   var wear = [u64(0); 8]
   for k in 0..8 {
-    (blue, green, red) = (form.grain(forms[k], 0), form.grain(forms[k], 1), form.grain(forms[k], 2))
+    blue = grain_of(form.scale(forms[k], 0))
+    green = grain_of(form.scale(forms[k], 1))
+    red = grain_of(form.scale(forms[k], 2))
     rounded = slack[k] +% ((u64(1) << max(blue, max(green, red))) >> 1)
     error = (if forms[k] & form.palette_flag != 0 { bases[k] } else { rounded }) & 255
     wear[k] = blue | (green << 8) | (red << 16) | (error << 24) | (slack[k] <<% 32)
@@ -470,7 +472,7 @@ inline fn Strip.gradient_row(self, y: Line, kinds: Kinds) -> Pixels {
 
     prove @has_levels(levels[channel], channel, y)
     for k in 0..8 {
-      words[k] = levels[channel][k] <<% form.grain(forms[k], channel)
+      words[k] = levels[channel][k] <<% pitch_of(form.scale(forms[k], channel))
     }
 
     steps = plane_of(words)

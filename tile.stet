@@ -7,7 +7,10 @@ import ./block { Block, Wear }
 import ./crowded
 import ./dot { Dot, Sample }
 import ./form { Form, kind_bits }
-import ./gradient { Gradient, Grains, Ramps, max_rounding_error, rounded, table_inks }
+import ./gradient {
+  Gradient, Grains, Ramps, Scale, Scales, grain_of, max_rounding_error, pitch_of, rounded,
+  scales_of, table_inks,
+}
 import ./inks { Inks, Swatch, inks_are_few }
 import ./palette { Palette }
 import ./pixels {
@@ -83,7 +86,7 @@ pub inline fn Tile.compress(block: Block, error_limit: u8) -> Tile? {
   if not crowded.has_room_for(crisp_inks, block.crisp.count_ones()) { return none }
 
   ramps = block.ramps()
-  if block.wear.error_after_rounding(ramps.grains) > error_limit { return none }
+  if block.wear.error_after_rounding(ramps.grains()) > error_limit { return none }
   if ramps.is_rounded() { inks.add_patches(block.pixels, block.exact) }
 
   if inks.count > table_room(block.wear) { return Tile.crowded(block) }
@@ -97,17 +100,17 @@ pub inline fn Tile.compress(block: Block, error_limit: u8) -> Tile? {
   }
 
   gradient = Gradient.of(block.pixels, inks, ramps)
-  stored_as = form.of(kind, ramps.grains, crisp_inks - Int(kind == form.inked))
+  stored_as = form.of(kind, ramps.scales, crisp_inks - Int(kind == form.inked))
   proof gradient_rounds(block, inks, crisp_inks, ramps, kind, gradient)
   Tile.rounded(stored_as, gradient, ramps, block.wear)
 }
 
 // This works out the inks and the ramps again, since passing them would keep them out of registers.
 simd fn Tile.crowded(block: Block) -> Tile {
-  proved require block.wear.error_after_rounding(block.ramps().grains) <= 255
+  proved require block.wear.error_after_rounding(block.ramps().grains()) <= 255
   claim result.is_valid() and result.kind() == form.crowded and result.form & form.waiting_flag == 0
   claim result.rounds(block)
-    and result.error() == block.wear.error_after_rounding(block.ramps().grains)
+    and result.error() == block.wear.error_after_rounding(block.ramps().grains())
 
   var inks = Inks.of_crisp(block.pixels, block.crisp) else panic("the caller found room for them")
   crisp_inks = inks.count
@@ -116,7 +119,7 @@ simd fn Tile.crowded(block: Block) -> Tile {
   if ramps.is_rounded() { inks.add_patches(block.pixels, block.exact) }
   gradient = crowded.pack(block.pixels, inks, crisp_inks, ramps)
   proof crowded_rounds(block, inks, crisp_inks, ramps, gradient)
-  Tile.rounded(form.of(form.crowded, ramps.grains), gradient, ramps, block.wear)
+  Tile.rounded(form.of(form.crowded, ramps.scales), gradient, ramps, block.wear)
 }
 
 // The words of a tile's body that aren't for pixels, in a palette or an overflow tile.
@@ -189,7 +192,7 @@ inline fn Tile.set_word(edit self, word: BodyWord, value: u64) {
 }
 
 inline fn Tile.holding(palette: Palette, crisp: Mask, exact: Mask, wear: Wear) -> Tile {
-  claim result.form == form.of(form.palette, wear.grains)
+  claim result.form == form.of(form.palette, scales_of(wear.grains))
     and result.marks == crisp
     and result.word(exact_word) == exact
   claim loose_in(result.extra, result.spare) == wear.loose and result.slack() == wear.slack
@@ -215,7 +218,7 @@ inline fn Tile.holding(palette: Palette, crisp: Mask, exact: Mask, wear: Wear) -
       | (u32(palette.inks) << 8)
       | (u32(palette.shades) << 16)
       | (u32(wear.slack) << 24),
-    form: form.of(form.palette, wear.grains),
+    form: form.of(form.palette, scales_of(wear.grains)),
   }
 }
 
@@ -264,7 +267,7 @@ pub inline fn Tile.wear(self) -> Wear {
 
   slack = u8(@base >> 24)
   wear = Wear {
-    grains: @grains(),
+    grains: @ramps().grains(),
     slack,
     loose: if slack > 0 { loose_in(@extra, @spare) } else { 0 },
   }
@@ -276,8 +279,8 @@ pub inline fn Tile.wear(self) -> Wear {
   }
 }
 
-inline fn Tile.grains(self) -> Grains {
-  [u8(form.grain(@form, 0)), u8(form.grain(@form, 1)), u8(form.grain(@form, 2))]
+inline fn Tile.scales(self) -> Scales {
+  [u8(form.scale(@form, 0)), u8(form.scale(@form, 1)), u8(form.scale(@form, 2))]
 }
 
 inline fn Tile.ramps(self) -> Ramps {
@@ -285,7 +288,7 @@ inline fn Tile.ramps(self) -> Ramps {
 
   Ramps {
     first: [channel_of(@base, 0), channel_of(@base, 1), channel_of(@base, 2)],
-    grains: @grains(),
+    scales: @scales(),
   }
 }
 

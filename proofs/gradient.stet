@@ -1,4 +1,4 @@
-// That ramps span a tile's values, and that a level stands for the middle of its value's cell.
+// That ramps span a tile's values, and that a level stands for what its value is rounded to.
 
 part of gradient
 
@@ -27,23 +27,23 @@ proof fn folded_ends(pairs: [Words; 3], pixels: Pixels, crisp: Mask) {
   }
 }
 
-pub proof fn spans_between(low: u8, high: u8, finest: Grain, grain: Grain) {
-  require Int(high >> finest) - (low >> finest) <= 15, finest <= grain
+pub proof fn spans_between(low: u8, high: u8, finest: Grain, scale: Scale) {
+  require Int(high >> finest) - (low >> finest) <= 15, finest <= pitch_of(scale)
   claim every value: u8 {
-    not (low <= value <= high) or spans(middle_of_cell(low, grain), grain, value)
+    not (low <= value <= high) or spans(on_scale(low, scale), scale, value)
   }
 }
 
-pub spec fn level_of(first: u8, grain: Grain, value: u8) -> u8 {
+pub spec fn level_of(first: u8, scale: Scale, value: u8) -> u8 {
   opaque
 
   claim result < 16
-  claim not spans(first, grain, value)
-      or first + (Int(result) << grain) == middle_of_cell(value, grain) by {
-    cases grain
+  claim not spans(first, scale, value)
+      or first + (Int(result) << pitch_of(scale)) == on_scale(value, scale) by {
+    cases scale
   }
 
-  ((value -% (first -% rounding_error(grain))) >> grain) & 15
+  ((value -% (first -% u8(offset_of(scale)))) >> pitch_of(scale)) & 15
 }
 
 // A word's bytes can be shifted all at once.
@@ -96,5 +96,5 @@ proof fn levels_give_values(
       and byte_of(gradient.table, 4 + k) == pixels[2][inks.places[k] % 64]
   }
 
-  claim gradient.value(ramps, channel, i) == rounded(pixels, inks.pixels, ramps.grains, channel, i)
+  claim gradient.value(ramps, channel, i) == rounded(pixels, inks.pixels, ramps.scales, channel, i)
 }

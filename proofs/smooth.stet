@@ -40,35 +40,35 @@ spec fn are_between(rows: Rows, channel: Int, lane: Lane, low: Int, high: Int) -
   }
 }
 
-spec fn level(value: u8, start: u64, grain: u64) -> u8 {
+spec fn level(value: u8, start: u64, scale: u64) -> u8 {
   opaque
 
   claim result < 16
 
-  ((value -% u8.wrap(start)) >> (grain & 7)) & 15
+  ((value -% u8.wrap(start)) >> pitch_of(scale)) & 15
 }
 
-spec fn first_of(start: u64, grain: u64) -> u8 { u8.wrap(start) | ((u8(1) << (grain & 7)) >> 1) }
+spec fn first_of(start: u64, scale: u64) -> u8 { u8.wrap(start) | u8(offset_of(scale)) }
 
-// Whether a ramp is no finer than the lane's wear, and each of its values has the right level on
-// it.
-spec fn is_fitted(grain: u64, start: u64, rows: Rows, wear: u64, channel: Int, lane: Lane) -> Bool {
+// Whether a ramp's grain is no finer than the lane's wear, and each of its values has the right
+// level on it.
+spec fn is_fitted(scale: u64, start: u64, rows: Rows, wear: u64, channel: Int, lane: Lane) -> Bool {
   opaque
 
   require 0 <= channel < 3
 
   byte_of(wear, channel) > 4
-    or byte_of(wear, channel) <= grain <= 4 and every y in 0..side {
+    or scale <= 7 and byte_of(wear, channel) <= grain_of(scale) and every y in 0..side {
       every x in 0..side {
         value = rows[y][channel][side * lane + x]
-        first_of(start, grain) + (Int(level(value, start, grain)) << grain)
-          == middle_of_cell(value, u8(grain))
+        first_of(start, scale) + (Int(level(value, start, scale)) << pitch_of(scale))
+          == on_scale(value, u8(scale))
       }
     }
 }
 
 spec fn are_fitted(
-  grains: Words,
+  scales: Words,
   starts: Words,
   rows: Rows,
   wear: Words,
@@ -77,44 +77,46 @@ spec fn are_fitted(
 ) -> Bool {
   require 0 <= channel < 3
 
-  every k in 0..min(count, 8) { is_fitted(grains[k], starts[k], rows, wear[k], channel, k) }
+  every k in 0..min(count, 8) { is_fitted(scales[k], starts[k], rows, wear[k], channel, k) }
 }
 
-proof fn level_is_right(low: u8, high: u8, finest: Grain, grain: Grain, value: u8) {
-  require Int(high >> finest) - (low >> finest) <= 15, finest <= grain, low <= value <= high
+proof fn level_is_right(low: u8, high: u8, finest: Grain, scale: Scale, value: u8) {
+  require Int(high >> finest) - (low >> finest) <= 15,
+    finest <= pitch_of(scale),
+    low <= value <= high
 
-  spec start = u64((low >> grain) << grain)
-  claim first_of(start, grain) + (Int(level(value, start, grain)) << grain)
-    == middle_of_cell(value, grain)
+  spec start = u64((low >> pitch_of(scale)) << pitch_of(scale))
+  claim first_of(start, scale) + (Int(level(value, start, scale)) << pitch_of(scale))
+    == on_scale(value, scale)
 }
 
 proof fn ramp_is_fitted(
   low: u64,
   high: u64,
-  grain: u64,
+  scale: u64,
   rows: Rows,
   wear: u64,
   channel: Int,
   lane: Lane,
 ) {
   require 0 <= channel < 3, low <= 255, high <= 255, are_between(rows, channel, lane, low, high)
-  require grain == max((wear >> (8 * channel)) & 7, grain_spanning(low, high))
-  claim is_fitted(grain, (low >> grain) << grain, rows, wear, channel, lane)
+  require scale == scale_for(grain_spanning(low, high), (wear >> (8 * channel)) & 7)
+  claim is_fitted(scale, (low >> pitch_of(scale)) << pitch_of(scale), rows, wear, channel, lane)
 
-  spec start = (low >> grain) << grain
+  spec start = (low >> pitch_of(scale)) << pitch_of(scale)
   if byte_of(wear, channel) <= 4 {
     prove every y in 0..side {
       every x in 0..side {
         value = rows[y][channel][side * lane + x]
-        first_of(start, grain) + (Int(level(value, start, grain)) << grain)
-          == middle_of_cell(value, u8(grain))
+        first_of(start, scale) + (Int(level(value, start, scale)) << pitch_of(scale))
+          == on_scale(value, u8(scale))
       }
     } by {
       level_is_right(
         u8(low),
         u8(high),
         u8(grain_spanning(low, high)),
-        u8(grain),
+        u8(scale),
         rows[y][channel][side * lane + x],
       )
     }
@@ -123,7 +125,7 @@ proof fn ramp_is_fitted(
 
 spec fn are_recorded(
   tile: Tile,
-  grains: [Words; 3],
+  scales: [Words; 3],
   starts: [Words; 3],
   wear: Words,
   lane: Lane,
@@ -131,8 +133,8 @@ spec fn are_recorded(
   tile.form & (form.kind_bits | form.waiting_flag) == form.smooth
     and tile.slack() == byte_of(wear[lane], 4)
     and every channel in 0..3 {
-      tile.grain(channel) == grains[channel][lane] & 7
-        and channel_of(tile.base, channel) == first_of(starts[channel][lane], grains[channel][lane])
+      tile.scale(channel) == scales[channel][lane] & 7
+        and channel_of(tile.base, channel) == first_of(starts[channel][lane], scales[channel][lane])
     }
 }
 
@@ -189,19 +191,20 @@ proof fn fitted_tile_rounds(
     worn.is_valid(lane),
     fit.errors[lane] <= error_limit
   require (fit.bases[lane], fit.forms[lane], fit.errors[lane])
-    == records(fit.grains, fit.starts, worn.wear, lane)
+    == records(fit.scales, fit.starts, worn.wear, lane)
   require every channel in 0..3 {
-    are_fitted(fit.grains[channel], fit.starts[channel], rows, worn.wear, channel, 8)
+    are_fitted(fit.scales[channel], fit.starts[channel], rows, worn.wear, channel, 8)
   }
 
   claim is_rounding_of(tile, rows, worn, lane) and tile.is_within(error_limit)
 
-  prove are_recorded(tile, fit.grains, fit.starts, worn.wear, lane) and tile.error() <= error_limit
+  prove are_recorded(tile, fit.scales, fit.starts, worn.wear, lane) and tile.error() <= error_limit
   prove every channel in 0..3 {
-    byte_of(worn.wear[lane], channel) <= fit.grains[channel][lane] <= 4
+    fit.scales[channel][lane] <= 7
+      and byte_of(worn.wear[lane], channel) <= grain_of(fit.scales[channel][lane])
   } by {
     unfold is_fitted(
-      fit.grains[channel][lane],
+      fit.scales[channel][lane],
       fit.starts[channel][lane],
       rows,
       worn.wear[lane],
@@ -210,8 +213,7 @@ proof fn fitted_tile_rounds(
     )
   }
 
-  prove every channel in 0..3 { tile.grain(channel) == fit.grains[channel][lane] }
-  prove tile.has_fine_grains()
+  prove every channel in 0..3 { tile.scale(channel) == fit.scales[channel][lane] }
 
   unfold tile.is_valid()
   unfold tile.recorded_wear()
@@ -222,7 +224,7 @@ proof fn fitted_tile_rounds(
   prove every channel in 0..3 {
     every i in 0..64 {
       tile.value(no_slot, channel, i)
-        == middle_of_cell(lane_of(rows, lane)[channel][i], tile.recorded_wear().grains[channel])
+        == on_scale(lane_of(rows, lane)[channel][i], tile.scale(channel))
     }
   } by {
     fitted_value(tile, fit, rows, worn.wear[lane], lane, channel, i)
@@ -244,21 +246,20 @@ proof fn fitted_value(
 ) {
   require 0 <= channel < 3, 0 <= i < 64, tile.kind() == form.smooth, tile.marks == 0
 
-  spec (grain, start) = (fit.grains[channel][lane], fit.starts[channel][lane])
+  spec (scale, start) = (fit.scales[channel][lane], fit.starts[channel][lane])
 
   require byte_of(wear, channel) <= 4,
-    grain <= 4,
-    is_fitted(grain, start, rows, wear, channel, lane)
-  require tile.recorded_wear().grains[channel] == grain,
-    channel_of(tile.base, channel) == first_of(start, grain)
+    scale <= 7,
+    is_fitted(scale, start, rows, wear, channel, lane)
+  require tile.scale(channel) == scale, channel_of(tile.base, channel) == first_of(start, scale)
   require tile.word(4 * channel + i / side % 4) == fit.pairs(rows, channel, i / side % 4)[lane]
 
   spec value = rows[i / side][channel][side * lane + i % side]
-  claim tile.value(no_slot, channel, i) == middle_of_cell(value, u8(grain))
+  claim tile.value(no_slot, channel, i) == on_scale(value, u8(scale))
 
   prove tile.body[channel][i % 32] == byte_of(tile.word(4 * channel + i / side % 4), i % side)
-  prove nibble_of(tile.body[channel], i) == level(value, start, grain) by { cases i < 32 }
-  prove tile.recorded_ramps().first[channel] == first_of(start, grain) by { cases channel }
-  unfold is_fitted(grain, start, rows, wear, channel, lane)
+  prove nibble_of(tile.body[channel], i) == level(value, start, scale) by { cases i < 32 }
+  prove tile.recorded_ramps().first[channel] == first_of(start, scale) by { cases channel }
+  unfold is_fitted(scale, start, rows, wear, channel, lane)
   unfold tile.value(no_slot, channel, i)
 }

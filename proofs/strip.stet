@@ -53,7 +53,7 @@ spec fn level_of(tile: Tile, channel: Int, i: Int) -> u8 {
 spec fn ramp_value(tile: Tile, channel: Int, i: Int) -> u8 {
   require 0 <= channel < 3, 0 <= i < 64
 
-  u8.wrap(channel_of(tile.base, channel) + (Int(level_of(tile, channel, i)) << tile.grain(channel)))
+  u8.wrap(channel_of(tile.base, channel) + (Int(level_of(tile, channel, i)) << tile.pitch(channel)))
 }
 
 spec fn ink_value(tile: Tile, channel: Int, i: Int) -> u8 {
@@ -94,7 +94,7 @@ spec fn Strip.has_ramps(self, plane: Plane, channel: Int, y: Line) -> Bool {
   require 0 <= channel < 3
 
   every k in 0..8 {
-    not @has(k) or @tile(k).grain(channel) > 4 or every x in 0..side {
+    not @has(k) or every x in 0..side {
       plane[side * k + x] == ramp_value(@tile(k), channel, side * y + x)
     }
   }
@@ -111,20 +111,20 @@ proof fn ramps_add_up(
 ) {
   require 0 <= channel < 3, strip.has_firsts(firsts, channel), strip.has_levels(levels, channel, y)
   require every k in 0..8 {
-    not strip.has(k) or steps[k] == levels[k] <<% strip.tile(k).grain(channel)
+    not strip.has(k) or steps[k] == levels[k] <<% strip.tile(k).pitch(channel)
   }
 
   require every i in 0..64 { plane[i] == firsts[i] +% plane_of(steps)[i] }
   claim strip.has_ramps(plane, channel, y)
 
   prove every k in 0..8 {
-    if strip.has(k) and strip.tile(k).grain(channel) <= 4 {
+    if strip.has(k) {
       every x in 0..side {
-        byte_of(steps[k], x) == Int(byte_of(levels[k], x)) << strip.tile(k).grain(channel)
+        byte_of(steps[k], x) == Int(byte_of(levels[k], x)) << strip.tile(k).pitch(channel)
       }
     }
   } by {
-    shifted_up(levels[k], u8(strip.tile(k).grain(channel)))
+    shifted_up(levels[k], u8(strip.tile(k).pitch(channel)))
   }
 }
 
@@ -215,7 +215,7 @@ proof fn gradient_has_row(strip: Strip, pixels: Pixels, k: Lane, y: Line, kinds:
 }
 
 proof fn gradient_value(tile: Tile, channel: Int, i: Int) {
-  require 0 <= channel < 3, 0 <= i < 64, tile.is_valid(), tile.has_fine_grains()
+  require 0 <= channel < 3, 0 <= i < 64, tile.is_valid()
   require tile.form & form.apart_flag == 0, tile.kind() != form.palette
   claim tile.value(no_slot, channel, i)
       == if tile.form & form.inks_flag != 0 and has(tile.marks, i) {

@@ -29,14 +29,14 @@ proof fn palette_shows(palette: Palette, block: Block) {
   claim tile.is_valid() and tile.shows(no_slot, block)
 
   same_palette(tile, palette, block.crisp)
-  form_has_grains(tile, form.palette, block.wear.grains, 0)
+  form_has_scales(tile, form.palette, scales_of(block.wear.grains), 0)
 }
 
-proof fn form_has_grains(tile: Tile, kind: Form, grains: Grains, count: Size) {
-  require kind <= kind_bits, count <= 3, tile.form == form.of(kind, grains, count)
+proof fn form_has_scales(tile: Tile, kind: Form, scales: Scales, count: Size) {
+  require kind <= kind_bits, count <= 3, tile.form == form.of(kind, scales, count)
   claim tile.kind() == kind and tile.form & form.waiting_flag == 0
   claim form.crisp_inks(tile.form) == count + Int(kind == form.inked)
-  claim tile.grain(0) == grains[0] and tile.grain(1) == grains[1] and tile.grain(2) == grains[2]
+  claim tile.scale(0) == scales[0] and tile.scale(1) == scales[1] and tile.scale(2) == scales[2]
 }
 
 // Whether the inks are those of the crisp pixels, which come first, and of some exact ones.
@@ -51,16 +51,16 @@ spec fn are_inks_of(inks: Inks, crisp_inks: Int, block: Block) -> Bool {
 }
 
 proof fn rounded_records(gradient: Gradient, ramps: Ramps, wear: Wear, kind: Form, count: Size) {
-  require wear.error_after_rounding(ramps.grains) <= 255
+  require wear.error_after_rounding(ramps.grains()) <= 255
   require 0 < kind <= kind_bits, kind & form.palette_flag == 0, count <= 3
 
-  spec tile = Tile.rounded(form.of(kind, ramps.grains, count), gradient, ramps, wear)
+  spec tile = Tile.rounded(form.of(kind, ramps.scales, count), gradient, ramps, wear)
   claim tile.kind() == kind and tile.form & (form.waiting_flag | form.palette_flag) == 0
-  claim tile.error() == wear.error_after_rounding(ramps.grains)
+  claim tile.error() == wear.error_after_rounding(ramps.grains())
   claim tile.recorded_wear() == Wear {
     ..wear.trimmed(),
-    grains: ramps.grains,
-    error: u8(wear.error_after_rounding(ramps.grains)),
+    grains: ramps.grains(),
+    error: u8(wear.error_after_rounding(ramps.grains())),
   }
 
   claim tile.recorded_ramps() == ramps
@@ -68,7 +68,7 @@ proof fn rounded_records(gradient: Gradient, ramps: Ramps, wear: Wear, kind: For
     byte_of(tile.extra, k) == byte_of(gradient.table, k) or wear.slack > 0 and k % 4 >= 2
   }
 
-  form_has_grains(tile, kind, ramps.grains, count)
+  form_has_scales(tile, kind, ramps.scales, count)
   prove tile.slack() == wear.slack
 }
 
@@ -80,8 +80,8 @@ proof fn gradient_rounds(
   kind: Form,
   gradient: Gradient,
 ) {
-  require block.wear.error_after_rounding(ramps.grains) <= 255
-  require every channel in 0..3 { ramps.grains[channel] >= block.wear.grains[channel] }
+  require block.wear.error_after_rounding(ramps.grains()) <= 255
+  require every channel in 0..3 { ramps.grains()[channel] >= block.wear.grains[channel] }
   require are_inks_of(inks, crisp_inks, block), inks.count <= table_room(block.wear)
   require kind
     == if inks.count > crisp_inks {
@@ -101,18 +101,18 @@ proof fn gradient_rounds(
   require every channel in 0..3 {
     every i in 0..64 {
       gradient.value(ramps, channel, i)
-        == rounded(block.pixels, inks.pixels, ramps.grains, channel, i)
+        == rounded(block.pixels, inks.pixels, ramps.scales, channel, i)
     }
   }
 
   spec count = crisp_inks - Int(kind == form.inked)
-  spec tile = Tile.rounded(form.of(kind, ramps.grains, count), gradient, ramps, block.wear)
+  spec tile = Tile.rounded(form.of(kind, ramps.scales, count), gradient, ramps, block.wear)
   claim tile.is_valid() and tile.rounds(block)
   claim tile.kind() == kind and tile.form & form.waiting_flag == 0
-  claim tile.error() == block.wear.error_after_rounding(ramps.grains)
+  claim tile.error() == block.wear.error_after_rounding(ramps.grains())
 
   rounded_records(gradient, ramps, block.wear, kind, count)
-  form_has_grains(tile, kind, ramps.grains, count)
+  form_has_scales(tile, kind, ramps.scales, count)
   prove every channel in 0..3 {
     every i in 0..64 {
       tile.value(no_slot, channel, i) == gradient.value(ramps, channel, i)
@@ -124,7 +124,7 @@ proof fn gradient_rounds(
       or nibble_of(tile.body[0], i) + 16 * nibble_of(tile.body[1], i)
         == block.pixels[0][inks.places[inks.numbers[i]]]
   } by {
-    prove gradient.value(ramps, 0, i) == rounded(block.pixels, inks.pixels, ramps.grains, 0, i)
+    prove gradient.value(ramps, 0, i) == rounded(block.pixels, inks.pixels, ramps.scales, 0, i)
   }
 
   prove tile.has_one_blue_per_ink()
@@ -137,8 +137,8 @@ proof fn crowded_rounds(
   ramps: Ramps,
   gradient: Gradient,
 ) {
-  require block.wear.error_after_rounding(ramps.grains) <= 255
-  require every channel in 0..3 { ramps.grains[channel] >= block.wear.grains[channel] }
+  require block.wear.error_after_rounding(ramps.grains()) <= 255
+  require every channel in 0..3 { ramps.grains()[channel] >= block.wear.grains[channel] }
   require are_inks_of(inks, crisp_inks, block), crisp_inks <= 16
   require gradient.inks == inks.pixels, gradient.table >> 32 == crisp_inks
   require every i in 0..64 {
@@ -148,17 +148,17 @@ proof fn crowded_rounds(
   require every channel in 0..3 {
     every i in 0..64 {
       crowded.value(gradient, ramps, channel, i)
-        == rounded(block.pixels, inks.pixels, ramps.grains, channel, i)
+        == rounded(block.pixels, inks.pixels, ramps.scales, channel, i)
     }
   }
 
-  spec tile = Tile.rounded(form.of(form.crowded, ramps.grains), gradient, ramps, block.wear)
+  spec tile = Tile.rounded(form.of(form.crowded, ramps.scales), gradient, ramps, block.wear)
   claim tile.is_valid() and tile.rounds(block)
   claim tile.kind() == form.crowded and tile.form & form.waiting_flag == 0
-  claim tile.error() == block.wear.error_after_rounding(ramps.grains)
+  claim tile.error() == block.wear.error_after_rounding(ramps.grains())
 
   rounded_records(gradient, ramps, block.wear, form.crowded, 0)
-  form_has_grains(tile, form.crowded, ramps.grains, 0)
+  form_has_scales(tile, form.crowded, ramps.scales, 0)
   prove byte_of(tile.extra, 4) == crisp_inks
   prove every channel in 0..3 {
     every i in 0..64 {
@@ -193,7 +193,7 @@ spec fn Tile.has_rows_of(self, spilled: Slot, block: Block, count: Int, begun: T
 
 proof fn overflow_shows(tile: Tile, spilled: Slot, block: Block, begun: Tile) {
   require tile.has_rows_of(spilled, block, 3 * side, begun)
-  require begun.form == form.of(form.overflow, block.wear.grains),
+  require begun.form == form.of(form.overflow, scales_of(block.wear.grains)),
     begun.marks == block.crisp,
     begun.word(exact_word) == block.exact
   require loose_in(begun.extra, begun.spare) == block.wear.loose,
@@ -204,7 +204,7 @@ proof fn overflow_shows(tile: Tile, spilled: Slot, block: Block, begun: Tile) {
     and tile.form & form.waiting_flag == 0
     and tile.error() == block.wear.error
 
-  form_has_grains(tile, form.overflow, block.wear.grains, 0)
+  form_has_scales(tile, form.overflow, scales_of(block.wear.grains), 0)
   prove every channel in 0..3 {
     every i in 0..64 { tile.value(spilled, channel, i) == block.pixels[channel][i] }
   }
@@ -226,9 +226,9 @@ pub proof fn like_means_the_same(tile: Tile, other: Tile, spilled: Slot) {
   }
 
   prove tile.kind() == other.kind() and form.crisp_inks(tile.form) == form.crisp_inks(other.form)
-  prove tile.grain(0) == other.grain(0),
-    tile.grain(1) == other.grain(1),
-    tile.grain(2) == other.grain(2)
+  prove tile.scale(0) == other.scale(0),
+    tile.scale(1) == other.scale(1),
+    tile.scale(2) == other.scale(2)
   prove tile.error() == other.error()
 
   prove tile.recorded_wear() == other.recorded_wear()

@@ -179,12 +179,14 @@ fn PlainTile.compressed(self, error_limit: Int) -> PlainTile? {
   var inks = Set.of(crisp).size
   if inks > 16 or 3 * inks > crisp.size + 2 { return none }
 
+  var needed = [0; 3]
   for channel in 0..3 {
     values =
       @pixels.filter(pixel => not pixel.is_crisp).map(pixel => value_of(pixel.color, channel))
     (low, high) = (try values.min(), try values.max())
-    edit grain = tile.wear.grains[channel]
+    edit grain = needed[channel]
     while (high >> grain) - (low >> grain) > 15 { grain += 1 }
+    tile.wear.grains[channel] = max(tile.wear.grains[channel], grain)
   }
 
   tile.wear.error = tile.wear.slack + tile.wear.rounding()
@@ -208,8 +210,12 @@ fn PlainTile.compressed(self, error_limit: Int) -> PlainTile? {
 
     var color = 0
     for channel, grain in tile.wear.grains {
-      cell = 1 << grain
-      color += (value_of(pixel.color, channel) / cell * cell + cell / 2) << (8 * channel)
+      (value, cell, fine) =
+        (value_of(pixel.color, channel), 1 << grain, max(1 << needed[channel], 2))
+
+      // Values that are close together go to the starts of cells, if those are much smaller.
+      shown = if 4 * fine <= cell { value / fine * fine } else { value / cell * cell + cell / 2 }
+      color += shown << (8 * channel)
     }
 
     pixel.color = u32(color)
