@@ -2,25 +2,21 @@
 
 ## Open questions about the spec
 - **May a sharp detail wear down a busy picture far from it?** It can, though never past 8 or the limit. That a detail wears down only the pixels near it is taken to be about smooth pictures, as rule 8 says. A part where any 8 by 8 pixels span at most 48 values stays within 4. A busier picture can reach 8 all over if it's scrolled many times by part of a tile. Stopping that would take a grain for each pixel, which doesn't fit in half the memory.
-- **Should letters that overlap fit on a photograph?** At the default limit, a pixel of a busy photograph that's blended twice needs the pool. A page of such letters can fill it. A default of 24 would allow two layers, and more error.
-- **Half of what?** A full-color buffer is taken to have 4 bytes a pixel, as screens do.
-- **How few colors is "few enough"?** 16, in a tile of 8 by 8 pixels. The count is of what the tile would show after the write. A pixel that was approximated earlier and isn't redrawn can't get its true color back, even if the tile has few colors by then. So a two-color picture that replaces a photograph a row at a time can be out by 8, unless its colors come in runs.
-- **What is error?** The largest difference, in red, green or blue (0 to 255), between a pixel and what a full-color buffer would hold after the same calls. The limit is on that, and not on an average.
-- **How crisp is "crisp text"?** Exact. Fills and fully covered glyph pixels are allowed no error at all, so a write that can't keep them exact needs overflow space, just as one that would pass the limit does.
-- **Is a "picture copy" from memory or from the screen?** Both are offered.
 
 ## Rules that must always hold
-1. A surface never uses more memory than it did when it was made.
-2. A tile with 16 colors or fewer is stored exactly.
+1. A surface never uses more memory than it did when it was made, and a screen of a usual size takes at most half as much as a full-color buffer of 4 bytes a pixel.
+2. A tile of 8 by 8 pixels with 16 colors or fewer is stored exactly. The count is of what the tile would show after the write. A pixel that was approximated earlier and isn't redrawn can't get its true color back, even if the tile has few colors by then.
 3. Drawing changes no tile outside its bounds.
-4. However much is drawn, no pixel is further from its true color than the error limit.
+4. However much is drawn, no pixel is further from its true color than `error_at` says, or than the error limit. Error is the largest difference, in red, green or blue (0 to 255), between a pixel and what a full-color buffer would hold after the same calls. The limit is on that, and not on an average.
 5. A write that fails changes nothing, and a write fails only for lack of overflow space.
-6. Fills and solid text stay exact, whatever is drawn beside them.
+6. Fills and fully covered glyph pixels stay exact, whatever is drawn beside them. A write that can't keep them so needs overflow space, just as one that would pass the limit does.
 7. Overflow space comes back as soon as its tile can do without it.
 8. However often a picture is scrolled or dragged, a sharp detail wears down only the pixels near it. A picture is *smooth* where neighboring pixels differ by at most 1 in each of red, green and blue. A picture's pixel that has only ever had smooth picture within 16 pixels of it, across and down, stays within 2 of its true color, and that takes no overflow space.
 
 ## Other rules
-- "Half" holds for screens of the usual sizes. Tiles on the right and bottom edges are stored whole, so a small surface whose sides aren't multiples of 8 can take more than half, and then gets no pool by default. One that's only just within half gets a smaller pool.
+- A "picture copy" may be from memory or from the screen.
+- The default error limit is 24. One layer of smooth text fits on a photograph at a limit of 16.
+- Tiles on the right and bottom edges are stored whole, so a small surface whose sides aren't multiples of 8 can take more than half, and then gets no pool by default. One that's only just within half gets a smaller pool.
 - A tile of more than 16 colors has room for one fill or solid text color, and for one more for about every 3 pixels that they cover, up to 16. With more than that, it needs overflow space at any error limit.
 - A write can use the overflow slots that it frees, in whichever tiles. `copy_rect` is the exception: it needs a slot to be free at the moment that it reaches the tile. So a scroll can be refused though it would leave the pool no fuller.
 - `copy_rect` leaves a pixel alone if its source is off the surface.
