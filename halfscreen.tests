@@ -207,7 +207,7 @@ fn drawn_with_gaps(bounds: Rect, gap: Size) -> List<List<List<u32>>> {
   pixels = noise_with_gaps(width, height, gap)
   bits = noise_with_gaps(row_bytes, height, gap).map(item => u8.wrap(item))
   coverage = pixels.map(item => u8.wrap(item >> 8))
-  var surface = Surface(90, 24, Options { overflow_tiles: 36 })
+  var surface = Surface(90, 24, Options { error_limit: 16, overflow_tiles: 36 })
   surface.draw_picture(x, y, Picture(pixels, width, height, stride: width + gap))
   first = surface.rows()
   surface.draw_glyph(x, y, Glyph.smooth(coverage, width, height, stride: width + gap), 0xff)
@@ -236,14 +236,14 @@ test "a single row may have any stride" {
 }
 
 test "a smooth glyph is mixed with what's under it" {
-  var surface = Surface(4, 1, Options { background: 0xff_0010 })
+  var surface = Surface(4, 1, Options { background: 0xff_0010, error_limit: 16 })
   surface.draw_glyph(0, 0, Glyph.smooth([0, 1, 128, 255], 4, 1), 0x00_ff20)
   expect surface.rows() == [[0xff_0010, 0xfe_0110, 0x7f_8018, 0x00_ff20]]
 }
 
 test "bitmap text over a picture is exact, and doesn't disturb the picture" {
   pixels = noise(64).map(color => color & 0x3f_3f3f)
-  var surface = Surface(8, 8, Options { overflow_tiles: 0 })
+  var surface = Surface(8, 8, Options { error_limit: 16, overflow_tiles: 0 })
   surface.draw_picture(0, 0, Picture(pixels, 8, 8))
   var expected = surface.rows()
   for step in 0..200 {
@@ -328,7 +328,7 @@ test "a copy can't use a slot that it only frees later" {
 }
 
 test "a page of smooth text on a photograph needs no overflow" {
-  var surface = Surface(80, 80, Options { overflow_tiles: 100 })
+  var surface = Surface(80, 80, Options { error_limit: 16, overflow_tiles: 100 })
   surface.draw_picture(0, 0, Picture(noise(80 * 80), 80, 80))
   coverage = noise(5 * 7).map(color => u8(1 + color % 254))
   for y in 0..80 by 10 {
@@ -341,7 +341,7 @@ test "a page of smooth text on a photograph needs no overflow" {
 }
 
 test "smooth glyphs that are one above the other don't count as piled up" {
-  var surface = Surface(8, 8, Options { overflow_tiles: 0 })
+  var surface = Surface(8, 8, Options { error_limit: 16, overflow_tiles: 0 })
   surface.draw_picture(0, 0, Picture(noise(64), 8, 8))
   height = each(1, 2)
   haze = List.filled(8 * height, u8(3))
@@ -351,7 +351,7 @@ test "smooth glyphs that are one above the other don't count as piled up" {
 
 test "a letter on a photograph can be rubbed out and drawn again, any number of times" {
   pixels = noise(64)
-  var surface = Surface(8, 8, Options { overflow_tiles: 0 })
+  var surface = Surface(8, 8, Options { error_limit: 16, overflow_tiles: 0 })
   surface.draw_picture(0, 0, Picture(pixels, 8, 8))
   for _ in 0..20 {
     surface.draw_glyph(0, 0, Glyph.smooth(List.filled(35, u8(100)), 5, 7), 0xff_ffff)
@@ -362,7 +362,7 @@ test "a letter on a photograph can be rubbed out and drawn again, any number of 
 }
 
 test "a slot comes back when the glyphs that piled up are drawn over" {
-  var surface = Surface(8, 8, Options { overflow_tiles: 1 })
+  var surface = Surface(8, 8, Options { error_limit: 16, overflow_tiles: 1 })
   surface.draw_picture(0, 0, Picture(noise(64), 8, 8))
   for _ in 0..2 { surface.draw_glyph(3, 3, Glyph.smooth([100], 1, 1), 0) }
   expect surface.overflow_used() == 1
@@ -377,7 +377,7 @@ test "a slot comes back when the glyphs that piled up are drawn over" {
 
 test "smooth text on a photograph can scroll, with new lines coming in" {
   (width, height, line) = (each(8, 80), 32, 13)
-  var surface = Surface(width, height, Options { overflow_tiles: 0 })
+  var surface = Surface(width, height, Options { error_limit: 16, overflow_tiles: 0 })
   coverage = List.filled(width * 10, u8(100))
   for seed in 0..10 {
     surface.copy_rect(rect_at(0, line, width, height), 0, 0)
@@ -388,7 +388,7 @@ test "smooth text on a photograph can scroll, with new lines coming in" {
 }
 
 test "glyphs that piled up take one slot as they scroll, and none once they're gone" {
-  var surface = Surface(32, 32, Options { overflow_tiles: 16 })
+  var surface = Surface(32, 32, Options { error_limit: 16, overflow_tiles: 16 })
   surface.draw_picture(0, 0, Picture(noise(32 * 32), 32, 32))
   for _ in 0..2 { surface.draw_glyph(20, 20, Glyph.smooth([100], 1, 1), 0) }
   for _ in 0..=20 {
@@ -400,7 +400,7 @@ test "glyphs that piled up take one slot as they scroll, and none once they're g
 }
 
 test "a smooth glyph's shades are rounded, while its solid pixels and its background stay exact" {
-  var surface = Surface(8, 8, Options { background: 0xff_ffff, overflow_tiles: 0 })
+  var surface = Surface(8, 8, Options { background: 0xff_ffff, error_limit: 16, overflow_tiles: 0 })
   surface.draw_glyph(0, 0, Glyph.smooth(List.filled_by(32, i => u8(5 * i)), 4, 8), 0)
 
   // Two exact colors need four pixels between them to fit in a gradient, and this leaves two.

@@ -357,7 +357,7 @@ fn first_layer(edit rng: random.Rng, truth: Buffer, bounds: Rect, color: u32) ->
 }
 
 // There's only one exact color, so nothing but its error could send a tile to the pool.
-test "a photograph with one layer of smooth text never needs the pool" (seed: u32) {
+test "one layer of smooth text on a photograph needs no pool, at a limit of 16" (seed: u32) {
   set_time_limit(120s)
   var rng = random.new(seed)
   (width, height) = (1 + rng.below(if rng.chance(0.8) { 24 } else { 90 }), 1 + rng.below(24))
@@ -378,5 +378,5 @@ test "a photograph with one layer of smooth text never needs the pool" (seed: u3
     writes.push(write)
   }
 
-  expect check_writes(width, height, Options {}.error_limit, 0, writes) == 0
+  expect check_writes(width, height, 16, 0, writes) == 0
 }
