@@ -32,7 +32,7 @@ Colors are 0xRRGGBB, and a top byte is ignored. Drawing is clipped to the surfac
 
 | Call | What it does |
 |-|-|
-| `Surface(width, height, options)` | Allocates everything. `Options` has `background`, `error_limit` (16 by default) and `overflow_tiles`. |
+| `Surface(width, height, options)` | Allocates everything. `Options` has `background`, `error_limit` (24 by default) and `overflow_tiles`. |
 | `fill(rect, color)` | Fills a rectangle. |
 | `draw_picture(x, y, picture)` | Copies a `Picture(pixels, width, height, stride)` from your memory. |
 | `copy_rect(rect, x, y)` | Copies within the surface, as for scrolling. The two places may overlap. |
@@ -57,7 +57,7 @@ A gradient rounds a value by at most 8 out of 255, and by 0 to 2 where a picture
 
 However often a picture is scrolled or dragged, a sharp detail doesn't wear down the smooth parts that are far from it. *Smooth* means that neighboring pixels differ by at most 1 in each of red, green and blue. A pixel that has only ever had smooth picture within 16 pixels of it, across and down, stays within 2 of its true color. `error_at` may still report up to 8 for it, since copies pass a tile's record on to its neighbors, and smooth text that's drawn there counts from that. A picture's other pixels can reach 8 when they're copied by part of a tile.
 
-So with the default limit, a photograph fits, and so does a layer of smooth text on it, however often that's scrolled, or rubbed out and drawn again. The pool is for smooth glyphs that pile up, and for tiles with too many exact colors. Letters whose edges overlap count as piled up, so draw those as one glyph for the whole line, or use a limit of 24. Plotting a photograph with one-pixel fills would soon use it up, so use `draw_picture`, ideally in bands of 8 rows.
+With a limit of 16 or more, a photograph fits, and so does a layer of smooth text on it, however often that's scrolled, or rubbed out and drawn again. The pool is for smooth glyphs that pile up, and for tiles with too many exact colors. The default of 24 leaves room for a second blend, as where a letter falls on its shadow or overlaps the next. But a tile's blended pixels all count as its worst one, so a tile where several such glyphs meet can still need the pool. To be sure, draw a line of overlapping letters as one glyph. Plotting a photograph with one-pixel fills would soon use it up, so use `draw_picture`, ideally in bands of 8 rows.
 
 A row of tiles is stored word by word, and not tile by tile, so that one vector decodes a row of pixels from 8 tiles at once. band.stet has the layout.
 
@@ -106,9 +106,9 @@ These hold for a surface of any size, with any limit and pool, after any series 
 The claims about the calls are in halfscreen.stet. Beneath them, meaning.stet says what a tile's bytes mean, dot.stet what its record promises about a pixel, sketch.stet what one tile ought to become, and plan.stet what a whole write ought to do. Those files, screen.stet, tally.stet and proofs/ are only for claims, and add nothing to a build.
 
 ## What's only tested
-halfscreen.tests checks that screens of the usual sizes take at most 2 bytes a pixel, that `memory_bytes` is what's allocated, and that a picture or a glyph with a bad layout is refused.
+halfscreen.tests checks that the default limit is 24, that screens of the usual sizes take at most 2 bytes a pixel, that `memory_bytes` is what's allocated, and that a picture or a glyph with a bad layout is refused.
 
-tests/model.tests makes random writes to a surface and to a plain full-color buffer, with many limits and pool sizes, and on surfaces that are narrower and wider than a strip. It checks the rules in NOTES.md through the public calls alone, and its buffer shares nothing with screen.stet. That includes what isn't proved: that no call panics, that a picture is within 8, and that one layer of smooth text fits on it.
+tests/model.tests makes random writes to a surface and to a plain full-color buffer, with many limits and pool sizes, and on surfaces that are narrower and wider than a strip. It checks the rules in NOTES.md through the public calls alone, and its buffer shares nothing with screen.stet. That includes what isn't proved: that no call panics, that a picture is within 8, and that one layer of smooth text fits on it at a limit of 16.
 
 tests/wear.tests moves smooth pictures that have sharp details on them, and checks each pixel that has only had smooth picture near it.
 

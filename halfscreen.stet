@@ -34,7 +34,7 @@ pub data Options {
   background: u32 = 0,
   // The most that a pixel's red, green or blue may ever be from its true value, out of 255. At 8 or
   // more, a tile that a picture covers needs no overflow. At 0, nothing is ever approximated.
-  error_limit: u8 = 16,
+  error_limit: u8 = 24,
   // How many tiles the overflow pool holds. By default it has room for about one tile in 22, which
   // keeps the surface within 2 bytes for each pixel.
   overflow_tiles: Size? = none,

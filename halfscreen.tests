@@ -276,6 +276,31 @@ test "blending adds to the error until the tile overflows or the write is refuse
   expect surface.error_at(0, 0) == 8 and surface.overflow_used() == 0
 }
 
+// A picture of one tile, which needs the coarsest ramps.
+fn steep_tile() -> List<u32> {
+  List.filled_by(64, i => u32(36 * (i % 8) * 0x01_0000 + 36 * (i / 8) * 0x0100))
+}
+
+test "the default limit is 24, which allows a second blend where 16 doesn't" {
+  (options, limit) =
+    each((Options { overflow_tiles: 0 }, 24), (Options { error_limit: 16, overflow_tiles: 0 }, 16))
+
+  var surface = Surface(8, 8, options)
+  expect surface.error_limit == limit
+  surface.draw_picture(0, 0, Picture(steep_tile(), 8, 8))
+  expect surface.error_at(0, 0) == 8
+
+  dot = Glyph.smooth([128], 1, 1)
+  for error in 16..=limit by 8 {
+    surface.draw_glyph(3, 3, dot, 0xff_ffff)
+    expect surface.error_at(0, 0) == u8(error)
+  }
+
+  before = surface
+  expect surface.draw_glyph(3, 3, dot, 0xff_ffff) fails OverflowFull { needed: 1, free: 0 }
+  expect surface == before
+}
+
 test "a copy may overlap its source, in any direction" {
   (x, y) = (each(-9, -8, -1, 0, 3, 8), each(-9, -8, -1, 0, 3, 8))
   pixels = noise(27 * 21).map(color => color & 0x01_0103)
