@@ -15,10 +15,8 @@
 
 ## Other rules
 - A "picture copy" may be from memory or from the screen.
-- The default error limit is 24. One layer of smooth text fits on a photograph at a limit of 16.
 - Tiles on the right and bottom edges are stored whole, so a small surface whose sides aren't multiples of 8 can take more than half, and then gets no pool by default. One that's only just within half gets a smaller pool.
 - A tile of more than 16 colors has room for one fill or solid text color, and for one more for about every 3 pixels that they cover, up to 16. With more than that, it needs overflow space at any error limit.
-- A write can use the overflow slots that it frees, in whichever tiles. `copy_rect` is the exception: it needs a slot to be free at the moment that it reaches the tile. So a scroll can be refused though it would leave the pool no fuller.
 - `copy_rect` leaves a pixel alone if its source is off the surface.
 - A tile in the pool isn't rounded, but it keeps the error that it had. A tile's recorded error goes back to 8 or less when none of the pixels that were blended while approximate is left, and to 0 when no approximate pixel is.
 - The pixels of a tile that were blended while approximate all count as having the error of the worst of them, and take that with them when they're copied. So a tile can stay in the pool after the glyphs that piled up are gone, until the other smooth text in it is too.

@@ -301,6 +301,49 @@ test "the default limit is 24, which allows a second blend where 16 doesn't" {
   expect surface == before
 }
 
+test "a checkerboard that replaces a photograph a row at a time is exact after a fill" {
+  var surface = Surface(8, 8, Options { overflow_tiles: 0 })
+  surface.draw_picture(0, 0, Picture(steep_tile(), 8, 8))
+  surface.fill(rect_at(0, 0, 8, 8), 0)
+  rows = List.filled_by(8, y => List.filled_by(8, x => u32((x + y) % 2 * 0xff_ffff)))
+  for y, row in rows { surface.draw_picture(0, y, Picture(row, 8, 1)) }
+  expect surface.rows() == rows and surface.error_at(0, 0) == 0
+}
+
+test "after a fill, a picture of 16 colors is exact in its own tiles, in any pieces" (seed: u32) {
+  var rng = random.new(seed)
+  var surface = Surface(32, 32, Options { overflow_tiles: 0 })
+  surface.draw_picture(0, 0, Picture(noise(32 * 32, seed), 32, 32))
+
+  // It has the four tiles in the middle, and may have parts of those around them.
+  (left, top) = (1 + rng.below(8), 1 + rng.below(8))
+  (width, height) = (24 - left + rng.below(8), 24 - top + rng.below(8))
+  colors = noise(16, Int(seed) + 1)
+  pixels = List.filled_by(width * height, _ => colors[rng.below(16)])
+  surface.fill(rect_at(left, top, width, height), colors[0])
+
+  (across, down) = (1 + rng.below(width), 1 + rng.below(9))
+  var pieces = List<Rect>()
+  for y in 0..height by down {
+    for x in 0..width by across {
+      pieces.push(rect_at(x, y, min(across, width - x), min(down, height - y)))
+    }
+  }
+
+  rng.shuffle(edit pieces)
+  for piece in pieces {
+    part = Picture(pixels[piece.y * width + piece.x..], piece.width, piece.height, stride: width)
+    surface.draw_picture(left + piece.x, top + piece.y, part)
+  }
+
+  for y in 8..24 {
+    for x in 8..24 {
+      expect surface.pixel(x, y) == pixels[(y - top) * width + x - left]
+      expect surface.error_at(x, y) == 0
+    }
+  }
+}
+
 test "a copy may overlap its source, in any direction" {
   (x, y) = (each(-9, -8, -1, 0, 3, 8), each(-9, -8, -1, 0, 3, 8))
   pixels = noise(27 * 21).map(color => color & 0x01_0103)
