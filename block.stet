@@ -73,7 +73,6 @@ pub spec fn Wear.is_loosened(self, before: Wear, pixels: Mask) -> Bool {
 pub inline fn Wear.within(self, approximate: Mask) -> Wear {
   claim result.is_left_of(self, approximate)
 
-  proof is_empty_or_has_first(@loose & approximate)
   if approximate == 0 { return Wear {} }
 
   loose = @loose & approximate
@@ -289,7 +288,6 @@ inline fn Block.copy_records(edit self, other: Block, taken: Mask, offset: Int) 
   proof {
     rotated(taken, offset)
     rotated(other.crisp, offset)
-    rotated(other.exact, offset)
     is_empty_or_has_first(approximate)
   }
 

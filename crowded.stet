@@ -137,14 +137,12 @@ pub inline fn read_row(gradient: Gradient, ramps: Ramps, y: Line, edit out: [u32
   nibbles = gradient.levels[2].load_le64(side * (y % 4)) >> (y & 4)
   var at = side * y - (gradient.inks & ((u64(1) << (side * y)) - 1)).count_ones()
   proof rank_counts_bits(gradient.inks, side * y)
-  prove every k in 0..shared_bytes { shared[k] == shared_byte(gradient, k) }
   prove every x in 0..side {
     (nibbles >> (8 * x)) & 15 == nibble_of(gradient.levels[2], side * y + x)
   }
 
   for x in 0..side {
     invariant at == side * y + x - rank(gradient.inks, side * y + x)
-    invariant every done in 0..x { out[done] == color(gradient, ramps, side * y + done) }
 
     nibble = u32((nibbles >> (8 * x)) & 15)
     is_ink = has(gradient.inks, side * y + x)

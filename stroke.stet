@@ -103,7 +103,6 @@ pub inline fn Stroke.paint(self, edit block: Block) {
   // This comes before the blending, so that the slack of the pixels that it covers isn't passed on.
   block.fill(@solid, @color)
   spec filled = block.wear
-  prove filled.is_left_of(old block.wear, ~block.exact)
   if @shaded != 0 { block.blend(@shaded, @coverage, @color) }
   prove every sketch: Sketch {
     if @turns(old block, sketch) { sketch.is_painted_in(block) }

@@ -37,8 +37,6 @@ proof fn pixel_follows_the_plan(write: Write, grid: Grid, channel: Int, x: Int, 
   if write.area.touches(column, row) {
     prove sketch.has(i) and sketch.at(channel, i) == wanted
     unfold sketch.is_kept_by(stored.tile, stored.spilled, write.error_limit)
-  } else {
-    prove write.is_untouched(grid, column, row)
   }
 }
 

@@ -226,11 +226,6 @@ proof fn records_are_moved(batch: Batch, origin: Origin, upper: Strip, lower: St
   claim batch.has_records(origin, upper, lower, k)
 
   prove every i in 0..64 {
-    origin.lane(k, i) & 7 == origin.lane(k, i)
-      and origin.strip(upper, lower, i).is_regular(origin.lane(k, i))
-  }
-
-  prove every i in 0..64 {
     has(batch.crisp[k], i) == origin.source(upper, lower, k, i).is_crisp(origin.place(i))
   }
 

@@ -218,13 +218,11 @@ proof fn gradient_value(tile: Tile, channel: Int, i: Int) {
   require 0 <= channel < 3, 0 <= i < 64, tile.is_valid()
   require tile.form & form.apart_flag == 0, tile.kind() != form.palette
   claim tile.value(no_slot, channel, i)
-      == if tile.form & form.inks_flag != 0 and has(tile.marks, i) {
-        ink_value(tile, channel, i)
-      } else {
-        ramp_value(tile, channel, i)
-      } by {
-    cases channel
-  }
+    == if tile.form & form.inks_flag != 0 and has(tile.marks, i) {
+      ink_value(tile, channel, i)
+    } else {
+      ramp_value(tile, channel, i)
+    }
 
   prove every k in 0..4 { byte_of(tile.extra >> 32, k) == byte_of(tile.extra, 4 + k) }
 }
@@ -297,11 +295,9 @@ proof fn approximate_pixels(tile: Tile, wear: u64, pixels: u64) {
     }
 
   claim every i in 0..64 { has(pixels, i) == is_approximate(tile, i) } by {
-    unfold tile.is_valid()
     prove byte_of(wear, 0) == tile.grain(0),
       byte_of(wear, 1) == tile.grain(1),
       byte_of(wear, 2) == tile.grain(2)
-    prove byte_of(wear, 3) == tile.error(), byte_of(wear, 4) == tile.slack()
     prove (wear == 0)
       == (tile.error() == 0
         and tile.slack() == 0

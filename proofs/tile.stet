@@ -230,21 +230,6 @@ pub proof fn like_means_the_same(tile: Tile, other: Tile, spilled: Slot) {
     tile.scale(1) == other.scale(1),
     tile.scale(2) == other.scale(2)
   prove tile.error() == other.error()
-
-  prove tile.recorded_wear() == other.recorded_wear()
-
-  if tile.kind() != form.solid { same_body_same_palette(tile, other) }
-  unfold tile.is_valid()
-}
-
-proof fn same_body_same_palette(tile: Tile, other: Tile) {
-  require tile.body == other.body, tile.base == other.base
-  claim tile.palette().is_valid(other.marks) == other.palette().is_valid(other.marks)
-  claim every channel in 0..3 {
-    every i in 0..64 {
-      tile.palette().value(channel, i) == other.palette().value(channel, i)
-    }
-  }
 }
 
 pub proof fn solid_is_within(tile: Tile, error_limit: u8) {
