@@ -57,7 +57,7 @@ A gradient rounds a value by at most 8 out of 255, and by 0 to 2 where a picture
 
 However often a picture is scrolled or dragged, a sharp detail doesn't wear down the smooth parts that are far from it. *Smooth* means that neighboring pixels differ by at most 1 in each of red, green and blue. A pixel that has only ever had smooth picture within 16 pixels of it, across and down, stays within 2 of its true color. `error_at` may still report up to 8 for it, since copies pass a tile's record on to its neighbors, and smooth text that's drawn there counts from that. A picture's other pixels can reach 8 when they're copied by part of a tile.
 
-With a limit of 16 or more, a photograph fits, and so does a layer of smooth text on it, however often that's scrolled, or rubbed out and drawn again. The pool is for smooth glyphs that pile up, and for tiles with too many exact colors. The default of 24 leaves room for a second blend, as where a letter falls on its shadow or overlaps the next. But a tile's blended pixels all count as its worst one, so a tile where several such glyphs meet can still need the pool. To be sure, draw a line of overlapping letters as one glyph. Plotting a photograph with one-pixel fills would soon use it up, so use `draw_picture`, ideally in bands of 8 rows that line up with the tiles.
+With a limit of 16 or more, a photograph fits, and so does a layer of smooth text on it, however often that's scrolled, or rubbed out and drawn again. The pool is for smooth glyphs that pile up, and for tiles with too many exact colors. The default of 24 leaves room for a second blend, as where a letter falls on its shadow or overlaps the next. But a tile's blended pixels all count as its worst one, so a tile where several such glyphs meet can still need the pool. To be sure, draw a line of overlapping letters as one glyph. Plotting a photograph with one-pixel fills would soon use up the pool, so use `draw_picture`, ideally in bands of 8 rows that line up with the tiles.
 
 A picture of few colors that replaces a photograph in pieces may be rounded, by up to 8, since a tile has many colors while it holds some of each. That can happen even in bands of 8 rows, if they don't line up with the tiles. To avoid it, first fill the picture's rectangle with one of its colors. For a picture of 16 colors or fewer, each tile that lies wholly inside it is then exact, however it arrives.
 
