@@ -1,7 +1,7 @@
 # Notes
 
 ## Open questions about the spec
-- **May a sharp detail wear down a busy picture far from it?** It can, though never past 8 or the limit. That a detail wears down only the pixels near it is taken to be about smooth pictures, as rule 8 says. A part where any 8 by 8 pixels span at most 48 values stays within 4. A busier picture can reach 8 all over if it's scrolled many times by part of a tile. Stopping that would take a grain for each pixel, which doesn't fit in half the memory.
+None.
 
 ## Rules that must always hold
 1. A surface never uses more memory than it did when it was made, and a screen of a usual size takes at most half as much as a full-color buffer of 4 bytes a pixel.
@@ -9,18 +9,24 @@
 3. Drawing changes no tile outside its bounds.
 4. However much is drawn, no pixel is further from its true color than `error_at` says, or than the error limit. Error is the largest difference, in red, green or blue (0 to 255), between a pixel and what a full-color buffer would hold after the same calls. The limit is on that, and not on an average.
 5. A write that fails changes nothing, and a write fails only for lack of overflow space.
-6. Fills and fully covered glyph pixels stay exact, whatever is drawn beside them. A write that can't keep them so needs overflow space, just as one that would pass the limit does.
+6. Fills and fully covered glyph pixels stay exact, whatever is drawn beside them, and under any number of tints and clear pixels. A write that can't keep them so needs overflow space, just as one that would pass the limit does.
 7. Overflow space comes back as soon as its tile can do without it.
 8. However often a picture is scrolled or dragged, a sharp detail wears down only the pixels near it. A picture is *smooth* where neighboring pixels differ by at most 1 in each of red, green and blue. A picture's pixel that has only ever had smooth picture within 16 pixels of it, across and down, stays within 2 of its true color, and that takes no overflow space.
+9. A tile in which a see-through picture or a tint has only clear pixels stays just as it was, and never causes a refusal.
+10. A see-through picture or a tint adds at most 8 to a tile's reported error.
+11. At a limit of 24 or more, a tint of opacity 128 or more never sends a tile to the pool if it covers all of the tile's visible pixels. So at the default limit, dimming the whole screen by half or more is never refused.
 
 ## Other rules
 - A "picture copy" may be from memory or from the screen.
+- A busy picture may reach an error of 8 all over if it's scrolled many times by part of a tile, though it never passes 8 or the limit. A part where any 8 by 8 pixels span at most 48 values stays within 4.
 - Tiles on the right and bottom edges are stored whole, so a small surface whose sides aren't multiples of 8 can take more than half, and then gets no pool by default. One that's only just within half gets a smaller pool.
 - A tile of more than 16 colors has room for one fill or solid text color, and for one more for about every 3 pixels that they cover, up to 16. With more than that, it needs overflow space at any error limit.
 - `copy_rect` leaves a pixel alone if its source is off the surface.
-- A tile in the pool isn't rounded, but it keeps the error that it had. A tile's recorded error goes back to 8 or less when none of the pixels that were blended while approximate is left, and to 0 when no approximate pixel is.
+- A tile in the pool isn't rounded, but it keeps the error that it had, less any that a tint hides. A tile's recorded error goes back to 8 or less when none of the pixels that were blended while approximate is left, and to 0 when no approximate pixel is.
 - The pixels of a tile that were blended while approximate all count as having the error of the worst of them, and take that with them when they're copied. So a tile can stay in the pool after the glyphs that piled up are gone, until the other smooth text in it is too.
 - A picture that replaces another a row at a time may come out coarser than it would after a fill, though still within 8.
 - A picture's pixels in a palette or the pool are exact for now. A later write to the tile may round them, within the limit.
-- Smooth glyphs are blended on the stored values, with no gamma correction, and rounded to the nearest.
+- Smooth glyphs, see-through pictures and tints are blended on the stored values, with no gamma correction, and rounded to the nearest.
+- A see-through picture's pixel of opacity 255 is drawn as an ordinary picture's is, and a tint of 255 is a fill.
+- A fill's or solid text's pixel still counts as one after a tint, so a tint over part of a tile can leave it with too many exact colors. Under a picture's pixel that's partly see-through, it becomes a picture's, and may be rounded.
 - A picture or a glyph whose data is too short, or whose stride is less than a row, is refused with `BadLayout`.
