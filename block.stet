@@ -355,6 +355,13 @@ pub inline fn Block.blend(edit self, shaded: Mask, coverage: Plane, color: u32) 
   @crisp &= ~shaded
 }
 
+// Mixes a color into some pixels, all alike. Those that are crisp stay so.
+pub inline fn Block.tint(edit self, part: Mask, color: u32, opacity: u8) {
+  crisp = @crisp
+  @blend(part, [opacity; 64], color)
+  @crisp = crisp
+}
+
 // A share out of 255 of one value over another, to the nearest.
 pub spec fn mixture(under: u8, over: u8, share: u8) -> u8 {
   opaque

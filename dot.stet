@@ -11,14 +11,14 @@ import ./gradient { Grain, Scale, grain_of, middle_of_cell, on_scale, rounding_e
 pub spec data Sample { value: u8, is_crisp: Bool }
 
 // What a write does to a Sample. It puts `under` in its place, if there is one, and then covers a
-// share of it, out of 255, with `over`.
-pub spec data Change { under: Sample? = none, over: u8 = 0, share: u8 = 0 }
+// share of it, out of 255, with `over`. Only a tint leaves it crisp if it's partly covered.
+pub spec data Change { under: Sample? = none, over: u8 = 0, share: u8 = 0, is_tint: Bool = false }
 
 pub spec fn Change.on(self, before: Sample) -> Sample {
   under = @under else before
   if @share == 0 { return under }
   if @share == 255 { return Sample { value: @over, is_crisp: true } }
-  Sample { value: mixture(under.value, @over, @share), is_crisp: false }
+  Sample { value: mixture(under.value, @over, @share), is_crisp: @is_tint and under.is_crisp }
 }
 
 // The last four fields are what its tile's Wear says of it.

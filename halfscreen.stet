@@ -210,6 +210,38 @@ pub fn Surface.draw_glyph(
   write.apply(edit @grid, area, :glyph(lettering, x, y), @error_limit)
 }
 
+// Lays a color over a rectangle, with an opacity from 0, which draws nothing, to 255, which is a
+// fill. Pixels that a fill or solid text drew are exact in their new colors, and stay so.
+pub fn Surface.tint(edit self, bounds: Rect, color: u32, opacity: u8) fails OverflowFull {
+  claim never allocates
+  claim if fails or opacity == 0 { identical(self, old self) }
+  claim @is_same_outside(old self, bounds.x, bounds.y, bounds.width, bounds.height)
+  claim every truth: Screen {
+    if succeeds and (old @grid).stands_for(truth) {
+      @grid.stands_for(truth.tinted(bounds, color, opacity))
+    }
+  }
+
+  spec wanted = (old @grid).screen().tinted(bounds, color, opacity)
+  claim if succeeds { @grid.shows_few_colors_of(wanted) }
+  claim if fails {
+    opacity > 0
+      and wanted.has_many_colors_in(
+        bounds.x,
+        bounds.y,
+        bounds.x + bounds.width,
+        bounds.y + bounds.height,
+      )
+  }
+
+  if opacity == 0 { return }
+
+  area = rect.clip(bounds, @width(), @height()) else return
+  over = color & color_bits
+  source: Source = if opacity == 255 { :solid(over) } else { :tint(over, opacity) }
+  write.apply(edit @grid, area, source, @error_limit)
+}
+
 // Decodes `out.size` pixels of row y, starting at x. They all have to be on the surface.
 pub fn Surface.read_row(self, y: Size, edit out: [u32], x: Size = 0) {
   require y < @height(), x + out.size <= @width()

@@ -90,6 +90,13 @@ pub spec fn Screen.with_glyph(
   })
 }
 
+pub spec fn Screen.tinted(self, bounds: Rect, color: u32, opacity: u8) -> Screen {
+  Screen.of(@width, @height, (channel, x, y) => {
+    change = Change { over: crisp(color, channel).value, share: opacity, is_tint: true }
+    if bounds.has(x, y) { change.on(@at(channel, x, y)) } else { @at(channel, x, y) }
+  })
+}
+
 spec fn crisp(color: u32, channel: Int) -> Sample {
   Sample { value: channel_of(color, channel % 3), is_crisp: true }
 }

@@ -19,6 +19,7 @@ pub type Source =
   | picture(Picture, x: Int, y: Int)
   | glyph(Lettering, x: Int, y: Int)
   | surface(x: Int, y: Int)
+  | tint(u32, opacity: u8)
 
 pub data Lettering { glyph: Glyph, color: u32, background: u32? }
 
@@ -31,6 +32,7 @@ pub spec fn Source.fits(self, area: Area, width: Int, height: Int) -> Bool {
       and lettering.color <= color_bits
       and (lettering.background else 0) <= color_bits
     :surface(x, y) => area.is_inside(x, y, width, height)
+    :tint(_, opacity) => 0 < opacity < 255
   }
 }
 
@@ -45,6 +47,11 @@ pub spec fn Source.change(self, channel: Int, x: Int, y: Int) -> Change {
     }
     :glyph(lettering, left, top) => lettering.change(channel, x - left, y - top)
     :surface(_, _) => Change {}
+    :tint(color, opacity) => Change {
+      over: channel_of(color, channel),
+      share: opacity,
+      is_tint: true,
+    }
   }
 }
 
@@ -91,6 +98,15 @@ pub spec fn Source.sketches(
 
 pub spec fn Source.is_move(self, x: Int, y: Int) -> Bool {
   self is :surface(across, down) and across == x and down == y
+}
+
+// Whether nothing that it's drawn on shows through.
+inline fn Source.is_opaque(self) -> Bool {
+  match self {
+    :solid(_) | :picture(_, _, _) | :surface(_, _) => true
+    :glyph(lettering, _, _) => lettering.background is not none
+    :tint(_, _) => false
+  }
 }
 
 pub fn Source.moves_whole_tiles(self) -> Bool {
@@ -145,8 +161,7 @@ pub simd fn Source.redraw(
   }
 
   part = area.mask_in(column, row)
-  is_opaque = if self is :glyph(lettering, _, _) { lettering.background is not none } else { true }
-  grid.redraw(column, row, is_opaque and part == all_pixels, edit block, (edit drawn) => {
+  grid.redraw(column, row, @is_opaque() and part == all_pixels, edit block, (edit drawn) => {
     @paint(area, column, row, grid, part, edit drawn)
   })
 }
@@ -187,6 +202,7 @@ inline fn Source.paint(
       stroke.within(part).paint(edit block)
     }
     :surface(x, y) => paint_surface(edit block, area, column, row, grid, x, y)
+    :tint(color, opacity) => block.tint(part, color, opacity)
   }
 }
 

@@ -12,8 +12,7 @@ spec fn Source.starts_from(
   row: Int,
   grid: Grid,
 ) -> Bool {
-  is_opaque = if self is :glyph(lettering, _, _) { lettering.background is not none } else { true }
-  is_replaced = is_opaque
+  is_replaced = @is_opaque()
     and every i in 0..64 { area.has(side * column + i % side, side * row + i / side) }
   is_replaced or every i in 0..64 {
     if grid.is_visible(column, row, i) {

@@ -6,7 +6,14 @@ import random
 import ./scenes { Scene }
 
 pub data Letter { coverage: List<u8>, is_smooth: Bool, color: u32, background: u32? }
-pub type Drawing = fill(u32) | picture(List<u32>) | glyph(Letter) | copy_of(x: Int, y: Int)
+
+pub type Drawing =
+  | fill(u32)
+  | picture(List<u32>)
+  | glyph(Letter)
+  | copy_of(x: Int, y: Int)
+  | tint(u32, opacity: u8)
+
 pub data Write { bounds: Rect, drawing: Drawing }
 
 // `max_error` is what the pixel is promised, whatever the surface's limit is.
@@ -30,6 +37,7 @@ fn Buffer.after(self, write: Write) -> Buffer {
       :picture(colors) => Pixel { color: colors[at], max_error: 8 }
       :glyph(letter) => lettered(@pixels[i], letter, letter.coverage[at])
       :copy_of(left, top) => @get(left + x - bounds.x, top + y - bounds.y) else @pixels[i]
+      :tint(color, opacity) => tinted(@pixels[i], color, opacity)
     }
   })
 
@@ -44,11 +52,21 @@ fn lettered(pixel: Pixel, letter: Letter, coverage: Int) -> Pixel {
   under = if letter.background is some(color) { Pixel { color, max_error: 0 } } else { pixel }
   if coverage == 0 { return under }
   if coverage == 255 { return Pixel { color: letter.color, max_error: 0 } }
+  blended(under, letter.color, coverage)
+}
 
+fn tinted(pixel: Pixel, color: u32, opacity: Int) -> Pixel {
+  if opacity == 0 { return pixel }
+
+  mixed = blended(pixel, color, opacity)
+  if opacity == 255 or pixel.max_error == 0 { Pixel { ..mixed, max_error: 0 } } else { mixed }
+}
+
+fn blended(under: Pixel, over: u32, opacity: Int) -> Pixel {
   var color = 0
   for unit in [1, 256, 65536] {
-    (old_value, new_value) = (Int(under.color) / unit % 256, Int(letter.color) / unit % 256)
-    color += (new_value * coverage + old_value * (255 - coverage) + 127) / 255 * unit
+    (old_value, new_value) = (Int(under.color) / unit % 256, Int(over) / unit % 256)
+    color += (new_value * opacity + old_value * (255 - opacity) + 127) / 255 * unit
   }
 
   Pixel { color: u32(color), max_error: under.max_error + 8 }
@@ -77,6 +95,7 @@ pub fn draw(edit surface: Surface, write: Write) {
     :fill(color) => surface.fill(write.bounds, color)
     :picture(colors) => surface.draw_picture(x, y, Picture(colors, width, height))
     :copy_of(left, top) => surface.copy_rect(Rect { x: left, y: top, width, height }, x, y)
+    :tint(color, opacity) => surface.tint(write.bounds, color, opacity)
     :glyph(Letter { coverage, is_smooth: true, color, background }) => {
       surface.draw_glyph(x, y, Glyph.smooth(coverage, width, height), color, background)
     }
@@ -104,6 +123,11 @@ pub fn distance(a: u32, b: u32) -> Int {
 }
 
 pub fn random_color(edit rng: random.Rng) -> u32 { u32(rng.below(1 << 24)) }
+
+// As often as not, it's at or beside a value where the rules change.
+pub fn random_opacity(edit rng: random.Rng) -> u8 {
+  u8(if rng.chance(0.5) { [0, 1, 127, 128, 254, 255][rng.below(6)] } else { rng.below(256) })
+}
 
 // Has few colors, or many that lie in a narrow or a wide range, or those on a flat background.
 pub fn random_picture(edit rng: random.Rng, size: Size) -> List<u32> {
@@ -146,13 +170,14 @@ fn random_bounds(edit rng: random.Rng, width: Size, height: Size) -> Rect {
 fn random_write(edit rng: random.Rng, width: Size, height: Size) -> Write {
   bounds = random_bounds(edit rng, width, height)
   size = bounds.width * bounds.height
-  drawing: Drawing = match rng.below(7) {
+  drawing: Drawing = match rng.below(8) {
     0 => :fill(random_color(edit rng))
     1 | 2 => :glyph(random_letter(edit rng, size))
     3 | 4 => {
       from = random_bounds(edit rng, width, height)
       :copy_of(from.x, from.y)
     }
+    5 => :tint(random_color(edit rng), random_opacity(edit rng))
     else => :picture(random_picture(edit rng, size))
   }
 
@@ -186,6 +211,10 @@ fn expect_tiles_follow_rules(before: Surface, write: Write, after: Surface) {
       expect after.error_at(x, y) == before.error_at(x, y)
     }
 
+    if write.drawing is :tint(_, _) {
+      expect (try after.error_at(x, y)) <= Int(try before.error_at(x, y)) + 8
+    }
+
     if Set.of(wanted.colors(tile)).size <= 16 {
       expect shown.colors(tile) == wanted.colors(tile)
     } else {
@@ -198,7 +227,7 @@ fn expect_tiles_follow_rules(before: Surface, write: Write, after: Surface) {
 }
 
 // Returns how many of the writes were refused.
-fn check_writes(
+pub fn check_writes(
   width: Size,
   height: Size,
   error_limit: u8,

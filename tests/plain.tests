@@ -97,6 +97,9 @@ fn PlainSurface.redrawn(self, left: Int, top: Int, write: Write) -> PlainTile? {
 
       tile.copy_in(drawn, self, source.0, source.1)
     }
+    :tint(_, 0) => return none
+    :tint(color, 255) => tile.cover(drawn, _ => solid(color))
+    :tint(color, opacity) => tile.tint(drawn, color, opacity)
   }
 
   for i in hidden { tile.pixels[i] = tile.pixels[0] }
@@ -126,26 +129,42 @@ fn PlainTile.blend(edit self, drawn: [Int], coverage: [u8], letter: Letter) {
     share = Int(coverage[n])
     if share is 0 | 255 { continue }
 
-    var color = 0
-    for channel in 0..3 {
-      (over, under) = (value_of(letter.color, channel), value_of(@pixels[i].color, channel))
-      color += ((over * share + under * (255 - share) + 127) / 255) << (8 * channel)
-    }
-
-    @pixels[i] = PlainPixel { ..@pixels[i], color: u32(color), is_crisp: false }
+    color = mixed(@pixels[i].color, letter.color, share)
+    @pixels[i] = PlainPixel { ..@pixels[i], color, is_crisp: false }
     if not @pixels[i].is_exact { loosened |= bit(i) }
   }
 
   if loosened != 0 {
-    error = if loosened & @wear.loose != 0 {
-      @wear.error
-    } else {
-      min(@wear.error, @wear.rounding())
-    }
-
-    @wear.slack = max(@wear.slack, error)
+    @wear.slack = max(@wear.slack, @wear.error_of(loosened))
     @wear.loose |= loosened
   }
+}
+
+fn PlainTile.tint(edit self, drawn: [Int], color: u32, opacity: Int) {
+  var loosened: u64 = 0
+  for i in drawn {
+    @pixels[i].color = mixed(@pixels[i].color, color, opacity)
+    if not @pixels[i].is_exact { loosened |= bit(i) }
+  }
+
+  if loosened != 0 {
+    @wear.slack = max(@wear.slack, @wear.error_of(loosened))
+    @wear.loose |= loosened
+  }
+}
+
+fn PlainWear.error_of(self, pixels: u64) -> Int {
+  if pixels & @loose != 0 { @error } else { min(@error, @rounding()) }
+}
+
+fn mixed(below: u32, above: u32, share: Int) -> u32 {
+  var color = 0
+  for channel in 0..3 {
+    (over, under) = (value_of(above, channel), value_of(below, channel))
+    color += ((over * share + under * (255 - share) + 127) / 255) << (8 * channel)
+  }
+
+  u32(color)
 }
 
 // The tile's first pixel comes from (left, top).

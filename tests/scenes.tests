@@ -2,7 +2,11 @@
 
 import halfscreen { Rect }
 import random
-import ./model { Drawing, Letter, Write, random_color, random_letter, random_picture }
+import ./model {
+  Drawing, Letter, Write, random_color, random_letter, random_opacity, random_picture,
+}
+
+const kinds = 8
 
 // A scene draws mostly in a few colors, and favors one kind of write, so that its tiles come to be
 // full of text, or of small fills, or of pieces of pictures.
@@ -11,7 +15,7 @@ pub data Scene { width: Size, height: Size, colors: List<u32>, favorite: Int }
 pub fn Scene.new(edit rng: random.Rng) -> Scene {
   width = 1 + rng.below(if rng.chance(0.5) { 30 } else { 170 })
   colors = List.filled_by(2 + rng.below(6), _ => random_color(edit rng))
-  Scene { width, height: 1 + rng.below(30), colors, favorite: rng.below(7) }
+  Scene { width, height: 1 + rng.below(30), colors, favorite: rng.below(kinds) }
 }
 
 fn Scene.color(self, edit rng: random.Rng) -> u32 {
@@ -51,7 +55,7 @@ fn patchwork(size: Size, edit rng: random.Rng) -> List<u32> {
 }
 
 pub fn Scene.next_write(self, edit rng: random.Rng) -> Write {
-  kind = if rng.chance(0.4) { @favorite } else { rng.below(7) }
+  kind = if rng.chance(0.4) { @favorite } else { rng.below(kinds) }
   bounds = match kind {
     0 => @bounds(4, 4, edit rng)
     1 => @bounds(10, 17, edit rng)
@@ -68,6 +72,7 @@ pub fn Scene.next_write(self, edit rng: random.Rng) -> Write {
     }
     4 if rng.chance(0.3) => :picture(patchwork(size, edit rng))
     4 => :picture(random_picture(edit rng, size))
+    7 => :tint(@color(edit rng), random_opacity(edit rng))
     else => :copy_of(bounds.x + random_move(edit rng), bounds.y + random_move(edit rng))
   }
 

@@ -1,0 +1,100 @@
+// Tints and see-through pictures, which let what's beneath them show.
+
+import halfscreen { Glyph, Options, OverflowFull, Picture, Rect, Surface }
+import ./model { Drawing, Letter, Write, check_writes, draw }
+
+fn rect_at(x: Int, y: Int, width: Size, height: Size) -> Rect { Rect { x, y, width, height } }
+
+fn write_at(x: Int, y: Int, width: Size, height: Size, drawing: Drawing) -> Write {
+  Write { bounds: rect_at(x, y, width, height), drawing }
+}
+
+fn row_of(surface: Surface, y: Size) -> List<u32> {
+  var row = List.filled(surface.width(), u32(0))
+  surface.read_row(y, edit row)
+  row
+}
+
+// A picture whose every tile needs the coarsest ramps.
+fn steep(width: Size = 8, height: Size = 8) -> List<u32> {
+  List.filled_by(
+    width * height,
+    i => u32(36 * (i % width % 8) * 65536 + 36 * (i / width % 8) * 256),
+  )
+}
+
+test "a tint is mixed with what's under it, without its top byte, and is clipped" {
+  var surface = Surface(4, 1, Options { background: 0x20_4060 })
+  for far in [Int.min_value(), -1 << 56, 4, Int.max_value()] {
+    surface.tint(rect_at(far, 0, 1 << 56, 1), 0, 128)
+    surface.tint(rect_at(0, far, 4, 1 << 56), 0, 128)
+  }
+
+  surface.tint(rect_at(-9, -9, 10, 10), 0xffff_ffff, 0)
+  surface.tint(rect_at(1, -9, 1, 99), 0x01ff_0000, 0x40)
+  surface.tint(rect_at(2, 0, 1, 1), 0xff00_ff00, 0x80)
+  surface.tint(rect_at(3, 0, 1 << 56, 1 << 56), 0x7712_3456, 255)
+  expect row_of(surface, 0) == [0x20_4060, 0x58_3048, 0x10_a030, 0x12_3456]
+}
+
+test "a tint of 255 is a fill" {
+  var tinted = Surface(24, 24)
+  tinted.draw_picture(0, 0, Picture(steep(24, 24), 24, 24))
+  var filled = copy tinted
+  tinted.tint(rect_at(3, 5, 18, 17), 0x33_66ff, 255)
+  filled.fill(rect_at(3, 5, 18, 17), 0x33_66ff)
+  expect tinted == filled
+}
+
+// Its lower tile has 16 strips, of different blues.
+fn striped(overflow_tiles: Size) -> Surface {
+  var surface = Surface(8, 16, Options { overflow_tiles })
+  for k in 0..16 {
+    surface.fill(rect_at(k % 8, if k < 8 { 8 } else { 12 }, 1, 4), u32(16 * k))
+  }
+
+  surface
+}
+
+test "a tint that would leave a tile with too many exact colors is refused" {
+  var surface = striped(overflow_tiles: 0)
+  expect surface.tint(rect_at(0, 0, 8, 10), 0xff_0000, 128) fails OverflowFull {
+    needed: 1,
+    free: 0,
+  }
+
+  expect surface == striped(overflow_tiles: 0)
+}
+
+test "a tint takes a slot for its exact colors, and the next gives it back" {
+  var surface = striped(overflow_tiles: 1)
+  surface.tint(rect_at(0, 0, 8, 10), 0xff_0000, 128)
+  expect surface.overflow_used() == 1 and surface.pixel(0, 0) == 0x80_0000
+  expect surface.pixel(7, 9) == 0x80_0038 and surface.pixel(7, 10) == 0x00_0070
+
+  surface.tint(rect_at(0, 10, 8, 2), 0xff_0000, 128)
+  expect surface.overflow_used() == 0 and surface.pixel(7, 10) == 0x80_0038
+  expect surface.error_at(0, 0) == 0 and surface.error_at(0, 8) == 0
+}
+
+test "a tint can use a slot that it frees in a later tile" {
+  var surface = Surface(16, 16, Options { overflow_tiles: 1 })
+  for k in 0..32 {
+    surface.fill(rect_at(k % 16, 8 + k / 16 * 4, 1, 4), u32(8 * k))
+  }
+
+  surface.tint(rect_at(8, 8, 8, 2), 0xff_0000, 128)
+  expect surface.overflow_used() == 1
+
+  surface.tint(rect_at(0, 10, 16, 2), 0xff_0000, 128)
+  expect surface.overflow_used() == 1
+  expect surface.pixel(1, 9) == 8 and surface.pixel(1, 10) == 0x80_0004
+}
+
+test "one tint fits on a photograph at a limit of 16" {
+  writes: List<Write> = [
+    write_at(0, 0, 64, 64, :picture(steep(64, 64))),
+    write_at(3, 5, 48, 48, :tint(0x33_66ff, 80)),
+  ]
+  expect check_writes(64, 64, 16, 0, writes) == 0
+}
