@@ -90,6 +90,23 @@ inline fn Wear.loosen(edit self, pixels: Mask, slack: u8) {
   @loose |= pixels
 }
 
+// The wear once a tint has been laid on some of the approximate pixels, and not on the others. It
+// hides part of their error, and what's left of that is their slack.
+inline fn Wear.after_tint(self, tinted: Mask, others: Mask, opacity: u8) -> Wear {
+  var wear = @within(others)
+  if tinted != 0 {
+    slack = faded(@error_of(tinted), opacity)
+
+    // As after any other write, the error is no less than that of a pixel with no slack.
+    wear.take_on(Wear { error: max(slack, @error_of(0)), grains: @grains, slack, loose: tinted })
+  }
+
+  wear
+}
+
+// The most that two values this far apart can differ, once both are mixed with a third.
+pub inline fn faded(error: u8, opacity: u8) -> u8 { u8((Int(error) * (255 - opacity) + 254) / 255) }
+
 // The most that any of these pixels can be from its true color.
 inline fn Wear.error_of(self, pixels: Mask) -> u8 {
   if pixels & @loose != 0 { @error } else { min(@error, worst_rounding_error(@grains)) }
@@ -339,14 +356,7 @@ pub inline fn Block.blend(edit self, shaded: Mask, coverage: Plane, color: u32) 
   claim @wear.is_loosened(old @wear, shaded & ~@exact)
   claim @wear.error == old @wear.error
 
-  var shares = [u8(0); 64]
-  for i in 0..64 {
-    shares[i] = if has(shaded, i) { coverage[i] } else { 0 }
-  }
-
-  for channel in 0..3 {
-    @pixels[channel] = mix(@pixels[channel], [channel_of(color, channel); 64], shares)
-  }
+  @mix_in(shaded, coverage, color)
 
   // Mixing doesn't make a pixel's error any larger, but its true value may now be in another cell.
   approximate = shaded & ~@exact
@@ -357,9 +367,20 @@ pub inline fn Block.blend(edit self, shaded: Mask, coverage: Plane, color: u32) 
 
 // Mixes a color into some pixels, all alike. Those that are crisp stay so.
 pub inline fn Block.tint(edit self, part: Mask, color: u32, opacity: u8) {
-  crisp = @crisp
-  @blend(part, [opacity; 64], color)
-  @crisp = crisp
+  @mix_in(part, [opacity; 64], color)
+  @wear = @wear.after_tint(part & ~@exact, ~part & ~@exact, opacity)
+}
+
+// Changes only the pixels, and not what's recorded about them.
+inline fn Block.mix_in(edit self, shaded: Mask, coverage: Plane, color: u32) {
+  var shares = [u8(0); 64]
+  for i in 0..64 {
+    shares[i] = if has(shaded, i) { coverage[i] } else { 0 }
+  }
+
+  for channel in 0..3 {
+    @pixels[channel] = mix(@pixels[channel], [channel_of(color, channel); 64], shares)
+  }
 }
 
 // A share out of 255 of one value over another, to the nearest.

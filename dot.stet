@@ -4,7 +4,7 @@
 // The surface doesn't know a pixel's true value. So a Dot is all that it does know, and `allows`
 // says which true values that leaves. Drawing is right if the true value is never ruled out.
 
-import ./block { Wear, mixture }
+import ./block { Wear, faded, mixture }
 import ./gradient { Grain, Scale, grain_of, middle_of_cell, on_scale, rounding_error }
 
 // One channel of one pixel of a full-color buffer. It's crisp if a fill or solid text drew it.
@@ -94,6 +94,10 @@ pub spec fn Dot.after(self, change: Change) -> Dot {
   shown = change.on(@shown)
   if change.under is not none or change.share == 255 { return Dot { shown } }
   if change.share == 0 or @is_exact { return Dot { ..self, shown } }
+  if change.is_tint {
+    error = faded(@error, change.share)
+    return Dot { ..self, shown, error, slack: error }
+  }
 
   Dot { ..self, shown, slack: max(@slack, @error) }
 }

@@ -1,7 +1,9 @@
 // Tints and see-through pictures, which let what's beneath them show.
 
 import halfscreen { Glyph, Options, OverflowFull, Picture, Rect, Surface }
-import ./model { Drawing, Letter, Write, check_writes, draw }
+import random
+import ./model { Drawing, Letter, Write, check_writes, draw, random_color, random_picture }
+import ./scenes { Scene }
 
 fn rect_at(x: Int, y: Int, width: Size, height: Size) -> Rect { Rect { x, y, width, height } }
 
@@ -97,4 +99,86 @@ test "one tint fits on a photograph at a limit of 16" {
     write_at(3, 5, 48, 48, :tint(0x33_66ff, 80)),
   ]
   expect check_writes(64, 64, 16, 0, writes) == 0
+}
+
+fn white_glyph(x: Int, y: Int, coverage: List<u8>, is_smooth: Bool) -> Write {
+  letter = Letter { coverage, is_smooth, color: 0xff_ffff, background: none }
+  write_at(x, y, coverage.size, 1, :glyph(letter))
+}
+
+fn white_top_row() -> Write { white_glyph(0, 0, List.filled(8, u8(255)), is_smooth: false) }
+
+// These take a tile's error to the default limit.
+fn worn_out() -> List<Write> {
+  dot = white_glyph(3, 3, [128], is_smooth: true)
+  [write_at(0, 0, 8, 8, :picture(steep())), dot, dot]
+}
+
+fn drawn(writes: [Write], error_limit: u8 = 24) -> Surface {
+  var surface = Surface(8, 8, Options { error_limit, overflow_tiles: 0 })
+  for write in writes { draw(edit surface, write) }
+  surface
+}
+
+test "strong tints fit on a tile that's at the limit, and its text stays exact" {
+  var writes = worn_out() + [white_top_row()]
+  expect drawn(writes).error_at(0, 0) == 24
+
+  (dim, blue) = (write_at(0, 0, 8, 8, :tint(0, 128)), write_at(0, 0, 8, 8, :tint(0x33_66ff, 200)))
+  writes.push(dim)
+  expect row_of(drawn(writes), 0) == List.filled(8, u32(0x7f_7f7f))
+  writes.push(blue)
+  expect row_of(drawn(writes), 0) == List.filled(8, u32(0x43_6be3))
+
+  for _ in 0..100 { writes.extend([dim, blue]) }
+  expect check_writes(8, 8, 24, 0, writes) == 0
+}
+
+test "a strong tint doesn't hide the error of the pixels that it misses" {
+  var surface = drawn(worn_out())
+  surface.tint(rect_at(4, 0, 4, 8), 0, 254)
+  expect surface.error_at(0, 0) == 24
+  surface.tint(rect_at(3, 0, 5, 8), 0, 254)
+  expect surface.error_at(0, 0) == 9
+}
+
+test "light tints pile up" {
+  var surface = drawn([write_at(0, 0, 8, 8, :picture(steep()))])
+  for error in [16, 24] {
+    surface.tint(rect_at(0, 0, 8, 8), 0, 3)
+    expect surface.error_at(0, 0) == u8(error)
+  }
+
+  expect surface.tint(rect_at(0, 0, 8, 8), 0, 3) fails OverflowFull { needed: 1, free: 0 }
+}
+
+test "dimming the whole screen by half or more never takes a slot, whatever is on it" (seed: u32) {
+  set_time_limit(120s)
+  var rng = random.new(seed)
+  scene = Scene(edit rng)
+  error_limit = u8(if rng.chance(0.7) { 24 } else { 24 + rng.below(232) })
+  var surface =
+    Surface(scene.width, scene.height, Options { error_limit, overflow_tiles: rng.below(4) })
+  screen = rect_at(0, 0, scene.width, scene.height)
+  draw(edit surface, Write {
+    bounds: screen,
+    drawing: :picture(random_picture(edit rng, scene.width * scene.height)),
+  })
+
+  for _ in 0..30 {
+    // Faint tints bring tiles up to the limit, and until then the writes may be refused.
+    faint = Write { bounds: screen, drawing: :tint(random_color(edit rng), 1) }
+    write = if rng.chance(0.3) { faint } else { scene.next_write(edit rng) }
+    draw(edit surface, write) catch OverflowFull(_) {}
+
+    var dimmed = copy surface
+    for _ in 0..2 {
+      used = dimmed.overflow_used()
+      opacity = u8(if rng.chance(0.5) { 128 } else { 128 + rng.below(128) })
+      dimmed.tint(screen, random_color(edit rng), opacity)
+      expect dimmed.overflow_used() <= used
+    }
+
+    if rng.chance(0.1) { surface = dimmed }
+  }
 }

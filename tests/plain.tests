@@ -147,10 +147,14 @@ fn PlainTile.tint(edit self, drawn: [Int], color: u32, opacity: Int) {
     if not @pixels[i].is_exact { loosened |= bit(i) }
   }
 
-  if loosened != 0 {
-    @wear.slack = max(@wear.slack, @wear.error_of(loosened))
-    @wear.loose |= loosened
-  }
+  if loosened == 0 { return }
+
+  // The tint hides its share of the error, but loose pixels that it misses keep what they had.
+  left = (@wear.error_of(loosened) * (255 - opacity)).ceil_div(255)
+  if @wear.loose & ~loosened == 0 { (@wear.error, @wear.slack) = (@wear.rounding(), 0) }
+  @wear.error = max(@wear.error, left)
+  @wear.slack = max(@wear.slack, left)
+  @wear.loose |= loosened
 }
 
 fn PlainWear.error_of(self, pixels: u64) -> Int {
