@@ -6,7 +6,9 @@ import ./dot { Dot, Sample }
 import ./gradient { Grains, Ramps, rounding_error }
 import ./sketch { Sketch, padding_finishes }
 import ./tile { needs_slot }
-import ./pixels { Mask, Pixels, Plane, all_pixels, channel_of, has, is_empty_or_has_first, rotated }
+import ./pixels {
+  Mask, Pixels, Plane, all_of, all_pixels, channel_of, has, is_empty_or_has_first, rotated,
+}
 
 // How far a tile's pixels may be from their true colors.
 pub data Wear {
@@ -338,17 +340,13 @@ inline fn Block.copy_records(edit self, other: Block, taken: Mask, offset: Int) 
   }
 }
 
-// Mixes a color into some pixels, by their coverage out of 255.
-pub inline fn Block.blend(edit self, shaded: Mask, coverage: Plane, color: u32) {
+// Mixes some pixels with those in the same places of `over`, by their coverage out of 255.
+pub inline fn Block.blend(edit self, shaded: Mask, coverage: Plane, over: Pixels) {
   claim every channel in 0..3 {
     every i in 0..64 {
       under = (old @pixels)[channel][i]
       @pixels[channel][i]
-        == if has(shaded, i) {
-          mixture(under, channel_of(color, channel), coverage[i])
-        } else {
-          under
-        }
+        == if has(shaded, i) { mixture(under, over[channel][i], coverage[i]) } else { under }
     }
   }
 
@@ -356,7 +354,7 @@ pub inline fn Block.blend(edit self, shaded: Mask, coverage: Plane, color: u32) 
   claim @wear.is_loosened(old @wear, shaded & ~@exact)
   claim @wear.error == old @wear.error
 
-  @mix_in(shaded, coverage, color)
+  @mix_in(shaded, coverage, over)
 
   // Mixing doesn't make a pixel's error any larger, but its true value may now be in another cell.
   approximate = shaded & ~@exact
@@ -367,19 +365,19 @@ pub inline fn Block.blend(edit self, shaded: Mask, coverage: Plane, color: u32) 
 
 // Mixes a color into some pixels, all alike. Those that are crisp stay so.
 pub inline fn Block.tint(edit self, part: Mask, color: u32, opacity: u8) {
-  @mix_in(part, [opacity; 64], color)
+  @mix_in(part, [opacity; 64], all_of(color))
   @wear = @wear.after_tint(part & ~@exact, ~part & ~@exact, opacity)
 }
 
 // Changes only the pixels, and not what's recorded about them.
-inline fn Block.mix_in(edit self, shaded: Mask, coverage: Plane, color: u32) {
+inline fn Block.mix_in(edit self, shaded: Mask, coverage: Plane, over: Pixels) {
   var shares = [u8(0); 64]
   for i in 0..64 {
     shares[i] = if has(shaded, i) { coverage[i] } else { 0 }
   }
 
   for channel in 0..3 {
-    @pixels[channel] = mix(@pixels[channel], [channel_of(color, channel); 64], shares)
+    @pixels[channel] = mix(@pixels[channel], over[channel], shares)
   }
 }
 

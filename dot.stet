@@ -14,6 +14,15 @@ pub spec data Sample { value: u8, is_crisp: Bool }
 // share of it, out of 255, with `over`. Only a tint leaves it crisp if it's partly covered.
 pub spec data Change { under: Sample? = none, over: u8 = 0, share: u8 = 0, is_tint: Bool = false }
 
+// A see-through picture's pixel is never crisp, even if it's opaque.
+pub spec fn Change.see_through(value: u8, share: u8) -> Change {
+  if share == 255 {
+    Change { under: Sample { value, is_crisp: false } }
+  } else {
+    Change { over: value, share }
+  }
+}
+
 pub spec fn Change.on(self, before: Sample) -> Sample {
   under = @under else before
   if @share == 0 { return under }

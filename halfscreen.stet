@@ -1,7 +1,7 @@
 // A drawing surface that stays compressed, in half the memory of a full-color screen buffer.
 //
 // Colors are 0xRRGGBB. The top byte of a color that's passed in is ignored, as it is by a screen,
-// and the top byte of one that's read is 0.
+// except by `draw_see_through`. The top byte of one that's read is 0.
 
 pub module
 
@@ -17,6 +17,7 @@ import ./pool { no_slot, slot_bytes }
 import ./rect { Area }
 import ./screen { Screen }
 import ./source { Lettering, Source }
+import ./layer { Layer }
 import ./tile { Tile, solid_has_dots }
 import ./write { is_drawing }
 
@@ -136,6 +137,30 @@ pub fn Surface.draw_picture(edit self, x: Int, y: Int, image: Picture) fails Ove
   area = rect.clip(bounds, @width(), @height()) else return
   proof picture_is_drawing(@grid, x, y, image, area)
   write.apply(edit @grid, area, :picture(image, x, y), @error_limit)
+}
+
+// Lays a picture on the surface, with its top left corner at (x, y). Each pixel's top byte is its
+// opacity, from 0 for clear to 255, and its colors aren't premultiplied. `opacity` scales them all.
+pub fn Surface.draw_see_through(edit self, x: Int, y: Int, image: Picture, opacity: u8 = 255)
+    fails OverflowFull {
+  claim never allocates
+  claim if fails { identical(self, old self) }
+  claim @is_same_outside(old self, x, y, image.width, image.height)
+  claim every truth: Screen {
+    if succeeds and (old @grid).stands_for(truth) {
+      @grid.stands_for(truth.with_see_through(x, y, image, opacity))
+    }
+  }
+
+  spec wanted = (old @grid).screen().with_see_through(x, y, image, opacity)
+  claim if succeeds { @grid.shows_few_colors_of(wanted) }
+  claim if fails {
+    wanted.has_many_colors_in(x, y, x + image.width, y + image.height)
+  }
+
+  bounds = Rect { x, y, width: image.width, height: image.height }
+  area = rect.clip(bounds, @width(), @height()) else return
+  write.apply(edit @grid, area, :see_through(Layer { image, opacity }, x, y), @error_limit)
 }
 
 // Copies a rectangle of the surface so that its top left corner is at (x, y), as for scrolling. The

@@ -200,7 +200,7 @@ fn noise_with_gaps(width: Size, height: Size, gap: Size) -> List<u32> {
   })
 }
 
-// What a surface shows after each of a picture, a smooth glyph and a bitmap.
+// What a surface shows after each of a picture, a smooth glyph, a bitmap and a see-through picture.
 fn drawn_with_gaps(bounds: Rect, gap: Size) -> List<List<List<u32>>> {
   Rect { x, y, width, height } = bounds
   row_bytes = width.ceil_div(8)
@@ -213,7 +213,10 @@ fn drawn_with_gaps(bounds: Rect, gap: Size) -> List<List<List<u32>>> {
   surface.draw_glyph(x, y, Glyph.smooth(coverage, width, height, stride: width + gap), 0xff)
   second = surface.rows()
   surface.draw_glyph(x, y, Glyph.bitmap(bits, width, height, stride: row_bytes + gap), 0xff00)
-  [first, second, surface.rows()]
+  third = surface.rows()
+  clouds = pixels.map(item => item <<% 8)
+  surface.draw_see_through(x, y, Picture(clouds, width, height, stride: width + gap))
+  [first, second, third, surface.rows()]
 }
 
 test "what's between the rows of a picture or a glyph makes no difference" {
@@ -233,6 +236,8 @@ test "a single row may have any stride" {
   surface.draw_glyph(1, 0, Glyph.smooth([255], 1, 1, stride), 7)
   surface.draw_glyph(2, 0, Glyph.bitmap([0x80], 1, 1, stride), 8)
   expect surface.rows() == [[1, 7, 8]]
+  surface.draw_see_through(0, 0, Picture([0xff00_0004, 5, 0x8000_0000], 3, 1, stride))
+  expect surface.rows() == [[4, 7, 4]]
 }
 
 test "a smooth glyph is mixed with what's under it" {

@@ -45,11 +45,26 @@ pub spec fn Picture.value(self, channel: Int, x: Int, y: Int) -> u8 {
   channel_of(@pixels.get(y * @stride + x) else 0, channel)
 }
 
+// A pixel's top byte, for claims.
+pub spec fn Picture.opacity(self, x: Int, y: Int) -> u8 {
+  opaque
+
+  u8((@pixels.get(y * @stride + x) else 0) >> 24)
+}
+
 // The pixels go row by row. `stride` is the distance from one row's start to the next, and is the
 // width by default. To draw part of a larger picture, pass a slice that begins at the part's first
 // pixel, and the larger picture's stride.
 pub fn Picture.new(pixels: [u32], width: Size, height: Size, stride: Size? = none) -> Picture
     fails BadLayout {
+  claim every y in 0..height {
+    every x in 0..width {
+      if succeeds {
+        result.opacity(x, y) == (pixels.get(y * (stride else width) + x) else 0) >> 24
+      }
+    }
+  }
+
   claim if succeeds {
     result.width == width and result.height == height and every channel in 0..3 {
       every y in 0..height {
@@ -143,9 +158,37 @@ internal inline fn Picture.square(self, x: Int, top: Int) -> Pixels {
     square_is_loaded(self, result, x, top, row_starts(top, @height, @stride))
   }
 
+  (colors, turn) = @load_square(x, top)
+  var planes = planes_of(colors)
+  for channel in 0..3 {
+    invariant every other in 0..3 {
+      planes[other]
+        == if other < channel {
+          turned(planes_of(colors)[other], turn)
+        } else {
+          planes_of(colors)[other]
+        }
+    }
+
+    planes[channel] = turned(planes[channel], turn)
+  }
+
+  planes
+}
+
+// The top bytes of the same square.
+internal inline fn Picture.opacities(self, x: Int, top: Int) -> Plane {
+  (colors, turn) = @load_square(x, top)
+  var plane = [u8(0); 64]
+  for i in 0..64 { plane[i] = u8(colors[i] >> 24) }
+  turned(plane, turn)
+}
+
+// Returns the square's colors, and how far its rows have to be turned to put them in their places.
+inline fn Picture.load_square(self, x: Int, top: Int) -> (Colors, Int) {
   starts = row_starts(top, @height, @stride)
   proof rows_are_inside(starts, top, @height, @stride)
-  from = nearest_safe(x, starts, @pixels.size) else return planes_of(@small_square(starts, x))
+  from = nearest_safe(x, starts, @pixels.size) else return (@small_square(starts, x), 0)
   var colors = [u32(0); 64]
   for y in 0..side {
     invariant every done in 0..y {
@@ -158,25 +201,11 @@ internal inline fn Picture.square(self, x: Int, top: Int) -> Pixels {
     for i in 0..side { colors[side * y + i] = run[i] }
   }
 
-  var planes = planes_of(colors)
-  for channel in 0..3 {
-    invariant every other in 0..3 {
-      planes[other]
-        == if other < channel {
-          turned(planes_of(colors)[other], from - x)
-        } else {
-          planes_of(colors)[other]
-        }
-    }
-
-    planes[channel] = turned(planes[channel], from - x)
-  }
-
   prove every i in 0..side {
     @height == 0 or not (0 <= x + i < @width) or (i - (from - x)) & 7 == x + i - from
   }
 
-  planes
+  (colors, from - x)
 }
 
 fn Picture.small_square(self, starts: RowStarts, x: Int) -> Colors {

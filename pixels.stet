@@ -144,6 +144,11 @@ pub inline fn channel_of(color: u32, channel: Int) -> u8 {
   u8.wrap(color >> (8 * channel))
 }
 
+// A tile's worth of one color.
+pub inline fn all_of(color: u32) -> Pixels {
+  [[channel_of(color, 0); 64], [channel_of(color, 1); 64], [channel_of(color, 2); 64]]
+}
+
 pub inline fn planes_of(colors: Colors) -> Pixels {
   claim every channel in 0..3 {
     every i in 0..64 { result[channel][i] == channel_of(colors[i], channel) }

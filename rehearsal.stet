@@ -69,7 +69,7 @@ fn covered_at_risk(write: Write, grid: Grid, run: Run) -> Size {
   match write.source {
     :solid(_) => 0
     :picture(_, _, _) if write.error_limit >= max_rounding_error => 0
-    :picture(_, _, _) | :glyph(_, _, _) | :tint(_, _) => run.size()
+    :picture(_, _, _) | :glyph(_, _, _) | :see_through(_, _, _) | :tint(_, _) => run.size()
     :surface(x, y) if write.source.moves_whole_tiles() => {
       origin = Origin(run.left, run.row, x, y)
       proof moved_are_needy(write, grid, run, x, y, run.size())

@@ -61,6 +61,23 @@ pub spec fn Screen.with_picture(self, left: Int, top: Int, image: Picture) -> Sc
   })
 }
 
+pub spec fn Screen.with_see_through(
+  self,
+  left: Int,
+  top: Int,
+  image: Picture,
+  opacity: u8,
+) -> Screen {
+  Screen.of(@width, @height, (channel, x, y) => {
+    if 0 <= x - left < image.width and 0 <= y - top < image.height {
+      share = u8((image.opacity(x - left, y - top) * opacity + 127) / 255)
+      Change.see_through(image.value(channel % 3, x - left, y - top), share).on(@at(channel, x, y))
+    } else {
+      @at(channel, x, y)
+    }
+  })
+}
+
 pub spec fn Screen.with_copy(self, bounds: Rect, left: Int, top: Int) -> Screen {
   Screen.of(@width, @height, (channel, x, y) => {
     (from_x, from_y) = (x - left + bounds.x, y - top + bounds.y)

@@ -6,6 +6,7 @@ import ./block { Block, Wear }
 import ./dot { Change, Dot, Sample }
 import ./glyph { Glyph }
 import ./grid { Grid }
+import ./layer { Layer }
 import ./picture { Picture, RowStarts }
 import ./pixels { Mask, all_pixels, channel_of, color_bits, has, is_empty_or_has_first, side }
 import ./rect { Area }
@@ -19,6 +20,7 @@ pub type Source =
   | picture(Picture, x: Int, y: Int)
   | glyph(Lettering, x: Int, y: Int)
   | surface(x: Int, y: Int)
+  | see_through(Layer, x: Int, y: Int)
   | tint(u32, opacity: u8)
 
 pub data Lettering { glyph: Glyph, color: u32, background: u32? }
@@ -32,6 +34,7 @@ pub spec fn Source.fits(self, area: Area, width: Int, height: Int) -> Bool {
       and lettering.color <= color_bits
       and (lettering.background else 0) <= color_bits
     :surface(x, y) => area.is_inside(x, y, width, height)
+    :see_through(layer, x, y) => area.is_inside(x, y, layer.image.width, layer.image.height)
     :tint(_, opacity) => 0 < opacity < 255
   }
 }
@@ -47,6 +50,7 @@ pub spec fn Source.change(self, channel: Int, x: Int, y: Int) -> Change {
     }
     :glyph(lettering, left, top) => lettering.change(channel, x - left, y - top)
     :surface(_, _) => Change {}
+    :see_through(layer, left, top) => layer.change(channel, x - left, y - top)
     :tint(color, opacity) => Change {
       over: channel_of(color, channel),
       share: opacity,
@@ -105,7 +109,7 @@ inline fn Source.is_opaque(self) -> Bool {
   match self {
     :solid(_) | :picture(_, _, _) | :surface(_, _) => true
     :glyph(lettering, _, _) => lettering.background is not none
-    :tint(_, _) => false
+    :see_through(_, _, _) | :tint(_, _) => false
   }
 }
 
@@ -202,6 +206,7 @@ inline fn Source.paint(
       stroke.within(part).paint(edit block)
     }
     :surface(x, y) => paint_surface(edit block, area, column, row, grid, x, y)
+    :see_through(layer, x, y) => layer.paint(side * column - x, side * row - y, part, edit block)
     :tint(color, opacity) => block.tint(part, color, opacity)
   }
 }

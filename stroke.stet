@@ -3,7 +3,7 @@
 import masks
 import ./block { Block, Wear, mixture }
 import ./dot { Change, Sample }
-import ./pixels { Mask, Plane, all_pixels, channel_of, has, is_empty_or_has_first }
+import ./pixels { Mask, Plane, all_of, all_pixels, channel_of, has, is_empty_or_has_first }
 import ./sketch { Sketch }
 
 pub data Stroke {
@@ -103,7 +103,7 @@ pub inline fn Stroke.paint(self, edit block: Block) {
   // This comes before the blending, so that the slack of the pixels that it covers isn't passed on.
   block.fill(@solid, @color)
   spec filled = block.wear
-  if @shaded != 0 { block.blend(@shaded, @coverage, @color) }
+  if @shaded != 0 { block.blend(@shaded, @coverage, all_of(@color)) }
   prove every sketch: Sketch {
     if @turns(old block, sketch) { sketch.is_painted_in(block) }
   } by {

@@ -130,7 +130,7 @@ inline fn Write.cover(self, edit grid: Grid, run: Run) {
       proof filled_tiles_are_finished(self, grid, run, color)
     }
     :picture(image, x, y) => @cover_with_picture(edit grid, run, image, x, y)
-    :glyph(_, _, _) | :tint(_, _) => @redraw(edit grid, run)
+    :glyph(_, _, _) | :see_through(_, _, _) | :tint(_, _) => @redraw(edit grid, run)
     :surface(x, y) if @source.moves_whole_tiles() => @copy_tiles(edit grid, run, x, y)
     :surface(x, y) => @shift_tiles(edit grid, run, x, y)
   }

@@ -93,10 +93,16 @@ test "a tint can use a slot that it frees in a later tile" {
   expect surface.pixel(1, 9) == 8 and surface.pixel(1, 10) == 0x80_0004
 }
 
-test "one tint fits on a photograph at a limit of 16" {
+test "one see-through picture or tint fits on a photograph at a limit of 16" {
+  icon = List.filled_by(48 * 48, i => {
+    (x, y) = (i % 48, i / 48)
+    u32((min(5 * x + y, 255) << 24) + 0xff_0000 + 5 * y * 256 + 5 * x)
+  })
+
+  layer = each(Drawing.see_through(icon, 255), Drawing.tint(0x33_66ff, 80))
   writes: List<Write> = [
     write_at(0, 0, 64, 64, :picture(steep(64, 64))),
-    write_at(3, 5, 48, 48, :tint(0x33_66ff, 80)),
+    write_at(3, 5, 48, 48, layer),
   ]
   expect check_writes(64, 64, 16, 0, writes) == 0
 }
@@ -180,5 +186,74 @@ test "dimming the whole screen by half or more never takes a slot, whatever is o
     }
 
     if rng.chance(0.1) { surface = dimmed }
+  }
+}
+
+test "a see-through picture is mixed by its top bytes, which an ordinary one ignores" {
+  pixels: List<u32> = [0x00ff_ffff, 0x40ff_0000, 0x8000_ff00, 0xff12_3456]
+  picture = Picture(pixels, 4, 1)
+  var surfaces = List.filled(4, Surface(4, 1, Options { background: 0x20_4060 }))
+  surfaces[0].draw_see_through(0, 0, picture)
+  surfaces[1].draw_see_through(0, 0, picture, opacity: 128)
+  surfaces[2].draw_see_through(-2, 0, picture)
+  surfaces[2].draw_see_through(Int.min_value(), Int.max_value(), picture)
+  surfaces[3].draw_picture(0, 0, picture)
+  expect surfaces.all(surface => surface.error_at(0, 0) == 0)
+  expect surfaces.map(surface => row_of(surface, 0)) == [
+    [0x20_4060, 0x58_3048, 0x10_a030, 0x12_3456],
+    [0x20_4060, 0x3c_3854, 0x18_7048, 0x19_3a5b],
+    [0x10_a030, 0x12_3456, 0x20_4060, 0x20_4060],
+    [0xff_ffff, 0xff_0000, 0x00_ff00, 0x12_3456],
+  ]
+}
+
+test "text under a picture's clear pixels stays exact" {
+  half_clear = List.filled_by(64, i => if i < 32 { u32(0x00ff_00ff) } else { 0x8000_00ff })
+  var writes: List<Write> = [write_at(0, 0, 8, 8, :picture(steep())), white_top_row()]
+  for next in [
+    write_at(0, 0, 8, 8, :see_through(half_clear, 255)),
+    write_at(0, 4, 8, 4, :picture(steep()[32..])),
+  ] {
+    writes.push(next)
+    expect check_writes(8, 8, 16, 0, writes) == 0
+    expect row_of(drawn(writes, error_limit: 16), 0) == List.filled(8, u32(0xff_ffff))
+  }
+}
+
+fn opaque(colors: [u32]) -> Drawing { :see_through(colors.map(color => color | 0xff00_0000), 255) }
+
+test "an opaque picture clears the error that piled up, as an ordinary one does" {
+  ordinary = drawn(worn_out() + [write_at(0, 0, 8, 8, :picture(steep()))])
+  see_through = drawn(worn_out() + [write_at(0, 0, 8, 8, opaque(steep()))])
+  for y in 0..8 { expect row_of(see_through, y) == row_of(ordinary, y) }
+  expect ordinary.error_at(0, 0) == 8 and see_through.error_at(0, 0) == 8
+}
+
+fn refusal(edit surface: Surface, write: Write) -> OverflowFull? {
+  draw(edit surface, write) catch OverflowFull(full) { return full }
+  none
+}
+
+test "opaque pictures give the pixels, errors, slots and refusals of ordinary ones" (seed: u32) {
+  set_time_limit(120s)
+  var rng = random.new(seed)
+  scene = Scene { ..Scene(edit rng), favorite: 4 }
+  options = Options { error_limit: u8([0, 4, 8, 24][rng.below(4)]), overflow_tiles: rng.below(20) }
+  var ordinary = Surface(scene.width, scene.height, options)
+  var see_through = copy ordinary
+  for _ in 0..15 {
+    write = scene.next_write(edit rng)
+    twin = if write.drawing is :picture(colors) {
+      Write { ..write, drawing: opaque(colors) }
+    } else {
+      write
+    }
+
+    expect refusal(edit see_through, twin) == refusal(edit ordinary, write)
+    expect see_through.overflow_used() == ordinary.overflow_used()
+    for y in 0..scene.height {
+      expect row_of(see_through, y) == row_of(ordinary, y)
+      for x in 0..scene.width by 8 { expect see_through.error_at(x, y) == ordinary.error_at(x, y) }
+    }
   }
 }

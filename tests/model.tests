@@ -12,6 +12,7 @@ pub type Drawing =
   | picture(List<u32>)
   | glyph(Letter)
   | copy_of(x: Int, y: Int)
+  | see_through(List<u32>, opacity: u8)
   | tint(u32, opacity: u8)
 
 pub data Write { bounds: Rect, drawing: Drawing }
@@ -37,6 +38,7 @@ fn Buffer.after(self, write: Write) -> Buffer {
       :picture(colors) => Pixel { color: colors[at], max_error: 8 }
       :glyph(letter) => lettered(@pixels[i], letter, letter.coverage[at])
       :copy_of(left, top) => @get(left + x - bounds.x, top + y - bounds.y) else @pixels[i]
+      :see_through(colors, opacity) => seen_through(@pixels[i], colors[at], opacity)
       :tint(color, opacity) => tinted(@pixels[i], color, opacity)
     }
   })
@@ -53,6 +55,14 @@ fn lettered(pixel: Pixel, letter: Letter, coverage: Int) -> Pixel {
   if coverage == 0 { return under }
   if coverage == 255 { return Pixel { color: letter.color, max_error: 0 } }
   blended(under, letter.color, coverage)
+}
+
+fn seen_through(pixel: Pixel, color: u32, overall: Int) -> Pixel {
+  match (2 * Int(color >> 24) * overall + 255) / 510 {
+    0 => pixel
+    255 => Pixel { color: color % (1 << 24), max_error: 8 }
+    opacity => blended(pixel, color, opacity)
+  }
 }
 
 fn tinted(pixel: Pixel, color: u32, opacity: Int) -> Pixel {
@@ -95,6 +105,9 @@ pub fn draw(edit surface: Surface, write: Write) {
     :fill(color) => surface.fill(write.bounds, color)
     :picture(colors) => surface.draw_picture(x, y, Picture(colors, width, height))
     :copy_of(left, top) => surface.copy_rect(Rect { x: left, y: top, width, height }, x, y)
+    :see_through(colors, opacity) => {
+      surface.draw_see_through(x, y, Picture(colors, width, height), opacity)
+    }
     :tint(color, opacity) => surface.tint(write.bounds, color, opacity)
     :glyph(Letter { coverage, is_smooth: true, color, background }) => {
       surface.draw_glyph(x, y, Glyph.smooth(coverage, width, height), color, background)
@@ -141,6 +154,19 @@ pub fn random_picture(edit rng: random.Rng, size: Size) -> List<u32> {
   List.filled_by(size, _ => colors[if rng.chance(flat_share) { 0 } else { rng.below(colors.size) }])
 }
 
+// Its pixels are clear, opaque or in between, in any proportions.
+pub fn random_see_through(edit rng: random.Rng, size: Size) -> Drawing {
+  (density, softness) = (if rng.chance(0.3) { 0.02 } else { rng.float() }, rng.float())
+  var colors = random_picture(edit rng, size)
+  for edit color in colors {
+    if rng.chance(density) {
+      color |= u32(if rng.chance(softness) { random_opacity(edit rng) } else { 255 }) << 24
+    }
+  }
+
+  :see_through(colors, if rng.chance(0.6) { 255 } else { random_opacity(edit rng) })
+}
+
 pub fn random_letter(edit rng: random.Rng, size: Size) -> Letter {
   is_smooth = rng.chance(0.6)
   (density, softness) = (rng.float(), if is_smooth { rng.float() } else { 0.0 })
@@ -170,7 +196,7 @@ fn random_bounds(edit rng: random.Rng, width: Size, height: Size) -> Rect {
 fn random_write(edit rng: random.Rng, width: Size, height: Size) -> Write {
   bounds = random_bounds(edit rng, width, height)
   size = bounds.width * bounds.height
-  drawing: Drawing = match rng.below(8) {
+  drawing: Drawing = match rng.below(9) {
     0 => :fill(random_color(edit rng))
     1 | 2 => :glyph(random_letter(edit rng, size))
     3 | 4 => {
@@ -178,6 +204,7 @@ fn random_write(edit rng: random.Rng, width: Size, height: Size) -> Write {
       :copy_of(from.x, from.y)
     }
     5 => :tint(random_color(edit rng), random_opacity(edit rng))
+    6 => random_see_through(edit rng, size)
     else => :picture(random_picture(edit rng, size))
   }
 
@@ -211,7 +238,7 @@ fn expect_tiles_follow_rules(before: Surface, write: Write, after: Surface) {
       expect after.error_at(x, y) == before.error_at(x, y)
     }
 
-    if write.drawing is :tint(_, _) {
+    if write.drawing is :see_through(_, _) | :tint(_, _) {
       expect (try after.error_at(x, y)) <= Int(try before.error_at(x, y)) + 8
     }
 

@@ -87,7 +87,7 @@ fn PlainSurface.redrawn(self, left: Int, top: Int, write: Write) -> PlainTile? {
     :picture(colors) => {
       tile.cover(drawn, n => PlainPixel { ..solid(colors[places[n]]), is_crisp: false })
     }
-    :glyph(letter) => tile.blend(drawn, places.map(at => letter.coverage[at]), letter)
+    :glyph(letter) => tile.letter(drawn, places.map(at => letter.coverage[at]), letter)
     :copy_of(x, y) => {
       source = (x + across, y + down)
       if drawn.size == 64 and source.0 % 8 == 0 and source.1 % 8 == 0 {
@@ -96,6 +96,10 @@ fn PlainSurface.redrawn(self, left: Int, top: Int, write: Write) -> PlainTile? {
       }
 
       tile.copy_in(drawn, self, source.0, source.1)
+    }
+    :see_through(colors, opacity) => {
+      shares = places.map(at => u8((Int(colors[at] >> 24) * opacity + 127) / 255))
+      tile.lay(drawn, shares, places.map(at => colors[at] & 0xff_ffff), is_crisp: false)
     }
     :tint(_, 0) => return none
     :tint(color, 255) => tile.cover(drawn, _ => solid(color))
@@ -116,20 +120,28 @@ fn PlainTile.cover(edit self, drawn: [Int], pixel_for: fn(Int) -> PlainPixel) {
   if @pixels.all(pixel => pixel.is_exact) { @wear = PlainWear {} }
 }
 
-fn PlainTile.blend(edit self, drawn: [Int], coverage: [u8], letter: Letter) {
+fn PlainTile.letter(edit self, drawn: [Int], coverage: [u8], letter: Letter) {
   if letter.background is some(under) { @cover(drawn, _ => solid(under)) }
 
-  var covered = List<Int>(), loosened: u64 = 0
+  @lay(drawn, coverage, List.filled(drawn.size, letter.color), is_crisp: true)
+}
+
+// `is_crisp` is for the pixels that are wholly covered.
+fn PlainTile.lay(edit self, drawn: [Int], coverage: [u8], colors: [u32], is_crisp: Bool) {
+  var covered = List<Int>(), pixels = List<PlainPixel>(), loosened: u64 = 0
   for n, i in drawn {
-    if coverage[n] == 255 { covered.push(i) }
+    if coverage[n] == 255 {
+      covered.push(i)
+      pixels.push(PlainPixel { ..solid(colors[n]), is_crisp })
+    }
   }
 
-  @cover(covered, _ => solid(letter.color))
+  @cover(covered, n => pixels[n])
   for n, i in drawn {
     share = Int(coverage[n])
     if share is 0 | 255 { continue }
 
-    color = mixed(@pixels[i].color, letter.color, share)
+    color = mixed(@pixels[i].color, colors[n], share)
     @pixels[i] = PlainPixel { ..@pixels[i], color, is_crisp: false }
     if not @pixels[i].is_exact { loosened |= bit(i) }
   }

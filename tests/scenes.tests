@@ -4,9 +4,10 @@ import halfscreen { Rect }
 import random
 import ./model {
   Drawing, Letter, Write, random_color, random_letter, random_opacity, random_picture,
+  random_see_through,
 }
 
-const kinds = 8
+const kinds = 9
 
 // A scene draws mostly in a few colors, and favors one kind of write, so that its tiles come to be
 // full of text, or of small fills, or of pieces of pictures.
@@ -73,6 +74,7 @@ pub fn Scene.next_write(self, edit rng: random.Rng) -> Write {
     4 if rng.chance(0.3) => :picture(patchwork(size, edit rng))
     4 => :picture(random_picture(edit rng, size))
     7 => :tint(@color(edit rng), random_opacity(edit rng))
+    8 => random_see_through(edit rng, size)
     else => :copy_of(bounds.x + random_move(edit rng), bounds.y + random_move(edit rng))
   }
 
