@@ -23,6 +23,12 @@ inline fn Layer.shares(self, x: Int, top: Int) -> Plane {
   mix([0; 64], @image.opacities(x, top), [@opacity; 64])
 }
 
+// Whether a part of the square at (x, top) has only clear pixels.
+pub simd fn Layer.is_clear(self, x: Int, top: Int, part: Mask) -> Bool {
+  shares = @shares(x, top)
+  part & masks.bitmask_x64(i => shares[i] != 0) == 0
+}
+
 // Lays the square at (x, top) on a part of a block.
 pub inline fn Layer.paint(self, x: Int, top: Int, part: Mask, edit block: Block) {
   (pixels, shares) = (@image.square(x, top), @shares(x, top))

@@ -100,6 +100,8 @@ fn slots_needed(write: Write, grid: Grid) -> Int {
 
       column = in_turn(run.left, run.right, leftward, count)
       is_safe = safe is some(part) and part.left <= column < part.right
+      if write.source.skips(write.area, column, run.row) { continue }
+
       spec (last_needed, last_peak) = (needed, peak)
       needed += Int(not is_safe and overflows(write, grid, column, run.row, edit block))
       needed -= Int(grid.band(run.row).is_overflow(column))

@@ -123,6 +123,13 @@ pub fn Source.direction(self) -> (Bool, Bool) {
   if self is :surface(x, y) { (x > 0, y > 0) } else { (false, false) }
 }
 
+// Whether it has only clear pixels for a tile that the area touches. Such a tile is left as it's
+// stored, since packing it again could change its form.
+pub inline fn Source.skips(self, area: Area, column: Size, row: Size) -> Bool {
+  self is :see_through(layer, x, y)
+    and layer.is_clear(side * column - x, side * row - y, area.mask_in(column, row))
+}
+
 // Returns the tile that a covered one becomes, if it can be copied just as it's stored.
 pub inline fn Source.whole_tile(self, column: Size, row: Size, grid: Grid) -> Tile? {
   claim if result is some(tile) {

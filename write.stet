@@ -150,6 +150,8 @@ fn Write.redraw(self, edit grid: Grid, run: Run) {
     invariant @has_drawn(grid, run, count)
 
     column = in_turn(run.left, run.right, @source.direction().0, count)
+    if @source.skips(@area, column, run.row) { continue }
+
     proof tile_is_next(self, grid, @place(run, count), column)
     @redraw_in(edit block, edit grid, column, run.row)
   }

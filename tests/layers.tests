@@ -257,3 +257,63 @@ test "opaque pictures give the pixels, errors, slots and refusals of ordinary on
     }
   }
 }
+
+test "clear pixels change nothing, even on a tile that's at the limit" {
+  before = drawn(worn_out())
+  var surface = copy before
+  (clear, white) = (List.filled(64, u32(0x00ff_ffff)), List.filled(64, u32(0xffff_ffff)))
+  for _ in 0..1000 {
+    surface.draw_see_through(0, 0, Picture(clear, 8, 8))
+    surface.draw_see_through(0, 0, Picture(white, 8, 8), opacity: 0)
+    surface.tint(rect_at(0, 0, 8, 8), 0xff_ffff, 0)
+  }
+
+  expect surface == before and surface.error_at(0, 0) == 24
+}
+
+// Rounding leaves it with 16 colors, so packing it again would make it a palette.
+fn grays() -> List<u32> { List.filled_by(64, i => u32(4 * i) * 0x01_0101) }
+
+test "a tile with only clear pixels is stored as it was, whatever the rest of the picture has" {
+  var surface = Surface(8, 8)
+  surface.draw_picture(0, 0, Picture(grays(), 8, 8))
+  before = copy surface
+
+  // The opaque pixels are off the surface, and the others' opacities are rounded to 0.
+  pixels = List.filled_by(64, i => if i % 8 < 3 { u32(0xffff_ffff) } else { 0x01ff_ffff })
+  surface.draw_see_through(-3, 0, Picture(pixels, 8, 8), opacity: 127)
+  expect surface == before
+}
+
+test "a tile in the pool keeps its slot under clear pixels, so the write can't count on it" {
+  var surface = Surface(16, 8, Options { error_limit: 0, overflow_tiles: 1 })
+  surface.draw_picture(0, 0, Picture(steep(), 8, 8))
+  before = copy surface
+  var pixels = steep(16, 8)
+  surface.draw_see_through(0, 0, Picture(pixels, 16, 8))
+  expect surface == before
+
+  for i, edit color in pixels {
+    if i % 16 >= 8 { color |= 0xff00_0000 }
+  }
+
+  expect surface.draw_see_through(0, 0, Picture(pixels, 16, 8)) fails OverflowFull {
+    needed: 1,
+    free: 0,
+  }
+
+  expect surface == before
+}
+
+test "a see-through picture can use a slot that it frees in a later tile" {
+  var surface = Surface(16, 8, Options { error_limit: 0, overflow_tiles: 1 })
+  surface.draw_picture(8, 0, Picture(steep(), 8, 8))
+  pixels = List.filled_by(16 * 8, i => if i % 16 < 8 {
+    steep(16, 8)[i] | 0x8000_0000
+  } else {
+    0xff00_0007
+  })
+
+  surface.draw_see_through(0, 0, Picture(pixels, 16, 8))
+  expect surface.overflow_used() == 1 and row_of(surface, 0)[7..9] == [0x7e_0000, 7]
+}

@@ -26,6 +26,20 @@ fn covers(bounds: Rect, x: Int, y: Int) -> Bool {
   bounds.x <= x < bounds.x + bounds.width and bounds.y <= y < bounds.y + bounds.height
 }
 
+// Whether the write has a pixel here that isn't clear.
+fn marks(write: Write, x: Int, y: Int) -> Bool {
+  bounds = write.bounds
+  covers(bounds, x, y) and match write.drawing {
+    :see_through(colors, overall) => {
+      opacity_of(colors[(y - bounds.y) * bounds.width + x - bounds.x], overall) > 0
+    }
+    :tint(_, opacity) => opacity > 0
+    else => true
+  }
+}
+
+fn opacity_of(color: u32, overall: Int) -> Int { (2 * Int(color >> 24) * overall + 255) / 510 }
+
 fn Buffer.after(self, write: Write) -> Buffer {
   bounds = write.bounds
   pixels = List.filled_by(@pixels.size, i => {
@@ -58,7 +72,7 @@ fn lettered(pixel: Pixel, letter: Letter, coverage: Int) -> Pixel {
 }
 
 fn seen_through(pixel: Pixel, color: u32, overall: Int) -> Pixel {
-  match (2 * Int(color >> 24) * overall + 255) / 510 {
+  match opacity_of(color, overall) {
     0 => pixel
     255 => Pixel { color: color % (1 << 24), max_error: 8 }
     opacity => blended(pixel, color, opacity)
@@ -233,7 +247,7 @@ fn expect_tiles_follow_rules(before: Surface, write: Write, after: Surface) {
   var many_colored = 0
   for tile in shown.tiles() {
     (x, y) = (tile[0] % shown.width, tile[0] / shown.width)
-    if not tile.any(i => covers(write.bounds, i % shown.width, i / shown.width)) {
+    if not tile.any(i => marks(write, i % shown.width, i / shown.width)) {
       expect shown.colors(tile) == old_shown.colors(tile)
       expect after.error_at(x, y) == before.error_at(x, y)
     }

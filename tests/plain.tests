@@ -99,6 +99,8 @@ fn PlainSurface.redrawn(self, left: Int, top: Int, write: Write) -> PlainTile? {
     }
     :see_through(colors, opacity) => {
       shares = places.map(at => u8((Int(colors[at] >> 24) * opacity + 127) / 255))
+      if shares.all(share => share == 0) { return none }
+
       tile.lay(drawn, shares, places.map(at => colors[at] & 0xff_ffff), is_crisp: false)
     }
     :tint(_, 0) => return none
