@@ -3,8 +3,8 @@
 import masks
 import ./block { Block, mix, mixture }
 import ./dot { Change }
-import ./picture { Picture }
-import ./pixels { Mask, Plane }
+import ./picture { Picture, Square }
+import ./pixels { Mask, Plane, side }
 
 // `opacity` scales the opacity that each of the picture's pixels has in its top byte.
 pub data Layer { image: Picture, opacity: u8 }
@@ -17,21 +17,28 @@ pub spec fn Layer.change(self, channel: Int, x: Int, y: Int) -> Change {
   Change.see_through(@image.value(channel, x, y), @share(x, y))
 }
 
-// The opacities of the square of 8 by 8 pixels at (x, top). Those that are off the picture are
-// junk.
-inline fn Layer.shares(self, x: Int, top: Int) -> Plane {
-  mix([0; 64], @image.opacities(x, top), [@opacity; 64])
+inline fn Layer.shares(self, square: Square) -> Plane {
+  mix([0; 64], square.opacities, [@opacity; 64])
 }
 
-// Whether a part of the square at (x, top) has only clear pixels.
-pub simd fn Layer.is_clear(self, x: Int, top: Int, part: Mask) -> Bool {
-  shares = @shares(x, top)
-  part & masks.bitmask_x64(i => shares[i] != 0) == 0
+// Whether a part of the square at (x, top) has only clear pixels. The part has to be on the
+// picture, and not empty.
+pub inline fn Layer.is_clear(self, x: Int, top: Int, part: Mask) -> Bool {
+  // One pixel usually settles it, and spares loading the square twice.
+  i = part.trailing_zeros()
+  first = @image.opacity_at(x + i % side, top + i / side)
+  Int(first) * @opacity < 128 and part & @visible(x, top) == 0
+}
+
+simd fn Layer.visible(self, x: Int, top: Int) -> Mask {
+  shares = @shares(@image.square(x, top))
+  masks.bitmask_x64(i => shares[i] != 0)
 }
 
 // Lays the square at (x, top) on a part of a block.
 pub inline fn Layer.paint(self, x: Int, top: Int, part: Mask, edit block: Block) {
-  (pixels, shares) = (@image.square(x, top), @shares(x, top))
+  square = @image.square(x, top)
+  (pixels, shares) = (square.pixels, @shares(square))
 
   // This comes before the blending, so that the slack of the pixels that it covers isn't passed on.
   block.overlay(part & masks.bitmask_x64(i => shares[i] == 255), pixels)

@@ -142,53 +142,50 @@ proof fn turned_bytes(word: u64, count: Int) {
   }
 }
 
+// The top byte of a pixel that's on the picture.
+internal inline fn Picture.opacity_at(self, x: Int, y: Int) -> u8 {
+  claim result == @opacity(x, y)
+
+  u8(@pixels[y * @stride + x] >> 24)
+}
+
+// A tile's worth of a picture. `opacities` are its top bytes.
+pub data Square { pixels: Pixels, opacities: Plane }
+
+inline fn Square.of(colors: Colors) -> Square {
+  var opacities = [u8(0); 64]
+  for i in 0..64 { opacities[i] = u8(colors[i] >> 24) }
+  Square { pixels: planes_of(colors), opacities }
+}
+
+inline fn Square.turned(self, count: Int) -> Square {
+  Square {
+    pixels: [turned(@pixels[0], count), turned(@pixels[1], count), turned(@pixels[2], count)],
+    opacities: turned(@opacities, count),
+  }
+}
+
 // Whether some pixels are the picture's square at (left, top), as far as that's on the picture.
-internal spec fn Picture.has_square(self, square: Pixels, left: Int, top: Int) -> Bool {
+internal spec fn Picture.has_square(self, square: Square, left: Int, top: Int) -> Bool {
   every channel in 0..3 {
     every i in 0..64 {
       (x, y) = (left + i % side, top + i / side)
-      not (0 <= x < @width and 0 <= y < @height) or square[channel][i] == @value(channel, x, y)
+      not (0 <= x < @width and 0 <= y < @height)
+        or square.pixels[channel][i] == @value(channel, x, y)
+          and square.opacities[i] == @opacity(x, y)
     }
   }
 }
 
 // The square of 8 by 8 pixels at (x, top). Those that are off the picture are junk.
-internal inline fn Picture.square(self, x: Int, top: Int) -> Pixels {
+internal inline fn Picture.square(self, x: Int, top: Int) -> Square {
   claim @has_square(result, x, top) by {
     square_is_loaded(self, result, x, top, row_starts(top, @height, @stride))
   }
 
-  (colors, turn) = @load_square(x, top)
-  var planes = planes_of(colors)
-  for channel in 0..3 {
-    invariant every other in 0..3 {
-      planes[other]
-        == if other < channel {
-          turned(planes_of(colors)[other], turn)
-        } else {
-          planes_of(colors)[other]
-        }
-    }
-
-    planes[channel] = turned(planes[channel], turn)
-  }
-
-  planes
-}
-
-// The top bytes of the same square.
-internal inline fn Picture.opacities(self, x: Int, top: Int) -> Plane {
-  (colors, turn) = @load_square(x, top)
-  var plane = [u8(0); 64]
-  for i in 0..64 { plane[i] = u8(colors[i] >> 24) }
-  turned(plane, turn)
-}
-
-// Returns the square's colors, and how far its rows have to be turned to put them in their places.
-inline fn Picture.load_square(self, x: Int, top: Int) -> (Colors, Int) {
   starts = row_starts(top, @height, @stride)
   proof rows_are_inside(starts, top, @height, @stride)
-  from = nearest_safe(x, starts, @pixels.size) else return (@small_square(starts, x), 0)
+  from = nearest_safe(x, starts, @pixels.size) else return Square.of(@small_square(starts, x))
   var colors = [u32(0); 64]
   for y in 0..side {
     invariant every done in 0..y {
@@ -205,7 +202,7 @@ inline fn Picture.load_square(self, x: Int, top: Int) -> (Colors, Int) {
     @height == 0 or not (0 <= x + i < @width) or (i - (from - x)) & 7 == x + i - from
   }
 
-  (colors, from - x)
+  Square.of(colors).turned(from - x)
 }
 
 fn Picture.small_square(self, starts: RowStarts, x: Int) -> Colors {
@@ -258,15 +255,16 @@ spec fn Picture.has_run(
   }
 }
 
-proof fn square_is_loaded(image: Picture, square: Pixels, x: Int, top: Int, starts: RowStarts) {
+proof fn square_is_loaded(image: Picture, square: Square, x: Int, top: Int, starts: RowStarts) {
   require are_starts(starts, top, image.height, image.stride)
 
   require image.height == 0 or every channel in 0..3 {
     every y in 0..side {
       every i in 0..side {
         not (0 <= x + i < image.width)
-          or square[channel][side * y + i]
-            == channel_of(image.pixels.get(starts[y] + x + i) else 0, channel)
+          or square.pixels[channel][side * y + i]
+              == channel_of(image.pixels.get(starts[y] + x + i) else 0, channel)
+            and square.opacities[side * y + i] == (image.pixels.get(starts[y] + x + i) else 0) >> 24
       }
     }
   }
@@ -276,11 +274,12 @@ proof fn square_is_loaded(image: Picture, square: Pixels, x: Int, top: Int, star
   prove every channel in 0..3 {
     every i in 0..64 {
       if 0 <= x + i % side < image.width and 0 <= top + i / side < image.height {
-        square[channel][i] == image.value(channel, x + i % side, top + i / side)
+        square.pixels[channel][i] == image.value(channel, x + i % side, top + i / side)
+          and square.opacities[i] == image.opacity(x + i % side, top + i / side)
       }
     }
   } by {
-    prove square[channel][side * (i / side) + i % side]
+    prove square.pixels[channel][side * (i / side) + i % side]
       == channel_of(image.pixels.get(starts[i / side] + x + i % side) else 0, channel)
   }
 }

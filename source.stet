@@ -204,7 +204,7 @@ inline fn Source.paint(
       proof covering_paints(self, area, column, row, grid, part, old block, block)
     }
     :picture(image, x, y) => {
-      block.overlay(part, image.square(side * column - x, side * row - y))
+      block.overlay(part, image.square(side * column - x, side * row - y).pixels)
       proof covering_paints(self, area, column, row, grid, part, old block, block)
     }
     :glyph(lettering, x, y) => {
