@@ -75,6 +75,35 @@ fn main() {
 
   if checksum == 1 { Console.print("") }
   time_odd_work(photo, coverage)
+  time_layers(photo)
+}
+
+// Covers a photograph with squares of 32 by 32, most of which straddle tiles. The time includes
+// drawing the photograph again, without which the layers would pile up.
+fn time_squares<E>(name: Str, photo: [u32], draw: fn(edit Surface, Int, Int) fails E) {
+  var screen = Surface(width, height)
+  time("1,947 {name}", () => {
+    screen.draw_picture(0, 0, Picture(photo, width, height))
+    for y in 0..height by 33 {
+      for x in 0..width by 33 { draw(edit screen, x, y) }
+    }
+  })
+}
+
+fn time_layers(photo: [u32]) {
+  coverage = List.filled(32 * 32, u8(200))
+  icon = List.filled_by(32 * 32, i => (u32(200) << 24) | photo[i])
+  time_squares("large smooth glyphs", photo, (edit screen, x, y) => {
+    screen.draw_glyph(x, y, Glyph.smooth(coverage, 32, 32), 0x33_66ff)
+  })
+
+  time_squares("see-through pictures", photo, (edit screen, x, y) => {
+    screen.draw_see_through(x, y, Picture(icon, 32, 32))
+  })
+
+  time_squares("tints", photo, (edit screen, x, y) => {
+    screen.tint(Rect { x, y, width: 32, height: 32 }, 0x33_66ff, 200)
+  })
 }
 
 // Work that the usual shortcuts miss.
