@@ -9,6 +9,8 @@ const height = 400
 const paper: u32 = 0xfa_f8_f2
 const ink: u32 = 0x20_24_30
 const line_height = 12
+const icon_side = 40
+const highlight: u32 = 0x33_66_ff
 
 // A sunset over some hills.
 fn wallpaper_color(x: Int, y: Int) -> u32 {
@@ -62,6 +64,22 @@ fn draw_heading(edit screen: Surface, x: Int, y: Int, text: Str, color: u32) {
   }
 }
 
+// A shaded ball with a soft edge, and clear corners.
+fn icon_pixel(x: Int, y: Int) -> u32 {
+  (across, down) = (F64(x) - 19.5, F64(y) - 19.5)
+  opacity = (100.0 * (19.5 - (across * across + down * down).sqrt())).to_int_clamped(0, 255)
+  light = 220 - 3 * (x + y) / 2
+  u32((opacity << 24) + 65536 * (light - 80) + 256 * light + light - 40)
+}
+
+// The second icon is being dragged onto the window, so it's fainter.
+fn draw_icons(edit screen: Surface) {
+  pixels = List.filled_by(icon_side * icon_side, i => icon_pixel(i % icon_side, i / icon_side))
+  icon = Picture(pixels, icon_side, icon_side)
+  screen.draw_see_through(381, 101, icon)
+  screen.draw_see_through(317, 99, icon, opacity: 140)
+}
+
 // Scrolls the page up by a line, and writes on its last line.
 fn print_line(edit screen: Surface, page: Rect, text: Str) {
   kept = Rect { ..page, y: page.y + line_height, height: page.height - line_height }
@@ -77,6 +95,8 @@ fn draw_desktop() -> Surface {
   draw_heading(edit screen, 45, 37, "HALF THE MEMORY", 0xff_ff_ff)
   draw_text(edit screen, 45, 363, "TEXT OVER A PICTURE IS EXACT TOO", 0xff_f0_c0)
 
+  // A shadow, and then the window.
+  screen.tint(Rect { x: 50, y: 96, width: 302, height: 141 }, 0, 90)
   screen.fill(Rect { x: 44, y: 90, width: 302, height: 141 }, ink)
   screen.fill(Rect { x: 45, y: 91, width: 300, height: 17 }, 0x3a_6e_a5)
   screen.fill(Rect { x: 45, y: 109, width: 300, height: 121 }, paper)
@@ -88,6 +108,9 @@ fn draw_desktop() -> Surface {
     }
   }
 
+  // This selects the third line.
+  screen.tint(Rect { x: 50, y: 139, width: 160, height: 11 }, highlight, 80)
+  draw_icons(edit screen)
   screen
 }
 
