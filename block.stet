@@ -92,9 +92,33 @@ inline fn Wear.loosen(edit self, pixels: Mask, slack: u8) {
   @loose |= pixels
 }
 
+// Whether the tinted pixels have their faded errors as slack, the others have what they had, and no
+// more slack or grain is recorded than one of them needs.
+pub spec fn Wear.is_tinted(self, before: Wear, tinted: Mask, others: Mask, opacity: u8) -> Bool {
+  @error <= before.error
+    and (every i in 0..64 {
+      left = faded(before.error_at(i), opacity)
+      (not has(tinted, i)
+          or @error_at(i) >= left and @slack_at(i) >= left and @grains == before.grains)
+        and (not has(others, i)
+          or @error_at(i) >= before.error_at(i)
+            and @slack_at(i) >= before.slack_at(i)
+            and @grains == before.grains)
+    })
+    and (@slack == 0 or any i in 0..64 {
+      has(tinted, i) and @slack == faded(before.error_at(i), opacity)
+        or has(others, i) and @slack == before.slack_at(i)
+    })
+    and (self == Wear {} or any i in 0..64 { has(tinted, i) or has(others, i) })
+}
+
 // The wear once a tint has been laid on some of the approximate pixels, and not on the others. It
 // hides part of their error, and what's left of that is their slack.
 inline fn Wear.after_tint(self, tinted: Mask, others: Mask, opacity: u8) -> Wear {
+  claim result.is_tinted(self, tinted, others, opacity)
+
+  proof is_empty_or_has_first(tinted)
+  proof is_empty_or_has_first(tinted & @loose)
   var wear = @within(others)
   if tinted != 0 {
     slack = faded(@error_of(tinted), opacity)
@@ -107,7 +131,11 @@ inline fn Wear.after_tint(self, tinted: Mask, others: Mask, opacity: u8) -> Wear
 }
 
 // The most that two values this far apart can differ, once both are mixed with a third.
-pub inline fn faded(error: u8, opacity: u8) -> u8 { u8((Int(error) * (255 - opacity) + 254) / 255) }
+pub inline fn faded(error: u8, opacity: u8) -> u8 {
+  claim result <= error
+
+  u8((Int(error) * (255 - opacity) + 254) / 255)
+}
 
 // The most that any of these pixels can be from its true color.
 inline fn Wear.error_of(self, pixels: Mask) -> u8 {
@@ -363,14 +391,38 @@ pub inline fn Block.blend(edit self, shaded: Mask, coverage: Plane, over: Pixels
   @crisp &= ~shaded
 }
 
+pub spec fn Block.is_tinted(self, before: Block, part: Mask, color: u32, opacity: u8) -> Bool {
+  @crisp == before.crisp
+    and @exact == before.exact
+    and @wear.is_tinted(before.wear, part & ~@exact, ~part & ~@exact, opacity)
+    and every channel in 0..3 {
+      every i in 0..64 {
+        under = before.pixels[channel][i]
+        @pixels[channel][i]
+          == if has(part, i) { mixture(under, channel_of(color, channel), opacity) } else { under }
+      }
+    }
+}
+
 // Mixes a color into some pixels, all alike. Those that are crisp stay so.
 pub inline fn Block.tint(edit self, part: Mask, color: u32, opacity: u8) {
+  claim @is_tinted(old self, part, color, opacity)
+
   @mix_in(part, [opacity; 64], all_of(color))
   @wear = @wear.after_tint(part & ~@exact, ~part & ~@exact, opacity)
 }
 
 // Changes only the pixels, and not what's recorded about them.
 inline fn Block.mix_in(edit self, shaded: Mask, coverage: Plane, over: Pixels) {
+  claim self == Block { ..old self, pixels: @pixels }
+  claim every channel in 0..3 {
+    every i in 0..64 {
+      under = (old @pixels)[channel][i]
+      @pixels[channel][i]
+        == if has(shaded, i) { mixture(under, over[channel][i], coverage[i]) } else { under }
+    }
+  }
+
   var shares = [u8(0); 64]
   for i in 0..64 {
     shares[i] = if has(shaded, i) { coverage[i] } else { 0 }

@@ -130,10 +130,16 @@ pub proof fn change_keeps_the_truth(dot: Dot, change: Change, truth: Sample) {
   // Blending brings the shown value no further from the true one, but may leave that outside the
   // new value's cell. That's why the dot's error becomes its slack.
   mixing_brings_closer(dot.shown.value, truth.value, change.over, change.share)
+  mixing_fades(dot.shown.value, truth.value, change.over, change.share, dot.error)
 }
 
 proof fn mixing_brings_closer(a: u8, b: u8, over: u8, share: u8) {
   claim (Int(mixture(a, over, share)) - mixture(b, over, share)).abs() <= (Int(a) - b).abs()
+}
+
+proof fn mixing_fades(a: u8, b: u8, over: u8, share: u8, error: u8) {
+  claim (Int(a) - b).abs() > error
+    or (Int(mixture(a, over, share)) - mixture(b, over, share)).abs() <= faded(error, share)
 }
 
 pub proof fn more_wear_keeps_the_truth(dot: Dot, other: Dot) {

@@ -158,8 +158,27 @@ pub fn Surface.draw_see_through(edit self, x: Int, y: Int, image: Picture, opaci
     wanted.has_many_colors_in(x, y, x + image.width, y + image.height)
   }
 
+  // A tile that gets only clear pixels stays as it's stored, and is never why the write is refused.
+  claim every row in 0..@grid.rows {
+    every column in 0..@grid.columns {
+      wanted.is_marked(column, row, x, y, image, opacity)
+        or @grid.stored(column, row) == (old @grid).stored(column, row)
+    }
+  }
+
+  claim if fails {
+    any row in 0..@grid.rows {
+      any column in 0..@grid.columns {
+        wanted.is_marked(column, row, x, y, image, opacity)
+          and not wanted.has_few_colors(column, row)
+      }
+    }
+  }
+
   bounds = Rect { x, y, width: image.width, height: image.height }
   area = rect.clip(bounds, @width(), @height()) else return
+  proof drawn_tiles_are_marked(wanted, x, y, Layer { image, opacity }, area)
+  proof layer_is_drawing(@grid, x, y, Layer { image, opacity }, area)
   write.apply(edit @grid, area, :see_through(Layer { image, opacity }, x, y), @error_limit)
 }
 
@@ -264,6 +283,7 @@ pub fn Surface.tint(edit self, bounds: Rect, color: u32, opacity: u8) fails Over
   area = rect.clip(bounds, @width(), @height()) else return
   over = color & color_bits
   source: Source = if opacity == 255 { :solid(over) } else { :tint(over, opacity) }
+  proof tint_is_drawing(@grid, bounds, color, opacity, area, source)
   write.apply(edit @grid, area, source, @error_limit)
 }
 

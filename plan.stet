@@ -33,9 +33,14 @@ pub spec fn Write.moves_whole(self, column: Int, row: Int) -> Bool {
     and @before.slot_at(column - x / side, row - y / side) < 0
 }
 
+// Whether a tile is drawn. The others are left as they're stored.
+pub spec fn Write.draws(self, column: Int, row: Int) -> Bool {
+  @area.touches(column, row) and not @source.is_clear_in(@area, column, row)
+}
+
 // Whether a tile is drawn, and may be left in the pool.
 pub spec fn Write.needs_slot(self, column: Int, row: Int) -> Bool {
-  @area.touches(column, row)
+  @draws(column, row)
     and not @moves_whole(column, row)
     and @sketch(column, row).needs_slot(@error_limit)
 }
@@ -46,10 +51,10 @@ pub spec fn Write.needs_a_slot(self) -> Bool {
   }
 }
 
-// Whether a tile's turn is over, once the write has come to the left edge of a column in some row.
+// Whether a tile has been drawn, once the write has come to the left edge of a column in some row.
 pub spec fn Write.has_passed(self, edge: Int, at_row: Int, column: Int, row: Int) -> Bool {
   (leftward, upward) = @source.direction()
-  @area.touches(column, row)
+  @draws(column, row)
     and if row == at_row { (column < edge) != leftward } else { (row < at_row) != upward }
 }
 
@@ -185,7 +190,7 @@ spec fn Write.has_put(self, grid: Grid, last: Grid, column: Int, row: Int) -> Bo
 spec fn Write.has_finished_before(self, grid: Grid, end: Int, end_row: Int) -> Bool {
   @is_under_way(grid) and every row in 0..grid.rows {
     every column in 0..grid.columns {
-      if @area.touches(column, row) {
+      if @draws(column, row) {
         @is_finished(grid, column, row)
           or @is_put_off(grid, column, row) and (row > end_row or row == end_row and column >= end)
       } else {

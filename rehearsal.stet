@@ -100,7 +100,10 @@ fn slots_needed(write: Write, grid: Grid) -> Int {
 
       column = in_turn(run.left, run.right, leftward, count)
       is_safe = safe is some(part) and part.left <= column < part.right
-      if write.source.skips(write.area, column, run.row) { continue }
+      if write.source.skips(write.area, column, run.row) {
+        proof tile_is_skipped(write, column, run.row, needed, peak)
+        continue
+      }
 
       spec (last_needed, last_peak) = (needed, peak)
       needed += Int(not is_safe and overflows(write, grid, column, run.row, edit block))
@@ -129,7 +132,7 @@ fn safe_run(write: Write, grid: Grid, row: Size) -> Run? {
 }
 
 simd fn overflows(write: Write, grid: Grid, column: Size, row: Size, edit block: Block) -> Bool {
-  proved require write.starts_on(grid), write.area.touches(column, row)
+  proved require write.starts_on(grid), write.draws(column, row)
   claim result == write.needs_slot(column, row)
 
   is_covered = write.area.covers_tile(column, row)

@@ -69,13 +69,33 @@ pub spec fn Screen.with_see_through(
   opacity: u8,
 ) -> Screen {
   Screen.of(@width, @height, (channel, x, y) => {
-    if 0 <= x - left < image.width and 0 <= y - top < image.height {
-      share = u8((image.opacity(x - left, y - top) * opacity + 127) / 255)
-      Change.see_through(image.value(channel % 3, x - left, y - top), share).on(@at(channel, x, y))
-    } else {
-      @at(channel, x, y)
-    }
+    share = share_at(image, opacity, x - left, y - top)
+    Change.see_through(image.value(channel % 3, x - left, y - top), share).on(@at(channel, x, y))
   })
+}
+
+// How opaque a see-through picture is at a point, out of 255. It's clear beyond its edges.
+pub spec fn share_at(image: Picture, opacity: u8, x: Int, y: Int) -> u8 {
+  if not (0 <= x < image.width and 0 <= y < image.height) { return 0 }
+  u8((image.opacity(x, y) * opacity + 127) / 255)
+}
+
+// Whether a see-through picture has a pixel that isn't clear, on the screen and in a tile's place.
+pub spec fn Screen.is_marked(
+  self,
+  column: Int,
+  row: Int,
+  left: Int,
+  top: Int,
+  image: Picture,
+  opacity: u8,
+) -> Bool {
+  opaque
+
+  any i in 0..64 {
+    (x, y) = (side * column + i % side, side * row + i / side)
+    @has(x, y) and share_at(image, opacity, x - left, y - top) > 0
+  }
 }
 
 pub spec fn Screen.with_copy(self, bounds: Rect, left: Int, top: Int) -> Screen {

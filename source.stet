@@ -2,7 +2,7 @@
 
 part proofs/source
 
-import ./block { Block, Wear }
+import ./block { Block, Wear, faded }
 import ./dot { Change, Dot, Sample }
 import ./glyph { Glyph }
 import ./grid { Grid }
@@ -123,9 +123,34 @@ pub fn Source.direction(self) -> (Bool, Bool) {
   if self is :surface(x, y) { (x > 0, y > 0) } else { (false, false) }
 }
 
+// Whether the source is a see-through picture that has only clear pixels for a tile.
+pub spec fn Source.is_clear_in(self, area: Area, column: Int, row: Int) -> Bool {
+  self is :see_through(layer, x, y) and has_only_clear(layer, x, y, area, column, row)
+}
+
+pub spec fn has_only_clear(
+  layer: Layer,
+  left: Int,
+  top: Int,
+  area: Area,
+  column: Int,
+  row: Int,
+) -> Bool {
+  opaque
+
+  every i in 0..64 {
+    (x, y) = (side * column + i % side, side * row + i / side)
+    not area.has(x, y) or layer.share(x - left, y - top) == 0
+  }
+}
+
 // Whether it has only clear pixels for a tile that the area touches. Such a tile is left as it's
 // stored, since packing it again could change its form.
 pub inline fn Source.skips(self, area: Area, column: Size, row: Size) -> Bool {
+  proved require area.touches(column, row)
+  proved require self is :surface(_, _) or @fits(area, area.right, area.bottom)
+  claim result == @is_clear_in(area, column, row)
+
   self is :see_through(layer, x, y)
     and layer.is_clear(side * column - x, side * row - y, area.mask_in(column, row))
 }
@@ -213,8 +238,14 @@ inline fn Source.paint(
       stroke.within(part).paint(edit block)
     }
     :surface(x, y) => paint_surface(edit block, area, column, row, grid, x, y)
-    :see_through(layer, x, y) => layer.paint(side * column - x, side * row - y, part, edit block)
-    :tint(color, opacity) => block.tint(part, color, opacity)
+    :see_through(layer, x, y) => {
+      proof layer_turns(layer, x, y, area, column, row, grid, old block)
+      layer.paint(side * column - x, side * row - y, part, edit block)
+    }
+    :tint(color, opacity) => {
+      block.tint(part, color, opacity)
+      proof tint_paints(color, opacity, area, column, row, grid, part, old block, block)
+    }
   }
 }
 

@@ -66,7 +66,8 @@ pub fn apply(edit grid: Grid, area: Area, source: Source, error_limit: u8) fails
 
   claim every wanted: Screen {
     if fails and is_drawing(wanted, (old grid).screen(), area, source) {
-      wanted.has_many_colors_in(area.left, area.top, area.right, area.bottom)
+      plan.draws_many_colors(wanted)
+        and wanted.has_many_colors_in(area.left, area.top, area.right, area.bottom)
     }
   } by {
     refusal_has_many_colors(plan, wanted)
@@ -379,7 +380,8 @@ fn Write.finish_waiting(self, edit grid: Grid) {
       invariant @has_finished_before(grid, column, row) and not grid.has_waiting
 
       prove (grid.band(row).form(column) & form.waiting_flag == 0)
-          == @is_finished(grid, column, row) by {
+          == (@is_finished(grid, column, row) or not @draws(column, row)) by {
+        tile_was_settled(self, column, row)
         prove grid.band(row).form(column) == grid.band(row).tile(column).form
       }
 

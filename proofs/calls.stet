@@ -66,6 +66,52 @@ proof fn glyph_is_drawing(
   }
 }
 
+proof fn layer_is_drawing(grid: Grid, x: Int, y: Int, layer: Layer, area: Area) {
+  require area.is_clipped(x, y, layer.image.width, layer.image.height, grid.width, grid.height)
+  claim every screen: Screen {
+    if grid.is_size_of(screen) {
+      is_drawing(
+        screen.with_see_through(x, y, layer.image, layer.opacity),
+        screen,
+        area,
+        :see_through(layer, x, y),
+      )
+    }
+  }
+}
+
+proof fn drawn_tiles_are_marked(screen: Screen, x: Int, y: Int, layer: Layer, area: Area) {
+  require area.is_clipped(x, y, layer.image.width, layer.image.height, screen.width, screen.height)
+  claim every row: Int {
+    every column: Int {
+      Source.see_through(layer, x, y).is_clear_in(area, column, row)
+        or screen.is_marked(column, row, x, y, layer.image, layer.opacity)
+    }
+  }
+}
+
+proof fn tint_is_drawing(
+  grid: Grid,
+  bounds: Rect,
+  color: u32,
+  opacity: u8,
+  area: Area,
+  source: Source,
+) {
+  require area.is_clipped(bounds.x, bounds.y, bounds.width, bounds.height, grid.width, grid.height)
+  require identical(
+    source,
+    if opacity == 255 { :solid(color & color_bits) } else { :tint(color & color_bits, opacity) },
+  )
+  claim every screen: Screen {
+    if grid.is_size_of(screen) {
+      is_drawing(screen.tinted(bounds, color, opacity), screen, area, source)
+    }
+  } by {
+    top_byte_is_no_channel(color)
+  }
+}
+
 proof fn top_byte_is_no_channel(color: u32) {
   claim every channel in 0..3 {
     channel_of(color & color_bits, channel) == channel_of(color, channel)

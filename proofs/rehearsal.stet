@@ -217,13 +217,21 @@ proof fn tile_is_rehearsed(
   needed: Int,
   peak: Int,
 ) {
-  require write.starts_on(grid), write.area.touches(column, row)
+  require write.starts_on(grid), write.draws(column, row)
   require is_rehearsed(write, write.near_edge(column), row, needed, peak)
 
   spec next = needed + Int(write.needs_slot(column, row)) - Int(grid.slot_at(column, row) >= 0)
   claim is_rehearsed(write, write.far_edge(column), row, next, max(peak, next))
 
   demand_differs(write, write.near_edge(column), row, write.far_edge(column), row, column)
+}
+
+proof fn tile_is_skipped(write: Write, column: Int, row: Int, needed: Int, peak: Int) {
+  require not write.draws(column, row),
+    is_rehearsed(write, write.near_edge(column), row, needed, peak)
+  claim is_rehearsed(write, write.far_edge(column), row, needed, peak)
+
+  demand_differs(write, write.near_edge(column), row, write.far_edge(column), row, -1)
 }
 
 proof fn row_is_rehearsed(write: Write, rows: Int, needed: Int, peak: Int) {

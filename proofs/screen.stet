@@ -34,9 +34,12 @@ proof fn pixel_follows_the_plan(write: Write, grid: Grid, channel: Int, x: Int, 
   spec (i, sketch, stored) =
     (side * (y & 7) + (x & 7), write.sketch(column, row), grid.stored(column, row))
   prove side * column + i % side == x and side * row + i / side == y and grid.has_tile(column, row)
-  if write.area.touches(column, row) {
+  if write.draws(column, row) {
     prove sketch.has(i) and sketch.at(channel, i) == wanted
     unfold sketch.is_kept_by(stored.tile, stored.spilled, write.error_limit)
+  } else if write.area.has(x, y) and write.source is :see_through(layer, left, top) {
+    unfold source.has_only_clear(layer, left, top, write.area, column, row)
+    prove layer.share(x - left, y - top) == 0
   }
 }
 
@@ -110,9 +113,19 @@ proof fn write_keeps_few_colors(write: Write, grid: Grid, wanted: Screen) {
   }
 }
 
+// Whether some tile that's drawn would have more than 16 colors.
+pub spec fn Write.draws_many_colors(self, wanted: Screen) -> Bool {
+  any row in 0..@before.rows {
+    any column in 0..@before.columns {
+      @draws(column, row) and not wanted.has_few_colors(column, row)
+    }
+  }
+}
+
 proof fn refusal_has_many_colors(write: Write, wanted: Screen) {
   require write.source.fits(write.area, write.before.width, write.before.height)
   require is_drawing(wanted, write.before.screen(), write.area, write.source), write.needs_a_slot()
+  claim write.draws_many_colors(wanted)
   claim wanted.has_many_colors_in(
     write.area.left, write.area.top, write.area.right, write.area.bottom,
   )

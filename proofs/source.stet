@@ -182,6 +182,94 @@ proof fn lettering_turns(
   }
 }
 
+proof fn layer_turns(
+  layer: Layer,
+  x: Int,
+  y: Int,
+  area: Area,
+  column: Size,
+  row: Size,
+  grid: Grid,
+  block: Block,
+) {
+  spec source = Source.see_through(layer, x, y)
+
+  require source.fits(area, grid.width, grid.height), area.touches(column, row)
+  require source.starts_from(block, area, column, row, grid)
+
+  claim every sketch: Sketch {
+    if source.sketches(area, column, row, grid, sketch) {
+      layer.turns(side * column - x, side * row - y, area.mask_in(column, row), block, sketch)
+    }
+  } by {
+    dots_of_tile(grid, column, row)
+  }
+}
+
+proof fn tint_paints(
+  color: u32,
+  opacity: u8,
+  area: Area,
+  column: Size,
+  row: Size,
+  grid: Grid,
+  part: Mask,
+  before: Block,
+  after: Block,
+) {
+  spec source = Source.tint(color, opacity)
+
+  require source.fits(area, grid.width, grid.height),
+    source.starts_from(before, area, column, row, grid)
+  require every i in 0..64 {
+    has(part, i) == area.has(side * column + i % side, side * row + i / side)
+  }
+
+  require after.is_tinted(before, part, color, opacity)
+
+  claim every sketch: Sketch {
+    if source.sketches(area, column, row, grid, sketch) { sketch.is_painted_in(after) }
+  } by {
+    dots_of_tile(grid, column, row)
+    prove every channel in 0..3 {
+      every i in 0..64 {
+        dot = before.dot(channel, i)
+        not sketch.has(i)
+          or sketch.at(channel, i)
+            == if has(part, i) { dot.after(source.change(channel, 0, 0)) } else { dot }
+      }
+    }
+
+    prove every channel in 0..3 {
+      every i in 0..64 {
+        if sketch.has(i) { after.dot(channel, i).bears(sketch.at(channel, i)) }
+      }
+    } by {
+      cases has(part, i)
+    }
+
+    prove every channel in 0..3 {
+      every i in 0..64 {
+        if not has(after.exact, i) {
+          dot = sketch.at(channel, i)
+          sketch.has(i)
+            and not dot.is_exact
+            and dot.grain == after.wear.grains[channel]
+            and dot.slack
+              == if has(part, i) {
+                faded(before.wear.error_at(i), opacity)
+              } else {
+                before.wear.slack_at(i)
+              }
+        }
+      }
+    }
+
+    prove sketch.accounts_for(after)
+    unfold sketch.is_painted_in(after)
+  }
+}
+
 // A copy by x and y within an area, as it bears on one tile.
 spec data Move { area: Area, column: Size, row: Size, x: Int, y: Int }
 

@@ -7,6 +7,11 @@ proof fn dot_is_valid(grid: Grid, channel: Int, x: Int, y: Int) {
   claim grid.dot(channel, x, y).is_valid()
 }
 
+proof fn tile_was_settled(write: Write, column: Int, row: Int) {
+  require write.is_cleared(), write.before.has_tile(column, row)
+  claim write.before.tile_at(column, row).form & form.waiting_flag == 0
+}
+
 proof fn sketch_is_valid(write: Write, column: Int, row: Int) {
   require write.is_cleared(), write.area.touches(column, row)
   require write.source.fits(write.area, write.before.width, write.before.height)
@@ -99,7 +104,7 @@ proof fn tile_is_next(write: Write, grid: Grid, place: Place, column: Size) {
 proof fn tile_is_done(write: Write, grid: Grid, last: Grid, place: Place, column: Size) {
   spec row = place.row
 
-  require write.has_reached(last, place), write.area.touches(column, row)
+  require write.has_reached(last, place), write.draws(column, row)
   require place.edge == write.near_edge(column), not place.has_early(column, row)
   require write.has_put(grid, last, column, row), not write.moves_whole(column, row)
 
@@ -114,7 +119,9 @@ proof fn lanes_are_done(write: Write, grid: Grid, last: Grid, run: Run, lanes: L
   require write.is_ready_for(last, run),
     write.is_under_way(grid),
     grid.has_waiting == last.has_waiting
-  require run.size() <= strip_tiles, band.fits(lanes, run.left, run.right)
+  require write.source is :surface(_, _),
+    run.size() <= strip_tiles,
+    band.fits(lanes, run.left, run.right)
   require every row in 0..grid.rows {
     every column in 0..grid.columns {
       if row == run.row and band.is_in(lanes, run.left, column) {
@@ -130,7 +137,7 @@ proof fn lanes_are_done(write: Write, grid: Grid, last: Grid, run: Run, lanes: L
 }
 
 proof fn waiting_tile_has_a_slot(write: Write, grid: Grid, column: Size, row: Size) {
-  require write.has_finished_before(grid, column, row), write.area.touches(column, row)
+  require write.has_finished_before(grid, column, row), write.draws(column, row)
   require grid.tile_at(column, row).form & form.waiting_flag != 0
   claim write.can_draw(grid, column, row) and write.is_put_off(grid, column, row)
   claim not write.needs_slot(column, row) or grid.pool.free > 0
@@ -149,7 +156,7 @@ proof fn waiting_tile_has_a_slot(write: Write, grid: Grid, column: Size, row: Si
 }
 
 proof fn waiting_tile_is_done(write: Write, grid: Grid, last: Grid, column: Size, row: Size) {
-  require write.has_finished_before(last, column, row), write.area.touches(column, row)
+  require write.has_finished_before(last, column, row), write.draws(column, row)
   require last.tile_at(column, row).form & form.waiting_flag != 0,
     write.has_put(grid, last, column, row)
   claim write.has_finished_before(grid, column + 1, row) and grid.has_waiting == last.has_waiting
@@ -165,7 +172,7 @@ proof fn finishing_settles(write: Write, grid: Grid) {
   prove every row in 0..grid.rows {
     every column in 0..grid.columns { grid.is_settled_at(column, row) }
   } by {
-    if write.area.touches(column, row) {
+    if write.draws(column, row) {
       spec stored = grid.stored(column, row)
       unfold write.sketch(column, row).is_kept_by(stored.tile, stored.spilled, write.error_limit)
     } else {
