@@ -11,7 +11,7 @@ import ./dot { Dot }
 import ./form
 import ./pixels { Mask, has, has_few_colors, side }
 import ./pool { Pool, Slot, no_slot }
-import ./rect { Area, Run, touches }
+import ./rect { Area, Rect, Run, touches }
 import ./screen { Screen }
 import ./sketch { Sketch, bearing_keeps_the_sketch, packing_keeps_the_sketch }
 import ./smooth { Worn }
@@ -512,7 +512,8 @@ pub spec fn Grid.has_valid_tiles(self) -> Bool {
   }
 }
 
-// What holds between writes: no tile is waiting, and only rounding has made pixels approximate.
+// What holds between writes: no tile is waiting, each has room for its crisp pixels, and only
+// rounding has made pixels approximate.
 pub spec fn Grid.is_settled(self) -> Bool {
   opaque
 
@@ -522,15 +523,23 @@ pub spec fn Grid.is_settled(self) -> Bool {
 }
 
 pub spec fn Grid.is_settled_at(self, column: Int, row: Int) -> Bool {
-  @tile_at(column, row).form & form.waiting_flag == 0 and every channel in 0..3 {
-    every i in 0..64 {
-      not @is_visible(column, row, i) or @tile_dot(column, row, channel, i).is_valid()
+  @tile_at(column, row).form & form.waiting_flag == 0
+    and @tile_at(column, row).is_roomy(@width - side * column, @height - side * row)
+    and every channel in 0..3 {
+      every i in 0..64 {
+        not @is_visible(column, row, i) or @tile_dot(column, row, channel, i).is_valid()
+      }
     }
-  }
 }
 
 pub spec fn Grid.is_visible(self, column: Int, row: Int, i: Int) -> Bool {
   side * column + i % side < @width and side * row + i / side < @height
+}
+
+// Whether a rectangle has all of a tile's visible pixels.
+pub spec fn Grid.is_covered(self, column: Int, row: Int, bounds: Rect) -> Bool {
+  bounds.has(side * column, side * row)
+    and bounds.has(min(side * column + side, @width) - 1, min(side * row + side, @height) - 1)
 }
 
 // Whether the sketch is the size of what's on the surface of a tile.

@@ -278,12 +278,34 @@ pub fn Surface.tint(edit self, bounds: Rect, color: u32, opacity: u8) fails Over
       )
   }
 
+  // A strong tint sends no tile that it wholly covers to the pool, so the screen can always be
+  // dimmed.
+  spec is_strong = opacity >= 128 and (old @error_limit) >= 24
+  claim every row in 0..@grid.rows {
+    every column in 0..@grid.columns {
+      if is_strong
+          and @grid.is_covered(column, row, bounds)
+          and (old @grid).slot_at(column, row) < 0 {
+        @grid.slot_at(column, row) < 0
+      }
+    }
+  }
+
+  spec is_whole = bounds.has(0, 0) and bounds.has((old @grid).width - 1, (old @grid).height - 1)
+  claim if is_strong and is_whole { succeeds }
+
   if opacity == 0 { return }
 
   area = rect.clip(bounds, @width(), @height()) else return
   over = color & color_bits
   source: Source = if opacity == 255 { :solid(over) } else { :tint(over, opacity) }
   proof tint_is_drawing(@grid, bounds, color, opacity, area, source)
+  proof if is_strong {
+    spec plan = write.Write { area, source, error_limit: @error_limit, before: proof_only(@grid) }
+    write.strong_tint_fits(plan, bounds, over, opacity)
+    if is_whole { write.old_slots_are_enough(plan) }
+  }
+
   write.apply(edit @grid, area, source, @error_limit)
 }
 

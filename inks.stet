@@ -63,6 +63,11 @@ pub spec fn Swatch.has_all(self, pixels: Pixels, set: Mask) -> Bool {
   every i in 0..64 { not has(set, i) or @colors.has(color_at(pixels, i)) }
 }
 
+// Whether a gradient has room for as many inks as this has colors, if they cover these pixels.
+pub spec fn Swatch.suits(self, set: Mask) -> Bool {
+  @colors.size <= max_inks and 3 * @colors.size <= set.count_ones() + 2
+}
+
 // Makes an ink of each color that a crisp pixel has, for all the pixels of that color. Returns none
 // if there are too many.
 pub inline fn Inks.of_crisp(pixels: Pixels, crisp: Mask) -> Inks? {

@@ -227,7 +227,43 @@ pub spec fn Tile.packs(self, spilled: Slot, block: Block) -> Bool {
   } else if @form & form.palette_flag != 0 {
     @shows(spilled, block)
   } else {
-    spilled == no_slot and @rounds(block)
+    spilled == no_slot
+      and @rounds(block)
+      and (block.crisp == 0 or has_ink_room(block.pixels, block.crisp))
+  }
+}
+
+// Whether a gradient has room for the colors of these pixels.
+pub spec fn has_ink_room(pixels: Pixels, crisp: Mask) -> Bool {
+  opaque
+
+  any swatch: Swatch { swatch.has_all(pixels, crisp) and swatch.suits(crisp) }
+}
+
+// Whether the tile's crisp pixels would find room again, if it were unpacked and padded. The
+// surface ends `width` and `height` pixels from its corner.
+pub spec fn Tile.is_roomy(self, width: Int, height: Int) -> Bool {
+  @kind() == form.solid
+    or @form & form.palette_flag != 0
+    or @has_ink_room(min(width, side), min(height, side))
+}
+
+pub spec fn Tile.has_ink_room(self, width: Int, height: Int) -> Bool {
+  opaque
+
+  any crisp: Mask {
+    any swatch: Swatch { @has_inks(width, height, crisp, swatch) }
+  }
+}
+
+// Whether these are its crisp pixels once it's padded, and a swatch that a gradient has room for.
+pub spec fn Tile.has_inks(self, width: Int, height: Int, crisp: Mask, swatch: Swatch) -> Bool {
+  swatch.suits(crisp) and every i in 0..64 {
+    if i % side < width and i / side < height {
+      has(crisp, i) == @is_crisp(i) and (not has(crisp, i) or swatch.colors.has(@color(no_slot, i)))
+    } else {
+      has(crisp, i) == @is_crisp(0)
+    }
   }
 }
 

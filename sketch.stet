@@ -12,7 +12,7 @@ import ./gradient { max_rounding_error }
 import ./inks { Swatch }
 import ./pixels { Mask, color_at, has, has_few_colors, same_pixels, side }
 import ./pool { Slot, no_slot }
-import ./tile { Tile, few_colors_need_no_slot, few_inks_need_no_slot }
+import ./tile { Tile, few_colors_need_no_slot, few_inks_need_no_slot, packing_leaves_room }
 
 // It has the 64 dots of each channel. The surface ends `width` and `height` pixels from its corner.
 pub spec data Sketch { dots: [Dot], width: Int, height: Int }
@@ -101,7 +101,7 @@ pub spec fn Sketch.needs_slot(self, error_limit: u8) -> Bool {
 }
 
 // Whether a stored tile allows every true value that the sketch does, is exact if the sketch has
-// few colors, and is only in the pool if it has to be.
+// few colors, and is only in the pool if it has to be. Otherwise it has room for its crisp pixels.
 pub spec fn Sketch.is_kept_by(self, tile: Tile, spilled: Slot, error_limit: u8) -> Bool {
   opaque
 
@@ -117,6 +117,7 @@ pub spec fn Sketch.is_kept_by(self, tile: Tile, spilled: Slot, error_limit: u8) 
     })
     and (not @has_few_colors() or tile.kind() != form.overflow and @is_shown_by(tile, spilled))
     and (tile.kind() != form.overflow or @needs_slot(error_limit))
+    and tile.is_roomy(@width, @height)
 }
 
 pub spec fn Sketch.is_shown_by(self, tile: Tile, spilled: Slot) -> Bool {
@@ -193,6 +194,7 @@ pub proof fn packing_keeps_the_sketch(
 
   few_colors_are_drawn(sketch, block)
   unfold sketch.is_drawn_in(block)
+  packing_leaves_room(tile, spilled, block, sketch.width, sketch.height)
   prove every channel in 0..3 {
     every i in 0..64 {
       if sketch.has(i) { tile.dot(spilled, channel, i).covers(sketch.at(channel, i)) }
@@ -218,6 +220,7 @@ pub proof fn packing_keeps_the_sketch(
 // A shortcut needn't go through a block, if it stores a tile that has the sketch's dots.
 pub proof fn bearing_keeps_the_sketch(sketch: Sketch, tile: Tile, error_limit: u8) {
   require sketch.is_valid(), tile.kind() != form.overflow, tile.form & form.waiting_flag == 0
+  require tile.is_roomy(sketch.width, sketch.height)
   require every channel in 0..3 {
     every i in 0..64 {
       not sketch.has(i) or tile.dot(no_slot, channel, i).bears(sketch.at(channel, i))
@@ -292,15 +295,20 @@ pub proof fn few_colors_fit(sketch: Sketch, error_limit: u8) {
 pub proof fn few_inks_fit(sketch: Sketch, crisp: Mask, swatch: Swatch, error_limit: u8) {
   spec pixels = crisp.count_ones()
 
-  require sketch.width >= side, sketch.height >= side
-  require every i in 0..64 {
-    sketch.at(0, i).shown.is_crisp == has(crisp, i)
-      and (not has(crisp, i) or swatch.colors.has(sketch.color(i)))
-  }
+  require sketch.has(0),
+    every i in 0..64 {
+      from = if sketch.has(i) { i } else { 0 }
+      sketch.at(0, from).shown.is_crisp == has(crisp, i)
+        and (not has(crisp, i) or swatch.colors.has(sketch.color(from)))
+    }
 
   require swatch.colors.size <= 16, 3 * min(swatch.colors.size, pixels) <= pixels + 2
   require pixels == 64
-    or every i in 0..64 { sketch.at(0, i).slack + max_rounding_error <= error_limit }
+    or max_rounding_error <= error_limit and every i in 0..64 {
+      not sketch.has(i)
+        or sketch.at(0, i).is_exact
+        or sketch.at(0, i).slack + max_rounding_error <= error_limit
+    }
 
   claim not sketch.needs_slot(error_limit)
 
@@ -309,9 +317,8 @@ pub proof fn few_inks_fit(sketch: Sketch, crisp: Mask, swatch: Swatch, error_lim
   } by {
     block_is_sketch(sketch, block)
     prove every i in 0..64 {
-      sketch.has(i)
-        and has(block.crisp, i) == has(crisp, i)
-        and color_at(block.pixels, i) == sketch.color(i)
+      has(block.crisp, i) == has(crisp, i)
+        and color_at(block.pixels, i) == sketch.color(if sketch.has(i) { i } else { 0 })
     }
 
     same_pixels(block.crisp, crisp)

@@ -14,8 +14,9 @@ import ./gradient {
 import ./inks { Inks, Swatch, inks_are_few }
 import ./palette { Palette }
 import ./pixels {
-  Line, Mask, Nibbles, Pixels, all_pixels, byte_of, same_pixels, channel_of, has, color_bits,
-  has_few_colors, nibble_of, pack_nibbles, plane_of, side, tables_of, unpack_nibbles, words_of,
+  Line, Mask, Nibbles, Pixels, all_pixels, byte_of, same_pixels, channel_of, color_at, has,
+  color_bits, has_few_colors, nibble_of, pack_nibbles, plane_of, side, tables_of, unpack_nibbles,
+  words_of,
 }
 import ./pool { Pool, Slot, no_slot, slot_words }
 import ./stroke { Stroke }
@@ -85,6 +86,7 @@ pub inline fn Tile.compress(block: Block, error_limit: u8) -> Tile? {
   inks.pixels = block.crisp
   if not crowded.has_room_for(crisp_inks, block.crisp.count_ones()) { return none }
 
+  proof inks_have_room(inks, block)
   ramps = block.ramps()
   if block.wear.error_after_rounding(ramps.grains()) > error_limit { return none }
   if ramps.is_rounded() { inks.add_patches(block.pixels, block.exact) }

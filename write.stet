@@ -1,28 +1,31 @@
 // Draws on all the tiles of an area, or on none of them.
 
-part plan, proofs/screen, proofs/write
+part plan, proofs/screen, proofs/tints, proofs/write
 
+import arrays
 import ./band
-import ./block { Block }
+import ./block { Block, faded, mixture }
 import ./dot { Dot, Sample, change_keeps_the_truth }
 import ./form
 import ./grid { Grid, no_slot_moved, used_counts_tiles }
+import ./inks { Swatch }
 import ./picture { Picture }
-import ./pixels { all_pixels, channel_of, color_bits, has, has_few_colors, same_pixels, side }
+import ./pixels { Mask, all_pixels, channel_of, color_bits, has, has_few_colors, same_pixels, side }
 import ./pool { no_slot }
-import ./rect { Area, Run }
+import ./rect { Area, Rect, Run }
 import ./rehearsal
 import ./screen { Screen }
 import ./shift { Batch, Origin }
 import ./sketch {
-  Sketch, bearing_keeps_the_sketch, block_is_sketch, few_colors_fit, packing_keeps_the_sketch,
+  Sketch, bearing_keeps_the_sketch, block_is_sketch, few_colors_fit, few_inks_fit,
+  packing_keeps_the_sketch,
 }
 import ./smooth { Worn }
 import ./source { Lettering, Source, dots_of_tile, lettering_changes }
 import ./strip { Lane, Lanes, Rows, first_lanes, has_lane, lane_of, strip_tiles }
 import ./stroke { Stroke }
 import ./tally { tally, tally_is_less }
-import ./tile { Tile, like_has_the_same_dots, solid_has_dots }
+import ./tile { Tile, like_has_the_same_dots, palette_has_colors, solid_has_dots }
 
 // A write needed room for more tiles than the overflow pool had free, and so changed nothing.
 pub data OverflowFull { needed: Size, free: Size }

@@ -50,6 +50,46 @@ spec fn are_inks_of(inks: Inks, crisp_inks: Int, block: Block) -> Bool {
   }
 }
 
+proof fn inks_have_room(inks: Inks, block: Block) {
+  require inks.are_true_to(block.pixels), inks.pixels == block.crisp
+  require crowded.has_room_for(inks.count, block.crisp.count_ones())
+  claim has_ink_room(block.pixels, block.crisp)
+
+  spec swatch = Swatch {
+    colors: range_list(0, inks.count).map(k => color_at(block.pixels, inks.places[k & 15] % 64)),
+  }
+
+  prove every i in 0..64 {
+    not has(block.crisp, i) or swatch.colors[inks.numbers[i]] == color_at(block.pixels, i)
+  }
+
+  prove swatch.has_all(block.pixels, block.crisp) and swatch.suits(block.crisp)
+}
+
+pub proof fn packing_leaves_room(tile: Tile, spilled: Slot, block: Block, width: Int, height: Int) {
+  require tile.packs(spilled, block)
+  require every i in 0..64 {
+    i % side < width and i / side < height or has(block.crisp, i) == has(block.crisp, 0)
+  }
+
+  claim tile.is_roomy(width, height)
+
+  if tile.kind() == form.solid or tile.form & form.palette_flag != 0 { return }
+
+  spec (across, down) = (min(width, side), min(height, side))
+  prove every i in 0..64 {
+    has(block.crisp, i) == tile.is_crisp(i)
+      and (not has(block.crisp, i) or tile.color(no_slot, i) == color_at(block.pixels, i))
+  }
+
+  prove block.crisp != 0 or tile.has_inks(across, down, 0, Swatch { colors: [] })
+  prove every swatch: Swatch {
+    if swatch.has_all(block.pixels, block.crisp) and swatch.suits(block.crisp) {
+      tile.has_inks(across, down, block.crisp, swatch)
+    }
+  }
+}
+
 proof fn rounded_records(gradient: Gradient, ramps: Ramps, wear: Wear, kind: Form, count: Size) {
   require wear.error_after_rounding(ramps.grains()) <= 255
   require 0 < kind <= kind_bits, kind & form.palette_flag == 0, count <= 3
@@ -390,4 +430,18 @@ pub proof fn few_inks_need_no_slot(block: Block, swatch: Swatch, error_limit: u8
   }
 
   prove pixels != 64 or block.crisp == all_pixels by bits
+}
+
+// One of the 16 colors that a solid tile or a palette can show.
+pub spec fn Tile.table_color(self, k: Int) -> Int {
+  if @kind() == form.solid { return @color(no_slot, 0) }
+  tables = @palette().tables
+  tables[k & 15] + 256 * tables[16 + (k & 15)] + 65536 * tables[32 + (k & 15)]
+}
+
+pub proof fn palette_has_colors(tile: Tile) {
+  require tile.kind() == form.solid or tile.kind() == form.palette
+  claim every i in 0..64 {
+    tile.color(no_slot, i) == tile.table_color(nibble_of(tile.body[2], i))
+  }
 }
