@@ -450,3 +450,57 @@ test "one layer of smooth text on a photograph needs no pool, at a limit of 16" 
 
   expect check_writes(width, height, 16, 0, writes) == 0
 }
+
+// Neither write is laid on a pixel that already has a layer, but they come right up to each other.
+test "one layer of tints and see-through pictures on a photograph needs no pool" (seed: u32) {
+  set_time_limit(120s)
+  var rng = random.new(seed)
+  (width, height) = (1 + rng.below(if rng.chance(0.8) { 24 } else { 90 }), 1 + rng.below(24))
+  var writes: List<Write> = [uneven_photo(edit rng, width, height)]
+  var truth = shown_by(Surface(width, height)).after(writes[0])
+  for _ in 0..12 {
+    bounds = random_bounds(edit rng, width, height)
+    is_bare = List.filled_by(bounds.width * bounds.height, i => {
+      (truth.get(bounds.x + i % bounds.width, bounds.y + i / bounds.width)?.max_error else 0) <= 8
+    })
+
+    drawing: Drawing = match rng.below(4) {
+      0 => :copy_of(bounds.x + rng.below(19) - 9, bounds.y + rng.below(19) - 9)
+      1 | 2 if not is_bare.has(false) => :tint(random_color(edit rng), u8(rng.below(255)))
+      else => {
+        colors = is_bare.map(bare => {
+          opacity = if bare { random_opacity(edit rng) } else { 255 * u8(rng.below(2)) }
+          (u32(opacity) << 24) | random_color(edit rng)
+        })
+
+        :see_through(colors, 255)
+      }
+    }
+
+    write = Write { bounds, drawing }
+    truth = truth.after(write)
+    writes.push(write)
+  }
+
+  expect check_writes(width, height, 16, 0, writes) == 0
+}
+
+// Faint tints bring the real error near the reported one, so a tint that hid too much would show.
+test "the reported error keeps up with faint tints, and with a strong one after them" (seed: u32) {
+  set_time_limit(120s)
+  var rng = random.new(seed)
+  var writes: List<Write> = [uneven_photo(edit rng, 16, 8)]
+  for _ in 0..25 {
+    bounds = Rect { x: rng.below(12) - 4, y: rng.below(6) - 4, width: 12, height: 10 }
+    opacity = u8(if rng.chance(0.8) { 7 } else { rng.below(255) })
+    drawing: Drawing = if rng.chance(0.1) {
+      :copy_of(rng.below(12), rng.below(6))
+    } else {
+      :tint(0, opacity)
+    }
+
+    writes.push(Write { bounds, drawing })
+  }
+
+  expect check_writes(16, 8, u8([24, 40, 255][rng.below(3)]), 2, writes) == 0
+}

@@ -2,7 +2,10 @@
 
 import halfscreen { Options, Picture, Rect, Surface }
 import random
-import ./model { Drawing, Write, distance, draw, random_color, random_letter, random_picture }
+import ./model {
+  Drawing, Write, distance, draw, random_color, random_letter, random_opacity, random_picture,
+  random_see_through,
+}
 
 // A pixel is far from something if it's more than this from it, across or down.
 const reach = 16
@@ -148,10 +151,12 @@ fn smooth_picture(edit rng: random.Rng, width: Size, height: Size) -> List<u32> 
 fn random_detail(edit rng: random.Rng, window: Rect) -> Write {
   (width, height) = (1 + rng.below(6), 1 + rng.below(6))
   (x, y) = (window.x + rng.below(24), window.y + rng.below(window.height - height))
-  drawing: Drawing = match rng.below(6) {
+  drawing: Drawing = match rng.below(8) {
     0 => :fill(random_color(edit rng))
     1 => :glyph(random_letter(edit rng, width * height))
     2 => :copy_of(window.x + rng.below(window.width - width), y)
+    3 => :tint(random_color(edit rng), random_opacity(edit rng))
+    4 => random_see_through(edit rng, width * height)
     else => :picture(random_picture(edit rng, width * height))
   }
 
