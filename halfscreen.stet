@@ -11,13 +11,13 @@ import ./band { tile_bytes }
 import ./display
 import ./glyph
 import ./grid { Grid, tile_count }
+import ./layer { Layer }
 import ./picture
 import ./pixels { channel_of, color_bits, side }
 import ./pool { no_slot, slot_bytes }
 import ./rect { Area }
 import ./screen { Screen }
 import ./source { Lettering, Source }
-import ./layer { Layer }
 import ./tile { Tile, solid_has_dots }
 import ./write { is_drawing }
 

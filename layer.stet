@@ -40,7 +40,6 @@ pub inline fn Layer.is_clear(self, x: Int, top: Int, part: Mask) -> Bool {
 
   // One pixel usually settles it, and spares loading the square twice.
   first = part.trailing_zeros()
-  proof is_empty_or_has_first(part)
   if Int(@image.opacity_at(x + first % side, top + first / side)) * @opacity >= 128 { return false }
 
   visible = part & @visible(x, top)
@@ -138,18 +137,10 @@ proof fn square_paints(
 
   claim sketch.is_painted_in(after)
 
-  prove every i in 0..64 {
-    has(after.exact, i) == (has(before.exact, i) or has(covered, i))
-      and has(after.crisp, i)
-        == (has(before.crisp, i) and not has(covered, i) and not has(shaded, i))
-  }
-
   prove every channel in 0..3 {
     every i in 0..64 {
       if sketch.has(i) { after.dot(channel, i).bears(sketch.at(channel, i)) }
     }
-  } by {
-    cases has(covered, i), has(shaded, i)
   }
 
   prove every channel in 0..3 {
@@ -166,6 +157,4 @@ proof fn square_paints(
   }
 
   prove sketch.accounts_for(after)
-
-  unfold sketch.is_painted_in(after)
 }

@@ -316,11 +316,6 @@ pub proof fn few_inks_fit(sketch: Sketch, crisp: Mask, swatch: Swatch, error_lim
     if sketch.is_drawn_in(block) { not block.needs_slot(error_limit) }
   } by {
     block_is_sketch(sketch, block)
-    prove every i in 0..64 {
-      has(block.crisp, i) == has(crisp, i)
-        and color_at(block.pixels, i) == sketch.color(if sketch.has(i) { i } else { 0 })
-    }
-
     same_pixels(block.crisp, crisp)
     few_inks_need_no_slot(block, swatch, error_limit)
   }

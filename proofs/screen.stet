@@ -35,10 +35,8 @@ proof fn pixel_follows_the_plan(write: Write, grid: Grid, channel: Int, x: Int, 
     (side * (y & 7) + (x & 7), write.sketch(column, row), grid.stored(column, row))
   prove side * column + i % side == x and side * row + i / side == y and grid.has_tile(column, row)
   if write.draws(column, row) {
-    prove sketch.has(i) and sketch.at(channel, i) == wanted
     unfold sketch.is_kept_by(stored.tile, stored.spilled, write.error_limit)
   } else if write.area.has(x, y) and write.source is :see_through(layer, left, top) {
-    unfold source.has_only_clear(layer, left, top, write.area, column, row)
     prove layer.share(x - left, y - top) == 0
   }
 }
@@ -71,8 +69,6 @@ proof fn wanted_pixel(write: Write, wanted: Screen, channel: Int, x: Int, y: Int
   claim wanted.width == write.before.width and wanted.height == write.before.height
   claim not wanted.has(x, y)
     or wanted.at(channel, x, y) == write.source.dot(write.area, write.before, channel, x, y).shown
-
-  unfold is_drawing(wanted, write.before.screen(), write.area, write.source)
 }
 
 proof fn few_colors_are_sketched(write: Write, wanted: Screen, column: Size, row: Size) {

@@ -73,8 +73,6 @@ proof fn covering_paints(
       every i in 0..64 {
         not sketch.has(i) or after.dot(channel, i).bears(sketch.at(channel, i))
       }
-    } by {
-      cases has(part, i)
     }
 
     prove every channel in 0..3 {
@@ -116,12 +114,6 @@ proof fn square_is_drawn(
   claim glyph.width > side
     or x + side >= glyph.width
     or lettering.is_drawn_by(stroke, x + side, top)
-
-  prove every i in 0..64 {
-    column = glyph.column_at(x, i % side)
-    not (0 <= column < glyph.width and 0 <= top + i / side < glyph.height)
-      or stroke.change(0, i).share == glyph.share(column, top + i / side)
-  }
 }
 
 // A glyph's stroke, cut to the area, does to each dot what the glyph should.
@@ -230,7 +222,6 @@ proof fn tint_paints(
   claim every sketch: Sketch {
     if source.sketches(area, column, row, grid, sketch) { sketch.is_painted_in(after) }
   } by {
-    dots_of_tile(grid, column, row)
     prove every channel in 0..3 {
       every i in 0..64 {
         dot = before.dot(channel, i)
@@ -244,8 +235,6 @@ proof fn tint_paints(
       every i in 0..64 {
         if sketch.has(i) { after.dot(channel, i).bears(sketch.at(channel, i)) }
       }
-    } by {
-      cases has(part, i)
     }
 
     prove every channel in 0..3 {
@@ -266,7 +255,6 @@ proof fn tint_paints(
     }
 
     prove sketch.accounts_for(after)
-    unfold sketch.is_painted_in(after)
   }
 }
 
