@@ -21,6 +21,7 @@ None.
 - A busy picture may reach an error of 8 all over if it's scrolled many times by part of a tile, though it never passes 8 or the limit. A part where any 8 by 8 pixels span at most 48 values stays within 4.
 - Tiles on the right and bottom edges are stored whole, so a small surface whose sides aren't multiples of 8 can take more than half, and then gets no pool by default. One that's only just within half gets a smaller pool.
 - A tile of more than 16 colors has room for one fill or solid text color, and for one more for about every 3 pixels that they cover, up to 16. With more than that, it needs overflow space at any error limit.
+- For rule 8, a pixel that's been tinted, or blended with a partly see-through one, no longer counts as smooth picture.
 - `copy_rect` leaves a pixel alone if its source is off the surface.
 - A tile in the pool isn't rounded, but it keeps the error that it had, less any that a tint hides. A tile's recorded error goes back to 8 or less when none of the pixels that were blended while approximate is left, and to 0 when no approximate pixel is.
 - The pixels of a tile that were blended while approximate all count as having the error of the worst of them, and take that with them when they're copied. So a tile can stay in the pool after the glyphs that piled up are gone, until the other smooth text in it is too.
@@ -28,5 +29,6 @@ None.
 - A picture's pixels in a palette or the pool are exact for now. A later write to the tile may round them, within the limit.
 - Smooth glyphs, see-through pictures and tints are blended on the stored values, with no gamma correction, and rounded to the nearest.
 - A see-through picture's pixel of opacity 255 is drawn as an ordinary picture's is, and a tint of 255 is a fill.
+- A tint hides the error only of the pixels that it covers, so even a strong one can send a tile that its edge crosses to the pool.
 - A fill's or solid text's pixel still counts as one after a tint, so a tint over part of a tile can leave it with too many exact colors. Under a picture's pixel that's partly see-through, it becomes a picture's, and may be rounded.
 - A picture or a glyph whose data is too short, or whose stride is less than a row, is refused with `BadLayout`.

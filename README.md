@@ -16,6 +16,8 @@ fn main() {
   letter_t: List<u8> = [0xf8, 0x20, 0x20, 0x20, 0x20]
   screen.draw_glyph(60, 20, Glyph.bitmap(letter_t, 5, 5), 0x00_0000)
 
+  screen.tint(Rect { x: 58, y: 18, width: 9, height: 9 }, 0x33_66ff, 80)  // Select the letter.
+
   var row = List.filled(screen.width(), u32(0))
   for y in 0..screen.height() {
     screen.read_row(y, edit row)  // Send each row to the display.
@@ -25,16 +27,18 @@ fn main() {
 }
 ```
 
-demo/ draws a small desktop, and writes it as a picture: `stet build demo/main.stet -o tmp/demo && tmp/demo > tmp/desktop.ppm`.
+demo/ draws a small desktop, with soft icons, a shadow and a selected line, and writes it as a picture: `stet build demo/main.stet -o tmp/demo && tmp/demo > tmp/desktop.ppm`.
 
 ## Calls
-Colors are 0xRRGGBB, and a top byte is ignored. Drawing is clipped to the surface.
+Colors are 0xRRGGBB, and a top byte is ignored, except by `draw_see_through`. Drawing is clipped to the surface.
 
 | Call | What it does |
 |-|-|
 | `Surface(width, height, options)` | Allocates everything. `Options` has `background`, `error_limit` (24 by default) and `overflow_tiles`. |
 | `fill(rect, color)` | Fills a rectangle. |
 | `draw_picture(x, y, picture)` | Copies a `Picture(pixels, width, height, stride)` from your memory. |
+| `draw_see_through(x, y, picture, opacity)` | Lays on a `Picture` whose pixels are 0xAARRGGBB, and not premultiplied. AA is the pixel's opacity, from 0 (clear) to 255. `opacity` scales them all, and is 255 by default. |
+| `tint(rect, color, opacity)` | Lays one color over a rectangle, as for a selection or to dim the screen. |
 | `copy_rect(rect, x, y)` | Copies within the surface, as for scrolling. The two places may overlap. |
 | `draw_glyph(x, y, glyph, color, background)` | Draws a `Glyph.bitmap` or an anti-aliased `Glyph.smooth`. The background is optional. |
 | `read_row(y, edit out, x)`, `pixel(x, y)` | Decodes pixels. |
@@ -42,6 +46,14 @@ Colors are 0xRRGGBB, and a top byte is ignored. Drawing is clipped to the surfac
 | `memory_bytes()`, `overflow_used()`, `overflow_capacity()` | Report on memory. |
 
 A write that needs more overflow space than is free fails with `OverflowFull`, and changes nothing. To get space back, cover the troublesome tiles with a fill or a picture. Most writes can use the slots that they free, but `copy_rect` needs each slot to be free when it reaches the tile. So a copy may be refused for want of a slot that it would free later, even if it would leave the pool no fuller.
+
+### See-through pictures and tints
+Both mix as a smooth glyph does. Each of red, green and blue becomes (opacity × new + (255 − opacity) × old) / 255, rounded to the nearest.
+- Opacity 0 draws nothing, and a tile that gets only clear pixels stays just as it was. A picture's pixel of 255 is drawn as an ordinary picture's is, and a tint of 255 is a fill.
+- Fills and solid text stay exact under clear pixels, and under any number of tints. A tint whose edge crosses a tile can double its exact colors, and it needs the pool if those are too many. Under a picture's pixel that's partly see-through, they become picture, and may be rounded.
+- Either write adds at most 8 to a tile's error, so one layer fits on a photograph at a limit of 16.
+- A tint hides its share of the error beneath it. At a limit of 24 or more, one of opacity 128 or more never sends a tile to the pool if it covers all of the tile's visible pixels. So at the default limit, dimming the whole screen by half or more is never refused.
+- Lighter tints may pile up, as smooth glyphs do, and so may see-through pictures, and any tint in the tiles that its edge crosses. So to move an icon or a selection, first draw again what was under it.
 
 ## How it's stored
 Each tile of 8 by 8 pixels takes 122 bytes, and uses the first of these forms that it fits.
@@ -53,11 +65,11 @@ Each tile of 8 by 8 pixels takes 122 bytes, and uses the first of these forms th
 | Gradient | A ramp of 16 levels for each of red, green and blue, fitted to the tile. Fills, solid text and flat patches keep their exact colors beside the ramps. |
 | Overflow | The pixels as they are, with 112 bytes of them in a pool that by default has room for about one tile in 22. The slot is given back by the first write after which the tile fits another form. |
 
-A gradient rounds a value by at most 8 out of 255, and by 0 to 2 where a picture is smooth. Rounding it again never takes that past 8. Error only goes past 8 when a smooth glyph is blended onto pixels that are already approximate, by up to 8 each time.
+A gradient rounds a value by at most 8 out of 255, and by 0 to 2 where a picture is smooth. Rounding it again never takes that past 8. Error only goes past 8 when a smooth glyph, a see-through picture or a tint is blended onto pixels that are already approximate, by up to 8 each time.
 
 However often a picture is scrolled or dragged, a sharp detail doesn't wear down the smooth parts that are far from it. *Smooth* means that neighboring pixels differ by at most 1 in each of red, green and blue. A pixel that has only ever had smooth picture within 16 pixels of it, across and down, stays within 2 of its true color. `error_at` may still report up to 8 for it, since copies pass a tile's record on to its neighbors, and smooth text that's drawn there counts from that. A picture's other pixels can reach 8 when they're copied by part of a tile.
 
-With a limit of 16 or more, a photograph fits, and so does a layer of smooth text on it, however often that's scrolled, or rubbed out and drawn again. The pool is for smooth glyphs that pile up, and for tiles with too many exact colors. The default of 24 leaves room for a second blend, as where a letter falls on its shadow or overlaps the next. But a tile's blended pixels all count as its worst one, so a tile where several such glyphs meet can still need the pool. To be sure, draw a line of overlapping letters as one glyph. Plotting a photograph with one-pixel fills would soon use up the pool, so use `draw_picture`, ideally in bands of 8 rows that line up with the tiles.
+With a limit of 16 or more, a photograph fits, and so does a layer of smooth text on it, however often that's scrolled, or rubbed out and drawn again. The pool is for blends that pile up, and for tiles with too many exact colors. The default of 24 leaves room for a second blend, as where a letter falls on its shadow or overlaps the next. But a tile's blended pixels all count as its worst one, so a tile where several such glyphs meet can still need the pool. To be sure, draw a line of overlapping letters as one glyph. Plotting a photograph with one-pixel fills would soon use up the pool, so use `draw_picture`, ideally in bands of 8 rows that line up with the tiles.
 
 A picture of few colors that replaces a photograph in pieces may be rounded, by up to 8, since a tile has many colors while it holds some of each. That can happen even in bands of 8 rows, if they don't line up with the tiles. To avoid it, first fill the picture's rectangle with one of its colors. For a picture of 16 colors or fewer, each tile that lies wholly inside it is then exact, however it arrives.
 
@@ -80,20 +92,24 @@ bench/main.stet times each call on a 1920 by 1080 screen.
 | Scroll text by a multiple of 8 pixels | 0.07 ms | 0.07 ms |
 | Scroll text by any other distance | 1 ms | 1.6 ms |
 
+A tint takes no longer than a smooth glyph that blends as many pixels. A see-through picture takes up to 1.4 times as long as a smooth glyph of its shape on a photograph, and up to about twice as long on a plain background or text. There, a glyph that's solid all over is up to four times as quick as an opaque picture.
+
 bench/desktop/main.stet runs a busy desktop of 1366 by 768, and reads every row after each frame. A round of 100 frames takes 32 ms with AVX-512, 49 ms with AVX2, and 260 ms with only SSE4. To run 100 rounds, use `stet build bench/desktop/main.stet -o tmp/desktop && tmp/desktop 100`.
 
 ## What's proved
-These hold for a surface of any size, with any limit and pool, after any series of calls, and through all the shortcuts. A pixel's *true color* is the one that a plain full-color buffer would hold after the same calls. screen.stet says what each call does to such a buffer. A picture or a glyph is read from your data just as its layout says.
+These hold for a surface of any size, with any limit and pool, after any series of calls, and through all the shortcuts. A pixel's *true color* is the one that a plain full-color buffer would hold after the same calls. screen.stet says what each call does to such a buffer. A picture, with its opacities, or a glyph is read from your data just as its layout says.
 
 **Pixels**
 - No red, green or blue value that `read_row` or `pixel` gives is further from its true value than `error_at` says, and that never passes the limit.
-- A pixel that a fill, solid text or a background drew is exact until it's drawn over, wherever it's copied and whatever is drawn beside it.
+- A pixel that a fill, solid text or a background drew is exact until it's drawn over, wherever it's copied and whatever is drawn beside it. Tints and clear pixels don't count as drawing over it.
 - If a tile would show 16 colors or fewer after a write, it shows just those pixels.
 - A palette reads back the pixels that it was made from, as a whole tile or by rows, and so does one that's added to in place.
 - A gradient stores and shows its inks exactly, and each other value as the rounding rule says. So does a strip that's rounded all at once. That rule moves a value by at most 8. Rounding it again to the middle of a cell that's no finer than the tile's record gives what rounding it once there would.
 
 **Other tiles and the pool**
 - A write leaves each tile outside its bounds as it was stored, both in its own bytes and in its slot.
+- A tile for which a see-through picture has only clear pixels is left in the same way, and the picture isn't refused unless some other tile would show more than 16 colors. A tint of opacity 0 changes nothing, and is never refused.
+- At a limit of 24 or more, a tint of opacity 128 or more sends no tile that it wholly covers to the pool, and one that covers the surface is never refused.
 - No two tiles share a slot, the free slots are just those that no tile holds, and `overflow_used` is the number of tiles in the pool.
 - A write that fails with `OverflowFull` changes nothing. The rehearsal counts every slot that any other write takes, so that one draws all of its tiles.
 - A write isn't refused unless a tile that it touches would show more than 16 colors.
@@ -102,7 +118,8 @@ These hold for a surface of any size, with any limit and pool, after any series 
 
 ### Where the proofs stop
 - They're about calls that return. It isn't proved that a call never panics, or that it ends. Indexes and arithmetic that aren't proved safe are checked at run time. Asking `read_row` for pixels that are off the surface panics.
-- They bound the error from above. It's only tested that a photograph is within 8, that the smooth parts of a picture stay within 2, that one layer of smooth text on it needs no pool, and that `error_at` comes down again when pixels are drawn over or scrolled away.
+- They bound the error from above. It's only tested that a photograph is within 8, that the smooth parts of a picture stay within 2, that one layer of smooth text, tints or see-through pictures on it needs no pool, that the last two add at most 8 to a tile's error, and that `error_at` comes down again when pixels are drawn over or scrolled away.
+- It's only tested that a wholly opaque see-through picture gives just the pixels, errors, slots and refusals of an ordinary one.
 - It's proved that a write is refused only if the pool is too small for the tiles that need slots, and that a tile that it draws stays in the pool only if it needs to. But beyond 16 colors, the claims take "needs a slot" from the code's own tests for each form. That those tests are no stricter than NOTES.md says is only tested.
 
 The claims about the calls are in halfscreen.stet. Beneath them, meaning.stet says what a tile's bytes mean, dot.stet what its record promises about a pixel, sketch.stet what one tile ought to become, and plan.stet what a whole write ought to do. Those files, screen.stet, tally.stet and proofs/ are only for claims, and add nothing to a build.
@@ -110,7 +127,9 @@ The claims about the calls are in halfscreen.stet. Beneath them, meaning.stet sa
 ## What's only tested
 halfscreen.tests checks that the default limit is 24, that screens of the usual sizes take at most 2 bytes a pixel, that `memory_bytes` is what's allocated, and that a picture or a glyph with a bad layout is refused.
 
-tests/model.tests makes random writes to a surface and to a plain full-color buffer, with many limits and pool sizes, and on surfaces that are narrower and wider than a strip. It checks the rules in NOTES.md through the public calls alone, and its buffer shares nothing with screen.stet. That includes what isn't proved: that no call panics, that a picture is within 8, and that one layer of smooth text fits on it at a limit of 16.
+tests/model.tests makes random writes to a surface and to a plain full-color buffer, with many limits and pool sizes, and on surfaces that are narrower and wider than a strip. It checks the rules in NOTES.md through the public calls alone, and its buffer shares nothing with screen.stet. That includes what isn't proved: that no call panics, that a picture is within 8, and that one layer of smooth text, tints or see-through pictures fits on it at a limit of 16.
+
+tests/layers.tests has worked examples of tints and see-through pictures, and compares opaque ones with ordinary pictures.
 
 tests/wear.tests moves smooth pictures that have sharp details on them, and checks each pixel that has only had smooth picture near it.
 
