@@ -2,7 +2,6 @@
 
 part plan, proofs/screen, proofs/tints, proofs/write
 
-import arrays
 import ./band
 import ./block { Block, faded, mixture }
 import ./dot { Dot, Sample, change_keeps_the_truth }

@@ -21,6 +21,29 @@ spec fn tinted(under: Int, over: u32, opacity: u8) -> Int {
     + 65536 * mixture(u8((under >> 16) & 255), channel_of(over, 2), opacity)
 }
 
+spec fn sixteen(f: fn(Int) -> Int) -> [Int; 16] {
+  claim every k in 0..16 { result[k] == f(k) }
+
+  [
+    f(0),
+    f(1),
+    f(2),
+    f(3),
+    f(4),
+    f(5),
+    f(6),
+    f(7),
+    f(8),
+    f(9),
+    f(10),
+    f(11),
+    f(12),
+    f(13),
+    f(14),
+    f(15),
+  ]
+}
+
 proof fn pixel_is_tinted(write: Write, color: u32, opacity: u8, column: Size, row: Size, i: Int) {
   spec (sketch, tile) = (write.sketch(column, row), write.before.tile_at(column, row))
 
@@ -71,10 +94,7 @@ proof fn tinted_tile_fits(write: Write, color: u32, opacity: u8, column: Size, r
     few_colors_fit(sketch, write.error_limit)
   } else if tile.kind() == form.solid or tile.kind() == form.palette {
     palette_has_colors(tile)
-    spec colors = arrays.map(
-      [0, 1, 2, 3, 4, 5, 6, 7, 8, 9, 10, 11, 12, 13, 14, 15],
-      k => tinted(tile.table_color(k), color, opacity),
-    )
+    spec colors = sixteen(k => tinted(tile.table_color(k), color, opacity))
     prove every i in 0..64 { not sketch.has(i) or colors.has(sketch.color(i)) }
     few_colors_fit(sketch, write.error_limit)
   } else {
