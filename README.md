@@ -92,7 +92,7 @@ bench/main.stet times each call on a 1920 by 1080 screen.
 | Scroll text by a multiple of 8 pixels | 0.07 ms | 0.07 ms |
 | Scroll text by any other distance | 1 ms | 1.6 ms |
 
-A tint takes no longer than a smooth glyph that blends as many pixels. A see-through picture takes up to 1.4 times as long as a smooth glyph of its shape on a photograph, and up to about twice as long on a plain background or text. There, a glyph that's solid all over is up to four times as quick as an opaque picture.
+A tint takes no longer than a smooth glyph that blends as many pixels. A see-through picture with soft edges takes up to 1.4 times as long as a smooth glyph of its shape on a photograph, and up to about twice as long on a plain background or text. A wholly opaque one can take four or five times as long as a glyph that's solid all over, which has only one color to store.
 
 bench/desktop/main.stet runs a busy desktop of 1366 by 768, and reads every row after each frame. A round of 100 frames takes 32 ms with AVX-512, 49 ms with AVX2, and 260 ms with only SSE4. To run 100 rounds, use `stet build bench/desktop/main.stet -o tmp/desktop && tmp/desktop 100`.
 
