@@ -83,6 +83,19 @@ pub inline fn Grid.tile(self, column: Size, row: Size) -> Tile {
   @band(row).tile(column)
 }
 
+// The largest error that any tile records.
+pub fn Grid.worst_error(self) -> u8 {
+  // A surface with no width may have any number of rows.
+  if @columns == 0 { return 0 }
+
+  var worst: u8 = 0
+  for row in 0..@rows {
+    for column in 0..@columns { worst = max(worst, @tile(column, row).wear().error) }
+  }
+
+  worst
+}
+
 // The pixels of a tile that are off the surface.
 pub inline fn Grid.hidden(self, column: Size, row: Size) -> Mask {
   claim not @is_visible(column, row, 0)

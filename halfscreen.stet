@@ -33,12 +33,22 @@ pub const tile_side = side
 pub data Options {
   // The color that the surface starts as.
   background: u32 = 0,
-  // The most that a pixel's red, green or blue may ever be from its true value, out of 255. At 8 or
-  // more, a tile that a picture covers needs no overflow. At 0, nothing is ever approximated.
+  // The most that a pixel's red, green or blue may be from its true value, out of 255. At 8 or
+  // more, a tile that a picture covers needs no overflow. At 0, nothing is approximated.
   error_limit: u8 = 24,
   // How many tiles the overflow pool holds. By default it has room for about one tile in 22, which
   // keeps the surface within 2 bytes for each pixel.
   overflow_tiles: Size? = none,
+}
+
+// A tile already has more error than the limit that was asked for, so nothing was changed. `lowest`
+// is the lowest limit that the surface can take until that's drawn over.
+pub data LimitTooLow { lowest: u8 }
+
+LimitTooLow is Shown {
+  fn text(self) -> Text {
+    "the limit can't be below {@lowest}, which is the error that a tile has"
+  }
 }
 
 pub type Surface { grid: Grid, pub readonly error_limit: u8 }
@@ -46,7 +56,7 @@ pub type Surface { grid: Grid, pub readonly error_limit: u8 }
   // No two tiles share a slot, and the free slots are just those that no tile holds.
   claim @grid.has_sound_pool()
   claim @grid.is_settled()
-  claim every pub method { @error_limit == old @error_limit }
+  claim every pub method except [set_error_limit] { @error_limit == old @error_limit }
 
 // Allocates all the memory that the surface will ever use.
 pub fn Surface.new(width: Size, height: Size, options: Options = Options {}) -> Surface {
@@ -94,6 +104,20 @@ pub fn Surface.overflow_used(self) -> Size {
   claim result == @grid.pooled() by { grid.used_counts_tiles(@grid) }
 
   @grid.pool.used()
+}
+
+// Sets the limit that later writes go by. It can't go below the error that a tile already has,
+// since the tile's true colors are no longer known.
+pub fn Surface.set_error_limit(edit self, error_limit: u8) fails LimitTooLow {
+  claim never allocates
+  claim if fails { identical(self, old self) } else { @error_limit == error_limit }
+
+  if error_limit < @error_limit {
+    lowest = @grid.worst_error()
+    if error_limit < lowest { fail LimitTooLow { lowest } }
+  }
+
+  @error_limit = error_limit
 }
 
 // Sets a rectangle to one color, exactly.
