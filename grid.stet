@@ -16,7 +16,7 @@ import ./screen { Screen }
 import ./sketch { Sketch, bearing_keeps_the_sketch, packing_keeps_the_sketch }
 import ./smooth { Worn }
 import ./strip { Lanes, Rows, Strip, has_lane, lane_of, lanes_where }
-import ./stroke { Stroke }
+import ./stroke { Stroke, blank_stroke }
 import ./tally { tally, tally_row }
 import ./tile { Tile, like_is_within, like_packs_the_same, solid_has_dots }
 
@@ -187,6 +187,17 @@ simd fn Grid.repaint(edit self, column: Size, row: Size, stroke: Stroke, error_l
   var block = Block {}
   @redraw(column, row, false, edit block, (edit drawn) => stroke.paint(edit drawn))
   @put(column, row, block, error_limit)
+}
+
+// Packs each tile in the pool again, so that those that fit within the limit give their slots back.
+pub fn Grid.repack_pool(edit self, error_limit: u8) {
+  if @columns == 0 { return }
+
+  for row in 0..@rows {
+    for column in 0..@columns {
+      if @band(row).is_overflow(column) { @repaint(column, row, blank_stroke, error_limit) }
+    }
+  }
 }
 
 // Stores a block as a tile. If that needs a slot and none is free, the tile is marked as waiting.

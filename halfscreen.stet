@@ -107,7 +107,8 @@ pub fn Surface.overflow_used(self) -> Size {
 }
 
 // Sets the limit that later writes go by. It can't go below the error that a tile already has,
-// since the tile's true colors are no longer known.
+// since the tile's true colors are no longer known. When it goes up, the tiles in the pool that now
+// fit another form are rounded, and give their slots back.
 pub fn Surface.set_error_limit(edit self, error_limit: u8) fails LimitTooLow {
   claim never allocates
   claim if fails { identical(self, old self) } else { @error_limit == error_limit }
@@ -115,6 +116,8 @@ pub fn Surface.set_error_limit(edit self, error_limit: u8) fails LimitTooLow {
   if error_limit < @error_limit {
     lowest = @grid.worst_error()
     if error_limit < lowest { fail LimitTooLow { lowest } }
+  } else if error_limit > @error_limit {
+    @grid.repack_pool(error_limit)
   }
 
   @error_limit = error_limit

@@ -2,6 +2,7 @@
 
 import bytes
 import halfscreen { Glyph, LimitTooLow, Options, OverflowFull, Picture, Rect, Surface }
+import ./model { distance }
 
 const first_tile = Rect { x: 0, y: 0, width: 8, height: 8 }
 
@@ -156,6 +157,51 @@ test "the error that a palette or a tile in the pool has kept holds the limit up
   }
 
   expect surface.set_error_limit(7) fails LimitTooLow { lowest: 8 }
+}
+
+test "a slot comes back as soon as the limit is high enough, and solid text stays exact" {
+  var surface = one_tile(overflow_tiles: 1)
+  surface.set_error_limit(0)
+  draw_steep(edit surface)
+  draw_top_row(edit surface)
+  exact = pixels_of(surface)
+  for limit in [u8(7), 7, 0] {
+    surface.set_error_limit(limit)
+    expect surface.overflow_used() == 1 and surface.error_at(0, 0) == 0
+    expect pixels_of(surface) == exact
+  }
+
+  surface.set_error_limit(8)
+  expect surface.overflow_used() == 0 and surface.error_at(0, 0) == 8
+  for i, color in pixels_of(surface) {
+    expect distance(color, exact[i]) <= if i < 8 { 0 } else { 8 }
+  }
+
+  // It's been rounded, so there's no way back.
+  expect surface.set_error_limit(0) fails LimitTooLow { lowest: 8 }
+}
+
+test "a higher limit frees just the slots that it can, and another tile can then have one" {
+  var surface = Surface(24, 8, Options { overflow_tiles: 2 })
+  for x in [0, 16] { draw_steep(edit surface, x) }
+  for _ in 0..3 { draw_dot(edit surface) }
+  for i in 0..17 {
+    surface.fill(Rect { x: 8 + i % 8, y: i / 8, width: 1, height: 1 }, u32(i))
+  }
+
+  expect surface.overflow_used() == 2 and surface.error_at(0, 0) == 24
+  surface.set_error_limit(31)
+  expect surface.overflow_used() == 2 and surface.error_at(0, 0) == 24
+  surface.set_error_limit(32)
+  expect surface.overflow_used() == 1 and surface.error_at(0, 0) == 32
+
+  for _ in 0..4 { draw_dot(edit surface, 19) }
+  expect surface.overflow_used() == 2
+
+  // No limit makes room for 17 fill colors.
+  surface.set_error_limit(255)
+  expect surface.overflow_used() == 1 and surface.error_at(8, 0) == 0
+  for i in 0..17 { expect surface.pixel(8 + i % 8, i / 8) == u32(i) }
 }
 
 test "a refusal says how low the limit can go" {
