@@ -545,21 +545,26 @@ fn expect_same(surface: Surface, plain: PlainSurface, edit rng: random.Rng) {
   }
 }
 
+// Returns false if both refuse the write.
+fn draw_on_both(edit surface: Surface, edit plain: PlainSurface, write: Write) -> Bool {
+  if plain.draw(write) is some(needed) {
+    expect model.draw(edit surface, write) fails OverflowFull { needed: wanted, free }
+      and wanted == needed
+      and free == plain.free
+    return false
+  }
+
+  model.draw(edit surface, write)
+  true
+}
+
 // Returns how many of the writes were refused.
 fn compare_writes(width: Size, height: Size, error_limit: u8, slots: Size, writes: [Write]) -> Int {
   var surface = Surface(width, height, Options { error_limit, overflow_tiles: slots })
   var plain = PlainSurface(width, height, error_limit, slots)
   var rng = random.new(width * height), refused = 0
   for write in writes {
-    if plain.draw(write) is some(needed) {
-      refused += 1
-      expect model.draw(edit surface, write) fails OverflowFull { needed: wanted, free }
-        and wanted == needed
-        and free == plain.free
-    } else {
-      model.draw(edit surface, write)
-    }
-
+    if not draw_on_both(edit surface, edit plain, write) { refused += 1 }
     expect_same(surface, plain, edit rng)
   }
 
@@ -588,6 +593,39 @@ test "every answer is the plain version's, at any limit and with any pool" {
 test "every answer is the plain version's, in generated scenes" (seed: u32, slots: u8) {
   set_time_limit(120s)
   compare_with_plain(seed, if seed % 3 == 0 { u8(seed % 29) } else { 16 }, slots % 40)
+}
+
+test "every answer is the plain version's, while the limit goes up and down" {
+  set_time_limit(120s)
+  slots = each(2, 12, 100)
+  var refused = 0, lowered = 0, freed = 0
+  for run in 0..40 {
+    var rng = random.new(1000 * slots + run)
+    scene = Scene(edit rng)
+    var surface =
+      Surface(scene.width, scene.height, Options { error_limit: 0, overflow_tiles: slots })
+    var plain = PlainSurface(scene.width, scene.height, 0, slots)
+    for step in scene.steps(40, edit rng) {
+      (old_limit, old_free) = (plain.error_limit, plain.free)
+      match step {
+        :write(write) => _ = draw_on_both(edit surface, edit plain, write)
+        :limit(limit) => if plain.set_error_limit(limit) is some(least) {
+          expect surface.set_error_limit(limit) fails LimitTooLow { lowest } and lowest == least
+          refused += 1
+        } else {
+          surface.set_error_limit(limit)
+          lowered += Int(limit < old_limit)
+          freed += plain.free - old_free
+        }
+      }
+
+      expect surface.error_limit == plain.error_limit
+      expect_same(surface, plain, edit rng)
+    }
+  }
+
+  // Make sure that each thing that a new limit can do was tried.
+  expect refused > 0 and lowered > 0 and freed > 0
 }
 
 fn photo_at(x: Int, width: Size, pixels: List<u32>) -> Write {

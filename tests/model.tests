@@ -1,7 +1,7 @@
 // Checks the rules in NOTES.md after each of a series of random writes, against a plain full-color
 // buffer. It uses only what the package's users can.
 
-import halfscreen { Glyph, Options, OverflowFull, Picture, Rect, Surface }
+import halfscreen { Glyph, LimitTooLow, Options, OverflowFull, Picture, Rect, Surface }
 import random
 import ./scenes { Scene }
 
@@ -16,6 +16,8 @@ pub type Drawing =
   | tint(u32, opacity: u8)
 
 pub data Write { bounds: Rect, drawing: Drawing }
+
+pub type Step = write(Write) | limit(u8)
 
 // `max_error` is what the pixel is promised, whatever the surface's limit is.
 data Pixel { color: u32, max_error: Int }
@@ -267,6 +269,31 @@ fn expect_tiles_follow_rules(before: Surface, write: Write, after: Surface) {
   expect after.memory_bytes() == before.memory_bytes()
 }
 
+fn check_new_limit(edit surface: Surface, limit: u8) {
+  (before, old_shown) = (surface, shown_by(surface))
+  corners = old_shown.tiles().map(tile => (tile[0] % old_shown.width, tile[0] / old_shown.width))
+  worst = corners.filter_map(((x, y)) => before.error_at(x, y)).max() else 0
+  if limit < worst {
+    expect surface.set_error_limit(limit) fails LimitTooLow { lowest } and lowest == worst
+    expect surface == before
+    return
+  }
+
+  surface.set_error_limit(limit)
+  expect surface.error_limit == limit and surface.memory_bytes() == before.memory_bytes()
+  if limit == before.error_limit { expect surface == before }
+
+  // Only a tile that leaves the pool may look different.
+  shown = shown_by(surface)
+  changed = shown.tiles().count(tile => shown.colors(tile) != old_shown.colors(tile))
+  expect changed <= before.overflow_used() - surface.overflow_used()
+
+  // Copying the surface onto itself packs each tile in the pool again, and finds no slot to free.
+  var repacked = copy surface
+  repacked.copy_rect(Rect { x: 0, y: 0, width: shown.width, height: shown.height }, 0, 0)
+  expect repacked.overflow_used() == surface.overflow_used()
+}
+
 // Returns how many of the writes were refused.
 pub fn check_writes(
   width: Size,
@@ -275,12 +302,32 @@ pub fn check_writes(
   overflow_tiles: Size,
   writes: [Write],
 ) -> Int {
+  check_steps(width, height, error_limit, overflow_tiles, writes.map(write => Step.write(write)))
+}
+
+fn check_steps(
+  width: Size,
+  height: Size,
+  error_limit: u8,
+  overflow_tiles: Size,
+  steps: [Step],
+) -> Int {
   var surface = Surface(width, height, Options { error_limit, overflow_tiles })
   var truth = shown_by(surface), refused = 0
 
   // This one has a slot for every tile, so it shows how many a write really needs.
   var roomy = Surface(width, height, Options { error_limit, overflow_tiles: truth.tiles().size })
-  for write in writes {
+  for step in steps {
+    write = match step {
+      :write(next) => next
+      :limit(limit) => {
+        check_new_limit(edit surface, limit)
+        check_new_limit(edit roomy, limit)
+        expect_within_limits(surface, truth)
+        continue
+      }
+    }
+
     before = surface
     var trial = copy roomy
     draw(edit trial, write) catch e { panic("{e}") }
@@ -343,6 +390,13 @@ test "every write follows the rules on a surface that's wider than a strip" {
     writes = List.filled_by(25, _ => scene.next_write(edit rng))
     _ = check_writes(scene.width, scene.height, error_limit, overflow_tiles, writes)
   }
+}
+
+test "the rules hold while the limit goes up and down" (seed: u32) {
+  set_time_limit(120s)
+  var rng = random.new(seed)
+  scene = Scene { ..Scene(edit rng), width: 1 + rng.below(40), height: 1 + rng.below(20) }
+  _ = check_steps(scene.width, scene.height, 0, rng.below(16), scene.steps(30, edit rng))
 }
 
 // Faint glyphs barely change a pixel, so rounding keeps undoing them and the real error climbs as

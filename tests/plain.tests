@@ -55,6 +55,22 @@ pub fn PlainSurface.draw(edit self, write: Write) -> Int? {
   none
 }
 
+// Returns none if the limit is set, and otherwise the lowest one that could be.
+pub fn PlainSurface.set_error_limit(edit self, error_limit: Int) -> Int? {
+  lowest = @tiles.map(tile => tile.wear.error).max() else 0
+  if error_limit < lowest { return lowest }
+
+  @error_limit = error_limit
+  for edit tile in @tiles {
+    if tile.is_overflow and tile.compressed(error_limit) is some(packed) {
+      tile = packed
+      @free += 1
+    }
+  }
+
+  none
+}
+
 fn solid(color: u32) -> PlainPixel { PlainPixel { color, is_crisp: true, is_exact: true } }
 fn bit(i: Int) -> u64 { u64(1) << i }
 fn value_of(color: u32, channel: Int) -> Int { Int(color >> (8 * channel)) % 256 }

@@ -3,7 +3,7 @@
 import halfscreen { Rect }
 import random
 import ./model {
-  Drawing, Letter, Write, random_color, random_letter, random_opacity, random_picture,
+  Drawing, Letter, Step, Write, random_color, random_letter, random_opacity, random_picture,
   random_see_through,
 }
 
@@ -79,4 +79,28 @@ pub fn Scene.next_write(self, edit rng: random.Rng) -> Write {
   }
 
   Write { bounds, drawing }
+}
+
+// Writes and new limits, which mostly creep up, so that tiles go to the pool and leave it again.
+// Now and then the screen is cleared, which lets the limit drop.
+pub fn Scene.steps(self, count: Size, edit rng: random.Rng) -> List<Step> {
+  screen = Rect { x: 0, y: 0, width: @width, height: @height }
+  var steps = List<Step>(), limit = 0
+  while steps.size < count {
+    match rng.below(20) {
+      0 => {
+        limit = rng.below(9)
+        steps.extend([:write(Write { bounds: screen, drawing: :fill(0) }), :limit(u8(limit))])
+      }
+      1..=3 => {
+        limit = min(limit + rng.below(9), 255)
+        steps.push(:limit(u8(limit)))
+      }
+      4 | 5 => steps.push(:limit(u8(rng.below(if rng.chance(0.1) { 256 } else { limit + 1 }))))
+      6 | 7 => steps.push(:write(Write { bounds: screen, drawing: :tint(@color(edit rng), 1) }))
+      else => steps.push(:write(@next_write(edit rng)))
+    }
+  }
+
+  steps
 }
