@@ -1,6 +1,6 @@
 // A surface's tiles and its pool, and the ways that tiles are replaced.
 
-part proofs/grid, proofs/slots, proofs/strokes
+part proofs/grid, proofs/limit, proofs/slots, proofs/strokes
 
 import ./band {
   Band, base_at, form_at, margin_after, margin_before, span, spare_at, tile_bytes, tile_words,
@@ -17,7 +17,7 @@ import ./sketch { Sketch, bearing_keeps_the_sketch, packing_keeps_the_sketch }
 import ./smooth { Worn }
 import ./strip { Lanes, Rows, Strip, has_lane, lane_of, lanes_where }
 import ./stroke { Stroke, blank_stroke }
-import ./tally { tally, tally_row }
+import ./tally { tally, tally_is_less, tally_row }
 import ./tile { Tile, like_is_within, like_packs_the_same, solid_has_dots }
 
 // `bytes` has a band for each row of tiles. Those on the right and bottom edges may hang off the
@@ -40,6 +40,7 @@ pub fn Grid.new(width: Size, height: Size, color: u32, overflow_tiles: Size) -> 
   claim result.has_sound_pool()
   claim result.is_settled() by { solid_is_settled(result) }
   claim result.width == width and result.height == height and result.pool.size() == overflow_tiles
+  claim result.has_only_visible_tiles()
   claim result.columns * result.rows == tile_count(width, height)
   claim every row in 0..result.rows {
     every column in 0..result.columns { result.tile_at(column, row).is_like(Tile.solid(color)) }
@@ -85,12 +86,20 @@ pub inline fn Grid.tile(self, column: Size, row: Size) -> Tile {
 
 // The largest error that any tile records.
 pub fn Grid.worst_error(self) -> u8 {
+  claim @is_worst_before(result, 0, @rows)
+
   // A surface with no width may have any number of rows.
   if @columns == 0 { return 0 }
 
   var worst: u8 = 0
   for row in 0..@rows {
-    for column in 0..@columns { worst = max(worst, @tile(column, row).wear().error) }
+    invariant @is_worst_before(worst, 0, row)
+
+    for column in 0..@columns {
+      invariant @is_worst_before(worst, column, row)
+
+      worst = max(worst, @tile(column, row).wear().error)
+    }
   }
 
   worst
@@ -191,11 +200,30 @@ simd fn Grid.repaint(edit self, column: Size, row: Size, stroke: Stroke, error_l
 
 // Packs each tile in the pool again, so that those that fit within the limit give their slots back.
 pub fn Grid.repack_pool(edit self, error_limit: u8) {
-  if @columns == 0 { return }
+  proved require @has_sound_pool(), @is_within(error_limit), @is_settled()
+  proved require @has_only_visible_tiles()
+  claim @has_repacked(old self, 0, @rows, error_limit)
+  claim if (old @pool).used() == 0 { identical(self, old self) }
+  claim @is_settled() by { repacking_settles(self, old self, error_limit) }
+  claim every truth: Screen {
+    if (old self).stands_for(truth) { @stands_for(truth) }
+  } by {
+    repacking_keeps_the_truth(self, old self, error_limit, truth)
+  }
+
+  proof unused_pool_has_no_tiles(self)
+  if @pool.used() == 0 { return }
 
   for row in 0..@rows {
+    invariant @has_repacked(old self, 0, row, error_limit)
+
     for column in 0..@columns {
-      if @band(row).is_overflow(column) { @repaint(column, row, blank_stroke, error_limit) }
+      invariant @has_repacked(old self, column, row, error_limit)
+
+      if @band(row).is_overflow(column) {
+        proof blank_stroke_is_sketched(self, old self, column, row)
+        @repaint(column, row, blank_stroke, error_limit)
+      }
     }
   }
 }
@@ -560,6 +588,11 @@ pub spec fn Grid.is_visible(self, column: Int, row: Int, i: Int) -> Bool {
   side * column + i % side < @width and side * row + i / side < @height
 }
 
+// Whether each tile has a pixel on the surface.
+pub spec fn Grid.has_only_visible_tiles(self) -> Bool {
+  side * @columns < @width + side and side * @rows < @height + side
+}
+
 // Whether a rectangle has all of a tile's visible pixels.
 pub spec fn Grid.is_covered(self, column: Int, row: Int, bounds: Rect) -> Bool {
   bounds.has(side * column, side * row)
@@ -569,6 +602,20 @@ pub spec fn Grid.is_covered(self, column: Int, row: Int, bounds: Rect) -> Bool {
 // Whether the sketch is the size of what's on the surface of a tile.
 pub spec fn Grid.frames(self, column: Int, row: Int, sketch: Sketch) -> Bool {
   sketch.width == @width - side * column and sketch.height == @height - side * row
+}
+
+// All that's known about a tile as it is.
+pub spec fn Grid.sketch(self, column: Int, row: Int) -> Sketch {
+  opaque
+
+  claim @frames(column, row, result)
+  claim every channel in 0..3 {
+    every i in 0..64 { result.at(channel, i) == @tile_dot(column, row, channel, i) }
+  }
+
+  Sketch.of(@width - side * column, @height - side * row, (channel, i) => {
+    @tile_dot(column, row, channel % 3, i & 63)
+  })
 }
 
 pub spec fn Grid.is_stroked(self, column: Int, row: Int, stroke: Stroke, sketch: Sketch) -> Bool {
@@ -667,4 +714,38 @@ pub spec fn Grid.is_within(self, error_limit: u8) -> Bool {
   every row in 0..@rows {
     every column in 0..@columns { @tile_at(column, row).is_within(error_limit) }
   }
+}
+
+// Whether this is the largest error among the tiles that come before (end, end_row).
+pub spec fn Grid.is_worst_before(self, worst: u8, end: Int, end_row: Int) -> Bool {
+  (every row in 0..@rows {
+    every column in 0..@columns {
+      not is_before(column, row, end, end_row)
+        or @tile_at(column, row).recorded_wear().error <= worst
+    }
+  })
+    and (worst == 0 or any row in 0..@rows {
+      any column in 0..@columns { @tile_at(column, row).recorded_wear().error == worst }
+    })
+}
+
+// Whether the pool's tiles before (end, end_row) have been packed again, and the other tiles are as
+// they were.
+pub spec fn Grid.has_repacked(self, before: Grid, end: Int, end_row: Int, error_limit: u8) -> Bool {
+  @has_shape_of(before)
+    and @has_sound_pool()
+    and @is_within(error_limit)
+    and every row in 0..@rows {
+      every column in 0..@columns {
+        if before.slot_at(column, row) >= 0 and is_before(column, row, end, end_row) {
+          @keeps(column, row, before.sketch(column, row), error_limit)
+        } else {
+          @stored(column, row) == before.stored(column, row)
+        }
+      }
+    }
+}
+
+spec fn is_before(column: Int, row: Int, end: Int, end_row: Int) -> Bool {
+  row < end_row or row == end_row and column < end
 }

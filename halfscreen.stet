@@ -56,6 +56,7 @@ pub type Surface { grid: Grid, pub readonly error_limit: u8 }
   // No two tiles share a slot, and the free slots are just those that no tile holds.
   claim @grid.has_sound_pool()
   claim @grid.is_settled()
+  claim @grid.has_only_visible_tiles()
   claim every pub method except [set_error_limit] { @error_limit == old @error_limit }
 
 // Allocates all the memory that the surface will ever use.
@@ -112,9 +113,35 @@ pub fn Surface.overflow_used(self) -> Size {
 pub fn Surface.set_error_limit(edit self, error_limit: u8) fails LimitTooLow {
   claim never allocates
   claim if fails { identical(self, old self) } else { @error_limit == error_limit }
+  claim fails == any row in 0..@grid.rows {
+    any column in 0..@grid.columns {
+      (old @grid).tile_at(column, row).recorded_wear().error > error_limit
+    }
+  }
+
+  claim @grid.has_shape_of(old @grid) and @memory_bytes() == (old self).memory_bytes()
+  claim if error_limit <= old @error_limit { identical(@grid, old @grid) }
+  claim if (old @grid).pool.free == (old @grid).pool.size() { identical(@grid, old @grid) }
+  claim every truth: Screen {
+    if (old @grid).stands_for(truth) { @grid.stands_for(truth) }
+  }
+
+  // Only a tile in the pool may change, and at a higher limit it stays there only if it has to.
+  claim every row in 0..@grid.rows {
+    every column in 0..@grid.columns {
+      if (old @grid).slot_at(column, row) < 0 {
+        @grid.stored(column, row) == (old @grid).stored(column, row)
+      } else if error_limit > old @error_limit and @grid.slot_at(column, row) >= 0 {
+        (old @grid).sketch(column, row).needs_slot(error_limit)
+      } else {
+        true
+      }
+    }
+  }
 
   if error_limit < @error_limit {
     lowest = @grid.worst_error()
+    proof grid.worst_is_the_lowest_limit(@grid, @error_limit, lowest)
     if error_limit < lowest { fail LimitTooLow { lowest } }
   } else if error_limit > @error_limit {
     @grid.repack_pool(error_limit)

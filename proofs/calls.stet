@@ -137,3 +137,17 @@ proof fn new_grid_is_blank(grid: Grid, color: u32) {
     solid_has_dots(grid.tile_at(x / side, y / side), no_slot)
   }
 }
+
+// A surface whose limit is set before anything is drawn is the one that's made with that limit.
+fn new_limit_is_as_made(width: Size, height: Size, options: Options, limit: u8) -> ProofOnly<Bool> {
+  claim succeeds and result
+
+  var surface = Surface(width, height, options)
+  prove surface.overflow_used() == 0
+  prove surface.grid.is_within(0)
+  spec first = surface.grid
+  surface.set_error_limit(limit)
+  prove identical(surface.grid, first)
+  made = Surface(width, height, Options { ..options, error_limit: limit })
+  proof_only(identical(surface, made))
+}
