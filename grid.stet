@@ -93,8 +93,6 @@ pub fn Grid.worst_error(self) -> u8 {
 
   var worst: u8 = 0
   for row in 0..@rows {
-    invariant @is_worst_before(worst, 0, row)
-
     for column in 0..@columns {
       invariant @is_worst_before(worst, column, row)
 
@@ -215,8 +213,6 @@ pub fn Grid.repack_pool(edit self, error_limit: u8) {
   if @pool.used() == 0 { return }
 
   for row in 0..@rows {
-    invariant @has_repacked(old self, 0, row, error_limit)
-
     for column in 0..@columns {
       invariant @has_repacked(old self, column, row, error_limit)
 

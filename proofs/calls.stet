@@ -145,9 +145,7 @@ fn new_limit_is_as_made(width: Size, height: Size, options: Options, limit: u8) 
   var surface = Surface(width, height, options)
   prove surface.overflow_used() == 0
   prove surface.grid.is_within(0)
-  spec first = surface.grid
   surface.set_error_limit(limit)
-  prove identical(surface.grid, first)
   made = Surface(width, height, Options { ..options, error_limit: limit })
   proof_only(identical(surface, made))
 }

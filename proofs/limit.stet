@@ -12,7 +12,6 @@ pub proof fn worst_is_the_lowest_limit(grid: Grid, error_limit: u8, worst: u8) {
   } by {
     spec tile = grid.tile_at(column, row)
     prove tile.is_valid()
-    unfold tile.is_valid()
     unfold tile.recorded_wear()
     prove tile.error() == tile.recorded_wear().error
   }
@@ -61,8 +60,6 @@ proof fn repacking_settles(grid: Grid, before: Grid, error_limit: u8) {
     if before.slot_at(column, row) >= 0 {
       spec stored = grid.stored(column, row)
       unfold before.sketch(column, row).is_kept_by(stored.tile, stored.spilled, error_limit)
-    } else {
-      prove before.is_settled_at(column, row)
     }
   }
 }
@@ -76,10 +73,7 @@ proof fn repacking_keeps_the_truth(grid: Grid, before: Grid, error_limit: u8, tr
       every x in 0..grid.width { grid.dot(channel, x, y).allows(truth.at(channel, x, y)) }
     }
   } by {
-    spec (column, row, i) = (x / side, y / side, side * (y & 7) + (x & 7))
-    prove side * column + i % side == x
-      and side * row + i / side == y
-      and grid.has_tile(column, row)
+    spec (column, row) = (x / side, y / side)
     if before.slot_at(column, row) >= 0 {
       spec stored = grid.stored(column, row)
       unfold before.sketch(column, row).is_kept_by(stored.tile, stored.spilled, error_limit)
