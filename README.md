@@ -43,6 +43,7 @@ Colors are 0xRRGGBB, and a top byte is ignored, except by `draw_see_through`. Dr
 | `draw_glyph(x, y, glyph, color, background)` | Draws a `Glyph.bitmap` or an anti-aliased `Glyph.smooth`. The background is optional. |
 | `read_row(y, edit out, x)`, `pixel(x, y)` | Decodes pixels. |
 | `error_at(x, y)` | Returns the most that any red, green or blue value in that tile can be from the truth. |
+| `set_error_limit(limit)`, `error_limit` | Sets the error limit, from 0 to 255, and reports it. |
 | `memory_bytes()`, `overflow_used()`, `overflow_capacity()` | Report on memory. |
 
 A write that needs more overflow space than is free fails with `OverflowFull`, and changes nothing. To get space back, cover the troublesome tiles with a fill or a picture. Most writes can use the slots that they free, but `copy_rect` needs each slot to be free when it reaches the tile. So a copy may be refused for want of a slot that it would free later, even if it would leave the pool no fuller.
@@ -55,6 +56,12 @@ Both mix as a smooth glyph does. Each of red, green and blue becomes (opacity ×
 - A tint hides its share of the error beneath it. At a limit of 24 or more, one of opacity 128 or more never sends a tile to the pool if it covers all of the tile's visible pixels. So at the default limit, dimming the whole screen by half or more is never refused.
 - Lighter tints may pile up, as smooth glyphs do, and so may see-through pictures, and any tint in the tiles that its edge crosses. So to move an icon or a selection, first draw again what was under it.
 
+### Changing the error limit
+`set_error_limit` takes effect at once, and may be called as often as you like. It allocates nothing and draws nothing, so each pixel's true color stays the same, and fills and solid text stay exact.
+- **The limit can't go below the error that a tile already has,** since that tile's true colors are no longer known. The call then fails with `LimitTooLow`, whose `lowest` is the lowest limit that it would take, and changes nothing. So to start a paint program at 0, first fill the screen, then set the limit, and then draw. After a fade, fill the screen or draw the next picture before you lower the limit again.
+- **Raising it gives slots back.** Each tile in the pool that fits the new limit is rounded and leaves the pool, so what it shows may change, within that limit. Going back to the old limit may then be refused until the tile is drawn again. No other tile changes.
+- Lowering it changes no tile, and setting the limit that the surface already has changes nothing.
+
 ## How it's stored
 Each tile of 8 by 8 pixels takes 122 bytes, and uses the first of these forms that it fits.
 
@@ -63,7 +70,7 @@ Each tile of 8 by 8 pixels takes 122 bytes, and uses the first of these forms th
 | Solid | One color. |
 | Palette | Up to 16 colors, exactly. |
 | Gradient | A ramp of 16 levels for each of red, green and blue, fitted to the tile. Fills, solid text and flat patches keep their exact colors beside the ramps. |
-| Overflow | The pixels as they are, with 112 bytes of them in a pool that by default has room for about one tile in 22. The slot is given back by the first write after which the tile fits another form. |
+| Overflow | The pixels as they are, with 112 bytes of them in a pool that by default has room for about one tile in 22. The slot is given back by the first write, or rise in the limit, after which the tile fits another form. |
 
 A gradient rounds a value by at most 8 out of 255, and by 0 to 2 where a picture is smooth. Rounding it again never takes that past 8. Error only goes past 8 when a smooth glyph, a see-through picture or a tint is blended onto pixels that are already approximate, by up to 8 each time.
 
@@ -94,13 +101,15 @@ bench/main.stet times each call on a 1920 by 1080 screen.
 
 A tint takes no longer than a smooth glyph that blends as many pixels. A see-through picture with soft edges takes up to 1.4 times as long as a smooth glyph of its shape on a photograph, and up to about twice as long on a plain background or text. A wholly opaque one can take four or five times as long as a glyph that's solid all over, which has only one color to store.
 
+On that screen, lowering the error limit takes under 0.1 ms, and raising it takes up to about 2 ms, if all the tiles are in the pool.
+
 bench/desktop/main.stet runs a busy desktop of 1366 by 768, and reads every row after each frame. A round of 100 frames takes 32 ms with AVX-512, 49 ms with AVX2, and 260 ms with only SSE4. To run 100 rounds, use `stet build bench/desktop/main.stet -o tmp/desktop && tmp/desktop 100`.
 
 ## What's proved
 These hold for a surface of any size, with any limit and pool, after any series of calls, and through all the shortcuts. A pixel's *true color* is the one that a plain full-color buffer would hold after the same calls. screen.stet says what each call does to such a buffer. A picture, with its opacities, or a glyph is read from your data just as its layout says.
 
 **Pixels**
-- No red, green or blue value that `read_row` or `pixel` gives is further from its true value than `error_at` says, and that never passes the limit.
+- No red, green or blue value that `read_row` or `pixel` gives is further from its true value than `error_at` says, and that never passes the limit, however the limit is changed.
 - A pixel that a fill, solid text or a background drew is exact until it's drawn over, wherever it's copied and whatever is drawn beside it. Tints and clear pixels don't count as drawing over it.
 - If a tile would show 16 colors or fewer after a write, it shows just those pixels.
 - A palette reads back the pixels that it was made from, as a whole tile or by rows, and so does one that's added to in place.
@@ -114,12 +123,19 @@ These hold for a surface of any size, with any limit and pool, after any series 
 - A write that fails with `OverflowFull` changes nothing. The rehearsal counts every slot that any other write takes, so that one draws all of its tiles.
 - A write isn't refused unless a tile that it touches would show more than 16 colors.
 - The pool has the size that you ask for. The default one never takes `memory_bytes` past 2 bytes a pixel.
-- Drawing, `read_row`, `pixel` and `error_at` never allocate memory.
+- Drawing, `set_error_limit`, `read_row`, `pixel` and `error_at` never allocate memory.
+
+**Changing the limit**
+- A new limit is refused just if some tile's `error_at` is above it, and then nothing changes. Otherwise the surface has that limit, and no other call changes it.
+- The true colors stay the same, and so do the sizes of the surface and the pool.
+- A limit that's the same or lower changes no tile. A higher one changes only tiles that were in the pool, and leaves one there only if it needs a slot at the new limit.
+- A surface whose limit is set straight after it's made is identical to one that was made with that limit.
 
 ### Where the proofs stop
 - They're about calls that return. It isn't proved that a call never panics, or that it ends. Indexes and arithmetic that aren't proved safe are checked at run time. Asking `read_row` for pixels that are off the surface panics.
 - They bound the error from above. It's only tested that a photograph is within 8, that the smooth parts of a picture stay within 2, that one layer of smooth text, tints or see-through pictures on it needs no pool, that the last two add at most 8 to a tile's error, and that `error_at` comes down again when pixels are drawn over or scrolled away.
 - It's only tested that a wholly opaque see-through picture gives just the pixels, errors, slots and refusals of an ordinary one.
+- It's only tested that `LimitTooLow` has the right `lowest`, and that a tile that stays in the pool at a higher limit shows just what it did.
 - It's proved that a write is refused only if the pool is too small for the tiles that need slots, and that a tile that it draws stays in the pool only if it needs to. But beyond 16 colors, the claims take "needs a slot" from the code's own tests for each form. That those tests are no stricter than NOTES.md says is only tested.
 
 The claims about the calls are in halfscreen.stet. Beneath them, meaning.stet says what a tile's bytes mean, dot.stet what its record promises about a pixel, sketch.stet what one tile ought to become, and plan.stet what a whole write ought to do. Those files, screen.stet, tally.stet and proofs/ are only for claims, and add nothing to a build.
@@ -127,10 +143,12 @@ The claims about the calls are in halfscreen.stet. Beneath them, meaning.stet sa
 ## What's only tested
 halfscreen.tests checks that the default limit is 24, that screens of the usual sizes take at most 2 bytes a pixel, that `memory_bytes` is what's allocated, and that a picture or a glyph with a bad layout is refused.
 
-tests/model.tests makes random writes to a surface and to a plain full-color buffer, with many limits and pool sizes, and on surfaces that are narrower and wider than a strip. It checks the rules in NOTES.md through the public calls alone, and its buffer shares nothing with screen.stet. That includes what isn't proved: that no call panics, that a picture is within 8, and that one layer of smooth text, tints or see-through pictures fits on it at a limit of 16.
+tests/model.tests makes random writes to a surface and to a plain full-color buffer, with many limits and pool sizes, with limits that change between the writes, and on surfaces that are narrower and wider than a strip. It checks the rules in NOTES.md through the public calls alone, and its buffer shares nothing with screen.stet. That includes what isn't proved: that no call panics, that a picture is within 8, and that one layer of smooth text, tints or see-through pictures fits on it at a limit of 16.
 
 tests/layers.tests has worked examples of tints and see-through pictures, and compares opaque ones with ordinary pictures.
 
+tests/limit.tests has worked examples of changing the limit.
+
 tests/wear.tests moves smooth pictures that have sharp details on them, and checks each pixel that has only had smooth picture near it.
 
-tests/plain.tests is the whole surface again, with nothing packed and no shortcuts. After each write of many generated scenes, the two have to agree on every pixel, every tile's error, the free slots and any refusal.
+tests/plain.tests is the whole surface again, with nothing packed and no shortcuts. After each write or new limit of many generated scenes, the two have to agree on every pixel, every tile's error, the free slots and any refusal.
