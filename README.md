@@ -106,37 +106,40 @@ On that screen, lowering the error limit takes under 0.1 ms, and raising it take
 bench/desktop/main.stet runs a busy desktop of 1366 by 768, and reads every row after each frame. A round of 100 frames takes 32 ms with AVX-512, 49 ms with AVX2, and 260 ms with only SSE4. To run 100 rounds, use `stet build bench/desktop/main.stet -o tmp/desktop && tmp/desktop 100`.
 
 ## What's proved
-These hold for a surface of any size, with any limit and pool, after any series of calls, and through all the shortcuts. A pixel's *true color* is the one that a plain full-color buffer would hold after the same calls. screen.stet says what each call does to such a buffer. A picture, with its opacities, or a glyph is read from your data just as its layout says.
+These hold for a surface of any size, with any limit and pool, after any series of calls. A pixel's *true color* is the one that a plain full-color buffer would hold after the same calls. screen.stet says what each call does to such a buffer. A picture, with its opacities, or a glyph is read from your data just as its layout says.
 
 **Pixels**
 - No red, green or blue value that `read_row` or `pixel` gives is further from its true value than `error_at` says, and that never passes the limit, however the limit is changed.
 - A pixel that a fill, solid text or a background drew is exact until it's drawn over, wherever it's copied and whatever is drawn beside it. Tints and clear pixels don't count as drawing over it.
-- If a tile would show 16 colors or fewer after a write, it shows just those pixels.
-- A palette reads back the pixels that it was made from, as a whole tile or by rows, and so does one that's added to in place.
-- A gradient stores and shows its inks exactly, and each other value as the rounding rule says. So does a strip that's rounded all at once. That rule moves a value by at most 8. Rounding it again to the middle of a cell that's no finer than the tile's record gives what rounding it once there would.
+- If a write leaves a tile with 16 colors or fewer, it rounds none of that tile's pixels. Those that were rounded earlier don't get their true colors back.
+- One rounding moves a red, green or blue value by at most 8.
 
 **Other tiles and the pool**
-- A write leaves each tile outside its bounds as it was stored, both in its own bytes and in its slot.
-- A tile for which a see-through picture has only clear pixels is left in the same way, and the picture isn't refused unless some other tile would show more than 16 colors. A tint of opacity 0 changes nothing, and is never refused.
+- A write changes no tile that it doesn't touch. In a tile that it does touch, it may round the pixels beside those that it draws.
+- A see-through picture changes no tile for which it has only clear pixels, and it's refused only if some other tile would show more than 16 colors. A tint of opacity 0 changes nothing, and is never refused.
 - At a limit of 24 or more, a tint of opacity 128 or more sends no tile that it wholly covers to the pool, and one that covers the surface is never refused.
 - No two tiles share a slot, the free slots are just those that no tile holds, and `overflow_used` is the number of tiles in the pool.
-- A write that fails with `OverflowFull` changes nothing. The rehearsal counts every slot that any other write takes, so that one draws all of its tiles.
-- A write isn't refused unless a tile that it touches would show more than 16 colors.
+- A write is drawn in full, or else it fails with `OverflowFull` and changes nothing.
+- A write is refused only if a tile that it touches would show more than 16 colors, and the pool is too small for the tiles that need slots. For `copy_rect` that means too small at any point during the copy, even if there would be room at the end.
+- A tile that a write draws is left in the pool only if it needs a slot.
 - The pool has the size that you ask for. The default one never takes `memory_bytes` past 2 bytes a pixel.
 - Drawing, `set_error_limit`, `read_row`, `pixel` and `error_at` never allocate memory.
 
 **Changing the limit**
-- A new limit is refused just if some tile's `error_at` is above it, and then nothing changes. Otherwise the surface has that limit, and no other call changes it.
+- A new limit is refused just if some tile's recorded error is above it, and then nothing changes. Otherwise the surface has that limit, and no other call changes it.
 - The true colors stay the same, and so do the sizes of the surface and the pool.
 - A limit that's the same or lower changes no tile. A higher one changes only tiles that were in the pool, and leaves one there only if it needs a slot at the new limit.
 - A surface whose limit is set straight after it's made is identical to one that was made with that limit.
 
 ### Where the proofs stop
-- They're about calls that return. It isn't proved that a call never panics, or that it ends. Indexes and arithmetic that aren't proved safe are checked at run time. Asking `read_row` for pixels that are off the surface panics.
-- They bound the error from above. It's only tested that a photograph is within 8, that the smooth parts of a picture stay within 2, that one layer of smooth text, tints or see-through pictures on it needs no pool, that the last two add at most 8 to a tile's error, and that `error_at` comes down again when pixels are drawn over or scrolled away.
-- It's only tested that a wholly opaque see-through picture gives just the pixels, errors, slots and refusals of an ordinary one.
-- It's only tested that `LimitTooLow` has the right `lowest`, and that a tile that stays in the pool at a higher limit shows just what it did.
-- It's proved that a write is refused only if the pool is too small for the tiles that need slots, and that a tile that it draws stays in the pool only if it needs to. But beyond 16 colors, the claims take "needs a slot" from the code's own tests for each form. That those tests are no stricter than NOTES.md says is only tested.
+They're about calls that return. It isn't proved that a call never panics, or that it ends. Indexes and arithmetic that aren't proved safe are checked at run time. Asking `read_row` for pixels that are off the surface panics.
+
+These are only tested:
+- **How far below the limit the error stays.** A photograph is within 8, and its smooth parts stay within 2. A tint or a see-through picture adds at most 8 to a tile's error. `error_at` gives no more than the tile's recorded error, and comes down again when pixels are drawn over or scrolled away.
+- **When a tile of more than 16 colors needs a slot.** The proofs take the code's word for that. So it's only tested that a write uses all the room that the limit and NOTES.md allow, and that a photograph needs no pool, even with one layer of smooth text, tints or see-through pictures on it.
+- **The numbers in a refusal,** which are `needed` and `free` in `OverflowFull`, and `lowest` in `LimitTooLow`.
+- A wholly opaque see-through picture gives just the pixels, errors, slots and refusals of an ordinary one.
+- A tile that stays in the pool at a higher limit shows just what it did.
 
 The claims about the calls are in halfscreen.stet. Beneath them, meaning.stet says what a tile's bytes mean, dot.stet what its record promises about a pixel, sketch.stet what one tile ought to become, and plan.stet what a whole write ought to do. Those files, screen.stet, tally.stet and proofs/ are only for claims, and add nothing to a build.
 
