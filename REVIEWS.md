@@ -1,5 +1,39 @@
 # Reviews
 
+## 2027-01-09, second review, of 17bfc18
+
+**One bug found.** No wrong pixel, wrong refusal or panic was seen.
+
+### Bug: a program that adds the package and draws can't be released
+- **Input.** Make a project with `stet new app tool`, and remove its sample code and tests. In it, run `stet add PATH/TO/THIS/FOLDER local/halfscreen`, as README.md says. Put README.md's example in src/main.stet, and run `stet release`.
+- **The right answer** is a released program. SPEC.md asks for "a package that other programs import", and `stet release` is how such a program is shipped.
+- **What it did.** Nothing was built, and it ended with the line below. `stet prove` in that project fails on the same three.
+
+  ```
+  release: FAILED: 3 claims aren't proved (deps/local.halfscreen/band.stet:175, deps/local.halfscreen/grid.stet:155, deps/local.halfscreen/proofs/pixels.stet:83).
+  ```
+- A program whose only write is one `fill` fails in the same way. One that only makes a surface and prints `memory_bytes()` is released.
+- It still fails with `--fresh --thorough`, after `stet prove deps`, and with this package's proofs/found/ copied into the program's. A run with nothing cached takes about two and a half minutes.
+- These all pass, and so don't show it: `stet release` and `stet release demo/main.stet` in this folder, and `stet run`, `stet build` and `stet prove deps` in the program's. The example is also released if the package's sources are copied into its src/ and imported by path. So the fault may be partly the toolchain's.
+
+### What else was tried
+It was done from separate programs, and looks where the first review didn't.
+- About 7 million random calls on surfaces of up to 1400 pixels a side, against a new full-color buffer, and against a twin whose pool never fills. The pool's size changed no pixel and no error. An opaque see-through picture always matched an ordinary one, and no write but a copy added more than 8 to a tile's error.
+- The numbers in `OverflowFull`. For about 60,000 refusals the whole history was replayed, and the write fitted with just `needed` slots free, and not with one fewer.
+- The SSE4 code, which old computers will run, and the `--min`, Wasm and JavaScript builds. Each gave the same answers as AVX-512 on the runs that they shared. SSE4 was reached by hiding AVX from a copy of the built program.
+- Screens of real smooth text, in five DejaVu faces and sizes from FreeType, drawn and scrolled on white at limits of 8 and 24, and on a photograph at 16 and 24. At 24, each line was also selected with a tint. Nothing was refused.
+- A soft pointer that's moved 2,000 times over text. The paper stays exact if what's under it is saved by `copy_rect`, but not if it's saved by `read_row` and drawn back.
+- Resident memory, which grew by 4 KB while a surface of 4096 by 4096 filled its pool and was redrawn, scrolled and dimmed.
+- Full-screen writes at four limits and two pool sizes. The slowest took 15 ms at 1024 by 768.
+
+### For the owner to decide
+These are besides the first review's six, and the worst is first. *Steep* and the surface are as they are there.
+
+1. **Dragging a picture of few colors can round all of it.** Take the picture of 256 by 256 whose pixel (x, y) has red 85 × (x mod 4), green 85 × (y mod 4) and no blue, which is 16 colors. Draw it at (0, 0) on a background of 0x204060, and it's exact. Move it 5 right and 3 down, 40 times, filling what it uncovers with the background. Now all 65,536 pixels are off, by up to 8. The rounding starts in tiles that have a 17th color, and spreads. With nine colors it can too: one copy of steep in such a pattern took it from 60 wrong pixels to 59,775 in 60 moves, while with eight colors it stopped at 423. NOTES.md allows this for "a busy picture". But SPEC.md says that tiles with few enough colors are exact, and dithered wallpapers and pixel art are of this kind.
+2. **Many old computers can't run it.** A built program needs a 64-bit processor, and on x86 it needs SSE4.2 and POPCNT. With those hidden from it, it stops at once with "this program needs SSE4.2 and POPCNT". That rules out a Core 2, a Pentium 4 and the early Atoms. It's the toolchain's limit, but README.md says only that "the program picks its instructions when it starts".
+3. **At a limit of 4 or less, a few lines of smooth text use up the pool.** On white, at a limit of 0, write full lines of black DejaVu Sans Mono at 14 pixels. Nine lines fit, and glyphs are refused from the tenth on. Scrolling the page up a line is then refused too. A limit of 4 holds no more. So the ticket's paint program has little room for smooth text, even with an empty canvas.
+4. **One layer of smooth text on a photograph needs the pool if it has several colors.** With no pool and a limit of 255, draw a photograph. In one tile, draw the smooth glyph [255, 128] in red, and then again in blue beside it. The second is refused. A screen of real text in eight colors took up to 116 of the 576 slots. This follows from the first review's sixth gap, but README.md says that a photograph "needs no pool, even with one layer of smooth text", and its test uses one color.
+
 ## 2027-01-09, of a1b5ff9
 
 **No bug found.**
