@@ -18,6 +18,7 @@
 11. At a limit of 24 or more, a tint of opacity 128 or more never sends a tile to the pool if it covers all of the tile's visible pixels. So at the default limit, dimming the whole screen by half or more is never refused.
 12. A surface whose limit is set before anything is drawn behaves just as one that was made with that limit.
 13. Changing the limit allocates no memory, keeps each pixel's true color, and leaves fills and solid text exact. Setting the limit that the surface already has changes nothing.
+14. A program that adds the package as README.md says can be released, whichever calls it makes.
 
 ## Other rules
 - A new limit is refused just if some tile's `error_at` is above it, even where the pixels happen to be closer than that.

@@ -155,3 +155,5 @@ tests/limit.tests has worked examples of changing the limit.
 tests/wear.tests moves smooth pictures that have sharp details on them, and checks each pixel that has only had smooth picture near it.
 
 tests/plain.tests is the whole surface again, with nothing packed and no shortcuts. After each write or new limit of many generated scenes, the two have to agree on every pixel, every tile's error, the free slots and any refusal.
+
+test/release.sh adds the package to a new project, and releases the example above and a program that makes every call.

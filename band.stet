@@ -226,7 +226,7 @@ pub inline fn fill(edit bytes: [u8], columns: Size, left: Size, right: Size, col
 
 // This and `store_heads` store fields of some of a strip's tiles. They store the whole strip, and
 // put back what the other lanes had, even if that's past the band's end.
-pub inline fn store_words(
+internal inline fn store_words(
   edit bytes: [u8],
   columns: Size,
   word: Word,
@@ -267,7 +267,7 @@ inline fn merge_words(edit bytes: [u8], at: Size, words: Words, lanes: Lanes) {
   for k in 0..8 { bytes.store_le64(at + 8 * k, merged[k]) }
 }
 
-pub inline fn store_heads(
+internal inline fn store_heads(
   edit bytes: [u8],
   columns: Size,
   first: Size,

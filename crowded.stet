@@ -54,7 +54,7 @@ pub spec fn is_valid(gradient: Gradient, ramps: Ramps) -> Bool {
   }
 }
 
-pub simd fn pack(pixels: Pixels, inks: Inks, crisp_inks: Size, ramps: Ramps) -> Gradient {
+internal simd fn pack(pixels: Pixels, inks: Inks, crisp_inks: Size, ramps: Ramps) -> Gradient {
   require has_room_for(inks.count, inks.pixels.count_ones())
   proved require inks.are_true_to(pixels), ramps.span(pixels, inks.pixels), crisp_inks <= inks.count
   claim result.inks == inks.pixels and result.table >> 32 == crisp_inks

@@ -11,7 +11,7 @@ import ./tile { Tile, overflow_row, slot_word }
 const strip_width = side * strip_tiles
 
 // Fills `out` with the pixels that start at (x, y).
-pub simd fn read_row(grid: Grid, x: Size, y: Size, edit out: [u32]) {
+internal simd fn read_row(grid: Grid, x: Size, y: Size, edit out: [u32]) {
   require y < grid.height, x + out.size <= grid.width
   proved require grid.has_valid_tiles()
   claim every i in 0..out.size { out[i] == grid.color(x + i, y) }
@@ -54,7 +54,7 @@ inline fn read_strips(grid: Grid, tiles: Band, first: Size, count: Size, y: Line
   if kinds.has(form.apart_flag) { read_apart(grid, tiles, first, y, edit out) }
 }
 
-pub simd fn pixel(grid: Grid, x: Size, y: Size) -> u32 {
+internal simd fn pixel(grid: Grid, x: Size, y: Size) -> u32 {
   require x < grid.width, y < grid.height
   proved require grid.has_valid_tiles()
   claim result == grid.color(x, y)

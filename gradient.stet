@@ -277,7 +277,7 @@ pub inline fn Ramps.first_color(self) -> u32 {
   u32(@first[0]) | (u32(@first[1]) << 8) | (u32(@first[2]) << 16)
 }
 
-pub inline fn Gradient.of(pixels: Pixels, inks: Inks, ramps: Ramps) -> Gradient {
+internal inline fn Gradient.of(pixels: Pixels, inks: Inks, ramps: Ramps) -> Gradient {
   require inks.count <= table_inks
   proved require inks.are_true_to(pixels), ramps.span(pixels, inks.pixels)
   claim result.inks == inks.pixels

@@ -151,7 +151,7 @@ inline fn Grid.begin(
   block.exact |= hidden
 }
 
-pub inline fn Grid.paint(edit self, column: Size, row: Size, stroke: Stroke, error_limit: u8) {
+internal inline fn Grid.paint(edit self, column: Size, row: Size, stroke: Stroke, error_limit: u8) {
   proved require @has_sound_pool(), @is_within(error_limit), stroke.is_valid()
   claim every sketch: Sketch {
     if sketch.is_valid() and (old self).is_stroked(column, row, stroke, sketch) {
@@ -197,7 +197,7 @@ simd fn Grid.repaint(edit self, column: Size, row: Size, stroke: Stroke, error_l
 }
 
 // Packs each tile in the pool again, so that those that fit within the limit give their slots back.
-pub fn Grid.repack_pool(edit self, error_limit: u8) {
+internal fn Grid.repack_pool(edit self, error_limit: u8) {
   proved require @has_sound_pool(), @is_within(error_limit), @is_settled()
   proved require @has_only_visible_tiles()
   claim @has_repacked(old self, 0, @rows, error_limit)
@@ -225,7 +225,7 @@ pub fn Grid.repack_pool(edit self, error_limit: u8) {
 }
 
 // Stores a block as a tile. If that needs a slot and none is free, the tile is marked as waiting.
-pub simd fn Grid.put(edit self, column: Size, row: Size, block: Block, error_limit: u8) {
+internal simd fn Grid.put(edit self, column: Size, row: Size, block: Block, error_limit: u8) {
   proved require @has_sound_pool()
   claim every sketch: Sketch {
     if sketch.is_valid() and sketch.is_drawn_in(block) {
@@ -287,7 +287,7 @@ inline fn Grid.mark_waiting(edit self, column: Size, row: Size) {
   proof only_band_changed(self, old self, row, column, column + 1)
 }
 
-pub inline fn Grid.replace(edit self, column: Size, row: Size, tile: Tile) {
+internal inline fn Grid.replace(edit self, column: Size, row: Size, tile: Tile) {
   proved require @has_sound_pool(), tile.kind() != form.overflow
   claim @has_sound_pool() and @is_same_beside(old self, row, column, column + 1)
   claim @tile_at(column, row).is_like(tile)
@@ -326,7 +326,7 @@ fn Grid.release_slots(edit self, left: Size, right: Size, row: Size) {
 
 // Stores some of a strip's tiles, which have no crisp pixels or flat patches, if they plainly
 // become gradients. Returns the ones that it stored.
-pub simd fn Grid.put_smooth(
+internal simd fn Grid.put_smooth(
   edit self,
   column: Size,
   row: Size,
@@ -381,7 +381,7 @@ pub simd fn Grid.put_smooth(
 }
 
 // Makes a run of tiles solid.
-pub simd fn Grid.fill_tiles(edit self, run: Run, color: u32) {
+internal simd fn Grid.fill_tiles(edit self, run: Run, color: u32) {
   require run.right <= @columns
   proved require @has_sound_pool()
   claim @has_sound_pool() and @is_same_beside(old self, run.row, run.left, run.right)
@@ -404,7 +404,7 @@ inline fn Grid.set_solid(edit self, run: Run, color: u32) {
 
 // Replaces a run of tiles with those that are `across` and `down` tiles before them, just as
 // they're stored. Returns false, and does nothing, if either run may have a tile in the pool.
-pub simd fn Grid.try_copy_tiles(edit self, run: Run, across: Int, down: Int) -> Bool {
+internal simd fn Grid.try_copy_tiles(edit self, run: Run, across: Int, down: Int) -> Bool {
   require run.right <= @columns
   proved require @has_sound_pool()
   claim @has_sound_pool() and @is_same_beside(old self, run.row, run.left, run.right)

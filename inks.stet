@@ -112,7 +112,7 @@ pub inline fn Inks.of_crisp(pixels: Pixels, crisp: Mask) -> Inks? {
 
 // Makes inks of the flat patches among the other exact pixels. Otherwise the white behind a
 // picture's text would be rounded, and show as a gray square among the exact tiles around it.
-pub inline fn Inks.add_patches(edit self, pixels: Pixels, exact: Mask) {
+internal inline fn Inks.add_patches(edit self, pixels: Pixels, exact: Mask) {
   proved require @are_true_to(pixels)
   claim @are_true_to(pixels) and @extend(old self, exact)
 

@@ -32,7 +32,7 @@ inline fn Layer.shares(self, square: Square) -> Plane {
 }
 
 // Whether a part of the square at (x, top) has only clear pixels.
-pub inline fn Layer.is_clear(self, x: Int, top: Int, part: Mask) -> Bool {
+internal inline fn Layer.is_clear(self, x: Int, top: Int, part: Mask) -> Bool {
   proved require part != 0, @has_part(x, top, part)
   claim result == every i in 0..64 {
     not has(part, i) or @share(x + i % side, top + i / side) == 0
@@ -79,7 +79,7 @@ pub spec fn Layer.turns(self, x: Int, top: Int, part: Mask, block: Block, sketch
 }
 
 // Lays a part of the square at (x, top) on a block.
-pub inline fn Layer.paint(self, x: Int, top: Int, part: Mask, edit block: Block) {
+internal inline fn Layer.paint(self, x: Int, top: Int, part: Mask, edit block: Block) {
   proved require @has_part(x, top, part)
   claim every sketch: Sketch {
     if @turns(x, top, part, old block, sketch) { sketch.is_painted_in(block) }

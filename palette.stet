@@ -37,7 +37,7 @@ pub spec fn Palette.is_valid(self, crisp: Mask) -> Bool {
 }
 
 // Returns none if there are too many colors. `inks` are those of the crisp pixels.
-pub inline fn Palette.of(pixels: Pixels, crisp: Mask, inks: Inks) -> Palette? {
+internal inline fn Palette.of(pixels: Pixels, crisp: Mask, inks: Inks) -> Palette? {
   proved require inks.are_among(pixels, crisp), crisp & ~inks.pixels == 0
   claim result is not none or crisp != all_pixels
   claim if result is some(palette) { palette.shows(pixels) and palette.is_valid(crisp) }
@@ -296,7 +296,7 @@ pub inline fn Palette.pixels(self) -> Pixels {
 pub inline fn Palette.room(self) -> Int { max_colors - Int(@shades) - Int(@inks) }
 
 // Gives some pixels a crisp color. Unless there are none, there has to be room for one more.
-pub inline fn Palette.fill(edit self, drawn: Mask, color: u32) {
+internal inline fn Palette.fill(edit self, drawn: Mask, color: u32) {
   proved require @is_valid(0), drawn == 0 or @room() > 0
   claim @is_valid(0)
     and @shades == old @shades
@@ -342,7 +342,7 @@ pub inline fn Palette.fill(edit self, drawn: Mask, color: u32) {
 }
 
 // Mixes a color into some pixels. Each gets a shade of its own, so there has to be room for them.
-pub inline fn Palette.blend(edit self, shaded: Mask, coverage: Plane, color: u32) {
+internal inline fn Palette.blend(edit self, shaded: Mask, coverage: Plane, color: u32) {
   proved require @is_valid(0), shaded.count_ones() <= @room()
   claim @is_valid(0) and @inks == old @inks
   claim every i in 0..64 { has(shaded, i) or @indexes[i] == (old @indexes)[i] }

@@ -51,7 +51,7 @@ pub fn Pool.take_slot(edit self) -> Size? {
   slot
 }
 
-pub fn Pool.release(edit self, slot: Size) {
+internal fn Pool.release(edit self, slot: Size) {
   proved require not @is_free(slot)
   claim @has_slots_of(old self, slot) and @free == old @free + 1
   claim every other in 0..@size() {
@@ -66,7 +66,7 @@ pub fn Pool.release(edit self, slot: Size) {
 
 pub inline fn Pool.words(self, slot: Size) -> read Slot { @slots[slot] }
 
-pub inline fn Pool.store(edit self, slot: Size, number: Size, word: u64) {
+internal inline fn Pool.store(edit self, slot: Size, number: Size, word: u64) {
   proved require not @is_free(slot)
   claim @has_only_filled(old self, slot)
   claim every k in 0..slot_words {

@@ -22,7 +22,7 @@ import ./tile { Tile }
 import ./write { Write, in_turn }
 
 // Returns how many slots have to be free, if that's more than are.
-pub fn shortage(write: Write, grid: Grid) -> Size? {
+internal fn shortage(write: Write, grid: Grid) -> Size? {
   proved require write.starts_on(grid)
   claim (result is none) == write.fits_in(grid.pool.size())
   claim result is none or write.needs_a_slot() by { some_tile_is_needy(write) }

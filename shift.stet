@@ -180,7 +180,7 @@ inline fn Origin.highest(self, upper: Words, lower: Words) -> Words {
 
 // At least as many as the new tiles in a run that will need overflow slots. It's found from what's
 // recorded about the old tiles, without decoding them.
-pub simd fn tiles_at_risk(grid: Grid, first: Origin, count: Size, error_limit: u8) -> Size {
+internal simd fn tiles_at_risk(grid: Grid, first: Origin, count: Size, error_limit: u8) -> Size {
   proved require grid.has_valid_tiles(),
     first.column + count + Int(first.x != 0) <= grid.columns,
     first.row + Int(first.y != 0) < grid.rows

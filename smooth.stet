@@ -116,7 +116,7 @@ pub spec fn is_rounding_of(tile: Tile, rows: Rows, worn: Worn, lane: Lane) -> Bo
 
 // Stores some of the tiles in a band, from `column` on. Each has to have too many colors for a
 // palette, and no crisp pixels or flat patches. Returns those that were within the limit.
-pub inline fn store(
+internal inline fn store(
   edit bytes: [u8],
   columns: Size,
   column: Size,

@@ -146,7 +146,7 @@ pub spec fn has_only_clear(
 
 // Whether it has only clear pixels for a tile that the area touches. Such a tile is left as it's
 // stored, since packing it again could change its form.
-pub inline fn Source.skips(self, area: Area, column: Size, row: Size) -> Bool {
+internal inline fn Source.skips(self, area: Area, column: Size, row: Size) -> Bool {
   proved require area.touches(column, row)
   proved require self is :surface(_, _) or @fits(area, area.right, area.bottom)
   claim result == @is_clear_in(area, column, row)
@@ -177,7 +177,7 @@ pub inline fn Source.whole_tile(self, column: Size, row: Size, grid: Grid) -> Ti
 }
 
 // Sets `block` to what a tile shows once the source has been drawn on it, within an area.
-pub simd fn Source.redraw(
+internal simd fn Source.redraw(
   self,
   area: Area,
   column: Size,

@@ -285,7 +285,7 @@ pub inline fn Strip.wear(self) -> Words {
 }
 
 // The wear of the pixels that aren't loose. They have no slack, and no error but their rounding's.
-pub inline fn Strip.tight_wear(self, wear: Words) -> Words {
+internal inline fn Strip.tight_wear(self, wear: Words) -> Words {
   proved require wear == @wear()
   claim every k in 0..8 {
     if @has(k) and @tile(k).is_valid() {
@@ -307,7 +307,7 @@ inline fn without_slack(wear: u64) -> u64 {
 }
 
 // The pixels that aren't known to be exact. A tile with no wear has none.
-pub inline fn Strip.approximate(self, wear: Words) -> Words {
+internal inline fn Strip.approximate(self, wear: Words) -> Words {
   proved require wear == @wear()
   claim every k in 0..8 {
     if @is_regular(k) {

@@ -129,7 +129,7 @@ pub const exact_word = 6
 pub const slot_word = 7
 
 // Puts the block in a slot that the caller has taken for it.
-pub inline fn Tile.overflow(block: Block, slot: Size, edit pool: Pool) -> Tile {
+internal inline fn Tile.overflow(block: Block, slot: Size, edit pool: Pool) -> Tile {
   proved require not pool.is_free(slot)
   proved require slot < pool.size()
   claim result.shows(pool.contents(slot), block) and result.form & form.waiting_flag == 0
@@ -325,7 +325,7 @@ pub inline fn Tile.hides(self, stroke: Stroke) -> Bool {
 
 // Draws on an exact tile by adding to its palette, which is much quicker than unpacking it and
 // searching for its colors again. Returns none if it isn't exact, or there may not be room.
-pub inline fn Tile.painted(self, stroke: Stroke) -> Tile? {
+internal inline fn Tile.painted(self, stroke: Stroke) -> Tile? {
   proved require @is_valid(), stroke.is_valid()
   claim if result is some(tile) {
     @form & ~form.palette == 0
@@ -451,7 +451,7 @@ inline fn Tile.unpack_apart(self, pool: Pool, edit pixels: Pixels) {
   }
 }
 
-pub inline fn Tile.read_crowded_row(self, y: Line, edit out: [u32]) {
+internal inline fn Tile.read_crowded_row(self, y: Line, edit out: [u32]) {
   require out.size == side
   proved require @is_valid(), @form & form.apart_flag != 0, @kind() != form.overflow
   claim every x in 0..side { out[x] == @color(no_slot, side * y + x) }

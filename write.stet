@@ -39,7 +39,7 @@ OverflowFull is Shown {
 // `before` is the grid as the write found it.
 pub data Write { area: Area, source: Source, error_limit: u8, before: ProofOnly<Grid> }
 
-pub fn apply(edit grid: Grid, area: Area, source: Source, error_limit: u8) fails OverflowFull {
+internal fn apply(edit grid: Grid, area: Area, source: Source, error_limit: u8) fails OverflowFull {
   proved require grid.has_sound_pool(), grid.is_within(error_limit), grid.is_settled()
   proved require source.fits(area, grid.width, grid.height)
   claim grid.has_sound_pool() and grid.is_within(error_limit) and grid.is_settled()
