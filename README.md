@@ -156,4 +156,4 @@ tests/wear.tests moves smooth pictures that have sharp details on them, and chec
 
 tests/plain.tests is the whole surface again, with nothing packed and no shortcuts. After each write or new limit of many generated scenes, the two have to agree on every pixel, every tile's error, the free slots and any refusal.
 
-test/release.sh adds the package to a new project, and releases the example above and a program that makes every call.
+test/release.sh adds the package to a new project, and releases the example above and a program that makes every call. slow/own_claims.sh, which is run by hand, does the same for a program whose own claims rest on the package's.

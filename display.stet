@@ -81,6 +81,9 @@ internal simd fn pixel(grid: Grid, x: Size, y: Size) -> u32 {
 
   var color: u32 = 0
   for channel in 0..3 {
+    // The color has the channels before this one.
+    invariant color == first_channels(strip.tile(0), no_slot, side * (y % side) + x % side, channel)
+
     color |= u32(u8.wrap(planes[channel].load_le64(0) >> (8 * (x % side)))) << (8 * channel)
   }
 

@@ -171,6 +171,9 @@ internal inline fn Grid.paint(edit self, column: Size, row: Size, stroke: Stroke
 
   if @hidden(column, row) == 0 and tile.painted(stroke) is some(painted) {
     @set(column, row, painted)
+
+    // Neither tile is in the pool.
+    prove (old self).slot_at(column, row) == -1 and @slot_at(column, row) == -1
     proof no_slot_moved(self, old self, row, column, column + 1)
     proof painted_stroke_is_drawn(self, old self, column, row, stroke, error_limit)
   } else {

@@ -63,6 +63,12 @@ pub proof fn margins_hold_no_tile(a: Band, b: Band, column: Size) {
   same_tile(a, column, b, column)
 }
 
+pub proof fn margins_hold_no_word(a: Band, b: Band, word: Word, column: Size) {
+  require a.columns == b.columns, column < a.columns
+  require every i in margin_before..a.bytes.size - margin_after { a.bytes[i] == b.bytes[i] }
+  claim a.word(word, column) == b.word(word, column)
+}
+
 pub spec fn Band.has_words_of(self, other: Band) -> Bool {
   @columns == other.columns and every word in 0..tile_words {
     every column in 0..@columns { @word(word, column) == other.word(word, column) }

@@ -127,6 +127,36 @@ proof fn copied_heads(after: Grid, before: Grid, run: Run, across: Int, down: In
   claim after.is_copied(before, run, across, down, 0)
 }
 
+// A word that's still to be copied is as it was, whether or not its band is the one that's written.
+proof fn source_word_is_kept(
+  last: Grid,
+  before: Grid,
+  run: Run,
+  across: Int,
+  down: Int,
+  word: band.Word,
+  column: Size,
+) {
+  require last.has_shape_of(before), last.can_copy(run, across, down), column < last.columns
+  require last.is_copied(before, run, across, down, word)
+
+  spec row = run.row - down
+  claim last.band(row).word(word, column) == before.band(row).word(word, column)
+
+  unfold last.is_copied(before, run, across, down, word)
+  if down == 0 {
+    prove last.band(run.row).word(word, column) == before.band(run.row).word(word, column)
+    return
+  }
+
+  bands_are_apart(last.columns, row, run.row)
+  prove every i in margin_before..span(last.columns) - margin_after {
+    last.band(row).bytes[i] == before.band(row).bytes[i]
+  }
+
+  band.margins_hold_no_word(last.band(row), before.band(row), word, column)
+}
+
 proof fn copied_word(
   after: Grid,
   last: Grid,
@@ -159,7 +189,7 @@ proof fn copied_word(
     last.band(run.row - down).word(word, column - across)
       == before.band(run.row - down).word(word, column - across)
   } by {
-    cases down == 0
+    source_word_is_kept(last, before, run, across, down, word, column - across)
   }
 
   prove every column in run.left..run.right {

@@ -80,5 +80,7 @@ pub proof fn is_empty_or_has_first(set: Mask) {
 }
 
 pub proof fn rotated(set: Mask, count: Int) {
+  // A proof's numbers have no limit, and `rotate_left` takes any that code can hold.
+  require Int.min_value() <= count <= Int.max_value()
   claim every i in 0..64 { has(set.rotate_left(count), i) == has(set, (i - count) & 63) }
 }
