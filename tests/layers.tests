@@ -158,6 +158,24 @@ test "light tints pile up" {
   expect surface.tint(rect_at(0, 0, 8, 8), 0, 3) fails OverflowFull { needed: 1, free: 0 }
 }
 
+test "a slow fade is never refused at a limit of 255, and its text stays exact" {
+  fade = List.filled(200, write_at(0, 0, 8, 8, :tint(0, 4)))
+  writes = [write_at(0, 0, 8, 8, :picture(steep())), white_top_row()] + fade
+  expect check_writes(8, 8, 255, 0, writes) == 0
+
+  var surface = drawn(writes, error_limit: 255)
+  expect row_of(surface, 0) == List.filled(8, u32(0x1f_1f1f))
+  surface.fill(rect_at(0, 0, 8, 8), 0)
+  expect surface.error_at(0, 0) == 0
+}
+
+test "smooth glyphs and see-through pictures pile up without end at a limit of 255" {
+  dots = List.filled(100, white_glyph(3, 3, [128], is_smooth: true))
+  veil = write_at(0, 0, 8, 8, :see_through(List.filled(64, u32(0x0400_0000)), 255))
+  writes = [write_at(0, 0, 8, 8, :picture(steep()))] + each(dots, List.filled(200, veil))
+  expect check_writes(8, 8, 255, 0, writes) == 0
+}
+
 test "dimming the whole screen by half or more never takes a slot, whatever is on it" (seed: u32) {
   set_time_limit(120s)
   var rng = random.new(seed)

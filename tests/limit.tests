@@ -204,6 +204,24 @@ test "a higher limit frees just the slots that it can, and another tile can then
   for i in 0..17 { expect surface.pixel(8 + i % 8, i / 8) == u32(i) }
 }
 
+test "at a limit of 254 the 31st dot needs a slot, which comes back at 255" {
+  var surface = Surface(8, 8, Options { error_limit: 254, overflow_tiles: each(0, 1) })
+  draw_steep(edit surface)
+  for _ in 0..30 { draw_dot(edit surface) }
+  expect surface.error_at(0, 0) == 248 and surface.overflow_used() == 0
+  if surface.overflow_capacity() == 0 {
+    expect draw_dot(edit surface) fails OverflowFull { needed: 1, free: 0 }
+    expect surface.error_at(0, 0) == 248
+    return
+  }
+
+  draw_dot(edit surface)
+  expect surface.overflow_used() == 1
+  surface.set_error_limit(255)
+  expect surface.overflow_used() == 0 and surface.error_at(0, 0) == 255
+  expect surface.set_error_limit(254) fails LimitTooLow { lowest: 255 }
+}
+
 test "a refusal says how low the limit can go" {
   expect "{LimitTooLow { lowest: 16 }}"
     == "the limit can't be below 16, which is the error that a tile has"
