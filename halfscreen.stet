@@ -332,12 +332,12 @@ pub fn Surface.tint(edit self, bounds: Rect, color: u32, opacity: u8) fails Over
       )
   }
 
-  // A strong tint sends no tile that it wholly covers to the pool, so the screen can always be
-  // dimmed.
-  spec is_strong = opacity >= 128 and (old @error_limit) >= 24
+  // A strong tint sends no tile that it wholly covers to the pool, and nor does any tint at a limit
+  // of 255. So the screen can always be dimmed, and at that limit it can always be faded.
+  spec has_room = opacity >= 128 and (old @error_limit) >= 24 or (old @error_limit) == 255
   claim every row in 0..@grid.rows {
     every column in 0..@grid.columns {
-      if is_strong
+      if has_room
           and @grid.is_covered(column, row, bounds)
           and (old @grid).slot_at(column, row) < 0 {
         @grid.slot_at(column, row) < 0
@@ -346,7 +346,7 @@ pub fn Surface.tint(edit self, bounds: Rect, color: u32, opacity: u8) fails Over
   }
 
   spec is_whole = bounds.has(0, 0) and bounds.has((old @grid).width - 1, (old @grid).height - 1)
-  claim if is_strong and is_whole { succeeds }
+  claim if has_room and is_whole { succeeds }
 
   if opacity == 0 { return }
 
@@ -354,9 +354,9 @@ pub fn Surface.tint(edit self, bounds: Rect, color: u32, opacity: u8) fails Over
   over = color & color_bits
   source: Source = if opacity == 255 { :solid(over) } else { :tint(over, opacity) }
   proof tint_is_drawing(@grid, bounds, color, opacity, area, source)
-  proof if is_strong {
+  proof if has_room {
     spec plan = write.Write { area, source, error_limit: @error_limit, before: proof_only(@grid) }
-    write.strong_tint_fits(plan, bounds, over, opacity)
+    write.covered_tiles_fit(plan, bounds, over, opacity)
     if is_whole { write.old_slots_are_enough(plan) }
   }
 

@@ -595,6 +595,17 @@ test "every answer is the plain version's, in generated scenes" (seed: u32, slot
   compare_with_plain(seed, if seed % 3 == 0 { u8(seed % 29) } else { 16 }, slots % 40)
 }
 
+test "every answer is the plain version's, as the error nears 255" {
+  set_time_limit(120s)
+  (error_limit, slots) = (u8(each(248, 254, 255)), each(0, 100))
+  for run in 0..8 {
+    var rng = random.new(1000 * Int(error_limit) + slots + run)
+    scene = Scene(edit rng)
+    writes = scene.wearing_writes(edit rng)
+    _ = compare_writes(scene.width, scene.height, error_limit, slots, writes)
+  }
+}
+
 test "every answer is the plain version's, while the limit goes up and down" {
   set_time_limit(120s)
   slots = each(2, 12, 100)

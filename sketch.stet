@@ -307,7 +307,7 @@ pub proof fn few_inks_fit(sketch: Sketch, crisp: Mask, swatch: Swatch, error_lim
     or max_rounding_error <= error_limit and every i in 0..64 {
       not sketch.has(i)
         or sketch.at(0, i).is_exact
-        or sketch.at(0, i).slack + max_rounding_error <= error_limit
+        or min(sketch.at(0, i).slack + max_rounding_error, 255) <= error_limit
     }
 
   claim not sketch.needs_slot(error_limit)

@@ -107,6 +107,23 @@ pub inline fn Tile.compress(block: Block, error_limit: u8) -> Tile? {
   Tile.rounded(stored_as, gradient, ramps, block.wear)
 }
 
+// No pixel can be out by more than 255. So at that limit, however worn a block is, it needs a slot
+// only if it has too many colors for a palette, and too many exact ones for a gradient.
+pub proof fn error_needs_no_slot_at_255(block: Block) {
+  claim if has_few_colors(block.pixels) or has_ink_room(block.pixels, block.crisp) {
+    not block.needs_slot(255)
+  }
+
+  if has_few_colors(block.pixels) { few_colors_need_no_slot(block, 255) }
+  prove every swatch: Swatch {
+    if swatch.has_all(block.pixels, block.crisp) and swatch.suits(block.crisp) {
+      not block.needs_slot(255)
+    }
+  } by {
+    few_inks_need_no_slot(block, swatch, 255)
+  }
+}
+
 // This works out the inks and the ramps again, since passing them would keep them out of registers.
 simd fn Tile.crowded(block: Block) -> Tile {
   proved require block.wear.error_after_rounding(block.ramps().grains()) <= 255

@@ -421,7 +421,7 @@ pub proof fn few_inks_need_no_slot(block: Block, swatch: Swatch, error_limit: u8
   require swatch.has_all(block.pixels, block.crisp),
     swatch.colors.size <= 16,
     3 * min(swatch.colors.size, pixels) <= pixels + 2
-  require pixels == 64 or block.wear.slack + max_rounding_error <= error_limit
+  require pixels == 64 or min(block.wear.slack + max_rounding_error, 255) <= error_limit
 
   claim not block.needs_slot(error_limit)
 

@@ -1,14 +1,14 @@
-// That a strong tint needs no slot for a tile that it wholly covers.
+// That a tint needs no slot for a tile that it wholly covers, if it's strong or the limit is 255.
 //
 // It changes all the pixels alike, so the tile has no more colors than it had, and the same crisp
-// pixels. It also halves their error, which leaves room to round them again.
+// pixels. A strong one also halves their error, which leaves room to round them again, and a limit
+// of 255 always leaves room.
 
 part of write
 
-// Whether the write is a tint of 128 or more, which at 255 is a fill, under a limit of 24 or more.
-pub spec fn Write.is_strong_tint(self, color: u32, opacity: u8) -> Bool {
-  @error_limit >= 24
-    and opacity >= 128
+// Whether the write is a tint whose error is sure to be within the limit. A tint of 255 is a fill.
+pub spec fn Write.is_tint_with_room(self, color: u32, opacity: u8) -> Bool {
+  (opacity >= 128 and @error_limit >= 24 or opacity > 0 and @error_limit == 255)
     and identical(@source, if opacity == 255 { :solid(color) } else { :tint(color, opacity) })
 }
 
@@ -47,7 +47,7 @@ spec fn sixteen(f: fn(Int) -> Int) -> [Int; 16] {
 proof fn pixel_is_tinted(write: Write, color: u32, opacity: u8, column: Size, row: Size, i: Int) {
   spec (sketch, tile) = (write.sketch(column, row), write.before.tile_at(column, row))
 
-  require write.is_strong_tint(color, opacity),
+  require write.is_tint_with_room(color, opacity),
     tile.is_within(write.error_limit),
     tile.slot_number() < 0
   require 0 <= i < 64,
@@ -57,7 +57,7 @@ proof fn pixel_is_tinted(write: Write, color: u32, opacity: u8, column: Size, ro
 
   claim sketch.color(i) == tinted(tile.color(no_slot, i), color, opacity)
   claim opacity == 255 or sketch.at(0, i).shown.is_crisp == tile.is_crisp(i)
-  claim sketch.at(0, i).is_exact or sketch.at(0, i).slack + 8 <= write.error_limit
+  claim sketch.at(0, i).is_exact or min(sketch.at(0, i).slack + 8, 255) <= write.error_limit
 
   dots_of_tile(write.before, column, row)
   prove every channel in 0..3 {
@@ -69,7 +69,7 @@ proof fn tinted_tile_fits(write: Write, color: u32, opacity: u8, column: Size, r
   spec (grid, sketch, tile) =
     (write.before, write.sketch(column, row), write.before.tile_at(column, row))
 
-  require write.is_strong_tint(color, opacity), write.suits(grid), grid.is_settled()
+  require write.is_tint_with_room(color, opacity), write.suits(grid), grid.is_settled()
   require write.area.touches(column, row), tile.slot_number() < 0
   require every i in 0..64 {
     not grid.is_visible(column, row, i)
@@ -83,7 +83,7 @@ proof fn tinted_tile_fits(write: Write, color: u32, opacity: u8, column: Size, r
     if sketch.has(i) {
       sketch.color(i) == tinted(tile.color(no_slot, i), color, opacity)
         and (opacity == 255 or sketch.at(0, i).shown.is_crisp == tile.is_crisp(i))
-        and (sketch.at(0, i).is_exact or sketch.at(0, i).slack + 8 <= write.error_limit)
+        and (sketch.at(0, i).is_exact or min(sketch.at(0, i).slack + 8, 255) <= write.error_limit)
     }
   } by {
     pixel_is_tinted(write, color, opacity, column, row, i)
@@ -115,10 +115,10 @@ proof fn tinted_tile_fits(write: Write, color: u32, opacity: u8, column: Size, r
   }
 }
 
-pub proof fn strong_tint_fits(write: Write, bounds: Rect, color: u32, opacity: u8) {
+pub proof fn covered_tiles_fit(write: Write, bounds: Rect, color: u32, opacity: u8) {
   spec grid = write.before
 
-  require write.is_strong_tint(color, opacity), write.suits(grid), grid.is_settled()
+  require write.is_tint_with_room(color, opacity), write.suits(grid), grid.is_settled()
   require write.area.is_clipped(
     bounds.x, bounds.y, bounds.width, bounds.height, grid.width, grid.height,
   )

@@ -269,6 +269,19 @@ fn expect_tiles_follow_rules(before: Surface, write: Write, after: Surface) {
   expect after.memory_bytes() == before.memory_bytes()
 }
 
+// No pixel can be out by more than 255, so at that limit a tile is in the pool only if it has more
+// fill and solid text colors than NOTES.md gives it room for.
+fn expect_no_slot_for_error(surface: Surface, truth: Buffer) {
+  if surface.error_limit < 255 { return }
+
+  overfull = truth.tiles().count(tile => {
+    exact = truth.colors(tile.filter(i => truth.pixels[i].max_error == 0))
+    Set.of(exact).size > min(16, exact.size.ceil_div(3))
+  })
+
+  expect surface.overflow_used() <= overfull
+}
+
 fn check_new_limit(edit surface: Surface, limit: u8) {
   (before, old_shown) = (surface, shown_by(surface))
   corners = old_shown.tiles().map(tile => (tile[0] % old_shown.width, tile[0] / old_shown.width))
@@ -324,6 +337,7 @@ fn check_steps(
         check_new_limit(edit surface, limit)
         check_new_limit(edit roomy, limit)
         expect_within_limits(surface, truth)
+        expect_no_slot_for_error(surface, truth)
         continue
       }
     }
@@ -331,6 +345,8 @@ fn check_steps(
     before = surface
     var trial = copy roomy
     draw(edit trial, write) catch e { panic("{e}") }
+    wanted = truth.after(write)
+    expect_no_slot_for_error(trial, wanted)
     draw(edit surface, write) catch OverflowFull(full) {
       expect surface == before
       expect full.free == overflow_tiles - surface.overflow_used() and full.needed > full.free
@@ -347,7 +363,7 @@ fn check_steps(
     }
 
     roomy = trial
-    truth = truth.after(write)
+    truth = wanted
     expect shown_by(surface) == shown_by(roomy) and surface.overflow_used() == roomy.overflow_used()
     expect_within_limits(surface, truth)
     expect_tiles_follow_rules(before, write, surface)
@@ -399,6 +415,16 @@ test "the rules hold while the limit goes up and down" (seed: u32) {
   _ = check_steps(scene.width, scene.height, 0, rng.below(16), scene.steps(30, edit rng))
 }
 
+test "at a limit of 255, no amount of wear sends a tile to the pool or keeps it there" (seed: u32) {
+  set_time_limit(120s)
+  var rng = random.new(seed)
+  width = 1 + rng.below(if rng.chance(0.8) { 24 } else { 90 })
+  scene = Scene { ..Scene(edit rng), width, height: 1 + rng.below(16) }
+  var steps = scene.wearing_writes(edit rng).map(write => Step.write(write))
+  steps.insert(rng.below(steps.size), :limit(255))
+  _ = check_steps(scene.width, scene.height, u8(240 + rng.below(16)), rng.below(16), steps)
+}
+
 // Faint glyphs barely change a pixel, so rounding keeps undoing them and the real error climbs as
 // fast as it can. The writes above seldom come near the reported error.
 test "the reported error keeps up with faint glyphs that are drawn and moved about" (seed: u32) {
@@ -433,7 +459,7 @@ test "the reported error keeps up with faint glyphs that are drawn and moved abo
 }
 
 // Its contrast changes from tile to tile, so that neighbors are rounded to different grains.
-fn uneven_photo(edit rng: random.Rng, width: Size, height: Size) -> Write {
+pub fn uneven_photo(edit rng: random.Rng, width: Size, height: Size) -> Write {
   spreads = List.filled_by(width.ceil_div(8) * height.ceil_div(8), _ => 16 << rng.below(5))
   pixels = List.filled_by(width * height, i => {
     spread = spreads[i / width / 8 * width.ceil_div(8) + i % width / 8]

@@ -242,7 +242,8 @@ fn PlainTile.compressed(self, error_limit: Int) -> PlainTile? {
     tile.wear.grains[channel] = max(tile.wear.grains[channel], grain)
   }
 
-  tile.wear.error = tile.wear.slack + tile.wear.rounding()
+  // No pixel can be out by more than 255.
+  tile.wear.error = min(tile.wear.slack + tile.wear.rounding(), 255)
   if tile.wear.error > error_limit { return none }
 
   // A patch is four or more exact pixels of one color, one of which is followed by that color.

@@ -4,7 +4,7 @@ import halfscreen { Rect }
 import random
 import ./model {
   Drawing, Letter, Step, Write, random_color, random_letter, random_opacity, random_picture,
-  random_see_through,
+  random_see_through, uneven_photo,
 }
 
 const kinds = 9
@@ -79,6 +79,30 @@ pub fn Scene.next_write(self, edit rng: random.Rng) -> Write {
   }
 
   Write { bounds, drawing }
+}
+
+// A blend of any kind over the whole screen, which is too faint to hide any error.
+fn Scene.faint_write(self, edit rng: random.Rng) -> Write {
+  (size, color) = (@width * @height, @color(edit rng))
+  letter = Letter { coverage: List.filled(size, u8(1)), is_smooth: true, color, background: none }
+  drawing: Drawing = match rng.below(3) {
+    0 => :tint(color, 1)
+    1 => :see_through(List.filled(size, color | 0x0100_0000), 255)
+    else => :glyph(letter)
+  }
+
+  Write { bounds: Rect { x: 0, y: 0, width: @width, height: @height }, drawing }
+}
+
+// Blends that take a photograph's error to about 255, and then more of them among other writes.
+pub fn Scene.wearing_writes(self, edit rng: random.Rng) -> List<Write> {
+  var writes: List<Write> = [uneven_photo(edit rng, @width, @height)]
+  for done in 0..50 {
+    is_faint = done < 29 or rng.chance(0.5)
+    writes.push(if is_faint { @faint_write(edit rng) } else { @next_write(edit rng) })
+  }
+
+  writes
 }
 
 // Writes and new limits, which mostly creep up, so that tiles go to the pool and leave it again.
