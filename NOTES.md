@@ -19,6 +19,7 @@
 12. A surface whose limit is set before anything is drawn behaves just as one that was made with that limit.
 13. Changing the limit allocates no memory, keeps each pixel's true color, and leaves fills and solid text exact. Setting the limit that the surface already has changes nothing.
 14. A program that adds the package as README.md says can be released, whichever calls it makes.
+15. At a limit of 255, a tile needs the pool only if it has too many exact colors. No pixel can be out by more than 255, so a tile's error stops there.
 
 ## Other rules
 - A new limit is refused just if some tile's `error_at` is above it, even where the pixels happen to be closer than that.

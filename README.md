@@ -54,7 +54,7 @@ Both mix as a smooth glyph does. Each of red, green and blue becomes (opacity ×
 - Fills and solid text stay exact under clear pixels, and under any number of tints. A tint whose edge crosses a tile can double its exact colors, and it needs the pool if those are too many. Under a picture's pixel that's partly see-through, they become picture, and may be rounded.
 - Either write adds at most 8 to a tile's error, so one layer fits on a photograph at a limit of 16.
 - A tint hides its share of the error beneath it. At a limit of 24 or more, one of opacity 128 or more never sends a tile to the pool if it covers all of the tile's visible pixels. So at the default limit, dimming the whole screen by half or more is never refused.
-- Lighter tints may pile up, as smooth glyphs do, and so may see-through pictures, and any tint in the tiles that its edge crosses. So to move an icon or a selection, first draw again what was under it.
+- Lighter tints may pile up, as smooth glyphs do, and so may see-through pictures, and any tint in the tiles that its edge crosses. Below a limit of 255, that can send a tile to the pool. So to move an icon or a selection, first draw again what was under it.
 
 ### Changing the error limit
 `set_error_limit` takes effect at once, and may be called as often as you like. It allocates nothing and draws nothing, so each pixel's true color stays the same, and fills and solid text stay exact.
@@ -72,7 +72,7 @@ Each tile of 8 by 8 pixels takes 122 bytes, and uses the first of these forms th
 | Gradient | A ramp of 16 levels for each of red, green and blue, fitted to the tile. Fills, solid text and flat patches keep their exact colors beside the ramps. |
 | Overflow | The pixels as they are, with 112 bytes of them in a pool that by default has room for about one tile in 22. The slot is given back by the first write, or rise in the limit, after which the tile fits another form. |
 
-A gradient rounds a value by at most 8 out of 255, and by 0 to 2 where a picture is smooth. Rounding it again never takes that past 8. Error only goes past 8 when a smooth glyph, a see-through picture or a tint is blended onto pixels that are already approximate, by up to 8 each time.
+A gradient rounds a value by at most 8 out of 255, and by 0 to 2 where a picture is smooth. Rounding it again never takes that past 8. Error only goes past 8 when a smooth glyph, a see-through picture or a tint is blended onto pixels that are already approximate, by up to 8 each time. It stops at 255, so at a limit of 255 a tile needs the pool only if it has too many exact colors.
 
 However often a picture is scrolled or dragged, a sharp detail doesn't wear down the smooth parts that are far from it. *Smooth* means that neighboring pixels differ by at most 1 in each of red, green and blue. A pixel that has only ever had smooth picture within 16 pixels of it, across and down, stays within 2 of its true color. `error_at` may still report up to 8 for it, since copies pass a tile's record on to its neighbors, and smooth text that's drawn there counts from that. A picture's other pixels can reach 8 when they're copied by part of a tile.
 
@@ -117,7 +117,8 @@ These hold for a surface of any size, with any limit and pool, after any series 
 **Other tiles and the pool**
 - A write changes no tile that it doesn't touch. In a tile that it does touch, it may round the pixels beside those that it draws.
 - A see-through picture changes no tile for which it has only clear pixels, and it's refused only if some other tile would show more than 16 colors. A tint of opacity 0 changes nothing, and is never refused.
-- At a limit of 24 or more, a tint of opacity 128 or more sends no tile that it wholly covers to the pool, and one that covers the surface is never refused.
+- At a limit of 24 or more, a tint of opacity 128 or more sends no tile that it wholly covers to the pool, and one that covers the surface is never refused. At a limit of 255, that goes for a tint of any opacity.
+- At a limit of 255, a tile needs a slot only if it has more than 16 colors, and more fill and solid text colors than NOTES.md gives it room for.
 - No two tiles share a slot, the free slots are just those that no tile holds, and `overflow_used` is the number of tiles in the pool.
 - A write is drawn in full, or else it fails with `OverflowFull` and changes nothing.
 - A write is refused only if a tile that it touches would show more than 16 colors, and the pool is too small for the tiles that need slots. For `copy_rect` that means too small at any point during the copy, even if there would be room at the end.
@@ -136,7 +137,7 @@ They're about calls that return. It isn't proved that a call never panics, or th
 
 These are only tested:
 - **How far below the limit the error stays.** A photograph is within 8, and its smooth parts stay within 2. A tint or a see-through picture adds at most 8 to a tile's error. `error_at` gives no more than the tile's recorded error, and comes down again when pixels are drawn over or scrolled away.
-- **When a tile of more than 16 colors needs a slot.** The proofs take the code's word for that. So it's only tested that a write uses all the room that the limit and NOTES.md allow, and that a photograph needs no pool, even with one layer of smooth text, tints or see-through pictures on it.
+- **When a tile of more than 16 colors needs a slot.** Apart from what's said above of tints and of a limit of 255, the proofs take the code's word for that. So it's only tested that a write uses all the room that the limit and NOTES.md allow, and that a photograph needs no pool, even with one layer of smooth text, tints or see-through pictures on it.
 - **The numbers in a refusal,** which are `needed` and `free` in `OverflowFull`, and `lowest` in `LimitTooLow`.
 - A wholly opaque see-through picture gives just the pixels, errors, slots and refusals of an ordinary one.
 - A tile that stays in the pool at a higher limit shows just what it did.

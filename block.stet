@@ -147,8 +147,9 @@ fn worst_rounding_error(grains: Grains) -> u8 {
 }
 
 // The error after the pixels are rounded to these grains, which mustn't be finer than their own.
-pub fn Wear.error_after_rounding(self, grains: Grains) -> Int {
-  Int(@slack) + worst_rounding_error(grains)
+// It stops at 255, since no two values are further apart than that.
+pub fn Wear.error_after_rounding(self, grains: Grains) -> u8 {
+  @slack.saturating_add(worst_rounding_error(grains))
 }
 
 // Accounts for some more pixels, which have the other wear.

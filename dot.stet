@@ -119,7 +119,7 @@ pub spec fn Dot.rounds(self, other: Dot, scale: Scale) -> Bool {
     and not @shown.is_crisp
     and @grain >= other.grain
     and @slack == other.slack
-    and @error == @slack + rounding_error(@coarsest)
+    and @error == min(@slack + rounding_error(@coarsest), 255)
     and (not @is_exact or @error == 0)
 }
 

@@ -26,8 +26,10 @@ pub spec fn Tile.slack(self) -> Int { @base >> 24 }
 
 // The error that's recorded for the tile.
 pub spec fn Tile.error(self) -> Int {
+  claim 0 <= result <= 255
+
   if @form & form.palette_flag != 0 { return @base & 255 }
-  @slack() + (1 << max(@grain(0), max(@grain(1), @grain(2)))) / 2
+  min(@slack() + (1 << max(@grain(0), max(@grain(1), @grain(2)))) / 2, 255)
 }
 
 // Whether the tile's body and its counts are a palette's.
@@ -38,7 +40,6 @@ spec fn Tile.holds(self, palette: Palette) -> Bool {
     and every i in 0..64 { palette.indexes[i] == nibble_of(@body[2], i) }
 }
 
-// The limit only makes this total. A valid tile is within it.
 pub spec fn Tile.recorded_wear(self) -> Wear {
   opaque
 
@@ -46,7 +47,7 @@ pub spec fn Tile.recorded_wear(self) -> Wear {
 
   if @kind() == form.solid { return Wear {} }
   Wear {
-    error: u8(min(@error(), 255)),
+    error: u8(@error()),
     grains: [u8(@grain(0)), u8(@grain(1)), u8(@grain(2))],
     slack: u8(@slack()),
     loose: if @slack() > 0 { loose_in(@extra, @spare) } else { 0 },
@@ -192,14 +193,11 @@ pub spec fn Tile.crisp_colors(self) -> Int {
 pub spec fn Tile.is_valid(self) -> Bool {
   opaque
 
-  claim not result or @error() <= 255
-
   kind = @kind()
   if kind == form.solid {
     return @form & ~form.waiting_flag == 0 and @base <= color_bits
   }
 
-  if @error() > 255 { return false }
   if kind == form.palette { return @palette().is_valid(@marks) }
   if kind == form.smooth { return @marks == 0 }
   if kind == form.crowded { return crowded.is_valid(@gradient(), @recorded_ramps()) }

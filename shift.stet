@@ -234,7 +234,8 @@ inline fn Origin.lanes_at_risk(self, grid: Grid, count: Size, error_limit: u8) -
 inline fn is_safe(inks: u64, crisp: Mask, slack: u64, error_limit: u8) -> Bool {
   pixels = u64(crisp.count_ones())
   has_room = (inks <= max_inks) & (3 *% min(inks, pixels) <= pixels +% 2)
-  is_close = (pixels == 64) | (slack +% max_rounding_error <= u64(error_limit))
+  is_close =
+    (pixels == 64) | (slack +% max_rounding_error <= u64(error_limit)) | (error_limit == 255)
   has_room & is_close
 }
 

@@ -271,7 +271,7 @@ inline fn records(
     coarsest = max(coarsest, grain_of(scale))
   }
 
-  (base, stored_as, slack + ((u64(1) << coarsest) >> 1))
+  (base, stored_as, min(slack + ((u64(1) << coarsest) >> 1), 255))
 }
 
 // One word of each tile's body, which has the levels of a row in its top half and one in its

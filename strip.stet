@@ -276,7 +276,7 @@ pub inline fn Strip.wear(self) -> Words {
     blue = grain_of(form.scale(forms[k], 0))
     green = grain_of(form.scale(forms[k], 1))
     red = grain_of(form.scale(forms[k], 2))
-    rounded = slack[k] +% ((u64(1) << max(blue, max(green, red))) >> 1)
+    rounded = min(slack[k] +% ((u64(1) << max(blue, max(green, red))) >> 1), 255)
     error = (if forms[k] & form.palette_flag != 0 { bases[k] } else { rounded }) & 255
     wear[k] = blue | (green << 8) | (red << 16) | (error << 24) | (slack[k] <<% 32)
   }

@@ -126,7 +126,6 @@ pub proof fn error_needs_no_slot_at_255(block: Block) {
 
 // This works out the inks and the ramps again, since passing them would keep them out of registers.
 simd fn Tile.crowded(block: Block) -> Tile {
-  proved require block.wear.error_after_rounding(block.ramps().grains()) <= 255
   claim result.is_valid() and result.kind() == form.crowded and result.form & form.waiting_flag == 0
   claim result.rounds(block)
     and result.error() == block.wear.error_after_rounding(block.ramps().grains())
@@ -294,7 +293,7 @@ pub inline fn Tile.wear(self) -> Wear {
   is_rounded = @form & form.palette_flag == 0
   Wear {
     ..wear,
-    error: if is_rounded { u8(wear.error_after_rounding(wear.grains)) } else { u8.wrap(@base) },
+    error: if is_rounded { wear.error_after_rounding(wear.grains) } else { u8.wrap(@base) },
   }
 }
 

@@ -91,7 +91,6 @@ pub proof fn packing_leaves_room(tile: Tile, spilled: Slot, block: Block, width:
 }
 
 proof fn rounded_records(gradient: Gradient, ramps: Ramps, wear: Wear, kind: Form, count: Size) {
-  require wear.error_after_rounding(ramps.grains()) <= 255
   require 0 < kind <= kind_bits, kind & form.palette_flag == 0, count <= 3
 
   spec tile = Tile.rounded(form.of(kind, ramps.scales, count), gradient, ramps, wear)
@@ -100,7 +99,7 @@ proof fn rounded_records(gradient: Gradient, ramps: Ramps, wear: Wear, kind: For
   claim tile.recorded_wear() == Wear {
     ..wear.trimmed(),
     grains: ramps.grains(),
-    error: u8(wear.error_after_rounding(ramps.grains())),
+    error: wear.error_after_rounding(ramps.grains()),
   }
 
   claim tile.recorded_ramps() == ramps
@@ -120,7 +119,6 @@ proof fn gradient_rounds(
   kind: Form,
   gradient: Gradient,
 ) {
-  require block.wear.error_after_rounding(ramps.grains()) <= 255
   require every channel in 0..3 { ramps.grains()[channel] >= block.wear.grains[channel] }
   require are_inks_of(inks, crisp_inks, block), inks.count <= table_room(block.wear)
   require kind
@@ -177,7 +175,6 @@ proof fn crowded_rounds(
   ramps: Ramps,
   gradient: Gradient,
 ) {
-  require block.wear.error_after_rounding(ramps.grains()) <= 255
   require every channel in 0..3 { ramps.grains()[channel] >= block.wear.grains[channel] }
   require are_inks_of(inks, crisp_inks, block), crisp_inks <= 16
   require gradient.inks == inks.pixels, gradient.table >> 32 == crisp_inks
