@@ -56,6 +56,11 @@ Both mix as a smooth glyph does. Each of red, green and blue becomes (opacity ×
 - A tint hides its share of the error beneath it. At a limit of 24 or more, one of opacity 128 or more never sends a tile to the pool if it covers all of the tile's visible pixels. So at the default limit, dimming the whole screen by half or more is never refused.
 - Lighter tints may pile up, as smooth glyphs do, and so may see-through pictures, and any tint in the tiles that its edge crosses. Below a limit of 255, that can send a tile to the pool. So to move an icon or a selection, first draw again what was under it.
 
+### Fading
+**A very light fade can stall.** A sharp picture is rounded again after each tint, which undoes any change of less than about 8. After 200 black tints of opacity 8, a pixel can still be 0xF8F800 where its true color is 0x0F0F00. That's within a limit of 255, so nothing is refused. Fade in one of these ways instead.
+- For each frame, draw the picture again and tint it once, with an opacity that rises to 255. That can be as slow as you like, and works at the default limit.
+- Or set the limit to 255, and tint the screen over and over with an opacity of 32 or more. To fade to a color other than black or white, use 64 or more. End with a fill, which makes the color exact and clears the error.
+
 ### Changing the error limit
 `set_error_limit` takes effect at once, and may be called as often as you like. It allocates nothing and draws nothing, so each pixel's true color stays the same, and fills and solid text stay exact.
 - **The limit can't go below the error that a tile already has,** since that tile's true colors are no longer known. The call then fails with `LimitTooLow`, whose `lowest` is the lowest limit that it would take, and changes nothing. So to start a paint program at 0, first fill the screen, then set the limit, and then draw. After a fade, fill the screen or draw the next picture before you lower the limit again.
@@ -149,7 +154,7 @@ halfscreen.tests checks that the default limit is 24, that screens of the usual 
 
 tests/model.tests makes random writes to a surface and to a plain full-color buffer, with many limits and pool sizes, with limits that change between the writes, and on surfaces that are narrower and wider than a strip. It checks the rules in NOTES.md through the public calls alone, and its buffer shares nothing with screen.stet. That includes what isn't proved: that no call panics, that a picture is within 8, and that one layer of smooth text, tints or see-through pictures fits on it at a limit of 16.
 
-tests/layers.tests has worked examples of tints and see-through pictures, and compares opaque ones with ordinary pictures.
+tests/layers.tests has worked examples of tints and see-through pictures, and compares opaque ones with ordinary pictures. It also tries both ways to fade.
 
 tests/limit.tests has worked examples of changing the limit.
 
