@@ -24,7 +24,7 @@
 ## Other rules
 - A new limit is refused just if some tile's `error_at` is above it, even where the pixels happen to be closer than that.
 - A "picture copy" may be from memory or from the screen.
-- A busy picture may reach an error of 8 all over if it's scrolled many times by part of a tile, though it never passes 8 or the limit. A part where any 8 by 8 pixels span at most 48 values stays within 4.
+- A busy picture, even one of few colors that starts out exact, may reach an error of 8 all over if it's scrolled many times by part of a tile, though it never passes 8 or the limit. A part where any 8 by 8 pixels span at most 48 values stays within 4.
 - Tiles on the right and bottom edges are stored whole, so a small surface whose sides aren't multiples of 8 can take more than half, and then gets no pool by default. One that's only just within half gets a smaller pool.
 - A tile of more than 16 colors has room for one fill or solid text color, and for one more for about every 3 pixels that they cover, up to 16. With more than that, it needs overflow space at any error limit.
 - For rule 8, a pixel that's been tinted, or blended with a partly see-through one, no longer counts as smooth picture.

@@ -83,6 +83,13 @@ However often a picture is scrolled or dragged, a sharp detail doesn't wear down
 
 With a limit of 16 or more, a photograph fits, and so does a layer of smooth text on it, however often that's scrolled, or rubbed out and drawn again. The pool is for blends that pile up, and for tiles with too many exact colors. The default of 24 leaves room for a second blend, as where a letter falls on its shadow or overlaps the next. But a tile's blended pixels all count as its worst one, so a tile where several such glyphs meet can still need the pool. To be sure, draw a line of overlapping letters as one glyph. Plotting a photograph with one-pixel fills would soon use up the pool, so use `draw_picture`, ideally in bands of 8 rows that line up with the tiles.
 
+**Dragging or scrolling a picture of few colors can round all of it,** by up to 8, even though it started out exact. That happens when `copy_rect` moves it by part of a tile, and a tile comes to have more than 16 colors, as where the picture's edge meets the background. That tile is rounded, and the next move mixes its rounded colors with the exact ones beside it, which makes too many in those tiles too. So the rounding spreads inward with each move, most readily in a pattern of 9 to 16 colors. To keep such a picture exact, do one of these.
+- Move it by whole tiles, which is a multiple of 8 pixels both across and down.
+- Draw it again at its new place with `draw_picture`, and don't copy it.
+- Use a limit of 0. The tiles that have more than 16 colors then take slots in the pool.
+
+The first two keep each tile that lies wholly inside the picture exact. One that it shares with the background may still be rounded, unless the picture lines up with the tiles.
+
 A picture of few colors that replaces a photograph in pieces may be rounded, by up to 8, since a tile has many colors while it holds some of each. That can happen even in bands of 8 rows, if they don't line up with the tiles. To avoid it, first fill the picture's rectangle with one of its colors. For a picture of 16 colors or fewer, each tile that lies wholly inside it is then exact, however it arrives.
 
 A row of tiles is stored word by word, and not tile by tile, so that one vector decodes a row of pixels from 8 tiles at once. band.stet has the layout.
@@ -158,7 +165,7 @@ tests/layers.tests has worked examples of tints and see-through pictures, and co
 
 tests/limit.tests has worked examples of changing the limit.
 
-tests/wear.tests moves smooth pictures that have sharp details on them, and checks each pixel that has only had smooth picture near it.
+tests/wear.tests moves smooth pictures that have sharp details on them, and checks each pixel that has only had smooth picture near it. It also drags a pattern of 16 colors, in each of the ways above.
 
 tests/plain.tests is the whole surface again, with nothing packed and no shortcuts. After each write or new limit of many generated scenes, the two have to agree on every pixel, every tile's error, the free slots and any refusal.
 

@@ -57,6 +57,72 @@ test "a window's picture stays smooth as it's dragged, though it has a speck" {
   }
 }
 
+const desktop: u32 = 0x20_4060
+
+// A picture of 256 by 256 that has all of its 16 colors in every tile.
+fn pattern() -> List<u32> {
+  List.filled_by(256 * 256, i => u32(85 * (i % 4) * 65536 + 85 * (i / 256 % 4) * 256))
+}
+
+data Drag { across: Size, down: Size, moves: Size, error_limit: u8 = 24, redraws: Bool = false }
+
+// Drags the pattern from the top left corner. Returns the error of each pixel that's then wrong,
+// and the most slots that were in use.
+fn dragged(drag: Drag) -> (List<Int>, Size) {
+  pixels = pattern()
+  var surface = Surface(1024, 768, Options { background: desktop, error_limit: drag.error_limit })
+  var place = Rect { x: 0, y: 0, width: 256, height: 256 }, slots: Size = 0
+  surface.draw_picture(0, 0, Picture(pixels, 256, 256))
+  for _ in 0..drag.moves {
+    (x, y) = (place.x + drag.across, place.y + drag.down)
+    if drag.redraws {
+      surface.draw_picture(x, y, Picture(pixels, 256, 256))
+    } else {
+      surface.copy_rect(place, x, y)
+    }
+
+    surface.fill(Rect { ..place, width: drag.across }, desktop)
+    surface.fill(Rect { ..place, height: drag.down }, desktop)
+    place = Rect { ..place, x, y }
+    slots = max(slots, surface.overflow_used())
+  }
+
+  var errors = List<Int>()
+  for row in 0..768 {
+    for column, color in row_of(surface, row) {
+      (x, y) = (column - place.x, row - place.y)
+      wanted = if 0 <= x < 256 and 0 <= y < 256 { pixels[256 * y + x] } else { desktop }
+      if color != wanted { errors.push(distance(color, wanted)) }
+    }
+  }
+
+  (errors, slots)
+}
+
+test "dragging a picture of 16 colors by part of a tile can round all of it" {
+  set_time_limit(120s)
+  (errors, _) = dragged(Drag { across: 5, down: 3, moves: 40 })
+  expect errors.size == 256 * 256 and errors.max() == 8
+}
+
+test "a picture of 16 colors stays exact as it's dragged at a limit of 0" {
+  set_time_limit(120s)
+  (errors, _) = dragged(Drag { across: 5, down: 3, moves: 40, error_limit: 0 })
+  expect errors.is_empty()
+}
+
+test "a picture of 16 colors stays exact with no slot, if it's moved by whole tiles or redrawn" {
+  set_time_limit(120s)
+  (errors, slots) = dragged(
+    each(
+      Drag { across: 16, down: 8, moves: 10 },
+      Drag { across: 5, down: 3, moves: 40, redraws: true },
+    )
+  )
+
+  expect errors.is_empty() and slots == 0
+}
+
 test "a smooth picture with a speck stays smooth as it's scrolled back and forth" {
   set_time_limit(120s)
   (speck, error_limit, rounds) = each((0xff_ffff, 8, [50, 450]), (0xd0_d0d0, 4, [50, 0]))
