@@ -1,6 +1,8 @@
 # halfscreen
 A writable screen that stays compressed, for computers with too little memory for a full-color buffer. It takes 2 bytes a pixel in place of 4, and never grows. Fills and solid text are exact, photographs are close, and no amount of drawing wears a pixel down past a limit that you set.
 
+**It needs a 64-bit processor, which on x86 must have SSE4.2 and POPCNT.** That goes for any program that Stet builds, and rules out a Pentium 4, a Core 2 and the early Atoms. On Linux, look for `lm`, `sse4_2` and `popcnt` among the flags in /proc/cpuinfo.
+
 Add it to a program with `stet add PATH/TO/THIS/FOLDER local/halfscreen`.
 
 ```stet
@@ -95,7 +97,7 @@ A picture of few colors that replaces a photograph in pieces may be rounded, by 
 A row of tiles is stored word by word, and not tile by tile, so that one vector decodes a row of pixels from 8 tiles at once. band.stet has the layout.
 
 ## Speed
-These are the best times on one core of a recent EPYC, so expect an old computer to take several times as long. The program picks its instructions when it starts.
+These are the best times on one core of a recent EPYC, so expect an old computer to take several times as long. SSE4.2 is the least that a program needs on x86, and it uses AVX2 or AVX-512 if it finds them when it starts.
 
 bench/main.stet times each call on a 1920 by 1080 screen.
 
