@@ -83,7 +83,9 @@ A gradient rounds a value by at most 8 out of 255, and by 0 to 2 where a picture
 
 However often a picture is scrolled or dragged, a sharp detail doesn't wear down the smooth parts that are far from it. *Smooth* means that neighboring pixels differ by at most 1 in each of red, green and blue. A pixel that has only ever had smooth picture within 16 pixels of it, across and down, stays within 2 of its true color. `error_at` may still report up to 8 for it, since copies pass a tile's record on to its neighbors, and smooth text that's drawn there counts from that. A picture's other pixels can reach 8 when they're copied by part of a tile.
 
-With a limit of 16 or more, a photograph fits, and so does a layer of smooth text on it, however often that's scrolled, or rubbed out and drawn again. The pool is for blends that pile up, and for tiles with too many exact colors. The default of 24 leaves room for a second blend, as where a letter falls on its shadow or overlaps the next. But a tile's blended pixels all count as its worst one, so a tile where several such glyphs meet can still need the pool. To be sure, draw a line of overlapping letters as one glyph. Plotting a photograph with one-pixel fills would soon use up the pool, so use `draw_picture`, ideally in bands of 8 rows that line up with the tiles.
+With a limit of 16 or more, a photograph fits, and so does a layer of smooth text on it that has one color to a tile, however often that's scrolled, or rubbed out and drawn again. The pool is for blends that pile up, and for tiles with too many exact colors. The default of 24 leaves room for a second blend, as where a letter falls on its shadow or overlaps the next. But a tile's blended pixels all count as its worst one, so a tile where several such glyphs meet can still need the pool. To be sure, draw a line of overlapping letters as one glyph. Plotting a photograph with one-pixel fills would soon use up the pool, so use `draw_picture`, ideally in bands of 8 rows that line up with the tiles.
+
+**Several colors of text on a photograph can cost a slot for each tile where they meet,** at any limit, and the write is refused if none is free. The pixels that a glyph covers fully have to stay exact, as a fill's do. A tile of a photograph has room for one such color, and for one more for about every 3 pixels that they cover, up to 16. So thin strokes of two colors can be too many, and so can text beside a fill of another color. Scrolling by part of a tile can bring together colors that were in different tiles. To be sure, keep 8 pixels between the colors, or ask for a larger pool with `overflow_tiles`.
 
 **Dragging or scrolling a picture of few colors can round all of it,** by up to 8, even though it started out exact. That happens when `copy_rect` moves it by part of a tile, and a tile comes to have more than 16 colors, as where the picture's edge meets the background. That tile is rounded, and the next move mixes its rounded colors with the exact ones beside it, which makes too many in those tiles too. So the rounding spreads inward with each move, most readily in a pattern of 9 to 16 colors. To keep such a picture exact, do one of these.
 - Move it by whole tiles, which is a multiple of 8 pixels both across and down.
@@ -151,7 +153,7 @@ They're about calls that return. It isn't proved that a call never panics, or th
 
 These are only tested:
 - **How far below the limit the error stays.** A photograph is within 8, and its smooth parts stay within 2. A tint or a see-through picture adds at most 8 to a tile's error. `error_at` gives no more than the tile's recorded error, and comes down again when pixels are drawn over or scrolled away.
-- **When a tile of more than 16 colors needs a slot.** Apart from what's said above of tints and of a limit of 255, the proofs take the code's word for that. So it's only tested that a write uses all the room that the limit and NOTES.md allow, and that a photograph needs no pool, even with one layer of smooth text, tints or see-through pictures on it.
+- **When a tile of more than 16 colors needs a slot.** Apart from what's said above of tints and of a limit of 255, the proofs take the code's word for that. So it's only tested that a write uses all the room that the limit and NOTES.md allow, and that a photograph needs no pool, even with one layer of tints, see-through pictures or smooth text of one color on it.
 - **The numbers in a refusal,** which are `needed` and `free` in `OverflowFull`, and `lowest` in `LimitTooLow`.
 - A wholly opaque see-through picture gives just the pixels, errors, slots and refusals of an ordinary one.
 - A tile that stays in the pool at a higher limit shows just what it did.
@@ -161,9 +163,9 @@ The claims about the calls are in halfscreen.stet. Beneath them, meaning.stet sa
 ## What's only tested
 halfscreen.tests checks that the default limit is 24, that screens of the usual sizes take at most 2 bytes a pixel, that `memory_bytes` is what's allocated, and that a picture or a glyph with a bad layout is refused.
 
-tests/model.tests makes random writes to a surface and to a plain full-color buffer, with many limits and pool sizes, with limits that change between the writes, and on surfaces that are narrower and wider than a strip. It checks the rules in NOTES.md through the public calls alone, and its buffer shares nothing with screen.stet. That includes what isn't proved: that no call panics, that a picture is within 8, and that one layer of smooth text, tints or see-through pictures fits on it at a limit of 16.
+tests/model.tests makes random writes to a surface and to a plain full-color buffer, with many limits and pool sizes, with limits that change between the writes, and on surfaces that are narrower and wider than a strip. It checks the rules in NOTES.md through the public calls alone, and its buffer shares nothing with screen.stet. That includes what isn't proved: that no call panics, that a picture is within 8, and that one layer of tints, see-through pictures or smooth text of one color fits on it at a limit of 16.
 
-tests/layers.tests has worked examples of tints and see-through pictures, and compares opaque ones with ordinary pictures. It also tries both ways to fade.
+tests/layers.tests has worked examples of tints and see-through pictures, and compares opaque ones with ordinary pictures. It also tries both ways to fade, and two colors of smooth text on a photograph.
 
 tests/limit.tests has worked examples of changing the limit.
 
