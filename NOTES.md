@@ -1,8 +1,7 @@
 # Notes
 
 ## Open questions about the spec
-- Is it right to refuse a limit that's below the error that a tile already has? The ticket lets a program lower the limit at any time, but the true colors are gone by then, so taking that limit would break rule 4. The rule is kept: the call fails with `LimitTooLow`, and changes nothing. To allow it, rule 4 would have to excuse the tiles that were drawn under an earlier limit.
-- Is it right that raising the limit may round the tiles in the pool? The ticket says that the call draws nothing, and rule 7 says that a slot comes back as soon as its tile can do without it. So those that fit the new limit leave the pool at once. Their true colors stay the same, but what they show may change, and then the old limit is refused until they're drawn again.
+None.
 
 ## Rules that must always hold
 1. A surface never uses more memory than it did when it was made, and a screen of a usual size takes at most half as much as a full-color buffer of 4 bytes a pixel.
@@ -20,9 +19,10 @@
 13. Changing the limit allocates no memory, keeps each pixel's true color, and leaves fills and solid text exact. Setting the limit that the surface already has changes nothing.
 14. A program that adds the package as README.md says can be released, whichever calls it makes.
 15. At a limit of 255, a tile needs the pool only if it has too many exact colors. No pixel can be out by more than 255, so a tile's error stops there.
+16. A limit that's below some tile's error is refused with `LimitTooLow`, and changes nothing, since that tile's true colors are gone. That goes by `error_at`, even where the pixels happen to be closer, and no other limit is refused.
+17. Raising the limit may round the tiles in the pool. Those that fit the new limit leave it at once, and their true colors stay the same. The old limit may then be refused until they're drawn again.
 
 ## Other rules
-- A new limit is refused just if some tile's `error_at` is above it, even where the pixels happen to be closer than that.
 - A "picture copy" may be from memory or from the screen.
 - A busy picture, even one of few colors that starts out exact, may reach an error of 8 all over if it's scrolled many times by part of a tile, though it never passes 8 or the limit. A part where any 8 by 8 pixels span at most 48 values stays within 4.
 - Tiles on the right and bottom edges are stored whole, so a small surface whose sides aren't multiples of 8 can take more than half, and then gets no pool by default. One that's only just within half gets a smaller pool.
@@ -32,7 +32,7 @@
 - A tile in the pool isn't rounded, but it keeps the error that it had, less any that a tint hides. A tile's recorded error goes back to 8 or less when none of the pixels that were blended while approximate is left, and to 0 when no approximate pixel is.
 - The pixels of a tile that were blended while approximate all count as having the error of the worst of them, and take that with them when they're copied. So a tile can stay in the pool after the glyphs that piled up are gone, until the other smooth text in it is too.
 - A picture that replaces another a row at a time may come out coarser than it would after a fill, though still within 8.
-- A picture's pixels in a palette or the pool are exact for now. A later write to the tile may round them, within the limit, and a higher limit may round those in the pool.
+- A picture's pixels in a palette or the pool are exact for now. A later write to the tile may round them, within the limit.
 - Smooth glyphs, see-through pictures and tints are blended on the stored values, with no gamma correction, and rounded to the nearest.
 - A see-through picture's pixel of opacity 255 is drawn as an ordinary picture's is, and a tint of 255 is a fill.
 - A tint hides the error only of the pixels that it covers, so even a strong one can send a tile that its edge crosses to the pool.
