@@ -83,7 +83,7 @@ A gradient rounds a value by at most 8 out of 255, and by 0 to 2 where a picture
 
 However often a picture is scrolled or dragged, a sharp detail doesn't wear down the smooth parts that are far from it. *Smooth* means that neighboring pixels differ by at most 1 in each of red, green and blue. A pixel that has only ever had smooth picture within 16 pixels of it, across and down, stays within 2 of its true color. `error_at` may still report up to 8 for it, since copies pass a tile's record on to its neighbors, and smooth text that's drawn there counts from that. A picture's other pixels can reach 8 when they're copied by part of a tile.
 
-With a limit of 16 or more, a photograph fits, and so does a layer of smooth text on it that has one color to a tile, however often that's scrolled, or rubbed out and drawn again. The pool is for blends that pile up, and for tiles with too many exact colors. The default of 24 leaves room for a second blend, as where a letter falls on its shadow or overlaps the next. But a tile's blended pixels all count as its worst one, so a tile where several such glyphs meet can still need the pool. To be sure, draw a line of overlapping letters as one glyph. Plotting a photograph with one-pixel fills would soon use up the pool, so use `draw_picture`, ideally in bands of 8 rows that line up with the tiles.
+With a limit of 16 or more, a photograph fits, and so does a layer of smooth text on it, so long as no tile has more than one color of text or fill. That text can be scrolled, or rubbed out and drawn again, as often as you like. The pool is for blends that pile up, and for tiles with too many exact colors. The default of 24 leaves room for a second blend, as where a letter falls on its shadow or overlaps the next. But a tile's blended pixels all count as its worst one, so a tile where several such glyphs meet can still need the pool. To be sure, draw a line of overlapping letters as one glyph. Plotting a photograph with one-pixel fills would soon use up the pool, so use `draw_picture`, ideally in bands of 8 rows that line up with the tiles.
 
 **Several colors of text on a photograph can cost a slot for each tile where they meet,** at any limit, and the write is refused if none is free. The pixels that a glyph covers fully have to stay exact, as a fill's do. A tile of a photograph has room for one such color, and for one more for about every 3 pixels that they cover, up to 16. So thin strokes of two colors can be too many, and so can text beside a fill of another color. Scrolling by part of a tile can bring together colors that were in different tiles. To be sure, keep 8 pixels between the colors, or ask for a larger pool with `overflow_tiles`.
 
@@ -150,6 +150,8 @@ These hold for a surface of any size, with any limit and pool, after any series 
 
 ### Where the proofs stop
 They're about calls that return. It isn't proved that a call never panics, or that it ends. Indexes and arithmetic that aren't proved safe are checked at run time. Asking `read_row` for pixels that are off the surface panics.
+
+Your program's release doesn't prove these claims again, unless its own claims rest on them, which takes some minutes the first time. To prove them all in your project, run `stet prove deps`.
 
 These are only tested:
 - **How far below the limit the error stays.** A photograph is within 8, and its smooth parts stay within 2. A tint or a see-through picture adds at most 8 to a tile's error. `error_at` gives no more than the tile's recorded error, and comes down again when pixels are drawn over or scrolled away.
