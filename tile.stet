@@ -114,7 +114,6 @@ pub proof fn error_needs_no_slot_at_255(block: Block) {
     not block.needs_slot(255)
   }
 
-  if has_few_colors(block.pixels) { few_colors_need_no_slot(block, 255) }
   prove every swatch: Swatch {
     if swatch.has_all(block.pixels, block.crisp) and swatch.suits(block.crisp) {
       not block.needs_slot(255)

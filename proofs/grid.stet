@@ -146,15 +146,11 @@ proof fn source_word_is_kept(
   unfold last.is_copied(before, run, across, down, word)
   if down == 0 {
     prove last.band(run.row).word(word, column) == before.band(run.row).word(word, column)
-    return
+  } else {
+    // Bands share only their margins, which hold no word.
+    bands_are_apart(last.columns, row, run.row)
+    band.margins_hold_no_word(last.band(row), before.band(row), word, column)
   }
-
-  bands_are_apart(last.columns, row, run.row)
-  prove every i in margin_before..span(last.columns) - margin_after {
-    last.band(row).bytes[i] == before.band(row).bytes[i]
-  }
-
-  band.margins_hold_no_word(last.band(row), before.band(row), word, column)
 }
 
 proof fn copied_word(
@@ -183,7 +179,6 @@ proof fn copied_word(
 
   claim after.is_copied(before, run, across, down, word + 1)
 
-  unfold after.is_copied(before, run, across, down, word + 1)
   bands_are_apart(after.columns, run.row - down, run.row)
   prove every column in run.left..run.right {
     last.band(run.row - down).word(word, column - across)
@@ -201,8 +196,6 @@ proof fn copied_word(
       number == word and run.left <= column < run.right
         or after.band(run.row).word(number, column) == last.band(run.row).word(number, column)
     }
-  } by {
-    cases word
   }
 
   prove after.band(run.row).has_heads_of(last.band(run.row))

@@ -82,10 +82,6 @@ proof fn inks_are_counted(origin: Origin, grid: Grid, count: Size, k: Lane) {
 
   spec right = k + Int(origin.x != 0)
   prove is_sound(upper, k), is_sound(upper, right), is_sound(lower, k), is_sound(lower, right)
-  prove upper.crisp_colors()[k] <= 255,
-    upper.crisp_colors()[right] <= 255,
-    lower.crisp_colors()[k] <= 255,
-    lower.crisp_colors()[right] <= 255
 }
 
 proof fn slack_is_bounded(origin: Origin, grid: Grid, count: Size, k: Lane) {

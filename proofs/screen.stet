@@ -35,6 +35,7 @@ proof fn pixel_follows_the_plan(write: Write, grid: Grid, channel: Int, x: Int, 
     (side * (y & 7) + (x & 7), write.sketch(column, row), grid.stored(column, row))
   prove side * column + i % side == x and side * row + i / side == y and grid.has_tile(column, row)
   if write.draws(column, row) {
+    // A tile that's drawn keeps its sketch.
     unfold sketch.is_kept_by(stored.tile, stored.spilled, write.error_limit)
   } else if write.area.has(x, y) and write.source is :see_through(layer, left, top) {
     prove layer.share(x - left, y - top) == 0

@@ -82,7 +82,6 @@ proof fn covering_paints(
     }
 
     prove sketch.accounts_for(after)
-    unfold sketch.is_painted_in(after)
   }
 }
 

@@ -266,7 +266,6 @@ pub proof fn like_means_the_same(tile: Tile, other: Tile, spilled: Slot) {
   prove tile.scale(0) == other.scale(0),
     tile.scale(1) == other.scale(1),
     tile.scale(2) == other.scale(2)
-  prove tile.error() == other.error()
 }
 
 pub proof fn solid_is_within(tile: Tile, error_limit: u8) {
