@@ -1,7 +1,7 @@
 # halfscreen
 A writable screen that stays compressed, for computers with too little memory for a full-color buffer. It takes 2 bytes a pixel in place of 4, and never grows. Fills and solid text are exact, photographs are close, and no amount of drawing wears a pixel down past a limit that you set.
 
-**It needs a 64-bit processor, which on x86 must have SSE4.2 and POPCNT.** That goes for any program that Stet builds, and rules out a Pentium 4, a Core 2 and the early Atoms. On Linux, look for `lm`, `sse4_2` and `popcnt` among the flags in /proc/cpuinfo.
+**It needs a 64-bit processor, which on x86 must have SSE4.2 and POPCNT.** That goes for any native program that Stet builds, and rules out a Pentium 4, a Core 2 and the early Atoms. On Linux, look for `lm`, `sse4_2` and `popcnt` among the flags in /proc/cpuinfo.
 
 Add it to a program with `stet add PATH/TO/THIS/FOLDER local/halfscreen`.
 
