@@ -2,6 +2,7 @@ import bytes
 import random
 import ./block { Block }
 import ./pixels { colors_of }
+import ./tests/helpers/samples { draw_steep, noise, pixels_of, rect_at, rows_of }
 import ./tests/model { Letter, Write }
 import ./tests/plain { PlainPixel, PlainSurface, PlainTile, PlainWear }
 import ./tests/scenes { Scene }
@@ -41,16 +42,6 @@ test "a screen takes at most half of 4 bytes a pixel" {
   }
 }
 
-fn rect_at(x: Int, y: Int, width: Size, height: Size) -> Rect { Rect { x, y, width, height } }
-
-fn Surface.rows(self) -> List<List<u32>> {
-  List.filled_by(@height(), y => {
-    var row = List.filled(@width(), u32(0))
-    @read_row(y, edit row)
-    row
-  })
-}
-
 // Gives the top two rows of a black tile 15 other colors, which fills its palette.
 fn Surface.fill_palette(edit self, x: Int) {
   for i in 0..15 { @fill(rect_at(x + i % 8, i / 8, 1, 1), u32(i + 1)) }
@@ -66,7 +57,7 @@ test "a fill is clipped, however far off the surface it reaches" {
   surface.fill(rect_at(1, 1, 0, 1), 9)
   surface.fill(rect_at(-1 << 55, 1, 1 << 56, 1 << 56), 0xff00_0005)
   surface.fill(rect_at(2, -7, 9, 8), 7)
-  expect surface.rows() == [[0, 0, 7], [5, 5, 5]]
+  expect rows_of(surface) == [[0, 0, 7], [5, 5, 5]]
 }
 
 test "a 17th solid color takes a slot, which comes back when a color is covered" {
@@ -103,12 +94,7 @@ test "a write can use a slot that it frees in a later tile" {
 test "pixels beyond the edge don't count as a color" {
   var surface = Surface(4, 4, Options { overflow_tiles: 0, error_limit: 0 })
   for i in 0..16 { surface.fill(rect_at(i % 4, i / 4, 1, 1), u32(i + 1)) }
-  expect surface.rows().flatten() == List.filled_by(16, i => u32(i + 1))
-}
-
-fn noise(size: Size, seed: Int = 1) -> List<u32> {
-  var rng = random.new(seed)
-  List.filled_by(size, _ => u32(rng.below(1 << 24)))
+  expect pixels_of(surface) == List.filled_by(16, i => u32(i + 1))
 }
 
 test "a picture's layout is checked against its data" {
@@ -125,7 +111,7 @@ test "part of a picture is drawn where it's put, without its top bytes" {
   surface.draw_picture(1, -1, Picture(pixels[1..], 2, 3, stride: 3))
   surface.draw_picture(Int.min_value(), Int.max_value(), Picture(pixels, 3, 3))
   surface.draw_picture(0, 0, Picture([], 0, 3))
-  expect surface.rows() == [[0, 5, 6], [0, 8, 9], [0, 0, 0]]
+  expect rows_of(surface) == [[0, 5, 6], [0, 8, 9], [0, 0, 0]]
 }
 
 test "noise needs no overflow at a limit of 8, and is kept exactly in overflow below that" {
@@ -140,7 +126,7 @@ test "noise needs no overflow at a limit of 8, and is kept exactly in overflow b
 
   surface = Surface(16, 8, Options { error_limit: 7, overflow_tiles: 2 })
   surface.draw_picture(0, 0, picture)
-  expect surface.rows().flatten() == pixels and surface.error_at(0, 0) == 0
+  expect pixels_of(surface) == pixels and surface.error_at(0, 0) == 0
   surface.fill(rect_at(0, 0, 16, 7), 0)
   expect surface.overflow_used() == 0
 }
@@ -150,19 +136,19 @@ test "a picture that's drawn a row at a time comes out as if it were drawn whole
   var whole = Surface(32, 16), by_rows = Surface(32, 16)
   whole.draw_picture(0, 0, Picture(pixels, 32, 16))
   for y in 0..16 { by_rows.draw_picture(0, y, Picture(pixels[32 * y..], 32, 1)) }
-  expect by_rows.rows() == whole.rows()
+  expect rows_of(by_rows) == rows_of(whole)
 }
 
 test "drawing beside a picture over and over doesn't wear it down" {
   var surface = Surface(8, 8, Options { error_limit: 8, overflow_tiles: 0 })
   surface.draw_picture(0, 0, Picture(noise(64), 8, 8))
-  first = surface.rows()
+  first = rows_of(surface)
   for seed in 0..300 {
     surface.fill(rect_at(0, 0, 8, 1 + seed % 7), u32(seed))
     surface.draw_picture(seed % 5, 0, Picture(noise(28, seed), 4, 7))
   }
 
-  expect surface.rows()[7] == first[7] and surface.error_at(0, 0) == 8
+  expect rows_of(surface)[7] == first[7] and surface.error_at(0, 0) == 8
 }
 
 test "two fills that cover a picture between them leave the tile exact" {
@@ -185,9 +171,9 @@ test "a bitmap's leftmost pixel is its top bit, and its padding isn't drawn" {
   bits: List<u8> = [0b1100_0001, 0b0111_1111, 0xff, 0b0010_0000, 0b1011_1111]
   glyph = Glyph.bitmap(bits, 10, 2, stride: 3)
   surface.draw_glyph(1, 0, glyph, 0xff00_0007)
-  expect surface.rows()[0] == [1, 7, 7, 1, 1, 1, 1, 1, 7, 1, 7, 1]
+  expect rows_of(surface)[0] == [1, 7, 7, 1, 1, 1, 1, 1, 7, 1, 7, 1]
   surface.draw_glyph(-1, 0, glyph, 8, background: 0xff00_0000)
-  expect surface.rows()[1] == [0, 8, 0, 0, 0, 0, 0, 8, 0, 7, 1, 1]
+  expect rows_of(surface)[1] == [0, 8, 0, 0, 0, 0, 0, 8, 0, 7, 1, 1]
 }
 
 // Rows of noise that are `gap` items apart. Only the gaps and the top bytes change with `gap`.
@@ -209,14 +195,14 @@ fn drawn_with_gaps(bounds: Rect, gap: Size) -> List<List<List<u32>>> {
   coverage = pixels.map(item => u8.wrap(item >> 8))
   var surface = Surface(90, 24, Options { error_limit: 16, overflow_tiles: 36 })
   surface.draw_picture(x, y, Picture(pixels, width, height, stride: width + gap))
-  first = surface.rows()
+  first = rows_of(surface)
   surface.draw_glyph(x, y, Glyph.smooth(coverage, width, height, stride: width + gap), 0xff)
-  second = surface.rows()
+  second = rows_of(surface)
   surface.draw_glyph(x, y, Glyph.bitmap(bits, width, height, stride: row_bytes + gap), 0xff00)
-  third = surface.rows()
+  third = rows_of(surface)
   clouds = pixels.map(item => item <<% 8)
   surface.draw_see_through(x, y, Picture(clouds, width, height, stride: width + gap))
-  [first, second, third, surface.rows()]
+  [first, second, third, rows_of(surface)]
 }
 
 test "what's between the rows of a picture or a glyph makes no difference" {
@@ -235,29 +221,29 @@ test "a single row may have any stride" {
   surface.draw_picture(0, 0, Picture([1, 2, 3], 3, 1, stride))
   surface.draw_glyph(1, 0, Glyph.smooth([255], 1, 1, stride), 7)
   surface.draw_glyph(2, 0, Glyph.bitmap([0x80], 1, 1, stride), 8)
-  expect surface.rows() == [[1, 7, 8]]
+  expect rows_of(surface) == [[1, 7, 8]]
   surface.draw_see_through(0, 0, Picture([0xff00_0004, 5, 0x8000_0000], 3, 1, stride))
-  expect surface.rows() == [[4, 7, 4]]
+  expect rows_of(surface) == [[4, 7, 4]]
 }
 
 test "a smooth glyph is mixed with what's under it" {
   var surface = Surface(4, 1, Options { background: 0xff_0010, error_limit: 16 })
   surface.draw_glyph(0, 0, Glyph.smooth([0, 1, 128, 255], 4, 1), 0x00_ff20)
-  expect surface.rows() == [[0xff_0010, 0xfe_0110, 0x7f_8018, 0x00_ff20]]
+  expect rows_of(surface) == [[0xff_0010, 0xfe_0110, 0x7f_8018, 0x00_ff20]]
 }
 
 test "bitmap text over a picture is exact, and doesn't disturb the picture" {
   pixels = noise(64).map(color => color & 0x3f_3f3f)
   var surface = Surface(8, 8, Options { error_limit: 16, overflow_tiles: 0 })
   surface.draw_picture(0, 0, Picture(pixels, 8, 8))
-  var expected = surface.rows()
+  var expected = rows_of(surface)
   for step in 0..200 {
     (x, y, color) = (step % 7, step % 3, u32(0xff_ffff))
     surface.draw_glyph(x, y, Glyph.bitmap([0x80, 0x40], 2, 2), color)
     (expected[y][x], expected[y + 1][x + 1]) = (color, color)
   }
 
-  expect surface.rows() == expected and surface.error_at(0, 0) == 2
+  expect rows_of(surface) == expected and surface.error_at(0, 0) == 2
 }
 
 test "blending adds to the error until the tile overflows or the write is refused" {
@@ -281,18 +267,13 @@ test "blending adds to the error until the tile overflows or the write is refuse
   expect surface.error_at(0, 0) == 8 and surface.overflow_used() == 0
 }
 
-// A picture of one tile, which needs the coarsest ramps.
-fn steep_tile() -> List<u32> {
-  List.filled_by(64, i => u32(36 * (i % 8) * 0x01_0000 + 36 * (i / 8) * 0x0100))
-}
-
 test "the default limit is 24, which allows a second blend where 16 doesn't" {
   (options, limit) =
     each((Options { overflow_tiles: 0 }, 24), (Options { error_limit: 16, overflow_tiles: 0 }, 16))
 
   var surface = Surface(8, 8, options)
   expect surface.error_limit == limit
-  surface.draw_picture(0, 0, Picture(steep_tile(), 8, 8))
+  draw_steep(edit surface)
   expect surface.error_at(0, 0) == 8
 
   dot = Glyph.smooth([128], 1, 1)
@@ -308,11 +289,11 @@ test "the default limit is 24, which allows a second blend where 16 doesn't" {
 
 test "a checkerboard that replaces a photograph a row at a time is exact after a fill" {
   var surface = Surface(8, 8, Options { overflow_tiles: 0 })
-  surface.draw_picture(0, 0, Picture(steep_tile(), 8, 8))
+  draw_steep(edit surface)
   surface.fill(rect_at(0, 0, 8, 8), 0)
   rows = List.filled_by(8, y => List.filled_by(8, x => u32((x + y) % 2 * 0xff_ffff)))
   for y, row in rows { surface.draw_picture(0, y, Picture(row, 8, 1)) }
-  expect surface.rows() == rows and surface.error_at(0, 0) == 0
+  expect rows_of(surface) == rows and surface.error_at(0, 0) == 0
 }
 
 test "after a fill, a picture of 16 colors is exact in its own tiles, in any pieces" (seed: u32) {
@@ -355,7 +336,7 @@ test "a copy may overlap its source, in any direction" {
   var surface = Surface(27, 21)
   surface.draw_picture(0, 0, Picture(pixels, 27, 21))
   surface.copy_rect(rect_at(0, 0, 27, 21), x, y)
-  expect surface.rows().flatten() == List.filled_by(pixels.size, i => {
+  expect pixels_of(surface) == List.filled_by(pixels.size, i => {
     has_source = 0 <= i % 27 - x < 27 and 0 <= i / 27 - y < 21
     pixels[if has_source { i - 27 * y - x } else { i }]
   })
@@ -378,13 +359,13 @@ test "a copy from or to far away does nothing" {
 test "scrolling noise back and forth adds no error after the first time" {
   var surface = Surface(32, 32, Options { error_limit: 8, overflow_tiles: 0 })
   surface.draw_picture(0, 0, Picture(noise(32 * 32), 32, 32))
-  first = surface.rows()
+  first = rows_of(surface)
   for _ in 0..100 {
     surface.copy_rect(rect_at(0, 0, 32, 32), 1, 3)
     surface.copy_rect(rect_at(0, 0, 32, 32), -1, -3)
   }
 
-  for y in 0..29 { expect surface.rows()[y][..31] == first[y][..31] }
+  for y in 0..29 { expect rows_of(surface)[y][..31] == first[y][..31] }
 }
 
 test "a copy can't use a slot that it only frees later" {

@@ -2,29 +2,12 @@
 
 import halfscreen { Glyph, Options, OverflowFull, Picture, Rect, Surface }
 import random
-import ./model {
-  Drawing, Letter, Write, check_writes, distance, draw, random_color, random_picture,
-}
+import ./helpers/samples { distance, draw_steep, rect_at, row_of, steep }
+import ./model { Drawing, Letter, Write, check_writes, draw, random_color, random_picture }
 import ./scenes { Scene }
-
-fn rect_at(x: Int, y: Int, width: Size, height: Size) -> Rect { Rect { x, y, width, height } }
 
 fn write_at(x: Int, y: Int, width: Size, height: Size, drawing: Drawing) -> Write {
   Write { bounds: rect_at(x, y, width, height), drawing }
-}
-
-fn row_of(surface: Surface, y: Size) -> List<u32> {
-  var row = List.filled(surface.width(), u32(0))
-  surface.read_row(y, edit row)
-  row
-}
-
-// A picture whose every tile needs the coarsest ramps.
-fn steep(width: Size = 8, height: Size = 8) -> List<u32> {
-  List.filled_by(
-    width * height,
-    i => u32(36 * (i % width % 8) * 65536 + 36 * (i / width % 8) * 256),
-  )
 }
 
 test "a tint is mixed with what's under it, without its top byte, and is clipped" {
@@ -130,7 +113,7 @@ test "smooth text on a photograph needs no pool if each tile has only one color 
 test "a second color of smooth text in a tile of a photograph can need a slot, at any limit" {
   options = Options { error_limit: u8(each(24, 255)), overflow_tiles: each(0, 1) }
   var surface = Surface(8, 8, options)
-  surface.draw_picture(0, 0, Picture(steep(), 8, 8))
+  draw_steep(edit surface)
   draw(edit surface, speck(0, 0xff_0000))
   if surface.overflow_capacity() == 0 {
     before = copy surface
@@ -375,7 +358,7 @@ test "a tile with only clear pixels is stored as it was, whatever the rest of th
 
 test "a tile in the pool keeps its slot under clear pixels, so the write can't count on it" {
   var surface = Surface(16, 8, Options { error_limit: 0, overflow_tiles: 1 })
-  surface.draw_picture(0, 0, Picture(steep(), 8, 8))
+  draw_steep(edit surface)
   before = copy surface
   var pixels = steep(16, 8)
   surface.draw_see_through(0, 0, Picture(pixels, 16, 8))
@@ -395,7 +378,7 @@ test "a tile in the pool keeps its slot under clear pixels, so the write can't c
 
 test "a see-through picture can use a slot that it frees in a later tile" {
   var surface = Surface(16, 8, Options { error_limit: 0, overflow_tiles: 1 })
-  surface.draw_picture(8, 0, Picture(steep(), 8, 8))
+  draw_steep(edit surface, 8)
   pixels = List.filled_by(16 * 8, i => if i % 16 < 8 {
     steep(16, 8)[i] | 0x8000_0000
   } else {

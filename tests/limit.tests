@@ -2,20 +2,11 @@
 
 import bytes
 import halfscreen { Glyph, LimitTooLow, Options, OverflowFull, Picture, Rect, Surface }
-import ./model { distance }
+import ./helpers/samples { distance, draw_steep, pixels_of, steep }
 
 const first_tile = Rect { x: 0, y: 0, width: 8, height: 8 }
 
 fn one_tile(overflow_tiles: Size = 0) -> Surface { Surface(8, 8, Options { overflow_tiles }) }
-
-// A picture of one tile, which needs the coarsest ramps.
-fn steep() -> List<u32> {
-  List.filled_by(64, i => u32(36 * (i % 8) * 65536 + 36 * (i / 8) * 256))
-}
-
-fn draw_steep(edit surface: Surface, x: Int = 0, y: Int = 0) {
-  surface.draw_picture(x, y, Picture(steep(), 8, 8))
-}
 
 fn draw_dot(edit surface: Surface, x: Int = 3, y: Int = 3) {
   surface.draw_glyph(x, y, Glyph.smooth([128], 1, 1), 0xff_ffff)
@@ -23,16 +14,6 @@ fn draw_dot(edit surface: Surface, x: Int = 3, y: Int = 3) {
 
 fn draw_top_row(edit surface: Surface) {
   surface.draw_glyph(0, 0, Glyph.bitmap([0xff], 8, 1), 0xff_ffff)
-}
-
-fn pixels_of(surface: Surface) -> List<u32> {
-  width = surface.width()
-  var pixels = List.filled(width * surface.height(), u32(0))
-  for y in 0..surface.height() {
-    surface.read_row(y, edit pixels[y * width..y * width + width])
-  }
-
-  pixels
 }
 
 test "a new limit is reported, and leaves the pixels, the pool and the memory alone" {

@@ -3,6 +3,7 @@
 
 import halfscreen { Glyph, LimitTooLow, Options, OverflowFull, Picture, Rect, Surface }
 import random
+import ./helpers/samples { distance, pixels_of }
 import ./scenes { Scene }
 
 pub data Letter { coverage: List<u8>, is_smooth: Bool, color: u32, background: u32? }
@@ -105,14 +106,9 @@ fn Buffer.tiles(self) -> List<List<Int>> {
 
 fn Buffer.colors(self, tile: [Int]) -> List<u32> { tile.map(i => @pixels[i].color) }
 
-fn shown_by(surface: Surface) -> Buffer {
-  (width, height) = (surface.width(), surface.height())
-  var colors = List.filled(width * height, u32(0))
-  for y in 0..height {
-    surface.read_row(y, edit colors[y * width..y * width + width])
-  }
-
-  Buffer { width, height, pixels: colors.map(color => Pixel { color, max_error: 0 }) }
+fn Buffer.of(surface: Surface) -> Buffer {
+  pixels = pixels_of(surface).map(color => Pixel { color, max_error: 0 })
+  Buffer { width: surface.width(), height: surface.height(), pixels }
 }
 
 pub fn draw(edit surface: Surface, write: Write) {
@@ -140,15 +136,6 @@ pub fn draw(edit surface: Surface, write: Write) {
       surface.draw_glyph(x, y, Glyph.bitmap(bits, width, height), color, background)
     }
   }
-}
-
-pub fn distance(a: u32, b: u32) -> Int {
-  var most = 0
-  for unit in [1, 256, 65536] {
-    most = max(most, (Int(a) / unit % 256 - Int(b) / unit % 256).abs())
-  }
-
-  most
 }
 
 pub fn random_color(edit rng: random.Rng) -> u32 { u32(rng.below(1 << 24)) }
@@ -228,7 +215,7 @@ fn random_write(edit rng: random.Rng, width: Size, height: Size) -> Write {
 }
 
 fn expect_within_limits(surface: Surface, truth: Buffer) {
-  shown = shown_by(surface)
+  shown = Buffer.of(surface)
   for i, pixel in truth.pixels {
     reported = surface.error_at(i % truth.width, i / truth.width) else panic("it's on the surface")
     expect distance(shown.pixels[i].color, pixel.color) <= min(pixel.max_error, Int(reported))
@@ -244,7 +231,7 @@ fn expect_within_limits(surface: Surface, truth: Buffer) {
 }
 
 fn expect_tiles_follow_rules(before: Surface, write: Write, after: Surface) {
-  (old_shown, shown) = (shown_by(before), shown_by(after))
+  (old_shown, shown) = (Buffer.of(before), Buffer.of(after))
   wanted = old_shown.after(write)
   var many_colored = 0
   for tile in shown.tiles() {
@@ -283,7 +270,7 @@ fn expect_no_slot_for_error(surface: Surface, truth: Buffer) {
 }
 
 fn check_new_limit(edit surface: Surface, limit: u8) {
-  (before, old_shown) = (surface, shown_by(surface))
+  (before, old_shown) = (surface, Buffer.of(surface))
   corners = old_shown.tiles().map(tile => (tile[0] % old_shown.width, tile[0] / old_shown.width))
   worst = corners.filter_map(((x, y)) => before.error_at(x, y)).max() else 0
   if limit < worst {
@@ -297,7 +284,7 @@ fn check_new_limit(edit surface: Surface, limit: u8) {
   if limit == before.error_limit { expect surface == before }
 
   // Only a tile that leaves the pool may look different.
-  shown = shown_by(surface)
+  shown = Buffer.of(surface)
   changed = shown.tiles().count(tile => shown.colors(tile) != old_shown.colors(tile))
   expect changed <= before.overflow_used() - surface.overflow_used()
 
@@ -326,7 +313,7 @@ fn check_steps(
   steps: [Step],
 ) -> Int {
   var surface = Surface(width, height, Options { error_limit, overflow_tiles })
-  var truth = shown_by(surface), refused = 0
+  var truth = Buffer.of(surface), refused = 0
 
   // This one has a slot for every tile, so it shows how many a write really needs.
   var roomy = Surface(width, height, Options { error_limit, overflow_tiles: truth.tiles().size })
@@ -364,7 +351,8 @@ fn check_steps(
 
     roomy = trial
     truth = wanted
-    expect shown_by(surface) == shown_by(roomy) and surface.overflow_used() == roomy.overflow_used()
+    expect Buffer.of(surface) == Buffer.of(roomy)
+      and surface.overflow_used() == roomy.overflow_used()
     expect_within_limits(surface, truth)
     expect_tiles_follow_rules(before, write, surface)
   }
@@ -430,7 +418,7 @@ test "at a limit of 255, no amount of wear sends a tile to the pool or keeps it 
 test "the reported error keeps up with faint glyphs that are drawn and moved about" (seed: u32) {
   var rng = random.new(seed)
   var surface = Surface(16, 8, Options { error_limit: u8(each(16, 40, 255)), overflow_tiles: 2 })
-  var truth = shown_by(surface)
+  var truth = Buffer.of(surface)
   for step in 0..25 {
     bounds = Rect {
       x: rng.below(12),
@@ -513,7 +501,7 @@ test "one layer of smooth text on a photograph needs no pool, at a limit of 16" 
   (width, height) = (1 + rng.below(if rng.chance(0.8) { 24 } else { 90 }), 1 + rng.below(24))
   color = random_color(edit rng)
   var writes: List<Write> = [uneven_photo(edit rng, width, height)]
-  var truth = shown_by(Surface(width, height)).after(writes[0])
+  var truth = Buffer.of(Surface(width, height)).after(writes[0])
   for _ in 0..20 {
     bounds = random_bounds(edit rng, width, height)
     drawing: Drawing = match rng.below(8) {
@@ -537,7 +525,7 @@ test "one layer of tints and see-through pictures on a photograph needs no pool"
   var rng = random.new(seed)
   (width, height) = (1 + rng.below(if rng.chance(0.8) { 24 } else { 90 }), 1 + rng.below(24))
   var writes: List<Write> = [uneven_photo(edit rng, width, height)]
-  var truth = shown_by(Surface(width, height)).after(writes[0])
+  var truth = Buffer.of(Surface(width, height)).after(writes[0])
   for _ in 0..12 {
     bounds = random_bounds(edit rng, width, height)
     is_bare = List.filled_by(bounds.width * bounds.height, i => {

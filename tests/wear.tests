@@ -2,8 +2,9 @@
 
 import halfscreen { Options, Picture, Rect, Surface }
 import random
+import ./helpers/samples { distance, row_of }
 import ./model {
-  Drawing, Write, distance, draw, random_color, random_letter, random_opacity, random_picture,
+  Drawing, Write, draw, random_color, random_letter, random_opacity, random_picture,
   random_see_through,
 }
 
@@ -22,12 +23,6 @@ fn slope(speck: u32) -> List<u32> {
 }
 
 fn is_far_from_speck(x: Int, y: Int) -> Bool { max((x - 128).abs(), (y - 128).abs()) > reach }
-
-fn row_of(surface: Surface, y: Size) -> List<u32> {
-  var row = List.filled(surface.width(), u32(0))
-  surface.read_row(y, edit row)
-  row
-}
 
 test "a window's picture stays smooth as it's dragged, though it has a speck" {
   set_time_limit(120s)
