@@ -165,7 +165,7 @@ The claims about the calls are in halfscreen.stet. Beneath them, meaning.stet sa
 ## What's only tested
 halfscreen.tests checks that the default limit is 24, that screens of the usual sizes take at most 2 bytes a pixel, that `memory_bytes` is what's allocated, and that a picture or a glyph with a bad layout is refused.
 
-tests/model.tests makes random writes to a surface and to a plain full-color buffer, with many limits and pool sizes, with limits that change between the writes, and on surfaces that are narrower and wider than a strip. It checks the rules in NOTES.md through the public calls alone, and its buffer shares nothing with screen.stet. That includes what isn't proved: that no call panics, that a picture is within 8, and that one layer of tints, see-through pictures or smooth text of one color fits on it at a limit of 16.
+tests/rules.tests makes random writes to a surface and to a plain full-color buffer, with many limits and pool sizes, with limits that change between the writes, and on surfaces that are narrower and wider than a strip. It checks the rules in NOTES.md through the public calls alone, and its buffer shares nothing with screen.stet. That includes what isn't proved: that no call panics, that a picture is within 8, and that one layer of tints, see-through pictures or smooth text of one color fits on it at a limit of 16.
 
 tests/layers.tests has worked examples of tints and see-through pictures, and compares opaque ones with ordinary pictures. It also tries both ways to fade, and two colors of smooth text on a photograph.
 

@@ -2,13 +2,11 @@
 
 import halfscreen { Glyph, Options, OverflowFull, Picture, Rect, Surface }
 import random
+import ./helpers/buffer { check_writes }
+import ./helpers/generators { random_color, random_picture }
 import ./helpers/samples { distance, draw_steep, rect_at, row_of, steep }
-import ./model { Drawing, Letter, Write, check_writes, draw, random_color, random_picture }
-import ./scenes { Scene }
-
-fn write_at(x: Int, y: Int, width: Size, height: Size, drawing: Drawing) -> Write {
-  Write { bounds: rect_at(x, y, width, height), drawing }
-}
+import ./helpers/scenes { Scene }
+import ./helpers/writes { Drawing, Letter, Write, draw, write_at }
 
 test "a tint is mixed with what's under it, without its top byte, and is clipped" {
   var surface = Surface(4, 1, Options { background: 0x20_4060 })

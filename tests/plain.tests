@@ -1,279 +1,166 @@
-// The surface, written as plainly as can be, with nothing packed and no shortcuts. The real one has
-// to give just the same answers. This shares no code with it, and has to stay that way.
+// Makes the same calls on a surface and on its plain version. After each one, they have to agree on
+// every pixel, every tile's records, the free slots and any refusal.
 
-import ./model { Letter, Write }
+import random
+import ../halfscreen { LimitTooLow, Options, OverflowFull, Surface, plain_tile }
+import ./helpers/plain_surface { PlainSurface }
+import ./helpers/samples { noise }
+import ./helpers/scenes { Scene }
+import ./helpers/writes { Letter, Write, draw, write_at }
 
-pub data PlainPixel { color: u32, is_crisp: Bool, is_exact: Bool }
-
-// These mean what the fields of block.stet's Wear do.
-pub data PlainWear { error: Int = 0, grains: [Int; 3] = [0; 3], slack: Int = 0, loose: u64 = 0 }
-
-pub data PlainTile { pixels: [PlainPixel; 64], wear: PlainWear, is_overflow: Bool = false }
-
-pub data PlainSurface {
-  width: Size,
-  height: Size,
-  error_limit: Int,
-  free: Int,
-  tiles: List<PlainTile>,
-}
-
-pub fn PlainSurface.new(width: Size, height: Size, error_limit: u8, slots: Size) -> PlainSurface {
-  black = PlainTile { pixels: [solid(0); 64], wear: PlainWear {} }
-  tiles = List.filled(width.ceil_div(8) * height.ceil_div(8), black)
-  PlainSurface { width, height, error_limit, free: slots, tiles }
-}
-
-pub fn PlainSurface.tile_at(self, x: Int, y: Int) -> read PlainTile {
-  @tiles[y / 8 * @width.ceil_div(8) + x / 8]
-}
-
-// Returns none if the write is made, and otherwise the number of free slots that it needs.
-pub fn PlainSurface.draw(edit self, write: Write) -> Int? {
-  bounds = write.bounds
-  (is_copy, leftward, upward) = match write.drawing {
-    :copy_of(x, y) => (true, bounds.x > x, bounds.y > y)
-    else => (false, false, false)
-  }
-
-  (columns, rows) = (@width.ceil_div(8), @height.ceil_div(8))
-  var tiles = @tiles, needed = 0, peak = 0
-  for i in 0..tiles.size {
-    column = if leftward { columns - 1 - i % columns } else { i % columns }
-    row = if upward { rows - 1 - i / columns } else { i / columns }
-    tile = @redrawn(8 * column, 8 * row, write) else continue
-    needed += Int(tile.is_overflow) - Int(tiles[row * columns + column].is_overflow)
-    peak = max(peak, needed)
-    tiles[row * columns + column] = tile
-  }
-
-  wanted = if is_copy { peak } else { needed }
-  if wanted > @free { return wanted }
-
-  @tiles = tiles
-  @free -= needed
-  none
-}
-
-// Returns none if the limit is set, and otherwise the lowest one that could be.
-pub fn PlainSurface.set_error_limit(edit self, error_limit: Int) -> Int? {
-  lowest = @tiles.map(tile => tile.wear.error).max() else 0
-  if error_limit < lowest { return lowest }
-
-  @error_limit = error_limit
-  for edit tile in @tiles {
-    if tile.is_overflow and tile.compressed(error_limit) is some(packed) {
-      tile = packed
-      @free += 1
+fn expect_same(surface: Surface, plain: PlainSurface, edit rng: random.Rng) {
+  expect surface.overflow_capacity() - surface.overflow_used() == plain.free
+  for y in 0..plain.height by 8 {
+    for x in 0..plain.width by 8 {
+      expect plain_tile(surface, x / 8, y / 8) == plain.tile_at(x, y)
+      expect surface.error_at(x, y) == u8(plain.tile_at(x, y).wear.error)
     }
   }
 
-  none
+  for y in 0..plain.height {
+    left = if rng.chance(0.5) { 0 } else { rng.below(plain.width) }
+    right = plain.width - if rng.chance(0.5) { 0 } else { rng.below(plain.width - left) }
+    var row = List.filled(right - left, u32(0))
+    surface.read_row(y, edit row, left)
+    expect row == List.filled_by(row.size, i => {
+      plain.tile_at(left + i, y).pixels[y % 8 * 8 + (left + i) % 8].color
+    })
+
+    expect surface.pixel(left, y) == row[0]
+  }
 }
 
-fn solid(color: u32) -> PlainPixel { PlainPixel { color, is_crisp: true, is_exact: true } }
-fn bit(i: Int) -> u64 { u64(1) << i }
-fn value_of(color: u32, channel: Int) -> Int { Int(color >> (8 * channel)) % 256 }
-fn PlainWear.rounding(self) -> Int { (1 << (@grains.max() else 0)) / 2 }
-fn PlainSurface.has(self, x: Int, y: Int) -> Bool { 0 <= x < @width and 0 <= y < @height }
-
-fn PlainSurface.is_drawn(self, x: Int, y: Int, write: Write) -> Bool {
-  (across, down) = (x - write.bounds.x, y - write.bounds.y)
-  if write.drawing is :copy_of(left, top) and not @has(left + across, top + down) { return false }
-  0 <= across < write.bounds.width and 0 <= down < write.bounds.height and @has(x, y)
-}
-
-// What the tile whose first pixel is at (left, top) becomes, or none if the write misses it.
-fn PlainSurface.redrawn(self, left: Int, top: Int, write: Write) -> PlainTile? {
-  var drawn = List<Int>()
-  for i in 0..64 {
-    if @is_drawn(left + i % 8, top + i / 8, write) { drawn.push(i) }
+// Returns false if both refuse the write.
+fn draw_on_both(edit surface: Surface, edit plain: PlainSurface, write: Write) -> Bool {
+  if plain.draw(write) is some(needed) {
+    expect draw(edit surface, write) fails OverflowFull { needed: wanted, free }
+      and wanted == needed
+      and free == plain.free
+    return false
   }
 
-  if drawn.is_empty() { return none }
+  draw(edit surface, write)
+  true
+}
 
-  var tile = copy @tile_at(left, top)
-  hidden = List.filled_by(64, i => i).filter(i => not @has(left + i % 8, top + i / 8))
-  for i in hidden { tile.pixels[i].is_exact = true }
+// Returns how many of the writes were refused.
+fn compare_writes(width: Size, height: Size, error_limit: u8, slots: Size, writes: [Write]) -> Int {
+  var surface = Surface(width, height, Options { error_limit, overflow_tiles: slots })
+  var plain = PlainSurface(width, height, error_limit, slots)
+  var rng = random.new(width * height), refused = 0
+  for write in writes {
+    if not draw_on_both(edit surface, edit plain, write) { refused += 1 }
+    expect_same(surface, plain, edit rng)
+  }
 
-  (across, down) = (left - write.bounds.x, top - write.bounds.y)
-  places = drawn.map(i => (down + i / 8) * write.bounds.width + across + i % 8)
-  match write.drawing {
-    :fill(color) => tile.cover(drawn, _ => solid(color))
-    :picture(colors) => {
-      tile.cover(drawn, n => PlainPixel { ..solid(colors[places[n]]), is_crisp: false })
-    }
-    :glyph(letter) => tile.letter(drawn, places.map(at => letter.coverage[at]), letter)
-    :copy_of(x, y) => {
-      source = (x + across, y + down)
-      if drawn.size == 64 and source.0 % 8 == 0 and source.1 % 8 == 0 {
-        whole = @tile_at(source.0, source.1)
-        if not whole.is_overflow { return whole }
+  refused
+}
+
+fn compare_with_plain(seed: Int, error_limit: u8, overflow_tiles: Size) {
+  var rng = random.new(seed)
+  scene = Scene(edit rng)
+  writes = List.filled_by(30, _ => scene.next_write(edit rng))
+  _ = compare_writes(scene.width, scene.height, error_limit, overflow_tiles, writes)
+}
+
+test "every answer is the plain version's, at any limit and with any pool" {
+  set_time_limit(120s)
+  (error_limit, overflow_tiles) = (u8(each(0, 4, 8, 16, 40)), each(0, 2, 12, 100))
+  for run in 0..6 {
+    compare_with_plain(
+      10_000 * Int(error_limit) + 10 * overflow_tiles + run,
+      error_limit,
+      overflow_tiles,
+    )
+  }
+}
+
+test "every answer is the plain version's, in generated scenes" (seed: u32, slots: u8) {
+  set_time_limit(120s)
+  compare_with_plain(seed, if seed % 3 == 0 { u8(seed % 29) } else { 16 }, slots % 40)
+}
+
+test "every answer is the plain version's, as the error nears 255" {
+  set_time_limit(120s)
+  (error_limit, slots) = (u8(each(248, 254, 255)), each(0, 100))
+  for run in 0..8 {
+    var rng = random.new(1000 * Int(error_limit) + slots + run)
+    scene = Scene(edit rng)
+    writes = scene.wearing_writes(edit rng)
+    _ = compare_writes(scene.width, scene.height, error_limit, slots, writes)
+  }
+}
+
+test "every answer is the plain version's, while the limit goes up and down" {
+  set_time_limit(120s)
+  slots = each(2, 12, 100)
+  var refused = 0, lowered = 0, freed = 0
+  for run in 0..40 {
+    var rng = random.new(1000 * slots + run)
+    scene = Scene(edit rng)
+    var surface =
+      Surface(scene.width, scene.height, Options { error_limit: 0, overflow_tiles: slots })
+    var plain = PlainSurface(scene.width, scene.height, 0, slots)
+    for step in scene.steps(40, edit rng) {
+      (old_limit, old_free) = (plain.error_limit, plain.free)
+      match step {
+        :write(write) => _ = draw_on_both(edit surface, edit plain, write)
+        :limit(limit) => if plain.set_error_limit(limit) is some(least) {
+          expect surface.set_error_limit(limit) fails LimitTooLow { lowest } and lowest == least
+          refused += 1
+        } else {
+          surface.set_error_limit(limit)
+          lowered += Int(limit < old_limit)
+          freed += plain.free - old_free
+        }
       }
 
-      tile.copy_in(drawn, self, source.0, source.1)
-    }
-    :see_through(colors, opacity) => {
-      shares = places.map(at => u8((Int(colors[at] >> 24) * opacity + 127) / 255))
-      if shares.all(share => share == 0) { return none }
-
-      tile.lay(drawn, shares, places.map(at => colors[at] & 0xff_ffff), is_crisp: false)
-    }
-    :tint(_, 0) => return none
-    :tint(color, 255) => tile.cover(drawn, _ => solid(color))
-    :tint(color, opacity) => tile.tint(drawn, color, opacity)
-  }
-
-  for i in hidden { tile.pixels[i] = tile.pixels[0] }
-  tile.compressed(@error_limit) else PlainTile { ..tile, is_overflow: true }
-}
-
-fn PlainTile.cover(edit self, drawn: [Int], pixel_for: fn(Int) -> PlainPixel) {
-  for n, i in drawn { @pixels[i] = pixel_for(n) }
-  for i in drawn { @wear.loose &= ~bit(i) }
-  if @wear.loose == 0 {
-    @wear = PlainWear { error: @wear.rounding(), grains: @wear.grains }
-  }
-
-  if @pixels.all(pixel => pixel.is_exact) { @wear = PlainWear {} }
-}
-
-fn PlainTile.letter(edit self, drawn: [Int], coverage: [u8], letter: Letter) {
-  if letter.background is some(under) { @cover(drawn, _ => solid(under)) }
-
-  @lay(drawn, coverage, List.filled(drawn.size, letter.color), is_crisp: true)
-}
-
-// `is_crisp` is for the pixels that are wholly covered.
-fn PlainTile.lay(edit self, drawn: [Int], coverage: [u8], colors: [u32], is_crisp: Bool) {
-  var covered = List<Int>(), pixels = List<PlainPixel>(), loosened: u64 = 0
-  for n, i in drawn {
-    if coverage[n] == 255 {
-      covered.push(i)
-      pixels.push(PlainPixel { ..solid(colors[n]), is_crisp })
+      expect surface.error_limit == plain.error_limit
+      expect_same(surface, plain, edit rng)
     }
   }
 
-  @cover(covered, n => pixels[n])
-  for n, i in drawn {
-    share = Int(coverage[n])
-    if share is 0 | 255 { continue }
-
-    color = mixed(@pixels[i].color, colors[n], share)
-    @pixels[i] = PlainPixel { ..@pixels[i], color, is_crisp: false }
-    if not @pixels[i].is_exact { loosened |= bit(i) }
-  }
-
-  if loosened != 0 {
-    @wear.slack = max(@wear.slack, @wear.error_of(loosened))
-    @wear.loose |= loosened
-  }
+  // Make sure that each thing that a new limit can do was tried.
+  expect refused > 0 and lowered > 0 and freed > 0
 }
 
-fn PlainTile.tint(edit self, drawn: [Int], color: u32, opacity: Int) {
-  var loosened: u64 = 0
-  for i in drawn {
-    @pixels[i].color = mixed(@pixels[i].color, color, opacity)
-    if not @pixels[i].is_exact { loosened |= bit(i) }
-  }
-
-  if loosened == 0 { return }
-
-  // The tint hides its share of the error, but loose pixels that it misses keep what they had.
-  left = (@wear.error_of(loosened) * (255 - opacity)).ceil_div(255)
-  if @wear.loose & ~loosened == 0 { (@wear.error, @wear.slack) = (@wear.rounding(), 0) }
-  @wear.error = max(@wear.error, left)
-  @wear.slack = max(@wear.slack, left)
-  @wear.loose |= loosened
+fn photo_at(x: Int, width: Size, pixels: List<u32>) -> Write {
+  write_at(x, 0, width, 8, :picture(pixels))
 }
 
-fn PlainWear.error_of(self, pixels: u64) -> Int {
-  if pixels & @loose != 0 { @error } else { min(@error, @rounding()) }
+fn dot_at(x: Int, y: Int, color: u32) -> Write { write_at(x, y, 1, 1, :fill(color)) }
+
+// Blends onto one pixel of the first tile's right half.
+fn smudge() -> Write {
+  letter = Letter { coverage: [9], is_smooth: true, color: 0, background: none }
+  write_at(5, 5, 1, 1, :glyph(letter))
 }
 
-fn mixed(below: u32, above: u32, share: Int) -> u32 {
-  var color = 0
-  for channel in 0..3 {
-    (over, under) = (value_of(above, channel), value_of(below, channel))
-    color += ((over * share + under * (255 - share) + 127) / 255) << (8 * channel)
-  }
+// Makes the third tile from the first one's right half and the second one's left half.
+fn splice() -> Write { write_at(16, 0, 8, 8, :copy_of(4, 0)) }
 
-  u32(color)
+test "a copy is refused if two tiles that each fit make one that doesn't" {
+  many_colors = List.filled_by(16, i => dot_at(4 + i % 8, i / 8, u32(i + 1)))
+  two_specks: List<Write> = [photo_at(0, 16, noise(128)), dot_at(7, 0, 1), dot_at(8, 0, 2)]
+  faint = noise(64).map(color => color & 0x1f_1f1f)
+  slack_beside_noise: List<Write> = [photo_at(0, 8, faint), smudge(), photo_at(8, 8, noise(64))]
+  var writes: List<Write> = each(many_colors, two_specks, slack_beside_noise)
+  expect compare_writes(24, 8, 8, 0, writes) == 0
+  writes.push(splice())
+  expect compare_writes(24, 8, 8, 0, writes) == 1
 }
 
-// The tile's first pixel comes from (left, top).
-fn PlainTile.copy_in(edit self, drawn: [Int], surface: PlainSurface, left: Int, top: Int) {
-  @cover(drawn, _ => solid(0))
-  for i in drawn {
-    (x, y) = (left + i % 8, top + i / 8)
-    source = surface.tile_at(x, y)
-    @pixels[i] = source.pixels[y % 8 * 8 + x % 8]
-    if @pixels[i].is_exact { continue }
-
-    @wear.error = max(@wear.error, source.wear.rounding())
-    for channel, grain in source.wear.grains {
-      @wear.grains[channel] = max(@wear.grains[channel], grain)
-    }
-
-    if source.wear.loose & bit(y % 8 * 8 + x % 8) != 0 {
-      @wear.error = max(@wear.error, source.wear.error)
-      @wear.slack = max(@wear.slack, source.wear.slack)
-      @wear.loose |= bit(i)
-    }
-  }
+test "a copy of a photograph remembers where it was blended on" {
+  expect compare_writes(24, 8, 16, 0, [photo_at(0, 16, noise(128)), smudge(), splice()]) == 0
 }
 
-// What the tile shows once it's stored, or none if it needs an overflow slot.
-fn PlainTile.compressed(self, error_limit: Int) -> PlainTile? {
-  var tile = PlainTile { ..self, is_overflow: false }
-  if Set.of(@pixels.map(pixel => pixel.color)).size <= 16 { return tile }
+test "a wide picture keeps a tile of 16 colors exact, though no two neighbors are alike" {
+  pixels = List.filled_by(64 * 8, i => u32(8 * (i % 8 + i / 64 % 2 * 8)))
+  expect compare_writes(64, 8, 16, 0, [photo_at(0, 64, pixels)]) == 0
+}
 
-  crisp = @pixels.filter(pixel => pixel.is_crisp).map(pixel => pixel.color)
-  var inks = Set.of(crisp).size
-  if inks > 16 or 3 * inks > crisp.size + 2 { return none }
-
-  var needed = [0; 3]
-  for channel in 0..3 {
-    values =
-      @pixels.filter(pixel => not pixel.is_crisp).map(pixel => value_of(pixel.color, channel))
-    (low, high) = (try values.min(), try values.max())
-    edit grain = needed[channel]
-    while (high >> grain) - (low >> grain) > 15 { grain += 1 }
-    tile.wear.grains[channel] = max(tile.wear.grains[channel], grain)
-  }
-
-  // No pixel can be out by more than 255.
-  tile.wear.error = min(tile.wear.slack + tile.wear.rounding(), 255)
-  if tile.wear.error > error_limit { return none }
-
-  // A patch is four or more exact pixels of one color, one of which is followed by that color.
-  for edit pixel in tile.pixels { pixel.is_exact = pixel.is_crisp or tile.wear.error == 0 }
-  for i, pixel in @pixels {
-    is_candidate = pixel.is_exact and not tile.pixels[i].is_exact and tile.wear.rounding() > 0
-    if not is_candidate or inks == 16 or pixel.color != @pixels[(i + 1) % 64].color { continue }
-    if @pixels.count(other => other == pixel) < 4 { continue }
-
-    inks += 1
-    for j, other in @pixels {
-      if other == pixel { tile.pixels[j].is_exact = true }
-    }
-  }
-
-  for edit pixel in tile.pixels {
-    if pixel.is_exact { continue }
-
-    var color = 0
-    for channel, grain in tile.wear.grains {
-      (value, cell, fine) =
-        (value_of(pixel.color, channel), 1 << grain, max(1 << needed[channel], 2))
-
-      // Values that are close together go to the starts of cells, if those are much smaller.
-      shown = if 4 * fine <= cell { value / fine * fine } else { value / cell * cell + cell / 2 }
-      color += shown << (8 * channel)
-    }
-
-    pixel.color = u32(color)
-  }
-
-  tile
+test "a wide picture keeps a flat patch whose only run goes from one row to the next" {
+  var pixels = noise(64 * 8)
+  for (x, y) in [(7, 0), (0, 1), (3, 3), (5, 5)] { pixels[64 * y + x] = 0xff_ffff }
+  expect compare_writes(64, 8, 16, 0, [photo_at(0, 64, pixels)]) == 0
 }

@@ -2,11 +2,11 @@
 
 import halfscreen { Options, Picture, Rect, Surface }
 import random
-import ./helpers/samples { distance, row_of }
-import ./model {
-  Drawing, Write, draw, random_color, random_letter, random_opacity, random_picture,
-  random_see_through,
+import ./helpers/generators {
+  random_color, random_letter, random_opacity, random_picture, random_see_through,
 }
+import ./helpers/samples { distance, row_of }
+import ./helpers/writes { Drawing, Write, draw }
 
 // A pixel is far from something if it's more than this from it, across or down.
 const reach = 16

@@ -2,10 +2,10 @@
 
 import halfscreen { Rect }
 import random
-import ./model {
-  Drawing, Letter, Step, Write, random_color, random_letter, random_opacity, random_picture,
-  random_see_through, uneven_photo,
+import ./generators {
+  random_color, random_letter, random_opacity, random_picture, random_see_through, uneven_photo,
 }
+import ./writes { Drawing, Letter, Step, Write }
 
 const kinds = 9
 
