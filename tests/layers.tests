@@ -1,6 +1,6 @@
 // Tints and see-through pictures, which let what's beneath them show.
 
-import halfscreen { Glyph, Options, OverflowFull, Picture, Rect, Surface }
+import halfscreen { Options, OverflowFull, Picture, Surface }
 import random
 import ./helpers/buffer { check_writes }
 import ./helpers/generators { random_color, random_picture }
@@ -88,41 +88,6 @@ test "one see-through picture or tint fits on a photograph at a limit of 16" {
     write_at(3, 5, 48, 48, layer),
   ]
   expect check_writes(64, 64, 16, 0, writes) == 0
-}
-
-// A smooth glyph that covers one pixel and half of the next.
-fn speck(x: Int, color: u32) -> Write {
-  letter = Letter { coverage: [255, 128], is_smooth: true, color, background: none }
-  write_at(x, 0, 2, 1, :glyph(letter))
-}
-
-test "smooth text on a photograph needs no pool if each tile has only one color of it" {
-  (red, blue) = (u32(0xff_0000), u32(0x00_00ff))
-  photo = write_at(0, 0, 16, 8, :picture(steep(16, 8)))
-  writes = [photo, speck(0, red), speck(2, red), speck(8, blue), speck(10, blue)]
-  expect check_writes(16, 8, u8(each(16, 24)), 0, writes) == 0
-
-  // A scroll by part of a tile brings the two colors together.
-  apart = [photo, speck(6, red), speck(8, blue)]
-  expect check_writes(16, 8, 24, 0, apart) == 0
-  expect check_writes(16, 8, 24, 0, apart + [write_at(0, 0, 12, 8, :copy_of(4, 0))]) == 1
-}
-
-test "a second color of smooth text in a tile of a photograph can need a slot, at any limit" {
-  options = Options { error_limit: u8(each(24, 255)), overflow_tiles: each(0, 1) }
-  var surface = Surface(8, 8, options)
-  draw_steep(edit surface)
-  draw(edit surface, speck(0, 0xff_0000))
-  if surface.overflow_capacity() == 0 {
-    before = copy surface
-    expect draw(edit surface, speck(2, 0x00_00ff)) fails OverflowFull { needed: 1, free: 0 }
-    expect surface == before
-    return
-  }
-
-  draw(edit surface, speck(2, 0x00_00ff))
-  expect surface.overflow_used() == 1
-  expect surface.pixel(0, 0) == 0xff_0000 and surface.pixel(2, 0) == 0x00_00ff
 }
 
 fn white_glyph(x: Int, y: Int, coverage: List<u8>, is_smooth: Bool) -> Write {

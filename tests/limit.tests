@@ -1,7 +1,7 @@
-// Changing the error limit of a surface that's in use.
+// The default error limit, and changing the limit of a surface that's in use.
 
 import bytes
-import halfscreen { Glyph, LimitTooLow, Options, OverflowFull, Picture, Rect, Surface }
+import halfscreen { Glyph, LimitTooLow, Options, OverflowFull, Rect, Surface }
 import ./helpers/samples { distance, draw_steep, pixels_of, steep }
 
 const first_tile = Rect { x: 0, y: 0, width: 8, height: 8 }
@@ -14,6 +14,26 @@ fn draw_dot(edit surface: Surface, x: Int = 3, y: Int = 3) {
 
 fn draw_top_row(edit surface: Surface) {
   surface.draw_glyph(0, 0, Glyph.bitmap([0xff], 8, 1), 0xff_ffff)
+}
+
+test "the default limit is 24, which allows a second blend where 16 doesn't" {
+  (options, limit) =
+    each((Options { overflow_tiles: 0 }, 24), (Options { error_limit: 16, overflow_tiles: 0 }, 16))
+
+  var surface = Surface(8, 8, options)
+  expect surface.error_limit == limit
+  draw_steep(edit surface)
+  expect surface.error_at(0, 0) == 8
+
+  dot = Glyph.smooth([128], 1, 1)
+  for error in 16..=limit by 8 {
+    surface.draw_glyph(3, 3, dot, 0xff_ffff)
+    expect surface.error_at(0, 0) == u8(error)
+  }
+
+  before = surface
+  expect surface.draw_glyph(3, 3, dot, 0xff_ffff) fails OverflowFull { needed: 1, free: 0 }
+  expect surface == before
 }
 
 test "a new limit is reported, and leaves the pixels, the pool and the memory alone" {

@@ -17,6 +17,11 @@ pub fn draw_steep(edit surface: Surface, x: Int = 0, y: Int = 0) {
   surface.draw_picture(x, y, Picture(steep(), 8, 8))
 }
 
+// Gives the top two rows of a black tile 15 other colors, which fills its palette.
+pub fn fill_palette(edit surface: Surface, x: Int) {
+  for i in 0..15 { surface.fill(rect_at(x + i % 8, i / 8, 1, 1), u32(i + 1)) }
+}
+
 pub fn noise(size: Size, seed: Int = 1) -> List<u32> {
   var rng = random.new(seed)
   List.filled_by(size, _ => u32(rng.below(1 << 24)))
