@@ -163,16 +163,14 @@ These are only tested:
 The claims about the calls are in halfscreen.stet. Beneath them, meaning.stet says what a tile's bytes mean, dot.stet what its record promises about a pixel, sketch.stet what one tile ought to become, and plan.stet what a whole write ought to do. Those files, screen.stet, tally.stet and proofs/ are only for claims, and add nothing to a build.
 
 ## What's only tested
-halfscreen.tests checks that the default limit is 24, that screens of the usual sizes take at most 2 bytes a pixel, that `memory_bytes` is what's allocated, and that a picture or a glyph with a bad layout is refused.
+halfscreen.tests checks that screens of the usual sizes take at most 2 bytes a pixel, and that `memory_bytes` is what's allocated.
 
 tests/rules.tests makes random writes to a surface and to a plain full-color buffer, with many limits and pool sizes, with limits that change between the writes, and on surfaces that are narrower and wider than a strip. It checks the rules in NOTES.md through the public calls alone, and its buffer shares nothing with screen.stet. That includes what isn't proved: that no call panics, that a picture is within 8, and that one layer of tints, see-through pictures or smooth text of one color fits on it at a limit of 16.
 
-tests/layers.tests has worked examples of tints and see-through pictures, and compares opaque ones with ordinary pictures. It also tries both ways to fade, and two colors of smooth text on a photograph.
-
-tests/limit.tests has worked examples of changing the limit.
+The files in tests/ that are named for a call or a subject have worked examples of it.
 
 tests/wear.tests moves smooth pictures that have sharp details on them, and checks each pixel that has only had smooth picture near it. It also drags a pattern of 16 colors, in each of the ways above.
 
-tests/plain.tests is the whole surface again, with nothing packed and no shortcuts. After each write or new limit of many generated scenes, the two have to agree on every pixel, every tile's error, the free slots and any refusal.
+tests/plain.tests compares the surface with a version that has nothing packed and no shortcuts. After each write or new limit of many generated scenes, the two have to agree on every pixel, every tile's error, the free slots and any refusal.
 
 test/release.sh adds the package to a new project, and releases the example above and a program that makes every call. slow/own_claims.sh, which is run by hand, does the same for a program whose own claims rest on the package's.

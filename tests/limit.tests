@@ -2,7 +2,10 @@
 
 import bytes
 import halfscreen { Glyph, LimitTooLow, Options, OverflowFull, Rect, Surface }
+import ./helpers/buffer { check_writes }
+import ./helpers/one_tile { white_glyph }
 import ./helpers/samples { distance, draw_steep, pixels_of, steep }
+import ./helpers/writes { write_at }
 
 const first_tile = Rect { x: 0, y: 0, width: 8, height: 8 }
 
@@ -221,6 +224,13 @@ test "at a limit of 254 the 31st dot needs a slot, which comes back at 255" {
   surface.set_error_limit(255)
   expect surface.overflow_used() == 0 and surface.error_at(0, 0) == 255
   expect surface.set_error_limit(254) fails LimitTooLow { lowest: 255 }
+}
+
+test "smooth glyphs and see-through pictures pile up without end at a limit of 255" {
+  dots = List.filled(100, white_glyph(3, 3, [128], is_smooth: true))
+  veil = write_at(0, 0, 8, 8, :see_through(List.filled(64, u32(0x0400_0000)), 255))
+  writes = [write_at(0, 0, 8, 8, :picture(steep()))] + each(dots, List.filled(200, veil))
+  expect check_writes(8, 8, 255, 0, writes) == 0
 }
 
 test "a refusal says how low the limit can go" {
