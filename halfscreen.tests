@@ -41,6 +41,19 @@ test "a screen takes at most half of 4 bytes a pixel" {
   }
 }
 
+test "the default pool is smaller, or left out, where it would take a surface past half" {
+  (width, height, slots, memory) = each(
+    (800, 600, 351, 954_312),
+    (1024, 768, 576, 1_563_648),
+    (1366, 768, 753, 2_087_088),
+    (100, 96, 1, 19_144),
+    (9, 9, 0, 488),
+  )
+
+  surface = Surface(width, height)
+  expect surface.overflow_capacity() == slots and surface.memory_bytes() == memory
+}
+
 // All that's known about a tile, including what only later writes would show. It's for
 // tests/plain.tests, and is here because it reads a private field.
 pub fn plain_tile(surface: Surface, column: Size, row: Size) -> PlainTile {

@@ -1,7 +1,7 @@
 // Copies within the surface. wear.tests has what many of them do to a picture.
 
 import halfscreen { Glyph, Options, OverflowFull, Picture, Surface }
-import ./helpers/samples { fill_palette, noise, pixels_of, rect_at, rows_of }
+import ./helpers/samples { fill_palette, noise, pixels_of, rect_at, rows_of, steep }
 
 test "a copy may overlap its source, in any direction" {
   (x, y) = (each(-9, -8, -1, 0, 3, 8), each(-9, -8, -1, 0, 3, 8))
@@ -52,6 +52,19 @@ test "a copy can't use a slot that it only frees later" {
     surface.copy_rect(rect_at(8, 0, 16, 8), 0, 0)
     expect surface.pixel(7, 7) == 99 and surface.overflow_used() == 1
   }
+}
+
+test "a long scroll can be refused where a short one isn't, though it would end with no more slots" {
+  var surface = Surface(1024, 768, Options { error_limit: 0 })
+  surface.draw_picture(0, 400, Picture(steep(160, 160), 160, 160))
+  expect surface.overflow_used() == 400
+
+  (screen, before) = (rect_at(0, 0, 1024, 768), copy surface)
+  expect surface.copy_rect(screen, 0, -200) fails OverflowFull { needed: 400, free: 176 }
+  expect surface == before
+
+  surface.copy_rect(screen, 0, -64)
+  expect surface.overflow_used() == 400
 }
 
 test "smooth text on a photograph can scroll, with new lines coming in" {

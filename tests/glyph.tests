@@ -25,6 +25,26 @@ test "a smooth glyph's shades are rounded, while its solid pixels and its backgr
   expect surface.error_at(0, 0) == 8
 }
 
+test "a smooth glyph of many shades needs a slot at a limit of 4, and is rounded at 8" {
+  coverage = List.filled_by(64, i => u8(32 * (i / 8) + 4 * (i % 8)))
+  glyph = Glyph.smooth(coverage, 8, 8)
+  options = Options { background: 0xff_ffff, error_limit: 4, overflow_tiles: 0 }
+
+  var refused = Surface(8, 8, options)
+  expect refused.draw_glyph(0, 0, glyph, 0) fails OverflowFull { needed: 1, free: 0 }
+
+  var pooled = Surface(8, 8, Options { ..options, overflow_tiles: 1 })
+  pooled.draw_glyph(0, 0, glyph, 0)
+  expect pooled.overflow_used() == 1
+  expect pooled.pixel(7, 7) == 0x03_0303 and pooled.error_at(0, 0) == 0
+
+  var rounded = Surface(8, 8, Options { ..options, error_limit: 8 })
+  rounded.draw_glyph(0, 0, glyph, 0)
+  expect rounded.pixel(7, 7) == 0x08_0808 and rounded.error_at(0, 0) == 8
+
+  expect [refused, pooled, rounded].all(surface => surface.pixel(0, 0) == 0xff_ffff)
+}
+
 test "bitmap text over a picture is exact, and doesn't disturb the picture" {
   pixels = noise(64).map(color => color & 0x3f_3f3f)
   var surface = Surface(8, 8, Options { error_limit: 16, overflow_tiles: 0 })

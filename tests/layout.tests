@@ -1,6 +1,6 @@
 // How a picture's or a glyph's rows are read from the caller's data.
 
-import halfscreen { Glyph, Options, Picture, Rect, Surface }
+import halfscreen { BadLayout, Glyph, Options, Picture, Rect, Surface }
 import ./helpers/samples { noise, rect_at, rows_of }
 
 test "a picture's layout is checked against its data" {
@@ -9,6 +9,16 @@ test "a picture's layout is checked against its data" {
   expect Picture(pixels, 4, 2, stride: 7) fails :too_little_data
   expect Picture(pixels, 4, 2, stride: 3) fails :stride_too_small(4)
   expect Picture(pixels, 1 << 56, 1 << 56) fails :too_little_data
+}
+
+test "a bad layout says what's wrong with it" {
+  (stride, words) = each(
+    (3, "the stride is less than a row's size, which is 4"),
+    (7, "the data ends before the last row does"),
+  )
+
+  pixels = noise(10)
+  expect Picture(pixels, 4, 2, stride) fails BadLayout(bad) and "{bad}" == words
 }
 
 test "a glyph's layout is checked against its data" {

@@ -33,13 +33,26 @@ test "drawing beside a picture over and over doesn't wear it down" {
   expect rows_of(surface)[7] == first[7] and surface.error_at(0, 0) == 8
 }
 
+// It's black and white, and its first pixel is black.
+fn checkerboard() -> List<List<u32>> {
+  List.filled_by(8, y => List.filled_by(8, x => u32((x + y) % 2 * 0xff_ffff)))
+}
+
+test "a checkerboard that replaces a photograph a row at a time is rounded without a fill" {
+  var surface = Surface(8, 8, Options { overflow_tiles: 0 })
+  draw_steep(edit surface)
+  for y, row in checkerboard() { surface.draw_picture(0, y, Picture(row, 8, 1)) }
+  expect surface.pixel(0, 0) == 0x08_0808 and surface.pixel(1, 0) == 0xf8_f8f8
+  expect surface.pixel(6, 7) == 0xff_ffff and surface.pixel(7, 7) == 0
+  expect surface.error_at(0, 0) == 8
+}
+
 test "a checkerboard that replaces a photograph a row at a time is exact after a fill" {
   var surface = Surface(8, 8, Options { overflow_tiles: 0 })
   draw_steep(edit surface)
   surface.fill(rect_at(0, 0, 8, 8), 0)
-  rows = List.filled_by(8, y => List.filled_by(8, x => u32((x + y) % 2 * 0xff_ffff)))
-  for y, row in rows { surface.draw_picture(0, y, Picture(row, 8, 1)) }
-  expect rows_of(surface) == rows and surface.error_at(0, 0) == 0
+  for y, row in checkerboard() { surface.draw_picture(0, y, Picture(row, 8, 1)) }
+  expect rows_of(surface) == checkerboard() and surface.error_at(0, 0) == 0
 }
 
 test "after a fill, a picture of 16 colors is exact in its own tiles, in any pieces" (seed: u32) {

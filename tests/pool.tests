@@ -1,7 +1,7 @@
 // When a write takes a slot in the overflow pool, gives one back or is refused for want of one.
 
 import halfscreen { Glyph, Options, OverflowFull, Picture, Surface }
-import ./helpers/samples { fill_palette, noise, pixels_of, rect_at }
+import ./helpers/samples { draw_steep, fill_palette, noise, pixels_of, rect_at, row_of, steep }
 
 test "a 17th solid color takes a slot, which comes back when a color is covered" {
   var surface = Surface(8, 8, Options { overflow_tiles: 1 })
@@ -84,4 +84,36 @@ test "a slot comes back when the glyphs that piled up are drawn over" {
   }
 
   expect surface.overflow_used() == 0
+}
+
+test "fills of two colors on a photograph need a slot, until they cover four pixels" {
+  (red, blue) = (u32(0xff_0000), u32(0x00_00ff))
+  var surface = Surface(8, 8, Options { error_limit: 255, overflow_tiles: each(0, 1) })
+  draw_steep(edit surface)
+  surface.fill(rect_at(0, 0, 1, 1), red)
+  if surface.overflow_capacity() == 0 {
+    before = copy surface
+    expect surface.fill(rect_at(1, 0, 1, 1), blue) fails OverflowFull { needed: 1, free: 0 }
+    expect surface == before
+    return
+  }
+
+  for (x, used) in [(1, 1), (2, 1), (3, 0)] {
+    surface.fill(rect_at(x, 0, 1, 1), blue)
+    expect surface.overflow_used() == used
+  }
+
+  expect row_of(surface, 0)[..4] == [red, blue, blue, blue]
+}
+
+test "a refusal says how many slots the write needs, and how many are free" {
+  (width, overflow_tiles, words) = each(
+    (8, 0, "the write needs room for 1 tile in the overflow pool, which has room for 0"),
+    (16, 1, "the write needs room for 2 tiles in the overflow pool, which has room for 1"),
+  )
+
+  var surface = Surface(width, 8, Options { error_limit: 0, overflow_tiles })
+  pixels = steep(width, 8)
+  expect surface.draw_picture(0, 0, Picture(pixels, width, 8)) fails OverflowFull(full)
+    and "{full}" == words
 }
