@@ -11,7 +11,7 @@ None.
 5. A call that fails changes nothing. A write fails only for lack of overflow space. A new limit fails, with `LimitTooLow`, just when it's below some tile's `error_at`, even where the pixels happen to be closer.
 6. Fills and fully covered glyph pixels stay exact, whatever is drawn beside them, under any number of tints and clear pixels, and at any new limit. A write that can't keep them so needs overflow space, just as one that would pass the limit does.
 7. Overflow space comes back as soon as its tile can do without it, whether that's after a write or at a higher limit. A tile that leaves the pool may be rounded, so the old limit may then be refused until it's drawn again.
-8. However often a picture is scrolled or dragged, a sharp detail wears down only the pixels near it. A picture is *smooth* where neighboring pixels differ by at most 1 in each of red, green and blue, and none has been tinted or blended with a partly see-through one. A picture's pixel that has only ever had smooth picture within 16 pixels of it, across and down, stays within 2 of its true color, and that takes no overflow space.
+8. However often a picture is scrolled or dragged, a sharp detail wears down only the pixels near it. A picture is *gentle* where neighboring pixels differ by at most 1 in each of red, green and blue, and none has been tinted or blended with a partly see-through one. A picture's pixel that has only ever had gentle picture within 16 pixels of it, across and down, stays within 2 of its true color, and that takes no overflow space.
 9. A see-through picture or a tint adds at most 8 to a tile's reported error.
 10. At a limit of 24 or more, a tint of opacity 128 or more never sends a tile to the pool if it covers all of the tile's visible pixels. So at the default limit, dimming the whole screen by half or more is never refused.
 11. A tile's error stops at 255, so at that limit a tile needs the pool only if it has too many exact colors.

@@ -79,9 +79,9 @@ Each tile of 8 by 8 pixels takes 122 bytes, and uses the first of these forms th
 | Gradient | A ramp of 16 levels for each of red, green and blue, fitted to the tile. Fills, solid text and flat patches keep their exact colors beside the ramps. |
 | Overflow | The pixels as they are, with 112 bytes of them in a pool that by default has room for about one tile in 22. The slot is given back by the first write, or rise in the limit, after which the tile fits another form. |
 
-A gradient rounds a value by at most 8 out of 255, and by 0 to 2 where a picture is smooth. Rounding it again never takes that past 8. Error only goes past 8 when a smooth glyph, a see-through picture or a tint is blended onto pixels that are already approximate, by up to 8 each time. It stops at 255, so at a limit of 255 a tile needs the pool only if it has too many exact colors.
+A gradient rounds a value by at most 8 out of 255, and by 0 to 2 where a picture is gentle. Rounding it again never takes that past 8. Error only goes past 8 when a smooth glyph, a see-through picture or a tint is blended onto pixels that are already approximate, by up to 8 each time. It stops at 255, so at a limit of 255 a tile needs the pool only if it has too many exact colors.
 
-However often a picture is scrolled or dragged, a sharp detail doesn't wear down the smooth parts that are far from it. *Smooth* means that neighboring pixels differ by at most 1 in each of red, green and blue. A pixel that has only ever had smooth picture within 16 pixels of it, across and down, stays within 2 of its true color. `error_at` may still report up to 8 for it, since copies pass a tile's record on to its neighbors, and smooth text that's drawn there counts from that. A picture's other pixels can reach 8 when they're copied by part of a tile.
+However often a picture is scrolled or dragged, a sharp detail doesn't wear down the gentle parts that are far from it. *Gentle* means that neighboring pixels differ by at most 1 in each of red, green and blue. A pixel that has only ever had gentle picture within 16 pixels of it, across and down, stays within 2 of its true color. `error_at` may still report up to 8 for it, since copies pass a tile's record on to its neighbors, and smooth text that's drawn there counts from that. A picture's other pixels can reach 8 when they're copied by part of a tile.
 
 With a limit of 16 or more, a photograph fits, and so does a layer of smooth text on it, so long as no tile has more than one color of text or fill. That text can be scrolled, or rubbed out and drawn again, as often as you like. The pool is for blends that pile up, and for tiles with too many exact colors. The default of 24 leaves room for a second blend, as where a letter falls on its shadow or overlaps the next. But a tile's blended pixels all count as its worst one, so a tile where several such glyphs meet can still need the pool. To be sure, draw a line of overlapping letters as one glyph. Plotting a photograph with one-pixel fills would soon use up the pool, so use `draw_picture`, ideally in bands of 8 rows that line up with the tiles.
 
@@ -154,7 +154,7 @@ They're about calls that return. It isn't proved that a call never panics, or th
 Your program's release doesn't prove these claims again, unless its own claims rest on them, which takes some minutes the first time. To prove them all in your project, run `stet prove deps`.
 
 These are only tested:
-- **How far below the limit the error stays.** A photograph is within 8, and its smooth parts stay within 2. A tint or a see-through picture adds at most 8 to a tile's error. `error_at` gives no more than the tile's recorded error, and comes down again when pixels are drawn over or scrolled away.
+- **How far below the limit the error stays.** A photograph is within 8, and its gentle parts stay within 2. A tint or a see-through picture adds at most 8 to a tile's error. `error_at` gives no more than the tile's recorded error, and comes down again when pixels are drawn over or scrolled away.
 - **When a tile of more than 16 colors needs a slot.** Apart from what's said above of tints and of a limit of 255, the proofs take the code's word for that. So it's only tested that a write uses all the room that the limit and NOTES.md allow, and that a photograph needs no pool, even with one layer of tints, see-through pictures or smooth text of one color on it.
 - **The numbers in a refusal,** which are `needed` and `free` in `OverflowFull`, and `lowest` in `LimitTooLow`.
 - A wholly opaque see-through picture gives just the pixels, errors, slots and refusals of an ordinary one.
@@ -169,7 +169,7 @@ tests/rules.tests makes random writes to a surface and to a plain full-color buf
 
 The files in tests/ that are named for a call or a subject have worked examples of it.
 
-tests/wear.tests moves smooth pictures that have sharp details on them, and checks each pixel that has only had smooth picture near it. It also drags a pattern of 16 colors, in each of the ways above.
+tests/wear.tests moves gentle pictures that have sharp details on them, and checks each pixel that has only had gentle picture near it. It also drags a pattern of 16 colors, in each of the ways above.
 
 tests/plain.tests compares the surface with a version that has nothing packed and no shortcuts. After each write or new limit of many generated scenes, the two have to agree on every pixel, every tile's error, the free slots and any refusal.
 

@@ -19,7 +19,7 @@ pub const apart_flag: Form = 8
 pub const solid: Form = 0
 
 // A gradient with no inks.
-pub const smooth: Form = ramps_flag
+pub const inkless: Form = ramps_flag
 
 // A gradient with a few inks, which are all crisp. Its flag implies ramps.
 pub const inked: Form = inks_flag

@@ -11,8 +11,9 @@
 // tile to tile. So where the values are close together, a ramp cuts its cells finer than its grain,
 // and shows each value as the start of its smaller cell. The middles of the coarse cells are among
 // those starts, so what was rounded coarsely stays put, and the pixels beside it keep their detail.
-// Rounding never takes a value out of its cell of 16, and a smooth tile's values lie in at most two
-// of those. So cells of 2 always span such a tile, however coarse some of its pixels are.
+// Rounding never takes a value out of its cell of 16, and a tile of a gentle picture, whose
+// neighbors differ by at most 1, has values in at most two of those. So cells of 2 always span such
+// a tile, however coarse some of its pixels are.
 
 part proofs/gradient
 

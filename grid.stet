@@ -14,7 +14,7 @@ import ./pool { Pool, Slot, no_slot }
 import ./rect { Area, Rect, Run, touches }
 import ./screen { Screen }
 import ./sketch { Sketch, bearing_keeps_the_sketch, packing_keeps_the_sketch }
-import ./smooth { Worn }
+import ./inkless { Worn }
 import ./strip { Lanes, Rows, Strip, has_lane, lane_of, lanes_where }
 import ./stroke { Stroke, blank_stroke }
 import ./tally { tally, tally_is_less, tally_row }
@@ -329,7 +329,7 @@ fn Grid.release_slots(edit self, left: Size, right: Size, row: Size) {
 
 // Stores some of a strip's tiles, which have no crisp pixels or flat patches, if they plainly
 // become gradients. Returns the ones that it stored.
-internal simd fn Grid.put_smooth(
+internal simd fn Grid.put_inkless(
   edit self,
   column: Size,
   row: Size,
@@ -343,7 +343,7 @@ internal simd fn Grid.put_smooth(
   proved require every k in 0..8 { not has_lane(lanes, k) or worn.is_valid(k) }
   claim every k in 0..8 {
     not has_lane(result, k)
-      or smooth.is_rounding_of(@tile_at(column + k, row), rows, worn, k)
+      or inkless.is_rounding_of(@tile_at(column + k, row), rows, worn, k)
         and not has_few_colors(lane_of(rows, k))
         and (old self).slot_at(column + k, row) < 0
   }
@@ -363,11 +363,11 @@ internal simd fn Grid.put_smooth(
   forms = Strip { band: @band(row), column }.forms()
   unpooled = lanes & lanes_where(k => forms[k] & form.kind_bits != form.overflow)
 
-  chosen = smooth.many_colored(rows, unpooled)
+  chosen = inkless.many_colored(rows, unpooled)
   if chosen == 0 { return 0 }
 
   start = @start(row)
-  stored = smooth.store(
+  stored = inkless.store(
     edit @bytes[start..start + span(@columns)],
     @columns,
     column,

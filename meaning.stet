@@ -199,7 +199,7 @@ pub spec fn Tile.is_valid(self) -> Bool {
   }
 
   if kind == form.palette { return @palette().is_valid(@marks) }
-  if kind == form.smooth { return @marks == 0 }
+  if kind == form.inkless { return @marks == 0 }
   if kind == form.crowded { return crowded.is_valid(@gradient(), @recorded_ramps()) }
   if kind == form.overflow { return true }
 

@@ -17,7 +17,7 @@ import ./pixels {
 }
 import ./pool { no_slot }
 import ./sketch { Sketch, few_inks_fit }
-import ./smooth { Worn }
+import ./inkless { Worn }
 import ./strip {
   Lane, Lanes, Rows, Strip, first_lanes, has_lane, is_approximate, lane_of, lanes_where,
   strip_tiles, tight_byte, wear_byte,

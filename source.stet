@@ -276,7 +276,7 @@ pub inline fn Lettering.stroke(self, starts: RowStarts, x: Int) -> Stroke {
   claim result.is_valid()
 
   var stroke = if @glyph.is_smooth() {
-    Stroke.smooth(@glyph.coverage(starts, x), @color)
+    Stroke.of_coverage(@glyph.coverage(starts, x), @color)
   } else {
     Stroke { solid: @glyph.bits(starts, x), color: @color }
   }

@@ -75,7 +75,7 @@ pub spec fn Stroke.is_crisp(self, i: Int, before: Bool) -> Bool {
   has(@solid, i) or (before or has(@background, i)) and not has(@shaded, i)
 }
 
-pub inline fn Stroke.smooth(coverage: Plane, color: u32) -> Stroke {
+pub inline fn Stroke.of_coverage(coverage: Plane, color: u32) -> Stroke {
   claim result.color == color and result.coverage == coverage and result.background == 0
   claim every i in 0..64 {
     has(result.solid, i) == (coverage[i] == 255)

@@ -98,7 +98,7 @@ pub inline fn Tile.compress(block: Block, error_limit: u8) -> Tile? {
   } else if inks.count > 0 {
     form.inked
   } else {
-    form.smooth
+    form.inkless
   }
 
   gradient = Gradient.of(block.pixels, inks, ramps)

@@ -19,7 +19,7 @@ import ./sketch {
   Sketch, bearing_keeps_the_sketch, block_is_sketch, few_colors_fit, few_inks_fit,
   packing_keeps_the_sketch,
 }
-import ./smooth { Worn }
+import ./inkless { Worn }
 import ./source { Lettering, Source, dots_of_tile, lettering_changes }
 import ./strip { Lane, Lanes, Rows, first_lanes, has_lane, lane_of, strip_tiles }
 import ./stroke { Stroke }
@@ -230,11 +230,11 @@ simd fn Write.cover_with_picture(self, edit grid: Grid, run: Run, image: Picture
     all = first_lanes(min(strip_tiles, run.right - first))
     var lanes = all
     if image.load_strip(side * first - x, side * run.row - y, edit rows) {
-      unpatched = lanes & ~smooth.with_repeats(rows)
+      unpatched = lanes & ~inkless.with_repeats(rows)
       proof strip.fewer_lanes(lanes, unpatched)
       if unpatched != 0 {
-        done = grid.put_smooth(first, run.row, rows, unpatched, Worn {}, @error_limit)
-        proof smooth_picture_is_finished(self, grid, run, first, image, x, y, rows, done)
+        done = grid.put_inkless(first, run.row, rows, unpatched, Worn {}, @error_limit)
+        proof inkless_picture_is_finished(self, grid, run, first, image, x, y, rows, done)
         lanes &= ~done
       }
     }
@@ -335,8 +335,8 @@ inline fn Write.shift_strip(
   prove @is_loaded(batch, run)
   var done = batch.rounded_lanes(size)
   if done != 0 {
-    done = grid.put_smooth(first, row, batch.rows, done, batch.worn, @error_limit)
-    proof smooth_batch_is_finished(self, grid, run, batch, done)
+    done = grid.put_inkless(first, row, batch.rows, done, batch.worn, @error_limit)
+    proof inkless_batch_is_finished(self, grid, run, batch, done)
   }
 
   proof lanes_are_done(self, grid, old grid, run, done)

@@ -127,7 +127,7 @@ proof fn gradient_rounds(
     } else if inks.count > 0 {
       form.inked
     } else {
-      form.smooth
+      form.inkless
     }
 
   require inks.are_true_to(block.pixels)

@@ -302,7 +302,7 @@ proof fn moved_tiles_are_finished(write: Write, grid: Grid, last: Grid, run: Run
   }
 }
 
-// Whether `put_smooth` has stored these lanes.
+// Whether `put_inkless` has stored these lanes.
 spec fn has_rounded(
   grid: Grid,
   first: Int,
@@ -313,16 +313,16 @@ spec fn has_rounded(
 ) -> Bool {
   every k in 0..8 {
     not has_lane(lanes, k)
-      or smooth.is_rounding_of(grid.tile_at(first + k, row), rows, worn, k)
+      or inkless.is_rounding_of(grid.tile_at(first + k, row), rows, worn, k)
         and not has_few_colors(lane_of(rows, k))
   }
 }
 
-proof fn smooth_is_finished(write: Write, grid: Grid, column: Int, row: Int, block: Block) {
+proof fn inkless_is_finished(write: Write, grid: Grid, column: Int, row: Int, block: Block) {
   spec (sketch, tile) = (write.sketch(column, row), grid.tile_at(column, row))
 
   require sketch.is_valid(), sketch.is_drawn_in(block), not has_few_colors(block.pixels)
-  require tile.form & (form.kind_bits | form.waiting_flag) == form.smooth, tile.marks == 0
+  require tile.form & (form.kind_bits | form.waiting_flag) == form.inkless, tile.marks == 0
   require block.crisp == 0, tile.rounds(Block { pixels: block.pixels, crisp: 0, wear: block.wear })
 
   claim write.is_finished(grid, column, row) and grid.slot_at(column, row) < 0
@@ -330,7 +330,7 @@ proof fn smooth_is_finished(write: Write, grid: Grid, column: Int, row: Int, blo
   packing_keeps_the_sketch(sketch, block, tile, no_slot, write.error_limit)
 }
 
-proof fn smooth_picture_is_finished(
+proof fn inkless_picture_is_finished(
   write: Write,
   grid: Grid,
   run: Run,
@@ -363,7 +363,7 @@ proof fn smooth_picture_is_finished(
     }
 
     prove Worn {}.at(column - first) == block.wear
-    smooth_is_finished(write, grid, column, run.row, block)
+    inkless_is_finished(write, grid, column, run.row, block)
   }
 }
 
@@ -393,7 +393,7 @@ spec fn Write.is_loaded(self, batch: Batch, run: Run) -> Bool {
     and every k in 0..run.size() { batch.has_sketch(k, @sketch(run.left + k, run.row)) }
 }
 
-proof fn smooth_batch_is_finished(write: Write, grid: Grid, run: Run, batch: Batch, lanes: Lanes) {
+proof fn inkless_batch_is_finished(write: Write, grid: Grid, run: Run, batch: Batch, lanes: Lanes) {
   require write.is_under_way(grid), write.area.covers(run), write.is_loaded(batch, run)
   require has_rounded(grid, run.left, run.row, batch.rows, batch.worn, lanes)
   require every k in 0..8 {
@@ -413,6 +413,6 @@ proof fn smooth_batch_is_finished(write: Write, grid: Grid, run: Run, batch: Bat
       sketch.has(i) and sketch.at(0, i).is_valid() and not has(block.crisp, i)
     }
 
-    smooth_is_finished(write, grid, column, run.row, block)
+    inkless_is_finished(write, grid, column, run.row, block)
   }
 }

@@ -11,7 +11,7 @@ import ./helpers/writes { Drawing, Write, draw }
 // A pixel is far from something if it's more than this from it, across or down.
 const reach = 16
 
-// A smooth picture of 256 by 256, with a speck in the middle.
+// A gentle picture of 256 by 256, with a speck in the middle.
 fn slope(speck: u32) -> List<u32> {
   var pixels = List.filled_by(256 * 256, i => {
     (x, y) = (i % 256, i / 256)
@@ -24,7 +24,7 @@ fn slope(speck: u32) -> List<u32> {
 
 fn is_far_from_speck(x: Int, y: Int) -> Bool { max((x - 128).abs(), (y - 128).abs()) > reach }
 
-test "a window's picture stays smooth as it's dragged, though it has a speck" {
+test "a window's picture stays close as it's dragged, though it has a speck" {
   set_time_limit(120s)
   pixels = slope(0xff_ffff)
   var surface = Surface(640, 480, Options { overflow_tiles: 0 })
@@ -118,7 +118,7 @@ test "a picture of 16 colors stays exact with no slot, if it's moved by whole ti
   expect errors.is_empty() and slots == 0
 }
 
-test "a smooth picture with a speck stays smooth as it's scrolled back and forth" {
+test "a gentle picture with a speck stays close as it's scrolled back and forth" {
   set_time_limit(120s)
   (speck, error_limit, rounds) = each((0xff_ffff, 8, [50, 450]), (0xd0_d0d0, 4, [50, 0]))
   var truth = slope(u32(speck))
@@ -146,7 +146,7 @@ test "a smooth picture with a speck stays smooth as it's scrolled back and forth
 }
 
 // `color` is none unless a picture drew the pixel. It's sheltered for as long as it has had only
-// smooth picture within reach.
+// gentle picture within reach.
 data Pixel { color: u32?, is_sheltered: Bool }
 
 data Buffer { width: Size, height: Size, pixels: List<Pixel> }
@@ -171,7 +171,7 @@ fn Buffer.draw(edit self, write: Write) {
   }
 }
 
-// Unless two neighbors are smooth picture, no pixel that has both within reach is sheltered.
+// Unless two neighbors are gentle picture, no pixel that has both within reach is sheltered.
 fn Buffer.look_at_pair(edit self, left: Int, top: Int, right: Int, bottom: Int) {
   (first, second) = (@pixels[top * @width + left].color, @pixels[bottom * @width + right].color)
   if first is none and second is none { return }
@@ -184,7 +184,7 @@ fn Buffer.look_at_pair(edit self, left: Int, top: Int, right: Int, bottom: Int) 
   }
 }
 
-// Its steps are mostly one way, so that some tiles span as many values as a smooth one can.
+// Its steps are mostly one way, so that some tiles span as many values as a gentle one can.
 fn random_walk(edit rng: random.Rng, size: Size) -> List<Int> {
   var steps = List.filled(size, 0), step = rng.below(3) - 1
   for i in 1..size {
@@ -195,7 +195,7 @@ fn random_walk(edit rng: random.Rng, size: Size) -> List<Int> {
   steps
 }
 
-fn smooth_picture(edit rng: random.Rng, width: Size, height: Size) -> List<u32> {
+fn gentle_picture(edit rng: random.Rng, width: Size, height: Size) -> List<u32> {
   var pixels = List.filled(width * height, u32(0))
   for shift in [0, 8, 16] {
     (start, across, down) =
@@ -224,7 +224,7 @@ fn random_detail(edit rng: random.Rng, window: Rect) -> Write {
   Write { bounds: Rect { x, y, width, height }, drawing }
 }
 
-test "a pixel that has only had smooth picture near it stays within 2" (seed: u32) {
+test "a pixel that has only had gentle picture near it stays within 2" (seed: u32) {
   set_time_limit(120s)
   var rng = random.new(seed)
   (width, height, error_limit) = (112, 56, u8([3, 4, 8, 24][rng.below(4)]))
@@ -234,7 +234,7 @@ test "a pixel that has only had smooth picture near it stays within 2" (seed: u3
   var window = Rect { x: 0, y: 0, width: 88, height: 44 }
   for step in 0..25 {
     write = if step == 0 {
-      Write { bounds: window, drawing: :picture(smooth_picture(edit rng, 88, 44)) }
+      Write { bounds: window, drawing: :picture(gentle_picture(edit rng, 88, 44)) }
     } else if step == 1 or rng.chance(0.15) {
       random_detail(edit rng, window)
     } else {

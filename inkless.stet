@@ -3,7 +3,7 @@
 // This gives each tile what `Tile.compress` would. It takes only the tiles for which that's quick
 // to tell, and leaves the others to the caller.
 
-part proofs/smooth
+part proofs/inkless
 
 import ./band { Band, extra_word, marks_word, span }
 import ./block { Block, Wear }
@@ -109,7 +109,7 @@ inline fn Worn.spares(self) -> Words {
 
 // Whether a tile is a gradient with no inks, which rounds each of a lane's values to its scale.
 pub spec fn is_rounding_of(tile: Tile, rows: Rows, worn: Worn, lane: Lane) -> Bool {
-  tile.form & (form.kind_bits | form.waiting_flag) == form.smooth
+  tile.form & (form.kind_bits | form.waiting_flag) == form.inkless
     and tile.marks == 0
     and tile.rounds(Block { pixels: lane_of(rows, lane), crisp: 0, wear: worn.at(lane) })
 }
@@ -139,7 +139,7 @@ internal inline fn store(
 
   claim every other in 0..columns {
     not band.is_in(result, column, other)
-      or Band { bytes, columns }.form(other) & form.kind_bits == form.smooth
+      or Band { bytes, columns }.form(other) & form.kind_bits == form.inkless
   }
 
   spec before = Band { bytes: old bytes, columns }
@@ -259,11 +259,11 @@ inline fn records(
     lane,
   )
   claim never panics
-  claim result.1 & 15 == form.smooth
+  claim result.1 & 15 == form.inkless
   claim result.2 == Tile { base: u32.wrap(result.0), form: u16.wrap(result.1) }.error()
 
   slack = (wear[lane] >> 32) & 255
-  var base = slack << 24, stored_as = u64(form.smooth), coarsest: u64 = 0
+  var base = slack << 24, stored_as = u64(form.inkless), coarsest: u64 = 0
   for channel in 0..3 {
     scale = scales[channel][lane] & 7
     base |= ((starts[channel][lane] & 255) | offset_of(scale)) << (8 * channel)

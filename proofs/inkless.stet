@@ -1,6 +1,6 @@
 // That each lane of a strip is rounded as a gradient of its own would be.
 
-part of smooth
+part of inkless
 
 proof fn more_hashes(seen: u32, rows: Rows, y: Int, k: Int) {
   require 0 <= y < side, 0 <= k < 16, are_hashes(seen, lane_of(rows, k / 2))
@@ -130,7 +130,7 @@ spec fn are_recorded(
   wear: Words,
   lane: Lane,
 ) -> Bool {
-  tile.form & (form.kind_bits | form.waiting_flag) == form.smooth
+  tile.form & (form.kind_bits | form.waiting_flag) == form.inkless
     and tile.slack() == byte_of(wear[lane], 4)
     and every channel in 0..3 {
       tile.scale(channel) == scales[channel][lane] & 7
@@ -244,7 +244,7 @@ proof fn fitted_value(
   channel: Int,
   i: Int,
 ) {
-  require 0 <= channel < 3, 0 <= i < 64, tile.kind() == form.smooth, tile.marks == 0
+  require 0 <= channel < 3, 0 <= i < 64, tile.kind() == form.inkless, tile.marks == 0
 
   spec (scale, start) = (fit.scales[channel][lane], fit.starts[channel][lane])
 
