@@ -112,9 +112,9 @@ pub inline fn Grid.hidden(self, column: Size, row: Size) -> Mask {
   ~Area { left: 0, top: 0, right: @width, bottom: @height }.mask_in(column, row)
 }
 
-// Sets `block` to what a tile shows once `paint` has drawn on it. If that replaces every pixel,
-// the tile isn't read.
-pub inline fn Grid.redraw(
+// Sets `block` to what a tile would show if `paint` drew on it. If that replaces every pixel, the
+// tile isn't read.
+pub inline fn Grid.preview(
   self,
   column: Size,
   row: Size,
@@ -195,7 +195,7 @@ simd fn Grid.repaint(edit self, column: Size, row: Size, stroke: Stroke, error_l
   claim @has_sound_pool() and @is_same_beside(old self, row, column, column + 1)
 
   var block = Block {}
-  @redraw(column, row, false, edit block, (edit drawn) => stroke.paint(edit drawn))
+  @preview(column, row, false, edit block, (edit drawn) => stroke.paint(edit drawn))
   @put(column, row, block, error_limit)
 }
 

@@ -267,8 +267,8 @@ pub fn Surface.copy_rect(edit self, bounds: Rect, x: Int, y: Int) fails Overflow
   }
 
   area = rect.clip(target, @width(), @height()) else return
-  proof copy_is_drawing(@grid, bounds, x, y, area, :surface(move_x, move_y))
-  write.apply(edit @grid, area, :surface(move_x, move_y), @error_limit)
+  proof copy_is_drawing(@grid, bounds, x, y, area, :copy_by(move_x, move_y))
+  write.apply(edit @grid, area, :copy_by(move_x, move_y), @error_limit)
 }
 
 // Draws a glyph with its top left corner at (x, y). With a background, the rest of its rectangle is

@@ -116,14 +116,14 @@ internal inline fn Inks.add_patches(edit self, pixels: Pixels, exact: Mask) {
   proved require @are_true_to(pixels)
   claim @are_true_to(pixels) and @extend(old self, exact)
 
-  loose = exact & ~@pixels
-  var patches = loose & repeated(pixels)
+  uninked = exact & ~@pixels
+  var patches = uninked & repeated(pixels)
   while patches != 0 and @count < max_inks {
     decreases patches
     invariant @are_true_to(pixels) and @extend(old self, exact)
 
     place = masks.first_set_bit(patches)
-    patch = loose & pixels_like(pixels, place)
+    patch = uninked & pixels_like(pixels, place)
     if patch.count_ones() >= min_patch_size { @add(place, patch) }
     patches = masks.clear_first_set_bit(patches) & ~patch
   }

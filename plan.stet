@@ -26,7 +26,7 @@ pub spec fn Write.sketch(self, column: Int, row: Int) -> Sketch {
 
 // Whether a tile becomes another one just as that's stored.
 pub spec fn Write.moves_whole(self, column: Int, row: Int) -> Bool {
-  @source is :surface(x, y)
+  @source is :copy_by(x, y)
     and x % side == 0
     and y % side == 0
     and @area.covers_tile(column, row)
@@ -53,24 +53,24 @@ pub spec fn Write.needs_a_slot(self) -> Bool {
 
 // Whether a tile has been drawn, once the write has come to the left edge of a column in some row.
 pub spec fn Write.has_passed(self, edge: Int, at_row: Int, column: Int, row: Int) -> Bool {
-  (leftward, upward) = @source.direction()
+  (leftward, upward) = (@source.goes_leftward(), @source.goes_upward())
   @draws(column, row)
     and if row == at_row { (column < edge) != leftward } else { (row < at_row) != upward }
 }
 
 // The edge that the write has come to when a tile's turn starts, and when it's over.
-pub spec fn Write.near_edge(self, column: Int) -> Int { column + Int(@source.direction().0) }
-pub spec fn Write.far_edge(self, column: Int) -> Int { column + Int(not @source.direction().0) }
+pub spec fn Write.near_edge(self, column: Int) -> Int { column + Int(@source.goes_leftward()) }
+pub spec fn Write.far_edge(self, column: Int) -> Int { column + Int(not @source.goes_leftward()) }
 
 // The edge that it has come to after so many tiles of a run.
 pub spec fn Write.edge_after(self, run: Run, tiles: Int) -> Int {
-  if @source.direction().0 { run.right - tiles } else { run.left + tiles }
+  if @source.goes_leftward() { run.right - tiles } else { run.left + tiles }
 }
 
 // The row that it has come to after so many rows.
 pub spec fn Write.row_after(self, rows: Int) -> Int {
   tiles = @area.tiles()
-  if @source.direction().1 { tiles.bottom - 1 - rows } else { tiles.top + rows }
+  if @source.goes_upward() { tiles.bottom - 1 - rows } else { tiles.top + rows }
 }
 
 pub spec fn Write.holds_slot(self, edge: Int, at_row: Int, column: Int, row: Int) -> Bool {
@@ -93,7 +93,7 @@ pub spec fn Write.last_demand(self) -> Int { @demand(0, @row_after(@area.tiles()
 // Whether so many slots are enough. A copy needs enough after each tile, and another write only at
 // its end.
 pub spec fn Write.fits_in(self, slots: Int) -> Bool {
-  if @source is not :surface(_, _) { return @last_demand() <= slots }
+  if @source is not :copy_by(_, _) { return @last_demand() <= slots }
 
   tiles = @area.tiles()
   every row in tiles.top..tiles.bottom {
@@ -116,7 +116,7 @@ pub spec fn Write.is_finished(self, grid: Grid, column: Int, row: Int) -> Bool {
 
 // Whether a tile has been left as it was, to be drawn at the end. A copy's tile never is.
 spec fn Write.is_put_off(self, grid: Grid, column: Int, row: Int) -> Bool {
-  @source is not :surface(_, _)
+  @source is not :copy_by(_, _)
     and @before.slot_at(column, row) < 0
     and grid.tile_at(column, row) == @before.tile_at(column, row).waiting()
 }
@@ -148,7 +148,7 @@ spec fn Write.has_reached(self, grid: Grid, place: Place) -> Bool {
       is_passed = @has_passed(place.edge, place.row, column, row)
       if is_passed or place.has_early(column, row) {
         @is_finished(grid, column, row)
-            and (is_passed or @source is not :surface(_, _) or grid.slot_at(column, row) < 0)
+            and (is_passed or @source is not :copy_by(_, _) or grid.slot_at(column, row) < 0)
           or @is_put_off(grid, column, row) and grid.has_waiting
       } else {
         @is_untouched(grid, column, row)

@@ -70,12 +70,12 @@ fn covered_at_risk(write: Write, grid: Grid, run: Run) -> Size {
     :solid(_) => 0
     :picture(_, _, _) if write.error_limit >= max_rounding_error => 0
     :picture(_, _, _) | :glyph(_, _, _) | :see_through(_, _, _) | :tint(_, _) => run.size()
-    :surface(x, y) if write.source.moves_whole_tiles() => {
+    :copy_by(x, y) if write.source.moves_whole_tiles() => {
       origin = Origin(run.left, run.row, x, y)
       proof moved_are_needy(write, grid, run, x, y, run.size())
       grid.band(origin.row).count_overflow(origin.column, origin.column + run.size())
     }
-    :surface(x, y) => {
+    :copy_by(x, y) => {
       proof shifted_are_needy(write, grid, run, x, y, run.size())
       shift.tiles_at_risk(grid, Origin(run.left, run.row, x, y), run.size(), write.error_limit)
     }
@@ -89,7 +89,7 @@ fn slots_needed(write: Write, grid: Grid) -> Int {
   claim every spare: Size { write.fits_in(grid.pooled() + spare) == (result <= spare) }
 
   var block = Block {}, needed = 0, peak = 0
-  (leftward, upward) = write.source.direction()
+  (leftward, upward) = (write.source.goes_leftward(), write.source.goes_upward())
   tiles = write.area.tiles()
   proof demand_begins(write, grid)
   for rows in 0..tiles.height() {
@@ -116,7 +116,7 @@ fn slots_needed(write: Write, grid: Grid) -> Int {
   }
 
   proof demand_ends(write, needed, peak)
-  if write.source is :surface(_, _) { peak } else { needed }
+  if write.source is :copy_by(_, _) { peak } else { needed }
 }
 
 // A row's covered tiles, if none of them can need a slot.
@@ -138,7 +138,7 @@ simd fn overflows(write: Write, grid: Grid, column: Size, row: Size, edit block:
   is_covered = write.area.covers_tile(column, row)
   if is_covered and write.source.whole_tile(column, row, grid) is not none { return false }
 
-  write.source.redraw(write.area, column, row, grid, edit block)
+  write.source.preview(write.area, column, row, grid, edit block)
   proof one_block_decides(write.sketch(column, row), block, write.error_limit)
   Tile.compress(block, write.error_limit) is none
 }

@@ -14,12 +14,13 @@ import ./sketch { Sketch }
 import ./stroke { Stroke }
 import ./tile { Tile }
 
-// x and y say where on the surface the source's top left corner goes.
+// x and y say where on the surface the source's top left corner goes. A copy's source is the
+// surface itself, moved by that many pixels.
 pub type Source =
   | solid(u32)
   | picture(Picture, x: Int, y: Int)
   | glyph(Lettering, x: Int, y: Int)
-  | surface(x: Int, y: Int)
+  | copy_by(across: Int, down: Int)
   | see_through(Layer, x: Int, y: Int)
   | tint(u32, opacity: u8)
 
@@ -33,7 +34,7 @@ pub spec fn Source.fits(self, area: Area, width: Int, height: Int) -> Bool {
     :glyph(lettering, x, y) => area.is_inside(x, y, lettering.glyph.width, lettering.glyph.height)
       and lettering.color <= color_bits
       and (lettering.background else 0) <= color_bits
-    :surface(x, y) => area.is_inside(x, y, width, height)
+    :copy_by(x, y) => area.is_inside(x, y, width, height)
     :see_through(layer, x, y) => area.is_inside(x, y, layer.image.width, layer.image.height)
     :tint(_, opacity) => 0 < opacity < 255
   }
@@ -49,7 +50,7 @@ pub spec fn Source.change(self, channel: Int, x: Int, y: Int) -> Change {
       under: Sample { value: image.value(channel, x - left, y - top), is_crisp: false },
     }
     :glyph(lettering, left, top) => lettering.change(channel, x - left, y - top)
-    :surface(_, _) => Change {}
+    :copy_by(_, _) => Change {}
     :see_through(layer, left, top) => layer.change(channel, x - left, y - top)
     :tint(color, opacity) => Change {
       over: channel_of(color, channel),
@@ -78,7 +79,7 @@ pub spec fn Source.dot(self, area: Area, grid: Grid, channel: Int, x: Int, y: In
   require 0 <= channel < 3
 
   if not area.has(x, y) { return grid.dot(channel, x, y) }
-  if self is :surface(across, down) { return grid.dot(channel, x - across, y - down) }
+  if self is :copy_by(across, down) { return grid.dot(channel, x - across, y - down) }
   grid.dot(channel, x, y).after(@change(channel, x, y))
 }
 
@@ -101,27 +102,26 @@ pub spec fn Source.sketches(
 }
 
 pub spec fn Source.is_move(self, x: Int, y: Int) -> Bool {
-  self is :surface(across, down) and across == x and down == y
+  self is :copy_by(across, down) and across == x and down == y
 }
 
 // Whether nothing that it's drawn on shows through.
 inline fn Source.is_opaque(self) -> Bool {
   match self {
-    :solid(_) | :picture(_, _, _) | :surface(_, _) => true
+    :solid(_) | :picture(_, _, _) | :copy_by(_, _) => true
     :glyph(lettering, _, _) => lettering.background is not none
     :see_through(_, _, _) | :tint(_, _) => false
   }
 }
 
 pub fn Source.moves_whole_tiles(self) -> Bool {
-  self is :surface(x, y) and x % side == 0 and y % side == 0
+  self is :copy_by(x, y) and x % side == 0 and y % side == 0
 }
 
-// Whether to go through the tiles leftward, and whether upward. A copy within the surface starts at
-// its leading corner, so that each tile is read before it's redrawn.
-pub fn Source.direction(self) -> (Bool, Bool) {
-  if self is :surface(x, y) { (x > 0, y > 0) } else { (false, false) }
-}
+// The order to go through the tiles in. A copy starts at its leading corner, so that each tile is
+// read before it's redrawn.
+pub fn Source.goes_leftward(self) -> Bool { self is :copy_by(across, _) and across > 0 }
+pub fn Source.goes_upward(self) -> Bool { self is :copy_by(_, down) and down > 0 }
 
 // Whether the source is a see-through picture that has only clear pixels for a tile.
 pub spec fn Source.is_clear_in(self, area: Area, column: Int, row: Int) -> Bool {
@@ -148,7 +148,7 @@ pub spec fn has_only_clear(
 // stored, since packing it again could change its form.
 internal inline fn Source.skips(self, area: Area, column: Size, row: Size) -> Bool {
   proved require area.touches(column, row)
-  proved require self is :surface(_, _) or @fits(area, area.right, area.bottom)
+  proved require self is :copy_by(_, _) or @fits(area, area.right, area.bottom)
   claim result == @is_clear_in(area, column, row)
 
   self is :see_through(layer, x, y)
@@ -159,25 +159,25 @@ internal inline fn Source.skips(self, area: Area, column: Size, row: Size) -> Bo
 pub inline fn Source.whole_tile(self, column: Size, row: Size, grid: Grid) -> Tile? {
   claim if result is some(tile) {
     tile.slot_number() < 0
-      and self is :surface(x, y)
+      and self is :copy_by(x, y)
       and grid.has_tile(column - x / side, row - y / side)
       and tile == grid.tile_at(column - x / side, row - y / side)
   }
 
   claim (result is not none)
     == (@moves_whole_tiles()
-      and self is :surface(x, y)
+      and self is :copy_by(x, y)
       and grid.slot_at(column - x / side, row - y / side) < 0)
 
-  :surface(x, y) = self else return none
+  :copy_by(x, y) = self else return none
   if not @moves_whole_tiles() { return none }
 
   tile = grid.tile(column - x / side, row - y / side)
   if tile.slot() is none { tile } else { none }
 }
 
-// Sets `block` to what a tile shows once the source has been drawn on it, within an area.
-internal simd fn Source.redraw(
+// Sets `block` to what a tile would show if the source were drawn on it, within an area.
+internal simd fn Source.preview(
   self,
   area: Area,
   column: Size,
@@ -197,7 +197,7 @@ internal simd fn Source.redraw(
   }
 
   part = area.mask_in(column, row)
-  grid.redraw(column, row, @is_opaque() and part == all_pixels, edit block, (edit drawn) => {
+  grid.preview(column, row, @is_opaque() and part == all_pixels, edit block, (edit drawn) => {
     @paint(area, column, row, grid, part, edit drawn)
   })
 }
@@ -237,7 +237,7 @@ inline fn Source.paint(
       proof lettering_turns(lettering, x, y, area, column, row, grid, stroke, old block)
       stroke.within(part).paint(edit block)
     }
-    :surface(x, y) => paint_surface(edit block, area, column, row, grid, x, y)
+    :copy_by(x, y) => paint_copy(edit block, area, column, row, grid, x, y)
     :see_through(layer, x, y) => {
       proof layer_turns(layer, x, y, area, column, row, grid, old block)
       layer.paint(side * column - x, side * row - y, part, edit block)
@@ -286,7 +286,7 @@ pub inline fn Lettering.stroke(self, starts: RowStarts, x: Int) -> Stroke {
 }
 
 // The pixels come from up to four tiles.
-inline fn paint_surface(
+inline fn paint_copy(
   edit block: Block,
   area: Area,
   column: Size,
@@ -295,7 +295,7 @@ inline fn paint_surface(
   x: Int,
   y: Int,
 ) {
-  spec source = Source.surface(x, y)
+  spec source = Source.copy_by(x, y)
   proved require source.fits(area, grid.width, grid.height),
     area.touches(column, row),
     grid.has_valid_tiles()

@@ -101,7 +101,7 @@ inline fn Write.draw_rows(self, edit grid: Grid) {
 
   tiles = @area.tiles()
   for count in 0..tiles.height() {
-    @draw_row(edit grid, tiles.run(in_turn(tiles.top, tiles.bottom, @source.direction().1, count)))
+    @draw_row(edit grid, tiles.run(in_turn(tiles.top, tiles.bottom, @source.goes_upward(), count)))
   }
 }
 
@@ -114,7 +114,7 @@ inline fn Write.draw_row(self, edit grid: Grid, run: Run) {
   if @area.covered_in(row) is some(inner) {
     before = Run { row, left: run.left, right: inner.left }
     after = Run { row, left: inner.right, right: run.right }
-    leftward = @source.direction().0
+    leftward = @source.goes_leftward()
     @redraw(edit grid, if leftward { after } else { before })
     @cover(edit grid, inner)
     @redraw(edit grid, if leftward { before } else { after })
@@ -134,8 +134,8 @@ inline fn Write.cover(self, edit grid: Grid, run: Run) {
     }
     :picture(image, x, y) => @cover_with_picture(edit grid, run, image, x, y)
     :glyph(_, _, _) | :see_through(_, _, _) | :tint(_, _) => @redraw(edit grid, run)
-    :surface(x, y) if @source.moves_whole_tiles() => @copy_tiles(edit grid, run, x, y)
-    :surface(x, y) => @shift_tiles(edit grid, run, x, y)
+    :copy_by(x, y) if @source.moves_whole_tiles() => @copy_tiles(edit grid, run, x, y)
+    :copy_by(x, y) => @shift_tiles(edit grid, run, x, y)
   }
 }
 
@@ -152,7 +152,7 @@ fn Write.redraw(self, edit grid: Grid, run: Run) {
   for count in 0..run.size() {
     invariant @has_drawn(grid, run, count)
 
-    column = in_turn(run.left, run.right, @source.direction().0, count)
+    column = in_turn(run.left, run.right, @source.goes_leftward(), count)
     if @source.skips(@area, column, run.row) { continue }
 
     proof tile_is_next(self, grid, @place(run, count), column)
@@ -172,7 +172,7 @@ inline fn Write.redraw_in(self, edit block: Block, edit grid: Grid, column: Size
   proved require @can_draw(grid, column, row)
   claim @has_put(grid, old grid, column, row)
 
-  @source.redraw(@area, column, row, grid, edit block)
+  @source.preview(@area, column, row, grid, edit block)
   grid.put(column, row, block, @error_limit)
 }
 

@@ -253,7 +253,7 @@ proof fn demand_ends(write: Write, needed: Int, peak: Int) {
 
   claim every spare: Size {
     write.fits_in(write.before.pooled() + spare)
-      == (spare >= if write.source is :surface(_, _) { peak } else { needed })
+      == (spare >= if write.source is :copy_by(_, _) { peak } else { needed })
   }
 
   demand_differs(write, edge, at, 0, at, -1)

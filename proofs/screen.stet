@@ -12,7 +12,7 @@ pub spec fn is_drawing(after: Screen, before: Screen, area: Area, source: Source
         after.at(channel, x, y)
           == if not area.has(x, y) {
             before.at(channel, x, y)
-          } else if source is :surface(across, down) {
+          } else if source is :copy_by(across, down) {
             before.at(channel, x - across, y - down)
           } else {
             source.change(channel, x, y).on(before.at(channel, x, y))

@@ -316,7 +316,7 @@ spec fn Move.accounts_for(self, grid: Grid, wear: Wear) -> Bool {
 }
 
 spec fn Move.is_valid(self, grid: Grid) -> Bool {
-  Source.surface(@x, @y).fits(@area, grid.width, grid.height) and @area.touches(@column, @row)
+  Source.copy_by(@x, @y).fits(@area, grid.width, grid.height) and @area.touches(@column, @row)
 }
 
 // Whether `from` is where the tile's part of the area comes from.
@@ -329,7 +329,7 @@ spec fn Move.takes(self, from: Area) -> Bool {
 
 proof fn copy_begins(move: Move, grid: Grid, before: Block, after: Block) {
   require move.is_valid(grid),
-    Source.surface(move.x, move.y).starts_from(before, move.area, move.column, move.row, grid)
+    Source.copy_by(move.x, move.y).starts_from(before, move.area, move.column, move.row, grid)
   require after.has_marked(before, move.area.mask_in(move.column, move.row), 0),
     after.pixels == before.pixels
 
@@ -444,7 +444,7 @@ proof fn row_is_copied(move: Move, grid: Grid, block: Block, from: Area, row: Si
 proof fn copy_ends(move: Move, grid: Grid, block: Block, from: Area) {
   require move.takes(from), move.has_copied(grid, block, from.tiles().bottom, from.tiles().left)
   claim every sketch: Sketch {
-    if Source.surface(move.x, move.y).sketches(move.area, move.column, move.row, grid, sketch) {
+    if Source.copy_by(move.x, move.y).sketches(move.area, move.column, move.row, grid, sketch) {
       sketch.is_painted_in(block)
     }
   } by {

@@ -140,7 +140,7 @@ pub proof fn covered_tiles_fit(write: Write, bounds: Rect, color: u32, opacity: 
 pub proof fn old_slots_are_enough(write: Write) {
   spec (grid, end) = (write.before, write.row_after(write.area.tiles().height()))
 
-  require write.source is not :surface(_, _), grid.has_sound_pool()
+  require write.source is not :copy_by(_, _), grid.has_sound_pool()
   require every row in 0..grid.rows {
     every column in 0..grid.columns {
       grid.slot_at(column, row) >= 0 or not write.needs_slot(column, row)

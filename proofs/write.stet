@@ -35,7 +35,7 @@ proof fn sources_are_untouched(write: Write, grid: Grid, place: Place, column: S
 
   require write.has_reached(grid, place), write.area.touches(column, row)
   require not write.has_passed(place.edge, row, column, row), not place.has_early(column, row)
-  require write.source is not :surface(_, _) or place.lanes == 0
+  require write.source is not :copy_by(_, _) or place.lanes == 0
 
   claim write.can_draw(grid, column, row)
 
@@ -49,7 +49,7 @@ proof fn sources_are_untouched(write: Write, grid: Grid, place: Place, column: S
   } by {
     spec (x, y) = (side * column + i % side, side * row + i / side)
     prove x / side == column and y / side == row and write.is_untouched(grid, column, row)
-    if write.area.has(x, y) and write.source is :surface(across, down) {
+    if write.area.has(x, y) and write.source is :copy_by(across, down) {
       prove write.is_untouched(grid, (x - across) / side, (y - down) / side)
     }
   }
@@ -80,7 +80,7 @@ proof fn slot_is_free(write: Write, grid: Grid, edge: Int, at: Int, tile: Int, t
 }
 
 proof fn tile_is_next(write: Write, grid: Grid, place: Place, column: Size) {
-  spec (row, is_copy) = (place.row, write.source is :surface(_, _))
+  spec (row, is_copy) = (place.row, write.source is :copy_by(_, _))
 
   require write.has_reached(grid, place), write.area.touches(column, row)
   require not write.has_passed(place.edge, row, column, row), not place.has_early(column, row)
@@ -119,7 +119,7 @@ proof fn lanes_are_done(write: Write, grid: Grid, last: Grid, run: Run, lanes: L
   require write.is_ready_for(last, run),
     write.is_under_way(grid),
     grid.has_waiting == last.has_waiting
-  require write.source is :surface(_, _),
+  require write.source is :copy_by(_, _),
     run.size() <= strip_tiles,
     band.fits(lanes, run.left, run.right)
   require every row in 0..grid.rows {
@@ -183,7 +183,7 @@ proof fn finishing_settles(write: Write, grid: Grid) {
 
 proof fn stroke_is_sketched(write: Write, grid: Grid, column: Size, row: Size, stroke: Stroke) {
   require write.has_reached(grid, Place { row, edge: column }), write.area.touches(column, row)
-  require write.source is not :surface(_, _), stroke.is_valid()
+  require write.source is not :copy_by(_, _), stroke.is_valid()
   require every channel in 0..3 {
     every i in 0..64 {
       (x, y) = (side * column + i % side, side * row + i / side)
