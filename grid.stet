@@ -1,6 +1,6 @@
-// A surface's tiles and its pool, and the ways that tiles are replaced.
+// A surface's tiles and its pool, and the ways that tiles are stored.
 
-part grid/meaning
+part grid/limit, grid/meaning, grid/moves, grid/paint
 part proofs/grid, proofs/limit, proofs/slots, proofs/strokes
 
 import ./band {
@@ -17,7 +17,7 @@ import ./screen { Screen }
 import ./sketch { Sketch, bearing_keeps_the_sketch, packing_keeps_the_sketch }
 import ./inkless { Worn }
 import ./strip { Lanes, Rows, Strip, has_lane, lane_of, lanes_where }
-import ./stroke { Stroke, blank_stroke }
+import ./stroke { Stroke }
 import ./tally { tally, tally_is_less, tally_row }
 import ./tile { Tile, like_is_within, like_packs_the_same, solid_has_dots }
 
@@ -83,149 +83,6 @@ pub inline fn Grid.tile(self, column: Size, row: Size) -> Tile {
   claim @has_tile(column, row) and result == @tile_at(column, row)
 
   @band(row).tile(column)
-}
-
-// The largest error that any tile records.
-pub fn Grid.worst_error(self) -> u8 {
-  claim @is_worst_before(result, 0, @rows)
-
-  // A surface with no width may have any number of rows.
-  if @columns == 0 { return 0 }
-
-  var worst: u8 = 0
-  for row in 0..@rows {
-    for column in 0..@columns {
-      invariant @is_worst_before(worst, column, row)
-
-      worst = max(worst, @tile(column, row).wear().error)
-    }
-  }
-
-  worst
-}
-
-// The pixels of a tile that are off the surface.
-pub inline fn Grid.hidden(self, column: Size, row: Size) -> Mask {
-  claim not @is_visible(column, row, 0)
-    or every i in 0..64 { has(result, i) != @is_visible(column, row, i) }
-
-  if column < @width / side and row < @height / side { return 0 }
-  ~Area { left: 0, top: 0, right: @width, bottom: @height }.mask_in(column, row)
-}
-
-// Sets `block` to what a tile would show if `paint` drew on it. If that replaces every pixel, the
-// tile isn't read.
-pub inline fn Grid.preview(
-  self,
-  column: Size,
-  row: Size,
-  is_replaced: Bool,
-  edit block: Block,
-  paint: fn(edit Block),
-) {
-  hidden = @hidden(column, row)
-  @begin(column, row, is_replaced, hidden, edit block)
-  paint(edit block)
-  block.pad(hidden)
-}
-
-inline fn Grid.begin(
-  self,
-  column: Size,
-  row: Size,
-  is_replaced: Bool,
-  hidden: Mask,
-  edit block: Block,
-) {
-  claim block.wear == if is_replaced { Wear {} } else { @tile_at(column, row).recorded_wear() }
-  claim is_replaced or @has_tile(column, row)
-  claim every i in 0..64 { not has(hidden, i) or has(block.exact, i) }
-  claim is_replaced or not @tile_at(column, row).is_valid() or every channel in 0..3 {
-    every i in 0..64 {
-      has(hidden, i) or block.dot(channel, i) == @tile_dot(column, row, channel, i)
-    }
-  }
-
-  if is_replaced { block.wear = Wear {} } else { @tile(column, row).unpack(@pool, edit block) }
-
-  // Pixels that nobody can see mustn't keep the tile's error from being forgotten.
-  block.exact |= hidden
-}
-
-internal inline fn Grid.paint(edit self, column: Size, row: Size, stroke: Stroke, error_limit: u8) {
-  proved require @has_sound_pool(), @is_within(error_limit), stroke.is_valid()
-  claim every sketch: Sketch {
-    if sketch.is_valid() and (old self).is_stroked(column, row, stroke, sketch) {
-      @has_drawn(old self, column, row, sketch, error_limit)
-    }
-  }
-
-  claim @has_waiting == old @has_waiting or @is_waiting(old self, column, row)
-  claim @tile_at(column, row).is_within(error_limit)
-  claim @has_sound_pool() and @is_same_beside(old self, row, column, column + 1)
-
-  tile = @tile(column, row)
-  if tile.hides(stroke) {
-    proof hidden_stroke_is_drawn(self, column, row, stroke, error_limit)
-    return
-  }
-
-  if @hidden(column, row) == 0 and tile.painted(stroke) is some(painted) {
-    @set(column, row, painted)
-
-    // Neither tile is in the pool.
-    prove (old self).slot_at(column, row) == -1 and @slot_at(column, row) == -1
-    proof no_slot_moved(self, old self, row, column, column + 1)
-    proof painted_stroke_is_drawn(self, old self, column, row, stroke, error_limit)
-  } else {
-    @repaint(column, row, stroke, error_limit)
-  }
-}
-
-simd fn Grid.repaint(edit self, column: Size, row: Size, stroke: Stroke, error_limit: u8) {
-  proved require @has_sound_pool()
-  proved require @is_within(error_limit)
-  claim every sketch: Sketch {
-    if sketch.is_valid() and (old self).is_stroked(column, row, stroke, sketch) {
-      @has_drawn(old self, column, row, sketch, error_limit)
-    }
-  }
-
-  claim @has_waiting == old @has_waiting or @is_waiting(old self, column, row)
-  claim if (old self).is_within(error_limit) { @tile_at(column, row).is_within(error_limit) }
-  claim @has_sound_pool() and @is_same_beside(old self, row, column, column + 1)
-
-  var block = Block {}
-  @preview(column, row, false, edit block, (edit drawn) => stroke.paint(edit drawn))
-  @put(column, row, block, error_limit)
-}
-
-// Packs each tile in the pool again, so that those that fit within the limit give their slots back.
-internal fn Grid.repack_pool(edit self, error_limit: u8) {
-  proved require @has_sound_pool(), @is_within(error_limit), @is_settled()
-  proved require @has_only_visible_tiles()
-  claim @has_repacked(old self, 0, @rows, error_limit)
-  claim if (old @pool).used() == 0 { identical(self, old self) }
-  claim @is_settled() by { repacking_settles(self, old self, error_limit) }
-  claim every truth: Screen {
-    if (old self).stands_for(truth) { @stands_for(truth) }
-  } by {
-    repacking_keeps_the_truth(self, old self, error_limit, truth)
-  }
-
-  proof unused_pool_has_no_tiles(self)
-  if @pool.used() == 0 { return }
-
-  for row in 0..@rows {
-    for column in 0..@columns {
-      invariant @has_repacked(old self, column, row, error_limit)
-
-      if @band(row).is_overflow(column) {
-        proof blank_stroke_is_sketched(self, old self, column, row)
-        @repaint(column, row, blank_stroke, error_limit)
-      }
-    }
-  }
 }
 
 // Stores a block as a tile. If that needs a slot and none is free, the tile is marked as waiting.
@@ -404,63 +261,4 @@ inline fn Grid.set_solid(edit self, run: Run, color: u32) {
   start = @start(run.row)
   band.fill(edit @bytes[start..start + span(@columns)], @columns, run.left, run.right, color)
   proof only_band_changed(self, old self, run.row, run.left, run.right)
-}
-
-// Replaces a run of tiles with those that are `across` and `down` tiles before them, just as
-// they're stored. Returns false, and does nothing, if either run may have a tile in the pool.
-internal simd fn Grid.try_copy_tiles(edit self, run: Run, across: Int, down: Int) -> Bool {
-  require run.right <= @columns
-  proved require @has_sound_pool()
-  claim @has_sound_pool() and @is_same_beside(old self, run.row, run.left, run.right)
-  claim if result {
-    every column in run.left..run.right {
-      @tile_at(column, run.row).is_like((old self).tile_at(column - across, run.row - down))
-        and @tile_at(column, run.row).kind() != form.overflow
-    }
-  } else {
-    identical(self, old self)
-  }
-
-  Run { row, left, right } = run
-  kinds = @band(row - down).kinds(left - across, right - across)
-  if (kinds | @band(row).kinds(left, right)) & form.apart_flag != 0 { return false }
-
-  prove every column in left..right {
-    @tile_at(column, row).kind() != form.overflow
-      and @tile_at(column - across, row - down).kind() != form.overflow
-  }
-
-  (from, to, count) = (@start(row - down), @start(row), right - left)
-  @bytes.copy_items(
-    from + form_at(@columns, left - across),
-    to + form_at(@columns, left),
-    2 * count,
-  )
-  @bytes.copy_items(
-    from + base_at(@columns, left - across),
-    to + base_at(@columns, left),
-    4 * count,
-  )
-  @bytes.copy_items(
-    from + spare_at(@columns, left - across),
-    to + spare_at(@columns, left),
-    4 * count,
-  )
-  proof copied_heads(self, old self, run, across, down)
-  if kinds == form.solid {
-    proof copied_tiles(self, old self, run, across, down, 0)
-    proof no_slot_moved(self, old self, row, left, right)
-    return true
-  }
-
-  for word in 0..tile_words {
-    spec before = self
-    source = from + word_at(@columns, word, left - across)
-    @bytes.copy_items(source, to + word_at(@columns, word, left), 8 * count)
-    proof copied_word(self, before, old self, run, across, down, word)
-  }
-
-  proof copied_tiles(self, old self, run, across, down, tile_words)
-  proof no_slot_moved(self, old self, row, left, right)
-  true
 }

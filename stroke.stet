@@ -18,9 +18,6 @@ pub data Stroke {
   coverage: Plane = [0; 64],
 }
 
-// It draws on no pixel.
-pub const blank_stroke = Stroke { solid: 0, color: 0 }
-
 pub spec fn Stroke.is_valid(self) -> Bool {
   every i in 0..64 {
     not has(@shaded, i) or not has(@solid, i) and 0 < @coverage[i] < 255
