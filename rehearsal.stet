@@ -77,7 +77,7 @@ fn covered_at_risk(write: Write, grid: Grid, run: Run) -> Size {
     }
     :copy_by(x, y) => {
       proof shifted_are_needy(write, grid, run, x, y, run.size())
-      shift.tiles_at_risk(grid, Origin(run.left, run.row, x, y), run.size(), write.error_limit)
+      shift.estimate_slots(grid, Origin(run.left, run.row, x, y), run.size(), write.error_limit)
     }
   }
 }
