@@ -10,12 +10,13 @@ import ./band {
 import ./block { Block, Wear }
 import ./dot { Dot }
 import ./form
+import ./inkless
+import ./packed_wear { Worn }
 import ./pixels { Mask, has, has_few_colors, side }
 import ./pool { Pool, Slot, no_slot }
 import ./rect { Area, Rect, Run, touches }
 import ./screen { Screen }
 import ./sketch { Sketch, bearing_keeps_the_sketch, packing_keeps_the_sketch }
-import ./inkless { Worn }
 import ./strip { Lanes, Rows, Strip, has_lane, lane_of, lanes_where }
 import ./stroke { Stroke }
 import ./tally { tally, tally_is_less, tally_row }

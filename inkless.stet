@@ -9,6 +9,7 @@ import ./band { Band, extra_word, marks_word, span }
 import ./block { Block, Wear }
 import ./form
 import ./gradient { Grain, Scale, grain_of, offset_of, on_scale, pitch_of, scale_for, shifted_down }
+import ./packed_wear { PackedWear, Worn, grain_in, slack_byte, slack_in }
 import ./palette { are_hashes, hash_bits, many_hashes, max_colors }
 import ./pixels {
   Pixels, Plane, Words, byte_of, channel_of, color_at, has_few_colors, higher_bytes, highest_bytes,
@@ -82,28 +83,11 @@ pub inline fn with_repeats(rows: Rows) -> Lanes {
   lanes_where(k => words[k] != 0)
 }
 
-// The tiles' wear before they're rounded, as `Strip.wear` gives it, and their loose pixels.
-pub data Worn { wear: Words = [0; 8], loose: Words = [0; 8] }
-
-pub spec fn Worn.is_valid(self, lane: Lane) -> Bool {
-  every channel in 0..3 { byte_of(@wear[lane], channel) <= 4 }
-}
-
-pub spec fn Worn.at(self, lane: Lane) -> Wear {
-  word = @wear[lane]
-  Wear {
-    error: byte_of(word, 3),
-    grains: [min(byte_of(word, 0), 4), min(byte_of(word, 1), 4), min(byte_of(word, 2), 4)],
-    slack: byte_of(word, 4),
-    loose: @loose[lane],
-  }
-}
-
-inline fn Worn.spares(self) -> Words {
-  claim every k in 0..8 { result[k] == spare_for(@loose[k]) }
+inline fn spares_for(loose: Words) -> Words {
+  claim every k in 0..8 { result[k] == spare_for(loose[k]) }
 
   var spares = [u64(0); 8]
-  for k in 0..8 { spares[k] = spare_for(@loose[k]) }
+  for k in 0..8 { spares[k] = spare_for(loose[k]) }
   spares
 }
 
@@ -164,7 +148,15 @@ internal inline fn store(
     every word in 0..12 { worded.word(word, other) == leveled.word(word, other) }
   }
 
-  band.store_heads(edit bytes, columns, column, worn.spares(), fit.bases, fit.forms, stored)
+  band.store_heads(
+    edit bytes,
+    columns,
+    column,
+    spares_for(worn.loose),
+    fit.bases,
+    fit.forms,
+    stored,
+  )
   prove every other in 0..columns {
     every word in 0..band.tile_words {
       band.is_in(stored, column, other) or worded.word(word, other) == before.word(word, other)
@@ -229,7 +221,7 @@ inline fn Fit.of(rows: Rows, wear: Words) -> Fit {
     for k in 0..8 {
       invariant are_fitted(scales[channel], starts[channel], rows, wear, channel, k)
 
-      scale = scale_for(grain_spanning(low[k], high[k]), (wear[k] >> (8 * channel)) & 7)
+      scale = scale_for(grain_spanning(low[k], high[k]), grain_in(wear[k], channel))
       scales[channel][k] = scale
       starts[channel][k] = (low[k] >> pitch_of(scale)) << pitch_of(scale)
       proof ramp_is_fitted(low[k], high[k], scale, rows, wear[k], channel, k)
@@ -262,7 +254,7 @@ inline fn records(
   claim result.1 & 15 == form.inkless
   claim result.2 == Tile { base: u32.wrap(result.0), form: u16.wrap(result.1) }.error()
 
-  slack = (wear[lane] >> 32) & 255
+  slack = slack_in(wear[lane])
   var base = slack << 24, stored_as = u64(form.inkless), coarsest: u64 = 0
   for channel in 0..3 {
     scale = scales[channel][lane] & 7

@@ -7,19 +7,19 @@
 part shift/batch, shift/risks
 part proofs/risks, proofs/shift
 
-import ./block { Block, Wear }
+import ./block { Block }
 import ./dot { Dot, Sample }
 import ./form
 import ./gradient { max_rounding_error }
 import ./grid { Grid }
 import ./inks { Swatch, max_inks }
+import ./packed_wear { PackedWear, Worn, error_byte, field_count, slack_byte }
 import ./pixels {
   Line, Mask, Pixels, Plane, Words, all_pixels, byte_of, channel_of, color_bits, has,
   is_empty_or_has_first, higher_bytes, plane_of, side, words_of,
 }
 import ./pool { no_slot }
 import ./sketch { Sketch, few_inks_fit }
-import ./inkless { Worn }
 import ./strip {
   Lane, Lanes, Rows, Strip, first_lanes, has_lane, is_approximate, lane_of, lanes_where,
   strip_tiles, tight_byte, wear_byte,

@@ -6,6 +6,7 @@ part proofs/strip
 import ./band { Band, base_at, extra_word, form_at, marks_word, spare_at }
 import ./form { Form, kind_bits }
 import ./gradient { grain_of, pitch_of, shifted_up, table_inks }
+import ./packed_wear { PackedWear, error_byte, field_count, without_slack }
 import ./pixels {
   Colors, Line, Mask, Pixels, Plane, Words, all_pixels, byte_of, channel_of, color_at, has,
   nibble_of, plane_of, shifted, side, words_of,
@@ -230,14 +231,16 @@ pub inline fn Strip.slack(self) -> Words {
   slack
 }
 
-pub spec fn is_wear_of(word: u64, tile: Tile) -> Bool {
-  word >> 40 == 0 and every number in 0..5 { byte_of(word, number) == wear_byte(tile, number) }
+pub spec fn is_wear_of(word: PackedWear, tile: Tile) -> Bool {
+  word >> (8 * field_count) == 0
+    and every number in 0..field_count { byte_of(word, number) == wear_byte(tile, number) }
 }
 
+// What a byte of a tile's PackedWear should be.
 pub spec fn wear_byte(tile: Tile, number: Int) -> Int {
   if 0 <= number < 3 {
     tile.grain(number)
-  } else if number == 3 {
+  } else if number == error_byte {
     tile.error()
   } else {
     tile.slack()
@@ -248,7 +251,7 @@ pub spec fn wear_byte(tile: Tile, number: Int) -> Int {
 pub spec fn tight_byte(tile: Tile, number: Int) -> Int {
   if 0 <= number < 3 {
     tile.grain(number)
-  } else if number == 3 {
+  } else if number == error_byte {
     min(tile.error(), (1 << max(tile.grain(0), max(tile.grain(1), tile.grain(2)))) / 2)
   } else {
     0
@@ -264,7 +267,7 @@ pub spec fn is_approximate(tile: Tile, i: Int) -> Bool {
     and (tile.error() > 0 or tile.slack() > 0 or tile.grain(0) + tile.grain(1) + tile.grain(2) > 0)
 }
 
-// From the lowest byte, a tile's three grains, its error and its slack.
+// Each tile's PackedWear. This is `Tile.wear` for 8 tiles at once.
 pub inline fn Strip.wear(self) -> Words {
   claim every k in 0..8 {
     not @has(k) or not @tile(k).is_valid() or is_wear_of(result[k], @tile(k))
@@ -278,18 +281,18 @@ pub inline fn Strip.wear(self) -> Words {
     red = grain_of(form.scale(forms[k], 2))
     rounded = min(slack[k] +% ((u64(1) << max(blue, max(green, red))) >> 1), 255)
     error = (if forms[k] & form.palette_flag != 0 { bases[k] } else { rounded }) & 255
-    wear[k] = blue | (green << 8) | (red << 16) | (error << 24) | (slack[k] <<% 32)
+    wear[k] = packed_wear.of(blue, green, red, error, slack[k])
   }
 
   wear
 }
 
-// The wear of the pixels that aren't loose. They have no slack, and no error but their rounding's.
+// The wear of the pixels that aren't loose.
 internal inline fn Strip.tight_wear(self, wear: Words) -> Words {
   proved require wear == @wear()
   claim every k in 0..8 {
     if @has(k) and @tile(k).is_valid() {
-      every number in 0..5 { byte_of(result[k], number) == tight_byte(@tile(k), number) }
+      every number in 0..field_count { byte_of(result[k], number) == tight_byte(@tile(k), number) }
     }
   } by {
     slack_is_dropped(@tile(k), wear[k])
@@ -298,12 +301,6 @@ internal inline fn Strip.tight_wear(self, wear: Words) -> Words {
   var tight = wear
   for k in 0..8 { tight[k] = without_slack(wear[k]) }
   tight
-}
-
-inline fn without_slack(wear: u64) -> u64 {
-  coarsest = max(wear & 7, max((wear >> 8) & 7, (wear >> 16) & 7))
-  error = min((wear >> 24) & 255, (u64(1) << coarsest) >> 1)
-  (wear & 0xff_ffff) | (error << 24)
 }
 
 // The pixels that aren't known to be exact. A tile with no wear has none.

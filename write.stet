@@ -7,7 +7,9 @@ import ./block { Block, faded, mixture }
 import ./dot { Dot, Sample, change_keeps_the_truth }
 import ./form
 import ./grid { Grid, no_slot_moved, used_counts_tiles }
+import ./inkless
 import ./inks { Swatch }
+import ./packed_wear { Worn }
 import ./picture { Picture }
 import ./pixels { Mask, all_pixels, channel_of, color_bits, has, has_few_colors, same_pixels, side }
 import ./pool { no_slot }
@@ -19,7 +21,6 @@ import ./sketch {
   Sketch, bearing_keeps_the_sketch, block_is_sketch, few_colors_fit, few_inks_fit,
   packing_keeps_the_sketch,
 }
-import ./inkless { Worn }
 import ./source { Lettering, Source, dots_of_tile, lettering_changes }
 import ./strip { Lane, Lanes, Rows, first_lanes, has_lane, lane_of, strip_tiles }
 import ./stroke { Stroke }

@@ -52,7 +52,14 @@ spec fn first_of(start: u64, scale: u64) -> u8 { u8.wrap(start) | u8(offset_of(s
 
 // Whether a ramp's grain is no finer than the lane's wear, and each of its values has the right
 // level on it.
-spec fn is_fitted(scale: u64, start: u64, rows: Rows, wear: u64, channel: Int, lane: Lane) -> Bool {
+spec fn is_fitted(
+  scale: u64,
+  start: u64,
+  rows: Rows,
+  wear: PackedWear,
+  channel: Int,
+  lane: Lane,
+) -> Bool {
   opaque
 
   require 0 <= channel < 3
@@ -95,12 +102,12 @@ proof fn ramp_is_fitted(
   high: u64,
   scale: u64,
   rows: Rows,
-  wear: u64,
+  wear: PackedWear,
   channel: Int,
   lane: Lane,
 ) {
   require 0 <= channel < 3, low <= 255, high <= 255, are_between(rows, channel, lane, low, high)
-  require scale == scale_for(grain_spanning(low, high), (wear >> (8 * channel)) & 7)
+  require scale == scale_for(grain_spanning(low, high), grain_in(wear, channel))
   claim is_fitted(scale, (low >> pitch_of(scale)) << pitch_of(scale), rows, wear, channel, lane)
 
   spec start = (low >> pitch_of(scale)) << pitch_of(scale)
@@ -131,7 +138,7 @@ spec fn are_recorded(
   lane: Lane,
 ) -> Bool {
   tile.form & (form.kind_bits | form.waiting_flag) == form.inkless
-    and tile.slack() == byte_of(wear[lane], 4)
+    and tile.slack() == byte_of(wear[lane], slack_byte)
     and every channel in 0..3 {
       tile.scale(channel) == scales[channel][lane] & 7
         and channel_of(tile.base, channel) == first_of(starts[channel][lane], scales[channel][lane])
@@ -239,7 +246,7 @@ proof fn fitted_value(
   tile: Tile,
   fit: Fit,
   rows: Rows,
-  wear: u64,
+  wear: PackedWear,
   lane: Lane,
   channel: Int,
   i: Int,

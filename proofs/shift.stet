@@ -122,7 +122,7 @@ spec fn Origin.worn_piece(
   is_lower: Bool,
   is_right: Bool,
   number: Int,
-  wear: u64,
+  wear: PackedWear,
   set: Mask,
 ) -> u8 {
   require 0 <= number < 8
@@ -174,7 +174,7 @@ spec fn Batch.has_records(self, origin: Origin, upper: Strip, lower: Strip, k: L
 spec fn are_records(
   crisp: Mask,
   exact: Mask,
-  wear: u64,
+  wear: PackedWear,
   loose: Mask,
   origin: Origin,
   upper: Strip,
@@ -188,11 +188,11 @@ spec fn are_records(
     has(crisp, i) == tile.is_crisp(place)
       and has(exact, i) != is_approximate(tile, place)
       and has(loose, i) == (not has(exact, i) and has(tile.recorded_wear().loose, place))
-      and (has(exact, i) or every number in 0..5 {
+      and (has(exact, i) or every number in 0..field_count {
         byte_of(wear, number) >= own_byte(tile, has(loose, i), number)
       })
   })
-    and every number in 0..5 {
+    and every number in 0..field_count {
       byte_of(wear, number) == 0 or any i in 0..64 {
         not has(exact, i)
           and byte_of(wear, number)
@@ -217,7 +217,7 @@ proof fn records_are_moved(batch: Batch, origin: Origin, upper: Strip, lower: St
   require k < origin.tiles_per_strip(), origin.is_regular(upper, lower, k)
   require batch.crisp[k] == origin.moved(upper.crisp(), lower.crisp())[k],
     exact == ~origin.moved(above, below)[k]
-  require every number in 0..5 {
+  require every number in 0..field_count {
     byte_of(wear, number) == max(byte_of(tight, number), byte_of(worn, number))
   }
 
@@ -253,20 +253,20 @@ proof fn records_are_moved(batch: Batch, origin: Origin, upper: Strip, lower: St
   }
 
   prove every i in 0..64 {
-    every number in 0..5 {
+    every number in 0..field_count {
       byte_of(origin.pick(upper.wear(), lower.wear(), k, i), number)
         == wear_byte(origin.source(upper, lower, k, i), number)
     }
   }
 
   prove every i in 0..64 {
-    every number in 0..5 {
+    every number in 0..field_count {
       byte_of(origin.pick(tight_above, tight_below, k, i), number)
         == tight_byte(origin.source(upper, lower, k, i), number)
     }
   }
 
-  prove every number in 0..5 {
+  prove every number in 0..field_count {
     worst = byte_of(wear, number)
     (every i in 0..64 {
       has(exact, i) or worst >= own_byte(origin.source(upper, lower, k, i), has(loose, i), number)
@@ -311,8 +311,8 @@ proof fn dot_has_wear(tile: Tile, channel: Int, i: Int) {
   spec dot = tile.dot(no_slot, channel, i)
   claim dot.shown.is_crisp == tile.is_crisp(i) and dot.is_exact != is_approximate(tile, i)
   claim dot.is_exact
-    or dot.error == own_byte(tile, has(tile.recorded_wear().loose, i), 3)
-      and dot.slack == own_byte(tile, has(tile.recorded_wear().loose, i), 4)
+    or dot.error == own_byte(tile, has(tile.recorded_wear().loose, i), error_byte)
+      and dot.slack == own_byte(tile, has(tile.recorded_wear().loose, i), slack_byte)
       and dot.grain == tile.grain(channel)
       and dot.coarsest == max(tile.grain(0), max(tile.grain(1), tile.grain(2)))
 }
@@ -439,7 +439,7 @@ proof fn block_has_sketch(
       tile = origin.source(upper, lower, k, i)
       has(block.exact, i)
         or not sketch.at(channel, i).is_exact
-          and sketch.at(channel, i).slack == own_byte(tile, has(block.wear.loose, i), 4)
+          and sketch.at(channel, i).slack == own_byte(tile, has(block.wear.loose, i), slack_byte)
           and sketch.at(channel, i).grain == wear_byte(tile, channel)
     }
   } by {

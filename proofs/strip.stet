@@ -283,7 +283,7 @@ proof fn palettes_looked_up(strip: Strip, plane: Plane, before: Plane, channel: 
   }
 }
 
-proof fn approximate_pixels(tile: Tile, wear: u64, pixels: u64) {
+proof fn approximate_pixels(tile: Tile, wear: PackedWear, pixels: u64) {
   require tile.is_valid(), is_wear_of(wear, tile)
   require pixels
     == if wear == 0 {
@@ -310,9 +310,9 @@ proof fn approximate_pixels(tile: Tile, wear: u64, pixels: u64) {
   }
 }
 
-proof fn slack_is_dropped(tile: Tile, wear: u64) {
+proof fn slack_is_dropped(tile: Tile, wear: PackedWear) {
   require is_wear_of(wear, tile)
-  claim every number in 0..5 {
+  claim every number in 0..field_count {
     byte_of(without_slack(wear), number) == tight_byte(tile, number)
   }
 }

@@ -38,7 +38,7 @@ pub inline fn Batch.load(edit self, grid: Grid, origin: Origin, count: Size) {
   claim every limit: u8 {
     if origin.has_sources(grid, count) and grid.is_within(limit) {
       every k in 0..count {
-        (@is_all_solid or @worn.is_valid(k) and byte_of(@worn.wear[k], 3) <= limit)
+        (@is_all_solid or @worn.is_valid(k) and byte_of(@worn.wear[k], error_byte) <= limit)
           and (@contents[k] >= mixed or @contents[k] <= color_bits)
       }
     }
@@ -216,7 +216,7 @@ inline fn Batch.load_records(edit self, origin: Origin, upper: Strip, lower: Str
         and is_sound(lower, k)
         and is_sound(lower, right))
       or @worn.is_valid(k)
-        and byte_of(@worn.wear[k], 3) <= max(
+        and byte_of(@worn.wear[k], error_byte) <= max(
           max(upper.tile(k).error(), lower.tile(k).error()),
           max(upper.tile(right).error(), lower.tile(right).error()),
         )
@@ -277,11 +277,10 @@ pub inline fn Batch.solid_color(self, lane: Lane) -> u32? { u32.of(@contents[lan
 
 // For a new tile that's neither irregular nor solid, once the batch has been split.
 pub inline fn Batch.unpack(self, lane: Lane, edit block: Block) {
-  claim block.wear.error == byte_of(@worn.wear[lane], 3)
+  claim block.wear.error == byte_of(@worn.wear[lane], error_byte)
   claim not @is_split() or block == @block(lane)
 
   block.pixels = @pixels[lane]
   (block.crisp, block.exact) = (@crisp[lane], @exact[lane])
-  [blue, green, red, error, slack, ..] = @worn.wear[lane].le_bytes()
-  block.wear = Wear { error, grains: [blue, green, red], slack, loose: @worn.loose[lane] }
+  block.wear = @worn.unpack(lane)
 }
