@@ -3,7 +3,7 @@
 // A pixel's true color is the one that a full-color buffer would hold after the same drawing.
 
 import ./dot { Dot, Sample }
-import ./gradient { Grains, Ramps, rounding_error }
+import ./gradient { Grain, Grains, Ramps, max_grain, max_rounding_error, rounding_error }
 import ./sketch { Sketch, padding_finishes }
 import ./tile { needs_slot }
 import ./pixels {
@@ -142,14 +142,32 @@ inline fn Wear.error_of(self, pixels: Mask) -> u8 {
   if pixels & @loose != 0 { @error } else { min(@error, worst_rounding_error(@grains)) }
 }
 
-fn worst_rounding_error(grains: Grains) -> u8 {
-  rounding_error(max(grains[0], max(grains[1], grains[2])))
-}
+fn worst_rounding_error(grains: Grains) -> u8 { rounding_error(coarsest(grains)) }
+fn coarsest(grains: Grains) -> Grain { max(grains[0], max(grains[1], grains[2])) }
 
 // The error after the pixels are rounded to these grains, which mustn't be finer than their own.
-// It stops at 255, since no two values are further apart than that.
 pub fn Wear.error_after_rounding(self, grains: Grains) -> u8 {
-  @slack.saturating_add(worst_rounding_error(grains))
+  u8(rounded_error(@slack, coarsest(grains)))
+}
+
+// The error of a pixel that has this much slack, once it's rounded to a grain. It stops at 255,
+// since no two values are further apart than that. The numbers have been widened, so that this also
+// works on a strip's vector of them.
+pub inline fn rounded_error(slack: u64, grain: u64) -> u64 {
+  require grain <= 7
+
+  min(slack +% ((u64(1) << grain) >> 1), 255)
+}
+
+// The least slack that rounding may take past the limit. It's `rounded_error` turned around, so
+// that a loop over many tiles has only a comparison to make for each.
+pub inline fn too_much_slack(error_limit: u8) -> u64 {
+  claim every slack: u8 {
+    (slack >= result) == (rounded_error(slack, max_grain) > error_limit)
+  }
+
+  // An error stops at 255, so no slack can pass that limit.
+  if error_limit == 255 { 256 } else { u64(max(Int(error_limit) + 1 - max_rounding_error, 0)) }
 }
 
 // Accounts for some more pixels, which have the other wear.

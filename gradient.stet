@@ -24,7 +24,8 @@ import ./pixels {
 }
 
 // At grain 4, a ramp's 16 cells cover every value.
-pub type Grain = u8 where it <= 4
+pub const max_grain = 4
+pub type Grain = u8 where it <= max_grain
 
 pub const max_rounding_error = 8
 

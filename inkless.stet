@@ -6,7 +6,7 @@
 part proofs/inkless
 
 import ./band { Band, extra_word, marks_word, span }
-import ./block { Block, Wear }
+import ./block { Block, rounded_error }
 import ./form
 import ./gradient { Grain, Scale, grain_of, offset_of, on_scale, pitch_of, scale_for, shifted_down }
 import ./packed_wear { PackedWear, Worn, grain_in, slack_byte, slack_in }
@@ -17,7 +17,7 @@ import ./pixels {
 }
 import ./pool { no_slot }
 import ./strip { Lane, Lanes, Rows, has_lane, lane_of, lanes_where }
-import ./tile { Tile, spare_for }
+import ./tile { Tile, slack_shift, spare_for }
 
 // Which of the tiles plainly have too many colors for a palette.
 pub inline fn many_colored(rows: Rows, lanes: Lanes) -> Lanes {
@@ -255,7 +255,7 @@ inline fn records(
   claim result.2 == Tile { base: u32.wrap(result.0), form: u16.wrap(result.1) }.error()
 
   slack = slack_in(wear[lane])
-  var base = slack << 24, stored_as = u64(form.inkless), coarsest: u64 = 0
+  var base = slack << slack_shift, stored_as = u64(form.inkless), coarsest: u64 = 0
   for channel in 0..3 {
     scale = scales[channel][lane] & 7
     base |= ((starts[channel][lane] & 255) | offset_of(scale)) << (8 * channel)
@@ -263,7 +263,7 @@ inline fn records(
     coarsest = max(coarsest, grain_of(scale))
   }
 
-  (base, stored_as, min(slack + ((u64(1) << coarsest) >> 1), 255))
+  (base, stored_as, rounded_error(slack, coarsest))
 }
 
 // One word of each tile's body, which has the levels of a row in its top half and one in its

@@ -7,10 +7,9 @@
 part shift/batch, shift/risks
 part proofs/risks, proofs/shift
 
-import ./block { Block }
+import ./block { Block, too_much_slack }
 import ./dot { Dot, Sample }
 import ./form
-import ./gradient { max_rounding_error }
 import ./grid { Grid }
 import ./inks { Swatch, max_inks }
 import ./packed_wear { PackedWear, Worn, error_byte, field_count, slack_byte }

@@ -4,6 +4,7 @@
 part proofs/strip
 
 import ./band { Band, base_at, extra_word, form_at, marks_word, spare_at }
+import ./block { rounded_error }
 import ./form { Form, kind_bits }
 import ./gradient { grain_of, pitch_of, shifted_up, table_inks }
 import ./packed_wear { PackedWear, error_byte, field_count, without_slack }
@@ -12,7 +13,7 @@ import ./pixels {
   nibble_of, plane_of, shifted, side, words_of,
 }
 import ./pool { no_slot }
-import ./tile { Tile, exact_word, loose_in }
+import ./tile { Tile, exact_word, loose_in, slack_shift }
 
 pub const strip_tiles = 8
 
@@ -227,7 +228,7 @@ pub inline fn Strip.slack(self) -> Words {
   claim every k in 0..8 { not @has(k) or result[k] == @tile(k).slack() }
 
   var slack = @bases()
-  for k in 0..8 { slack[k] >>= 24 }
+  for k in 0..8 { slack[k] >>= slack_shift }
   slack
 }
 
@@ -279,7 +280,7 @@ pub inline fn Strip.wear(self) -> Words {
     blue = grain_of(form.scale(forms[k], 0))
     green = grain_of(form.scale(forms[k], 1))
     red = grain_of(form.scale(forms[k], 2))
-    rounded = min(slack[k] +% ((u64(1) << max(blue, max(green, red))) >> 1), 255)
+    rounded = rounded_error(slack[k], max(blue, max(green, red)))
     error = (if forms[k] & form.palette_flag != 0 { bases[k] } else { rounded }) & 255
     wear[k] = packed_wear.of(blue, green, red, error, slack[k])
   }

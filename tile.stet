@@ -39,6 +39,9 @@ pub data Tile {
   form: Form,
 }
 
+// Where the slack is in `base`.
+pub const slack_shift = 24
+
 // The rows of the loose pixels that are kept in `extra`, each in its own place.
 const loose_in_extra: Mask = 0xffff_0000_ffff_0000
 
@@ -234,7 +237,7 @@ inline fn Tile.holding(palette: Palette, crisp: Mask, exact: Mask, wear: Wear) -
     base: u32(wear.error)
       | (u32(palette.inks) << 8)
       | (u32(palette.shades) << 16)
-      | (u32(wear.slack) << 24),
+      | (u32(wear.slack) << slack_shift),
     form: form.of(form.palette, scales_of(wear.grains)),
   }
 }
@@ -249,7 +252,7 @@ inline fn Tile.rounded(stored_as: Form, gradient: Gradient, ramps: Ramps, wear: 
       gradient.table
     },
     spare: spare_for(wear.loose),
-    base: ramps.first_color() | (u32(wear.slack) << 24),
+    base: ramps.first_color() | (u32(wear.slack) << slack_shift),
     form: stored_as,
   }
 }
@@ -282,7 +285,7 @@ pub inline fn Tile.wear(self) -> Wear {
 
   if @kind() == form.solid { return Wear {} }
 
-  slack = u8(@base >> 24)
+  slack = u8(@base >> slack_shift)
   wear = Wear {
     grains: @ramps().grains(),
     slack,

@@ -74,11 +74,13 @@ inline fn Origin.lanes_at_risk(self, grid: Grid, count: Size, error_limit: u8) -
   risks
 }
 
+// Whether a tile is sure to fit a gradient, if it has at most this many inks and this much slack.
 inline fn is_safe(inks: u64, crisp: Mask, slack: u64, error_limit: u8) -> Bool {
   pixels = u64(crisp.count_ones())
   has_room = (inks <= max_inks) & (3 *% min(inks, pixels) <= pixels +% 2)
-  is_close =
-    (pixels == 64) | (slack +% max_rounding_error <= u64(error_limit)) | (error_limit == 255)
+
+  // A tile whose pixels are all crisp isn't rounded.
+  is_close = (pixels == 64) | (slack < too_much_slack(error_limit))
   has_room & is_close
 }
 
