@@ -233,6 +233,19 @@ inline fn grain_spanning(low: u8, high: u8) -> Grain {
   u8(at_least + Int((Int(high) >> at_least) - (Int(low) >> at_least) > 15))
 }
 
+// `grain_spanning` again, for speed. This counts the grains that are too fine, which a vector can
+// do for a whole strip. The first version is the quicker for one tile, and much the slower for
+// eight.
+pub inline fn lane_grain_spanning(low: u64, high: u64) -> u64 {
+  require low <= 255
+  claim result <= 4 and (high > 255 or (high >> result) <= (low >> result) + 15)
+  claim high > 255 or result == grain_spanning(u8(low), u8(high))
+
+  var grain: u64 = 0
+  for finer in 0..4 { grain += u64((high >> finer) > (low >> finer) + 15) }
+  grain
+}
+
 // The answer only means something for the values that the ramp spans.
 pub inline fn Ramps.levels(self, pixels: Pixels, channel: Int) -> Plane {
   require 0 <= channel < 3

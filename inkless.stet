@@ -8,7 +8,10 @@ part proofs/inkless
 import ./band { Band, extra_word, marks_word, span }
 import ./block { Block, rounded_error }
 import ./form
-import ./gradient { Grain, Scale, grain_of, offset_of, on_scale, pitch_of, scale_for, shifted_down }
+import ./gradient {
+  Grain, Scale, grain_of, lane_grain_spanning, offset_of, on_scale, pitch_of, scale_for,
+  shifted_down,
+}
 import ./packed_wear { PackedWear, Worn, grain_in, slack_byte, slack_in }
 import ./palette { are_hashes, hash_bits, many_hashes, max_colors }
 import ./pixels {
@@ -221,7 +224,7 @@ inline fn Fit.of(rows: Rows, wear: Words) -> Fit {
     for k in 0..8 {
       invariant are_fitted(scales[channel], starts[channel], rows, wear, channel, k)
 
-      scale = scale_for(grain_spanning(low[k], high[k]), grain_in(wear[k], channel))
+      scale = scale_for(lane_grain_spanning(low[k], high[k]), grain_in(wear[k], channel))
       scales[channel][k] = scale
       starts[channel][k] = (low[k] >> pitch_of(scale)) << pitch_of(scale)
       proof ramp_is_fitted(low[k], high[k], scale, rows, wear[k], channel, k)
@@ -374,16 +377,6 @@ inline fn ends(rows: Rows, channel: Int) -> (Words, Words) {
   (low, high) = (lowest_bytes(low), highest_bytes(high))
   for k in 0..8 { (low[k], high[k]) = (low[k] & 255, high[k] & 255) }
   (low, high)
-}
-
-// It's the number of grains at which 16 cells don't reach from one value to the other.
-inline fn grain_spanning(low: u64, high: u64) -> u64 {
-  require low <= 255
-  claim result <= 4 and (high > 255 or (high >> result) <= (low >> result) + 15)
-
-  var grain: u64 = 0
-  for finer in 0..4 { grain += u64((high >> finer) > (low >> finer) + 15) }
-  grain
 }
 
 inline fn levels(row: Plane, starts: Words, scales: Words) -> Words {

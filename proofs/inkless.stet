@@ -107,7 +107,7 @@ proof fn ramp_is_fitted(
   lane: Lane,
 ) {
   require 0 <= channel < 3, low <= 255, high <= 255, are_between(rows, channel, lane, low, high)
-  require scale == scale_for(grain_spanning(low, high), grain_in(wear, channel))
+  require scale == scale_for(lane_grain_spanning(low, high), grain_in(wear, channel))
   claim is_fitted(scale, (low >> pitch_of(scale)) << pitch_of(scale), rows, wear, channel, lane)
 
   spec start = (low >> pitch_of(scale)) << pitch_of(scale)
@@ -122,7 +122,7 @@ proof fn ramp_is_fitted(
       level_is_right(
         u8(low),
         u8(high),
-        u8(grain_spanning(low, high)),
+        u8(lane_grain_spanning(low, high)),
         u8(scale),
         rows[y][channel][side * lane + x],
       )
