@@ -260,9 +260,10 @@ pub inline fn Block.fill(edit self, drawn: Mask, color: u32) {
   @mark_exact(drawn, crisp: drawn)
 }
 
-// Replaces some of the pixels with those in the same places of a picture.
-pub inline fn Block.overlay(edit self, drawn: Mask, pixels: Pixels) {
-  claim @has_marked(old self, drawn, 0)
+// Replaces some of the pixels with those in the same places of a picture. `crisp` says which of
+// them have to stay exact.
+pub inline fn Block.overlay(edit self, drawn: Mask, pixels: Pixels, crisp: Mask = 0) {
+  claim @has_marked(old self, drawn, crisp)
   claim every channel in 0..3 {
     every i in 0..64 {
       @pixels[channel][i]
@@ -276,7 +277,7 @@ pub inline fn Block.overlay(edit self, drawn: Mask, pixels: Pixels) {
     }
   }
 
-  @mark_exact(drawn, crisp: 0)
+  @mark_exact(drawn, crisp)
 }
 
 // Whether what's known about the pixels was copied along with them, and no other slack was.

@@ -98,6 +98,9 @@ pub spec fn Dot.bears(self, other: Dot) -> Bool {
         and @slack >= other.slack)
 }
 
+// Whether they're the same, apart from the wear that an exact dot doesn't use.
+pub spec fn Dot.is_like(self, other: Dot) -> Bool { @bears(other) and other.bears(self) }
+
 // What's known after a change, until the tile is packed again.
 pub spec fn Dot.after(self, change: Change) -> Dot {
   shown = change.on(@shown)

@@ -1,10 +1,11 @@
 // What a see-through picture does to one tile.
 
 import masks
-import ./block { Block, Wear, mix, mixture }
+import ./block { Block, mix, mixture }
+import ./coat { Coat, covered_by, shaded_by }
 import ./dot { Change }
 import ./picture { Picture, Square }
-import ./pixels { Mask, Pixels, Plane, has, is_empty_or_has_first, side }
+import ./pixels { Mask, Plane, has, is_empty_or_has_first, side }
 import ./sketch { Sketch }
 
 // `opacity` scales the opacity that each of the picture's pixels has in its top byte.
@@ -31,6 +32,10 @@ inline fn Layer.shares(self, square: Square) -> Plane {
   mix([0; 64], square.opacities, [@opacity; 64])
 }
 
+// A pixel's share is the product of two opacities over 255, to the nearest. This is the least
+// product that isn't rounded to 0.
+const least_visible = 128
+
 // Whether a part of the square at (x, top) has only clear pixels.
 internal inline fn Layer.is_clear(self, x: Int, top: Int, part: Mask) -> Bool {
   proved require part != 0, @has_part(x, top, part)
@@ -40,7 +45,9 @@ internal inline fn Layer.is_clear(self, x: Int, top: Int, part: Mask) -> Bool {
 
   // One pixel usually settles it, and spares loading the square twice.
   first = part.trailing_zeros()
-  if Int(@image.opacity_at(x + first % side, top + first / side)) * @opacity >= 128 { return false }
+  if Int(@image.opacity_at(x + first % side, top + first / side)) * @opacity >= least_visible {
+    return false
+  }
 
   visible = part & @visible(x, top)
   proof is_empty_or_has_first(visible)
@@ -89,72 +96,17 @@ internal inline fn Layer.paint(self, x: Int, top: Int, part: Mask, edit block: B
 
   square = @image.square(x, top)
   shares = @shares(square)
-  covered = part & masks.bitmask_x64(i => shares[i] == 255)
-  shaded = part & masks.bitmask_x64(i => shares[i] +% 1 > 1)
+  coat = Coat {
+    pixels: square.pixels,
+    covered: part & covered_by(shares),
+    is_crisp: false,
+    shaded: part & shaded_by(shares),
+    coverage: shares,
+  }
 
-  // This comes before the blending, so that the slack of the pixels that it covers isn't passed on.
-  block.overlay(covered, square.pixels)
-  spec overlaid = block.wear
-  if shaded != 0 { block.blend(shaded, shares, square.pixels) }
   prove every sketch: Sketch {
-    if @turns(x, top, part, old block, sketch) { sketch.is_painted_in(block) }
-  } by {
-    square_paints(square.pixels, shares, covered, shaded, old block, overlaid, block, sketch)
-  }
-}
-
-// `overlaid` is the wear once the covered pixels are drawn.
-proof fn square_paints(
-  pixels: Pixels,
-  shares: Plane,
-  covered: Mask,
-  shaded: Mask,
-  before: Block,
-  overlaid: Wear,
-  after: Block,
-  sketch: Sketch,
-) {
-  require every i in 0..64 {
-    (not has(covered, i) or shares[i] == 255) and (not has(shaded, i) or 0 < shares[i] < 255)
+    if @turns(x, top, part, block, sketch) { coat.turns(block, sketch) }
   }
 
-  require every i in 0..64 { sketch.has(i) or has(before.exact, i) }
-  require every channel in 0..3 {
-    every i in 0..64 {
-      (dot, change) = (before.dot(channel, i), Change.see_through(pixels[channel][i], shares[i]))
-      is_drawn = has(covered, i) or has(shaded, i)
-      after.pixels[channel][i] == (if is_drawn { change.on(dot.shown) } else { dot.shown }).value
-        and (not sketch.has(i)
-          or sketch.at(channel, i) == if is_drawn { dot.after(change) } else { dot })
-    }
-  }
-
-  require after.crisp == before.crisp & ~covered & ~shaded, after.exact == before.exact | covered
-  require overlaid.is_left_of(before.wear, ~after.exact)
-  require after.wear.error == overlaid.error,
-    after.wear.grains == overlaid.grains,
-    after.wear.is_loosened(overlaid, shaded & ~after.exact)
-
-  claim sketch.is_painted_in(after)
-
-  prove every channel in 0..3 {
-    every i in 0..64 {
-      if sketch.has(i) { after.dot(channel, i).bears(sketch.at(channel, i)) }
-    }
-  }
-
-  prove every channel in 0..3 {
-    every i in 0..64 {
-      if not has(after.exact, i) {
-        dot = sketch.at(channel, i)
-        sketch.has(i)
-          and not dot.is_exact
-          and dot.grain == after.wear.grains[channel]
-          and dot.slack >= overlaid.slack_at(i)
-          and (not has(shaded, i) or dot.slack >= overlaid.error_at(i))
-      }
-    }
-  }
-
-  prove sketch.accounts_for(after)
+  coat.paint(edit block)
 }

@@ -1,7 +1,7 @@
 // What a fill or a glyph does to one tile.
 
-import masks
-import ./block { Block, Wear, mixture }
+import ./block { Block, mixture }
+import ./coat { Coat, covered_by, shaded_by }
 import ./dot { Change, Sample }
 import ./pixels { Mask, Plane, all_of, all_pixels, channel_of, has, is_empty_or_has_first }
 import ./sketch { Sketch }
@@ -79,12 +79,7 @@ pub inline fn Stroke.of_coverage(coverage: Plane, color: u32) -> Stroke {
       and has(result.shaded, i) == (0 < coverage[i] < 255)
   }
 
-  Stroke {
-    solid: masks.bitmask_x64(i => coverage[i] == 255),
-    color,
-    shaded: masks.bitmask_x64(i => coverage[i] +% 1 > 1),
-    coverage,
-  }
+  Stroke { solid: covered_by(coverage), color, shaded: shaded_by(coverage), coverage }
 }
 
 pub inline fn Stroke.within(self, part: Mask) -> Stroke {
@@ -100,61 +95,17 @@ pub inline fn Stroke.paint(self, edit block: Block) {
 
   if @background != 0 { block.fill(@background, @under) }
 
-  // This comes before the blending, so that the slack of the pixels that it covers isn't passed on.
-  block.fill(@solid, @color)
-  spec filled = block.wear
-  if @shaded != 0 { block.blend(@shaded, @coverage, all_of(@color)) }
+  coat = Coat {
+    pixels: all_of(@color),
+    covered: @solid,
+    is_crisp: true,
+    shaded: @shaded,
+    coverage: @coverage,
+  }
+
   prove every sketch: Sketch {
-    if @turns(old block, sketch) { sketch.is_painted_in(block) }
-  } by {
-    stroke_paints(self, old block, filled, block, sketch)
-  }
-}
-
-// `filled` is the wear once the background and the solid pixels are drawn.
-proof fn stroke_paints(stroke: Stroke, before: Block, filled: Wear, after: Block, sketch: Sketch) {
-  require stroke.turns(before, sketch)
-  require every i in 0..64 {
-    has(after.crisp, i) == stroke.is_crisp(i, has(before.crisp, i)) and every channel in 0..3 {
-      after.pixels[channel][i] == stroke.value(channel, i, before.pixels[channel][i])
-    }
+    if @turns(old block, sketch) { coat.turns(block, sketch) }
   }
 
-  require after.exact == before.exact | stroke.background | stroke.solid
-  require filled.is_left_of(before.wear, ~after.exact)
-  require after.wear.error == filled.error,
-    after.wear.grains == filled.grains,
-    after.wear.is_loosened(filled, stroke.shaded & ~after.exact)
-
-  claim sketch.is_painted_in(after)
-
-  prove every i in 0..64 {
-    has(after.exact, i)
-      == (has(before.exact, i) or has(stroke.background, i) or has(stroke.solid, i))
-  }
-
-  prove every channel in 0..3 {
-    every i in 0..64 {
-      if sketch.has(i) { after.dot(channel, i).bears(sketch.at(channel, i)) }
-    }
-  } by {
-    cases has(stroke.solid, i), has(stroke.shaded, i), has(stroke.background, i)
-  }
-
-  prove every channel in 0..3 {
-    every i in 0..64 {
-      if not has(after.exact, i) {
-        dot = sketch.at(channel, i)
-        sketch.has(i)
-          and not dot.is_exact
-          and dot.grain == after.wear.grains[channel]
-          and dot.slack >= filled.slack_at(i)
-          and (not has(stroke.shaded, i) or dot.slack >= filled.error_at(i))
-      }
-    }
-  }
-
-  prove sketch.accounts_for(after)
-
-  unfold sketch.is_painted_in(after)
+  coat.paint(edit block)
 }
