@@ -3,7 +3,7 @@
 // A pixel's true color is the one that a full-color buffer would hold after the same drawing.
 
 import ./dot { Dot, Sample }
-import ./gradient { Grain, Grains, Ramps, max_grain, max_rounding_error, rounding_error }
+import ./gradient { Grains, Ramps, max_grain, max_rounding_error, rounding_error }
 import ./sketch { Sketch, padding_finishes }
 import ./tile { needs_slot }
 import ./pixels {
@@ -142,12 +142,14 @@ inline fn Wear.error_of(self, pixels: Mask) -> u8 {
   if pixels & @loose != 0 { @error } else { min(@error, worst_rounding_error(@grains)) }
 }
 
-fn worst_rounding_error(grains: Grains) -> u8 { rounding_error(coarsest(grains)) }
-fn coarsest(grains: Grains) -> Grain { max(grains[0], max(grains[1], grains[2])) }
+fn worst_rounding_error(grains: Grains) -> u8 {
+  rounding_error(max(grains[0], max(grains[1], grains[2])))
+}
 
 // The error after the pixels are rounded to these grains, which mustn't be finer than their own.
 pub fn Wear.error_after_rounding(self, grains: Grains) -> u8 {
-  u8(rounded_error(@slack, coarsest(grains)))
+  // Widening the grains before they're compared takes fewer instructions.
+  u8(rounded_error(@slack, max(u64(grains[0]), max(u64(grains[1]), u64(grains[2])))))
 }
 
 // The error of a pixel that has this much slack, once it's rounded to a grain. It stops at 255,
