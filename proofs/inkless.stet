@@ -240,6 +240,16 @@ proof fn fitted_tile_rounds(
   prove every i in 0..64 {
     not tile.is_crisp(i) and tile.is_exact(i) == (tile.error() == 0)
   }
+
+  spec (wear, before) = (tile.recorded_wear(), worn.at(lane))
+  prove wear.slack == before.slack and wear.loose == before.trimmed().loose
+  prove wear.error == before.error_after_rounding(wear.grains)
+  prove every channel in 0..3 {
+    wear.grains[channel] >= before.grains[channel]
+      and tile.recorded_ramps().scales[channel] == tile.scale(channel)
+  } by {
+    cases channel
+  }
 }
 
 proof fn fitted_value(
