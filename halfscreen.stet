@@ -77,16 +77,20 @@ pub fn Surface.new(width: Size, height: Size, options: Options = Options {}) -> 
   Surface { grid, error_limit: options.error_limit }
 }
 
-// The pool never takes a surface past 2 bytes for each pixel. Within that, it's sized by fixed
-// allowances, so that on a screen of a usual size the layout doesn't decide which writes fail.
+// The bytes that a tile and a slot took in an earlier layout, when the default pool had all that
+// was left of 2 bytes a pixel. The pool keeps that size, since it decides which writes are refused.
+const earlier_tile_bytes = 119
+const earlier_slot_bytes = 192
+
+// The pool is cut short where, in today's layout, it would take a surface past 2 bytes a pixel.
 fn default_overflow_tiles(width: Size, height: Size) -> Size {
   claim result == 0
     or tile_count(width, height) * tile_bytes + result * slot_bytes <= 2 * width * height
 
   (budget, tiles) = (2 * width * height, tile_count(width, height))
-  (tile_allowance, slot_allowance) = (119, 192)
-  allowed = (budget - tiles * tile_allowance) / slot_allowance
-  max(min(allowed, (budget - tiles * tile_bytes) / slot_bytes), 0)
+  usual = (budget - tiles * earlier_tile_bytes) / earlier_slot_bytes
+  most = (budget - tiles * tile_bytes) / slot_bytes
+  max(min(usual, most), 0)
 }
 
 pub fn Surface.width(self) -> Size { @grid.width }
@@ -208,11 +212,8 @@ pub fn Surface.draw_see_through(edit self, x: Int, y: Int, image: Picture, opaci
 
   spec wanted = (old @grid).screen().with_see_through(x, y, image, opacity)
   claim if succeeds { @grid.shows_few_colors_of(wanted) }
-  claim if fails {
-    wanted.has_many_colors_in(x, y, x + image.width, y + image.height)
-  }
 
-  // A tile that gets only clear pixels stays as it's stored, and is never why the write is refused.
+  // A tile that gets only clear pixels stays as it's stored.
   claim every row in 0..@grid.rows {
     every column in 0..@grid.columns {
       wanted.is_marked(column, row, x, y, image, opacity)
@@ -220,6 +221,7 @@ pub fn Surface.draw_see_through(edit self, x: Int, y: Int, image: Picture, opaci
     }
   }
 
+  // Nor is it ever why the write is refused. That takes a tile that's drawn on and has many colors.
   claim if fails {
     any row in 0..@grid.rows {
       any column in 0..@grid.columns {

@@ -1,4 +1,8 @@
-// Times a busy desktop, which is the load in TICKET.md. Its argument is the number of rounds.
+// Times a busy desktop. Its argument is the number of rounds.
+//
+// A round draws a photograph with labels, opens three windows, and runs 100 frames. These take
+// turns to scroll a terminal, scroll a document, repaint a page, play a video and drag a window,
+// and each then reads every row.
 //
 // The checksums go to standard output and the times to standard error, so that the outputs of two
 // builds can be compared.
