@@ -1,6 +1,6 @@
 // Bitmap and smooth text, on plain backgrounds and on photographs.
 
-import halfscreen { Glyph, Options, OverflowFull, Picture, Surface }
+import halfscreen { Glyph, Options, OverflowFull, Picture, Rect, Surface }
 import ./helpers/buffer { check_writes }
 import ./helpers/samples { draw_steep, noise, rows_of, steep }
 import ./helpers/writes { Letter, Write, draw, write_at }
@@ -126,4 +126,35 @@ test "a second color of smooth text in a tile of a photograph can need a slot, a
   draw(edit surface, speck(2, 0x00_00ff))
   expect surface.overflow_used() == 1
   expect surface.pixel(0, 0) == 0xff_0000 and surface.pixel(2, 0) == 0x00_00ff
+}
+
+// Writes full lines of black letters of 8 by 16, below a blank one. Like a real smooth letter, each
+// has more than 16 shades in a tile, from white to nearly black.
+fn write_lines(edit surface: Surface, lines: Size, is_smooth: Bool = true) {
+  coverage = List.filled_by(8 * 16, i => if i % 2 == 0 { u8(4 * (i % 64)) } else { 0 })
+  bits = List.filled(16, u8(0xaa))
+  letter = if is_smooth { Glyph.smooth(coverage, 8, 16) } else { Glyph.bitmap(bits, 8, 16) }
+  for line in 1..=lines {
+    for x in 0..surface.width() by 8 { surface.draw_glyph(x, 16 * line, letter, 0) }
+  }
+}
+
+const page = Rect { x: 0, y: 0, width: 1024, height: 768 }
+
+fn white_page(error_limit: u8, overflow_tiles: Size? = none) -> Surface {
+  Surface(page.width, page.height, Options { background: 0xff_ffff, error_limit, overflow_tiles })
+}
+
+test "at a limit of 4 or less, a few lines of smooth text use up the pool, and can't scroll" {
+  var surface = white_page(u8(each(0, 4)))
+  expect write_lines(edit surface, 9) fails OverflowFull { needed: 2, free: 0 }
+  expect surface.copy_rect(page, 0, -16) fails OverflowFull { .. }
+}
+
+test "a page of text fits and scrolls with a limit of 8, bitmap glyphs or a larger pool" {
+  set_time_limit(120s)
+  (error_limit, is_smooth, slots) = each((8, true, 0), (0, false, 0), (0, true, 128 * 96))
+  var surface = white_page(u8(error_limit), slots)
+  write_lines(edit surface, 47, is_smooth)
+  for down in [-16, 16, -5] { expect surface.copy_rect(page, 0, down) succeeds }
 }
