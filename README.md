@@ -70,14 +70,7 @@ Both mix as a smooth glyph does. Each of red, green and blue becomes (opacity ×
 - Lowering it changes no tile, and setting the limit that the surface already has changes nothing.
 
 ## How it's stored
-Each tile of 8 by 8 pixels takes 122 bytes, and uses the first of these forms that it fits.
-
-| Form | What it holds |
-|-|-|
-| Solid | One color. |
-| Palette | Up to 16 colors, exactly. |
-| Gradient | A ramp of 16 levels for each of red, green and blue, fitted to the tile. Fills, solid text and flat patches keep their exact colors beside the ramps. |
-| Overflow | The pixels as they are, with 112 bytes of them in a pool that by default has room for about one tile in 22. The slot is given back by the first write, or rise in the limit, after which the tile fits another form. |
+DESIGN.md has the forms that a tile can take, and bench/README.md has the time that each call takes.
 
 A gradient rounds a value by at most 8 out of 255, and by 0 to 2 where a picture is gentle. Rounding it again never takes that past 8. Error only goes past 8 when a smooth glyph, a see-through picture or a tint is blended onto pixels that are already approximate, by up to 8 each time. It stops at 255, so at a limit of 255 a tile needs the pool only if it has too many exact colors.
 
@@ -95,31 +88,6 @@ With a limit of 16 or more, a photograph fits, and so does a layer of smooth tex
 The first two keep each tile that lies wholly inside the picture exact. One that it shares with the background may still be rounded, unless the picture lines up with the tiles.
 
 A picture of few colors that replaces a photograph in pieces may be rounded, by up to 8, since a tile has many colors while it holds some of each. That can happen even in bands of 8 rows, if they don't line up with the tiles. To avoid it, first fill the picture's rectangle with one of its colors. For a picture of 16 colors or fewer, each tile that lies wholly inside it is then exact, however it arrives.
-
-A row of tiles is stored word by word, and not tile by tile, so that one vector decodes a row of pixels from 8 tiles at once. band.stet has the layout.
-
-## Speed
-These are the best times on one core of a recent EPYC, so expect an old computer to take several times as long. SSE4.2 is the least that a program needs on x86, and it uses AVX2 or AVX-512 if it finds them when it starts.
-
-bench/main.stet times each call on a 1920 by 1080 screen.
-
-| Work | With AVX-512 | With AVX2 |
-|-|-|-|
-| Read every row of text, or of a photograph | 0.1 to 0.2 ms | 0.25 to 0.4 ms |
-| Read every row, if all the tiles are in the pool | 0.9 ms | 1 ms |
-| Read every row, if each tile has 8 flat patches in noise | 2.8 ms | 2.9 ms |
-| Fill the screen | 0.01 ms | 0.01 ms |
-| Draw a photograph | 0.5 ms | 1 ms |
-| Draw an 8 by 16 bitmap glyph | 0.15 µs | 0.17 µs |
-| The same, if it's smooth or on a photograph | 0.3 to 0.4 µs | 0.45 µs |
-| Scroll text by a multiple of 8 pixels | 0.07 ms | 0.07 ms |
-| Scroll text by any other distance | 1 ms | 1.6 ms |
-
-A tint takes no longer than a smooth glyph that blends as many pixels. A see-through picture with soft edges takes up to 1.4 times as long as a smooth glyph of its shape on a photograph, and up to about twice as long on a plain background or text. A wholly opaque one can take four or five times as long as a glyph that's solid all over, which has only one color to store.
-
-On that screen, lowering the error limit takes under 0.1 ms, and raising it takes up to about 2 ms, if all the tiles are in the pool.
-
-bench/desktop/main.stet runs a busy desktop of 1366 by 768, and reads every row after each frame. A round of 100 frames takes 32 ms with AVX-512, 49 ms with AVX2, and 260 ms with only SSE4. To run 100 rounds, use `stet build bench/desktop/main.stet -o tmp/desktop && tmp/desktop 100`.
 
 ## What's proved
 These hold for a surface of any size, with any limit and pool, after any series of calls. A pixel's *true color* is the one that a plain full-color buffer would hold after the same calls. screen.stet says what each call does to such a buffer. A picture, with its opacities, or a glyph is read from your data just as its layout says.
@@ -159,8 +127,6 @@ These are only tested:
 - **The numbers in a refusal,** which are `needed` and `free` in `OverflowFull`, and `lowest` in `LimitTooLow`.
 - A wholly opaque see-through picture gives just the pixels, errors, slots and refusals of an ordinary one.
 - A tile that stays in the pool at a higher limit shows just what it did.
-
-The claims about the calls are in halfscreen.stet. Beneath them, meaning.stet says what a tile's bytes mean, dot.stet what its record promises about a pixel, sketch.stet what one tile ought to become, and plan.stet what a whole write ought to do. Those files, screen.stet, tally.stet and proofs/ are only for claims, and add nothing to a build.
 
 ## What's only tested
 halfscreen.tests checks that screens of the usual sizes take at most 2 bytes a pixel, and that `memory_bytes` is what's allocated.
