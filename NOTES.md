@@ -19,7 +19,11 @@ None.
 13. A program that adds the package as README.md says can be released, whichever calls it makes, and even if it has claims of its own.
 
 ## Other rules
-- However often a picture is scrolled by part of a tile, a part where any 8 by 8 pixels span at most 48 values stays within 4.
+- However often a picture is scrolled by part of a tile, a part where any 8 by 8 pixels span at most 48 values stays within 4. `error_at` may report up to 8 even for a gentle part, since copies pass a tile's record on to its neighbors, and a blend there counts from that.
+- A blend makes each of red, green and blue (opacity × new + (255 − opacity) × old) / 255, rounded to the nearest, with no gamma correction. A tint of 255 is a fill, and a see-through picture's pixel of 255 is drawn as an ordinary picture's is.
+- A tint hides its share of the error of the pixels that it covers, and only those. So even a strong one can send a tile that its edge crosses to the pool.
+- A fill's or solid text's pixel still counts as one after a tint. Under a picture's pixel that's partly see-through, it becomes a picture's, and may be rounded.
+- Any write but a copy can use the slots that it frees.
 - Tiles on the right and bottom edges are stored whole, so a small surface whose sides aren't multiples of 8 can take more than half, and then gets no pool by default. One that's only just within half gets a smaller pool.
 - `copy_rect` leaves a pixel alone if its source is off the surface.
 - A tile in the pool isn't rounded, but it keeps the error that it had, less any that a tint hides. A tile's recorded error goes back to 8 or less when none of the pixels that were blended while approximate is left, and to 0 when no approximate pixel is.

@@ -24,6 +24,11 @@ check_release() {
     fail "The release proved claims of the package. Does a pub function have a proved require?"
 }
 
+# Prints README.md's block of code in this language.
+readme_block() {
+  awk -v fence='```'"$1" '/^```/ { inside = ($0 == fence); next } inside' "$package/README.md"
+}
+
 calls=$(stet doc halfscreen.stet --quiet | sed -n 's/^pub fn \([A-Za-z_.]*\)(.*/\1/p')
 [ -n "$calls" ] || fail "Couldn't list the package's calls."
 for call in $calls; do
@@ -42,6 +47,6 @@ stet run > ../expected
 check_release
 
 echo "Releasing README.md's example"
-awk '/^```/ { inside = ($0 == "```stet"); next } inside' "$package/README.md" > src/main.stet
-echo "1563648 bytes" > ../expected
+readme_block stet > src/main.stet
+readme_block text > ../expected
 check_release

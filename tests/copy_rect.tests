@@ -1,7 +1,7 @@
 // Copies within the surface. wear.tests has what many of them do to a picture.
 
 import halfscreen { Glyph, Options, OverflowFull, Picture, Surface }
-import ./helpers/samples { fill_palette, noise, pixels_of, rect_at, rows_of, steep }
+import ./helpers/samples { fill_palette, noise, pixels_of, rect_at, row_of, rows_of, steep }
 
 test "a copy may overlap its source, in any direction" {
   (x, y) = (each(-9, -8, -1, 0, 3, 8), each(-9, -8, -1, 0, 3, 8))
@@ -65,6 +65,10 @@ test "a long scroll can be refused where a short one isn't, though it would end 
 
   surface.copy_rect(screen, 0, -64)
   expect surface.overflow_used() == 400
+
+  // Short scrolls can go as far as the long one would have.
+  for up in [64, 64, 8] { surface.copy_rect(screen, 0, -up) }
+  expect surface.overflow_used() == 400 and row_of(surface, 207) == row_of(before, 407)
 }
 
 test "smooth text on a photograph can scroll, with new lines coming in" {

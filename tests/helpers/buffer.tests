@@ -139,7 +139,7 @@ fn expect_tiles_follow_rules(before: Surface, write: Write, after: Surface) {
 }
 
 // No pixel can be out by more than 255, so at that limit a tile is in the pool only if it has more
-// fill and solid text colors than NOTES.md gives it room for.
+// fill and solid text colors than README.md gives it room for.
 fn expect_no_slot_for_error(surface: Surface, truth: Buffer) {
   if surface.error_limit < 255 { return }
 
