@@ -103,6 +103,7 @@ pub inline fn Stroke.paint(self, edit block: Block) {
     coverage: @coverage,
   }
 
+  // Once the background is drawn, the coat is all that's left of the stroke.
   prove every sketch: Sketch {
     if @turns(old block, sketch) { coat.turns(block, sketch) }
   }

@@ -199,6 +199,7 @@ simd fn Write.draw_glyph(self, edit grid: Grid, lettering: Lettering, x: Int, y:
     starts = lettering.glyph.row_starts(side * row - y)
     var stroke = Stroke { solid: 0, color: 0 }
     for column in tiles.left..tiles.right {
+      // The row is drawn up to this tile.
       invariant @has_drawn(grid, tiles.run(row), column - tiles.left) and stroke.is_valid()
       invariant if tiles.left < column < tiles.right and lettering.glyph.width <= side {
         lettering.is_drawn_by(stroke, side * column - x, side * row - y)

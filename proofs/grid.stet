@@ -147,8 +147,10 @@ proof fn source_word_is_kept(
   if down == 0 {
     prove last.band(run.row).word(word, column) == before.band(run.row).word(word, column)
   } else {
-    // Bands share only their margins, which hold no word.
+    // Bands share only their margins.
     bands_are_apart(last.columns, row, run.row)
+
+    // And those hold no word.
     band.margins_hold_no_word(last.band(row), before.band(row), word, column)
   }
 }
