@@ -54,7 +54,7 @@ test "a copy can't use a slot that it only frees later" {
   }
 }
 
-test "a long scroll can be refused where a short one isn't, though it would end with no more slots" {
+test "a long scroll can be refused, though it would end with no more slots, where short ones fit" {
   var surface = Surface(1024, 768, Options { error_limit: 0 })
   surface.draw_picture(0, 400, Picture(steep(160, 160), 160, 160))
   expect surface.overflow_used() == 400
